@@ -1,0 +1,79 @@
+// The verdict on each pair of a forbidden field and a decision.
+import ./influence { Graph }
+import ./paths
+import ./policy { Policy }
+
+pub type Verdict = clear | approved | influenced
+
+// `chain` is a path in the graph, and is empty if the verdict is clear.
+pub data Finding { field: Text, decision: Text, verdict: Verdict, chain: List<Int> }
+
+spec fn is_chain(graph: Graph, path: [Int], field: Int, decision: Int) -> Bool {
+  paths.is_path(graph.links, path, graph.field_node(field), graph.decision_node(decision))
+}
+
+spec fn is_excepted(policy: Policy, field: Int, decision: Int) -> Bool {
+  any exception in policy.exceptions {
+    exception.field == policy.forbidden[field] and exception.decision == policy.decisions[decision]
+  }
+}
+
+fn judge(policy: Policy, graph: Graph, field: Int, decision: Int) -> Finding {
+  require 0 <= field < policy.forbidden.size, 0 <= decision < policy.decisions.size
+  claim result.field == policy.forbidden[field] and result.decision == policy.decisions[decision]
+
+  // A pair that isn't clear has a real chain, and is approved exactly if an exception names both.
+  claim if result.verdict is not :clear {
+    is_chain(graph, result.chain, field, decision)
+      and (result.verdict is :approved) == is_excepted(policy, field, decision)
+  }
+
+  // A pair that has any chain isn't clear, and is given one that's no longer.
+  claim every other: List<Int> {
+    if is_chain(graph, other, field, decision) {
+      result.verdict is not :clear and result.chain.size <= other.size
+    }
+  }
+
+  var finding = Finding {
+    field: policy.forbidden[field],
+    decision: policy.decisions[decision],
+    verdict: :clear,
+    chain: [],
+  }
+
+  start = graph.field_node(field)
+  finding.chain =
+    paths.shortest(graph.links, start, graph.decision_node(decision)) else return finding
+  is_approved = policy.exception_for(finding.field, finding.decision) is not none
+  finding.verdict = if is_approved { :approved } else { :influenced }
+  finding
+}
+
+pub fn judge_all(policy: Policy, graph: Graph) -> List<Finding> {
+  // The check never passes while a field has a chain to a decision that no exception allows it.
+  claim every field in 0..policy.forbidden.size {
+    every decision in 0..policy.decisions.size {
+      every path: List<Int> {
+        if is_chain(graph, path, field, decision) and not is_excepted(policy, field, decision) {
+          not passes(result)
+        }
+      }
+    }
+  }
+
+  var findings = List<Finding>()
+  for field in 0..policy.forbidden.size {
+    for decision in 0..policy.decisions.size {
+      findings.push(judge(policy, graph, field, decision))
+    }
+  }
+
+  findings
+}
+
+pub fn passes(findings: [Finding]) -> Bool {
+  claim result == every finding in findings { finding.verdict is not :influenced }
+
+  findings.all(finding => finding.verdict is not :influenced)
+}

@@ -1,0 +1,52 @@
+// The graph of what influences what. Its nodes are the policy's fields, then its decisions, and
+// then the steps that the scripts take. A link from one node to another says that the first
+// influences the second.
+import ./policy { Policy }
+import ./syntax { Site }
+
+pub type Action = reads(field: Text) | assigns(name: Text)
+
+pub data Step { site: Site, action: Action }
+
+pub type Influences = Set<Int>
+
+pub type Graph {
+  pub readonly links: List<List<Int>>,
+  field_count: Int,
+  first_step: Int,
+  // The same line is a separate step in each scope, so that two calls of a function aren't mixed
+  // up.
+  steps: Set<(Int, Step)> = Set(),
+  linked: Set<(Int, Int)> = Set(),
+}
+
+pub fn Graph.new(policy: Policy) -> Graph {
+  first_step = policy.forbidden.size + policy.decisions.size
+  Graph { links: List.filled(first_step, []), field_count: policy.forbidden.size, first_step }
+}
+
+// These two take a position in the policy's list.
+pub fn Graph.field_node(self, field: Int) -> Int { field }
+
+pub fn Graph.decision_node(self, decision: Int) -> Int { @field_count + decision }
+
+// Returns the step's node, which is added if it's new.
+pub fn Graph.step_node(edit self, scope: Int, step: Step) -> Int {
+  if @steps.position((scope, step)) is some(position) { return @first_step + position }
+
+  @steps.add((scope, step))
+  @links.push([])
+  @links.size - 1
+}
+
+pub fn Graph.step_at(self, node: Int) -> Step? {
+  if node < @first_step { none } else { @steps.key_at(node - @first_step).1 }
+}
+
+pub fn Graph.link(edit self, from: Int, to: Int) {
+  if @linked.add((from, to)) { @links[from].push(to) }
+}
+
+pub fn Graph.link_all(edit self, causes: Influences, to: Int) {
+  for from in causes { @link(from, to) }
+}
