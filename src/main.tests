@@ -1,6 +1,8 @@
 // These tests run the real main on a simulated machine.
 import server/scenarios { CommandResult, run_command }
 
+const score_policy = `{"forbidden": ["surname"], "decisions": ["score"]}`
+
 fn with_files(files: [(Str, [u8])], scene: fn()) {
   scenarios.run(main, autostart: false, files: files, scene)
 }
@@ -9,9 +11,61 @@ fn refused(message: Str) -> CommandResult {
   CommandResult { exit_code: 2, stderr: "blindcheck: {message}\n" }
 }
 
+test "the shorter of two chains is printed" with scenarios {
+  script = "a = surname\nb = a\nc = b\nscore = c + a\n"
+  expected = """
+    INFLUENCED: surname -> score
+      s.py:1  reads surname  a = surname
+      s.py:1  sets a
+      s.py:4  sets score     score = c + a
+
+    Failed: 1 influenced, 0 approved, 0 clear.
+
+    """
+  with_files([("p.json", score_policy), ("s.py", script)], () => {
+    expect run_command("-p p.json s.py") == CommandResult { exit_code: 1, stdout: expected }
+  })
+}
+
+test "an approved influence is shown with its reason, and passes" with scenarios {
+  approving = `{"forbidden": ["surname", "postcode"], "decisions": ["bursary"], "exceptions": `
+    + `[{"field": "postcode", "decision": "bursary", "reason": "Senate, May"}]}`
+  expected = """
+    clear: surname -> bursary
+    approved: postcode -> bursary (Senate, May)
+      s.py:1  reads postcode  bursary = postcode
+      s.py:1  sets bursary
+
+    Passed: 0 influenced, 1 approved, 1 clear.
+
+    """
+  with_files([("p.json", approving), ("s.py", "bursary = postcode")], () => {
+    expect run_command("-p p.json s.py") == CommandResult { stdout: expected }
+  })
+}
+
+test "a script can't put control characters in the report" with scenarios {
+  with_files([("p.json", score_policy), ("s.py", "score = surname  # \u{1b}[2J")], () => {
+    expect run_command("-p p.json s.py").stdout.contains("# \u{fffd}[2J")
+  })
+}
+
 test "a policy that's missing or wrong is refused" with scenarios {
   with_files([("twice.json", `{"forbidden": ["a"], "decisions": ["a"]}`)], () => {
-    expect run_command("-p none.json") == refused("none.json: no such file or folder")
-    expect run_command("-p twice.json") == refused(`twice.json: "a" is listed twice`)
+    expect run_command("-p none.json s.py") == refused("none.json: no such file or folder")
+    expect run_command("-p twice.json s.py") == refused(`twice.json: "a" is listed twice`)
   })
+}
+
+test "scripts that can't be checked aren't called clear" with scenarios {
+  with_files(
+    [("p.json", score_policy), ("bad.py", "x = 1\nx = = 2"), ("typo.py", "scor = 1")],
+    () => {
+      expect run_command("-p p.json").exit_code == 2
+      expect run_command("-p p.json none.py") == refused("none.py: no such file or folder")
+      expect run_command("-p p.json bad.py")
+        == refused("bad.py:2: this isn't valid Python: invalid syntax")
+      expect run_command("-p p.json typo.py") == refused("no script makes the decision score")
+    },
+  )
 }

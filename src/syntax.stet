@@ -1,2 +1,28 @@
+// The part of Python's syntax that matters to influence. syntax.py builds it from Python's own ast,
+// and rewrites the rest of the language in these terms.
+
 // `script` is a position in the list of scripts. `serial` tells apart the things on one line.
 pub data Site { script: Int, line: Int, serial: Int }
+
+pub data Expression { site: Site, form: Form }
+
+pub type Form =
+  | nothing  // None
+  | text(Text)
+  | number(Int)  // a whole number
+  | variable(Text)
+  | computed(List<Expression>)  // a plain value that depends on all of its parts, such as `a < b`
+  | named(target: Expression, value: Expression)
+
+pub data Statement { site: Site, form: StatementForm }
+
+pub type StatementForm = evaluate(Expression) | assign(targets: List<Expression>, value: Expression)
+
+pub data Module { lines: List<Text>, body: List<Statement> }
+
+// The script isn't Python, or uses a part of the language that influence can't be followed through.
+pub data Unreadable { line: Int, reason: Text }
+
+pub port Syntax {
+  parse(script: Int, source: [u8]) readonly -> Module fails Unreadable
+}

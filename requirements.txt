@@ -1,0 +1,1 @@
+# List every package with its version, as pip freeze does, those that your own packages need included.

@@ -1,0 +1,68 @@
+// The text that's printed for a check.
+import printf
+import ./findings { Finding }
+import ./influence { Action, Graph }
+import ./policy { Policy }
+import ./tracer { Script }
+
+fn describe(action: Action) -> Text {
+  match action {
+    :reads(field) => "reads {field}"
+    :assigns(name) => "sets {name}"
+  }
+}
+
+// Scripts and policies are other people's text, which mustn't be able to redraw the terminal.
+fn printable(text: Str) -> Text { printf.replace_control_chars(text.replace("\t", " ")) }
+
+fn heading(policy: Policy, finding: Finding) -> Text {
+  pair = "{finding.field} -> {finding.decision}"
+  match finding.verdict {
+    :clear => "clear: {pair}"
+    :influenced => "INFLUENCED: {pair}"
+    :approved => if policy.exception_for(finding.field, finding.decision)?.reason is some(reason) {
+      "approved: {pair} ({reason})"
+    } else {
+      "approved: {pair}"
+    }
+  }
+}
+
+// Writes a row for each step. The code is left out where it's the same as in the row above.
+fn chain_table(scripts: [Script], graph: Graph, chain: [Int]) -> Text {
+  steps = chain.filter_map(node => graph.step_at(node))
+  places = steps.map(step => printable("{scripts[step.site.script].path}:{step.site.line}"))
+  actions = steps.map(step => printable(describe(step.action)))
+  place_width = places.map(place => place.char_count()).max() else return ""
+  action_width = actions.map(action => action.char_count()).max() else return ""
+
+  var rows = ""
+  for at, step in steps {
+    is_same_line = at > 0 and places[at - 1] == places[at]
+    code = if is_same_line {
+      ""
+    } else {
+      scripts[step.site.script].module.lines[step.site.line - 1]
+    }
+
+    row = "  {places[at].pad_end(place_width)}  {actions[at].pad_end(action_width)}  "
+    rows.add((row + printable(code.trim())).trim_end())
+    rows.add("\n")
+  }
+
+  rows
+}
+
+pub fn render(policy: Policy, scripts: [Script], graph: Graph, found: [Finding]) -> Text {
+  var text = ""
+  for finding in found {
+    text.add("{printable(heading(policy, finding))}\n")
+    text.add(chain_table(scripts, graph, finding.chain))
+  }
+
+  influenced = found.count(finding => finding.verdict is :influenced)
+  approved = found.count(finding => finding.verdict is :approved)
+  clear = found.count(finding => finding.verdict is :clear)
+  outcome = if findings.passes(found) { "Passed" } else { "Failed" }
+  text + "\n{outcome}: {influenced} influenced, {approved} approved, {clear} clear.\n"
+}

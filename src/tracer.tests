@@ -1,0 +1,32 @@
+// Each file in cases/ holds small scripts. Each script begins with a line such as
+// "## clear: what it shows", which says what the checker has to make of it.
+import ./findings
+import ./syntax { Syntax }
+
+const case_files = embed "../cases/"
+
+fn outcome(source: Str) -> Text {
+  policy = Policy { forbidden: ["surname"], decisions: ["score", "rank", "admitted"] }
+  module = Syntax.parse(0, source) catch _ { return "refused" }
+  traced = trace(policy, [Script { path: "case.py", module }])
+  if traced.decisions_made.is_empty() { return "undecided" }
+
+  if findings.passes(findings.judge_all(policy, traced.graph)) { "clear" } else { "influenced" }
+}
+
+test "every case has the outcome that it says" {
+  var wrong = List<Text>()
+  for (name, bytes) in case_files {
+    file = "\n" + (bytes.utf8() else panic("the cases are UTF-8"))
+    cases = file.split_text("\n## ").list()[1..]
+    expect cases.size > 0
+
+    for case in cases {
+      (title, some(source)) = case.cut('\n') else panic("a case has a script")
+      found = outcome(source)
+      if found != title.cut(':').0 { wrong.push("{name}: {title}, but it was {found}") }
+    }
+  }
+
+  expect wrong.join("\n") == ""
+}

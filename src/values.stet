@@ -1,0 +1,31 @@
+// What's known about a Python value without running the script.
+import ./influence { Influences }
+
+// One thing that a value may be. Literals are kept, since they may be used as keys.
+pub type Shape =
+  | scalar  // any number, text or Bool
+  | text(Text)
+  | number(Int)
+
+// A value with no shapes is None, or comes from code that nothing has been seen to reach yet.
+pub data Value { influences: Influences = Set(), shapes: Set<Shape> = Set() }
+
+pub fn of(shape: Shape) -> Value { Value { shapes: Set.of([shape]) } }
+
+pub fn scalar(take influences: Influences) -> Value { Value { ..of(:scalar), influences } }
+
+// Returns the value as it is after the step with this node, which stands for all that came before.
+pub fn Value.after(self, node: Int) -> Value { Value { ..self, influences: Set.of([node]) } }
+
+// Widens the value to cover `other` as well, and returns whether that changed it.
+pub fn Value.absorb(edit self, other: Value) -> ignorable Bool {
+  size = @influences.size + @shapes.size
+  @influences.add_all(other.influences)
+  @shapes.add_all(other.shapes)
+  @influences.size + @shapes.size > size
+}
+
+pub fn Value.influenced_by(take self, causes: Influences) -> Value {
+  @influences.add_all(causes)
+  self
+}
