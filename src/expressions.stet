@@ -13,6 +13,8 @@ fn Tracer.evaluate(edit self, expression: Expression) -> Value {
       @assign(target, value)
       value
     }
+    :choice(test, choices) => @choose(test, choices)
+    :short_circuit(operands) => @short_circuit(operands)
   }
 }
 

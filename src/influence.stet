@@ -4,7 +4,7 @@
 import ./policy { Policy }
 import ./syntax { Site }
 
-pub type Action = reads(field: Text) | assigns(name: Text)
+pub type Action = reads(field: Text) | assigns(name: Text) | tests | exits
 
 pub data Step { site: Site, action: Action }
 

@@ -9,6 +9,8 @@ fn describe(action: Action) -> Text {
   match action {
     :reads(field) => "reads {field}"
     :assigns(name) => "sets {name}"
+    :tests => "branches on it"
+    :exits => "may exit early"
   }
 }
 

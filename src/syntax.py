@@ -5,7 +5,7 @@ import itertools
 import warnings
 from importlib.util import decode_source
 
-from stet import Expression, Form, Module, Site, Statement, StatementForm, Unreadable
+from stet import Branch, Expression, Form, Module, Site, Statement, StatementForm, Unreadable
 
 
 def parse(script, source):
@@ -58,6 +58,17 @@ class Translator:
                 return [StatementForm.assign(self.expressions(targets), self.expression(value))]
             case ast.AnnAssign(target=target, value=value):
                 return [StatementForm.assign([self.expression(target)], self.expression(value))]
+            case ast.AugAssign(target, op, value):
+                updated = ast.copy_location(ast.BinOp(target, op, value), node)
+                return [StatementForm.assign([self.expression(target)], self.expression(updated))]
+            case ast.If():
+                return [self.if_chain(node)]
+            case ast.While(orelse=otherwise):
+                return [StatementForm.while_loop(self.branch(node), self.block(otherwise))]
+            case ast.Break():
+                return [StatementForm.break_loop]
+            case ast.Continue():
+                return [StatementForm.continue_loop]
         raise unsupported(node, type(node).__name__)
 
     def expressions(self, nodes):
@@ -88,4 +99,27 @@ class Translator:
                 return Form.computed(self.expressions(values))
             case ast.FormattedValue(value, _, format_spec):
                 return Form.computed(self.expressions([value, format_spec]))
+            case ast.IfExp(test, body, otherwise):
+                return Form.choice(self.expression(test), self.expressions([body, otherwise]))
+            case ast.BoolOp(_, values):
+                return Form.short_circuit(self.expressions(values))
+            case ast.Compare(left, [op], [right]):
+                return self.comparison(left, op, right)
+            case ast.Compare(left, ops, rights):
+                pairs = zip([left, *rights], ops, rights)
+                return Form.short_circuit([self.at(node, self.comparison(*pair)) for pair in pairs])
         raise unsupported(node, type(node).__name__)
+
+    def comparison(self, left, _op, right):
+        return Form.computed(self.expressions([left, right]))
+
+    def branch(self, node):
+        return Branch(self.expression(node.test), self.block(node.body))
+
+    def if_chain(self, node):
+        """Python nests each elif in the one before, which could be too deep to pass on."""
+        branches = [self.branch(node)]
+        while len(node.orelse) == 1 and isinstance(node.orelse[0], ast.If):
+            node = node.orelse[0]
+            branches.append(self.branch(node))
+        return StatementForm.branch(branches, self.block(node.orelse))

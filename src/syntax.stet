@@ -13,10 +13,20 @@ pub type Form =
   | variable(Text)
   | computed(List<Expression>)  // a plain value that depends on all of its parts, such as `a < b`
   | named(target: Expression, value: Expression)
+  | choice(test: Expression, choices: List<Expression>)
+  | short_circuit(List<Expression>)
 
 pub data Statement { site: Site, form: StatementForm }
 
-pub type StatementForm = evaluate(Expression) | assign(targets: List<Expression>, value: Expression)
+pub data Branch { test: Expression, body: List<Statement> }
+
+pub type StatementForm =
+  | evaluate(Expression)
+  | assign(targets: List<Expression>, value: Expression)
+  | branch(branches: List<Branch>, otherwise: List<Statement>)
+  | while_loop(branch: Branch, otherwise: List<Statement>)
+  | break_loop
+  | continue_loop
 
 pub data Module { lines: List<Text>, body: List<Statement> }
 

@@ -1,10 +1,10 @@
 // Walks through the scripts in the order that Python would run them, with a `Value` in place of
 // each real value, and records in a graph which steps influence which.
-part expressions, statements
+part control, expressions, statements
 
 import ./influence { Action, Graph, Influences, Step }
 import ./policy { Name, Policy }
-import ./syntax { Expression, Module, Site, Statement }
+import ./syntax { Branch, Expression, Module, Site, Statement }
 import ./values { Value }
 
 pub data Script { path: Text, module: Module }
@@ -14,7 +14,13 @@ pub data Trace { graph: Graph, decisions_made: List<Name> }
 type Variables = Map<Text, Frozen<Value>>
 
 // One run of a script's top level.
-type Frame { scope: Int, variables: Variables = Map() }
+type Frame {
+  scope: Int,
+  variables: Variables = Map(),
+  is_reachable: Bool = true,
+  conditions: Influences = Set(),
+  exits: Map<ExitKind, Exit> = Map(),  // those that may have been taken before this point
+}
 
 type Tracer {
   policy: Policy,
@@ -22,6 +28,7 @@ type Tracer {
   frame: Frame = Frame { scope: 0 },
   // All that each decision has been set to, by its position in the policy.
   decided: Map<Int, Value> = Map(),
+  loop_starts: Map<(Int, Site), LoopStart> = Map(),
 }
 
 pub fn trace(policy: Policy, scripts: [Script]) -> Trace {

@@ -19,13 +19,18 @@ pub fn Value.after(self, node: Int) -> Value { Value { ..self, influences: Set.o
 
 // Widens the value to cover `other` as well, and returns whether that changed it.
 pub fn Value.absorb(edit self, other: Value) -> ignorable Bool {
-  size = @influences.size + @shapes.size
+  if @covers(other) { return false }
+
   @influences.add_all(other.influences)
   @shapes.add_all(other.shapes)
-  @influences.size + @shapes.size > size
+  true
 }
 
 pub fn Value.influenced_by(take self, causes: Influences) -> Value {
   @influences.add_all(causes)
   self
+}
+
+pub fn Value.covers(self, other: Value) -> Bool {
+  @influences.has_all(other.influences) and @shapes.has_all(other.shapes)
 }
