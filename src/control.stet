@@ -54,7 +54,7 @@ fn Tracer.effect(edit self, site: Site, action: Action, causes: Influences) -> I
   @step(site, action, @control().union(causes))
 }
 
-fn Tracer.test(edit self, site: Site, value: Value) -> Int { @step(site, :tests, value.influences) }
+fn Tracer.test(edit self, site: Site, value: Value) -> Int { @step(site, :tests, @members(value)) }
 
 // Traces code that may or may not run, and leaves the variables as they were.
 fn Tracer.explore(edit self, conditions: Influences, code: fn(edit Tracer)) -> Outcome {
@@ -131,6 +131,7 @@ fn Tracer.repeat(edit self, site: Site, turn: fn(edit Tracer)) -> Outcome {
   key = (@frame.scope, site)
   merge(edit @loop_starts.get_or_insert(key, LoopStart {}).variables, @frame.variables)
   loop {
+    changes = @changes
     @frame.variables = @loop_starts[key].variables
     var outcome = @explore(@loop_starts[key].guards, turn)
     if outcome.exits.swap_remove(:continued) is some(exit) { outcome.add_path(exit.variables) }
@@ -142,7 +143,7 @@ fn Tracer.repeat(edit self, site: Site, turn: fn(edit Tracer)) -> Outcome {
       start.guards.add_all(exit.guards)
     }
 
-    if not has_changed { return outcome }
+    if not has_changed and @changes == changes { return outcome }
   }
 }
 

@@ -7,7 +7,7 @@ fn Tracer.evaluate(edit self, expression: Expression) -> Value {
     :text(text) => values.of(:text(text))
     :number(number) => values.of(:number(number))
     :variable(name) => @read_variable(site, name)
-    :computed(parts) => @compute(parts)
+    :computed(parts) => values.scalar(@whole_of_all(site, parts))
     :named(target, source) => {
       value = @evaluate(source)
       @assign(target, value)
@@ -15,17 +15,69 @@ fn Tracer.evaluate(edit self, expression: Expression) -> Value {
     }
     :choice(test, choices) => @choose(test, choices)
     :short_circuit(operands) => @short_circuit(operands)
+    :attribute(holder, name) => @read_named(site, @evaluate(holder), name)
+    :subscript(holder, key) => @read_key(site, @evaluate(holder), @evaluate(key))
+    :slice(holder, bounds) => @read_slice(site, @evaluate(holder), @bounds(site, bounds))
+    :list(items) => @build_list(site, items)
+    :tuple(items) => @build_tuple(site, items)
+    :dict(entries) => @build_dict(site, entries)
+    :starred(_) => panic("a star is handled by what it's in")
   }
 }
 
-fn Tracer.compute(edit self, parts: [Expression]) -> Value {
+fn Tracer.whole_of_all(edit self, site: Site, parts: [Expression]) -> Influences {
   var causes = Influences()
-  for operand in parts { causes.add_all(@evaluate(operand).influences) }
+  for operand in parts { causes.add_all(@whole(site, @evaluate(operand))) }
 
-  values.scalar(causes)
+  causes
+}
+
+fn Tracer.bounds(edit self, site: Site, bounds: [Expression]) -> Influences? {
+  if bounds.is_empty() { none } else { @whole_of_all(site, bounds) }
+}
+
+fn Tracer.build_list(edit self, site: Site, items: [Expression]) -> Value {
+  list = @make(site, :list)
+  for item in items {
+    if item.form is :starred(collection) {
+      @fill(list, @listing(item.site, @evaluate(collection)))
+    } else {
+      @store(list, :other, @evaluate(item))
+    }
+  }
+
+  list
+}
+
+fn Tracer.make_tuple(edit self, site: Site, items: [Value]) -> Value {
+  tuple = @make(site, :tuple)
+  for position, item in items { @store(tuple, :position(position), item) }
+
+  tuple
+}
+
+fn Tracer.build_tuple(edit self, site: Site, items: [Expression]) -> Value {
+  if items.any(item => item.form is :starred(_)) { return @build_list(site, items) }
+
+  @make_tuple(site, items.map(item => @evaluate(item)))
+}
+
+fn Tracer.build_dict(edit self, site: Site, entries: [Entry]) -> Value {
+  var dict = @make(site, :dict)
+  for entry in entries {
+    if entry.key is some(key) {
+      @write_key(key.site, dict, @evaluate(key), @evaluate(entry.value))
+    } else {
+      source = @evaluate(entry.value)
+      @copy_into(dict, source)
+      dict.influences.add_all(source.influences)
+    }
+  }
+
+  dict
 }
 
 fn Tracer.read_variable(edit self, site: Site, name: Str) -> Value {
   value = if @frame.variables.get(name) is some(held) { held.value } else { values.of(:scalar) }
-  value.influenced_by(@field_read(site, name))
+  value.influenced_by(@field_reads(site, field => field == name))
 }

@@ -4,7 +4,17 @@
 import ./policy { Policy }
 import ./syntax { Site }
 
-pub type Action = reads(field: Text) | assigns(name: Text) | tests | exits
+pub type Action =
+  | reads(field: Text)
+  | assigns(name: Text)
+  | tests
+  | exits
+  | stores
+  | adds_key
+  | adds_item
+  | lengthens
+  | places_item
+  | cuts
 
 pub data Step { site: Site, action: Action }
 

@@ -11,6 +11,12 @@ fn describe(action: Action) -> Text {
     :assigns(name) => "sets {name}"
     :tests => "branches on it"
     :exits => "may exit early"
+    :stores => "stores it"
+    :adds_key => "adds a key"
+    :adds_item => "adds an item"
+    :lengthens => "decides how many items there are"
+    :places_item => "decides where an item goes"
+    :cuts => "takes items by position"
   }
 }
 

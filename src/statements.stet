@@ -22,14 +22,19 @@ fn Tracer.execute(edit self, statement: Statement) {
 }
 
 fn Tracer.assign(edit self, target: Expression, value: Value) {
+  site = target.site
   match target.form {
-    :variable(name) => @assign_variable(target.site, name, value)
+    :variable(name) => @assign_variable(site, name, value)
+    :attribute(holder, name) => @write_named(site, @evaluate(holder), name, value)
+    :subscript(holder, key) => @write_key(site, @evaluate(holder), @evaluate(key), value)
+    :slice(holder, bounds) => @write_slice(site, @evaluate(holder), @bounds(site, bounds), value)
+    :tuple(targets) | :list(targets) => @unpack(site, targets, value)
     else => panic("Python allows no other target")
   }
 }
 
 fn Tracer.assign_variable(edit self, site: Site, name: Str, value: Value) {
   assigned = value.after(@effect(site, :assigns(name), value.influences))
-  @decide(name, assigned)
+  @decide(site, name, assigned)
   @frame.variables[name] = Frozen.of(assigned)
 }

@@ -5,7 +5,7 @@ import itertools
 import warnings
 from importlib.util import decode_source
 
-from stet import Branch, Expression, Form, Module, Site, Statement, StatementForm, Unreadable
+from stet import Branch, Entry, Expression, Form, Module, Site, Statement, StatementForm, Unreadable
 
 
 def parse(script, source):
@@ -74,6 +74,9 @@ class Translator:
     def expressions(self, nodes):
         return [self.expression(node) for node in nodes if node is not None]
 
+    def optional(self, node):
+        return None if node is None else self.expression(node)
+
     def expression(self, node):
         return self.at(node, self.form(node))
 
@@ -108,6 +111,23 @@ class Translator:
             case ast.Compare(left, ops, rights):
                 pairs = zip([left, *rights], ops, rights)
                 return Form.short_circuit([self.at(node, self.comparison(*pair)) for pair in pairs])
+            case ast.Attribute(holder, name):
+                return Form.attribute(self.expression(holder), name)
+            case ast.Subscript(holder, ast.Slice(lower, upper, step)):
+                return Form.slice(self.expression(holder), self.expressions([lower, upper, step]))
+            case ast.Subscript(holder, key):
+                return Form.subscript(self.expression(holder), self.expression(key))
+            case ast.Slice(lower, upper, step):
+                return Form.computed(self.expressions([lower, upper, step]))
+            case ast.List(items):
+                return Form.list(self.expressions(items))
+            case ast.Tuple(items):
+                return Form.tuple(self.expressions(items))
+            case ast.Dict(keys, values):
+                entries = zip(keys, values)
+                return Form.dict([Entry(self.optional(key), self.expression(value)) for key, value in entries])
+            case ast.Starred(value):
+                return Form.starred(self.expression(value))
         raise unsupported(node, type(node).__name__)
 
     def comparison(self, left, _op, right):

@@ -6,6 +6,9 @@ pub data Site { script: Int, line: Int, serial: Int }
 
 pub data Expression { site: Site, form: Form }
 
+// An entry with no key is `**value`.
+pub data Entry { key: Expression?, value: Expression }
+
 pub type Form =
   | nothing  // None
   | text(Text)
@@ -15,6 +18,13 @@ pub type Form =
   | named(target: Expression, value: Expression)
   | choice(test: Expression, choices: List<Expression>)
   | short_circuit(List<Expression>)
+  | attribute(holder: Expression, key: Text)
+  | subscript(holder: Expression, key: Expression)
+  | slice(holder: Expression, bounds: List<Expression>)
+  | list(List<Expression>)
+  | tuple(List<Expression>)
+  | dict(List<Entry>)
+  | starred(Expression)
 
 pub data Statement { site: Site, form: StatementForm }
 

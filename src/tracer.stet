@@ -1,10 +1,10 @@
 // Walks through the scripts in the order that Python would run them, with a `Value` in place of
 // each real value, and records in a graph which steps influence which.
-part control, expressions, statements
+part access, control, expressions, objects, statements
 
 import ./influence { Action, Graph, Influences, Step }
 import ./policy { Name, Policy }
-import ./syntax { Branch, Expression, Module, Site, Statement }
+import ./syntax { Branch, Entry, Expression, Module, Site, Statement }
 import ./values { Value }
 
 pub data Script { path: Text, module: Module }
@@ -22,13 +22,17 @@ type Frame {
   exits: Map<ExitKind, Exit> = Map(),  // those that may have been taken before this point
 }
 
+// All that a decision has been seen to hold. It may also be changed in place, without being set.
+type Decided { site: Site, value: Value = Value {}, is_made: Bool = false }
+
 type Tracer {
   policy: Policy,
   graph: Graph,
   frame: Frame = Frame { scope: 0 },
-  // All that each decision has been set to, by its position in the policy.
-  decided: Map<Int, Value> = Map(),
+  decided: Map<Int, Decided> = Map(),  // by the decision's position in the policy
   loop_starts: Map<(Int, Site), LoopStart> = Map(),
+  objects: Map<ObjectKey, Object> = Map(),
+  changes: Int = 0,  // goes up whenever an object may hold more than it did
 }
 
 pub fn trace(policy: Policy, scripts: [Script]) -> Trace {
@@ -39,7 +43,8 @@ pub fn trace(policy: Policy, scripts: [Script]) -> Trace {
   }
 
   tracer.link_decisions()
-  decisions_made = tracer.decided.keys().map(decision => policy.decisions[decision])
+  made = tracer.decided.filter((_, decided) => decided.is_made).keys()
+  decisions_made = made.map(decision => policy.decisions[decision])
   Trace { graph: take tracer.graph, decisions_made }
 }
 
@@ -50,20 +55,50 @@ fn Tracer.step(edit self, site: Site, action: Action, causes: Influences) -> Int
   node
 }
 
-// Returns the step that reads a forbidden field, if that's what this name is.
-fn Tracer.field_read(edit self, site: Site, name: Str) -> Influences {
-  field = @policy.forbidden.find_where(field => field == name) else return Set()
-  Set.of([@step(site, :reads(name), Set.of([@graph.field_node(field)]))])
+// Returns a step that reads each forbidden field that passes the test.
+fn Tracer.field_reads(edit self, site: Site, is_read: fn(Str) -> Bool) -> Influences {
+  var reads = Influences()
+  for field in 0..@policy.forbidden.size {
+    if is_read(@policy.forbidden[field]) {
+      action = Action.reads(@policy.forbidden[field])
+      reads.add(@step(site, action, Set.of([@graph.field_node(field)])))
+    }
+  }
+
+  reads
 }
 
-// Records that something with this name has this value, in case it's a decision.
-fn Tracer.decide(edit self, name: Str, value: Value) {
+// Column headings are often capitalized, so a key's case is ignored.
+fn Tracer.key_read(edit self, site: Site, key: Str) -> Influences {
+  @field_reads(site, field => field.equals_no_case_ascii(key))
+}
+
+// Records that something with this name holds this value, in case it's a decision.
+fn Tracer.observe(edit self, site: Site, name: Str, value: Value) {
   decision = @policy.decisions.find_where(decision => decision == name) else return
-  @decided.get_or_insert(decision, Value {}).absorb(value)
+  @decided.get_or_insert(decision, Decided { site }).value.absorb(value)
 }
 
+// The same, where it's being set.
+fn Tracer.decide(edit self, site: Site, name: Str, value: Value) {
+  @observe(site, name, value)
+  decision = @policy.decisions.find_where(decision => decision == name) else return
+  @decided[decision].is_made = true
+}
+
+// This comes last, so that it covers each change that was made to a decision in place.
 fn Tracer.link_decisions(edit self) {
-  for decision, value in @decided {
-    @graph.link_all(value.influences, @graph.decision_node(decision))
+  for decision, decided in copy @decided {
+    var value = copy decided.value
+
+    // A write under a key that isn't known may be to this decision.
+    slot = Slot.named(@policy.decisions[decision])
+    for _, object in @objects {
+      if object.slots.has(slot) and object.slots.get(:other) is some(held) { value.absorb(held) }
+    }
+
+    causes = @gather(decided.site, value, :decision)
+    @graph.link_all(causes, @graph.decision_node(decision))
+    if not causes.is_empty() { @decided[decision].is_made = true }
   }
 }

@@ -6,6 +6,7 @@ pub type Shape =
   | scalar  // any number, text or Bool
   | text(Text)
   | number(Int)
+  | object(id: Int)
 
 // A value with no shapes is None, or comes from code that nothing has been seen to reach yet.
 pub data Value { influences: Influences = Set(), shapes: Set<Shape> = Set() }
@@ -33,4 +34,14 @@ pub fn Value.influenced_by(take self, causes: Influences) -> Value {
 
 pub fn Value.covers(self, other: Value) -> Bool {
   @influences.has_all(other.influences) and @shapes.has_all(other.shapes)
+}
+
+pub fn Value.without_shapes(self) -> Value { Value { influences: @influences } }
+
+pub fn Value.objects(self) -> List<Int> {
+  @shapes.filter_map(shape => if shape is :object(id) { some(id) } else { none })
+}
+
+pub fn Value.has_scalar(self) -> Bool {
+  @shapes.any(shape => shape is :scalar | :text(_) | :number(_))
 }

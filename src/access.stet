@@ -1,0 +1,160 @@
+// Reading and writing the parts of a value, by name, by key or by position.
+part of tracer
+
+// A collection as a loop sees it. Its order is kept apart from its items, since sorting a list
+// changes no item, and only matters to what uses their positions.
+type Listing { items: Value = Value {}, members: Influences = Set(), order: Influences = Set() }
+
+// The item at some position.
+fn Listing.pick(self) -> Value { @items.influenced_by(@members).influenced_by(@order) }
+
+// A part of a text is influenced by all that the text is.
+fn part_of_scalar(holder: Value) -> Value {
+  if holder.has_scalar() { values.scalar(holder.influences) } else { holder.without_shapes() }
+}
+
+fn Tracer.read_named(edit self, site: Site, holder: Value, name: Str) -> Value {
+  var value = @load(holder, :named(name))
+  value.absorb(@load(holder, :other))
+  @observe(site, name, value)
+  value.absorb(part_of_scalar(holder))
+  value.influenced_by(@key_read(site, name))
+}
+
+// Returns any of the values that are held, whatever their keys or positions.
+fn Tracer.read_values(edit self, site: Site, holder: Value) -> Value {
+  var value = part_of_scalar(holder)
+  for slot in @slots_of(holder) {
+    if slot is :named(_) | :position(_) | :other { value.absorb(@load(holder, slot)) }
+    if slot is :named(name) { value.influences.add_all(@key_read(site, name)) }
+  }
+
+  value
+}
+
+fn Tracer.members(self, holder: Value) -> Influences {
+  @load(holder, :members).influences.union(holder.influences)
+}
+
+fn Tracer.listing(edit self, site: Site, collection: Value) -> Listing {
+  var items = part_of_scalar(collection)
+  items.absorb(@read_values(site, @only(collection, kind => kind is not :dict)))
+  items.absorb(@load(@only(collection, kind => kind is not :list), :keys))
+  Listing { items, members: @members(collection), order: @load(collection, :order).influences }
+}
+
+// Adds a listing's items to a collection that's being made.
+fn Tracer.fill(edit self, collection: Value, listing: Listing) {
+  @store(collection, :other, listing.items)
+  @mark(collection, :members, listing.members)
+  @mark(collection, :order, listing.order)
+}
+
+fn Tracer.make_list(edit self, site: Site, listing: Listing) -> Value {
+  list = @make(site, :list)
+  @fill(list, listing)
+  list
+}
+
+// Reads the tuples that a value may be at a position, and gives the rest of it to `read_rest`.
+fn Tracer.read_position(
+  edit self,
+  holder: Value,
+  position: Int,
+  read_rest: fn(edit Tracer, Value) -> Value,
+) -> Value {
+  tuples = @only(holder, kind => kind is :tuple and position >= 0)
+  var value =
+    read_rest(edit self, Value { ..holder, shapes: holder.shapes.difference(tuples.shapes) })
+  value.absorb(@load(tuples, :position(position)))
+  value
+}
+
+fn Tracer.read_unknown_key(edit self, site: Site, holder: Value) -> Value {
+  order = @load(@only(holder, kind => kind is not :dict), :order).influences
+  Listing { items: @read_values(site, holder), members: @members(holder), order }.pick()
+}
+
+fn Tracer.read_key(edit self, site: Site, holder: Value, key: Value) -> Value {
+  var value = holder.without_shapes().influenced_by(@whole(site, key))
+  for shape in key.shapes {
+    value.absorb(match shape {
+      :text(name) => @read_named(site, holder, name)
+      :number(at) =>
+        @read_position(holder, at, (tracer, rest) => tracer.read_unknown_key(site, rest))
+      else => @read_unknown_key(site, holder)
+    })
+  }
+
+  value
+}
+
+fn Tracer.write_named(edit self, site: Site, holder: Value, name: Str, value: Value) {
+  written = value.after(@change(site, :assigns(name), holder, value.influences))
+  @decide(site, name, written)
+  @store(holder, :named(name), written)
+}
+
+fn Tracer.write_key(edit self, site: Site, holder: Value, key: Value, value: Value) {
+  chosen_by = @whole(site, key)
+  placed = value.influenced_by(chosen_by)
+  for shape in key.shapes {
+    if shape is :text(name) { @write_named(site, holder, name, placed) }
+  }
+
+  if key.shapes.is_empty() or key.shapes.any(shape => shape is not :text(_)) {
+    @store(holder, :other, placed.after(@change(site, :stores, holder, placed.influences)))
+  }
+
+  // A list's length stays the same, but a dict may gain a key.
+  keyed = @only(holder, kind => kind is not :list)
+  added = key.after(@change(site, :adds_key, keyed, chosen_by))
+  @store(keyed, :keys, added)
+  @mark(keyed, :members, added.influences)
+  @mark(keyed, :order, added.influences)
+}
+
+// Adds items to the end of a collection.
+fn Tracer.extend(edit self, site: Site, holder: Value, added: Listing) {
+  item = @change(site, :adds_item, holder, added.items.influences)
+  @store(holder, :other, added.items.after(item))
+  @mark(holder, :members, Set.of([@change(site, :lengthens, holder, added.members)]))
+  @reorder(site, :places_item, holder, added.order)
+}
+
+fn Tracer.reorder(edit self, site: Site, action: Action, holder: Value, causes: Influences) {
+  @mark(holder, :order, Set.of([@change(site, action, holder, causes)]))
+}
+
+// The bounds and the order decide which items are in a slice, unless it has no bounds.
+fn Tracer.read_slice(edit self, site: Site, holder: Value, bounds: Influences?) -> Value {
+  var listing = @listing(site, holder)
+  if bounds is some(causes) {
+    listing.members.add(@step(site, :cuts, causes.union(listing.order)))
+  }
+
+  @make_list(site, listing)
+}
+
+fn Tracer.write_slice(edit self, site: Site, holder: Value, bounds: Influences?, value: Value) {
+  var added = @listing(site, value)
+  if bounds is some(causes) {
+    added.members.add_all(causes.union(@load(holder, :order).influences))
+  }
+
+  @extend(site, holder, added)
+}
+
+fn Tracer.unpack(edit self, site: Site, targets: [Expression], value: Value) {
+  has_star = targets.any(target => target.form is :starred(_))
+  for position, target in targets {
+    if target.form is :starred(rest) {
+      @assign(rest, @read_slice(target.site, value, Influences()))
+    } else if has_star {
+      @assign(target, @listing(site, value).pick())
+    } else {
+      item = @read_position(value, position, (tracer, rest) => tracer.listing(site, rest).pick())
+      @assign(target, item)
+    }
+  }
+}

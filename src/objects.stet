@@ -1,0 +1,100 @@
+// The things that can be changed in place, such as lists and records.
+//
+// An object stands for all that are made at one site in one scope. So a write adds to what a slot
+// may hold, and never replaces it. A read only sees the writes that were traced before it.
+part of tracer
+
+// An `opaque` object is of a type that isn't known.
+type Kind = list | tuple | dict | opaque
+
+type Slot =
+  | named(Text)    // a text key or an attribute, which aren't told apart
+  | position(Int)  // of a tuple
+  | other          // a list's items, and whatever was stored under a key that isn't known
+  | keys
+  | members  // what decides which items there are
+  | order    // what decides the order that they're in
+
+type Object { kind: Kind, slots: Map<Slot, Value> = Map() }
+
+type ObjectKey = made(scope: Int, site: Site, kind: Kind)
+
+// An object's id is its position in the map.
+fn Tracer.object(self, id: Int) -> edit Object { @objects.value_at(id) }
+
+fn Tracer.make(edit self, site: Site, kind: Kind) -> Value {
+  id = @objects.position_or_insert(:made(@frame.scope, site, kind), Object { kind })
+  values.of(:object(id))
+}
+
+// Narrows a value to those of its objects whose kind passes the test.
+fn Tracer.only(self, value: Value, is_wanted: fn(Kind) -> Bool) -> Value {
+  shapes = value.shapes.filter(shape => shape is :object(id) and is_wanted(@object(id).kind))
+  Value { ..value, shapes }
+}
+
+fn Tracer.load(self, holder: Value, slot: Slot) -> Value {
+  var value = Value {}
+  for id in holder.objects() {
+    if @object(id).slots.get(slot) is some(held) { value.absorb(held) }
+  }
+
+  value
+}
+
+fn Tracer.store(edit self, holder: Value, slot: Slot, value: Value) {
+  for id in holder.objects() {
+    if @object(id).slots.get_or_insert(slot, Value {}).absorb(value) { @changes += 1 }
+  }
+}
+
+fn Tracer.mark(edit self, holder: Value, slot: Slot, causes: Influences) {
+  @store(holder, slot, Value { influences: causes })
+}
+
+fn Tracer.slots_of(self, holder: Value) -> Set<Slot> {
+  var slots = Set<Slot>()
+  for id in holder.objects() { slots.extend(@object(id).slots.keys()) }
+
+  slots
+}
+
+// Returns the node for a step that changes an object. What picked the object influences it too.
+fn Tracer.change(edit self, site: Site, action: Action, holder: Value, causes: Influences) -> Int {
+  @effect(site, action, causes.union(holder.influences))
+}
+
+// Copies all that `source` holds into an object that's being made.
+fn Tracer.copy_into(edit self, target: Value, source: Value) {
+  for slot in @slots_of(source) {
+    // A tuple's items move when it's joined to another.
+    @store(target, if slot is :position(_) { :other } else { slot }, @load(source, slot))
+  }
+}
+
+// How much of a value a use of it depends on.
+type Depth =
+  | whole     // all that it holds, as for `str(x)`
+  | decision  // all but the fields that it carries, and the decisions that are checked separately
+
+fn Tracer.gather(edit self, site: Site, value: Value, depth: Depth) -> Influences {
+  var causes = copy value.influences, found = Set.of(value.objects()), done = 0
+  while done < found.size {
+    holder = values.of(:object(found.key_at(done)))
+    done += 1
+    for slot in @slots_of(holder) {
+      if slot is :named(name) {
+        if depth is :decision and @policy.lists(name) { continue }
+        causes.add_all(@key_read(site, name))
+      }
+
+      held = @load(holder, slot)
+      causes.add_all(held.influences)
+      found.extend(held.objects())
+    }
+  }
+
+  causes
+}
+
+fn Tracer.whole(edit self, site: Site, value: Value) -> Influences { @gather(site, value, :whole) }
