@@ -16,19 +16,26 @@ fn part_of_scalar(holder: Value) -> Value {
 fn Tracer.read_named(edit self, site: Site, holder: Value, name: Str) -> Value {
   var value = @load(holder, :named(name))
   value.absorb(@load(holder, :other))
+  value.absorb(@read_input_field(holder, name))
   @observe(site, name, value)
   value.absorb(part_of_scalar(holder))
   value.influenced_by(@key_read(site, name))
 }
 
-// Returns any of the values that are held, whatever their keys or positions.
-fn Tracer.read_values(edit self, site: Site, holder: Value) -> Value {
+// Returns any of the values that the scripts have put in, whatever their keys or positions.
+fn Tracer.stored_values(edit self, site: Site, holder: Value) -> Value {
   var value = part_of_scalar(holder)
   for slot in @slots_of(holder) {
     if slot is :named(_) | :position(_) | :other { value.absorb(@load(holder, slot)) }
     if slot is :named(name) { value.influences.add_all(@key_read(site, name)) }
   }
 
+  value
+}
+
+fn Tracer.read_values(edit self, site: Site, holder: Value) -> Value {
+  var value = @stored_values(site, holder)
+  value.absorb(@read_input_values(site, holder))
   value
 }
 
@@ -40,6 +47,11 @@ fn Tracer.listing(edit self, site: Site, collection: Value) -> Listing {
   var items = part_of_scalar(collection)
   items.absorb(@read_values(site, @only(collection, kind => kind is not :dict)))
   items.absorb(@load(@only(collection, kind => kind is not :list), :keys))
+  for id in @inputs_in(collection) { @inputs[id].is_looped_over = true }
+  if not @inputs_in(@only(collection, kind => kind is :dict)).is_empty() {
+    items.shapes.add(:scalar)
+  }
+
   Listing { items, members: @members(collection), order: @load(collection, :order).influences }
 }
 
@@ -76,7 +88,8 @@ fn Tracer.read_unknown_key(edit self, site: Site, holder: Value) -> Value {
 }
 
 fn Tracer.read_key(edit self, site: Site, holder: Value, key: Value) -> Value {
-  var value = holder.without_shapes().influenced_by(@whole(site, key))
+  var value = holder.without_shapes().influenced_by(@compared(site, key))
+  @note_keys(holder, key)
   for shape in key.shapes {
     value.absorb(match shape {
       :text(name) => @read_named(site, holder, name)
@@ -93,10 +106,12 @@ fn Tracer.write_named(edit self, site: Site, holder: Value, name: Str, value: Va
   written = value.after(@change(site, :assigns(name), holder, value.influences))
   @decide(site, name, written)
   @store(holder, :named(name), written)
+  @write_input_field(holder, name, written)
 }
 
 fn Tracer.write_key(edit self, site: Site, holder: Value, key: Value, value: Value) {
-  chosen_by = @whole(site, key)
+  @note_keys(holder, key)
+  chosen_by = @compared(site, key)
   placed = value.influenced_by(chosen_by)
   for shape in key.shapes {
     if shape is :text(name) { @write_named(site, holder, name, placed) }

@@ -15,6 +15,8 @@ pub type Action =
   | lengthens
   | places_item
   | cuts
+  | reads_unknown_key
+  | uses_record
 
 pub data Step { site: Site, action: Action }
 

@@ -5,7 +5,7 @@
 part of tracer
 
 // An `opaque` object is of a type that isn't known.
-type Kind = list | tuple | dict | opaque
+type Kind = list | tuple | dict | opaque | input
 
 type Slot =
   | named(Text)    // a text key or an attribute, which aren't told apart
@@ -15,9 +15,17 @@ type Slot =
   | members  // what decides which items there are
   | order    // what decides the order that they're in
 
-type Object { kind: Kind, slots: Map<Slot, Value> = Map() }
+type Object {
+  kind: Kind,
+  slots: Map<Slot, Value> = Map(),
+  inputs: Set<Int> = Set(),  // the input that it is, or those that it's a copy of
+}
 
-type ObjectKey = made(scope: Int, site: Site, kind: Kind)
+type ObjectKey =
+  | made(scope: Int, site: Site, kind: Kind)
+  | given(name: Text)
+  | input_part(root: Int, key: Text?, depth: Int)
+  | shared_fields
 
 // An object's id is its position in the map.
 fn Tracer.object(self, id: Int) -> edit Object { @objects.value_at(id) }
@@ -64,8 +72,17 @@ fn Tracer.change(edit self, site: Site, action: Action, holder: Value, causes: I
   @effect(site, action, causes.union(holder.influences))
 }
 
+fn Tracer.copy_inputs(edit self, target: Value, source: Value) {
+  for input in @inputs_in(source) {
+    for id in target.objects() {
+      if @object(id).inputs.add(input) { @changes += 1 }
+    }
+  }
+}
+
 // Copies all that `source` holds into an object that's being made.
 fn Tracer.copy_into(edit self, target: Value, source: Value) {
+  @copy_inputs(target, source)
   for slot in @slots_of(source) {
     // A tuple's items move when it's joined to another.
     @store(target, if slot is :position(_) { :other } else { slot }, @load(source, slot))
@@ -75,16 +92,26 @@ fn Tracer.copy_into(edit self, target: Value, source: Value) {
 // How much of a value a use of it depends on.
 type Depth =
   | whole     // all that it holds, as for `str(x)`
+  | compared  // what tells it from other keys, or from a list's other items
   | decision  // all but the fields that it carries, and the decisions that are checked separately
+
+fn Tracer.depends_on(self, depth: Depth, kind: Kind, name: Str) -> Bool {
+  match depth {
+    :whole => true
+    :compared => kind is not :input
+    :decision => kind is not :input and not @policy.lists(name)
+  }
+}
 
 fn Tracer.gather(edit self, site: Site, value: Value, depth: Depth) -> Influences {
   var causes = copy value.influences, found = Set.of(value.objects()), done = 0
   while done < found.size {
-    holder = values.of(:object(found.key_at(done)))
+    id = found.key_at(done)
     done += 1
+    holder = values.of(:object(id))
     for slot in @slots_of(holder) {
       if slot is :named(name) {
-        if depth is :decision and @policy.lists(name) { continue }
+        if not @depends_on(depth, @object(id).kind, name) { continue }
         causes.add_all(@key_read(site, name))
       }
 
@@ -92,9 +119,18 @@ fn Tracer.gather(edit self, site: Site, value: Value, depth: Depth) -> Influence
       causes.add_all(held.influences)
       found.extend(held.objects())
     }
+
+    if depth is not :decision {
+      use = if depth is :whole { Use.whole } else { Use.compared }
+      causes.add_all(@note_use(site, @object(id).inputs, use))
+    }
   }
 
   causes
 }
 
 fn Tracer.whole(edit self, site: Site, value: Value) -> Influences { @gather(site, value, :whole) }
+
+fn Tracer.compared(edit self, site: Site, value: Value) -> Influences {
+  @gather(site, value, :compared)
+}

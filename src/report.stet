@@ -17,6 +17,8 @@ fn describe(action: Action) -> Text {
     :lengthens => "decides how many items there are"
     :places_item => "decides where an item goes"
     :cuts => "takes items by position"
+    :reads_unknown_key => "may read any field"
+    :uses_record => "uses a whole record"
   }
 }
 

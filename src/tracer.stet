@@ -1,11 +1,12 @@
 // Walks through the scripts in the order that Python would run them, with a `Value` in place of
 // each real value, and records in a graph which steps influence which.
-part access, control, expressions, objects, statements
+part access, control, expressions, inputs, objects, statements
 
+import graph
 import ./influence { Action, Graph, Influences, Step }
 import ./policy { Name, Policy }
 import ./syntax { Branch, Entry, Expression, Module, Site, Statement }
-import ./values { Value }
+import ./values { Shape, Value }
 
 pub data Script { path: Text, module: Module }
 
@@ -32,7 +33,9 @@ type Tracer {
   decided: Map<Int, Decided> = Map(),  // by the decision's position in the policy
   loop_starts: Map<(Int, Site), LoopStart> = Map(),
   objects: Map<ObjectKey, Object> = Map(),
-  changes: Int = 0,  // goes up whenever an object may hold more than it did
+  changes: Int = 0,                          // goes up whenever an object may hold more than it did
+  inputs: Map<Int, Input> = Map(),           // by the id of the input's object
+  input_uses: Set<(Int, Use, Int)> = Set(),  // an input, how it's used, and the step that does so
 }
 
 pub fn trace(policy: Policy, scripts: [Script]) -> Trace {
@@ -43,6 +46,7 @@ pub fn trace(policy: Policy, scripts: [Script]) -> Trace {
   }
 
   tracer.link_decisions()
+  tracer.link_input_uses()
   made = tracer.decided.filter((_, decided) => decided.is_made).keys()
   decisions_made = made.map(decision => policy.decisions[decision])
   Trace { graph: take tracer.graph, decisions_made }

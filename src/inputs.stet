@@ -1,0 +1,176 @@
+// The data that the scripts are given. Its layout isn't known, so its parts are made up as they're
+// read.
+//
+// `applicant["grade"]` reads no forbidden field, but `str(applicant)` and `applicant[column]` may.
+// Which parts are records is only known from all that the scripts do with them, so those uses are
+// noted as they're met, and linked to the fields at the end.
+part of tracer
+
+type Origin = caller | library | file
+
+// Deeper lists are treated as their own items, so that a loop which digs into one comes to an end.
+const max_list_depth = 3
+
+// A part is known by the last key on the way to it from its root, and the lists entered since.
+type Input {
+  origin: Origin,
+  root: Int,
+  key: Text? = none,
+  depth: Int = 0,
+  named_parts: Set<Int> = Set(),
+  item: Int? = none,
+  names_used: Set<Text> = Set(),  // both keys and attributes
+  has_keys: Bool = false,
+  is_looped_over: Bool = false,
+}
+
+type Use =
+  | whole
+  | unknown_key
+  | compared  // as a key, or by `in`
+
+fn Tracer.add_input(edit self, key: ObjectKey, take input: Input) -> Int {
+  if @objects.position(key) is some(id) { return id }
+
+  id = @objects.size
+  @objects[key] = Object { kind: :input, inputs: Set.of([id]) }
+  @inputs[id] = input
+  @changes += 1
+  id
+}
+
+fn Tracer.root_input(edit self, key: ObjectKey, origin: Origin) -> Value {
+  values.of(:object(@add_input(key, Input { origin, root: @objects.size })))
+}
+
+// Whatever a script uses without defining is taken to come from its caller.
+fn Tracer.given(edit self, name: Str) -> Value { @root_input(:given(name), :caller) }
+
+fn Tracer.input_part(edit self, parent: Int, key: Text?, depth: Int) -> Int {
+  root = @inputs[parent].root
+  @add_input(:input_part(root, key, depth), Input {
+    origin: @inputs[root].origin,
+    root,
+    key,
+    depth,
+  })
+}
+
+fn Tracer.inputs_in(self, holder: Value) -> Set<Int> {
+  var inputs = Set<Int>()
+  for id in holder.objects() { inputs.add_all(@object(id).inputs) }
+
+  inputs
+}
+
+// Two inputs may be the same record, so what's written to a field of one is seen in all of them.
+fn Tracer.shared_fields(edit self, holder: Value) -> Value {
+  id = @objects.position_or_insert(:shared_fields, Object { kind: :opaque })
+  Value { ..holder, shapes: Set.of([Shape.object(id)]) }
+}
+
+fn Tracer.read_input_field(edit self, holder: Value, name: Str) -> Value {
+  inputs = @inputs_in(holder)
+  if inputs.is_empty() { return Value {} }
+
+  var value = @load(@shared_fields(holder), :named(name))
+  for id in inputs {
+    field = @input_part(id, name, 0)
+    value.shapes.add(:object(field))
+    @inputs[id].named_parts.add(field)
+    @inputs[id].names_used.add(name)
+
+    // A list that was changed under an unknown key may be this one.
+    if @inputs[id].item is some(item) and @object(item).is_changed_list() {
+      value.shapes.add(:object(item))
+    }
+  }
+
+  value
+}
+
+fn Object.is_changed_list(self) -> Bool {
+  not @slots.is_empty() and not @slots.any((slot, _) => slot is :named(_))
+}
+
+fn Tracer.write_input_field(edit self, holder: Value, name: Str, value: Value) {
+  inputs = @only(holder, kind => kind is :input).objects()
+  for id in inputs { @inputs[id].names_used.add(name) }
+  if not inputs.is_empty() { @store(@shared_fields(holder), :named(name), value) }
+}
+
+fn Tracer.note_keys(edit self, holder: Value, key: Value) {
+  if key.shapes.any(shape => shape is :text(_)) {
+    for id in @inputs_in(holder) { @inputs[id].has_keys = true }
+  }
+}
+
+fn Tracer.read_input_values(edit self, site: Site, holder: Value) -> Value {
+  inputs = @inputs_in(holder)
+  var value = Value { influences: @note_use(site, inputs, :unknown_key) }
+  for id in inputs {
+    item = @input_part(id, @inputs[id].key, min(@inputs[id].depth + 1, max_list_depth))
+    @inputs[id].item = item
+    value.shapes.add(:object(item))
+    for field in @inputs[id].named_parts { value.shapes.add(:object(field)) }
+  }
+
+  value
+}
+
+// Returns the step for a use that may read any of a record's fields.
+fn Tracer.note_use(edit self, site: Site, inputs: Set<Int>, use: Use) -> Influences {
+  if inputs.is_empty() { return Set() }
+
+  node = @step(site, if use is :unknown_key { :reads_unknown_key } else { :uses_record }, Set())
+  for id in inputs { @input_uses.add((id, use, node)) }
+
+  Set.of([node])
+}
+
+// A line of a file, or a row whose columns are read by position.
+fn Tracer.is_raw_row(self, input: Input) -> Bool {
+  is_row = input.origin is :file and input.key is none and input.depth == 1
+  holds_records = input.item is some(item) and not @inputs[item].names_used.is_empty()
+  is_row
+    and @inputs[input.root].is_looped_over
+    and input.names_used.is_empty()
+    and not holds_records
+}
+
+fn Tracer.may_have_field(self, input: Input, field: Str) -> Bool {
+  if input.names_used.any(name => name.equals_no_case_ascii(field)) { return true }
+  if input.depth > 0 { return not input.names_used.is_empty() or @is_raw_row(input) }
+
+  // A field's value, such as a table of marks, isn't another applicant.
+  if input.key is not none { return false }
+
+  // Nor is a library's result that only has attributes, such as a date.
+  if input.origin is :library { input.has_keys } else { not input.names_used.is_empty() }
+}
+
+fn Tracer.may_contain_field(self, id: Int, field: Str) -> Bool {
+  if @inputs[id].origin is :file and @inputs[id].root == id { return true }
+
+  parts = graph.reachable([id], each => {
+    var next = @inputs[each].named_parts.keys()
+    if @inputs[each].item is some(item) { next.push(item) }
+    next
+  })
+
+  parts.any(each => @may_have_field(@inputs[each], field))
+}
+
+fn Tracer.link_input_uses(edit self) {
+  for position, field in @policy.forbidden {
+    for (id, use, node) in @input_uses {
+      is_read = match use {
+        :whole => @may_contain_field(id, field)
+        :unknown_key => @may_have_field(@inputs[id], field)
+        :compared => @is_raw_row(@inputs[id])
+      }
+
+      if is_read { @graph.link(@graph.field_node(position), node) }
+    }
+  }
+}
