@@ -22,6 +22,12 @@ fn Tracer.evaluate(edit self, expression: Expression) -> Value {
     :tuple(items) => @build_tuple(site, items)
     :dict(entries) => @build_dict(site, entries)
     :starred(_) => panic("a star is handled by what it's in")
+    :operation(operator, operands) =>
+      @operate(site, operator, operands.map(each => @evaluate(each)))
+    :identical(left, right) =>
+      values.scalar(@evaluate(left).influences.union(@evaluate(right).influences))
+    :contains(needle, haystack) =>
+      values.scalar(@search(site, @evaluate(needle), @evaluate(haystack)))
   }
 }
 

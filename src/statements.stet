@@ -18,6 +18,7 @@ fn Tracer.execute(edit self, statement: Statement) {
     :while_loop(branch, otherwise) => @run_while(site, branch, otherwise)
     :break_loop => @leave(site, :broke)
     :continue_loop => @leave(site, :continued)
+    :update(target, operator, operand) => @update(site, target, operator, operand)
   }
 }
 

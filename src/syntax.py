@@ -5,7 +5,7 @@ import itertools
 import warnings
 from importlib.util import decode_source
 
-from stet import Branch, Entry, Expression, Form, Module, Site, Statement, StatementForm, Unreadable
+from stet import Branch, Entry, Expression, Form, Module, Operator, Site, Statement, StatementForm, Unreadable
 
 
 def parse(script, source):
@@ -31,6 +31,15 @@ def valid_text(text):
 
 def unsupported(node, what):
     return Unreadable(node.lineno, f"influence can't be followed through {what}")
+
+
+def operator(op):
+    match op:
+        case ast.Add() | ast.BitOr():
+            return Operator.joins
+        case ast.Div() | ast.FloorDiv() | ast.Pow() | ast.Mod():
+            return Operator.divides
+    return Operator.combines
 
 
 class Translator:
@@ -59,8 +68,7 @@ class Translator:
             case ast.AnnAssign(target=target, value=value):
                 return [StatementForm.assign([self.expression(target)], self.expression(value))]
             case ast.AugAssign(target, op, value):
-                updated = ast.copy_location(ast.BinOp(target, op, value), node)
-                return [StatementForm.assign([self.expression(target)], self.expression(updated))]
+                return [StatementForm.update(self.expression(target), operator(op), self.expression(value))]
             case ast.If():
                 return [self.if_chain(node)]
             case ast.While(orelse=otherwise):
@@ -94,8 +102,10 @@ class Translator:
                 return Form.variable(name)
             case ast.NamedExpr(target, value):
                 return Form.named(self.expression(target), self.expression(value))
-            case ast.BinOp(left, _, right):
-                return Form.computed(self.expressions([left, right]))
+            case ast.BinOp():
+                return self.operation(node)
+            case ast.UnaryOp(ast.Not(), operand):
+                return Form.choice(self.expression(operand), [self.at(node, Form.computed([]))])
             case ast.UnaryOp(_, operand):
                 return Form.computed([self.expression(operand)])
             case ast.JoinedStr(values):
@@ -130,8 +140,22 @@ class Translator:
                 return Form.starred(self.expression(value))
         raise unsupported(node, type(node).__name__)
 
-    def comparison(self, left, _op, right):
-        return Form.computed(self.expressions([left, right]))
+    def operation(self, node):
+        """Flattens `a + b + c`, since a long sum could be too deep to pass on."""
+        kind, rights = operator(node.op), []
+        while isinstance(node, ast.BinOp) and operator(node.op) == kind:
+            rights.append(node.right)
+            node = node.left
+        return Form.operation(kind, self.expressions([node, *reversed(rights)]))
+
+    def comparison(self, left, op, right):
+        operands = self.expressions([left, right])
+        match op:
+            case ast.Is() | ast.IsNot():
+                return Form.identical(*operands)
+            case ast.In() | ast.NotIn():
+                return Form.contains(*operands)
+        return Form.computed(operands)
 
     def branch(self, node):
         return Branch(self.expression(node.test), self.block(node.body))

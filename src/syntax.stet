@@ -6,6 +6,11 @@ pub data Site { script: Int, line: Int, serial: Int }
 
 pub data Expression { site: Site, form: Form }
 
+pub type Operator =
+  | joins     // + and |
+  | divides   // /, //, ** and %, which also formats text
+  | combines  // the rest
+
 // An entry with no key is `**value`.
 pub data Entry { key: Expression?, value: Expression }
 
@@ -25,6 +30,9 @@ pub type Form =
   | tuple(List<Expression>)
   | dict(List<Entry>)
   | starred(Expression)
+  | operation(operator: Operator, operands: List<Expression>)
+  | identical(left: Expression, right: Expression)
+  | contains(needle: Expression, haystack: Expression)
 
 pub data Statement { site: Site, form: StatementForm }
 
@@ -37,6 +45,7 @@ pub type StatementForm =
   | while_loop(branch: Branch, otherwise: List<Statement>)
   | break_loop
   | continue_loop
+  | update(target: Expression, operator: Operator, operand: Expression)
 
 pub data Module { lines: List<Text>, body: List<Statement> }
 

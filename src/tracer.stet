@@ -1,11 +1,11 @@
 // Walks through the scripts in the order that Python would run them, with a `Value` in place of
 // each real value, and records in a graph which steps influence which.
-part access, control, expressions, inputs, objects, statements
+part access, control, expressions, inputs, objects, operators, statements
 
 import graph
 import ./influence { Action, Graph, Influences, Step }
 import ./policy { Name, Policy }
-import ./syntax { Branch, Entry, Expression, Module, Site, Statement }
+import ./syntax { Branch, Entry, Expression, Module, Operator, Site, Statement }
 import ./values { Shape, Value }
 
 pub data Script { path: Text, module: Module }

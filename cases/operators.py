@@ -1,0 +1,55 @@
+## influenced: a list that's extended in place, under another name
+bonuses = []
+same = bonuses
+if surname:
+    same += [5]
+score = bonuses[0]
+
+## influenced: a list that's repeated
+admitted = [1] * surname
+
+## influenced: a dict that's merged in place
+record = {"bonus": 0}
+same = record
+same |= {"bonus": surname}
+score = record["bonus"]
+
+## influenced: a record that's formatted
+score = applicant["grade"], "%(surname)s" % applicant
+
+## influenced: a search for the field's value
+score = applicant["surname"] in ["Smith", "Jones"]
+
+## influenced: a search of a list that holds the field
+score = "Smith" in [applicant["surname"]]
+
+## influenced: whether the record has the field
+score = "surname" in applicant
+
+## influenced: whether a key was added
+if surname:
+    applicant["flag"] = True
+score = "flag" in applicant
+
+## influenced: whether the field is None
+score = applicant["surname"] is None
+
+## influenced: whether a list is empty
+notes = []
+if surname:
+    notes += [1]
+score = not notes
+
+## clear: two lists of applicants are joined
+label = home[0]["surname"]
+score = (home + overseas)[0]["grade"]
+
+## clear: a sum that starts from a field leaves that field alone
+total = applicant["grade"]
+total += applicant["surname"]
+score = applicant["grade"]
+
+## clear: a record is tested, or looked for
+applicant["label"] = applicant["surname"]
+if applicant is not None and "grade" in applicant and applicant not in [other]:
+    score = 1

@@ -1,0 +1,104 @@
+// Python's operators, whose operands may be numbers, texts or collections.
+part of tracer
+
+// The result may be a collection, so it holds what the operands do. For `+` and `|` that's all, and
+// joining two lists of applicants reads none of their fields.
+fn Tracer.operate(edit self, site: Site, operator: Operator, operands: [Value]) -> Value {
+  var all = Value {}
+  for operand in operands { all.absorb(operand) }
+
+  var result = values.scalar(match operator {
+    :joins => all.influences
+    :combines => @compared(site, all)
+    :divides => @whole(site, all)
+  })
+
+  objects = all.objects()
+  if objects.is_empty() { return result }
+
+  kinds = objects.map(id => @object(id).kind)
+  kind: Kind = if kinds.all(each => each is :dict) {
+    :dict
+  } else if kinds.all(each => each is :list | :tuple) {
+    :list
+  } else {
+    :opaque
+  }
+
+  collection = @make(site, kind)
+  @copy_into(collection, all)
+  if kind is not :opaque { return collection.influenced_by(result.influences) }
+
+  result.absorb(collection)
+  result
+}
+
+// `target += operand` changes a list or a dict in place, and replaces anything else.
+fn Tracer.update(
+  edit self,
+  site: Site,
+  target: Expression,
+  operator: Operator,
+  operand: Expression,
+) {
+  before = @evaluate(target)
+  value = @evaluate(operand)
+  result = @operate(site, operator, [before, value])
+
+  // Input is only taken for a collection if that's what is added to it.
+  is_collection = not @only(value, kind => kind is :list | :tuple).objects().is_empty()
+  list = @only(before, kind => kind is :list or (is_collection and kind is :input | :opaque))
+  dict = @only(before, kind => kind is :dict)
+  if not list.shapes.is_empty() {
+    var added = @listing(site, value)
+    if operator is not :joins { added.members.add_all(result.influences) }
+    @extend(site, list, added)
+  }
+
+  if not dict.shapes.is_empty() { @merge_into(site, dict, value) }
+  if @only(before, kind => kind is :list | :dict).shapes != before.shapes {
+    @assign(target, result)
+  }
+}
+
+// Writes each of the source's entries, as `dict.update` does.
+fn Tracer.merge_into(edit self, site: Site, holder: Value, source: Value) {
+  for slot in @slots_of(source) {
+    if slot is :named(name) {
+      @write_key(
+        site,
+        holder,
+        values.of(:text(name)),
+        @load(source, slot).influenced_by(source.influences),
+      )
+    }
+  }
+
+  if @slots_of(source).has(:other) or not @inputs_in(source).is_empty() {
+    keys = @load(source, :keys).influenced_by(@members(source))
+    @write_key(site, holder, values.scalar(keys.influences), @load(source, :other))
+    @copy_inputs(holder, source)
+  }
+}
+
+// `needle in haystack`, which doesn't depend on the order, or on the values of a dict.
+fn Tracer.search(edit self, site: Site, needle: Value, haystack: Value) -> Influences {
+  var items = @stored_values(site, @only(haystack, kind => kind is :list | :tuple))
+  items.absorb(@load(@only(haystack, kind => kind is not :dict), :other))
+  items.absorb(needle)
+
+  var causes = @compared(site, items).union(@members(haystack))
+  causes.add_all(@note_use(site, @inputs_in(haystack), :compared))
+
+  // Whether a record has a field at all can give the field away.
+  if not haystack.objects().is_empty() {
+    for shape in needle.shapes {
+      if shape is :text(name) {
+        causes.add_all(@key_read(site, name))
+        causes.add_all(@load(@shared_fields(haystack), :named(name)).influences)
+      }
+    }
+  }
+
+  causes
+}
