@@ -129,11 +129,12 @@ fn Tracer.write_key(edit self, site: Site, holder: Value, key: Value, value: Val
   @mark(keyed, :order, added.influences)
 }
 
-// Adds items to the end of a collection.
+// Adds items to the end of a collection. A loop's order only decides where they go.
 fn Tracer.extend(edit self, site: Site, holder: Value, added: Listing) {
-  item = @change(site, :adds_item, holder, added.items.influences)
+  item = @effect(site, :adds_item, added.items.influences.union(holder.influences))
   @store(holder, :other, added.items.after(item))
-  @mark(holder, :members, Set.of([@change(site, :lengthens, holder, added.members)]))
+  length = @effect(site, :lengthens, added.members.union(holder.influences))
+  @mark(holder, :members, Set.of([length]))
   @reorder(site, :places_item, holder, added.order)
 }
 

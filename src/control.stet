@@ -126,8 +126,26 @@ fn Tracer.short_circuit(edit self, operands: [Expression]) -> Value {
   result.influenced_by(conditions)
 }
 
+// Passes what a turn has changed on to the next, which makes the loop's order matter to it. Returns
+// whether anything was learned.
+fn LoopStart.carry(edit self, ended: Outcome, order: Influences) -> Bool {
+  var changed = Variables()
+  for name, value in ended.variables else Map() {
+    if @variables.get(name) is some(held) and held.covers(value.value) { continue }
+    changed[name] = Frozen.of(Value { ..value.value.influenced_by(order), item_of: none })
+  }
+
+  guard_count = @guards.size
+  for kind, exit in ended.exits {
+    @guards.add_all(exit.guards)
+    if kind is not :finished { @guards.add_all(order) }
+  }
+
+  merge(edit @variables, changed) or @guards.size > guard_count
+}
+
 // Traces a loop's turn again and again until nothing more is learned, and returns how it may end.
-fn Tracer.repeat(edit self, site: Site, turn: fn(edit Tracer)) -> Outcome {
+fn Tracer.repeat(edit self, site: Site, order: Influences, turn: fn(edit Tracer)) -> Outcome {
   key = (@frame.scope, site)
   merge(edit @loop_starts.get_or_insert(key, LoopStart {}).variables, @frame.variables)
   loop {
@@ -136,14 +154,8 @@ fn Tracer.repeat(edit self, site: Site, turn: fn(edit Tracer)) -> Outcome {
     var outcome = @explore(@loop_starts[key].guards, turn)
     if outcome.exits.swap_remove(:continued) is some(exit) { outcome.add_path(exit.variables) }
 
-    edit start = @loop_starts[key]
-    var has_changed = outcome.variables.take() is some(next) and merge(edit start.variables, next)
-    for _, exit in outcome.exits {
-      if not start.guards.has_all(exit.guards) { has_changed = true }
-      start.guards.add_all(exit.guards)
-    }
-
-    if not has_changed and @changes == changes { return outcome }
+    has_changed = @loop_starts[key].carry(outcome, order)
+    if not has_changed and @changes == changes { return Outcome { exits: take outcome.exits } }
   }
 }
 
@@ -160,7 +172,7 @@ fn Tracer.end_loop(edit self, take outcome: Outcome, otherwise: [Statement]) {
 }
 
 fn Tracer.run_while(edit self, site: Site, branch: Branch, otherwise: [Statement]) {
-  outcome = @repeat(site, tracer => {
+  outcome = @repeat(site, Set(), tracer => {
     tracer.may_exit(:finished, tracer.test(branch.test.site, tracer.evaluate(branch.test)))
     tracer.run(branch.body)
   })

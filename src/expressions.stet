@@ -85,5 +85,6 @@ fn Tracer.build_dict(edit self, site: Site, entries: [Entry]) -> Value {
 
 fn Tracer.read_variable(edit self, site: Site, name: Str) -> Value {
   value = if @frame.variables.get(name) is some(held) { held.value } else { @given(name) }
+  @observe(site, name, value)
   value.influenced_by(@field_reads(site, field => field == name))
 }

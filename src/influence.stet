@@ -17,6 +17,8 @@ pub type Action =
   | cuts
   | reads_unknown_key
   | uses_record
+  | loops
+  | loops_in_order
 
 pub data Step { site: Site, action: Action }
 

@@ -32,6 +32,7 @@ fn Tracer.object(self, id: Int) -> edit Object { @objects.value_at(id) }
 
 fn Tracer.make(edit self, site: Site, kind: Kind) -> Value {
   id = @objects.position_or_insert(:made(@frame.scope, site, kind), Object { kind })
+  @note_made(id)
   values.of(:object(id))
 }
 
@@ -45,14 +46,17 @@ fn Tracer.load(self, holder: Value, slot: Slot) -> Value {
   var value = Value {}
   for id in holder.objects() {
     if @object(id).slots.get(slot) is some(held) { value.absorb(held) }
+    value.influences.extend(@orders_read(holder, id, slot))
   }
 
   value
 }
 
 fn Tracer.store(edit self, holder: Value, slot: Slot, value: Value) {
+  stored = Value { ..value, item_of: none }
   for id in holder.objects() {
-    if @object(id).slots.get_or_insert(slot, Value {}).absorb(value) { @changes += 1 }
+    if @object(id).slots.get_or_insert(slot, Value {}).absorb(stored) { @changes += 1 }
+    @note_written(id, slot)
   }
 }
 
@@ -69,7 +73,7 @@ fn Tracer.slots_of(self, holder: Value) -> Set<Slot> {
 
 // Returns the node for a step that changes an object. What picked the object influences it too.
 fn Tracer.change(edit self, site: Site, action: Action, holder: Value, causes: Influences) -> Int {
-  @effect(site, action, causes.union(holder.influences))
+  @effect(site, action, causes.union(holder.influences).union(@orders_written(holder)))
 }
 
 fn Tracer.copy_inputs(edit self, target: Value, source: Value) {

@@ -19,6 +19,8 @@ fn describe(action: Action) -> Text {
     :cuts => "takes items by position"
     :reads_unknown_key => "may read any field"
     :uses_record => "uses a whole record"
+    :loops => "loops over those items"
+    :loops_in_order => "loops in that order"
   }
 }
 

@@ -16,6 +16,7 @@ fn Tracer.execute(edit self, statement: Statement) {
     }
     :branch(branches, otherwise) => @run_if(branches, otherwise)
     :while_loop(branch, otherwise) => @run_while(site, branch, otherwise)
+    :for_loop(each) => @run_for(site, each)
     :break_loop => @leave(site, :broke)
     :continue_loop => @leave(site, :continued)
     :update(target, operator, operand) => @update(site, target, operator, operand)

@@ -5,7 +5,19 @@ import itertools
 import warnings
 from importlib.util import decode_source
 
-from stet import Branch, Entry, Expression, Form, Module, Operator, Site, Statement, StatementForm, Unreadable
+from stet import (
+    Branch,
+    Entry,
+    Expression,
+    ForLoop,
+    Form,
+    Module,
+    Operator,
+    Site,
+    Statement,
+    StatementForm,
+    Unreadable,
+)
 
 
 def parse(script, source):
@@ -73,6 +85,9 @@ class Translator:
                 return [self.if_chain(node)]
             case ast.While(orelse=otherwise):
                 return [StatementForm.while_loop(self.branch(node), self.block(otherwise))]
+            case ast.For(target, collection, body, otherwise):
+                each = self.expressions([target, collection])
+                return [StatementForm.for_loop(ForLoop(*each, self.block(body), self.block(otherwise)))]
             case ast.Break():
                 return [StatementForm.break_loop]
             case ast.Continue():

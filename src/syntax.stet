@@ -38,11 +38,19 @@ pub data Statement { site: Site, form: StatementForm }
 
 pub data Branch { test: Expression, body: List<Statement> }
 
+pub data ForLoop {
+  target: Expression,
+  collection: Expression,
+  body: List<Statement>,
+  otherwise: List<Statement>,
+}
+
 pub type StatementForm =
   | evaluate(Expression)
   | assign(targets: List<Expression>, value: Expression)
   | branch(branches: List<Branch>, otherwise: List<Statement>)
   | while_loop(branch: Branch, otherwise: List<Statement>)
+  | for_loop(ForLoop)
   | break_loop
   | continue_loop
   | update(target: Expression, operator: Operator, operand: Expression)

@@ -1,11 +1,11 @@
 // Walks through the scripts in the order that Python would run them, with a `Value` in place of
 // each real value, and records in a graph which steps influence which.
-part access, control, expressions, inputs, objects, operators, statements
+part access, control, expressions, inputs, objects, operators, order, statements
 
 import graph
 import ./influence { Action, Graph, Influences, Step }
 import ./policy { Name, Policy }
-import ./syntax { Branch, Entry, Expression, Module, Operator, Site, Statement }
+import ./syntax { Branch, Entry, Expression, ForLoop, Module, Operator, Site, Statement }
 import ./values { Shape, Value }
 
 pub data Script { path: Text, module: Module }
@@ -33,9 +33,11 @@ type Tracer {
   decided: Map<Int, Decided> = Map(),  // by the decision's position in the policy
   loop_starts: Map<(Int, Site), LoopStart> = Map(),
   objects: Map<ObjectKey, Object> = Map(),
-  changes: Int = 0,                          // goes up whenever an object may hold more than it did
-  inputs: Map<Int, Input> = Map(),           // by the id of the input's object
+  changes: Int = 0,  // goes up whenever an object may hold more than it did
+  inputs: Map<Int, Input> = Map(),  // by the id of the input's object
   input_uses: Set<(Int, Use, Int)> = Set(),  // an input, how it's used, and the step that does so
+  open_loops: List<Int> = [],  // the `for` loops that the present step is in, in any frame
+  turns: Map<Int, Turns> = Map(),
 }
 
 pub fn trace(policy: Policy, scripts: [Script]) -> Trace {

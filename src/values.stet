@@ -9,7 +9,11 @@ pub type Shape =
   | object(id: Int)
 
 // A value with no shapes is None, or comes from code that nothing has been seen to reach yet.
-pub data Value { influences: Influences = Set(), shapes: Set<Shape> = Set() }
+pub data Value {
+  influences: Influences = Set(),
+  shapes: Set<Shape> = Set(),
+  item_of: Int? = none,  // the loop whose present item this is sure to be
+}
 
 pub fn of(shape: Shape) -> Value { Value { shapes: Set.of([shape]) } }
 
@@ -22,6 +26,10 @@ pub fn Value.after(self, node: Int) -> Value { Value { ..self, influences: Set.o
 pub fn Value.absorb(edit self, other: Value) -> ignorable Bool {
   if @covers(other) { return false }
 
+  if not @is_same_item(other) {
+    @item_of = if @shapes.is_empty() { other.item_of } else { none }
+  }
+
   @influences.add_all(other.influences)
   @shapes.add_all(other.shapes)
   true
@@ -32,8 +40,14 @@ pub fn Value.influenced_by(take self, causes: Influences) -> Value {
   self
 }
 
+fn Value.is_same_item(self, other: Value) -> Bool {
+  other.shapes.is_empty() or @item_of == other.item_of
+}
+
 pub fn Value.covers(self, other: Value) -> Bool {
-  @influences.has_all(other.influences) and @shapes.has_all(other.shapes)
+  @influences.has_all(other.influences)
+    and @shapes.has_all(other.shapes)
+    and (@item_of is none or @is_same_item(other))
 }
 
 pub fn Value.without_shapes(self) -> Value { Value { influences: @influences } }
