@@ -2,10 +2,10 @@
 part of tracer
 
 // `finished` is how a loop ends when nothing breaks out of it.
-type ExitKind = finished | broke | continued
+type ExitKind = finished | broke | continued | returned
 
 // `guards` are the steps that take the exit. They influence all the code that it may skip.
-type Exit { guards: Influences = Set(), variables: Variables = Map() }
+type Exit { guards: Influences = Set(), variables: Variables = Map(), value: Value = Value {} }
 
 // The ways that a piece of code may end. `variables` is none if it never runs to its last line.
 type Outcome { variables: Variables? = none, exits: Map<ExitKind, Exit> = Map() }
@@ -34,6 +34,7 @@ fn Outcome.add_path(edit self, take variables: Variables) {
 fn Exit.absorb(edit self, other: Exit) {
   @guards.add_all(other.guards)
   merge(edit @variables, other.variables)
+  @value.absorb(other.value)
 }
 
 fn Outcome.absorb(edit self, take other: Outcome) {
@@ -81,8 +82,9 @@ fn Tracer.may_exit(edit self, kind: ExitKind, guard: Int) {
   merge(edit exit.variables, @frame.variables)
 }
 
-fn Tracer.leave(edit self, site: Site, kind: ExitKind) {
+fn Tracer.leave(edit self, site: Site, kind: ExitKind, value: Value = Value {}) {
   @may_exit(kind, @effect(site, :exits, Set()))
+  @frame.exits[kind].value.absorb(value)
   @frame.is_reachable = false
 }
 

@@ -28,6 +28,8 @@ fn Tracer.evaluate(edit self, expression: Expression) -> Value {
       values.scalar(@evaluate(left).influences.union(@evaluate(right).influences))
     :contains(needle, haystack) =>
       values.scalar(@search(site, @evaluate(needle), @evaluate(haystack)))
+    :function(function) => @define(site, function)
+    :call(callee, arguments) => @call(site, @evaluate(callee), @evaluate_arguments(arguments))
   }
 }
 
@@ -81,10 +83,4 @@ fn Tracer.build_dict(edit self, site: Site, entries: [Entry]) -> Value {
   }
 
   dict
-}
-
-fn Tracer.read_variable(edit self, site: Site, name: Str) -> Value {
-  value = if @frame.variables.get(name) is some(held) { held.value } else { @given(name) }
-  @observe(site, name, value)
-  value.influenced_by(@field_reads(site, field => field == name))
 }

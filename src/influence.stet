@@ -19,6 +19,10 @@ pub type Action =
   | uses_record
   | loops
   | loops_in_order
+  | receives(name: Text)
+  | returns
+  | calls(name: Text)
+  | recurses
 
 pub data Step { site: Site, action: Action }
 

@@ -5,7 +5,7 @@
 part of tracer
 
 // An `opaque` object is of a type that isn't known.
-type Kind = list | tuple | dict | opaque | input
+type Kind = list | tuple | dict | opaque | input | scope | function
 
 type Slot =
   | named(Text)    // a text key or an attribute, which aren't told apart
@@ -26,6 +26,8 @@ type ObjectKey =
   | given(name: Text)
   | input_part(root: Int, key: Text?, depth: Int)
   | shared_fields
+  | script(position: Int)
+  | call(scope: Int, site: Site, definition: Site)
 
 // An object's id is its position in the map.
 fn Tracer.object(self, id: Int) -> edit Object { @objects.value_at(id) }

@@ -21,6 +21,10 @@ fn describe(action: Action) -> Text {
     :uses_record => "uses a whole record"
     :loops => "loops over those items"
     :loops_in_order => "loops in that order"
+    :receives(name) => "passes it as {name}"
+    :returns => "returns it"
+    :calls(name) => "calls {name}"
+    :recurses => "makes a recursive call"
   }
 }
 

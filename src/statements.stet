@@ -20,6 +20,7 @@ fn Tracer.execute(edit self, statement: Statement) {
     :break_loop => @leave(site, :broke)
     :continue_loop => @leave(site, :continued)
     :update(target, operator, operand) => @update(site, target, operator, operand)
+    :return_value(source) => @run_return(site, source)
   }
 }
 
@@ -33,10 +34,4 @@ fn Tracer.assign(edit self, target: Expression, value: Value) {
     :tuple(targets) | :list(targets) => @unpack(site, targets, value)
     else => panic("Python allows no other target")
   }
-}
-
-fn Tracer.assign_variable(edit self, site: Site, name: Str, value: Value) {
-  assigned = value.after(@effect(site, :assigns(name), value.influences))
-  @decide(site, name, assigned)
-  @frame.variables[name] = Frozen.of(assigned)
 }

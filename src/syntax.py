@@ -3,16 +3,21 @@
 import ast
 import itertools
 import warnings
+from dataclasses import dataclass, field
 from importlib.util import decode_source
 
 from stet import (
+    Argument,
     Branch,
     Entry,
     Expression,
     ForLoop,
     Form,
+    Function,
     Module,
     Operator,
+    Parameter,
+    ParameterKind,
     Site,
     Statement,
     StatementForm,
@@ -54,10 +59,20 @@ def operator(op):
     return Operator.combines
 
 
+@dataclass
+class Scope:
+    """The names that a function binds or declares, which are collected as its body is translated."""
+
+    bound: set = field(default_factory=set)
+    globals: set = field(default_factory=set)
+    nonlocals: set = field(default_factory=set)
+
+
 class Translator:
     def __init__(self, script):
         self.script = script
         self.serials = itertools.count()
+        self.scopes = [Scope()]
 
     def site(self, node):
         return Site(self.script, node.lineno, next(self.serials))
@@ -75,6 +90,8 @@ class Translator:
                 return []
             case ast.Expr(value):
                 return [StatementForm.evaluate(self.expression(value))]
+            case ast.Assign([ast.Name(name)], ast.Lambda() as function):
+                return [self.bind(node, name, self.at(node, self.lambda_function(function, name)))]
             case ast.Assign(targets, value):
                 return [StatementForm.assign(self.expressions(targets), self.expression(value))]
             case ast.AnnAssign(target=target, value=value):
@@ -92,6 +109,17 @@ class Translator:
                 return [StatementForm.break_loop]
             case ast.Continue():
                 return [StatementForm.continue_loop]
+            case ast.FunctionDef(name) | ast.AsyncFunctionDef(name):
+                function = self.at(node, Form.function(self.function(name, node.args, node.body)))
+                return [self.bind(node, name, self.decorated(function, node.decorator_list))]
+            case ast.Return(value):
+                return [StatementForm.return_value(self.optional(value) or self.at(node, Form.nothing))]
+            case ast.Global(names):
+                self.scopes[-1].globals.update(names)
+                return []
+            case ast.Nonlocal(names):
+                self.scopes[-1].nonlocals.update(names)
+                return []
         raise unsupported(node, type(node).__name__)
 
     def expressions(self, nodes):
@@ -113,7 +141,9 @@ class Translator:
                 return Form.number(int(number))
             case ast.Constant():
                 return Form.computed([])
-            case ast.Name(name):
+            case ast.Name(name, context):
+                if not isinstance(context, ast.Load):
+                    self.scopes[-1].bound.add(name)
                 return Form.variable(name)
             case ast.NamedExpr(target, value):
                 return Form.named(self.expression(target), self.expression(value))
@@ -153,6 +183,12 @@ class Translator:
                 return Form.dict([Entry(self.optional(key), self.expression(value)) for key, value in entries])
             case ast.Starred(value):
                 return Form.starred(self.expression(value))
+            case ast.Lambda():
+                return self.lambda_function(node, "<lambda>")
+            case ast.Call(callee):
+                return Form.call(self.expression(callee), self.arguments(node))
+            case ast.Await(value):
+                return self.form(value)
         raise unsupported(node, type(node).__name__)
 
     def operation(self, node):
@@ -182,3 +218,52 @@ class Translator:
             node = node.orelse[0]
             branches.append(self.branch(node))
         return StatementForm.branch(branches, self.block(node.orelse))
+
+    def bind(self, node, name, value):
+        self.scopes[-1].bound.add(name)
+        return StatementForm.assign([self.at(node, Form.variable(name))], value)
+
+    def arguments(self, call):
+        arguments = []
+        for value in call.args:
+            if isinstance(value, ast.Starred):
+                arguments.append(Argument.spread(self.expression(value.value)))
+            else:
+                arguments.append(Argument.positional(self.expression(value)))
+        for keyword in call.keywords:
+            value = self.expression(keyword.value)
+            arguments.append(Argument.keyword(keyword.arg, value) if keyword.arg else Argument.spread_keywords(value))
+        return arguments
+
+    def parameters(self, signature):
+        positional = signature.posonlyargs + signature.args
+        defaults = [None] * (len(positional) - len(signature.defaults)) + signature.defaults
+        groups = [
+            (ParameterKind.positional, positional, defaults),
+            (ParameterKind.rest, [signature.vararg], [None]),
+            (ParameterKind.keyword_only, signature.kwonlyargs, signature.kw_defaults),
+            (ParameterKind.keywords, [signature.kwarg], [None]),
+        ]
+        return [
+            Parameter(self.site(node), node.arg, kind, self.optional(default))
+            for kind, nodes, defaults in groups
+            for node, default in zip(nodes, defaults)
+            if node is not None
+        ]
+
+    def function(self, name, signature, nodes):
+        parameters = self.parameters(signature)
+        scope = Scope(bound={parameter.name for parameter in parameters})
+        self.scopes.append(scope)
+        body = self.block(nodes)
+        self.scopes.pop()
+        return Function(name, parameters, body, scope.bound - scope.globals - scope.nonlocals, scope.globals)
+
+    def lambda_function(self, node, name):
+        body = ast.copy_location(ast.Return(node.body), node.body)
+        return Form.function(self.function(name, node.args, [body]))
+
+    def decorated(self, value, decorators):
+        for decorator in reversed(decorators):
+            value = self.at(decorator, Form.call(self.expression(decorator), [Argument.positional(value)]))
+        return value

@@ -30,9 +30,29 @@ pub type Form =
   | tuple(List<Expression>)
   | dict(List<Entry>)
   | starred(Expression)
+  | function(Function)
+  | call(callee: Expression, arguments: List<Argument>)
   | operation(operator: Operator, operands: List<Expression>)
   | identical(left: Expression, right: Expression)
   | contains(needle: Expression, haystack: Expression)
+
+pub type Argument =
+  | positional(Expression)
+  | spread(Expression)
+  | keyword(key: Text, value: Expression)
+  | spread_keywords(Expression)
+
+pub type ParameterKind = positional | keyword_only | rest | keywords
+
+pub data Parameter { site: Site, name: Text, kind: ParameterKind, default: Expression? }
+
+pub data Function {
+  name: Text,
+  parameters: List<Parameter>,
+  body: List<Statement>,
+  locals: Set<Text>,
+  globals: Set<Text>,  // the names in its `global` statements
+}
 
 pub data Statement { site: Site, form: StatementForm }
 
@@ -54,6 +74,7 @@ pub type StatementForm =
   | break_loop
   | continue_loop
   | update(target: Expression, operator: Operator, operand: Expression)
+  | return_value(Expression)
 
 pub data Module { lines: List<Text>, body: List<Statement> }
 

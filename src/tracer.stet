@@ -1,20 +1,36 @@
 // Walks through the scripts in the order that Python would run them, with a `Value` in place of
 // each real value, and records in a graph which steps influence which.
-part access, control, expressions, inputs, objects, operators, order, statements
+part access
+part arguments
+part control
+part expressions
+part functions
+part inputs
+part objects
+part operators
+part order
+part scopes
+part statements
 
 import graph
 import ./influence { Action, Graph, Influences, Step }
 import ./policy { Name, Policy }
-import ./syntax { Branch, Entry, Expression, ForLoop, Module, Operator, Site, Statement }
+import ./syntax {
+  Argument, Branch, Entry, Expression, ForLoop, Function, Module, Operator, Parameter, Site,
+  Statement,
+}
 import ./values { Shape, Value }
 
 pub data Script { path: Text, module: Module }
 
 pub data Trace { graph: Graph, decisions_made: List<Name> }
 
+// The scope of whoever runs the scripts.
+const outside = -1
+
 type Variables = Map<Text, Frozen<Value>>
 
-// One run of a script's top level.
+// One run of a function, or of a script's top level.
 type Frame {
   scope: Int,
   variables: Variables = Map(),
@@ -29,7 +45,9 @@ type Decided { site: Site, value: Value = Value {}, is_made: Bool = false }
 type Tracer {
   policy: Policy,
   graph: Graph,
-  frame: Frame = Frame { scope: 0 },
+  scripts: List<Frozen<Script>>,
+  frame: Frame = Frame { scope: outside },
+  callers: List<Frame> = [],
   decided: Map<Int, Decided> = Map(),  // by the decision's position in the policy
   loop_starts: Map<(Int, Site), LoopStart> = Map(),
   objects: Map<ObjectKey, Object> = Map(),
@@ -38,14 +56,21 @@ type Tracer {
   input_uses: Set<(Int, Use, Int)> = Set(),  // an input, how it's used, and the step that does so
   open_loops: List<Int> = [],  // the `for` loops that the present step is in, in any frame
   turns: Map<Int, Turns> = Map(),
+  scopes: Map<Int, Scope> = Map(),  // by the id of the scope's object
+  calls: Map<Int, Call> = Map(),    // by the same id
+  closures: Map<Int, Closure> = Map(),
+  definitions: Map<Site, Frozen<Definition>> = Map(),
+  called: Set<Site> = Set(),
 }
 
 pub fn trace(policy: Policy, scripts: [Script]) -> Trace {
-  var tracer = Tracer { policy, graph: Graph(policy) }
-  for scope, script in scripts {
-    tracer.frame = Frame { scope }
-    tracer.run(script.module.body)
+  var tracer = Tracer {
+    policy,
+    graph: Graph(policy),
+    scripts: scripts.map(script => Frozen.of(script)),
   }
+
+  for position in 0..scripts.size { tracer.run_script(position) }
 
   tracer.link_decisions()
   tracer.link_input_uses()

@@ -1,0 +1,140 @@
+## influenced: through a parameter and a result
+def points(text, scale=1):
+    return len(text) * scale
+score = points("x", scale=applicant["surname"])
+
+## influenced: which return is reached
+def bonus(a):
+    if a["surname"] < "M":
+        return 5
+    return 0
+score = bonus(applicant)
+
+## influenced: an early return skips the decision
+def mark(a):
+    if a["surname"] == "Smith":
+        return
+    a["score"] = a["grade"]
+mark(applicant)
+
+## influenced: a function that's called under a condition
+def mark(a):
+    a["score"] = 1
+if applicant["surname"]:
+    mark(applicant)
+
+## influenced: the field picks the function
+def up(a):
+    a["score"] = 1
+def skip(a):
+    pass
+step = up if surname else skip
+step(applicant)
+
+## influenced: a global that a function sets
+bonus = 0
+def look(a):
+    global bonus
+    bonus = a["surname"]
+look(applicant)
+score = bonus
+
+## influenced: a closure that outlives its function
+def weigh(by):
+    total = 0
+    def add():
+        nonlocal total
+        total += by
+    def get():
+        return total
+    return add, get
+add, get = weigh(surname)
+add()
+score = get()
+
+## influenced: a default
+def bonus(extra=surname):
+    return extra
+score = bonus()
+
+## influenced: stars
+def second(*values, **named):
+    return values[1] + named["extra"]
+score = second(*[1, 2], **{"extra": surname})
+
+## influenced: a record that's spread into parameters
+def total(grade, **rest):
+    return grade + len(f"{rest}")
+score = total(**applicant)
+
+## influenced: arguments that swap places in a recursion
+def swap(n, x, y):
+    return swap(n - 1, y, x) if n else x
+score = swap(3, 0, surname)
+
+## influenced: how deep a recursion goes
+def bump(a, text):
+    a["score"] = a["grade"] + 1
+    if text:
+        again(a)
+def again(a):
+    bump(a, a["surname"][1:])
+bump(applicant, "x")
+
+## influenced: a function that's named as the decision
+def score(a):
+    return a["surname"]
+print(score(applicant))
+
+## influenced: whether a decision's function is called
+def admitted(a):
+    print("Dear", a["id"])
+if applicant["surname"] < "M":
+    admitted(applicant)
+
+## influenced: a decorator that adds to the result
+def generous(f):
+    return lambda a: f(a) + len(a["surname"])
+@generous
+def total(a):
+    return a["grade"]
+score = total(applicant)
+
+## clear: one helper that's used for printing and for scoring
+def tidy(text):
+    return text + ""
+print(tidy(applicant["surname"]))
+score = tidy(applicant["grade"])
+
+## clear: an early return only skips the rest of its own function
+def show(a):
+    if not a["surname"]:
+        return
+    print(a["surname"])
+show(applicant)
+score = applicant["grade"]
+
+## clear: a local doesn't touch a global of the same name
+note = 1
+def show(a):
+    note = a["surname"]
+    print(note)
+show(applicant)
+score = note
+
+## clear: a decorator keeps the arguments apart
+def logged(f):
+    def wrapper(*args, **named):
+        print(args)
+        return f(*args, **named)
+    return wrapper
+@logged
+def total(name, grade):
+    return grade
+score = total(surname, grade)
+
+## clear: a recursion that doesn't involve the field
+def power(n):
+    return 2 * power(n - 1) if n else 1
+print(power(surname))
+score = power(grade)

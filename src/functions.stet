@@ -1,0 +1,148 @@
+// The scripts' own functions. Each call is traced afresh, so a helper that tidies up a surname in
+// one place and a grade in another doesn't mix the two.
+part of tracer
+
+type Definition { site: Site, function: Function }
+
+// A function's object. Its named slots hold its parameters' defaults.
+type Closure { definition: Frozen<Definition>, parent: Int }
+
+// A recursive call shares the scope of the call that it's inside, and gets what that has been seen
+// to return. That call is then traced again until nothing more is learned.
+type Call {
+  loop_depth: Int,  // how many loops were open when it began
+  is_recursive: Bool = false,
+  conditions: Influences = Set(),  // of the recursive calls
+  result: Value = Value {},
+}
+
+fn Tracer.define(edit self, site: Site, function: Function) -> Value {
+  definition = @definitions.get_or_insert_by(site, () => Frozen.of(Definition { site, function }))
+  value = @make(site, :function)
+  for id in value.objects() { @closures[id] = Closure { definition, parent: @frame.scope } }
+  @scopes[@frame.scope].is_captured = true
+
+  for parameter in function.parameters {
+    if parameter.default is some(default) {
+      @store(value, :named(parameter.name), @evaluate(default))
+    }
+  }
+
+  value
+}
+
+fn Tracer.running_scope(self, definition: Site) -> Int? {
+  if @scopes.get(@frame.scope)?.function?.site == definition { return @frame.scope }
+
+  @callers.first_where(frame => @scopes.get(frame.scope)?.function?.site == definition)?.scope
+}
+
+// `chosen_by` is what decided that this is the function to call.
+fn Tracer.call_function(
+  edit self,
+  site: Site,
+  id: Int,
+  chosen_by: Influences,
+  arguments: Arguments,
+) -> Value {
+  definition = copy @closures[id].definition
+  parent = @closures[id].parent
+  function = definition.function
+  bound = @bind(site, function.parameters, values.of(:object(id)), arguments)
+  @called.add(definition.site)
+
+  result = if @running_scope(definition.site) is some(scope) {
+    if @scopes[scope].parents.add(parent) { @changes += 1 }
+    @recurse(site, scope, function.parameters, bound, chosen_by)
+  } else {
+    key = ObjectKey.call(@frame.scope, site, definition.site)
+    scope = @add_scope(key, Scope { script: definition.site.script, function: copy definition })
+    @scopes[scope].parents.add(parent)
+    @run_call(scope, function, bound, chosen_by)
+  }
+
+  if @policy.decisions.any(decision => decision == function.name) {
+    // If a decision's function returns nothing, then its work is what it does to its arguments.
+    var decided = if result.shapes.is_empty() { arguments.any_value() } else { Value {} }
+    decided.absorb(result)
+    decided.influences.add(@effect(site, :calls(function.name), chosen_by))
+    @decide(site, function.name, decided)
+  }
+
+  result
+}
+
+fn Tracer.receive(edit self, scope: Int, parameter: Parameter, value: Value) -> Value {
+  node = @graph.step_node(scope, Step { site: parameter.site, action: :receives(parameter.name) })
+  @graph.link_all(value.influences, node)
+  @decide(parameter.site, parameter.name, value.after(node))
+  value.after(node)
+}
+
+fn Tracer.run_call(
+  edit self,
+  scope: Int,
+  function: Function,
+  bound: [Value],
+  chosen_by: Influences,
+) -> Value {
+  var variables = Variables()
+  for position, parameter in function.parameters {
+    variables[parameter.name] = Frozen.of(@receive(scope, parameter, bound[position]))
+  }
+
+  @calls.get_or_insert(scope, Call { loop_depth: 0 }).loop_depth = @open_loops.size
+  loop {
+    changes = @changes
+    conditions = chosen_by.union(@calls[scope].conditions)
+    outcome = @enter(Frame { scope, variables, conditions }, function.body)
+    var result = Value {}
+    if outcome.exits.get(:returned) is some(exit) { result.absorb(exit.value) }
+    if not @calls[scope].is_recursive { return result }
+
+    result.item_of = none
+    if @calls[scope].result.absorb(result) { @changes += 1 }
+    if @changes == changes { return @calls[scope].result }
+  }
+}
+
+fn Tracer.recurse(
+  edit self,
+  site: Site,
+  scope: Int,
+  parameters: [Parameter],
+  bound: [Value],
+  chosen_by: Influences,
+) -> Value {
+  for position, parameter in parameters {
+    received = @receive(scope, parameter, bound[position])
+    @store(values.of(:object(scope)), :named(parameter.name), received)
+  }
+
+  // The body isn't traced inside the loops around this call, so all of it depends on their order.
+  orders = Set.of(@open_loops[@calls[scope].loop_depth..])
+  node = @effect(site, :recurses, chosen_by.union(orders))
+  edit call = @calls[scope]
+  call.is_recursive = true
+  if call.conditions.add(node) { @changes += 1 }
+  @calls[scope].result
+}
+
+fn Tracer.run_return(edit self, site: Site, source: Expression) {
+  value = @evaluate(source)
+  @leave(site, :returned, value.after(@effect(site, :returns, value.influences)))
+}
+
+// Calls each thing that a value may be.
+fn Tracer.call(edit self, site: Site, callee: Value, arguments: Arguments) -> Value {
+  var result = callee.without_shapes()
+  for shape in callee.shapes {
+    if shape is :object(id) and @object(id).kind is :function {
+      result.absorb(@call_function(site, id, callee.influences, arguments))
+    } else {
+      result.absorb(values.scalar(@whole(site, arguments.any_value())))
+    }
+  }
+
+  result
+}
