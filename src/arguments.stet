@@ -6,7 +6,10 @@ type Arguments {
   spread: Value? = none,  // any of those from a `*` onward, whose positions aren't known
   keywords: Map<Text, Value> = Map(),
   spread_keywords: Value? = none,  // the dict after a `**`
+  is_result_unused: Bool = false,
 }
+
+fn Arguments.at(self, position: Int) -> Value? { @positional.get(position) else @spread }
 
 // Any of the arguments.
 fn Arguments.any_value(self) -> Value {

@@ -15,7 +15,7 @@ fn Tracer.evaluate(edit self, expression: Expression) -> Value {
     }
     :choice(test, choices) => @choose(test, choices)
     :short_circuit(operands) => @short_circuit(operands)
-    :attribute(holder, name) => @read_named(site, @evaluate(holder), name)
+    :attribute(holder, name) => @read_attribute(site, @evaluate(holder), name)
     :subscript(holder, key) => @read_key(site, @evaluate(holder), @evaluate(key))
     :slice(holder, bounds) => @read_slice(site, @evaluate(holder), @bounds(site, bounds))
     :list(items) => @build_list(site, items)
@@ -29,7 +29,8 @@ fn Tracer.evaluate(edit self, expression: Expression) -> Value {
     :contains(needle, haystack) =>
       values.scalar(@search(site, @evaluate(needle), @evaluate(haystack)))
     :function(function) => @define(site, function)
-    :call(callee, arguments) => @call(site, @evaluate(callee), @evaluate_arguments(arguments))
+    :call(callee, arguments) => @evaluate_call(site, callee, arguments, is_result_unused: false)
+    :module(name) => @import_module(name)
   }
 }
 

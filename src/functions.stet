@@ -132,17 +132,3 @@ fn Tracer.run_return(edit self, site: Site, source: Expression) {
   value = @evaluate(source)
   @leave(site, :returned, value.after(@effect(site, :returns, value.influences)))
 }
-
-// Calls each thing that a value may be.
-fn Tracer.call(edit self, site: Site, callee: Value, arguments: Arguments) -> Value {
-  var result = callee.without_shapes()
-  for shape in callee.shapes {
-    if shape is :object(id) and @object(id).kind is :function {
-      result.absorb(@call_function(site, id, callee.influences, arguments))
-    } else {
-      result.absorb(values.scalar(@whole(site, arguments.any_value())))
-    }
-  }
-
-  result
-}

@@ -23,6 +23,7 @@ pub type Action =
   | returns
   | calls(name: Text)
   | recurses
+  | may_change(name: Text)
 
 pub data Step { site: Site, action: Action }
 

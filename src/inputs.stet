@@ -15,6 +15,7 @@ const max_list_depth = 3
 type Input {
   origin: Origin,
   root: Int,
+  name: Text? = none,  // if it may be a built-in function, or is part of a library
   key: Text? = none,
   depth: Int = 0,
   named_parts: Set<Int> = Set(),
@@ -23,6 +24,8 @@ type Input {
   has_keys: Bool = false,
   is_looped_over: Bool = false,
 }
+
+fn Input.is_field_value(self) -> Bool { @key is not none and @depth == 0 }
 
 type Use =
   | whole
@@ -43,8 +46,10 @@ fn Tracer.root_input(edit self, key: ObjectKey, origin: Origin) -> Value {
   values.of(:object(@add_input(key, Input { origin, root: @objects.size })))
 }
 
-// Whatever a script uses without defining is taken to come from its caller.
-fn Tracer.given(edit self, name: Str) -> Value { @root_input(:given(name), :caller) }
+// Whatever a script uses without defining is built in, or comes from its caller.
+fn Tracer.given(edit self, name: Str) -> Value {
+  values.of(:object(@add_input(:given(name), Input { origin: :caller, root: @objects.size, name })))
+}
 
 fn Tracer.input_part(edit self, parent: Int, key: Text?, depth: Int) -> Int {
   root = @inputs[parent].root

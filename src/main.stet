@@ -46,7 +46,10 @@ fn check(options: Options) -> Bool {
   var scripts = List<Script>()
   for position, file in options.scripts { scripts.push(read_script(position, file)) }
 
-  trace = tracer.trace(promise, scripts)
+  trace = tracer.trace(promise, scripts) catch e {
+    place = "{scripts[e.site.script].path}:{e.site.line}"
+    fail CannotCheck { message: "{place}: influence can't be followed through {e.what}" }
+  }
 
   // Nothing influences a decision that's misspelled, or that's made in a script that was left out.
   if promise.decisions.first_where(name => not trace.decisions_made.has(name)) is some(missing) {

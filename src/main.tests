@@ -69,3 +69,51 @@ test "scripts that can't be checked aren't called clear" with scenarios {
     },
   )
 }
+
+test "a chain runs through a script that another imports" with scenarios {
+  main_script = "from office.marks import bonus\nscore = bonus(applicant)\n"
+  marks = "def bonus(a):\n    return a.surname\n"
+  expected = """
+    INFLUENCED: surname -> score
+      office/marks.py:2  reads surname  return a.surname
+      office/marks.py:2  returns it
+      s.py:2             sets score     score = bonus(applicant)
+
+    Failed: 1 influenced, 0 approved, 0 clear.
+
+    """
+  with_files([("p.json", score_policy), ("s.py", main_script), ("office/marks.py", marks)], () => {
+    expect run_command("-p p.json s.py office/marks.py").stdout == expected
+    expect run_command("-p p.json office/marks.py s.py").stdout == expected
+  })
+}
+
+test "each kind of import shares a module's state, even in a cycle" with scenarios {
+  form = each(
+    "import office.marks\nscore = office.marks.bonus",
+    "import marks as m\nscore = m.bonus",
+    "from office import marks\nscore = marks.bonus",
+    "from . import marks\nscore = marks.bonus",
+    "from .marks import *\nscore = bonus",
+  )
+  marks = "import s\nbonus = surname"
+  with_files(
+    [
+      ("p.json", score_policy),
+      ("s.py", form),
+      ("office/__init__.py", ""),
+      ("office/marks.py", marks),
+    ],
+    () => {
+      expect run_command("-p p.json s.py office/marks.py").exit_code == 1
+      expect run_command("-p p.json s.py office/__init__.py office/marks.py").exit_code == 1
+    },
+  )
+}
+
+test "a script that runs text as code is refused" with scenarios {
+  with_files([("p.json", score_policy), ("s.py", "x = 1\nscore = eval(rule)")], () => {
+    expect run_command("-p p.json s.py")
+      == refused("s.py:2: influence can't be followed through eval")
+  })
+}

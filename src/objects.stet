@@ -7,6 +7,8 @@ part of tracer
 // An `opaque` object is of a type that isn't known.
 type Kind = list | tuple | dict | opaque | input | scope | function
 
+fn Kind.is_data(self) -> Bool { self is not :scope | :function }
+
 type Slot =
   | named(Text)    // a text key or an attribute, which aren't told apart
   | position(Int)  // of a tuple
@@ -24,6 +26,7 @@ type Object {
 type ObjectKey =
   | made(scope: Int, site: Site, kind: Kind)
   | given(name: Text)
+  | library(name: Text)
   | input_part(root: Int, key: Text?, depth: Int)
   | shared_fields
   | script(position: Int)

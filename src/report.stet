@@ -25,6 +25,7 @@ fn describe(action: Action) -> Text {
     :returns => "returns it"
     :calls(name) => "calls {name}"
     :recurses => "makes a recursive call"
+    :may_change(name) => "may be changed by {name}"
   }
 }
 

@@ -36,12 +36,6 @@ fn Tracer.enter(edit self, take frame: Frame, body: [Statement]) -> Outcome {
   Outcome { exits: take ended.exits }
 }
 
-fn Tracer.run_script(edit self, position: Int) {
-  scope = @add_scope(:script(position), Scope { script: position, is_captured: true })
-  script = copy @scripts[position]
-  _ = @enter(Frame { scope }, script.module.body)
-}
-
 // The scopes whose variable a name refers to.
 fn Tracer.owners(self, id: Int, name: Str) -> List<Int> {
   scope = @scopes[id]

@@ -9,7 +9,11 @@ fn Tracer.run(edit self, block: [Statement]) {
 fn Tracer.execute(edit self, statement: Statement) {
   site = statement.site
   match statement.form {
-    :evaluate(expression) => _ = @evaluate(expression)
+    :evaluate(expression) => if expression.form is :call(callee, arguments) {
+      _ = @evaluate_call(expression.site, callee, arguments, is_result_unused: true)
+    } else {
+      _ = @evaluate(expression)
+    }
     :assign(targets, source) => {
       value = @evaluate(source)
       for target in targets { @assign(target, value) }
@@ -21,6 +25,7 @@ fn Tracer.execute(edit self, statement: Statement) {
     :continue_loop => @leave(site, :continued)
     :update(target, operator, operand) => @update(site, target, operator, operand)
     :return_value(source) => @run_return(site, source)
+    :import_all(name) => @import_all(site, name)
   }
 }
 

@@ -32,13 +32,18 @@ def parse(script, source):
         # The compiler finds mistakes that the parser doesn't, such as a break outside a loop.
         compile(source, "script", "exec", dont_inherit=True)
         lines = [valid_text(line) for line in decode_source(source).split("\n")]
-        return Module(lines, Translator(script).block(tree.body))
+        return Module(lines, Translator(script).block(tree.body), names_used(tree))
     except SyntaxError as error:
         raise Unreadable(error.lineno or 1, f"this isn't valid Python: {valid_text(error.msg)}") from None
     except ValueError as error:
         raise Unreadable(1, f"this isn't valid Python: {valid_text(str(error))}") from None
     except (RecursionError, MemoryError):
         raise Unreadable(1, "this script is nested too deeply") from None
+
+
+def names_used(tree):
+    nodes = [node for node in ast.walk(tree) if isinstance(node, ast.Name | ast.Attribute)]
+    return {node.id if isinstance(node, ast.Name) else node.attr for node in nodes}
 
 
 def valid_text(text):
@@ -120,6 +125,10 @@ class Translator:
             case ast.Nonlocal(names):
                 self.scopes[-1].nonlocals.update(names)
                 return []
+            case ast.Import(aliases):
+                return [form for alias in aliases for form in self.plain_import(alias)]
+            case ast.ImportFrom(module, aliases):
+                return [self.import_from(module, alias) for alias in aliases]
         raise unsupported(node, type(node).__name__)
 
     def expressions(self, nodes):
@@ -267,3 +276,17 @@ class Translator:
         for decorator in reversed(decorators):
             value = self.at(decorator, Form.call(self.expression(decorator), [Argument.positional(value)]))
         return value
+
+    def plain_import(self, alias):
+        module = self.at(alias, Form.module(alias.name))
+        if alias.asname:
+            return [self.bind(alias, alias.asname, module)]
+        package = alias.name.partition(".")[0]
+        return [StatementForm.evaluate(module), self.bind(alias, package, self.at(alias, Form.module(package)))]
+
+    def import_from(self, module, alias):
+        """The dots of a relative import are ignored, since a module is found by the end of its path."""
+        if alias.name == "*":
+            return StatementForm.import_all(module or "__init__")
+        form = Form.attribute(self.at(alias, Form.module(module)), alias.name) if module else Form.module(alias.name)
+        return self.bind(alias, alias.asname or alias.name, self.at(alias, form))

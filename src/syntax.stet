@@ -31,6 +31,7 @@ pub type Form =
   | dict(List<Entry>)
   | starred(Expression)
   | function(Function)
+  | module(Text)
   | call(callee: Expression, arguments: List<Argument>)
   | operation(operator: Operator, operands: List<Expression>)
   | identical(left: Expression, right: Expression)
@@ -75,8 +76,13 @@ pub type StatementForm =
   | continue_loop
   | update(target: Expression, operator: Operator, operand: Expression)
   | return_value(Expression)
+  | import_all(module: Text)
 
-pub data Module { lines: List<Text>, body: List<Statement> }
+pub data Module {
+  lines: List<Text>,
+  body: List<Statement>,
+  names_used: Set<Text>,  // each variable and attribute that's written out anywhere
+}
 
 // The script isn't Python, or uses a part of the language that influence can't be followed through.
 pub data Unreadable { line: Int, reason: Text }

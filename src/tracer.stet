@@ -2,10 +2,13 @@
 // each real value, and records in a graph which steps influence which.
 part access
 part arguments
+part calls
 part control
 part expressions
 part functions
 part inputs
+part library
+part modules
 part objects
 part operators
 part order
@@ -14,6 +17,7 @@ part statements
 
 import graph
 import ./influence { Action, Graph, Influences, Step }
+import ./models { Model }
 import ./policy { Name, Policy }
 import ./syntax {
   Argument, Branch, Entry, Expression, ForLoop, Function, Module, Operator, Parameter, Site,
@@ -24,6 +28,9 @@ import ./values { Shape, Value }
 pub data Script { path: Text, module: Module }
 
 pub data Trace { graph: Graph, decisions_made: List<Name> }
+
+// A script does something that could hide an influence, such as calling `eval`.
+pub data Unfollowable { site: Site, what: Text }
 
 // The scope of whoever runs the scripts.
 const outside = -1
@@ -61,6 +68,7 @@ type Tracer {
   closures: Map<Int, Closure> = Map(),
   definitions: Map<Site, Frozen<Definition>> = Map(),
   called: Set<Site> = Set(),
+  refusal: Unfollowable? = none,
 }
 
 pub fn trace(policy: Policy, scripts: [Script]) -> Trace {
@@ -70,7 +78,9 @@ pub fn trace(policy: Policy, scripts: [Script]) -> Trace {
     scripts: scripts.map(script => Frozen.of(script)),
   }
 
-  for position in 0..scripts.size { tracer.run_script(position) }
+  for position in 0..scripts.size { _ = tracer.run_script(position) }
+  tracer.run_uncalled()
+  if tracer.refusal is some(refusal) { fail refusal }
 
   tracer.link_decisions()
   tracer.link_input_uses()

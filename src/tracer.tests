@@ -8,7 +8,7 @@ const case_files = embed "../cases/"
 fn outcome(source: Str) -> Text {
   policy = Policy { forbidden: ["surname"], decisions: ["score", "rank", "admitted"] }
   module = Syntax.parse(0, source) catch _ { return "refused" }
-  traced = trace(policy, [Script { path: "case.py", module }])
+  traced = trace(policy, [Script { path: "case.py", module }]) catch _ { return "refused" }
   if traced.decisions_made.is_empty() { return "undecided" }
 
   if findings.passes(findings.judge_all(policy, traced.graph)) { "clear" } else { "influenced" }

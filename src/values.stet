@@ -7,6 +7,7 @@ pub type Shape =
   | text(Text)
   | number(Int)
   | object(id: Int)
+  | method(id: Int, key: Text)  // a method of that object
 
 // A value with no shapes is None, or comes from code that nothing has been seen to reach yet.
 pub data Value {
@@ -51,6 +52,12 @@ pub fn Value.covers(self, other: Value) -> Bool {
 }
 
 pub fn Value.without_shapes(self) -> Value { Value { influences: @influences } }
+
+pub fn Value.without_influences(self) -> Value { Value { ..self, influences: Set() } }
+
+pub fn Value.narrowed_to(self, id: Int) -> Value {
+  Value { ..self, shapes: Set.of([Shape.object(id)]) }
+}
 
 pub fn Value.objects(self) -> List<Int> {
   @shapes.filter_map(shape => if shape is :object(id) { some(id) } else { none })

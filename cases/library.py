@@ -1,0 +1,104 @@
+## influenced: through a library's function
+import hashlib
+score = int(hashlib.md5(applicant["surname"].lower().encode()).hexdigest(), 16)
+
+## influenced: a library that's given a whole record
+import model
+score = applicant["grade"] + model.predict(applicant)
+
+## influenced: a library that's given the field's name
+admitted = table.sort_values(["grade", "surname"])
+
+## influenced: a library that's given a function that reads the field
+import tools
+admitted = tools.top(applicants, by=lambda a: a.surname)
+
+## influenced: a library that's called to change its argument
+import heapq
+queue = []
+heapq.heappush(queue, applicant["surname"])
+score = queue[0]
+
+## influenced: a library that may change the records in a list
+import helpers
+for a in applicants:
+    a["score"] = a["grade"]
+helpers.adjust(applicants)
+
+## influenced: a library's own state
+from random import seed, random
+seed(applicant["surname"])
+score = random()
+
+## influenced: a record that comes back from a library is the same record
+import tools
+record = {"bonus": 0}
+same = tools.first([record])
+same["bonus"] = surname
+score = record["bonus"]
+
+## influenced: a decision that's passed by keyword
+save(id=1, score=len(surname))
+
+## influenced: a query that's ordered by the field
+admitted = db.execute("SELECT id FROM applicants ORDER BY surname").fetchall()
+
+## influenced: rows that are picked by the field
+table["score"] = table["grade"]
+table.loc[table["surname"] < "M", "score"] = 0
+
+## influenced: a function that nothing calls
+def score(applicant):
+    return len(applicant.surname)
+
+## influenced: two functions that nothing calls, in either order
+def score(a):
+    return a["bonus"]
+def prepare(applicants):
+    for each in applicants:
+        each["bonus"] = each["surname"]
+
+## clear: a helper gets the arguments that its uncalled caller gives it
+def column(a, name):
+    return a[name]
+def score(a):
+    print(column(a, "surname"))
+    return column(a, "grade") * 2
+
+## clear: printing and logging, even under a condition on the field
+import logging, sys
+log = logging.getLogger("marks")
+for a in applicants:
+    print(a, f"{a['surname']:<20}".upper(), "{surname}".format(**a))
+    if a["surname"].startswith("Mc"):
+        log.warning("check %s", a)
+        logging.info(a["surname"])
+        sys.stderr.flush()
+    a["score"] = round(float(a["grade"].strip()))
+
+## clear: a library that's given other fields, or that only returns something
+from datetime import date
+from tabulate import tabulate
+print(tabulate(applicants, headers=["surname"]))
+for a in applicants:
+    today = date.today()
+    print(today.year, a["surname"])
+    a["score"] = (today - date.fromisoformat(a["applied"])).days
+
+## clear: results that are fetched and saved with the field
+for row in db.execute("SELECT surname, grade FROM applicants"):
+    score = row["grade"]
+    results.execute("INSERT INTO results VALUES (?, ?)", (row["surname"], score))
+
+## clear: a command line that only speaks of the field
+import argparse
+parser = argparse.ArgumentParser(description="Ignores the surname")
+parser.add_argument("--show-surname")
+score = parser.parse_args().bonus
+
+## refused: variables that are read by name
+score = globals()[name]
+
+## refused: eval under another name
+from builtins import eval as run
+score = run(rule)

@@ -1,0 +1,145 @@
+// Calls of code that isn't in the scripts.
+part of tracer
+
+// `receiver` is what a method is called on. For a function it's the package, which stands for the
+// state that it keeps, such as a random seed.
+type LibraryCall { site: Site, name: Text, receiver: Value, arguments: Arguments, is_method: Bool }
+
+// What the call works on: a method's receiver, or a function's first argument.
+fn LibraryCall.subject(self) -> Value {
+  if @is_method { @receiver } else { @arguments.at(0) else Value {} }
+}
+
+fn LibraryCall.operands(self) -> Value {
+  var operands = @arguments.any_value()
+  if @is_method { operands.absorb(@receiver) }
+
+  operands
+}
+
+fn Tracer.library(edit self, name: Str) -> Value {
+  value = @root_input(:library(name), :library)
+  for id in value.objects() { @inputs[id].name = name }
+
+  value
+}
+
+fn Tracer.call_library(edit self, site: Site, name: Str, arguments: Arguments) -> Value {
+  receiver = @library(name.cut('.').0)
+  call = LibraryCall { site, name, receiver, arguments, is_method: false }
+  model = models.of_function(name.trim_prefix("builtins."))
+
+  // What's reached through a module may be an object, as `sys.stdout` is.
+  (_, last) = name.cut_last('.')
+  @apply(
+    if model is :unknown and models.of_method(last else "") is :output { :output } else { model },
+    call,
+  )
+}
+
+fn Tracer.apply(edit self, model: Model, call: LibraryCall) -> Value {
+  site = call.site
+  match model {
+    :output | :calculation | :formatting => values.scalar(@whole(site, call.operands()))
+    :unchanged => call.subject().influenced_by(call.arguments.any_value().influences)
+    :settings => @library_result(site)
+    :query => @call_unknown(call, may_change_arguments: false)
+    :unfollowable => @refuse(site, call.name)
+    :unknown => @call_unknown(call, may_change_arguments: true)
+  }
+}
+
+fn Tracer.refuse(edit self, site: Site, what: Str) -> Value {
+  if @refusal is none { @refusal = Unfollowable { site, what } }
+
+  Value {}
+}
+
+fn Tracer.library_result(edit self, site: Site) -> Value {
+  @root_input(:made(@frame.scope, site, :input), :library)
+}
+
+// Nothing is known about the call, so its result depends on all that it's given, and may be any of
+// it. If the result is thrown away, the call must be there to change something.
+fn Tracer.call_unknown(edit self, call: LibraryCall, may_change_arguments: Bool) -> Value {
+  site = call.site
+  operands = call.operands()
+  data = @only(operands, kind => kind.is_data()).without_influences()
+  items = @only(@listing(site, data).items, kind => kind.is_data()).without_influences()
+
+  var causes = @whole(site, operands).union(@whole(site, call.receiver))
+  causes.add_all(@mentioned_fields(site, call.arguments))
+  causes.add_all(@call_back(site, call.arguments, data, items))
+  node = @step(site, :calls(call.name), causes)
+
+  for name, value in call.arguments.keywords {
+    @decide(site, name, value.after(@effect(site, :assigns(name), value.influences)))
+  }
+
+  if call.arguments.is_result_unused {
+    var changed = copy call.receiver
+    if may_change_arguments { changed.absorb(@changeable(site, call.arguments)) }
+    change = Set.of([@change(site, :may_change(call.name), changed, Set.of([node]))])
+    for slot in [Slot.other, :members, :order] { @mark(changed, slot, change) }
+  }
+
+  var result = @library_result(site)
+  own_items = @only(items, kind => kind is not :input)
+  @store(result, :other, own_items)
+  result.absorb(own_items)
+  result.absorb(@only(operands, kind => kind is not :input | :opaque))
+  result.after(node)
+}
+
+// The collections and records among the arguments, and their items. A field's value is taken to be
+// a number or a text, unless it's the first argument.
+fn Tracer.changeable(edit self, site: Site, arguments: Arguments) -> Value {
+  var changed =
+    @only(arguments.any_value(), kind => kind.is_data() and kind is not :tuple | :opaque)
+  changed.shapes.retain(
+    shape => not (shape is :object(id)
+      and @inputs.get(id) is some(input)
+      and input.is_field_value())
+  )
+  changed.absorb(@only(arguments.at(0) else Value {}, kind => kind is :input))
+
+  items = @listing(site, changed).items
+  for id in items.objects() {
+    if not (@inputs.get(id) is some(input) and input.is_field_value()) {
+      changed.shapes.add(:object(id))
+    }
+  }
+
+  changed.without_influences()
+}
+
+// A library may call a function that it's given, on the other arguments or their items.
+fn Tracer.call_back(
+  edit self,
+  site: Site,
+  arguments: Arguments,
+  data: Value,
+  items: Value,
+) -> Influences {
+  given = arguments.any_value()
+  callbacks = Value { shapes: given.shapes.filter(shape => @is_callback(shape)) }
+  if callbacks.shapes.is_empty() { return Set() }
+
+  var passed = @library_result(site).influenced_by(given.influences)
+  passed.absorb(data)
+  passed.absorb(items)
+  @whole(site, @call(site, callbacks, Arguments { spread: passed }))
+}
+
+fn Tracer.is_callback(self, shape: Shape) -> Bool {
+  shape is :method(_, _) or (shape is :object(id) and @object(id).kind is :function)
+}
+
+// Reads the fields that the arguments name, as in `table.sort_values(["surname"])`.
+fn Tracer.mentioned_fields(edit self, site: Site, arguments: Arguments) -> Influences {
+  var given = arguments.any_value()
+  given.absorb(@stored_values(site, @only(given, kind => kind is :list | :tuple)))
+  texts =
+    given.shapes.filter_map(shape => if shape is :text(text) { some(copy text) } else { none })
+  @field_reads(site, field => texts.any(text => models.mentions(text, field)))
+}

@@ -1,0 +1,76 @@
+// What the checker knows about Python's built-in functions and its standard library.
+
+pub type Model =
+  | output       // shows or records its arguments, and changes nothing
+  | calculation  // gives a plain value that depends on all of its arguments
+  | formatting   // the same, but it never raises
+  | unchanged    // gives back what it was called on, as far as influence goes
+  | settings     // gives input that its arguments only describe
+  | query        // is like an unknown call, but doesn't change its arguments
+  | unfollowable
+  | unknown
+
+// `name` includes the module, as in "math.floor".
+pub fn of_function(name: Str) -> Model {
+  (package, _) = name.cut('.')
+  if package is "math" | "decimal" | "fractions" { return :calculation }
+  if package is "logging" | "warnings" | "pprint" { return :output }
+
+  match name {
+    "print" => :output
+    "int" | "float" | "abs" | "round" | "pow" | "divmod" | "chr" | "ord" => :calculation
+    "str" | "repr" | "ascii" | "format" | "hash" | "json.dumps" => :formatting
+    "functools.cache" | "functools.total_ordering" => :unchanged
+    "argparse.ArgumentParser" => :settings
+    "eval" | "exec" | "globals" | "locals" | "__import__" | "importlib.import_module" =>
+      :unfollowable
+    "runpy.run_path" | "runpy.run_module" | "sys._getframe" | "inspect.currentframe" =>
+      :unfollowable
+    else => :unknown
+  }
+}
+
+// The type of what a method is called on is seldom known, so these go by name alone.
+pub fn of_method(name: Str) -> Model {
+  match name {
+    "debug" | "info" | "warning" | "error" | "exception" | "critical" | "log" => :output
+    "add_argument" | "close" | "flush" | "commit" => :output
+    "lower" | "upper" | "casefold" | "title" | "capitalize" | "swapcase" | "encode" => :formatting
+    "startswith" | "endswith" | "find" | "rfind" | "removeprefix" | "removesuffix" => :formatting
+    "isalpha" | "isdigit" | "isalnum" | "isupper" | "islower" | "isspace" | "isascii" => :formatting
+    "format" | "format_map" | "join" | "ljust" | "rjust" | "center" | "zfill" => :formatting
+    "strip" | "lstrip" | "rstrip" | "decode" => :unchanged
+    "execute" | "executemany" => :query
+    else => :unknown
+  }
+}
+
+// Whether a text that's given to a library names a field, as "name ORDER BY surname" does.
+pub fn mentions(text: Str, field: Str) -> Bool {
+  spaced_words(without_selected_columns(text.lower_ascii()))
+    .contains(spaced_words(field.lower_ascii()))
+}
+
+// A query's plain columns only fetch fields, which count once the script reads them.
+fn without_selected_columns(text: Str) -> Text {
+  query = text.words().list().join(" ").strip_prefix("select ") else return text
+  (columns, some(rest)) = query.cut_text(" from ") else return text
+  computed =
+    columns.split(',').filter(column => column.trim().contains(" ") or column.contains("("))
+  "{computed.join(" ")} {rest}"
+}
+
+const punctuation = ascii_set_where(c => not (c.is_letter() or c.is_digit() or c == '_'))
+
+fn spaced_words(text: Str) -> Text {
+  " {text.split_in(punctuation).filter(word => not word.is_empty()).join(" ")} "
+}
+
+test mentions {
+  "Surname > 'M'", "surname"                          => true
+  "average", "age"                                    => false
+  "by date-of-birth", "date of birth"                 => true
+  "SELECT id, a.surname\nFROM a", "surname"           => false
+  "SELECT surname FROM a ORDER BY surname", "surname" => true
+  "SELECT id, surname AS bonus FROM a", "surname"     => true
+}
