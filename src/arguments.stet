@@ -9,7 +9,11 @@ type Arguments {
   is_result_unused: Bool = false,
 }
 
+fn Arguments.of(take positional: List<Value>) -> Arguments { Arguments { positional } }
+
 fn Arguments.at(self, position: Int) -> Value? { @positional.get(position) else @spread }
+
+fn Arguments.after(self, count: Int) -> [Value] { @positional[min(count, @positional.size)..] }
 
 // Any of the arguments.
 fn Arguments.any_value(self) -> Value {
@@ -105,7 +109,7 @@ fn Tracer.bind(
 }
 
 fn Tracer.rest(edit self, site: Site, arguments: Arguments, position: Int) -> Value {
-  rest = arguments.positional[min(position, arguments.positional.size)..]
+  rest = arguments.after(position)
   spread = arguments.spread else return @make_tuple(site, rest)
   var items = copy spread
   for item in rest { items.absorb(item) }

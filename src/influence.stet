@@ -24,6 +24,10 @@ pub type Action =
   | calls(name: Text)
   | recurses
   | may_change(name: Text)
+  | sorts
+  | picks
+  | numbers
+  | removes
 
 pub data Step { site: Site, action: Action }
 

@@ -5,9 +5,11 @@ part of tracer
 // state that it keeps, such as a random seed.
 type LibraryCall { site: Site, name: Text, receiver: Value, arguments: Arguments, is_method: Bool }
 
+fn LibraryCall.argument(self, position: Int) -> Value { @arguments.at(position) else Value {} }
+
 // What the call works on: a method's receiver, or a function's first argument.
 fn LibraryCall.subject(self) -> Value {
-  if @is_method { @receiver } else { @arguments.at(0) else Value {} }
+  if @is_method { @receiver } else { @argument(0) }
 }
 
 fn LibraryCall.operands(self) -> Value {
@@ -45,6 +47,40 @@ fn Tracer.apply(edit self, model: Model, call: LibraryCall) -> Value {
     :settings => @library_result(site)
     :query => @call_unknown(call, may_change_arguments: false)
     :unfollowable => @refuse(site, call.name)
+    :len => values.scalar(@members(call.subject()))
+    :isinstance => values.scalar(call.operands().influences)
+    :sum => @total(call)
+    :max => @extreme(call)
+    :next => @next(call)
+    :range => @list_of_scalars(call)
+    :list => @make_list(site, @subject_listing(call))
+    :set => @make_list(site, @as_set(site, @subject_listing(call)))
+    :sorted => @make_list(site, @sorted(call, call.subject()))
+    :nlargest => @best_few(call)
+    :iter => @make_iterator(site, @subject_listing(call))
+    :enumerate => @enumerate(call)
+    :zip => @zip(call)
+    :map => @map(call)
+    :filter => @filter(call)
+    :choice => @pick(site, @draw(call))
+    :sample => @make_list(site, @draw(call))
+    :shuffle => @shuffle(call)
+    :sort => @sort(call)
+    :reverse => {
+      @reorder(site, :sorts, call.receiver, Set())
+      Value {}
+    }
+    :append => @add_items(call, Listing { items: call.argument(0) })
+    :insert =>
+      @add_items(call, Listing { items: call.argument(1), order: @whole(site, call.argument(0)) })
+    :extend => @add_items(call, @listing(site, call.argument(0)))
+    :add => @add_items(call, @as_set(site, Listing { items: call.argument(0) }))
+    :remove => {
+      @remove_items(site, call.receiver, @find(call))
+      Value {}
+    }
+    :index => values.scalar(@find(call).union(@load(call.receiver, :order).influences))
+    :count => values.scalar(@find(call))
     :unknown => @call_unknown(call, may_change_arguments: true)
   }
 }

@@ -8,6 +8,34 @@ pub type Model =
   | settings     // gives input that its arguments only describe
   | query        // is like an unknown call, but doesn't change its arguments
   | unfollowable
+  // The rest are each named for the function or the method that they model.
+  | len
+  | isinstance
+  | sum
+  | max
+  | next
+  | range
+  | list
+  | set
+  | sorted
+  | nlargest
+  | iter
+  | enumerate
+  | zip
+  | map
+  | filter
+  | choice
+  | sample
+  | shuffle
+  | sort
+  | reverse
+  | append
+  | insert
+  | extend
+  | add
+  | remove
+  | index
+  | count
   | unknown
 
 // `name` includes the module, as in "math.floor".
@@ -26,6 +54,24 @@ pub fn of_function(name: Str) -> Model {
       :unfollowable
     "runpy.run_path" | "runpy.run_module" | "sys._getframe" | "inspect.currentframe" =>
       :unfollowable
+    "len" | "bool" => :len
+    "isinstance" | "callable" | "id" => :isinstance
+    "sum" | "any" | "all" | "statistics.mean" | "statistics.median" | "statistics.stdev" => :sum
+    "min" | "max" => :max
+    "next" => :next
+    "range" => :range
+    "list" | "tuple" => :list
+    "set" | "frozenset" => :set
+    "sorted" => :sorted
+    "heapq.nlargest" | "heapq.nsmallest" => :nlargest
+    "iter" | "reversed" => :iter
+    "enumerate" => :enumerate
+    "zip" => :zip
+    "map" => :map
+    "filter" => :filter
+    "random.choice" => :choice
+    "random.sample" | "random.choices" => :sample
+    "random.shuffle" => :shuffle
     else => :unknown
   }
 }
@@ -41,6 +87,18 @@ pub fn of_method(name: Str) -> Model {
     "format" | "format_map" | "join" | "ljust" | "rjust" | "center" | "zfill" => :formatting
     "strip" | "lstrip" | "rstrip" | "decode" => :unchanged
     "execute" | "executemany" => :query
+    "split" | "rsplit" | "partition" | "rpartition" => :range
+    "splitlines" => :list
+    "shuffle" => :shuffle
+    "sort" => :sort
+    "reverse" => :reverse
+    "append" | "appendleft" => :append
+    "insert" => :insert
+    "extend" | "extendleft" => :extend
+    "add" => :add
+    "remove" | "discard" | "clear" => :remove
+    "index" => :index
+    "count" => :count
     else => :unknown
   }
 }

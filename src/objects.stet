@@ -5,7 +5,7 @@
 part of tracer
 
 // An `opaque` object is of a type that isn't known.
-type Kind = list | tuple | dict | opaque | input | scope | function
+type Kind = list | tuple | iterator | dict | opaque | input | scope | function
 
 fn Kind.is_data(self) -> Bool { self is not :scope | :function }
 

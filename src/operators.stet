@@ -46,7 +46,7 @@ fn Tracer.update(
   result = @operate(site, operator, [before, value])
 
   // Input is only taken for a collection if that's what is added to it.
-  is_collection = not @only(value, kind => kind is :list | :tuple).objects().is_empty()
+  is_collection = not @only(value, kind => kind is :list | :tuple | :iterator).objects().is_empty()
   list = @only(before, kind => kind is :list or (is_collection and kind is :input | :opaque))
   dict = @only(before, kind => kind is :dict)
   if not list.shapes.is_empty() {
@@ -83,7 +83,7 @@ fn Tracer.merge_into(edit self, site: Site, holder: Value, source: Value) {
 
 // `needle in haystack`, which doesn't depend on the order, or on the values of a dict.
 fn Tracer.search(edit self, site: Site, needle: Value, haystack: Value) -> Influences {
-  var items = @stored_values(site, @only(haystack, kind => kind is :list | :tuple))
+  var items = @stored_values(site, @only(haystack, kind => kind is :list | :tuple | :iterator))
   items.absorb(@load(@only(haystack, kind => kind is not :dict), :other))
   items.absorb(needle)
 

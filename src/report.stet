@@ -26,6 +26,10 @@ fn describe(action: Action) -> Text {
     :calls(name) => "calls {name}"
     :recurses => "makes a recursive call"
     :may_change(name) => "may be changed by {name}"
+    :sorts => "decides the order"
+    :picks => "picks an item"
+    :numbers => "numbers them in that order"
+    :removes => "removes an item"
   }
 }
 

@@ -198,6 +198,8 @@ class Translator:
                 return Form.call(self.expression(callee), self.arguments(node))
             case ast.Await(value):
                 return self.form(value)
+            case ast.Set(items):
+                return self.builtin(node, "set", self.at(node, Form.list(self.expressions(items))))
         raise unsupported(node, type(node).__name__)
 
     def operation(self, node):
@@ -290,3 +292,8 @@ class Translator:
             return StatementForm.import_all(module or "__init__")
         form = Form.attribute(self.at(alias, Form.module(module)), alias.name) if module else Form.module(alias.name)
         return self.bind(alias, alias.asname or alias.name, self.at(alias, form))
+
+    def builtin(self, node, name, argument):
+        """Calls a built-in function, even if the script has a variable of the same name."""
+        function = self.at(node, Form.attribute(self.at(node, Form.module("builtins")), name))
+        return Form.call(function, [Argument.positional(argument)])

@@ -13,6 +13,7 @@ part objects
 part operators
 part order
 part scopes
+part sequences
 part statements
 
 import graph

@@ -1,0 +1,172 @@
+// The built-in functions that sort, pick from, count or pair up a collection's items.
+part of tracer
+
+fn Tracer.subject_listing(edit self, call: LibraryCall) -> Listing {
+  @listing(call.site, call.subject())
+}
+
+fn Tracer.make_iterator(edit self, site: Site, listing: Listing) -> Value {
+  iterator = @make(site, :iterator)
+  @fill(iterator, listing)
+  iterator
+}
+
+// What decides how two items compare, given the call's `key` and `reverse`.
+fn Tracer.comparison(edit self, call: LibraryCall, items: Value) -> Influences {
+  site = call.site
+  key = @keyword(site, call.arguments, "key") else Value {}
+  keys = if key.shapes.is_empty() { items } else { @call(site, key, Arguments.of([items])) }
+  direction = @keyword(site, call.arguments, "reverse") else Value {}
+  @whole(site, keys).union(key.influences).union(direction.influences)
+}
+
+// A sort is stable, so the earlier order still decides the ties.
+fn Tracer.sorted(edit self, call: LibraryCall, collection: Value) -> Listing {
+  var listing = @listing(call.site, collection)
+  listing.order.add(@step(call.site, :sorts, @comparison(call, listing.items)))
+  listing
+}
+
+// `heapq.nlargest(count, items)`
+fn Tracer.best_few(edit self, call: LibraryCall) -> Value {
+  sorted = @make_list(call.site, @sorted(call, call.argument(1)))
+  @read_slice(call.site, sorted, @whole(call.site, call.argument(0)))
+}
+
+// `min` and `max`. The first of a tie wins, which only shows if items can tie without being equal.
+fn Tracer.extreme(edit self, call: LibraryCall) -> Value {
+  site = call.site
+  var listing = Listing {}
+  if call.arguments.positional.size <= 1 { listing = @subject_listing(call) }
+  if call.arguments.positional.size != 1 or call.arguments.spread is not none {
+    listing.items.absorb(Arguments { ..call.arguments, keywords: Map() }.any_value())
+  }
+
+  var causes = @comparison(call, listing.items).union(listing.members)
+  if @keyword(site, call.arguments, "key") is not none { causes.add_all(listing.order) }
+
+  var result = listing.items.after(@step(site, :picks, causes.union(listing.items.influences)))
+  if @keyword(site, call.arguments, "default") is some(default) { result.absorb(default) }
+  result
+}
+
+// `sum`, `any` and the like, which don't depend on the order unless they join lists.
+fn Tracer.total(edit self, call: LibraryCall) -> Value {
+  site = call.site
+  start = call.arguments.at(1) else call.arguments.keywords.get("start") else Value {}
+  if not @only(start, kind => kind is :list | :tuple).shapes.is_empty() {
+    return @operate(site, :joins, [start, @subject_listing(call).pick()])
+  }
+
+  listing = @subject_listing(call)
+  values.scalar(@whole(site, listing.items).union(listing.members).union(@whole(site, start)))
+}
+
+// `range` and `split`, whose length and items depend on all that they're given.
+fn Tracer.list_of_scalars(edit self, call: LibraryCall) -> Value {
+  causes = @whole(call.site, call.operands())
+  @make_list(call.site, Listing { items: values.scalar(causes), members: causes })
+}
+
+fn Tracer.enumerate(edit self, call: LibraryCall) -> Value {
+  site = call.site
+  listing = @subject_listing(call)
+  start = call.arguments.at(1) else @keyword(site, call.arguments, "start") else Value {}
+  position = @step(site, :numbers, listing.order.union(listing.members).union(start.influences))
+  pair = @make_tuple(site, [values.scalar(Set.of([position])), listing.items])
+  @make_iterator(site, Listing { ..listing, items: pair })
+}
+
+// Lines up the collections from argument `first` on, and returns an item of each. Which items meet
+// depends on every collection's order.
+fn Tracer.line_up(edit self, call: LibraryCall, first: Int) -> (Arguments, Listing) {
+  var together = Listing {}, items = Arguments {}
+  is_alone = call.arguments.positional.size == first + 1 and call.arguments.spread is none
+  for position in first..call.arguments.positional.size + 1 {
+    listing = @listing(call.site, call.arguments.at(position) else break)
+    together.members.add_all(listing.members)
+    together.order.add_all(listing.order)
+    item = if is_alone { listing.items } else { listing.pick() }
+    if position < call.arguments.positional.size { items.push(item) } else { items.spread = item }
+  }
+
+  (items, together)
+}
+
+fn Tracer.zip(edit self, call: LibraryCall) -> Value {
+  (items, together) = @line_up(call, 0)
+  @make_iterator(call.site, Listing { ..together, items: @rest(call.site, items, 0) })
+}
+
+fn Tracer.map(edit self, call: LibraryCall) -> Value {
+  (items, together) = @line_up(call, 1)
+  function = call.subject().influenced_by(together.members)
+  @make_iterator(call.site, Listing { ..together, items: @call(call.site, function, items) })
+}
+
+fn Tracer.filter(edit self, call: LibraryCall) -> Value {
+  site = call.site
+  var listing = @listing(site, call.argument(1))
+  function = call.subject().influenced_by(listing.members)
+  var verdict = @call(site, function, Arguments.of([listing.items]))
+  if function.shapes.is_empty() { verdict.absorb(listing.items) }
+  listing.members.add(@test(site, verdict))
+  @make_iterator(site, listing)
+}
+
+// A set drops its duplicates, and is in an order that depends on its items' values.
+fn Tracer.as_set(edit self, site: Site, take listing: Listing) -> Listing {
+  identities = @compared(site, listing.items)
+  listing.members.add_all(identities)
+  listing.order.add_all(identities)
+  listing
+}
+
+fn Tracer.next(edit self, call: LibraryCall) -> Value {
+  var item = @pick(call.site, @subject_listing(call))
+  @remove_items(call.site, call.subject(), Set())
+  item.absorb(call.argument(1))
+  item
+}
+
+fn Tracer.pick(edit self, site: Site, listing: Listing) -> Value {
+  picked = listing.pick()
+  picked.after(@step(site, :picks, picked.influences))
+}
+
+// `random.sample`, `random.choice` and the like. With a given seed, they go by position.
+fn Tracer.draw(edit self, call: LibraryCall) -> Listing {
+  site = call.site
+  var listing = @listing(site, call.argument(0))
+  var settings = Arguments { ..call.arguments, positional: call.arguments.after(1) }.any_value()
+  settings.absorb(call.receiver)
+  listing.members.add(@step(site, :cuts, @whole(site, settings).union(listing.order)))
+  listing
+}
+
+fn Tracer.shuffle(edit self, call: LibraryCall) -> Value {
+  list = call.argument(0)
+  @reorder(call.site, :sorts, list, @whole(call.site, call.receiver).union(@members(list)))
+  Value {}
+}
+
+fn Tracer.sort(edit self, call: LibraryCall) -> Value {
+  @reorder(call.site, :sorts, call.receiver, @comparison(call, @subject_listing(call).items))
+  Value {}
+}
+
+fn Tracer.add_items(edit self, call: LibraryCall, added: Listing) -> Value {
+  @extend(call.site, call.receiver, added)
+  Value {}
+}
+
+fn Tracer.remove_items(edit self, site: Site, holder: Value, causes: Influences) {
+  removal = Set.of([@change(site, :removes, holder, causes)])
+  @mark(holder, :members, removal)
+  @mark(@only(holder, kind => kind is not :list | :iterator), :other, removal)
+}
+
+// `index`, `count` and `remove` look for their argument among the items.
+fn Tracer.find(edit self, call: LibraryCall) -> Influences {
+  @search(call.site, call.arguments.any_value(), call.receiver)
+}
