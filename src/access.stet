@@ -46,11 +46,9 @@ fn Tracer.members(self, holder: Value) -> Influences {
 fn Tracer.listing(edit self, site: Site, collection: Value) -> Listing {
   var items = part_of_scalar(collection)
   items.absorb(@read_values(site, @only(collection, kind => kind is not :dict)))
-  items.absorb(@load(@only(collection, kind => kind is not :list), :keys))
+  items.absorb(@keys_of(@only(collection, kind => kind is :dict)))
+  items.absorb(@load(@only(collection, kind => kind is :input | :opaque), :keys))
   for id in @inputs_in(collection) { @inputs[id].is_looped_over = true }
-  if not @inputs_in(@only(collection, kind => kind is :dict)).is_empty() {
-    items.shapes.add(:scalar)
-  }
 
   Listing { items, members: @members(collection), order: @load(collection, :order).influences }
 }
@@ -76,8 +74,7 @@ fn Tracer.read_position(
   read_rest: fn(edit Tracer, Value) -> Value,
 ) -> Value {
   tuples = @only(holder, kind => kind is :tuple and position >= 0)
-  var value =
-    read_rest(edit self, Value { ..holder, shapes: holder.shapes.difference(tuples.shapes) })
+  var value = read_rest(edit self, holder.with_shapes(holder.shapes.difference(tuples.shapes)))
   value.absorb(@load(tuples, :position(position)))
   value
 }
@@ -90,6 +87,10 @@ fn Tracer.read_unknown_key(edit self, site: Site, holder: Value) -> Value {
 fn Tracer.read_key(edit self, site: Site, holder: Value, key: Value) -> Value {
   var value = holder.without_shapes().influenced_by(@compared(site, key))
   @note_keys(holder, key)
+  for id in holder.objects() {
+    if @object(id).adds_missing_keys { @add_key(site, holder.narrowed_to(id), key) }
+  }
+
   for shape in key.shapes {
     value.absorb(match shape {
       :text(name) => @read_named(site, holder, name)
@@ -111,8 +112,7 @@ fn Tracer.write_named(edit self, site: Site, holder: Value, name: Str, value: Va
 
 fn Tracer.write_key(edit self, site: Site, holder: Value, key: Value, value: Value) {
   @note_keys(holder, key)
-  chosen_by = @compared(site, key)
-  placed = value.influenced_by(chosen_by)
+  placed = value.influenced_by(@compared(site, key))
   for shape in key.shapes {
     if shape is :text(name) { @write_named(site, holder, name, placed) }
   }
@@ -122,8 +122,11 @@ fn Tracer.write_key(edit self, site: Site, holder: Value, key: Value, value: Val
   }
 
   // A list's length stays the same, but a dict may gain a key.
-  keyed = @only(holder, kind => kind is not :list)
-  added = key.after(@change(site, :adds_key, keyed, chosen_by))
+  @add_key(site, @only(holder, kind => kind is not :list), key)
+}
+
+fn Tracer.add_key(edit self, site: Site, keyed: Value, key: Value) {
+  added = key.after(@change(site, :adds_key, keyed, @compared(site, key)))
   @store(keyed, :keys, added)
   @mark(keyed, :members, added.influences)
   @mark(keyed, :order, added.influences)
@@ -161,6 +164,10 @@ fn Tracer.write_slice(edit self, site: Site, holder: Value, bounds: Influences?,
   @extend(site, holder, added)
 }
 
+fn Tracer.unpacked(edit self, site: Site, value: Value, position: Int) -> Value {
+  @read_position(value, position, (tracer, rest) => tracer.listing(site, rest).pick())
+}
+
 fn Tracer.unpack(edit self, site: Site, targets: [Expression], value: Value) {
   has_star = targets.any(target => target.form is :starred(_))
   for position, target in targets {
@@ -169,8 +176,7 @@ fn Tracer.unpack(edit self, site: Site, targets: [Expression], value: Value) {
     } else if has_star {
       @assign(target, @listing(site, value).pick())
     } else {
-      item = @read_position(value, position, (tracer, rest) => tracer.listing(site, rest).pick())
-      @assign(target, item)
+      @assign(target, @unpacked(site, value, position))
     }
   }
 }

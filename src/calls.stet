@@ -6,8 +6,14 @@ fn Tracer.call(edit self, site: Site, callee: Value, arguments: Arguments) -> Va
   var result = callee.without_shapes()
   for shape in callee.shapes {
     result.absorb(match shape {
-      :object(id) if @object(id).kind is :function =>
-        @call_function(site, id, callee.influences, arguments)
+      :object(id) if @object(id).kind is :function => {
+        value = @call_function(site, id, callee.influences, arguments)
+        is_lazy = @closures[id].definition.function.is_generator
+        if is_lazy { @deferred(value, :generator(id, copy arguments)) } else { value }
+      }
+      :object(id) if @object(id).kind is :getter => {
+        @getattr(site, arguments.at(0) else Value {}, @load(callee.narrowed_to(id), :keys))
+      }
       :method(id, name) => @call_method(site, callee.narrowed_to(id), name, arguments)
       else => @call_outside(site, callee, shape, arguments)
     })
@@ -56,10 +62,7 @@ fn Tracer.library_name(self, id: Int) -> Text? {
 // Splits a value into its namespaces and the rest.
 fn Tracer.split_namespaces(self, value: Value) -> (Value, Value) {
   namespaces = value.shapes.filter(shape => @is_namespace(shape))
-  (
-    Value { ..value, shapes: namespaces },
-    Value { ..value, shapes: value.shapes.difference(namespaces) },
-  )
+  (value.with_shapes(copy namespaces), value.with_shapes(value.shapes.difference(namespaces)))
 }
 
 fn Tracer.call_method(
@@ -76,7 +79,7 @@ fn Tracer.call_method(
   var result = @call(site, callee, arguments)
   if not rest.shapes.is_empty() {
     call = LibraryCall { site, name, receiver: rest, arguments, is_method: true }
-    result.absorb(@apply(models.of_method(name), call))
+    result.absorb(@call_model(models.of_method(name), call))
   }
 
   result.influenced_by(@key_read(site, name))

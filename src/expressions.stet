@@ -6,7 +6,7 @@ fn Tracer.evaluate(edit self, expression: Expression) -> Value {
     :nothing => Value {}
     :text(text) => values.of(:text(text))
     :number(number) => values.of(:number(number))
-    :variable(name) => @read_variable(site, name)
+    :variable(name) => @fetched(site, @read_variable(site, name))
     :computed(parts) => values.scalar(@whole_of_all(site, parts))
     :named(target, source) => {
       value = @evaluate(source)
@@ -15,8 +15,8 @@ fn Tracer.evaluate(edit self, expression: Expression) -> Value {
     }
     :choice(test, choices) => @choose(test, choices)
     :short_circuit(operands) => @short_circuit(operands)
-    :attribute(holder, name) => @read_attribute(site, @evaluate(holder), name)
-    :subscript(holder, key) => @read_key(site, @evaluate(holder), @evaluate(key))
+    :attribute(holder, name) => @fetched(site, @read_attribute(site, @evaluate(holder), name))
+    :subscript(holder, key) => @fetched(site, @read_key(site, @evaluate(holder), @evaluate(key)))
     :slice(holder, bounds) => @read_slice(site, @evaluate(holder), @bounds(site, bounds))
     :list(items) => @build_list(site, items)
     :tuple(items) => @build_tuple(site, items)

@@ -14,6 +14,7 @@ type Call {
   is_recursive: Bool = false,
   conditions: Influences = Set(),  // of the recursive calls
   result: Value = Value {},
+  yielded: Value = Value {},  // a generator's iterator
 }
 
 fn Tracer.define(edit self, site: Site, function: Function) -> Value {
@@ -58,7 +59,7 @@ fn Tracer.call_function(
     key = ObjectKey.call(@frame.scope, site, definition.site)
     scope = @add_scope(key, Scope { script: definition.site.script, function: copy definition })
     @scopes[scope].parents.add(parent)
-    @run_call(scope, function, bound, chosen_by)
+    @run_call(site, scope, function, bound, chosen_by)
   }
 
   if @policy.decisions.any(decision => decision == function.name) {
@@ -81,6 +82,7 @@ fn Tracer.receive(edit self, scope: Int, parameter: Parameter, value: Value) -> 
 
 fn Tracer.run_call(
   edit self,
+  site: Site,
   scope: Int,
   function: Function,
   bound: [Value],
@@ -91,13 +93,18 @@ fn Tracer.run_call(
     variables[parameter.name] = Frozen.of(@receive(scope, parameter, bound[position]))
   }
 
-  @calls.get_or_insert(scope, Call { loop_depth: 0 }).loop_depth = @open_loops.size
+  yielded = if function.is_generator { @make_in(scope, site, :iterator) } else { Value {} }
+  @calls.get_or_insert(scope, Call { loop_depth: 0, yielded }).loop_depth = @open_loops.size
+
   loop {
     changes = @changes
     conditions = chosen_by.union(@calls[scope].conditions)
+    var result = copy @calls[scope].yielded
     outcome = @enter(Frame { scope, variables, conditions }, function.body)
-    var result = Value {}
-    if outcome.exits.get(:returned) is some(exit) { result.absorb(exit.value) }
+    if not function.is_generator and outcome.exits.get(:returned) is some(exit) {
+      result.absorb(exit.value)
+    }
+
     if not @calls[scope].is_recursive { return result }
 
     result.item_of = none

@@ -71,7 +71,7 @@ fn Tracer.inputs_in(self, holder: Value) -> Set<Int> {
 // Two inputs may be the same record, so what's written to a field of one is seen in all of them.
 fn Tracer.shared_fields(edit self, holder: Value) -> Value {
   id = @objects.position_or_insert(:shared_fields, Object { kind: :opaque })
-  Value { ..holder, shapes: Set.of([Shape.object(id)]) }
+  holder.narrowed_to(id)
 }
 
 fn Tracer.read_input_field(edit self, holder: Value, name: Str) -> Value {

@@ -29,14 +29,12 @@ fn Tracer.library(edit self, name: Str) -> Value {
 fn Tracer.call_library(edit self, site: Site, name: Str, arguments: Arguments) -> Value {
   receiver = @library(name.cut('.').0)
   call = LibraryCall { site, name, receiver, arguments, is_method: false }
-  model = models.of_function(name.trim_prefix("builtins."))
+  @call_model(models.of_function(name.trim_prefix("builtins.")), call)
+}
 
-  // What's reached through a module may be an object, as `sys.stdout` is.
-  (_, last) = name.cut_last('.')
-  @apply(
-    if model is :unknown and models.of_method(last else "") is :output { :output } else { model },
-    call,
-  )
+fn Tracer.call_model(edit self, model: Model, call: LibraryCall) -> Value {
+  result = @apply(model, call)
+  if model.is_lazy() { @deferred(result, :library(model, call)) } else { result }
 }
 
 fn Tracer.apply(edit self, model: Model, call: LibraryCall) -> Value {
@@ -81,6 +79,32 @@ fn Tracer.apply(edit self, model: Model, call: LibraryCall) -> Value {
     }
     :index => values.scalar(@find(call).union(@load(call.receiver, :order).influences))
     :count => values.scalar(@find(call))
+    :dict => @make_dict(site, call.argument(0), call.arguments)
+    :defaultdict => @make_defaultdict(call)
+    :update => @update_method(call)
+    :get => @get(call)
+    :setdefault => {
+      @write_key(site, call.receiver, call.argument(0), call.argument(1))
+      @read_key(site, call.receiver, call.argument(0))
+    }
+    :pop => @pop(call)
+    :popitem => @entry_of(site, call.receiver).influenced_by(@pop(call).influences)
+    :keys => @view(call, @keys_of(call.receiver))
+    :values => @view(call, @read_values(site, call.receiver))
+    :items => @view(call, @entry_of(site, call.receiver))
+    :duplicate => @duplicate(site, call.subject())
+    :getattr => {
+      var value = @getattr(site, call.argument(0), call.argument(1))
+      value.absorb(call.argument(2))
+      value
+    }
+    :setattr => {
+      @write_key(site, call.argument(0), call.argument(1), call.argument(2))
+      Value {}
+    }
+    :hasattr => values.scalar(@search(site, call.argument(1), call.argument(0)))
+    :vars => call.arguments.at(0) else @refuse(site, "vars")
+    :itemgetter => @make_getter(call)
     :unknown => @call_unknown(call, may_change_arguments: true)
   }
 }
@@ -168,7 +192,7 @@ fn Tracer.call_back(
 }
 
 fn Tracer.is_callback(self, shape: Shape) -> Bool {
-  shape is :method(_, _) or (shape is :object(id) and @object(id).kind is :function)
+  shape is :method(_, _) or (shape is :object(id) and @object(id).kind is :function | :getter)
 }
 
 // Reads the fields that the arguments name, as in `table.sort_values(["surname"])`.

@@ -36,13 +36,36 @@ pub type Model =
   | remove
   | index
   | count
+  | dict
+  | defaultdict
+  | update
+  | get
+  | setdefault
+  | pop
+  | popitem
+  | keys
+  | values
+  | items
+  | duplicate
+  | getattr
+  | setattr
+  | hasattr
+  | vars
+  | itemgetter
   | unknown
+
+pub fn Model.is_lazy(self) -> Bool {
+  self is :iter | :enumerate | :zip | :map | :filter | :keys | :values | :items
+}
 
 // `name` includes the module, as in "math.floor".
 pub fn of_function(name: Str) -> Model {
   (package, _) = name.cut('.')
   if package is "math" | "decimal" | "fractions" { return :calculation }
   if package is "logging" | "warnings" | "pprint" { return :output }
+
+  // What's reached through a module may be an object, as `sys.stdout` is.
+  if name.cut_last('.').1 is some(method) and of_method(method) is :output { return :output }
 
   match name {
     "print" => :output
@@ -58,7 +81,7 @@ pub fn of_function(name: Str) -> Model {
     "isinstance" | "callable" | "id" => :isinstance
     "sum" | "any" | "all" | "statistics.mean" | "statistics.median" | "statistics.stdev" => :sum
     "min" | "max" => :max
-    "next" => :next
+    "next" | "heapq.heappop" => :next
     "range" => :range
     "list" | "tuple" => :list
     "set" | "frozenset" => :set
@@ -72,6 +95,14 @@ pub fn of_function(name: Str) -> Model {
     "random.choice" => :choice
     "random.sample" | "random.choices" => :sample
     "random.shuffle" => :shuffle
+    "dict" | "collections.OrderedDict" => :dict
+    "collections.defaultdict" => :defaultdict
+    "copy.copy" | "copy.deepcopy" => :duplicate
+    "getattr" => :getattr
+    "setattr" | "delattr" => :setattr
+    "hasattr" => :hasattr
+    "vars" => :vars
+    "operator.itemgetter" | "operator.attrgetter" => :itemgetter
     else => :unknown
   }
 }
@@ -99,6 +130,15 @@ pub fn of_method(name: Str) -> Model {
     "remove" | "discard" | "clear" => :remove
     "index" => :index
     "count" => :count
+    "update" => :update
+    "get" => :get
+    "setdefault" => :setdefault
+    "pop" | "popleft" => :pop
+    "popitem" => :popitem
+    "keys" => :keys
+    "values" => :values
+    "items" => :items
+    "copy" => :duplicate
     else => :unknown
   }
 }

@@ -5,9 +5,9 @@
 part of tracer
 
 // An `opaque` object is of a type that isn't known.
-type Kind = list | tuple | iterator | dict | opaque | input | scope | function
+type Kind = list | tuple | iterator | dict | opaque | input | scope | function | getter
 
-fn Kind.is_data(self) -> Bool { self is not :scope | :function }
+fn Kind.is_data(self) -> Bool { self is not :scope | :function | :getter }
 
 type Slot =
   | named(Text)    // a text key or an attribute, which aren't told apart
@@ -21,6 +21,7 @@ type Object {
   kind: Kind,
   slots: Map<Slot, Value> = Map(),
   inputs: Set<Int> = Set(),  // the input that it is, or those that it's a copy of
+  adds_missing_keys: Bool = false,
 }
 
 type ObjectKey =
@@ -35,16 +36,18 @@ type ObjectKey =
 // An object's id is its position in the map.
 fn Tracer.object(self, id: Int) -> edit Object { @objects.value_at(id) }
 
-fn Tracer.make(edit self, site: Site, kind: Kind) -> Value {
-  id = @objects.position_or_insert(:made(@frame.scope, site, kind), Object { kind })
+fn Tracer.make_in(edit self, scope: Int, site: Site, kind: Kind) -> Value {
+  id = @objects.position_or_insert(:made(scope, site, kind), Object { kind })
   @note_made(id)
   values.of(:object(id))
 }
 
+fn Tracer.make(edit self, site: Site, kind: Kind) -> Value { @make_in(@frame.scope, site, kind) }
+
 // Narrows a value to those of its objects whose kind passes the test.
 fn Tracer.only(self, value: Value, is_wanted: fn(Kind) -> Bool) -> Value {
   shapes = value.shapes.filter(shape => shape is :object(id) and is_wanted(@object(id).kind))
-  Value { ..value, shapes }
+  value.with_shapes(shapes)
 }
 
 fn Tracer.load(self, holder: Value, slot: Slot) -> Value {

@@ -25,6 +25,10 @@ fn Tracer.run_for(edit self, site: Site, each: ForLoop) {
   })
 
   _ = @open_loops.pop()
+  for kind, exit in outcome.exits {
+    if kind is not :finished { @use_up(site, collection, exit.guards) }
+  }
+
   @end_loop(outcome, each.otherwise)
 }
 

@@ -26,6 +26,7 @@ fn Tracer.execute(edit self, statement: Statement) {
     :update(target, operator, operand) => @update(site, target, operator, operand)
     :return_value(source) => @run_return(site, source)
     :import_all(name) => @import_all(site, name)
+    :yield_item(source) => @run_yield(site, source)
   }
 }
 

@@ -55,6 +55,23 @@ def unsupported(node, what):
     return Unreadable(node.lineno, f"influence can't be followed through {what}")
 
 
+def located(made, original):
+    """Gives a node that was made here the line of the one that it stands for."""
+    return ast.fix_missing_locations(ast.copy_location(made, original))
+
+
+def deletion(target):
+    """Returns a statement that has the same influence as `del target`."""
+    match target:
+        case ast.Tuple(items) | ast.List(items):
+            made = ast.Delete(items)
+        case ast.Subscript(holder, key):
+            made = ast.Expr(ast.Call(ast.Attribute(holder, "pop", ast.Load()), [key], []))
+        case _:
+            made = ast.Assign([target], ast.Constant(None))
+    return located(made, target)
+
+
 def operator(op):
     match op:
         case ast.Add() | ast.BitOr():
@@ -71,6 +88,8 @@ class Scope:
     bound: set = field(default_factory=set)
     globals: set = field(default_factory=set)
     nonlocals: set = field(default_factory=set)
+    is_generator: bool = False
+    is_comprehension: bool = False
 
 
 class Translator:
@@ -93,6 +112,12 @@ class Translator:
         match node:
             case ast.Pass() | ast.AnnAssign(value=None):
                 return []
+            case ast.Expr(ast.Yield(value)):
+                self.scopes[-1].is_generator = True
+                return [StatementForm.yield_item(self.optional(value) or self.at(node, Form.nothing))]
+            case ast.Expr(ast.YieldFrom(items)):
+                item = located(ast.Expr(ast.Yield(ast.Name("<item>", ast.Load()))), node)
+                return self.statement(located(ast.For(ast.Name("<item>", ast.Store()), items, [item], []), node))
             case ast.Expr(value):
                 return [StatementForm.evaluate(self.expression(value))]
             case ast.Assign([ast.Name(name)], ast.Lambda() as function):
@@ -107,7 +132,7 @@ class Translator:
                 return [self.if_chain(node)]
             case ast.While(orelse=otherwise):
                 return [StatementForm.while_loop(self.branch(node), self.block(otherwise))]
-            case ast.For(target, collection, body, otherwise):
+            case ast.For(target, collection, body, otherwise) | ast.AsyncFor(target, collection, body, otherwise):
                 each = self.expressions([target, collection])
                 return [StatementForm.for_loop(ForLoop(*each, self.block(body), self.block(otherwise)))]
             case ast.Break():
@@ -129,6 +154,8 @@ class Translator:
                 return [form for alias in aliases for form in self.plain_import(alias)]
             case ast.ImportFrom(module, aliases):
                 return [self.import_from(module, alias) for alias in aliases]
+            case ast.Delete(targets):
+                return [form for target in targets for form in self.statement(deletion(target))]
         raise unsupported(node, type(node).__name__)
 
     def expressions(self, nodes):
@@ -154,8 +181,9 @@ class Translator:
                 if not isinstance(context, ast.Load):
                     self.scopes[-1].bound.add(name)
                 return Form.variable(name)
-            case ast.NamedExpr(target, value):
-                return Form.named(self.expression(target), self.expression(value))
+            case ast.NamedExpr(ast.Name(name), value):
+                next(scope for scope in reversed(self.scopes) if not scope.is_comprehension).bound.add(name)
+                return Form.named(self.at(node, Form.variable(name)), self.expression(value))
             case ast.BinOp():
                 return self.operation(node)
             case ast.UnaryOp(ast.Not(), operand):
@@ -200,6 +228,17 @@ class Translator:
                 return self.form(value)
             case ast.Set(items):
                 return self.builtin(node, "set", self.at(node, Form.list(self.expressions(items))))
+            case ast.GeneratorExp(item):
+                return self.comprehension(node, item).form
+            case ast.ListComp(item):
+                return self.builtin(node, "list", self.comprehension(node, item))
+            case ast.SetComp(item):
+                return self.builtin(node, "set", self.comprehension(node, item))
+            case ast.Yield() | ast.YieldFrom():
+                raise unsupported(node, "a yield whose value is used")
+            case ast.DictComp(key, value):
+                pair = ast.copy_location(ast.Tuple([key, value], ast.Load()), key)
+                return self.builtin(node, "dict", self.comprehension(node, pair))
         raise unsupported(node, type(node).__name__)
 
     def operation(self, node):
@@ -262,13 +301,14 @@ class Translator:
             if node is not None
         ]
 
-    def function(self, name, signature, nodes):
+    def function(self, name, signature, nodes, is_comprehension=False):
         parameters = self.parameters(signature)
-        scope = Scope(bound={parameter.name for parameter in parameters})
+        scope = Scope(bound={parameter.name for parameter in parameters}, is_comprehension=is_comprehension)
         self.scopes.append(scope)
         body = self.block(nodes)
         self.scopes.pop()
-        return Function(name, parameters, body, scope.bound - scope.globals - scope.nonlocals, scope.globals)
+        local_names = scope.bound - scope.globals - scope.nonlocals
+        return Function(name, parameters, body, scope.is_generator, local_names, scope.globals)
 
     def lambda_function(self, node, name):
         body = ast.copy_location(ast.Return(node.body), node.body)
@@ -297,3 +337,16 @@ class Translator:
         """Calls a built-in function, even if the script has a variable of the same name."""
         function = self.at(node, Form.attribute(self.at(node, Form.module("builtins")), name))
         return Form.call(function, [Argument.positional(argument)])
+
+    def comprehension(self, node, item):
+        """Makes a generator function of it, and calls that on its first collection, as Python does."""
+        body = located(ast.Expr(ast.Yield(item)), item)
+        for clause in reversed(node.generators):
+            for test in reversed(clause.ifs):
+                body = ast.copy_location(ast.If(test, [body], []), test)
+            body = ast.copy_location(ast.For(clause.target, clause.iter, [body], []), clause.iter)
+        first, body.iter = body.iter, located(ast.Name("<items>", ast.Load()), body)
+        signature = ast.arguments([], [located(ast.arg("<items>"), body)], None, [], [], None, [])
+        function = self.function("<comprehension>", signature, [body], is_comprehension=True)
+        arguments = [Argument.positional(self.expression(first))]
+        return self.at(node, Form.call(self.at(node, Form.function(function)), arguments))

@@ -51,6 +51,7 @@ pub data Function {
   name: Text,
   parameters: List<Parameter>,
   body: List<Statement>,
+  is_generator: Bool,
   locals: Set<Text>,
   globals: Set<Text>,  // the names in its `global` statements
 }
@@ -77,6 +78,7 @@ pub type StatementForm =
   | update(target: Expression, operator: Operator, operand: Expression)
   | return_value(Expression)
   | import_all(module: Text)
+  | yield_item(Expression)
 
 pub data Module {
   lines: List<Text>,

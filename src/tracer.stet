@@ -7,7 +7,9 @@ part control
 part expressions
 part functions
 part inputs
+part iterators
 part library
+part mappings
 part modules
 part objects
 part operators
@@ -70,6 +72,7 @@ type Tracer {
   definitions: Map<Site, Frozen<Definition>> = Map(),
   called: Set<Site> = Set(),
   refusal: Unfollowable? = none,
+  producers: Map<Int, Producer> = Map(),  // by the id of the iterator
 }
 
 pub fn trace(policy: Policy, scripts: [Script]) -> Trace {

@@ -55,9 +55,11 @@ pub fn Value.without_shapes(self) -> Value { Value { influences: @influences } }
 
 pub fn Value.without_influences(self) -> Value { Value { ..self, influences: Set() } }
 
-pub fn Value.narrowed_to(self, id: Int) -> Value {
-  Value { ..self, shapes: Set.of([Shape.object(id)]) }
+pub fn Value.with_shapes(self, take shapes: Set<Shape>) -> Value {
+  Value { influences: copy @influences, shapes, item_of: @item_of }
 }
+
+pub fn Value.narrowed_to(self, id: Int) -> Value { @with_shapes(Set.of([Shape.object(id)])) }
 
 pub fn Value.objects(self) -> List<Int> {
   @shapes.filter_map(shape => if shape is :object(id) { some(id) } else { none })

@@ -1,0 +1,71 @@
+## influenced: a comprehension's condition
+admitted = [a for a in applicants if a["surname"] < "M"]
+
+## influenced: a comprehension keeps the order
+ids = [a["id"] for a in sorted(applicants, key=lambda a: a["surname"])]
+rank = ids.index(7)
+
+## influenced: an assignment from inside a comprehension
+def total():
+    bonus = 0
+    [(bonus := 5) for a in applicants if a["surname"]]
+    return bonus
+score = total()
+
+## influenced: a generator that stops early
+def until_smith(people):
+    for a in people:
+        if a["surname"] == "Smith":
+            return
+        yield a
+def everyone():
+    yield from until_smith(applicants)
+score = sum(1 for a in everyone())
+
+## influenced: a generator sees what happens before it's used
+bonus = 0
+totals = (a["grade"] + bonus for a in applicants)
+bonus = surname
+score = sum(totals)
+
+## influenced: so do nested built-in iterators
+record = {"bonus": 0}
+totals = enumerate(map(lambda r: r["bonus"], [record]))
+record["bonus"] = surname
+score = next(totals)[1]
+
+## influenced: prizes are taken from an iterator in that order
+prizes = (n for n in [3, 2, 1])
+for a in sorted(applicants, key=lambda a: a["surname"]):
+    a["score"] = next(prizes)
+
+## influenced: what's left of an iterator after a break
+rest = iter(applicants)
+for a in rest:
+    if a["surname"] == "Smith":
+        break
+admitted = list(rest)
+
+## clear: a comprehension's variable is its own
+mark = grade
+print([mark for mark in surname])
+score = mark
+
+## clear: a filtered list that's only printed
+print(*(a["surname"] for a in applicants if a["surname"] < "M"))
+admitted = {a["id"] for a in applicants if a["grade"] > 70}
+
+## clear: an iterator over an alphabetical list, whose turns keep to themselves
+people = reversed(sorted(applicants, key=lambda a: a["surname"]))
+for a in people:
+    a["score"] = sum(a[subject] for subject in ["maths", "english"])
+
+## clear: an iterator that's made from itself
+marks = [1]
+while more:
+    marks = map(abs, (m for m in marks))
+score = sum(marks)
+
+## refused: a generator that's sent values
+def marks():
+    score = yield

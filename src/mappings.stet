@@ -1,0 +1,126 @@
+// The built-in functions and methods that work with keys, and those that copy.
+part of tracer
+
+// `dict(source, **keywords)`
+fn Tracer.make_dict(edit self, site: Site, source: Value, arguments: Arguments) -> Value {
+  dict = @keyword_dict(site, arguments, _ => false)
+  @copy_into(dict, @only(source, kind => kind is not :list | :tuple | :iterator))
+
+  // A list holds pairs, and where two have the same key, the later one wins.
+  pairs = @only(source, kind => kind is :list | :tuple | :iterator)
+  if not pairs.shapes.is_empty() {
+    pair = @listing(site, pairs).pick()
+    @write_key(site, dict, @unpacked(site, pair, 0), @unpacked(site, pair, 1))
+  }
+
+  dict.influenced_by(source.influences)
+}
+
+fn Tracer.make_defaultdict(edit self, call: LibraryCall) -> Value {
+  dict = @make_dict(call.site, call.argument(1), call.arguments)
+  @store(dict, :other, @call(call.site, call.argument(0), Arguments {}))
+  for id in dict.objects() { @object(id).adds_missing_keys = true }
+
+  dict
+}
+
+// `update` is a set's method too, and sets are traced as lists.
+fn Tracer.update_method(edit self, call: LibraryCall) -> Value {
+  site = call.site
+  sets = @only(call.receiver, kind => kind is :list)
+  if not sets.shapes.is_empty() {
+    @extend(site, sets, @as_set(site, @listing(site, call.arguments.any_value())))
+  }
+
+  dicts = @only(call.receiver, kind => kind is not :list)
+  if not dicts.shapes.is_empty() {
+    @merge_into(site, dicts, @make_dict(site, call.argument(0), call.arguments))
+  }
+
+  Value {}
+}
+
+fn Tracer.get(edit self, call: LibraryCall) -> Value {
+  var value = @read_key(call.site, call.receiver, call.argument(0))
+  value.absorb(call.argument(1))
+  value
+}
+
+fn Tracer.pop(edit self, call: LibraryCall) -> Value {
+  site = call.site
+  key = call.arguments.at(0) else values.of(:scalar)
+  var value = @read_key(site, call.receiver, key)
+  value.absorb(call.argument(1))
+
+  if key.shapes.all(shape => shape is :text(_)) {
+    @write_key(site, call.receiver, key, Value {})
+  } else {
+    order = @load(call.receiver, :order).influences
+    is_by_position = call.arguments.at(0) is none
+      or not @only(call.receiver, kind => kind is not :dict).shapes.is_empty()
+    if is_by_position { value.influences.add_all(order) }
+    @remove_items(
+      site,
+      call.receiver,
+      @compared(site, key).union(if is_by_position { order } else { Set() }),
+    )
+  }
+
+  value
+}
+
+// An input's keys aren't known, and aren't its fields' values.
+fn Tracer.keys_of(self, dict: Value) -> Value {
+  var keys = @load(dict, :keys).influenced_by(dict.influences)
+  if not @inputs_in(dict).is_empty() { keys.shapes.add(:scalar) }
+
+  keys
+}
+
+// `keys()`, `values()` or `items()`
+fn Tracer.view(edit self, call: LibraryCall, items: Value) -> Value {
+  order = @load(call.receiver, :order).influences
+  @make_iterator(call.site, Listing { items, members: @members(call.receiver), order })
+}
+
+fn Tracer.entry_of(edit self, site: Site, dict: Value) -> Value {
+  @make_tuple(site, [@keys_of(dict), @read_values(site, dict)])
+}
+
+// A deep copy is traced as a shallow one, which can only add influence.
+fn Tracer.duplicate(edit self, site: Site, original: Value) -> Value {
+  var result = Value { influences: original.influences }
+  for shape in original.shapes {
+    if shape is :object(id) and @object(id).kind.is_data() and @object(id).kind is not :tuple {
+      kind = @object(id).kind
+      duplicate = @make(site, if kind is :input { :opaque } else { kind })
+      @copy_into(duplicate, original.narrowed_to(id))
+      result.absorb(duplicate)
+    } else {
+      result.shapes.add(shape)
+    }
+  }
+
+  result
+}
+
+fn Tracer.getattr(edit self, site: Site, holder: Value, key: Value) -> Value {
+  var value = @read_key(site, holder, key)
+  for shape in key.shapes {
+    if shape is :text(path) {
+      var attribute = copy holder
+      for name in path.split('.') { attribute = @read_attribute(site, attribute, name) }
+      value.absorb(attribute)
+    }
+  }
+
+  value
+}
+
+// `itemgetter` and `attrgetter` give a function, which holds its keys. With several keys it gives a
+// tuple, whose items aren't told apart here.
+fn Tracer.make_getter(edit self, call: LibraryCall) -> Value {
+  getter = @make(call.site, :getter)
+  @store(getter, :keys, call.operands())
+  getter
+}
