@@ -169,6 +169,7 @@ fn Tracer.unpacked(edit self, site: Site, value: Value, position: Int) -> Value 
 }
 
 fn Tracer.unpack(edit self, site: Site, targets: [Expression], value: Value) {
+  @may_fail(site, @members(value))
   has_star = targets.any(target => target.form is :starred(_))
   for position, target in targets {
     if target.form is :starred(rest) {

@@ -116,14 +116,20 @@ fn Tracer.evaluate_call(
   list: [Argument],
   is_result_unused: Bool,
 ) -> Value {
-  if callee.form is :attribute(holder, name) {
-    receiver = @evaluate(holder)
-    return @call_method(site, receiver, name, Arguments {
-      ..@evaluate_arguments(list),
-      is_result_unused,
-    })
+  (subject, model) = match callee.form {
+    :attribute(holder, name) => (@evaluate(holder), models.of_method(name))
+    :variable(name) => (@evaluate(callee), models.of_function(name))
+    else => (@evaluate(callee), Model.unknown)
   }
 
-  function = @evaluate(callee)
-  @call(site, function, Arguments { ..@evaluate_arguments(list), is_result_unused })
+  was_printing = @is_printing
+  if model is :output { @is_printing = true }
+  arguments = Arguments { ..@evaluate_arguments(list), is_result_unused }
+  @is_printing = was_printing
+
+  if callee.form is :attribute(_, name) {
+    @call_method(site, subject, name, arguments)
+  } else {
+    @call(site, subject, arguments)
+  }
 }

@@ -1,8 +1,13 @@
 // Conditions, loops and early exits, which decide whether a step happens at all.
 part of tracer
 
-// `finished` is how a loop ends when nothing breaks out of it.
-type ExitKind = finished | broke | continued | returned
+type ExitKind =
+  | finished  // how a loop ends when nothing breaks out of it
+  | broke
+  | continued
+  | returned
+  | raised(class: Text)
+  | failed  // an operation raised something
 
 // `guards` are the steps that take the exit. They influence all the code that it may skip.
 type Exit { guards: Influences = Set(), variables: Variables = Map(), value: Value = Value {} }
@@ -14,17 +19,22 @@ type Outcome { variables: Variables? = none, exits: Map<ExitKind, Exit> = Map() 
 // nested loops would double the work.
 type LoopStart { variables: Variables = Map(), guards: Influences = Set() }
 
+fn merge_variable(edit into: Variables, name: Str, value: Frozen<Value>) -> ignorable Bool {
+  edit held = into.get_or_insert(name, value)
+  if held.covers(value.value) { return false }
+
+  held.edit_value(widened => _ = widened.absorb(value.value))
+  true
+}
+
 fn merge(edit into: Variables, variables: Variables) -> ignorable Bool {
+  size = into.size
   var has_changed = false
   for name, value in variables {
-    edit held = into.get_or_insert(name, value)
-    if not held.covers(value.value) {
-      held.edit_value(widened => _ = widened.absorb(value.value))
-      has_changed = true
-    }
+    if merge_variable(edit into, name, value) { has_changed = true }
   }
 
-  has_changed
+  has_changed or into.size > size
 }
 
 fn Outcome.add_path(edit self, take variables: Variables) {

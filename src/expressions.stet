@@ -15,8 +15,16 @@ fn Tracer.evaluate(edit self, expression: Expression) -> Value {
     }
     :choice(test, choices) => @choose(test, choices)
     :short_circuit(operands) => @short_circuit(operands)
-    :attribute(holder, name) => @fetched(site, @read_attribute(site, @evaluate(holder), name))
-    :subscript(holder, key) => @fetched(site, @read_key(site, @evaluate(holder), @evaluate(key)))
+    :attribute(holder, name) => {
+      value = @evaluate(holder)
+      @may_miss(site, value, values.of(:text(name)))
+      @fetched(site, @read_attribute(site, value, name))
+    }
+    :subscript(holder, key) => {
+      (value, index) = (@evaluate(holder), @evaluate(key))
+      @may_miss(site, value, index)
+      @fetched(site, @read_key(site, value, index))
+    }
     :slice(holder, bounds) => @read_slice(site, @evaluate(holder), @bounds(site, bounds))
     :list(items) => @build_list(site, items)
     :tuple(items) => @build_tuple(site, items)

@@ -14,7 +14,24 @@ type Call {
   is_recursive: Bool = false,
   conditions: Influences = Set(),  // of the recursive calls
   result: Value = Value {},
+  errors: Map<ExitKind, Exit> = Map(),
   yielded: Value = Value {},  // a generator's iterator
+}
+
+// Returns whether that's more than the recursive calls were given.
+fn Call.learn(edit self, result: Value, exits: Map<ExitKind, Exit>) -> Bool {
+  var has_changed = @result.absorb(result)
+  for kind, exit in exits {
+    if not kind.is_error() { continue }
+    edit known = @errors.get_or_insert(kind, Exit {})
+    if not (known.guards.has_all(exit.guards) and known.value.covers(exit.value)) {
+      has_changed = true
+    }
+
+    known.absorb(exit)
+  }
+
+  has_changed
 }
 
 fn Tracer.define(edit self, site: Site, function: Function) -> Value {
@@ -105,11 +122,13 @@ fn Tracer.run_call(
       result.absorb(exit.value)
     }
 
-    if not @calls[scope].is_recursive { return result }
+    if @calls[scope].is_recursive {
+      result.item_of = none
+      if @calls[scope].learn(result, outcome.exits) or @changes != changes { continue }
+    }
 
-    result.item_of = none
-    if @calls[scope].result.absorb(result) { @changes += 1 }
-    if @changes == changes { return @calls[scope].result }
+    @rethrow(outcome.exits)
+    return result
   }
 }
 
@@ -132,6 +151,7 @@ fn Tracer.recurse(
   edit call = @calls[scope]
   call.is_recursive = true
   if call.conditions.add(node) { @changes += 1 }
+  @rethrow(copy @calls[scope].errors)
   @calls[scope].result
 }
 

@@ -28,6 +28,7 @@ pub type Action =
   | picks
   | numbers
   | removes
+  | may_fail
 
 pub data Step { site: Site, action: Action }
 

@@ -34,6 +34,10 @@ fn Tracer.call_library(edit self, site: Site, name: Str, arguments: Arguments) -
 
 fn Tracer.call_model(edit self, model: Model, call: LibraryCall) -> Value {
   result = @apply(model, call)
+  if model.may_raise() {
+    @may_fail(call.site, result.influences.union(call.operands().influences))
+  }
+
   if model.is_lazy() { @deferred(result, :library(model, call)) } else { result }
 }
 
@@ -74,8 +78,9 @@ fn Tracer.apply(edit self, model: Model, call: LibraryCall) -> Value {
     :extend => @add_items(call, @listing(site, call.argument(0)))
     :add => @add_items(call, @as_set(site, Listing { items: call.argument(0) }))
     :remove => {
-      @remove_items(site, call.receiver, @find(call))
-      Value {}
+      found = @find(call)
+      @remove_items(site, call.receiver, found)
+      Value { influences: found }
     }
     :index => values.scalar(@find(call).union(@load(call.receiver, :order).influences))
     :count => values.scalar(@find(call))
@@ -105,6 +110,10 @@ fn Tracer.apply(edit self, model: Model, call: LibraryCall) -> Value {
     :hasattr => values.scalar(@search(site, call.argument(1), call.argument(0)))
     :vars => call.arguments.at(0) else @refuse(site, "vars")
     :itemgetter => @make_getter(call)
+    :exit => {
+      @may_exit(:raised("SystemExit"), @effect(site, :exits, Set()))
+      Value {}
+    }
     :unknown => @call_unknown(call, may_change_arguments: true)
   }
 }

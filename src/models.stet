@@ -52,10 +52,17 @@ pub type Model =
   | hasattr
   | vars
   | itemgetter
+  | exit
   | unknown
 
 pub fn Model.is_lazy(self) -> Bool {
   self is :iter | :enumerate | :zip | :map | :filter | :keys | :values | :items
+}
+
+// Whether it raises for some values of its arguments, when they're of the right types.
+pub fn Model.may_raise(self) -> Bool {
+  self is :calculation | :query | :unknown | :max | :next | :choice | :sample | :remove | :index
+    | :pop | :popitem | :getattr
 }
 
 // `name` includes the module, as in "math.floor".
@@ -103,6 +110,8 @@ pub fn of_function(name: Str) -> Model {
     "hasattr" => :hasattr
     "vars" => :vars
     "operator.itemgetter" | "operator.attrgetter" => :itemgetter
+    "exit" | "quit" | "sys.exit" | "os._exit" | "os.abort" => :exit
+    "contextlib.contextmanager" | "contextlib.asynccontextmanager" => :unfollowable
     else => :unknown
   }
 }

@@ -15,7 +15,7 @@ fn Tracer.run_script(edit self, position: Int) -> Value {
 
   scope = @add_scope(:script(position), Scope { script: position, is_captured: true })
   script = copy @scripts[position]
-  _ = @enter(Frame { scope }, script.module.body)
+  @rethrow(@enter(Frame { scope }, script.module.body).exits)
 
   module = values.of(:object(scope))
   for name, value in copy @scopes[scope].left { @store(module, :named(name), value.value) }

@@ -13,6 +13,8 @@ fn Tracer.operate(edit self, site: Site, operator: Operator, operands: [Value]) 
     :divides => @whole(site, all)
   })
 
+  if operator is :divides { @may_fail(site, result.influences) }
+
   objects = all.objects()
   if objects.is_empty() { return result }
 

@@ -30,6 +30,7 @@ fn describe(action: Action) -> Text {
     :picks => "picks an item"
     :numbers => "numbers them in that order"
     :removes => "removes an item"
+    :may_fail => "may raise an error"
   }
 }
 

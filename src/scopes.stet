@@ -83,6 +83,7 @@ fn Tracer.assign_variable(edit self, site: Site, name: Str, value: Value) {
     if owner == @frame.scope {
       assigned = value.after(@effect(site, :assigns(name), value.influences))
       @decide(site, name, assigned)
+      @note_assigned(name, assigned)
       @frame.variables[name] = Frozen.of(assigned)
     } else {
       @write_named(site, values.of(:object(owner)), name, value)

@@ -27,6 +27,9 @@ fn Tracer.execute(edit self, statement: Statement) {
     :return_value(source) => @run_return(site, source)
     :import_all(name) => @import_all(site, name)
     :yield_item(source) => @run_yield(site, source)
+    :raise_error(class, error) => @leave(site, :raised(class), @evaluate(error))
+    :try_except(body, handlers, otherwise) => @run_try(body, handlers, otherwise)
+    :try_finally(body, cleanup) => @run_finally(body, cleanup)
   }
 }
 

@@ -14,6 +14,7 @@ from stet import (
     ForLoop,
     Form,
     Function,
+    Handler,
     Module,
     Operator,
     Parameter,
@@ -70,6 +71,30 @@ def deletion(target):
         case _:
             made = ast.Assign([target], ast.Constant(None))
     return located(made, target)
+
+
+def last_name(node):
+    """Returns "exit" for `sys.exit(1)`, `sys.exit` or `exit`, and an empty text for anything unnamed."""
+    match node:
+        case ast.Call(inner) | ast.Expr(inner):
+            return last_name(inner)
+        case ast.Name(name) | ast.Attribute(attr=name):
+            return name
+    return ""
+
+
+def without_with(node):
+    """Returns statements that have the same influence as a `with`."""
+    body = node.body
+    for item in reversed(node.items):
+        manager = item.context_expr
+        if isinstance(manager, ast.Call) and last_name(manager) == "suppress":
+            handler = ast.ExceptHandler(ast.Tuple(manager.args, ast.Load()), None, [ast.Pass()])
+            body = [ast.copy_location(ast.Try(body, [located(handler, manager)], [], []), manager)]
+        else:
+            targets = [item.optional_vars] if item.optional_vars else []
+            body = [ast.copy_location(ast.Assign(targets, manager), manager), *body]
+    return body
 
 
 def operator(op):
@@ -156,6 +181,15 @@ class Translator:
                 return [self.import_from(module, alias) for alias in aliases]
             case ast.Delete(targets):
                 return [form for target in targets for form in self.statement(deletion(target))]
+            case ast.Raise(error):
+                return [StatementForm.raise_error(last_name(error), self.optional(error) or self.at(node, Form.nothing))]
+            case ast.Assert(test, message):
+                error = ast.Call(ast.Name("AssertionError", ast.Load()), [message] if message else [], [])
+                return self.statement(located(ast.If(test, [], [ast.Raise(error, None)]), node))
+            case ast.Try() | ast.TryStar():
+                return self.try_statement(node)
+            case ast.With() | ast.AsyncWith():
+                return [form for part in without_with(node) for form in self.statement(part)]
         raise unsupported(node, type(node).__name__)
 
     def expressions(self, nodes):
@@ -184,6 +218,8 @@ class Translator:
             case ast.NamedExpr(ast.Name(name), value):
                 next(scope for scope in reversed(self.scopes) if not scope.is_comprehension).bound.add(name)
                 return Form.named(self.at(node, Form.variable(name)), self.expression(value))
+            case ast.BinOp(ast.Constant(str()), ast.Mod(), arguments):
+                return Form.computed([self.expression(arguments)])
             case ast.BinOp():
                 return self.operation(node)
             case ast.UnaryOp(ast.Not(), operand):
@@ -350,3 +386,21 @@ class Translator:
         function = self.function("<comprehension>", signature, [body], is_comprehension=True)
         arguments = [Argument.positional(self.expression(first))]
         return self.at(node, Form.call(self.at(node, Form.function(function)), arguments))
+
+    def try_statement(self, node):
+        body = self.block(node.body)
+        if node.handlers:
+            handlers = [self.handler(handler) for handler in node.handlers]
+            form = StatementForm.try_except(body, handlers, self.block(node.orelse))
+            if not node.finalbody:
+                return [form]
+            body = [Statement(self.site(node), form)]
+        return [StatementForm.try_finally(body, self.block(node.finalbody))]
+
+    def handler(self, node):
+        classes = node.type.elts if isinstance(node.type, ast.Tuple) else [node.type]
+        names = [last_name(each) or "BaseException" for each in classes]
+        target = self.expression(located(ast.Name(node.name, ast.Store()), node)) if node.name else None
+        last = node.body[-1]
+        gives_up = isinstance(last, ast.Raise) or last_name(last) in ("exit", "quit")
+        return Handler(names, target, self.block(node.body), gives_up)

@@ -67,6 +67,13 @@ pub data ForLoop {
   otherwise: List<Statement>,
 }
 
+pub data Handler {
+  names: List<Text>,  // of the classes that it catches
+  target: Expression?,
+  body: List<Statement>,
+  gives_up: Bool,  // whether it ends by raising again or by exiting
+}
+
 pub type StatementForm =
   | evaluate(Expression)
   | assign(targets: List<Expression>, value: Expression)
@@ -79,6 +86,9 @@ pub type StatementForm =
   | return_value(Expression)
   | import_all(module: Text)
   | yield_item(Expression)
+  | raise_error(class_name: Text, error: Expression)  // the name is empty if it isn't known
+  | try_except(body: List<Statement>, handlers: List<Handler>, otherwise: List<Statement>)
+  | try_finally(body: List<Statement>, cleanup: List<Statement>)
 
 pub data Module {
   lines: List<Text>,

@@ -4,6 +4,7 @@ part access
 part arguments
 part calls
 part control
+part errors
 part expressions
 part functions
 part inputs
@@ -23,8 +24,8 @@ import ./influence { Action, Graph, Influences, Step }
 import ./models { Model }
 import ./policy { Name, Policy }
 import ./syntax {
-  Argument, Branch, Entry, Expression, ForLoop, Function, Module, Operator, Parameter, Site,
-  Statement,
+  Argument, Branch, Entry, Expression, ForLoop, Function, Handler, Module, Operator, Parameter,
+  Site, Statement,
 }
 import ./values { Shape, Value }
 
@@ -73,6 +74,8 @@ type Tracer {
   called: Set<Site> = Set(),
   refusal: Unfollowable? = none,
   producers: Map<Int, Producer> = Map(),  // by the id of the iterator
+  attempts: List<Attempt> = [],
+  is_printing: Bool = false,  // whether the arguments of a `print` are being evaluated
 }
 
 pub fn trace(policy: Policy, scripts: [Script]) -> Trace {
@@ -82,7 +85,11 @@ pub fn trace(policy: Policy, scripts: [Script]) -> Trace {
     scripts: scripts.map(script => Frozen.of(script)),
   }
 
-  for position in 0..scripts.size { _ = tracer.run_script(position) }
+  for position in 0..scripts.size {
+    _ = tracer.run_script(position)
+    tracer.frame = Frame { scope: outside }
+  }
+
   tracer.run_uncalled()
   if tracer.refusal is some(refusal) { fail refusal }
 

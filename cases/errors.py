@@ -1,0 +1,140 @@
+## influenced: an exit under a condition on the field
+import sys
+if applicant["surname"] == "Smith":
+    sys.exit(1)
+score = applicant["grade"]
+
+## influenced: an assertion about the field
+assert applicant["surname"].isascii(), "odd name"
+score = applicant["grade"]
+
+## influenced: a function raises, and its caller's caller catches it
+def check(a):
+    if "-" in a["surname"]:
+        raise ValueError("double-barrelled")
+def mark(a):
+    check(a)
+    a["score"] = a["grade"]
+for a in applicants:
+    try:
+        mark(a)
+    except ValueError:
+        pass
+
+## influenced: a handler of another class doesn't stop the error
+try:
+    if surname:
+        raise KeyError()
+except ValueError:
+    pass
+score = 1
+
+## influenced: an error that a recursive call raises
+def walk(n):
+    if n:
+        walk(n - 1)
+        record["score"] = 1
+    elif surname:
+        raise ValueError()
+walk(3)
+
+## influenced: a lookup of the field that may fail
+bonus = 0
+try:
+    ALUMNI[applicant["surname"]]
+    bonus = 5
+except KeyError:
+    pass
+score = bonus
+
+## influenced: a field that may be missing
+try:
+    applicant["surname"]
+except:
+    score = 0
+
+## influenced: an unpacking that may fail
+try:
+    first, second = surname.split("-")
+except ValueError:
+    pass
+else:
+    score = 5
+
+## influenced: an error that's suppressed
+from contextlib import suppress
+with suppress(ValueError):
+    int(surname)
+    score = 5
+
+## influenced: a handler sees a value that the body later overwrites
+try:
+    note = surname
+    grade = int(text)
+    note = 0
+except ValueError:
+    score = note
+
+## influenced: the error carries the field
+try:
+    raise ValueError(surname)
+except ValueError as error:
+    score = str(error)
+
+## influenced: a cleanup runs on the way out of a loop
+note = 0
+while more:
+    try:
+        break
+    finally:
+        note = surname
+score = note
+
+## clear: an error that's caught only skips the rest of its own try
+try:
+    if not applicant["surname"]:
+        raise ValueError("no surname")
+    print(applicant["surname"])
+except ValueError as error:
+    print(error)
+score = applicant["grade"]
+
+## clear: printing inside a try
+for a in applicants:
+    try:
+        print("%s:" % a["surname"].upper())
+        a["score"] = int(a["grade"])
+    except Exception:
+        a["score"] = 0
+
+## clear: a handler for something else
+try:
+    name = applicant["surname"]
+    score = int(applicant["grade"])
+except ValueError:
+    print(name)
+
+## clear: a handler that only reports a crash
+import sys
+try:
+    initial = applicant["surname"][0]
+    print(initial)
+    score = applicant["grade"]
+except Exception as error:
+    sys.exit(str(error))
+
+## clear: a cleanup runs whether or not the body exits
+def mark(a):
+    try:
+        if a["surname"]:
+            return
+    finally:
+        a["score"] = a["grade"]
+mark(applicant)
+
+## refused: a context manager of the script's own
+from contextlib import contextmanager
+@contextmanager
+def marking():
+    yield
+score = 1

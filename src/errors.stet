@@ -1,0 +1,130 @@
+// Exceptions, which are early exits too.
+//
+// A `raise`, an `assert` or an `exit()` always counts. Almost any operation may raise as well, but
+// that's only followed inside a `try` that carries on afterwards, since otherwise it's just a
+// crash.
+part of tracer
+
+// A `try` that the present step is inside.
+type Attempt {
+  scope: Int,
+  variables: Variables,  // each value that they've had since it began, as it may stop anywhere
+  recovers_from: List<Text> = [],
+}
+
+fn ExitKind.is_error(self) -> Bool { self is :raised(_) | :failed }
+
+fn catches(names: [Text], name: Str) -> Bool {
+  names.any(
+    each => each == name
+      or each == "BaseException"
+      or (each == "Exception" and name != "SystemExit")
+  )
+}
+
+// Notes that an operation may raise, depending on these causes.
+fn Tracer.may_fail(edit self, site: Site, causes: Influences) {
+  if @attempts.any(attempt => not attempt.recovers_from.is_empty()) {
+    @may_exit(:failed, @effect(site, :may_fail, causes))
+  }
+}
+
+// A lookup fails if the key is missing, and whether a record has a field can give the field away.
+fn Tracer.may_miss(edit self, site: Site, holder: Value, key: Value) {
+  if @attempts.is_empty() { return }
+
+  var causes = @members(holder).union(@compared(site, key))
+  is_caught = @attempts.any(attempt => {
+    ["KeyError", "LookupError", "AttributeError"].any(name => catches(attempt.recovers_from, name))
+  })
+
+  if is_caught and not @is_printing {
+    for shape in key.shapes {
+      if shape is :text(name) { causes.add_all(@key_read(site, name)) }
+    }
+  }
+
+  @may_fail(site, causes)
+}
+
+// Passes on the errors that have left a function or a module.
+fn Tracer.rethrow(edit self, exits: Map<ExitKind, Exit>) {
+  for kind, exit in exits {
+    if kind.is_error() {
+      @frame.exits.get_or_insert(kind, Exit {})
+        .absorb(Exit { guards: exit.guards, value: exit.value })
+    }
+  }
+}
+
+fn Tracer.note_assigned(edit self, name: Str, value: Value) {
+  for edit attempt in @attempts {
+    if attempt.scope == @frame.scope {
+      merge_variable(edit attempt.variables, name, Frozen.of(copy value))
+    }
+  }
+}
+
+// Explores code that may stop at any point, and also returns what the variables may be if it does.
+fn Tracer.attempt(
+  edit self,
+  take recovers_from: List<Text>,
+  code: fn(edit Tracer),
+) -> (Outcome, Variables) {
+  @attempts.push(Attempt { scope: @frame.scope, variables: @frame.variables, recovers_from })
+  outcome = @explore(Set(), code)
+  (outcome, (@attempts.pop() else panic("it was pushed above")).variables)
+}
+
+fn Tracer.run_try(edit self, body: [Statement], handlers: [Handler], otherwise: [Statement]) {
+  recovers_from =
+    handlers.filter(handler => not handler.gives_up).flat_map(handler => handler.names)
+  (tried, at_error) = @attempt(recovers_from, tracer => tracer.run(body))
+
+  var guards = Influences(), error = values.of(:scalar), outcome = Outcome {}
+  names = handlers.flat_map(handler => handler.names)
+  for kind, exit in tried.exits {
+    guards.add_all(exit.guards)
+    if kind.is_error() { error.absorb(exit.value) }
+    is_over = match kind {
+      :raised(name) => catches(names, name)
+      :failed => catches(names, "") or @attempts.all(attempt => attempt.recovers_from.is_empty())
+      else => false
+    }
+
+    if not is_over { outcome.exits[kind] = copy exit }
+  }
+
+  if take tried.variables is some(variables) {
+    @frame.variables = variables
+    outcome.absorb(@explore(guards, tracer => tracer.run(otherwise)))
+  }
+
+  @frame.variables = at_error
+  for handler in handlers {
+    outcome.absorb(@explore(guards, tracer => {
+      if handler.target is some(target) { tracer.assign(target, error) }
+      tracer.run(handler.body)
+    }))
+  }
+
+  @resume(outcome)
+}
+
+// The cleanup runs however the body ends, so the body's exits don't decide whether it does.
+fn Tracer.run_finally(edit self, body: [Statement], cleanup: [Statement]) {
+  (ended, at_exit) = @attempt([], tracer => tracer.run(body))
+  var outcome = Outcome { exits: take ended.exits }
+
+  @frame.variables = at_exit
+  leaving = @explore(Set(), tracer => tracer.run(cleanup))
+  for _, edit exit in outcome.exits { merge(edit exit.variables, leaving.variables else Map()) }
+  outcome.absorb(Outcome { exits: take leaving.exits })
+
+  if take ended.variables is some(variables) {
+    @frame.variables = variables
+    outcome.absorb(@explore(Set(), tracer => tracer.run(cleanup)))
+  }
+
+  @resume(outcome)
+}
