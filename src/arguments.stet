@@ -15,6 +15,10 @@ fn Arguments.at(self, position: Int) -> Value? { @positional.get(position) else 
 
 fn Arguments.after(self, count: Int) -> [Value] { @positional[min(count, @positional.size)..] }
 
+fn Arguments.with_first(self, first: Value) -> Arguments {
+  Arguments { ..self, positional: [first] + @positional }
+}
+
 // Any of the arguments.
 fn Arguments.any_value(self) -> Value {
   var value = @spread else Value {}

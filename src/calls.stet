@@ -5,6 +5,9 @@ part of tracer
 fn Tracer.call(edit self, site: Site, callee: Value, arguments: Arguments) -> Value {
   var result = callee.without_shapes()
   for shape in callee.shapes {
+    // A method that's been stored under its own name would otherwise be looked up forever.
+    if not @open_calls.add((site, shape)) { continue }
+
     result.absorb(match shape {
       :object(id) if @object(id).kind is :function => {
         value = @call_function(site, id, callee.influences, arguments)
@@ -14,9 +17,15 @@ fn Tracer.call(edit self, site: Site, callee: Value, arguments: Arguments) -> Va
       :object(id) if @object(id).kind is :getter => {
         @getattr(site, arguments.at(0) else Value {}, @load(callee.narrowed_to(id), :keys))
       }
+      :object(id) if @object(id).kind is :class => @instantiate(site, callee, id, arguments)
+      :object(id) if @object(id).kind is :instance => {
+        @call_method(site, callee.narrowed_to(id), "__call__", arguments)
+      }
       :method(id, name) => @call_method(site, callee.narrowed_to(id), name, arguments)
       else => @call_outside(site, callee, shape, arguments)
     })
+
+    @open_calls.swap_remove((site, shape))
   }
 
   result
@@ -72,17 +81,44 @@ fn Tracer.call_method(
   name: Str,
   arguments: Arguments,
 ) -> Value {
-  (namespaces, rest) = @split_namespaces(receiver)
-  var callee = @load(rest, :named(name)).influenced_by(receiver.influences)
+  var (namespaces, rest) = @split_namespaces(receiver)
+  var callee = @load(@only(rest, kind => kind is not :class | :dict), :named(name))
+    .influenced_by(receiver.influences)
   callee.absorb(@look_up(site, namespaces, name))
 
   var result = @call(site, callee, arguments)
+  for id in rest.objects() {
+    member = @member_of(id, name)
+    result.absorb(@call_member(site, receiver.narrowed_to(id), member, arguments))
+
+    // An input may still be a list, though a class has a method that's named like one of a list's.
+    is_found = not member.shapes.is_empty()
+      or (@object(id).kind is :instance and @object(id).slots.has(:named(name)))
+    may_be_builtin = @object(id).kind is :input and models.of_method(name) is not :unknown
+    if is_found and not may_be_builtin { rest.shapes.swap_remove(:object(id)) }
+  }
+
   if not rest.shapes.is_empty() {
-    call = LibraryCall { site, name, receiver: rest, arguments, is_method: true }
-    result.absorb(@call_model(models.of_method(name), call))
+    result.absorb(@call_builtin_method(site, rest, name, arguments))
   }
 
   result.influenced_by(@key_read(site, name))
+}
+
+fn Tracer.call_builtin_method(
+  edit self,
+  site: Site,
+  receiver: Value,
+  name: Str,
+  arguments: Arguments,
+) -> Value {
+  @call_model(models.of_method(name), LibraryCall {
+    site,
+    name,
+    receiver,
+    arguments,
+    is_method: true,
+  })
 }
 
 fn Tracer.look_up(edit self, site: Site, namespaces: Value, name: Str) -> Value {
@@ -96,14 +132,18 @@ fn Tracer.look_up(edit self, site: Site, namespaces: Value, name: Str) -> Value 
 fn Tracer.read_attribute(edit self, site: Site, holder: Value, name: Str) -> Value {
   // These give access to the object itself by key.
   if name is "__dict__" | "loc" | "iloc" | "at" | "iat" { return holder }
+  if name == "__class__" { return values.scalar(holder.influences) }
 
   (namespaces, rest) = @split_namespaces(holder)
   var value = @look_up(site, namespaces, name)
   value.absorb(@read_named(site, rest, name))
+  value.absorb(@read_members(site, rest, name))
 
   // It may be a method that's kept for later, as in `key=marks.get`.
   if models.of_method(name) is not :unknown {
-    for id in rest.objects() { value.shapes.add(:method(id, name)) }
+    for id in @only(rest, kind => kind is not :instance | :class).objects() {
+      value.shapes.add(:method(id, name))
+    }
   }
 
   value

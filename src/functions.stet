@@ -5,7 +5,7 @@ part of tracer
 type Definition { site: Site, function: Function }
 
 // A function's object. Its named slots hold its parameters' defaults.
-type Closure { definition: Frozen<Definition>, parent: Int }
+type Closure { definition: Frozen<Definition>, parent: Int, role: Role = :method }
 
 // A recursive call shares the scope of the call that it's inside, and gets what that has been seen
 // to return. That call is then traced again until nothing more is learned.

@@ -84,7 +84,7 @@ fn Tracer.apply(edit self, model: Model, call: LibraryCall) -> Value {
     }
     :index => values.scalar(@find(call).union(@load(call.receiver, :order).influences))
     :count => values.scalar(@find(call))
-    :dict => @make_dict(site, call.argument(0), call.arguments)
+    :dict => @make_dict(site, call.subject(), call.arguments)
     :defaultdict => @make_defaultdict(call)
     :update => @update_method(call)
     :get => @get(call)
@@ -113,6 +113,18 @@ fn Tracer.apply(edit self, model: Model, call: LibraryCall) -> Value {
     :exit => {
       @may_exit(:raised("SystemExit"), @effect(site, :exits, Set()))
       Value {}
+    }
+    :decorator if not @only(call.subject(), kind => not kind.is_data()).shapes.is_empty() =>
+      call.subject()
+    :decorator | :wraps => @library("functools.cache")  // a decorator that changes nothing
+    :staticmethod => @set_role(call, :static_method)
+    :classmethod => @set_role(call, :class_method)
+    :property => @set_role(call, :property)
+    :namedtuple => @define_namedtuple(call)
+    :replace => {
+      result = @duplicate(site, call.subject())
+      @merge_into(site, result, @keyword_dict(site, call.arguments, _ => false))
+      result
     }
     :unknown => @call_unknown(call, may_change_arguments: true)
   }

@@ -95,6 +95,8 @@ fn Tracer.duplicate(edit self, site: Site, original: Value) -> Value {
       kind = @object(id).kind
       duplicate = @make(site, if kind is :input { :opaque } else { kind })
       @copy_into(duplicate, original.narrowed_to(id))
+      classes = copy @object(id).classes
+      for each in duplicate.objects() { @object(each).classes.add_all(classes) }
       result.absorb(duplicate)
     } else {
       result.shapes.add(shape)

@@ -53,6 +53,13 @@ pub type Model =
   | vars
   | itemgetter
   | exit
+  | decorator
+  | wraps
+  | staticmethod
+  | classmethod
+  | property
+  | namedtuple
+  | replace
   | unknown
 
 pub fn Model.is_lazy(self) -> Bool {
@@ -78,14 +85,14 @@ pub fn of_function(name: Str) -> Model {
     "print" => :output
     "int" | "float" | "abs" | "round" | "pow" | "divmod" | "chr" | "ord" => :calculation
     "str" | "repr" | "ascii" | "format" | "hash" | "json.dumps" => :formatting
-    "functools.cache" | "functools.total_ordering" => :unchanged
+    "functools.cache" | "functools.total_ordering" | "abc.abstractmethod" => :unchanged
     "argparse.ArgumentParser" => :settings
     "eval" | "exec" | "globals" | "locals" | "__import__" | "importlib.import_module" =>
       :unfollowable
     "runpy.run_path" | "runpy.run_module" | "sys._getframe" | "inspect.currentframe" =>
       :unfollowable
     "len" | "bool" => :len
-    "isinstance" | "callable" | "id" => :isinstance
+    "isinstance" | "callable" | "id" | "type" => :isinstance
     "sum" | "any" | "all" | "statistics.mean" | "statistics.median" | "statistics.stdev" => :sum
     "min" | "max" => :max
     "next" | "heapq.heappop" => :next
@@ -102,7 +109,7 @@ pub fn of_function(name: Str) -> Model {
     "random.choice" => :choice
     "random.sample" | "random.choices" => :sample
     "random.shuffle" => :shuffle
-    "dict" | "collections.OrderedDict" => :dict
+    "dict" | "collections.OrderedDict" | "types.SimpleNamespace" | "dataclasses.asdict" => :dict
     "collections.defaultdict" => :defaultdict
     "copy.copy" | "copy.deepcopy" => :duplicate
     "getattr" => :getattr
@@ -112,6 +119,14 @@ pub fn of_function(name: Str) -> Model {
     "operator.itemgetter" | "operator.attrgetter" => :itemgetter
     "exit" | "quit" | "sys.exit" | "os._exit" | "os.abort" => :exit
     "contextlib.contextmanager" | "contextlib.asynccontextmanager" => :unfollowable
+    "dataclasses.dataclass" | "functools.lru_cache" => :decorator
+    "functools.wraps" => :wraps
+    "staticmethod" => :staticmethod
+    "classmethod" => :classmethod
+    "property" | "functools.cached_property" => :property
+    "collections.namedtuple" => :namedtuple
+    "dataclasses.replace" => :replace
+    "super" => :unfollowable
     else => :unknown
   }
 }
@@ -148,6 +163,9 @@ pub fn of_method(name: Str) -> Model {
     "values" => :values
     "items" => :items
     "copy" => :duplicate
+    "_replace" => :replace
+    "_asdict" => :dict
+    "setter" | "deleter" => :unfollowable
     else => :unknown
   }
 }

@@ -16,11 +16,7 @@ fn Tracer.run_script(edit self, position: Int) -> Value {
   scope = @add_scope(:script(position), Scope { script: position, is_captured: true })
   script = copy @scripts[position]
   @rethrow(@enter(Frame { scope }, script.module.body).exits)
-
-  module = values.of(:object(scope))
-  for name, value in copy @scopes[scope].left { @store(module, :named(name), value.value) }
-
-  module
+  @publish(scope)
 }
 
 // Python's search path isn't known, so this is each script whose path ends with the name.
@@ -81,6 +77,7 @@ fn Tracer.run_entry(edit self, id: Int) {
   for parameter in definition.function.parameters {
     var given = @given(parameter.name)
     given.absorb(@load(values.of(:object(id)), :named(parameter.name)))
+    if arguments.positional.is_empty() { given.absorb(@instances_of(@closures[id].parent)) }
     match parameter.kind {
       :positional => arguments.push(given)
       :keyword_only => arguments.keywords[parameter.name] = given

@@ -5,9 +5,20 @@
 part of tracer
 
 // An `opaque` object is of a type that isn't known.
-type Kind = list | tuple | iterator | dict | opaque | input | scope | function | getter
+type Kind =
+  | list
+  | tuple
+  | iterator
+  | dict
+  | opaque
+  | input
+  | scope
+  | function
+  | getter
+  | class
+  | instance
 
-fn Kind.is_data(self) -> Bool { self is not :scope | :function | :getter }
+fn Kind.is_data(self) -> Bool { self is not :scope | :function | :getter | :class }
 
 type Slot =
   | named(Text)    // a text key or an attribute, which aren't told apart
@@ -20,7 +31,8 @@ type Slot =
 type Object {
   kind: Kind,
   slots: Map<Slot, Value> = Map(),
-  inputs: Set<Int> = Set(),  // the input that it is, or those that it's a copy of
+  inputs: Set<Int> = Set(),   // the input that it is, or those that it's a copy of
+  classes: Set<Int> = Set(),  // an instance's class, or a class's bases
   adds_missing_keys: Bool = false,
 }
 
@@ -107,10 +119,21 @@ type Depth =
   | compared  // what tells it from other keys, or from a list's other items
   | decision  // all but the fields that it carries, and the decisions that are checked separately
 
+fn Depth.special_methods(self) -> List<Text> {
+  match self {
+    :whole => [
+      "__eq__", "__ne__", "__hash__", "__lt__", "__le__", "__gt__", "__ge__", "__str__", "__repr__",
+      "__format__",
+    ]
+    :compared => ["__eq__", "__hash__"]
+    :decision => []
+  }
+}
+
 fn Tracer.depends_on(self, depth: Depth, kind: Kind, name: Str) -> Bool {
   match depth {
     :whole => true
-    :compared => kind is not :input
+    :compared => kind is not :input | :instance
     :decision => kind is not :input and not @policy.lists(name)
   }
 }
@@ -130,6 +153,12 @@ fn Tracer.gather(edit self, site: Site, value: Value, depth: Depth) -> Influence
       held = @load(holder, slot)
       causes.add_all(held.influences)
       found.extend(held.objects())
+    }
+
+    if @object(id).kind is :instance {
+      result = @call_special(site, id, depth.special_methods())
+      causes.add_all(result.influences)
+      found.extend(result.objects())
     }
 
     if depth is not :decision {

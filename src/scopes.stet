@@ -36,11 +36,22 @@ fn Tracer.enter(edit self, take frame: Frame, body: [Statement]) -> Outcome {
   Outcome { exits: take ended.exits }
 }
 
+// Makes the variables of a module or a class its attributes, once its body has run.
+fn Tracer.publish(edit self, scope: Int) -> Value {
+  value = values.of(:object(scope))
+  for name, held in copy @scopes[scope].left { @store(value, :named(name), held.value) }
+
+  value
+}
+
 // The scopes whose variable a name refers to.
 fn Tracer.owners(self, id: Int, name: Str) -> List<Int> {
   scope = @scopes[id]
   definition = scope.function else return [id]
-  if definition.function.locals.has(name) { return [id] }
+
+  // A class's variables can't be seen from its methods.
+  is_visible = @object(id).kind is not :class or id == @frame.scope
+  if is_visible and definition.function.locals.has(name) { return [id] }
   if definition.function.globals.has(name) {
     return [@objects.position(:script(scope.script)) else panic("its script has been started")]
   }
@@ -66,7 +77,12 @@ fn Tracer.variable_in(self, scope: Int, name: Str) -> Value? {
 
 fn Tracer.read_variable(edit self, site: Site, name: Str) -> Value {
   var value = Value {}
-  for owner in @owners(@frame.scope, name) {
+  var owners = @owners(@frame.scope, name)
+  if @object(@frame.scope).kind is :class and not @frame.variables.has(name) {
+    owners = @scopes[@frame.scope].parents.keys().flat_map(parent => @owners(parent, name))
+  }
+
+  for owner in owners {
     if @variable_in(owner, name) is some(held) {
       value.absorb(held)
     } else if @scopes[owner].function is none {

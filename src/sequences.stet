@@ -15,9 +15,19 @@ fn Tracer.make_iterator(edit self, site: Site, listing: Listing) -> Value {
 fn Tracer.comparison(edit self, call: LibraryCall, items: Value) -> Influences {
   site = call.site
   key = @keyword(site, call.arguments, "key") else Value {}
-  keys = if key.shapes.is_empty() { items } else { @call(site, key, Arguments.of([items])) }
+  var keys = @call(site, key, Arguments.of([items]))
+  if key.shapes.is_empty() { keys.absorb(items) }
+
+  // An instance that says how it compares isn't compared by all of its fields.
+  for id in @only(keys, kind => kind is :instance).objects() {
+    if not @member_of(id, "__lt__").shapes.is_empty() {
+      keys.shapes.swap_remove(:object(id))
+      keys.absorb(@call_special(site, id, ["__lt__", "__gt__"]))
+    }
+  }
+
   direction = @keyword(site, call.arguments, "reverse") else Value {}
-  @whole(site, keys).union(key.influences).union(direction.influences)
+  @whole(site, keys).union(direction.influences)
 }
 
 // A sort is stable, so the earlier order still decides the ties.
@@ -43,7 +53,9 @@ fn Tracer.extreme(edit self, call: LibraryCall) -> Value {
   }
 
   var causes = @comparison(call, listing.items).union(listing.members)
-  if @keyword(site, call.arguments, "key") is not none { causes.add_all(listing.order) }
+  has_key = @keyword(site, call.arguments, "key") is not none
+  has_instances = not @only(listing.items, kind => kind is :instance).shapes.is_empty()
+  if has_key or has_instances { causes.add_all(listing.order) }
 
   var result = listing.items.after(@step(site, :picks, causes.union(listing.items.influences)))
   if @keyword(site, call.arguments, "default") is some(default) { result.absorb(default) }

@@ -9,6 +9,7 @@ from importlib.util import decode_source
 from stet import (
     Argument,
     Branch,
+    Class,
     Entry,
     Expression,
     ForLoop,
@@ -23,6 +24,12 @@ from stet import (
     Statement,
     StatementForm,
     Unreadable,
+)
+
+# Python calls the other special methods where the tracer doesn't look for a call.
+SPECIAL_NAMES = set(
+    "__init__ __post_init__ __call__ __eq__ __ne__ __hash__ __lt__ __le__ __gt__ __ge__ "
+    "__str__ __repr__ __format__ __slots__ __match_args__ __doc__".split()
 )
 
 
@@ -115,6 +122,7 @@ class Scope:
     nonlocals: set = field(default_factory=set)
     is_generator: bool = False
     is_comprehension: bool = False
+    first_parameter: str | None = None
 
 
 class Translator:
@@ -190,6 +198,9 @@ class Translator:
                 return self.try_statement(node)
             case ast.With() | ast.AsyncWith():
                 return [form for part in without_with(node) for form in self.statement(part)]
+            case ast.ClassDef(name):
+                made = self.at(node, Form.class_(self.class_definition(node)))
+                return [self.bind(node, name, self.decorated(made, node.decorator_list))]
         raise unsupported(node, type(node).__name__)
 
     def expressions(self, nodes):
@@ -258,6 +269,9 @@ class Translator:
                 return Form.starred(self.expression(value))
             case ast.Lambda():
                 return self.lambda_function(node, "<lambda>")
+            case ast.Call(ast.Attribute(ast.Call(ast.Name("super")), name)) if self.scopes[-1].first_parameter:
+                receiver = self.at(node, Form.variable(self.scopes[-1].first_parameter))
+                return Form.inherited_call(receiver, name, self.arguments(node))
             case ast.Call(callee):
                 return Form.call(self.expression(callee), self.arguments(node))
             case ast.Await(value):
@@ -340,6 +354,7 @@ class Translator:
     def function(self, name, signature, nodes, is_comprehension=False):
         parameters = self.parameters(signature)
         scope = Scope(bound={parameter.name for parameter in parameters}, is_comprehension=is_comprehension)
+        scope.first_parameter = parameters[0].name if parameters else None
         self.scopes.append(scope)
         body = self.block(nodes)
         self.scopes.pop()
@@ -404,3 +419,14 @@ class Translator:
         last = node.body[-1]
         gives_up = isinstance(last, ast.Raise) or last_name(last) in ("exit", "quit")
         return Handler(names, target, self.block(node.body), gives_up)
+
+    def class_definition(self, node):
+        if any(keyword.arg == "metaclass" and last_name(keyword.value) != "ABCMeta" for keyword in node.keywords):
+            raise unsupported(node, "a metaclass")
+        body = self.function(node.name, ast.arguments([], [], None, [], [], None, []), node.body)
+        for name in sorted(body.locals - SPECIAL_NAMES):
+            if name.startswith("__") and name.endswith("__"):
+                raise unsupported(node, f"a class with {name}")
+        annotated = [each for each in node.body if isinstance(each, ast.AnnAssign)]
+        fields = [last_name(each.target) for each in annotated if "ClassVar" not in ast.unparse(each.annotation)]
+        return Class(self.expressions(node.bases), fields, body)

@@ -32,6 +32,8 @@ pub type Form =
   | starred(Expression)
   | function(Function)
   | module(Text)
+  | class(Class)
+  | inherited_call(receiver: Expression, method: Text, arguments: List<Argument>)
   | call(callee: Expression, arguments: List<Argument>)
   | operation(operator: Operator, operands: List<Expression>)
   | identical(left: Expression, right: Expression)
@@ -55,6 +57,9 @@ pub data Function {
   locals: Set<Text>,
   globals: Set<Text>,  // the names in its `global` statements
 }
+
+// `fields` are the names that it annotates, in order.
+pub data Class { bases: List<Expression>, fields: List<Text>, body: Function }
 
 pub data Statement { site: Site, form: StatementForm }
 

@@ -3,6 +3,7 @@
 part access
 part arguments
 part calls
+part classes
 part control
 part errors
 part expressions
@@ -24,8 +25,8 @@ import ./influence { Action, Graph, Influences, Step }
 import ./models { Model }
 import ./policy { Name, Policy }
 import ./syntax {
-  Argument, Branch, Entry, Expression, ForLoop, Function, Handler, Module, Operator, Parameter,
-  Site, Statement,
+  Argument, Branch, Class, Entry, Expression, ForLoop, Function, Handler, Module, Operator,
+  Parameter, Site, Statement,
 }
 import ./values { Shape, Value }
 
@@ -76,6 +77,8 @@ type Tracer {
   producers: Map<Int, Producer> = Map(),  // by the id of the iterator
   attempts: List<Attempt> = [],
   is_printing: Bool = false,  // whether the arguments of a `print` are being evaluated
+  class_fields: Map<Int, List<Text>> = Map(),  // each class's annotated names
+  open_calls: Set<(Site, Shape)> = Set(),
 }
 
 pub fn trace(policy: Policy, scripts: [Script]) -> Trace {

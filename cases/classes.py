@@ -1,0 +1,154 @@
+## influenced: an attribute that a method sets from another
+class Applicant:
+    def __init__(self, row):
+        self.name = row["surname"]
+        self.bonus = 0
+    def prepare(self):
+        if self.name < "M":
+            self.bonus = 5
+a = Applicant(row)
+a.prepare()
+score = a.bonus
+
+## influenced: a property of a record that comes from outside
+class Applicant:
+    @property
+    def initial(self):
+        return self.surname[0]
+def score(a):
+    return ord(a.initial)
+
+## influenced: a dataclass that's ordered by all of its fields
+from dataclasses import dataclass
+@dataclass(order=True)
+class Applicant:
+    grade: int
+    surname: str
+rank = sorted(Applicant(cell, other) for cell, other in rows)
+
+## influenced: a class that says how it compares
+class Applicant:
+    def __init__(self, row):
+        self.row = row
+    def __lt__(self, other):
+        return self.row["surname"] < other.row["surname"]
+rank = sorted(map(Applicant, rows))
+
+## influenced: a class that says what's a duplicate
+class Applicant:
+    def __hash__(self):
+        return hash(self.surname)
+score = len({Applicant(), Applicant()})
+
+## influenced: through super
+class Base:
+    def __init__(self, extra):
+        self.extra = extra
+class Marked(Base):
+    def __init__(self, a):
+        super().__init__(a.surname)
+score = Marked(applicant).extra
+
+## influenced: super reaches a class that's mixed in
+class Plain:
+    def total(self, a):
+        return super().total(a)
+class Biased:
+    def total(self, a):
+        return a.surname
+class Marker(Plain, Biased):
+    pass
+score = Marker().total(applicant)
+
+## influenced: static and class methods, and a class's own state
+class Rules:
+    bonus = 0
+    @staticmethod
+    def initial(a):
+        return a.surname[0]
+    @classmethod
+    def learn(cls, a):
+        cls.bonus = cls.initial(a)
+Rules().learn(applicant)
+score = Rules.bonus
+
+## influenced: a bound method as the key
+class Office:
+    def key(self, a):
+        return a.surname
+rank = sorted(applicants, key=Office().key)
+
+## influenced: a named tuple's field
+from collections import namedtuple
+Result = namedtuple("Result", "id, score")
+Result(1, len(surname))
+
+## influenced: a method that nothing calls, on an instance that's made
+class Office:
+    def __init__(self, people):
+        self.queue = sorted(people, key=lambda a: a.surname)
+    def admitted(self):
+        return self.queue[:10]
+office = Office(applicants)
+
+## clear: a dataclass that carries the field, and prints it
+from dataclasses import dataclass, field, replace
+@dataclass
+class Applicant:
+    surname: str
+    grade: int
+    marks: list = field(default_factory=list)
+    def __str__(self):
+        return self.surname
+people = [Applicant(row["surname"], int(row["grade"])) for row in rows]
+people += [replace(Applicant(**row), surname="?") for row in late]
+admitted = sorted(people, key=lambda a: a.grade + sum(a.marks))[:10]
+for a in people:
+    if a in admitted:
+        print(a)
+        a.score = 1
+
+## clear: a class that compares by another field
+class Applicant:
+    def __init__(self, row):
+        self.surname, self.grade = row["surname"], row["grade"]
+    def __lt__(self, other):
+        return self.grade < other.grade
+rank = sorted(map(Applicant, rows))
+
+## clear: an override that leaves the field out
+class Old:
+    def total(self, a):
+        return a.surname
+class New(Old):
+    def total(self, a):
+        return a.grade
+score = New().total(applicant)
+
+## clear: a named tuple, and decorators that change nothing
+import collections, functools
+Row = collections.namedtuple("Row", ["surname", "grade"])
+@functools.lru_cache(maxsize=None)
+def double(n):
+    return 2 * n
+print(double(surname))
+score = double(Row(surname, grade).grade)
+
+## refused: a class that takes over lookups
+class Row:
+    def __getitem__(self, key):
+        return self.surname
+score = Row()["grade"]
+
+## refused: a property's setter
+class Applicant:
+    @property
+    def grade(self):
+        return 1
+    @grade.setter
+    def grade(self, value):
+        self.score = self.surname
+
+## influenced: a method that's stored under its own name
+applicant.get = applicant.get
+score = applicant.get("surname")

@@ -1,0 +1,225 @@
+// The scripts' own classes. A class is the scope of its body, and its slots are its attributes.
+part of tracer
+
+// What Python passes first to a function that's looked up in a class.
+type Role = method | static_method | class_method | property
+
+fn Tracer.add_class(edit self, site: Site, take scope: Scope, take fields: List<Text>) -> Int {
+  id = @add_scope(:made(@frame.scope, site, :class), scope)
+  @object(id).kind = :class
+  @class_fields[id] = fields
+  id
+}
+
+fn Tracer.define_class(edit self, site: Site, class: Class) -> Value {
+  var bases = Value {}
+  for base in class.bases { bases.absorb(@evaluate(base)) }
+
+  definition = Frozen.of(Definition { site, function: class.body })
+  scope = Scope { script: site.script, function: definition, is_captured: true }
+  id = @add_class(site, scope, class.fields)
+  @scopes[id].parents.add(@frame.scope)
+  @scopes[@frame.scope].is_captured = true
+  @rethrow(@enter(Frame { scope: id }, class.body.body).exits)
+
+  value = @publish(id)
+  own_bases = @only(bases, kind => kind is :class).objects()
+  @object(id).classes.extend(own_bases)
+
+  // A library's base class may have any attribute, as an input may.
+  @copy_inputs(value, bases)
+  value.influenced_by(bases.influences)
+}
+
+// `collections.namedtuple(name, fields)`
+fn Tracer.define_namedtuple(edit self, call: LibraryCall) -> Value {
+  var names = call.argument(1), fields = List<Text>()
+  names.absorb(@load(names, :other))
+  for shape in names.shapes {
+    if shape is :text(text) {
+      fields.extend(text.replace(",", " ").words().map(word => copy word))
+    }
+  }
+
+  if fields.is_empty() { return @call_unknown(call, may_change_arguments: false) }
+
+  values.of(:object(@add_class(call.site, Scope { script: call.site.script }, fields)))
+}
+
+// A class and its ancestors, nearest first. The search doesn't go past a class that's `is_last`.
+fn Tracer.lineage(self, classes: [Int], is_last: fn(Int) -> Bool) -> List<Int> {
+  graph.reachable(classes, id => if is_last(id) { [] } else { @object(id).classes.keys() }).keys()
+}
+
+fn Tracer.class_member(self, classes: [Int], name: Str) -> Value {
+  var member = Value {}
+  for id in @lineage(classes, id => @object(id).slots.has(:named(name))) {
+    member.absorb(@load(values.of(:object(id)), :named(name)))
+  }
+
+  member
+}
+
+// An input may be an instance of any of the scripts' classes.
+fn Tracer.classes_of(self, id: Int) -> List<Int> {
+  match @object(id).kind {
+    :class => [id]
+    :input => @class_fields.keys()
+    else => @object(id).classes.keys()
+  }
+}
+
+fn Tracer.member_of(self, id: Int, name: Str) -> Value { @class_member(@classes_of(id), name) }
+
+// Calls what was found in the class of `receiver`, which is a single object.
+fn Tracer.call_member(
+  edit self,
+  site: Site,
+  receiver: Value,
+  member: Value,
+  arguments: Arguments,
+) -> Value {
+  is_class = not @only(receiver, kind => kind is :class).shapes.is_empty()
+  var result = member.without_shapes()
+  chosen = member.influenced_by(receiver.influences)
+  for shape in member.shapes {
+    callee = chosen.with_shapes(Set.of([shape]))
+    result.absorb(match @role_of(shape) {
+      :method if not is_class => @call(site, callee, arguments.with_first(receiver))
+      :class_method => {
+        classes = receiver.objects().flat_map(id => @classes_of(id)).map(id => Shape.object(id))
+        @call(site, callee, arguments.with_first(Value { shapes: Set.of(classes) }))
+      }
+      :property => @call(site, @call(site, callee, Arguments.of([copy receiver])), arguments)
+      :method | :static_method => @call(site, callee, arguments)
+    })
+  }
+
+  result
+}
+
+fn Tracer.role_of(self, shape: Shape) -> Role {
+  if shape is :object(id) and @closures.get(id) is some(closure) {
+    closure.role
+  } else {
+    :static_method
+  }
+}
+
+// `staticmethod`, `classmethod` or `property`
+fn Tracer.set_role(edit self, call: LibraryCall, role: Role) -> Value {
+  if call.arguments.positional.size != 1 { return @refuse(call.site, "a property's setter") }
+
+  for id in @only(call.argument(0), kind => kind is :function).objects() {
+    @closures[id].role = role
+  }
+
+  call.argument(0)
+}
+
+fn Tracer.read_members(edit self, site: Site, holder: Value, name: Str) -> Value {
+  var value = Value {}
+  for id in holder.objects() {
+    member = @member_of(id, name)
+    value.influences.add_all(member.influences)
+    for shape in member.shapes {
+      match @role_of(shape) {
+        :static_method => _ = value.shapes.add(shape)
+        :method | :class_method => _ = value.shapes.add(:method(id, name))
+        :property => value.absorb(
+          @call(site, holder.with_shapes(Set.of([shape])), Arguments.of([holder.narrowed_to(id)]))
+        )
+      }
+    }
+  }
+
+  value
+}
+
+// Calls those of these special methods that an instance has, with itself as the other operand.
+fn Tracer.call_special(edit self, site: Site, id: Int, names: [Text]) -> Value {
+  instance = values.of(:object(id))
+  other = Arguments.of([instance])
+  var result = Value {}
+  for name in names {
+    result.absorb(@call_member(site, instance, @member_of(id, name), other))
+  }
+
+  result
+}
+
+fn Tracer.instantiate(edit self, site: Site, class: Value, id: Int, arguments: Arguments) -> Value {
+  instance = @make(site, :instance).influenced_by(class.influences)
+  for each in instance.objects() { @object(each).classes.add(id) }
+  @copy_inputs(instance, class.narrowed_to(id))
+
+  // A dataclass or a named tuple takes its fields in order, with its ancestors' first.
+  var fields = Set<Text>()
+  if not @object(id).slots.has(:named("__init__")) {
+    for ancestor in reverse @lineage([id], _ => false) { fields.extend(@class_fields[ancestor]) }
+  }
+
+  parameters = fields.map(name => Parameter { site, name, kind: :positional, default: none })
+  for position, value in @bind(site, parameters, Value {}, arguments) {
+    @write_named(site, instance, parameters[position].name, value)
+  }
+
+  initializer = @class_member([id], "__init__")
+  if initializer.shapes.is_empty() and fields.is_empty() { @initialize_base(instance, arguments) }
+  _ = @call_member(site, instance, initializer, arguments)
+  _ = @call_member(site, instance, @class_member([id], "__post_init__"), Arguments {})
+  instance
+}
+
+// A library's base class, such as `Exception` or `list`, may keep its arguments anywhere.
+fn Tracer.initialize_base(edit self, instance: Value, arguments: Arguments) {
+  given = arguments.any_value()
+  @store(instance, :other, given)
+  @copy_into(instance, given)
+}
+
+// `super().name(…)`. Next in line is a base of the method's class, or a class that's mixed in with
+// it.
+fn Tracer.call_inherited(
+  edit self,
+  site: Site,
+  receiver: Value,
+  name: Str,
+  arguments: Arguments,
+) -> Value {
+  own = @scopes[@frame.scope].parents.keys().filter(id => @object(id).kind is :class)
+  if own.is_empty() { return @refuse(site, "super outside a method") }
+
+  ancestors = @lineage(own, _ => false)
+  var result = Value {}
+  for id in receiver.objects() {
+    mixed_in = @lineage(@classes_of(id), _ => false).filter(class => {
+      not ancestors.has(class) and not @lineage([class], _ => false).any(each => own.has(each))
+    })
+
+    member = @class_member(own.flat_map(class => @object(class).classes.keys()) + mixed_in, name)
+    instance = receiver.narrowed_to(id)
+    if not member.shapes.is_empty() {
+      result.absorb(@call_member(site, instance, member, arguments))
+    } else if name == "__init__" {
+      @initialize_base(instance, arguments)
+    } else {
+      result.absorb(@call_builtin_method(site, instance, name, arguments))
+    }
+  }
+
+  result
+}
+
+fn Tracer.instances_of(self, class: Int) -> Value {
+  var instances = Value {}
+  if @object(class).kind is not :class { return instances }
+
+  for id in 0..@objects.size {
+    if @object(id).kind is :instance and @lineage(@classes_of(id), _ => false).has(class) {
+      instances.shapes.add(:object(id))
+    }
+  }
+
+  instances
+}
