@@ -132,7 +132,7 @@ fn Tracer.look_up(edit self, site: Site, namespaces: Value, name: Str) -> Value 
 fn Tracer.read_attribute(edit self, site: Site, holder: Value, name: Str) -> Value {
   // These give access to the object itself by key.
   if name is "__dict__" | "loc" | "iloc" | "at" | "iat" { return holder }
-  if name == "__class__" { return values.scalar(holder.influences) }
+  if name == "__class__" { return values.scalar(copy holder.influences) }
 
   (namespaces, rest) = @split_namespaces(holder)
   var value = @look_up(site, namespaces, name)
@@ -163,7 +163,7 @@ fn Tracer.evaluate_call(
   }
 
   was_printing = @is_printing
-  if model is :output { @is_printing = true }
+  if model.is_output() { @is_printing = true }
   arguments = Arguments { ..@evaluate_arguments(list), is_result_unused }
   @is_printing = was_printing
 

@@ -20,6 +20,8 @@ fn LibraryCall.operands(self) -> Value {
 }
 
 fn Tracer.library(edit self, name: Str) -> Value {
+  if name == "sys.stdin" { return @root_input(:library(name), :file) }
+
   value = @root_input(:library(name), :library)
   for id in value.objects() { @inputs[id].name = name }
 
@@ -126,6 +128,16 @@ fn Tracer.apply(edit self, model: Model, call: LibraryCall) -> Value {
       @merge_into(site, result, @keyword_dict(site, call.arguments, _ => false))
       result
     }
+    :path if call.arguments.positional.size == 1 => call.argument(0)
+    :path => values.scalar(@whole(site, call.operands()))
+    :open => @open_file(call)
+    :load => @parse_file(call)
+    :print => @write_text(call, call.arguments.keywords.get("file") else Value {})
+    :write if call.name == "write_text" => @write_text(call, @open_file(call))
+    :write => @write_text(call, call.receiver)
+    :writerow => @write_file(site, call.receiver, Listing { items: call.argument(0) })
+    :writerows => @write_file(site, call.receiver, @listing(site, call.argument(0)))
+    :dump => @dump(call)
     :unknown => @call_unknown(call, may_change_arguments: true)
   }
 }

@@ -60,11 +60,21 @@ pub type Model =
   | property
   | namedtuple
   | replace
+  | path
+  | open
+  | load
+  | print
+  | write
+  | writerow
+  | writerows
+  | dump
   | unknown
 
 pub fn Model.is_lazy(self) -> Bool {
   self is :iter | :enumerate | :zip | :map | :filter | :keys | :values | :items
 }
+
+pub fn Model.is_output(self) -> Bool { self is :output | :print | :write | :writerow }
 
 // Whether it raises for some values of its arguments, when they're of the right types.
 pub fn Model.may_raise(self) -> Bool {
@@ -79,10 +89,10 @@ pub fn of_function(name: Str) -> Model {
   if package is "logging" | "warnings" | "pprint" { return :output }
 
   // What's reached through a module may be an object, as `sys.stdout` is.
-  if name.cut_last('.').1 is some(method) and of_method(method) is :output { return :output }
+  if name.cut_last('.').1 is some(method) and of_method(method).is_output() { return :output }
 
   match name {
-    "print" => :output
+    "print" => :print
     "int" | "float" | "abs" | "round" | "pow" | "divmod" | "chr" | "ord" => :calculation
     "str" | "repr" | "ascii" | "format" | "hash" | "json.dumps" => :formatting
     "functools.cache" | "functools.total_ordering" | "abc.abstractmethod" => :unchanged
@@ -127,6 +137,11 @@ pub fn of_function(name: Str) -> Model {
     "collections.namedtuple" => :namedtuple
     "dataclasses.replace" => :replace
     "super" => :unfollowable
+    "pathlib.Path" => :path
+    "open" | "io.open" | "pandas.read_csv" | "pandas.read_json" | "pandas.read_excel" => :open
+    "json.load" | "json.loads" | "pickle.load" | "yaml.safe_load" | "tomllib.load" => :load
+    "csv.reader" | "csv.DictReader" | "csv.writer" | "csv.DictWriter" => :load
+    "json.dump" | "pickle.dump" | "yaml.dump" | "yaml.safe_dump" => :dump
     else => :unknown
   }
 }
@@ -135,7 +150,7 @@ pub fn of_function(name: Str) -> Model {
 pub fn of_method(name: Str) -> Model {
   match name {
     "debug" | "info" | "warning" | "error" | "exception" | "critical" | "log" => :output
-    "add_argument" | "close" | "flush" | "commit" => :output
+    "add_argument" | "writeheader" | "close" | "flush" | "commit" => :output
     "lower" | "upper" | "casefold" | "title" | "capitalize" | "swapcase" | "encode" => :formatting
     "startswith" | "endswith" | "find" | "rfind" | "removeprefix" | "removesuffix" => :formatting
     "isalpha" | "isdigit" | "isalnum" | "isupper" | "islower" | "isspace" | "isascii" => :formatting
@@ -166,6 +181,11 @@ pub fn of_method(name: Str) -> Model {
     "_replace" => :replace
     "_asdict" => :dict
     "setter" | "deleter" => :unfollowable
+    "open" | "read_text" | "read_bytes" => :open
+    "read" | "readlines" => :load
+    "write" | "writelines" | "write_text" => :write
+    "writerow" => :writerow
+    "writerows" => :writerows
     else => :unknown
   }
 }

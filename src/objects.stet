@@ -42,6 +42,7 @@ type ObjectKey =
   | library(name: Text)
   | input_part(root: Int, key: Text?, depth: Int)
   | shared_fields
+  | file_contents(path: Shape)
   | script(position: Int)
   | call(scope: Int, site: Site, definition: Site)
 

@@ -7,6 +7,7 @@ part classes
 part control
 part errors
 part expressions
+part files
 part functions
 part inputs
 part iterators

@@ -1,0 +1,81 @@
+## influenced: a column that's read by position may be the field
+import csv
+for row in csv.reader(open("applicants.csv")):
+    score = int(row[2])
+
+## influenced: so may a part of a line
+with open("applicants.csv") as file:
+    score = [int(line.split(",")[2]) for line in file]
+
+## influenced: or of a line of standard input
+import sys
+score = [line.split(",")[2] for line in sys.stdin]
+
+## influenced: a hash of the whole file
+from pathlib import Path
+score = hash(Path("applicants.csv").read_text())
+
+## influenced: whole records are sorted
+import json
+rank = sorted(json.load(open("applicants.json")), key=str)
+
+## influenced: rows that are written in order, and read back
+import csv
+with open("list.csv", "w") as out:
+    writer = csv.DictWriter(out, ["id"])
+    for a in sorted(applicants, key=lambda a: a["surname"]):
+        writer.writerow({"id": a["id"]})
+for place, row in enumerate(csv.DictReader(open("list.csv"))):
+    row["rank"] = place
+
+## influenced: a field that's dumped, and loaded again
+import json, sys
+for a in applicants:
+    a["bonus"] = len(a["surname"])
+json.dump([{"extra": a["bonus"]} for a in applicants], open(sys.argv[1], "w"))
+score = json.load(open(sys.argv[1]))[0]["extra"]
+
+## influenced: a text that's written, and parsed again
+import json
+from pathlib import Path
+Path("bonus.json").write_text(json.dumps({"extra": len(surname)}))
+score = json.loads(Path("bonus.json").read_text())["extra"]
+
+## influenced: a sheet that's kept in memory
+import io
+sheet = io.StringIO()
+sheet.write(surname)
+score = len(sheet.getvalue())
+
+## clear: columns that are read by name, and a report in another file
+import csv, json
+with open("applicants.csv", newline="") as file:
+    applicants = list(csv.DictReader(file))
+with open("report.csv", "w") as out:
+    writer = csv.DictWriter(out, fieldnames=["surname", "grade"])
+    writer.writeheader()
+    writer.writerows(sorted(applicants, key=lambda a: a["surname"]))
+    json.dump(applicants, out)
+    for a in applicants:
+        print(a["surname"], file=out)
+        out.write(a["surname"] + "\n")
+        a["score"] = int(a["grade"])
+
+## clear: a record on each line, and settings from another file
+import json
+weights = json.load(open("weights.json"))
+for line in open("applicants.jsonl"):
+    if line.strip():
+        a = json.loads(line)
+        print(a["surname"])
+        score = a["grade"] * weights[a["course"]]
+
+## clear: the same file is loaded twice, and one copy is sorted for printing
+import json
+def load():
+    with open("applicants.json") as file:
+        return json.load(file)
+listing = load()
+listing.sort(key=lambda a: a["surname"])
+print(listing)
+rank = sorted(load(), key=lambda a: a["grade"])
