@@ -104,6 +104,57 @@ def without_with(node):
     return body
 
 
+def without_match(node):
+    """Returns an assignment and an `if` that have the same influence as a `match`."""
+    subject = located(ast.Name("<subject>", ast.Load()), node)
+    otherwise = []
+    for case in reversed(node.cases):
+        tests = [pattern_test(case.pattern, subject), *([case.guard] if case.guard else [])]
+        test = located(ast.BoolOp(ast.And(), tests), case.pattern)
+        otherwise = [ast.copy_location(ast.If(test, case.body, otherwise), case.pattern)]
+    return [located(ast.Assign([ast.Name("<subject>", ast.Store())], node.subject), node), *otherwise]
+
+
+def pattern_test(pattern, subject):
+    """Returns an expression that reads and binds what the pattern does."""
+
+    def item(key):
+        return ast.Subscript(subject, key, ast.Load())
+
+    def capture(name):
+        # The list keeps the captured value out of the test.
+        return [ast.List([ast.NamedExpr(ast.Name(name, ast.Store()), subject)], ast.Load())] if name else []
+
+    any_item = item(ast.Constant(-1))
+    match pattern:
+        case ast.MatchValue(value):
+            tests = [ast.Compare(subject, [ast.Eq()], [value])]
+        case ast.MatchSingleton():
+            tests = [subject]
+        case ast.MatchOr(choices):
+            tests = [pattern_test(choice, subject) for choice in choices]
+        case ast.MatchAs(inner, name):
+            tests = ([pattern_test(inner, subject)] if inner else []) + capture(name)
+        case ast.MatchStar(name):
+            tests = capture(name)
+        case ast.MatchSequence(parts):
+            tests, has_star = [subject], False
+            for position, part in enumerate(parts):
+                is_star = isinstance(part, ast.MatchStar)
+                has_star = has_star or is_star
+                key = ast.Slice(ast.Constant(position)) if is_star else ast.Constant(-1 if has_star else position)
+                tests.append(pattern_test(part, item(key)))
+        case ast.MatchMapping(keys, parts, rest):
+            tests = [ast.Compare(key, [ast.In()], [subject]) for key in keys]
+            tests += [pattern_test(part, item(key)) for key, part in zip(keys, parts)] + capture(rest)
+        case ast.MatchClass(_, parts, names, named_parts):
+            # A positional pattern matches some attribute, or the subject itself, as in `str(text)`.
+            tests = [subject] + [pattern_test(part, ast.BoolOp(ast.Or(), [subject, any_item])) for part in parts]
+            attributes = [ast.Attribute(subject, name, ast.Load()) for name in names]
+            tests += [pattern_test(part, attribute) for attribute, part in zip(attributes, named_parts)]
+    return located(ast.BoolOp(ast.And(), tests or [ast.Constant(True)]), pattern)
+
+
 def operator(op):
     match op:
         case ast.Add() | ast.BitOr():
@@ -201,6 +252,8 @@ class Translator:
             case ast.ClassDef(name):
                 made = self.at(node, Form.class_(self.class_definition(node)))
                 return [self.bind(node, name, self.decorated(made, node.decorator_list))]
+            case ast.Match():
+                return [form for part in without_match(node) for form in self.statement(part)]
         raise unsupported(node, type(node).__name__)
 
     def expressions(self, nodes):
