@@ -90,6 +90,23 @@ while more:
         note = surname
 score = note
 
+## influenced: a try inside a function whose result is printed
+def mark(a):
+    try:
+        a["surname"]
+    except KeyError:
+        a["score"] = 0
+print(mark(applicant))
+
+## clear: printing under a condition on the field, inside a try
+name = applicant["surname"]
+try:
+    if name < "M":
+        print(applicant["grade"], [a["id"] for a in applicants if a["surname"] < "M"])
+    score = 1
+except Exception:
+    pass
+
 ## clear: an error that's caught only skips the rest of its own try
 try:
     if not applicant["surname"]:

@@ -12,6 +12,8 @@ type Attempt {
   recovers_from: List<Text> = [],
 }
 
+const lookup_errors: List<Text> = ["KeyError", "IndexError", "LookupError", "AttributeError"]
+
 fn ExitKind.is_error(self) -> Bool { self is :raised(_) | :failed }
 
 fn catches(names: [Text], name: Str) -> Bool {
@@ -31,17 +33,15 @@ fn Tracer.may_fail(edit self, site: Site, causes: Influences) {
 
 // A lookup fails if the key is missing, and whether a record has a field can give the field away.
 fn Tracer.may_miss(edit self, site: Site, holder: Value, key: Value) {
-  if @attempts.is_empty() { return }
+  is_caught =
+    @attempts.any(attempt => lookup_errors.any(name => catches(attempt.recovers_from, name)))
+  is_printed_field =
+    @is_printing and key.influences.is_empty() and key.shapes.all(shape => shape is :text(_))
+  if not is_caught or is_printed_field { return }
 
   var causes = @members(holder).union(@compared(site, key))
-  is_caught = @attempts.any(attempt => {
-    ["KeyError", "LookupError", "AttributeError"].any(name => catches(attempt.recovers_from, name))
-  })
-
-  if is_caught and not @is_printing {
-    for shape in key.shapes {
-      if shape is :text(name) { causes.add_all(@key_read(site, name)) }
-    }
+  for shape in key.shapes {
+    if shape is :text(name) { causes.add_all(@key_read(site, name)) }
   }
 
   @may_fail(site, causes)
@@ -72,7 +72,9 @@ fn Tracer.attempt(
   code: fn(edit Tracer),
 ) -> (Outcome, Variables) {
   @attempts.push(Attempt { scope: @frame.scope, variables: @frame.variables, recovers_from })
+  was_printing = replace(edit @is_printing, false)
   outcome = @explore(Set(), code)
+  @is_printing = was_printing
   (outcome, (@attempts.pop() else panic("it was pushed above")).variables)
 }
 

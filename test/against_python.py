@@ -1,0 +1,205 @@
+#!/usr/bin/env python3
+"""Compares the checker with what Python really does, on random scripts.
+
+Each script is run several times with only the surnames changed. If a decision ever differs, the
+checker has to report it. If the script only prints surnames, the checker has to pass it.
+
+Usage: against_python.py [COUNT [FIRST_SEED]], with the built checker in $PROGRAM.
+"""
+
+import itertools
+import json
+import os
+import random
+import subprocess
+import sys
+import tempfile
+from concurrent.futures import ThreadPoolExecutor
+from pathlib import Path
+
+START = """\
+import sys
+class Box:
+    def __init__(self, n): self.n = n
+    def add(self, n): self.n += n
+def counter():
+    n = 0
+    def bump(by):
+        nonlocal n
+        n += by
+        return n
+    return bump
+x = y = 0
+a = b = applicants[0]
+people = list(applicants)
+chosen, marks, table, box, bump = [], [1, 2], {0: 1, "k": 2}, Box(0), counter()
+alias, tickets, lazy = marks, iter(range(10**6)), (p["bonus"] + x for p in people)
+admitted = []
+applicants[0]["score"] = 0
+"""
+
+END = ['for a in applicants: a["score"] += {n}', "admitted = {people}", "admitted = [{who}]", "pass"]
+
+# Each kind of hole, and what may fill it. The first two choices have no holes that lead back to it.
+GRAMMAR = {
+    "who": ["a", "b", "{people}[0]", "{people}[-1]", "{people}[{n} % 2]", "(a if {test} else b)",
+            "max({people}, key=lambda p: {key})", "next(iter({people}))"],
+    "var": ["x", "y"],
+    "key": ['p["grade"]', 'p["bonus"]', '(p["grade"], {n})', '-p["score"]', "LEAK(p)", '(p["grade"], LEAK(p))'],
+    "n": ["{var}", "1", "2", '{who}["grade"]', '{who}["bonus"]', '{who}["score"]', "LEAK({who})", "({n} + {n})",
+          "({n} if {test} else {n})", "len(chosen)", "len(table)", "sum(alias)", "marks[0]", "marks[-1]", "box.n",
+          "table.get({n}, 0)", 'table["k"]', "sum(table.values())", "bump({n})", "next(tickets)", "sum(lazy)",
+          "CALL({who}, {n})", "{people}.index({who})", "sum({key} == 1 for p in {people})", "({n}, {n})[1]",
+          "({n} or {n})", "max({n}, {n})", "list(table.values())[-1]", "len({{{key} for p in {people}}})"],
+    "test": ["{n} > 1", "{n} % 2", "{n} == {n}", "{who} in chosen", "not chosen", "({test} and {test})",
+             "{n} in table", "{n} in marks", "a is b", "any({key} == 1 for p in {people})"],
+    "people": ["people", "applicants", "(chosen or people)", "sorted({people}, key=lambda p: {key})",
+               "{people}[:2]", "{people}[::-1]", "([p for p in {people} if {test}] or people)",
+               "({people} + chosen)", "(list(filter(lambda p: {key} != 1, {people})) or people)",
+               "list({{{key}: p for p in {people}}}.values())"],
+    "action": ["{var} = {n}", "{var} += {n}", '{who}["bonus"] = {n}', '{who}["score"] += {n}', 'a["score"] = {n}',
+               "b = {who}", "people = {people}", "people.sort(key=lambda p: {key})", "people.reverse()",
+               "chosen.append({who})", "chosen.insert({n}, {who})", "admitted.append({who})", "marks.append({n})",
+               "alias[0] = {n}", "marks.sort()", "marks.remove({n})", "table[{n}] = {n}", 'table["k"] += {n}',
+               "table.pop({n}, 0)", "table.setdefault({n}, {n})", "box.add({n})", "x, y = y, {n}", "{n}",
+               "{who}.update(bonus={n})", "chosen.clear()", "chosen = chosen + [{who}]", "PRINT"],
+}
+
+PRINTS = [
+    'print(a["surname"])',
+    "print(a, b, people)",
+    "print(f\"{b['surname'].upper():>9}\", x)",
+    'print(sorted(people, key=lambda p: p["surname"]))',
+    'print([p["id"] for p in people if p["surname"] < "M"])',
+    'if a["surname"] < "M": print(a["score"])',
+]
+
+
+class Writer:
+    """Writes a script with few uses of the surname, so that one influence doesn't hide the others."""
+
+    def __init__(self, seed, leaks):
+        self.random = random.Random(seed)
+        self.leaks = leaks
+        self.functions = 0
+
+    def fill(self, template, depth=0):
+        holes = type("Holes", (), {"__getitem__": lambda _, kind: self.choose(kind, depth + 1)})()
+        return template.format_map(holes)
+
+    def choose(self, kind, depth):
+        choices = GRAMMAR[kind] if self.random.random() > depth / 4 - 0.2 else GRAMMAR[kind][:2]
+        template = self.random.choice(choices)
+        if template == "PRINT":
+            return self.random.choice(PRINTS)
+        call = f"f{self.random.randrange(self.functions)}(" if self.functions else "(lambda p, n: n)("
+        return self.fill(template, depth).replace("CALL(", call)
+
+    def block(self, depth, exits):
+        lines = [line for _ in range(self.random.randint(1, 3)) for line in self.statement(depth + 1, exits)]
+        return ["    " + line for line in lines]
+
+    def statement(self, depth, exits):
+        in_loop = exits + ["break", "continue"]
+        match self.random.randrange(14) if depth < 3 else None:
+            case 0:
+                return [self.fill("if {test}:"), *self.block(depth, exits)]
+            case 1:
+                return [self.fill("if {test}:"), *self.block(depth, exits), "else:", *self.block(depth, exits)]
+            case 2 | 3:
+                return [self.fill("for a in {people}[:4]:"), *self.block(depth, in_loop)]
+            case 4:
+                return [self.fill("for y, b in enumerate({people}[:4]):"), *self.block(depth, in_loop),
+                        "else:", *self.block(depth, exits)]
+            case 5:
+                return ["try:", *self.block(depth, exits + ["raise ValueError()"]),
+                        "except ValueError:", *self.block(depth, exits)]
+            case 6:
+                return ["try:", *self.block(depth, exits), "finally:", *self.block(depth + 1, exits)]
+            case 7:
+                return [self.fill("if {test}: " + self.random.choice(exits))]
+        return [self.choose("action", 0)]
+
+    def script(self):
+        lines = []
+        for _ in range(self.random.randrange(3)):
+            body = self.block(0, ["return {n}", "return {n}", "raise ValueError()"])
+            lines += [f"def f{self.functions}(a, y):", "    global x, b, people, chosen", *body, "    return y"]
+            self.functions += 1
+        for _ in range(self.random.randint(2, 5)):
+            lines += self.statement(0, ["sys.exit()"])
+        lines.append(self.fill(self.random.choice(END)))
+
+        first, *rest = "\n".join(lines).split("LEAK(")
+        leaking = set(self.random.sample(range(len(rest)), min(self.leaks, len(rest))))
+        reads = ['(lambda p: len(p["surname"]))(' if n in leaking else '(lambda p: p["id"])(' for n in range(len(rest))]
+        return START + first + "".join(read + text for read, text in zip(reads, rest)) + "\n"
+
+
+def decisions(code, surnames):
+    """Returns what the script decides, or None if it crashes or doesn't end."""
+    applicants = [
+        {"id": n, "surname": surname, "grade": n // 2 + 1, "bonus": 0, "score": 0}
+        for n, surname in enumerate(surnames)
+    ]
+    variables = {"applicants": list(applicants), "print": lambda *_: None}
+    calls = itertools.count()
+
+    def stop_if_endless(*_):
+        if next(calls) > 5000:
+            raise TimeoutError
+
+    sys.settrace(stop_if_endless)
+    try:
+        exec(code, variables)
+    except SystemExit:
+        pass
+    except Exception:
+        return None
+    finally:
+        sys.settrace(None)
+    return {"score": [a["score"] for a in applicants], "admitted": [a["id"] for a in variables["admitted"]]}
+
+
+def really_influenced(script):
+    code, chance = compile(script, "script", "exec"), random.Random(0)
+    runs = [decisions(code, ["S" * chance.randint(0, 3) for _ in range(4)]) for _ in range(12)]
+    runs = [run for run in runs if run is not None]
+    return [name for name in ("score", "admitted") if any(run[name] != runs[0][name] for run in runs)]
+
+
+def check(folder, seed, script):
+    path = Path(folder, f"{seed}.py")
+    path.write_text(script)
+    command = [os.environ["PROGRAM"], "--policy", Path(folder, "policy.json"), path]
+    return subprocess.run(command, capture_output=True, text=True, timeout=60)
+
+
+def main(count=3000, first_seed=0):
+    trials = []
+    for seed in range(first_seed, first_seed + count):
+        only_prints = seed % 10 == 0
+        script = Writer(seed, leaks=0 if only_prints else 1).script()
+        influenced = really_influenced(script)
+        if only_prints or influenced:
+            trials.append((seed, script, influenced))
+
+    with tempfile.TemporaryDirectory(dir=".") as folder, ThreadPoolExecutor(4) as pool:
+        policy = {"forbidden": ["surname"], "decisions": ["score", "admitted"]}
+        Path(folder, "policy.json").write_text(json.dumps(policy))
+        results = list(pool.map(lambda trial: check(folder, *trial[:2]), trials))
+
+    wrong = 0
+    for (seed, script, influenced), result in zip(trials, results):
+        missed = [name for name in influenced if f"INFLUENCED: surname -> {name}" not in result.stdout]
+        if missed or result.returncode != (1 if influenced else 0):
+            wrong += 1
+            print(f"Seed {seed} influences {influenced}:\n{script.removeprefix(START)}\n{result.stdout}{result.stderr}")
+
+    with_influence = sum(1 for _, _, influenced in trials if influenced)
+    print(f"{wrong} wrong, of {with_influence} scripts with an influence and {len(trials) - with_influence} without")
+    assert with_influence > count // 50, "too few scripts had an influence for this to show much"
+    return 1 if wrong else 0
+
+
+sys.exit(main(*map(int, sys.argv[1:])))
