@@ -87,15 +87,15 @@ fn Tracer.call_method(
   callee.absorb(@look_up(site, namespaces, name))
 
   var result = @call(site, callee, arguments)
-  for id in rest.objects() {
-    member = @member_of(id, name)
-    result.absorb(@call_member(site, receiver.narrowed_to(id), member, arguments))
+  for family in @families(rest) {
+    member = @class_member(family.classes, name)
+    result.absorb(@call_member(site, family, member, arguments))
 
     // An input may still be a list, though a class has a method that's named like one of a list's.
+    may_be_builtin = family.kind is :input and models.of_method(name) is not :unknown
     is_found = not member.shapes.is_empty()
-      or (@object(id).kind is :instance and @object(id).slots.has(:named(name)))
-    may_be_builtin = @object(id).kind is :input and models.of_method(name) is not :unknown
-    if is_found and not may_be_builtin { rest.shapes.swap_remove(:object(id)) }
+      or (family.kind is :instance and @slots_of(family.value).has(:named(name)))
+    if is_found and not may_be_builtin { rest.shapes.remove_all(family.value.shapes) }
   }
 
   if not rest.shapes.is_empty() {

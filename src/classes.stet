@@ -60,38 +60,54 @@ fn Tracer.class_member(self, classes: [Int], name: Str) -> Value {
   member
 }
 
-// An input may be an instance of any of the scripts' classes.
+// An input may be an instance of any of the scripts' classes. A library only makes instances of
+// those that extend its own, as a database's models do.
 fn Tracer.classes_of(self, id: Int) -> List<Int> {
   match @object(id).kind {
     :class => [id]
+    :input if @inputs[id].origin is :library => {
+      @class_fields.keys().filter(class => not @object(class).inputs.is_empty())
+    }
     :input => @class_fields.keys()
     else => @object(id).classes.keys()
   }
 }
 
-fn Tracer.member_of(self, id: Int, name: Str) -> Value { @class_member(@classes_of(id), name) }
+// Objects whose attributes are looked up in the same classes. A method is traced once for them all.
+type Family { kind: Kind, classes: List<Int>, value: Value }
 
-// Calls what was found in the class of `receiver`, which is a single object.
+fn Tracer.families(self, value: Value) -> List<Family> {
+  var shapes = Map<(Kind, List<Int>), Set<Shape>>()
+  for id in value.objects() {
+    classes = @classes_of(id)
+    if not classes.is_empty() {
+      shapes.get_or_insert((@object(id).kind, classes), Set()).add(:object(id))
+    }
+  }
+
+  shapes.into_list()
+    .map((((kind, classes), each)) => Family { kind, classes, value: value.with_shapes(each) })
+}
+
+// Calls what was found in a family's classes.
 fn Tracer.call_member(
   edit self,
   site: Site,
-  receiver: Value,
+  family: Family,
   member: Value,
   arguments: Arguments,
 ) -> Value {
-  is_class = not @only(receiver, kind => kind is :class).shapes.is_empty()
+  chosen = member.influenced_by(family.value.influences)
   var result = member.without_shapes()
-  chosen = member.influenced_by(receiver.influences)
   for shape in member.shapes {
     callee = chosen.with_shapes(Set.of([shape]))
     result.absorb(match @role_of(shape) {
-      :method if not is_class => @call(site, callee, arguments.with_first(receiver))
-      :class_method => {
-        classes = receiver.objects().flat_map(id => @classes_of(id)).map(id => Shape.object(id))
-        @call(site, callee, arguments.with_first(Value { shapes: Set.of(classes) }))
-      }
-      :property => @call(site, @call(site, callee, Arguments.of([copy receiver])), arguments)
+      :method if family.kind is not :class =>
+        @call(site, callee, arguments.with_first(family.value))
       :method | :static_method => @call(site, callee, arguments)
+      :class_method => @call(site, callee, arguments.with_first(values.of_objects(family.classes)))
+      :property =>
+        @call(site, @call(site, callee, Arguments {}.with_first(family.value)), arguments)
     })
   }
 
@@ -119,16 +135,19 @@ fn Tracer.set_role(edit self, call: LibraryCall, role: Role) -> Value {
 
 fn Tracer.read_members(edit self, site: Site, holder: Value, name: Str) -> Value {
   var value = Value {}
-  for id in holder.objects() {
-    member = @member_of(id, name)
+  for family in @families(holder) {
+    member = @class_member(family.classes, name)
     value.influences.add_all(member.influences)
     for shape in member.shapes {
       match @role_of(shape) {
         :static_method => _ = value.shapes.add(shape)
-        :method | :class_method => _ = value.shapes.add(:method(id, name))
-        :property => value.absorb(
-          @call(site, holder.with_shapes(Set.of([shape])), Arguments.of([holder.narrowed_to(id)]))
-        )
+        :method | :class_method => for id in family.value.objects() {
+          value.shapes.add(:method(id, name))
+        }
+        :property => {
+          getter = holder.with_shapes(Set.of([shape]))
+          value.absorb(@call(site, getter, Arguments {}.with_first(family.value)))
+        }
       }
     }
   }
@@ -136,13 +155,14 @@ fn Tracer.read_members(edit self, site: Site, holder: Value, name: Str) -> Value
   value
 }
 
-// Calls those of these special methods that an instance has, with itself as the other operand.
-fn Tracer.call_special(edit self, site: Site, id: Int, names: [Text]) -> Value {
-  instance = values.of(:object(id))
-  other = Arguments.of([instance])
+// Calls those of these special methods that the instances have, with one another as the operands.
+fn Tracer.call_special(edit self, site: Site, instances: Value, names: [Text]) -> Value {
+  other = Arguments.of([instances])
   var result = Value {}
-  for name in names {
-    result.absorb(@call_member(site, instance, @member_of(id, name), other))
+  for family in @families(instances) {
+    for name in names {
+      result.absorb(@call_member(site, family, @class_member(family.classes, name), other))
+    }
   }
 
   result
@@ -166,8 +186,9 @@ fn Tracer.instantiate(edit self, site: Site, class: Value, id: Int, arguments: A
 
   initializer = @class_member([id], "__init__")
   if initializer.shapes.is_empty() and fields.is_empty() { @initialize_base(instance, arguments) }
-  _ = @call_member(site, instance, initializer, arguments)
-  _ = @call_member(site, instance, @class_member([id], "__post_init__"), Arguments {})
+  family = Family { kind: :instance, classes: [id], value: instance }
+  _ = @call_member(site, family, initializer, arguments)
+  _ = @call_member(site, family, @class_member([id], "__post_init__"), Arguments {})
   instance
 }
 
@@ -192,19 +213,18 @@ fn Tracer.call_inherited(
 
   ancestors = @lineage(own, _ => false)
   var result = Value {}
-  for id in receiver.objects() {
-    mixed_in = @lineage(@classes_of(id), _ => false).filter(class => {
+  for family in @families(receiver) {
+    mixed_in = @lineage(family.classes, _ => false).filter(class => {
       not ancestors.has(class) and not @lineage([class], _ => false).any(each => own.has(each))
     })
 
     member = @class_member(own.flat_map(class => @object(class).classes.keys()) + mixed_in, name)
-    instance = receiver.narrowed_to(id)
     if not member.shapes.is_empty() {
-      result.absorb(@call_member(site, instance, member, arguments))
+      result.absorb(@call_member(site, family, member, arguments))
     } else if name == "__init__" {
-      @initialize_base(instance, arguments)
+      @initialize_base(family.value, arguments)
     } else {
-      result.absorb(@call_builtin_method(site, instance, name, arguments))
+      result.absorb(@call_builtin_method(site, family.value, name, arguments))
     }
   }
 

@@ -77,7 +77,11 @@ fn Tracer.run_entry(edit self, id: Int) {
   for parameter in definition.function.parameters {
     var given = @given(parameter.name)
     given.absorb(@load(values.of(:object(id)), :named(parameter.name)))
-    if arguments.positional.is_empty() { given.absorb(@instances_of(@closures[id].parent)) }
+    if arguments.positional.is_empty() and @closures[id].role is :method | :property {
+      instances = @instances_of(@closures[id].parent)
+      if not instances.shapes.is_empty() { given = instances }
+    }
+
     match parameter.kind {
       :positional => arguments.push(given)
       :keyword_only => arguments.keywords[parameter.name] = given

@@ -140,35 +140,45 @@ fn Tracer.depends_on(self, depth: Depth, kind: Kind, name: Str) -> Bool {
 }
 
 fn Tracer.gather(edit self, site: Site, value: Value, depth: Depth) -> Influences {
-  var causes = copy value.influences, found = Set.of(value.objects()), done = 0
-  while done < found.size {
-    id = found.key_at(done)
-    done += 1
-    holder = values.of(:object(id))
-    for slot in @slots_of(holder) {
+  var found = Value { influences: value.influences }, next = value.objects()
+  while not next.is_empty() {
+    level = values.of_objects(next)
+    found.absorb(level)
+    held = @held_by(site, level, depth)
+    found.influences.add_all(held.influences)
+    next = held.objects().filter(id => not found.shapes.has(:object(id)))
+  }
+
+  if depth is not :decision {
+    use = if depth is :whole { Use.whole } else { Use.compared }
+    found.influences.add_all(@note_use(site, @inputs_in(found), use))
+  }
+
+  take found.influences
+}
+
+fn Tracer.held_by(edit self, site: Site, holders: Value, depth: Depth) -> Value {
+  var held = Value {}, names = Set<Text>()
+  for id in holders.objects() {
+    for slot, value in @object(id).slots {
       if slot is :named(name) {
         if not @depends_on(depth, @object(id).kind, name) { continue }
-        causes.add_all(@key_read(site, name))
+        names.add(name)
       }
 
-      held = @load(holder, slot)
-      causes.add_all(held.influences)
-      found.extend(held.objects())
-    }
-
-    if @object(id).kind is :instance {
-      result = @call_special(site, id, depth.special_methods())
-      causes.add_all(result.influences)
-      found.extend(result.objects())
-    }
-
-    if depth is not :decision {
-      use = if depth is :whole { Use.whole } else { Use.compared }
-      causes.add_all(@note_use(site, @object(id).inputs, use))
+      held.absorb(value)
+      held.influences.extend(@orders_read(holders, id, slot))
     }
   }
 
-  causes
+  for name in names { held.influences.add_all(@key_read(site, name)) }
+
+  instances = @only(holders, kind => kind is :instance)
+  if not instances.shapes.is_empty() {
+    held.absorb(@call_special(site, instances, depth.special_methods()))
+  }
+
+  held
 }
 
 fn Tracer.whole(edit self, site: Site, value: Value) -> Influences { @gather(site, value, :whole) }

@@ -19,10 +19,10 @@ fn Tracer.comparison(edit self, call: LibraryCall, items: Value) -> Influences {
   if key.shapes.is_empty() { keys.absorb(items) }
 
   // An instance that says how it compares isn't compared by all of its fields.
-  for id in @only(keys, kind => kind is :instance).objects() {
-    if not @member_of(id, "__lt__").shapes.is_empty() {
-      keys.shapes.swap_remove(:object(id))
-      keys.absorb(@call_special(site, id, ["__lt__", "__gt__"]))
+  for family in @families(@only(keys, kind => kind is :instance)) {
+    if not @class_member(family.classes, "__lt__").shapes.is_empty() {
+      keys.shapes.remove_all(family.value.shapes)
+      keys.absorb(@call_special(site, family.value, ["__lt__", "__gt__"]))
     }
   }
 

@@ -18,6 +18,8 @@ pub data Value {
 
 pub fn of(shape: Shape) -> Value { Value { shapes: Set.of([shape]) } }
 
+pub fn of_objects(ids: [Int]) -> Value { Value { shapes: Set.of(ids.map(id => Shape.object(id))) } }
+
 pub fn scalar(take influences: Influences) -> Value { Value { ..of(:scalar), influences } }
 
 // Returns the value as it is after the step with this node, which stands for all that came before.
