@@ -20,7 +20,7 @@ fn Tracer.define_class(edit self, site: Site, class: Class) -> Value {
   id = @add_class(site, scope, class.fields)
   @scopes[id].parents.add(@frame.scope)
   @scopes[@frame.scope].is_captured = true
-  @rethrow(@enter(Frame { scope: id }, class.body.body).exits)
+  @rethrow(site, @enter(Frame { scope: id, conditions: @control() }, class.body.body).exits)
 
   value = @publish(id)
   own_bases = @only(bases, kind => kind is :class).objects()

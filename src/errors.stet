@@ -47,13 +47,13 @@ fn Tracer.may_miss(edit self, site: Site, holder: Value, key: Value) {
   @may_fail(site, causes)
 }
 
-// Passes on the errors that have left a function or a module.
-fn Tracer.rethrow(edit self, exits: Map<ExitKind, Exit>) {
+// Passes on the errors that have left a function.
+fn Tracer.rethrow(edit self, site: Site, exits: Map<ExitKind, Exit>) {
   for kind, exit in exits {
-    if kind.is_error() {
-      @frame.exits.get_or_insert(kind, Exit {})
-        .absorb(Exit { guards: exit.guards, value: exit.value })
-    }
+    if not kind.is_error() { continue }
+    guard = @step(site, :passes_on(if kind is :raised(class) { class } else { "" }), exit.guards)
+    @frame.exits.get_or_insert(kind, Exit {})
+      .absorb(Exit { guards: Set.of([guard]), value: exit.value })
   }
 }
 

@@ -7,31 +7,11 @@ type Definition { site: Site, function: Function }
 // A function's object. Its named slots hold its parameters' defaults.
 type Closure { definition: Frozen<Definition>, parent: Int, role: Role = :method }
 
-// A recursive call shares the scope of the call that it's inside, and gets what that has been seen
-// to return. That call is then traced again until nothing more is learned.
-type Call {
-  loop_depth: Int,  // how many loops were open when it began
-  is_recursive: Bool = false,
-  conditions: Influences = Set(),  // of the recursive calls
-  result: Value = Value {},
-  errors: Map<ExitKind, Exit> = Map(),
-  yielded: Value = Value {},  // a generator's iterator
-}
-
-// Returns whether that's more than the recursive calls were given.
-fn Call.learn(edit self, result: Value, exits: Map<ExitKind, Exit>) -> Bool {
-  var has_changed = @result.absorb(result)
-  for kind, exit in exits {
-    if not kind.is_error() { continue }
-    edit known = @errors.get_or_insert(kind, Exit {})
-    if not (known.guards.has_all(exit.guards) and known.value.covers(exit.value)) {
-      has_changed = true
-    }
-
-    known.absorb(exit)
-  }
-
-  has_changed
+type FunctionCall {
+  site: Site,
+  definition: Frozen<Definition>,
+  node: Int,  // the step that makes the call, which stands for all that decides whether it's made
+  bound: List<Value>,  // a value for each parameter
 }
 
 fn Tracer.define(edit self, site: Site, function: Function) -> Value {
@@ -55,6 +35,17 @@ fn Tracer.running_scope(self, definition: Site) -> Int? {
   @callers.first_where(frame => @scopes.get(frame.scope)?.function?.site == definition)?.scope
 }
 
+// The scope for a call that isn't recursive, and whether it's shared with calls from other places.
+fn Tracer.scope_for(edit self, call: FunctionCall) -> (Int, Bool) {
+  defined_at = call.definition.site
+  key = ObjectKey.call(@frame.scope, call.site, defined_at)
+  if not @objects.has(key) { @scope_counts.increment(defined_at) }
+
+  is_shared = not @objects.has(key) and @scope_counts[defined_at] > max_scopes_per_function
+  scope = Scope { script: defined_at.script, function: copy call.definition }
+  (@add_scope(if is_shared { :shared_call(defined_at) } else { key }, scope), is_shared)
+}
+
 // `chosen_by` is what decided that this is the function to call.
 fn Tracer.call_function(
   edit self,
@@ -64,26 +55,28 @@ fn Tracer.call_function(
   arguments: Arguments,
 ) -> Value {
   definition = copy @closures[id].definition
-  parent = @closures[id].parent
   function = definition.function
   bound = @bind(site, function.parameters, values.of(:object(id)), arguments)
-  @called.add(definition.site)
+  node = @effect(site, :calls(function.name), chosen_by)
+  call = FunctionCall { site, definition: copy definition, node, bound }
 
-  result = if @running_scope(definition.site) is some(scope) {
-    if @scopes[scope].parents.add(parent) { @changes += 1 }
-    @recurse(site, scope, function.parameters, bound, chosen_by)
+  running = @running_scope(definition.site)
+  (scope, is_shared) = if running is some(own) { (own, true) } else { @scope_for(call) }
+  if @scopes[scope].parents.add(@closures[id].parent) and is_shared { @changes += 1 }
+
+  result = if running is not none {
+    @recurse(scope, call)
+  } else if is_shared {
+    @call_shared(scope, call)
   } else {
-    key = ObjectKey.call(@frame.scope, site, definition.site)
-    scope = @add_scope(key, Scope { script: definition.site.script, function: copy definition })
-    @scopes[scope].parents.add(parent)
-    @run_call(site, scope, function, bound, chosen_by)
+    @call_alone(scope, call)
   }
 
   if @policy.decisions.any(decision => decision == function.name) {
     // If a decision's function returns nothing, then its work is what it does to its arguments.
     var decided = if result.shapes.is_empty() { arguments.any_value() } else { Value {} }
     decided.absorb(result)
-    decided.influences.add(@effect(site, :calls(function.name), chosen_by))
+    decided.influences.add(node)
     @decide(site, function.name, decided)
   }
 
@@ -97,62 +90,44 @@ fn Tracer.receive(edit self, scope: Int, parameter: Parameter, value: Value) -> 
   value.after(node)
 }
 
-fn Tracer.run_call(
-  edit self,
-  site: Site,
-  scope: Int,
-  function: Function,
-  bound: [Value],
-  chosen_by: Influences,
-) -> Value {
+fn Tracer.call_alone(edit self, scope: Int, call: FunctionCall) -> Value {
   var variables = Variables()
-  for position, parameter in function.parameters {
-    variables[parameter.name] = Frozen.of(@receive(scope, parameter, bound[position]))
+  for position, parameter in call.definition.function.parameters {
+    variables[parameter.name] = Frozen.of(@receive(scope, parameter, call.bound[position]))
   }
 
-  yielded = if function.is_generator { @make_in(scope, site, :iterator) } else { Value {} }
-  @calls.get_or_insert(scope, Call { loop_depth: 0, yielded }).loop_depth = @open_loops.size
+  @run_body(scope, call, variables)
+}
+
+fn Tracer.run_body(edit self, scope: Int, call: FunctionCall, variables: Variables) -> Value {
+  function = call.definition.function
+  yielded = if function.is_generator {
+    @make_in(scope, call.definition.site, :iterator)
+  } else {
+    Value {}
+  }
+
+  @scopes[scope].yielded = copy yielded
+  @scopes[scope].loop_depth = @open_loops.size
 
   loop {
     changes = @changes
-    conditions = chosen_by.union(@calls[scope].conditions)
-    var result = copy @calls[scope].yielded
+    conditions = Set.of([@summaries.get(scope)?.entry else call.node])
     outcome = @enter(Frame { scope, variables, conditions }, function.body)
+    var result = copy yielded
     if not function.is_generator and outcome.exits.get(:returned) is some(exit) {
       result.absorb(exit.value)
     }
 
-    if @calls[scope].is_recursive {
-      result.item_of = none
-      if @calls[scope].learn(result, outcome.exits) or @changes != changes { continue }
+    if edit @summaries.get(scope) is some(summary) {
+      @graph.link(call.node, summary.entry)
+      if summary.learn(result, outcome.exits) { @changes += 1 }
+      if @changes != changes { continue }
     }
 
-    @rethrow(outcome.exits)
+    @rethrow(call.site, outcome.exits)
     return result
   }
-}
-
-fn Tracer.recurse(
-  edit self,
-  site: Site,
-  scope: Int,
-  parameters: [Parameter],
-  bound: [Value],
-  chosen_by: Influences,
-) -> Value {
-  for position, parameter in parameters {
-    received = @receive(scope, parameter, bound[position])
-    @store(values.of(:object(scope)), :named(parameter.name), received)
-  }
-
-  // The body isn't traced inside the loops around this call, so all of it depends on their order.
-  orders = Set.of(@open_loops[@calls[scope].loop_depth..])
-  node = @effect(site, :recurses, chosen_by.union(orders))
-  edit call = @calls[scope]
-  call.is_recursive = true
-  if call.conditions.add(node) { @changes += 1 }
-  @rethrow(copy @calls[scope].errors)
-  @calls[scope].result
 }
 
 fn Tracer.run_return(edit self, site: Site, source: Expression) {

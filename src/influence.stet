@@ -22,13 +22,14 @@ pub type Action =
   | receives(name: Text)
   | returns
   | calls(name: Text)
-  | recurses
   | may_change(name: Text)
   | sorts
   | picks
   | numbers
   | removes
   | may_fail
+  | passes_on(class: Text)
+  | runs(name: Text)
 
 pub data Step { site: Site, action: Action }
 

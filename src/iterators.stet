@@ -9,7 +9,7 @@ type Producer = generator(function: Int, Arguments) | library(Model, LibraryCall
 
 fn Tracer.run_yield(edit self, site: Site, source: Expression) {
   items = @evaluate(source)
-  @extend(site, copy @calls[@frame.scope].yielded, Listing { items })
+  @extend(site, copy @scopes[@frame.scope].yielded, Listing { items })
 }
 
 // Remembers how the value was made, if it's an iterator.

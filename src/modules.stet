@@ -15,7 +15,8 @@ fn Tracer.run_script(edit self, position: Int) -> Value {
 
   scope = @add_scope(:script(position), Scope { script: position, is_captured: true })
   script = copy @scripts[position]
-  @rethrow(@enter(Frame { scope }, script.module.body).exits)
+  outcome = @enter(Frame { scope, conditions: @control() }, script.module.body)
+  @resume(Outcome { variables: @frame.variables, exits: take outcome.exits })
   @publish(scope)
 }
 
@@ -58,7 +59,7 @@ fn Tracer.import_all(edit self, site: Site, name: Str) {
 fn Tracer.run_uncalled(edit self) {
   var entries = List<Int>()
   loop {
-    uncalled = @closures.filter((_, closure) => not @called.has(closure.definition.site))
+    uncalled = @closures.filter((_, closure) => not @scope_counts.has(closure.definition.site))
     unnamed = uncalled.filter((_, closure) => {
       not @scripts.any(script => script.module.names_used.has(closure.definition.function.name))
     })

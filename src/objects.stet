@@ -45,6 +45,7 @@ type ObjectKey =
   | file_contents(path: Shape)
   | script(position: Int)
   | call(scope: Int, site: Site, definition: Site)
+  | shared_call(definition: Site)
 
 // An object's id is its position in the map.
 fn Tracer.object(self, id: Int) -> edit Object { @objects.value_at(id) }

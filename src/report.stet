@@ -24,13 +24,14 @@ fn describe(action: Action) -> Text {
     :receives(name) => "passes it as {name}"
     :returns => "returns it"
     :calls(name) => "calls {name}"
-    :recurses => "makes a recursive call"
     :may_change(name) => "may be changed by {name}"
     :sorts => "decides the order"
     :picks => "picks an item"
     :numbers => "numbers them in that order"
     :removes => "removes an item"
     :may_fail => "may raise an error"
+    :passes_on(class) => "may be cut short by {if class.is_empty() { "an error" } else { class }}"
+    :runs(name) => "runs {name}"
   }
 }
 

@@ -10,7 +10,9 @@ type Scope {
   function: Frozen<Definition>? = none,  // none for a script's top level
   parents: Set<Int> = Set(),             // the scopes that the function was defined in
   is_captured: Bool = false,
-  left: Variables = Map(),  // its variables when it ended, which its closures can still read
+  left: Variables = Map(),    // its variables when it ended, which its closures can still read
+  loop_depth: Int = 0,        // how many loops were open when it began
+  yielded: Value = Value {},  // a generator's iterator
 }
 
 fn Tracer.add_scope(edit self, key: ObjectKey, take scope: Scope) -> Int {
@@ -22,7 +24,6 @@ fn Tracer.add_scope(edit self, key: ObjectKey, take scope: Scope) -> Int {
 
 // Runs a body in a frame of its own.
 fn Tracer.enter(edit self, take frame: Frame, body: [Statement]) -> Outcome {
-  frame.conditions.add_all(@control())
   @callers.push(replace(edit @frame, frame))
   @run(body)
   ended = replace(edit @frame, @callers.pop() else panic("the caller was pushed above"))
@@ -72,6 +73,7 @@ fn Tracer.variable_in(self, scope: Int, name: Str) -> Value? {
 
   var value = @load(values.of(:object(scope)), :named(name))
   if held is some(own) { value.absorb(own.value) }
+  if @is_shared and @scopes[scope].left.get(name) is some(earlier) { value.absorb(earlier.value) }
   value
 }
 

@@ -2,7 +2,7 @@ part of tracer
 
 fn Tracer.run(edit self, block: [Statement]) {
   for statement in block {
-    if @frame.is_reachable { @execute(statement) }
+    if @frame.is_reachable and @refusal is none { @execute(statement) }
   }
 }
 

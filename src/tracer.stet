@@ -20,6 +20,7 @@ part order
 part scopes
 part sequences
 part statements
+part summaries
 
 import graph
 import ./influence { Action, Graph, Influences, Step }
@@ -69,11 +70,12 @@ type Tracer {
   input_uses: Set<(Int, Use, Int)> = Set(),  // an input, how it's used, and the step that does so
   open_loops: List<Int> = [],  // the `for` loops that the present step is in, in any frame
   turns: Map<Int, Turns> = Map(),
-  scopes: Map<Int, Scope> = Map(),  // by the id of the scope's object
-  calls: Map<Int, Call> = Map(),    // by the same id
+  scopes: Map<Int, Scope> = Map(),       // by the id of the scope's object
+  summaries: Map<Int, Summary> = Map(),  // by the same id
   closures: Map<Int, Closure> = Map(),
   definitions: Map<Site, Frozen<Definition>> = Map(),
-  called: Set<Site> = Set(),
+  scope_counts: Map<Site, Int> = Map(),  // by where the function is defined
+  is_shared: Bool = false,  // whether the present step is inside a call with a shared scope
   refusal: Unfollowable? = none,
   producers: Map<Int, Producer> = Map(),  // by the id of the iterator
   attempts: List<Attempt> = [],

@@ -14,6 +14,23 @@ fn outcome(source: Str) -> Text {
   if findings.passes(findings.judge_all(policy, traced.graph)) { "clear" } else { "influenced" }
 }
 
+// Each layer calls the next twice, so there are 2^30 ways down to the last.
+fn layers(last: Str, ending: Str) -> Text {
+  var source = "bonus = 0\ndef f30(x):\n    return {last}\n"
+  for layer in 0..30 {
+    source.add("def f{layer}(x):\n    return f{layer + 1}(x) < f{layer + 1}(x)\n")
+  }
+
+  source + ending
+}
+
+test "calls that have to share a scope still carry their influence" {
+  set_time_limit(120s)
+  expect outcome(layers("x", "f0(1)\nscore = f0(surname)")) == "influenced"
+  expect outcome(layers("bonus", "f0(1)\nf0(1)\nbonus = surname\nscore = f0(1)")) == "influenced"
+  expect outcome(layers("x", "print(surname)\nscore = f0(grade)")) == "clear"
+}
+
 test "every case has the outcome that it says" {
   var wrong = List<Text>()
   for (name, bytes) in case_files {
