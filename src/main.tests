@@ -117,3 +117,15 @@ test "a script that runs text as code is refused" with scenarios {
       == refused("s.py:2: influence can't be followed through eval")
   })
 }
+
+test "a script is refused if it's nested too deeply to pass on, and not before" with scenarios {
+  depth = each(10, 100, 120, 124, 128, 150, 5000)
+  with_files([("p.json", score_policy), ("s.py", "score = a" + ".surname".repeat(depth))], () => {
+    result = run_command("-p p.json s.py")
+    if depth <= 120 {
+      expect result.exit_code == 1
+    } else {
+      expect result == refused("s.py:1: this script is nested too deeply")
+    }
+  })
+}

@@ -26,6 +26,9 @@ from stet import (
     Unreadable,
 )
 
+# A value that's passed to Stet can't have more than 256 levels of records and cases.
+MAX_DEPTH = 250
+
 # Python calls the other special methods where the tracer doesn't look for a call.
 SPECIAL_NAMES = set(
     "__init__ __post_init__ __call__ __eq__ __ne__ __hash__ __lt__ __le__ __gt__ __ge__ "
@@ -40,13 +43,23 @@ def parse(script, source):
         # The compiler finds mistakes that the parser doesn't, such as a break outside a loop.
         compile(source, "script", "exec", dont_inherit=True)
         lines = [valid_text(line) for line in decode_source(source).split("\n")]
-        return Module(lines, Translator(script).block(tree.body), names_used(tree))
+        module = Module(lines, Translator(script).block(tree.body), names_used(tree))
+        if depth(module) > MAX_DEPTH:
+            raise RecursionError
+        return module
     except SyntaxError as error:
         raise Unreadable(error.lineno or 1, f"this isn't valid Python: {valid_text(error.msg)}") from None
     except ValueError as error:
         raise Unreadable(1, f"this isn't valid Python: {valid_text(str(error))}") from None
     except (RecursionError, MemoryError):
         raise Unreadable(1, "this script is nested too deeply") from None
+
+
+def depth(value):
+    if isinstance(value, list):
+        return max(map(depth, value), default=0)
+    parts = getattr(value, "__match_args__", ())
+    return 1 + max(depth(getattr(value, part)) for part in parts) if parts else 0
 
 
 def names_used(tree):
