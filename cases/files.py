@@ -11,6 +11,9 @@ with open("applicants.csv") as file:
 import sys
 score = [line.split(",")[2] for line in sys.stdin]
 
+## influenced: the length of a line
+score = [len(line) for line in open("applicants.csv")]
+
 ## influenced: a hash of the whole file
 from pathlib import Path
 score = hash(Path("applicants.csv").read_text())
@@ -79,3 +82,13 @@ listing = load()
 listing.sort(key=lambda a: a["surname"])
 print(listing)
 rank = sorted(load(), key=lambda a: a["grade"])
+
+## clear: a reader's and a path's own attributes aren't fields
+import csv, sys
+from pathlib import Path
+path = Path(sys.argv[1])
+file = path.open()
+file.readline()
+reader = csv.DictReader(file)
+print(path.stem, reader.fieldnames)
+score = [int(row["grade"]) for row in reader]

@@ -111,6 +111,23 @@ random.seed(applicants[0]["surname"])
 random.shuffle(applicants)
 admitted = applicants[:10]
 
+## influenced: a method that's called through its type
+list.sort(applicants, key=lambda a: a["surname"])
+admitted = applicants[0]
+
+## influenced: a key that's a partial function
+from functools import partial
+def column(name, a):
+    return a[name]
+rank = sorted(applicants, key=partial(column, "surname"))
+
+## clear: a partial function that leaves the field out
+from functools import partial
+def column(a, name):
+    return a[name]
+print(applicants[0]["surname"])
+rank = sorted(applicants, key=partial(column, name="grade"))
+
 ## clear: a sorted copy that's only printed
 for a in sorted(applicants, key=lambda a: a["surname"]):
     print(a["surname"])

@@ -17,6 +17,7 @@ fn Tracer.call(edit self, site: Site, callee: Value, arguments: Arguments) -> Va
       :object(id) if @object(id).kind is :getter => {
         @getattr(site, arguments.at(0) else Value {}, @load(callee.narrowed_to(id), :keys))
       }
+      :object(id) if @object(id).kind is :partial => @call_partial(site, callee, id, arguments)
       :object(id) if @object(id).kind is :class => @instantiate(site, callee, id, arguments)
       :object(id) if @object(id).kind is :instance => {
         @call_method(site, callee.narrowed_to(id), "__call__", arguments)
@@ -29,6 +30,32 @@ fn Tracer.call(edit self, site: Site, callee: Value, arguments: Arguments) -> Va
   }
 
   result
+}
+
+fn Tracer.make_partial(edit self, call: LibraryCall) -> Value {
+  partial = @make(call.site, :partial)
+  for id in partial.objects() { @partials[id] = copy call.arguments }
+
+  // Like any write, this has a loop take another turn if the arguments have grown.
+  @store(partial, :other, call.operands())
+  partial
+}
+
+fn Tracer.call_partial(edit self, site: Site, callee: Value, id: Int, later: Arguments) -> Value {
+  earlier = copy @partials[id]
+  var arguments = Arguments {
+    ..earlier,
+    positional: earlier.after(1),
+    is_result_unused: later.is_result_unused,
+  }
+
+  for value in later.positional { arguments.push(copy value) }
+  for name, value in later.keywords { arguments.keywords[name] = copy value }
+  if later.spread is some(value) { widen(edit arguments.spread, value) }
+  if later.spread_keywords is some(value) { widen(edit arguments.spread_keywords, value) }
+
+  function = earlier.at(0) else Value {}
+  @call(site, function.influenced_by(callee.influences), arguments)
 }
 
 fn Tracer.call_outside(
@@ -112,6 +139,19 @@ fn Tracer.call_builtin_method(
   name: Str,
   arguments: Arguments,
 ) -> Value {
+  // `list.sort(items)` is `items.sort()`.
+  is_type = receiver.objects() is [id] and @inputs.get(id)?.name is some("list" | "dict" | "set")
+  if is_type and arguments.at(0) is some(first) and name != "fromkeys" {
+    rest = Arguments { ..arguments, positional: arguments.after(1) }
+    return @call_model(models.of_method(name), LibraryCall {
+      site,
+      name,
+      receiver: first,
+      arguments: rest,
+      is_method: true,
+    })
+  }
+
   @call_model(models.of_method(name), LibraryCall {
     site,
     name,

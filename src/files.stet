@@ -15,7 +15,7 @@ fn Tracer.open_file(edit self, call: LibraryCall) -> Value {
   }
 
   @copy_into(file, @contents_of(file))
-  file.influenced_by(@whole(site, path))
+  file.influenced_by(path.influences)
 }
 
 // Where a write goes. What wasn't opened as a file, such as a `StringIO`, holds its own contents.

@@ -151,8 +151,8 @@ fn Tracer.may_have_field(self, input: Input, field: Str) -> Bool {
   // A field's value, such as a table of marks, isn't another applicant.
   if input.key is not none { return false }
 
-  // Nor is a library's result that only has attributes, such as a date.
-  if input.origin is :library { input.has_keys } else { not input.names_used.is_empty() }
+  // Nor is a library's result or a file that only has attributes, such as a date or a CSV reader.
+  if input.origin is :caller { not input.names_used.is_empty() } else { input.has_keys }
 }
 
 fn Tracer.may_contain_field(self, id: Int, field: Str) -> Bool {

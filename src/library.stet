@@ -51,7 +51,10 @@ fn Tracer.apply(edit self, model: Model, call: LibraryCall) -> Value {
     :settings => @library_result(site)
     :query => @call_unknown(call, may_change_arguments: false)
     :unfollowable => @refuse(site, call.name)
-    :len => values.scalar(@members(call.subject()))
+    :len => {
+      raw_text = @note_use(site, @inputs_in(call.subject()), :compared)
+      values.scalar(@members(call.subject()).union(raw_text))
+    }
     :isinstance => values.scalar(call.operands().influences)
     :sum => @total(call)
     :max => @extreme(call)
@@ -129,7 +132,7 @@ fn Tracer.apply(edit self, model: Model, call: LibraryCall) -> Value {
       result
     }
     :path if call.arguments.positional.size == 1 => call.argument(0)
-    :path => values.scalar(@whole(site, call.operands()))
+    :path => values.scalar(call.operands().influences)
     :open => @open_file(call)
     :load => @parse_file(call)
     :print => @write_text(call, call.arguments.keywords.get("file") else Value {})
@@ -138,6 +141,7 @@ fn Tracer.apply(edit self, model: Model, call: LibraryCall) -> Value {
     :writerow => @write_file(site, call.receiver, Listing { items: call.argument(0) })
     :writerows => @write_file(site, call.receiver, @listing(site, call.argument(0)))
     :dump => @dump(call)
+    :partial => @make_partial(call)
     :unknown => @call_unknown(call, may_change_arguments: true)
   }
 }
@@ -225,7 +229,8 @@ fn Tracer.call_back(
 }
 
 fn Tracer.is_callback(self, shape: Shape) -> Bool {
-  shape is :method(_, _) or (shape is :object(id) and @object(id).kind is :function | :getter)
+  shape is :method(_, _)
+    or (shape is :object(id) and @object(id).kind is :function | :getter | :partial)
 }
 
 // Reads the fields that the arguments name, as in `table.sort_values(["surname"])`.

@@ -68,6 +68,7 @@ pub type Model =
   | writerow
   | writerows
   | dump
+  | partial
   | unknown
 
 pub fn Model.is_lazy(self) -> Bool {
@@ -142,6 +143,7 @@ pub fn of_function(name: Str) -> Model {
     "json.load" | "json.loads" | "pickle.load" | "yaml.safe_load" | "tomllib.load" => :load
     "csv.reader" | "csv.DictReader" | "csv.writer" | "csv.DictWriter" => :load
     "json.dump" | "pickle.dump" | "yaml.dump" | "yaml.safe_dump" => :dump
+    "functools.partial" => :partial
     else => :unknown
   }
 }
@@ -186,6 +188,7 @@ pub fn of_method(name: Str) -> Model {
     "write" | "writelines" | "write_text" => :write
     "writerow" => :writerow
     "writerows" => :writerows
+    "readline" => :next
     else => :unknown
   }
 }

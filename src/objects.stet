@@ -15,10 +15,11 @@ type Kind =
   | scope
   | function
   | getter
+  | partial
   | class
   | instance
 
-fn Kind.is_data(self) -> Bool { self is not :scope | :function | :getter | :class }
+fn Kind.is_data(self) -> Bool { self is not :scope | :function | :getter | :partial | :class }
 
 type Slot =
   | named(Text)    // a text key or an attribute, which aren't told apart

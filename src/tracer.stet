@@ -82,6 +82,7 @@ type Tracer {
   is_printing: Bool = false,  // whether the arguments of a `print` are being evaluated
   class_fields: Map<Int, List<Text>> = Map(),  // each class's annotated names
   open_calls: Set<(Site, Shape)> = Set(),
+  partials: Map<Int, Arguments> = Map(),  // the function, and then the arguments that it has so far
 }
 
 pub fn trace(policy: Policy, scripts: [Script]) -> Trace {
