@@ -154,6 +154,11 @@ for a in sorted(applicants, key=lambda a: a["surname"]):
     lines.append(f"{a['surname']} {score}")
 print("\n".join(lines))
 
+## clear: the alphabetical list is numbered
+for number, a in enumerate(sorted(applicants, key=lambda a: a["surname"])):
+    a["score"] = a["grade"] * 2
+    print(number, a["surname"], a["score"])
+
 ## clear: totals that don't depend on the order
 applicants.sort(key=lambda a: a["surname"])
 grades = list(map(lambda a: a["grade"], applicants))

@@ -76,6 +76,11 @@ fn Tracer.read_position(
   tuples = @only(holder, kind => kind is :tuple and position >= 0)
   var value = read_rest(edit self, holder.with_shapes(holder.shapes.difference(tuples.shapes)))
   value.absorb(@load(tuples, :position(position)))
+
+  // A loop over numbered items still has a different item on each turn.
+  is_numbered = holder.shapes.all(shape => shape is :object(id) and @object(id).is_numbered)
+  if is_numbered and position == 1 { value.item_of = holder.item_of }
+
   value
 }
 

@@ -35,6 +35,7 @@ type Object {
   inputs: Set<Int> = Set(),   // the input that it is, or those that it's a copy of
   classes: Set<Int> = Set(),  // an instance's class, or a class's bases
   adds_missing_keys: Bool = false,
+  is_numbered: Bool = false,  // whether it's a pair from `enumerate`
 }
 
 type ObjectKey =

@@ -86,6 +86,8 @@ fn Tracer.enumerate(edit self, call: LibraryCall) -> Value {
   start = call.arguments.at(1) else @keyword(site, call.arguments, "start") else Value {}
   position = @step(site, :numbers, listing.order.union(listing.members).union(start.influences))
   pair = @make_tuple(site, [values.scalar(Set.of([position])), listing.items])
+  for id in pair.objects() { @object(id).is_numbered = true }
+
   @make_iterator(site, Listing { ..listing, items: pair })
 }
 
