@@ -35,6 +35,7 @@ test "an approved influence is shown with its reason, and passes" with scenarios
     approved: postcode -> bursary (Senate, May)
       s.py:1  reads postcode  bursary = postcode
       s.py:1  sets bursary
+    note: no script reads surname by name, so check how it's spelled
 
     Passed: 0 influenced, 1 approved, 1 clear.
 

@@ -76,11 +76,22 @@ fn chain_table(scripts: [Script], graph: Graph, chain: [Int]) -> Text {
   rows
 }
 
+// Whether some step reads the field by its name. If none does, the policy may have misspelled it.
+fn is_named(graph: Graph, field: Int) -> Bool {
+  graph.links[graph.field_node(field)].any(node => graph.step_at(node)?.action is some(:reads(_)))
+}
+
 pub fn render(policy: Policy, scripts: [Script], graph: Graph, found: [Finding]) -> Text {
   var text = ""
   for finding in found {
     text.add("{printable(heading(policy, finding))}\n")
     text.add(chain_table(scripts, graph, finding.chain))
+  }
+
+  for position, field in policy.forbidden {
+    if not is_named(graph, position) {
+      text.add("note: no script reads {printable(field)} by name, so check how it's spelled\n")
+    }
   }
 
   influenced = found.count(finding => finding.verdict is :influenced)
