@@ -62,6 +62,19 @@ pub fn judge_all(policy: Policy, graph: Graph) -> List<Finding> {
     }
   }
 
+  // There's a finding for each pair, and the check only fails for a chain that no exception allows.
+  claim result.size == policy.forbidden.size * policy.decisions.size
+  claim every finding in result {
+    if finding.verdict is :influenced {
+      any field in 0..policy.forbidden.size {
+        any decision in 0..policy.decisions.size {
+          is_chain(graph, finding.chain, field, decision)
+            and not is_excepted(policy, field, decision)
+        }
+      }
+    }
+  }
+
   var findings = List<Finding>()
   for field in 0..policy.forbidden.size {
     for decision in 0..policy.decisions.size {
