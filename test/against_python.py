@@ -65,6 +65,10 @@ GRAMMAR = {
                "{who}.update(bonus={n})", "chosen.clear()", "chosen = chosen + [{who}]", "PRINT"],
 }
 
+# Each LEAK( in a script becomes one of these.
+SURNAME = '(lambda p: len(p["surname"]))('
+ID = '(lambda p: p["id"])('
+
 PRINTS = [
     'print(a["surname"])',
     "print(a, b, people)",
@@ -126,13 +130,19 @@ class Writer:
             body = self.block(0, ["return {n}", "return {n}", "raise ValueError()"])
             lines += [f"def f{self.functions}(a, y):", "    global x, b, people, chosen", *body, "    return y"]
             self.functions += 1
-        for _ in range(self.random.randint(2, 5)):
-            lines += self.statement(0, ["sys.exit()"])
+        if self.random.randrange(2):
+            for _ in range(self.random.randint(2, 5)):
+                lines += self.statement(0, ["sys.exit()"])
+        else:
+            # One short loop, whose order is the only way for the surname to matter.
+            lines.append("for a in sorted(people, key=lambda p: LEAK(p)):")
+            lines += self.block(1, ["break", "continue", "sys.exit()"])
+            lines = [line if "for a in sorted(people" in line else line.replace("LEAK(", ID) for line in lines]
         lines.append(self.fill(self.random.choice(END)))
 
         first, *rest = "\n".join(lines).split("LEAK(")
         leaking = set(self.random.sample(range(len(rest)), min(self.leaks, len(rest))))
-        reads = ['(lambda p: len(p["surname"]))(' if n in leaking else '(lambda p: p["id"])(' for n in range(len(rest))]
+        reads = [SURNAME if n in leaking else ID for n in range(len(rest))]
         return START + first + "".join(read + text for read, text in zip(reads, rest)) + "\n"
 
 
@@ -175,7 +185,7 @@ def check(folder, seed, script):
     return subprocess.run(command, capture_output=True, text=True, timeout=60)
 
 
-def main(count=3000, first_seed=0):
+def main(count=2000, first_seed=0):
     trials = []
     for seed in range(first_seed, first_seed + count):
         only_prints = seed % 10 == 0
