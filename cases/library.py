@@ -47,6 +47,10 @@ admitted = db.execute("SELECT id FROM applicants ORDER BY surname").fetchall()
 table["score"] = table["grade"]
 table.loc[table["surname"] < "M", "score"] = 0
 
+## influenced: an ordinary attribute that's named like one of pandas'
+applicant.loc = surname
+score = applicant.loc
+
 ## influenced: a function that nothing calls
 def score(applicant):
     return len(applicant.surname)
@@ -75,6 +79,14 @@ for a in applicants:
         logging.info(a["surname"])
         sys.stderr.flush()
     a["score"] = round(float(a["grade"].strip()))
+
+## clear: other libraries' ways to print
+import click
+from rich.console import Console
+for a in applicants:
+    click.echo(a)
+    Console().print(a)
+    a["score"] = a["grade"]
 
 ## clear: a library that's given other fields, or that only returns something
 from datetime import date

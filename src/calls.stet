@@ -170,14 +170,16 @@ fn Tracer.look_up(edit self, site: Site, namespaces: Value, name: Str) -> Value 
 }
 
 fn Tracer.read_attribute(edit self, site: Site, holder: Value, name: Str) -> Value {
-  // These give access to the object itself by key.
-  if name is "__dict__" | "loc" | "iloc" | "at" | "iat" { return holder }
+  if name == "__dict__" { return holder }
   if name == "__class__" { return values.scalar(copy holder.influences) }
 
   (namespaces, rest) = @split_namespaces(holder)
   var value = @look_up(site, namespaces, name)
   value.absorb(@read_named(site, rest, name))
   value.absorb(@read_members(site, rest, name))
+
+  // In pandas, these give access to the table itself by key.
+  if name is "loc" | "iloc" | "at" | "iat" { value.absorb(@only(rest, kind => kind is :input)) }
 
   // It may be a method that's kept for later, as in `key=marks.get`.
   if models.of_method(name) is not :unknown {

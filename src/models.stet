@@ -152,7 +152,8 @@ pub fn of_function(name: Str) -> Model {
 pub fn of_method(name: Str) -> Model {
   match name {
     "debug" | "info" | "warning" | "error" | "exception" | "critical" | "log" => :output
-    "add_argument" | "writeheader" | "close" | "flush" | "commit" => :output
+    "print" | "echo" | "to_csv" | "add_argument" | "writeheader" | "close" | "flush" | "commit" =>
+      :output
     "lower" | "upper" | "casefold" | "title" | "capitalize" | "swapcase" | "encode" => :formatting
     "startswith" | "endswith" | "find" | "rfind" | "removeprefix" | "removesuffix" => :formatting
     "isalpha" | "isdigit" | "isalnum" | "isupper" | "islower" | "isspace" | "isascii" => :formatting

@@ -254,7 +254,8 @@ class Translator:
             case ast.Delete(targets):
                 return [form for target in targets for form in self.statement(deletion(target))]
             case ast.Raise(error):
-                return [StatementForm.raise_error(last_name(error), self.optional(error) or self.at(node, Form.nothing))]
+                raised = self.optional(error) or self.at(node, Form.nothing)
+                return [StatementForm.raise_error(last_name(error), raised)]
             case ast.Assert(test, message):
                 error = ast.Call(ast.Name("AssertionError", ast.Load()), [message] if message else [], [])
                 return self.statement(located(ast.If(test, [], [ast.Raise(error, None)]), node))
