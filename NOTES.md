@@ -4,11 +4,36 @@
 - SPEC.md doesn't say how the fields, decisions and exceptions are given. They're in one JSON file, the policy.
 - Does a tie count? Python's sort is stable, so a list that's sorted by surname and then by score still breaks its ties by surname. That counts as influence.
 - Does an exception carry on to a later decision? If postcode may affect the bursary, and the bursary affects the rank, then postcode is still reported for the rank.
+- Does refusing bad data count? `assert applicant["surname"]` is an early exit, so it influences each decision that comes after it.
+- Is a decision that holds the field influenced by it? A list of applicants isn't, though each has a `surname`. A list that holds the surname bare, in a tuple, or in a field of another name in a record that the script built, is.
 
 ## Rules that must always hold
-1. If changing only a forbidden field can change a decision, the checker says so. That includes a score that's changed under a condition on the field, a decision that an early exit skips, and a rank that's sorted by the field.
+1. If changing only a forbidden field can change a decision, the checker says so, apart from what's listed at the end of this page. That includes a score that's changed under a condition on the field, a decision that an early exit skips, and a rank that's sorted by the field.
 2. Merely printing a field never counts.
 3. An exception clears only the field and the decision that it names.
 4. The chain that's shown really leads from the field to the decision, and no chain is shorter.
 5. Scripts that couldn't be checked are never called clear, and nor is a decision that no script makes.
 6. The scripts are only read. They're never run.
+
+## Other rules
+- A policy is refused if it has an unknown member, a name that's listed twice, or an exception for a name that it doesn't list.
+- A key or an attribute matches a field whatever its ASCII case. Variables and decisions match exactly.
+- A forbidden field that no script names gets a note, and doesn't fail the check.
+- A chain's length is the number of steps that are printed. Several may be on one line.
+- Conditions aren't evaluated, so both branches count, even if they do the same thing.
+- A loop's order influences what one turn passes to another, even a running total. `sum`, `len` and `in` don't depend on the order.
+- A write to a record or a list adds to what it may hold, and never clears an earlier influence.
+- An operation that may raise is an early exit inside a `try` that carries on afterwards. If that catches `KeyError`, so is reading a field that may be missing, unless it's only being printed.
+- An unknown library call's result depends on all of its arguments, and on each field that their text names. If the result is thrown away, the call may have changed them.
+- A function that nothing calls is checked as if it were called on unknown input.
+- A function's calls are traced separately from its first 200 places, and together after that.
+- An import finds each given script whose path ends with the module's name.
+- These are refused: `eval`, `exec`, `globals`, `locals`, importing by a computed name, metaclasses, property setters, a script's own context managers, a `yield` whose value is used, special methods other than those that construct, call, compare, hash or format, and code that's nested more than some 80 deep.
+
+## What the checker can't see
+- A field under another name in the data, such as an e-mail address that holds the surname, or an input file that's already in alphabetical order.
+- That something is a record, if no script reads or writes any field of it by name and it isn't a file's row.
+- What a library reads by itself, or changes in a call whose result is used.
+- What passes between scripts through a database, or through a file whose path is computed.
+- An error that ends the program without a `raise`, an `assert` or an `exit`, or one that comes from a value of the wrong type.
+- The effect of order on a list that holds the same record twice, in a loop that only changes its own item.
