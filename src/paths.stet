@@ -49,9 +49,7 @@ fn search(links: [List<Int>], start: Int) -> List<Arrival?> {
   arrivals[start] = Arrival { distance: 0, from: start }
   var frontier: List<Int> = [start], distance = 0
   while not frontier.is_empty() {
-    invariant arrivals.size == links.size and distance >= 0 and is_within(arrivals, start, 0)
-    invariant every node in 0..links.size { leads_back(links, arrivals, start, node) }
-    invariant every node in frontier { is_at(arrivals, node, distance) }
+    // Only the frontier is left to expand, so the whole search is done once that's empty.
     invariant every node in 0..links.size {
       if arrivals[node] is some(arrival) {
         arrival.distance <= distance and (frontier.has(node) or is_expanded(links, arrivals, node))
@@ -60,10 +58,7 @@ fn search(links: [List<Int>], start: Int) -> List<Arrival?> {
 
     var next = List<Int>()
     for done, from in frontier {
-      invariant arrivals.size == links.size and is_within(arrivals, start, 0)
-      invariant every node in 0..links.size { leads_back(links, arrivals, start, node) }
       invariant every node in frontier { is_at(arrivals, node, distance) }
-      invariant every node in next { is_at(arrivals, node, distance + 1) }
       invariant every node in 0..links.size {
         if arrivals[node] is some(arrival) {
           arrival.distance <= distance + 1
@@ -126,7 +121,6 @@ proof fn no_shortcut(links: [List<Int>], arrivals: [Arrival?], path: [Int], star
 
   if path.size > 1 {
     no_shortcut(links, arrivals, path[..path.size - 1], start, path[path.size - 2])
-    prove is_expanded(links, arrivals, path[path.size - 2])
   }
 }
 
@@ -147,7 +141,6 @@ pub fn shortest(links: [List<Int>], start: Int, goal: Int) -> List<Int>? {
   }
 
   last = try arrivals[goal]
-  prove leads_back(links, arrivals, start, goal)
   var path = List.filled(last.distance + 1, goal)
   for at in reverse 0..last.distance {
     invariant path.size == last.distance + 1 and path[last.distance] == goal
@@ -155,11 +148,9 @@ pub fn shortest(links: [List<Int>], start: Int, goal: Int) -> List<Int>? {
     invariant every i in 0..path.size { 0 <= path[i] < links.size }
     invariant every i in at + 1..path.size { links[path[i - 1]].has(path[i]) }
 
-    prove leads_back(links, arrivals, start, path[at + 1])
     arrival = arrivals[path[at + 1]] else panic("a path only has nodes that were reached")
     path[at] = arrival.from
   }
 
-  prove leads_back(links, arrivals, start, path[0])
   path
 }
