@@ -75,6 +75,13 @@ pub fn judge_all(policy: Policy, graph: Graph) -> List<Finding> {
     }
   }
 
+  // So what's claimed of `judge` holds for the findings that are reported.
+  claim every finding in result {
+    any field in 0..policy.forbidden.size {
+      any decision in 0..policy.decisions.size { finding == judge(policy, graph, field, decision) }
+    }
+  }
+
   var findings = List<Finding>()
   for field in 0..policy.forbidden.size {
     for decision in 0..policy.decisions.size {
