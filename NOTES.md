@@ -1,12 +1,5 @@
 # Notes
 
-## Open questions
-- SPEC.md doesn't say how the fields, decisions and exceptions are given. They're in one JSON file, the policy.
-- Does a tie count? Python's sort is stable, so a list that's sorted by surname and then by score still breaks its ties by surname. That counts as influence.
-- Does an exception carry on to a later decision? If postcode may affect the bursary, and the bursary affects the rank, then postcode is still reported for the rank.
-- Does refusing bad data count? `assert applicant["surname"]` is an early exit, so it influences each decision that comes after it.
-- Is a decision that holds the field influenced by it? A list of applicants isn't, though each has a `surname`. A list that holds the surname bare, in a tuple, or in a field of another name in a record that the script built, is.
-
 ## Rules that must always hold
 1. If changing only a forbidden field can change a decision, the checker says so, apart from what's listed at the end of this page. That includes a score that's changed under a condition on the field, a decision that an early exit skips, and a rank that's sorted by the field.
 2. Merely printing a field never counts.
@@ -16,6 +9,11 @@
 6. The scripts are only read. They're never run.
 
 ## Other rules
+- The fields, decisions and exceptions are given in one JSON file, the policy.
+- A tie counts. Python's sort is stable, so a list that's sorted by surname and then by score still breaks its ties by surname.
+- An exception doesn't carry on to a later decision. If postcode may affect the bursary, and the bursary affects the rank, then postcode is still reported for the rank.
+- Refusing bad data counts. `assert applicant["surname"]` is an early exit, so it influences each decision that comes after it.
+- A decision that's a list of applicants isn't influenced just because each has a `surname`. One that holds the surname bare, in a tuple, or in a field of another name in a record that the script built, is.
 - A policy is refused if it has an unknown member, a name that's listed twice, or an exception for a name that it doesn't list.
 - A key or an attribute matches a field whatever its ASCII case. Variables and decisions match exactly.
 - A forbidden field that no script names gets a note, and doesn't fail the check.
