@@ -130,3 +130,58 @@ test "a script is refused if it's nested too deeply to pass on, and not before" 
     }
   })
 }
+
+const rank_policy = `{"forbidden": ["surname"], "decisions": ["rank"]}`
+
+fn saves_in_surname_order(path: Str) -> Text {
+  """
+    import csv, os, sys
+    from pathlib import Path
+    WORK = "work"
+    rows = list(csv.DictReader(open("applicants.csv")))
+    rows.sort(key=lambda a: a["surname"])
+    with open({path}, "w") as out:
+        sheet = csv.DictWriter(out, ["id", "surname", "grade"])
+        sheet.writeheader()
+        sheet.writerows(rows)
+
+    """
+}
+
+fn ranks_by_grade(path: Str) -> Text {
+  """
+    import csv, os, sys
+    from pathlib import Path
+    WORK = "work"
+    rows = list(csv.DictReader(open({path})))
+    rows.sort(key=lambda a: -int(a["grade"]))
+    for place, a in enumerate(rows, 1):
+        a["rank"] = place
+        print(a["id"], a["rank"])
+
+    """
+}
+
+test "a list's order passes between scripts, however its file is named" with scenarios {
+  (saved, loaded) = each(
+    (`os.path.join(WORK, "sorted.csv")`, `os.path.join(WORK, "sorted.csv")`),
+    (`Path(WORK) / "sorted.csv"`, `"./work/sorted.csv"`),
+    ("sys.argv[1]", `"work/sorted.csv"`),
+  )
+  (prepare, ranking) = (saves_in_surname_order(saved), ranks_by_grade(loaded))
+  with_files([("p.json", rank_policy), ("prepare.py", prepare), ("ranking.py", ranking)], () => {
+    result = run_command("--policy p.json prepare.py ranking.py")
+    expect result.exit_code == 1
+    expect result.stdout.starts_with("INFLUENCED: surname -> rank\n  prepare.py:5 ")
+    expect result.stdout.contains("prepare.py:9 ") and result.stdout.contains("ranking.py:7 ")
+  })
+}
+
+test "a list that's saved under another name is only printed" with scenarios {
+  prepare = saves_in_surname_order(`os.path.join(WORK, "door_list.csv")`)
+  ranking = ranks_by_grade(`os.path.join(WORK, "marks.csv")`)
+  stdout = "clear: surname -> rank\n\nPassed: 0 influenced, 0 approved, 1 clear.\n"
+  with_files([("p.json", rank_policy), ("prepare.py", prepare), ("ranking.py", ranking)], () => {
+    expect run_command("--policy p.json prepare.py ranking.py") == CommandResult { stdout }
+  })
+}
