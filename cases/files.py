@@ -92,3 +92,40 @@ file.readline()
 reader = csv.DictReader(file)
 print(path.stem, reader.fieldnames)
 score = [int(row["grade"]) for row in reader]
+
+## influenced: folders are ignored
+import json
+open("old/marks.json", "w").write(surname)
+score = json.load(open("new\\marks.json"))["bonus"]
+
+## influenced: a name that's made of two texts is computed
+import json
+open("door" + ".txt", "w").write(surname)
+score = json.load(open("marks.json"))["bonus"]
+
+## influenced: so is one that fills a part of a template
+import json, os
+open(os.path.join(folder, "%s.json") % "marks", "w").write(surname)
+score = json.load(open("marks.json"))["bonus"]
+
+## influenced: a path that may have either of two names
+import json
+for name in ("door.txt", "marks.json"):
+    open(f"{folder}/{name}", "w").write(surname)
+score = json.load(open("marks.json"))["bonus"]
+
+## influenced: a line that's made into a path is still read
+score = [line + "/marks.csv" for line in open("applicants.csv")]
+
+## clear: a name that's written out in a template, or fills its last hole
+import json
+DOOR = "{folder}/{name}"
+open(DOOR.format(folder=folder, name="door.txt"), "w").write(surname)
+score = json.load(open("{0}/marks.json".format(folder)))["bonus"]
+
+## clear: letters that nothing reads afterwards
+import csv, sys
+for a in csv.DictReader(open(sys.argv[1])):
+    with open(f"letters/{a['surname']}.txt", "w") as letter:
+        letter.write(f"Dear {a['surname']}")
+    a["score"] = int(a["grade"])

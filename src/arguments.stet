@@ -13,6 +13,11 @@ fn Arguments.of(take positional: List<Value>) -> Arguments { Arguments { positio
 
 fn Arguments.at(self, position: Int) -> Value? { @positional.get(position) else @spread }
 
+// The last positional argument, or nothing if that isn't known.
+fn Arguments.last(self) -> Value {
+  if @spread is none { @positional.last() else Value {} } else { Value {} }
+}
+
 fn Arguments.after(self, count: Int) -> [Value] { @positional[min(count, @positional.size)..] }
 
 fn Arguments.with_first(self, first: Value) -> Arguments {

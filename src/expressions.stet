@@ -8,6 +8,12 @@ fn Tracer.evaluate(edit self, expression: Expression) -> Value {
     :number(number) => values.of(:number(number))
     :variable(name) => @fetched(site, @read_variable(site, name))
     :computed(parts) => values.scalar(@whole_of_all(site, parts))
+    :concatenation(parts) => @concatenate(site, parts)
+    :formatted(template, source) => {
+      fillers = @evaluate(source)
+      shapes = @percent_filled(values.of(:text(template)), fillers)
+      Value { influences: @whole(site, fillers), shapes }
+    }
     :named(target, source) => {
       value = @evaluate(source)
       @assign(target, value)
@@ -51,6 +57,17 @@ fn Tracer.whole_of_all(edit self, site: Site, parts: [Expression]) -> Influences
   for operand in parts { causes.add_all(@whole(site, @evaluate(operand))) }
 
   causes
+}
+
+fn Tracer.concatenate(edit self, site: Site, parts: [Expression]) -> Value {
+  var influences = Influences(), texts = List<Value>()
+  for each in parts {
+    text = @evaluate(each)
+    influences.add_all(@whole(site, text))
+    texts.push(text)
+  }
+
+  Value { influences, shapes: file_names.concatenated(texts) }
 }
 
 fn Tracer.bounds(edit self, site: Site, bounds: [Expression]) -> Influences? {

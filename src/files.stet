@@ -1,5 +1,5 @@
 // Files. Each time one is opened it's a new input, which also holds what the scripts have written
-// to that path. So one script's order reaches another that reads its output.
+// to any file that it may be. So one script's order reaches another that reads its output.
 part of tracer
 
 fn Tracer.open_file(edit self, call: LibraryCall) -> Value {
@@ -7,15 +7,21 @@ fn Tracer.open_file(edit self, call: LibraryCall) -> Value {
   path = call.subject()
   file = @root_input(:made(@frame.scope, site, :input), :file)
 
-  // Only a path that's written out, or that comes from one place in the input, can be recognized.
-  for shape in path.shapes {
-    if shape is not :text(_) | :object(_) { continue }
-    contents = @objects.position_or_insert(:file_contents(shape), Object { kind: :list })
+  names = file_names.of(path)
+  for name in names {
+    contents = @objects.position_or_insert(:file_contents(name), Object { kind: :list })
+    @files[name] = contents
     for id in file.objects() { @inputs[id].contents.add(contents) }
   }
 
-  @copy_into(file, @contents_of(file))
+  @copy_into(file, @written_to(names))
   file.influenced_by(path.influences)
+}
+
+// All that a read of a file with one of these names may find.
+fn Tracer.written_to(self, names: Names) -> Value {
+  found = @files.filter((written, _) => names.any(name => file_names.may_be_same(written, name)))
+  values.of_objects(found.values())
 }
 
 // Where a write goes. What wasn't opened as a file, such as a `StringIO`, holds its own contents.

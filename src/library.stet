@@ -19,8 +19,17 @@ fn LibraryCall.operands(self) -> Value {
   operands
 }
 
+// What `format` puts in the hole with this label.
+fn LibraryCall.filler(self, label: Str) -> Value {
+  if label.is_empty() { return @arguments.last() }
+  if label.to_int() is some(position) { return @argument(position) }
+
+  @arguments.keywords.get(label) else Value {}
+}
+
 fn Tracer.library(edit self, name: Str) -> Value {
   if name == "sys.stdin" { return @root_input(:library(name), :file) }
+  if name is "os.sep" | "os.path.sep" { return values.of(:text("/")) }
 
   value = @root_input(:library(name), :library)
   for id in value.objects() { @inputs[id].name = name }
@@ -131,8 +140,13 @@ fn Tracer.apply(edit self, model: Model, call: LibraryCall) -> Value {
       @merge_into(site, result, @keyword_dict(site, call.arguments, _ => false))
       result
     }
-    :path if call.arguments.positional.size == 1 => call.argument(0)
-    :path => values.scalar(call.operands().influences)
+    // An object that isn't a `Path` may have a method of the same name.
+    :abspath if call.is_method and not call.receiver.objects().is_empty() =>
+      @call_unknown(call, may_change_arguments: true)
+    :joinpath => @text_result(call, file_names.ending_with(call.arguments.last()))
+    :abspath => @text_result(call, file_names.ending_with(call.subject()))
+    :format => @text_result(call, file_names.filled(call.receiver, label => call.filler(label)))
+    :strip => stripped(call)
     :open => @open_file(call)
     :load => @parse_file(call)
     :print => @write_text(call, call.arguments.keywords.get("file") else Value {})
@@ -144,6 +158,26 @@ fn Tracer.apply(edit self, model: Model, call: LibraryCall) -> Value {
     :partial => @make_partial(call)
     :unknown => @call_unknown(call, may_change_arguments: true)
   }
+}
+
+fn Tracer.text_result(edit self, call: LibraryCall, take shapes: Set<Shape>) -> Value {
+  Value { influences: @whole(call.site, call.operands()), shapes }
+}
+
+// A text is still known after `strip` if that can't have taken anything off.
+fn stripped(call: LibraryCall) -> Value {
+  removed = call.arguments.at(0) else values.of(:text(" \t\r\n"))
+  shapes = call.receiver.shapes.map(shape => match shape {
+    :text(text) | :path(text) if removed.shapes.any(each => may_strip(text, each)) => Shape.scalar
+    else => copy shape
+  })
+
+  call.receiver.with_shapes(Set.of(shapes)).influenced_by(removed.influences)
+}
+
+fn may_strip(text: Str, removed: Shape) -> Bool {
+  :text(set) = removed else return true
+  set.char_list().any(each => text.starts_with("{each}") or text.ends_with("{each}"))
 }
 
 fn Tracer.refuse(edit self, site: Site, what: Str) -> Value {

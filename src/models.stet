@@ -60,7 +60,10 @@ pub type Model =
   | property
   | namedtuple
   | replace
-  | path
+  | joinpath
+  | abspath
+  | format
+  | strip
   | open
   | load
   | print
@@ -95,7 +98,7 @@ pub fn of_function(name: Str) -> Model {
   match name {
     "print" => :print
     "int" | "float" | "abs" | "round" | "pow" | "divmod" | "chr" | "ord" => :calculation
-    "str" | "repr" | "ascii" | "format" | "hash" | "json.dumps" => :formatting
+    "repr" | "ascii" | "format" | "hash" | "json.dumps" => :formatting
     "functools.cache" | "functools.total_ordering" | "abc.abstractmethod" => :unchanged
     "argparse.ArgumentParser" => :settings
     "eval" | "exec" | "globals" | "locals" | "__import__" | "importlib.import_module" =>
@@ -138,7 +141,9 @@ pub fn of_function(name: Str) -> Model {
     "collections.namedtuple" => :namedtuple
     "dataclasses.replace" => :replace
     "super" => :unfollowable
-    "pathlib.Path" => :path
+    "pathlib.Path" | "pathlib.PurePath" | "os.path.join" | "posixpath.join" => :joinpath
+    "str" | "os.fspath" | "os.path.abspath" | "os.path.realpath" | "os.path.relpath" => :abspath
+    "os.path.normpath" | "os.path.expanduser" | "os.path.basename" => :abspath
     "open" | "io.open" | "pandas.read_csv" | "pandas.read_json" | "pandas.read_excel" => :open
     "json.load" | "json.loads" | "pickle.load" | "yaml.safe_load" | "tomllib.load" => :load
     "csv.reader" | "csv.DictReader" | "csv.writer" | "csv.DictWriter" => :load
@@ -157,8 +162,12 @@ pub fn of_method(name: Str) -> Model {
     "lower" | "upper" | "casefold" | "title" | "capitalize" | "swapcase" | "encode" => :formatting
     "startswith" | "endswith" | "find" | "rfind" | "removeprefix" | "removesuffix" => :formatting
     "isalpha" | "isdigit" | "isalnum" | "isupper" | "islower" | "isspace" | "isascii" => :formatting
-    "format" | "format_map" | "join" | "ljust" | "rjust" | "center" | "zfill" => :formatting
-    "strip" | "lstrip" | "rstrip" | "decode" => :unchanged
+    "format" => :format
+    "format_map" | "join" | "ljust" | "rjust" | "center" | "zfill" => :formatting
+    "strip" | "lstrip" | "rstrip" => :strip
+    "decode" => :unchanged
+    "joinpath" | "with_name" => :joinpath
+    "resolve" | "absolute" | "expanduser" | "as_posix" => :abspath
     "execute" | "executemany" => :query
     "split" | "rsplit" | "partition" | "rpartition" => :range
     "splitlines" => :list

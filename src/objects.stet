@@ -44,7 +44,7 @@ type ObjectKey =
   | library(name: Text)
   | input_part(root: Int, key: Text?, depth: Int)
   | shared_fields
-  | file_contents(path: Shape)
+  | file_contents(name: Text?)
   | script(position: Int)
   | call(scope: Int, site: Site, definition: Site)
   | shared_call(definition: Site)

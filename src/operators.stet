@@ -10,10 +10,19 @@ fn Tracer.operate(edit self, site: Site, operator: Operator, operands: [Value]) 
   var result = values.scalar(match operator {
     :joins => all.influences
     :combines => @compared(site, all)
-    :divides => @whole(site, all)
+    :divides | :formats => @whole(site, all)
   })
 
-  if operator is :divides { @may_fail(site, result.influences) }
+  if operator is :divides | :formats { @may_fail(site, result.influences) }
+
+  shapes = match (operator, operands) {
+    (:joins, _) => file_names.concatenated(operands)
+    (:divides, [.., last]) => file_names.ending_with(last)
+    (:formats, [template, fillers]) => @percent_filled(template, fillers)
+    else => result.shapes
+  }
+
+  if not shapes.has(:scalar) { return Value { influences: @whole(site, all), shapes } }
 
   objects = all.objects()
   if objects.is_empty() { return result }
@@ -33,6 +42,16 @@ fn Tracer.operate(edit self, site: Site, operator: Operator, operands: [Value]) 
 
   result.absorb(collection)
   result
+}
+
+// The shapes of `template % fillers`.
+fn Tracer.percent_filled(self, template: Value, fillers: Value) -> Set<Shape> {
+  var last = copy fillers
+  if fillers.shapes.keys() is [:object(id)] and @object(id).kind is :tuple {
+    last = @load(fillers, :position(@object(id).slots.count((slot, _) => slot is :position(_)) - 1))
+  }
+
+  file_names.filled(template, _ => copy last)
 }
 
 // `target += operand` changes a list or a dict in place, and replaces anything else.

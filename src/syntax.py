@@ -172,8 +172,10 @@ def operator(op):
     match op:
         case ast.Add() | ast.BitOr():
             return Operator.joins
-        case ast.Div() | ast.FloorDiv() | ast.Pow() | ast.Mod():
+        case ast.Div() | ast.FloorDiv() | ast.Pow():
             return Operator.divides
+        case ast.Mod():
+            return Operator.formats
     return Operator.combines
 
 
@@ -296,8 +298,8 @@ class Translator:
             case ast.NamedExpr(ast.Name(name), value):
                 next(scope for scope in reversed(self.scopes) if not scope.is_comprehension).bound.add(name)
                 return Form.named(self.at(node, Form.variable(name)), self.expression(value))
-            case ast.BinOp(ast.Constant(str()), ast.Mod(), arguments):
-                return Form.computed([self.expression(arguments)])
+            case ast.BinOp(ast.Constant(str(template)), ast.Mod(), fillers):
+                return Form.formatted(valid_text(template), self.expression(fillers))
             case ast.BinOp():
                 return self.operation(node)
             case ast.UnaryOp(ast.Not(), operand):
@@ -305,7 +307,9 @@ class Translator:
             case ast.UnaryOp(_, operand):
                 return Form.computed([self.expression(operand)])
             case ast.JoinedStr(values):
-                return Form.computed(self.expressions(values))
+                return Form.concatenation(self.expressions(values))
+            case ast.FormattedValue(value, -1, None):
+                return self.form(value)
             case ast.FormattedValue(value, _, format_spec):
                 return Form.computed(self.expressions([value, format_spec]))
             case ast.IfExp(test, body, otherwise):
@@ -339,6 +343,11 @@ class Translator:
             case ast.Call(ast.Attribute(ast.Call(ast.Name("super")), name)) if self.scopes[-1].first_parameter:
                 receiver = self.at(node, Form.variable(self.scopes[-1].first_parameter))
                 return Form.inherited_call(receiver, name, self.arguments(node))
+            case ast.Call(
+                ast.Attribute(ast.Constant("/" | "\\") | ast.Attribute(ast.Name("os"), "sep") as slash, "join"),
+                [ast.List(parts) | ast.Tuple(parts)],
+            ) if not any(isinstance(part, ast.Starred) for part in parts):
+                return Form.concatenation(self.expressions([each for part in parts for each in (slash, part)]))
             case ast.Call(callee):
                 return Form.call(self.expression(callee), self.arguments(node))
             case ast.Await(value):

@@ -8,7 +8,8 @@ pub data Expression { site: Site, form: Form }
 
 pub type Operator =
   | joins     // + and |
-  | divides   // /, //, ** and %, which also formats text
+  | divides   // //, ** and /, which also joins paths
+  | formats   // %, which also divides
   | combines  // the rest
 
 // An entry with no key is `**value`.
@@ -20,6 +21,8 @@ pub type Form =
   | number(Int)  // a whole number
   | variable(Text)
   | computed(List<Expression>)  // a plain value that depends on all of its parts, such as `a < b`
+  | concatenation(List<Expression>)  // an f-string
+  | formatted(template: Text, fillers: Expression)  // `"…" % fillers`
   | named(target: Expression, value: Expression)
   | choice(test: Expression, choices: List<Expression>)
   | short_circuit(List<Expression>)

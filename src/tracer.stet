@@ -23,6 +23,7 @@ part statements
 part summaries
 
 import graph
+import ./file_names { Names }
 import ./influence { Action, Graph, Influences, Step }
 import ./models { Model }
 import ./policy { Name, Policy }
@@ -81,6 +82,7 @@ type Tracer {
   attempts: List<Attempt> = [],
   is_printing: Bool = false,  // whether the arguments of a `print` are being evaluated
   class_fields: Map<Int, List<Text>> = Map(),  // each class's annotated names
+  files: Map<Text?, Int> = Map(),  // by name, the object that holds what's been written
   open_calls: Set<(Site, Shape)> = Set(),
   partials: Map<Int, Arguments> = Map(),  // the function, and then the arguments that it has so far
 }

@@ -6,6 +6,7 @@ pub type Shape =
   | scalar  // any number, text or Bool
   | text(Text)
   | number(Int)
+  | path(name: Text)  // a text or a `Path`, of which only the last part is known
   | object(id: Int)
   | method(id: Int, key: Text)  // a method of that object
 
@@ -68,5 +69,5 @@ pub fn Value.objects(self) -> List<Int> {
 }
 
 pub fn Value.has_scalar(self) -> Bool {
-  @shapes.any(shape => shape is :scalar | :text(_) | :number(_))
+  @shapes.any(shape => shape is :scalar | :text(_) | :number(_) | :path(_))
 }

@@ -1,0 +1,68 @@
+// Which file a path may lead to. Only its last part matters, and only if the scripts write that
+// out. A name that they compute is `none`.
+import ./values { Shape, Value }
+
+pub type Names = Set<Text?>
+
+const separators = ascii_set("/\\")
+
+pub fn may_be_same(a: Text?, b: Text?) -> Bool { a is none or b is none or a == b }
+
+fn last_part(path: Str) -> Text { path.split_in(separators).last() else "" }
+
+fn name_of(shape: Shape) -> Text? {
+  name = match shape {
+    :text(path) | :path(path) => last_part(path)
+    else => return none
+  }
+
+  if name is "" | "." | ".." { none } else { name }
+}
+
+pub fn of(path: Value) -> Names {
+  if path.shapes.is_empty() { unknown() } else { Set.of(path.shapes.map(name_of)) }
+}
+
+pub fn unknown() -> Names { Set.of([name_of(:scalar)]) }
+
+// The shapes of a path that ends with this one.
+pub fn ending_with(path: Value) -> Set<Shape> {
+  Set.of(of(path).map(name => if name is some(known) { Shape.path(known) } else { Shape.scalar }))
+}
+
+// The shapes of these texts when they're joined. A name that's made of two of them is computed.
+pub fn concatenated(parts: [Value]) -> Set<Shape> {
+  at_folder = Set.of([Shape.path("")])
+  var shapes = copy at_folder
+  for part in parts {
+    starts_name = shapes == at_folder
+    shapes = Set.of(part.shapes.map(shape => match shape {
+      :text(text) if starts_name or text.find_in(separators) is not none =>
+        Shape.path(last_part(text))
+      :path(name) if starts_name => Shape.path(name)
+      else => Shape.scalar
+    }))
+
+    if shapes.is_empty() { shapes.add(:scalar) }
+  }
+
+  shapes
+}
+
+// The shapes of a template once `%` or `format` has filled it. `filler` gives what goes in a hole,
+// from its label. A hole with no label is the last one.
+pub fn filled(template: Value, filler: fn(Str) -> Value) -> Set<Shape> {
+  var shapes = Set<Shape>()
+  for each in of(template) {
+    name = each else return Set.of([Shape.scalar])
+    if name == "%s" {
+      shapes.add_all(ending_with(filler("")))
+    } else if name.strip_prefix("\{")?.strip_suffix("}") is some(label) {
+      shapes.add_all(ending_with(filler(label)))
+    } else {
+      shapes.add(if name.has('%') or name.has('{') { :scalar } else { :path(name) })
+    }
+  }
+
+  shapes
+}
