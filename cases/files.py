@@ -129,3 +129,100 @@ for a in csv.DictReader(open(sys.argv[1])):
     with open(f"letters/{a['surname']}.txt", "w") as letter:
         letter.write(f"Dear {a['surname']}")
     a["score"] = int(a["grade"])
+
+## influenced: a file that's opened before the write, and read after it
+import json
+source = open("bonus.json")
+json.dump({"extra": len(surname)}, open("./bonus.json", "w"))
+score = json.load(source)["extra"]
+
+## influenced: one that's open to write and to read
+import csv
+file = open("list.csv", "w+")
+csv.DictWriter(file, ["id"]).writerows(sorted(applicants, key=lambda a: a["surname"]))
+file.seek(0)
+rank = [a["id"] for a in csv.DictReader(file)]
+
+## clear: the same in the order that they came
+import csv
+file = open("list.csv", "w+")
+csv.DictWriter(file, ["id"]).writerows(applicants)
+file.seek(0)
+rank = [a["id"] for a in csv.DictReader(file)]
+
+## clear: a file that's loaded before the write, and closed after it
+import json, sys
+source = open(sys.argv[1])
+rows = json.load(source)
+json.dump(sorted(rows, key=lambda a: a["surname"]), open(sys.argv[2], "w"))
+source.close()
+rank = sorted(rows, key=lambda a: a["grade"])
+
+## influenced: standard input may be a file that was written
+import json, sys
+json.dump(sorted(applicants, key=lambda a: a["surname"]), open("list.json", "w"))
+rank = json.load(sys.stdin)
+
+## influenced: a file that a library opens
+import json, tempfile
+out = tempfile.NamedTemporaryFile("w")
+json.dump(sorted(applicants, key=lambda a: a["surname"]), out)
+rank = json.load(open(path))
+
+## influenced: a file that a caller has opened
+import json
+json.dump(sorted(applicants, key=lambda a: a["surname"]), open("list.json", "w"))
+def rank(source):
+    return json.load(source)
+
+## clear: the console and a text in memory aren't files
+import csv, io, json, sys
+listed = sorted(applicants, key=lambda a: a["surname"])
+json.dump(listed, sys.stdout)
+csv.DictWriter(io.TextIOWrapper(sys.stdout.buffer), ["surname"]).writerows(listed)
+print(listed, file=sys.stderr)
+print(listed, file=io.StringIO())
+command.stdout.write(surname)
+rank = json.load(open(sys.argv[1]))
+
+## influenced: a row that's written as a tuple, and read by name
+import csv
+csv.writer(open("list.csv", "w")).writerow((1, len(surname)))
+score = [a["bonus"] for a in csv.DictReader(open("list.csv"))]
+
+## influenced: a column that's read under another name
+import csv
+csv.DictWriter(open("list.csv", "w"), ["extra"]).writerow({"extra": len(surname)})
+score = [a["bonus"] for a in csv.DictReader(open("list.csv"), ["bonus"])]
+
+## influenced: the last write in that order is the one that's kept
+import json
+for a in sorted(applicants, key=lambda a: a["surname"]):
+    json.dump({"id": a["id"]}, open("last.json", "w"))
+admitted = json.load(open("last.json"))["id"]
+
+## influenced: a file that's emptied under a condition on the field
+import csv
+if surname < "M":
+    open("list.csv", "w").close()
+rank = [a["id"] for a in csv.DictReader(open("list.csv"))]
+
+## influenced: pickles that are dumped in that order
+import pickle
+out = open("list", "wb")
+for a in sorted(applicants, key=lambda a: a["surname"]):
+    pickle.dump({"id": a["id"]}, out)
+admitted = pickle.load(open("list", "rb"))["id"]
+
+## influenced: or loaded in that order
+import pickle
+source = open("marks", "rb")
+for a in sorted(applicants, key=lambda a: a["surname"]):
+    a["score"] = pickle.load(source)["mark"]
+
+## clear: each turn of an alphabetical loop opens a file for itself
+import json
+json.dump({"maths": 2}, open("weights.json", "w"))
+for a in sorted(applicants, key=lambda a: a["surname"]):
+    with open("weights.json") as source:
+        a["score"] = json.load(source)["maths"] * a["maths"]

@@ -19,7 +19,11 @@ fn name_of(shape: Shape) -> Text? {
   if name is "" | "." | ".." { none } else { name }
 }
 
+// An open file may stand in for its path.
 pub fn of(path: Value) -> Names {
+  opened = path.files(_ => true)
+  if not opened.is_empty() and not path.has_scalar() { return opened }
+
   if path.shapes.is_empty() { unknown() } else { Set.of(path.shapes.map(name_of)) }
 }
 

@@ -1,21 +1,16 @@
-// Files. Each time one is opened it's a new input, which also holds what the scripts have written
-// to any file that it may be. So one script's order reaches another that reads its output.
+// Files. Each time one is read it's a new input, which also holds what the scripts have written to
+// any file that it may be. So one script's order reaches another that reads its output.
+//
+// A value has a `:file` shape for as long as it's an open file, and loses that once it's loaded.
 part of tracer
 
-fn Tracer.open_file(edit self, call: LibraryCall) -> Value {
-  site = call.site
-  path = call.subject()
-  file = @root_input(:made(@frame.scope, site, :input), :file)
-
-  names = file_names.of(path)
+// The objects that take what's written under these names.
+fn Tracer.files_named(edit self, names: Names) -> Value {
   for name in names {
-    contents = @objects.position_or_insert(:file_contents(name), Object { kind: :list })
-    @files[name] = contents
-    for id in file.objects() { @inputs[id].contents.add(contents) }
+    @files[name] = @objects.position_or_insert(:file_contents(name), Object { kind: :opaque })
   }
 
-  @copy_into(file, @written_to(names))
-  file.influenced_by(path.influences)
+  values.of_objects(names.map(name => @files[name]))
 }
 
 // All that a read of a file with one of these names may find.
@@ -24,26 +19,143 @@ fn Tracer.written_to(self, names: Names) -> Value {
   values.of_objects(found.values())
 }
 
+// What's in a slot of those files. Each slot has its own step, so that they aren't mixed up.
+fn Tracer.read_slot(edit self, site: Site, written: Value, slot: Slot) -> Value {
+  held = @load(written, slot)
+  held.after(@step(site, :reads_file("{slot}"), held.influences))
+}
+
+fn Tracer.read_file(edit self, site: Site, names: Names) -> Value {
+  var file = @root_input(:made(@frame.scope, site, :input), :file)
+  for id in file.objects() { @note_made(id) }
+
+  written = @written_to(names)
+  @copy_inputs(file, written)
+  for slot in @slots_of(written) {
+    held = @read_slot(site, written, slot)
+    if slot is :version { file.absorb(held) } else { @store(file, slot, held) }
+  }
+
+  file
+}
+
+// An open file may be read wherever it's used, and more may have been written since it was opened.
+fn Tracer.reread(edit self, site: Site, take value: Value) -> Value {
+  names = value.files(access => access is :reads)
+  if not names.is_empty() and not @written_to(names).shapes.is_empty() {
+    value.absorb(@read_file(site, names))
+  }
+
+  value
+}
+
+// Notes that these files are made, emptied or removed.
+fn Tracer.replace_files(edit self, site: Site, files: Value) {
+  @mark(files, :version, Set.of([@change(site, :replaces_file, files, Set())]))
+}
+
+// The argument at this position, or with one of these names.
+fn Tracer.parameter(edit self, call: LibraryCall, position: Int, names: [Str]) -> Value? {
+  if call.arguments.at(position) is some(value) { return value }
+
+  var found: Value? = none
+  for name in names {
+    if @keyword(call.site, call.arguments, name) is some(value) { widen(edit found, value) }
+  }
+
+  found
+}
+
+fn Tracer.file_argument(edit self, call: LibraryCall, position: Int) -> Value {
+  @parameter(call, position, models.file_keywords.words().list()) else Value {}
+}
+
+fn Tracer.file_subject(edit self, call: LibraryCall) -> Value {
+  if call.is_method { call.receiver } else { @file_argument(call, 0) }
+}
+
+// Whether a mode may have one of these letters.
+fn may_allow(mode: Value, letters: Str) -> Bool {
+  mode.shapes.any(shape => {
+    :text(text) = shape else return true
+    text.bytes.any(letter => letters.has(letter) or not "rwxabt+".has(letter))
+  })
+}
+
+fn Tracer.open_path(edit self, site: Site, path: Value, mode: Value) -> Value {
+  names = file_names.of(path)
+  is_read = may_allow(mode, "r+")
+  var file = @read_file(site, if is_read { names } else { Set() }).influenced_by(path.influences)
+  if is_read {
+    file.shapes.extend(names.map(name => Shape.file(name, :reads)))
+  }
+
+  if may_allow(mode, "wxa+") {
+    file.shapes.extend(names.map(name => Shape.file(name, :writes)))
+    @replace_files(site, @files_named(names).influenced_by(path.influences.union(mode.influences)))
+  }
+
+  file
+}
+
+fn Tracer.open_file(edit self, call: LibraryCall) -> Value {
+  mode = @parameter(call, if call.is_method { 0 } else { 1 }, ["mode"]) else values.of(:text("r"))
+  @open_path(call.site, @file_subject(call), mode)
+}
+
+// Whether the value may be a file that a library or a caller has opened, under any name.
+fn Tracer.is_foreign_file(self, value: Value) -> Bool {
+  value.objects().any(id => {
+    input = @inputs.get(id) else return false
+    is_console = "{input.name else ""}.{input.key else ""}".split('.')
+      .any(word => word is "stdout" | "stderr" | "__stdout__" | "__stderr__")
+    not (is_console or input.is_in_memory or (input.origin is :file and input.key is none))
+  })
+}
+
 // Where a write goes. What wasn't opened as a file, such as a `StringIO`, holds its own contents.
-fn Tracer.contents_of(self, file: Value) -> Value {
-  var contents = file.without_shapes()
+fn Tracer.contents_of(edit self, file: Value) -> Value {
+  var names = file.files(access => access is not :reads)
+  if @is_foreign_file(file) { names.add(none) }
+
+  var contents = @files_named(names).influenced_by(file.influences)
   for id in file.objects() {
-    if @inputs.get(id) is some(input) and input.origin is :file {
-      for each in input.contents { contents.shapes.add(:object(each)) }
-    } else {
-      contents.shapes.add(:object(id))
-    }
+    if @inputs.get(id)?.origin is not some(:file) { contents.shapes.add(:object(id)) }
   }
 
   contents
 }
 
-// `json.load`, `csv.DictReader` and the like only parse the file, so they give the same input.
+// `csv.DictReader` and the like only parse the file, so they give the same input.
 fn Tracer.parse_file(edit self, call: LibraryCall) -> Value {
-  var parsed = call.subject().influenced_by(call.operands().influences)
+  var parsed = @file_subject(call).influenced_by(call.operands().influences)
   if parsed.has_scalar() { parsed.absorb(@library_result(call.site)) }
 
   parsed
+}
+
+fn Tracer.make_reader(edit self, call: LibraryCall) -> Value {
+  site = call.site
+  var reader = @parse_file(call)
+  if not @files.is_empty() and @is_foreign_file(@file_subject(call)) {
+    reader.absorb(@read_file(site, file_names.unknown()))
+  }
+
+  // Columns that are named afresh may each be any of those that a script made.
+  if call.name == "csv.DictReader" and @parameter(call, 1, ["fieldnames"]) is not none {
+    rows = @load(reader, :other).without_influences()
+    reader.influences.add_all(@stored_values(site, rows).influences)
+  }
+
+  reader
+}
+
+// `json.load`, `read` and the like, which no later write can reach. Each moves on through the file.
+fn Tracer.load_file(edit self, call: LibraryCall) -> Value {
+  var loaded = @make_reader(call)
+  if not loaded.files(_ => true).is_empty() { @remove_items(call.site, loaded, Set()) }
+  loaded.shapes.retain(shape => shape is not :file(_, _))
+  loaded
 }
 
 fn Tracer.write_file(edit self, site: Site, file: Value, rows: Listing) -> Value {
@@ -51,17 +163,37 @@ fn Tracer.write_file(edit self, site: Site, file: Value, rows: Listing) -> Value
   Value {}
 }
 
+// A tuple's items become columns, which may be read back by name.
+fn Tracer.write_rows(edit self, call: LibraryCall, take rows: Listing) -> Value {
+  tuples = @only(rows.items, kind => kind is :tuple)
+  if not tuples.shapes.is_empty() {
+    columns = @make(call.site, :list)
+    @copy_into(columns, tuples)
+    rows.items.absorb(columns)
+  }
+
+  @write_file(call.site, call.receiver, rows)
+}
+
 // `print`, `write` and the like
 fn Tracer.write_text(edit self, call: LibraryCall, file: Value) -> Value {
-  text =
-    values.scalar(@whole(call.site, Arguments { ..call.arguments, keywords: Map() }.any_value()))
+  keywords = call.arguments.keywords.filter((name, _) => name != "file")
+  text = values.scalar(@whole(call.site, Arguments { ..call.arguments, keywords }.any_value()))
   @write_file(call.site, file, Listing { items: text })
+}
+
+// Writes a value in a way that keeps its parts apart.
+fn Tracer.write_value(edit self, site: Site, file: Value, value: Value) {
+  @copy_into(@contents_of(file), value)
+  _ = @write_file(site, file, Listing { items: part_of_scalar(value), members: value.influences })
 }
 
 // `json.dump(value, file)`
 fn Tracer.dump(edit self, call: LibraryCall) -> Value {
-  value = call.argument(0)
-  file = call.arguments.at(1) else call.arguments.keywords.get("fp") else Value {}
-  @copy_into(@contents_of(file), value)
-  @write_file(call.site, file, Listing { items: part_of_scalar(value), members: value.influences })
+  file = @file_argument(call, 1)
+  @write_value(call.site, file, @parameter(call, 0, ["obj", "data"]) else Value {})
+
+  // A file may hold many pickles, which are loaded in the order that they were dumped.
+  if call.name == "pickle.dump" { @replace_files(call.site, @contents_of(file)) }
+  Value {}
 }

@@ -30,6 +30,8 @@ pub type Action =
   | may_fail
   | passes_on(class: Text)
   | runs(name: Text)
+  | reads_file(part: Text)
+  | replaces_file
 
 pub data Step { site: Site, action: Action }
 

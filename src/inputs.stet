@@ -23,7 +23,7 @@ type Input {
   names_used: Set<Text> = Set(),  // both keys and attributes
   has_keys: Bool = false,
   is_looped_over: Bool = false,
-  contents: Set<Int> = Set(),  // of a file: the objects that take what's written to it
+  is_in_memory: Bool = false,  // whether it's a `StringIO` or the like
 }
 
 fn Input.is_field_value(self) -> Bool { @key is not none and @depth == 0 }

@@ -49,5 +49,5 @@ fn Tracer.use_up(edit self, site: Site, value: Value, causes: Influences) {
 
 fn Tracer.fetched(edit self, site: Site, take value: Value) -> Value {
   @use_up(site, value, Set())
-  @refreshed(site, value)
+  @reread(site, @refreshed(site, value))
 }

@@ -28,7 +28,12 @@ fn LibraryCall.filler(self, label: Str) -> Value {
 }
 
 fn Tracer.library(edit self, name: Str) -> Value {
-  if name == "sys.stdin" { return @root_input(:library(name), :file) }
+  if name == "sys.stdin" {
+    var file = @root_input(:library(name), :file)
+    file.shapes.add(:file(none, :reads))
+    return file
+  }
+
   if name is "os.sep" | "os.path.sep" { return values.of(:text("/")) }
 
   value = @root_input(:library(name), :library)
@@ -148,12 +153,27 @@ fn Tracer.apply(edit self, model: Model, call: LibraryCall) -> Value {
     :format => @text_result(call, file_names.filled(call.receiver, label => call.filler(label)))
     :strip => stripped(call)
     :open => @open_file(call)
-    :load => @parse_file(call)
-    :print => @write_text(call, call.arguments.keywords.get("file") else Value {})
-    :write if call.name == "write_text" => @write_text(call, @open_file(call))
+    :read_text => {
+      path = @file_subject(call)
+      @read_file(site, file_names.of(path)).influenced_by(path.influences)
+    }
+    :write_text => @write_text(call, @open_path(site, call.receiver, values.of(:text("w"))))
+    :string_io => {
+      buffer = @call_unknown(call, may_change_arguments: false)
+      for id in @library_result(site).objects() { @inputs[id].is_in_memory = true }
+      buffer
+    }
+    :loads => @parse_file(call)
+    :reader => @make_reader(call)
+    :load => @load_file(call)
+    :seek => {
+      @remove_items(site, call.receiver, @whole(site, call.arguments.any_value()))
+      @write_text(call, call.receiver)
+    }
+    :print => @write_text(call, @keyword(site, call.arguments, "file") else Value {})
     :write => @write_text(call, call.receiver)
-    :writerow => @write_file(site, call.receiver, Listing { items: call.argument(0) })
-    :writerows => @write_file(site, call.receiver, @listing(site, call.argument(0)))
+    :writerow => @write_rows(call, Listing { items: call.argument(0) })
+    :writerows => @write_rows(call, @listing(site, call.argument(0)))
     :dump => @dump(call)
     :partial => @make_partial(call)
     :unknown => @call_unknown(call, may_change_arguments: true)

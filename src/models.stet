@@ -65,7 +65,13 @@ pub type Model =
   | format
   | strip
   | open
+  | read_text
+  | write_text
+  | string_io
+  | loads
+  | reader
   | load
+  | seek
   | print
   | write
   | writerow
@@ -78,13 +84,17 @@ pub fn Model.is_lazy(self) -> Bool {
   self is :iter | :enumerate | :zip | :map | :filter | :keys | :values | :items
 }
 
-pub fn Model.is_output(self) -> Bool { self is :output | :print | :write | :writerow }
+pub fn Model.is_output(self) -> Bool { self is :output | :print | :write | :write_text | :writerow }
 
 // Whether it raises for some values of its arguments, when they're of the right types.
 pub fn Model.may_raise(self) -> Bool {
   self is :calculation | :query | :unknown | :max | :next | :choice | :sample | :remove | :index
     | :pop | :popitem | :getattr
 }
+
+// What libraries call a parameter that takes a file or its path.
+pub const file_keywords =
+  "file filename filepath fname path f fp stream io database path_or_buf filepath_or_buffer"
 
 // `name` includes the module, as in "math.floor".
 pub fn of_function(name: Str) -> Model {
@@ -93,7 +103,10 @@ pub fn of_function(name: Str) -> Model {
   if package is "logging" | "warnings" | "pprint" { return :output }
 
   // What's reached through a module may be an object, as `sys.stdout` is.
-  if name.cut_last('.').1 is some(method) and of_method(method).is_output() { return :output }
+  if name.cut_last('.').1 is some(method) {
+    if of_method(method) is :read_text | :write_text { return of_method(method) }
+    if of_method(method).is_output() { return :output }
+  }
 
   match name {
     "print" => :print
@@ -144,9 +157,14 @@ pub fn of_function(name: Str) -> Model {
     "pathlib.Path" | "pathlib.PurePath" | "os.path.join" | "posixpath.join" => :joinpath
     "str" | "os.fspath" | "os.path.abspath" | "os.path.realpath" | "os.path.relpath" => :abspath
     "os.path.normpath" | "os.path.expanduser" | "os.path.basename" => :abspath
-    "open" | "io.open" | "pandas.read_csv" | "pandas.read_json" | "pandas.read_excel" => :open
-    "json.load" | "json.loads" | "pickle.load" | "yaml.safe_load" | "tomllib.load" => :load
-    "csv.reader" | "csv.DictReader" | "csv.writer" | "csv.DictWriter" => :load
+    "open" | "io.open" | "codecs.open" | "gzip.open" | "bz2.open" | "lzma.open" => :open
+    "os.open" | "os.fdopen" | "fileinput.input" => :open
+    "pandas.read_csv" | "pandas.read_json" | "pandas.read_excel" => :read_text
+    "pandas.read_pickle" | "pandas.read_parquet" => :read_text
+    "io.StringIO" | "io.BytesIO" => :string_io
+    "json.loads" | "csv.writer" | "csv.DictWriter" | "io.TextIOWrapper" => :loads
+    "csv.reader" | "csv.DictReader" => :reader
+    "json.load" | "pickle.load" | "yaml.safe_load" | "tomllib.load" => :load
     "json.dump" | "pickle.dump" | "yaml.dump" | "yaml.safe_dump" => :dump
     "functools.partial" => :partial
     else => :unknown
@@ -165,7 +183,7 @@ pub fn of_method(name: Str) -> Model {
     "format" => :format
     "format_map" | "join" | "ljust" | "rjust" | "center" | "zfill" => :formatting
     "strip" | "lstrip" | "rstrip" => :strip
-    "decode" => :unchanged
+    "decode" | "fileno" => :unchanged
     "joinpath" | "with_name" => :joinpath
     "resolve" | "absolute" | "expanduser" | "as_posix" => :abspath
     "execute" | "executemany" => :query
@@ -193,9 +211,12 @@ pub fn of_method(name: Str) -> Model {
     "_replace" => :replace
     "_asdict" => :dict
     "setter" | "deleter" => :unfollowable
-    "open" | "read_text" | "read_bytes" => :open
+    "open" => :open
+    "read_text" | "read_bytes" => :read_text
+    "write_text" | "write_bytes" => :write_text
+    "seek" | "truncate" => :seek
     "read" | "readlines" => :load
-    "write" | "writelines" | "write_text" => :write
+    "write" | "writelines" => :write
     "writerow" => :writerow
     "writerows" => :writerows
     "readline" => :next

@@ -28,6 +28,7 @@ type Slot =
   | keys
   | members  // what decides which items there are
   | order    // what decides the order that they're in
+  | version  // of a file: what decides whether it's there, and which write it holds
 
 type Object {
   kind: Kind,

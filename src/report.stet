@@ -32,6 +32,8 @@ fn describe(action: Action) -> Text {
     :may_fail => "may raise an error"
     :passes_on(class) => "may be cut short by {if class.is_empty() { "an error" } else { class }}"
     :runs(name) => "runs {name}"
+    :reads_file(_) => "may read it from a file"
+    :replaces_file => "makes, replaces or removes a file"
   }
 }
 

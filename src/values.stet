@@ -1,6 +1,8 @@
 // What's known about a Python value without running the script.
 import ./influence { Influences }
 
+pub type Access = reads | writes
+
 // One thing that a value may be. Literals are kept, since they may be used as keys.
 pub type Shape =
   | scalar  // any number, text or Bool
@@ -8,6 +10,7 @@ pub type Shape =
   | number(Int)
   | path(name: Text)  // a text or a `Path`, of which only the last part is known
   | object(id: Int)
+  | file(name: Text?, Access)   // it's open on a file, whose name may not be known
   | method(id: Int, key: Text)  // a method of that object
 
 // A value with no shapes is None, or comes from code that nothing has been seen to reach yet.
@@ -66,6 +69,16 @@ pub fn Value.narrowed_to(self, id: Int) -> Value { @with_shapes(Set.of([Shape.ob
 
 pub fn Value.objects(self) -> List<Int> {
   @shapes.filter_map(shape => if shape is :object(id) { some(id) } else { none })
+}
+
+// The names of the files that it's open on, with an access that passes the test.
+pub fn Value.files(self, is_wanted: fn(Access) -> Bool) -> Set<Text?> {
+  var names = Set<Text?>()
+  for shape in @shapes {
+    if shape is :file(name, access) and is_wanted(access) { names.add(name) }
+  }
+
+  names
 }
 
 pub fn Value.has_scalar(self) -> Bool {
