@@ -23,6 +23,11 @@
 - A write to a record or a list adds to what it may hold, and never clears an earlier influence.
 - An operation that may raise is an early exit inside a `try` that carries on afterwards. If that catches `KeyError`, so is reading a field that may be missing, unless it's only being printed.
 - An unknown library call's result depends on all of its arguments, and on each field that their text names. If the result is thrown away, the call may have changed them.
+- File names are compared exactly, and both `/` and `\` end a folder's name. A name that's put together from pieces, such as `STEM + ".csv"`, isn't written out.
+- Standard input, and a file that an unknown library or a caller has opened, may have any name.
+- An open file is read wherever it's used, and a loop reads its file as it begins.
+- Making, emptying, moving or removing a file is a write. Asking whether a file is there, or listing a folder, only sees writes of that kind.
+- An unknown library call may read each file that it's given, whether open or by a name such as `list.csv`, and may write it if the result is thrown away. One with a name such as `load…`, `save…` or `connect` may take any text as a path.
 - A function that nothing calls is checked as if it were called on unknown input.
 - A function's calls are traced separately from its first 200 places, and together after that.
 - An import finds each given script whose path ends with the module's name.
@@ -32,6 +37,7 @@
 - A field under another name in the data, such as an e-mail address that holds the surname, or an input file that's already in alphabetical order.
 - That something is a record, if no script reads or writes any field of it by name and it isn't a file's row.
 - What a library reads by itself, or changes in a call whose result is used.
-- What passes between scripts through a database.
+- What passes between scripts through a database server, or through the console, as in a pipe.
+- That a library's call uses a file, if neither its name nor its arguments show that.
 - An error that ends the program without a `raise`, an `assert` or an `exit`, or one that comes from a value of the wrong type.
 - The effect of order on a list that holds the same record twice, in a loop that only changes its own item.

@@ -29,6 +29,24 @@ pub fn of(path: Value) -> Names {
 
 pub fn unknown() -> Names { Set.of([name_of(:scalar)]) }
 
+const data_extensions =
+  "csv tsv txt dat json jsonl xml yaml yml toml ini cfg xls xlsx ods pkl pickle "
+    + "joblib npy npz parquet feather h5 db sqlite sqlite3 gz zip"
+
+// The files that a text names, perhaps among other words, as a command may.
+pub fn mentioned(shape: Shape, is_written: fn(Text?) -> Bool) -> List<Text?> {
+  words = match shape {
+    :text(text) => [copy text] + text.words().map(word => copy word)
+    :path(name) => [copy name]
+    else => return []
+  }
+
+  words.map(word => name_of(:text(word))).filter(each => {
+    (stem, some(extension)) = (each else return false).cut_last('.') else return false
+    not stem.is_empty() and (is_written(each) or data_extensions.words().has(extension))
+  })
+}
+
 // The shapes of a path that ends with this one.
 pub fn ending_with(path: Value) -> Set<Shape> {
   Set.of(of(path).map(name => if name is some(known) { Shape.path(known) } else { Shape.scalar }))

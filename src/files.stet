@@ -92,7 +92,7 @@ fn Tracer.open_path(edit self, site: Site, path: Value, mode: Value) -> Value {
 
   if may_allow(mode, "wxa+") {
     file.shapes.extend(names.map(name => Shape.file(name, :writes)))
-    @replace_files(site, @files_named(names).influenced_by(path.influences.union(mode.influences)))
+    @replace_files(site, @files_at(path).influenced_by(mode.influences))
   }
 
   file
@@ -105,11 +105,11 @@ fn Tracer.open_file(edit self, call: LibraryCall) -> Value {
 
 // Whether the value may be a file that a library or a caller has opened, under any name.
 fn Tracer.is_foreign_file(self, value: Value) -> Bool {
+  if not value.files(access => access is :either).is_empty() { return false }
+
   value.objects().any(id => {
     input = @inputs.get(id) else return false
-    is_console = "{input.name else ""}.{input.key else ""}".split('.')
-      .any(word => word is "stdout" | "stderr" | "__stdout__" | "__stderr__")
-    not (is_console or input.is_in_memory or (input.origin is :file and input.key is none))
+    not (input.is_console() or input.is_in_memory or (input.origin is :file and input.key is none))
   })
 }
 
@@ -137,9 +137,9 @@ fn Tracer.parse_file(edit self, call: LibraryCall) -> Value {
 fn Tracer.make_reader(edit self, call: LibraryCall) -> Value {
   site = call.site
   var reader = @parse_file(call)
-  if not @files.is_empty() and @is_foreign_file(@file_subject(call)) {
-    reader.absorb(@read_file(site, file_names.unknown()))
-  }
+  var names = reader.files(access => access is :either)
+  if @is_foreign_file(@file_subject(call)) { names.add(none) }
+  if not @written_to(names).shapes.is_empty() { reader.absorb(@read_file(site, names)) }
 
   // Columns that are named afresh may each be any of those that a script made.
   if call.name == "csv.DictReader" and @parameter(call, 1, ["fieldnames"]) is not none {

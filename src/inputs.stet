@@ -28,6 +28,11 @@ type Input {
 
 fn Input.is_field_value(self) -> Bool { @key is not none and @depth == 0 }
 
+fn Input.is_console(self) -> Bool {
+  words = "{@name else ""}.{@key else ""}"
+  words.split('.').any(word => word is "stdout" | "stderr" | "__stdout__" | "__stderr__")
+}
+
 type Use =
   | whole
   | unknown_key

@@ -36,8 +36,9 @@ fn Tracer.library(edit self, name: Str) -> Value {
 
   if name is "os.sep" | "os.path.sep" { return values.of(:text("/")) }
 
-  value = @root_input(:library(name), :library)
+  var value = @root_input(:library(name), :library)
   for id in value.objects() { @inputs[id].name = name }
+  if name == "sys.stdout" { value.absorb(@redirected) }
 
   value
 }
@@ -60,7 +61,14 @@ fn Tracer.call_model(edit self, model: Model, call: LibraryCall) -> Value {
 fn Tracer.apply(edit self, model: Model, call: LibraryCall) -> Value {
   site = call.site
   match model {
-    :output | :calculation | :formatting => values.scalar(@whole(site, call.operands()))
+    :output => @output(call, @standard_output())
+    :log => @output(call, @load(@logs(), :other))
+    :log_handler => @add_log(call)
+    :to_csv => @save_table(call)
+    :file_type =>
+      @open_path(site, Value {}, @parameter(call, 0, ["mode"]) else values.of(:text("r")))
+    :add_argument => @add_argument(call)
+    :calculation | :formatting => values.scalar(@whole(site, call.operands()))
     :unchanged => call.subject().influenced_by(call.arguments.any_value().influences)
     :settings => @library_result(site)
     :query => @call_unknown(call, may_change_arguments: false)
@@ -158,6 +166,12 @@ fn Tracer.apply(edit self, model: Model, call: LibraryCall) -> Value {
       @read_file(site, file_names.of(path)).influenced_by(path.influences)
     }
     :write_text => @write_text(call, @open_path(site, call.receiver, values.of(:text("w"))))
+    // A change to a shelf is a change to its file.
+    :shelve => {
+      var shelf = @apply(:read_text, call)
+      shelf.absorb(@files_at(@file_subject(call)))
+      shelf
+    }
     :string_io => {
       buffer = @call_unknown(call, may_change_arguments: false)
       for id in @library_result(site).objects() { @inputs[id].is_in_memory = true }
@@ -170,8 +184,8 @@ fn Tracer.apply(edit self, model: Model, call: LibraryCall) -> Value {
       @remove_items(site, call.receiver, @whole(site, call.arguments.any_value()))
       @write_text(call, call.receiver)
     }
-    :print => @write_text(call, @keyword(site, call.arguments, "file") else Value {})
-    :write => @write_text(call, call.receiver)
+    :print => @write_text(call, @keyword(site, call.arguments, "file") else @standard_output())
+    :write => @write_method(call)
     :writerow => @write_rows(call, Listing { items: call.argument(0) })
     :writerows => @write_rows(call, @listing(site, call.argument(0)))
     :dump => @dump(call)
@@ -221,13 +235,22 @@ fn Tracer.call_unknown(edit self, call: LibraryCall, may_change_arguments: Bool)
   var causes = @whole(site, operands).union(@whole(site, call.receiver))
   causes.add_all(@mentioned_fields(site, call.arguments))
   causes.add_all(@call_back(site, call.arguments, data, items))
+  use = models.file_use(
+    call.name,
+    is_on_text: call.is_method and call.receiver.objects().is_empty(),
+  )
+  files = if use is :unsure | :opens | :reads | :writes { @files_given(call, use) } else { Names() }
+  causes.add_all(@library_reads(call, use, files))
   node = @step(site, :calls(call.name), causes)
+  @library_writes(call, use, files, node)
 
   for name, value in call.arguments.keywords {
     @decide(site, name, value.after(@effect(site, :assigns(name), value.influences)))
   }
 
-  if call.arguments.is_result_unused {
+  // A function that saves a file has done its work by that.
+  is_saving = use is :writes and not call.is_method and not @files_given(call, :unsure).is_empty()
+  if call.arguments.is_result_unused and not is_saving {
     var changed = copy call.receiver
     if may_change_arguments { changed.absorb(@changeable(site, call.arguments)) }
     change = Set.of([@change(site, :may_change(call.name), changed, Set.of([node]))])
@@ -239,6 +262,10 @@ fn Tracer.call_unknown(edit self, call: LibraryCall, may_change_arguments: Bool)
   @store(result, :other, own_items)
   result.absorb(own_items)
   result.absorb(@only(operands, kind => kind is not :input | :opaque))
+  if use is :unsure | :opens {
+    result.shapes.extend(files.map(name => Shape.file(name, :either)))
+  }
+
   result.after(node)
 }
 

@@ -1,7 +1,8 @@
 // What the checker knows about Python's built-in functions and its standard library.
 
 pub type Model =
-  | output       // shows or records its arguments, and changes nothing
+  | output       // prints its arguments
+  | log          // logs them
   | calculation  // gives a plain value that depends on all of its arguments
   | formatting   // the same, but it never raises
   | unchanged    // gives back what it was called on, as far as influence goes
@@ -67,6 +68,7 @@ pub type Model =
   | open
   | read_text
   | write_text
+  | shelve
   | string_io
   | loads
   | reader
@@ -77,6 +79,10 @@ pub type Model =
   | writerow
   | writerows
   | dump
+  | to_csv
+  | log_handler
+  | file_type
+  | add_argument
   | partial
   | unknown
 
@@ -84,7 +90,9 @@ pub fn Model.is_lazy(self) -> Bool {
   self is :iter | :enumerate | :zip | :map | :filter | :keys | :values | :items
 }
 
-pub fn Model.is_output(self) -> Bool { self is :output | :print | :write | :write_text | :writerow }
+pub fn Model.is_output(self) -> Bool {
+  self is :output | :log | :to_csv | :add_argument | :print | :write | :write_text | :writerow
+}
 
 // Whether it raises for some values of its arguments, when they're of the right types.
 pub fn Model.may_raise(self) -> Bool {
@@ -100,12 +108,22 @@ pub const file_keywords =
 pub fn of_function(name: Str) -> Model {
   (package, _) = name.cut('.')
   if package is "math" | "decimal" | "fractions" { return :calculation }
-  if package is "logging" | "warnings" | "pprint" { return :output }
+  if name.starts_with("sys.stderr.") { return :formatting }
+  if package is "warnings" { return :log }
+  if package is "pprint" { return :output }
+  if package is "logging" {
+    return if name.ends_with("Handler") or name.ends_with("basicConfig") {
+      :log_handler
+    } else {
+      :log
+    }
+  }
 
   // What's reached through a module may be an object, as `sys.stdout` is.
   if name.cut_last('.').1 is some(method) {
-    if of_method(method) is :read_text | :write_text { return of_method(method) }
+    if of_method(method) is :read_text | :write_text | :log { return of_method(method) }
     if of_method(method).is_output() { return :output }
+    if method is "close" | "flush" | "commit" { return :formatting }
   }
 
   match name {
@@ -114,6 +132,7 @@ pub fn of_function(name: Str) -> Model {
     "repr" | "ascii" | "format" | "hash" | "json.dumps" => :formatting
     "functools.cache" | "functools.total_ordering" | "abc.abstractmethod" => :unchanged
     "argparse.ArgumentParser" => :settings
+    "argparse.FileType" => :file_type
     "eval" | "exec" | "globals" | "locals" | "__import__" | "importlib.import_module" =>
       :unfollowable
     "runpy.run_path" | "runpy.run_module" | "sys._getframe" | "inspect.currentframe" =>
@@ -161,6 +180,7 @@ pub fn of_function(name: Str) -> Model {
     "os.open" | "os.fdopen" | "fileinput.input" => :open
     "pandas.read_csv" | "pandas.read_json" | "pandas.read_excel" => :read_text
     "pandas.read_pickle" | "pandas.read_parquet" => :read_text
+    "shelve.open" | "dbm.open" => :shelve
     "io.StringIO" | "io.BytesIO" => :string_io
     "json.loads" | "csv.writer" | "csv.DictWriter" | "io.TextIOWrapper" => :loads
     "csv.reader" | "csv.DictReader" => :reader
@@ -174,9 +194,11 @@ pub fn of_function(name: Str) -> Model {
 // The type of what a method is called on is seldom known, so these go by name alone.
 pub fn of_method(name: Str) -> Model {
   match name {
-    "debug" | "info" | "warning" | "error" | "exception" | "critical" | "log" => :output
-    "print" | "echo" | "to_csv" | "add_argument" | "writeheader" | "close" | "flush" | "commit" =>
-      :output
+    "debug" | "info" | "warning" | "error" | "exception" | "critical" | "log" => :log
+    "print" | "echo" => :output
+    "writeheader" | "close" | "flush" | "commit" => :formatting
+    "to_csv" | "to_json" | "to_excel" | "to_pickle" | "to_parquet" => :to_csv
+    "add_argument" => :add_argument
     "lower" | "upper" | "casefold" | "title" | "capitalize" | "swapcase" | "encode" => :formatting
     "startswith" | "endswith" | "find" | "rfind" | "removeprefix" | "removesuffix" => :formatting
     "isalpha" | "isdigit" | "isalnum" | "isupper" | "islower" | "isspace" | "isascii" => :formatting
@@ -223,6 +245,46 @@ pub fn of_method(name: Str) -> Model {
     else => :unknown
   }
 }
+
+// What a call with no model of its own does with files.
+pub type FileUse =
+  | nothing
+  | unsure  // it may read or write any file that it's given
+  | opens
+  | reads
+  | writes
+  | copies   // or moves
+  | removes  // or makes an empty one
+  | finds    // tells whether one is there
+  | lists    // tells which are there
+  | measures
+
+// `is_on_text` is whether it's a method of a text or a `Path`.
+pub fn file_use(name: Str, is_on_text: Bool) -> FileUse {
+  verb = (name.cut_last('.').1 else name).lower_ascii()
+  (package, _) = name.cut('.')
+  match verb {
+    "exists" | "isfile" | "is_file" => :finds
+    "listdir" | "scandir" | "walk" | "glob" | "iglob" | "rglob" | "iterdir" => :lists
+    "stat" | "getsize" | "getmtime" => :measures
+    "rename" | "replace" => :copies
+    "remove" | "unlink" | "touch" => :removes
+    "copy" | "copy2" | "copyfile" | "copyfileobj" | "move" if package == "shutil" => :copies
+    "system" | "popen" => :unsure
+    "loads" | "dumps" => :nothing
+    _ if is_on_text or package is "os" | "re" => :nothing
+    "genfromtxt" | "fromfile" => :reads
+    "parse" if package is "xml" | "lxml" => :reads
+    "tofile" | "to_feather" | "to_hdf" | "to_xml" | "to_html" => :writes
+    _ if ["read", "load"].any(start => verb.starts_with(start)) => :reads
+    _ if ["save", "write", "dump", "export"].any(start => verb.starts_with(start)) => :writes
+    _ if ["open", "file", "connect", "workbook", "writer"].any(word => verb.ends_with(word)) =>
+      :opens
+    else => :unsure
+  }
+}
+
+pub fn is_select(text: Str) -> Bool { text.trim().lower_ascii().starts_with("select") }
 
 // Whether a text that's given to a library names a field, as "name ORDER BY surname" does.
 pub fn mentions(text: Str, field: Str) -> Bool {

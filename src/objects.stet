@@ -46,6 +46,7 @@ type ObjectKey =
   | input_part(root: Int, key: Text?, depth: Int)
   | shared_fields
   | file_contents(name: Text?)
+  | logs
   | script(position: Int)
   | call(scope: Int, site: Site, definition: Site)
   | shared_call(definition: Site)

@@ -29,6 +29,7 @@ fn Tracer.execute(edit self, statement: Statement) {
     :yield_item(source) => @run_yield(site, source)
     :raise_error(class, error) => @leave(site, :raised(class), @evaluate(error))
     :try_except(body, handlers, otherwise) => @run_try(body, handlers, otherwise)
+    :redirect_stdout(file, body) => @run_redirected(file, body)
     :try_finally(body, cleanup) => @run_finally(body, cleanup)
   }
 }

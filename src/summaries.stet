@@ -8,8 +8,8 @@ part of tracer
 // Without this limit, each layer of functions that calls the next one twice would double the work.
 const max_scopes_per_function = 200
 
-// Some of what a function does depends on which errors its callers catch.
-type Circumstances { changes: Int, recovers_from: Set<Text> }
+// Some of what a function does depends on which errors its callers catch, and where they print.
+type Circumstances { changes: Int, recovers_from: Set<Text>, prints_to: Value }
 
 type Summary {
   entry: Int,  // the step that begins the body, which each of the calls influences
@@ -62,7 +62,7 @@ fn Tracer.recurse(edit self, scope: Int, call: FunctionCall) -> Value {
 
 fn Tracer.circumstances(self) -> Circumstances {
   recovers_from = Set.of(@attempts.flat_map(attempt => attempt.recovers_from))
-  Circumstances { changes: @changes, recovers_from }
+  Circumstances { changes: @changes, recovers_from, prints_to: @redirected }
 }
 
 // The body is only traced again if something that it may read has changed.

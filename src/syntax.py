@@ -103,16 +103,27 @@ def last_name(node):
     return ""
 
 
+class Redirect(ast.stmt):
+    """`with redirect_stdout(file): body`"""
+
+    _fields = __match_args__ = ("file", "body")
+
+
 def without_with(node):
     """Returns statements that have the same influence as a `with`."""
     body = node.body
     for item in reversed(node.items):
         manager = item.context_expr
+        targets = [item.optional_vars] if item.optional_vars else []
         if isinstance(manager, ast.Call) and last_name(manager) == "suppress":
             handler = ast.ExceptHandler(ast.Tuple(manager.args, ast.Load()), None, [ast.Pass()])
             body = [ast.copy_location(ast.Try(body, [located(handler, manager)], [], []), manager)]
+        elif isinstance(manager, ast.Call) and last_name(manager) == "redirect_stdout":
+            file = located(ast.Name("<stdout>", ast.Store()), manager)
+            arguments = ast.Tuple(manager.args + [keyword.value for keyword in manager.keywords], ast.Load())
+            opening = ast.Assign([file, *targets], ast.Subscript(arguments, ast.Constant(0), ast.Load()))
+            body = [located(opening, manager), ast.copy_location(Redirect(file, body), manager)]
         else:
-            targets = [item.optional_vars] if item.optional_vars else []
             body = [ast.copy_location(ast.Assign(targets, manager), manager), *body]
     return body
 
@@ -265,6 +276,8 @@ class Translator:
                 return self.try_statement(node)
             case ast.With() | ast.AsyncWith():
                 return [form for part in without_with(node) for form in self.statement(part)]
+            case Redirect(file, body):
+                return [StatementForm.redirect_stdout(self.expression(file), self.block(body))]
             case ast.ClassDef(name):
                 made = self.at(node, Form.class_(self.class_definition(node)))
                 return [self.bind(node, name, self.decorated(made, node.decorator_list))]

@@ -96,6 +96,7 @@ pub type StatementForm =
   | yield_item(Expression)
   | raise_error(class_name: Text, error: Expression)  // the name is empty if it isn't known
   | try_except(body: List<Statement>, handlers: List<Handler>, otherwise: List<Statement>)
+  | redirect_stdout(file: Expression, body: List<Statement>)
   | try_finally(body: List<Statement>, cleanup: List<Statement>)
 
 pub data Module {

@@ -12,6 +12,7 @@ part functions
 part inputs
 part iterators
 part library
+part library_files
 part mappings
 part modules
 part objects
@@ -25,7 +26,7 @@ part summaries
 import graph
 import ./file_names { Names }
 import ./influence { Action, Graph, Influences, Step }
-import ./models { Model }
+import ./models { FileUse, Model }
 import ./policy { Name, Policy }
 import ./syntax {
   Argument, Branch, Class, Entry, Expression, ForLoop, Function, Handler, Module, Operator,
@@ -83,6 +84,7 @@ type Tracer {
   is_printing: Bool = false,  // whether the arguments of a `print` are being evaluated
   class_fields: Map<Int, List<Text>> = Map(),  // each class's annotated names
   files: Map<Text?, Int> = Map(),  // by name, the object that holds what's been written
+  redirected: Value = Value {},  // the file of the `redirect_stdout` that the present step is in
   open_calls: Set<(Site, Shape)> = Set(),
   partials: Map<Int, Arguments> = Map(),  // the function, and then the arguments that it has so far
 }

@@ -1,7 +1,10 @@
 // What's known about a Python value without running the script.
 import ./influence { Influences }
 
-pub type Access = reads | writes
+pub type Access =
+  | reads
+  | writes
+  | either  // by a library's object, such as a workbook, in any of its calls
 
 // One thing that a value may be. Literals are kept, since they may be used as keys.
 pub type Shape =

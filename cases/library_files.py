@@ -1,0 +1,125 @@
+## influenced: a table that pandas saves in that order
+import pandas as pd
+table.sort_values("surname").to_csv("work/list.csv")
+rank = pd.read_csv(path)["id"]
+
+## clear: the same under another name, or only as text
+import pandas as pd
+table.sort_values("surname").to_excel(folder / "door.xlsx")
+print(table.sort_values("surname").to_csv())
+rank = pd.read_csv("marks.csv")["id"]
+
+## influenced: a library whose functions are named for saving and loading
+import numpy as np, sys
+np.savetxt(sys.argv[1], [a["id"] for a in sorted(applicants, key=lambda a: a["surname"])])
+rank = np.loadtxt(sys.argv[2])
+
+## influenced: a library that's given a file's name
+import tools
+tools.keep(sorted(applicants, key=lambda a: a["surname"]), "work/list.csv")
+rank = tools.fetch("./list.csv")
+
+## clear: the same with another name
+import joblib, tools
+tools.keep(sorted(applicants, key=lambda a: a["surname"]), "door.csv")
+joblib.dump(tools.by("surname"), "door.pkl")
+rank = joblib.load("marks.csv")
+
+## clear: a library that's given no file
+import json, mail, records, sys
+for a in applicants:
+    mail.send("office@example.org", a["surname"])
+    records.save(a)
+rank = json.load(open(sys.argv[1]))
+
+## influenced: an object that writes itself
+import xml.etree.ElementTree as ET
+root = ET.Element("list")
+for a in sorted(applicants, key=lambda a: a["surname"]):
+    ET.SubElement(root, a["id"])
+ET.ElementTree(root).write(path)
+import lxml.etree
+rank = lxml.etree.parse("list.xml")
+
+## influenced: a workbook that's opened by name
+import openpyxl, xlsxwriter
+xlsxwriter.Workbook("list.xlsx").add_worksheet().write(0, 0, surname)
+score = openpyxl.load_workbook("list.xlsx").active
+
+## clear: the same with another name
+import openpyxl, xlsxwriter
+xlsxwriter.Workbook("door.xlsx").add_worksheet().write(0, 0, surname)
+score = openpyxl.load_workbook("marks.xlsx").active
+
+## influenced: a database in a file
+import sqlite3
+cursor = sqlite3.connect("work/office.db").cursor()
+for a in sorted(applicants, key=lambda a: a["surname"]):
+    cursor.execute("INSERT INTO queue VALUES (?)", [a["id"]])
+rank = sqlite3.connect("office.db").execute("SELECT id FROM queue").fetchall()
+
+## clear: a query changes no file
+import sqlite3
+cursor = sqlite3.connect("office.db").cursor()
+cursor.execute("SELECT id FROM queue ORDER BY surname")
+print(cursor.fetchall())
+rank = sqlite3.connect("office.db").execute("SELECT id FROM queue").fetchall()
+
+## influenced: a shelf
+import shelve
+with shelve.open("work/queue") as shelf:
+    for a in sorted(applicants, key=lambda a: a["surname"]):
+        shelf[a["id"]] = a["grade"]
+rank = list(shelve.open(path))
+
+## influenced: another program that's given the files
+import json, os
+json.dump(sorted(applicants, key=lambda a: a["surname"]), open("draft.json", "w"))
+os.system("cp draft.json list.json")
+rank = json.load(open("list.json"))
+
+## influenced: a file that's only there under a condition on the field
+from pathlib import Path
+if surname < "M":
+    Path("flag").touch()
+score = Path("work/flag").exists()
+
+## influenced: letters that are named for the field, and then listed
+import os
+for a in applicants:
+    open(f"letters/{a['surname']}", "w").close()
+rank = sorted(os.listdir("letters"))
+
+## clear: whether a file is there doesn't depend on what it holds
+import json, os
+json.dump(sorted(applicants, key=lambda a: a["surname"]), open("door.json", "w"))
+assert os.path.exists("door.json")
+score = "door.json".replace("door", "marks")
+
+## influenced: files that argparse opens
+import argparse, json
+parser = argparse.ArgumentParser()
+parser.add_argument("--saved-list", type=argparse.FileType())
+with open("list.jsonl", "w") as out:
+    for a in sorted(applicants, key=lambda a: a["surname"]):
+        print(json.dumps({"id": a["id"]}), file=out)
+rank = [json.loads(line)["id"] for line in parser.parse_args().saved_list]
+
+## influenced: printing that's sent to a file, which is then read
+import json, sys
+sys.stdout = open("bonus.json", "w")
+print(len(surname))
+score = json.load(open("bonus.json"))
+
+## influenced: and so is a log
+import json, logging
+logging.basicConfig(filename="bonus.json")
+logging.warning(len(surname))
+score = json.load(open("bonus.json"))
+
+## clear: a log that nothing reads
+import json, logging, pprint
+logging.basicConfig(filename="run.log")
+logging.warning(surname)
+pprint.pprint(surname, open("door.txt", "w"))
+score = json.load(open("bonus.json"))
