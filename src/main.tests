@@ -185,3 +185,45 @@ test "a list that's saved under another name is only printed" with scenarios {
     expect run_command("--policy p.json prepare.py ranking.py") == CommandResult { stdout }
   })
 }
+
+fn lottery(seeding: Str, draw: Str) -> Text {
+  """
+    import csv, random
+    rows = list(csv.DictReader(open("applicants.csv")))
+    {seeding}
+    for a in sorted(rows, key=lambda a: a["surname"]):
+        a["score"] = {draw}
+        print(a["id"], a["score"])
+
+    """
+}
+
+test "a lottery that's drawn in alphabetical order is influenced" with scenarios {
+  script = each(
+    lottery("random.seed(2027)", "random.random()"),
+    lottery("draw = random.Random(2027)", "draw.randint(1, 1000)"),
+  )
+  with_files([("p.json", score_policy), ("lottery.py", script)], () => {
+    result = run_command("--policy p.json lottery.py")
+    expect result.exit_code == 1
+    expect result.stdout.starts_with("INFLUENCED: surname -> score\n")
+  })
+}
+
+test "a lottery that follows an alphabetical list is clear" with scenarios {
+  script = """
+    import csv, random
+    rows = list(csv.DictReader(open("applicants.csv")))
+    random.seed(2027)
+    for a in sorted(rows, key=lambda a: a["surname"]):
+        print(a["surname"])
+    for a in rows:
+        a["score"] = random.random()
+        print(a["id"], a["score"])
+
+    """
+  stdout = "clear: surname -> score\n\nPassed: 0 influenced, 0 approved, 1 clear.\n"
+  with_files([("p.json", score_policy), ("lottery.py", script)], () => {
+    expect run_command("--policy p.json lottery.py") == CommandResult { stdout }
+  })
+}
