@@ -2,7 +2,8 @@
 """Compares the checker with what Python really does, on random scripts.
 
 Each script is run several times with only the surnames changed. If a decision ever differs, the
-checker has to report it. If the script only prints surnames, the checker has to pass it.
+checker has to report it. If the script only prints surnames, the checker has to pass it. Each seed
+gives two scripts, of which the second is a lottery.
 
 Usage: against_python.py [COUNT [FIRST_SEED]], with the built checker in $PROGRAM.
 """
@@ -18,7 +19,7 @@ from concurrent.futures import ThreadPoolExecutor
 from pathlib import Path
 
 START = """\
-import sys
+import random, sys
 class Box:
     def __init__(self, n): self.n = n
     def add(self, n): self.n += n
@@ -34,6 +35,9 @@ a = b = applicants[0]
 people = list(applicants)
 chosen, marks, table, box, bump = [], [1, 2], {0: 1, "k": 2}, Box(0), counter()
 alias, tickets, lazy = marks, iter(range(10**6)), (p["bonus"] + x for p in people)
+random.seed(2027)
+own = random.Random(1)
+numbers = (own.randrange(99) for _ in range(10**6))
 admitted = []
 applicants[0]["score"] = 0
 """
@@ -65,6 +69,23 @@ GRAMMAR = {
                "{who}.update(bonus={n})", "chosen.clear()", "chosen = chosen + [{who}]", "PRINT"],
 }
 
+# Here the draws are almost the only way for one statement to affect another.
+LOTTERY = GRAMMAR | {
+    "source": ["random", "own"],
+    "draw": ["{source}.random()", "{source}.randint(1, 99)", "{source}.randrange(5 + {n})", "{source}.gauss(0, 1)",
+             '{source}.choice({people})["id"]', "{source}.sample(range(99), 1 + {n})[0]", "next(numbers)",
+             "{source}.choices(marks)[0]", "{source}.getrandbits(9)", "random.Random({n}).random()"],
+    "key": ['p["grade"]', "LEAK(p)", "{draw}"],
+    "n": ['a["grade"]', "LEAK(a)", "1", "len({people})"],
+    "test": ["{n} > 1", "{n} % 2", "{draw} > 0.5", "any({draw} < p['grade'] / 3 for p in {people})"],
+    "action": ["{draw}", 'a["score"] = {draw}', "_ = {draw}", "print({draw})", "{source}.seed({n})",
+               "{source}.seed(7)", "own = random.Random(2)", "{source}.shuffle(list({people}))", "CALL(a, 0)",
+               "[{draw} for p in {people}]", "list(map(lambda p: p.update(score={draw}), {people}))",
+               "sorted({people}, key=lambda p: {draw})", "list(zip({people}, numbers))", "PRINT"],
+}
+
+LOTTERY_END = ['for a in applicants: a["score"] += {draw}', "admitted = {source}.sample(applicants, 2)", "pass"]
+
 # Each LEAK( in a script becomes one of these.
 SURNAME = '(lambda p: len(p["surname"]))('
 ID = '(lambda p: p["id"])('
@@ -82,9 +103,9 @@ PRINTS = [
 class Writer:
     """Writes a script with few uses of the surname, so that one influence doesn't hide the others."""
 
-    def __init__(self, seed, leaks):
+    def __init__(self, seed, leaks, grammar, endings):
         self.random = random.Random(seed)
-        self.leaks = leaks
+        self.leaks, self.grammar, self.endings = leaks, grammar, endings
         self.functions = 0
 
     def fill(self, template, depth=0):
@@ -92,7 +113,7 @@ class Writer:
         return template.format_map(holes)
 
     def choose(self, kind, depth):
-        choices = GRAMMAR[kind] if self.random.random() > depth / 4 - 0.2 else GRAMMAR[kind][:2]
+        choices = self.grammar[kind] if self.random.random() > depth / 4 - 0.2 else self.grammar[kind][:2]
         template = self.random.choice(choices)
         if template == "PRINT":
             return self.random.choice(PRINTS)
@@ -138,7 +159,7 @@ class Writer:
             lines.append("for a in sorted(people, key=lambda p: LEAK(p)):")
             lines += self.block(1, ["break", "continue", "sys.exit()"])
             lines = [line if "for a in sorted(people" in line else line.replace("LEAK(", ID) for line in lines]
-        lines.append(self.fill(self.random.choice(END)))
+        lines.append(self.fill(self.random.choice(self.endings)))
 
         first, *rest = "\n".join(lines).split("LEAK(")
         leaking = set(self.random.sample(range(len(rest)), min(self.leaks, len(rest))))
@@ -178,8 +199,8 @@ def really_influenced(script):
     return [name for name in ("score", "admitted") if any(run[name] != runs[0][name] for run in runs)]
 
 
-def check(folder, seed, script):
-    path = Path(folder, f"{seed}.py")
+def check(folder, number, script):
+    path = Path(folder, f"{number}.py")
     path.write_text(script)
     command = [os.environ["PROGRAM"], "--policy", Path(folder, "policy.json"), path]
     return subprocess.run(command, capture_output=True, text=True, timeout=60)
@@ -187,9 +208,10 @@ def check(folder, seed, script):
 
 def main(count=2000, first_seed=0):
     trials = []
-    for seed in range(first_seed, first_seed + count):
+    kinds = [(GRAMMAR, END), (LOTTERY, LOTTERY_END)]
+    for seed, kind in itertools.product(range(first_seed, first_seed + count), kinds):
         only_prints = seed % 10 == 0
-        script = Writer(seed, leaks=0 if only_prints else 1).script()
+        script = Writer(seed, 0 if only_prints else 1, *kind).script()
         influenced = really_influenced(script)
         if only_prints or influenced:
             trials.append((seed, script, influenced))
@@ -197,7 +219,7 @@ def main(count=2000, first_seed=0):
     with tempfile.TemporaryDirectory(dir=".") as folder, ThreadPoolExecutor(4) as pool:
         policy = {"forbidden": ["surname"], "decisions": ["score", "admitted"]}
         Path(folder, "policy.json").write_text(json.dumps(policy))
-        results = list(pool.map(lambda trial: check(folder, *trial[:2]), trials))
+        results = list(pool.map(lambda n: check(folder, n, trials[n][1]), range(len(trials))))
 
     wrong = 0
     for (seed, script, influenced), result in zip(trials, results):
