@@ -71,9 +71,11 @@ fn Tracer.call_outside(
     @call_library(site, copy name, arguments)
   } else {
     receiver = Value { shapes: Set.of([shape]) }
-    @apply(:unknown, LibraryCall {
+    key = if shape is :object(id) { @inputs.get(id)?.key } else { none }
+    is_draw = key is some(verb) and models.is_draw(verb) and callee.generators().is_empty()
+    @draw_and_apply(:unknown, LibraryCall {
       site,
-      name: "a function",
+      name: if is_draw { "random" } else { "a function" },
       receiver,
       arguments,
       is_method: false,
@@ -177,6 +179,9 @@ fn Tracer.read_attribute(edit self, site: Site, holder: Value, name: Str) -> Val
   var value = @look_up(site, namespaces, name)
   value.absorb(@read_named(site, rest, name))
   value.absorb(@read_members(site, rest, name))
+
+  // A generator's method may be kept for later.
+  value.shapes.extend(holder.generators().map(id => Shape.generator(id)))
 
   // In pandas, these give access to the table itself by key.
   if name is "loc" | "iloc" | "at" | "iat" { value.absorb(@only(rest, kind => kind is :input)) }

@@ -76,6 +76,7 @@ fn Tracer.bounds(edit self, site: Site, bounds: [Expression]) -> Influences? {
 
 fn Tracer.build_list(edit self, site: Site, items: [Expression]) -> Value {
   list = @make(site, :list)
+  for id in list.objects() { @object(id).is_written_out = true }
   for item in items {
     if item.form is :starred(collection) {
       @fill(list, @listing(item.site, @evaluate(collection)))
@@ -89,6 +90,7 @@ fn Tracer.build_list(edit self, site: Site, items: [Expression]) -> Value {
 
 fn Tracer.make_tuple(edit self, site: Site, items: [Value]) -> Value {
   tuple = @make(site, :tuple)
+  for id in tuple.objects() { @object(id).is_written_out = true }
   for position, item in items { @store(tuple, :position(position), item) }
 
   tuple

@@ -32,6 +32,8 @@ pub type Action =
   | runs(name: Text)
   | reads_file(part: Text)
   | replaces_file
+  | moves_generator
+  | draws
 
 pub data Step { site: Site, action: Action }
 

@@ -50,7 +50,7 @@ fn Tracer.call_library(edit self, site: Site, name: Str, arguments: Arguments) -
 }
 
 fn Tracer.call_model(edit self, model: Model, call: LibraryCall) -> Value {
-  result = @apply(model, call)
+  result = @draw_and_apply(model, call)
   if model.may_raise() {
     @may_fail(call.site, result.influences.union(call.operands().influences))
   }
@@ -91,8 +91,8 @@ fn Tracer.apply(edit self, model: Model, call: LibraryCall) -> Value {
     :zip => @zip(call)
     :map => @map(call)
     :filter => @filter(call)
-    :choice => @pick(site, @draw(call))
-    :sample => @make_list(site, @draw(call))
+    :choice => @pick(site, @sample(call))
+    :sample => @make_list(site, @sample(call))
     :shuffle => @shuffle(call)
     :sort => @sort(call)
     :reverse => {
@@ -241,6 +241,8 @@ fn Tracer.call_unknown(edit self, call: LibraryCall, may_change_arguments: Bool)
   )
   files = if use is :unsure | :opens | :reads | :writes { @files_given(call, use) } else { Names() }
   causes.add_all(@library_reads(call, use, files))
+  generators = @generators_in(call.arguments.any_value())
+  causes.add_all(@may_draw(site, generators, causes))
   node = @step(site, :calls(call.name), causes)
   @library_writes(call, use, files, node)
 
@@ -266,6 +268,7 @@ fn Tracer.call_unknown(edit self, call: LibraryCall, may_change_arguments: Bool)
     result.shapes.extend(files.map(name => Shape.file(name, :either)))
   }
 
+  result.shapes.extend(generators.map(id => Shape.generator(id)))
   result.after(node)
 }
 

@@ -96,8 +96,8 @@ pub fn Model.is_output(self) -> Bool {
 
 // Whether it raises for some values of its arguments, when they're of the right types.
 pub fn Model.may_raise(self) -> Bool {
-  self is :calculation | :query | :unknown | :max | :next | :choice | :sample | :remove | :index
-    | :pop | :popitem | :getattr
+  self is :calculation | :query | :unknown | :max | :next | :remove | :index | :pop | :popitem
+    | :getattr
 }
 
 // What libraries call a parameter that takes a file or its path.
@@ -152,9 +152,6 @@ pub fn of_function(name: Str) -> Model {
     "zip" => :zip
     "map" => :map
     "filter" => :filter
-    "random.choice" => :choice
-    "random.sample" | "random.choices" => :sample
-    "random.shuffle" => :shuffle
     "dict" | "collections.OrderedDict" | "types.SimpleNamespace" | "dataclasses.asdict" => :dict
     "collections.defaultdict" => :defaultdict
     "copy.copy" | "copy.deepcopy" => :duplicate
@@ -246,6 +243,44 @@ pub fn of_method(name: Str) -> Model {
   }
 }
 
+// A function's name without its module.
+pub fn verb_of(name: Str) -> Str { name.cut_last('.').1 else name }
+
+// The library whose generator this module or function draws from.
+pub fn shared_generator(name: Str) -> Text? {
+  for library in ["random", "numpy.random", "secrets", "os.urandom", "uuid.uuid4"] {
+    if name.strip_prefix(library) is some(rest) and (rest.is_empty() or rest.starts_with(".")) {
+      return library
+    }
+  }
+
+  none
+}
+
+pub fn makes_generator(verb: Str) -> Bool {
+  verb is "Random" | "SystemRandom" | "default_rng" | "RandomState" | "Generator" | "PCG64"
+    | "MT19937"
+}
+
+// Whether a call of this name is likely to use a generator, whatever it's called on.
+pub fn is_draw(verb: Str) -> Bool {
+  verb.starts_with("rand")
+    or verb.ends_with("variate")
+    or verb is "choice" | "choices" | "sample" | "shuffle" | "permutation" | "getrandbits" | "seed"
+    or verb is "uniform" | "triangular" | "gauss" | "integers" | "normal" | "standard_normal"
+      | "rvs"
+}
+
+// A generator's functions and methods. With more arguments, NumPy's `choice` may give many items.
+pub fn of_draw(verb: Str, argument_count: Int) -> Model {
+  match verb {
+    "choice" if argument_count == 1 => :choice
+    "sample" | "choices" | "permutation" => :sample
+    "shuffle" => :shuffle
+    else => :unknown
+  }
+}
+
 // What a call with no model of its own does with files.
 pub type FileUse =
   | nothing
@@ -261,9 +296,9 @@ pub type FileUse =
 
 // `is_on_text` is whether it's a method of a text or a `Path`.
 pub fn file_use(name: Str, is_on_text: Bool) -> FileUse {
-  verb = (name.cut_last('.').1 else name).lower_ascii()
+  action = verb_of(name).lower_ascii()
   (package, _) = name.cut('.')
-  match verb {
+  match action {
     "exists" | "isfile" | "is_file" => :finds
     "listdir" | "scandir" | "walk" | "glob" | "iglob" | "rglob" | "iterdir" => :lists
     "stat" | "getsize" | "getmtime" => :measures
@@ -276,9 +311,9 @@ pub fn file_use(name: Str, is_on_text: Bool) -> FileUse {
     "genfromtxt" | "fromfile" => :reads
     "parse" if package is "xml" | "lxml" => :reads
     "tofile" | "to_feather" | "to_hdf" | "to_xml" | "to_html" => :writes
-    _ if ["read", "load"].any(start => verb.starts_with(start)) => :reads
-    _ if ["save", "write", "dump", "export"].any(start => verb.starts_with(start)) => :writes
-    _ if ["open", "file", "connect", "workbook", "writer"].any(word => verb.ends_with(word)) =>
+    _ if ["read", "load"].any(start => action.starts_with(start)) => :reads
+    _ if ["save", "write", "dump", "export"].any(start => action.starts_with(start)) => :writes
+    _ if ["open", "file", "connect", "workbook", "writer"].any(word => action.ends_with(word)) =>
       :opens
     else => :unsure
   }

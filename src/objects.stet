@@ -18,6 +18,7 @@ type Kind =
   | partial
   | class
   | instance
+  | generator
 
 fn Kind.is_data(self) -> Bool { self is not :scope | :function | :getter | :partial | :class }
 
@@ -36,7 +37,8 @@ type Object {
   inputs: Set<Int> = Set(),   // the input that it is, or those that it's a copy of
   classes: Set<Int> = Set(),  // an instance's class, or a class's bases
   adds_missing_keys: Bool = false,
-  is_numbered: Bool = false,  // whether it's a pair from `enumerate`
+  is_written_out: Bool = false,  // whether it's a list or a tuple whose items are spelled out
+  is_numbered: Bool = false,     // whether it's a pair from `enumerate`
 }
 
 type ObjectKey =
@@ -47,6 +49,7 @@ type ObjectKey =
   | shared_fields
   | file_contents(name: Text?)
   | logs
+  | shared_generator(library: Text)
   | script(position: Int)
   | call(scope: Int, site: Site, definition: Site)
   | shared_call(definition: Site)

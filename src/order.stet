@@ -2,13 +2,15 @@
 //
 // The order influences nothing while each turn only deals with its own item, so a loop can print an
 // alphabetical list and work out scores as it goes. It influences what one turn passes to another:
-// a variable such as a counter, a change to an object that the turns share, or an early exit.
+// a variable such as a counter, a change to an object or a generator that the turns share, or an
+// early exit.
 part of tracer
 
 // A loop is known by the node of the step that takes its items in order.
 type Turns {
   made: Set<Int> = Set(),             // the objects that each turn makes for itself
   written: Set<(Int, Slot)> = Set(),  // the slots of other objects that a turn may write
+  paces: Map<Int, Pace> = Map(),      // of the first draw from each generator that the turns share
 }
 
 fn Tracer.run_for(edit self, site: Site, each: ForLoop) {

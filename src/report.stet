@@ -33,6 +33,8 @@ fn describe(action: Action) -> Text {
     :passes_on(class) => "may be cut short by {if class.is_empty() { "an error" } else { class }}"
     :runs(name) => "runs {name}"
     :reads_file(_) => "may read it from a file"
+    :moves_generator => "decides which random numbers come next"
+    :draws => "draws the next random number"
     :replaces_file => "makes, replaces or removes a file"
   }
 }

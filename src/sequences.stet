@@ -149,7 +149,7 @@ fn Tracer.pick(edit self, site: Site, listing: Listing) -> Value {
 }
 
 // `random.sample`, `random.choice` and the like. With a given seed, they go by position.
-fn Tracer.draw(edit self, call: LibraryCall) -> Listing {
+fn Tracer.sample(edit self, call: LibraryCall) -> Listing {
   site = call.site
   var listing = @listing(site, call.argument(0))
   var settings = Arguments { ..call.arguments, positional: call.arguments.after(1) }.any_value()

@@ -5,6 +5,7 @@ part arguments
 part calls
 part classes
 part control
+part draws
 part errors
 part expressions
 part files

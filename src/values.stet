@@ -14,6 +14,7 @@ pub type Shape =
   | path(name: Text)  // a text or a `Path`, of which only the last part is known
   | object(id: Int)
   | file(name: Text?, Access)   // it's open on a file, whose name may not be known
+  | generator(id: Int)          // it draws from that random generator
   | method(id: Int, key: Text)  // a method of that object
 
 // A value with no shapes is None, or comes from code that nothing has been seen to reach yet.
@@ -82,6 +83,10 @@ pub fn Value.files(self, is_wanted: fn(Access) -> Bool) -> Set<Text?> {
   }
 
   names
+}
+
+pub fn Value.generators(self) -> Set<Int> {
+  Set.of(@shapes.filter_map(shape => if shape is :generator(id) { some(id) } else { none }))
 }
 
 pub fn Value.has_scalar(self) -> Bool {
