@@ -82,3 +82,61 @@ if applicants[0]["surname"] < "M":
 import random
 print(random.choice(sorted(a["surname"] for a in applicants)))
 score = random.random()
+
+## influenced: a function that's mapped over them in that order
+import random
+score = dict(map(lambda a: (a["id"], random.random()), sorted(applicants, key=lambda a: a["surname"])))[7]
+
+## influenced: or that a library calls
+import pool, random
+def assign(a):
+    a["score"] = random.random()
+done = pool.each(assign, sorted(applicants, key=lambda a: a["surname"]))
+
+## influenced: a search that draws until it finds someone
+import random
+print(any(random.random() < a["chance"] for a in sorted(applicants, key=lambda a: a["surname"])))
+score = random.random()
+
+## influenced: an iterator whose draws come between those of its loop
+import random
+for a, number in zip(applicants, (random.random() for _ in applicants)):
+    a["score"] = number
+    if a["surname"] < "M":
+        print(random.random())
+
+## influenced: an iterator that's read as far as the field decides
+import random
+print(list(zip(surname, (random.random() for _ in range(99)))))
+score = random.random()
+
+## influenced: tickets that are drawn when they're first looked up
+import collections, random
+tickets = collections.defaultdict(random.random)
+for a in sorted(applicants, key=lambda a: a["surname"]):
+    print(tickets[a["id"]])
+score = tickets["A7"]
+
+## influenced: or when a record is made
+import dataclasses, random
+@dataclasses.dataclass
+class Entry:
+    ticket: float = dataclasses.field(default_factory=random.random)
+for a in sorted(applicants, key=lambda a: a["surname"]):
+    a["score"] = Entry().ticket
+
+## influenced: a generator that's made once, and cached
+import functools, random
+@functools.cache
+def drum():
+    return random.Random(1)
+for a in sorted(applicants, key=lambda a: a["surname"]):
+    a["score"] = drum().random()
+
+## clear: numbers that are paired with the applicants as they came
+import random
+names = [a["surname"] for a in applicants]
+for name, a, number in zip(names, applicants, (random.random() for _ in applicants)):
+    a["score"] = number
+    print(name)
+rank = sorted(applicants, key=lambda a: random.random())

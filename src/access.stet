@@ -93,7 +93,7 @@ fn Tracer.read_key(edit self, site: Site, holder: Value, key: Value) -> Value {
   var value = holder.without_shapes().influenced_by(@compared(site, key))
   @note_keys(holder, key)
   for id in holder.objects() {
-    if @object(id).adds_missing_keys { @add_key(site, holder.narrowed_to(id), key) }
+    if @object(id).adds_missing_keys { @add_missing_key(site, holder, id, key) }
   }
 
   for shape in key.shapes {

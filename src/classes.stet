@@ -181,7 +181,10 @@ fn Tracer.instantiate(edit self, site: Site, class: Value, id: Int, arguments: A
 
   parameters = fields.map(name => Parameter { site, name, kind: :positional, default: none })
   for position, value in @bind(site, parameters, Value {}, arguments) {
-    @write_named(site, instance, parameters[position].name, value)
+    // A field's `default_factory` may draw.
+    name = parameters[position].name
+    drawn = @may_draw(site, @class_member([id], name).generators(), Set())
+    @write_named(site, instance, name, value.influenced_by(drawn))
   }
 
   initializer = @class_member([id], "__init__")

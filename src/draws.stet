@@ -11,6 +11,9 @@ type Pace =
   | alike(Text, List<Shape>)  // as far as any other call of this name with these arguments would
   | uneven
 
+// `taken` is the step that moves the generator on, and `drawn` is the one that gets its numbers.
+type Draw { generator: Int, taken: Int, drawn: Int }
+
 fn Tracer.shared_generator(edit self, name: Str) -> Int {
   @objects.position_or_insert(:shared_generator(name), Object { kind: :generator })
 }
@@ -32,7 +35,15 @@ fn Tracer.make_generator(edit self, call: LibraryCall) -> Value {
   for id in made.objects() { @inputs[id].is_generator = true }
 
   // One that's made from another may share its state.
-  generators = @make(site, :generator).objects() + call.operands().generators().keys()
+  var generators = call.operands().generators()
+
+  // A function whose result is cached may give each of its callers the same one.
+  if @scopes.get(@frame.scope)?.function?.function.is_cached == true {
+    generators.add(@shared_generator("{site}"))
+  } else {
+    generators.extend(@make(site, :generator).objects())
+  }
+
   made.shapes.extend(generators.map(id => Shape.generator(id)))
   made.after(@step(site, :calls(call.name), @whole(site, call.operands())))
 }
@@ -51,9 +62,54 @@ fn Tracer.move_on(edit self, generator: Int, node: Int, pace: Pace) {
 // Returns the step that gets the numbers. `amount` is what decides how many it takes.
 fn Tracer.draw(edit self, site: Site, generators: Set<Int>, amount: Influences, pace: Pace) -> Int {
   taken = @effect(site, :moves_generator, amount)
-  for generator in generators { @move_on(generator, taken, pace) }
+  drawn = @step(site, :draws, Set())
+  for generator in generators { @run_draw(Draw { generator, taken, drawn }, pace) }
 
-  @step(site, :draws, @load(values.of_objects(generators.keys()), :other).influences)
+  drawn
+}
+
+fn Tracer.run_draw(edit self, draw: Draw, pace: Pace) {
+  @draws.push(draw)
+  @move_on(draw.generator, draw.taken, pace)
+  @graph.link_all(@state_of(draw.generator), draw.drawn)
+}
+
+fn Tracer.state_of(self, generator: Int) -> Influences {
+  @load(values.of(:object(generator)), :other).influences
+}
+
+// An iterator makes its draws as it's read, so they may come after all the draws so far. `causes`
+// decide how much of it is read.
+fn Tracer.draw_late(edit self, iterators: Value, causes: Influences) {
+  for draw in @put_off_draws(iterators) {
+    @graph.link_all(causes, draw.taken)
+    @graph.link_all(@state_of(draw.generator), draw.drawn)
+  }
+}
+
+fn Tracer.put_off_draws(self, iterators: Value) -> Set<Draw> {
+  var draws = Set<Draw>()
+  for id in iterators.objects() { draws.add_all(@put_off.get(id) else continue) }
+
+  draws
+}
+
+// `zip` stops with the shortest of its arguments, and `any`, `next` and the like at some item.
+fn Tracer.draw_late_for(edit self, model: Model, call: LibraryCall) {
+  if @put_off.is_empty() or @put_off_draws(call.operands()).is_empty() { return }
+
+  listing = @listing(call.site, call.operands())
+  stops_at_item = model is :next | :unknown or models.verb_of(call.name) is "any" | "all"
+  @draw_late(call.operands(), match model {
+    :zip | :map => listing.members
+    _ if stops_at_item => listing.pick().influences
+    else => Set()
+  })
+}
+
+// The generators that have been drawn from since there were this many draws.
+fn Tracer.generators_since(self, count: Int) -> Set<Int> {
+  Set.of(@draws[count..].map(draw => draw.generator))
 }
 
 fn Tracer.pace(self, call: LibraryCall, verb: Str) -> Pace {

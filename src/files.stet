@@ -7,6 +7,7 @@ part of tracer
 // The objects that take what's written under these names.
 fn Tracer.files_named(edit self, names: Names) -> Value {
   for name in names {
+    @file_writes += 1
     @files[name] = @objects.position_or_insert(:file_contents(name), Object { kind: :opaque })
   }
 

@@ -111,7 +111,7 @@ fn Tracer.run_body(edit self, scope: Int, call: FunctionCall, variables: Variabl
   @scopes[scope].loop_depth = @open_loops.size
 
   loop {
-    changes = @changes
+    (changes, draw_count) = (@changes, @draws.size)
     conditions = Set.of([@summaries.get(scope)?.entry else call.node])
     outcome = @enter(Frame { scope, variables, conditions }, function.body)
     var result = copy yielded
@@ -121,7 +121,7 @@ fn Tracer.run_body(edit self, scope: Int, call: FunctionCall, variables: Variabl
 
     if edit @summaries.get(scope) is some(summary) {
       @graph.link(call.node, summary.entry)
-      if summary.learn(result, outcome.exits) { @changes += 1 }
+      if summary.learn(result, outcome.exits, @draws[draw_count..]) { @changes += 1 }
       if @changes != changes { continue }
     }
 

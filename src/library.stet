@@ -50,12 +50,14 @@ fn Tracer.call_library(edit self, site: Site, name: Str, arguments: Arguments) -
 }
 
 fn Tracer.call_model(edit self, model: Model, call: LibraryCall) -> Value {
+  draw_count = @draws.size
   result = @draw_and_apply(model, call)
+  @draw_late_for(model, call)
   if model.may_raise() {
     @may_fail(call.site, result.influences.union(call.operands().influences))
   }
 
-  if model.is_lazy() { @deferred(result, :library(model, call)) } else { result }
+  if model.is_lazy() { @deferred(result, :library(model, call), draw_count) } else { result }
 }
 
 fn Tracer.apply(edit self, model: Model, call: LibraryCall) -> Value {
@@ -86,6 +88,7 @@ fn Tracer.apply(edit self, model: Model, call: LibraryCall) -> Value {
     :set => @make_list(site, @as_set(site, @subject_listing(call)))
     :sorted => @make_list(site, @sorted(call, call.subject()))
     :nlargest => @best_few(call)
+    :iter if call.arguments.positional.size == 2 => @call_unknown(call, may_change_arguments: false)
     :iter => @make_iterator(site, @subject_listing(call))
     :enumerate => @enumerate(call)
     :zip => @zip(call)
@@ -229,20 +232,25 @@ fn Tracer.library_result(edit self, site: Site) -> Value {
 fn Tracer.call_unknown(edit self, call: LibraryCall, may_change_arguments: Bool) -> Value {
   site = call.site
   operands = call.operands()
-  data = @only(operands, kind => kind.is_data()).without_influences()
-  items = @only(@listing(site, data).items, kind => kind.is_data()).without_influences()
+  data = @only(operands, kind => kind.is_data())
+  listing = @listing(site, data)
+  items = @only(listing.items, kind => kind.is_data()).without_influences()
 
   var causes = @whole(site, operands).union(@whole(site, call.receiver))
   causes.add_all(@mentioned_fields(site, call.arguments))
-  causes.add_all(@call_back(site, call.arguments, data, items))
+  draw_count = @draws.size
+  causes.add_all(@call_back(site, call.arguments, data.without_influences(), Listing {
+    ..listing,
+    items,
+  }))
+
   use = models.file_use(
     call.name,
     is_on_text: call.is_method and call.receiver.objects().is_empty(),
   )
   files = if use is :unsure | :opens | :reads | :writes { @files_given(call, use) } else { Names() }
   causes.add_all(@library_reads(call, use, files))
-  generators = @generators_in(call.arguments.any_value())
-  causes.add_all(@may_draw(site, generators, causes))
+  causes.add_all(@may_draw(site, @generators_in(call.arguments.any_value()), causes))
   node = @step(site, :calls(call.name), causes)
   @library_writes(call, use, files, node)
 
@@ -268,7 +276,7 @@ fn Tracer.call_unknown(edit self, call: LibraryCall, may_change_arguments: Bool)
     result.shapes.extend(files.map(name => Shape.file(name, :either)))
   }
 
-  result.shapes.extend(generators.map(id => Shape.generator(id)))
+  result.shapes.extend(@generators_since(draw_count).map(id => Shape.generator(id)))
   result.after(node)
 }
 
@@ -300,7 +308,7 @@ fn Tracer.call_back(
   site: Site,
   arguments: Arguments,
   data: Value,
-  items: Value,
+  listing: Listing,
 ) -> Influences {
   given = arguments.any_value()
   callbacks = Value { shapes: given.shapes.filter(shape => @is_callback(shape)) }
@@ -308,8 +316,8 @@ fn Tracer.call_back(
 
   var passed = @library_result(site).influenced_by(given.influences)
   passed.absorb(data)
-  passed.absorb(items)
-  @whole(site, @call(site, callbacks, Arguments { spread: passed }))
+  passed.absorb(listing.items)
+  @whole(site, @call_on_each(site, callbacks, Arguments { spread: passed }, listing))
 }
 
 fn Tracer.is_callback(self, shape: Shape) -> Bool {

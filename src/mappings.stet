@@ -18,10 +18,21 @@ fn Tracer.make_dict(edit self, site: Site, source: Value, arguments: Arguments) 
 
 fn Tracer.make_defaultdict(edit self, call: LibraryCall) -> Value {
   dict = @make_dict(call.site, call.argument(1), call.arguments)
+  draw_count = @draws.size
   @store(dict, :other, @call(call.site, call.argument(0), Arguments {}))
-  for id in dict.objects() { @object(id).adds_missing_keys = true }
+  for id in dict.objects() {
+    @object(id).adds_missing_keys = true
+    if @draws.size > draw_count { @factories[id] = call.argument(0) }
+  }
 
   dict
+}
+
+fn Tracer.add_missing_key(edit self, site: Site, holder: Value, id: Int, key: Value) {
+  dict = holder.narrowed_to(id)
+  @add_key(site, dict, key)
+  factory = @factories.get(id) else return
+  @store(dict, :other, @call(site, factory.influenced_by(@members(dict)), Arguments {}))
 }
 
 // `update` is a set's method too, and sets are traced as lists.

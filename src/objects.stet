@@ -49,7 +49,7 @@ type ObjectKey =
   | shared_fields
   | file_contents(name: Text?)
   | logs
-  | shared_generator(library: Text)
+  | shared_generator(owner: Text)
   | script(position: Int)
   | call(scope: Int, site: Site, definition: Site)
   | shared_call(definition: Site)

@@ -111,6 +111,8 @@ fn Tracer.search(edit self, site: Site, needle: Value, haystack: Value) -> Influ
   var causes = @compared(site, items).union(@members(haystack))
   causes.add_all(@note_use(site, @inputs_in(haystack), :compared))
 
+  @draw_late(haystack, causes.union(@load(haystack, :order).influences))
+
   // Whether a record has a field at all can give the field away.
   if not haystack.objects().is_empty() {
     for shape in needle.shapes {

@@ -31,7 +31,35 @@ fn Tracer.run_for(edit self, site: Site, each: ForLoop) {
     if kind is not :finished { @use_up(site, collection, exit.guards) }
   }
 
+  @draw_late(collection, Set())
   @end_loop(outcome, each.otherwise)
+}
+
+// Calls a function for each of a listing's items, as `map` does. If it draws or writes to a file,
+// then those calls are traced as the turns of a loop.
+fn Tracer.call_on_each(
+  edit self,
+  site: Site,
+  function: Value,
+  arguments: Arguments,
+  listing: Listing,
+) -> Value {
+  before = (@draws.size, @file_writes)
+  var result = @call(site, function, arguments)
+  if (@draws.size, @file_writes) == before { return result }
+
+  order = @step(site, :loops_in_order, listing.order)
+  _ = @turns.get_or_insert(order, Turns {})
+  @open_loops.push(order)
+  callee = function.influenced_by(listing.members)
+  loop {
+    changes = @changes
+    result.absorb(@call(site, callee, arguments))
+    if @changes == changes { break }
+  }
+
+  _ = @open_loops.pop()
+  result
 }
 
 fn Tracer.note_made(edit self, id: Int) {

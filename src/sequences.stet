@@ -12,11 +12,11 @@ fn Tracer.make_iterator(edit self, site: Site, listing: Listing) -> Value {
 }
 
 // What decides how two items compare, given the call's `key` and `reverse`.
-fn Tracer.comparison(edit self, call: LibraryCall, items: Value) -> Influences {
+fn Tracer.comparison(edit self, call: LibraryCall, listing: Listing) -> Influences {
   site = call.site
   key = @keyword(site, call.arguments, "key") else Value {}
-  var keys = @call(site, key, Arguments.of([items]))
-  if key.shapes.is_empty() { keys.absorb(items) }
+  var keys = @call_on_each(site, key, Arguments.of([listing.items]), listing)
+  if key.shapes.is_empty() { keys.absorb(listing.items) }
 
   // An instance that says how it compares isn't compared by all of its fields.
   for family in @families(@only(keys, kind => kind is :instance)) {
@@ -33,7 +33,7 @@ fn Tracer.comparison(edit self, call: LibraryCall, items: Value) -> Influences {
 // A sort is stable, so the earlier order still decides the ties.
 fn Tracer.sorted(edit self, call: LibraryCall, collection: Value) -> Listing {
   var listing = @listing(call.site, collection)
-  listing.order.add(@step(call.site, :sorts, @comparison(call, listing.items)))
+  listing.order.add(@step(call.site, :sorts, @comparison(call, listing)))
   listing
 }
 
@@ -52,7 +52,7 @@ fn Tracer.extreme(edit self, call: LibraryCall) -> Value {
     listing.items.absorb(Arguments { ..call.arguments, keywords: Map() }.any_value())
   }
 
-  var causes = @comparison(call, listing.items).union(listing.members)
+  var causes = @comparison(call, listing).union(listing.members)
   has_key = @keyword(site, call.arguments, "key") is not none
   has_instances = not @only(listing.items, kind => kind is :instance).shapes.is_empty()
   if has_key or has_instances { causes.add_all(listing.order) }
@@ -115,14 +115,15 @@ fn Tracer.zip(edit self, call: LibraryCall) -> Value {
 fn Tracer.map(edit self, call: LibraryCall) -> Value {
   (items, together) = @line_up(call, 1)
   function = call.subject().influenced_by(together.members)
-  @make_iterator(call.site, Listing { ..together, items: @call(call.site, function, items) })
+  results = @call_on_each(call.site, function, items, together)
+  @make_iterator(call.site, Listing { ..together, items: results })
 }
 
 fn Tracer.filter(edit self, call: LibraryCall) -> Value {
   site = call.site
   var listing = @listing(site, call.argument(1))
   function = call.subject().influenced_by(listing.members)
-  var verdict = @call(site, function, Arguments.of([listing.items]))
+  var verdict = @call_on_each(site, function, Arguments.of([listing.items]), listing)
   if function.shapes.is_empty() { verdict.absorb(listing.items) }
   listing.members.add(@test(site, verdict))
   @make_iterator(site, listing)
@@ -165,7 +166,7 @@ fn Tracer.shuffle(edit self, call: LibraryCall) -> Value {
 }
 
 fn Tracer.sort(edit self, call: LibraryCall) -> Value {
-  @reorder(call.site, :sorts, call.receiver, @comparison(call, @subject_listing(call).items))
+  @reorder(call.site, :sorts, call.receiver, @comparison(call, @subject_listing(call)))
   Value {}
 }
 

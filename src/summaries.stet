@@ -15,12 +15,17 @@ type Summary {
   entry: Int,  // the step that begins the body, which each of the calls influences
   result: Value = Value {},
   errors: Map<ExitKind, Exit> = Map(),
+  draws: Set<Draw> = Set(),
   traced_in: Circumstances? = none,
 }
 
 // Returns whether that's more than the calls have been given.
-fn Summary.learn(edit self, result: Value, exits: Map<ExitKind, Exit>) -> Bool {
+fn Summary.learn(edit self, result: Value, exits: Map<ExitKind, Exit>, draws: [Draw]) -> Bool {
   var has_changed = @result.absorb(Value { ..result, item_of: none })
+  for draw in draws {
+    if @draws.add(draw) { has_changed = true }
+  }
+
   for kind, exit in exits {
     if not kind.is_error() { continue }
     edit known = @errors.get_or_insert(kind, Exit {})
@@ -50,6 +55,7 @@ fn Tracer.join_scope(edit self, scope: Int, call: FunctionCall, orders: [Int]) {
 }
 
 fn Tracer.summary_result(edit self, site: Site, scope: Int) -> Value {
+  for draw in copy @summaries[scope].draws { @run_draw(draw, :uneven) }
   @rethrow(site, copy @summaries[scope].errors)
   @summaries[scope].result
 }

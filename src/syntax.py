@@ -250,7 +250,8 @@ class Translator:
             case ast.Continue():
                 return [StatementForm.continue_loop]
             case ast.FunctionDef(name) | ast.AsyncFunctionDef(name):
-                function = self.at(node, Form.function(self.function(name, node.args, node.body)))
+                is_cached = any("cache" in last_name(decorator) for decorator in node.decorator_list)
+                function = self.at(node, Form.function(self.function(name, node.args, node.body, is_cached=is_cached)))
                 return [self.bind(node, name, self.decorated(function, node.decorator_list))]
             case ast.Return(value):
                 return [StatementForm.return_value(self.optional(value) or self.at(node, Form.nothing))]
@@ -440,7 +441,7 @@ class Translator:
             if node is not None
         ]
 
-    def function(self, name, signature, nodes, is_comprehension=False):
+    def function(self, name, signature, nodes, is_comprehension=False, is_cached=False):
         parameters = self.parameters(signature)
         scope = Scope(bound={parameter.name for parameter in parameters}, is_comprehension=is_comprehension)
         scope.first_parameter = parameters[0].name if parameters else None
@@ -448,7 +449,7 @@ class Translator:
         body = self.block(nodes)
         self.scopes.pop()
         local_names = scope.bound - scope.globals - scope.nonlocals
-        return Function(name, parameters, body, scope.is_generator, local_names, scope.globals)
+        return Function(name, parameters, body, scope.is_generator, local_names, scope.globals, is_cached)
 
     def lambda_function(self, node, name):
         body = ast.copy_location(ast.Return(node.body), node.body)

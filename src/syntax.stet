@@ -59,6 +59,7 @@ pub data Function {
   is_generator: Bool,
   locals: Set<Text>,
   globals: Set<Text>,  // the names in its `global` statements
+  is_cached: Bool,
 }
 
 // `fields` are the names that it annotates, in order.

@@ -86,6 +86,10 @@ type Tracer {
   class_fields: Map<Int, List<Text>> = Map(),  // each class's annotated names
   files: Map<Text?, Int> = Map(),  // by name, the object that holds what's been written
   redirected: Value = Value {},  // the file of the `redirect_stdout` that the present step is in
+  file_writes: Int = 0,  // how many have been traced
+  draws: List<Draw> = [],  // each time that one has been traced
+  put_off: Map<Int, Set<Draw>> = Map(),  // the draws that an iterator makes, by its id
+  factories: Map<Int, Value> = Map(),  // of each `defaultdict` whose missing values are drawn
   open_calls: Set<(Site, Shape)> = Set(),
   partials: Map<Int, Arguments> = Map(),  // the function, and then the arguments that it has so far
 }
