@@ -28,6 +28,9 @@
 - An open file is read wherever it's used, and a loop reads its file as it begins.
 - Making, emptying, moving or removing a file is a write. Asking whether a file is there, or listing a folder, only sees writes of that kind.
 - An unknown library call may read each file that it's given, whether open or by a name such as `list.csv`, and may write it if the result is thrown away. One with a name such as `load…`, `save…` or `connect` may take any text as a path.
+- A loop's order affects the draws that come after the loop, unless its own draws are all `random` or `uniform`, or are all the same call with constant arguments.
+- A seed undoes the earlier draws for the rest of its block, if it's sure which generator it's for. Each script starts its generators afresh.
+- A call with a name such as `randint` or `sample`, on something that the scripts aren't seen to make, may draw from the shared generators. A library that's given a generator may draw from it.
 - A function that nothing calls is checked as if it were called on unknown input.
 - A function's calls are traced separately from its first 200 places, and together after that.
 - An import finds each given script whose path ends with the module's name.

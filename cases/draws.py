@@ -140,3 +140,65 @@ for name, a, number in zip(names, applicants, (random.random() for _ in applican
     a["score"] = number
     print(name)
 rank = sorted(applicants, key=lambda a: random.random())
+
+## clear: a seed undoes the earlier draws
+import random
+drum = random.Random()
+if surname < "M":
+    print(random.random(), drum.random())
+random.seed(2027)
+drum.seed(2027)
+def ticket():
+    return random.random() + drum.random()
+score = ticket()
+
+## clear: and so does a seed for each applicant
+import random
+def ticket(a):
+    random.seed(a["id"])
+    return random.randint(1, 9) + random.random()
+for a in sorted(applicants, key=lambda a: a["surname"]):
+    a["score"] = ticket(a)
+
+## influenced: but the last of those seeds is left behind
+import random
+for a in sorted(applicants, key=lambda a: a["surname"]):
+    random.seed(a["id"])
+score = random.random()
+
+## influenced: a seed that may be skipped, or may be for another generator
+import random
+drum = random.Random()
+if surname < "M":
+    print(random.random())
+if fresh:
+    random.seed(2027)
+(random if shared else drum).seed(2027)
+score = random.random()
+
+## influenced: a seed for one of many generators
+import random
+drums = [random.Random(n) for n in range(2)]
+if surname < "M":
+    print(drums[0].random())
+drums[1].seed(2027)
+score = drums[0].random()
+
+## influenced: a state that's saved, and put back after a seed
+import random
+if surname < "M":
+    print(random.random())
+saved = random.getstate()
+random.seed(2027)
+random.setstate(saved)
+score = random.random()
+
+## influenced: a recursive call that draws after the seed
+import random
+def ticket(depth):
+    if depth == 0:
+        return surname < "M" and random.random()
+    random.seed(2027)
+    ticket(0)
+    score = random.random()
+ticket(1)

@@ -7,6 +7,7 @@ type Arguments {
   keywords: Map<Text, Value> = Map(),
   spread_keywords: Value? = none,  // the dict after a `**`
   is_result_unused: Bool = false,
+  has_one_callee: Bool = false,  // whether it's sure which function gets them
 }
 
 fn Arguments.of(take positional: List<Value>) -> Arguments { Arguments { positional } }

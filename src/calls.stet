@@ -48,6 +48,7 @@ fn Tracer.call_partial(edit self, site: Site, callee: Value, id: Int, later: Arg
     ..earlier,
     positional: earlier.after(1),
     is_result_unused: later.is_result_unused,
+    has_one_callee: false,
   }
 
   for value in later.positional { arguments.push(copy value) }
@@ -212,7 +213,8 @@ fn Tracer.evaluate_call(
 
   was_printing = @is_printing
   if model.is_output() { @is_printing = true }
-  arguments = Arguments { ..@evaluate_arguments(list), is_result_unused }
+  has_one_callee = subject.objects().size == 1
+  arguments = Arguments { ..@evaluate_arguments(list), is_result_unused, has_one_callee }
   @is_printing = was_printing
 
   if callee.form is :attribute(_, name) {

@@ -11,8 +11,16 @@ type Pace =
   | alike(Text, List<Shape>)  // as far as any other call of this name with these arguments would
   | uneven
 
-// `taken` is the step that moves the generator on, and `drawn` is the one that gets its numbers.
-type Draw { generator: Int, taken: Int, drawn: Int }
+type Draw {
+  generator: Int,
+  taken: Int,       // the step that moves the generator on
+  drawn: Int,       // the step that gets its numbers
+  is_direct: Bool,  // whether it's sure to use that generator, and not a copy of it
+}
+
+// A generator that's sure to have been seeded. `since` is a generator that has had only the draws
+// from then on.
+type Seeding { generator: Int, since: Int }
 
 fn Tracer.shared_generator(edit self, name: Str) -> Int {
   @objects.position_or_insert(:shared_generator(name), Object { kind: :generator })
@@ -44,38 +52,74 @@ fn Tracer.make_generator(edit self, call: LibraryCall) -> Value {
     generators.extend(@make(site, :generator).objects())
   }
 
+  for id in generators { @times_made.increment(id) }
   made.shapes.extend(generators.map(id => Shape.generator(id)))
   made.after(@step(site, :calls(call.name), @whole(site, call.operands())))
 }
 
-fn Tracer.move_on(edit self, generator: Int, node: Int, pace: Pace) {
-  state = values.of(:object(generator))
-  var causes = Set.of([node])
-  for order in @orders_written(state) {
-    first = @turns[order].paces.get_or_insert(generator, pace)
-    if pace is :uneven or pace != first { causes.add(order) }
-  }
+fn Tracer.move_on(edit self, draw: Draw, pace: Pace) {
+  for id in @states(draw.generator) {
+    state = values.of(:object(id))
+    var causes = Set.of([draw.taken])
+    for order in @orders_written(state) {
+      first = @turns[order].paces.get_or_insert(id, pace)
+      if pace is :uneven or pace != first { causes.add(order) }
+    }
 
-  @mark(state, :other, causes)
+    @mark(state, :other, causes)
+  }
 }
 
-// Returns the step that gets the numbers. `amount` is what decides how many it takes.
-fn Tracer.draw(edit self, site: Site, generators: Set<Int>, amount: Influences, pace: Pace) -> Int {
+// Returns the step that gets the numbers. `amount` is what decides how many it takes. `pace` is
+// none if the call isn't known to be one of the generator's own.
+fn Tracer.draw(
+  edit self,
+  site: Site,
+  generators: Set<Int>,
+  amount: Influences,
+  pace: Pace?,
+) -> Int {
   taken = @effect(site, :moves_generator, amount)
   drawn = @step(site, :draws, Set())
-  for generator in generators { @run_draw(Draw { generator, taken, drawn }, pace) }
+  for generator in generators {
+    @run_draw(Draw { generator, taken, drawn, is_direct: pace is not none }, pace else :uneven)
+  }
 
   drawn
 }
 
 fn Tracer.run_draw(edit self, draw: Draw, pace: Pace) {
   @draws.push(draw)
-  @move_on(draw.generator, draw.taken, pace)
-  @graph.link_all(@state_of(draw.generator), draw.drawn)
+  @move_on(draw, pace)
+  @graph.link_all(@state_of(draw), draw.drawn)
 }
 
-fn Tracer.state_of(self, generator: Int) -> Influences {
-  @load(values.of(:object(generator)), :other).influences
+// The generator, and then what it's been since each seeding that leads to the present step.
+fn Tracer.states(self, generator: Int) -> List<Int> {
+  seedings = @callers.flat_map(frame => frame.seedings) + @frame.seedings
+  [generator] + seedings.filter(each => each.generator == generator).map(each => each.since)
+}
+
+// A seed undoes the earlier draws for the rest of its block. That isn't sure if the generator
+// stands for several, or if a `yield` may let other code draw meanwhile.
+fn Tracer.seed(edit self, site: Site, generator: Int, causes: Influences) {
+  may_yield = @scopes.get(@frame.scope)?.function?.function.is_generator == true
+  if may_yield or (@times_made.get(generator) else 0) > 1 { return }
+
+  seeded = @make(site, :generator)
+  @mark(seeded, :other, Set.of([@effect(site, :moves_generator, causes)]))
+  for since in seeded.objects() { @frame.seedings.push(Seeding { generator, since }) }
+}
+
+// Each script is a run of its own, which starts its generators afresh.
+fn Tracer.forget_draws(edit self) {
+  for id in @generators_since(0) { @object(id).slots.clear() }
+}
+
+fn Tracer.state_of(self, draw: Draw) -> Influences {
+  states = @states(draw.generator)
+  state = if draw.is_direct { states[states.size - 1] } else { draw.generator }
+  @load(values.of(:object(state)), :other).influences
 }
 
 // An iterator makes its draws as it's read, so they may come after all the draws so far. `causes`
@@ -83,7 +127,7 @@ fn Tracer.state_of(self, generator: Int) -> Influences {
 fn Tracer.draw_late(edit self, iterators: Value, causes: Influences) {
   for draw in @put_off_draws(iterators) {
     @graph.link_all(causes, draw.taken)
-    @graph.link_all(@state_of(draw.generator), draw.drawn)
+    @graph.link_all(@state_of(draw), draw.drawn)
   }
 }
 
@@ -103,7 +147,8 @@ fn Tracer.draw_late_for(edit self, model: Model, call: LibraryCall) {
   @draw_late(call.operands(), match model {
     :zip | :map => listing.members
     _ if stops_at_item => listing.pick().influences
-    else => Set()
+    :filter | :max => Set()
+    else => return
   })
 }
 
@@ -162,9 +207,13 @@ fn Tracer.draw_and_apply(edit self, model: Model, call: LibraryCall) -> Value {
   var amount = if picking is :unknown { @whole(site, first) } else { @members(first) }
   amount.add_all(@whole(site, settings).union(call.receiver.influences))
 
-  drawn = @draw(site, generators, amount, if is_known { @pace(call, verb) } else { :uneven })
+  drawn = @draw(site, generators, amount, if is_known { @pace(call, verb) } else { none })
   receiver = call.receiver.influenced_by(Set.of([drawn]))
   if not is_known { return @apply(model, LibraryCall { ..call, receiver }) }
+
+  if models.is_seed(verb) and call.arguments.has_one_callee and generators.keys() is [generator] {
+    @seed(site, generator, amount)
+  }
 
   // It changes nothing else, and gives something new.
   for id in @library_result(site).objects() { @note_made(id) }
@@ -174,5 +223,5 @@ fn Tracer.draw_and_apply(edit self, model: Model, call: LibraryCall) -> Value {
 
 // Whatever is given a generator may draw from it.
 fn Tracer.may_draw(edit self, site: Site, generators: Set<Int>, causes: Influences) -> Influences {
-  if generators.is_empty() { Set() } else { Set.of([@draw(site, generators, causes, :uneven)]) }
+  if generators.is_empty() { Set() } else { Set.of([@draw(site, generators, causes, none)]) }
 }

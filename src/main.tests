@@ -227,3 +227,12 @@ test "a lottery that follows an alphabetical list is clear" with scenarios {
     expect run_command("--policy p.json lottery.py") == CommandResult { stdout }
   })
 }
+
+test "one script's draws only affect another that imports it" with scenarios {
+  seats = "import random\nif surname < 'M':\n    print(random.random())\n"
+  drawing = "import random\nscore = random.random()\n"
+  (script, exit_code) = each(("import os\n" + drawing, u8(0)), ("import seats\n" + drawing, u8(1)))
+  with_files([("p.json", score_policy), ("seats.py", seats), ("s.py", script)], () => {
+    expect run_command("-p p.json seats.py s.py").exit_code == exit_code
+  })
+}

@@ -271,6 +271,8 @@ pub fn is_draw(verb: Str) -> Bool {
       | "rvs"
 }
 
+pub fn is_seed(verb: Str) -> Bool { verb is "seed" | "setstate" | "set_state" }
+
 // A generator's functions and methods. With more arguments, NumPy's `choice` may give many items.
 pub fn of_draw(verb: Str, argument_count: Int) -> Model {
   match verb {

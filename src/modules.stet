@@ -11,11 +11,16 @@ fn Script.dotted_name(self) -> Text {
 
 // Runs a script, unless that's been done, and returns its module.
 fn Tracer.run_script(edit self, position: Int) -> Value {
-  if @objects.position(:script(position)) is some(scope) { return values.of(:object(scope)) }
+  if @objects.position(:script(position)) is some(scope) {
+    for draw in @put_off_draws(values.of(:object(scope))) { @move_on(draw, :fixed) }
+    return values.of(:object(scope))
+  }
 
   scope = @add_scope(:script(position), Scope { script: position, is_captured: true })
   script = copy @scripts[position]
+  draw_count = @draws.size
   outcome = @enter(Frame { scope, conditions: @control() }, script.module.body)
+  if @draws.size > draw_count { @put_off[scope] = Set.of(@draws[draw_count..]) }
   @resume(Outcome { variables: @frame.variables, exits: take outcome.exits })
   @publish(scope)
 }

@@ -54,6 +54,7 @@ type Frame {
   is_reachable: Bool = true,
   conditions: Influences = Set(),
   exits: Map<ExitKind, Exit> = Map(),  // those that may have been taken before this point
+  seedings: List<Seeding> = [],
 }
 
 // All that a decision has been seen to hold. It may also be changed in place, without being set.
@@ -88,8 +89,9 @@ type Tracer {
   redirected: Value = Value {},  // the file of the `redirect_stdout` that the present step is in
   file_writes: Int = 0,  // how many have been traced
   draws: List<Draw> = [],  // each time that one has been traced
-  put_off: Map<Int, Set<Draw>> = Map(),  // the draws that an iterator makes, by its id
+  put_off: Map<Int, Set<Draw>> = Map(),  // by its id, the draws that an iterator or an import makes
   factories: Map<Int, Value> = Map(),  // of each `defaultdict` whose missing values are drawn
+  times_made: Map<Int, Int> = Map(),  // how often the making of each generator has been traced
   open_calls: Set<(Site, Shape)> = Set(),
   partials: Map<Int, Arguments> = Map(),  // the function, and then the arguments that it has so far
 }
@@ -104,8 +106,11 @@ pub fn trace(policy: Policy, scripts: [Script]) -> Trace {
   for position in 0..scripts.size {
     _ = tracer.run_script(position)
     tracer.frame = Frame { scope: outside }
+    tracer.forget_draws()
   }
 
+  // A function that nothing calls may be called after any of the scripts.
+  for draw in Set.of(tracer.draws) { tracer.move_on(draw, :fixed) }
   tracer.run_uncalled()
   if tracer.refusal is some(refusal) { fail refusal }
 
