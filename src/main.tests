@@ -236,3 +236,20 @@ test "one script's draws only affect another that imports it" with scenarios {
     expect run_command("-p p.json seats.py s.py").exit_code == exit_code
   })
 }
+
+test "a chain goes on to the line that sets the decision" with scenarios {
+  script = lottery("random.seed(2027)", `int(a["grade"]) + random.random()`)
+  with_files([("p.json", score_policy), ("lottery.py", script)], () => {
+    result = run_command("--policy p.json lottery.py")
+    expect result.exit_code == 1
+    last_row = result.stdout.lines().last_where(line => line.starts_with("  ")) else ""
+    expect last_row.trim() == "lottery.py:5  sets score"
+  })
+}
+
+test "so does one that's only carried by a loop's order" with scenarios {
+  script = "for a in sorted(rows, key=surname):\n    score = a.grade\nprint(score)\n"
+  with_files([("p.json", score_policy), ("s.py", script)], () => {
+    expect run_command("-p p.json s.py").stdout.contains("s.py:2  sets score ")
+  })
+}
