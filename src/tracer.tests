@@ -1,6 +1,8 @@
 // Each file in cases/ holds small scripts. Each script begins with a line such as
-// "## clear: what it shows", which says what the checker has to make of it.
+// "## clear: what it shows", which says what the checker has to make of it. If a line ends with
+// "# ends here", each chain has to end on it.
 import ./findings
+import ./report
 import ./syntax { Syntax }
 
 const case_files = embed "../cases/"
@@ -8,10 +10,27 @@ const case_files = embed "../cases/"
 fn outcome(source: Str) -> Text {
   policy = Policy { forbidden: ["surname"], decisions: ["score", "rank", "admitted"] }
   module = Syntax.parse(0, source) catch _ { return "refused" }
-  traced = trace(policy, [Script { path: "case.py", module }]) catch _ { return "refused" }
+  scripts = [Script { path: "case.py", module }]
+  traced = trace(policy, scripts) catch _ { return "refused" }
   if traced.decisions_made.is_empty() { return "undecided" }
 
-  if findings.passes(findings.judge_all(policy, traced.graph)) { "clear" } else { "influenced" }
+  found = findings.judge_all(policy, traced.graph)
+  for finding in found.filter(each => each.verdict is not :clear) {
+    steps = finding.chain.filter_map(node => traced.graph.step_at(node))
+    if steps[0].action is not :reads("surname") | :reads_unknown_key | :uses_record {
+      return "begun without reading the field"
+    }
+
+    text = report.render(policy, scripts, traced.graph, [finding])
+    last_row = text.lines()[steps.size]
+    action = last_row.split_text("  ").filter(column => not column.is_empty())[1]
+    is_at_end = source.lines()[steps[steps.size - 1].site.line - 1].ends_with("# ends here")
+    if not action.words().has(finding.decision) or is_at_end != source.contains("# ends here") {
+      return "ended by{last_row}"
+    }
+  }
+
+  if findings.passes(found) { "clear" } else { "influenced" }
 }
 
 // Each layer calls the next twice, so there are 2^30 ways down to the last.

@@ -3,7 +3,8 @@
 
 Each script is run several times with only the surnames changed. If a decision ever differs, the
 checker has to report it. If the script only prints surnames, the checker has to pass it. Each seed
-gives two scripts, of which the second is a lottery.
+gives two scripts, of which the second is a lottery. Each chain has to run from a line that reads the
+surname to one that sets or changes its decision.
 
 Usage: against_python.py [COUNT [FIRST_SEED]], with the built checker in $PROGRAM.
 """
@@ -12,6 +13,7 @@ import itertools
 import json
 import os
 import random
+import re
 import subprocess
 import sys
 import tempfile
@@ -98,6 +100,12 @@ PRINTS = [
     'print([p["id"] for p in people if p["surname"] < "M"])',
     'if a["surname"] < "M": print(a["score"])',
 ]
+
+# The lines that set or change each decision. `admitted` may be any list of applicants, and holds them.
+CHANGES = {
+    "score": r'"score"\] \+?= |score=',
+    "admitted": r'admitted = |(admitted|people|chosen)\.\w+\(|"(score|bonus)"\] \+?= |\.update\(',
+}
 
 
 class Writer:
@@ -206,6 +214,18 @@ def check(folder, number, script):
     return subprocess.run(command, capture_output=True, text=True, timeout=60)
 
 
+def has_stray_chain(script, report):
+    """Whether a chain begins or ends at a line that it shouldn't, or its last row names no decision."""
+    lines = ["", *script.splitlines()]
+    for decision, table in re.findall(r"INFLUENCED: surname -> (\w+)\n((?:  .*\n)*)", report):
+        rows = re.findall(r"\.py:(\d+) +(.*?)(?:  .*)?\n", table)
+        (first, _), (last, action) = rows[0], rows[-1]
+        is_ended = decision in action.split() and re.search(CHANGES[decision], lines[int(last)])
+        if not is_ended or "surname" not in lines[int(first)]:
+            return True
+    return False
+
+
 def main(count=2000, first_seed=0):
     trials = []
     kinds = [(GRAMMAR, END), (LOTTERY, LOTTERY_END)]
@@ -224,7 +244,7 @@ def main(count=2000, first_seed=0):
     wrong = 0
     for (seed, script, influenced), result in zip(trials, results):
         missed = [name for name in influenced if f"INFLUENCED: surname -> {name}" not in result.stdout]
-        if missed or result.returncode != (1 if influenced else 0):
+        if missed or result.returncode != (1 if influenced else 0) or has_stray_chain(script, result.stdout):
             wrong += 1
             print(f"Seed {seed} influences {influenced}:\n{script.removeprefix(START)}\n{result.stdout}{result.stderr}")
 
