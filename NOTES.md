@@ -4,9 +4,10 @@
 1. If changing only a forbidden field can change a decision, the checker says so, apart from what's listed at the end of this page. That includes a score that's changed under a condition on the field, a decision that an early exit skips, and a rank that's sorted by the field.
 2. Merely printing a field never counts.
 3. An exception clears only the field and the decision that it names.
-4. The chain that's shown really leads from the field to the decision, and no chain is shorter.
+4. The chain that's shown really leads from the field to the decision, and no chain is shorter. It begins where the field is or may be read. Its last row names the decision, at a line that makes or changes it, or may do so.
 5. Scripts that couldn't be checked are never called clear, and nor is a decision that no script makes.
 6. The scripts are only read. They're never run.
+7. A decision that a forbidden field can change through a file that the scripts write and read, or through the order of random draws, is never called clear.
 
 ## Other rules
 - The fields, decisions and exceptions are given in one JSON file, the policy.

@@ -17,7 +17,7 @@ fn Tracer.read_named(edit self, site: Site, holder: Value, name: Str) -> Value {
   var value = @load(holder, :named(name))
   value.absorb(@load(holder, :other))
   value.absorb(@read_input_field(holder, name))
-  @observe(site, name, value)
+  @observe(site, name, value, holder)
   value.absorb(part_of_scalar(holder))
   value.influenced_by(@key_read(site, name))
 }
@@ -111,7 +111,7 @@ fn Tracer.read_key(edit self, site: Site, holder: Value, key: Value) -> Value {
 fn Tracer.write_named(edit self, site: Site, holder: Value, name: Str, value: Value) {
   written = value.after(@change(site, :assigns(name), holder, value.influences))
   @decide(site, name, written)
-  @store(holder, :named(name), written)
+  @alter(site, holder, :named(name), written)
   @write_input_field(holder, name, written)
 }
 
@@ -123,7 +123,7 @@ fn Tracer.write_key(edit self, site: Site, holder: Value, key: Value, value: Val
   }
 
   if key.shapes.is_empty() or key.shapes.any(shape => shape is not :text(_)) {
-    @store(holder, :other, placed.after(@change(site, :stores, holder, placed.influences)))
+    @alter(site, holder, :other, placed.after(@change(site, :stores, holder, placed.influences)))
   }
 
   // A list's length stays the same, but a dict may gain a key.
@@ -132,22 +132,21 @@ fn Tracer.write_key(edit self, site: Site, holder: Value, key: Value, value: Val
 
 fn Tracer.add_key(edit self, site: Site, keyed: Value, key: Value) {
   added = key.after(@change(site, :adds_key, keyed, @compared(site, key)))
-  @store(keyed, :keys, added)
-  @mark(keyed, :members, added.influences)
-  @mark(keyed, :order, added.influences)
+  @alter(site, keyed, :keys, added)
+  for slot in [Slot.members, :order] { @alter(site, keyed, slot, added.without_shapes()) }
 }
 
 // Adds items to the end of a collection. A loop's order only decides where they go.
 fn Tracer.extend(edit self, site: Site, holder: Value, added: Listing) {
   item = @effect(site, :adds_item, added.items.influences.union(holder.influences))
-  @store(holder, :other, added.items.after(item))
+  @alter(site, holder, :other, added.items.after(item))
   length = @effect(site, :lengthens, added.members.union(holder.influences))
-  @mark(holder, :members, Set.of([length]))
+  @alter(site, holder, :members, Value {}.after(length))
   @reorder(site, :places_item, holder, added.order)
 }
 
 fn Tracer.reorder(edit self, site: Site, action: Action, holder: Value, causes: Influences) {
-  @mark(holder, :order, Set.of([@change(site, action, holder, causes)]))
+  @alter(site, holder, :order, Value {}.after(@change(site, action, holder, causes)))
 }
 
 // The bounds and the order decide which items are in a slice, unless it has no bounds.

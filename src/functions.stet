@@ -60,6 +60,7 @@ fn Tracer.call_function(
   node = @effect(site, :calls(function.name), chosen_by)
   call = FunctionCall { site, definition: copy definition, node, bound }
 
+  began = @time
   running = @running_scope(definition.site)
   (scope, is_shared) = if running is some(own) { (own, true) } else { @scope_for(call) }
   if @scopes[scope].parents.add(@closures[id].parent) and is_shared { @changes += 1 }
@@ -72,12 +73,12 @@ fn Tracer.call_function(
     @call_alone(scope, call)
   }
 
-  if @policy.decisions.any(decision => decision == function.name) {
+  if @decision_named(function.name) is not none {
     // If a decision's function returns nothing, then its work is what it does to its arguments.
     var decided = if result.shapes.is_empty() { arguments.any_value() } else { Value {} }
     decided.absorb(result)
     decided.influences.add(node)
-    @decide(site, function.name, decided)
+    @decide(site, function.name, decided, began)
   }
 
   result
@@ -132,5 +133,8 @@ fn Tracer.run_body(edit self, scope: Int, call: FunctionCall, variables: Variabl
 
 fn Tracer.run_return(edit self, site: Site, source: Expression) {
   value = @evaluate(source)
-  @leave(site, :returned, value.after(@effect(site, :returns, value.influences)))
+  returned = value.after(@effect(site, :returns, value.influences))
+  definition = @scopes[@frame.scope].function else panic("Python only returns from a function")
+  if not definition.function.is_generator { @decide(site, definition.function.name, returned) }
+  @leave(site, :returned, returned)
 }

@@ -34,6 +34,8 @@ pub type Action =
   | replaces_file
   | moves_generator
   | draws
+  | decides(name: Text)
+  | changes_decision(name: Text)
 
 pub data Step { site: Site, action: Action }
 

@@ -263,8 +263,8 @@ fn Tracer.call_unknown(edit self, call: LibraryCall, may_change_arguments: Bool)
   if call.arguments.is_result_unused and not is_saving {
     var changed = copy call.receiver
     if may_change_arguments { changed.absorb(@changeable(site, call.arguments)) }
-    change = Set.of([@change(site, :may_change(call.name), changed, Set.of([node]))])
-    for slot in [Slot.other, :members, :order] { @mark(changed, slot, change) }
+    change = Value {}.after(@change(site, :may_change(call.name), changed, Set.of([node])))
+    for slot in [Slot.other, :members, :order] { @alter(site, changed, slot, change) }
   }
 
   var result = @library_result(site)

@@ -34,7 +34,8 @@ type Slot =
 type Object {
   kind: Kind,
   slots: Map<Slot, Value> = Map(),
-  inputs: Set<Int> = Set(),   // the input that it is, or those that it's a copy of
+  writes: Map<Slot, Map<Site, Write>> = Map(),  // the changes that have been made to it in place
+  inputs: Set<Int> = Set(),  // the input that it is, or those that it's a copy of
   classes: Set<Int> = Set(),  // an instance's class, or a class's bases
   adds_missing_keys: Bool = false,
   is_written_out: Bool = false,  // whether it's a list or a tuple whose items are spelled out
@@ -126,7 +127,6 @@ fn Tracer.copy_into(edit self, target: Value, source: Value) {
 type Depth =
   | whole     // all that it holds, as for `str(x)`
   | compared  // what tells it from other keys, or from a list's other items
-  | decision  // all but the fields that it carries, and the decisions that are checked separately
 
 fn Depth.special_methods(self) -> List<Text> {
   match self {
@@ -135,15 +135,6 @@ fn Depth.special_methods(self) -> List<Text> {
       "__format__",
     ]
     :compared => ["__eq__", "__hash__"]
-    :decision => []
-  }
-}
-
-fn Tracer.depends_on(self, depth: Depth, kind: Kind, name: Str) -> Bool {
-  match depth {
-    :whole => true
-    :compared => kind is not :input | :instance
-    :decision => kind is not :input and not @policy.lists(name)
   }
 }
 
@@ -157,11 +148,8 @@ fn Tracer.gather(edit self, site: Site, value: Value, depth: Depth) -> Influence
     next = held.objects().filter(id => not found.shapes.has(:object(id)))
   }
 
-  if depth is not :decision {
-    use = if depth is :whole { Use.whole } else { Use.compared }
-    found.influences.add_all(@note_use(site, @inputs_in(found), use))
-  }
-
+  use = if depth is :whole { Use.whole } else { Use.compared }
+  found.influences.add_all(@note_use(site, @inputs_in(found), use))
   take found.influences
 }
 
@@ -170,7 +158,7 @@ fn Tracer.held_by(edit self, site: Site, holders: Value, depth: Depth) -> Value 
   for id in holders.objects() {
     for slot, value in @object(id).slots {
       if slot is :named(name) {
-        if not @depends_on(depth, @object(id).kind, name) { continue }
+        if depth is :compared and @object(id).kind is :input | :instance { continue }
         names.add(name)
       }
 

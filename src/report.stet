@@ -8,7 +8,8 @@ import ./tracer { Script }
 fn describe(action: Action) -> Text {
   match action {
     :reads(field) => "reads {field}"
-    :assigns(name) => "sets {name}"
+    :assigns(name) | :decides(name) => "sets {name}"
+    :changes_decision(name) => "may change {name}"
     :tests => "branches on it"
     :exits => "may exit early"
     :stores => "stores it"

@@ -176,9 +176,9 @@ fn Tracer.add_items(edit self, call: LibraryCall, added: Listing) -> Value {
 }
 
 fn Tracer.remove_items(edit self, site: Site, holder: Value, causes: Influences) {
-  removal = Set.of([@change(site, :removes, holder, causes)])
-  @mark(holder, :members, removal)
-  @mark(@only(holder, kind => kind is not :list | :iterator), :other, removal)
+  removal = Value {}.after(@change(site, :removes, holder, causes))
+  @alter(site, holder, :members, removal)
+  @alter(site, @only(holder, kind => kind is not :list | :iterator), :other, removal)
 }
 
 // `index`, `count` and `remove` look for their argument among the items.

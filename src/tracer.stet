@@ -5,6 +5,7 @@ part arguments
 part calls
 part classes
 part control
+part decisions
 part draws
 part errors
 part expressions
@@ -57,9 +58,6 @@ type Frame {
   seedings: List<Seeding> = [],
 }
 
-// All that a decision has been seen to hold. It may also be changed in place, without being set.
-type Decided { site: Site, value: Value = Value {}, is_made: Bool = false }
-
 type Tracer {
   policy: Policy,
   graph: Graph,
@@ -70,6 +68,7 @@ type Tracer {
   loop_starts: Map<(Int, Site), LoopStart> = Map(),
   objects: Map<ObjectKey, Object> = Map(),
   changes: Int = 0,  // goes up whenever an object may hold more than it did
+  time: Int = 0,  // goes up whenever a change in place is traced
   inputs: Map<Int, Input> = Map(),  // by the id of the input's object
   input_uses: Set<(Int, Use, Int)> = Set(),  // an input, how it's used, and the step that does so
   open_loops: List<Int> = [],  // the `for` loops that the present step is in, in any frame
@@ -114,9 +113,8 @@ pub fn trace(policy: Policy, scripts: [Script]) -> Trace {
   tracer.run_uncalled()
   if tracer.refusal is some(refusal) { fail refusal }
 
-  tracer.link_decisions()
+  made = tracer.decided.keys().filter(decision => tracer.link_decision(decision))
   tracer.link_input_uses()
-  made = tracer.decided.filter((_, decided) => decided.is_made).keys()
   decisions_made = made.map(decision => policy.decisions[decision])
   Trace { graph: take tracer.graph, decisions_made }
 }
@@ -144,34 +142,4 @@ fn Tracer.field_reads(edit self, site: Site, is_read: fn(Str) -> Bool) -> Influe
 // Column headings are often capitalized, so a key's case is ignored.
 fn Tracer.key_read(edit self, site: Site, key: Str) -> Influences {
   @field_reads(site, field => field.equals_no_case_ascii(key))
-}
-
-// Records that something with this name holds this value, in case it's a decision.
-fn Tracer.observe(edit self, site: Site, name: Str, value: Value) {
-  decision = @policy.decisions.find_where(decision => decision == name) else return
-  @decided.get_or_insert(decision, Decided { site }).value.absorb(value)
-}
-
-// The same, where it's being set.
-fn Tracer.decide(edit self, site: Site, name: Str, value: Value) {
-  @observe(site, name, value)
-  decision = @policy.decisions.find_where(decision => decision == name) else return
-  @decided[decision].is_made = true
-}
-
-// This comes last, so that it covers each change that was made to a decision in place.
-fn Tracer.link_decisions(edit self) {
-  for decision, decided in copy @decided {
-    var value = copy decided.value
-
-    // A write under a key that isn't known may be to this decision.
-    slot = Slot.named(@policy.decisions[decision])
-    for _, object in @objects {
-      if object.slots.has(slot) and object.slots.get(:other) is some(held) { value.absorb(held) }
-    }
-
-    causes = @gather(decided.site, value, :decision)
-    @graph.link_all(causes, @graph.decision_node(decision))
-    if not causes.is_empty() { @decided[decision].is_made = true }
-  }
 }

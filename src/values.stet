@@ -46,6 +46,20 @@ pub fn Value.absorb(edit self, other: Value) -> ignorable Bool {
   true
 }
 
+// Removes and returns what it has in common with `other`.
+pub fn Value.take_shared(edit self, other: Value) -> Value {
+  var shared = Value {}
+  for node in other.influences {
+    if @influences.swap_remove(node) { shared.influences.add(node) }
+  }
+
+  for shape in other.shapes {
+    if @shapes.swap_remove(shape) { shared.shapes.add(shape) }
+  }
+
+  shared
+}
+
 pub fn Value.influenced_by(take self, causes: Influences) -> Value {
   @influences.add_all(causes)
   self
