@@ -123,3 +123,33 @@ logging.basicConfig(filename="run.log")
 logging.warning(surname)
 pprint.pprint(surname, open("door.txt", "w"))
 score = json.load(open("bonus.json"))
+
+## influenced: a writer's method that's mapped over them in that order
+import csv
+list(map(csv.DictWriter(open("list.csv", "w"), ["id"]).writerow, sorted(applicants, key=lambda a: a["surname"])))
+rank = [a["id"] for a in csv.DictReader(open("list.csv"))]
+
+## influenced: a file that's put in an archive
+import json, zipfile
+json.dump(sorted(applicants, key=lambda a: a["surname"]), open("list.json", "w"))
+zipfile.ZipFile("all.zip", "w").write("list.json")
+rank = json.loads(zipfile.ZipFile("all.zip").read(member))
+
+## influenced: settings that read themselves
+import configparser
+open("office.ini", "w").write(surname)
+settings = configparser.ConfigParser()
+settings.read("office.ini")
+score = settings["marks"]["bonus"]
+
+## influenced: a write to a descriptor
+import json, os, tempfile
+descriptor, path = tempfile.mkstemp()
+os.write(descriptor, surname)
+score = json.load(open(path))
+
+## influenced: paths from a module that isn't given
+import json, settings
+json.dump(sorted(applicants, key=lambda a: a["surname"]), settings.LIST.open("w"))
+json.dump(json.load(open("list.json")), open("copy.json", "w"))
+rank = json.loads(settings.COPY.read_text("utf-8"))

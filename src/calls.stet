@@ -23,7 +23,12 @@ fn Tracer.call(edit self, site: Site, callee: Value, arguments: Arguments) -> Va
       :object(id) if @object(id).kind is :instance => {
         @call_method(site, callee.narrowed_to(id), "__call__", arguments)
       }
-      :method(id, name) => @call_method(site, callee.narrowed_to(id), name, arguments)
+      :method(id, name) => {
+        var receiver = callee.narrowed_to(id)
+        receiver.shapes.add_all(callee.file_shapes())
+        @call_method(site, receiver, name, arguments)
+      }
+      :file(_, :reads | :writes) => Value {}
       else => @call_outside(site, callee, shape, arguments)
     })
 
@@ -192,6 +197,7 @@ fn Tracer.read_attribute(edit self, site: Site, holder: Value, name: Str) -> Val
   if models.of_method(name) is not :unknown {
     for id in @only(rest, kind => kind is not :instance | :class).objects() {
       value.shapes.add(:method(id, name))
+      value.shapes.add_all(rest.file_shapes())
     }
   }
 

@@ -40,6 +40,10 @@ fn Tracer.read_file(edit self, site: Site, names: Names) -> Value {
   file
 }
 
+fn Tracer.read_path(edit self, site: Site, path: Value) -> Value {
+  @read_file(site, file_names.of(path)).influenced_by(path.influences)
+}
+
 // An open file may be read wherever it's used, and more may have been written since it was opened.
 fn Tracer.reread(edit self, site: Site, take value: Value) -> Value {
   names = value.files(access => access is :reads)
@@ -75,11 +79,13 @@ fn Tracer.file_subject(edit self, call: LibraryCall) -> Value {
   if call.is_method { call.receiver } else { @file_argument(call, 0) }
 }
 
+fn is_mode(text: Str) -> Bool { text.bytes.all(letter => "rwxabt+".has(letter)) }
+
 // Whether a mode may have one of these letters.
 fn may_allow(mode: Value, letters: Str) -> Bool {
   mode.shapes.any(shape => {
     :text(text) = shape else return true
-    text.bytes.any(letter => letters.has(letter) or not "rwxabt+".has(letter))
+    not is_mode(text) or text.bytes.any(letter => letters.has(letter))
   })
 }
 
@@ -153,6 +159,11 @@ fn Tracer.make_reader(edit self, call: LibraryCall) -> Value {
 
 // `json.load`, `read` and the like, which no later write can reach. Each moves on through the file.
 fn Tracer.load_file(edit self, call: LibraryCall) -> Value {
+  // `settings.read(path)` is how a library's object fills itself from a file.
+  if call.is_method and @is_foreign_file(call.receiver) and call.arguments.is_result_unused {
+    return @call_unknown(call, may_change_arguments: false)
+  }
+
   var loaded = @make_reader(call)
   if not loaded.files(_ => true).is_empty() { @remove_items(call.site, loaded, Set()) }
   loaded.shapes.retain(shape => shape is not :file(_, _))

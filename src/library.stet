@@ -164,14 +164,12 @@ fn Tracer.apply(edit self, model: Model, call: LibraryCall) -> Value {
     :format => @text_result(call, file_names.filled(call.receiver, label => call.filler(label)))
     :strip => stripped(call)
     :open => @open_file(call)
-    :read_text => {
-      path = @file_subject(call)
-      @read_file(site, file_names.of(path)).influenced_by(path.influences)
-    }
+    :read_csv => @read_path(site, @file_subject(call))
+    :read_text => @read_path(site, call.receiver)
     :write_text => @write_text(call, @open_path(site, call.receiver, values.of(:text("w"))))
     // A change to a shelf is a change to its file.
     :shelve => {
-      var shelf = @apply(:read_text, call)
+      var shelf = @read_path(site, @file_subject(call))
       shelf.absorb(@files_at(@file_subject(call)))
       shelf
     }

@@ -78,6 +78,9 @@ fn Tracer.files_given(edit self, call: LibraryCall, use: FileUse) -> Names {
     names.add_all(file_names.of(path))
   }
 
+  // In `settings.OUTPUT.open("w")`, the path isn't an argument at all.
+  if names.any(name => name is some(text) and is_mode(text)) { names.add(none) }
+
   names
 }
 
@@ -139,7 +142,7 @@ fn Tracer.copy_file(edit self, call: LibraryCall) {
 
 // `write` is a file's method, but it's also how a library's object saves itself to one.
 fn Tracer.write_method(edit self, call: LibraryCall) -> Value {
-  if @is_foreign_file(call.receiver) {
+  if call.is_method and @is_foreign_file(call.receiver) {
     if not @files_given(call, :unsure).is_empty() {
       return @call_unknown(call, may_change_arguments: false)
     }
@@ -148,7 +151,13 @@ fn Tracer.write_method(edit self, call: LibraryCall) -> Value {
     _ = @write_file(call.site, call.receiver, Listing { items: text })
   }
 
-  @write_text(call, call.receiver)
+  // An archive's takes in the file that it names.
+  if not call.receiver.files(access => access is :either).is_empty() {
+    text = values.scalar(@library_reads(call, :unsure, @files_given(call, :unsure)))
+    _ = @write_file(call.site, call.receiver, Listing { items: text })
+  }
+
+  @write_text(call, call.subject())
 }
 
 // An option whose type is a `FileType` gives an open file, under a name from the command line.

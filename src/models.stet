@@ -66,6 +66,7 @@ pub type Model =
   | format
   | strip
   | open
+  | read_csv
   | read_text
   | write_text
   | shelve
@@ -109,6 +110,7 @@ pub fn of_function(name: Str) -> Model {
   (package, _) = name.cut('.')
   if package is "math" | "decimal" | "fractions" { return :calculation }
   if name.starts_with("sys.stderr.") { return :formatting }
+  if name == "os.write" { return :write }
   if package is "warnings" { return :log }
   if package is "pprint" { return :output }
   if package is "logging" {
@@ -175,8 +177,8 @@ pub fn of_function(name: Str) -> Model {
     "os.path.normpath" | "os.path.expanduser" | "os.path.basename" => :abspath
     "open" | "io.open" | "codecs.open" | "gzip.open" | "bz2.open" | "lzma.open" => :open
     "os.open" | "os.fdopen" | "fileinput.input" => :open
-    "pandas.read_csv" | "pandas.read_json" | "pandas.read_excel" => :read_text
-    "pandas.read_pickle" | "pandas.read_parquet" => :read_text
+    "pandas.read_csv" | "pandas.read_json" | "pandas.read_excel" => :read_csv
+    "pandas.read_pickle" | "pandas.read_parquet" => :read_csv
     "shelve.open" | "dbm.open" => :shelve
     "io.StringIO" | "io.BytesIO" => :string_io
     "json.loads" | "csv.writer" | "csv.DictWriter" | "io.TextIOWrapper" => :loads

@@ -99,6 +99,8 @@ pub fn Value.files(self, is_wanted: fn(Access) -> Bool) -> Set<Text?> {
   names
 }
 
+pub fn Value.file_shapes(self) -> Set<Shape> { @shapes.filter(shape => shape is :file(_, _)) }
+
 pub fn Value.generators(self) -> Set<Int> {
   Set.of(@shapes.filter_map(shape => if shape is :generator(id) { some(id) } else { none }))
 }
