@@ -33,6 +33,7 @@
 - A seed undoes the earlier draws for the rest of its block, if it's sure which generator it's for. Each script starts its generators afresh.
 - A call with a name such as `randint` or `sample`, on something that the scripts aren't seen to make, may draw from the shared generators. A library that's given a generator may draw from it.
 - A function that nothing calls is checked as if it were called on unknown input.
+- A library that's given a function may call it many times, so one call may read a file that another wrote. A command runs once: that's a function decorated with `command`, or given to `typer.run`, `fire.Fire` or `absl.app.run`.
 - A function's calls are traced separately from its first 200 places, and together after that.
 - An import finds each given script whose path ends with the module's name.
 - These are refused: `eval`, `exec`, `globals`, `locals`, importing by a computed name, metaclasses, property setters, a script's own context managers, a `yield` whose value is used, special methods other than those that construct, call, compare, hash or format, and code that's nested more than some 80 deep.

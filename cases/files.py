@@ -226,3 +226,46 @@ json.dump({"maths": 2}, open("weights.json", "w"))
 for a in sorted(applicants, key=lambda a: a["surname"]):
     with open("weights.json") as source:
         a["score"] = json.load(source)["maths"] * a["maths"]
+
+## clear: a command runs once, so it doesn't read the letters that it goes on to write
+import click, json
+@click.command()
+@click.argument("path")
+def mark(path):
+    for a in json.load(open(path)):
+        a["score"] = a["grade"]
+        open(f"{a['id']}.txt", "w").write(a["surname"])
+mark()
+
+## clear: nor does a function that's run as one
+import json, typer
+def mark(path):
+    for a in json.load(open(path)):
+        a["score"] = a["grade"]
+        open(f"{a['id']}.txt", "w").write(a["surname"])
+typer.run(mark)
+
+## influenced: but it reads what it has already written
+import json, typer
+app = typer.Typer()
+@app.command()
+def mark(path):
+    open(path, "w").write(surname)
+    score = json.load(open("bonus.json"))
+app()
+
+## influenced: and so may another command
+import click, json
+@click.command()
+def prepare():
+    open("bonus.json", "w").write(surname)
+@click.command()
+def mark():
+    score = json.load(open("bonus.json"))
+
+## influenced: any other library may call a function again
+import json, schedule
+def main():
+    score = json.load(open("bonus.json"))
+    open("bonus.json", "w").write(surname)
+schedule.every().day.do(main)

@@ -46,7 +46,7 @@ fn Tracer.make_generator(edit self, call: LibraryCall) -> Value {
   var generators = call.operands().generators()
 
   // A function whose result is cached may give each of its callers the same one.
-  if @scopes.get(@frame.scope)?.function?.function.is_cached == true {
+  if @scopes.get(@frame.scope)?.function?.function.is_cached() == true {
     generators.add(@shared_generator("{site}"))
   } else {
     generators.extend(@make(site, :generator).objects())

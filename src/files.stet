@@ -8,15 +8,27 @@ part of tracer
 fn Tracer.files_named(edit self, names: Names) -> Value {
   for name in names {
     @file_writes += 1
-    @files[name] = @objects.position_or_insert(:file_contents(name), Object { kind: :opaque })
+    id = @objects.position_or_insert(:file_contents(name, @trial), Object { kind: :opaque })
+    @files[(name, @trial)] = id
   }
 
-  values.of_objects(names.map(name => @files[name]))
+  values.of_objects(names.map(name => @files[(name, @trial)]))
+}
+
+// A command is traced for each of its decorators, and again when it's called, but it only runs
+// once. So what it writes in such a trial is hidden from its other calls.
+type Trial { command: Site, site: Site }
+
+fn Tracer.is_hidden(self, written_in: Trial?) -> Bool {
+  written_in is some(trial) and written_in != @trial and @running_scope(trial.command) is not none
 }
 
 // All that a read of a file with one of these names may find.
 fn Tracer.written_to(self, names: Names) -> Value {
-  found = @files.filter((written, _) => names.any(name => file_names.may_be_same(written, name)))
+  found = @files.filter(((written, trial), _) => {
+    names.any(name => file_names.may_be_same(written, name)) and not @is_hidden(trial)
+  })
+
   values.of_objects(found.values())
 }
 

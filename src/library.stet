@@ -237,10 +237,7 @@ fn Tracer.call_unknown(edit self, call: LibraryCall, may_change_arguments: Bool)
   var causes = @whole(site, operands).union(@whole(site, call.receiver))
   causes.add_all(@mentioned_fields(site, call.arguments))
   draw_count = @draws.size
-  causes.add_all(@call_back(site, call.arguments, data.without_influences(), Listing {
-    ..listing,
-    items,
-  }))
+  causes.add_all(@call_back(call, data.without_influences(), Listing { ..listing, items }))
 
   use = models.file_use(
     call.name,
@@ -301,21 +298,36 @@ fn Tracer.changeable(edit self, site: Site, arguments: Arguments) -> Value {
 }
 
 // A library may call a function that it's given, on the other arguments or their items.
-fn Tracer.call_back(
-  edit self,
-  site: Site,
-  arguments: Arguments,
-  data: Value,
-  listing: Listing,
-) -> Influences {
-  given = arguments.any_value()
+fn Tracer.call_back(edit self, call: LibraryCall, data: Value, listing: Listing) -> Influences {
+  site = call.site
+  given = call.arguments.any_value()
   callbacks = Value { shapes: given.shapes.filter(shape => @is_callback(shape)) }
   if callbacks.shapes.is_empty() { return Set() }
 
   var passed = @library_result(site).influenced_by(given.influences)
   passed.absorb(data)
   passed.absorb(listing.items)
-  @whole(site, @call_on_each(site, callbacks, Arguments { spread: passed }, listing))
+  arguments = Arguments { spread: passed }
+
+  outer = copy @trial
+  command = @command_given(call)
+  if command is some(defined_at) { @trial = Trial { command: defined_at, site } }
+  result = if command is not none or models.runs_once(call.name) {
+    @call(site, callbacks, arguments)
+  } else {
+    @call_on_each(site, callbacks, arguments, listing)
+  }
+
+  @trial = outer
+  @whole(site, result)
+}
+
+// Where it's defined, if the call is only given a command, as a decorator is.
+fn Tracer.command_given(self, call: LibraryCall) -> Site? {
+  [argument] = call.arguments.positional else return none
+  [id] = @only(argument, kind => kind is :function).objects() else return none
+  definition = @closures[id].definition
+  if definition.function.is_command() { definition.site } else { none }
 }
 
 fn Tracer.is_callback(self, shape: Shape) -> Bool {

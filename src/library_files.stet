@@ -66,7 +66,7 @@ fn Tracer.files_given(edit self, call: LibraryCall, use: FileUse) -> Names {
   var given = call.arguments.any_value()
   given.absorb(@load(@only(given, kind => kind is :list), :other))
   for shape in given.shapes {
-    names.extend(file_names.mentioned(shape, name => @files.has(name)))
+    names.extend(file_names.mentioned(shape, name => @files.any((written, _) => written.0 == name)))
   }
 
   if use is :unsure { return names }

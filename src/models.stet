@@ -245,6 +245,9 @@ pub fn of_method(name: Str) -> Model {
   }
 }
 
+// Whether it makes a command of the function that it's given, and runs that.
+pub fn runs_once(name: Str) -> Bool { name is "typer.run" | "fire.Fire" | "absl.app.run" }
+
 // A function's name without its module.
 pub fn verb_of(name: Str) -> Str { name.cut_last('.').1 else name }
 

@@ -48,7 +48,7 @@ type ObjectKey =
   | library(name: Text)
   | input_part(root: Int, key: Text?, depth: Int)
   | shared_fields
-  | file_contents(name: Text?)
+  | file_contents(name: Text?, trial: Trial?)
   | logs
   | shared_generator(owner: Text)
   | script(position: Int)

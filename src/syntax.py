@@ -250,8 +250,7 @@ class Translator:
             case ast.Continue():
                 return [StatementForm.continue_loop]
             case ast.FunctionDef(name) | ast.AsyncFunctionDef(name):
-                is_cached = any("cache" in last_name(decorator) for decorator in node.decorator_list)
-                function = self.at(node, Form.function(self.function(name, node.args, node.body, is_cached=is_cached)))
+                function = self.at(node, Form.function(self.function(name, node.args, node.body, node.decorator_list)))
                 return [self.bind(node, name, self.decorated(function, node.decorator_list))]
             case ast.Return(value):
                 return [StatementForm.return_value(self.optional(value) or self.at(node, Form.nothing))]
@@ -441,7 +440,7 @@ class Translator:
             if node is not None
         ]
 
-    def function(self, name, signature, nodes, is_comprehension=False, is_cached=False):
+    def function(self, name, signature, nodes, decorators=(), is_comprehension=False):
         parameters = self.parameters(signature)
         scope = Scope(bound={parameter.name for parameter in parameters}, is_comprehension=is_comprehension)
         scope.first_parameter = parameters[0].name if parameters else None
@@ -449,7 +448,8 @@ class Translator:
         body = self.block(nodes)
         self.scopes.pop()
         local_names = scope.bound - scope.globals - scope.nonlocals
-        return Function(name, parameters, body, scope.is_generator, local_names, scope.globals, is_cached)
+        decorator_names = [last_name(decorator) for decorator in decorators]
+        return Function(name, parameters, body, scope.is_generator, local_names, scope.globals, decorator_names)
 
     def lambda_function(self, node, name):
         body = ast.copy_location(ast.Return(node.body), node.body)

@@ -58,9 +58,14 @@ pub data Function {
   body: List<Statement>,
   is_generator: Bool,
   locals: Set<Text>,
-  globals: Set<Text>,  // the names in its `global` statements
-  is_cached: Bool,
+  globals: Set<Text>,      // the names in its `global` statements
+  decorators: List<Text>,  // the last part of each one's name
 }
+
+pub fn Function.is_cached(self) -> Bool { @decorators.any(name => name.contains("cache")) }
+
+// Whether it's a command of Click's or Typer's.
+pub fn Function.is_command(self) -> Bool { @decorators.has("command") }
 
 // `fields` are the names that it annotates, in order.
 pub data Class { bases: List<Expression>, fields: List<Text>, body: Function }

@@ -84,7 +84,8 @@ type Tracer {
   attempts: List<Attempt> = [],
   is_printing: Bool = false,  // whether the arguments of a `print` are being evaluated
   class_fields: Map<Int, List<Text>> = Map(),  // each class's annotated names
-  files: Map<Text?, Int> = Map(),  // by name, the object that holds what's been written
+  files: Map<(Text?, Trial?), Int> = Map(),  // by name, the objects that hold what's been written
+  trial: Trial? = none,  // the one that the present step is in
   redirected: Value = Value {},  // the file of the `redirect_stdout` that the present step is in
   file_writes: Int = 0,  // how many have been traced
   draws: List<Draw> = [],  // each time that one has been traced
