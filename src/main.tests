@@ -186,6 +186,39 @@ test "a list that's saved under another name is only printed" with scenarios {
   })
 }
 
+const loads_list = "import json\nROWS = json.load(open('list.json'))\n"
+
+fn saves_list(imports: Str) -> Text {
+  "import {imports}\njson.dump(sorted(rows, key=lambda a: a['surname']), open('list.json', 'w'))\n"
+}
+
+test "a module reads its file again for each script that imports it" with scenarios {
+  ranking = "from data import ROWS\nrank = [a['id'] for a in ROWS]\n"
+  (a, b, exit_code) = each(
+    (saves_list("json, data"), ranking, u8(1)),
+    (ranking + saves_list("json"), "from data import ROWS\nprint(ROWS)\n", u8(0)),
+  )
+  with_files([("p.json", rank_policy), ("data.py", loads_list), ("a.py", a), ("b.py", b)], () => {
+    expect run_command("-p p.json data.py a.py b.py").exit_code == exit_code
+  })
+}
+
+test "a script is run in its turn, though an earlier one imports it" with scenarios {
+  ranking = "import json\nif __name__ == '__main__':\n    rank = json.load(open('list.json'))\n"
+  with_files([("p.json", rank_policy), ("a.py", saves_list("json, b")), ("b.py", ranking)], () => {
+    expect run_command("-p p.json a.py b.py").exit_code == 1
+  })
+}
+
+test "and so is a main that nothing calls" with scenarios {
+  prepare =
+    "import json\ndef main():\n    json.dump(sorted(rows, key=surname), open('list.json', 'w'))\n"
+  with_files(
+    [("p.json", rank_policy), ("a.py", prepare), ("b.py", loads_list + "rank = ROWS")],
+    () => { expect run_command("-p p.json a.py b.py").exit_code == 1 },
+  )
+}
+
 fn lottery(seeding: Str, draw: Str) -> Text {
   """
     import csv, random
