@@ -9,20 +9,57 @@ fn Script.dotted_name(self) -> Text {
   ".{@path.trim_suffix(".py").trim_suffix("/__init__").replace("/", ".")}"
 }
 
-// Runs a script, unless that's been done, and returns its module.
-fn Tracer.run_script(edit self, position: Int) -> Value {
-  if @objects.position(:script(position)) is some(scope) {
-    for draw in @put_off_draws(values.of(:object(scope))) { @move_on(draw, :fixed) }
-    return values.of(:object(scope))
-  }
+// Each script has a turn, in which it's run as a program, and imports its modules afresh. A module
+// is only traced again if it may then find something new in a file.
+type Runs {
+  scopes: List<Int> = [],
+  turn: Int = 0,         // the last in which it was run or imported
+  file_writes: Int = 0,  // how many had been traced when it last ended
+  reads_files: Bool = false,
+}
 
-  scope = @add_scope(:script(position), Scope { script: position, is_captured: true })
+fn Tracer.needs_run(self, position: Int) -> Bool {
+  runs = @runs[position]
+  runs.scopes.is_empty()
+    or (runs.turn != @turn and runs.reads_files and runs.file_writes != @file_writes)
+}
+
+fn Tracer.run_script(edit self, position: Int) {
+  scope = @add_scope(:script(position, @turn), Scope { script: position, is_captured: true })
+  @runs[position].scopes.push(scope)
+  @runs[position].turn = @turn
+
   script = copy @scripts[position]
-  draw_count = @draws.size
+  (draw_count, file_reads) = (@draws.size, @file_reads)
   outcome = @enter(Frame { scope, conditions: @control() }, script.module.body)
   if @draws.size > draw_count { @put_off[scope] = Set.of(@draws[draw_count..]) }
+  @runs[position].file_writes = @file_writes
+  if @file_reads > file_reads { @runs[position].reads_files = true }
+
   @resume(Outcome { variables: @frame.variables, exits: take outcome.exits })
-  @publish(scope)
+  _ = @publish(scope)
+}
+
+fn Tracer.take_turn(edit self, position: Int) {
+  @turn = position
+  has_main_block = @scripts[position].module.body.any(each => each.form is :main_block(_))
+  if has_main_block or @needs_run(position) { @run_script(position) }
+
+  @frame = Frame { scope: outside }
+  @forget_draws()
+}
+
+// The module may be any of its runs, since one that wasn't traced again still holds an earlier one.
+fn Tracer.import_script(edit self, position: Int) -> Value {
+  if @needs_run(position) {
+    @run_script(position)
+  } else {
+    @runs[position].turn = @turn
+    if @runs[position].reads_files { @file_reads += 1 }
+    for draw in @put_off_draws(values.of_objects(@runs[position].scopes)) { @move_on(draw, :fixed) }
+  }
+
+  values.of_objects(@runs[position].scopes)
 }
 
 // Python's search path isn't known, so this is each script whose path ends with the name.
@@ -30,7 +67,7 @@ fn Tracer.import_module(edit self, name: Str) -> Value {
   var module = Value {}
   for position in 0..@scripts.size {
     if @scripts[position].dotted_name().ends_with(".{name}") {
-      module.absorb(@run_script(position))
+      module.absorb(@import_script(position))
     }
   }
 

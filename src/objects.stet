@@ -51,7 +51,7 @@ type ObjectKey =
   | file_contents(name: Text?, trial: Trial?)
   | logs
   | shared_generator(owner: Text)
-  | script(position: Int)
+  | script(position: Int, turn: Int)
   | call(scope: Int, site: Site, definition: Site)
   | shared_call(definition: Site)
 

@@ -53,11 +53,15 @@ fn Tracer.owners(self, id: Int, name: Str) -> List<Int> {
   // A class's variables can't be seen from its methods.
   is_visible = @object(id).kind is not :class or id == @frame.scope
   if is_visible and definition.function.locals.has(name) { return [id] }
-  if definition.function.globals.has(name) {
-    return [@objects.position(:script(scope.script)) else panic("its script has been started")]
-  }
+  if definition.function.globals.has(name) { return @top_levels(id) }
 
   scope.parents.keys().flat_map(parent => @owners(parent, name))
+}
+
+fn Tracer.top_levels(self, id: Int) -> List<Int> {
+  if @scopes[id].function is none { return [id] }
+
+  @scopes[id].parents.keys().flat_map(parent => @top_levels(parent))
 }
 
 fn Tracer.variables_of(self, scope: Int) -> read Variables {

@@ -19,6 +19,7 @@ fn Tracer.execute(edit self, statement: Statement) {
       for target in targets { @assign(target, value) }
     }
     :branch(branches, otherwise) => @run_if(branches, otherwise)
+    :main_block(body) => if site.script == @turn { @run(body) }
     :while_loop(branch, otherwise) => @run_while(site, branch, otherwise)
     :for_loop(each) => @run_for(site, each)
     :break_loop => @leave(site, :broke)

@@ -238,6 +238,10 @@ class Translator:
                 return [StatementForm.assign([self.expression(target)], self.expression(value))]
             case ast.AugAssign(target, op, value):
                 return [StatementForm.update(self.expression(target), operator(op), self.expression(value))]
+            case ast.If(ast.Compare(ast.Name("__name__"), [ast.Eq()], [ast.Constant("__main__")]), _, []) if (
+                node.col_offset == 0
+            ):
+                return [StatementForm.main_block([Statement(self.site(node), self.if_chain(node))])]
             case ast.If():
                 return [self.if_chain(node)]
             case ast.While(orelse=otherwise):

@@ -92,6 +92,7 @@ pub type StatementForm =
   | evaluate(Expression)
   | assign(targets: List<Expression>, value: Expression)
   | branch(branches: List<Branch>, otherwise: List<Statement>)
+  | main_block(List<Statement>)  // what an import skips: `if __name__ == "__main__": …`
   | while_loop(branch: Branch, otherwise: List<Statement>)
   | for_loop(ForLoop)
   | break_loop

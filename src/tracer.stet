@@ -62,6 +62,8 @@ type Tracer {
   policy: Policy,
   graph: Graph,
   scripts: List<Frozen<Script>>,
+  runs: List<Runs>,  // by the script's position
+  turn: Int = 0,     // the position of the script that's being run as a program
   frame: Frame = Frame { scope: outside },
   callers: List<Frame> = [],
   decided: Map<Int, Decided> = Map(),  // by the decision's position in the policy
@@ -88,6 +90,7 @@ type Tracer {
   trial: Trial? = none,  // the one that the present step is in
   redirected: Value = Value {},  // the file of the `redirect_stdout` that the present step is in
   file_writes: Int = 0,  // how many have been traced
+  file_reads: Int = 0,  // the same
   draws: List<Draw> = [],  // each time that one has been traced
   put_off: Map<Int, Set<Draw>> = Map(),  // by its id, the draws that an iterator or an import makes
   factories: Map<Int, Value> = Map(),  // of each `defaultdict` whose missing values are drawn
@@ -101,13 +104,10 @@ pub fn trace(policy: Policy, scripts: [Script]) -> Trace {
     policy,
     graph: Graph(policy),
     scripts: scripts.map(script => Frozen.of(script)),
+    runs: List.filled(scripts.size, Runs {}),
   }
 
-  for position in 0..scripts.size {
-    _ = tracer.run_script(position)
-    tracer.frame = Frame { scope: outside }
-    tracer.forget_draws()
-  }
+  for position in 0..scripts.size { tracer.take_turn(position) }
 
   // A function that nothing calls may be called after any of the scripts.
   for draw in Set.of(tracer.draws) { tracer.move_on(draw, :fixed) }
