@@ -32,7 +32,7 @@
 - A loop's order affects the draws that come after the loop, unless its own draws are all `random` or `uniform`, or are all the same call with constant arguments.
 - A seed undoes the earlier draws for the rest of its block, if it's sure which generator it's for. Each script starts its generators afresh.
 - A call with a name such as `randint` or `sample`, on something that the scripts aren't seen to make, may draw from the shared generators. A library that's given a generator may draw from it.
-- A function that nothing calls is checked as if it were called on unknown input.
+- A function that nothing calls is checked as if it were called on unknown input, many times, after the last script. A `main` that nothing calls is run in its script's turn, and only again if there's another such function.
 - A library that's given a function may call it many times, so one call may read a file that another wrote. A command runs once: that's a function decorated with `command`, or given to `typer.run`, `fire.Fire` or `absl.app.run`.
 - A function's calls are traced separately from its first 200 places, and together after that.
 - An import finds each given script whose path ends with the module's name. It skips the script's `if __name__ == "__main__"` block, which runs in the script's own turn.

@@ -269,3 +269,17 @@ def main():
     score = json.load(open("bonus.json"))
     open("bonus.json", "w").write(surname)
 schedule.every().day.do(main)
+
+## clear: a main that nothing calls runs once
+import json
+def main(path):
+    for a in json.load(open(path)):
+        a["score"] = a["grade"]
+        open(f"{a['id']}.txt", "w").write(a["surname"])
+
+## influenced: but it sees what another function that nothing calls may write
+import json
+def main():
+    score = json.load(open("bonus.json"))
+def prepare():
+    open("bonus.json", "w").write(surname)

@@ -40,13 +40,40 @@ fn Tracer.run_script(edit self, position: Int) {
   _ = @publish(scope)
 }
 
-fn Tracer.take_turn(edit self, position: Int) {
+fn Tracer.take_turn(edit self, position: Int, is_launched: Bool) {
   @turn = position
   has_main_block = @scripts[position].module.body.any(each => each.form is :main_block(_))
   if has_main_block or @needs_run(position) { @run_script(position) }
 
   @frame = Frame { scope: outside }
+  if is_launched {
+    for id in @mains(position) { @run_entry(id) }
+  }
+
   @forget_draws()
+}
+
+// The functions that `main` may be, in the script's latest run.
+fn Tracer.mains(self, position: Int) -> List<Int> {
+  scope = @runs[position].scopes.last() else panic("the script has had its turn")
+  @only(@variable_in(scope, "main") else Value {}, kind => kind is :function).objects()
+}
+
+// A `main` that nothing calls is its script's entry point, as in a package.
+fn Tracer.scripts_to_launch(self) -> List<Int> {
+  var positions = List<Int>()
+  for position in 0..@scripts.size {
+    is_uncalled = @mains(position).any(id => {
+      defined_at = @closures[id].definition.site
+      defined_at.script == position and not @scope_counts.has(defined_at)
+    })
+
+    if is_uncalled and not @scripts[position].module.names_used.has("main") {
+      positions.push(position)
+    }
+  }
+
+  positions
 }
 
 // The module may be any of its runs, since one that wasn't traced again still holds an earlier one.
@@ -98,8 +125,11 @@ fn Tracer.import_all(edit self, site: Site, name: Str) {
 
 // A function that nothing here calls may be called from elsewhere, on any input and in any order.
 // Those that no script names go first, since they may call the rest with something more exact.
-fn Tracer.run_uncalled(edit self) {
-  var entries = List<Int>()
+// The `mains` have been run already, but may see what any of these does.
+fn Tracer.run_uncalled(edit self, mains: [Int]) {
+  if @closures.all((_, closure) => @scope_counts.has(closure.definition.site)) { return }
+
+  var entries = copy mains
   loop {
     uncalled = @closures.filter((_, closure) => not @scope_counts.has(closure.definition.site))
     unnamed = uncalled.filter((_, closure) => {

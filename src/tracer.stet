@@ -99,7 +99,8 @@ type Tracer {
   partials: Map<Int, Arguments> = Map(),  // the function, and then the arguments that it has so far
 }
 
-pub fn trace(policy: Policy, scripts: [Script]) -> Trace {
+// `launched` are the positions of the scripts whose `main` is called for them.
+fn run_scripts(policy: Policy, scripts: [Script], launched: [Int]) -> Tracer {
   var tracer = Tracer {
     policy,
     graph: Graph(policy),
@@ -107,11 +108,20 @@ pub fn trace(policy: Policy, scripts: [Script]) -> Trace {
     runs: List.filled(scripts.size, Runs {}),
   }
 
-  for position in 0..scripts.size { tracer.take_turn(position) }
+  for position in 0..scripts.size { tracer.take_turn(position, launched.has(position)) }
+
+  tracer
+}
+
+pub fn trace(policy: Policy, scripts: [Script]) -> Trace {
+  // It takes a first pass to learn which `main` functions nothing calls.
+  var tracer = run_scripts(policy, scripts, [])
+  launched = tracer.scripts_to_launch()
+  if not launched.is_empty() { tracer = run_scripts(policy, scripts, launched) }
 
   // A function that nothing calls may be called after any of the scripts.
   for draw in Set.of(tracer.draws) { tracer.move_on(draw, :fixed) }
-  tracer.run_uncalled()
+  tracer.run_uncalled(launched.flat_map(position => tracer.mains(position)))
   if tracer.refusal is some(refusal) { fail refusal }
 
   made = tracer.decided.keys().filter(decision => tracer.link_decision(decision))
