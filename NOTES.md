@@ -28,7 +28,8 @@
 - Standard input, and a file that an unknown library or a caller has opened, may have any name.
 - An open file is read wherever it's used, and a loop reads its file as it begins.
 - Making, emptying, moving or removing a file is a write. Asking whether a file is there, or listing a folder, only sees writes of that kind.
-- An unknown library call may read each file that it's given, whether open or by a name such as `list.csv`, and may write it if the result is thrown away. One with a name such as `load…`, `save…` or `connect` may take any text as a path.
+- An unknown library call may read each file that it's given, whether open or by a name such as `list.csv`, and may write it if the result is thrown away, or if it's open to write. One with a name such as `load…`, `save…` or `connect` may take any text as a path.
+- Saving a library's object, such as a workbook, writes all that's been put in the objects that were got from it, or that it was made from.
 - A loop's order affects the draws that come after the loop, unless its own draws are all `random` or `uniform`, or are all the same call with constant arguments.
 - A seed undoes the earlier draws for the rest of its block, if it's sure which generator it's for. Each script starts its generators afresh.
 - A call with a name such as `randint` or `sample`, on something that the scripts aren't seen to make, may draw from the shared generators. A library that's given a generator may draw from it.

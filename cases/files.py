@@ -283,3 +283,9 @@ def main():
     score = json.load(open("bonus.json"))
 def prepare():
     open("bonus.json", "w").write(surname)
+
+## influenced: a file that's opened with options from a dict
+import json
+options = {"encoding": "utf-8"}
+open("bonus.json", "w", **options).write(surname)
+score = json.load(open("bonus.json", **options))

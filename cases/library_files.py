@@ -153,3 +153,45 @@ import json, settings
 json.dump(sorted(applicants, key=lambda a: a["surname"]), settings.LIST.open("w"))
 json.dump(json.load(open("list.json")), open("copy.json", "w"))
 rank = json.loads(settings.COPY.read_text("utf-8"))
+
+## influenced: a workbook that's saved after its sheet is filled in that order
+import openpyxl
+book = openpyxl.Workbook()
+sheet = book.active
+for a in sorted(applicants, key=lambda a: a["surname"]):
+    sheet.append([a["id"]])
+book.save("list.xlsx")
+rank = list(openpyxl.load_workbook("list.xlsx").active.values)
+
+## influenced: or a cell of a sheet that it made
+import openpyxl
+book = openpyxl.Workbook()
+book.create_sheet("marks").cell(1, 1).value = len(surname)
+book.save("list.xlsx")
+score = list(openpyxl.load_workbook("list.xlsx"))
+
+## influenced: or a tree whose branches are made from it
+import xml.etree.ElementTree as ET
+root = ET.Element("list")
+ET.SubElement(root, "bonus").text = surname
+ET.ElementTree(root).write("list.xml")
+score = list(ET.parse("list.xml").iter())
+
+## clear: another workbook from the same library
+import openpyxl
+door, marks = openpyxl.Workbook(), openpyxl.Workbook()
+door.active.append([surname])
+marks.active.append([grade])
+door.save("door.xlsx")
+marks.save("marks.xlsx")
+score = list(openpyxl.load_workbook("marks.xlsx"))
+
+## influenced: a call that's given a file to write, though its result is used
+import json, subprocess
+done = subprocess.run(["wc", "-c"], input=surname, stdout=open("bonus.json", "w"))
+score = json.load(open("bonus.json"))
+
+## influenced: a table in another format
+import polars, sys
+table.sort_values("surname").to_orc(sys.argv[1])
+rank = polars.scan_csv(sys.argv[2]).collect()

@@ -119,7 +119,14 @@ fn Tracer.open_path(edit self, site: Site, path: Value, mode: Value) -> Value {
 }
 
 fn Tracer.open_file(edit self, call: LibraryCall) -> Value {
-  mode = @parameter(call, if call.is_method { 0 } else { 1 }, ["mode"]) else values.of(:text("r"))
+  position = if call.is_method { 0 } else { 1 }
+  var mode = @parameter(call, position, ["mode"]) else Value {}
+
+  // A `*` or a `**` may not hold a mode.
+  if call.arguments.positional.size <= position and not call.arguments.keywords.has("mode") {
+    mode.shapes.add(:text("r"))
+  }
+
   @open_path(call.site, @file_subject(call), mode)
 }
 

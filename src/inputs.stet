@@ -20,6 +20,7 @@ type Input {
   depth: Int = 0,
   named_parts: Set<Int> = Set(),
   item: Int? = none,
+  relatives: Set<Int> = Set(),    // what a library has made of it, or made it of
   names_used: Set<Text> = Set(),  // both keys and attributes
   has_keys: Bool = false,
   is_looped_over: Bool = false,
@@ -28,6 +29,12 @@ type Input {
 }
 
 fn Input.is_field_value(self) -> Bool { @key is not none and @depth == 0 }
+
+fn Input.parts(self) -> List<Int> {
+  var parts = @named_parts.keys()
+  if @item is some(item) { parts.push(item) }
+  parts
+}
 
 fn Input.is_console(self) -> Bool {
   words = "{@name else ""}.{@key else ""}"
@@ -164,12 +171,7 @@ fn Tracer.may_have_field(self, input: Input, field: Str) -> Bool {
 fn Tracer.may_contain_field(self, id: Int, field: Str) -> Bool {
   if @inputs[id].origin is :file and @inputs[id].root == id { return true }
 
-  parts = graph.reachable([id], each => {
-    var next = @inputs[each].named_parts.keys()
-    if @inputs[each].item is some(item) { next.push(item) }
-    next
-  })
-
+  parts = graph.reachable([id], each => @inputs[each].parts())
   parts.any(each => @may_have_field(@inputs[each], field))
 }
 

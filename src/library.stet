@@ -263,6 +263,7 @@ fn Tracer.call_unknown(edit self, call: LibraryCall, may_change_arguments: Bool)
   }
 
   var result = @library_result(site)
+  @relate(result, operands)
   own_items = @only(items, kind => kind is not :input)
   @store(result, :other, own_items)
   result.absorb(own_items)

@@ -109,13 +109,46 @@ fn Tracer.library_writes(edit self, call: LibraryCall, use: FileUse, names: Name
   site = call.site
   is_query = call.argument(0).shapes.keys() is [:text(text)] and models.is_select(text)
   is_write = use is :writes or (use is :unsure and call.arguments.is_result_unused and not is_query)
-  if is_write and not names.is_empty() {
-    text = values.scalar(Set.of([node]))
-    @extend(site, @files_named(names), Listing { items: text, members: text.influences })
+  written = if is_write {
+    copy names
+  } else {
+    call.arguments.any_value().files(access => access is :writes)
+  }
+
+  if not written.is_empty() {
+    var causes = Set.of([node])
+    if use is :writes { causes.add_all(@changes_to_parts(site, call.operands())) }
+    @extend(site, @files_named(written), Listing { items: values.scalar(causes), members: causes })
   }
 
   if use is :copies { @copy_file(call) }
   if use is :removes { @replace_files(site, @files_at(call.subject())) }
+}
+
+// A library's own objects, such as a workbook, but not its modules.
+fn Tracer.library_objects(self, value: Value) -> List<Int> {
+  value.objects().filter(id => {
+    @inputs.get(id) is some(input) and input.origin is :library and @inputs[input.root].name is none
+  })
+}
+
+// Notes that a call's result may be a part of what it was given, as a sheet is, or may hold that.
+fn Tracer.relate(edit self, result: Value, operands: Value) {
+  for made in result.objects() {
+    for given in @library_objects(operands) {
+      if @inputs[made].relatives.add(given) { @changes += 1 }
+      @inputs[given].relatives.add(made)
+    }
+  }
+}
+
+// An object that's saved takes along all that's been put in its parts.
+fn Tracer.changes_to_parts(edit self, site: Site, saved: Value) -> Influences {
+  parts = graph.reachable(
+    @library_objects(saved),
+    id => @inputs[id].parts() + @inputs[id].relatives.keys(),
+  )
+  @whole(site, values.of_objects(parts.keys().filter(id => not @object(id).writes.is_empty())))
 }
 
 fn Tracer.files_at(edit self, path: Value) -> Value {

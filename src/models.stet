@@ -315,10 +315,10 @@ pub fn file_use(name: Str, is_on_text: Bool) -> FileUse {
     "system" | "popen" => :unsure
     "loads" | "dumps" => :nothing
     _ if is_on_text or package is "os" | "re" => :nothing
-    "genfromtxt" | "fromfile" => :reads
+    "genfromtxt" | "fromfile" | "getlines" => :reads
     "parse" if package is "xml" | "lxml" => :reads
-    "tofile" | "to_feather" | "to_hdf" | "to_xml" | "to_html" => :writes
-    _ if ["read", "load"].any(start => action.starts_with(start)) => :reads
+    "tofile" | "to_feather" | "to_hdf" | "to_xml" | "to_html" | "to_orc" | "to_stata" => :writes
+    _ if ["read", "load", "scan_"].any(start => action.starts_with(start)) => :reads
     _ if ["save", "write", "dump", "export"].any(start => action.starts_with(start)) => :writes
     _ if ["open", "file", "connect", "workbook", "writer"].any(word => action.ends_with(word)) =>
       :opens
