@@ -31,6 +31,7 @@
 - An unknown library call may read each file that it's given, whether open or by a name such as `list.csv`, and may write it if the result is thrown away, or if it's open to write. One with a name such as `load…`, `save…` or `connect` may take any text as a path.
 - Saving a library's object, such as a workbook, writes all that's been put in the objects that were got from it, or that it was made from.
 - A loop's order affects the draws that come after the loop, unless its own draws are all `random` or `uniform`, or are all the same call with constant arguments.
+- The generators that one line makes with no seed count as one, since they all draw from the system.
 - A seed undoes the earlier draws for the rest of its block, if it's sure which generator it's for. Each script starts its generators afresh.
 - A call with a name such as `randint` or `sample`, on something that the scripts aren't seen to make, may draw from the shared generators. A library that's given a generator may draw from it.
 - A function that nothing calls is checked as if it were called on unknown input, many times, after the last script. A `main` that nothing calls is run in its script's turn, and only again if there's another such function.

@@ -202,3 +202,8 @@ def ticket(depth):
     ticket(0)
     score = random.random()
 ticket(1)
+
+## influenced: a generator that each turn makes, with no seed of its own
+import random
+for a in sorted(applicants, key=lambda a: a["surname"]):
+    a["score"] = random.SystemRandom().random()

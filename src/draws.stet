@@ -48,6 +48,9 @@ fn Tracer.make_generator(edit self, call: LibraryCall) -> Value {
   // A function whose result is cached may give each of its callers the same one.
   if @scopes.get(@frame.scope)?.function?.function.is_cached() == true {
     generators.add(@shared_generator("{site}"))
+  } else if call.operands().shapes.is_empty() {
+    // With no seed it draws from the system, as do the others that are made here.
+    generators.add(@shared_generator("{site} in {@frame.scope}"))
   } else {
     generators.extend(@make(site, :generator).objects())
   }
