@@ -207,3 +207,12 @@ ticket(1)
 import random
 for a in sorted(applicants, key=lambda a: a["surname"]):
     a["score"] = random.SystemRandom().random()
+
+## influenced: a column of draws that's added to a table in that order
+import numpy as np
+table = table.sort_values("surname").assign(score=np.random.rand(100))
+
+## clear: or before it's sorted to be printed
+import numpy as np
+table = table.assign(score=np.random.rand(100))
+print(table.sort_values("surname"))
