@@ -249,8 +249,10 @@ fn Tracer.call_unknown(edit self, call: LibraryCall, may_change_arguments: Bool)
   node = @step(site, :calls(call.name), causes)
   @library_writes(call, use, files, node)
 
+  // A table's `assign` deals each new column out to its rows, as `table[name] = …` does.
+  rows = if call.name == "assign" { copy call.receiver.influences } else { Influences() }
   for name, value in call.arguments.keywords {
-    @decide(site, name, value.after(@effect(site, :assigns(name), value.influences)))
+    @decide(site, name, value.after(@effect(site, :assigns(name), value.influences.union(rows))))
   }
 
   // A function that saves a file has done its work by that.
