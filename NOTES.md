@@ -45,7 +45,9 @@
 - A field under another name in the data, such as an e-mail address that holds the surname, or an input file that's already in alphabetical order.
 - That something is a record, if no script reads or writes any field of it by name and it isn't a file's row.
 - What a library reads by itself, or changes in a call whose result is used.
-- What passes between scripts through a database server, or through the console, as in a pipe.
-- That a library's call uses a file, if neither its name nor its arguments show that.
+- That a library pairs two columns by position, as in `DataFrame({"id": ids, "score": draws})`.
+- That a library calls a function later than it's given it, as `atexit` does.
+- What passes between scripts through a database server, or through the console, as in a pipe or an answer to `input()`.
+- That a library's call uses a file, if neither its name nor its arguments show that, or that it replaces a file's name in a record.
 - An error that ends the program without a `raise`, an `assert` or an `exit`, or one that comes from a value of the wrong type.
 - The effect of order on a list that holds the same record twice, in a loop that only changes its own item.

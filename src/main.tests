@@ -219,6 +219,16 @@ test "and so is a main that nothing calls" with scenarios {
   )
 }
 
+test "a script that's named twice reads what its first run saved" with scenarios {
+  with_files(
+    [("p.json", rank_policy), ("s.py", loads_list + "rank = ROWS\n" + saves_list("os"))],
+    () => {
+      expect run_command("-p p.json s.py").exit_code == 0
+      expect run_command("-p p.json s.py s.py").exit_code == 1
+    },
+  )
+}
+
 fn lottery(seeding: Str, draw: Str) -> Text {
   """
     import csv, random
