@@ -203,6 +203,16 @@ test "a module reads its file again for each script that imports it" with scenar
   })
 }
 
+test "so it may read what it saved for the script before" with scenarios {
+  data = loads_list + saves_list("os")
+  ranking = "import data\nrank = data.ROWS\n"
+  with_files([("p.json", rank_policy), ("data.py", data), ("a.py", ranking)], () => {
+    expect run_command("-p p.json data.py a.py").exit_code == 0
+    expect run_command("-p p.json a.py data.py").exit_code == 0
+    expect run_command("-p p.json data.py a.py a.py").exit_code == 1
+  })
+}
+
 test "a script is run in its turn, though an earlier one imports it" with scenarios {
   ranking = "import json\nif __name__ == '__main__':\n    rank = json.load(open('list.json'))\n"
   with_files([("p.json", rank_policy), ("a.py", saves_list("json, b")), ("b.py", ranking)], () => {

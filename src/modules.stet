@@ -13,27 +13,31 @@ fn Script.dotted_name(self) -> Text {
 // is only traced again if it may then find something new in a file.
 type Runs {
   scopes: List<Int> = [],
-  turn: Int = 0,         // the last in which it was run or imported
-  file_writes: Int = 0,  // how many had been traced when it last ended
+  turn: Int = 0,   // the last in which it was run or imported
+  began: Int = 0,  // how many writes to files had been traced when it last began
+  ended: Int = 0,  // and when it last ended
   reads_files: Bool = false,
+  is_imported: Bool = false,
 }
 
-fn Tracer.needs_run(self, position: Int) -> Bool {
+// A module is named among the scripts too, so it's only sure to run twice if it's imported twice.
+fn Tracer.needs_run(self, position: Int, is_import: Bool) -> Bool {
   runs = @runs[position]
-  runs.scopes.is_empty()
-    or (runs.turn != @turn and runs.reads_files and runs.file_writes != @file_writes)
+  seen = if is_import and runs.is_imported { runs.began } else { runs.ended }
+  runs.scopes.is_empty() or (runs.turn != @turn and runs.reads_files and seen != @file_writes)
 }
 
 fn Tracer.run_script(edit self, position: Int) {
   scope = @add_scope(:script(position, @turn), Scope { script: position, is_captured: true })
   @runs[position].scopes.push(scope)
   @runs[position].turn = @turn
+  @runs[position].began = @file_writes
 
   script = copy @scripts[position]
   (draw_count, file_reads) = (@draws.size, @file_reads)
   outcome = @enter(Frame { scope, conditions: @control() }, script.module.body)
   if @draws.size > draw_count { @put_off[scope] = Set.of(@draws[draw_count..]) }
-  @runs[position].file_writes = @file_writes
+  @runs[position].ended = @file_writes
   if @file_reads > file_reads { @runs[position].reads_files = true }
 
   @resume(Outcome { variables: @frame.variables, exits: take outcome.exits })
@@ -43,7 +47,7 @@ fn Tracer.run_script(edit self, position: Int) {
 fn Tracer.take_turn(edit self, position: Int, is_launched: Bool) {
   @turn = position
   has_main_block = @scripts[position].module.body.any(each => each.form is :main_block(_))
-  if has_main_block or @needs_run(position) { @run_script(position) }
+  if has_main_block or @needs_run(position, is_import: false) { @run_script(position) }
 
   @frame = Frame { scope: outside }
   if is_launched {
@@ -78,7 +82,7 @@ fn Tracer.scripts_to_launch(self) -> List<Int> {
 
 // The module may be any of its runs, since one that wasn't traced again still holds an earlier one.
 fn Tracer.import_script(edit self, position: Int) -> Value {
-  if @needs_run(position) {
+  if @needs_run(position, is_import: true) {
     @run_script(position)
   } else {
     @runs[position].turn = @turn
@@ -86,6 +90,7 @@ fn Tracer.import_script(edit self, position: Int) -> Value {
     for draw in @put_off_draws(values.of_objects(@runs[position].scopes)) { @move_on(draw, :fixed) }
   }
 
+  @runs[position].is_imported = true
   values.of_objects(@runs[position].scopes)
 }
 
