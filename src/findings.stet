@@ -21,6 +21,7 @@ spec fn is_excepted(policy: Policy, field: Int, decision: Int) -> Bool {
 fn judge(policy: Policy, graph: Graph, field: Int, decision: Int) -> Finding {
   require 0 <= field < policy.forbidden.size, 0 <= decision < policy.decisions.size
   claim result.field == policy.forbidden[field] and result.decision == policy.decisions[decision]
+  claim if result.verdict is :clear { result.chain.is_empty() }
 
   // A pair that isn't clear has a real chain, and is approved exactly if an exception names both.
   claim if result.verdict is not :clear {
@@ -62,8 +63,16 @@ pub fn judge_all(policy: Policy, graph: Graph) -> List<Finding> {
     }
   }
 
-  // There's a finding for each pair, and the check only fails for a chain that no exception allows.
+  // Each pair has its own place in the list, so none is left out or repeated, and what's claimed of
+  // `judge` holds for the findings that are reported.
   claim result.size == policy.forbidden.size * policy.decisions.size
+  claim every field in 0..policy.forbidden.size {
+    every decision in 0..policy.decisions.size {
+      result[field * policy.decisions.size + decision] == judge(policy, graph, field, decision)
+    }
+  }
+
+  // The check only fails for a chain that no exception allows.
   claim every finding in result {
     if finding.verdict is :influenced {
       any field in 0..policy.forbidden.size {
@@ -75,7 +84,7 @@ pub fn judge_all(policy: Policy, graph: Graph) -> List<Finding> {
     }
   }
 
-  // So what's claimed of `judge` holds for the findings that are reported.
+  // Nothing else is reported.
   claim every finding in result {
     any field in 0..policy.forbidden.size {
       any decision in 0..policy.decisions.size { finding == judge(policy, graph, field, decision) }

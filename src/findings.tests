@@ -29,3 +29,10 @@ test "a pair with no chain is clear, whatever the exceptions" {
   expect findings == [Finding { field: "surname", decision: "rank", verdict: :clear, chain: [] }]
   expect passes(findings)
 }
+
+test "each pair is listed once, in the policy's order" {
+  policy = Policy { forbidden: ["surname", "postcode"], decisions: ["score", "rank", "bursary"] }
+  pairs = judge_all(policy, Graph(policy)).map(finding => "{finding.field} {finding.decision}")
+  expect pairs.join(", ")
+    == "surname score, surname rank, surname bursary, postcode score, postcode rank, postcode bursary"
+}
