@@ -11,8 +11,19 @@ Policy is Json
 
 pub data InvalidPolicy { message: Text }
 
+// No name has spaces around it or is listed twice, and each exception is for a listed pair.
+spec fn is_valid(policy: Policy) -> Bool {
+  names = policy.forbidden + policy.decisions
+  every at, name in names { name == name.trim() and not names[..at].has(name) }
+    and every exception in policy.exceptions {
+      policy.forbidden.has(exception.field) and policy.decisions.has(exception.decision)
+    }
+}
+
 // A name that's misspelled here would go unchecked, so anything that's unexpected is refused.
 pub fn parse(source: [u8]) -> Policy {
+  claim if succeeds { is_valid(result) }
+
   policy = json.decode_strict<Policy>(source) catch e { fail InvalidPolicy { message: "{e}" } }
   if policy.problem() is some(message) { fail InvalidPolicy { message } }
 
@@ -20,6 +31,8 @@ pub fn parse(source: [u8]) -> Policy {
 }
 
 fn Policy.problem(self) -> Text? {
+  claim (result is none) == is_valid(self)
+
   var seen = Set<Text>()
   for name in @forbidden + @decisions {
     if name != name.trim() { return "{json.quote(name)} begins or ends with a space" }
@@ -41,6 +54,9 @@ fn Policy.problem(self) -> Text? {
 
 pub fn Policy.exception_for(self, field: Str, decision: Str) -> Exception? {
   claim (result is not none) == @exceptions.any(it => it.field == field and it.decision == decision)
+  claim if result is some(found) {
+    @exceptions.has(found) and found.field == field and found.decision == decision
+  }
 
   @exceptions.first_where(exception => exception.field == field and exception.decision == decision)
 }
