@@ -1,16 +1,16 @@
-## influenced: through several assignments
+## surname -> score: through several assignments
 initial = surname
 points = 2 * initial
 score: int = -points
 
-## influenced: through a formatted string
+## surname -> score: through a formatted string
 score = f"{grade:{surname}}"
 
-## influenced: through an assignment in an expression
+## surname -> score: through an assignment in an expression
 total = (bonus := surname) + 1
 score = bonus
 
-## influenced: a decision that's set right afterwards was still influenced
+## surname -> score: a decision that's set right afterwards was still influenced
 score = surname
 score = grade
 

@@ -1,19 +1,19 @@
-## influenced: a list that's sorted before it becomes the decision
+## surname -> rank: a list that's sorted before it becomes the decision
 applicants.sort(key=lambda a: a["surname"])
 rank = applicants  # ends here
 print(rank)
 
-## influenced: or afterwards, under another name
+## surname -> rank: or afterwards, under another name
 rank = applicants
 applicants.sort(key=lambda a: a["surname"])  # ends here
 print(rank)
 
-## influenced: or afterwards, before it's copied again
+## surname -> rank: or afterwards, before it's copied again
 for turn in range(2):
     rank = list(applicants)  # ends here
     applicants.sort(key=lambda a: a["surname"])
 
-## influenced: the item that holds the field, among others
+## surname -> admitted: the item that holds the field, among others
 admitted = []
 row = (1, surname)
 admitted.append((2, grade))
@@ -23,12 +23,12 @@ def show(admitted):
     print(admitted)
 show(admitted)
 
-## influenced: a list that each turn makes and then fills
+## surname -> rank: a list that each turn makes and then fills
 for a in applicants:
     a["rank"] = []
     a["rank"].append(a["surname"])  # ends here
 
-## influenced: the assignment that's inside the loop
+## surname -> score: the assignment that's inside the loop
 score = 0
 for a in sorted(applicants, key=lambda a: a["surname"]):
     score = a["grade"]  # ends here
@@ -36,34 +36,34 @@ if late:
     score = 0
 print(score)
 
-## influenced: a function's result
+## surname -> score: a function's result
 def score(a):
     if a["grade"] < 40:
         return 0
     return len(a["surname"])  # ends here
 print(score(applicant))
 
-## influenced: one that's a list
+## surname -> rank: one that's a list
 def rank(rows):
     rows = sorted(rows, key=lambda a: a["surname"])
     return rows  # ends here
 print(rank(applicants))
 
-## influenced: a function that does its work in place
+## surname -> rank: a function that does its work in place
 def rank(rows):
     rows.sort(key=lambda a: a["surname"])  # ends here
 rank(applicants)
 
-## influenced: a write under a key that isn't known
+## surname -> score: a write under a key that isn't known
 applicant["score"] = 1
 applicant[column] = surname  # ends here
 print(applicant["score"])
 
-## influenced: a decision that's never set
+## surname -> admitted: a decision that's never set
 print(applicant["admitted"])
 applicant["admitted"].append(surname)  # ends here
 
-## influenced: a column that may come from a file, and is also set
+## surname -> rank: a column that may come from a file, and is also set
 import csv
 csv.writer(open("list.csv", "w")).writerow([1, surname])
 for a in csv.DictReader(open("list.csv")):

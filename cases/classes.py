@@ -1,4 +1,4 @@
-## influenced: an attribute that a method sets from another
+## surname -> score: an attribute that a method sets from another
 class Applicant:
     def __init__(self, row):
         self.name = row["surname"]
@@ -10,7 +10,7 @@ a = Applicant(row)
 a.prepare()
 score = a.bonus
 
-## influenced: a property of a record that comes from outside
+## surname -> score: a property of a record that comes from outside
 class Applicant:
     @property
     def initial(self):
@@ -18,7 +18,7 @@ class Applicant:
 def score(a):
     return ord(a.initial)
 
-## influenced: a dataclass that's ordered by all of its fields
+## surname -> rank: a dataclass that's ordered by all of its fields
 from dataclasses import dataclass
 @dataclass(order=True)
 class Applicant:
@@ -26,7 +26,7 @@ class Applicant:
     surname: str
 rank = sorted(Applicant(cell, other) for cell, other in rows)
 
-## influenced: a class that says how it compares
+## surname -> rank: a class that says how it compares
 class Applicant:
     def __init__(self, row):
         self.row = row
@@ -34,13 +34,13 @@ class Applicant:
         return self.row["surname"] < other.row["surname"]
 rank = sorted(map(Applicant, rows))
 
-## influenced: a class that says what's a duplicate
+## surname -> score: a class that says what's a duplicate
 class Applicant:
     def __hash__(self):
         return hash(self.surname)
 score = len({Applicant(), Applicant()})
 
-## influenced: through super
+## surname -> score: through super
 class Base:
     def __init__(self, extra):
         self.extra = extra
@@ -49,7 +49,7 @@ class Marked(Base):
         super().__init__(a.surname)
 score = Marked(applicant).extra
 
-## influenced: super reaches a class that's mixed in
+## surname -> score: super reaches a class that's mixed in
 class Plain:
     def total(self, a):
         return super().total(a)
@@ -60,7 +60,7 @@ class Marker(Plain, Biased):
     pass
 score = Marker().total(applicant)
 
-## influenced: static and class methods, and a class's own state
+## surname -> score: static and class methods, and a class's own state
 class Rules:
     bonus = 0
     @staticmethod
@@ -72,18 +72,18 @@ class Rules:
 Rules().learn(applicant)
 score = Rules.bonus
 
-## influenced: a bound method as the key
+## surname -> rank: a bound method as the key
 class Office:
     def key(self, a):
         return a.surname
 rank = sorted(applicants, key=Office().key)
 
-## influenced: a named tuple's field
+## surname -> score: a named tuple's field
 from collections import namedtuple
 Result = namedtuple("Result", "id, score")
 Result(1, len(surname))
 
-## influenced: a method that nothing calls, on an instance that's made
+## surname -> admitted: a method that nothing calls, on an instance that's made
 class Office:
     def __init__(self, people):
         self.queue = sorted(people, key=lambda a: a.surname)
@@ -149,6 +149,6 @@ class Applicant:
     def grade(self, value):
         self.score = self.surname
 
-## influenced: a method that's stored under its own name
+## surname -> score: a method that's stored under its own name
 applicant.get = applicant.get
 score = applicant.get("surname")

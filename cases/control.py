@@ -1,72 +1,72 @@
-## influenced: a score changed under a condition on the field
+## surname -> score: a score changed under a condition on the field
 score = grade
 if surname < "M":
     score += 1
 
-## influenced: even if both branches set the same score
+## surname -> score: even if both branches set the same score
 if surname:
     score = 1
 else:
     score = 1
 
-## influenced: an earlier test decides whether an elif is reached
+## surname -> score: an earlier test decides whether an elif is reached
 if surname == "Smith":
     pass
 elif grade > 70:
     score = 5
 
-## influenced: a variable that's left alone under the condition
+## surname -> score: a variable that's left alone under the condition
 bonus = 5
 if surname == "Smith":
     bonus = 0
 score = bonus
 
-## influenced: a conditional expression
+## surname -> score: a conditional expression
 score = 1 if surname else 2
 
-## influenced: a short circuit decides whether an assignment happens
+## surname -> score: a short circuit decides whether an assignment happens
 bonus = 0
 surname and (bonus := 5)
 score = bonus
 
-## influenced: a short circuit may leave the earlier value
+## surname -> score: a short circuit may leave the earlier value
 bonus = surname
 late and (bonus := 5)
 score = bonus
 
-## influenced: the number of turns that a loop takes
+## surname -> score: the number of turns that a loop takes
 n = 0
 while n < surname:
     n += 1
 score = n
 
-## influenced: only on the loop's third turn
+## surname -> score: only on the loop's third turn
 a = b = c = 0
 while more:
     score = c
     c = b
     b = surname
 
-## influenced: a continue skips the decision
+## surname -> score: a continue skips the decision
 while more:
     if surname == "Smith":
         continue
     score = grade
 
-## influenced: a break stops later turns
+## surname -> score: a break stops later turns
 while more:
     score = grade
     if surname == "Smith":
         break
 
-## influenced: a break skips the loop's else
+## surname -> score: a break skips the loop's else
 while more:
     if surname:
         break
 else:
     score = 0
 
-## influenced: a break carries a value out of the loop
+## surname -> score: a break carries a value out of the loop
 while more:
     note = surname
     if late:
@@ -74,7 +74,7 @@ while more:
     note = 0
 score = note
 
-## influenced: a break in an inner loop's else leaves the outer loop
+## surname -> score: a break in an inner loop's else leaves the outer loop
 while more:
     score = 1
     while others:

@@ -1,37 +1,37 @@
-## influenced: an earlier draw under a condition on the field
+## surname -> score: an earlier draw under a condition on the field
 from random import random
 if surname < "M":
     spare = random()
 score = random()
 
-## influenced: a shuffle of as many as the field picks out
+## surname -> score: a shuffle of as many as the field picks out
 import random
 random.shuffle([a for a in applicants if a["surname"] < "M"])
 score = random.random()
 
-## influenced: NumPy's shared generator, with no seed in sight
+## surname -> score: NumPy's shared generator, with no seed in sight
 import numpy as np
 for a in sorted(applicants, key=lambda a: a["surname"]):
     a["score"] = np.random.poisson(3)
 
-## influenced: a generator of NumPy's, whose method is kept
+## surname -> score: a generator of NumPy's, whose method is kept
 from numpy.random import default_rng
 draw = default_rng(1).poisson
 for a in sorted(applicants, key=lambda a: a["surname"]):
     a["score"] = draw(3)
 
-## influenced: the system's generator
+## surname -> score: the system's generator
 import secrets
 for a in sorted(applicants, key=lambda a: a["surname"]):
     a["score"] = secrets.token_hex()
 
-## influenced: a generator that a caller gives
+## surname -> score: a generator that a caller gives
 def lottery(applicants, source):
     draw = source.uniform
     for a in sorted(applicants, key=lambda a: a["surname"]):
         a["score"] = draw(0, 1)
 
-## influenced: one of the script's own class
+## surname -> score: one of the script's own class
 import random
 class Drum(random.Random):
     pass
@@ -39,18 +39,18 @@ drum = Drum(1)
 for a in sorted(applicants, key=lambda a: a["surname"]):
     a["score"] = drum.random()
 
-## influenced: draws that are imported by a star
+## surname -> score: draws that are imported by a star
 from random import *
 for a in sorted(applicants, key=lambda a: a["surname"]):
     a["score"] = randint(1, 9)
 
-## influenced: a library that's given the generator
+## surname -> score: a library that's given the generator
 import random, tools
 die = tools.Die(random.Random(1))
 for a in sorted(applicants, key=lambda a: a["surname"]):
     a["score"] = die.roll()
 
-## influenced: draws of different sizes leave the generator where their order decides
+## surname -> score: draws of different sizes leave the generator where their order decides
 import random
 for a in sorted(applicants, key=lambda a: a["surname"]):
     print(random.randrange(a["grade"]))
@@ -83,41 +83,41 @@ import random
 print(random.choice(sorted(a["surname"] for a in applicants)))
 score = random.random()
 
-## influenced: a function that's mapped over them in that order
+## surname -> score: a function that's mapped over them in that order
 import random
 score = dict(map(lambda a: (a["id"], random.random()), sorted(applicants, key=lambda a: a["surname"])))[7]
 
-## influenced: or that a library calls
+## surname -> score: or that a library calls
 import pool, random
 def assign(a):
     a["score"] = random.random()
 done = pool.each(assign, sorted(applicants, key=lambda a: a["surname"]))
 
-## influenced: a search that draws until it finds someone
+## surname -> score: a search that draws until it finds someone
 import random
 print(any(random.random() < a["chance"] for a in sorted(applicants, key=lambda a: a["surname"])))
 score = random.random()
 
-## influenced: an iterator whose draws come between those of its loop
+## surname -> score: an iterator whose draws come between those of its loop
 import random
 for a, number in zip(applicants, (random.random() for _ in applicants)):
     a["score"] = number
     if a["surname"] < "M":
         print(random.random())
 
-## influenced: an iterator that's read as far as the field decides
+## surname -> score: an iterator that's read as far as the field decides
 import random
 print(list(zip(surname, (random.random() for _ in range(99)))))
 score = random.random()
 
-## influenced: tickets that are drawn when they're first looked up
+## surname -> score: tickets that are drawn when they're first looked up
 import collections, random
 tickets = collections.defaultdict(random.random)
 for a in sorted(applicants, key=lambda a: a["surname"]):
     print(tickets[a["id"]])
 score = tickets["A7"]
 
-## influenced: or when a record is made
+## surname -> score: or when a record is made
 import dataclasses, random
 @dataclasses.dataclass
 class Entry:
@@ -125,7 +125,7 @@ class Entry:
 for a in sorted(applicants, key=lambda a: a["surname"]):
     a["score"] = Entry().ticket
 
-## influenced: a generator that's made once, and cached
+## surname -> score: a generator that's made once, and cached
 import functools, random
 @functools.cache
 def drum():
@@ -160,13 +160,13 @@ def ticket(a):
 for a in sorted(applicants, key=lambda a: a["surname"]):
     a["score"] = ticket(a)
 
-## influenced: but the last of those seeds is left behind
+## surname -> score: but the last of those seeds is left behind
 import random
 for a in sorted(applicants, key=lambda a: a["surname"]):
     random.seed(a["id"])
 score = random.random()
 
-## influenced: a seed that may be skipped, or may be for another generator
+## surname -> score: a seed that may be skipped, or may be for another generator
 import random
 drum = random.Random()
 if surname < "M":
@@ -176,7 +176,7 @@ if fresh:
 (random if shared else drum).seed(2027)
 score = random.random()
 
-## influenced: a seed for one of many generators
+## surname -> score: a seed for one of many generators
 import random
 drums = [random.Random(n) for n in range(2)]
 if surname < "M":
@@ -184,7 +184,7 @@ if surname < "M":
 drums[1].seed(2027)
 score = drums[0].random()
 
-## influenced: a state that's saved, and put back after a seed
+## surname -> score: a state that's saved, and put back after a seed
 import random
 if surname < "M":
     print(random.random())
@@ -193,7 +193,7 @@ random.seed(2027)
 random.setstate(saved)
 score = random.random()
 
-## influenced: a recursive call that draws after the seed
+## surname -> score: a recursive call that draws after the seed
 import random
 def ticket(depth):
     if depth == 0:
@@ -203,12 +203,12 @@ def ticket(depth):
     score = random.random()
 ticket(1)
 
-## influenced: a generator that each turn makes, with no seed of its own
+## surname -> score: a generator that each turn makes, with no seed of its own
 import random
 for a in sorted(applicants, key=lambda a: a["surname"]):
     a["score"] = random.SystemRandom().random()
 
-## influenced: a column of draws that's added to a table in that order
+## surname -> score: a column of draws that's added to a table in that order
 import numpy as np
 table = table.sort_values("surname").assign(score=np.random.rand(100))
 

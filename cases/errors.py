@@ -1,14 +1,14 @@
-## influenced: an exit under a condition on the field
+## surname -> score: an exit under a condition on the field
 import sys
 if applicant["surname"] == "Smith":
     sys.exit(1)
 score = applicant["grade"]
 
-## influenced: an assertion about the field
+## surname -> score: an assertion about the field
 assert applicant["surname"].isascii(), "odd name"
 score = applicant["grade"]
 
-## influenced: a function raises, and its caller's caller catches it
+## surname -> score: a function raises, and its caller's caller catches it
 def check(a):
     if "-" in a["surname"]:
         raise ValueError("double-barrelled")
@@ -21,7 +21,7 @@ for a in applicants:
     except ValueError:
         pass
 
-## influenced: a handler of another class doesn't stop the error
+## surname -> score: a handler of another class doesn't stop the error
 try:
     if surname:
         raise KeyError()
@@ -29,7 +29,7 @@ except ValueError:
     pass
 score = 1
 
-## influenced: an error that a recursive call raises
+## surname -> score: an error that a recursive call raises
 def walk(n):
     if n:
         walk(n - 1)
@@ -38,7 +38,7 @@ def walk(n):
         raise ValueError()
 walk(3)
 
-## influenced: a lookup of the field that may fail
+## surname -> score: a lookup of the field that may fail
 bonus = 0
 try:
     ALUMNI[applicant["surname"]]
@@ -47,13 +47,13 @@ except KeyError:
     pass
 score = bonus
 
-## influenced: a field that may be missing
+## surname -> score: a field that may be missing
 try:
     applicant["surname"]
 except:
     score = 0
 
-## influenced: an unpacking that may fail
+## surname -> score: an unpacking that may fail
 try:
     first, second = surname.split("-")
 except ValueError:
@@ -61,13 +61,13 @@ except ValueError:
 else:
     score = 5
 
-## influenced: an error that's suppressed
+## surname -> score: an error that's suppressed
 from contextlib import suppress
 with suppress(ValueError):
     int(surname)
     score = 5
 
-## influenced: a handler sees a value that the body later overwrites
+## surname -> score: a handler sees a value that the body later overwrites
 try:
     note = surname
     grade = int(text)
@@ -75,13 +75,13 @@ try:
 except ValueError:
     score = note
 
-## influenced: the error carries the field
+## surname -> score: the error carries the field
 try:
     raise ValueError(surname)
 except ValueError as error:
     score = str(error)
 
-## influenced: a cleanup runs on the way out of a loop
+## surname -> score: a cleanup runs on the way out of a loop
 note = 0
 while more:
     try:
@@ -90,7 +90,7 @@ while more:
         note = surname
 score = note
 
-## influenced: a try inside a function whose result is printed
+## surname -> score: a try inside a function whose result is printed
 def mark(a):
     try:
         a["surname"]

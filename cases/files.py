@@ -1,28 +1,28 @@
-## influenced: a column that's read by position may be the field
+## surname -> score, postcode -> score: a column that's read by position may be the field
 import csv
 for row in csv.reader(open("applicants.csv")):
     score = int(row[2])
 
-## influenced: so may a part of a line
+## surname -> score, postcode -> score: so may a part of a line
 with open("applicants.csv") as file:
     score = [int(line.split(",")[2]) for line in file]
 
-## influenced: or of a line of standard input
+## surname -> score, postcode -> score: or of a line of standard input
 import sys
 score = [line.split(",")[2] for line in sys.stdin]
 
-## influenced: the length of a line
+## surname -> score, postcode -> score: the length of a line
 score = [len(line) for line in open("applicants.csv")]
 
-## influenced: a hash of the whole file
+## surname -> score, postcode -> score: a hash of the whole file
 from pathlib import Path
 score = hash(Path("applicants.csv").read_text())
 
-## influenced: whole records are sorted
+## surname -> rank, postcode -> rank: whole records are sorted
 import json
 rank = sorted(json.load(open("applicants.json")), key=str)
 
-## influenced: rows that are written in order, and read back
+## surname -> rank: rows that are written in order, and read back
 import csv
 with open("list.csv", "w") as out:
     writer = csv.DictWriter(out, ["id"])
@@ -31,20 +31,20 @@ with open("list.csv", "w") as out:
 for place, row in enumerate(csv.DictReader(open("list.csv"))):
     row["rank"] = place
 
-## influenced: a field that's dumped, and loaded again
+## surname -> score: a field that's dumped, and loaded again
 import json, sys
 for a in applicants:
     a["bonus"] = len(a["surname"])
 json.dump([{"extra": a["bonus"]} for a in applicants], open(sys.argv[1], "w"))
 score = json.load(open(sys.argv[1]))[0]["extra"]
 
-## influenced: a text that's written, and parsed again
+## surname -> score: a text that's written, and parsed again
 import json
 from pathlib import Path
 Path("bonus.json").write_text(json.dumps({"extra": len(surname)}))
 score = json.loads(Path("bonus.json").read_text())["extra"]
 
-## influenced: a sheet that's kept in memory
+## surname -> score: a sheet that's kept in memory
 import io
 sheet = io.StringIO()
 sheet.write(surname)
@@ -93,28 +93,28 @@ reader = csv.DictReader(file)
 print(path.stem, reader.fieldnames)
 score = [int(row["grade"]) for row in reader]
 
-## influenced: folders are ignored
+## surname -> score: folders are ignored
 import json
 open("old/marks.json", "w").write(surname)
 score = json.load(open("new\\marks.json"))["bonus"]
 
-## influenced: a name that's made of two texts is computed
+## surname -> score: a name that's made of two texts is computed
 import json
 open("door" + ".txt", "w").write(surname)
 score = json.load(open("marks.json"))["bonus"]
 
-## influenced: so is one that fills a part of a template
+## surname -> score: so is one that fills a part of a template
 import json, os
 open(os.path.join(folder, "%s.json") % "marks", "w").write(surname)
 score = json.load(open("marks.json"))["bonus"]
 
-## influenced: a path that may have either of two names
+## surname -> score: a path that may have either of two names
 import json
 for name in ("door.txt", "marks.json"):
     open(f"{folder}/{name}", "w").write(surname)
 score = json.load(open("marks.json"))["bonus"]
 
-## influenced: a line that's made into a path is still read
+## surname -> score, postcode -> score: a line that's made into a path is still read
 score = [line + "/marks.csv" for line in open("applicants.csv")]
 
 ## clear: a name that's written out in a template, or fills its last hole
@@ -130,13 +130,13 @@ for a in csv.DictReader(open(sys.argv[1])):
         letter.write(f"Dear {a['surname']}")
     a["score"] = int(a["grade"])
 
-## influenced: a file that's opened before the write, and read after it
+## surname -> score: a file that's opened before the write, and read after it
 import json
 source = open("bonus.json")
 json.dump({"extra": len(surname)}, open("./bonus.json", "w"))
 score = json.load(source)["extra"]
 
-## influenced: one that's open to write and to read
+## surname -> rank: one that's open to write and to read
 import csv
 file = open("list.csv", "w+")
 csv.DictWriter(file, ["id"]).writerows(sorted(applicants, key=lambda a: a["surname"]))
@@ -158,18 +158,18 @@ json.dump(sorted(rows, key=lambda a: a["surname"]), open(sys.argv[2], "w"))
 source.close()
 rank = sorted(rows, key=lambda a: a["grade"])
 
-## influenced: standard input may be a file that was written
+## surname -> rank: standard input may be a file that was written
 import json, sys
 json.dump(sorted(applicants, key=lambda a: a["surname"]), open("list.json", "w"))
 rank = json.load(sys.stdin)
 
-## influenced: a file that a library opens
+## surname -> rank: a file that a library opens
 import json, tempfile
 out = tempfile.NamedTemporaryFile("w")
 json.dump(sorted(applicants, key=lambda a: a["surname"]), out)
 rank = json.load(open(path))
 
-## influenced: a file that a caller has opened
+## surname -> rank: a file that a caller has opened
 import json
 json.dump(sorted(applicants, key=lambda a: a["surname"]), open("list.json", "w"))
 def rank(source):
@@ -185,36 +185,36 @@ print(listed, file=io.StringIO())
 command.stdout.write(surname)
 rank = json.load(open(sys.argv[1]))
 
-## influenced: a row that's written as a tuple, and read by name
+## surname -> score: a row that's written as a tuple, and read by name
 import csv
 csv.writer(open("list.csv", "w")).writerow((1, len(surname)))
 score = [a["bonus"] for a in csv.DictReader(open("list.csv"))]
 
-## influenced: a column that's read under another name
+## surname -> score: a column that's read under another name
 import csv
 csv.DictWriter(open("list.csv", "w"), ["extra"]).writerow({"extra": len(surname)})
 score = [a["bonus"] for a in csv.DictReader(open("list.csv"), ["bonus"])]
 
-## influenced: the last write in that order is the one that's kept
+## surname -> admitted: the last write in that order is the one that's kept
 import json
 for a in sorted(applicants, key=lambda a: a["surname"]):
     json.dump({"id": a["id"]}, open("last.json", "w"))
 admitted = json.load(open("last.json"))["id"]
 
-## influenced: a file that's emptied under a condition on the field
+## surname -> rank: a file that's emptied under a condition on the field
 import csv
 if surname < "M":
     open("list.csv", "w").close()
 rank = [a["id"] for a in csv.DictReader(open("list.csv"))]
 
-## influenced: pickles that are dumped in that order
+## surname -> admitted: pickles that are dumped in that order
 import pickle
 out = open("list", "wb")
 for a in sorted(applicants, key=lambda a: a["surname"]):
     pickle.dump({"id": a["id"]}, out)
 admitted = pickle.load(open("list", "rb"))["id"]
 
-## influenced: or loaded in that order
+## surname -> score: or loaded in that order
 import pickle
 source = open("marks", "rb")
 for a in sorted(applicants, key=lambda a: a["surname"]):
@@ -245,7 +245,7 @@ def mark(path):
         open(f"{a['id']}.txt", "w").write(a["surname"])
 typer.run(mark)
 
-## influenced: but it reads what it has already written
+## surname -> score: but it reads what it has already written
 import json, typer
 app = typer.Typer()
 @app.command()
@@ -254,7 +254,7 @@ def mark(path):
     score = json.load(open("bonus.json"))
 app()
 
-## influenced: and so may another command
+## surname -> score: and so may another command
 import click, json
 @click.command()
 def prepare():
@@ -263,7 +263,7 @@ def prepare():
 def mark():
     score = json.load(open("bonus.json"))
 
-## influenced: any other library may call a function again
+## surname -> score: any other library may call a function again
 import json, schedule
 def main():
     score = json.load(open("bonus.json"))
@@ -277,14 +277,14 @@ def main(path):
         a["score"] = a["grade"]
         open(f"{a['id']}.txt", "w").write(a["surname"])
 
-## influenced: but it sees what another function that nothing calls may write
+## surname -> score: but it sees what another function that nothing calls may write
 import json
 def main():
     score = json.load(open("bonus.json"))
 def prepare():
     open("bonus.json", "w").write(surname)
 
-## influenced: a file that's opened with options from a dict
+## surname -> score: a file that's opened with options from a dict
 import json
 options = {"encoding": "utf-8"}
 open("bonus.json", "w", **options).write(surname)

@@ -1,29 +1,29 @@
-## influenced: through a parameter and a result
+## surname -> score: through a parameter and a result
 def points(text, scale=1):
     return len(text) * scale
 score = points("x", scale=applicant["surname"])
 
-## influenced: which return is reached
+## surname -> score: which return is reached
 def bonus(a):
     if a["surname"] < "M":
         return 5
     return 0
 score = bonus(applicant)
 
-## influenced: an early return skips the decision
+## surname -> score: an early return skips the decision
 def mark(a):
     if a["surname"] == "Smith":
         return
     a["score"] = a["grade"]
 mark(applicant)
 
-## influenced: a function that's called under a condition
+## surname -> score: a function that's called under a condition
 def mark(a):
     a["score"] = 1
 if applicant["surname"]:
     mark(applicant)
 
-## influenced: the field picks the function
+## surname -> score: the field picks the function
 def up(a):
     a["score"] = 1
 def skip(a):
@@ -31,7 +31,7 @@ def skip(a):
 step = up if surname else skip
 step(applicant)
 
-## influenced: a global that a function sets
+## surname -> score: a global that a function sets
 bonus = 0
 def look(a):
     global bonus
@@ -39,7 +39,7 @@ def look(a):
 look(applicant)
 score = bonus
 
-## influenced: a closure that outlives its function
+## surname -> score: a closure that outlives its function
 def weigh(by):
     total = 0
     def add():
@@ -52,27 +52,27 @@ add, get = weigh(surname)
 add()
 score = get()
 
-## influenced: a default
+## surname -> score: a default
 def bonus(extra=surname):
     return extra
 score = bonus()
 
-## influenced: stars
+## surname -> score: stars
 def second(*values, **named):
     return values[1] + named["extra"]
 score = second(*[1, 2], **{"extra": surname})
 
-## influenced: a record that's spread into parameters
+## surname -> score, postcode -> score: a record that's spread into parameters
 def total(grade, **rest):
     return grade + len(f"{rest}")
 score = total(**applicant)
 
-## influenced: arguments that swap places in a recursion
+## surname -> score: arguments that swap places in a recursion
 def swap(n, x, y):
     return swap(n - 1, y, x) if n else x
 score = swap(3, 0, surname)
 
-## influenced: how deep a recursion goes
+## surname -> score: how deep a recursion goes
 def bump(a, text):
     a["score"] = a["grade"] + 1
     if text:
@@ -81,18 +81,18 @@ def again(a):
     bump(a, a["surname"][1:])
 bump(applicant, "x")
 
-## influenced: a function that's named as the decision
+## surname -> score: a function that's named as the decision
 def score(a):
     return a["surname"]
 print(score(applicant))
 
-## influenced: whether a decision's function is called
+## surname -> admitted: whether a decision's function is called
 def admitted(a):
     print("Dear", a["id"])
 if applicant["surname"] < "M":
     admitted(applicant)
 
-## influenced: a decorator that adds to the result
+## surname -> score: a decorator that adds to the result
 def generous(f):
     return lambda a: f(a) + len(a["surname"])
 @generous

@@ -1,31 +1,31 @@
-## influenced: a whole record is turned into text
+## surname -> score, postcode -> score: a whole record is turned into text
 applicant = applicants[0]
 score = applicant["grade"] + f"{applicant}"
 
-## influenced: a list of records is turned into text
+## surname -> score, postcode -> score: a list of records is turned into text
 best = data["applicants"][0]["grade"]
 score = f"{data}"
 
-## influenced: a key that comes from outside may be the field
+## surname -> score, postcode -> score: a key that comes from outside may be the field
 score = applicant["grade"] * applicant[settings["column"]]
 
-## influenced: a nested record that the field is read from
+## surname -> score: a nested record that the field is read from
 label = applicant["personal"]["surname"]
 score = f"{applicant['personal']}"
 
-## influenced: a field that's written to one record may be read from another
+## surname -> score: a field that's written to one record may be read from another
 first["bonus"] = surname
 score = second["bonus"]
 
-## influenced: a list that's changed under an unknown key, and read under a known one
+## surname -> score, postcode -> score: a list that's changed under an unknown key, and read under a known one
 courses[course][0] = surname
 score = courses["law"][0]
 
-## influenced: a copy of a record still has its fields
+## surname -> score, postcode -> score: a copy of a record still has its fields
 copy = {**applicant}
 score = copy["grade"] + f"{copy}"
 
-## influenced: a decision in the input is changed in place
+## surname -> admitted: a decision in the input is changed in place
 applicant["admitted"][0] = surname
 
 ## clear: other fields of the record, and the whole of those

@@ -1,18 +1,18 @@
-## influenced: a comprehension's condition
+## surname -> admitted: a comprehension's condition
 admitted = [a for a in applicants if a["surname"] < "M"]
 
-## influenced: a comprehension keeps the order
+## surname -> rank: a comprehension keeps the order
 ids = [a["id"] for a in sorted(applicants, key=lambda a: a["surname"])]
 rank = ids.index(7)
 
-## influenced: an assignment from inside a comprehension
+## surname -> score: an assignment from inside a comprehension
 def total():
     bonus = 0
     [(bonus := 5) for a in applicants if a["surname"]]
     return bonus
 score = total()
 
-## influenced: a generator that stops early
+## surname -> score: a generator that stops early
 def until_smith(people):
     for a in people:
         if a["surname"] == "Smith":
@@ -22,24 +22,24 @@ def everyone():
     yield from until_smith(applicants)
 score = sum(1 for a in everyone())
 
-## influenced: a generator sees what happens before it's used
+## surname -> score: a generator sees what happens before it's used
 bonus = 0
 totals = (a["grade"] + bonus for a in applicants)
 bonus = surname
 score = sum(totals)
 
-## influenced: so do nested built-in iterators
+## surname -> score: so do nested built-in iterators
 record = {"bonus": 0}
 totals = enumerate(map(lambda r: r["bonus"], [record]))
 record["bonus"] = surname
 score = next(totals)[1]
 
-## influenced: prizes are taken from an iterator in that order
+## surname -> score: prizes are taken from an iterator in that order
 prizes = (n for n in [3, 2, 1])
 for a in sorted(applicants, key=lambda a: a["surname"]):
     a["score"] = next(prizes)
 
-## influenced: what's left of an iterator after a break
+## surname -> admitted: what's left of an iterator after a break
 rest = iter(applicants)
 for a in rest:
     if a["surname"] == "Smith":

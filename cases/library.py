@@ -1,61 +1,61 @@
-## influenced: through a library's function
+## surname -> score: through a library's function
 import hashlib
 score = int(hashlib.md5(applicant["surname"].lower().encode()).hexdigest(), 16)
 
-## influenced: a library that's given a whole record
+## surname -> score, postcode -> score: a library that's given a whole record
 import model
 score = applicant["grade"] + model.predict(applicant)
 
-## influenced: a library that's given the field's name
+## surname -> admitted: a library that's given the field's name
 admitted = table.sort_values(["grade", "surname"])
 
-## influenced: a library that's given a function that reads the field
+## surname -> admitted, postcode -> admitted: a library that's given a function that reads the field
 import tools
 admitted = tools.top(applicants, by=lambda a: a.surname)
 
-## influenced: a library that's called to change its argument
+## surname -> score: a library that's called to change its argument
 import heapq
 queue = []
 heapq.heappush(queue, applicant["surname"])
 score = queue[0]
 
-## influenced: a library that may change the records in a list
+## surname -> score, postcode -> score: a library that may change the records in a list
 import helpers
 for a in applicants:
     a["score"] = a["grade"]
 helpers.adjust(applicants)
 
-## influenced: a library's own state
+## surname -> score: a library's own state
 from random import seed, random
 seed(applicant["surname"])
 score = random()
 
-## influenced: a record that comes back from a library is the same record
+## surname -> score: a record that comes back from a library is the same record
 import tools
 record = {"bonus": 0}
 same = tools.first([record])
 same["bonus"] = surname
 score = record["bonus"]
 
-## influenced: a decision that's passed by keyword
+## surname -> score: a decision that's passed by keyword
 save(id=1, score=len(surname))
 
-## influenced: a query that's ordered by the field
+## surname -> admitted: a query that's ordered by the field
 admitted = db.execute("SELECT id FROM applicants ORDER BY surname").fetchall()
 
-## influenced: rows that are picked by the field
+## surname -> score: rows that are picked by the field
 table["score"] = table["grade"]
 table.loc[table["surname"] < "M", "score"] = 0
 
-## influenced: an ordinary attribute that's named like one of pandas'
+## surname -> score: an ordinary attribute that's named like one of pandas'
 applicant.loc = surname
 score = applicant.loc
 
-## influenced: a function that nothing calls
+## surname -> score: a function that nothing calls
 def score(applicant):
     return len(applicant.surname)
 
-## influenced: two functions that nothing calls, in either order
+## surname -> score: two functions that nothing calls, in either order
 def score(a):
     return a["bonus"]
 def prepare(applicants):

@@ -1,4 +1,4 @@
-## influenced: a loop over the records that the field picked
+## surname -> score: a loop over the records that the field picked
 picked = []
 for a in applicants:
     if a["surname"] < "M":
@@ -6,28 +6,28 @@ for a in applicants:
 for a in picked:
     a["score"] = 1
 
-## influenced: a loop over the field's letters
+## surname -> score: a loop over the field's letters
 score = 0
 for letter in applicant["surname"]:
     score += 1
 
-## influenced: a list of columns that includes the field
+## surname -> score: a list of columns that includes the field
 for column in ["maths", "surname"]:
     score = applicant[column]
 
-## influenced: a loop over all of a record's keys
+## surname -> score, postcode -> score: a loop over all of a record's keys
 score = applicant["grade"]
 for column in applicant:
     score += applicant[column]
 
-## influenced: a sort that's written by hand
+## surname -> rank: a sort that's written by hand
 for i in positions:
     if applicants[i]["surname"] > applicants[i + 1]["surname"]:
         applicants[i], applicants[i + 1] = applicants[i + 1], applicants[i]
 for a in applicants:
     a["rank"] = counter
 
-## influenced: one applicant's surname stops the rest from being scored
+## surname -> score: one applicant's surname stops the rest from being scored
 for a in applicants:
     a["score"] = a["grade"]
     if a["surname"] == "Smith":

@@ -1,75 +1,75 @@
-## influenced: get
+## surname -> score: get
 score = applicant.get("surname", "")
 
-## influenced: a default that get may return
+## surname -> score: a default that get may return
 score = applicant.get("grade", len(surname))
 
-## influenced: getattr
+## surname -> score: getattr
 score = getattr(applicant, "surname")
 
-## influenced: setattr
+## surname -> score: setattr
 setattr(applicant, "score", surname)
 
-## influenced: a sort by itemgetter
+## surname -> rank: a sort by itemgetter
 from operator import itemgetter
 rank = sorted(applicants, key=itemgetter("grade", "surname"))
 
-## influenced: a sort by a nested attribute
+## surname -> rank: a sort by a nested attribute
 import operator
 rank = sorted(applicants, key=operator.attrgetter("person.surname"))
 
-## influenced: a method that's passed as the key
+## surname -> rank: a method that's passed as the key
 names = {a["id"]: a["surname"] for a in applicants}
 rank = sorted(names, key=names.get)
 
-## influenced: a method that's kept for later
+## surname -> admitted: a method that's kept for later
 admitted = []
 admit = admitted.append
 if surname:
     admit(applicant)
 
-## influenced: all of a record's values
+## surname -> score, postcode -> score: all of a record's values
 score = applicant["grade"] + sum(len(value) for value in applicant.values())
 
-## influenced: the order of a dict's keys
+## surname -> rank: the order of a dict's keys
 by_id = {}
 for a in sorted(applicants, key=lambda a: a["surname"]):
     by_id[a["id"]] = 0
 rank = list(by_id)
 
-## influenced: applicants who share a surname overwrite one another
+## surname -> score: applicants who share a surname overwrite one another
 for a in {a["surname"]: a for a in applicants}.values():
     a["score"] = a["grade"]
 
-## influenced: the groups that a defaultdict gains
+## surname -> score: the groups that a defaultdict gains
 from collections import defaultdict
 families = defaultdict(list)
 for a in applicants:
     families[a["surname"]]
 score = len(families)
 
-## influenced: a group that setdefault finds
+## surname -> admitted: a group that setdefault finds
 families = {}
 for a in applicants:
     families.setdefault(a["surname"], []).append(a)
 admitted = [group[0] for group in families.values()]
 
-## influenced: an update under a condition
+## surname -> score: an update under a condition
 if applicant["surname"]:
     applicant.update(score=5)
 
-## influenced: a key that's deleted under a condition
+## surname -> score: a key that's deleted under a condition
 record = dict(bonus=5)
 if surname:
     del record["bonus"]
 score = record.get("bonus", 0)
 
-## influenced: the end of a sorted list is dropped
+## surname -> score: the end of a sorted list is dropped
 applicants.sort(key=lambda a: a["surname"])
 del applicants[10:]
 score = sum(a["grade"] for a in applicants)
 
-## influenced: a view sees a later change
+## surname -> score: a view sees a later change
 record = {"bonus": 0}
 marks = record.values()
 record["bonus"] = surname

@@ -1,26 +1,26 @@
-## influenced: a case on the field's value
+## surname -> score: a case on the field's value
 match applicant["surname"]:
     case "Smith" | "Jones":
         pass
     case _:
         score = 1
 
-## influenced: a mapping pattern that tests the field
+## surname -> score: a mapping pattern that tests the field
 match applicant:
     case {"surname": "Smith"}:
         score = 1
 
-## influenced: a class pattern that captures the field
+## surname -> score: a class pattern that captures the field
 match applicant:
     case Applicant(surname=str(name)):
         score = len(name)
 
-## influenced: a guard
+## surname -> score: a guard
 match grade:
     case int() as mark if surname < "M":
         score = mark
 
-## influenced: the rest of a sequence
+## surname -> score: the rest of a sequence
 match (1, 2, surname):
     case [first, *rest]:
         score = rest[-1]

@@ -1,58 +1,58 @@
-## influenced: a key and an attribute are both the field
+## surname -> score, surname -> rank: a key and an attribute are both the field
 score = applicant["surname"]
 rank = applicant.surname
 
-## influenced: a key in capitals
+## surname -> score: a key in capitals
 score = row["Surname"]
 
-## influenced: a key that's held in a constant
+## surname -> score: a key that's held in a constant
 COLUMN = "surname"
 score = row[COLUMN]
 
-## influenced: through another name for the same record
+## surname -> score: through another name for the same record
 record = {"bonus": 0}
 same = record
 if surname:
     same["bonus"] = 5
 score = record["bonus"]
 
-## influenced: the field picks which entry is read
+## surname -> score: the field picks which entry is read
 points = {"A": 1, "B": 2}
 score = points[surname[0]]
 
-## influenced: the field picks which record is changed
+## surname -> score: the field picks which record is changed
 first, second = {"score": 0}, {"score": 0}
 chosen = first if surname else second
 chosen["score"] = 5
 
-## influenced: a key that isn't known may be the decision
+## surname -> score: a key that isn't known may be the decision
 record = {"score": 0}
 record[column] = surname
 
-## influenced: a key that isn't known may be the field
+## surname -> score: a key that isn't known may be the field
 record = {"surname": cell, "grade": 1}
 score = record[column]
 
-## influenced: a value that's used as a whole
+## surname -> score: a value that's used as a whole
 score = f"{[grade, {'name': surname}]}"
 
-## influenced: a decision that holds what the field decided
+## surname -> admitted: a decision that holds what the field decided
 admitted = [{"id": 1, "offer": "yes" if surname else "no"}]
 
-## influenced: a write on one turn is read on the next
+## surname -> score: a write on one turn is read on the next
 record = {"bonus": 0}
 while more:
     score = record["bonus"]
     record["bonus"] = surname
 
-## influenced: a record's copy
+## surname -> score: a record's copy
 record = {"bonus": surname}
 score = {**record, "late": 0}["bonus"]
 
-## influenced: the length of a slice
+## surname -> admitted: the length of a slice
 admitted = [1, 2, 3][:surname]
 
-## influenced: a slice that's replaced
+## surname -> score: a slice that's replaced
 marks = [1, 2]
 marks[:] = [surname]
 first, *rest = marks

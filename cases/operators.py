@@ -1,40 +1,40 @@
-## influenced: a list that's extended in place, under another name
+## surname -> score: a list that's extended in place, under another name
 bonuses = []
 same = bonuses
 if surname:
     same += [5]
 score = bonuses[0]
 
-## influenced: a list that's repeated
+## surname -> admitted: a list that's repeated
 admitted = [1] * surname
 
-## influenced: a dict that's merged in place
+## surname -> score: a dict that's merged in place
 record = {"bonus": 0}
 same = record
 same |= {"bonus": surname}
 score = record["bonus"]
 
-## influenced: a record that's formatted
+## surname -> score, postcode -> score: a record that's formatted
 score = applicant["grade"], "%(surname)s" % applicant
 
-## influenced: a search for the field's value
+## surname -> score: a search for the field's value
 score = applicant["surname"] in ["Smith", "Jones"]
 
-## influenced: a search of a list that holds the field
+## surname -> score: a search of a list that holds the field
 score = "Smith" in [applicant["surname"]]
 
-## influenced: whether the record has the field
+## surname -> score: whether the record has the field
 score = "surname" in applicant
 
-## influenced: whether a key was added
+## surname -> score: whether a key was added
 if surname:
     applicant["flag"] = True
 score = "flag" in applicant
 
-## influenced: whether the field is None
+## surname -> score: whether the field is None
 score = applicant["surname"] is None
 
-## influenced: whether a list is empty
+## surname -> score: whether a list is empty
 notes = []
 if surname:
     notes += [1]

@@ -1,23 +1,23 @@
-## influenced: a rank that's sorted by the field
+## surname -> rank: a rank that's sorted by the field
 for place, a in enumerate(sorted(applicants, key=lambda a: a["surname"]), 1):
     a["rank"] = place
 
-## influenced: the field only breaks ties
+## surname -> rank: the field only breaks ties
 applicants.sort(key=lambda a: (-a["grade"], a["surname"]))
 rank = applicants
 
-## influenced: an earlier sort breaks the ties of a later one
+## surname -> admitted: an earlier sort breaks the ties of a later one
 applicants.sort(key=lambda a: a["surname"])
 admitted = sorted(applicants, key=lambda a: a["grade"])[:10]
 
-## influenced: tuples that are sorted without a key
+## surname -> admitted: tuples that are sorted without a key
 rows = []
 for a in applicants:
     rows.append((a["grade"], a["surname"], a["id"]))
 rows.sort()
 admitted = rows[0][2]
 
-## influenced: a list that a function sorts in order to print it
+## surname -> rank: a list that a function sorts in order to print it
 def show(people):
     people.sort(key=lambda a: a["surname"])
     print(people)
@@ -25,20 +25,20 @@ show(applicants)
 for i in range(len(applicants)):
     applicants[i]["rank"] = i
 
-## influenced: places run out in that order
+## surname -> admitted: places run out in that order
 places = 10
 for a in sorted(applicants, key=lambda a: a["surname"]):
     if places > 0:
         a["admitted"] = True
         places -= 1
 
-## influenced: places that are kept in a record run out
+## surname -> admitted: places that are kept in a record run out
 for a in sorted(applicants, key=lambda a: a["surname"]):
     if a["course"]["places"] > 0:
         a["admitted"] = True
         a["course"]["places"] -= 1
 
-## influenced: a list fills up in that order
+## surname -> admitted: a list fills up in that order
 chosen = []
 for a in sorted(applicants, key=lambda a: a["surname"]):
     if len(chosen) < 10:
@@ -46,7 +46,7 @@ for a in sorted(applicants, key=lambda a: a["surname"]):
 for a in chosen:
     a["admitted"] = True
 
-## influenced: a turn looks at what earlier turns did to their own items
+## surname -> rank: a turn looks at what earlier turns did to their own items
 for a in sorted(applicants, key=lambda a: a["surname"]):
     ahead = 0
     for b in applicants:
@@ -54,68 +54,68 @@ for a in sorted(applicants, key=lambda a: a["surname"]):
     a["rank"] = ahead
     a["seen"] = 1
 
-## influenced: the first match in that order
+## surname -> admitted: the first match in that order
 def first(people):
     for a in people:
         if a["grade"] > 70:
             return a
 first(sorted(applicants, key=lambda a: a["surname"]))["admitted"] = True
 
-## influenced: the last match in that order
+## surname -> admitted: the last match in that order
 for a in sorted(applicants, key=lambda a: a["surname"]):
     if a["grade"] > 70:
         admitted = a
 print(admitted)
 
-## influenced: a loop that stops early in that order
+## surname -> score: a loop that stops early in that order
 for a in sorted(applicants, key=lambda a: a["surname"]):
     a["score"] = 1
     if a["grade"] < 40:
         break
 
-## influenced: the first of a tie for the best
+## surname -> admitted: the first of a tie for the best
 applicants.sort(key=lambda a: a["surname"])
 admitted = max(applicants, key=lambda a: a["grade"])
 
-## influenced: a position that's looked up
+## surname -> rank: a position that's looked up
 rank = sorted(applicants, key=lambda a: a["surname"]).index(applicant)
 
-## influenced: lists that are paired by position
+## surname -> score: lists that are paired by position
 for a, prize in zip(sorted(applicants, key=lambda a: a["surname"]), [3, 2, 1]):
     a["score"] = prize
 
-## influenced: the field decides the direction
+## surname -> rank: the field decides the direction
 rank = sorted(grades, reverse=surname < "M")
 
-## influenced: the field decides which end an applicant goes to
+## surname -> admitted: the field decides which end an applicant goes to
 queue = []
 for a in applicants:
     queue.insert(0 if a["surname"] < "M" else len(queue), a)
 admitted = queue[0]
 
-## influenced: a filter on the field
+## surname -> admitted: a filter on the field
 admitted = list(filter(lambda a: a["surname"] < "M", applicants))
 
-## influenced: a removal under a condition on the field
+## surname -> admitted: a removal under a condition on the field
 admitted = list(applicants)
 for a in applicants:
     if a["surname"] == "Smith":
         admitted.remove(a)
 
-## influenced: the number of different surnames
+## surname -> score: the number of different surnames
 score = len(set(map(lambda a: a["surname"], applicants)))
 
-## influenced: a lottery that's seeded by the field
+## surname -> admitted: a lottery that's seeded by the field
 import random
 random.seed(applicants[0]["surname"])
 random.shuffle(applicants)
 admitted = applicants[:10]
 
-## influenced: a method that's called through its type
+## surname -> admitted: a method that's called through its type
 list.sort(applicants, key=lambda a: a["surname"])
 admitted = applicants[0]
 
-## influenced: a key that's a partial function
+## surname -> rank: a key that's a partial function
 from functools import partial
 def column(name, a):
     return a[name]

@@ -1,27 +1,56 @@
-// Each file in cases/ holds small scripts. Each script begins with a line such as
-// "## clear: what it shows", which says what the checker has to make of it. If a line ends with
-// "# ends here", each chain has to end on it.
+// Each file in cases/ holds small scripts. Each begins with a line such as
+// "## surname -> score, postcode -> rank: what it shows", which lists all the pairs that have to be
+// influenced, in the order of the policy below. In their place it may say "clear", "refused" or
+// "undecided". If a line ends with "# ends here", each chain has to end on it.
 import ./findings
 import ./report
 import ./syntax { Syntax }
 
 const case_files = embed "../cases/"
 
+const office = Policy {
+  forbidden: ["surname", "postcode"],
+  decisions: ["score", "rank", "admitted", "bursary"],
+}
+
+type Case { title: Text, expected: Text, source: Text }
+
+fn all_cases() -> List<Case> {
+  var cases = List<Case>()
+  for (name, bytes) in case_files {
+    file = "\n" + (bytes.utf8() else panic("the cases are UTF-8"))
+    texts = file.split_text("\n## ").list()[1..]
+    if texts.is_empty() { panic("a file has at least one case") }
+
+    for text in texts {
+      (title, some(source)) = text.cut('\n') else panic("a case has a script")
+      cases.push(Case { title: "{name}: {title}", expected: title.cut(':').0, source })
+    }
+  }
+
+  cases
+}
+
 fn outcome(source: Str) -> Text {
-  policy = Policy { forbidden: ["surname"], decisions: ["score", "rank", "admitted"] }
   module = Syntax.parse(0, source) catch _ { return "refused" }
   scripts = [Script { path: "case.py", module }]
-  traced = trace(policy, scripts) catch _ { return "refused" }
-  if traced.decisions_made.is_empty() { return "undecided" }
+  traced = trace(office, scripts) catch _ { return "refused" }
 
-  found = findings.judge_all(policy, traced.graph)
-  for finding in found.filter(each => each.verdict is not :clear) {
+  // A decision that isn't seen to be made would be clear for the wrong reason.
+  named = office.decisions.filter(decision => source.contains(decision))
+  if named.is_empty() or named.any(decision => not traced.decisions_made.has(decision)) {
+    return "undecided"
+  }
+
+  found = findings.judge_all(office, traced.graph).filter(each => each.verdict is not :clear)
+  for finding in found {
     steps = finding.chain.filter_map(node => traced.graph.step_at(node))
-    if steps[0].action is not :reads("surname") | :reads_unknown_key | :uses_record {
+    first = steps[0].action
+    if first != :reads(finding.field) and first is not :reads_unknown_key | :uses_record {
       return "begun without reading the field"
     }
 
-    text = report.render(policy, scripts, traced.graph, [finding])
+    text = report.render(office, scripts, traced.graph, [finding])
     last_row = text.lines()[steps.size]
     action = last_row.split_text("  ").filter(column => not column.is_empty())[1]
     is_at_end = source.lines()[steps[steps.size - 1].site.line - 1].ends_with("# ends here")
@@ -30,7 +59,9 @@ fn outcome(source: Str) -> Text {
     }
   }
 
-  if findings.passes(found) { "clear" } else { "influenced" }
+  if found.is_empty() { return "clear" }
+
+  found.map(finding => "{finding.field} -> {finding.decision}").join(", ")
 }
 
 // Each layer calls the next twice, so there are 2^30 ways down to the last.
@@ -45,23 +76,17 @@ fn layers(last: Str, ending: Str) -> Text {
 
 test "calls that have to share a scope still carry their influence" {
   set_time_limit(120s)
-  expect outcome(layers("x", "f0(1)\nscore = f0(surname)")) == "influenced"
-  expect outcome(layers("bonus", "f0(1)\nf0(1)\nbonus = surname\nscore = f0(1)")) == "influenced"
+  expect outcome(layers("x", "f0(1)\nscore = f0(surname)")) == "surname -> score"
+  expect outcome(layers("bonus", "f0(1)\nf0(1)\nbonus = surname\nscore = f0(1)"))
+    == "surname -> score"
   expect outcome(layers("x", "print(surname)\nscore = f0(grade)")) == "clear"
 }
 
 test "every case has the outcome that it says" {
   var wrong = List<Text>()
-  for (name, bytes) in case_files {
-    file = "\n" + (bytes.utf8() else panic("the cases are UTF-8"))
-    cases = file.split_text("\n## ").list()[1..]
-    expect cases.size > 0
-
-    for case in cases {
-      (title, some(source)) = case.cut('\n') else panic("a case has a script")
-      found = outcome(source)
-      if found != title.cut(':').0 { wrong.push("{name}: {title}, but it was {found}") }
-    }
+  for case in all_cases() {
+    found = outcome(case.source)
+    if found != case.expected { wrong.push("{case.title}, but it was {found}") }
   }
 
   expect wrong.join("\n") == ""
