@@ -1,5 +1,8 @@
 # Notes
 
+## Open question
+Is one decision part of another whose records carry it? If `offers` lists records that each have a `bursary`, and both are decisions, then a field that sets the bursary is reported for `bursary` and not for `offers`. Reporting both would make the office approve that field for the whole list, which would also excuse sorting by it. But it means that `offers` is called clear although a part of each record may differ.
+
 ## Rules that must always hold
 1. If changing only a forbidden field can change a decision, the checker says so, apart from what's listed at the end of this page. That includes a score that's changed under a condition on the field, a decision that an early exit skips, and a rank that's sorted by the field.
 2. Merely printing a field never counts.
@@ -14,7 +17,9 @@
 - A tie counts. Python's sort is stable, so a list that's sorted by surname and then by score still breaks its ties by surname.
 - An exception doesn't carry on to a later decision. If postcode may affect the bursary, and the bursary affects the rank, then postcode is still reported for the rank.
 - Refusing bad data counts. `assert applicant["surname"]` is an early exit, so it influences each decision that comes after it.
-- A decision that's a list of applicants isn't influenced just because each has a `surname`. One that holds the surname bare, in a tuple, or in a field of another name in a record that the script built, is.
+- A decision that's a list of applicants isn't influenced just because each has a `surname`. One that holds the surname bare, in a tuple, or in a field of another name in a record that the script built, is, even if that name is forbidden too.
+- Nor is it influenced just because each carries another of the policy's decisions, which has its own verdict. It is if it's sorted, filtered or worked out by that one.
+- A field's verdicts don't depend on which other fields are forbidden.
 - A policy is refused if it has an unknown member, a name that's listed twice, or an exception for a name that it doesn't list.
 - A key or an attribute matches a field whatever its ASCII case. Variables and decisions match exactly.
 - A forbidden field that no script names gets a note, and doesn't fail the check.

@@ -18,8 +18,8 @@ type Decided {
 // The last step of a chain, unless what it leads to is changed after this time.
 type Ending { step: Step, time: Int }
 
-// The linking of one decision. `reached` is all that has an ending already.
-type Linking { decision: Int, name: Text, reached: Value = Value {} }
+// The linking of one decision, for one field. `reached` is all that has an ending already.
+type Linking { field: Int, decision: Int, name: Text, reached: Value = Value {} }
 
 fn Linking.change_at(self, site: Site, time: Int) -> Ending {
   Ending { step: Step { site, action: :changes_decision(@name) }, time }
@@ -59,9 +59,18 @@ fn Tracer.alter(edit self, site: Site, holder: Value, slot: Slot, value: Value) 
 // This comes last, so that it covers each change that was made to a decision in place. Returns
 // whether the scripts make the decision.
 fn Tracer.link_decision(edit self, decision: Int) -> Bool {
+  var is_made = false
+  for field in 0..@policy.forbidden.size {
+    if @link_pair(field, decision) { is_made = true }
+  }
+
+  is_made
+}
+
+fn Tracer.link_pair(edit self, field: Int, decision: Int) -> Bool {
   decided = copy @decided[decision]
   name = copy @policy.decisions[decision]
-  var linking = Linking { decision, name }
+  var linking = Linking { field, decision, name }
   for (_, site), setting in decided.settings {
     ending = Ending { step: Step { site, action: :decides(name) }, time: setting.time }
     @link_held(edit linking, [(ending, setting.value)])
@@ -115,8 +124,13 @@ fn Tracer.endings(
   parts
 }
 
-// Links all that these values hold, but for the fields that they carry, and the decisions that are
-// checked separately.
+// Whether what a record holds under this name is left out of a decision that holds the record. It
+// may carry the field itself, and the other decisions are checked separately.
+fn Tracer.is_carried(self, linking: Linking, name: Str) -> Bool {
+  @policy.forbidden[linking.field].equals_no_case_ascii(name) or @decision_named(name) is not none
+}
+
+// Links all that these values hold, but for what their records only carry.
 fn Tracer.link_held(edit self, edit linking: Linking, take parts: List<(Ending, Value)>) {
   while not parts.is_empty() {
     for (ending, value) in replace(edit parts, []) {
@@ -127,7 +141,10 @@ fn Tracer.link_held(edit self, edit linking: Linking, take parts: List<(Ending, 
       for id in value.objects() {
         if not linking.reached.shapes.add(:object(id)) { continue }
         for slot, held in @object(id).slots {
-          if slot is :named(key) and (@object(id).kind is :input or @policy.lists(key)) { continue }
+          if slot is :named(key) and (@object(id).kind is :input or @is_carried(linking, key)) {
+            continue
+          }
+
           parts.append(@endings(linking, ending, id, slot, copy held))
         }
       }
@@ -140,9 +157,10 @@ fn Tracer.end_chain(edit self, linking: Linking, cause: Int, ending: Step) {
   var last = cause
   if not (@graph.step_at(cause)?.action is some(:assigns(name) | :receives(name))
       and name == linking.name) {
-    last = @graph.step_node(outside, ending)
+    // Each field's endings have a scope of their own, or its chains could leave by another's.
+    last = @graph.step_node(outside - linking.field, ending)
     @graph.link(cause, last)
   }
 
-  @graph.link(last, @graph.decision_node(linking.decision))
+  @graph.link(last, @graph.decision_node(linking.field, linking.decision))
 }

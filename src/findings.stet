@@ -9,7 +9,7 @@ pub type Verdict = clear | approved | influenced
 pub data Finding { field: Text, decision: Text, verdict: Verdict, chain: List<Int> }
 
 spec fn is_chain(graph: Graph, path: [Int], field: Int, decision: Int) -> Bool {
-  paths.is_path(graph.links, path, graph.field_node(field), graph.decision_node(decision))
+  paths.is_path(graph.links, path, graph.field_node(field), graph.decision_node(field, decision))
 }
 
 spec fn is_excepted(policy: Policy, field: Int, decision: Int) -> Bool {
@@ -43,9 +43,8 @@ fn judge(policy: Policy, graph: Graph, field: Int, decision: Int) -> Finding {
     chain: [],
   }
 
-  start = graph.field_node(field)
-  finding.chain =
-    paths.shortest(graph.links, start, graph.decision_node(decision)) else return finding
+  (start, goal) = (graph.field_node(field), graph.decision_node(field, decision))
+  finding.chain = paths.shortest(graph.links, start, goal) else return finding
   is_approved = policy.exception_for(finding.field, finding.decision) is not none
   finding.verdict = if is_approved { :approved } else { :influenced }
   finding

@@ -9,10 +9,13 @@ fn verdicts(exceptions: List<Exception>) -> List<Verdict> {
   site = Site { script: 0, line: 1, serial: 0 }
   bursary = graph.step_node(0, Step { site, action: :assigns("bursary") })
   rank = graph.step_node(0, Step { site, action: :assigns("rank") })
-  for field in 0..2 { graph.link(graph.field_node(field), bursary) }
-  graph.link(bursary, graph.decision_node(0))
   graph.link(bursary, rank)
-  graph.link(rank, graph.decision_node(1))
+  for field in 0..2 {
+    graph.link(graph.field_node(field), bursary)
+    graph.link(bursary, graph.decision_node(field, 0))
+    graph.link(rank, graph.decision_node(field, 1))
+  }
+
   judge_all(policy, graph).map(finding => finding.verdict)
 }
 

@@ -1,6 +1,9 @@
 // The graph of what influences what. Its nodes are the policy's fields, then its decisions, and
 // then the steps that the scripts take. A link from one node to another says that the first
 // influences the second.
+//
+// A decision has a node for each field, since what's part of it depends on the field: a record may
+// carry its own postcode, but not a surname under that name.
 import ./policy { Policy }
 import ./syntax { Site }
 
@@ -52,14 +55,16 @@ pub type Graph {
 }
 
 pub fn Graph.new(policy: Policy) -> Graph {
-  first_step = policy.forbidden.size + policy.decisions.size
+  first_step = policy.forbidden.size * (1 + policy.decisions.size)
   Graph { links: List.filled(first_step, []), field_count: policy.forbidden.size, first_step }
 }
 
-// These two take a position in the policy's list.
+// These two take positions in the policy's lists.
 pub fn Graph.field_node(self, field: Int) -> Int { field }
 
-pub fn Graph.decision_node(self, decision: Int) -> Int { @field_count + decision }
+pub fn Graph.decision_node(self, field: Int, decision: Int) -> Int {
+  @field_count * (1 + decision) + field
+}
 
 // Returns the step's node, which is added if it's new.
 pub fn Graph.step_node(edit self, scope: Int, step: Step) -> Int {

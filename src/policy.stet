@@ -60,8 +60,3 @@ pub fn Policy.exception_for(self, field: Str, decision: Str) -> Exception? {
 
   @exceptions.first_where(exception => exception.field == field and exception.decision == decision)
 }
-
-pub fn Policy.lists(self, name: Str) -> Bool {
-  @forbidden.any(field => field.equals_no_case_ascii(name))
-    or @decisions.any(decision => decision == name)
-}
