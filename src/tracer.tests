@@ -2,7 +2,8 @@
 // "## surname -> score, postcode -> rank: what it shows", which lists all the pairs that have to be
 // influenced, in the order of the policy below. In their place it may say "clear", "refused" or
 // "undecided". If a line ends with "# ends here", each chain has to end on it.
-import ./findings
+import ./findings { Finding }
+import ./policy { Exception }
 import ./report
 import ./syntax { Syntax }
 
@@ -87,6 +88,53 @@ test "every case has the outcome that it says" {
   for case in all_cases() {
     found = outcome(case.source)
     if found != case.expected { wrong.push("{case.title}, but it was {found}") }
+  }
+
+  expect wrong.join("\n") == ""
+}
+
+// The findings, each with the steps of its chain. It's none if the script is refused.
+fn chains(policy: Policy, source: Str) -> List<(Finding, List<Step>)>? {
+  module = Syntax.parse(0, source) catch _ { return none }
+  traced = trace(policy, [Script { path: "case.py", module }]) catch _ { return none }
+  findings.judge_all(policy, traced.graph).map(finding => {
+    (Finding { ..finding, chain: [] }, finding.chain.filter_map(node => traced.graph.step_at(node)))
+  })
+}
+
+test "in every case, a field has the same chains whichever others are forbidden" {
+  var wrong = List<Text>()
+  for case in all_cases() {
+    together = chains(office, case.source) else continue
+    for field in office.forbidden {
+      // Many of the cases have a key named `extra` or `bonus`.
+      crowded: List<Name> = ["extra", "bonus", field]
+      for forbidden in [[copy field], crowded] {
+        found = chains(Policy { ..office, forbidden }, case.source) else []
+        if found.filter(each => each.0.field == field)
+            != together.filter(each => each.0.field == field) {
+          wrong.push("{case.title}, with {forbidden}")
+        }
+      }
+    }
+  }
+
+  expect wrong.join("\n") == ""
+}
+
+test "in every case, an exception changes nothing but its own pair's verdict" {
+  var wrong = List<Text>()
+  for case in all_cases() {
+    unexcepted = chains(office, case.source) else continue
+    for at, (pair, _) in unexcepted {
+      var expected = copy unexcepted
+      if pair.verdict is :influenced { expected[at].0.verdict = :approved }
+
+      exception = Exception { field: pair.field, decision: pair.decision }
+      if chains(Policy { ..office, exceptions: [exception] }, case.source) != expected {
+        wrong.push("{case.title}, with {pair.field} -> {pair.decision}")
+      }
+    }
   }
 
   expect wrong.join("\n") == ""
