@@ -26,6 +26,7 @@ fn judge(policy: Policy, graph: Graph, field: Int, decision: Int) -> Finding {
   // A pair that isn't clear has a real chain, and is approved exactly if an exception names both.
   claim if result.verdict is not :clear {
     is_chain(graph, result.chain, field, decision)
+      and graph.is_chain(result.chain)
       and (result.verdict is :approved) == is_excepted(policy, field, decision)
   }
 

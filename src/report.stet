@@ -58,7 +58,7 @@ fn heading(policy: Policy, finding: Finding) -> Text {
 
 // Writes a row for each step. The code is left out where it's the same as in the row above.
 fn chain_table(scripts: [Script], graph: Graph, chain: [Int]) -> Text {
-  steps = chain.filter_map(node => graph.step_at(node))
+  steps = graph.steps_along(chain)
   places = steps.map(step => printable("{scripts[step.site.script].path}:{step.site.line}"))
   actions = steps.map(step => printable(describe(step.action)))
   place_width = places.map(place => place.char_count()).max() else return ""

@@ -45,7 +45,7 @@ fn outcome(source: Str) -> Text {
 
   found = findings.judge_all(office, traced.graph).filter(each => each.verdict is not :clear)
   for finding in found {
-    steps = finding.chain.filter_map(node => traced.graph.step_at(node))
+    steps = traced.graph.steps_along(finding.chain)
     first = steps[0].action
     if first != :reads(finding.field) and first is not :reads_unknown_key | :uses_record {
       return "begun without reading the field"
@@ -98,7 +98,7 @@ fn chains(policy: Policy, source: Str) -> List<(Finding, List<Step>)>? {
   module = Syntax.parse(0, source) catch _ { return none }
   traced = trace(policy, [Script { path: "case.py", module }]) catch _ { return none }
   findings.judge_all(policy, traced.graph).map(finding => {
-    (Finding { ..finding, chain: [] }, finding.chain.filter_map(node => traced.graph.step_at(node)))
+    (Finding { ..finding, chain: [] }, traced.graph.steps_along(finding.chain))
   })
 }
 
