@@ -42,6 +42,36 @@ fn read_script(position: Int, file: cli.File) -> Script {
 
 // Prints the report, and returns whether the scripts passed.
 fn check(options: Options) -> Bool {
+  // What's traced is the policy and all the scripts that were named, in their order.
+  claim before tracer.trace(promise, _) {
+    last read_policy(file) returned parsed and file == options.policy and parsed == promise
+  }
+
+  claim before tracer.trace(_, scripts) {
+    scripts.size == options.scripts.size and every at, script in scripts {
+      any read_script(position, file) returned parsed {
+        position == at and file == options.scripts[at] and identical(parsed, script)
+      }
+    }
+  }
+
+  // There's only a report if they could be traced and make every decision, and it's of that graph.
+  claim before io.write_stdout(text) {
+    any tracer.trace(promise, scripts) returned trace {
+      found = findings.judge_all(promise, trace.graph)
+      every decision in promise.decisions { trace.decisions_made.has(decision) }
+        and text == report.render(promise, scripts, trace.graph, found).bytes
+    }
+  }
+
+  // There's only an answer once that's been printed, and it's of the same findings.
+  claim tracer.trace.calls.size <= 1
+  claim if succeeds {
+    io.write_stdout returned _ and any tracer.trace(promise, _) returned trace {
+      result == findings.passes(findings.judge_all(promise, trace.graph))
+    }
+  }
+
   promise = read_policy(options.policy)
   var scripts = List<Script>()
   for position, file in options.scripts { scripts.push(read_script(position, file)) }
@@ -65,6 +95,12 @@ fn check(options: Options) -> Bool {
 }
 
 fn main() -> u8 {
+  // Unless the command line is wrong or asks for help, the exit code is the check's answer.
+  claim after cli.read<Options>(_, _, _, _, _) returned _ { check called }
+  claim if check returned true { result == 0 }
+  claim if check returned false { result == 1 }
+  claim if check failed _ { result == 2 }
+
   options = cli.read<Options>("blindcheck") catch e { return cli.report(e) }
   has_passed = check(options) catch e {
     return io.report(2, "blindcheck: {system.unquoted_line(e.message)}")

@@ -45,6 +45,35 @@ test "an approved influence is shown with its reason, and passes" with scenarios
   })
 }
 
+test "an exception leaves another field and a later decision failing" with scenarios {
+  approving = `{"forbidden": ["surname", "postcode"], "decisions": ["bursary", "rank"], `
+    + `"exceptions": [{"field": "postcode", "decision": "bursary"}, `
+    + `{"field": "surname", "decision": "rank", "reason": "tie-break"}]}`
+  expected = """
+    INFLUENCED: surname -> bursary
+      s.py:1  reads surname  bursary = postcode + surname
+      s.py:1  sets bursary
+    approved: surname -> rank (tie-break)
+      s.py:1  reads surname  bursary = postcode + surname
+      s.py:1  sets bursary
+      s.py:2  sets rank      rank = bursary
+    approved: postcode -> bursary
+      s.py:1  reads postcode  bursary = postcode + surname
+      s.py:1  sets bursary
+    INFLUENCED: postcode -> rank
+      s.py:1  reads postcode  bursary = postcode + surname
+      s.py:1  sets bursary
+      s.py:2  sets rank       rank = bursary
+
+    Failed: 2 influenced, 2 approved, 0 clear.
+
+    """
+  script = "bursary = postcode + surname\nrank = bursary\n"
+  with_files([("p.json", approving), ("s.py", script)], () => {
+    expect run_command("-p p.json s.py") == CommandResult { exit_code: 1, stdout: expected }
+  })
+}
+
 test "a script can't put control characters in the report" with scenarios {
   with_files([("p.json", score_policy), ("s.py", "score = surname  # \u{1b}[2J")], () => {
     expect run_command("-p p.json s.py").stdout.contains("# \u{fffd}[2J")
@@ -67,6 +96,25 @@ test "scripts that can't be checked aren't called clear" with scenarios {
       expect run_command("-p p.json bad.py")
         == refused("bad.py:2: this isn't valid Python: invalid syntax")
       expect run_command("-p p.json typo.py") == refused("no script makes the decision score")
+    },
+  )
+}
+
+test "nor are they if only a later script or a later decision is at fault" with scenarios {
+  both = `{"forbidden": ["surname"], "decisions": ["score", "rank"]}`
+  with_files(
+    [
+      ("p.json", both),
+      ("s.py", "score = 1"),
+      ("bad.py", "rank = 1\nbreak"),
+      ("e.py", "\n\nexec(x)"),
+    ],
+    () => {
+      expect run_command("-p p.json s.py") == refused("no script makes the decision rank")
+      expect run_command("-p p.json s.py bad.py")
+        == refused("bad.py:2: this isn't valid Python: 'break' outside loop")
+      expect run_command("-p p.json s.py e.py")
+        == refused("e.py:3: influence can't be followed through exec")
     },
   )
 }
