@@ -1,36 +1,8 @@
-// Each file in cases/ holds small scripts. Each begins with a line such as
-// "## surname -> score, postcode -> rank: what it shows", which lists all the pairs that have to be
-// influenced, in the order of the policy below. In their place it may say "clear", "refused" or
-// "undecided". If a line ends with "# ends here", each chain has to end on it.
+import ./cases { all_cases, office }
 import ./findings { Finding }
 import ./policy { Exception }
 import ./report
 import ./syntax { Syntax }
-
-const case_files = embed "../cases/"
-
-const office = Policy {
-  forbidden: ["surname", "postcode"],
-  decisions: ["score", "rank", "admitted", "bursary"],
-}
-
-type Case { title: Text, expected: Text, source: Text }
-
-fn all_cases() -> List<Case> {
-  var cases = List<Case>()
-  for (name, bytes) in case_files {
-    file = "\n" + (bytes.utf8() else panic("the cases are UTF-8"))
-    texts = file.split_text("\n## ").list()[1..]
-    if texts.is_empty() { panic("a file has at least one case") }
-
-    for text in texts {
-      (title, some(source)) = text.cut('\n') else panic("a case has a script")
-      cases.push(Case { title: "{name}: {title}", expected: title.cut(':').0, source })
-    }
-  }
-
-  cases
-}
 
 fn outcome(source: Str) -> Text {
   module = Syntax.parse(0, source) catch _ { return "refused" }
