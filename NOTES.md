@@ -24,6 +24,7 @@ Is one decision part of another whose records carry it? If `offers` lists record
 - A key or an attribute matches a field whatever its ASCII case. Variables and decisions match exactly.
 - A forbidden field that no script names gets a note, and doesn't fail the check.
 - A chain's length is the number of steps that are printed. Several may be on one line.
+- In an expression that spans lines, a step is shown at the line that has its attribute, key or method, and otherwise at the line where it begins.
 - Conditions aren't evaluated, so both branches count, even if they do the same thing.
 - A loop's order influences what one turn passes to another, even a running total. `sum`, `len` and `in` don't depend on the order.
 - A write to a record or a list adds to what it may hold, and never clears an earlier influence.

@@ -188,3 +188,39 @@ Result(  # rows: 2 sets score
 ## surname -> rank: a change in place
 rank = applicants
 applicants.sort(key=lambda a: a["surname"])  # rows: 1 reads surname; 2 returns it; 3 decides the order; 4 may change rank
+
+## surname -> score: attributes on several lines
+score = (  # rows: 2 sets score
+    applicant
+    .personal
+    .surname  # rows: 1 reads surname
+)
+
+## surname -> score: keys on several lines
+score = data[  # rows: 2 sets score
+    "personal"
+][
+    "surname"  # rows: 1 reads surname
+]
+
+## surname -> rank: a chain of methods on several lines
+rank = (  # rows: 3 sets rank
+    table
+    .dropna()
+    .sort_values("surname")  # rows: 1 reads surname; 2 calls sort_values
+    .head(10)
+)
+
+## surname -> score: a formatted string on several lines
+letter = (  # rows: 2 sets letter
+    f"Dear "
+    f"{applicant['surname']}"  # rows: 1 reads surname
+)
+score = len(letter)  # rows: 3 sets score
+
+## surname -> score: a pattern on several lines
+match applicant:
+    case Applicant(  # rows: 2 branches on it
+        surname="Smith",  # rows: 1 reads surname
+    ):
+        score = 1  # rows: 3 sets score

@@ -78,7 +78,19 @@ def unsupported(node, what):
 
 def located(made, original):
     """Gives a node that was made here the line of the one that it stands for."""
-    return ast.fix_missing_locations(ast.copy_location(made, original))
+    ast.copy_location(made, original)
+    made.end_lineno = made.lineno
+    return ast.fix_missing_locations(made)
+
+
+def line_of(node):
+    """Returns the line that has the node's own name or key, which may not be its first."""
+    match node:
+        case ast.Attribute():
+            return node.end_lineno
+        case ast.Call(ast.Attribute() as part) | ast.Subscript(_, part) | ast.FormattedValue(part):
+            return line_of(part)
+    return node.lineno
 
 
 def deletion(target):
@@ -209,7 +221,7 @@ class Translator:
         self.scopes = [Scope()]
 
     def site(self, node):
-        return Site(self.script, node.lineno, next(self.serials))
+        return Site(self.script, line_of(node), next(self.serials))
 
     def at(self, node, form):
         return Expression(self.site(node), form)
