@@ -4,7 +4,7 @@
 Each script is run several times with only the surnames changed. If a decision ever differs, the
 checker has to report it. If the script only prints surnames, the checker has to pass it. Each seed
 gives two scripts, of which the second is a lottery. Each chain has to run from a line that reads the
-surname to one that sets or changes its decision.
+surname to one that sets or changes its decision, and each of its rows has to fit its line.
 
 Usage: against_python.py [COUNT [FIRST_SEED]], with the built checker in $PROGRAM.
 """
@@ -107,11 +107,35 @@ CHANGES = {
     "admitted": r'admitted = |(admitted|people|chosen)\.\w+\(|"(score|bonus)"\] \+?= |\.update\(',
 }
 
+# What a line has to have if it's to take a step, where \1 is the name in the row. The first match applies.
+STEPS = {
+    r"reads (\w+)": r'\["\1"\]',
+    r"sets (\w+)": r'\b\1("\])?(, \w+)? ?\+?=|\bfor (\w+, )?\1\b',
+    r"may change \w+": r"=|\.\w+\(",
+    r"passes it as <items>": r"\bfor\b",
+    r"passes it as (\w+)": r"(def \w+\(|lambda )[\w, ]*\b\1\b",
+    r"returns it": r"return|lambda",
+    r"branches on it": r"\b(if|and|or|not|filter)\b",
+    r"may exit early": r"\b(break|continue|return|raise|exit|lambda)\b",
+    r"loops over those items|loops in that order": r"\bfor\b|map\(|filter\(|key=",
+    r"decides the order": r"sort|reverse|shuffle",
+    r"numbers them in that order": r"enumerate",
+    r"takes items by position": r"\[:|sample|choice",
+    r"picks an item": r"max\(|next\(|choice\(",
+    r"stores it|adds a key": r"\] \+?= |\{|setdefault|update|pop",
+    r"adds an item|decides how many items there are|decides where an item goes": r"append|insert|\bfor\b",
+    r"decides which random numbers come next|draws the next random number": r"(random|own)\.",
+    # An iterator is used up, and does its work, wherever it's named.
+    r"removes an item": r"remove|pop|clear|next\(|\bfor\b|lazy|numbers|tickets",
+    r"(calls|may be changed by) .*|may raise an error|may be cut short by .*": r"\(|%",
+}
+
 
 class Writer:
     """Writes a script with few uses of the surname, so that one influence doesn't hide the others."""
 
     def __init__(self, seed, leaks, grammar, endings):
+        """`leaks` are the reads to put in, such as SURNAME."""
         self.random = random.Random(seed)
         self.leaks, self.grammar, self.endings = leaks, grammar, endings
         self.functions = 0
@@ -170,8 +194,8 @@ class Writer:
         lines.append(self.fill(self.random.choice(self.endings)))
 
         first, *rest = "\n".join(lines).split("LEAK(")
-        leaking = set(self.random.sample(range(len(rest)), min(self.leaks, len(rest))))
-        reads = [SURNAME if n in leaking else ID for n in range(len(rest))]
+        leaking = dict(zip(self.random.sample(range(len(rest)), min(len(self.leaks), len(rest))), self.leaks))
+        reads = [leaking.get(n, ID) for n in range(len(rest))]
         return START + first + "".join(read + text for read, text in zip(reads, rest)) + "\n"
 
 
@@ -214,11 +238,20 @@ def check(folder, number, script):
     return subprocess.run(command, capture_output=True, text=True, timeout=60)
 
 
+def fits(action, line):
+    for step, code in STEPS.items():
+        if row := re.fullmatch(step, action):
+            return re.search(code.replace(r"\1", row[1] if row.lastindex else ""), line) is not None
+    return False
+
+
 def has_stray_chain(script, report):
-    """Whether a chain begins or ends at a line that it shouldn't, or its last row names no decision."""
+    """Whether a chain has a row at a line that it shouldn't, or its last row names no decision."""
     lines = ["", *script.splitlines()]
     for decision, table in re.findall(r"INFLUENCED: surname -> (\w+)\n((?:  .*\n)*)", report):
         rows = re.findall(r"\.py:(\d+) +(.*?)(?:  .*)?\n", table)
+        if not all(fits(action, lines[int(number)]) for number, action in rows):
+            return True
         (first, _), (last, action) = rows[0], rows[-1]
         is_ended = decision in action.split() and re.search(CHANGES[decision], lines[int(last)])
         if not is_ended or "surname" not in lines[int(first)]:
@@ -231,7 +264,7 @@ def main(count=2000, first_seed=0):
     kinds = [(GRAMMAR, END), (LOTTERY, LOTTERY_END)]
     for seed, kind in itertools.product(range(first_seed, first_seed + count), kinds):
         only_prints = seed % 10 == 0
-        script = Writer(seed, 0 if only_prints else 1, *kind).script()
+        script = Writer(seed, [] if only_prints else [SURNAME], *kind).script()
         influenced = really_influenced(script)
         if only_prints or influenced:
             trials.append((seed, script, influenced))
