@@ -199,11 +199,11 @@ class Writer:
         return START + first + "".join(read + text for read, text in zip(reads, rest)) + "\n"
 
 
-def decisions(code, surnames):
-    """Returns what the script decides, or None if it crashes or doesn't end."""
+def decisions(code, surname, postcode):
+    """Returns what the script decides from these columns, or None if it crashes or doesn't end."""
     applicants = [
-        {"id": n, "surname": surname, "grade": n // 2 + 1, "bonus": 0, "score": 0}
-        for n, surname in enumerate(surnames)
+        {"id": n, "surname": surname[n], "postcode": postcode[n], "grade": n // 2 + 1, "bonus": 0, "score": 0}
+        for n in range(4)
     ]
     variables = {"applicants": list(applicants), "print": lambda *_: None}
     calls = itertools.count()
@@ -224,9 +224,11 @@ def decisions(code, surnames):
     return {"score": [a["score"] for a in applicants], "admitted": [a["id"] for a in variables["admitted"]]}
 
 
-def really_influenced(script):
+def really_influenced(script, field="surname"):
+    """Returns the decisions that differ between runs in which only this field does."""
     code, chance = compile(script, "script", "exec"), random.Random(0)
-    runs = [decisions(code, ["S" * chance.randint(0, 3) for _ in range(4)]) for _ in range(12)]
+    columns = dict.fromkeys(["surname", "postcode"], ["SS", "", "SSS", "S"])
+    runs = [decisions(code, **columns | {field: ["S" * chance.randint(0, 3) for _ in range(4)]}) for _ in range(12)]
     runs = [run for run in runs if run is not None]
     return [name for name in ("score", "admitted") if any(run[name] != runs[0][name] for run in runs)]
 
@@ -248,13 +250,13 @@ def fits(action, line):
 def has_stray_chain(script, report):
     """Whether a chain has a row at a line that it shouldn't, or its last row names no decision."""
     lines = ["", *script.splitlines()]
-    for decision, table in re.findall(r"INFLUENCED: surname -> (\w+)\n((?:  .*\n)*)", report):
+    for field, decision, table in re.findall(r"(?:INFLUENCED|approved): (\w+) -> (\w+)\n((?:  .*\n)*)", report):
         rows = re.findall(r"\.py:(\d+) +(.*?)(?:  .*)?\n", table)
         if not all(fits(action, lines[int(number)]) for number, action in rows):
             return True
         (first, _), (last, action) = rows[0], rows[-1]
         is_ended = decision in action.split() and re.search(CHANGES[decision], lines[int(last)])
-        if not is_ended or "surname" not in lines[int(first)]:
+        if not is_ended or field not in lines[int(first)]:
             return True
     return False
 
@@ -287,4 +289,5 @@ def main(count=2000, first_seed=0):
     return 1 if wrong else 0
 
 
-sys.exit(main(*map(int, sys.argv[1:])))
+if __name__ == "__main__":
+    sys.exit(main(*map(int, sys.argv[1:])))
