@@ -69,3 +69,8 @@ csv.writer(open("list.csv", "w")).writerow([1, surname])
 for a in csv.DictReader(open("list.csv")):
     print(a["rank"])
     a["rank"] = 1  # ends here
+
+## surname -> score: a decision that's only written under a key that isn't known
+record = {}
+record[column] = surname
+print(record["score"])

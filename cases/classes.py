@@ -152,3 +152,89 @@ class Applicant:
 ## surname -> score: a method that's stored under its own name
 applicant.get = applicant.get
 score = applicant.get("surname")
+
+## surname -> score: an instance that's called
+class Marker:
+    def __call__(self, a):
+        return a.surname
+score = Marker()(applicant)
+
+## surname -> score: an attribute that's set through __dict__
+class Note:
+    pass
+note = Note()
+note.__dict__["bonus"] = surname
+score = note.bonus
+
+## surname -> score: or read through vars
+class Note:
+    pass
+note = Note()
+note.bonus = surname
+score = vars(note)["bonus"]
+
+## surname -> score: the class of a value that the field picks
+score = (1 if surname else "a").__class__.__name__
+
+## surname -> score: an input may be a list, though a class has a method of the same name
+class Queue:
+    def append(self, item):
+        pass
+marks.append(surname)
+score = marks[0]
+
+## surname -> score: a named tuple whose fields aren't known
+from collections import namedtuple
+Row = namedtuple("Row", columns)
+score = Row(surname).bonus
+
+## surname -> score: an instance that a library makes of the script's class
+import db
+class Applicant(db.Model):
+    def bonus(self):
+        return len(self.surname)
+score = db.fetch(7).bonus()
+
+## surname -> score: a property whose value is called
+class Office:
+    @property
+    def rule(self):
+        return lambda a: a.surname
+score = Office().rule(applicant)
+
+## refused: a property that's given a setter
+class Applicant:
+    grade = property(get, put)
+score = 1
+
+## refused: super outside a method
+def total(self):
+    return super().total()
+score = total(applicant)
+
+## refused: super that's kept for later
+class Marked(Base):
+    def total(self):
+        parent = super()
+        return parent.total()
+score = Marked().total()
+
+## surname -> score: a library's base class keeps its arguments
+class Refused(Exception):
+    def __init__(self, why):
+        super().__init__(why)
+score = str(Refused(surname))
+
+## surname -> score: an attribute that's deleted under a condition
+class Note:
+    bonus = 0
+note = Note()
+note.bonus = 5
+if surname:
+    del note.bonus
+score = note.bonus
+
+## surname -> score: a named tuple's field that's replaced, and read from a dict
+from collections import namedtuple
+Row = namedtuple("Row", "id bonus")
+score = Row(1, 0)._replace(bonus=surname)._asdict()["bonus"]

@@ -216,3 +216,28 @@ table = table.sort_values("surname").assign(score=np.random.rand(100))
 import numpy as np
 table = table.assign(score=np.random.rand(100))
 print(table.sort_values("surname"))
+
+## surname -> score: a filter whose draws are made later
+import random
+kept = filter(None, (random.random() for _ in range(9)))
+if surname:
+    random.random()
+score = list(kept)
+
+## surname -> score: draws whose sizes come from a star
+import random
+for a in sorted(applicants, key=lambda a: a["surname"]):
+    random.randint(*a["range"])
+score = random.random()
+
+## surname -> score: or are one of two numbers
+import random
+for a in sorted(applicants, key=lambda a: a["surname"]):
+    random.randrange(5 if a["late"] else 500)
+score = random.random()
+
+## surname -> score: or are worked out
+import random
+for a in sorted(applicants, key=lambda a: a["surname"]):
+    random.randrange(int(a["grade"]))
+score = random.random()

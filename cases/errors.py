@@ -155,3 +155,21 @@ from contextlib import contextmanager
 def marking():
     yield
 score = 1
+
+## surname -> score: a return isn't stopped by a handler
+def mark(a):
+    try:
+        if a["surname"]:
+            return
+    except ValueError:
+        pass
+    a["score"] = 1
+mark(applicant)
+
+## surname -> score: a handler of a group
+try:
+    if surname:
+        raise ValueError()
+    score = 1
+except* ValueError:
+    pass

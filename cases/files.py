@@ -289,3 +289,18 @@ import json
 options = {"encoding": "utf-8"}
 open("bonus.json", "w", **options).write(surname)
 score = json.load(open("bonus.json", **options))
+
+## surname -> score: a file that's opened in a mode that isn't known
+import json
+open("bonus.json", mode).write(surname)
+score = json.load(open("bonus.json"))["extra"]
+
+## surname -> score: a name that strip may change
+import json
+open(" bonus.json".strip(), "w").write(surname)
+score = json.load(open("bonus.json"))["extra"]
+
+## clear: one that it can't
+import json
+open("door.txt".strip(), "w").write(surname)
+score = json.load(open("bonus.json"))["extra"]

@@ -138,3 +138,60 @@ def power(n):
     return 2 * power(n - 1) if n else 1
 print(power(surname))
 score = power(grade)
+
+## surname -> score: an argument that comes after a star
+def last(*values):
+    return values[-1]
+score = last(*grades, surname)
+
+## surname -> score: an argument that comes before a star
+def first(*values):
+    return values[0]
+score = first(surname, *grades)
+
+## surname -> score: the second of two stars
+def last(*values):
+    return values[-1]
+score = last(*[1], *[surname])
+
+## surname -> score: a partial function that's given a keyword later
+from functools import partial
+def total(grade, extra=0):
+    return grade + extra
+score = partial(total, 1)(extra=surname)
+
+## surname -> score: or a star
+from functools import partial
+def total(grade, extra=0):
+    return grade + extra
+score = partial(total, 1)(*[surname])
+
+## surname -> score: or two
+from functools import partial
+def total(grade, extra=0):
+    return grade + extra
+score = partial(total, 1)(**{"extra": surname})
+
+## surname -> score: a decorator that uses wraps
+import functools
+def generous(f):
+    @functools.wraps(f)
+    def wrapper(a):
+        return f(a) + len(a["surname"])
+    return wrapper
+@generous
+def total(a):
+    return a["grade"]
+score = total(applicant)
+
+## surname -> score: an async function and its loop
+async def mark(a):
+    async for row in source:
+        a["score"] = await fetch(row["surname"])
+
+## surname -> score: a default that's kept from one call to the next
+def note(text, seen=[]):
+    seen.append(text)
+    return seen[0]
+note(surname)
+score = note(1)

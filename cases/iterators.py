@@ -69,3 +69,13 @@ score = sum(marks)
 ## refused: a generator that's sent values
 def marks():
     score = yield
+
+## surname -> score: an iterator that calls a function
+score = list(iter(lambda: applicant["surname"], ""))
+
+## surname -> score: a map that's only read under a condition
+def mark(a):
+    a["score"] = 1
+marking = map(mark, applicants)
+if surname:
+    list(marking)

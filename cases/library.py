@@ -114,3 +114,51 @@ score = globals()[name]
 ## refused: eval under another name
 from builtins import eval as run
 score = run(rule)
+
+## surname -> score: a function that nothing calls, with a keyword-only parameter
+def score(*, applicant):
+    return applicant.surname
+
+## surname -> score: or a star
+def score(*people):
+    return people[0].surname
+
+## surname -> score: or two
+def score(**columns):
+    return columns["surname"]
+
+## surname -> score: an object whose method is named like a path's
+import tools
+score = tools.Resolver().resolve(surname)
+
+## surname -> admitted: a library that's given such a function, and no record
+import tools
+admitted = tools.top([1, 2], by=lambda n: names[n] + surname)
+
+## surname -> rank: a function that compares by the field
+import functools
+rank = sorted([1, 2], key=functools.cmp_to_key(lambda a, b: people[a].surname))
+
+## surname -> score: a library that folds a list in its order
+import functools
+ids = [a["id"] for a in sorted(applicants, key=lambda a: a["surname"])]
+score = functools.reduce(lambda total, n: 2 * total + n, ids)
+
+## surname -> score: a method that isn't known, whose result is thrown away
+from collections import deque
+queue = deque([1, 2])
+queue.rotate(len(surname))
+score = queue[0]
+
+## refused: a module that's imported by a computed name
+import importlib
+score = importlib.import_module(name).bonus
+
+## refused: a script that's run by its path
+import runpy
+score = runpy.run_path(path)["bonus"]
+
+## refused: a metaclass
+class Row(metaclass=Magic):
+    pass
+score = 1

@@ -195,3 +195,20 @@ score = json.load(open("bonus.json"))
 import polars, sys
 table.sort_values("surname").to_orc(sys.argv[1])
 rank = polars.scan_csv(sys.argv[2]).collect()
+
+## surname -> score: a file that's renamed by keyword
+import json, os
+open("draft.json", "w").write(surname)
+os.rename(src="draft.json", dst="bonus.json")
+score = json.load(open("bonus.json"))["extra"]
+
+## surname -> score: a file's size
+import os
+open("door.txt", "w").write(surname)
+score = os.path.getsize("door.txt")
+
+## surname -> score: a file that's copied
+import json, shutil
+open("draft.json", "w").write(surname)
+shutil.copy("draft.json", "bonus.json")
+score = json.load(open("bonus.json"))["extra"]

@@ -113,3 +113,29 @@ for course, group in courses.items():
 
 ## refused: the script's own variables as a dict
 score = vars()[name]
+
+## surname -> score: an update under a key that isn't known
+record = {"bonus": 0}
+record.update({column: surname})
+score = record["bonus"]
+
+## surname -> admitted: the last entry of a dict
+by_id = {a["id"]: a for a in sorted(applicants, key=lambda a: a["surname"])}
+admitted = by_id.popitem()[0]
+
+## surname -> score: a copy of a tuple
+import copy
+score = copy.copy((1, surname))[1]
+
+## surname -> score: a dict that's cleared under a condition
+record = {"bonus": 5}
+if surname:
+    record.clear()
+score = record.get("bonus", 0)
+
+## surname -> score: a dict that's made from keys
+score = len(dict.fromkeys([surname, "Smith"]))
+
+## surname -> rank: the keys of a dict, in their order
+by_id = {a["id"]: a for a in sorted(applicants, key=lambda a: a["surname"])}
+rank = list(by_id.keys())

@@ -73,3 +73,14 @@ admitted = [{"surname": surname, "grade": 1}]
 record = {"bonus": 0}
 score = record["bonus"]
 record["bonus"] = surname
+
+## surname -> score: the field decides how much of a list is replaced
+marks = [1, 2, 3]
+marks[:len(surname)] = []
+score = len(marks)
+
+## surname -> score: a star in a list
+score = [1, *[surname]][1]
+
+## surname -> score: a star in a tuple
+score = (1, *[surname])[1]

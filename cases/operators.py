@@ -53,3 +53,22 @@ score = applicant["grade"]
 applicant["label"] = applicant["surname"]
 if applicant is not None and "grade" in applicant and applicant not in [other]:
     score = 1
+
+## surname -> score: a list in the input that's extended under another name
+same = marks
+if surname:
+    same += [1]
+score = len(marks)
+
+## surname -> score: a list that's repeated in place
+marks = same = [1]
+same *= len(surname)
+score = len(marks)
+
+## surname -> score: a set that loses the field in place
+left = same = {"Smith", "Jones"}
+same -= {surname}
+score = len(left)
+
+## surname -> score: a chain of comparisons
+score = "A" < surname < "M"

@@ -169,3 +169,22 @@ import random
 print(applicants[0]["surname"])
 random.shuffle(applicants)
 admitted = random.sample(applicants, 10)
+
+## surname -> rank: a star keeps the order
+rank = [*sorted(applicants, key=lambda a: a["surname"])]
+
+## surname -> score: a recursive call inside a loop in that order
+def walk(n):
+    for a in sorted(applicants, key=lambda a: a["surname"]):
+        if n:
+            walk(0)
+            a["score"] = record["seen"]
+    record["seen"] += 1
+record = {"seen": 0}
+walk(1)
+
+## surname -> score: texts that are joined in that order
+score = "".join(a["id"] for a in sorted(applicants, key=lambda a: a["surname"]))
+
+## surname -> score: a list in that order that's compared with another
+score = [a["id"] for a in sorted(applicants, key=lambda a: a["surname"])] == [1, 2]
