@@ -188,3 +188,34 @@ score = "".join(a["id"] for a in sorted(applicants, key=lambda a: a["surname"]))
 
 ## surname -> score: a list in that order that's compared with another
 score = [a["id"] for a in sorted(applicants, key=lambda a: a["surname"])] == [1, 2]
+
+## surname -> rank: a function that's mapped over them in that order, and counts its calls
+count = [0]
+def place(a):
+    count[0] += 1
+    a["rank"] = count[0]
+list(map(place, sorted(applicants, key=lambda a: a["surname"])))
+
+## surname -> admitted: a filter whose places run out in that order
+places = 10
+def fits(a):
+    global places
+    places -= 1
+    return places >= 0
+for a in list(filter(fits, sorted(applicants, key=lambda a: a["surname"]))):
+    a["admitted"] = True
+
+## surname -> score: one call leaves the field for the next
+last = [0]
+def mark(a):
+    a["score"] = last[0]
+    last[0] = len(a["surname"])
+list(map(mark, applicants))
+
+## clear: calls in that order that each keep to their own item
+def mark(a):
+    parts = {"maths": a["maths"]}
+    a["score"] = 0
+    a["score"] += parts["maths"]
+    return a["surname"]
+print(list(map(mark, sorted(applicants, key=lambda a: a["surname"]))))

@@ -50,6 +50,7 @@ fn Tracer.alter(edit self, site: Site, holder: Value, slot: Slot, value: Value) 
   @store(holder, slot, value)
   @time += 1
   for id in holder.objects() {
+    for step in value.influences { @events.push(:altered(id, step)) }
     edit write = @object(id).writes.get_or_insert(slot, Map()).get_or_insert(site, Write {})
     write.value.absorb(value)
     write.time = @time

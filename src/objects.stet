@@ -55,6 +55,22 @@ type ObjectKey =
   | call(scope: Int, site: Site, definition: Site)
   | shared_call(definition: Site)
 
+type Event = made(id: Int) | altered(id: Int, step: Int)
+
+// The steps that have changed objects since there were this many events, each with its object. It
+// leaves out the objects that were made meanwhile.
+fn Tracer.side_effects(self, event_count: Int) -> List<(Int, Int)> {
+  var made = Set<Int>(), effects = List<(Int, Int)>()
+  for event in @events[event_count..] {
+    match event {
+      :made(id) => _ = made.add(id)
+      :altered(id, step) => if not made.has(id) { effects.push((step, id)) }
+    }
+  }
+
+  effects
+}
+
 // An object's id is its position in the map.
 fn Tracer.object(self, id: Int) -> edit Object { @objects.value_at(id) }
 

@@ -35,8 +35,8 @@ fn Tracer.run_for(edit self, site: Site, each: ForLoop) {
   @end_loop(outcome, each.otherwise)
 }
 
-// Calls a function for each of a listing's items, as `map` does. If it draws or writes to a file,
-// then those calls are traced as the turns of a loop.
+// Calls a function for each of a listing's items, as `map` does. If it draws, writes to a file or
+// changes anything else, then those calls are traced as the turns of a loop.
 fn Tracer.call_on_each(
   edit self,
   site: Site,
@@ -45,16 +45,22 @@ fn Tracer.call_on_each(
   listing: Listing,
 ) -> Value {
   before = (@draws.size, @file_writes)
+  event_count = @events.size
   var result = @call(site, function, arguments)
-  if (@draws.size, @file_writes) == before { return result }
+  if (@draws.size, @file_writes) == before and @side_effects(event_count).is_empty() {
+    return result
+  }
 
   order = @step(site, :loops_in_order, listing.order)
   _ = @turns.get_or_insert(order, Turns {})
   @open_loops.push(order)
   callee = function.influenced_by(listing.members)
+  var each = copy arguments
+  if each.positional.size == 1 and each.spread is none { each.positional[0].item_of = order }
+
   loop {
     changes = @changes
-    result.absorb(@call(site, callee, arguments))
+    result.absorb(@call(site, callee, each))
     if @changes == changes { break }
   }
 
@@ -63,6 +69,7 @@ fn Tracer.call_on_each(
 }
 
 fn Tracer.note_made(edit self, id: Int) {
+  @events.push(:made(id))
   for order in @open_loops { @turns[order].made.add(id) }
 }
 

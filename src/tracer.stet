@@ -71,6 +71,7 @@ type Tracer {
   objects: Map<ObjectKey, Object> = Map(),
   changes: Int = 0,  // goes up whenever an object may hold more than it did
   time: Int = 0,  // goes up whenever a change in place is traced
+  events: List<Event> = [],  // each time that an object has been traced being made or changed
   inputs: Map<Int, Input> = Map(),  // by the id of the input's object
   input_uses: Set<(Int, Use, Int)> = Set(),  // an input, how it's used, and the step that does so
   open_loops: List<Int> = [],  // the `for` loops that the present step is in, in any frame
