@@ -79,3 +79,61 @@ def mark(a):
 marking = map(mark, applicants)
 if surname:
     list(marking)
+
+## surname -> score: a generator that does the marking is left at a surname
+def marking(people):
+    for a in people:
+        a["score"] = a["grade"]
+        yield a
+for a in marking(applicants):
+    if a["surname"] == "Smith":
+        break
+
+## surname -> score: or is left early, in that order
+def marking(people):
+    for a in people:
+        a["score"] = a["grade"]
+        yield a
+for number, a in enumerate(marking(sorted(applicants, key=lambda a: a["surname"]))):
+    if a["grade"] < 40:
+        break
+
+## surname -> admitted: a search that admits each until it comes to a surname
+def admit(a):
+    a["admitted"] = True
+    return a["surname"] < "M"
+any(admit(a) for a in applicants)
+
+## surname -> admitted: or that goes through them in that order
+def admit(a):
+    a["admitted"] = True
+    return a["grade"] > 70
+all(map(admit, sorted(applicants, key=lambda a: a["surname"])))
+
+## surname -> score: a generator that's searched for the field
+def marking(people):
+    for a in people:
+        a["score"] = a["grade"]
+        yield a["surname"]
+print("Smith" in marking(applicants))
+
+## surname -> score: or is read as far as another list goes
+def marking(people):
+    for a in people:
+        a["score"] = a["grade"]
+        yield a
+print(list(zip(surname, marking(applicants))))
+
+## clear: one that's read to its end, and only prints some
+def marking(people):
+    for a in people:
+        a["score"] = a["grade"]
+        if a["surname"] < "M":
+            yield a
+for a in marking(sorted(applicants, key=lambda a: a["surname"])):
+    print(a["surname"])
+list(map(print, marking(applicants)))
+
+## clear: a search in that order that changes nothing
+people = sorted(applicants, key=lambda a: a["surname"])
+score = any(max([a["maths"], a["english"]]) > 70 for a in reversed(people))

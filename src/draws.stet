@@ -141,20 +141,6 @@ fn Tracer.put_off_draws(self, iterators: Value) -> Set<Draw> {
   draws
 }
 
-// `zip` stops with the shortest of its arguments, and `any`, `next` and the like at some item.
-fn Tracer.draw_late_for(edit self, model: Model, call: LibraryCall) {
-  if @put_off.is_empty() or @put_off_draws(call.operands()).is_empty() { return }
-
-  listing = @listing(call.site, call.operands())
-  stops_at_item = model is :next | :unknown or models.verb_of(call.name) is "any" | "all"
-  @draw_late(call.operands(), match model {
-    :zip | :map => listing.members
-    _ if stops_at_item => listing.pick().influences
-    :filter | :max => Set()
-    else => return
-  })
-}
-
 // The generators that have been drawn from since there were this many draws.
 fn Tracer.generators_since(self, count: Int) -> Set<Int> {
   Set.of(@draws[count..].map(draw => draw.generator))

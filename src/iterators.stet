@@ -12,25 +12,70 @@ fn Tracer.run_yield(edit self, site: Site, source: Expression) {
   @extend(site, copy @scopes[@frame.scope].yielded, Listing { items })
 }
 
-// Remembers how the value was made, if it's an iterator. That began after `draw_count` draws.
-fn Tracer.deferred(edit self, take value: Value, producer: Producer, draw_count: Int) -> Value {
-  for id in @only(value, kind => kind is :iterator).objects() { @defer(id, producer, draw_count) }
+// How much had been traced when a call began.
+type Progress { draws: Int, events: Int }
+
+fn Tracer.progress(self) -> Progress { Progress { draws: @draws.size, events: @events.size } }
+
+// Remembers how the value was made, if it's an iterator.
+fn Tracer.deferred(edit self, take value: Value, producer: Producer, began: Progress) -> Value {
+  for id in @only(value, kind => kind is :iterator).objects() { @defer(id, producer, began) }
 
   value
 }
 
-fn Tracer.defer(edit self, id: Int, producer: Producer, draw_count: Int) {
+fn Tracer.defer(edit self, id: Int, producer: Producer, began: Progress) {
   @producers[id] = producer
-  var draws = Set.of(@draws[draw_count..])
+  var draws = Set.of(@draws[began.draws..])
   if producer is :library(_, call) { draws.add_all(@put_off_draws(call.operands())) }
   if not draws.is_empty() { @put_off.get_or_insert(id, Set()).add_all(draws) }
+
+  // Using up the iterators that it reads is left out, or where it stops would affect what it gives.
+  var effects = Influences()
+  for (step, changed) in @side_effects(began.events) {
+    if @object(changed).kind is not :iterator { effects.add(step) }
+  }
+
+  if producer is :library(_, call) { effects.add_all(@late_effects_of(call.operands())) }
+  if not effects.is_empty() { @late_effects.get_or_insert(id, Set()).add_all(effects) }
+}
+
+fn Tracer.late_effects_of(self, iterators: Value) -> Influences {
+  var effects = Influences()
+  for id in iterators.objects() { effects.add_all(@late_effects.get(id) else continue) }
+
+  effects
+}
+
+// An iterator only does its work as far as it's read, which these causes decide.
+fn Tracer.read_until(edit self, iterators: Value, causes: Influences) {
+  for step in @late_effects_of(iterators) { @graph.link_all(causes, step) }
+  @draw_late(iterators, causes)
+}
+
+// `zip` stops with the shortest of its arguments, and `any`, `next` and the like at some item.
+fn Tracer.read_by_library(edit self, model: Model, call: LibraryCall) {
+  if @put_off.is_empty() and @late_effects.is_empty() { return }
+
+  operands = call.operands()
+  if @put_off_draws(operands).is_empty() and @late_effects_of(operands).is_empty() { return }
+
+  listing = @listing(call.site, operands)
+  stops_at_item = model is :next | :unknown or models.verb_of(call.name) is "any" | "all"
+  @read_until(operands, match model {
+    :map if call.arguments.positional.size == 2 and call.arguments.spread is none => Set()
+    :zip | :map => listing.members
+    _ if stops_at_item => listing.pick().influences
+    :filter | :max => Set()
+    else => return
+  })
 }
 
 fn Tracer.refreshed(edit self, site: Site, take value: Value) -> Value {
   for id in value.objects() {
     // It's left out of the map meanwhile, in case it was made from itself.
     producer = @producers.swap_remove(id) else continue
-    draw_count = @draws.size
+    began = @progress()
     value.absorb(match producer {
       :generator(function, arguments) => @call_function(site, function, Set(), arguments)
       :library(model, call) => {
@@ -43,7 +88,7 @@ fn Tracer.refreshed(edit self, site: Site, take value: Value) -> Value {
       }
     })
 
-    @defer(id, producer, draw_count)
+    @defer(id, producer, began)
   }
 
   value
@@ -54,7 +99,7 @@ fn Tracer.use_up(edit self, site: Site, value: Value, causes: Influences) {
   iterators = @only(value, kind => kind is :iterator)
   if not iterators.shapes.is_empty() {
     @remove_items(site, iterators, causes)
-    @draw_late(iterators, causes)
+    @read_until(iterators, causes)
   }
 }
 

@@ -50,14 +50,14 @@ fn Tracer.call_library(edit self, site: Site, name: Str, arguments: Arguments) -
 }
 
 fn Tracer.call_model(edit self, model: Model, call: LibraryCall) -> Value {
-  draw_count = @draws.size
+  began = @progress()
   result = @draw_and_apply(model, call)
-  @draw_late_for(model, call)
+  @read_by_library(model, call)
   if model.may_raise() {
     @may_fail(call.site, result.influences.union(call.operands().influences))
   }
 
-  if model.is_lazy() { @deferred(result, :library(model, call), draw_count) } else { result }
+  if model.is_lazy() { @deferred(result, :library(model, call), began) } else { result }
 }
 
 fn Tracer.apply(edit self, model: Model, call: LibraryCall) -> Value {

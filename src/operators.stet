@@ -111,7 +111,7 @@ fn Tracer.search(edit self, site: Site, needle: Value, haystack: Value) -> Influ
   var causes = @compared(site, items).union(@members(haystack))
   causes.add_all(@note_use(site, @inputs_in(haystack), :compared))
 
-  @draw_late(haystack, causes.union(@load(haystack, :order).influences))
+  @read_until(haystack, causes.union(@load(haystack, :order).influences))
 
   // Whether a record has a field at all can give the field away.
   if not haystack.objects().is_empty() {
