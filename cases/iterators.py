@@ -137,3 +137,61 @@ list(map(print, marking(applicants)))
 ## clear: a search in that order that changes nothing
 people = sorted(applicants, key=lambda a: a["surname"])
 score = any(max([a["maths"], a["english"]]) > 70 for a in reversed(people))
+
+## surname -> admitted: a generator sees the list that its loop fills in that order
+people, chosen = sorted(applicants, key=lambda a: a["surname"]), []
+for a in (a for a in people if len(chosen) < 10):
+    chosen.append(a)
+    a["admitted"] = True
+
+## surname -> admitted: a filter sees the places that its loop counts down
+places = 10
+for a in filter(lambda a: places > 0, sorted(applicants, key=lambda a: a["surname"])):
+    a["admitted"] = True
+    places -= 1
+
+## surname -> admitted: or those of the course that an outer loop has got to
+def with_room(people, course):
+    for a in people:
+        if course["places"] > 0:
+            yield a
+def fill(course):
+    for number, a in enumerate(with_room(sorted(applicants, key=lambda a: a["surname"]), course)):
+        a["admitted"] = True
+        course["places"] -= 1
+for course in courses:
+    fill(course)
+
+## surname -> score: a generator sees the field that the turn before left
+bonus = 0
+for a, extra in ((a, bonus) for a in applicants):
+    a["score"] = extra
+    bonus = len(a["surname"])
+
+## clear: it only looks at the item that it's about to give
+people = sorted(applicants, key=lambda a: a["surname"])
+for a in (a for a in people if a["score"] > 50):
+    a["score"] += 5
+for a in filter(lambda a: a["score"] > 50, people):
+    a["score"] += 5
+
+## clear: it doesn't read the letters that its loop writes
+import csv, sys
+def rows():
+    with open(sys.argv[1]) as source:
+        yield from csv.DictReader(source)
+for a in rows():
+    a["score"] = int(a["grade"])
+    open(f"{a['id']}.txt", "w").write(a["surname"])
+
+## clear: nested iterators keep their parts apart
+names = (a["surname"] for a in applicants)
+for number, (grade, name) in enumerate(zip(map(int, grades), names)):
+    print(name)
+    score = grade + number
+
+## clear: a loop over a view that writes back each of its own entries
+marks = {a["id"]: a["grade"] for a in applicants}
+for key, mark in marks.items():
+    score = mark
+    marks[key] = f"{mark} {surname}"

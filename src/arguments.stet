@@ -25,6 +25,15 @@ fn Arguments.with_first(self, first: Value) -> Arguments {
   Arguments { ..self, positional: [first] + @positional }
 }
 
+// Marks a lone argument as the present item of this loop, if there is one.
+fn Arguments.for_item_of(take self, order: Int?) -> Arguments {
+  if order is not none and @positional.size == 1 and @spread is none {
+    @positional[0].item_of = order
+  }
+
+  self
+}
+
 // Any of the arguments.
 fn Arguments.any_value(self) -> Value {
   var value = @spread else Value {}

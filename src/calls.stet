@@ -13,7 +13,11 @@ fn Tracer.call(edit self, site: Site, callee: Value, arguments: Arguments) -> Va
         began = @progress()
         value = @call_function(site, id, callee.influences, arguments)
         is_lazy = @closures[id].definition.function.is_generator
-        if is_lazy { @deferred(value, :generator(id, copy arguments), began) } else { value }
+        if is_lazy {
+          @deferred(value, :generator(site, id, copy arguments), began)
+        } else {
+          value
+        }
       }
       :object(id) if @object(id).kind is :getter => {
         @getattr(site, arguments.at(0) else Value {}, @load(callee.narrowed_to(id), :keys))

@@ -25,6 +25,9 @@ fn Tracer.is_hidden(self, written_in: Trial?) -> Bool {
 
 // All that a read of a file with one of these names may find.
 fn Tracer.written_to(edit self, names: Names) -> Value {
+  // A loop reads its file as it begins, even through an iterator.
+  if @fetch is not none { return Value {} }
+
   @file_reads += names.size
   found = @files.filter(((written, trial), _) => {
     names.any(name => file_names.may_be_same(written, name)) and not @is_hidden(trial)

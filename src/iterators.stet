@@ -5,7 +5,7 @@
 part of tracer
 
 // The call that made an iterator.
-type Producer = generator(function: Int, Arguments) | library(Model, LibraryCall)
+type Producer = generator(Site, function: Int, Arguments) | library(Model, LibraryCall)
 
 fn Tracer.run_yield(edit self, site: Site, source: Expression) {
   items = @evaluate(source)
@@ -26,6 +26,13 @@ fn Tracer.deferred(edit self, take value: Value, producer: Producer, began: Prog
 
 fn Tracer.defer(edit self, id: Int, producer: Producer, began: Progress) {
   @producers[id] = producer
+  calls_back = match producer {
+    :generator(_, _, _) | :library(:map | :filter, _) => true
+    :library(_, call) => call.operands().objects().any(each => @lazy_code.has(each))
+  }
+
+  if calls_back { @lazy_code.add(id) }
+
   var draws = Set.of(@draws[began.draws..])
   if producer is :library(_, call) { draws.add_all(@put_off_draws(call.operands())) }
   if not draws.is_empty() { @put_off.get_or_insert(id, Set()).add_all(draws) }
@@ -71,18 +78,21 @@ fn Tracer.read_by_library(edit self, model: Model, call: LibraryCall) {
   })
 }
 
-fn Tracer.refreshed(edit self, site: Site, take value: Value) -> Value {
+// Traces the work of its iterators again, as a call at this site, or else as the call that made
+// each.
+fn Tracer.refreshed(edit self, site: Site?, take value: Value) -> Value {
   for id in value.objects() {
     // It's left out of the map meanwhile, in case it was made from itself.
     producer = @producers.swap_remove(id) else continue
     began = @progress()
     value.absorb(match producer {
-      :generator(function, arguments) => @call_function(site, function, Set(), arguments)
+      :generator(made_at, function, arguments) =>
+        @call_function(site else made_at, function, Set(), arguments)
       :library(model, call) => {
         positional = call.arguments.positional.map(argument => @refreshed(site, copy argument))
         @apply(model, LibraryCall {
           ..call,
-          site,
+          site: site else call.site,
           arguments: Arguments { ..call.arguments, positional },
         })
       }

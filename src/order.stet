@@ -13,10 +13,34 @@ type Turns {
   paces: Map<Int, Pace> = Map(),      // of the first draw from each generator that the turns share
 }
 
+// The work that an iterator does between the turns of the loop with this `order`. `depth` is how
+// many loops were open when that work began.
+type Fetch { order: Int, depth: Int }
+
 fn Tracer.run_for(edit self, site: Site, each: ForLoop) {
-  collection = @evaluate(each.collection)
+  var collection = @evaluate(each.collection)
   order = @step(site, :loops_in_order, Set())
   _ = @turns.get_or_insert(order, Turns {})
+  var outcome = @take_turns(site, each, collection, order)
+  while @fetch_again(edit collection, order) {
+    outcome = @take_turns(site, each, collection, order)
+  }
+
+  for kind, exit in outcome.exits {
+    if kind is not :finished { @use_up(site, collection, exit.guards) }
+  }
+
+  @draw_late(collection, Set())
+  @end_loop(outcome, each.otherwise)
+}
+
+fn Tracer.take_turns(
+  edit self,
+  site: Site,
+  each: ForLoop,
+  collection: Value,
+  order: Int,
+) -> Outcome {
   @open_loops.push(order)
   outcome = @repeat(site, Set.of([order]), tracer => {
     listing = tracer.listing(site, collection)
@@ -27,12 +51,23 @@ fn Tracer.run_for(edit self, site: Site, each: ForLoop) {
   })
 
   _ = @open_loops.pop()
-  for kind, exit in outcome.exits {
-    if kind is not :finished { @use_up(site, collection, exit.guards) }
-  }
+  outcome
+}
 
-  @draw_late(collection, Set())
-  @end_loop(outcome, each.otherwise)
+// An iterator works out each item after the turns before it, so it sees what they've changed.
+// Returns whether anything was learned from that.
+fn Tracer.fetch_again(edit self, edit collection: Value, order: Int) -> Bool {
+  if not collection.objects().any(id => @lazy_code.has(id)) { return false }
+
+  may_be_seen = @scopes[@frame.scope].is_captured
+    or @turns[order].written.any(written => @object(written.0).kind is not :iterator)
+  if not may_be_seen { return false }
+
+  changes = @changes
+  outer = replace(edit @fetch, Fetch { order, depth: @open_loops.size })
+  has_grown = collection.absorb(@refreshed(none, copy collection))
+  @fetch = outer
+  has_grown or @changes != changes
 }
 
 // Calls a function for each of a listing's items, as `map` does. If it draws, writes to a file or
@@ -46,7 +81,7 @@ fn Tracer.call_on_each(
 ) -> Value {
   before = (@draws.size, @file_writes)
   event_count = @events.size
-  var result = @call(site, function, arguments)
+  var result = @call(site, function, arguments.for_item_of(@fetch?.order))
   if (@draws.size, @file_writes) == before and @side_effects(event_count).is_empty() {
     return result
   }
@@ -55,12 +90,10 @@ fn Tracer.call_on_each(
   _ = @turns.get_or_insert(order, Turns {})
   @open_loops.push(order)
   callee = function.influenced_by(listing.members)
-  var each = copy arguments
-  if each.positional.size == 1 and each.spread is none { each.positional[0].item_of = order }
-
+  for_turn = arguments.for_item_of(order)
   loop {
     changes = @changes
-    result.absorb(@call(site, callee, each))
+    result.absorb(@call(site, callee, for_turn))
     if @changes == changes { break }
   }
 
@@ -82,7 +115,17 @@ fn Tracer.note_written(edit self, id: Int, slot: Slot) {
 
 // The loops in which another turn may have written this slot before it's read.
 fn Tracer.orders_read(self, holder: Value, id: Int, slot: Slot) -> List<Int> {
-  @open_loops.filter(order => holder.item_of != order and @turns[order].written.has((id, slot)))
+  var orders =
+    @open_loops.filter(order => holder.item_of != order and @turns[order].written.has((id, slot)))
+
+  // What an iterator has got to in a loop of its own is the item that it's about to give.
+  if @fetch is some(fetch) and @turns[fetch.order].written.has((id, slot)) {
+    is_next_item =
+      holder.item_of is some(own) and (own == fetch.order or @open_loops[fetch.depth..].has(own))
+    if not is_next_item { orders.push(fetch.order) }
+  }
+
+  orders
 }
 
 // The loops in which another turn may change the same object.

@@ -84,6 +84,8 @@ type Tracer {
   is_shared: Bool = false,  // whether the present step is inside a call with a shared scope
   refusal: Unfollowable? = none,
   producers: Map<Int, Producer> = Map(),  // by the id of the iterator
+  lazy_code: Set<Int> = Set(),  // the iterators that may run the scripts' code for each item
+  fetch: Fetch? = none,  // the one that the present step is in
   attempts: List<Attempt> = [],
   is_printing: Bool = false,  // whether the arguments of a `print` are being evaluated
   class_fields: Map<Int, List<Text>> = Map(),  // each class's annotated names
