@@ -124,6 +124,13 @@ def marking(people):
         yield a
 print(list(zip(surname, marking(applicants))))
 
+## surname -> score: or as far as a fixed number, in that order
+def marking(people):
+    for a in people:
+        a["score"] = a["grade"]
+        yield a
+print(list(zip(range(10), marking(sorted(applicants, key=lambda a: a["surname"])))))
+
 ## clear: one that's read to its end, and only prints some
 def marking(people):
     for a in people:

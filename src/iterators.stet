@@ -60,6 +60,15 @@ fn Tracer.read_until(edit self, iterators: Value, causes: Influences) {
   @draw_late(iterators, causes)
 }
 
+// If an iterator isn't read to its end, its own order decides which items it does its work on.
+fn Tracer.cut_short(edit self, iterators: Value) {
+  for id in iterators.objects() {
+    iterator = iterators.narrowed_to(id)
+    order = @load(iterator, :order).influences
+    for step in @late_effects_of(iterator) { @graph.link_all(order, step) }
+  }
+}
+
 // `zip` stops with the shortest of its arguments, and `any`, `next` and the like at some item.
 fn Tracer.read_by_library(edit self, model: Model, call: LibraryCall) {
   if @put_off.is_empty() and @late_effects.is_empty() { return }
@@ -69,11 +78,14 @@ fn Tracer.read_by_library(edit self, model: Model, call: LibraryCall) {
 
   listing = @listing(call.site, operands)
   stops_at_item = model is :next | :unknown or models.verb_of(call.name) is "any" | "all"
+  has_two = call.arguments.at(2) is not none
   @read_until(operands, match model {
-    :map if call.arguments.positional.size == 2 and call.arguments.spread is none => Set()
-    :zip | :map => listing.members
+    :zip | :map if model is :zip or has_two => {
+      @cut_short(operands)
+      listing.members
+    }
     _ if stops_at_item => listing.pick().influences
-    :filter | :max => Set()
+    :map | :filter | :max => Set()
     else => return
   })
 }

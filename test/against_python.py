@@ -3,7 +3,7 @@
 
 Each script is run several times with only the surnames changed. If a decision ever differs, the
 checker has to report it. If the script only prints surnames, the checker has to pass it. Each seed
-gives two scripts, of which the second is a lottery. Each chain has to run from a line that reads the
+gives a plain script, a lottery and one of iterators. Each chain has to run from a line that reads the
 surname to one that sets or changes its decision, and each of its rows has to fit its line.
 
 Usage: against_python.py [COUNT [FIRST_SEED]], with the built checker in $PROGRAM.
@@ -87,6 +87,23 @@ LOTTERY = GRAMMAR | {
 }
 
 LOTTERY_END = ['for a in applicants: a["score"] += {draw}', "admitted = {source}.sample(applicants, 2)", "pass"]
+
+# Here iterators change things as they're read, and see what their readers have changed.
+LAZY = GRAMMAR | {
+    "people": ["people", "sorted(people, key=lambda p: LEAK(p))"],
+    "n": ['a["grade"]', "box.n", "LEAK(a)", "len(chosen)", 'a["bonus"]', "bump(1)", "marks[-1]", "x"],
+    "test": ["{n} < 2", "{n} % 2"],
+    "effect": ["a.update(score={n})", "box.add({n})", "a.update(bonus={n})", "chosen.append(a)", "marks.append({n})",
+               "admitted.append(a)"],
+    "lazy": ["(a for a in {people} if {test})", "map(lambda a: ({effect}, a)[1], {people})",
+             "filter(lambda a: {test}, {people})", "(({effect}, a)[1] for a in {people})",
+             "(a for a in {lazy} if {test})", "map(lambda a: ({effect}, a)[1], {lazy})", "iter({lazy})"],
+    "action": ["for a in {lazy}:\n    {effect}\n    {effect}", "list({lazy})", "next({lazy}, 0)", "b in {lazy}",
+               "for a in {lazy}:\n    x += {n}\n    {effect}", "for a in {lazy}:\n    if {test}: break",
+               "any({test} for a in {lazy})", "list(zip(range({n}), {lazy}))", "{effect}", "PRINT"],
+}
+
+KINDS = [(GRAMMAR, END), (LOTTERY, LOTTERY_END), (LAZY, END)]
 
 # Each LEAK( in a script becomes one of these.
 SURNAME = '(lambda p: len(p["surname"]))('
@@ -175,7 +192,7 @@ class Writer:
                 return ["try:", *self.block(depth, exits), "finally:", *self.block(depth + 1, exits)]
             case 7:
                 return [self.fill("if {test}: " + self.random.choice(exits))]
-        return [self.choose("action", 0)]
+        return self.choose("action", 0).split("\n")
 
     def script(self):
         lines = []
@@ -263,8 +280,7 @@ def has_stray_chain(script, report):
 
 def main(count=2000, first_seed=0):
     trials = []
-    kinds = [(GRAMMAR, END), (LOTTERY, LOTTERY_END)]
-    for seed, kind in itertools.product(range(first_seed, first_seed + count), kinds):
+    for seed, kind in itertools.product(range(first_seed, first_seed + count), KINDS):
         only_prints = seed % 10 == 0
         script = Writer(seed, [] if only_prints else [SURNAME], *kind).script()
         influenced = really_influenced(script)

@@ -22,8 +22,7 @@ import tempfile
 from concurrent.futures import ThreadPoolExecutor
 from pathlib import Path
 
-from against_python import END, GRAMMAR, ID, LOTTERY, LOTTERY_END, START, SURNAME
-from against_python import Writer, has_stray_chain, really_influenced
+from against_python import ID, KINDS, START, SURNAME, Writer, has_stray_chain, really_influenced
 
 READS = {"surname": SURNAME, "postcode": SURNAME.replace("surname", "postcode")}
 DECISIONS = ["score", "admitted"]
@@ -74,7 +73,7 @@ class Trial:
 
 def main(count=1500, first_seed=0):
     seeds = range(first_seed, first_seed + count)
-    trials = [Trial(seed, *kind) for seed in seeds for kind in [(GRAMMAR, END), (LOTTERY, LOTTERY_END)]]
+    trials = [Trial(seed, *kind) for seed in seeds for kind in KINDS]
     trials = [trial for trial in trials if trial.real]
     with ThreadPoolExecutor(4) as pool:
         wrong = [(trial, fault) for trial, fault in zip(trials, pool.map(Trial.fault, trials)) if fault]
