@@ -57,16 +57,17 @@ fn Tracer.take_turns(
 // An iterator works out each item after the turns before it, so it sees what they've changed.
 // Returns whether anything was learned from that.
 fn Tracer.fetch_again(edit self, edit collection: Value, order: Int) -> Bool {
-  if not collection.objects().any(id => @lazy_code.has(id)) { return false }
+  // Inside a fetch this has been done already, and each stage of a pipeline would double the work.
+  if @fetch is not none or not collection.objects().any(id => @lazy_code.has(id)) { return false }
 
   may_be_seen = @scopes[@frame.scope].is_captured
     or @turns[order].written.any(written => @object(written.0).kind is not :iterator)
   if not may_be_seen { return false }
 
   changes = @changes
-  outer = replace(edit @fetch, Fetch { order, depth: @open_loops.size })
+  @fetch = Fetch { order, depth: @open_loops.size }
   has_grown = collection.absorb(@refreshed(none, copy collection))
-  @fetch = outer
+  @fetch = none
   has_grown or @changes != changes
 }
 

@@ -111,3 +111,14 @@ test "in every case, an exception changes nothing but its own pair's verdict" {
 
   expect wrong.join("\n") == ""
 }
+
+test "a long pipeline of generators that change their items is traced in time" {
+  var source = "rows = sorted(applicants, key=lambda a: a['surname'])\n"
+  for stage in 0..30 {
+    source.add("def stage(rows):\n    for a in rows:\n        a['n{stage}'] = 1\n        yield a\n")
+    source.add("rows = stage(rows)\n")
+  }
+
+  expect outcome(source + "for a in rows:\n    a['score'] = a['n0']") == "clear"
+  expect outcome(source + "rank = list(rows)") == "surname -> rank"
+}
