@@ -195,3 +195,31 @@ def note(text, seen=[]):
     return seen[0]
 note(surname)
 score = note(1)
+
+## surname -> score: a cache gives one ticket to all who share a surname
+import functools, random
+@functools.cache
+def ticket(name):
+    return random.random()
+for a in applicants:
+    a["score"] = ticket(a["surname"])
+
+## surname -> score: and decides whether the function is run at all
+import functools
+seen = []
+@functools.lru_cache(maxsize=None)
+def note(name):
+    seen.append(1)
+note(surname)
+note("Smith")
+score = len(seen)
+
+## clear: a cached property doesn't go by how its object is hashed
+import functools
+class Applicant:
+    def __hash__(self):
+        return hash(self.surname)
+    @functools.cached_property
+    def total(self):
+        return self.grade
+score = Applicant().total

@@ -57,7 +57,14 @@ fn Tracer.call_function(
   definition = copy @closures[id].definition
   function = definition.function
   bound = @bind(site, function.parameters, values.of(:object(id)), arguments)
-  node = @effect(site, :calls(function.name), chosen_by)
+  var causes = copy chosen_by
+
+  // A cache skips the call if it's seen the same arguments before.
+  if function.is_cached() and @closures[id].role is not :property {
+    causes.add_all(@compared(site, arguments.any_value()))
+  }
+
+  node = @effect(site, :calls(function.name), causes)
   call = FunctionCall { site, definition: copy definition, node, bound }
 
   began = @time
