@@ -27,6 +27,9 @@ Is one decision part of another whose records carry it? If `offers` lists record
 - In an expression that spans lines, a step is shown at the line that has its attribute, key or method, and otherwise at the line where it begins.
 - Conditions aren't evaluated, so both branches count, even if they do the same thing.
 - A loop's order influences what one turn passes to another, even a running total. `sum`, `len` and `in` don't depend on the order.
+- A function that's given to `map`, `filter`, a sort or a library is a loop's body, if it changes anything that it didn't make.
+- An iterator's changes depend on whatever decides how far it's read. `any`, `all`, `next`, `zip`, `in` and an unknown library may all stop early. In a loop, it sees what the earlier turns changed, apart from files.
+- A cached function's result and its changes depend on all its arguments, even one that it doesn't use.
 - A write to a record or a list adds to what it may hold, and never clears an earlier influence.
 - An operation that may raise is an early exit inside a `try` that carries on afterwards. If that catches `KeyError`, so is reading a field that may be missing, unless it's only being printed.
 - An unknown library call's result depends on all of its arguments, and on each field that their text names. If the result is thrown away, the call may have changed them.
@@ -50,7 +53,7 @@ Is one decision part of another whose records carry it? If `offers` lists record
 ## What the checker can't see
 - A field under another name in the data, such as an e-mail address that holds the surname, or an input file that's already in alphabetical order.
 - That something is a record, if no script reads or writes any field of it by name and it isn't a file's row.
-- What a library reads by itself, or changes in a call whose result is used.
+- What a library reads by itself, as `os.getenv` does, or changes in a call whose result is used.
 - That a library pairs two columns by position, as in `DataFrame({"id": ids, "score": draws})`.
 - That a library calls a function later than it's given it, as `atexit` does.
 - What passes between scripts through a database server, or through the console, as in a pipe or an answer to `input()`.
