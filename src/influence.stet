@@ -69,6 +69,8 @@ fn may_link(field_count: Int, first_step: Int, size: Int, from: Int, to: Int) ->
 }
 
 pub fn Graph.new(policy: Policy) -> Graph {
+  claim every targets in result.links { targets.is_empty() }
+
   (field_count, decision_count) = (policy.forbidden.size, policy.decisions.size)
   first_step = field_count * (1 + decision_count)
   Graph { links: List.filled(first_step, []), field_count, decision_count, first_step }
@@ -94,7 +96,7 @@ pub fn Graph.decision_node(self, field: Int, decision: Int) -> Int {
 // Returns the step's node, which is added if it's new.
 pub fn Graph.step_node(edit self, scope: Int, step: Step) -> Int {
   claim @first_step <= result < @links.size and @step_at(result) == step
-  claim @links.starts_with(old @links)
+  claim @links == old @links or @links == old @links + [[]]
   claim every node in 0..(old @links).size { @step_at(node) == (old self).step_at(node) }
 
   if @steps.position((scope, step)) is some(position) { return @first_step + position }
@@ -124,7 +126,26 @@ pub fn Graph.link(edit self, from: Int, to: Int) {
 }
 
 pub fn Graph.link_all(edit self, causes: Influences, to: Int) {
-  for from in causes { @link(from, to) }
+  claim @links.size == (old @links).size and identical(@steps, old @steps)
+  claim every node in 0..@links.size {
+    every target: Int {
+      @links[node].has(target)
+        == ((old @links)[node].has(target) or (causes.has(node) and target == to))
+    }
+  }
+
+  for from in causes {
+    invariant @links.size == (old @links).size and identical(@steps, old @steps)
+    invariant every node in 0..@links.size {
+      every target: Int {
+        @links[node].has(target)
+          == ((old @links)[node].has(target)
+            or (causes.has(node) and not _rest.has(node) and target == to))
+      }
+    }
+
+    @link(from, to)
+  }
 }
 
 // Whether it's a path from some field to some decision.

@@ -56,6 +56,7 @@ fn check(options: Options) -> Bool {
   }
 
   // There's only a report if they could be traced and make every decision, and it's of that graph.
+  claim never uses Stdout except [io.write_stdout]
   claim before io.write_stdout(text) {
     any tracer.trace(promise, scripts) returned trace {
       found = findings.judge_all(promise, trace.graph)
@@ -96,6 +97,7 @@ fn check(options: Options) -> Bool {
 
 fn main() -> u8 {
   // Unless the command line is wrong or asks for help, the exit code is the check's answer.
+  claim cli.read<Options>(_, _, _, _, _) called
   claim after cli.read<Options>(_, _, _, _, _) returned _ { check called }
   claim if check returned true { result == 0 }
   claim if check returned false { result == 1 }

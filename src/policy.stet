@@ -23,6 +23,9 @@ spec fn is_valid(policy: Policy) -> Bool {
 // A name that's misspelled here would go unchecked, so anything that's unexpected is refused.
 pub fn parse(source: [u8]) -> Policy {
   claim if succeeds { is_valid(result) }
+  claim if json.decode_strict<Policy>(source) returns decoded {
+    if is_valid(decoded) { succeeds and result == decoded } else { fails }
+  }
 
   policy = json.decode_strict<Policy>(source) catch e { fail InvalidPolicy { message: "{e}" } }
   if policy.problem() is some(message) { fail InvalidPolicy { message } }
