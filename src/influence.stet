@@ -135,7 +135,6 @@ pub fn Graph.link_all(edit self, causes: Influences, to: Int) {
   }
 
   for from in causes {
-    invariant @links.size == (old @links).size and identical(@steps, old @steps)
     invariant every node in 0..@links.size {
       every target: Int {
         @links[node].has(target)
