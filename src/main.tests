@@ -354,3 +354,99 @@ test "so does one that's only carried by a loop's order" with scenarios {
     expect run_command("-p p.json s.py").stdout.contains("s.py:2  sets score ")
   })
 }
+
+const bursary_policy =
+  `{"forbidden": ["postcode"], "decisions": ["score", "bursary", "admitted"], "exceptions": `
+    + `[{"field": "postcode", "decision": "bursary", "reason": "widening access"}]}`
+
+const sets_scores = """
+  import csv, json
+  AREAS = \{"B8", "L5"}
+  apps = list(csv.DictReader(open("applicants.csv")))
+  for a in apps:
+      a["score"] = int(a["grade"])
+
+  """
+
+const gives_bursaries =
+  sets_scores + `    if a["postcode"] in AREAS:` + "\n" + `        a["bursary"] = 2000` + "\n"
+
+const admits_best = `admitted = sorted(apps, key=lambda a: -a["score"])[:3]` + "\n"
+
+fn bursary_rows(path: Str) -> Text {
+  """
+      {path}:6  reads postcode  if a["postcode"] in AREAS:
+      {path}:6  branches on it
+      {path}:7  sets bursary    a["bursary"] = 2000
+    clear: postcode -> admitted
+
+    """
+}
+
+fn only_bursary_approved(path: Str) -> CommandResult {
+  stdout = "clear: postcode -> score\napproved: postcode -> bursary (widening access)\n"
+    + bursary_rows(path)
+    + "\nPassed: 0 influenced, 1 approved, 2 clear.\n"
+  CommandResult { stdout }
+}
+
+test "an approved bursary doesn't fail the list of those admitted" with scenarios {
+  interview = each("", "    if \"interview\" in a:\n        a[\"score\"] += 5\n")
+  script = gives_bursaries + interview + admits_best
+  with_files([("p.json", bursary_policy), ("admit.py", script)], () => {
+    expect run_command("--policy p.json admit.py") == only_bursary_approved("admit.py")
+  })
+}
+
+test "nor does one that's given after the list is made" with scenarios {
+  script = sets_scores + admits_best + """
+    for a in admitted:
+        a["bursary"] = 0
+        if a["postcode"] not in AREAS:
+            continue
+        a.update(bursary=2000)
+
+    """
+  with_files([("p.json", bursary_policy), ("admit.py", script)], () => {
+    expect run_command("--policy p.json admit.py").exit_code == 0
+  })
+}
+
+test "nor one that passes through a file" with scenarios {
+  marking =
+    gives_bursaries + "with open(\"marked.json\", \"w\") as out:\n    json.dump(apps, out)\n"
+  admitting = "import json\napps = json.load(open(\"marked.json\"))\n" + admits_best
+  with_files([("p.json", bursary_policy), ("mark.py", marking), ("admit.py", admitting)], () => {
+    expect run_command("--policy p.json mark.py admit.py") == only_bursary_approved("mark.py")
+  })
+}
+
+test "without an exception, only the bursary is reported" with scenarios {
+  strict = `{"forbidden": ["postcode"], "decisions": ["score", "bursary", "admitted"]}`
+  stdout = "clear: postcode -> score\nINFLUENCED: postcode -> bursary\n"
+    + bursary_rows("admit.py")
+    + "\nFailed: 1 influenced, 0 approved, 2 clear.\n"
+  with_files([("p.json", strict), ("admit.py", gives_bursaries + admits_best)], () => {
+    expect run_command("--policy p.json admit.py") == CommandResult { exit_code: 1, stdout }
+  })
+}
+
+test "filling in a blank surname doesn't influence a list of those applicants" with scenarios {
+  blind = `{"forbidden": ["surname"], "decisions": ["score", "admitted"]}`
+  filling = "    if not a[\"surname\"]:\n        a[\"surname\"] = \"(none)\"\n"
+  stdout = "clear: surname -> score\nclear: surname -> admitted\n"
+    + "\nPassed: 0 influenced, 0 approved, 2 clear.\n"
+  with_files([("p.json", blind), ("admit.py", sets_scores + filling + admits_best)], () => {
+    expect run_command("--policy p.json admit.py") == CommandResult { stdout }
+  })
+}
+
+test "a list that goes by who has a bursary is still influenced" with scenarios {
+  list = each(`[a for a in apps if "bursary" not in a]`, "sorted(apps, key=len)[:3]")
+  script = gives_bursaries + "admitted = {list}\n"
+  with_files([("p.json", bursary_policy), ("admit.py", script)], () => {
+    result = run_command("--policy p.json admit.py")
+    expect result.exit_code == 1
+    expect result.stdout.contains("INFLUENCED: postcode -> admitted\n")
+  })
+}
