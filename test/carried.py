@@ -1,0 +1,176 @@
+#!/usr/bin/env python3
+"""Checks that a list of applicants is reported if it goes by what they carry, and not otherwise.
+
+In each script the postcode decides whether a record gets or loses a bursary, or the postcode itself. The
+records come from a random source and may be copied or saved, and then a list is made of them. The
+script is run in Python with different postcodes.
+- If who's in the list or their order ever differs, the list has to be reported.
+- If the list never looks at what was changed, it has to be clear.
+- The bursary is reported exactly if it's what was changed, and the score never is.
+
+Usage: carried.py [COUNT [FIRST_SEED]], with the built checker in $PROGRAM.
+"""
+
+import contextlib
+import json
+import os
+import random
+import re
+import subprocess
+import sys
+import tempfile
+from concurrent.futures import ThreadPoolExecutor
+from pathlib import Path
+
+START = """\
+import copy, csv, json, pickle
+bursary = 0
+def is_local(a):
+    return a.get("postcode") == "B8"
+def best(rows):
+    return sorted(rows, key=lambda a: -a["score"])[:3]
+"""
+
+SOURCES = [
+    "applicants",
+    'list(csv.DictReader(open("applicants.csv")))',
+    'json.load(open("applicants.json"))["year"]',
+    "[dict(a) for a in applicants]",
+    '[{"id": a["id"], "grade": a["grade"], "postcode": a["postcode"]} for a in applicants]',
+]
+
+# NAME is what's changed. A change is made in a loop over the records, unless it has a loop of its own.
+GIVING = [
+    'if is_local(a): a["NAME"] = 2000',
+    'if not is_local(a): continue\na["NAME"] = 2000',
+    "if is_local(a): a.update(NAME=2000)",
+    'if is_local(a): a.update({"NAME": 2000})',
+    'if is_local(a): a.update([("NAME", 2000)])',
+    'if is_local(a): a.setdefault("NAME", 2000)',
+    'is_local(a) and a.setdefault("NAME", 2000)',
+    'def give(to, what): to[what] = 2000\nif is_local(a): give(a, "NAME")',
+    'for a in filter(is_local, apps): a["NAME"] = 2000',
+    'for a in sorted(apps, key=is_local)[:2]: a["NAME"] = 2000',
+]
+
+TAKING = [
+    'if is_local(a): del a["NAME"]',
+    'if is_local(a): a.pop("NAME", None)',
+    'for a in [a for a in apps if is_local(a)]: a.pop("NAME")',
+]
+
+COPIES = [
+    "apps = [dict(a) for a in apps]",
+    "apps = [a.copy() for a in apps]",
+    'apps = [{**a, "year": 2027} for a in apps]',
+    'apps = [a | {"year": 2027} for a in apps]',
+    "apps = copy.deepcopy(apps)",
+    "def clone(a):\n    new = {}\n    new.update(a)\n    return new\napps = list(map(clone, apps))",
+    'with open("m.json", "w") as out: json.dump(apps, out)\napps = json.load(open("m.json"))',
+    'with open("m.pickle", "wb") as out: pickle.dump({"all": apps}, out)\n'
+    'with open("m.pickle", "rb") as saved: apps = pickle.load(saved)["all"]',
+    'with open("m.csv", "w") as out:\n'
+    '    sheet = csv.DictWriter(out, ["id", "score", "NAME"], extrasaction="ignore")\n'
+    "    sheet.writeheader()\n    sheet.writerows(apps)\n"
+    'apps = [{**a, "score": int(a["score"])} for a in csv.DictReader(open("m.csv"))]',
+]
+
+BLIND = [
+    "admitted = best(apps)",
+    'admitted = [a for a in apps if a["score"] > 1]',
+    'admitted = [max(apps, key=lambda a: a["score"])]',
+    'admitted = []\nfor a in apps:\n    if len(admitted) < 3: admitted.append(a)',
+    'admitted = [a for a in apps if "interview" not in a]',
+    'admitted = [a for a in apps if "interview" not in a.keys()]',
+    'admitted = [a for a in apps if not any(part in a for part in ("interview", "essay"))]',
+    'admitted = [a for a in apps if a.get("interview") is None]',
+    'admitted = []\nfor a in apps:\n    try: a["interview"]\n    except KeyError: admitted.append(a)',
+    'admitted = []\nfor a in apps:\n    match a:\n        case {"grade": _}: admitted.append(a)',
+]
+
+SIGHTED = [
+    'admitted = [a for a in apps if "NAME" in a]',
+    'admitted = [a for a in apps if "NAME" not in a.keys()]',
+    'admitted = [a for a in apps if "NAME" in list(a)]',
+    'admitted = [a for a in apps if any(part in a for part in ("interview", "NAME"))]',
+    'admitted = [a for a in apps if "NAME".lower() in a]',
+    'admitted = sorted(apps, key=lambda a: a.get("NAME") == 2000)',
+    "admitted = sorted(apps, key=len)[:3]",
+    "admitted = sorted(apps, key=lambda a: len(a.keys()))",
+    "admitted = sorted(apps, key=lambda a: sum(1 for _ in a))",
+    "admitted = sorted(apps, key=lambda a: len([*a.values()]))",
+    "admitted = sorted(apps, key=lambda a: list(a)[-1])",
+    'admitted = []\nfor a in apps:\n    try: a["NAME"]\n    except KeyError: admitted.append(a)',
+    'admitted = []\nfor a in apps:\n    match a:\n        case {"NAME": _}: admitted.append(a)',
+]
+
+
+def for_each(code):
+    return code if code.startswith("for ") else "for a in apps:\n    " + code.replace("\n", "\n    ")
+
+
+class Trial:
+    def __init__(self, seed):
+        self.seed, chance = seed, random.Random(seed)
+        self.name = chance.choice(["bursary", "bursary", "postcode"])
+        self.is_blind = chance.random() < 0.5
+        change = chance.choice(GIVING + TAKING)
+
+        setup = [f"apps = {chance.choice(SOURCES)}", for_each('a["score"] = int(a["grade"])')]
+        if change in TAKING:
+            setup.append(for_each('a["bursary"] = 2000'))
+        steps = [*chance.sample(COPIES, chance.randrange(3)), chance.choice(BLIND if self.is_blind else SIGHTED)]
+        steps.insert(chance.choice([0, 0, len(steps) - 1, len(steps) - (not self.is_blind)]), for_each(change))
+        self.script = START + "\n".join(setup + steps).replace("NAME", self.name) + "\n"
+
+    def admitted(self, postcodes):
+        """Returns the ids in the list, or None if the script crashes."""
+        applicants = [{"id": n, "grade": n // 2 + 1, "postcode": each} for n, each in enumerate(postcodes)]
+        Path("applicants.json").write_text(json.dumps({"year": applicants}))
+        Path("applicants.csv").write_text("id,grade,postcode\n" + "".join(
+            "{id},{grade},{postcode}\n".format(**a) for a in applicants))
+        variables = {"applicants": applicants}
+        with contextlib.suppress(KeyError):
+            exec(self.script, variables)
+            return tuple(a["id"] for a in variables["admitted"])
+
+    def really_differs(self):
+        columns = [["N1"] * 4, ["B8", "N1", "N1", "B8"], ["N1", "B8", "B8", "N1"]]
+        return len({self.admitted(postcodes) for postcodes in columns} - {None}) > 1
+
+    def check(self):
+        Path(f"{self.seed}.py").write_text(self.script)
+        command = [os.environ["PROGRAM"], "--policy", "policy.json", f"{self.seed}.py"]
+        return subprocess.run(command, capture_output=True, text=True, timeout=60)
+
+    def is_right(self, report):
+        return re.findall(r"^(\w+): postcode -> ", report, re.MULTILINE) == [
+            "clear",
+            "approved" if self.name == "bursary" else "clear",
+            "clear" if self.is_blind else "INFLUENCED",
+        ]
+
+
+def main(count=1000, first_seed=0):
+    trials = [Trial(seed) for seed in range(first_seed, first_seed + count)]
+    with tempfile.TemporaryDirectory(dir=".") as folder, contextlib.chdir(folder), ThreadPoolExecutor(4) as pool:
+        real = [trial for trial in trials if trial.really_differs()]
+        trials = real + [trial for trial in trials if trial.is_blind]
+        exceptions = [{"field": "postcode", "decision": "bursary"}]
+        policy = {"forbidden": ["postcode"], "decisions": ["score", "bursary", "admitted"], "exceptions": exceptions}
+        Path("policy.json").write_text(json.dumps(policy))
+        results = list(pool.map(Trial.check, trials))
+
+    wrong = [(trial, result) for trial, result in zip(trials, results) if not trial.is_right(result.stdout)]
+    for trial, result in wrong:
+        print(f"Seed {trial.seed}:\n{trial.script.removeprefix(START)}\n{result.stdout}{result.stderr}")
+
+    missed = sum(1 for trial, _ in wrong if not trial.is_blind)
+    print(f"{missed} wrong of {len(real)} lists with an influence,",
+          f"and {len(wrong) - missed} of {len(trials) - len(real)} without")
+    assert not any(trial.is_blind for trial in real), "a list that should be blind isn't"
+    assert len(real) > count // 5, "too few lists had an influence for this to show much"
+    return 1 if wrong else 0
+
+
+sys.exit(main(*map(int, sys.argv[1:])))
