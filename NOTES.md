@@ -1,8 +1,5 @@
 # Notes
 
-## Open question
-Is one decision part of another whose records carry it? If `offers` lists records that each have a `bursary`, and both are decisions, then a field that sets the bursary is reported for `bursary` and not for `offers`. Reporting both would make the office approve that field for the whole list, which would also excuse sorting by it. But it means that `offers` is called clear although a part of each record may differ.
-
 ## Rules that must always hold
 1. If changing only a forbidden field can change a decision, the checker says so, apart from what's listed at the end of this page. That includes a score that's changed under a condition on the field, a decision that an early exit skips, and a rank that's sorted by the field.
 2. Merely printing a field never counts.
@@ -11,6 +8,8 @@ Is one decision part of another whose records carry it? If `offers` lists record
 5. Scripts that couldn't be checked are never called clear, and nor is a decision that no script makes.
 6. The scripts are only read. They're never run.
 7. A decision that a forbidden field can change through a file that the scripts write and read, or through the order of random draws, is never called clear.
+8. A list of applicants isn't reported merely because its records carry, or lack, another decision or the field itself.
+9. If a forbidden field can change who's in such a list, or their order, it's never called clear.
 
 ## Other rules
 - The fields, decisions and exceptions are given in one JSON file, the policy.
@@ -18,7 +17,9 @@ Is one decision part of another whose records carry it? If `offers` lists record
 - An exception doesn't carry on to a later decision. If postcode may affect the bursary, and the bursary affects the rank, then postcode is still reported for the rank.
 - Refusing bad data counts. `assert applicant["surname"]` is an early exit, so it influences each decision that comes after it.
 - A decision that's a list of applicants isn't influenced just because each has a `surname`. One that holds the surname bare, in a tuple, or in a field of another name in a record that the script built, is, even if that name is forbidden too.
-- Nor is it influenced just because each carries another of the policy's decisions, which has its own verdict. It is if it's sorted, filtered or worked out by that one.
+- One decision isn't part of another whose records carry it, since it has its own verdict. That covers both what a record holds there and whether it has it at all, and the same goes for the field itself.
+- A decision that's sorted, filtered or worked out by one that its records carry is influenced. That includes asking whether a record has it, and counting or going through a record's fields, but not asking for another field by name.
+- If a field decides whether a record gets any other key, that influences a decision that holds the record. So does a key with the field's own name, if the decision is itself a dict that the script built.
 - A field's verdicts don't depend on which other fields are forbidden.
 - A policy is refused if it has an unknown member, a name that's listed twice, or an exception for a name that it doesn't list.
 - A key or an attribute matches a field whatever its ASCII case. Variables and decisions match exactly.

@@ -39,18 +39,23 @@ fn Tracer.read_values(edit self, site: Site, holder: Value) -> Value {
   value
 }
 
+// What decides which items or keys it has.
 fn Tracer.members(self, holder: Value) -> Influences {
-  @load(holder, :members).influences.union(holder.influences)
+  @unnamed_members(holder).union(@known_keys(holder).influences)
+}
+
+fn Tracer.order_of(self, holder: Value) -> Influences {
+  @load(holder, :order).influences.union(@known_keys(holder).influences)
 }
 
 fn Tracer.listing(edit self, site: Site, collection: Value) -> Listing {
   var items = part_of_scalar(collection)
   items.absorb(@read_values(site, @only(collection, kind => kind is not :dict)))
   items.absorb(@keys_of(@only(collection, kind => kind is :dict)))
-  items.absorb(@load(@only(collection, kind => kind is :input | :opaque), :keys))
+  items.absorb(@stored_keys(@only(collection, kind => kind is :input | :opaque)))
   for id in @inputs_in(collection) { @inputs[id].is_looped_over = true }
 
-  Listing { items, members: @members(collection), order: @load(collection, :order).influences }
+  Listing { items, members: @members(collection), order: @order_of(collection) }
 }
 
 // Adds a listing's items to a collection that's being made.
@@ -85,7 +90,7 @@ fn Tracer.read_position(
 }
 
 fn Tracer.read_unknown_key(edit self, site: Site, holder: Value) -> Value {
-  order = @load(@only(holder, kind => kind is not :dict), :order).influences
+  order = @order_of(@only(holder, kind => kind is not :dict))
   Listing { items: @read_values(site, holder), members: @members(holder), order }.pick()
 }
 
@@ -128,12 +133,6 @@ fn Tracer.write_key(edit self, site: Site, holder: Value, key: Value, value: Val
 
   // A list's length stays the same, but a dict may gain a key.
   @add_key(site, @only(holder, kind => kind is not :list), key)
-}
-
-fn Tracer.add_key(edit self, site: Site, keyed: Value, key: Value) {
-  added = key.after(@change(site, :adds_key, keyed, @compared(site, key)))
-  @alter(site, keyed, :keys, added)
-  for slot in [Slot.members, :order] { @alter(site, keyed, slot, added.without_shapes()) }
 }
 
 // Adds items to the end of a collection. A loop's order only decides where they go.

@@ -65,7 +65,7 @@ fn Tracer.effect(edit self, site: Site, action: Action, causes: Influences) -> I
   @step(site, action, @control().union(causes))
 }
 
-fn Tracer.test(edit self, site: Site, value: Value) -> Int { @step(site, :tests, @members(value)) }
+fn Tracer.test(edit self, site: Site, value: Value) -> Int { @step(site, :tests, @truth(value)) }
 
 // Traces code that may or may not run, and leaves the variables as they were.
 fn Tracer.explore(edit self, conditions: Influences, code: fn(edit Tracer)) -> Outcome {

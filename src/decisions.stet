@@ -125,10 +125,25 @@ fn Tracer.endings(
   parts
 }
 
-// Whether what a record holds under this name is left out of a decision that holds the record. It
-// may carry the field itself, and the other decisions are checked separately.
+// A record may carry the field itself, and the other decisions are checked separately.
 fn Tracer.is_carried(self, linking: Linking, name: Str) -> Bool {
   @policy.forbidden[linking.field].equals_no_case_ascii(name) or @decision_named(name) is not none
+}
+
+// Whether a slot is no part of a decision that holds its object. For a name that's only carried,
+// that goes both for what the record holds there and for whether it has it.
+fn Tracer.is_left_out(self, linking: Linking, id: Int, slot: Slot) -> Bool {
+  match slot {
+    :named(name) => @object(id).kind is :input or @is_carried(linking, name)
+    // A dict that the script builds as the decision isn't an applicant, so the field isn't its own.
+    :key(name)
+      if @object(id).inputs.is_empty()
+        and @decided[linking.decision].value.shapes.has(:object(id)) =>
+          @decision_named(name) is not none
+    :key(name) => @is_carried(linking, name)
+    :presence(_) => true
+    else => false
+  }
 }
 
 // Links all that these values hold, but for what their records only carry.
@@ -142,10 +157,7 @@ fn Tracer.link_held(edit self, edit linking: Linking, take parts: List<(Ending, 
       for id in value.objects() {
         if not linking.reached.shapes.add(:object(id)) { continue }
         for slot, held in @object(id).slots {
-          if slot is :named(key) and (@object(id).kind is :input or @is_carried(linking, key)) {
-            continue
-          }
-
+          if @is_left_out(linking, id, slot) { continue }
           parts.append(@endings(linking, ending, id, slot, copy held))
         }
       }

@@ -14,7 +14,8 @@ pub type Action =
   | tests
   | exits
   | stores
-  | adds_key
+  | adds_key(name: Text?)
+  | adds_field(name: Text)
   | adds_item
   | lengthens
   | places_item

@@ -112,7 +112,7 @@ fn Tracer.apply(edit self, model: Model, call: LibraryCall) -> Value {
       @remove_items(site, call.receiver, found)
       Value { influences: found }
     }
-    :index => values.scalar(@find(call).union(@load(call.receiver, :order).influences))
+    :index => values.scalar(@find(call).union(@order_of(call.receiver)))
     :count => values.scalar(@find(call))
     :dict => @make_dict(site, call.subject(), call.arguments)
     :defaultdict => @make_defaultdict(call)

@@ -66,7 +66,7 @@ fn Tracer.pop(edit self, call: LibraryCall) -> Value {
   if key.shapes.all(shape => shape is :text(_)) {
     @write_key(site, call.receiver, key, Value {})
   } else {
-    order = @load(call.receiver, :order).influences
+    order = @order_of(call.receiver)
     is_by_position = call.arguments.at(0) is none
       or not @only(call.receiver, kind => kind is not :dict).shapes.is_empty()
     if is_by_position { value.influences.add_all(order) }
@@ -82,7 +82,7 @@ fn Tracer.pop(edit self, call: LibraryCall) -> Value {
 
 // An input's keys aren't known, and aren't its fields' values.
 fn Tracer.keys_of(self, dict: Value) -> Value {
-  var keys = @load(dict, :keys).influenced_by(dict.influences)
+  var keys = @stored_keys(dict).influenced_by(dict.influences)
   if not @inputs_in(dict).is_empty() { keys.shapes.add(:scalar) }
 
   keys
@@ -90,7 +90,7 @@ fn Tracer.keys_of(self, dict: Value) -> Value {
 
 // `keys()`, `values()` or `items()`
 fn Tracer.view(edit self, call: LibraryCall, items: Value) -> Value {
-  order = @load(call.receiver, :order).influences
+  order = @order_of(call.receiver)
   @make_iterator(call.site, Listing { items, members: @members(call.receiver), order })
 }
 

@@ -23,13 +23,15 @@ type Kind =
 fn Kind.is_data(self) -> Bool { self is not :scope | :function | :getter | :partial | :class }
 
 type Slot =
-  | named(Text)    // a text key or an attribute, which aren't told apart
-  | position(Int)  // of a tuple
-  | other          // a list's items, and whatever was stored under a key that isn't known
-  | keys
-  | members  // what decides which items there are
-  | order    // what decides the order that they're in
-  | version  // of a file: what decides whether it's there, and which write it holds
+  | named(Text)     // a text key or an attribute, which aren't told apart
+  | position(Int)   // of a tuple
+  | other           // a list's items, and whatever was stored under a key that isn't known
+  | keys            // those that aren't known
+  | key(Text)       // one that is, after the steps that add or remove it
+  | presence(Text)  // whatever else decides whether it has that name, which `named` covers too
+  | members         // what decides which items there are
+  | order           // what decides the order that they're in
+  | version         // of a file: what decides whether it's there, and which write it holds
 
 type Object {
   kind: Kind,
@@ -173,6 +175,7 @@ fn Tracer.held_by(edit self, site: Site, holders: Value, depth: Depth) -> Value 
   var held = Value {}, names = Set<Text>()
   for id in holders.objects() {
     for slot, value in @object(id).slots {
+      if slot is :presence(_) { continue }
       if slot is :named(name) {
         if depth is :compared and @object(id).kind is :input | :instance { continue }
         names.add(name)

@@ -86,17 +86,14 @@ fn Tracer.update(
 fn Tracer.merge_into(edit self, site: Site, holder: Value, source: Value) {
   for slot in @slots_of(source) {
     if slot is :named(name) {
-      @write_key(
-        site,
-        holder,
-        values.of(:text(name)),
-        @load(source, slot).influenced_by(source.influences),
-      )
+      key = values.of(:text(name))
+      @write_key(site, holder, key, @load(source, slot).influenced_by(source.influences))
+      @note_presence(site, holder, name, @presence(source, key))
     }
   }
 
   if @slots_of(source).has(:other) or not @inputs_in(source).is_empty() {
-    keys = @load(source, :keys).influenced_by(@members(source))
+    keys = @load(source, :keys).influenced_by(@unnamed_members(source))
     @write_key(site, holder, values.scalar(keys.influences), @load(source, :other))
     @copy_inputs(holder, source)
   }
@@ -104,11 +101,13 @@ fn Tracer.merge_into(edit self, site: Site, holder: Value, source: Value) {
 
 // `needle in haystack`, which doesn't depend on the order, or on the values of a dict.
 fn Tracer.search(edit self, site: Site, needle: Value, haystack: Value) -> Influences {
-  var items = @stored_values(site, @only(haystack, kind => kind is :list | :tuple | :iterator))
-  items.absorb(@load(@only(haystack, kind => kind is not :dict), :other))
+  viewed = if needle.is_known_text() { @viewed_dicts(haystack) } else { none }
+  searched = if viewed is none { haystack } else { haystack.without_shapes() }
+  var items = @stored_values(site, @only(searched, kind => kind is :list | :tuple | :iterator))
+  items.absorb(@load(@only(searched, kind => kind is not :dict), :other))
   items.absorb(needle)
 
-  var causes = @compared(site, items).union(@members(haystack))
+  var causes = @compared(site, items).union(@presence(viewed else haystack, needle))
   causes.add_all(@note_use(site, @inputs_in(haystack), :compared))
 
   @read_until(haystack, causes.union(@load(haystack, :order).influences))

@@ -13,7 +13,7 @@ fn describe(action: Action) -> Text {
     :tests => "branches on it"
     :exits => "may exit early"
     :stores => "stores it"
-    :adds_key => "adds a key"
+    :adds_key(_) | :adds_field(_) => "adds a key"
     :adds_item => "adds an item"
     :lengthens => "decides how many items there are"
     :places_item => "decides where an item goes"

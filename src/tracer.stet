@@ -20,6 +20,7 @@ part modules
 part objects
 part operators
 part order
+part presence
 part scopes
 part sequences
 part statements

@@ -105,6 +105,11 @@ pub fn Value.generators(self) -> Set<Int> {
   Set.of(@shapes.filter_map(shape => if shape is :generator(id) { some(id) } else { none }))
 }
 
+// Whether it's sure to be one of some texts that are written out.
+pub fn Value.is_known_text(self) -> Bool {
+  not @shapes.is_empty() and @shapes.all(shape => shape is :text(_))
+}
+
 pub fn Value.has_scalar(self) -> Bool {
   @shapes.any(shape => shape is :scalar | :text(_) | :number(_) | :path(_))
 }

@@ -121,6 +121,9 @@ class Trial:
             setup.append(for_each('a["bursary"] = 2000'))
         steps = [*chance.sample(COPIES, chance.randrange(3)), chance.choice(BLIND if self.is_blind else SIGHTED)]
         steps.insert(chance.choice([0, 0, len(steps) - 1, len(steps) - (not self.is_blind)]), for_each(change))
+
+        # A file's row is taken for a line of text unless some field of it is read by name.
+        steps.append('ids = [a["id"] for a in apps]')
         self.script = START + "\n".join(setup + steps).replace("NAME", self.name) + "\n"
 
     def admitted(self, postcodes):

@@ -1,0 +1,91 @@
+## postcode -> bursary: records that may lack another decision
+for a in applicants:
+    if a["postcode"] in AREAS:
+        a["bursary"] = 2000
+admitted = applicants[:3]
+
+## postcode -> bursary: or one such record
+admitted = {"id": 1}
+if postcode:
+    admitted["bursary"] = 2000
+
+## postcode -> score, postcode -> bursary: the field picks which decision they get
+for a in applicants:
+    a["bursary" if a["postcode"] else "score"] = 1
+admitted = applicants[:3]
+
+## postcode -> bursary: an update from a dict that may lack it
+for a in applicants:
+    extra = {"year": 2027}
+    if a["postcode"]:
+        extra["bursary"] = 2000
+    a.update(extra)
+admitted = [a for a in applicants if "interview" not in a]
+
+## clear: records that may lack the field itself
+for a in applicants:
+    if not a["Surname"]:
+        del a["Surname"]
+admitted = applicants[:3]
+
+## surname -> admitted: but not another forbidden field
+for a in applicants:
+    if not a["surname"]:
+        a["postcode"] = ""
+admitted = applicants[:3]
+
+## postcode -> admitted: or a key that's neither
+for a in applicants:
+    if a["postcode"] in AREAS:
+        a["flag"] = True
+admitted = applicants[:3]
+
+## postcode -> admitted, postcode -> bursary: or one that isn't known
+for a in applicants:
+    if a["postcode"] in AREAS:
+        a["bursary" if a["late"] else column] = 2000
+admitted = applicants[:3]
+
+## clear: an input record is updated from a table that the field picks
+REGIONS = {"B8": {"region": 1}, "L5": {"region": 2}}
+for a in applicants:
+    a.update(REGIONS[a["postcode"]])
+admitted = [a for a in applicants if a]
+
+## surname -> score: a score's own parts aren't an applicant's fields
+score = {"maths": 3}
+if surname < "M":
+    score["surname"] = 5
+
+## postcode -> admitted, postcode -> bursary: whether it has one decides which field is its last
+record = {"id": 1, "interview": 2}
+if postcode:
+    record["bursary"] = 2000
+record.popitem()
+admitted = "interview" in record
+
+## postcode -> admitted, postcode -> bursary: and whether it's empty
+award = {}
+if postcode:
+    award["bursary"] = 2000
+admitted = [applicant] if award else []
+
+## postcode -> admitted, postcode -> bursary: an update passes on whether it has one
+extra, record = {}, {"id": 1}
+if postcode:
+    extra["bursary"] = 2000
+record.update(extra)
+admitted = [record] if "bursary" in record else []
+
+## surname -> rank: the order of keys that are written out
+seen = {}
+for a in sorted(applicants, key=lambda a: a["surname"]):
+    seen["late" if a["late"] else "early"] = 1
+rank = list(seen)
+
+## surname -> score: a view that's kept sees a key that's added later
+record = {}
+names = record.keys()
+if surname:
+    record["bonus"] = 1
+score = "bonus" in names
