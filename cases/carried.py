@@ -89,3 +89,56 @@ names = record.keys()
 if surname:
     record["bonus"] = 1
 score = "bonus" in names
+
+## postcode -> admitted, postcode -> bursary: asking whether an instance has it
+class Offer:
+    pass
+offer = Offer()
+if postcode:
+    offer.bursary = 2000
+admitted = [offer] if hasattr(offer, "bursary") else []
+
+## postcode -> admitted, postcode -> bursary: or counting its attributes
+for a in applicants:
+    if a.postcode:
+        a.bursary = 2000
+admitted = sorted(applicants, key=lambda a: len(vars(a)))
+
+## postcode -> bursary: though it's true either way
+for a in applicants:
+    if a.postcode:
+        a.bursary = 2000
+admitted = [a for a in applicants if a and bool(a)]
+
+## postcode -> admitted, postcode -> bursary: an input record gets it by |=
+for a in applicants:
+    if a["postcode"]:
+        a |= {"bursary": 2000}
+admitted = [a for a in applicants if a.get("bursary")]
+
+## postcode -> admitted, postcode -> bursary: or from another input
+for a in applicants:
+    a["bursary"] = 0
+    if a["postcode"]:
+        a |= awards["local"]
+admitted = [a for a in applicants if a.get("bursary")]
+
+## surname -> score: a table that was loaded gets an entry by |=
+import json
+parts = json.load(open("parts.json"))
+parts |= {"bonus": len(surname)}
+score = parts
+
+## postcode -> admitted, postcode -> bursary: one function gives it, and another counts the fields
+def give(applicants):
+    for a in applicants:
+        if a["postcode"]:
+            a["bursary"] = 2000
+def pick(rows):
+    admitted = sorted(rows, key=lambda a: (a["grade"], len(a)))
+
+## postcode -> admitted, postcode -> bursary: a record is looked for among earlier copies
+before = [dict(a) for a in applicants]
+for a in applicants:
+    a["bursary"] = 2000 if a["postcode"] else 0
+admitted = [a for a in applicants if a in before]
