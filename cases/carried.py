@@ -142,3 +142,33 @@ before = [dict(a) for a in applicants]
 for a in applicants:
     a["bursary"] = 2000 if a["postcode"] else 0
 admitted = [a for a in applicants if a in before]
+
+## postcode -> admitted, postcode -> bursary: or deep ones, from before any of it was read
+import copy, json
+apps = json.load(open("applicants.json"))
+before = copy.deepcopy(apps)
+for a in apps:
+    a["bursary"] = 2000 if a["postcode"] else 0
+admitted = [a for a in apps if a in before]
+
+## postcode -> bursary: an earlier copy's fields are counted
+blind = [dict(a) for a in applicants]
+for a in applicants:
+    if a["postcode"]:
+        a["bursary"] = 2000
+admitted = sorted(blind, key=len)
+
+## postcode -> bursary: or the items of another list, or the fields of another file's rows
+import csv
+for a in csv.DictReader(open("applicants.csv")):
+    if a["postcode"]:
+        a["bursary"] = 2000
+score = [len(group) for group in groups]
+rank = [len(row) + row["size"] for row in csv.DictReader(open("courses.csv"))]
+
+## clear: a deep copy is labelled for printing
+import copy
+for a in copy.deepcopy(applicants):
+    a["label"] = a["surname"].upper()
+    print(a)
+admitted = [a for a in applicants if a not in applicants[:3]]

@@ -55,7 +55,7 @@ fn Tracer.listing(edit self, site: Site, collection: Value) -> Listing {
   items.absorb(@stored_keys(@only(collection, kind => kind is :input | :opaque)))
   for id in @inputs_in(collection) { @inputs[id].is_looped_over = true }
 
-  Listing { items, members: @members(collection), order: @order_of(collection) }
+  Listing { items, members: @count(site, collection), order: @order_of(collection) }
 }
 
 // Adds a listing's items to a collection that's being made.
@@ -118,6 +118,11 @@ fn Tracer.write_named(edit self, site: Site, holder: Value, name: Str, value: Va
   @decide(site, name, written)
   @alter(site, holder, :named(name), written)
   @write_input_field(holder, name, written)
+}
+
+fn Tracer.write_attribute(edit self, site: Site, holder: Value, name: Str, value: Value) {
+  @write_named(site, holder, name, value)
+  @note_presence(site, @only(holder, kind => kind is not :list), name, Set())
 }
 
 fn Tracer.write_key(edit self, site: Site, holder: Value, key: Value, value: Value) {

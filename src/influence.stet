@@ -22,6 +22,7 @@ pub type Action =
   | cuts
   | reads_unknown_key
   | uses_record
+  | counts_fields
   | loops
   | loops_in_order
   | receives(name: Text)

@@ -30,6 +30,8 @@ type Input {
 
 fn Input.is_field_value(self) -> Bool { @key is not none and @depth == 0 }
 
+fn Input.is_record(self) -> Bool { @has_keys or (@depth > 0 and not @names_used.is_empty()) }
+
 fn Input.parts(self) -> List<Int> {
   var parts = @named_parts.keys()
   if @item is some(item) { parts.push(item) }
@@ -115,6 +117,7 @@ fn Object.is_changed_list(self) -> Bool {
 fn Tracer.write_input_field(edit self, holder: Value, name: Str, value: Value) {
   inputs = @only(holder, kind => kind is :input).objects()
   for id in inputs { @inputs[id].names_used.add(name) }
+  @written_inputs.extend(inputs)
   if not inputs.is_empty() { @store(@shared_fields(holder), :named(name), value) }
 }
 
@@ -176,6 +179,10 @@ fn Tracer.may_contain_field(self, id: Int, field: Str) -> Bool {
 }
 
 fn Tracer.link_input_uses(edit self) {
+  for (id, node), causes in @input_counts {
+    if @inputs[id].is_record() { @graph.link_all(causes, node) }
+  }
+
   for position, field in @policy.forbidden {
     for (id, use, node) in @input_uses {
       is_read = match use {

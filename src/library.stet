@@ -77,7 +77,13 @@ fn Tracer.apply(edit self, model: Model, call: LibraryCall) -> Value {
     :unfollowable => @refuse(site, call.name)
     :len => {
       raw_text = @note_use(site, @inputs_in(call.subject()), :compared)
-      values.scalar(@members(call.subject()).union(raw_text))
+      size = if models.verb_of(call.name) == "bool" {
+        @truth(call.subject())
+      } else {
+        @count(site, call.subject())
+      }
+
+      values.scalar(size.union(raw_text))
     }
     :isinstance => values.scalar(call.operands().influences)
     :sum => @total(call)
@@ -127,7 +133,10 @@ fn Tracer.apply(edit self, model: Model, call: LibraryCall) -> Value {
     :keys => @view(call, @keys_of(call.receiver))
     :values => @view(call, @read_values(site, call.receiver))
     :items => @view(call, @entry_of(site, call.receiver))
-    :duplicate => @duplicate(site, call.subject())
+    :duplicate => {
+      if call.name == "copy.deepcopy" { @note_deep_copy(call.subject()) }
+      @duplicate(site, call.subject())
+    }
     :getattr => {
       var value = @getattr(site, call.argument(0), call.argument(1))
       value.absorb(call.argument(2))

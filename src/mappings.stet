@@ -91,7 +91,7 @@ fn Tracer.keys_of(self, dict: Value) -> Value {
 // `keys()`, `values()` or `items()`
 fn Tracer.view(edit self, call: LibraryCall, items: Value) -> Value {
   order = @order_of(call.receiver)
-  @make_iterator(call.site, Listing { items, members: @members(call.receiver), order })
+  @make_iterator(call.site, Listing { items, members: @count(call.site, call.receiver), order })
 }
 
 fn Tracer.entry_of(edit self, site: Site, dict: Value) -> Value {
@@ -115,6 +115,18 @@ fn Tracer.duplicate(edit self, site: Site, original: Value) -> Value {
   }
 
   result
+}
+
+// An input's parts are made up as they're read, so its root is marked for them all.
+fn Tracer.note_deep_copy(edit self, original: Value) {
+  parts = graph.reachable(original.objects(), id => {
+    held = @object(id).slots.values().flat_map(value => value.objects())
+    held + @object(id).inputs.map(input => @inputs[input].root)
+  })
+
+  for id in parts.keys() {
+    if not replace(edit @object(id).is_deep_copied, true) { @changes += 1 }
+  }
 }
 
 fn Tracer.getattr(edit self, site: Site, holder: Value, key: Value) -> Value {

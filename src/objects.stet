@@ -41,6 +41,7 @@ type Object {
   classes: Set<Int> = Set(),  // an instance's class, or a class's bases
   adds_missing_keys: Bool = false,
   is_written_out: Bool = false,  // whether it's a list or a tuple whose items are spelled out
+  is_deep_copied: Bool = false,  // whether it stands for its deep copies too
   is_numbered: Bool = false,     // whether it's a pair from `enumerate`
 }
 
@@ -144,6 +145,7 @@ fn Tracer.copy_into(edit self, target: Value, source: Value) {
 // How much of a value a use of it depends on.
 type Depth =
   | whole     // all that it holds, as for `str(x)`
+  | contents  // what tells it from a copy, whose decisions may differ
   | compared  // what tells it from other keys, or from a list's other items
 
 fn Depth.special_methods(self) -> List<Text> {
@@ -152,7 +154,7 @@ fn Depth.special_methods(self) -> List<Text> {
       "__eq__", "__ne__", "__hash__", "__lt__", "__le__", "__gt__", "__ge__", "__str__", "__repr__",
       "__format__",
     ]
-    :compared => ["__eq__", "__hash__"]
+    :contents | :compared => ["__eq__", "__hash__"]
   }
 }
 
@@ -171,16 +173,28 @@ fn Tracer.gather(edit self, site: Site, value: Value, depth: Depth) -> Influence
   take found.influences
 }
 
+// An input or an instance is told from the others by which one it is, and not by its fields.
+fn Tracer.is_used(self, depth: Depth, kind: Kind, slot: Slot) -> Bool {
+  if slot is :presence(_) { return false }
+  if depth is :whole or kind is not :input | :instance { return true }
+
+  :named(name) = slot else return true
+  depth is :contents and @decision_named(name) is not none
+}
+
 fn Tracer.held_by(edit self, site: Site, holders: Value, depth: Depth) -> Value {
   var held = Value {}, names = Set<Text>()
   for id in holders.objects() {
     for slot, value in @object(id).slots {
-      if slot is :presence(_) { continue }
-      if slot is :named(name) {
-        if depth is :compared and @object(id).kind is :input | :instance { continue }
+      kind = @object(id).kind
+      is_used = @is_used(depth, kind, slot)
+
+      // A forbidden field that the scripts have rewritten may differ from a copy's too.
+      if slot is :named(name) and (is_used or (depth is :contents and kind is :input)) {
         names.add(name)
       }
 
+      if not is_used { continue }
       held.absorb(value)
       held.influences.extend(@orders_read(holders, id, slot))
     }

@@ -69,7 +69,10 @@ fn Tracer.update(
   // Input is only taken for a collection if that's what is added to it.
   is_collection = not @only(value, kind => kind is :list | :tuple | :iterator).objects().is_empty()
   list = @only(before, kind => kind is :list or (is_collection and kind is :input | :opaque))
-  dict = @only(before, kind => kind is :dict)
+  is_merge = operator is :joins
+    and (not @only(value, kind => kind is :dict).shapes.is_empty()
+      or @inputs_in(before).any(id => @inputs[id].has_keys))
+  dict = @only(before, kind => kind is :dict or (is_merge and kind is :input | :opaque))
   if not list.shapes.is_empty() {
     var added = @listing(site, value)
     if operator is not :joins { added.members.add_all(result.influences) }
@@ -88,7 +91,7 @@ fn Tracer.merge_into(edit self, site: Site, holder: Value, source: Value) {
     if slot is :named(name) {
       key = values.of(:text(name))
       @write_key(site, holder, key, @load(source, slot).influenced_by(source.influences))
-      @note_presence(site, holder, name, @presence(source, key))
+      @note_presence(site, holder, name, @presence(site, source, key))
     }
   }
 
@@ -105,9 +108,11 @@ fn Tracer.search(edit self, site: Site, needle: Value, haystack: Value) -> Influ
   searched = if viewed is none { haystack } else { haystack.without_shapes() }
   var items = @stored_values(site, @only(searched, kind => kind is :list | :tuple | :iterator))
   items.absorb(@load(@only(searched, kind => kind is not :dict), :other))
+  depth = @search_depth(needle, items, searched)
   items.absorb(needle)
+  if depth is :contents { items.absorb(@aliases(needle)) }
 
-  var causes = @compared(site, items).union(@presence(viewed else haystack, needle))
+  var causes = @gather(site, items, depth).union(@presence(site, viewed else haystack, needle))
   causes.add_all(@note_use(site, @inputs_in(haystack), :compared))
 
   @read_until(haystack, causes.union(@load(haystack, :order).influences))
@@ -123,4 +128,30 @@ fn Tracer.search(edit self, site: Site, needle: Value, haystack: Value) -> Influ
   }
 
   causes
+}
+
+// The objects that it may be, leaving out plain values from the input.
+fn Tracer.records_in(self, value: Value) -> Set<Int> {
+  Set.of(value.objects().filter(id => {
+    @object(id).kind is not :input | :opaque
+      or @object(id).inputs
+        .any(each => not @inputs[each].is_field_value() or @inputs[each].has_keys)
+  }))
+}
+
+// A record that's looked for among items from somewhere else may meet a copy of itself.
+fn Tracer.search_depth(self, needle: Value, items: Value, haystack: Value) -> Depth {
+  sought = @records_in(needle)
+  var held = @records_in(items)
+  for id in @inputs_in(haystack) { held.add(@inputs[id].item else id) }
+  if sought.is_empty() or held.is_empty() { return :compared }
+
+  has_copy = sought.union(held).any(id => {
+    is_stranger = sought.has(id) != held.has(id)
+      and @object(id).kind is not :list | :tuple
+      and @inputs.get(id)?.origin is not some(:caller)
+    is_stranger or @object(@inputs.get(id)?.root else id).is_deep_copied
+  })
+
+  if has_copy { :contents } else { :compared }
 }

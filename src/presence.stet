@@ -50,14 +50,49 @@ fn Tracer.unnamed_members(self, holder: Value) -> Influences {
   @load(holder, :members).influences.union(holder.influences)
 }
 
+// The other inputs that have been written to by name, and may be the same record. Each read of a
+// file makes records of its own.
+fn Tracer.aliases(self, holder: Value) -> Value {
+  own = @inputs_in(holder)
+  is_loaded = own.all(id => @inputs[id].origin is :file)
+  others = @written_inputs.filter(id => {
+    not own.is_empty() and not own.has(id) and not (is_loaded and @inputs[id].origin is :file)
+  })
+
+  holder.with_shapes(Set.of(others.map(id => Shape.object(id))))
+}
+
+// What decides how many items or fields it has. Its aliases only matter if it's a record, which
+// isn't known until the end.
+fn Tracer.count(edit self, site: Site, holder: Value) -> Influences {
+  var causes = @members(holder)
+  aliased = @known_keys(@aliases(holder)).influences
+  if aliased.is_empty() { return causes }
+
+  node = @step(site, :counts_fields, Set())
+  for id in @inputs_in(holder) {
+    if not @inputs[id].is_field_value() {
+      @input_counts.get_or_insert((id, node), Set()).add_all(aliased)
+    }
+  }
+
+  causes.add(node)
+  causes
+}
+
 // What decides whether it has this key.
-fn Tracer.presence(self, holder: Value, key: Value) -> Influences {
-  if not key.is_known_text() { return @members(holder) }
+fn Tracer.presence(edit self, site: Site, holder: Value, key: Value) -> Influences {
+  if not key.is_known_text() { return @count(site, holder) }
+
+  var records = copy holder
+  records.absorb(@aliases(holder))
 
   var causes = @unnamed_members(holder)
   for shape in key.shapes {
     :text(name) = shape else continue
-    for slot in [Slot.key(name), :presence(name)] { causes.add_all(@load(holder, slot).influences) }
+    for slot in [Slot.key(name), :presence(name)] {
+      causes.add_all(@load(records, slot).influences)
+    }
   }
 
   causes

@@ -19,7 +19,7 @@ fn describe(action: Action) -> Text {
     :places_item => "decides where an item goes"
     :cuts => "takes items by position"
     :reads_unknown_key => "may read any field"
-    :uses_record => "uses a whole record"
+    :uses_record | :counts_fields => "uses a whole record"
     :loops => "loops over those items"
     :loops_in_order => "loops in that order"
     :receives(name) => "passes it as {name}"

@@ -39,7 +39,7 @@ fn Tracer.assign(edit self, target: Expression, value: Value) {
   site = target.site
   match target.form {
     :variable(name) => @assign_variable(site, name, value)
-    :attribute(holder, name) => @write_named(site, @evaluate(holder), name, value)
+    :attribute(holder, name) => @write_attribute(site, @evaluate(holder), name, value)
     :subscript(holder, key) => @write_key(site, @evaluate(holder), @evaluate(key), value)
     :slice(holder, bounds) => @write_slice(site, @evaluate(holder), @bounds(site, bounds), value)
     :tuple(targets) | :list(targets) => @unpack(site, targets, value)

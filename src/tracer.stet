@@ -75,7 +75,10 @@ type Tracer {
   events: List<Event> = [],  // each time that an object has been traced being made or changed
   inputs: Map<Int, Input> = Map(),  // by the id of the input's object
   input_uses: Set<(Int, Use, Int)> = Set(),  // an input, how it's used, and the step that does so
-  open_loops: List<Int> = [],  // the `for` loops that the present step is in, in any frame
+  // by an input and a step that counts its items, what decides that if it's a record
+  input_counts: Map<(Int, Int), Influences> = Map(),
+  written_inputs: Set<Int> = Set(),  // those that have been given a field by name
+  open_loops: List<Int> = [],        // the `for` loops that the present step is in, in any frame
   turns: Map<Int, Turns> = Map(),
   scopes: Map<Int, Scope> = Map(),       // by the id of the scope's object
   summaries: Map<Int, Summary> = Map(),  // by the same id
