@@ -172,3 +172,32 @@ for a in copy.deepcopy(applicants):
     a["label"] = a["surname"].upper()
     print(a)
 admitted = [a for a in applicants if a not in applicants[:3]]
+
+## postcode -> bursary: a record is looked for among those of its own source
+import csv
+apps = list(csv.DictReader(open("applicants.csv")))
+admitted = []
+for a in apps:
+    if a["postcode"]:
+        a["bursary"] = 2000
+    if a not in admitted:
+        admitted.append(a)
+    a["rank"] = apps.index(a)
+admitted.remove(apps[0])
+
+## postcode -> bursary: an id is looked for in a saved table of them
+import json
+for a in applicants:
+    if a["postcode"]:
+        a["bursary"] = 2000
+json.dump({a["id"]: a for a in applicants}, open("marked.json", "w"))
+by_id = json.load(open("marked.json"))
+admitted = [a for a in applicants if a["id"] in by_id]
+
+## postcode -> admitted, postcode -> bursary: a record is looked for in a second reading of its file
+import csv
+apps, before = [list(csv.DictReader(open("a.csv"))), list(csv.DictReader(open("a.csv")))]
+for a in apps:
+    if a["postcode"]:
+        a["bursary"] = 2000
+admitted = [a for a in apps if a in before]

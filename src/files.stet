@@ -64,10 +64,17 @@ fn Tracer.read_path(edit self, site: Site, path: Value) -> Value {
 fn Tracer.reread(edit self, site: Site, take value: Value) -> Value {
   names = value.files(access => access is :reads)
   if not names.is_empty() and not @written_to(names).shapes.is_empty() {
-    value.absorb(@read_file(site, names))
+    value.absorb(@read_again(site, names))
   }
 
   value
+}
+
+fn Tracer.read_again(edit self, site: Site, names: Names) -> Value {
+  file = @read_file(site, names)
+  for id in file.objects() { @inputs[id].is_reread = true }
+
+  file
 }
 
 // Notes that these files are made, emptied or removed.
@@ -169,7 +176,7 @@ fn Tracer.make_reader(edit self, call: LibraryCall) -> Value {
   var reader = @parse_file(call)
   var names = reader.files(access => access is :either)
   if @is_foreign_file(@file_subject(call)) { names.add(none) }
-  if not @written_to(names).shapes.is_empty() { reader.absorb(@read_file(site, names)) }
+  if not @written_to(names).shapes.is_empty() { reader.absorb(@read_again(site, names)) }
 
   // Columns that are named afresh may each be any of those that a script made.
   if call.name == "csv.DictReader" and @parameter(call, 1, ["fieldnames"]) is not none {

@@ -421,6 +421,20 @@ test "nor one that passes through a file" with scenarios {
   })
 }
 
+test "nor a list of the rest, who are looked for among the best" with scenarios {
+  marking = gives_bursaries + `json.dump(apps, open("marked.json", "w"))`
+  admitting = """
+    import json
+    with open("marked.json") as marked:
+        apps = json.load(marked)
+    best = sorted(apps, key=lambda a: -a["score"])[:3]
+    admitted = [a for a in apps if a not in best]
+    """
+  with_files([("p.json", bursary_policy), ("mark.py", marking), ("admit.py", admitting)], () => {
+    expect run_command("--policy p.json mark.py admit.py") == only_bursary_approved("mark.py")
+  })
+}
+
 test "without an exception, only the bursary is reported" with scenarios {
   strict = `{"forbidden": ["postcode"], "decisions": ["score", "bursary", "admitted"]}`
   stdout = "clear: postcode -> score\nINFLUENCED: postcode -> bursary\n"

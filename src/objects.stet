@@ -147,6 +147,7 @@ type Depth =
   | whole     // all that it holds, as for `str(x)`
   | contents  // what tells it from a copy, whose decisions may differ
   | compared  // what tells it from other keys, or from a list's other items
+  | identity  // what tells it from the other records of its own source
 
 fn Depth.special_methods(self) -> List<Text> {
   match self {
@@ -154,7 +155,7 @@ fn Depth.special_methods(self) -> List<Text> {
       "__eq__", "__ne__", "__hash__", "__lt__", "__le__", "__gt__", "__ge__", "__str__", "__repr__",
       "__format__",
     ]
-    :contents | :compared => ["__eq__", "__hash__"]
+    :contents | :compared | :identity => ["__eq__", "__hash__"]
   }
 }
 
@@ -178,8 +179,11 @@ fn Tracer.is_used(self, depth: Depth, kind: Kind, slot: Slot) -> Bool {
   if slot is :presence(_) { return false }
   if depth is :whole or kind is not :input | :instance { return true }
 
-  :named(name) = slot else return true
-  depth is :contents and @decision_named(name) is not none
+  match slot {
+    :named(name) => depth is :contents and @decision_named(name) is not none
+    :key(_) => depth is not :identity
+    else => true
+  }
 }
 
 fn Tracer.held_by(edit self, site: Site, holders: Value, depth: Depth) -> Value {

@@ -144,7 +144,7 @@ fn Tracer.search_depth(self, needle: Value, items: Value, haystack: Value) -> De
   sought = @records_in(needle)
   var held = @records_in(items)
   for id in @inputs_in(haystack) { held.add(@inputs[id].item else id) }
-  if sought.is_empty() or held.is_empty() { return :compared }
+  if sought.is_empty() or held.is_empty() { return :identity }
 
   has_copy = sought.union(held).any(id => {
     is_stranger = sought.has(id) != held.has(id)
@@ -153,5 +153,16 @@ fn Tracer.search_depth(self, needle: Value, items: Value, haystack: Value) -> De
     is_stranger or @object(@inputs.get(id)?.root else id).is_deep_copied
   })
 
-  if has_copy { :contents } else { :compared }
+  if has_copy { return :contents }
+
+  is_own = sought == held and sought.all(id => @object(id).kind is :input | :instance)
+  if is_own and @source_count(sought) <= 1 { :identity } else { :compared }
+}
+
+// How many inputs the present script may have got these records from. Those that an earlier script
+// made only stand for what it saved.
+fn Tracer.source_count(self, records: Set<Int>) -> Int {
+  began = @runs[@turn].scopes.last() else panic("the script is running, or has been run")
+  roots = Set.of(records.filter_map(id => @inputs.get(id)?.root))
+  roots.count(root => root > began and not @inputs[root].is_reread)
 }
