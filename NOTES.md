@@ -21,6 +21,7 @@
 - A decision that's sorted, filtered or worked out by one that its records carry is influenced. That includes asking whether a record has it, and counting or going through a record's fields, but not asking for another field by name.
 - If a field decides whether a record gets any other key, that influences a decision that holds the record. So does a key with the field's own name, if the decision is itself a dict that the script built.
 - Whether a record has a field follows each way of setting it: by key, as an attribute, by `update` or by `|=`. One input may be the same record as another, unless both are read from files.
+- Whatever picks a dict that only has decisions, to merge with a record by `**` or `|`, sets those decisions and doesn't pick the record.
 - An input record or an instance that's looked for by `in`, `index` or `remove` only equals itself. But where they come from more than one source, or after a deep copy, it may be compared with a copy of itself, and that depends on its keys and on the decisions that it carries.
 - A field's verdicts don't depend on which other fields are forbidden.
 - A policy is refused if it has an unknown member, a name that's listed twice, or an exception for a name that it doesn't list.

@@ -201,3 +201,17 @@ for a in apps:
     if a["postcode"]:
         a["bursary"] = 2000
 admitted = [a for a in apps if a in before]
+
+## postcode -> bursary: the field picks a dict of decisions to add to each record
+AWARD = {"bursary": 2000}
+admitted = [{**a, **(AWARD if a["postcode"] else {})} for a in applicants]
+
+## postcode -> admitted: or it picks a dict that has more
+FIRST, SECOND = {"id": 1, "bursary": 0}, {"id": 2, "bursary": 0}
+admitted = [{"year": 2027, **(FIRST if postcode else SECOND)}]
+
+## clear: a dict of decisions is merged for printing
+result = {"score": 5}
+if surname < "M":
+    shown = result
+    print({**applicant, **shown})

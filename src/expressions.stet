@@ -108,7 +108,8 @@ fn Tracer.build_dict(edit self, site: Site, entries: [Entry]) -> Value {
     if entry.key is some(key) {
       @write_key(key.site, dict, @evaluate(key), @evaluate(entry.value))
     } else {
-      source = @evaluate(entry.value)
+      var source = @evaluate(entry.value)
+      if entries.size > 1 { source = @as_addition(entry.value.site, source) }
       @copy_into(dict, source)
       dict.influences.add_all(source.influences)
     }

@@ -3,7 +3,12 @@ part of tracer
 
 // `dict(source, **keywords)`
 fn Tracer.make_dict(edit self, site: Site, source: Value, arguments: Arguments) -> Value {
-  dict = @keyword_dict(site, arguments, _ => false)
+  var keywords = copy arguments
+  if not source.shapes.is_empty() and arguments.spread_keywords is some(spread) {
+    keywords.spread_keywords = @as_addition(site, spread)
+  }
+
+  dict = @keyword_dict(site, keywords, _ => false)
   @copy_into(dict, @only(source, kind => kind is not :list | :tuple | :iterator))
 
   // A list holds pairs, and where two have the same key, the later one wins.

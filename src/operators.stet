@@ -5,7 +5,7 @@ part of tracer
 // joining two lists of applicants reads none of their fields.
 fn Tracer.operate(edit self, site: Site, operator: Operator, operands: [Value]) -> Value {
   var all = Value {}
-  for operand in operands { all.absorb(operand) }
+  for operand in operands { all.absorb(@as_addition(site, operand)) }
 
   var result = values.scalar(match operator {
     :joins => all.influences
@@ -80,7 +80,18 @@ fn Tracer.update(
   }
 
   if not dict.shapes.is_empty() { @merge_into(site, dict, value) }
-  if @only(before, kind => kind is :list | :dict).shapes != before.shapes {
+  if @only(before, kind => kind is :list | :dict).shapes == before.shapes { return }
+
+  // A variable names the same record after a dict is merged into it, whether or not that happens.
+  if target.form is :variable(name)
+      and @frame.variables.has(name)
+      and @decision_named(name) is none
+      and @is_dict(value) {
+    var merged = Value { ..result, item_of: before.item_of }
+    merged.absorb(before)
+    @note_assigned(name, merged)
+    @frame.variables[name] = Frozen.of(merged)
+  } else {
     @assign(target, result)
   }
 }

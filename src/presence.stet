@@ -124,3 +124,31 @@ fn Tracer.viewed_dicts(self, views: Value) -> Value? {
 
   dicts
 }
+
+fn Tracer.is_dict(self, value: Value) -> Bool {
+  not value.shapes.is_empty() and @only(value, kind => kind is :dict).shapes == value.shapes
+}
+
+// A dict that's being merged with something else. If it only has decisions, then whatever picked it
+// sets those, and doesn't pick the record that it's added to.
+fn Tracer.as_addition(edit self, site: Site, dict: Value) -> Value {
+  if @is_printing or dict.influences.is_empty() { return dict }
+  if not @is_dict(dict) or not @inputs_in(dict).is_empty() { return dict }
+
+  var names = Set<Text>()
+  for slot in @slots_of(dict) {
+    :named(name) | :key(name) | :presence(name) = slot else return dict
+    if @decision_named(name) is none { return dict }
+    names.add(name)
+  }
+
+  addition = @make(site, :dict)
+  @copy_into(addition, dict)
+  for name in names {
+    picked = Set.of([@step(site, :assigns(name), dict.influences)])
+    @decide(site, name, Value { influences: picked })
+    for slot in [Slot.named(name), :key(name)] { @mark(addition, slot, picked) }
+  }
+
+  addition
+}

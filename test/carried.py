@@ -59,8 +59,16 @@ class Dicts:
         'for a in filter(is_local, apps): a["NAME"] = 2000',
         'for a in sorted(apps, key=is_local)[:2]: a["NAME"] = 2000',
         'if is_local(a): a |= {"NAME": 2000}',
+        'if is_local(a): a |= {"NAME": 2000}\na["score"] += 1',
         'a.update({"NAME": 2000} if is_local(a) else {})',
         'extra = {}\nif is_local(a): extra["NAME"] = 2000\na.update(extra)',
+    ]
+
+    # These are only for the bursary.
+    merging = [
+        'apps = [{**a, **({"NAME": 2000} if is_local(a) else {})} for a in apps]',
+        'apps = [a | ({"NAME": 2000} if is_local(a) else {}) for a in apps]',
+        'AWARDS = {True: {"NAME": 2000}, False: {}}\napps = [dict(a, **AWARDS[is_local(a)]) for a in apps]',
     ]
 
     taking = [
@@ -169,7 +177,7 @@ class Objects:
 
 
 def for_each(code):
-    return code if code.startswith("for ") else "for a in apps:\n    " + code.replace("\n", "\n    ")
+    return code if "for a in " in code else "for a in apps:\n    " + code.replace("\n", "\n    ")
 
 
 class Trial:
@@ -178,7 +186,8 @@ class Trial:
         self.name = chance.choice(["bursary", "bursary", "postcode"])
         self.is_blind = chance.random() < 0.5
         self.kind = kind = chance.choice([Dicts, Dicts, Objects])
-        change = chance.choice(kind.giving + kind.taking)
+        merging = Dicts.merging if kind is Dicts and self.name == "bursary" else []
+        change = chance.choice(kind.giving + kind.taking + merging)
         listing = chance.choice(kind.blind if self.is_blind else kind.sighted)
 
         setup = [f"apps = {chance.choice(kind.sources)}", for_each('a["score"] = int(a["grade"])')]
