@@ -19,6 +19,7 @@
 - A decision that's a list of applicants isn't influenced just because each has a `surname`. One that holds the surname bare, in a tuple, or in a field of another name in a record that the script built, is, even if that name is forbidden too.
 - One decision isn't part of another whose records carry it, since it has its own verdict. That covers both what a record holds there and whether it has it at all, and the same goes for the field itself.
 - A decision that's sorted, filtered or worked out by one that its records carry is influenced. That includes asking whether a record has it, and counting or going through a record's fields, but not asking for another field by name.
+- Testing a record, as in `if a:`, counts its keys, unless it's a row from `csv.DictReader` or is written out with another key, and loses no key but a decision's.
 - If a field decides whether a record gets any other key, that influences a decision that holds the record. So does a key with the field's own name, if the decision is itself a dict that the script built.
 - Whether a record has a field follows each way of setting it: by key, as an attribute, by `update` or by `|=`. One input may be the same record as another, unless both are read from files.
 - Whatever picks a dict that only has decisions, to merge with a record by `**` or `|`, sets those decisions and doesn't pick the record.

@@ -215,3 +215,27 @@ result = {"score": 5}
 if surname < "M":
     shown = result
     print({**applicant, **shown})
+
+## postcode -> bursary: a row, or a dict with an id, is true whatever it carries
+import csv
+best = None
+for a in [*csv.DictReader(open("applicants.csv")), {"id": 0, "grade": 0}]:
+    if a["postcode"]:
+        a["bursary"] = 2000
+    if not best or a["grade"] > best["grade"]:
+        best = a
+admitted = [best]
+
+## postcode -> admitted, postcode -> bursary: unless it may lose its other keys
+award = {"id": 1}
+for turn in range(2):
+    admitted = [applicant] if award else []
+    award.pop("id", None)
+    if postcode:
+        award["bursary"] = 2000
+
+## postcode -> admitted, postcode -> bursary: or it only has the decision
+award = {"bursary": 2000}
+if postcode:
+    del award["bursary"]
+admitted = [applicant] if award else []

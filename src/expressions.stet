@@ -107,6 +107,9 @@ fn Tracer.build_dict(edit self, site: Site, entries: [Entry]) -> Value {
   for entry in entries {
     if entry.key is some(key) {
       @write_key(key.site, dict, @evaluate(key), @evaluate(entry.value))
+      if key.form is :text(name) and @decision_named(name) is none {
+        for id in dict.objects() { @object(id).starts_with_key = true }
+      }
     } else {
       var source = @evaluate(entry.value)
       if entries.size > 1 { source = @as_addition(entry.value.site, source) }

@@ -178,8 +178,12 @@ fn Tracer.make_reader(edit self, call: LibraryCall) -> Value {
   if @is_foreign_file(@file_subject(call)) { names.add(none) }
   if not @written_to(names).shapes.is_empty() { reader.absorb(@read_again(site, names)) }
 
+  if call.name != "csv.DictReader" { return reader }
+
+  for id in @only(reader, kind => kind is :input).objects() { @inputs[id].is_table = true }
+
   // Columns that are named afresh may each be any of those that a script made.
-  if call.name == "csv.DictReader" and @parameter(call, 1, ["fieldnames"]) is not none {
+  if @parameter(call, 1, ["fieldnames"]) is not none {
     rows = @load(reader, :other).without_influences()
     reader.influences.add_all(@stored_values(site, rows).influences)
   }

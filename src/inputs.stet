@@ -24,6 +24,7 @@ type Input {
   names_used: Set<Text> = Set(),  // both keys and attributes
   has_keys: Bool = false,
   is_looped_over: Bool = false,
+  is_table: Bool = false,      // whether it's a file that's read by `csv.DictReader`
   is_reread: Bool = false,     // whether it's a later look at a file that's already open
   is_generator: Bool = false,  // whether it's a `random.Random` or the like
   is_in_memory: Bool = false,  // whether it's a `StringIO` or the like

@@ -70,6 +70,11 @@ fn Tracer.pop(edit self, call: LibraryCall) -> Value {
 
   if key.shapes.all(shape => shape is :text(_)) {
     @write_key(site, call.receiver, key, Value {})
+    if key.shapes.any(shape => shape is :text(name) and @decision_named(name) is none) {
+      for id in call.receiver.objects() {
+        if not replace(edit @object(id).may_lose_key, true) { @changes += 1 }
+      }
+    }
   } else {
     order = @order_of(call.receiver)
     is_by_position = call.arguments.at(0) is none

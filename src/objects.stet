@@ -40,6 +40,9 @@ type Object {
   inputs: Set<Int> = Set(),  // the input that it is, or those that it's a copy of
   classes: Set<Int> = Set(),  // an instance's class, or a class's bases
   adds_missing_keys: Bool = false,
+  // whether it's a dict that's written out with a key that isn't a decision
+  starts_with_key: Bool = false,
+  may_lose_key: Bool = false,    // whether such a key may be removed
   is_written_out: Bool = false,  // whether it's a list or a tuple whose items are spelled out
   is_deep_copied: Bool = false,  // whether it stands for its deep copies too
   is_numbered: Bool = false,     // whether it's a pair from `enumerate`

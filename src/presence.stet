@@ -103,6 +103,7 @@ fn Tracer.presence(edit self, site: Site, holder: Value, key: Value) -> Influenc
 fn Tracer.truth(self, value: Value) -> Influences {
   var causes = @unnamed_members(value)
   for id in value.objects() {
+    if @is_never_empty(id) { continue }
     for slot, _ in @object(id).slots {
       if slot is :key(_) or (slot is :presence(_) and @object(id).kind is not :input | :instance) {
         causes.add_all(@load(value.narrowed_to(id), slot).influences)
@@ -111,6 +112,16 @@ fn Tracer.truth(self, value: Value) -> Influences {
   }
 
   causes
+}
+
+// Whether it's sure to have a key that isn't a decision, as a row from `csv.DictReader` does.
+fn Tracer.is_never_empty(self, id: Int) -> Bool {
+  is_row = @inputs.get(id) is some(input)
+    and input.key is none
+    and input.depth == 1
+    and @inputs[input.root].is_table
+  object = @object(id)
+  (is_row or object.starts_with_key) and not object.may_lose_key and not object.slots.has(:members)
 }
 
 // The dicts that the value is the `keys()` of, if it's sure to be nothing else.
