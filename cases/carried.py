@@ -239,3 +239,14 @@ award = {"bursary": 2000}
 if postcode:
     del award["bursary"]
 admitted = [applicant] if award else []
+
+## clear: or fills in a letter
+result = {"score": 5}
+if surname < "M":
+    shown = result
+    letter = TEMPLATE % shown
+
+## clear: a text that a library makes of a record is added to another
+record = {"score": 5, "surname": surname}
+letter = applicant["title"] + " "
+letter += render(record)

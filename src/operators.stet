@@ -5,7 +5,9 @@ part of tracer
 // joining two lists of applicants reads none of their fields.
 fn Tracer.operate(edit self, site: Site, operator: Operator, operands: [Value]) -> Value {
   var all = Value {}
-  for operand in operands { all.absorb(@as_addition(site, operand)) }
+  for operand in operands {
+    all.absorb(if operator is :joins { @as_addition(site, operand) } else { operand })
+  }
 
   var result = values.scalar(match operator {
     :joins => all.influences
@@ -69,9 +71,8 @@ fn Tracer.update(
   // Input is only taken for a collection if that's what is added to it.
   is_collection = not @only(value, kind => kind is :list | :tuple | :iterator).objects().is_empty()
   list = @only(before, kind => kind is :list or (is_collection and kind is :input | :opaque))
-  is_merge = operator is :joins
-    and (not @only(value, kind => kind is :dict).shapes.is_empty()
-      or @inputs_in(before).any(id => @inputs[id].has_keys))
+  is_merge =
+    operator is :joins and (@is_dict(value) or @inputs_in(before).any(id => @inputs[id].has_keys))
   dict = @only(before, kind => kind is :dict or (is_merge and kind is :input | :opaque))
   if not list.shapes.is_empty() {
     var added = @listing(site, value)
