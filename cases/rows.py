@@ -113,6 +113,13 @@ seen = {}
 seen[surname] = 1  # rows: 1 reads surname; 2 adds a key
 score = len(seen)  # rows: 3 sets score
 
+## surname -> score: an attribute that's added, and counted under another name
+if surname:  # rows: 1 reads surname; 2 branches on it
+    first.bonus = 1  # rows: 3 adds a key
+print(second["id"])
+size = len(second)  # rows: 4 uses a whole record; 5 sets size
+score = size  # rows: 6 sets score
+
 ## surname -> score: an item that's replaced
 marks = [1]
 marks[0] = surname  # rows: 1 reads surname; 2 stores it
