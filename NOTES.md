@@ -1,5 +1,9 @@
 # Notes
 
+## Open questions
+- Should rule 8 hold where the checker can't tell that two records are the same applicant, as in `{**a, "bursary": 2000} if local else a`? Rule 9 is put first there, so the list is reported. README.md lists these false alarms.
+- Should a key that's neither a decision nor the field, such as `a["flag"] = True` under a condition on the postcode, influence a list of input records? It does, though setting it by an expression doesn't.
+
 ## Rules that must always hold
 1. If changing only a forbidden field can change a decision, the checker says so, apart from what's listed at the end of this page. That includes a score that's changed under a condition on the field, a decision that an early exit skips, and a rank that's sorted by the field.
 2. Merely printing a field never counts.

@@ -250,3 +250,11 @@ if surname < "M":
 record = {"score": 5, "surname": surname}
 letter = applicant["title"] + " "
 letter += render(record)
+
+## postcode -> admitted, postcode -> bursary: the text of a file of records is searched for it
+import json
+for a in applicants:
+    if a["postcode"]:
+        a["bursary"] = 2000
+json.dump(applicants, open("marked.json", "w"))
+admitted = applicants[:2 if '"bursary":' in open("marked.json").read() else 3]

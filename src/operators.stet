@@ -121,8 +121,14 @@ fn Tracer.search(edit self, site: Site, needle: Value, haystack: Value) -> Influ
   var items = @stored_values(site, @only(searched, kind => kind is :list | :tuple | :iterator))
   items.absorb(@load(@only(searched, kind => kind is not :dict), :other))
   depth = @search_depth(needle, items, searched)
+  if depth is :contents {
+    items.absorb(values.of_objects(@inputs_in(searched).filter_map(id => @inputs[id].item)))
+    if not needle.is_known_text() {
+      for side in [copy needle, copy searched, copy items] { items.absorb(@aliases(side)) }
+    }
+  }
+
   items.absorb(needle)
-  if depth is :contents { items.absorb(@aliases(needle)) }
 
   var causes = @gather(site, items, depth).union(@presence(site, viewed else haystack, needle))
   causes.add_all(@note_use(site, @inputs_in(haystack), :compared))
@@ -153,6 +159,10 @@ fn Tracer.records_in(self, value: Value) -> Set<Int> {
 
 // A record that's looked for among items from somewhere else may meet a copy of itself.
 fn Tracer.search_depth(self, needle: Value, items: Value, haystack: Value) -> Depth {
+  // A text may be a piece of a file that records were saved in.
+  is_file = @inputs_in(haystack).any(id => @inputs[id].origin is :file and @inputs[id].root == id)
+  if is_file and needle.is_known_text() { return :contents }
+
   sought = @records_in(needle)
   var held = @records_in(items)
   for id in @inputs_in(haystack) { held.add(@inputs[id].item else id) }

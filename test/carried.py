@@ -130,6 +130,7 @@ class Dicts:
         'admitted = []\nfor a in apps:\n    match a:\n        case {"NAME": _}: admitted.append(a)',
         "admitted = [a for a in apps if a in before]",
         "admitted = sorted(apps, key=lambda a: before.count(a))",
+        "admitted = [a for a in before if a in apps]",
     ]
 
 
