@@ -40,7 +40,7 @@
 - An iterator's changes depend on whatever decides how far it's read. `any`, `all`, `next`, `zip`, `in` and an unknown library may all stop early. In a loop, it sees what the earlier turns changed, apart from files.
 - A cached function's result and its changes depend on all its arguments, even one that it doesn't use.
 - A write to a record or a list adds to what it may hold, and never clears an earlier influence.
-- An operation that may raise is an early exit inside a `try` that carries on afterwards. If that catches `KeyError`, so is reading a field that may be missing, unless it's only being printed.
+- An operation that may raise is an early exit inside a `try` that carries on afterwards. If that catches `KeyError`, so is reading a field that may be missing, unless it's only being printed. If it catches `TypeError`, so is passing a record by `**`.
 - An unknown library call's result depends on all of its arguments, and on each field that their text names. If the result is thrown away, the call may have changed them.
 - File names are compared exactly, and both `/` and `\` end a folder's name. A name that's put together from pieces, such as `STEM + ".csv"`, isn't written out.
 - Standard input, and a file that an unknown library or a caller has opened, may have any name.
@@ -68,4 +68,5 @@
 - What passes between scripts through a database server, or through the console, as in a pipe or an answer to `input()`.
 - That a library's call uses a file, if neither its name nor its arguments show that, or that it replaces a file's name in a record.
 - An error that ends the program without a `raise`, an `assert` or an `exit`, or one that comes from a value of the wrong type.
+- That an instance may differ from a copy of itself in a field that isn't a decision, when it's looked for in a list.
 - The effect of order on a list that holds the same record twice, in a loop that only changes its own item.

@@ -258,3 +258,34 @@ for a in applicants:
         a["bursary"] = 2000
 json.dump(applicants, open("marked.json", "w"))
 admitted = applicants[:2 if '"bursary":' in open("marked.json").read() else 3]
+
+## postcode -> admitted, postcode -> bursary: a getter fails on a record that lacks it
+from operator import itemgetter
+admitted = []
+for a in applicants:
+    if a["postcode"]:
+        a["bursary"] = 2000
+    try:
+        itemgetter("bursary")(a)
+    except KeyError:
+        admitted.append(a)
+
+## postcode -> rank, postcode -> admitted, postcode -> bursary: and so does filling in a letter
+admitted, rank = [], []
+for a in applicants:
+    if a["postcode"]:
+        a["bursary"] = 2000
+    try:
+        letter = "You get {bursary}".format(**a)
+    except KeyError:
+        admitted.append(a)
+    try:
+        letter = "You get {bursary}".format_map(a)
+    except KeyError:
+        rank.append(a)
+
+## postcode -> admitted, postcode -> bursary: a record meets its copy inside a tuple
+before = [(dict(a), 1) for a in applicants]
+for a in applicants:
+    a["bursary"] = 2000 if a["postcode"] else 0
+admitted = [a for a in applicants if (a, 1) in before]

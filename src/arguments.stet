@@ -70,7 +70,11 @@ fn Tracer.evaluate_arguments(edit self, list: [Argument]) -> Arguments {
       :positional(value) => arguments.push(@evaluate(value))
       :spread(value) => @spread(value.site, @evaluate(value), edit arguments)
       :keyword(name, value) => arguments.keywords[name] = @evaluate(value)
-      :spread_keywords(value) => widen(edit arguments.spread_keywords, @evaluate(value))
+      :spread_keywords(value) => {
+        dict = @evaluate(value)
+        @may_mismatch(value.site, dict)
+        widen(edit arguments.spread_keywords, dict)
+      }
     }
   }
 

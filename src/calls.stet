@@ -20,7 +20,9 @@ fn Tracer.call(edit self, site: Site, callee: Value, arguments: Arguments) -> Va
         }
       }
       :object(id) if @object(id).kind is :getter => {
-        @getattr(site, arguments.at(0) else Value {}, @load(callee.narrowed_to(id), :keys))
+        (holder, keys) = (arguments.at(0) else Value {}, @load(callee.narrowed_to(id), :keys))
+        @may_miss(site, holder, keys)
+        @getattr(site, holder, keys)
       }
       :object(id) if @object(id).kind is :partial => @call_partial(site, callee, id, arguments)
       :object(id) if @object(id).kind is :class => @instantiate(site, callee, id, arguments)

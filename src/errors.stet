@@ -47,6 +47,13 @@ fn Tracer.may_miss(edit self, site: Site, holder: Value, key: Value) {
   @may_fail(site, causes)
 }
 
+// A call fails if the keys of the dict after its `**` aren't the ones that it takes.
+fn Tracer.may_mismatch(edit self, site: Site, dict: Value) {
+  if not @is_printing and @attempts.any(attempt => catches(attempt.recovers_from, "TypeError")) {
+    @may_fail(site, @count(site, dict))
+  }
+}
+
 // Passes on the errors that have left a function.
 fn Tracer.rethrow(edit self, site: Site, exits: Map<ExitKind, Exit>) {
   for kind, exit in exits {

@@ -53,6 +53,15 @@ fn Tracer.call_model(edit self, model: Model, call: LibraryCall) -> Value {
   began = @progress()
   result = @draw_and_apply(model, call)
   @read_by_library(model, call)
+
+  // A template's holes are looked up in the dict that fills them.
+  fillers = match call.name {
+    "format" => call.arguments.spread_keywords
+    "format_map" => call.arguments.at(0)
+    else => none
+  }
+
+  if fillers is some(dict) { @may_miss(call.site, dict, Value {}) }
   if model.may_raise() {
     @may_fail(call.site, result.influences.union(call.operands().influences))
   }

@@ -130,8 +130,7 @@ fn Tracer.duplicate(edit self, site: Site, original: Value) -> Value {
 // An input's parts are made up as they're read, so its root is marked for them all.
 fn Tracer.note_deep_copy(edit self, original: Value) {
   parts = graph.reachable(original.objects(), id => {
-    held = @object(id).slots.values().flat_map(value => value.objects())
-    held + @object(id).inputs.map(input => @inputs[input].root)
+    @object(id).held_objects() + @object(id).inputs.map(input => @inputs[input].root)
   })
 
   for id in parts.keys() {

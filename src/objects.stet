@@ -48,6 +48,8 @@ type Object {
   is_numbered: Bool = false,     // whether it's a pair from `enumerate`
 }
 
+fn Object.held_objects(self) -> List<Int> { @slots.values().flat_map(value => value.objects()) }
+
 type ObjectKey =
   | made(scope: Int, site: Site, kind: Kind)
   | given(name: Text)

@@ -148,12 +148,17 @@ fn Tracer.search(edit self, site: Site, needle: Value, haystack: Value) -> Influ
   causes
 }
 
-// The objects that it may be, leaving out plain values from the input.
+// The records that it may be, or may hold in lists and tuples.
 fn Tracer.records_in(self, value: Value) -> Set<Int> {
-  Set.of(value.objects().filter(id => {
-    @object(id).kind is not :input | :opaque
-      or @object(id).inputs
-        .any(each => not @inputs[each].is_field_value() or @inputs[each].has_keys)
+  parts = graph.reachable(value.objects(), id => {
+    if @object(id).kind is :list | :tuple { @object(id).held_objects() } else { [] }
+  })
+
+  Set.of(parts.keys().filter(id => match @object(id).kind {
+    :list | :tuple => false
+    :input | :opaque =>
+      @object(id).inputs.any(each => not @inputs[each].is_field_value() or @inputs[each].has_keys)
+    else => true
   }))
 }
 
@@ -169,9 +174,7 @@ fn Tracer.search_depth(self, needle: Value, items: Value, haystack: Value) -> De
   if sought.is_empty() or held.is_empty() { return :identity }
 
   has_copy = sought.union(held).any(id => {
-    is_stranger = sought.has(id) != held.has(id)
-      and @object(id).kind is not :list | :tuple
-      and @inputs.get(id)?.origin is not some(:caller)
+    is_stranger = sought.has(id) != held.has(id) and @inputs.get(id)?.origin is not some(:caller)
     is_stranger or @object(@inputs.get(id)?.root else id).is_deep_copied
   })
 

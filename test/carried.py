@@ -131,6 +131,10 @@ class Dicts:
         "admitted = [a for a in apps if a in before]",
         "admitted = sorted(apps, key=lambda a: before.count(a))",
         "admitted = [a for a in before if a in apps]",
+        "admitted = []\nfor a in apps:\n    try: (lambda id, grade, score, postcode: 0)(**a)\n"
+        "    except TypeError: admitted.append(a)",
+        "admitted = [a for a in apps if (a, 1) in [(b, 1) for b in before]]",
+        'admitted = []\nfor a in apps:\n    try: "{NAME}".format(**a)\n    except KeyError: admitted.append(a)',
     ]
 
 
