@@ -19,7 +19,7 @@ import re
 import subprocess
 import sys
 import tempfile
-from concurrent.futures import ThreadPoolExecutor
+from concurrent.futures import ProcessPoolExecutor, ThreadPoolExecutor
 from pathlib import Path
 
 from against_python import ID, KINDS, START, SURNAME, Writer, has_stray_chain, really_influenced
@@ -73,8 +73,9 @@ class Trial:
 
 def main(count=1500, first_seed=0):
     seeds = range(first_seed, first_seed + count)
-    trials = [Trial(seed, *kind) for seed in seeds for kind in KINDS]
-    trials = [trial for trial in trials if trial.real]
+    with ProcessPoolExecutor(4) as pool:
+        made = pool.map(Trial, *zip(*[(seed, *kind) for seed in seeds for kind in KINDS]), chunksize=100)
+        trials = [trial for trial in made if trial.real]
     with ThreadPoolExecutor(4) as pool:
         wrong = [(trial, fault) for trial, fault in zip(trials, pool.map(Trial.fault, trials)) if fault]
 
@@ -88,4 +89,5 @@ def main(count=1500, first_seed=0):
     return 1 if wrong else 0
 
 
-sys.exit(main(*map(int, sys.argv[1:])))
+if __name__ == "__main__":
+    sys.exit(main(*map(int, sys.argv[1:])))
