@@ -1,8 +1,7 @@
 # Notes
 
 ## Open questions
-- Should rule 8 hold where the checker can't tell that two records are the same applicant, as in `{**a, "bursary": 2000} if local else a`? Rule 9 is put first there, so the list is reported. README.md lists these false alarms.
-- Should a key that's neither a decision nor the field, such as `a["flag"] = True` under a condition on the postcode, influence a list of input records? It does, though setting it by an expression doesn't.
+- Is a function that makes records "one place" if it's called from two, as in `load("home.csv") + load("overseas.csv")`? It's taken for two, since the files may share an id. So rule 10 is put before rule 11, and a waiting list of those records is reported.
 
 ## Rules that must always hold
 1. If changing only a forbidden field can change a decision, the checker says so, apart from what's listed at the end of this page. That includes a score that's changed under a condition on the field, a decision that an early exit skips, and a rank that's sorted by the field.
@@ -14,6 +13,8 @@
 7. A decision that a forbidden field can change through a file that the scripts write and read, or through the order of random draws, is never called clear.
 8. A list of applicants isn't reported merely because its records carry, or lack, another decision or the field itself.
 9. If a forbidden field can change who's in such a list, or their order, it's never called clear.
+10. A decision that a forbidden field can change through a search for a value that holds it, or through such a key, is never called clear.
+11. A waiting list of those not admitted isn't reported merely because its records carry the field beside their id.
 
 ## Other rules
 - The fields, decisions and exceptions are given in one JSON file, the policy.
@@ -23,11 +24,16 @@
 - A decision that's a list of applicants isn't influenced just because each has a `surname`. One that holds the surname bare, in a tuple, or in a field of another name in a record that the script built, is, even if that name is forbidden too.
 - One decision isn't part of another whose records carry it, since it has its own verdict. That covers both what a record holds there and whether it has it at all, and the same goes for the field itself.
 - A decision that's sorted, filtered or worked out by one that its records carry is influenced. That includes asking whether a record has it, and counting or going through a record's fields, but not asking for another field by name.
+- A condition that picks between a record and its copy, as in `{**a, "bursary": 2000} if local else a`, influences a list that holds the result.
 - Testing a record, as in `if a:`, counts its keys, unless it's a row from `csv.DictReader` or is written out with another key, and loses no key but a decision's.
-- If a field decides whether a record gets any other key, that influences a decision that holds the record. So does a key with the field's own name, if the decision is itself a dict that the script built.
+- If a field decides whether a record gets a key that's neither a decision nor the field, such as `flag`, that influences a decision that holds the record. So does a key with the field's own name, if the decision is itself a dict that the script built.
 - Whether a record has a field follows each way of setting it: by key, as an attribute, by `update` or by `|=`. One input may be the same record as another, unless both are read from files.
 - Whatever picks a dict that only has decisions, to merge with a record by `**` or `|`, sets those decisions and doesn't pick the record.
-- An input record or an instance that's looked for by `in`, `index` or `remove` only equals itself. But where they come from more than one source, or after a deep copy, it may be compared with a copy of itself, and that depends on its keys and on the decisions that it carries.
+- When a named tuple or a data class is looked for, counted, put in a set or used as a key, each field that it compares counts, whatever its name. In a set or a key, so does each that it hashes.
+- A class that extends a library's, such as `TypedDict` or `BaseModel`, is taken to compare all of its attributes. That leaves out `object`, `ABC`, `Generic`, `Protocol` and exceptions.
+- A record that compares a field named exactly `id` is told by that field alone, if all that it may equal in that search, set or dict were made at one place, and none is a copy or has been deep-copied. What's input, or loaded from a file, is from another place, and so is a plain tuple that meets a named one.
+- A set's order depends on each field that its records hash, even if they have an id. That isn't part of a decision that's the set itself.
+- An input record, or an instance that compares by identity, that's looked for by `in`, `index` or `remove` only equals itself. But where they come from more than one source, or after a deep copy, it may be compared with a copy of itself, and that depends on its keys and on the decisions that it carries.
 - A field's verdicts don't depend on which other fields are forbidden.
 - A policy is refused if it has an unknown member, a name that's listed twice, or an exception for a name that it doesn't list.
 - A key or an attribute matches a field whatever its ASCII case. Variables and decisions match exactly.
@@ -68,5 +74,4 @@
 - What passes between scripts through a database server, or through the console, as in a pipe or an answer to `input()`.
 - That a library's call uses a file, if neither its name nor its arguments show that, or that it replaces a file's name in a record.
 - An error that ends the program without a `raise`, an `assert` or an `exit`, or one that comes from a value of the wrong type.
-- That an instance may differ from a copy of itself in a field that isn't a decision, when it's looked for in a list.
 - The effect of order on a list that holds the same record twice, in a loop that only changes its own item.

@@ -106,7 +106,7 @@ admitted = sorted(people, key=lambda a: a.grade + sum(a.marks))[:10]
 for a in people:
     if a in admitted:
         print(a)
-        a.score = 1
+    a.score = 1
 
 ## clear: a class that compares by another field
 class Applicant:

@@ -45,7 +45,9 @@ fn Tracer.members(self, holder: Value) -> Influences {
 }
 
 fn Tracer.order_of(self, holder: Value) -> Influences {
-  @load(holder, :order).influences.union(@known_keys(holder).influences)
+  @load(holder, :order).influences
+    .union(@load(holder, :hashes).influences)
+    .union(@known_keys(holder).influences)
 }
 
 fn Tracer.listing(edit self, site: Site, collection: Value) -> Listing {
@@ -95,7 +97,7 @@ fn Tracer.read_unknown_key(edit self, site: Site, holder: Value) -> Value {
 }
 
 fn Tracer.read_key(edit self, site: Site, holder: Value, key: Value) -> Value {
-  var value = holder.without_shapes().influenced_by(@compared(site, key))
+  var value = holder.without_shapes().influenced_by(@as_key(site, holder, key))
   @note_keys(holder, key)
   for id in holder.objects() {
     if @object(id).adds_missing_keys { @add_missing_key(site, holder, id, key) }
@@ -127,7 +129,7 @@ fn Tracer.write_attribute(edit self, site: Site, holder: Value, name: Str, value
 
 fn Tracer.write_key(edit self, site: Site, holder: Value, key: Value, value: Value) {
   @note_keys(holder, key)
-  placed = value.influenced_by(@compared(site, key))
+  placed = value.influenced_by(@as_key(site, holder, key))
   for shape in key.shapes {
     if shape is :text(name) { @write_named(site, holder, name, placed) }
   }

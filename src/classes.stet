@@ -4,10 +4,20 @@ part of tracer
 // What Python passes first to a function that's looked up in a class.
 type Role = method | static_method | class_method | property
 
-fn Tracer.add_class(edit self, site: Site, take scope: Scope, take fields: List<Text>) -> Int {
+// What a class extends, apart from the scripts' own classes.
+type Base = object | tuple | unknown
+
+type Layout {
+  fields: List<Field>,
+  base: Base,
+  is_dataclass: Bool = false,
+  generated: Set<Text> = Set(),  // the special methods that `dataclass` has given it
+}
+
+fn Tracer.add_class(edit self, site: Site, take scope: Scope, take layout: Layout) -> Int {
   id = @add_scope(:made(@frame.scope, site, :class), scope)
   @object(id).kind = :class
-  @class_fields[id] = fields
+  @layouts[id] = layout
   id
 }
 
@@ -17,7 +27,7 @@ fn Tracer.define_class(edit self, site: Site, class: Class) -> Value {
 
   definition = Frozen.of(Definition { site, function: class.body })
   scope = Scope { script: site.script, function: definition, is_captured: true }
-  id = @add_class(site, scope, class.fields)
+  id = @add_class(site, scope, Layout { fields: class.fields, base: @library_base(bases) })
   @scopes[id].parents.add(@frame.scope)
   @scopes[@frame.scope].is_captured = true
   @rethrow(site, @enter(Frame { scope: id, conditions: @control() }, class.body.body).exits)
@@ -31,19 +41,64 @@ fn Tracer.define_class(edit self, site: Site, class: Class) -> Value {
   value.influenced_by(bases.influences)
 }
 
+fn Tracer.library_base(self, bases: Value) -> Base {
+  names = @only(bases, kind => kind is :input)
+    .objects()
+    .map(id => Text(models.verb_of(@inputs[@inputs[id].root].name else "")))
+  if names.all(name => models.is_plain_base(name)) { return :object }
+
+  if names.has("NamedTuple") { :tuple } else { :unknown }
+}
+
+// `dataclass(cls, …)`, or with no class a decorator that keeps the options.
+fn Tracer.define_dataclass(edit self, call: LibraryCall) -> Value {
+  if call.arguments.at(0) is none {
+    arguments = call.arguments.with_first(@library(call.name))
+    return @make_partial(LibraryCall { ..call, arguments })
+  }
+
+  is_equal = @may_be_on(call, "eq", default: true)
+  is_hashed = (is_equal and @may_be_on(call, "frozen")) or @may_be_on(call, "unsafe_hash")
+  for id in @only(call.subject(), kind => kind is :class).objects() {
+    edit layout = @layouts[id]
+    layout.is_dataclass = true
+    if is_equal { layout.generated.extend(equality) }
+    if is_hashed { layout.generated.extend(hashing) }
+  }
+
+  call.subject()
+}
+
+fn Tracer.may_be_on(edit self, call: LibraryCall, option: Str, default: Bool = false) -> Bool {
+  value = @keyword(call.site, call.arguments, option) else return default
+  value.shapes.keys() is not [:number(0)] or (default and not call.arguments.keywords.has(option))
+}
+
+// Its ancestors' come first, and keep their places if it has them too.
+fn Tracer.dataclass_fields(self, class: Int) -> List<Field> {
+  var fields = Map<Text, Field>()
+  for ancestor in reverse @lineage([class], _ => false) {
+    if not @layouts[ancestor].is_dataclass { continue }
+    for field in @layouts[ancestor].fields { fields[field.name] = field }
+  }
+
+  fields.values()
+}
+
 // `collections.namedtuple(name, fields)`
 fn Tracer.define_namedtuple(edit self, call: LibraryCall) -> Value {
-  var names = call.argument(1), fields = List<Text>()
+  var names = call.argument(1), fields = List<Field>()
   names.absorb(@load(names, :other))
   for shape in names.shapes {
     if shape is :text(text) {
-      fields.extend(text.replace(",", " ").words().map(word => copy word))
+      fields.extend(text.replace(",", " ").words().map(name => Field { name }))
     }
   }
 
   if fields.is_empty() { return @call_unknown(call, may_change_arguments: false) }
 
-  values.of(:object(@add_class(call.site, Scope { script: call.site.script }, fields)))
+  layout = Layout { fields, base: :tuple }
+  values.of(:object(@add_class(call.site, Scope { script: call.site.script }, layout)))
 }
 
 // A class and its ancestors, nearest first. The search doesn't go past a class that's `is_last`.
@@ -66,9 +121,9 @@ fn Tracer.classes_of(self, id: Int) -> List<Int> {
   match @object(id).kind {
     :class => [id]
     :input if @inputs[id].origin is :library => {
-      @class_fields.keys().filter(class => not @object(class).inputs.is_empty())
+      @layouts.keys().filter(class => not @object(class).inputs.is_empty())
     }
-    :input => @class_fields.keys()
+    :input => @layouts.keys()
     else => @object(id).classes.keys()
   }
 }
@@ -176,7 +231,9 @@ fn Tracer.instantiate(edit self, site: Site, class: Value, id: Int, arguments: A
   // A dataclass or a named tuple takes its fields in order, with its ancestors' first.
   var fields = Set<Text>()
   if not @object(id).slots.has(:named("__init__")) {
-    for ancestor in reverse @lineage([id], _ => false) { fields.extend(@class_fields[ancestor]) }
+    for ancestor in reverse @lineage([id], _ => false) {
+      fields.extend(@layouts[ancestor].fields.map(field => field.name))
+    }
   }
 
   parameters = fields.map(name => Parameter { site, name, kind: :positional, default: none })

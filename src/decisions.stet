@@ -141,7 +141,7 @@ fn Tracer.is_left_out(self, linking: Linking, id: Int, slot: Slot) -> Bool {
         and @decided[linking.decision].value.shapes.has(:object(id)) =>
           @decision_named(name) is not none
     :key(name) => @is_carried(linking, name)
-    :presence(_) => true
+    :presence(_) | :hashes => true
     else => false
   }
 }

@@ -39,7 +39,7 @@ fn Tracer.may_miss(edit self, site: Site, holder: Value, key: Value) {
     @is_printing and key.influences.is_empty() and key.shapes.all(shape => shape is :text(_))
   if not is_caught or is_printed_field { return }
 
-  var causes = @presence(site, holder, key).union(@compared(site, key))
+  var causes = @presence(site, holder, key).union(@as_key(site, holder, key))
   for shape in key.shapes {
     if shape is :text(name) { causes.add_all(@key_read(site, name)) }
   }

@@ -115,6 +115,7 @@ fn Tracer.build_dict(edit self, site: Site, entries: [Entry]) -> Value {
       if entries.size > 1 { source = @as_addition(entry.value.site, source) }
       @copy_into(dict, source)
       dict.influences.add_all(source.influences)
+      if entries.size > 1 { dict.influences.add_all(@shared_keys(site, dict)) }
     }
   }
 

@@ -58,10 +58,8 @@ fn Tracer.call_function(
   function = definition.function
   bound = @bind(site, function.parameters, values.of(:object(id)), arguments)
   var causes = copy chosen_by
-
-  // A cache skips the call if it's seen the same arguments before.
   if function.is_cached() and @closures[id].role is not :property {
-    causes.add_all(@compared(site, arguments.any_value()))
+    causes.add_all(@as_cache_key(site, id, arguments.any_value()))
   }
 
   node = @effect(site, :calls(function.name), causes)

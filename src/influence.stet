@@ -30,6 +30,7 @@ pub type Action =
   | calls(name: Text)
   | may_change(name: Text)
   | sorts
+  | hashes
   | picks
   | numbers
   | removes

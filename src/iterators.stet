@@ -97,6 +97,7 @@ fn Tracer.refreshed(edit self, site: Site?, take value: Value) -> Value {
     // It's left out of the map meanwhile, in case it was made from itself.
     producer = @producers.swap_remove(id) else continue
     began = @progress()
+    was_retracing = replace(edit @is_retracing, true)
     value.absorb(match producer {
       :generator(made_at, function, arguments) =>
         @call_function(site else made_at, function, Set(), arguments)
@@ -110,6 +111,7 @@ fn Tracer.refreshed(edit self, site: Site?, take value: Value) -> Value {
       }
     })
 
+    @is_retracing = was_retracing
     @defer(id, producer, began)
   }
 

@@ -100,7 +100,11 @@ fn Tracer.apply(edit self, model: Model, call: LibraryCall) -> Value {
     :next => @next(call)
     :range => @list_of_scalars(call)
     :list => @make_list(site, @subject_listing(call))
-    :set => @make_list(site, @as_set(site, @subject_listing(call)))
+    :set => {
+      set = @make(site, :list)
+      @fill(set, @as_set(site, set, @subject_listing(call)))
+      set
+    }
     :sorted => @make_list(site, @sorted(call, call.subject()))
     :nlargest => @best_few(call)
     :iter if call.arguments.positional.size == 2 => @call_unknown(call, may_change_arguments: false)
@@ -121,7 +125,7 @@ fn Tracer.apply(edit self, model: Model, call: LibraryCall) -> Value {
     :insert =>
       @add_items(call, Listing { items: call.argument(1), order: @whole(site, call.argument(0)) })
     :extend => @add_items(call, @listing(site, call.argument(0)))
-    :add => @add_items(call, @as_set(site, Listing { items: call.argument(0) }))
+    :add => @add_items(call, @as_set(site, call.receiver, Listing { items: call.argument(0) }))
     :remove => {
       found = @find(call)
       @remove_items(site, call.receiver, found)
@@ -162,6 +166,7 @@ fn Tracer.apply(edit self, model: Model, call: LibraryCall) -> Value {
       @may_exit(:raised("SystemExit"), @effect(site, :exits, Set()))
       Value {}
     }
+    :dataclass => @define_dataclass(call)
     :decorator if not @only(call.subject(), kind => not kind.is_data()).shapes.is_empty() =>
       call.subject()
     :decorator | :wraps => @library("functools.cache")  // a decorator that changes nothing

@@ -45,7 +45,7 @@ fn Tracer.update_method(edit self, call: LibraryCall) -> Value {
   site = call.site
   sets = @only(call.receiver, kind => kind is :list)
   if not sets.shapes.is_empty() {
-    @extend(site, sets, @as_set(site, @listing(site, call.arguments.any_value())))
+    @extend(site, sets, @as_set(site, sets, @listing(site, call.arguments.any_value())))
   }
 
   dicts = @only(call.receiver, kind => kind is not :list)
@@ -83,7 +83,7 @@ fn Tracer.pop(edit self, call: LibraryCall) -> Value {
     @remove_items(
       site,
       call.receiver,
-      @compared(site, key).union(if is_by_position { order } else { Set() }),
+      @as_key(site, call.receiver, key).union(if is_by_position { order } else { Set() }),
     )
   }
 
@@ -117,7 +117,11 @@ fn Tracer.duplicate(edit self, site: Site, original: Value) -> Value {
       duplicate = @make(site, if kind is :input { :opaque } else { kind })
       @copy_into(duplicate, original.narrowed_to(id))
       classes = copy @object(id).classes
-      for each in duplicate.objects() { @object(each).classes.add_all(classes) }
+      for each in duplicate.objects() {
+        @object(each).classes.add_all(classes)
+        @object(each).is_copy = true
+      }
+
       result.absorb(duplicate)
     } else {
       result.shapes.add(shape)

@@ -54,6 +54,7 @@ pub type Model =
   | vars
   | itemgetter
   | exit
+  | dataclass
   | decorator
   | wraps
   | staticmethod
@@ -164,7 +165,8 @@ pub fn of_function(name: Str) -> Model {
     "operator.itemgetter" | "operator.attrgetter" => :itemgetter
     "exit" | "quit" | "sys.exit" | "os._exit" | "os.abort" => :exit
     "contextlib.contextmanager" | "contextlib.asynccontextmanager" => :unfollowable
-    "dataclasses.dataclass" | "functools.lru_cache" => :decorator
+    "dataclasses.dataclass" => :dataclass
+    "functools.lru_cache" => :decorator
     "functools.wraps" => :wraps
     "staticmethod" => :staticmethod
     "classmethod" => :classmethod
@@ -247,6 +249,13 @@ pub fn of_method(name: Str) -> Model {
 
 // Whether it makes a command of the function that it's given, and runs that.
 pub fn runs_once(name: Str) -> Bool { name is "typer.run" | "fire.Fire" | "absl.app.run" }
+
+// Whether it's a base class that's known to leave its instances comparing by identity.
+pub fn is_plain_base(name: Str) -> Bool {
+  name is "object" | "ABC" | "Generic" | "Protocol"
+    or name.ends_with("Error")
+    or name.ends_with("Exception")
+}
 
 // A function's name without its module.
 pub fn verb_of(name: Str) -> Str { name.cut_last('.').1 else name }

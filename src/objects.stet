@@ -31,6 +31,7 @@ type Slot =
   | presence(Text)  // whatever else decides whether it has that name, which `named` covers too
   | members         // what decides which items there are
   | order           // what decides the order that they're in
+  | hashes          // of a set: what else decides that, but only shows if it's gone through
   | version         // of a file: what decides whether it's there, and which write it holds
 
 type Object {
@@ -44,6 +45,8 @@ type Object {
   starts_with_key: Bool = false,
   may_lose_key: Bool = false,    // whether such a key may be removed
   is_written_out: Bool = false,  // whether it's a list or a tuple whose items are spelled out
+  is_retraced: Bool = false,     // whether it was made as an iterator's work was traced again
+  is_copy: Bool = false,
   is_deep_copied: Bool = false,  // whether it stands for its deep copies too
   is_numbered: Bool = false,     // whether it's a pair from `enumerate`
 }
@@ -83,7 +86,11 @@ fn Tracer.side_effects(self, event_count: Int) -> List<(Int, Int)> {
 fn Tracer.object(self, id: Int) -> edit Object { @objects.value_at(id) }
 
 fn Tracer.make_in(edit self, scope: Int, site: Site, kind: Kind) -> Value {
-  id = @objects.position_or_insert(:made(scope, site, kind), Object { kind })
+  id = @objects.position_or_insert(:made(scope, site, kind), Object {
+    kind,
+    is_retraced: @is_retracing,
+  })
+
   @note_made(id)
   values.of(:object(id))
 }
@@ -164,12 +171,18 @@ fn Depth.special_methods(self) -> List<Text> {
   }
 }
 
-fn Tracer.gather(edit self, site: Site, value: Value, depth: Depth) -> Influences {
+fn Tracer.gather(
+  edit self,
+  site: Site,
+  value: Value,
+  depth: Depth,
+  matching: Matching,
+) -> Influences {
   var found = Value { influences: value.influences }, next = value.objects()
   while not next.is_empty() {
     level = values.of_objects(next)
     found.absorb(level)
-    held = @held_by(site, level, depth)
+    held = @held_by(site, level, depth, matching)
     found.influences.add_all(held.influences)
     next = held.objects().filter(id => not found.shapes.has(:object(id)))
   }
@@ -179,9 +192,11 @@ fn Tracer.gather(edit self, site: Site, value: Value, depth: Depth) -> Influence
   take found.influences
 }
 
-// An input or an instance is told from the others by which one it is, and not by its fields.
-fn Tracer.is_used(self, depth: Depth, kind: Kind, slot: Slot) -> Bool {
-  if slot is :presence(_) { return false }
+// `fields` are those that it's matched by. An input or an instance with none is told from the
+// others by which one it is.
+fn Tracer.is_used(self, depth: Depth, kind: Kind, fields: Set<Text>, slot: Slot) -> Bool {
+  if slot is :presence(_) | :hashes { return false }
+  if not fields.is_empty() and slot is :named(name) | :key(name) { return fields.has(name) }
   if depth is :whole or kind is not :input | :instance { return true }
 
   match slot {
@@ -191,12 +206,22 @@ fn Tracer.is_used(self, depth: Depth, kind: Kind, slot: Slot) -> Bool {
   }
 }
 
-fn Tracer.held_by(edit self, site: Site, holders: Value, depth: Depth) -> Value {
+fn Tracer.held_by(
+  edit self,
+  site: Site,
+  holders: Value,
+  depth: Depth,
+  matching: Matching,
+) -> Value {
   var held = Value {}, names = Set<Text>()
   for id in holders.objects() {
+    // A field may be left with its class's default.
+    fields = @matched_fields(id, matching)
+    for name in fields { held.absorb(@class_member(@classes_of(id), name)) }
+
     for slot, value in @object(id).slots {
       kind = @object(id).kind
-      is_used = @is_used(depth, kind, slot)
+      is_used = @is_used(depth, kind, fields, slot)
 
       // A forbidden field that the scripts have rewritten may differ from a copy's too.
       if slot is :named(name) and (is_used or (depth is :contents and kind is :input)) {
@@ -219,8 +244,6 @@ fn Tracer.held_by(edit self, site: Site, holders: Value, depth: Depth) -> Value 
   held
 }
 
-fn Tracer.whole(edit self, site: Site, value: Value) -> Influences { @gather(site, value, :whole) }
-
-fn Tracer.compared(edit self, site: Site, value: Value) -> Influences {
-  @gather(site, value, :compared)
+fn Tracer.whole(edit self, site: Site, value: Value) -> Influences {
+  @gather(site, value, :whole, Matching {})
 }

@@ -11,9 +11,21 @@ fn Tracer.operate(edit self, site: Site, operator: Operator, operands: [Value]) 
 
   var result = values.scalar(match operator {
     :joins => all.influences
-    :combines => @compared(site, all)
+    :combines => @gather(site, all, :compared, Matching {})
     :divides | :formats => @whole(site, all)
   })
+
+  // Sets and dicts drop their duplicates.
+  var matching: Matching? = none
+  if operator is :joins | :combines and @is_set(all) {
+    var items = @stored_values(site, @only(all, kind => kind is not :dict))
+    items.absorb(@load(all, :keys))
+    found = @matching(equality + hashing, [items], all)
+    result.influences.add_all(@matched(site, items, :compared, found))
+    matching = found
+  } else if operator is :joins {
+    result.influences.add_all(@shared_keys(site, all))
+  }
 
   if operator is :divides | :formats { @may_fail(site, result.influences) }
 
@@ -40,6 +52,7 @@ fn Tracer.operate(edit self, site: Site, operator: Operator, operands: [Value]) 
 
   collection = @make(site, kind)
   @copy_into(collection, all)
+  if matching is some(found) { @note_hashes(site, collection, found) }
   if kind is not :opaque { return collection.influenced_by(result.influences) }
 
   result.absorb(collection)
@@ -77,7 +90,7 @@ fn Tracer.update(
   if not list.shapes.is_empty() {
     var added = @listing(site, value)
     if operator is not :joins { added.members.add_all(result.influences) }
-    @extend(site, list, added)
+    @extend(site, list, if @is_set(list) { @as_set(site, list, added) } else { added })
   }
 
   if not dict.shapes.is_empty() { @merge_into(site, dict, value) }
@@ -108,8 +121,9 @@ fn Tracer.merge_into(edit self, site: Site, holder: Value, source: Value) {
   }
 
   if @slots_of(source).has(:other) or not @inputs_in(source).is_empty() {
-    keys = @load(source, :keys).influenced_by(@unnamed_members(source))
-    @write_key(site, holder, values.scalar(keys.influences), @load(source, :other))
+    var keys = @load(source, :keys).influenced_by(@unnamed_members(source))
+    keys.shapes.add(:scalar)
+    @write_key(site, holder, keys, @load(source, :other))
     @copy_inputs(holder, source)
   }
 }
@@ -128,9 +142,11 @@ fn Tracer.search(edit self, site: Site, needle: Value, haystack: Value) -> Influ
     }
   }
 
+  matching = @search_matching(needle, items, searched)
   items.absorb(needle)
 
-  var causes = @gather(site, items, depth).union(@presence(site, viewed else haystack, needle))
+  var causes =
+    @matched(site, items, depth, matching).union(@presence(site, viewed else haystack, needle))
   causes.add_all(@note_use(site, @inputs_in(haystack), :compared))
 
   @read_until(haystack, causes.union(@load(haystack, :order).influences))
@@ -146,6 +162,15 @@ fn Tracer.search(edit self, site: Site, needle: Value, haystack: Value) -> Influ
   }
 
   causes
+}
+
+fn Tracer.search_matching(self, needle: Value, items: Value, haystack: Value) -> Matching {
+  if needle.is_literal() { return Matching {} }
+
+  is_hashed = @is_set(haystack)
+    or haystack.objects().any(id => @object(id).kind is not :list | :tuple | :iterator)
+  methods = if is_hashed { equality + hashing } else { equality }
+  @matching(methods, [needle, items, @load(haystack, :keys)], haystack)
 }
 
 // The records that it may be, or may hold in lists and tuples.

@@ -5,7 +5,7 @@
 part of tracer
 
 fn Tracer.add_key(edit self, site: Site, keyed: Value, key: Value) {
-  causes = @compared(site, key)
+  causes = @as_key(site, keyed, key)
   for shape in key.shapes {
     :text(name) = shape else continue
     added = values.of(:text(name)).after(@change(site, :adds_key(name), keyed, causes))

@@ -27,6 +27,7 @@ fn describe(action: Action) -> Text {
     :calls(name) => "calls {name}"
     :may_change(name) => "may be changed by {name}"
     :sorts => "decides the order"
+    :hashes => "decides a set's order"
     :picks => "picks an item"
     :numbers => "numbers them in that order"
     :removes => "removes an item"

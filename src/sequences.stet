@@ -129,14 +129,6 @@ fn Tracer.filter(edit self, call: LibraryCall) -> Value {
   @make_iterator(site, listing)
 }
 
-// A set drops its duplicates, and is in an order that depends on its items' values.
-fn Tracer.as_set(edit self, site: Site, take listing: Listing) -> Listing {
-  identities = @compared(site, listing.items)
-  listing.members.add_all(identities)
-  listing.order.add_all(identities)
-  listing
-}
-
 fn Tracer.next(edit self, call: LibraryCall) -> Value {
   var item = @pick(call.site, @subject_listing(call))
   @remove_items(call.site, call.subject(), Set())

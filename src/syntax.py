@@ -12,6 +12,7 @@ from stet import (
     Class,
     Entry,
     Expression,
+    Field,
     ForLoop,
     Form,
     Function,
@@ -200,6 +201,22 @@ def operator(op):
         case ast.Mod():
             return Operator.formats
     return Operator.combines
+
+
+def class_field(node):
+    """Reads the options of a line such as `note: str = field(compare=False)`."""
+    options = {keyword.arg: keyword.value for keyword in node.value.keywords} if isinstance(node.value, ast.Call) else {}
+
+    def may_be_on(name, default):
+        match options.get(name):
+            case None | ast.Constant(None):
+                return default
+            case ast.Constant(value):
+                return bool(value)
+        return True
+
+    is_compared = may_be_on("compare", True)
+    return Field(last_name(node.target), is_compared, may_be_on("hash", is_compared))
 
 
 @dataclass
@@ -534,5 +551,5 @@ class Translator:
             if name.startswith("__") and name.endswith("__"):
                 raise unsupported(node, f"a class with {name}")
         annotated = [each for each in node.body if isinstance(each, ast.AnnAssign)]
-        fields = [last_name(each.target) for each in annotated if "ClassVar" not in ast.unparse(each.annotation)]
+        fields = [class_field(each) for each in annotated if "ClassVar" not in ast.unparse(each.annotation)]
         return Class(self.expressions(node.bases), fields, body)

@@ -67,8 +67,10 @@ pub fn Function.is_cached(self) -> Bool { @decorators.any(name => name.contains(
 // Whether it's a command of Click's or Typer's.
 pub fn Function.is_command(self) -> Bool { @decorators.has("command") }
 
-// `fields` are the names that it annotates, in order.
-pub data Class { bases: List<Expression>, fields: List<Text>, body: Function }
+// A name that a class annotates, and what a data class would do with it.
+pub data Field { name: Text, is_compared: Bool = true, is_hashed: Bool = true }
+
+pub data Class { bases: List<Expression>, fields: List<Field>, body: Function }
 
 pub data Statement { site: Site, form: StatementForm }
 

@@ -7,6 +7,7 @@ part classes
 part control
 part decisions
 part draws
+part equality
 part errors
 part expressions
 part files
@@ -32,7 +33,7 @@ import ./influence { Action, Graph, Influences, Step }
 import ./models { FileUse, Model }
 import ./policy { Name, Policy }
 import ./syntax {
-  Argument, Branch, Class, Entry, Expression, ForLoop, Function, Handler, Module, Operator,
+  Argument, Branch, Class, Entry, Expression, Field, ForLoop, Function, Handler, Module, Operator,
   Parameter, Site, Statement,
 }
 import ./values { Shape, Value }
@@ -90,9 +91,11 @@ type Tracer {
   producers: Map<Int, Producer> = Map(),  // by the id of the iterator
   lazy_code: Set<Int> = Set(),  // the iterators that may run the scripts' code for each item
   fetch: Fetch? = none,  // the one that the present step is in
+  is_retracing: Bool = false,  // whether an iterator's work is being traced again
   attempts: List<Attempt> = [],
   is_printing: Bool = false,  // whether the arguments of a `print` are being evaluated
-  class_fields: Map<Int, List<Text>> = Map(),  // each class's annotated names
+  layouts: Map<Int, Layout> = Map(),  // by the id of the class
+  cached_arguments: Map<Int, Value> = Map(),  // by the id of the function
   files: Map<(Text?, Trial?), Int> = Map(),  // by name, the objects that hold what's been written
   trial: Trial? = none,  // the one that the present step is in
   redirected: Value = Value {},  // the file of the `redirect_stdout` that the present step is in

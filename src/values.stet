@@ -28,6 +28,13 @@ pub fn of(shape: Shape) -> Value { Value { shapes: Set.of([shape]) } }
 
 pub fn of_objects(ids: [Int]) -> Value { Value { shapes: Set.of(ids.map(id => Shape.object(id))) } }
 
+pub fn any_of(choices: [Value]) -> Value {
+  var value = Value {}
+  for choice in choices { value.absorb(choice) }
+
+  value
+}
+
 pub fn scalar(take influences: Influences) -> Value { Value { ..of(:scalar), influences } }
 
 // Returns the value as it is after the step with this node, which stands for all that came before.
@@ -109,6 +116,9 @@ pub fn Value.generators(self) -> Set<Int> {
 pub fn Value.is_known_text(self) -> Bool {
   not @shapes.is_empty() and @shapes.all(shape => shape is :text(_))
 }
+
+// Whether it's sure to be None, or a text or a number that's written out.
+pub fn Value.is_literal(self) -> Bool { @shapes.all(shape => shape is :text(_) | :number(_)) }
 
 pub fn Value.has_scalar(self) -> Bool {
   @shapes.any(shape => shape is :scalar | :text(_) | :number(_) | :path(_))

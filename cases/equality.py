@@ -1,0 +1,134 @@
+## surname -> score: with no id, a namesake with the same grade passes for one who's admitted
+from dataclasses import dataclass, field, replace
+@dataclass
+class Applicant:
+    surname: str
+    grade: int
+    marks: list = field(default_factory=list)
+people = [Applicant(row["surname"], int(row["grade"])) for row in rows]
+people += [replace(Applicant(**row), surname="?") for row in late]
+admitted = sorted(people, key=lambda a: a.grade + sum(a.marks))[:10]
+for a in people:
+    if a in admitted:
+        a.score = 1
+
+## clear: with one, it doesn't
+from dataclasses import dataclass, field
+@dataclass
+class Applicant:
+    id: str
+    surname: str
+    grade: int
+    marks: list = field(default_factory=list)
+people = [Applicant(**row) for row in rows]
+admitted = sorted(people, key=lambda a: a.grade + sum(a.marks))[:10]
+for a in people:
+    if a in admitted:
+        a.score = 1
+
+## surname -> score: an id that isn't compared makes no exception
+from dataclasses import dataclass, field
+@dataclass
+class Applicant:
+    id: str = field(compare=False)
+    name: str
+people = [Applicant(row["id"], row["surname"]) for row in rows]
+score = [people.count(a) for a in people]
+
+## surname -> score: the id itself may hold the field
+from collections import namedtuple
+Family = namedtuple("Family", "id town")
+score = len({Family(row["surname"], row["town"]) for row in rows})
+
+## surname -> score: a record with an id is looked up in a table that's given
+from collections import namedtuple
+Applicant = namedtuple("Applicant", "id name")
+score = settings["bonuses"].get(Applicant(7, surname), 0)
+
+## surname -> admitted: a function makes records for two callers, whose files may share an id
+import csv
+from collections import namedtuple
+Applicant = namedtuple("Applicant", "id surname grade")
+def load(path):
+    return [Applicant(r["id"], r["surname"], r["grade"]) for r in csv.DictReader(open(path))]
+people = load("home.csv") + load("overseas.csv")
+admitted = [a for a in people if a not in people[:3]]
+
+## clear: the copies are only printed
+from collections import namedtuple
+Applicant = namedtuple("Applicant", "id surname")
+people = [Applicant(row["id"], row["surname"]) for row in rows]
+print([a._replace(surname=a.surname.upper()) for a in people])
+admitted = [a for a in people if a not in people[:3]]
+
+## clear: a decision that's a set has no order
+from collections import namedtuple
+Applicant = namedtuple("Applicant", "id surname")
+people = [Applicant(row["id"], row["surname"]) for row in rows]
+admitted = set(people[:3])
+rank = set(people) - admitted
+bursary = set(rank)
+bursary -= admitted
+
+## surname -> rank: but its order breaks the ties of a sort
+from collections import namedtuple
+Applicant = namedtuple("Applicant", "id surname grade")
+people = {Applicant(row["id"], row["surname"], row["grade"]) for row in rows}
+rank = sorted(people, key=lambda a: a.grade)
+
+## clear: unless the field isn't hashed
+from dataclasses import dataclass, field
+@dataclass(frozen=True)
+class Applicant:
+    id: str
+    surname: str = field(hash=False)
+rank = list({Applicant(row["id"], row["surname"]) for row in rows})
+
+## surname -> score: a field that's left with its default
+from dataclasses import dataclass, field
+@dataclass
+class Family:
+    names: list = field(default_factory=list)
+family = Family()
+family.names.append(surname)
+score = family in LISTED
+
+## postcode -> score: an attribute that isn't a field isn't compared
+from dataclasses import dataclass
+from typing import ClassVar
+@dataclass
+class Home:
+    area: str
+    owner: ClassVar[str] = surname
+home = Home(postcode)
+home.label = surname
+score = home in LISTED
+
+## surname -> score: a library's base class may compare all the fields
+from pydantic import BaseModel
+class Family(BaseModel):
+    name: str
+score = Family(name=surname) in LISTED
+
+## clear: though some are known not to
+import abc, typing
+class Family(abc.ABC, typing.Generic[T]):
+    def __init__(self, name):
+        self.name = name
+score = Family(surname) in LISTED
+
+## surname -> score: an option that isn't written out may be on
+from dataclasses import dataclass
+@dataclass(eq=STRICT)
+class Family:
+    name: str
+score = Family(surname) in LISTED
+
+## clear: a list that's repeated, joined, emptied or searched for None compares no fields
+from collections import namedtuple
+Family = namedtuple("Family", "surname town")
+seats = [Family(surname, town)] * 2 + [None]
+seats += (Family(row["surname"], row["town"]) for row in rows)
+rank = seats.index(None)
+seats.clear()
+score = len(seats)
