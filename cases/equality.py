@@ -132,3 +132,62 @@ seats += (Family(row["surname"], row["town"]) for row in rows)
 rank = seats.index(None)
 seats.clear()
 score = len(seats)
+
+## surname -> score: a field that isn't an argument takes no position
+from dataclasses import dataclass, field
+@dataclass
+class Family:
+    seen: int = field(init=False, compare=False, default=0)
+    name: str = ""
+score = Family(surname) in LISTED
+
+## surname -> score: nor does one that's only given by keyword
+from dataclasses import KW_ONLY, dataclass, field
+@dataclass(kw_only=True)
+class Stamped:
+    stamp: str = field(compare=False, default="")
+@dataclass
+class Noted(Stamped):
+    _: KW_ONLY
+    note: str = field(compare=False, default="")
+@dataclass
+class Family(Noted):
+    label: str = field(kw_only=True, compare=False, default="")
+    name: str = ""
+score = Family(surname) in LISTED
+
+## surname -> score: though a field may opt out of that
+from dataclasses import dataclass, field
+@dataclass(kw_only=True)
+class Family:
+    town: str = ""
+    name: str = field(kw_only=False, default="")
+score = Family(surname).name
+
+## surname -> score: nor does a name that a plain base class annotates
+from dataclasses import dataclass
+class Base:
+    note: str
+@dataclass
+class Family(Base):
+    name: str
+score = Family(surname) in LISTED
+
+## postcode -> score: an InitVar isn't compared, but what's made of it is
+from dataclasses import InitVar, dataclass, field
+@dataclass
+class Home:
+    owner: InitVar[str]
+    address: InitVar[str]
+    area: str = field(init=False)
+    def __post_init__(self, owner, address):
+        self.area = address[:2]
+score = Home(surname, postcode) in LISTED
+
+## surname -> score, surname -> rank: a named tuple's own items are searched
+from collections import namedtuple
+Family = namedtuple("Family", "name town")
+family = Family(surname, town)
+score = "Smith" in family
+rank = family.count(town)
+admitted = hasattr(family, "town")

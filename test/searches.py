@@ -47,9 +47,29 @@ COMPARING = [
     "@dataclass\nclass R:\n" + FIELDS + "    def __init__(self, KEY, NAME): self.KEY, self.NAME = KEY, NAME",
 ]
 
+# In these, the arguments don't line up with the annotations.
+COMPARING += [
+    *(
+        f"@dataclass(frozen=True)\nclass R:\n    KEY: int\n    note: int = field({option}, compare=False, default=0)\n"
+        "    NAME: int = 0"
+        for option in ["init=False", "kw_only=True"]
+    ),
+    *(
+        f"{base}\n@dataclass(frozen=True)\nclass R(Base):\n" + FIELDS
+        for base in [
+            "class Base:\n    note: int\n    tag: int",
+            "@dataclass(frozen=True, kw_only=True)\nclass Base:\n    note: int = field(compare=False, default=0)",
+            "@dataclass(frozen=True)\nclass Base:\n    _: dataclasses.KW_ONLY\n    note: int = 0",
+        ]
+    ),
+    "@dataclass(unsafe_hash=True)\nclass R:\n    KEY: int\n    NAME: dataclasses.InitVar[int]\n    kept: int = 0\n"
+    "    def __post_init__(self, given): self.kept = given",
+]
+
 IGNORING = [
     "class R:\n" + FIELDS + "    def __init__(self, KEY, NAME): self.KEY, self.NAME = KEY, NAME",
     "@dataclass(eq=False)\nclass R:\n" + FIELDS,
+    "@dataclass(frozen=True)\nclass R:\n    KEY: int\n    NAME: dataclasses.InitVar[int]",
     "@dataclass(frozen=True)\nclass R:\n    KEY: int\n    NAME: int = field(compare=False)",
     "@dataclass\nclass R:\n" + FIELDS + "    def __eq__(self, other): return self.KEY == other.KEY",
     "@dataclass(frozen=True)\nclass Base:\n    KEY: int\n"
@@ -134,6 +154,9 @@ KEYED_SEARCHES = [
     "found = []\n@functools.cache\ndef note(a): found.append(1)\nfor a in apps: note(a)\nfor a in others: note(a)",
 ]
 
+# These look among a named tuple's own items.
+INNER_SEARCHES = ["found = [11 in a for a in apps]", "found = [a.count(11) for a in apps]"]
+
 # A set's order goes by the hashes, even of records that all differ.
 SET_ORDERS = [
     "found = [a.KEY for a in set(apps)]",
@@ -150,14 +173,15 @@ class Trial:
         form = chance.choice(2 * COMPARING + IGNORING + HASHING)
         others = chance.choice(chance.choice([OWN, STRANGERS, STRANGERS]))
         orders = [] if form in IGNORING else SET_ORDERS
-        search = chance.choice(2 * LIST_SEARCHES + KEYED_SEARCHES + orders)
+        search = chance.choice(2 * LIST_SEARCHES + KEYED_SEARCHES + INNER_SEARCHES + orders)
         key, name = chance.choice(["id", "id", "town"]), chance.choice(["surname", "family"])
         is_printed = chance.random() < 0.1
 
         # What a library makes or is given isn't followed, so it may depend on every field.
         is_followed = "NamedTuple(" not in form and "given" not in others
         is_ignored = form in IGNORING or (form in HASHING and search in LIST_SEARCHES)
-        is_told_by_id = form in COMPARING and key == "id" and others in OWN and search not in SET_ORDERS
+        is_by_equality = search not in SET_ORDERS + INNER_SEARCHES
+        is_told_by_id = form in COMPARING and key == "id" and others in OWN and is_by_equality
         self.is_blind = is_printed or (is_followed and (is_ignored or is_told_by_id))
 
         ending = "print(found)\nadmitted = [r['KEY'] for r in rows]" if is_printed else "admitted = found"
