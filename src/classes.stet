@@ -59,8 +59,10 @@ fn Tracer.define_dataclass(edit self, call: LibraryCall) -> Value {
 
   is_equal = @may_be_on(call, "eq", default: true)
   is_hashed = (is_equal and @may_be_on(call, "frozen")) or @may_be_on(call, "unsafe_hash")
+  has_position = not @may_be_on(call, "kw_only")
   for id in @only(call.subject(), kind => kind is :class).objects() {
     edit layout = @layouts[id]
+    for edit field in layout.fields { field.has_position = field.has_position else has_position }
     layout.is_dataclass = true
     if is_equal { layout.generated.extend(equality) }
     if is_hashed { layout.generated.extend(hashing) }
@@ -74,11 +76,14 @@ fn Tracer.may_be_on(edit self, call: LibraryCall, option: Str, default: Bool = f
   value.shapes.keys() is not [:number(0)] or (default and not call.arguments.keywords.has(option))
 }
 
-// Its ancestors' come first, and keep their places if it has them too.
-fn Tracer.dataclass_fields(self, class: Int) -> List<Field> {
+// Its ancestors' come first, and keep their places if it has them too. A data class only inherits
+// those of other data classes.
+fn Tracer.fields_of(self, class: Int) -> List<Field> {
+  ancestors = @lineage([class], _ => false)
+  is_dataclass = ancestors.any(ancestor => @layouts[ancestor].is_dataclass)
   var fields = Map<Text, Field>()
-  for ancestor in reverse @lineage([class], _ => false) {
-    if not @layouts[ancestor].is_dataclass { continue }
+  for ancestor in reverse ancestors {
+    if is_dataclass and not @layouts[ancestor].is_dataclass { continue }
     for field in @layouts[ancestor].fields { fields[field.name] = field }
   }
 
@@ -228,15 +233,13 @@ fn Tracer.instantiate(edit self, site: Site, class: Value, id: Int, arguments: A
   for each in instance.objects() { @object(each).classes.add(id) }
   @copy_inputs(instance, class.narrowed_to(id))
 
-  // A dataclass or a named tuple takes its fields in order, with its ancestors' first.
-  var fields = Set<Text>()
-  if not @object(id).slots.has(:named("__init__")) {
-    for ancestor in reverse @lineage([id], _ => false) {
-      fields.extend(@layouts[ancestor].fields.map(field => field.name))
-    }
-  }
+  // A dataclass or a named tuple takes its fields in order.
+  var fields = List<Field>()
+  if not @object(id).slots.has(:named("__init__")) { fields = @fields_of(id) }
 
-  parameters = fields.map(name => Parameter { site, name, kind: :positional, default: none })
+  parameters = fields
+    .sorted_by(field => field.has_position == false)
+    .map(field => Parameter { site, name: field.name, kind: :positional, default: none })
   for position, value in @bind(site, parameters, Value {}, arguments) {
     // A field's `default_factory` may draw.
     name = parameters[position].name
@@ -244,11 +247,15 @@ fn Tracer.instantiate(edit self, site: Site, class: Value, id: Int, arguments: A
     @write_named(site, instance, name, value.influenced_by(drawn))
   }
 
+  init_vars = fields.filter(field => field.is_init_var).map(field => values.any_of([
+    @load(instance, :named(field.name)),
+    @class_member([id], field.name),
+  ]))
   initializer = @class_member([id], "__init__")
   if initializer.shapes.is_empty() and fields.is_empty() { @initialize_base(instance, arguments) }
   family = Family { kind: :instance, classes: [id], value: instance }
   _ = @call_member(site, family, initializer, arguments)
-  _ = @call_member(site, family, @class_member([id], "__post_init__"), Arguments {})
+  _ = @call_member(site, family, @class_member([id], "__post_init__"), Arguments.of(init_vars))
   instance
 }
 

@@ -23,7 +23,7 @@ fn Tracer.fields_behind(self, id: Int, method: Str) -> Set<Text> {
     layout = @layouts[class]
     if @object(class).slots.has(:named(method)) { continue }
     if layout.generated.has(method) {
-      for field in @dataclass_fields(class) {
+      for field in @fields_of(class) {
         is_used = if method == "__hash__" { field.is_hashed } else { field.is_compared }
         if is_used { names.add(field.name) }
       }
@@ -88,6 +88,15 @@ fn Tracer.may_equal(self, record: Int, other: Int) -> Bool {
       and not object.held_objects().any(held => @made_at(held) == @made_at(record))
     else => false
   }
+}
+
+// Narrows a value to the instances whose fields may be their items too.
+fn Tracer.named_tuples(self, value: Value) -> Value {
+  value.with_shapes(value.shapes.filter(shape => {
+    shape is :object(id)
+      and @object(id).kind is :instance
+      and @lineage(@classes_of(id), _ => false).any(class => @layouts[class].base is :tuple)
+  }))
 }
 
 fn Tracer.is_tied_to_class(self, id: Int) -> Bool {

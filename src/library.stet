@@ -159,7 +159,7 @@ fn Tracer.apply(edit self, model: Model, call: LibraryCall) -> Value {
       @write_key(site, call.argument(0), call.argument(1), call.argument(2))
       Value {}
     }
-    :hasattr => values.scalar(@search(site, call.argument(1), call.argument(0)))
+    :hasattr => values.scalar(@search(site, call.argument(1), call.argument(0), is_attribute: true))
     :vars => call.arguments.at(0) else @refuse(site, "vars")
     :itemgetter => @make_getter(call)
     :exit => {

@@ -129,11 +129,18 @@ fn Tracer.merge_into(edit self, site: Site, holder: Value, source: Value) {
 }
 
 // `needle in haystack`, which doesn't depend on the order, or on the values of a dict.
-fn Tracer.search(edit self, site: Site, needle: Value, haystack: Value) -> Influences {
+fn Tracer.search(
+  edit self,
+  site: Site,
+  needle: Value,
+  haystack: Value,
+  is_attribute: Bool = false,
+) -> Influences {
   viewed = if needle.is_known_text() { @viewed_dicts(haystack) } else { none }
   searched = if viewed is none { haystack } else { haystack.without_shapes() }
   var items = @stored_values(site, @only(searched, kind => kind is :list | :tuple | :iterator))
   items.absorb(@load(@only(searched, kind => kind is not :dict), :other))
+  if not is_attribute { items.absorb(@stored_values(site, @named_tuples(searched))) }
   depth = @search_depth(needle, items, searched)
   if depth is :contents {
     items.absorb(values.of_objects(@inputs_in(searched).filter_map(id => @inputs[id].item)))

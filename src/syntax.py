@@ -203,9 +203,19 @@ def operator(op):
     return Operator.combines
 
 
-def class_field(node):
+def class_fields(body):
+    fields, has_position = [], None
+    for node in body:
+        if isinstance(node, ast.AnnAssign) and last_name(node.annotation) == "KW_ONLY":
+            has_position = False
+        elif isinstance(node, ast.AnnAssign) and "ClassVar" not in ast.unparse(node.annotation):
+            fields.append(class_field(node, has_position))
+    return fields
+
+
+def class_field(node, has_position):
     """Reads the options of a line such as `note: str = field(compare=False)`."""
-    options = {keyword.arg: keyword.value for keyword in node.value.keywords} if isinstance(node.value, ast.Call) else {}
+    options = {each.arg: each.value for each in node.value.keywords} if isinstance(node.value, ast.Call) else {}
 
     def may_be_on(name, default):
         match options.get(name):
@@ -215,8 +225,11 @@ def class_field(node):
                 return bool(value)
         return True
 
-    is_compared = may_be_on("compare", True)
-    return Field(last_name(node.target), is_compared, may_be_on("hash", is_compared))
+    if "kw_only" in options or not may_be_on("init", True):
+        has_position = may_be_on("init", True) and not may_be_on("kw_only", False)
+    is_init_var = "InitVar" in ast.unparse(node.annotation)
+    is_compared = may_be_on("compare", True) and not is_init_var
+    return Field(last_name(node.target), is_compared, may_be_on("hash", is_compared), has_position, is_init_var)
 
 
 @dataclass
@@ -550,6 +563,4 @@ class Translator:
         for name in sorted(body.locals - SPECIAL_NAMES):
             if name.startswith("__") and name.endswith("__"):
                 raise unsupported(node, f"a class with {name}")
-        annotated = [each for each in node.body if isinstance(each, ast.AnnAssign)]
-        fields = [class_field(each) for each in annotated if "ClassVar" not in ast.unparse(each.annotation)]
-        return Class(self.expressions(node.bases), fields, body)
+        return Class(self.expressions(node.bases), class_fields(node.body), body)

@@ -68,7 +68,13 @@ pub fn Function.is_cached(self) -> Bool { @decorators.any(name => name.contains(
 pub fn Function.is_command(self) -> Bool { @decorators.has("command") }
 
 // A name that a class annotates, and what a data class would do with it.
-pub data Field { name: Text, is_compared: Bool = true, is_hashed: Bool = true }
+pub data Field {
+  name: Text,
+  is_compared: Bool = true,
+  is_hashed: Bool = true,
+  has_position: Bool? = none,  // among the arguments. It's none if that's up to the class
+  is_init_var: Bool = false,
+}
 
 pub data Class { bases: List<Expression>, fields: List<Field>, body: Function }
 
