@@ -191,3 +191,37 @@ family = Family(surname, town)
 score = "Smith" in family
 rank = family.count(town)
 admitted = hasattr(family, "town")
+
+## clear: a collection that begins empty holds no strangers, whatever makes it
+import collections, typing
+from dataclasses import dataclass, field
+@dataclass(frozen=True)
+class Applicant:
+    id: str
+    surname: str
+@dataclass
+class Course:
+    taken: list = field(default_factory=list)
+class Round(typing.NamedTuple):
+    taken: list
+people = [Applicant(row["id"], row["surname"]) for row in rows]
+course, queue, counts = Course(), collections.deque(maxlen=3), collections.Counter()
+for a in people[:3]:
+    course.taken.append(a)
+    queue.append(a)
+    counts[a] += 1
+admitted = [a for a in people if a not in course.taken and a not in queue and a not in Round(people[:1]).taken]
+score = [counts[a] for a in people]
+
+## surname -> score, surname -> rank: but one that's filled from elsewhere may
+import collections, db
+from dataclasses import dataclass, field
+@dataclass
+class Applicant:
+    id: str
+    name: str
+@dataclass
+class Course:
+    taken: list = field(default_factory=db.listed)
+score = Applicant(7, surname) in Course().taken
+rank = Applicant(7, surname) in collections.deque(listed)

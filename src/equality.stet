@@ -55,7 +55,7 @@ fn Tracer.has_id(self, id: Int) -> Bool { @fields_behind(id, "__eq__").has("id")
 fn Tracer.compared_objects(self, value: Value) -> Set<Int> {
   graph.reachable(value.objects(), id => {
     object = @object(id)
-    if @has_id(id) or object.kind is :input or not object.kind.is_data() { return [] }
+    if @has_id(id) or not object.kind.is_data() { return [] }
 
     fields = @fields_behind(id, "__eq__")
     object.slots
@@ -70,7 +70,7 @@ fn Tracer.compared_objects(self, value: Value) -> Set<Int> {
 fn Tracer.matching(self, methods: List<Text>, choices: [Value], holders: Value) -> Matching {
   reached = @compared_objects(values.any_of(choices))
   with_id = reached.filter(id => @has_id(id))
-  is_by_id = @inputs_in(holders).is_empty()
+  is_by_id = not @inputs_in(holders).any(id => @is_filled(id))
     and with_id.all(record => @are_from_one_place(reached.filter(id => @may_equal(record, id))))
 
   Matching { methods, with_id, is_by_id }
@@ -80,7 +80,8 @@ fn Tracer.matching(self, methods: List<Text>, choices: [Value], holders: Value) 
 fn Tracer.may_equal(self, record: Int, other: Int) -> Bool {
   object = @object(other)
   match object.kind {
-    :input => not @inputs[other].is_field_value() or not @inputs[other].names_used.is_empty()
+    :input => @is_filled(other)
+      and (not @inputs[other].is_field_value() or not @inputs[other].names_used.is_empty())
     :opaque => true
     :instance if object.classes.has_any(@object(record).classes) => true
     :instance | :tuple | :list | :dict => not @is_tied_to_class(record)

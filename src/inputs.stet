@@ -27,6 +27,7 @@ type Input {
   is_table: Bool = false,      // whether it's a file that's read by `csv.DictReader`
   is_reread: Bool = false,     // whether it's a later look at a file that's already open
   is_generator: Bool = false,  // whether it's a `random.Random` or the like
+  starts_empty: Bool = false,  // whether it's sure to hold only what the scripts put in it
   is_in_memory: Bool = false,  // whether it's a `StringIO` or the like
 }
 
@@ -85,6 +86,9 @@ fn Tracer.inputs_in(self, holder: Value) -> Set<Int> {
 
   inputs
 }
+
+// Whether it may hold something that the scripts haven't put there.
+fn Tracer.is_filled(self, input: Int) -> Bool { not @inputs[@inputs[input].root].starts_empty }
 
 // Two inputs may be the same record, so what's written to a field of one is seen in all of them.
 fn Tracer.shared_fields(edit self, holder: Value) -> Value {

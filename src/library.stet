@@ -37,7 +37,11 @@ fn Tracer.library(edit self, name: Str) -> Value {
   if name is "os.sep" | "os.path.sep" { return values.of(:text("/")) }
 
   var value = @root_input(:library(name), :library)
-  for id in value.objects() { @inputs[id].name = name }
+  for id in value.objects() {
+    @inputs[id].name = name
+    @inputs[id].starts_empty = name is "typing.NamedTuple" | "typing.Generic" | "abc.ABC"
+  }
+
   if name == "sys.stdout" { value.absorb(@redirected) }
 
   value
@@ -288,6 +292,9 @@ fn Tracer.call_unknown(edit self, call: LibraryCall, may_change_arguments: Bool)
   }
 
   var result = @library_result(site)
+  starts_empty = models.makes_container(call.name)
+    and operands.objects().all(id => models.makes_container(@inputs.get(id)?.name else ""))
+  for id in result.objects() { @inputs[id].starts_empty = starts_empty }
   @relate(result, operands)
   own_items = @only(items, kind => kind is not :input)
   @store(result, :other, own_items)

@@ -257,6 +257,12 @@ pub fn is_plain_base(name: Str) -> Bool {
     or name.ends_with("Exception")
 }
 
+// Whether it makes a collection, or a field's default, that has only what it's given.
+pub fn makes_container(name: Str) -> Bool {
+  name is "list" | "set" | "dict" | "collections.deque" | "collections.Counter"
+    | "dataclasses.field"
+}
+
 // A function's name without its module.
 pub fn verb_of(name: Str) -> Str { name.cut_last('.').1 else name }
 
