@@ -76,7 +76,22 @@ Applicant = namedtuple("Applicant", "id surname grade")
 people = {Applicant(row["id"], row["surname"], row["grade"]) for row in rows}
 rank = sorted(people, key=lambda a: a.grade)
 
-## clear: unless the field isn't hashed
+## clear: a sort by id has no ties
+from collections import namedtuple
+from operator import attrgetter
+Applicant = namedtuple("Applicant", "id surname grade")
+people = {Applicant(row["id"], row["surname"], row["grade"]) for row in rows}
+rank = sorted(people, key=lambda a: (-a.grade, a.id))
+admitted = sorted(people - set(rank[:3]), key=attrgetter("id"))
+
+## surname -> rank, surname -> admitted: but one by a part of it, or by another's id, may
+from collections import namedtuple
+Applicant = namedtuple("Applicant", "id surname")
+people = {Applicant(row["id"], row["surname"]) for row in rows}
+rank = sorted(people, key=lambda a: a.id[:2])
+admitted = sorted(people, key=lambda a: course.id)
+
+## clear: a set's order doesn't go by a field that isn't hashed
 from dataclasses import dataclass, field
 @dataclass(frozen=True)
 class Applicant:

@@ -179,7 +179,25 @@ fn Tracer.as_set(edit self, site: Site, set: Value, take listing: Listing) -> Li
   identities = @matched(site, listing.items, :compared, matching)
   @note_hashes(site, set, matching)
   listing.members.add_all(identities)
-  listing.order.retain(node => @graph.step_at(node)?.action is not some(:hashes))
-  listing.order.add_all(identities)
+  listing.order = @without_hashes(listing.order).union(identities)
   listing
+}
+
+fn Tracer.without_hashes(self, order: Influences) -> Influences {
+  order.filter(node => @graph.step_at(node)?.action is not some(:hashes))
+}
+
+// Whether a sort's key is sure to give each of these records' ids, alone or in a tuple.
+fn Tracer.gives_id(self, key: Value, records: Value) -> Bool {
+  [:object(id)] = key.shapes.keys() else return false
+  if not records.shapes.all(shape => shape is :object(each) and @has_id(each)) { return false }
+  if @object(id).kind is :getter { return @load(key, :keys).shapes.keys() is [:text("id")] }
+
+  function = (@closures.get(id) else return false).definition.function
+  [Statement { form: :return_value(returned), .. }] = function.body else return false
+  parts = if returned.form is :tuple(items) { items } else { [returned] }
+  parts.any(each => {
+    each.form is :attribute(Expression { form: :variable(name), .. }, "id")
+      and function.parameters.first()?.name == name
+  })
 }

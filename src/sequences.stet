@@ -33,6 +33,10 @@ fn Tracer.comparison(edit self, call: LibraryCall, listing: Listing) -> Influenc
 // A sort is stable, so the earlier order still decides the ties.
 fn Tracer.sorted(edit self, call: LibraryCall, collection: Value) -> Listing {
   var listing = @listing(call.site, collection)
+  if call.arguments.keywords.get("key") is some(key) and @gives_id(key, listing.items) {
+    listing.order = @without_hashes(listing.order)
+  }
+
   listing.order.add(@step(call.site, :sorts, @comparison(call, listing)))
   listing
 }

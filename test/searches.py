@@ -126,6 +126,7 @@ LIST_SEARCHES = [
 KEYED_SEARCHES = [
     "chosen = set(others)\nfound = [a in chosen for a in apps]",
     "found = [len({*apps, *others})]",
+    "found = [a.KEY for a in sorted(set(apps) - set(others), key=lambda a: a.KEY)]",
     *(f"found = [len(set(apps) {operator} frozenset(others))]" for operator in "-&|^"),
     *(
         f"both = set(apps)\n{change}\nfound = [len(both)]"
