@@ -240,3 +240,21 @@ class Course:
     taken: list = field(default_factory=db.listed)
 score = Applicant(7, surname) in Course().taken
 rank = Applicant(7, surname) in collections.deque(listed)
+
+## clear: a dict that's written out with an id only equals itself too
+import types
+people = [{"id": row["id"], "surname": row["surname"], "grade": int(row["grade"])} for row in rows]
+best = sorted(people, key=lambda a: -a["grade"])[:3]
+admitted = [a for a in people if a not in best]
+others = [types.SimpleNamespace(id=row["id"], name=row["surname"]) for row in rows]
+score = [others.index(a) for a in others]
+
+## surname -> score, surname -> rank, surname -> admitted: unless it loses the id, or is a copy
+people = [{"id": row["id"], "name": row["surname"]} for row in rows]
+blanked = [{**a, "id": 0} for a in people]
+score = [blanked.count(a) for a in blanked]
+filtered = [{key: a[key] for key in a if key != "id"} for a in people]
+rank = [filtered.count(a) for a in filtered]
+for a in people:
+    del a["id"]
+admitted = [people.count(a) for a in people]

@@ -35,6 +35,9 @@ COMPARING = [
     'R = typing.NamedTuple("R", [("KEY", int), ("NAME", int)])',
     "class R(typing.NamedTuple):\n" + FIELDS,
     "class R(typing.TypedDict):\n" + FIELDS,
+    'def R(KEY, NAME): return {"KEY": KEY, "NAME": NAME}',
+    "R = dict",
+    "from types import SimpleNamespace as R",
     "@dataclass\nclass R:\n" + FIELDS,
     "@dataclasses.dataclass(frozen=True)\nclass R:\n" + FIELDS,
     "@dataclass(unsafe_hash=True, eq=True)\nclass R:\n" + FIELDS,
@@ -100,6 +103,8 @@ STRANGERS = [
     "others = [a._replace(NAME=11) for a in apps]",
     "apps = [dataclasses.replace(a, KEY=0) for a in apps]\nothers = apps[:2]",
     "others = given(R)",
+    'others = [{**a, "NAME": 11} for a in apps]',
+    'apps = [dict(a, KEY=0) for a in apps]\nothers = apps[:2]',
     *(
         f"{snapshot}\nfor a in apps: a.NAME = max(a.NAME, 12)"
         for snapshot in [
