@@ -32,6 +32,7 @@
 - When a named tuple or a data class is looked for, counted, put in a set or used as a key, each field that it compares counts, whatever its name. In a set or a key, so does each that it hashes.
 - A class that extends a library's, such as `TypedDict` or `BaseModel`, is taken to compare all of its attributes. That leaves out `object`, `ABC`, `Generic`, `Protocol` and exceptions.
 - A record that compares a field named exactly `id` is told by that field alone, if all that it may equal in that search, set or dict were made at one place, and none is a copy or has been deep-copied. What's input, or loaded from a file, is from another place, and so is a plain tuple that meets a named one.
+- That goes for a dict or a `SimpleNamespace` too, if it's written out with an `id` and no `**`. No record has an id once that's removed, or replaced by a constant.
 - A set's order depends on each field that its records hash, even if they have an id. That isn't part of a decision that's the set itself, and `sorted` undoes it if its `key` just returns the id, alone or in a tuple.
 - An input record, or an instance that compares by identity, that's looked for by `in`, `index` or `remove` only equals itself. But where they come from more than one source, or after a deep copy, it may be compared with a copy of itself, and that depends on its keys and on the decisions that it carries.
 - A field's verdicts don't depend on which other fields are forbidden.

@@ -49,7 +49,16 @@ fn Tracer.matched_fields(self, id: Int, matching: Matching) -> Set<Text> {
   Set.of(matching.methods.flat_map(method => @fields_behind(id, method).keys()))
 }
 
-fn Tracer.has_id(self, id: Int) -> Bool { @fields_behind(id, "__eq__").has("id") }
+fn Tracer.has_id(self, id: Int) -> Bool {
+  is_dict_with_id = @object(id).starts_with_id and not @object(id).slots.has(:members)
+  (is_dict_with_id or @fields_behind(id, "__eq__").has("id")) and not @is_id_blanked(id, kept: 1)
+}
+
+// Whether its id is removed, or set to a constant, after this many writes that make it.
+fn Tracer.is_id_blanked(self, id: Int, kept: Int) -> Bool {
+  writes = (@object(id).writes.get(:named("id")) else return false).values()
+  writes[min(kept, writes.size)..].any(write => write.value.is_literal())
+}
 
 // The objects that comparing the value may come to, short of what's inside a record with an id.
 fn Tracer.compared_objects(self, value: Value) -> Set<Int> {

@@ -119,5 +119,10 @@ fn Tracer.build_dict(edit self, site: Site, entries: [Entry]) -> Value {
     }
   }
 
+  if entries.all(entry => entry.key is not none)
+      and entries.any(entry => entry.key?.form is some(:text("id"))) {
+    for id in dict.objects() { @object(id).starts_with_id = true }
+  }
+
   dict
 }

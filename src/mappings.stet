@@ -11,6 +11,12 @@ fn Tracer.make_dict(edit self, site: Site, source: Value, arguments: Arguments) 
   dict = @keyword_dict(site, keywords, _ => false)
   @copy_into(dict, @only(source, kind => kind is not :list | :tuple | :iterator))
 
+  if source.shapes.is_empty()
+      and arguments.keywords.has("id")
+      and arguments.spread_keywords is none {
+    for id in dict.objects() { @object(id).starts_with_id = true }
+  }
+
   // A list holds pairs, and where two have the same key, the later one wins.
   pairs = @only(source, kind => kind is :list | :tuple | :iterator)
   if not pairs.shapes.is_empty() {

@@ -44,6 +44,7 @@ type Object {
   // whether it's a dict that's written out with a key that isn't a decision
   starts_with_key: Bool = false,
   may_lose_key: Bool = false,    // whether such a key may be removed
+  starts_with_id: Bool = false,  // whether it's a dict that's written out with an id, and no `**`
   is_written_out: Bool = false,  // whether it's a list or a tuple whose items are spelled out
   is_retraced: Bool = false,     // whether it was made as an iterator's work was traced again
   is_copy: Bool = false,

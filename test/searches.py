@@ -29,6 +29,8 @@ from dataclasses import dataclass, field
 # KEY is the id, or else the town. NAME holds the surname.
 FIELDS = "    KEY: int\n    NAME: int\n"
 
+DICTS = ["R = dict", "from types import SimpleNamespace as R"]
+
 COMPARING = [
     'R = collections.namedtuple("R", "KEY NAME")',
     'class R(collections.namedtuple("R", ["KEY", "NAME"])):\n    __slots__ = ()',
@@ -36,8 +38,7 @@ COMPARING = [
     "class R(typing.NamedTuple):\n" + FIELDS,
     "class R(typing.TypedDict):\n" + FIELDS,
     'def R(KEY, NAME): return {"KEY": KEY, "NAME": NAME}',
-    "R = dict",
-    "from types import SimpleNamespace as R",
+    *DICTS,
     "@dataclass\nclass R:\n" + FIELDS,
     "@dataclasses.dataclass(frozen=True)\nclass R:\n" + FIELDS,
     "@dataclass(unsafe_hash=True, eq=True)\nclass R:\n" + FIELDS,
@@ -103,6 +104,8 @@ STRANGERS = [
     "others = [a._replace(NAME=11) for a in apps]",
     "apps = [dataclasses.replace(a, KEY=0) for a in apps]\nothers = apps[:2]",
     "others = given(R)",
+    "for a in apps: a.KEY = 0\nothers = apps[:2]",
+    'for a in apps: a["KEY"] = None\nothers = apps[:2]',
     'others = [{**a, "NAME": 11} for a in apps]',
     'apps = [dict(a, KEY=0) for a in apps]\nothers = apps[:2]',
     *(
@@ -182,16 +185,18 @@ class Trial:
         search = chance.choice(2 * LIST_SEARCHES + KEYED_SEARCHES + INNER_SEARCHES + orders)
         key, name = chance.choice(["id", "id", "town"]), chance.choice(["surname", "family"])
         is_printed = chance.random() < 0.1
+        making = chance.choice(MAKING)
 
         # What a library makes or is given isn't followed, so it may depend on every field.
         is_followed = "NamedTuple(" not in form and "given" not in others
         is_ignored = form in IGNORING or (form in HASHING and search in LIST_SEARCHES)
         is_by_equality = search not in SET_ORDERS + INNER_SEARCHES
-        is_told_by_id = form in COMPARING and key == "id" and others in OWN and is_by_equality
+        is_copy = form in DICTS and "**" in making
+        is_told_by_id = form in COMPARING and key == "id" and others in OWN and is_by_equality and not is_copy
         self.is_blind = is_printed or (is_followed and (is_ignored or is_told_by_id))
 
         ending = "print(found)\nadmitted = [r['KEY'] for r in rows]" if is_printed else "admitted = found"
-        lines = [form, f"def make(rows):\n    {chance.choice(MAKING)}", "apps = make(rows)", others, search, ending]
+        lines = [form, f"def make(rows):\n    {making}", "apps = make(rows)", others, search, ending]
         self.script = START + "\n".join(lines).replace("KEY", key).replace("NAME", name)
 
     def admitted(self, surnames, folder):
