@@ -258,3 +258,54 @@ rank = [filtered.count(a) for a in filtered]
 for a in people:
     del a["id"]
 admitted = [people.count(a) for a in people]
+
+## surname -> admitted: an input row differs from its copy in a field that isn't a decision
+before = [dict(a) for a in applicants]
+for a in applicants:
+    a["queried"] = " " in a["surname"]
+admitted = [a["id"] for a in applicants if a in before]
+
+## surname -> admitted: and so does an instance that's given, from its deep copy
+import copy
+before = copy.deepcopy(applicants)
+for a in applicants:
+    if " " in a.surname:
+        a.queried = True
+admitted = [a.id for a in applicants if a in before]
+
+## surname -> score, postcode -> score: a row is looked for among another file's
+import csv, json
+listed = json.load(open("alumni.json"))["families"]
+for a in csv.DictReader(open("applicants.csv")):
+    a["score"] = int(a["grade"]) + (10 if a in listed else 0)
+
+## clear: but not among those that were saved from its own, or by one of its fields
+import csv, json
+json.dump(list(csv.DictReader(open("applicants.csv")))[:3], open("best.json", "w"))
+best, schools = json.load(open("best.json")), json.load(open("schools.json"))
+admitted = [a for a in csv.DictReader(open("applicants.csv")) if a["school"] in schools and a not in best]
+print([a["id"] for a in best])
+
+## surname -> admitted, postcode -> admitted: duplicates are found among rows without their ids
+seen, admitted = [], []
+for a in applicants:
+    who = {**a, "id": None}
+    if who not in seen:
+        seen.append(who)
+        admitted.append(a["id"])
+
+## surname -> admitted: what a caller gives may be a named tuple with no id
+from typing import NamedTuple
+class Person(NamedTuple):
+    surname: str
+    born: str
+def admitted(people):
+    return [p.born for p in set(people)]
+
+## clear: unless it has a field that the class doesn't
+from typing import NamedTuple
+class Family(NamedTuple):
+    surname: str
+    town: str
+def admitted(people):
+    return [p.grade for p in people if p.town and p not in people[:3]]

@@ -2,8 +2,8 @@
 """Checks that looking for a record is reported if the surname can change the answer, and not otherwise.
 
 Each script makes records of a random class, which hold the surname under a random name and may have an id.
-It looks for them among others, by a random kind of search, set or key. It's run in Python with different
-surnames.
+Or else its records are input, from a file or a caller. It looks for them among others, by a random kind of
+search, set or key. It's run in Python with different surnames.
 - If who's in the list or their order ever differs, the list has to be reported.
 - It has to be clear if the class doesn't compare the surname, if records with an id are only looked for
   among themselves, or if the answer is only printed.
@@ -11,18 +11,20 @@ surnames.
 Usage: searches.py [COUNT [FIRST_SEED]], with the built checker in $PROGRAM.
 """
 
+import contextlib
 import json
 import os
 import random
+import re
 import subprocess
 import sys
 import tempfile
 from concurrent.futures import ThreadPoolExecutor
 from pathlib import Path
-from types import ModuleType
+from types import ModuleType, SimpleNamespace
 
 START = """\
-import collections, copy, dataclasses, functools, pickle, typing
+import collections, copy, csv, dataclasses, functools, json, pickle, typing
 from dataclasses import dataclass, field
 """
 
@@ -114,8 +116,8 @@ STRANGERS = [
             "others = copy.deepcopy(apps)",
             "others = [copy.copy(a) for a in apps]",
             # A file's row is taken for a line of text unless some field of it is read by name.
-            'with open(path, "wb") as out: pickle.dump(apps, out)\n'
-            'with open(path, "rb") as saved: others = pickle.load(saved)\nkeys = [a.KEY for a in others]',
+            'with open("saved.pickle", "wb") as out: pickle.dump(apps, out)\n'
+            'with open("saved.pickle", "rb") as saved: others = pickle.load(saved)\nkeys = [a.KEY for a in others]',
         ]
     ),
 ]
@@ -128,7 +130,7 @@ LIST_SEARCHES = [
     "found = [(a, 1) in [(b, 1) for b in others] for a in apps]",
     "rest = apps + others\nfor a in others: rest.remove(a)\nfound = [a.KEY for a in rest]",
     "seen, found = [], []\nfor a in others + apps:\n    found.append(a in seen)\n    seen.append(a)",
-    "@dataclass\nclass Offer:\n    to: R\nfound = [Offer(a) in [Offer(b) for b in others] for a in apps]",
+    "@dataclass\nclass Offer:\n    to: object\nfound = [Offer(a) in [Offer(b) for b in others] for a in apps]",
 ]
 
 KEYED_SEARCHES = [
@@ -175,6 +177,24 @@ SET_ORDERS = [
     "both = set()\nboth |= set(apps)\nfound = [a.KEY for a in both]",
 ]
 
+INPUTS = ["rows", 'list(csv.DictReader(open("rows.csv")))', 'json.load(open("rows.json"))["year"]', "objects"]
+
+INPUT_OWN = [*OWN, "for a in copy.deepcopy(apps): a.note = a.surname\nothers = apps[:2]"]
+
+INPUT_STRANGERS = [
+    'others = list(csv.DictReader(open("listed.csv")))',
+    'others = json.load(open("listed.json"))["year"]',
+    *(
+        f"apps = [{blanked} for a in apps]\nothers = apps[:2]"
+        for blanked in ['{**a, "id": None}', "dict(a, id=0)", 'a | {"id": ""}']
+    ),
+    'for a in apps: del a["id"]\nothers = apps[:2]',
+    *(
+        f"for a in apps: a.note = False\nothers = {snapshot}\nfor a in apps: a.note = int(a.surname) > 11"
+        for snapshot in ["copy.deepcopy(apps)", 'copy.deepcopy({"all": apps})["all"]', "[copy.copy(a) for a in apps]"]
+    ),
+]
+
 
 class Trial:
     def __init__(self, seed):
@@ -199,40 +219,56 @@ class Trial:
         lines = [form, f"def make(rows):\n    {making}", "apps = make(rows)", others, search, ending]
         self.script = START + "\n".join(lines).replace("KEY", key).replace("NAME", name)
 
-    def admitted(self, surnames, folder):
-        """Returns the list, or None if the class doesn't allow what the script does."""
-        # The surnames are numbers, since a text's hash differs from one run to the next.
-        rows = [{"id": n, "town": n % 2, "surname": each} for n, each in enumerate(surnames)]
+    def admitted(self, surnames):
+        """Returns the list, or None if the records don't allow what the script does."""
+        rows = save_rows("rows", surnames)
+        objects = [SimpleNamespace(**row) for row in rows]
 
         # Pickle looks for a class in its module.
         sys.modules["script"] = module = ModuleType("script")
-        variables = vars(module)
-        variables.update(rows=rows, given=lambda R: [R(0, 11)], path=folder / "saved", print=lambda _: None)
-        try:
-            exec(self.script, variables)
-            return tuple(variables["admitted"])
-        except (TypeError, AttributeError, ValueError):
-            return None
+        vars(module).update(rows=rows, objects=objects, given=lambda R: [R(0, 11)], print=lambda _: None)
+        with contextlib.suppress(TypeError, AttributeError, ValueError):
+            exec(self.script, vars(module))
+            return tuple(module.admitted)
 
-    def outcomes(self, folder):
+    def outcomes(self):
+        # The surnames are numbers, since a text's hash differs from one run to the next.
         columns = [[11, 12, 13, 14], [11, 11, 11, 11], [14, 11, 14, 11], [12, 13, 11, 13]]
-        return {self.admitted(surnames, folder) for surnames in columns} - {None}
+        return {self.admitted(surnames) for surnames in columns} - {None}
 
-    def check(self, folder):
-        (folder / f"{self.seed}.py").write_text(self.script)
-        command = [os.environ["PROGRAM"], "--policy", folder / "policy.json", folder / f"{self.seed}.py"]
+    def check(self):
+        Path(f"{self.seed}.py").write_text(self.script)
+        command = [os.environ["PROGRAM"], "--policy", "policy.json", f"{self.seed}.py"]
         return subprocess.run(command, capture_output=True, text=True, timeout=60)
 
 
+class InputTrial(Trial):
+    def __init__(self, seed):
+        self.seed, chance = seed, random.Random(seed)
+        source, others = chance.choice(INPUTS), chance.choice(INPUT_OWN + INPUT_STRANGERS)
+        self.is_blind = others in INPUT_OWN
+        lines = [f"apps = {source}", others, "towns = [a.town for a in apps + others]", chance.choice(LIST_SEARCHES)]
+        body = "\n".join([*lines, "admitted = found"]).replace("KEY", "town")
+        self.script = START + (body if source == "objects" else re.sub(r"\ba\.(\w+)", r'a["\1"]', body))
+
+
+def save_rows(name, surnames):
+    rows = [{"id": n, "town": n % 2, "surname": each} for n, each in enumerate(surnames)]
+    Path(f"{name}.json").write_text(json.dumps({"year": rows}))
+    lines = ["{id},{town},{surname}\n".format(**row) for row in rows]
+    Path(f"{name}.csv").write_text("id,town,surname\n" + "".join(lines))
+    return rows
+
+
 def main(count=2000, first_seed=0):
-    trials = [Trial(seed) for seed in range(first_seed, first_seed + count)]
-    with tempfile.TemporaryDirectory(dir=".") as name, ThreadPoolExecutor(4) as pool:
-        folder = Path(name)
-        sizes = {trial: len(trial.outcomes(folder)) for trial in trials}
+    trials = [(Trial if seed % 8 else InputTrial)(seed) for seed in range(first_seed, first_seed + count)]
+    with tempfile.TemporaryDirectory(dir=".") as folder, contextlib.chdir(folder), ThreadPoolExecutor(4) as pool:
+        save_rows("listed", [11, 11])
+        sizes = {trial: len(trial.outcomes()) for trial in trials}
         real = [trial for trial in trials if sizes[trial] > 1]
         trials = real + [trial for trial in trials if trial.is_blind and sizes[trial] == 1]
-        (folder / "policy.json").write_text(json.dumps({"forbidden": ["surname"], "decisions": ["admitted"]}))
-        results = list(pool.map(lambda trial: trial.check(folder), trials))
+        Path("policy.json").write_text(json.dumps({"forbidden": ["surname"], "decisions": ["admitted"]}))
+        results = list(pool.map(Trial.check, trials))
 
     wrong = [(trial, result) for trial, result in zip(trials, results) if result.returncode != int(not trial.is_blind)]
     for trial, result in wrong:
