@@ -2,6 +2,7 @@
 
 ## Open questions
 - Is a function that makes records "one place" if it's called from two, as in `load("home.csv") + load("overseas.csv")`? It's taken for two, since the files may share an id. So rule 10 is put before rule 11, and a waiting list of those records is reported.
+- Should an input row equal only itself among its own file's rows, if no script names an `id` in it? It does, since the scripts can't show a file's columns, and a waiting list of rows has to be clear. So dropping duplicates by `row not in seen` is clear, even if the file has no id. A waiting list of several files' rows is clear too, as it was, though they might share a row.
 
 ## Rules that must always hold
 1. If changing only a forbidden field can change a decision, the checker says so, apart from what's listed at the end of this page. That includes a score that's changed under a condition on the field, a decision that an early exit skips, and a rank that's sorted by the field.
@@ -35,6 +36,8 @@
 - That goes for a dict or a `SimpleNamespace` too, if it's written out with an `id` and no `**`. No record has an id once that's removed, or replaced by a constant.
 - A set's order depends on each field that its records hash, even if they have an id. That isn't part of a decision that's the set itself, and `sorted` undoes it if its `key` just returns the id, alone or in a tuple.
 - An input record, or an instance that compares by identity, that's looked for by `in`, `index` or `remove` only equals itself. But where they come from more than one source, or after a deep copy, it may be compared with a copy of itself, and that depends on its keys and on the decisions that it carries.
+- An input record also differs from its copies in whatever else the scripts have written to it. All its fields count if its id has been removed or replaced by a constant, or if it's looked for among records from a different source, and one of the two is a file that the scripts didn't save. Records from several sources may still be looked for by `in` among a part of themselves, if the loop isn't adding to that part.
+- An input may be an instance of one of the scripts' named tuples or data classes, if that has each attribute that's read from it. If the class has no id, the fields that it compares count.
 - A field's verdicts don't depend on which other fields are forbidden.
 - A policy is refused if it has an unknown member, a name that's listed twice, or an exception for a name that it doesn't list.
 - A key or an attribute matches a field whatever its ASCII case. Variables and decisions match exactly.

@@ -286,6 +286,16 @@ best, schools = json.load(open("best.json")), json.load(open("schools.json"))
 admitted = [a for a in csv.DictReader(open("applicants.csv")) if a["school"] in schools and a not in best]
 print([a["id"] for a in best])
 
+## surname -> rank, postcode -> rank: two files' rows may make a waiting list, but their duplicates go by every field
+import csv
+people = [*csv.DictReader(open("home.csv")), *csv.DictReader(open("overseas.csv"))]
+best = sorted(people, key=lambda a: a["grade"])[:3]
+admitted = [a for a in people if a not in best]
+rank = []
+for a in people:
+    if a not in rank:
+        rank.append(a)
+
 ## surname -> admitted, postcode -> admitted: duplicates are found among rows without their ids
 seen, admitted = [], []
 for a in applicants:

@@ -16,10 +16,18 @@ type Matching {
 
 // The fields that an instance's method goes by, unless the scripts have written that method.
 fn Tracer.fields_behind(self, id: Int, method: Str) -> Set<Text> {
-  var names = Set<Text>()
-  if @object(id).kind is not :instance { return names }
+  if @object(id).kind is not :instance { return Set() }
 
-  for class in @lineage(@classes_of(id), each => @has_method(each, method)) {
+  attributes = @object(id).slots
+    .keys()
+    .filter_map(slot => if slot is :named(name) { some(copy name) } else { none })
+  @class_fields_behind(@classes_of(id), method, attributes)
+}
+
+// A library's class may go by any of the instance's `attributes`.
+fn Tracer.class_fields_behind(self, classes: [Int], method: Str, attributes: [Text]) -> Set<Text> {
+  var names = Set<Text>()
+  for class in @lineage(classes, each => @has_method(each, method)) {
     layout = @layouts[class]
     if @object(class).slots.has(:named(method)) { continue }
     if layout.generated.has(method) {
@@ -30,9 +38,7 @@ fn Tracer.fields_behind(self, id: Int, method: Str) -> Set<Text> {
     } else if layout.base is :tuple {
       names.extend(layout.fields.map(field => field.name))
     } else if layout.base is :unknown {
-      for slot, _ in @object(id).slots {
-        if slot is :named(name) { names.add(name) }
-      }
+      names.extend(attributes)
     }
   }
 

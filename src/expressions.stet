@@ -41,7 +41,7 @@ fn Tracer.evaluate(edit self, expression: Expression) -> Value {
     :identical(left, right) =>
       values.scalar(@evaluate(left).influences.union(@evaluate(right).influences))
     :contains(needle, haystack) =>
-      values.scalar(@search(site, @evaluate(needle), @evaluate(haystack)))
+      values.scalar(@search(site, @evaluate(needle), @evaluate(haystack), :membership))
     :function(function) => @define(site, function)
     :call(callee, arguments) => @evaluate_call(site, callee, arguments, is_result_unused: false)
     :module(name) => @import_module(name)

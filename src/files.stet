@@ -47,6 +47,12 @@ fn Tracer.read_file(edit self, site: Site, names: Names) -> Value {
   for id in file.objects() { @note_made(id) }
 
   written = @written_to(names)
+  has_records = not @inputs_in(written).is_empty()
+    or written.objects().any(id => not @object(id).held_objects().is_empty())
+  for id in file.objects() {
+    @inputs[id].source_files = if has_records { Set() } else { copy names }
+  }
+
   @copy_inputs(file, written)
   for slot in @slots_of(written) {
     held = @read_slot(site, written, slot)

@@ -23,6 +23,7 @@ pub type Action =
   | reads_unknown_key
   | uses_record
   | counts_fields
+  | meets_copy
   | loops
   | loops_in_order
   | receives(name: Text)

@@ -22,6 +22,8 @@ type Input {
   item: Int? = none,
   relatives: Set<Int> = Set(),    // what a library has made of it, or made it of
   names_used: Set<Text> = Set(),  // both keys and attributes
+  // the files that it's read from, unless the scripts saved records there
+  source_files: Names = Set(),
   has_keys: Bool = false,
   is_looped_over: Bool = false,
   is_table: Bool = false,      // whether it's a file that's read by `csv.DictReader`
@@ -50,6 +52,7 @@ type Use =
   | whole
   | unknown_key
   | compared  // as a key, or by `in`
+  | matched   // the same, where it may be compared with other records
 
 fn Tracer.add_input(edit self, key: ObjectKey, take input: Input) -> Int {
   if @objects.position(key) is some(id) { return id }
@@ -195,6 +198,7 @@ fn Tracer.link_input_uses(edit self) {
         :whole => @may_contain_field(id, field)
         :unknown_key => @may_have_field(@inputs[id], field)
         :compared => @is_raw_row(@inputs[id])
+        :matched => @is_raw_row(@inputs[id]) or @may_compare_field(id, field)
       }
 
       if is_read { @graph.link(@graph.field_node(position), node) }

@@ -151,8 +151,13 @@ fn Tracer.apply(edit self, model: Model, call: LibraryCall) -> Value {
     :values => @view(call, @read_values(site, call.receiver))
     :items => @view(call, @entry_of(site, call.receiver))
     :duplicate => {
-      if call.name == "copy.deepcopy" { @note_deep_copy(call.subject()) }
-      @duplicate(site, call.subject())
+      copying = if call.name == "copy.deepcopy" {
+        @note_deep_copy(site, call.subject())
+      } else {
+        Influences()
+      }
+
+      @duplicate(site, call.subject()).influenced_by(copying)
     }
     :getattr => {
       var value = @getattr(site, call.argument(0), call.argument(1))
@@ -163,7 +168,7 @@ fn Tracer.apply(edit self, model: Model, call: LibraryCall) -> Value {
       @write_key(site, call.argument(0), call.argument(1), call.argument(2))
       Value {}
     }
-    :hasattr => values.scalar(@search(site, call.argument(1), call.argument(0), is_attribute: true))
+    :hasattr => values.scalar(@search(site, call.argument(1), call.argument(0), :attribute))
     :vars => call.arguments.at(0) else @refuse(site, "vars")
     :itemgetter => @make_getter(call)
     :exit => {

@@ -137,8 +137,9 @@ fn Tracer.duplicate(edit self, site: Site, original: Value) -> Value {
   result
 }
 
-// An input's parts are made up as they're read, so its root is marked for them all.
-fn Tracer.note_deep_copy(edit self, original: Value) {
+// An input's parts are made up as they're read, so its root is marked for them all. Returns a step
+// with no causes, which leads to all that comes from the copy.
+fn Tracer.note_deep_copy(edit self, site: Site, original: Value) -> Influences {
   parts = graph.reachable(original.objects(), id => {
     @object(id).held_objects() + @object(id).inputs.map(input => @inputs[input].root)
   })
@@ -146,6 +147,10 @@ fn Tracer.note_deep_copy(edit self, original: Value) {
   for id in parts.keys() {
     if not replace(edit @object(id).is_deep_copied, true) { @changes += 1 }
   }
+
+  node = @step(site, :calls("copy.deepcopy"), Set())
+  @deep_copies.add(node)
+  Set.of([node])
 }
 
 fn Tracer.getattr(edit self, site: Site, holder: Value, key: Value) -> Value {

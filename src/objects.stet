@@ -188,7 +188,14 @@ fn Tracer.gather(
     next = held.objects().filter(id => not found.shapes.has(:object(id)))
   }
 
-  use = if depth is :whole { Use.whole } else { Use.compared }
+  use = if depth is :whole {
+    Use.whole
+  } else if matching.methods.is_empty() {
+    Use.compared
+  } else {
+    Use.matched
+  }
+
   found.influences.add_all(@note_use(site, @inputs_in(found), use))
   take found.influences
 }

@@ -128,32 +128,46 @@ fn Tracer.merge_into(edit self, site: Site, holder: Value, source: Value) {
   }
 }
 
+type Search =
+  | membership  // `in`
+  | method      // `index`, `count` or `remove`
+  | attribute   // `hasattr`
+
 // `needle in haystack`, which doesn't depend on the order, or on the values of a dict.
 fn Tracer.search(
   edit self,
   site: Site,
   needle: Value,
   haystack: Value,
-  is_attribute: Bool = false,
+  search: Search,
 ) -> Influences {
   viewed = if needle.is_known_text() { @viewed_dicts(haystack) } else { none }
   searched = if viewed is none { haystack } else { haystack.without_shapes() }
   var items = @stored_values(site, @only(searched, kind => kind is :list | :tuple | :iterator))
   items.absorb(@load(@only(searched, kind => kind is not :dict), :other))
-  if not is_attribute { items.absorb(@stored_values(site, @named_tuples(searched))) }
-  depth = @search_depth(needle, items, searched)
+  if search is not :attribute { items.absorb(@stored_values(site, @named_tuples(searched))) }
+  matching = @search_matching(needle, items, searched)
+  (depth, has_stranger) = @search_depth(needle, items, searched)
+  input_items = values.of_objects(@inputs_in(searched).filter_map(id => @inputs[id].item))
+
+  var causes = Influences()
+  if not needle.is_literal() {
+    causes.add_all(@unknown_fields(site, needle, items, searched, search))
+    if depth is not :identity {
+      causes.add_all(@differences(site, values.any_of([needle, items, input_items]), has_stranger))
+    }
+  }
+
   if depth is :contents {
-    items.absorb(values.of_objects(@inputs_in(searched).filter_map(id => @inputs[id].item)))
+    items.absorb(input_items)
     if not needle.is_known_text() {
       for side in [copy needle, copy searched, copy items] { items.absorb(@aliases(side)) }
     }
   }
 
-  matching = @search_matching(needle, items, searched)
   items.absorb(needle)
-
-  var causes =
-    @matched(site, items, depth, matching).union(@presence(site, viewed else haystack, needle))
+  causes.add_all(@matched(site, items, depth, matching))
+  causes.add_all(@presence(site, viewed else haystack, needle))
   causes.add_all(@note_use(site, @inputs_in(haystack), :compared))
 
   @read_until(haystack, causes.union(@load(haystack, :order).influences))
@@ -180,40 +194,58 @@ fn Tracer.search_matching(self, needle: Value, items: Value, haystack: Value) ->
   @matching(methods, [needle, items, @load(haystack, :keys)], haystack)
 }
 
-// The records that it may be, or may hold in lists and tuples.
-fn Tracer.records_in(self, value: Value) -> Set<Int> {
-  parts = graph.reachable(value.objects(), id => {
-    if @object(id).kind is :list | :tuple { @object(id).held_objects() } else { [] }
-  })
-
-  Set.of(parts.keys().filter(id => match @object(id).kind {
+fn Tracer.is_record(self, id: Int) -> Bool {
+  match @object(id).kind {
     :list | :tuple => false
     :input | :opaque =>
       @object(id).inputs.any(each => not @inputs[each].is_field_value() or @inputs[each].has_keys)
     else => true
-  }))
+  }
 }
 
-// A record that's looked for among items from somewhere else may meet a copy of itself.
-fn Tracer.search_depth(self, needle: Value, items: Value, haystack: Value) -> Depth {
+// Whether it's a list or a tuple, or a data class that's wrapped around a record.
+fn Tracer.is_wrapper(self, id: Int) -> Bool {
+  if @object(id).kind is :list | :tuple { return true }
+
+  not @has_id(id) and @fields_behind(id, "__eq__").any(name => {
+    @load(values.of(:object(id)), :named(name)).objects().any(held => @is_record(held))
+  })
+}
+
+// The records that it may be, or may hold in wrappers.
+fn Tracer.records_in(self, value: Value) -> Set<Int> {
+  parts = graph.reachable(value.objects(), id => if @is_wrapper(id) {
+    @object(id).held_objects()
+  } else {
+    []
+  })
+
+  parts.filter(id => @is_record(id) and not @is_wrapper(id))
+}
+
+// A record that's looked for among items from somewhere else may meet a copy of itself. Also
+// returns whether one side has a record that the other doesn't.
+fn Tracer.search_depth(self, needle: Value, items: Value, haystack: Value) -> (Depth, Bool) {
   // A text may be a piece of a file that records were saved in.
   is_file = @inputs_in(haystack).any(id => @inputs[id].origin is :file and @inputs[id].root == id)
-  if is_file and needle.is_known_text() { return :contents }
+  if is_file and needle.is_known_text() { return (:contents, false) }
 
   sought = @records_in(needle)
   var held = @records_in(items)
   for id in @inputs_in(haystack) { held.add(@inputs[id].item else id) }
-  if sought.is_empty() or held.is_empty() { return :identity }
+  if sought.is_empty() or held.is_empty() { return (:identity, false) }
 
-  has_copy = sought.union(held).any(id => {
-    is_stranger = sought.has(id) != held.has(id) and @inputs.get(id)?.origin is not some(:caller)
-    is_stranger or @object(@inputs.get(id)?.root else id).is_deep_copied
+  records = sought.union(held)
+  has_stranger = records.any(id => {
+    sought.has(id) != held.has(id) and @inputs.get(id)?.origin is not some(:caller)
   })
 
-  if has_copy { return :contents }
+  if has_stranger or records.any(id => @object(@inputs.get(id)?.root else id).is_deep_copied) {
+    return (:contents, has_stranger)
+  }
 
   is_own = sought == held and sought.all(id => @object(id).kind is :input | :instance)
-  if is_own and @source_count(sought) <= 1 { :identity } else { :compared }
+  (if is_own and @source_count(sought) <= 1 { :identity } else { :compared }, false)
 }
 
 // How many inputs the present script may have got these records from. Those that an earlier script

@@ -20,6 +20,7 @@ fn describe(action: Action) -> Text {
     :cuts => "takes items by position"
     :reads_unknown_key => "may read any field"
     :uses_record | :counts_fields => "uses a whole record"
+    :meets_copy => "compares it with a copy"
     :loops => "loops over those items"
     :loops_in_order => "loops in that order"
     :receives(name) => "passes it as {name}"

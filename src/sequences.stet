@@ -179,5 +179,5 @@ fn Tracer.remove_items(edit self, site: Site, holder: Value, causes: Influences)
 
 // `index`, `count` and `remove` look for their argument among the items.
 fn Tracer.find(edit self, call: LibraryCall) -> Influences {
-  @search(call.site, call.arguments.any_value(), call.receiver)
+  @search(call.site, call.arguments.any_value(), call.receiver, :method)
 }

@@ -12,6 +12,7 @@ part errors
 part expressions
 part files
 part functions
+part input_searches
 part inputs
 part iterators
 part library
@@ -79,7 +80,9 @@ type Tracer {
   // by an input and a step that counts its items, what decides that if it's a record
   input_counts: Map<(Int, Int), Influences> = Map(),
   written_inputs: Set<Int> = Set(),  // those that have been given a field by name
-  open_loops: List<Int> = [],        // the `for` loops that the present step is in, in any frame
+  deep_copies: Influences = Set(),  // the steps that make them
+  copy_searches: Map<Int, CopySearch> = Map(),  // by the step that makes each
+  open_loops: List<Int> = [],  // the `for` loops that the present step is in, in any frame
   turns: Map<Int, Turns> = Map(),
   scopes: Map<Int, Scope> = Map(),       // by the id of the scope's object
   summaries: Map<Int, Summary> = Map(),  // by the same id
@@ -138,6 +141,7 @@ pub fn trace(policy: Policy, scripts: [Script]) -> Trace {
 
   made = tracer.decided.keys().filter(decision => tracer.link_decision(decision))
   tracer.link_input_uses()
+  tracer.link_copy_searches()
   decisions_made = made.map(decision => policy.decisions[decision])
   Trace { graph: take tracer.graph, decisions_made }
 }
