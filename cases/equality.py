@@ -319,3 +319,13 @@ class Family(NamedTuple):
     town: str
 def admitted(people):
     return [p.grade for p in people if p.town and p not in people[:3]]
+
+## surname -> score: a named tuple with fields that aren't written out
+from collections import namedtuple
+Family = namedtuple("Family", ["town"] + EXTRA)
+score = Family(town, surname) in LISTED
+
+## surname -> score: or with a default that holds the field
+from collections import namedtuple
+Family = namedtuple("Family", "town name", defaults=[surname])
+score = Family(town) in LISTED
