@@ -10,6 +10,7 @@ type Base = object | tuple | unknown
 type Layout {
   fields: List<Field>,
   base: Base,
+  has_other_fields: Bool = false,  // whether it's a named tuple with some that aren't written out
   is_dataclass: Bool = false,
   generated: Set<Text> = Set(),  // the special methods that `dataclass` has given it
 }
@@ -102,8 +103,18 @@ fn Tracer.define_namedtuple(edit self, call: LibraryCall) -> Value {
 
   if fields.is_empty() { return @call_unknown(call, may_change_arguments: false) }
 
-  layout = Layout { fields, base: :tuple }
-  values.of(:object(@add_class(call.site, Scope { script: call.site.script }, layout)))
+  has_other_fields = names.shapes.has(:scalar) or not @inputs_in(names).is_empty()
+  layout = Layout { fields, base: :tuple, has_other_fields }
+  class = values.of(:object(@add_class(call.site, Scope { script: call.site.script }, layout)))
+
+  // Any of the fields may have any of the defaults.
+  if @keyword(call.site, call.arguments, "defaults") is some(defaults) {
+    for field in fields {
+      @store(class, :named(field.name), @listing(call.site, defaults).pick())
+    }
+  }
+
+  class
 }
 
 // A class and its ancestors, nearest first. The search doesn't go past a class that's `is_last`.
@@ -252,7 +263,11 @@ fn Tracer.instantiate(edit self, site: Site, class: Value, id: Int, arguments: A
     @class_member([id], field.name),
   ]))
   initializer = @class_member([id], "__init__")
-  if initializer.shapes.is_empty() and fields.is_empty() { @initialize_base(instance, arguments) }
+  has_other_fields = @lineage([id], _ => false).any(each => @layouts[each].has_other_fields)
+  if has_other_fields or (initializer.shapes.is_empty() and fields.is_empty()) {
+    @initialize_base(instance, arguments)
+  }
+
   family = Family { kind: :instance, classes: [id], value: instance }
   _ = @call_member(site, family, initializer, arguments)
   _ = @call_member(site, family, @class_member([id], "__post_init__"), Arguments.of(init_vars))
