@@ -120,6 +120,9 @@ fn Tracer.write_named(edit self, site: Site, holder: Value, name: Str, value: Va
   @decide(site, name, written)
   @alter(site, holder, :named(name), written)
   @write_input_field(holder, name, written)
+  if name == "id" and not @only(holder, kind => kind is :dict | :instance).shapes.is_empty() {
+    @has_ids = true
+  }
 }
 
 fn Tracer.write_attribute(edit self, site: Site, holder: Value, name: Str, value: Value) {

@@ -83,6 +83,9 @@ fn Tracer.compared_objects(self, value: Value) -> Set<Int> {
 // How these values are told from one another. `holders` are the collections that they're in, which
 // may have more if they're input.
 fn Tracer.matching(self, methods: List<Text>, choices: [Value], holders: Value) -> Matching {
+  // This saves going through all the keys of a large table at each lookup.
+  if not @has_ids { return Matching { methods } }
+
   reached = @compared_objects(values.any_of(choices))
   with_id = reached.filter(id => @has_id(id))
   is_by_id = not @inputs_in(holders).any(id => @is_filled(id))

@@ -98,6 +98,7 @@ type Tracer {
   attempts: List<Attempt> = [],
   is_printing: Bool = false,  // whether the arguments of a `print` are being evaluated
   layouts: Map<Int, Layout> = Map(),  // by the id of the class
+  has_ids: Bool = false,  // whether a record that the scripts make has been given an `id`
   cached_arguments: Map<Int, Value> = Map(),  // by the id of the function
   files: Map<(Text?, Trial?), Int> = Map(),  // by name, the objects that hold what's been written
   trial: Trial? = none,  // the one that the present step is in
