@@ -3,6 +3,7 @@
 ## Open questions
 - Is a function that makes records "one place" if it's called from two, as in `load("home.csv") + load("overseas.csv")`? It's taken for two, since the files may share an id. So rule 10 is put before rule 11, and a waiting list of those records is reported.
 - Should an input row equal only itself among its own file's rows, if no script names an `id` in it? It does, since the scripts can't show a file's columns, and a waiting list of rows has to be clear. So dropping duplicates by `row not in seen` is clear, even if the file has no id. A waiting list of several files' rows is clear too, as it was, though they might share a row.
+- Should searching the raw text of an input file, as in `"Smith" in open("applicants.csv").read()`, count as reading every field? It doesn't, so such a search is clear. The checker doesn't tell that text from a table that's loaded and asked for a key.
 
 ## Rules that must always hold
 1. If changing only a forbidden field can change a decision, the checker says so, apart from what's listed at the end of this page. That includes a score that's changed under a condition on the field, a decision that an early exit skips, and a rank that's sorted by the field.
@@ -14,7 +15,7 @@
 7. A decision that a forbidden field can change through a file that the scripts write and read, or through the order of random draws, is never called clear.
 8. A list of applicants isn't reported merely because its records carry, or lack, another decision or the field itself.
 9. If a forbidden field can change who's in such a list, or their order, it's never called clear.
-10. A decision that a forbidden field can change through a search for a value that holds it, or through such a key, is never called clear.
+10. A decision that a forbidden field can change through a search for a value that holds it, or through such a key, is never called clear, apart from the exception for an `id` below.
 11. A waiting list of those not admitted isn't reported merely because its records carry the field beside their id.
 
 ## Other rules
@@ -78,4 +79,5 @@
 - What passes between scripts through a database server, or through the console, as in a pipe or an answer to `input()`.
 - That a library's call uses a file, if neither its name nor its arguments show that, or that it replaces a file's name in a record.
 - An error that ends the program without a `raise`, an `assert` or an `exit`, or one that comes from a value of the wrong type.
+- That a field tells apart two records from one place that share an `id`, or two rows of one input.
 - The effect of order on a list that holds the same record twice, in a loop that only changes its own item.
