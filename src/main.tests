@@ -160,6 +160,14 @@ test "each kind of import shares a module's state, even in a cycle" with scenari
   )
 }
 
+test "a name that's imported from the package itself is followed" with scenarios {
+  script = each("from . import bonus\nscore = bonus", "from . import *\nscore = bonus")
+  package = "bonus = surname"
+  with_files([("p.json", score_policy), ("a/__init__.py", package), ("a/s.py", script)], () => {
+    expect run_command("-p p.json a/__init__.py a/s.py").exit_code == 1
+  })
+}
+
 test "a script that runs text as code is refused" with scenarios {
   with_files([("p.json", score_policy), ("s.py", "x = 1\nscore = eval(rule)")], () => {
     expect run_command("-p p.json s.py")

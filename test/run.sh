@@ -37,6 +37,12 @@ printf '# coding: latin-1\r\nscore = surname == "Andr\351"\r\n' > latin.py
 expect_exit 1 --policy policy.json latin.py
 grep -q 'André' out
 
+# An import finds its module, though the checker is run from inside the package.
+mkdir office
+echo 'bonus = surname' > office/marks.py
+printf 'from office.marks import bonus\nscore = bonus\n' > office/total.py
+(cd office && expect_exit 1 --policy ../policy.json total.py marks.py)
+
 # Among 1,000 rules that print the surname, the one that uses it is found.
 python3 - > large.py <<'END'
 for n in range(1000):
