@@ -66,7 +66,7 @@
 - A function that nothing calls is checked as if it were called on unknown input, many times, after the last script. A `main` that nothing calls is run in its script's turn, and only again if there's another such function.
 - A library that's given a function may call it many times, so one call may read a file that another wrote. A command runs once: that's a function decorated with `command`, or given to `typer.run`, `fire.Fire` or `absl.app.run`.
 - A function's calls are traced separately from its first 200 places, and together after that.
-- An import finds each given script whose path ends with the module's name. It skips the script's `if __name__ == "__main__"` block, which runs in the script's own turn.
+- An import finds each given script whose full path ends with the module's name, wherever the checker is run from. A relative one also sees the `__init__.py` of each package that it's in. It skips the script's `if __name__ == "__main__"` block, which runs in the script's own turn.
 - A module that reads a file as it's imported reads it again for each script that imports it.
 - These are refused: `eval`, `exec`, `globals`, `locals`, importing by a computed name, metaclasses, property setters, a script's own context managers, a `yield` whose value is used, special methods other than those that construct, call, compare, hash or format, and code that's nested more than some 80 deep.
 

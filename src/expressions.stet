@@ -45,6 +45,7 @@ fn Tracer.evaluate(edit self, expression: Expression) -> Value {
     :function(function) => @define(site, function)
     :call(callee, arguments) => @evaluate_call(site, callee, arguments, is_result_unused: false)
     :module(name) => @import_module(name)
+    :sibling(name) => @import_sibling(site, name)
     :class(class) => @define_class(site, class)
     :inherited_call(receiver, name, arguments) => {
       @call_inherited(site, @evaluate(receiver), name, @evaluate_arguments(arguments))

@@ -37,7 +37,13 @@ fn read_script(position: Int, file: cli.File) -> Script {
     fail CannotCheck { message: "{file.text()}:{e.line}: {e.reason}" }
   }
 
-  Script { path: file.text(), module }
+  // A pipe has no real path.
+  real_path: Text? = io.real_path(file.path()) catch e {
+    if e.reason is not :missing { fail CannotCheck { message: "{e.unquoted()}" } }
+    none
+  }
+
+  Script { path: file.text(), module, real_path }
 }
 
 // Prints the report, and returns whether the scripts passed.

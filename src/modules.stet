@@ -5,8 +5,20 @@ part of tracer
 const max_dots = 3
 
 // Turns "office/marks.py" into ".office.marks".
-fn Script.dotted_name(self) -> Text {
-  ".{@path.trim_suffix(".py").trim_suffix("/__init__").replace("/", ".")}"
+fn dotted(path: Str) -> Text {
+  ".{path.trim_suffix(".py").trim_suffix("/__init__").replace("/", ".")}"
+}
+
+fn Script.full_path(self) -> Text { @real_path else @path }
+
+// The path as it was written counts too, since it may be a link.
+fn Script.is_module(self, name: Str) -> Bool {
+  dotted(@path).ends_with(".{name}") or dotted(@full_path()).ends_with(".{name}")
+}
+
+fn Script.is_package_of(self, other: Script) -> Bool {
+  @full_path().strip_suffix("/__init__.py") is some(folder)
+    and other.full_path().starts_with("{folder}/")
 }
 
 // Each script has a turn, in which it's run as a program, and imports its modules afresh. A module
@@ -94,16 +106,36 @@ fn Tracer.import_script(edit self, position: Int) -> Value {
   values.of_objects(@runs[position].scopes)
 }
 
-// Python's search path isn't known, so this is each script whose path ends with the name.
-fn Tracer.import_module(edit self, name: Str) -> Value {
-  var module = Value {}
+fn Tracer.import_scripts(edit self, is_wanted: fn(Script) -> Bool) -> Value {
+  var modules = Value {}
   for position in 0..@scripts.size {
-    if @scripts[position].dotted_name().ends_with(".{name}") {
-      module.absorb(@import_script(position))
-    }
+    if is_wanted(@scripts[position].value) { modules.absorb(@import_script(position)) }
   }
 
+  modules
+}
+
+// Python's search path isn't known, so this is each script whose path ends with the name.
+fn Tracer.import_module(edit self, name: Str) -> Value {
+  module = @import_scripts(script => script.is_module(name))
   if module.shapes.is_empty() { @library(name) } else { module }
+}
+
+// The `__init__.py` of each package that this script is in.
+fn Tracer.import_packages(edit self, position: Int) -> Value {
+  own = copy @scripts[position]
+  @import_scripts(script => script.is_package_of(own.value))
+}
+
+// `from . import name`, which may be a module or a variable of the package.
+fn Tracer.import_sibling(edit self, site: Site, name: Str) -> Value {
+  var value = @import_scripts(script => script.is_module(name))
+  for id in @import_packages(site.script).objects() {
+    if @variable_in(id, name) is some(held) { value.absorb(held) }
+  }
+
+  if value.shapes.is_empty() { value.absorb(@library(name)) }
+  value
 }
 
 fn Tracer.module_member(edit self, id: Int, name: Str) -> Value {
@@ -115,14 +147,15 @@ fn Tracer.module_member(edit self, id: Int, name: Str) -> Value {
   }
 
   @variable_in(id, name) else {
-    dotted = @scripts[@scopes[id].script].dotted_name()
-    @import_module("{dotted.cut_last('.').1 else ""}.{name}")
+    package = dotted(@scripts[@scopes[id].script].full_path())
+    @import_module("{package.cut_last('.').1 else ""}.{name}")
   }
 }
 
 // `from module import *`. A library's names needn't be bound, since an unbound name is unknown too.
-fn Tracer.import_all(edit self, site: Site, name: Str) {
-  module = @only(@import_module(name), kind => kind is :scope)
+fn Tracer.import_all(edit self, site: Site, name: Text?) {
+  found = if name is some(known) { @import_module(known) } else { @import_packages(site.script) }
+  module = @only(found, kind => kind is :scope)
   for slot in @slots_of(module) {
     if slot is :named(variable) { @assign_variable(site, variable, @load(module, slot)) }
   }

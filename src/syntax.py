@@ -516,8 +516,8 @@ class Translator:
     def import_from(self, module, alias):
         """The dots of a relative import are ignored, since a module is found by the end of its path."""
         if alias.name == "*":
-            return StatementForm.import_all(module or "__init__")
-        form = Form.attribute(self.at(alias, Form.module(module)), alias.name) if module else Form.module(alias.name)
+            return StatementForm.import_all(module)
+        form = Form.attribute(self.at(alias, Form.module(module)), alias.name) if module else Form.sibling(alias.name)
         return self.bind(alias, alias.asname or alias.name, self.at(alias, form))
 
     def builtin(self, node, name, argument):

@@ -35,6 +35,7 @@ pub type Form =
   | starred(Expression)
   | function(Function)
   | module(Text)
+  | sibling(Text)  // what `from . import` gives for this name
   | class(Class)
   | inherited_call(receiver: Expression, method: Text, arguments: List<Argument>)
   | call(callee: Expression, arguments: List<Argument>)
@@ -107,7 +108,7 @@ pub type StatementForm =
   | continue_loop
   | update(target: Expression, operator: Operator, operand: Expression)
   | return_value(Expression)
-  | import_all(module: Text)
+  | import_all(module: Text?)  // it's none for `from . import *`
   | yield_item(Expression)
   | raise_error(class_name: Text, error: Expression)  // the name is empty if it isn't known
   | try_except(body: List<Statement>, handlers: List<Handler>, otherwise: List<Statement>)

@@ -39,7 +39,8 @@ import ./syntax {
 }
 import ./values { Shape, Value }
 
-pub data Script { path: Text, module: Module }
+// `path` is as the user wrote it, and `real_path` is the same wherever the checker is run from.
+pub data Script { path: Text, module: Module, real_path: Text? = none }
 
 pub data Trace { graph: Graph, decisions_made: List<Name> }
 
