@@ -152,6 +152,9 @@ fn Tracer.extend(edit self, site: Site, holder: Value, added: Listing) {
   length = @effect(site, :lengthens, added.members.union(holder.influences))
   @alter(site, holder, :members, Value {}.after(length))
   @reorder(site, :places_item, holder, added.order)
+  if holder.objects().any(id => @object(id).is_bounded) {
+    @remove_items(site, holder, @order_of(holder))
+  }
 }
 
 fn Tracer.reorder(edit self, site: Site, action: Action, holder: Value, causes: Influences) {

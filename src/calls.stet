@@ -155,7 +155,8 @@ fn Tracer.call_builtin_method(
   arguments: Arguments,
 ) -> Value {
   // `list.sort(items)` is `items.sort()`.
-  is_type = receiver.objects() is [id] and @inputs.get(id)?.name is some("list" | "dict" | "set")
+  is_type =
+    receiver.objects() is [id] and @inputs.get(id)?.name is some("list" | "dict" | "set" | "str")
   if is_type and arguments.at(0) is some(first) and name != "fromkeys" {
     rest = Arguments { ..arguments, positional: arguments.after(1) }
     return @call_model(models.of_method(name), LibraryCall {

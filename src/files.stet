@@ -173,8 +173,30 @@ fn Tracer.contents_of(edit self, file: Value) -> Value {
 fn Tracer.parse_file(edit self, call: LibraryCall) -> Value {
   var parsed = @file_subject(call).influenced_by(call.operands().influences)
   if parsed.has_scalar() { parsed.absorb(@library_result(call.site)) }
+  for name in ["object_hook", "object_pairs_hook"] {
+    if call.arguments.keywords.get(name) is some(hook) {
+      parsed.influences.add_all(@call_hook(call.site, hook, parsed))
+    }
+  }
 
   parsed
+}
+
+// What a hook returns stands in for a record at any depth, so its fields are written to the input.
+// Returns what else influences it.
+fn Tracer.call_hook(edit self, site: Site, hook: Value, parsed: Value) -> Influences {
+  records = @only(@read_input_values(site, parsed), kind => kind is :input).without_influences()
+  made = @call(site, hook, Arguments.of([records]))
+  var causes = copy made.influences
+  for slot in @slots_of(made) {
+    if slot is :named(name) {
+      @write_input_field(records, name, @load(made, slot))
+    } else {
+      causes.add_all(@whole(site, @load(made, slot)))
+    }
+  }
+
+  causes
 }
 
 fn Tracer.make_reader(edit self, call: LibraryCall) -> Value {

@@ -55,7 +55,8 @@ fn Tracer.call_library(edit self, site: Site, name: Str, arguments: Arguments) -
 
 fn Tracer.call_model(edit self, model: Model, call: LibraryCall) -> Value {
   began = @progress()
-  result = @draw_and_apply(model, call)
+  var result = @draw_and_apply(model, call)
+  if @is_beyond(model, call) { result.absorb(@call_beyond(model, call)) }
   @read_by_library(model, call)
 
   // A template's holes are looked up in the dict that fills them.
@@ -71,6 +72,39 @@ fn Tracer.call_model(edit self, model: Model, call: LibraryCall) -> Value {
   }
 
   if model.is_lazy() { @deferred(result, :library(model, call), began) } else { result }
+}
+
+// Whether the call has more to it than its model knows of. A method is only modeled by its name, so
+// it may be a library's own, as in `table.sort("surname")` or `total = marks.add(bonus)`.
+fn Tracer.is_beyond(self, model: Model, call: LibraryCall) -> Bool {
+  arguments = call.arguments
+  may_be_library = not @only(call.receiver, kind => kind is :input | :opaque).shapes.is_empty()
+  if model.returns_none() and may_be_library and not arguments.is_result_unused { return true }
+
+  (count, keywords) = model.parameters(call.is_method) else return false
+  arguments.positional.size > count
+    or arguments.keywords.any((name, _) => not keywords.words().has(name))
+}
+
+// What such a call gives or changes depends on all of its arguments.
+fn Tracer.call_beyond(edit self, model: Model, call: LibraryCall) -> Value {
+  site = call.site
+  var causes = @whole(site, call.arguments.any_value())
+  causes.add_all(@mentioned_fields(site, call.arguments))
+  causes.add_all(@call_back(call, Value {}, Listing {}))
+  node = @step(site, :calls(call.name), causes)
+  if call.is_method and (call.arguments.is_result_unused or model is :pop | :popitem) {
+    @may_change(call, call.receiver, node)
+  }
+
+  var result = @library_result(site).after(node)
+  if model.returns_none() { result.absorb(call.receiver) }
+  result
+}
+
+fn Tracer.may_change(edit self, call: LibraryCall, changed: Value, node: Int) {
+  change = Value {}.after(@change(call.site, :may_change(call.name), changed, Set.of([node])))
+  for slot in [Slot.other, :members, :order] { @alter(call.site, changed, slot, change) }
 }
 
 fn Tracer.apply(edit self, model: Model, call: LibraryCall) -> Value {
@@ -196,7 +230,10 @@ fn Tracer.apply(edit self, model: Model, call: LibraryCall) -> Value {
     :format => @text_result(call, file_names.filled(call.receiver, label => call.filler(label)))
     :strip => stripped(call)
     :open => @open_file(call)
-    :read_csv => @read_path(site, @file_subject(call))
+    :read_csv => {
+      index = Arguments.of([@keyword(site, call.arguments, "index_col") else Value {}])
+      @read_path(site, @file_subject(call)).influenced_by(@mentioned_fields(site, index))
+    }
     :read_text => @read_path(site, call.receiver)
     :write_text => @write_text(call, @open_path(site, call.receiver, values.of(:text("w"))))
     // A change to a shelf is a change to its file.
@@ -289,17 +326,28 @@ fn Tracer.call_unknown(edit self, call: LibraryCall, may_change_arguments: Bool)
 
   // A function that saves a file has done its work by that.
   is_saving = use is :writes and not call.is_method and not @files_given(call, :unsure).is_empty()
-  if call.arguments.is_result_unused and not is_saving {
+  changes_subject = models.changes_subject(call.name)
+  if changes_subject or (call.arguments.is_result_unused and not is_saving) {
     var changed = copy call.receiver
     if may_change_arguments { changed.absorb(@changeable(site, call.arguments)) }
-    change = Value {}.after(@change(site, :may_change(call.name), changed, Set.of([node])))
-    for slot in [Slot.other, :members, :order] { @alter(site, changed, slot, change) }
+    @may_change(call, changed, node)
+  }
+
+  // What's pushed or put can be got back, and is still the same object.
+  if changes_subject {
+    item = call.argument(if call.is_method { 0 } else { 1 })
+    @store(call.subject(), :other, item.without_influences())
   }
 
   var result = @library_result(site)
   starts_empty = models.makes_container(call.name)
     and operands.objects().all(id => models.makes_container(@inputs.get(id)?.name else ""))
-  for id in result.objects() { @inputs[id].starts_empty = starts_empty }
+  is_bounded = call.name == "collections.deque" and @parameter(call, 1, ["maxlen"]) is not none
+  for id in result.objects() {
+    @inputs[id].starts_empty = starts_empty
+    @object(id).is_bounded = is_bounded
+  }
+
   @relate(result, operands)
   own_items = @only(items, kind => kind is not :input)
   @store(result, :other, own_items)

@@ -59,10 +59,19 @@ fn Tracer.update_method(edit self, call: LibraryCall) -> Value {
     @merge_into(site, dicts, @make_dict(site, call.argument(0), call.arguments))
   }
 
+  // A library's object may take a text, as a hash or a counter does.
+  if call.argument(0).has_scalar() {
+    fed = call.receiver.with_shapes(values.of_objects(@library_objects(call.receiver)).shapes)
+    @may_change(call, fed, @step(site, :calls(call.name), call.argument(0).influences))
+  }
+
   Value {}
 }
 
 fn Tracer.get(edit self, call: LibraryCall) -> Value {
+  // With no key, it takes a queue's next item.
+  if call.arguments.at(0) is none { return @next(call) }
+
   var value = @read_key(call.site, call.receiver, call.argument(0))
   value.absorb(call.argument(1))
   value

@@ -102,6 +102,35 @@ pub fn Model.may_raise(self) -> Bool {
     | :getattr
 }
 
+// Whether it's a method that changes a built-in collection, and gives None.
+pub fn Model.returns_none(self) -> Bool {
+  self is :append | :insert | :extend | :add | :remove | :sort | :reverse | :update
+}
+
+// The most arguments that a model reads by position, and those that it reads by name. It's none if
+// the model has a use for any.
+pub fn Model.parameters(self, is_method: Bool) -> (Int, Text)? {
+  match self {
+    :reverse | :popitem | :keys | :values | :items => (0, "")
+    :sort => (0, "key reverse")
+    :duplicate => (if is_method { 0 } else { 1 }, "deep")
+    :append | :extend | :add | :remove | :count => (1, "")
+    :sorted => (1, "key reverse")
+    :insert | :get | :setdefault | :pop | :isinstance => (2, "")
+    :sum | :enumerate => (2, "start")
+    :nlargest => (2, "key")
+    else => none
+  }
+}
+
+// Whether a call with no model changes what it works on, even if its result is used.
+pub fn changes_subject(name: Str) -> Bool {
+  name is "put" | "put_nowait" | "rotate" | "move_to_end" | "subtract"
+    or name.ends_with("_update")
+    or name.starts_with("heapq.heap")
+    or name.starts_with("bisect.insort")
+}
+
 // What libraries call a parameter that takes a file or its path.
 pub const file_keywords =
   "file filename filepath fname path f fp stream io database path_or_buf filepath_or_buffer"
@@ -147,6 +176,7 @@ pub fn of_function(name: Str) -> Model {
     "next" | "heapq.heappop" => :next
     "range" => :range
     "list" | "tuple" => :list
+    "queue.Queue" | "queue.LifoQueue" | "queue.SimpleQueue" | "queue.PriorityQueue" => :list
     "set" | "frozenset" => :set
     "sorted" => :sorted
     "heapq.nlargest" | "heapq.nsmallest" => :nlargest
@@ -223,8 +253,8 @@ pub fn of_method(name: Str) -> Model {
     "index" => :index
     "count" => :count
     "update" => :update
-    "get" => :get
-    "setdefault" => :setdefault
+    "get" | "get_nowait" | "__getitem__" => :get
+    "setdefault" | "__setitem__" => :setdefault
     "pop" | "popleft" => :pop
     "popitem" => :popitem
     "keys" => :keys
@@ -242,7 +272,7 @@ pub fn of_method(name: Str) -> Model {
     "write" | "writelines" => :write
     "writerow" => :writerow
     "writerows" => :writerows
-    "readline" => :next
+    "readline" | "__next__" => :next
     else => :unknown
   }
 }

@@ -47,6 +47,7 @@ type Object {
   starts_with_id: Bool = false,  // whether it's a dict that's written out with an id, and no `**`
   is_written_out: Bool = false,  // whether it's a list or a tuple whose items are spelled out
   is_retraced: Bool = false,     // whether it was made as an iterator's work was traced again
+  is_bounded: Bool = false,      // whether it's a deque that drops its oldest items
   is_copy: Bool = false,
   is_deep_copied: Bool = false,  // whether it stands for its deep copies too
   is_numbered: Bool = false,     // whether it's a pair from `enumerate`
