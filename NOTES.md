@@ -52,8 +52,9 @@
 - A cached function's result and its changes depend on all its arguments, even one that it doesn't use.
 - A write to a record or a list adds to what it may hold, and never clears an earlier influence.
 - An operation that may raise is an early exit inside a `try` that carries on afterwards. If that catches `KeyError`, so is reading a field that may be missing, unless it's only being printed. If it catches `TypeError`, so is passing a record by `**`.
-- An unknown library call's result depends on all of its arguments, and on each field that their text names. If the result is thrown away, the call may have changed them. The calls that change a heap, a queue, a deque or a set do so either way.
+- An unknown library call's result depends on all of its arguments, and on each field that their text or their keywords name, even in one piece of a text that's been put together. If the result is thrown away, the call may have changed them. The calls that change a heap, a queue, a deque or a set do so either way.
 - A method that's named like a list's or a dict's may be a library's own. If it's given other arguments than the built-in one takes, or the result of one such as `sort` or `add` is used, then all of its arguments count.
+- A field that a `SELECT` only fetches counts once it's read by name or position, or its row is used whole. With `*`, any position may be any field. It counts at once with `DISTINCT`, `UNION` or the like, or if the query is ordered or grouped by a column's number.
 - File names are compared exactly, and both `/` and `\` end a folder's name. A name that's put together from pieces, such as `STEM + ".csv"`, isn't written out.
 - Standard input, and a file that an unknown library or a caller has opened, may have any name.
 - An open file is read wherever it's used, and a loop reads its file as it begins.
@@ -73,7 +74,7 @@
 
 ## What the checker can't see
 - A field under another name in the data, such as an e-mail address that holds the surname, or an input file that's already in alphabetical order.
-- That something is a record, if no script reads or writes any field of it by name and it isn't a file's row.
+- That something is a record, if no script reads or writes any field of it by name and it isn't a row of a text file or of a query.
 - What a library reads by itself, as `os.getenv` does, or what an unknown one changes in a call whose result is used.
 - That a library pairs two columns by position, as in `DataFrame({"id": ids, "score": draws})`.
 - That a library calls a function later than it's given it, as `atexit` does.

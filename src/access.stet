@@ -33,9 +33,9 @@ fn Tracer.stored_values(edit self, site: Site, holder: Value) -> Value {
   value
 }
 
-fn Tracer.read_values(edit self, site: Site, holder: Value) -> Value {
+fn Tracer.read_values(edit self, site: Site, holder: Value, position: Int? = none) -> Value {
   var value = @stored_values(site, holder)
-  value.absorb(@read_input_values(site, holder))
+  value.absorb(@read_input_values(site, holder, position))
   value
 }
 
@@ -50,9 +50,9 @@ fn Tracer.order_of(self, holder: Value) -> Influences {
     .union(@known_keys(holder).influences)
 }
 
-fn Tracer.listing(edit self, site: Site, collection: Value) -> Listing {
+fn Tracer.listing(edit self, site: Site, collection: Value, position: Int? = none) -> Listing {
   var items = part_of_scalar(collection)
-  items.absorb(@read_values(site, @only(collection, kind => kind is not :dict)))
+  items.absorb(@read_values(site, @only(collection, kind => kind is not :dict), position))
   items.absorb(@keys_of(@only(collection, kind => kind is :dict)))
   items.absorb(@stored_keys(@only(collection, kind => kind is :input | :opaque)))
   for id in @inputs_in(collection) { @inputs[id].is_looped_over = true }
@@ -91,9 +91,9 @@ fn Tracer.read_position(
   value
 }
 
-fn Tracer.read_unknown_key(edit self, site: Site, holder: Value) -> Value {
+fn Tracer.read_unknown_key(edit self, site: Site, holder: Value, position: Int? = none) -> Value {
   order = @order_of(@only(holder, kind => kind is not :dict))
-  Listing { items: @read_values(site, holder), members: @members(holder), order }.pick()
+  Listing { items: @read_values(site, holder, position), members: @members(holder), order }.pick()
 }
 
 fn Tracer.read_key(edit self, site: Site, holder: Value, key: Value) -> Value {
@@ -107,7 +107,7 @@ fn Tracer.read_key(edit self, site: Site, holder: Value, key: Value) -> Value {
     value.absorb(match shape {
       :text(name) => @read_named(site, holder, name)
       :number(at) =>
-        @read_position(holder, at, (tracer, rest) => tracer.read_unknown_key(site, rest))
+        @read_position(holder, at, (tracer, rest) => tracer.read_unknown_key(site, rest, at))
       else => @read_unknown_key(site, holder)
     })
   }
@@ -181,7 +181,7 @@ fn Tracer.write_slice(edit self, site: Site, holder: Value, bounds: Influences?,
 }
 
 fn Tracer.unpacked(edit self, site: Site, value: Value, position: Int) -> Value {
-  @read_position(value, position, (tracer, rest) => tracer.listing(site, rest).pick())
+  @read_position(value, position, (tracer, rest) => tracer.listing(site, rest, position).pick())
 }
 
 fn Tracer.unpack(edit self, site: Site, targets: [Expression], value: Value) {
@@ -193,7 +193,7 @@ fn Tracer.unpack(edit self, site: Site, targets: [Expression], value: Value) {
     } else if has_star {
       @assign(target, @listing(site, value).pick())
     } else {
-      @assign(target, @unpacked(site, value, position))
+      @assign(target, @unpacked(target.site, value, position))
     }
   }
 }

@@ -11,8 +11,11 @@ fn Tracer.evaluate(edit self, expression: Expression) -> Value {
     :concatenation(parts) => @concatenate(site, parts)
     :formatted(template, source) => {
       fillers = @evaluate(source)
-      shapes = @percent_filled(values.of(:text(template)), fillers)
-      Value { influences: @whole(site, fillers), shapes }
+      text = values.of(:text(template))
+      Value {
+        influences: @whole(site, fillers),
+        shapes: @percent_filled(text, fillers),
+      }.with_pieces(@pieces_of(site, values.any_of([text, fillers])))
     }
     :named(target, source) => {
       value = @evaluate(source)
@@ -68,7 +71,9 @@ fn Tracer.concatenate(edit self, site: Site, parts: [Expression]) -> Value {
     texts.push(text)
   }
 
-  Value { influences, shapes: file_names.concatenated(texts) }
+  Value { influences, shapes: file_names.concatenated(texts) }.with_pieces(
+    @pieces_of(site, values.any_of(texts))
+  )
 }
 
 fn Tracer.bounds(edit self, site: Site, bounds: [Expression]) -> Influences? {

@@ -19,12 +19,15 @@ fn name_of(shape: Shape) -> Text? {
   if name is "" | "." | ".." { none } else { name }
 }
 
+// The pieces of a text say nothing of how it ends.
+fn whole_shapes(path: Value) -> Set<Shape> { path.shapes.filter(shape => shape is not :piece(_)) }
+
 // An open file may stand in for its path.
 pub fn of(path: Value) -> Names {
   opened = path.files(_ => true)
   if not opened.is_empty() and not path.has_scalar() { return opened }
 
-  if path.shapes.is_empty() { unknown() } else { Set.of(path.shapes.map(name_of)) }
+  if path.shapes.is_empty() { unknown() } else { Set.of(whole_shapes(path).map(name_of)) }
 }
 
 pub fn unknown() -> Names { Set.of([name_of(:scalar)]) }
@@ -58,7 +61,7 @@ pub fn concatenated(parts: [Value]) -> Set<Shape> {
   var shapes = copy at_folder
   for part in parts {
     starts_name = shapes == at_folder
-    shapes = Set.of(part.shapes.map(shape => match shape {
+    shapes = Set.of(whole_shapes(part).map(shape => match shape {
       :text(text) if starts_name or text.find_in(separators) is not none =>
         Shape.path(last_part(text))
       :path(name) if starts_name => Shape.path(name)

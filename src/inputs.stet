@@ -24,6 +24,8 @@ type Input {
   names_used: Set<Text> = Set(),  // both keys and attributes
   // the files that it's read from, unless the scripts saved records there
   source_files: Names = Set(),
+  queries: Set<Text> = Set(),  // those whose rows it may be, or may give
+  fetched: Fetched = :cursor,
   has_keys: Bool = false,
   is_looped_over: Bool = false,
   is_table: Bool = false,      // whether it's a file that's read by `csv.DictReader`
@@ -51,6 +53,7 @@ fn Input.is_console(self) -> Bool {
 type Use =
   | whole
   | unknown_key
+  | position(Int)
   | compared  // as a key, or by `in`
   | matched   // the same, where it may be compared with other records
 
@@ -136,12 +139,15 @@ fn Tracer.note_keys(edit self, holder: Value, key: Value) {
   }
 }
 
-fn Tracer.read_input_values(edit self, site: Site, holder: Value) -> Value {
+// `position` is given if only the item there is wanted.
+fn Tracer.read_input_values(edit self, site: Site, holder: Value, position: Int? = none) -> Value {
   inputs = @inputs_in(holder)
-  var value = Value { influences: @note_use(site, inputs, :unknown_key) }
+  use: Use = if position is some(at) { :position(at) } else { :unknown_key }
+  var value = Value { influences: @note_use(site, inputs, use) }
   for id in inputs {
     item = @input_part(id, @inputs[id].key, min(@inputs[id].depth + 1, max_list_depth))
     @inputs[id].item = item
+    @pass_on_to_item(id, item)
     value.shapes.add(:object(item))
     for field in @inputs[id].named_parts { value.shapes.add(:object(field)) }
   }
@@ -153,7 +159,13 @@ fn Tracer.read_input_values(edit self, site: Site, holder: Value) -> Value {
 fn Tracer.note_use(edit self, site: Site, inputs: Set<Int>, use: Use) -> Influences {
   if inputs.is_empty() { return Set() }
 
-  node = @step(site, if use is :unknown_key { :reads_unknown_key } else { :uses_record }, Set())
+  action: Action = if use is :unknown_key | :position(_) {
+    :reads_unknown_key
+  } else {
+    :uses_record
+  }
+
+  node = @step(site, action, Set())
   for id in inputs { @input_uses.add((id, use, node)) }
 
   Set.of([node])
@@ -196,12 +208,14 @@ fn Tracer.link_input_uses(edit self) {
     for (id, use, node) in @input_uses {
       is_read = match use {
         :whole => @may_contain_field(id, field)
-        :unknown_key => @may_have_field(@inputs[id], field)
+        :unknown_key | :position(_) => @may_have_field(@inputs[id], field)
         :compared => @is_raw_row(@inputs[id])
         :matched => @is_raw_row(@inputs[id]) or @may_compare_field(id, field)
       }
 
-      if is_read { @graph.link(@graph.field_node(position), node) }
+      if is_read or @inputs[id].reads_column(use, field) {
+        @graph.link(@graph.field_node(position), node)
+      }
     }
   }
 }

@@ -59,6 +59,10 @@ fn Tracer.call_model(edit self, model: Model, call: LibraryCall) -> Value {
   if @is_beyond(model, call) { result.absorb(@call_beyond(model, call)) }
   @read_by_library(model, call)
 
+  may_give_text = model is :formatting | :format | :strip
+    or (model is :unknown and call.operands().objects().is_empty())
+  if may_give_text { result.shapes.extend(@pieces_of(call.site, call.operands())) }
+
   // A template's holes are looked up in the dict that fills them.
   fillers = match call.name {
     "format" => call.arguments.spread_keywords
@@ -349,6 +353,7 @@ fn Tracer.call_unknown(edit self, call: LibraryCall, may_change_arguments: Bool)
   }
 
   @relate(result, operands)
+  @pass_on_queries(call, result)
   own_items = @only(items, kind => kind is not :input)
   @store(result, :other, own_items)
   result.absorb(own_items)
@@ -419,13 +424,4 @@ fn Tracer.command_given(self, call: LibraryCall) -> Site? {
 fn Tracer.is_callback(self, shape: Shape) -> Bool {
   shape is :method(_, _)
     or (shape is :object(id) and @object(id).kind is :function | :getter | :partial)
-}
-
-// Reads the fields that the arguments name, as in `table.sort_values(["surname"])`.
-fn Tracer.mentioned_fields(edit self, site: Site, arguments: Arguments) -> Influences {
-  var given = arguments.any_value()
-  given.absorb(@stored_values(site, @only(given, kind => kind is :list | :tuple)))
-  texts =
-    given.shapes.filter_map(shape => if shape is :text(text) { some(copy text) } else { none })
-  @field_reads(site, field => texts.any(text => models.mentions(text, field)))
 }

@@ -107,7 +107,7 @@ fn Tracer.library_reads(edit self, call: LibraryCall, use: FileUse, names: Names
 // Writes what an unknown call may write. `node` is its step, which stands for all that it's given.
 fn Tracer.library_writes(edit self, call: LibraryCall, use: FileUse, names: Names, node: Int) {
   site = call.site
-  is_query = call.argument(0).shapes.keys() is [:text(text)] and models.is_select(text)
+  is_query = call.argument(0).shapes.keys() is [:text(text)] and sql.is_select(text)
   is_write = use is :writes or (use is :unsure and call.arguments.is_result_unused and not is_query)
   written = if is_write {
     copy names

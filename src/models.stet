@@ -370,35 +370,3 @@ pub fn file_use(name: Str, is_on_text: Bool) -> FileUse {
     else => :unsure
   }
 }
-
-pub fn is_select(text: Str) -> Bool { text.trim().lower_ascii().starts_with("select") }
-
-// Whether a text that's given to a library names a field, as "name ORDER BY surname" does.
-pub fn mentions(text: Str, field: Str) -> Bool {
-  spaced_words(without_selected_columns(text.lower_ascii()))
-    .contains(spaced_words(field.lower_ascii()))
-}
-
-// A query's plain columns only fetch fields, which count once the script reads them.
-fn without_selected_columns(text: Str) -> Text {
-  query = text.words().list().join(" ").strip_prefix("select ") else return text
-  (columns, some(rest)) = query.cut_text(" from ") else return text
-  computed =
-    columns.split(',').filter(column => column.trim().contains(" ") or column.contains("("))
-  "{computed.join(" ")} {rest}"
-}
-
-const punctuation = ascii_set_where(c => not (c.is_letter() or c.is_digit() or c == '_'))
-
-fn spaced_words(text: Str) -> Text {
-  " {text.split_in(punctuation).filter(word => not word.is_empty()).join(" ")} "
-}
-
-test mentions {
-  "Surname > 'M'", "surname"                          => true
-  "average", "age"                                    => false
-  "by date-of-birth", "date of birth"                 => true
-  "SELECT id, a.surname\nFROM a", "surname"           => false
-  "SELECT surname FROM a ORDER BY surname", "surname" => true
-  "SELECT id, surname AS bonus FROM a", "surname"     => true
-}

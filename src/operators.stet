@@ -36,8 +36,12 @@ fn Tracer.operate(edit self, site: Site, operator: Operator, operands: [Value]) 
     else => result.shapes
   }
 
-  if not shapes.has(:scalar) { return Value { influences: @whole(site, all), shapes } }
+  pieces = if all.has_scalar() { @pieces_of(site, all) } else { [] }
+  if not shapes.has(:scalar) {
+    return Value { influences: @whole(site, all), shapes }.with_pieces(pieces)
+  }
 
+  result.shapes.extend(pieces)
   objects = all.objects()
   if objects.is_empty() { return result }
 

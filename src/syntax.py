@@ -370,7 +370,8 @@ class Translator:
             case ast.FormattedValue(value, -1, None):
                 return self.form(value)
             case ast.FormattedValue(value, _, format_spec):
-                return Form.computed(self.expressions([value, format_spec]))
+                options = self.at(node, Form.computed(self.expressions([format_spec])))
+                return Form.concatenation([self.expression(value), options])
             case ast.IfExp(test, body, otherwise):
                 return Form.choice(self.expression(test), self.expressions([body, otherwise]))
             case ast.BoolOp(_, values):

@@ -23,6 +23,7 @@ part objects
 part operators
 part order
 part presence
+part queries
 part scopes
 part sequences
 part statements
@@ -33,6 +34,7 @@ import ./file_names { Names }
 import ./influence { Action, Graph, Influences, Step }
 import ./models { FileUse, Model }
 import ./policy { Name, Policy }
+import ./sql
 import ./syntax {
   Argument, Branch, Class, Entry, Expression, Field, ForLoop, Function, Handler, Module, Operator,
   Parameter, Site, Statement,

@@ -12,6 +12,7 @@ pub type Shape =
   | text(Text)
   | number(Int)
   | path(name: Text)  // a text or a `Path`, of which only the last part is known
+  | piece(Text)       // a text that's been made from this one. It always has another shape too
   | object(id: Int)
   | file(name: Text?, Access)   // it's open on a file, whose name may not be known
   | generator(id: Int)          // it draws from that random generator
@@ -88,6 +89,11 @@ pub fn Value.without_influences(self) -> Value { Value { ..self, influences: Set
 
 pub fn Value.with_shapes(self, take shapes: Set<Shape>) -> Value {
   Value { influences: copy @influences, shapes, item_of: @item_of }
+}
+
+pub fn Value.with_pieces(take self, pieces: [Shape]) -> Value {
+  @shapes.extend(pieces)
+  self
 }
 
 pub fn Value.narrowed_to(self, id: Int) -> Value { @with_shapes(Set.of([Shape.object(id)])) }

@@ -1,0 +1,81 @@
+// The fields that a script names in a text that it gives to a library, such as a query, and the
+// rows that come back.
+part of tracer
+
+// What an input is to the queries that it comes from.
+type Fetched =
+  | cursor  // or anything else that rows may be taken from
+  | rows
+  | row
+
+// The texts that it may be or be made of, or that it lists.
+fn Tracer.texts_in(edit self, site: Site, take value: Value) -> List<Text> {
+  value.absorb(@stored_values(site, @only(value, kind => kind is :list | :tuple)))
+  value.shapes.filter_map(shape => {
+    if shape is :text(text) | :piece(text) { some(copy text) } else { none }
+  })
+}
+
+// The pieces that a text keeps when it's made of these parts. The rest can't matter to a library.
+fn Tracer.pieces_of(edit self, site: Site, parts: Value) -> List<Shape> {
+  @texts_in(site, copy parts)
+    .filter(text => {
+      sql.is_select(text)
+        or sql.compares_columns(text)
+        or @policy.forbidden.any(field => sql.mentions(text, field))
+    })
+    .map(text => Shape.piece(text))
+}
+
+// Reads the fields that the arguments name, as in `table.sort_values(["surname"])`.
+fn Tracer.mentioned_fields(edit self, site: Site, arguments: Arguments) -> Influences {
+  texts = @texts_in(site, arguments.any_value()) + arguments.keywords.keys()
+  compares_columns = texts.any(sql.compares_columns)
+  @field_reads(site, field => {
+    texts.any(text => sql.mentions(text, field) or (compares_columns and sql.fetches(text, field)))
+  })
+}
+
+fn Tracer.add_queries(edit self, id: Int, queries: Set<Text>) {
+  for query in queries {
+    if @inputs[id].queries.add(query) { @changes += 1 }
+  }
+}
+
+// An unknown call may give the rows of a query that it's given, or of one that's been run already.
+fn Tracer.pass_on_queries(edit self, call: LibraryCall, result: Value) {
+  var queries = Set.of(@texts_in(call.site, call.arguments.any_value()).filter(sql.is_select))
+  if queries.is_empty() {
+    for id in @inputs_in(call.operands()) { queries.add_all(@inputs[id].queries) }
+  } else if call.is_method and call.arguments.is_result_unused {
+    for id in @inputs_in(call.receiver) { @add_queries(id, queries) }
+  }
+
+  for id in result.objects() {
+    @add_queries(id, queries)
+    @inputs[id].fetched = match call.name {
+      "fetchone" | "first" | "one" => :row
+      "fetchall" | "fetchmany" | "all" => :rows
+      else => :cursor
+    }
+  }
+}
+
+fn Tracer.pass_on_to_item(edit self, id: Int, item: Int) {
+  if item != id and @inputs[id].fetched is not :row and not @inputs[id].queries.is_empty() {
+    @add_queries(item, copy @inputs[id].queries)
+    @inputs[item].fetched = :row
+  }
+}
+
+// Whether this use of it may read a column that holds the field.
+fn Input.reads_column(self, use: Use, field: Str) -> Bool {
+  is_read = match (@fetched, use) {
+    (:rows, :whole) | (:row, :whole | :unknown_key | :position(_)) => true
+    (:row, :compared | :matched) => @names_used.is_empty()
+    else => false
+  }
+
+  position = if use is :position(at) { some(at) } else { none }
+  is_read and @queries.any(query => sql.fetches(query, field, position))
+}
