@@ -53,6 +53,7 @@ WHOLE = [
     "score = [row[-2] for row in rows]",
     "score = [row[1:] for row in rows]",
     "score = sorted(rows)",
+    "score = [each in rows for each in [(0, 'Adams', 0)]]",
     "score = str(list(rows))",
     "score = [[each for each in row] for row in rows]",
 ]
