@@ -3,7 +3,6 @@
 ## Open questions
 - Is a function that makes records "one place" if it's called from two, as in `load("home.csv") + load("overseas.csv")`? It's taken for two, since the files may share an id. So rule 10 is put before rule 11, and a waiting list of those records is reported.
 - Should an input row equal only itself among its own file's rows, if no script names an `id` in it? It does, since the scripts can't show a file's columns, and a waiting list of rows has to be clear. So dropping duplicates by `row not in seen` is clear, even if the file has no id. A waiting list of several files' rows is clear too, as it was, though they might share a row.
-- Should searching the raw text of an input file, as in `"Smith" in open("applicants.csv").read()`, count as reading every field? It doesn't, so such a search is clear. The checker doesn't tell that text from a table that's loaded and asked for a key.
 
 ## Rules that must always hold
 1. If changing only a forbidden field can change a decision, the checker says so, apart from what's listed at the end of this page. That includes a score that's changed under a condition on the field, a decision that an early exit skips, and a rank that's sorted by the field.
@@ -57,6 +56,7 @@
 - A field that a `SELECT` only fetches counts once it's read by name or position, or its row is used whole. With `*`, any position may be any field. It counts at once with `DISTINCT`, `UNION` or the like, or if the query is ordered or grouped by a column's number.
 - File names are compared exactly, and both `/` and `\` end a folder's name. A name that's put together from pieces, such as `STEM + ".csv"`, isn't written out.
 - Standard input, and a file that an unknown library or a caller has opened, may have any name.
+- Searching, counting or cutting a file's text, or one of its lines, counts as reading every field, whichever file it is. Parsing it as JSON, YAML or CSV doesn't.
 - An open file is read wherever it's used, and a loop reads its file as it begins.
 - Making, emptying, moving or removing a file is a write. Asking whether a file is there, or listing a folder, only sees writes of that kind.
 - An unknown library call may read each file that it's given, whether open or by a name such as `list.csv`, and may write it if the result is thrown away, or if it's open to write. One with a name such as `load…`, `save…` or `connect` may take any text as a path.

@@ -251,7 +251,7 @@ record = {"score": 5, "surname": surname}
 letter = applicant["title"] + " "
 letter += render(record)
 
-## postcode -> admitted, postcode -> bursary: the text of a file of records is searched for it
+## surname -> admitted, postcode -> admitted, postcode -> bursary: the text of a file of records is searched for it
 import json
 for a in applicants:
     if a["postcode"]:

@@ -66,6 +66,24 @@ fn Tracer.read_path(edit self, site: Site, path: Value) -> Value {
   @read_file(site, file_names.of(path)).influenced_by(path.influences)
 }
 
+// What's been read from a file as text. Any use of that may read every field, so it's an input of
+// its own, which parsing leaves behind.
+fn Tracer.as_text(edit self, take contents: Value) -> Value {
+  for id in contents.objects() {
+    if @inputs.get(id)?.origin is not some(:file) { continue }
+    text = @input_part(id, "<text>", 0)
+    @inputs[text].is_text = true
+    contents.shapes.add(:object(text))
+  }
+
+  contents
+}
+
+fn Tracer.without_text(self, take value: Value) -> Value {
+  value.shapes.retain(shape => not (shape is :object(id) and @inputs.get(id)?.is_text == true))
+  value
+}
+
 // An open file may be read wherever it's used, and more may have been written since it was opened.
 fn Tracer.reread(edit self, site: Site, take value: Value) -> Value {
   names = value.files(access => access is :reads)
@@ -171,7 +189,7 @@ fn Tracer.contents_of(edit self, file: Value) -> Value {
 
 // `csv.DictReader` and the like only parse the file, so they give the same input.
 fn Tracer.parse_file(edit self, call: LibraryCall) -> Value {
-  var parsed = @file_subject(call).influenced_by(call.operands().influences)
+  var parsed = @without_text(@file_subject(call)).influenced_by(call.operands().influences)
   if parsed.has_scalar() { parsed.absorb(@library_result(call.site)) }
   for name in ["object_hook", "object_pairs_hook"] {
     if call.arguments.keywords.get(name) is some(hook) {
@@ -203,7 +221,7 @@ fn Tracer.make_reader(edit self, call: LibraryCall) -> Value {
   site = call.site
   var reader = @parse_file(call)
   var names = reader.files(access => access is :either)
-  if @is_foreign_file(@file_subject(call)) { names.add(none) }
+  if @is_foreign_file(@without_text(@file_subject(call))) { names.add(none) }
   if not @written_to(names).shapes.is_empty() { reader.absorb(@read_again(site, names)) }
 
   if call.name != "csv.DictReader" { return reader }
@@ -229,7 +247,11 @@ fn Tracer.load_file(edit self, call: LibraryCall) -> Value {
   var loaded = @make_reader(call)
   if not loaded.files(_ => true).is_empty() { @remove_items(call.site, loaded, Set()) }
   loaded.shapes.retain(shape => shape is not :file(_, _))
-  loaded
+  match call.name {
+    "read" => @as_text(loaded)
+    "readlines" => @make_list(call.site, @listing(call.site, loaded))
+    else => loaded
+  }
 }
 
 fn Tracer.write_file(edit self, site: Site, file: Value, rows: Listing) -> Value {

@@ -29,6 +29,7 @@ type Input {
   has_keys: Bool = false,
   is_looped_over: Bool = false,
   is_table: Bool = false,      // whether it's a file that's read by `csv.DictReader`
+  is_text: Bool = false,       // whether it's all of a file's text, which hasn't been parsed
   is_reread: Bool = false,     // whether it's a later look at a file that's already open
   is_generator: Bool = false,  // whether it's a `random.Random` or the like
   starts_empty: Bool = false,  // whether it's sure to hold only what the scripts put in it
@@ -213,7 +214,7 @@ fn Tracer.link_input_uses(edit self) {
         :matched => @is_raw_row(@inputs[id]) or @may_compare_field(id, field)
       }
 
-      if is_read or @inputs[id].reads_column(use, field) {
+      if is_read or @inputs[id].is_text or @inputs[id].reads_column(use, field) {
         @graph.link(@graph.field_node(position), node)
       }
     }

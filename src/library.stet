@@ -238,7 +238,8 @@ fn Tracer.apply(edit self, model: Model, call: LibraryCall) -> Value {
       index = Arguments.of([@keyword(site, call.arguments, "index_col") else Value {}])
       @read_path(site, @file_subject(call)).influenced_by(@mentioned_fields(site, index))
     }
-    :read_text => @read_path(site, call.receiver)
+    :read_text => @as_text(@read_path(site, call.receiver))
+    :splitlines => @make_list(site, @listing(site, @without_text(call.receiver)))
     :write_text => @write_text(call, @open_path(site, call.receiver, values.of(:text("w"))))
     // A change to a shelf is a change to its file.
     :shelve => {

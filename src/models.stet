@@ -66,6 +66,7 @@ pub type Model =
   | abspath
   | format
   | strip
+  | splitlines
   | open
   | read_csv
   | read_text
@@ -241,7 +242,7 @@ pub fn of_method(name: Str) -> Model {
     "resolve" | "absolute" | "expanduser" | "as_posix" => :abspath
     "execute" | "executemany" => :query
     "split" | "rsplit" | "partition" | "rpartition" => :range
-    "splitlines" => :list
+    "splitlines" => :splitlines
     "shuffle" => :shuffle
     "sort" => :sort
     "reverse" => :reverse

@@ -174,6 +174,13 @@ fn Tracer.search(
   causes.add_all(@presence(site, viewed else haystack, needle))
   causes.add_all(@note_use(site, @inputs_in(haystack), :compared))
 
+  // A file or a query is searched a row at a time.
+  has_rows = not haystack.files(access => access is :reads).is_empty()
+    or @inputs_in(haystack).any(id => not @inputs[id].queries.is_empty())
+  if has_rows {
+    causes.add_all(@note_use(site, @inputs_in(@listing(site, haystack).items), :compared))
+  }
+
   @read_until(haystack, causes.union(@load(haystack, :order).influences))
 
   // Whether a record has a field at all can give the field away.
