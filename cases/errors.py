@@ -173,3 +173,55 @@ try:
     score = 1
 except* ValueError:
     pass
+
+## postcode -> score: a handler skips the applicant, though it may raise again
+for a in applicants:
+    try:
+        int(a["postcode"])
+    except ValueError:
+        if lenient:
+            continue
+        raise
+    a["score"] = a["grade"]
+
+## surname -> score: a letter is looked for under the surname
+try:
+    open(f"references/{applicant['surname']}.txt")
+    score = 10
+except FileNotFoundError:
+    score = 0
+
+## surname -> score: the classes that are caught are in a variable
+MISSING = (KeyError, IndexError)
+try:
+    ALUMNI[applicant["surname"]]
+    score = 10
+except MISSING:
+    score = 0
+
+## postcode -> admitted: a library's base class refuses some records
+from pydantic import BaseModel, ValidationError
+class Address(BaseModel):
+    area: int
+try:
+    Address(area=applicant["postcode"])
+    admitted = True
+except ValidationError:
+    admitted = False
+
+## surname -> score: an argument parser exits
+import argparse
+parser = argparse.ArgumentParser()
+if not applicant["surname"]:
+    parser.error("a name is missing")
+score = applicant["grade"]
+
+## clear: an error that's raised again only has the field in its message
+for a in applicants:
+    try:
+        if not a["grade"]:
+            raise ValueError(a["surname"])
+    except ValueError as error:
+        print(a["surname"].encode())
+        raise error
+    a["score"] = a["grade"]
