@@ -50,7 +50,8 @@
 - An iterator's changes depend on whatever decides how far it's read. `any`, `all`, `next`, `zip`, `in` and an unknown library may all stop early. In a loop, it sees what the earlier turns changed, apart from files.
 - A cached function's result and its changes depend on all its arguments, even one that it doesn't use.
 - A write to a record or a list adds to what it may hold, and never clears an earlier influence.
-- An operation that may raise is an early exit inside a `try` that carries on afterwards. If that catches `KeyError`, so is reading a field that may be missing, unless it's only being printed. If it catches `TypeError`, so is passing a record by `**`.
+- An operation that may raise is an early exit inside a `try` that carries on afterwards. If that catches `KeyError`, so is reading a field that may be missing, unless it's only being printed. If it catches `TypeError`, so is passing a record by `**`, and if it names `NameError`, so is reading a variable.
+- A `try` may carry on unless each handler ends with a `raise` or an `exit`, and has no `return`, `break` or `continue`. A `finally` that has one of those three catches everything.
 - An unknown library call's result depends on all of its arguments, and on each field that their text or their keywords name, even in one piece of a text that's been put together. If the result is thrown away, the call may have changed them. The calls that change a heap, a queue, a deque or a set do so either way.
 - A method that's named like a list's or a dict's may be a library's own. If it's given other arguments than the built-in one takes, or the result of one such as `sort` or `add` is used, then all of its arguments count.
 - A field that a `SELECT` only fetches counts once it's read by name or position, or its row is used whole. With `*`, any position may be any field. It counts at once with `DISTINCT`, `UNION` or the like, or if the query is ordered or grouped by a column's number.
@@ -80,6 +81,6 @@
 - That a library calls a function later than it's given it, as `atexit` does.
 - What passes between scripts through a database server, or through the console, as in a pipe or an answer to `input()`.
 - That a library's call uses a file, if neither its name nor its arguments show that, or that it replaces a file's name in a record.
-- An error that ends the program without a `raise`, an `assert` or an `exit`, or one that comes from a value of the wrong type.
+- An error that ends the program without a `raise`, an `assert`, an `exit`, an `abort` or an argument parser's `error`, or one that comes from a value of the wrong type.
 - That a field tells apart two records from one place that share an `id`, or two rows of one input.
 - The effect of order on a list that holds the same record twice, in a loop that only changes its own item.

@@ -268,6 +268,12 @@ fn Tracer.instantiate(edit self, site: Site, class: Value, id: Int, arguments: A
     @initialize_base(instance, arguments)
   }
 
+  // A library's base class may refuse what it's given, as an enum or a validating model does.
+  has_library_base = @lineage([id], _ => false).any(each => @layouts[each].base is :unknown)
+  if has_library_base and not @attempts.is_empty() {
+    @may_fail(site, @whole(site, arguments.any_value()))
+  }
+
   family = Family { kind: :instance, classes: [id], value: instance }
   _ = @call_member(site, family, initializer, arguments)
   _ = @call_member(site, family, @class_member([id], "__post_init__"), Arguments.of(init_vars))

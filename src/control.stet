@@ -92,8 +92,15 @@ fn Tracer.may_exit(edit self, kind: ExitKind, guard: Int) {
   merge(edit exit.variables, @frame.variables)
 }
 
-fn Tracer.leave(edit self, site: Site, kind: ExitKind, value: Value = Value {}) {
-  @may_exit(kind, @effect(site, :exits, Set()))
+// `causes` decide where it leads, beyond whether it's reached.
+fn Tracer.leave(
+  edit self,
+  site: Site,
+  kind: ExitKind,
+  value: Value = Value {},
+  causes: Influences = Set(),
+) {
+  @may_exit(kind, @effect(site, :exits, causes))
   @frame.exits[kind].value.absorb(value)
   @frame.is_reachable = false
 }

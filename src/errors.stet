@@ -47,11 +47,39 @@ fn Tracer.may_miss(edit self, site: Site, holder: Value, key: Value) {
   @may_fail(site, causes)
 }
 
+// Setting a list's item fails if the list is too short.
+fn Tracer.may_overrun(edit self, site: Site, holder: Value, key: Value) {
+  if @attempts.is_empty() { return }
+
+  lists = @only(holder, kind => kind is :list)
+  if not lists.shapes.is_empty() { @may_miss(site, lists, key) }
+}
+
+// Reading a variable fails if it was never set, which only counts if a handler names that error.
+fn Tracer.may_be_unset(edit self, site: Site, value: Value) {
+  if @attempts.any(
+    attempt => attempt.recovers_from.any(name => name is "NameError" | "UnboundLocalError")
+  ) {
+    @may_fail(site, value.influences)
+  }
+}
+
 // A call fails if the keys of the dict after its `**` aren't the ones that it takes.
 fn Tracer.may_mismatch(edit self, site: Site, dict: Value) {
   if not @is_printing and @attempts.any(attempt => catches(attempt.recovers_from, "TypeError")) {
     @may_fail(site, @count(site, dict))
   }
+}
+
+// What picks the error picks its handler. A library's error is influenced by its message too, so
+// that's only counted if it's one of several that were made earlier.
+fn Tracer.run_raise(edit self, site: Site, class: Str, error: Expression, cause: Expression) {
+  var value = @evaluate(error)
+  is_picked = not @only(value, kind => kind is :instance).shapes.is_empty()
+    or (error.form is not :call(_, _) and value.objects().size > 1)
+  causes = if is_picked { copy value.influences } else { Influences() }
+  value.absorb(@evaluate(cause))
+  @leave(site, :raised(class), value, causes)
 }
 
 // Passes on the errors that have left a function.
@@ -85,12 +113,25 @@ fn Tracer.attempt(
   (outcome, (@attempts.pop() else panic("it was pushed above")).variables)
 }
 
+// The names of the built-in classes that a value may be, or may list.
+fn Tracer.class_names(edit self, site: Site, take classes: Value) -> List<Text> {
+  classes.absorb(@stored_values(site, @only(classes, kind => kind is :tuple | :list)))
+  classes.objects().filter_map(id => @inputs.get(id)?.name)
+}
+
 fn Tracer.run_try(edit self, body: [Statement], handlers: [Handler], otherwise: [Statement]) {
-  recovers_from =
-    handlers.filter(handler => not handler.gives_up).flat_map(handler => handler.names)
+  var recovers_from = List<Text>(), guards = Influences()
+  for handler in handlers {
+    classes = @evaluate(handler.classes)
+    guards.add_all(classes.influences)
+    if not handler.gives_up {
+      recovers_from += handler.names + @class_names(handler.classes.site, classes)
+    }
+  }
+
   (tried, at_error) = @attempt(recovers_from, tracer => tracer.run(body))
 
-  var guards = Influences(), error = values.of(:scalar), outcome = Outcome {}
+  var error = values.of(:scalar), outcome = Outcome {}
   names = handlers.flat_map(handler => handler.names)
   for kind, exit in tried.exits {
     guards.add_all(exit.guards)

@@ -19,6 +19,15 @@ fn LibraryCall.operands(self) -> Value {
   operands
 }
 
+// Whether it raises for some values, though other calls with its model don't.
+fn LibraryCall.is_strict(self) -> Bool {
+  match @name {
+    "zip" => @arguments.keywords.has("strict")
+    "encode" => @argument(0).shapes.any(shape => shape is not :text("utf-8" | "utf8" | "UTF-8"))
+    else => @name.starts_with("statistics.")
+  }
+}
+
 // What `format` puts in the hole with this label.
 fn LibraryCall.filler(self, label: Str) -> Value {
   if label.is_empty() { return @arguments.last() }
@@ -71,8 +80,9 @@ fn Tracer.call_model(edit self, model: Model, call: LibraryCall) -> Value {
   }
 
   if fillers is some(dict) { @may_miss(call.site, dict, Value {}) }
-  if model.may_raise() {
-    @may_fail(call.site, result.influences.union(call.operands().influences))
+  if model.may_raise() or call.is_strict() {
+    lengths = if model is :zip { @members(result) } else { Influences() }
+    @may_fail(call.site, result.influences.union(call.operands().influences).union(lengths))
   }
 
   if model.is_lazy() { @deferred(result, :library(model, call), began) } else { result }
@@ -115,6 +125,7 @@ fn Tracer.apply(edit self, model: Model, call: LibraryCall) -> Value {
   site = call.site
   match model {
     :output => @output(call, @standard_output())
+    :log if call.name == "error" and @is_parser(call.receiver) => @exit(site)
     :log => @output(call, @load(@logs(), :other))
     :log_handler => @add_log(call)
     :to_csv => @save_table(call)
@@ -123,7 +134,11 @@ fn Tracer.apply(edit self, model: Model, call: LibraryCall) -> Value {
     :add_argument => @add_argument(call)
     :calculation | :formatting => values.scalar(@whole(site, call.operands()))
     :unchanged => call.subject().influenced_by(call.arguments.any_value().influences)
-    :settings => @library_result(site)
+    :settings => {
+      parser = @library_result(site)
+      for id in parser.objects() { @inputs[id].is_parser = true }
+      parser
+    }
     :query => @call_unknown(call, may_change_arguments: false)
     :unfollowable => @refuse(site, call.name)
     :len => {
@@ -209,10 +224,7 @@ fn Tracer.apply(edit self, model: Model, call: LibraryCall) -> Value {
     :hasattr => values.scalar(@search(site, call.argument(1), call.argument(0), :attribute))
     :vars => call.arguments.at(0) else @refuse(site, "vars")
     :itemgetter => @make_getter(call)
-    :exit => {
-      @may_exit(:raised("SystemExit"), @effect(site, :exits, Set()))
-      Value {}
-    }
+    :exit => @exit(site)
     :dataclass => @define_dataclass(call)
     :decorator if not @only(call.subject(), kind => not kind.is_data()).shapes.is_empty() =>
       call.subject()
@@ -267,6 +279,15 @@ fn Tracer.apply(edit self, model: Model, call: LibraryCall) -> Value {
     :partial => @make_partial(call)
     :unknown => @call_unknown(call, may_change_arguments: true)
   }
+}
+
+fn Tracer.exit(edit self, site: Site) -> Value {
+  @may_exit(:raised("SystemExit"), @effect(site, :exits, Set()))
+  Value {}
+}
+
+fn Tracer.is_parser(self, value: Value) -> Bool {
+  value.objects().any(id => @inputs.get(id)?.is_parser == true)
 }
 
 fn Tracer.text_result(edit self, call: LibraryCall, take shapes: Set<Shape>) -> Value {

@@ -100,7 +100,7 @@ pub fn Model.is_output(self) -> Bool {
 // Whether it raises for some values of its arguments, when they're of the right types.
 pub fn Model.may_raise(self) -> Bool {
   self is :calculation | :query | :unknown | :max | :next | :remove | :index | :pop | :popitem
-    | :getattr
+    | :getattr | :open | :read_text | :read_csv | :shelve | :load | :loads
 }
 
 // Whether it's a method that changes a built-in collection, and gives None.
@@ -231,6 +231,7 @@ pub fn of_method(name: Str) -> Model {
     "writeheader" | "close" | "flush" | "commit" => :formatting
     "to_csv" | "to_json" | "to_excel" | "to_pickle" | "to_parquet" => :to_csv
     "add_argument" => :add_argument
+    "exit" | "abort" => :exit
     "lower" | "upper" | "casefold" | "title" | "capitalize" | "swapcase" | "encode" => :formatting
     "startswith" | "endswith" | "find" | "rfind" | "removeprefix" | "removesuffix" => :formatting
     "isalpha" | "isdigit" | "isalnum" | "isupper" | "islower" | "isspace" | "isascii" => :formatting

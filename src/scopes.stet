@@ -97,6 +97,7 @@ fn Tracer.read_variable(edit self, site: Site, name: Str) -> Value {
   }
 
   @observe(site, name, value)
+  @may_be_unset(site, value)
   value.influenced_by(@field_reads(site, field => field == name))
 }
 

@@ -28,7 +28,7 @@ fn Tracer.execute(edit self, statement: Statement) {
     :return_value(source) => @run_return(site, source)
     :import_all(name) => @import_all(site, name)
     :yield_item(source) => @run_yield(site, source)
-    :raise_error(class, error) => @leave(site, :raised(class), @evaluate(error))
+    :raise_error(class, error, cause) => @run_raise(site, class, error, cause)
     :try_except(body, handlers, otherwise) => @run_try(body, handlers, otherwise)
     :redirect_stdout(file, body) => @run_redirected(file, body)
     :try_finally(body, cleanup) => @run_finally(body, cleanup)
@@ -40,7 +40,11 @@ fn Tracer.assign(edit self, target: Expression, value: Value) {
   match target.form {
     :variable(name) => @assign_variable(site, name, value)
     :attribute(holder, name) => @write_attribute(site, @evaluate(holder), name, value)
-    :subscript(holder, key) => @write_key(site, @evaluate(holder), @evaluate(key), value)
+    :subscript(holder, key) => {
+      (collection, index) = (@evaluate(holder), @evaluate(key))
+      @may_overrun(site, collection, index)
+      @write_key(site, collection, index, value)
+    }
     :slice(holder, bounds) => @write_slice(site, @evaluate(holder), @bounds(site, bounds), value)
     :tuple(targets) | :list(targets) => @unpack(site, targets, value)
     else => panic("Python allows no other target")

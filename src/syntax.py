@@ -116,6 +116,10 @@ def last_name(node):
     return ""
 
 
+def may_jump(block):
+    return any(isinstance(node, ast.Return | ast.Break | ast.Continue) for each in block for node in ast.walk(each))
+
+
 class Redirect(ast.stmt):
     """`with redirect_stdout(file): body`"""
 
@@ -312,9 +316,9 @@ class Translator:
                 return [self.import_from(module, alias) for alias in aliases]
             case ast.Delete(targets):
                 return [form for target in targets for form in self.statement(deletion(target))]
-            case ast.Raise(error):
-                raised = self.optional(error) or self.at(node, Form.nothing)
-                return [StatementForm.raise_error(last_name(error), raised)]
+            case ast.Raise(error, cause):
+                parts = [self.optional(part) or self.at(node, Form.nothing) for part in (error, cause)]
+                return [StatementForm.raise_error(last_name(error), *parts)]
             case ast.Assert(test, message):
                 error = ast.Call(ast.Name("AssertionError", ast.Load()), [message] if message else [], [])
                 return self.statement(located(ast.If(test, [], [ast.Raise(error, None)]), node))
@@ -547,6 +551,11 @@ class Translator:
             if not node.finalbody:
                 return [form]
             body = [Statement(self.site(node), form)]
+        if may_jump(node.finalbody):
+            # That would drop the error, as a handler for anything might.
+            [again] = self.block([located(ast.Raise(None, None), node)])
+            handler = Handler(self.at(node, Form.nothing), ["BaseException"], None, [again], False)
+            body = [Statement(self.site(node), StatementForm.try_except(body, [handler], []))]
         return [StatementForm.try_finally(body, self.block(node.finalbody))]
 
     def handler(self, node):
@@ -554,8 +563,9 @@ class Translator:
         names = [last_name(each) or "BaseException" for each in classes]
         target = self.expression(located(ast.Name(node.name, ast.Store()), node)) if node.name else None
         last = node.body[-1]
-        gives_up = isinstance(last, ast.Raise) or last_name(last) in ("exit", "quit")
-        return Handler(names, target, self.block(node.body), gives_up)
+        gives_up = (isinstance(last, ast.Raise) or last_name(last) in ("exit", "quit")) and not may_jump(node.body)
+        caught = self.optional(node.type) or self.at(node, Form.nothing)
+        return Handler(caught, names, target, self.block(node.body), gives_up)
 
     def class_definition(self, node):
         if any(keyword.arg == "metaclass" and last_name(keyword.value) != "ABCMeta" for keyword in node.keywords):

@@ -91,10 +91,11 @@ pub data ForLoop {
 }
 
 pub data Handler {
-  names: List<Text>,  // of the classes that it catches
+  classes: Expression,
+  names: List<Text>,  // of those classes, as they're written
   target: Expression?,
   body: List<Statement>,
-  gives_up: Bool,  // whether it ends by raising again or by exiting
+  gives_up: Bool,  // whether it's sure to raise again or to exit
 }
 
 pub type StatementForm =
@@ -110,7 +111,7 @@ pub type StatementForm =
   | return_value(Expression)
   | import_all(module: Text?)  // it's none for `from . import *`
   | yield_item(Expression)
-  | raise_error(class_name: Text, error: Expression)  // the name is empty if it isn't known
+  | raise_error(class_name: Text, error: Expression, cause: Expression)  // the name may be empty
   | try_except(body: List<Statement>, handlers: List<Handler>, otherwise: List<Statement>)
   | redirect_stdout(file: Expression, body: List<Statement>)
   | try_finally(body: List<Statement>, cleanup: List<Statement>)
