@@ -37,7 +37,7 @@ def save_applicants(surnames):
         db.executemany("INSERT INTO a VALUES (:id, :surname, :grade)", rows)
 
 
-def score(script):
+def score(script, result):
     """Returns the score as text, which says so if the script exited first. Any other error is the test's own."""
     sys.modules["script"] = module = ModuleType("script")
     quiet = io.StringIO()
@@ -47,7 +47,7 @@ def score(script):
         except Exception as error:
             error.add_note(script)
             raise
-    return repr(vars(module).get("score", "not made"))
+    return repr(vars(module).get(result, "not made"))
 
 
 def check(position, script):
@@ -56,22 +56,25 @@ def check(position, script):
     return subprocess.run(command, capture_output=True, text=True, timeout=60)
 
 
-def compare(real, blind):
-    """Each real script's score has to differ in Python and be reported. Each blind one's mustn't, and be clear."""
+def compare(real, blind, result="score"):
+    """Each real script's score has to differ in Python and be reported. Each blind one's mustn't, and be clear.
+
+    `result` is the variable that Python leaves the score in.
+    """
     expected = dict.fromkeys(real, 1) | dict.fromkeys(blind, 0)
     with tempfile.TemporaryDirectory(dir=".") as folder, contextlib.chdir(folder), ThreadPoolExecutor(4) as pool:
         scores = {script: set() for script in expected}
         for surnames in SURNAMES:
             save_applicants(surnames)
             for script, seen in scores.items():
-                seen.add(score(script))
+                seen.add(score(script, result))
         for script, seen in scores.items():
             assert (len(seen) > 1) == expected[script], f"Python gives {seen} for\n{script}"
 
         Path("policy.json").write_text(json.dumps({"forbidden": ["surname"], "decisions": ["score"]}))
         results = dict(zip(expected, pool.map(check, range(len(expected)), expected)))
 
-    wrong = [script for script, result in results.items() if result.returncode != expected[script]]
+    wrong = [script for script in expected if results[script].returncode != expected[script]]
     for script in wrong:
         print(f"This should exit with {expected[script]}:\n{script}\n{results[script].stdout}{results[script].stderr}")
 
