@@ -23,6 +23,8 @@
 - An exception doesn't carry on to a later decision. If postcode may affect the bursary, and the bursary affects the rank, then postcode is still reported for the rank.
 - Refusing bad data counts. `assert applicant["surname"]` is an early exit, so it influences each decision that comes after it.
 - A decision that's a list of applicants isn't influenced just because each has a `surname`. One that holds the surname bare, in a tuple, or in a field of another name in a record that the script built, is, even if that name is forbidden too.
+- If a decision's function returns nothing, the decision is its arguments and all that it changes, apart from files and what it prints.
+- A decision that's a loaded table or a `Counter` covers what's written under any of its keys, at any depth short of a list's records.
 - One decision isn't part of another whose records carry it, since it has its own verdict. That covers both what a record holds there and whether it has it at all, and the same goes for the field itself.
 - A decision that's sorted, filtered or worked out by one that its records carry is influenced. That includes asking whether a record has it, and counting or going through a record's fields, but not asking for another field by name.
 - A condition that picks between a record and its copy, as in `{**a, "bursary": 2000} if local else a`, influences a list that holds the result.

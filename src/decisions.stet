@@ -12,6 +12,7 @@ type Decided {
   site: Site,                                 // where it's first named
   value: Value = Value {},                    // all that it's been seen to hold
   settings: Map<(Int, Site), Write> = Map(),  // by scope and site
+  work: Set<(Int, Slot, Site)> = Set(),       // the writes that its function makes to objects
   holders: Set<Int> = Set(),                  // the objects that it's been read from
 }
 
@@ -19,7 +20,13 @@ type Decided {
 type Ending { step: Step, time: Int }
 
 // The linking of one decision, for one field. `reached` is all that has an ending already.
-type Linking { field: Int, decision: Int, name: Text, reached: Value = Value {} }
+type Linking {
+  field: Int,
+  decision: Int,
+  name: Text,
+  tables: Set<Int> = Set(),
+  reached: Value = Value {},
+}
 
 fn Linking.change_at(self, site: Site, time: Int) -> Ending {
   Ending { step: Step { site, action: :changes_decision(@name) }, time }
@@ -43,6 +50,30 @@ fn Tracer.decide(edit self, site: Site, name: Str, value: Value, time: Int? = no
   edit setting = @decided[decision].settings.get_or_insert((@frame.scope, site), Write {})
   setting.value.absorb(value)
   (setting.time, setting.loops) = (time else @time, @open_loops)
+}
+
+// A decision's function that returns nothing does its work by changing things. The call began at
+// this time, when there were this many events.
+fn Tracer.note_work(edit self, decision: Int, began: Int, event_count: Int) {
+  // A library that's given a field's value, such as a name to show, is unlikely to change that.
+  effects = @side_effects(event_count).filter(((step, id)) => {
+    @inputs.get(id)?.key is none or @graph.step_at(step)?.action is not some(:may_change(_))
+  })
+
+  for id in Set.of(effects.map(((_, id)) => id)) {
+    is_own = @inputs.get(id) is some(input) and @inputs[input.root].returned_at >= event_count
+    if is_own or @is_output(id) or @object(id).kind is :iterator { continue }
+    for slot, writes in @object(id).writes {
+      for site, write in writes {
+        if write.time > began { @decided[decision].work.add((id, slot, site)) }
+      }
+    }
+  }
+}
+
+// Whether a change to it may be merely printing, as for a file, the console or a library's module.
+fn Tracer.is_output(self, id: Int) -> Bool {
+  @objects.key_at(id) is :file_contents(_, _) or @library_name(id) is not none
 }
 
 // Stores a value in objects that already exist, and so may be part of a decision.
@@ -72,9 +103,16 @@ fn Tracer.link_pair(edit self, field: Int, decision: Int) -> Bool {
   decided = copy @decided[decision]
   name = copy @policy.decisions[decision]
   var linking = Linking { field, decision, name }
+  linking.tables = @tables(linking)
   for (_, site), setting in decided.settings {
     ending = Ending { step: Step { site, action: :decides(name) }, time: setting.time }
     @link_held(edit linking, [(ending, setting.value)])
+  }
+
+  for (id, slot, site) in decided.work {
+    if slot is :named(key) | :key(key) | :presence(key) and @is_carried(linking, key) { continue }
+    write = copy @object(id).writes[slot][site]
+    @link_held(edit linking, [(linking.change_at(site, write.time), write.value)])
   }
 
   // A write under a key that isn't known may be to this decision.
@@ -100,6 +138,8 @@ fn Tracer.link_pair(edit self, field: Int, decision: Int) -> Bool {
 
   // What's left was never set by the scripts, such as a list in the input.
   @link_held(edit linking, [(linking.change_at(first_site, 0), decided.value)])
+  parts = values.of_objects(linking.tables.keys())
+  @link_held(edit linking, [(linking.change_at(first_site, 0), parts)])
   not (decided.settings.is_empty() and linking.reached.influences.is_empty())
 }
 
@@ -130,11 +170,32 @@ fn Tracer.is_carried(self, linking: Linking, name: Str) -> Bool {
   @policy.forbidden[linking.field].equals_no_case_ascii(name) or @decision_named(name) is not none
 }
 
+// Whether an input is the decision itself or a named part of that, and not a record in a list.
+fn Tracer.is_table_of(self, linking: Linking, id: Int) -> Bool {
+  @inputs.get(id)?.depth == 0 and linking.tables.has(id)
+}
+
+// The inputs that a decision is, and their parts, short of what's inside the items of a list.
+fn Tracer.tables(self, linking: Linking) -> Set<Int> {
+  own = @only(@decided[linking.decision].value, kind => kind is :input).objects()
+  graph.reachable(own, id => {
+    input = @inputs[id]
+    if input.depth > 0 { return [] }
+
+    input.parts().filter(each => {
+      not (@inputs[each].depth == 0
+        and @inputs[each].key is some(key)
+        and @is_carried(linking, key))
+    })
+  })
+}
+
 // Whether a slot is no part of a decision that holds its object. For a name that's only carried,
 // that goes both for what the record holds there and for whether it has it.
 fn Tracer.is_left_out(self, linking: Linking, id: Int, slot: Slot) -> Bool {
   match slot {
-    :named(name) => @object(id).kind is :input or @is_carried(linking, name)
+    :named(name) =>
+      @is_carried(linking, name) or (@object(id).kind is :input and not @is_table_of(linking, id))
     // A dict that the script builds as the decision isn't an applicant, so the field isn't its own.
     :key(name)
       if @object(id).inputs.is_empty()

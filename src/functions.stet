@@ -65,7 +65,7 @@ fn Tracer.call_function(
   node = @effect(site, :calls(function.name), causes)
   call = FunctionCall { site, definition: copy definition, node, bound }
 
-  began = @time
+  (began, event_count) = (@time, @events.size)
   running = @running_scope(definition.site)
   (scope, is_shared) = if running is some(own) { (own, true) } else { @scope_for(call) }
   if @scopes[scope].parents.add(@closures[id].parent) and is_shared { @changes += 1 }
@@ -78,12 +78,13 @@ fn Tracer.call_function(
     @call_alone(scope, call)
   }
 
-  if @decision_named(function.name) is not none {
-    // If a decision's function returns nothing, then its work is what it does to its arguments.
+  if @decision_named(function.name) is some(decision) {
+    // If a decision's function returns nothing, then its arguments are part of its work.
     var decided = if result.shapes.is_empty() { arguments.any_value() } else { Value {} }
     decided.absorb(result)
     decided.influences.add(node)
     @decide(site, function.name, decided, began)
+    if result.shapes.is_empty() { @note_work(decision, began, event_count) }
   }
 
   result

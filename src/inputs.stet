@@ -26,6 +26,7 @@ type Input {
   source_files: Names = Set(),
   queries: Set<Text> = Set(),  // those whose rows it may be, or may give
   fetched: Fetched = :cursor,
+  returned_at: Int = -1,  // how many events there were when a library last returned it
   has_keys: Bool = false,
   is_looped_over: Bool = false,
   is_table: Bool = false,      // whether it's a file that's read by `csv.DictReader`

@@ -317,7 +317,10 @@ fn Tracer.refuse(edit self, site: Site, what: Str) -> Value {
 }
 
 fn Tracer.library_result(edit self, site: Site) -> Value {
-  @root_input(:made(@frame.scope, site, :input), :library)
+  result = @root_input(:made(@frame.scope, site, :input), :library)
+  for id in result.objects() { @inputs[id].returned_at = @events.size }
+
+  result
 }
 
 // Nothing is known about the call, so its result depends on all that it's given, and may be any of
