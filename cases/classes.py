@@ -238,3 +238,40 @@ score = note.bonus
 from collections import namedtuple
 Row = namedtuple("Row", "id bonus")
 score = Row(1, 0)._replace(bonus=surname)._asdict()["bonus"]
+
+## postcode -> bursary: an enum's member is picked by the field
+from enum import Enum
+class Area(Enum):
+    NORTH = "N"
+    SOUTH = "S"
+bursary = 2000 if Area(applicant["postcode"][0]) is Area.NORTH else 0
+
+## surname -> rank: a class counts its instances through type(self)
+class Ticket:
+    issued = 0
+    def __init__(self):
+        type(self).issued += 1
+        self.number = Ticket.issued
+for a in sorted(applicants, key=lambda a: a["surname"]):
+    a["rank"] = Ticket().number
+
+## surname -> rank: a field's default factory hands out numbers
+import itertools
+from dataclasses import dataclass, field
+numbers = itertools.count()
+@dataclass
+class Ticket:
+    number: int = field(default_factory=lambda: next(numbers))
+for a in sorted(applicants, key=lambda a: a["surname"]):
+    a["rank"] = Ticket().number
+
+## clear: a class's bases are spread from a list
+class Marker(*bases):
+    pass
+score = grade
+
+## refused: a module reaches its own variables through sys.modules
+import sys
+extra = 0
+setattr(sys.modules[__name__], "extra", len(surname))
+score = extra
