@@ -73,7 +73,7 @@
 - A function's calls are traced separately from its first 200 places, and together after that.
 - An import finds each given script whose full path ends with the module's name, wherever the checker is run from. A relative one also sees the `__init__.py` of each package that it's in. It skips the script's `if __name__ == "__main__"` block, which runs in the script's own turn.
 - A module that reads a file as it's imported reads it again for each script that imports it.
-- These are refused: `eval`, `exec`, `globals`, `locals`, importing by a computed name, metaclasses, property setters, a script's own context managers, a `yield` whose value is used, special methods other than those that construct, call, compare, hash or format, and code that's nested more than some 80 deep.
+- These are refused: `eval`, `exec`, `globals`, `locals`, `sys.modules`, importing by a computed name, metaclasses, property setters, a script's own context managers, a `yield` whose value is used, special methods other than those that construct, call, compare, hash or format, and code that's nested more than some 80 deep.
 
 ## What the checker can't see
 - A field under another name in the data, such as an e-mail address that holds the surname, or an input file that's already in alphabetical order.

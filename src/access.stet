@@ -126,6 +126,8 @@ fn Tracer.write_named(edit self, site: Site, holder: Value, name: Str, value: Va
 }
 
 fn Tracer.write_attribute(edit self, site: Site, holder: Value, name: Str, value: Value) {
+  if name == "__dict__" { return @merge_into(site, holder, value) }
+
   @write_named(site, holder, name, value)
   @note_presence(site, @only(holder, kind => kind is not :list), name, Set())
 }

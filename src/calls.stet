@@ -179,7 +179,11 @@ fn Tracer.call_builtin_method(
 
 fn Tracer.look_up(edit self, site: Site, namespaces: Value, name: Str) -> Value {
   var value = namespaces.without_shapes()
-  for id in namespaces.objects() { value.absorb(@module_member(id, name)) }
+  for id in namespaces.objects() {
+    if name == "modules" and @library_name(id) == "sys" { return @refuse(site, "sys.modules") }
+    value.absorb(@module_member(id, name))
+  }
+
   @observe(site, name, value)
 
   value.influenced_by(@key_read(site, name))
@@ -187,7 +191,7 @@ fn Tracer.look_up(edit self, site: Site, namespaces: Value, name: Str) -> Value 
 
 fn Tracer.read_attribute(edit self, site: Site, holder: Value, name: Str) -> Value {
   if name == "__dict__" { return holder }
-  if name == "__class__" { return values.scalar(copy holder.influences) }
+  if name == "__class__" { return @type_of(holder) }
 
   (namespaces, rest) = @split_namespaces(holder)
   var value = @look_up(site, namespaces, name)

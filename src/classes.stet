@@ -5,7 +5,11 @@ part of tracer
 type Role = method | static_method | class_method | property
 
 // What a class extends, apart from the scripts' own classes.
-type Base = object | tuple | unknown
+type Base =
+  | object
+  | tuple
+  | value  // an enum, a number or a text
+  | unknown
 
 type Layout {
   fields: List<Field>,
@@ -37,8 +41,11 @@ fn Tracer.define_class(edit self, site: Site, class: Class) -> Value {
   own_bases = @only(bases, kind => kind is :class).objects()
   @object(id).classes.extend(own_bases)
 
-  // A library's base class may have any attribute, as an input may.
-  @copy_inputs(value, bases)
+  // A library's base class may have any attribute, as an input may, but `str` and the like don't.
+  @copy_inputs(value, bases.with_shapes(bases.shapes.filter(shape => {
+    not (shape is :object(base) and @inputs.get(base)?.name is some("int" | "float" | "str"))
+  })))
+
   value.influenced_by(bases.influences)
 }
 
@@ -47,6 +54,8 @@ fn Tracer.library_base(self, bases: Value) -> Base {
     .objects()
     .map(id => Text(models.verb_of(@inputs[@inputs[id].root].name else "")))
   if names.all(name => models.is_plain_base(name)) { return :object }
+
+  if names.any(name => models.is_value_base(name)) { return :value }
 
   if names.has("NamedTuple") { :tuple } else { :unknown }
 }
@@ -255,7 +264,12 @@ fn Tracer.instantiate(edit self, site: Site, class: Value, id: Int, arguments: A
     // A field's `default_factory` may draw.
     name = parameters[position].name
     drawn = @may_draw(site, @class_member([id], name).generators(), Set())
-    @write_named(site, instance, name, value.influenced_by(drawn))
+    var given = value.influenced_by(drawn)
+    for default in @class_member([id], name).objects() {
+      given.absorb(@call(site, copy (@factories.get(default) else continue), Arguments {}))
+    }
+
+    @write_named(site, instance, name, given)
   }
 
   init_vars = fields.filter(field => field.is_init_var).map(field => values.any_of([
@@ -269,15 +283,19 @@ fn Tracer.instantiate(edit self, site: Site, class: Value, id: Int, arguments: A
   }
 
   // A library's base class may refuse what it's given, as an enum or a validating model does.
-  has_library_base = @lineage([id], _ => false).any(each => @layouts[each].base is :unknown)
-  if has_library_base and not @attempts.is_empty() {
+  bases = @lineage([id], _ => false).map(each => @layouts[each].base)
+  if bases.any(base => base is :value | :unknown) and not @attempts.is_empty() {
     @may_fail(site, @whole(site, arguments.any_value()))
   }
 
   family = Family { kind: :instance, classes: [id], value: instance }
   _ = @call_member(site, family, initializer, arguments)
   _ = @call_member(site, family, @class_member([id], "__post_init__"), Arguments.of(init_vars))
-  instance
+  if bases.has(:value) {
+    instance.influenced_by(@whole(site, arguments.any_value()))
+  } else {
+    instance
+  }
 }
 
 // A library's base class, such as `Exception` or `list`, may keep its arguments anywhere.
@@ -317,6 +335,16 @@ fn Tracer.call_inherited(
   }
 
   result
+}
+
+// `type(value)`, which is only followed for the scripts' own instances.
+fn Tracer.type_of(self, value: Value) -> Value {
+  var class = values.scalar(copy value.influences)
+  for id in @only(value, kind => kind is :instance).objects() {
+    class.absorb(values.of_objects(@classes_of(id)))
+  }
+
+  class
 }
 
 fn Tracer.instances_of(self, class: Int) -> Value {

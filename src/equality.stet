@@ -37,7 +37,7 @@ fn Tracer.class_fields_behind(self, classes: [Int], method: Str, attributes: [Te
       }
     } else if layout.base is :tuple {
       names.extend(layout.fields.map(field => field.name))
-    } else if layout.base is :unknown {
+    } else if layout.base is :value | :unknown {
       names.extend(attributes)
     }
   }

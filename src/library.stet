@@ -151,6 +151,7 @@ fn Tracer.apply(edit self, model: Model, call: LibraryCall) -> Value {
 
       values.scalar(size.union(raw_text))
     }
+    :isinstance if call.name == "type" => @type_of(call.operands())
     :isinstance => values.scalar(call.operands().influences)
     :sum => @total(call)
     :max => @extreme(call)
@@ -379,6 +380,10 @@ fn Tracer.call_unknown(edit self, call: LibraryCall, may_change_arguments: Bool)
 
   @relate(result, operands)
   @pass_on_queries(call, result)
+  if call.arguments.keywords.get("default_factory") is some(factory) {
+    @keep_factory(result, factory)
+  }
+
   own_items = @only(items, kind => kind is not :input)
   @store(result, :other, own_items)
   result.absorb(own_items)

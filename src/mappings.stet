@@ -31,12 +31,20 @@ fn Tracer.make_defaultdict(edit self, call: LibraryCall) -> Value {
   dict = @make_dict(call.site, call.argument(1), call.arguments)
   draw_count = @draws.size
   @store(dict, :other, @call(call.site, call.argument(0), Arguments {}))
+  @keep_factory(dict, call.argument(0))
   for id in dict.objects() {
     @object(id).adds_missing_keys = true
     if @draws.size > draw_count { @factories[id] = call.argument(0) }
   }
 
   dict
+}
+
+// A factory that runs the scripts' code may give something else each time that it's called.
+fn Tracer.keep_factory(edit self, holder: Value, factory: Value) {
+  if factory.shapes.any(shape => @is_callback(shape)) {
+    for id in holder.objects() { @factories.get_or_insert(id, Value {}).absorb(factory) }
+  }
 }
 
 fn Tracer.add_missing_key(edit self, site: Site, holder: Value, id: Int, key: Value) {

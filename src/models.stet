@@ -289,6 +289,13 @@ pub fn is_plain_base(name: Str) -> Bool {
     or name.ends_with("Exception")
 }
 
+// Whether an instance of a class with this base is just the value that it's made from.
+pub fn is_value_base(name: Str) -> Bool {
+  name is "int" | "float" | "str" | "bytes" | "Decimal" | "Fraction"
+    or name.ends_with("Enum")
+    or name.ends_with("Flag")
+}
+
 // Whether it makes a collection, or a field's default, that has only what it's given.
 pub fn makes_container(name: Str) -> Bool {
   name is "list" | "set" | "dict" | "collections.deque" | "collections.Counter"

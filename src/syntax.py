@@ -106,6 +106,11 @@ def deletion(target):
     return located(made, target)
 
 
+def any_of(items):
+    """Returns an expression that may be any of the items."""
+    return located(ast.Subscript(items, ast.Constant(-1), ast.Load()), items)
+
+
 def last_name(node):
     """Returns "exit" for `sys.exit(1)`, `sys.exit` or `exit`, and an empty text for anything unnamed."""
     match node:
@@ -188,9 +193,10 @@ def pattern_test(pattern, subject):
         case ast.MatchMapping(keys, parts, rest):
             tests = [ast.Compare(key, [ast.In()], [subject]) for key in keys]
             tests += [pattern_test(part, item(key)) for key, part in zip(keys, parts)] + capture(rest)
-        case ast.MatchClass(_, parts, names, named_parts):
+        case ast.MatchClass(kind, parts, names, named_parts):
             # A positional pattern matches some attribute, or the subject itself, as in `str(text)`.
-            tests = [subject] + [pattern_test(part, ast.BoolOp(ast.Or(), [subject, any_item])) for part in parts]
+            tests = [ast.Compare(subject, [ast.Is()], [kind]), subject]
+            tests += [pattern_test(part, ast.BoolOp(ast.Or(), [subject, any_item])) for part in parts]
             attributes = [ast.Attribute(subject, name, ast.Load()) for name in names]
             tests += [pattern_test(part, attribute) for attribute, part in zip(attributes, named_parts)]
     return located(ast.BoolOp(ast.And(), tests or [ast.Constant(True)]), pattern)
@@ -574,4 +580,5 @@ class Translator:
         for name in sorted(body.locals - SPECIAL_NAMES):
             if name.startswith("__") and name.endswith("__"):
                 raise unsupported(node, f"a class with {name}")
-        return Class(self.expressions(node.bases), class_fields(node.body), body)
+        bases = [any_of(base.value) if isinstance(base, ast.Starred) else base for base in node.bases]
+        return Class(self.expressions(bases), class_fields(node.body), body)

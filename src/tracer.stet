@@ -112,7 +112,7 @@ type Tracer {
   put_off: Map<Int, Set<Draw>> = Map(),  // by its id, the draws that an iterator or an import makes
   // by its id, the steps by which an iterator changes things
   late_effects: Map<Int, Influences> = Map(),
-  factories: Map<Int, Value> = Map(),  // of each `defaultdict` whose missing values are drawn
+  factories: Map<Int, Value> = Map(),  // of a `defaultdict` or a field, if they may vary
   times_made: Map<Int, Int> = Map(),   // how often the making of each generator has been traced
   open_calls: Set<(Site, Shape)> = Set(),
   partials: Map<Int, Arguments> = Map(),  // the function, and then the arguments that it has so far
