@@ -139,3 +139,7 @@ score = len(dict.fromkeys([surname, "Smith"]))
 ## surname -> rank: the keys of a dict, in their order
 by_id = {a["id"]: a for a in sorted(applicants, key=lambda a: a["surname"])}
 rank = list(by_id.keys())
+
+## surname -> score: a value is kept under None
+bonuses = {None: len(applicant["surname"])}
+score = bonuses[None]

@@ -219,3 +219,8 @@ def mark(a):
     a["score"] += parts["maths"]
     return a["surname"]
 print(list(map(mark, sorted(applicants, key=lambda a: a["surname"]))))
+
+## surname -> rank: a sort's key may be None, and then the pairs themselves are compared
+pairs = [(a["surname"], a["id"]) for a in applicants]
+key = (lambda pair: pair[1]) if by_number else None
+rank = [number for _, number in sorted(pairs, key=key)]
