@@ -103,6 +103,7 @@ fn Tracer.read_key(edit self, site: Site, holder: Value, key: Value) -> Value {
     if @object(id).adds_missing_keys { @add_missing_key(site, holder, id, key) }
   }
 
+  if key.shapes.is_empty() { value.absorb(@load(holder, :other)) }
   for shape in key.shapes {
     value.absorb(match shape {
       :text(name) => @read_named(site, holder, name)

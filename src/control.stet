@@ -138,7 +138,11 @@ fn Tracer.short_circuit(edit self, operands: [Expression]) -> Value {
     var outcome = @explore(conditions, tracer => value = tracer.evaluate(operand))
     if at > 0 { outcome.add_path(@frame.variables) }
     @resume(outcome)
-    if at < operands.size - 1 { conditions.add(@test(operand.site, value)) }
+    if at < operands.size - 1 {
+      conditions.add(@test(operand.site, value))
+      value.may_be_none = false  // as in `key or default`
+    }
+
     result.absorb(value)
   }
 

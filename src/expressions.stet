@@ -3,7 +3,7 @@ part of tracer
 fn Tracer.evaluate(edit self, expression: Expression) -> Value {
   site = expression.site
   match expression.form {
-    :nothing => Value {}
+    :nothing => values.nothing()
     :text(text) => values.of(:text(text))
     :number(number) => values.of(:number(number))
     :variable(name) => @fetched(site, @read_variable(site, name))

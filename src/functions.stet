@@ -124,6 +124,7 @@ fn Tracer.run_body(edit self, scope: Int, call: FunctionCall, variables: Variabl
     var result = copy yielded
     if not function.is_generator and outcome.exits.get(:returned) is some(exit) {
       result.absorb(exit.value)
+      if outcome.variables is not none { result.may_be_none = true }
     }
 
     if edit @summaries.get(scope) is some(summary) {

@@ -81,7 +81,7 @@ fn Tracer.get(edit self, call: LibraryCall) -> Value {
   if call.arguments.at(0) is none { return @next(call) }
 
   var value = @read_key(call.site, call.receiver, call.argument(0))
-  value.absorb(call.argument(1))
+  value.absorb(call.arguments.at(1) else values.nothing())
   value
 }
 

@@ -22,7 +22,7 @@ fn Tracer.add_scope(edit self, key: ObjectKey, take scope: Scope) -> Int {
   id
 }
 
-// Runs a body in a frame of its own.
+// Runs a body in a frame of its own, whose variables aren't passed back.
 fn Tracer.enter(edit self, take frame: Frame, body: [Statement]) -> Outcome {
   @callers.push(replace(edit @frame, frame))
   @run(body)
@@ -34,7 +34,7 @@ fn Tracer.enter(edit self, take frame: Frame, body: [Statement]) -> Outcome {
     for _, exit in ended.exits { merge(edit scope.left, exit.variables) }
   }
 
-  Outcome { exits: take ended.exits }
+  Outcome { variables: if ended.is_reachable { Map() } else { none }, exits: take ended.exits }
 }
 
 // Makes the variables of a module or a class its attributes, once its body has run.

@@ -17,6 +17,7 @@ fn Tracer.comparison(edit self, call: LibraryCall, listing: Listing) -> Influenc
   key = @keyword(site, call.arguments, "key") else Value {}
   var keys = @call_on_each(site, key, Arguments.of([listing.items]), listing)
   if key.shapes.is_empty() { keys.absorb(listing.items) }
+  if key.may_be_none { keys.absorb(@orderable(listing.items)) }
 
   // An instance that says how it compares isn't compared by all of its fields.
   for family in @families(@only(keys, kind => kind is :instance)) {
@@ -28,6 +29,13 @@ fn Tracer.comparison(edit self, call: LibraryCall, listing: Listing) -> Influenc
 
   direction = @keyword(site, call.arguments, "reverse") else Value {}
   @whole(site, keys).union(direction.influences)
+}
+
+// Narrows items to those that Python could sort with no key, which it can't do for most records.
+fn Tracer.orderable(self, items: Value) -> Value {
+  var found = @only(items, kind => kind is :tuple | :list)
+  found.absorb(@named_tuples(items))
+  found
 }
 
 // A sort is stable, so the earlier order still decides the ties.
@@ -128,7 +136,7 @@ fn Tracer.filter(edit self, call: LibraryCall) -> Value {
   var listing = @listing(site, call.argument(1))
   function = call.subject().influenced_by(listing.members)
   var verdict = @call_on_each(site, function, Arguments.of([listing.items]), listing)
-  if function.shapes.is_empty() { verdict.absorb(listing.items) }
+  if function.shapes.is_empty() or function.may_be_none { verdict.absorb(listing.items) }
   listing.members.add(@test(site, verdict))
   @make_iterator(site, listing)
 }

@@ -22,8 +22,11 @@ pub type Shape =
 pub data Value {
   influences: Influences = Set(),
   shapes: Set<Shape> = Set(),
-  item_of: Int? = none,  // the loop whose present item this is sure to be
+  item_of: Int? = none,       // the loop whose present item this is sure to be
+  may_be_none: Bool = false,  // which matters where None stands in for a function
 }
+
+pub fn nothing() -> Value { Value { may_be_none: true } }
 
 pub fn of(shape: Shape) -> Value { Value { shapes: Set.of([shape]) } }
 
@@ -51,6 +54,7 @@ pub fn Value.absorb(edit self, other: Value) -> ignorable Bool {
 
   @influences.add_all(other.influences)
   @shapes.add_all(other.shapes)
+  if other.may_be_none { @may_be_none = true }
   true
 }
 
@@ -80,6 +84,7 @@ fn Value.is_same_item(self, other: Value) -> Bool {
 pub fn Value.covers(self, other: Value) -> Bool {
   @influences.has_all(other.influences)
     and @shapes.has_all(other.shapes)
+    and (@may_be_none or not other.may_be_none)
     and (@item_of is none or @is_same_item(other))
 }
 
