@@ -162,3 +162,19 @@ score = runpy.run_path(path)["bonus"]
 class Row(metaclass=Magic):
     pass
 score = 1
+
+## clear: a logger's older names, and Click's colored printing
+import click, logging
+log = logging.getLogger()
+for a in applicants:
+    log.warn("checking %s: %s", a["surname"], a)
+    click.secho(a, fg="red")
+    a["score"] = a["grade"]
+
+## clear: a name is tidied up for printing, inside a try
+for a in applicants:
+    try:
+        print(a["surname"].replace("_", " "))
+        a["score"] = int(a["grade"])
+    except ValueError:
+        a["score"] = 0
