@@ -19,12 +19,13 @@ fn LibraryCall.operands(self) -> Value {
   operands
 }
 
-// Whether it raises for some values, though other calls with its model don't.
-fn LibraryCall.is_strict(self) -> Bool {
+// Some calls differ in this from the others that have their model.
+fn LibraryCall.may_raise(self, model: Model) -> Bool {
   match @name {
+    "replace" if @argument(1).has_scalar() => false  // a text's
     "zip" => @arguments.keywords.has("strict")
     "encode" => @argument(0).shapes.any(shape => shape is not :text("utf-8" | "utf8" | "UTF-8"))
-    else => @name.starts_with("statistics.")
+    else => model.may_raise() or @name.starts_with("statistics.")
   }
 }
 
@@ -80,7 +81,7 @@ fn Tracer.call_model(edit self, model: Model, call: LibraryCall) -> Value {
   }
 
   if fillers is some(dict) { @may_miss(call.site, dict, Value {}) }
-  if model.may_raise() or call.is_strict() {
+  if call.may_raise(model) {
     lengths = if model is :zip { @members(result) } else { Influences() }
     @may_fail(call.site, result.influences.union(call.operands().influences).union(lengths))
   }

@@ -227,7 +227,8 @@ pub fn of_function(name: Str) -> Model {
 pub fn of_method(name: Str) -> Model {
   match name {
     "debug" | "info" | "warning" | "error" | "exception" | "critical" | "log" => :log
-    "print" | "echo" => :output
+    "warn" | "fatal" => :log
+    "print" | "echo" | "secho" => :output
     "writeheader" | "close" | "flush" | "commit" => :formatting
     "to_csv" | "to_json" | "to_excel" | "to_pickle" | "to_parquet" => :to_csv
     "add_argument" => :add_argument
@@ -235,6 +236,8 @@ pub fn of_method(name: Str) -> Model {
     "lower" | "upper" | "casefold" | "title" | "capitalize" | "swapcase" | "encode" => :formatting
     "startswith" | "endswith" | "find" | "rfind" | "removeprefix" | "removesuffix" => :formatting
     "isalpha" | "isdigit" | "isalnum" | "isupper" | "islower" | "isspace" | "isascii" => :formatting
+    "istitle" | "isnumeric" | "isdecimal" | "isprintable" | "isidentifier" => :formatting
+    "translate" | "expandtabs" => :formatting
     "format" => :format
     "format_map" | "join" | "ljust" | "rjust" | "center" | "zfill" => :formatting
     "strip" | "lstrip" | "rstrip" => :strip
