@@ -225,3 +225,12 @@ for a in applicants:
         print(a["surname"].encode())
         raise error
     a["score"] = a["grade"]
+
+## clear: a cleanup breaks out of a loop of its own, which drops no error
+try:
+    if applicant["surname"] < "M":
+        print("first half")
+finally:
+    for file in files:
+        break
+score = applicant["grade"]
