@@ -53,7 +53,7 @@
 - A cached function's result and its changes depend on all its arguments, even one that it doesn't use.
 - A write to a record or a list adds to what it may hold, and never clears an earlier influence.
 - An operation that may raise is an early exit inside a `try` that carries on afterwards. If that catches `KeyError`, so is reading a field that may be missing, unless it's only being printed. If it catches `TypeError`, so is passing a record by `**`, and if it names `NameError`, so is reading a variable.
-- A `try` may carry on unless each handler ends with a `raise` or an `exit`, and has no `return`, `break` or `continue`. A `finally` that has one of those three catches everything.
+- A `try` may carry on unless each handler ends with a `raise` or an `exit`, and can't be left by `return`, `break` or `continue`. A `finally` that can be left that way catches everything.
 - An unknown library call's result depends on all of its arguments, and on each field that their text or their keywords name, even in one piece of a text that's been put together. If the result is thrown away, the call may have changed them. The calls that change a heap, a queue, a deque or a set do so either way.
 - A method that's named like a list's or a dict's may be a library's own. If it's given other arguments than the built-in one takes, or the result of one such as `sort` or `add` is used, then all of its arguments count.
 - A field that a `SELECT` only fetches counts once it's read by name or position, or its row is used whole. With `*`, any position may be any field. It counts at once with `DISTINCT`, `UNION` or the like, or if the query is ordered or grouped by a column's number.

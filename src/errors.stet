@@ -162,8 +162,9 @@ fn Tracer.run_try(edit self, body: [Statement], handlers: [Handler], otherwise: 
 }
 
 // The cleanup runs however the body ends, so the body's exits don't decide whether it does.
-fn Tracer.run_finally(edit self, body: [Statement], cleanup: [Statement]) {
-  (ended, at_exit) = @attempt([], tracer => tracer.run(body))
+fn Tracer.run_finally(edit self, body: [Statement], cleanup: [Statement], may_drop_error: Bool) {
+  recovers_from: List<Text> = if may_drop_error { ["BaseException"] } else { [] }
+  (ended, at_exit) = @attempt(recovers_from, tracer => tracer.run(body))
   var outcome = Outcome { exits: take ended.exits }
 
   @frame.variables = at_exit

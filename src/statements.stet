@@ -31,7 +31,7 @@ fn Tracer.execute(edit self, statement: Statement) {
     :raise_error(class, error, cause) => @run_raise(site, class, error, cause)
     :try_except(body, handlers, otherwise) => @run_try(body, handlers, otherwise)
     :redirect_stdout(file, body) => @run_redirected(file, body)
-    :try_finally(body, cleanup) => @run_finally(body, cleanup)
+    :try_finally(body, cleanup, may_drop_error) => @run_finally(body, cleanup, may_drop_error)
   }
 }
 

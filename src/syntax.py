@@ -121,8 +121,15 @@ def last_name(node):
     return ""
 
 
-def may_jump(block):
-    return any(isinstance(node, ast.Return | ast.Break | ast.Continue) for each in block for node in ast.walk(each))
+def may_jump(node, jumps=(ast.Return, ast.Break, ast.Continue)):
+    """Whether a `return`, a `break` or a `continue` may leave it."""
+    match node:
+        case ast.expr() | ast.FunctionDef() | ast.AsyncFunctionDef():
+            return False
+        case ast.For() | ast.AsyncFor() | ast.While():
+            inside = any(may_jump(each, ast.Return) for each in node.body)
+            return inside or any(may_jump(each, jumps) for each in node.orelse)
+    return isinstance(node, jumps) or any(may_jump(each, jumps) for each in ast.iter_child_nodes(node))
 
 
 class Redirect(ast.stmt):
@@ -557,19 +564,15 @@ class Translator:
             if not node.finalbody:
                 return [form]
             body = [Statement(self.site(node), form)]
-        if may_jump(node.finalbody):
-            # That would drop the error, as a handler for anything might.
-            [again] = self.block([located(ast.Raise(None, None), node)])
-            handler = Handler(self.at(node, Form.nothing), ["BaseException"], None, [again], False)
-            body = [Statement(self.site(node), StatementForm.try_except(body, [handler], []))]
-        return [StatementForm.try_finally(body, self.block(node.finalbody))]
+        may_drop_error = any(map(may_jump, node.finalbody))
+        return [StatementForm.try_finally(body, self.block(node.finalbody), may_drop_error)]
 
     def handler(self, node):
         classes = node.type.elts if isinstance(node.type, ast.Tuple) else [node.type]
         names = [last_name(each) or "BaseException" for each in classes]
         target = self.expression(located(ast.Name(node.name, ast.Store()), node)) if node.name else None
         last = node.body[-1]
-        gives_up = (isinstance(last, ast.Raise) or last_name(last) in ("exit", "quit")) and not may_jump(node.body)
+        gives_up = (isinstance(last, ast.Raise) or last_name(last) in ("exit", "quit")) and not may_jump(node)
         caught = self.optional(node.type) or self.at(node, Form.nothing)
         return Handler(caught, names, target, self.block(node.body), gives_up)
 

@@ -114,7 +114,7 @@ pub type StatementForm =
   | raise_error(class_name: Text, error: Expression, cause: Expression)  // the name may be empty
   | try_except(body: List<Statement>, handlers: List<Handler>, otherwise: List<Statement>)
   | redirect_stdout(file: Expression, body: List<Statement>)
-  | try_finally(body: List<Statement>, cleanup: List<Statement>)
+  | try_finally(body: List<Statement>, cleanup: List<Statement>, may_drop_error: Bool)
 
 pub data Module {
   lines: List<Text>,

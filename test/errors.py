@@ -41,8 +41,8 @@ HANDLING = [
     "caught = (ERROR, Late)\n    try: OPERATION\n    except caught: return 0",
     "caught = ERROR\n    try: OPERATION\n    except (Late, caught): return 0",
     "try: OPERATION\n    except ERROR:\n        if table: return 0\n        raise",
-    "for _ in [0]:\n        try: OPERATION\n        except ERROR:\n            if table: break\n            sys.exit()\n"
-    "    else: return 0",
+    "for _ in [0]:\n        try: OPERATION\n        except ERROR:\n            if table: break\n"
+    "            sys.exit()\n    else: return 0",
     "done = 0\n    try:\n        OPERATION\n        done = 1\n    finally: return done",
     "done = 0\n    with contextlib.suppress(ERROR):\n        OPERATION\n        done = 1\n    return done",
 ]
