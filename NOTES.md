@@ -3,6 +3,11 @@
 ## Open questions
 - Is a function that makes records "one place" if it's called from two, as in `load("home.csv") + load("overseas.csv")`? It's taken for two, since the files may share an id. So rule 10 is put before rule 11, and a waiting list of those records is reported.
 - Should an input row equal only itself among its own file's rows, if no script names an `id` in it? It does, since the scripts can't show a file's columns, and a waiting list of rows has to be clear. So dropping duplicates by `row not in seen` is clear, even if the file has no id. A waiting list of several files' rows is clear too, as it was, though they might share a row.
+- Should a rank that's written to an input record under another name count for the list that holds the record? It doesn't, so `def rank(apps)` is clear if it sets `a["position"]` in surname order and returns `apps`. It's reported if it returns nothing, or if `position` is named as a decision. Counting it would also report a list whose records carry a label for printing.
+- Should a spreadsheet's cells that are read by position, as with openpyxl's `iter_rows`, count as every field? They don't, unlike a CSV file's, so such a script is clear, with the note that no script names the field. Counting them would report every script that reads a sheet that way.
+- Should `csv.DictReader(file, fieldnames=[…])` count as reading an input's columns by position? It doesn't, so a surname that's renamed `name` there is clear, with the same note. Counting it would report every script whose file has no heading.
+- Should an error count if its handler only exits, as in `try: int(a["postcode"])` with `except ValueError: sys.exit(…)`? It doesn't, though the same check by `assert` does. Counting it would report most scripts that wrap `main()` in such a handler.
+- Should the checker give up after some time? It doesn't. Python's own copy.py, of 300 lines, takes over a minute, and gzip.py also takes gigabytes. A limit would exit with 2, but could refuse scripts that would have finished.
 
 ## Rules that must always hold
 1. If changing only a forbidden field can change a decision, the checker says so, apart from what's listed at the end of this page. That includes a score that's changed under a condition on the field, a decision that an early exit skips, and a rank that's sorted by the field.
@@ -19,6 +24,7 @@
 
 ## Other rules
 - The fields, decisions and exceptions are given in one JSON file, the policy.
+- A sort whose `key` may be None compares its items themselves too, if they're tuples or lists.
 - A tie counts. Python's sort is stable, so a list that's sorted by surname and then by score still breaks its ties by surname.
 - An exception doesn't carry on to a later decision. If postcode may affect the bursary, and the bursary affects the rank, then postcode is still reported for the rank.
 - Refusing bad data counts. `assert applicant["surname"]` is an early exit, so it influences each decision that comes after it.
@@ -78,11 +84,12 @@
 ## What the checker can't see
 - A field under another name in the data, such as an e-mail address that holds the surname, or an input file that's already in alphabetical order.
 - That something is a record, if no script reads or writes any field of it by name and it isn't a row of a text file or of a query.
-- What a library reads by itself, as `os.getenv` does, or what an unknown one changes in a call whose result is used.
+- What a library reads by itself, as `os.getenv` and `os.path.getsize` do, or what an unknown one changes in a call whose result is used.
 - That a library pairs two columns by position, as in `DataFrame({"id": ids, "score": draws})`.
-- That a library calls a function later than it's given it, as `atexit` does.
+- That a library calls a function later than it's given it, as `atexit` and a thread do, or calls a method of a class that extends its own, as `logging` does.
 - What passes between scripts through a database server, or through the console, as in a pipe or an answer to `input()`.
 - That a library's call uses a file, if neither its name nor its arguments show that, or that it replaces a file's name in a record.
 - An error that ends the program without a `raise`, an `assert`, an `exit`, an `abort` or an argument parser's `error`, or one that comes from a value of the wrong type.
 - That a field tells apart two records from one place that share an `id`, or two rows of one input.
+- What `write` returns, what `heappop` does to a list that was never a heap, or that `+=` adds a text's letters to a deque that has another name too.
 - The effect of order on a list that holds the same record twice, in a loop that only changes its own item.
