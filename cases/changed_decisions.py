@@ -44,3 +44,104 @@ def rank(applicants):
         table.add_row(a["surname"])
     print(table)
 rank(applicants)
+
+## surname -> rank: a function that nothing calls numbers its applicants, and returns them
+def rank(applicants):
+    for place, a in enumerate(sorted(applicants, key=lambda a: a["surname"])):
+        a["position"] = place  # ends here
+    return applicants
+
+## surname -> rank: a method that nothing calls sorts its list, and returns a count
+class Round:
+    def rank(self):
+        self.applicants.sort(key=lambda a: a["surname"])  # ends here
+        return len(self.applicants)
+
+## clear: a method that nothing calls gathers text for printing
+class Round:
+    def __init__(self, applicants):
+        self.applicants, self.lines, self.text = applicants, [], ""
+    def rank(self, out):
+        for a in sorted(self.applicants, key=lambda a: a["surname"]):
+            self.lines.append(a["surname"])
+            self.text += f"{a['surname']}\n"
+            out.write(a["surname"])
+        return len(self.applicants)
+
+## surname -> rank: the applicants are reached through another decision
+class Round:
+    def rank(self):
+        for a in self.admitted:
+            a["position"] = len(a["surname"])
+        return 1
+office = Round()
+office.admitted = applicants[:10]
+office.rank()
+
+## surname -> rank: the list's earlier order breaks the ties
+def rank(rows):
+    rows.sort(key=lambda a: a["grade"])  # ends here
+    return len(rows)
+applicants.sort(key=lambda a: a["surname"])
+rank(applicants)
+
+## surname -> rank: a library sorts a table in place
+import pandas
+def rank(table):
+    table.sort_values("surname", inplace=True)
+    return len(table)
+rank(pandas.DataFrame(load()))
+
+## surname -> rank: a function that returns nothing numbers the records that a library hands back
+import itertools
+def rank(home, overseas):
+    for a in itertools.chain(home, overseas):
+        a["position"] = len(a["surname"])
+rank(home, overseas)
+
+## surname -> rank: the applicants are a list of ids
+def rank(ids, people):
+    ids.sort(key=lambda each: people[each]["surname"])
+    return len(ids)
+rank([a["id"] for a in applicants], people)
+
+## surname -> score: a record holds the field under another name
+class Entry:
+    def __init__(self, name):
+        self.name = name.title()
+    def score(self):
+        self.points = len(self.name)
+        return True
+Entry(surname).score()
+
+## postcode -> score: a label that's written to a record counts
+def score(a):
+    a["label"] = a["postcode"].upper()
+    return a["grade"]
+score(applicant)
+
+## clear: a function that returns a value fills a library's objects for printing
+import pandas, rich.table, tqdm
+def rank(applicants, table, bar):
+    for place, a in enumerate(applicants):
+        a["position"] = place
+        table.add_row(a["surname"])
+        bar.set_description(a["surname"])
+    frame = pandas.DataFrame(applicants)
+    frame["name"] = frame["surname"]
+    print(frame.sort_values("name"))
+    return len(applicants)
+rank(applicants, rich.table.Table(), tqdm.tqdm())
+
+## clear: a function that returns a value changes a list that it isn't given
+def score(a):
+    if not a["surname"]:
+        nameless.append(a)
+    return a["grade"]
+nameless = []
+score(applicant)
+
+## surname -> score: one that returns nothing covers the lines that it gathers
+def score(a, lines):
+    lines.append(a["surname"])
+score(applicant, [])

@@ -55,6 +55,13 @@ test "calls that have to share a scope still carry their influence" {
   expect outcome(layers("x", "print(surname)\nscore = f0(grade)")) == "clear"
 }
 
+test "a decision's function covers what a helper with a shared scope does for it" {
+  source = "def mark(a):\n    a['points'] = len(a['surname'])\n"
+    + "def score(a):\n    mark(a)\n    return 1\n"
+    + "mark(applicant)\n".repeat(210)
+  expect outcome(source + "score(applicant)") == "surname -> score"
+}
+
 test "every case has the outcome that it says" {
   var wrong = List<Text>()
   for case in all_cases() {
