@@ -145,3 +145,32 @@ score(applicant)
 def score(a, lines):
     lines.append(a["surname"])
 score(applicant, [])
+
+## surname -> rank: a method replaces its list with a sorted copy
+class Round:
+    def __init__(self, rows):
+        self.rows = rows
+    def rank(self):
+        self.rows = sorted(self.rows, key=lambda a: a["surname"])
+        return 1
+Round(applicants).rank()
+
+## surname -> score: a part of a record is changed in place
+def score(a):
+    a["notes"].append(a["surname"])
+    return 1
+score(applicant)
+
+## clear: moving records doesn't count a label that they had already
+def rank(rows):
+    rows[:] = sorted(rows, key=lambda a: a["grade"])
+    return 1
+rank([{"id": a["id"], "name": a["surname"], "grade": a["grade"]} for a in applicants])
+
+## clear: a function that returns a value keeps a tally and notes for printing
+def score(a, tally, notes, rows):
+    tally[a["surname"][0]] += 1
+    notes[a["id"]] = f"{a['surname']}"
+    rows.append((a["surname"], 1))
+    return a["grade"]
+score(applicant, {}, {}, [])

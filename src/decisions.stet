@@ -14,6 +14,7 @@ type Decided {
   settings: Map<(Int, Site), Write> = Map(),  // by scope and site
   work: Set<(Int, Slot, Site)> = Set(),       // the writes that its function makes to objects
   holders: Set<Int> = Set(),                  // the objects that it's been read from
+  handling: Handling = Handling {},
 }
 
 // The last step of a chain, unless what it leads to is changed after this time.
@@ -140,6 +141,7 @@ fn Tracer.link_pair(edit self, field: Int, decision: Int) -> Bool {
   @link_held(edit linking, [(linking.change_at(first_site, 0), decided.value)])
   parts = values.of_objects(linking.tables.keys())
   @link_held(edit linking, [(linking.change_at(first_site, 0), parts)])
+  @link_handling(edit linking, decided.handling)
   not (decided.settings.is_empty() and linking.reached.influences.is_empty())
 }
 

@@ -66,6 +66,8 @@ fn Tracer.call_function(
   call = FunctionCall { site, definition: copy definition, node, bound }
 
   (began, event_count) = (@time, @events.size)
+  decision = @decision_named(function.name)
+  if decision is some(own) { @deciding.push(own) }
   running = @running_scope(definition.site)
   (scope, is_shared) = if running is some(own) { (own, true) } else { @scope_for(call) }
   if @scopes[scope].parents.add(@closures[id].parent) and is_shared { @changes += 1 }
@@ -78,13 +80,16 @@ fn Tracer.call_function(
     @call_alone(scope, call)
   }
 
-  if @decision_named(function.name) is some(decision) {
+  if decision is some(own) {
+    _ = @deciding.pop()
+
     // If a decision's function returns nothing, then its arguments are part of its work.
     var decided = if result.shapes.is_empty() { arguments.any_value() } else { Value {} }
     decided.absorb(result)
     decided.influences.add(node)
     @decide(site, function.name, decided, began)
-    if result.shapes.is_empty() { @note_work(decision, began, event_count) }
+    if result.shapes.is_empty() { @note_work(own, began, event_count) }
+    @note_handling(own, values.any_of(call.bound), began, event_count)
   }
 
   result

@@ -29,13 +29,14 @@ type Input {
   returned_at: Int = -1,  // how many events there were when a library last returned it
   has_keys: Bool = false,
   is_looped_over: Bool = false,
-  is_table: Bool = false,      // whether it's a file that's read by `csv.DictReader`
-  is_text: Bool = false,       // whether it's all of a file's text, which hasn't been parsed
-  is_reread: Bool = false,     // whether it's a later look at a file that's already open
-  is_parser: Bool = false,     // whether it's an `ArgumentParser`, whose `error` exits
-  is_generator: Bool = false,  // whether it's a `random.Random` or the like
-  starts_empty: Bool = false,  // whether it's sure to hold only what the scripts put in it
-  is_in_memory: Bool = false,  // whether it's a `StringIO` or the like
+  is_table: Bool = false,         // whether it's a file that's read by `csv.DictReader`
+  is_text: Bool = false,          // whether it's all of a file's text, which hasn't been parsed
+  is_reread: Bool = false,        // whether it's a later look at a file that's already open
+  is_parser: Bool = false,        // whether it's an `ArgumentParser`, whose `error` exits
+  is_generator: Bool = false,     // whether it's a `random.Random` or the like
+  starts_empty: Bool = false,     // whether it's sure to hold only what the scripts put in it
+  is_in_memory: Bool = false,     // whether it's a `StringIO` or the like
+  may_be_argument: Bool = false,  // whether a call may have picked it from what it was given
 }
 
 fn Input.is_field_value(self) -> Bool { @key is not none and @depth == 0 }

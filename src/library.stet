@@ -377,6 +377,8 @@ fn Tracer.call_unknown(edit self, call: LibraryCall, may_change_arguments: Bool)
   for id in result.objects() {
     @inputs[id].starts_empty = starts_empty
     @object(id).is_bounded = is_bounded
+    @inputs[id].may_be_argument = operands.shapes.any(shape => @is_callback(shape))
+    for given in operands.objects() { @object(given).passed_to.add(id) }
   }
 
   @relate(result, operands)

@@ -132,6 +132,13 @@ pub fn changes_subject(name: Str) -> Bool {
     or name.starts_with("bisect.insort")
 }
 
+// Whether a call with no model is named as if it moved or removed the items of what it works on.
+pub fn rearranges(name: Str) -> Bool {
+  verb = verb_of(name).lower_ascii()
+  "sort order rank shuffle rotate heap drop remove delete filter query".words()
+    .any(word => { verb.contains(word) })
+}
+
 // What libraries call a parameter that takes a file or its path.
 pub const file_keywords =
   "file filename filepath fname path f fp stream io database path_or_buf filepath_or_buffer"

@@ -40,6 +40,7 @@ type Object {
   writes: Map<Slot, Map<Site, Write>> = Map(),  // the changes that have been made to it in place
   inputs: Set<Int> = Set(),  // the input that it is, or those that it's a copy of
   classes: Set<Int> = Set(),  // an instance's class, or a class's bases
+  passed_to: Set<Int> = Set(),  // the results of the unknown calls that it's been given to
   adds_missing_keys: Bool = false,
   // whether it's a dict that's written out with a key that isn't a decision
   starts_with_key: Bool = false,

@@ -9,7 +9,8 @@ part of tracer
 const max_scopes_per_function = 200
 
 // Some of what a function does depends on which errors its callers catch, and where they print.
-type Circumstances { changes: Int, recovers_from: Set<Text>, prints_to: Value }
+// A decision's function only sees the changes that are traced inside it.
+type Circumstances { changes: Int, recovers_from: Set<Text>, prints_to: Value, deciding: Set<Int> }
 
 type Summary {
   entry: Int,  // the step that begins the body, which each of the calls influences
@@ -68,7 +69,12 @@ fn Tracer.recurse(edit self, scope: Int, call: FunctionCall) -> Value {
 
 fn Tracer.circumstances(self) -> Circumstances {
   recovers_from = Set.of(@attempts.flat_map(attempt => attempt.recovers_from))
-  Circumstances { changes: @changes, recovers_from, prints_to: @redirected }
+  Circumstances {
+    changes: @changes,
+    recovers_from,
+    prints_to: @redirected,
+    deciding: Set.of(@deciding),
+  }
 }
 
 // The body is only traced again if something that it may read has changed.

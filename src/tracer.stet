@@ -1,6 +1,7 @@
 // Walks through the scripts in the order that Python would run them, with a `Value` in place of
 // each real value, and records in a graph which steps influence which.
 part access
+part applicants
 part arguments
 part calls
 part classes
@@ -73,6 +74,7 @@ type Tracer {
   frame: Frame = Frame { scope: outside },
   callers: List<Frame> = [],
   decided: Map<Int, Decided> = Map(),  // by the decision's position in the policy
+  deciding: List<Int> = [],            // the decisions whose functions the present step is in
   loop_starts: Map<(Int, Site), LoopStart> = Map(),
   objects: Map<ObjectKey, Object> = Map(),
   changes: Int = 0,  // goes up whenever an object may hold more than it did
@@ -143,8 +145,8 @@ pub fn trace(policy: Policy, scripts: [Script]) -> Trace {
   tracer.run_uncalled(launched.flat_map(position => tracer.mains(position)))
   if tracer.refusal is some(refusal) { fail refusal }
 
-  made = tracer.decided.keys().filter(decision => tracer.link_decision(decision))
   tracer.link_input_uses()
+  made = tracer.decided.keys().filter(decision => tracer.link_decision(decision))
   tracer.link_copy_searches()
   decisions_made = made.map(decision => policy.decisions[decision])
   Trace { graph: take tracer.graph, decisions_made }
