@@ -108,3 +108,62 @@ score = [a["grade"] for a in load(openpyxl.load_workbook("marked.xlsx"))]
 ## clear: a library's rows that aren't a sheet's
 import bands
 score = [high for low, high in bands.fetch()]
+
+## surname -> score, postcode -> score: an address is read on something that isn't known to be a sheet
+def score(page):
+    return page["B2"].value
+
+## surname -> score, postcode -> score: Excel itself
+import win32com.client
+excel = win32com.client.Dispatch("Excel.Application")
+score = excel.Workbooks.Open(path).Worksheets(1).Cells(2, 2).Value
+
+## surname -> score, postcode -> score: a sheet's method is kept for later
+get = sheet.cell
+score = get(2, 2).value
+
+## surname -> score, postcode -> score: rows of two cells make a dict
+score = dict(sheet.iter_rows(max_col=2, values_only=True))
+
+## surname -> score, postcode -> score: the rows of one column
+score = list(sheet.iter_rows(min_col=2, max_col=2, values_only=True))
+
+## surname -> score, postcode -> score: a table that's keyed by a cell isn't a paired row
+names = {row[-1]: row[-2] for row in sheet.values}
+score = names["1001"]
+
+## surname -> score, postcode -> score: a cell is changed by another before it's paired
+rows = sheet.values
+heading = next(rows)
+for row in rows:
+    cells = list(row)
+    cells[2] += len(cells[1])
+    score = dict(zip(heading, cells))["grade"]
+
+## postcode -> score: a row is paired with its heading by attribute
+class Applicant:
+    pass
+rows = sheet.values
+heading = next(rows)
+for row in rows:
+    a = Applicant()
+    for name, cell in zip(heading, row):
+        setattr(a, name, cell)
+    score = a.postcode
+
+## clear: lists of paired rows only carry the fields
+rows = sheet.values
+heading = next(rows)
+applicants = [dict(zip(heading, row)) for row in rows]
+admitted = sorted(applicants, key=lambda a: a["grade"])[:10]
+rank = [a for a in applicants if a not in admitted and "interview" in a]
+
+## surname -> score, postcode -> score: a paired row is merged into another, and read by position
+rows = sheet.values
+heading = next(rows)
+a = {}
+a.update(zip(heading, next(rows)))
+score = list(a.values())[1]
+
+## surname -> score, postcode -> score: a cell's address isn't its heading
+score = {cell.coordinate: cell.value for row in sheet.rows for cell in row}["B2"]

@@ -26,7 +26,7 @@ fn Tracer.read_named(edit self, site: Site, holder: Value, name: Str) -> Value {
 fn Tracer.stored_values(edit self, site: Site, holder: Value) -> Value {
   var value = part_of_scalar(holder)
   for slot in @slots_of(holder) {
-    if slot is :named(_) | :position(_) | :other { value.absorb(@load(holder, slot)) }
+    if slot is :named(_) | :position(_) | :other | :cells { value.absorb(@load(holder, slot)) }
     if slot is :named(name) { value.influences.add_all(@key_read(site, name)) }
   }
 
@@ -36,7 +36,7 @@ fn Tracer.stored_values(edit self, site: Site, holder: Value) -> Value {
 fn Tracer.read_values(edit self, site: Site, holder: Value, position: Int? = none) -> Value {
   var value = @stored_values(site, holder)
   value.absorb(@read_input_values(site, holder, position))
-  value
+  value.influenced_by(@read_row(site, holder, position))
 }
 
 // What decides which items or keys it has.
@@ -97,6 +97,10 @@ fn Tracer.read_unknown_key(edit self, site: Site, holder: Value, position: Int? 
 }
 
 fn Tracer.read_key(edit self, site: Site, holder: Value, key: Value) -> Value {
+  if key.shapes.has(:column) and key.shapes.size == 1 and @is_from_row(holder) {
+    return @read_column(site, holder, key)
+  }
+
   var value = holder.without_shapes().influenced_by(@as_key(site, holder, key))
   @note_keys(holder, key)
   for id in holder.objects() {
@@ -113,7 +117,7 @@ fn Tracer.read_key(edit self, site: Site, holder: Value, key: Value) -> Value {
     })
   }
 
-  value
+  value.influenced_by(@read_sheet_key(site, holder, key))
 }
 
 fn Tracer.write_named(edit self, site: Site, holder: Value, name: Str, value: Value) {
@@ -135,7 +139,8 @@ fn Tracer.write_attribute(edit self, site: Site, holder: Value, name: Str, value
 
 fn Tracer.write_key(edit self, site: Site, holder: Value, key: Value, value: Value) {
   @note_keys(holder, key)
-  placed = value.influenced_by(@as_key(site, holder, key))
+  event_count = @events.size
+  placed = @as_numbered(key, value).influenced_by(@as_key(site, holder, key))
   for shape in key.shapes {
     if shape is :text(name) { @write_named(site, holder, name, placed) }
   }
@@ -146,6 +151,7 @@ fn Tracer.write_key(edit self, site: Site, holder: Value, key: Value, value: Val
 
   // A list's length stays the same, but a dict may gain a key.
   @add_key(site, @only(holder, kind => kind is not :list), key)
+  if @has_sheets { @note_pairing(site, holder, key, event_count) }
 }
 
 // Adds items to the end of a collection. A loop's order only decides where they go.

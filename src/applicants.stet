@@ -151,7 +151,9 @@ fn Tracer.leads_to(self, id: Int) -> List<Int> {
 
 // What libraries have made of it that may be its own items, as those of `itertools.chain` are.
 fn Tracer.handed_back(self, id: Int) -> List<Int> {
-  is_plain = @inputs.get(id)?.is_field_value() == true
+  is_plain = @inputs.get(id) is some(input)
+    and input.is_field_value()
+    and input.levels.is_empty()
     and not @items_of(id).any(each => @inputs.get(each)?.is_record() != false)
   if is_plain { return [] }
 
@@ -166,7 +168,10 @@ fn Tracer.records_among(self, linking: Linking, handling: Handling, given: Set<I
   field = @policy.forbidden[linking.field]
   sure = given.filter(id => @has_name(id, field))
   listed = Set.of(given.keys().flat_map(id => @items_of(id)))
-  from_field = graph.reachable([@graph.field_node(linking.field)], node => @graph.links[node])
+  from_field = graph.reachable(
+    [@graph.field_node(linking.field)] + @cells.walks.keys(),
+    node => @graph.links[node],
+  )
 
   given.filter(id => {
     if sure.has(id) { return true }
@@ -174,7 +179,9 @@ fn Tracer.records_among(self, linking: Linking, handling: Handling, given: Set<I
     // What holds a list of them, as an admission round does, isn't one itself.
     lists = @parts_named(id, _ => true) + [id]
     if lists.any(list => @items_of(list).any(each => sure.has(each))) { return false }
-    if @has_name(id, "id") or @object(id).inputs.any(each => @is_input_record(each, field)) {
+    if @has_name(id, "id")
+        or @object(id).slots.has(:cells)
+        or @object(id).inputs.any(each => @is_input_record(each, field)) {
       return true
     }
 
@@ -215,5 +222,8 @@ fn Tracer.is_input_record(self, id: Int, field: Str) -> Bool {
     and (input.item is not none or not @object(id).writes.is_empty())
   @is_filled(id)
     and input.name != "self"
-    and (@may_have_field(input, field) or is_row or input.fetched is :row)
+    and (@may_have_field(input, field)
+      or is_row
+      or input.fetched is :row
+      or input.levels.any(level => level is not :book))
 }

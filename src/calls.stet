@@ -86,13 +86,15 @@ fn Tracer.call_outside(
     receiver = Value { shapes: Set.of([shape]) }
     key = if shape is :object(id) { @inputs.get(id)?.key } else { none }
     is_draw = key is some(verb) and models.is_draw(verb) and callee.generators().is_empty()
-    @draw_and_apply(:unknown, LibraryCall {
+    call = LibraryCall {
       site,
       name: if is_draw { "random" } else { "a function" },
       receiver,
       arguments,
       is_method: false,
-    })
+    }
+
+    @draw_and_apply(:unknown, call).influenced_by(@call_on_sheet(:unknown, call))
   }
 
   @frame.conditions = outer
@@ -197,6 +199,7 @@ fn Tracer.read_attribute(edit self, site: Site, holder: Value, name: Str) -> Val
   var value = @look_up(site, namespaces, name)
   value.absorb(@read_named(site, rest, name))
   value.absorb(@read_members(site, rest, name))
+  value.absorb(@read_sheet_attribute(site, rest, name))
 
   // A generator's method may be kept for later.
   value.shapes.extend(holder.generators().map(id => Shape.generator(id)))

@@ -205,6 +205,7 @@ fn Tracer.is_left_out(self, linking: Linking, id: Int, slot: Slot) -> Bool {
           @decision_named(name) is not none
     :key(name) => @is_carried(linking, name)
     :presence(_) | :hashes => true
+    :cells => not @decided[linking.decision].value.shapes.has(:object(id))
     else => false
   }
 }

@@ -43,8 +43,7 @@ fn Tracer.evaluate(edit self, expression: Expression) -> Value {
       @operate(site, operator, operands.map(each => @evaluate(each)))
     :identical(left, right) =>
       values.scalar(@evaluate(left).influences.union(@evaluate(right).influences))
-    :contains(needle, haystack) =>
-      values.scalar(@search(site, @evaluate(needle), @evaluate(haystack), :membership))
+    :contains(needle, haystack) => @contains(site, @evaluate(needle), @evaluate(haystack))
     :function(function) => @define(site, function)
     :call(callee, arguments) => @evaluate_call(site, callee, arguments, is_result_unused: false)
     :module(name) => @import_module(name)

@@ -98,6 +98,7 @@ fn Tracer.call_function(
 fn Tracer.receive(edit self, scope: Int, parameter: Parameter, value: Value) -> Value {
   node = @graph.step_node(scope, Step { site: parameter.site, action: :receives(parameter.name) })
   @graph.link_all(value.influences, node)
+  @cells.pass_on(value.influences, node)
   @decide(parameter.site, parameter.name, value.after(node))
   value.after(node)
 }

@@ -22,6 +22,8 @@ pub type Action =
   | cuts
   | reads_unknown_key
   | uses_record
+  | reads_cells
+  | uses_cells
   | counts_fields
   | meets_copy
   | loops

@@ -26,7 +26,8 @@ type Input {
   source_files: Names = Set(),
   queries: Set<Text> = Set(),  // those whose rows it may be, or may give
   fetched: Fetched = :cursor,
-  returned_at: Int = -1,  // how many events there were when a library last returned it
+  levels: Set<Level> = Set(),  // the parts of a spreadsheet that it may be
+  returned_at: Int = -1,       // how many events there were when a library last returned it
   has_keys: Bool = false,
   is_looped_over: Bool = false,
   is_table: Bool = false,         // whether it's a file that's read by `csv.DictReader`
@@ -77,7 +78,9 @@ fn Tracer.root_input(edit self, key: ObjectKey, origin: Origin) -> Value {
 
 // Whatever a script uses without defining is built in, or comes from its caller.
 fn Tracer.given(edit self, name: Str) -> Value {
-  values.of(:object(@add_input(:given(name), Input { origin: :caller, root: @objects.size, name })))
+  id = @add_input(:given(name), Input { origin: :caller, root: @objects.size, name })
+  @add_level(id, grids.of_name(name))
+  values.of(:object(id))
 }
 
 fn Tracer.input_part(edit self, parent: Int, key: Text?, depth: Int) -> Int {
@@ -152,6 +155,7 @@ fn Tracer.read_input_values(edit self, site: Site, holder: Value, position: Int?
     item = @input_part(id, @inputs[id].key, min(@inputs[id].depth + 1, max_list_depth))
     @inputs[id].item = item
     @pass_on_to_item(id, item)
+    for level in copy @inputs[id].levels { @add_level(item, level.item()) }
     value.shapes.add(:object(item))
     for field in @inputs[id].named_parts { value.shapes.add(:object(field)) }
   }

@@ -60,6 +60,12 @@ fn Tracer.library(edit self, name: Str) -> Value {
 fn Tracer.call_library(edit self, site: Site, name: Str, arguments: Arguments) -> Value {
   receiver = @library(name.cut('.').0)
   call = LibraryCall { site, name, receiver, arguments, is_method: false }
+
+  // This pairs a sheet's short rows with its heading, as `zip` does its full ones.
+  if name == "itertools.zip_longest" and @is_from_row(call.operands()) {
+    return @call_model(:zip, call)
+  }
+
   @call_model(models.of_function(name.trim_prefix("builtins.")), call)
 }
 
@@ -68,6 +74,7 @@ fn Tracer.call_model(edit self, model: Model, call: LibraryCall) -> Value {
   var result = @draw_and_apply(model, call)
   if @is_beyond(model, call) { result.absorb(@call_beyond(model, call)) }
   @read_by_library(model, call)
+  result.influences.add_all(@call_on_sheet(model, call))
 
   may_give_text = model is :formatting | :format | :strip
     or (model is :unknown and call.operands().objects().is_empty())
@@ -190,7 +197,7 @@ fn Tracer.apply(edit self, model: Model, call: LibraryCall) -> Value {
       @remove_items(site, call.receiver, found)
       Value { influences: found }
     }
-    :index => values.scalar(@find(call).union(@order_of(call.receiver)))
+    :index => @as_column(call, values.scalar(@find(call).union(@order_of(call.receiver))))
     :count => values.scalar(@find(call))
     :dict => @make_dict(site, call.subject(), call.arguments)
     :defaultdict => @make_defaultdict(call)
@@ -338,6 +345,7 @@ fn Tracer.call_unknown(edit self, call: LibraryCall, may_change_arguments: Bool)
   causes.add_all(@mentioned_fields(site, call.arguments))
   draw_count = @draws.size
   causes.add_all(@call_back(call, data.without_influences(), Listing { ..listing, items }))
+  if @hands_on_rows(call) { causes = @without_row_uses(site, causes) }
 
   use = models.file_use(
     call.name,

@@ -148,7 +148,8 @@ fn Tracer.changes_to_parts(edit self, site: Site, saved: Value) -> Influences {
     @library_objects(saved),
     id => @inputs[id].parts() + @inputs[id].relatives.keys(),
   )
-  @whole(site, values.of_objects(parts.keys().filter(id => not @object(id).writes.is_empty())))
+  changed = values.of_objects(parts.keys().filter(id => not @object(id).writes.is_empty()))
+  @without_row_uses(site, @whole(site, changed))
 }
 
 fn Tracer.files_at(edit self, path: Value) -> Value {

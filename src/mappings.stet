@@ -24,6 +24,9 @@ fn Tracer.make_dict(edit self, site: Site, source: Value, arguments: Arguments) 
     @write_key(site, dict, @unpacked(site, pair, 0), @unpacked(site, pair, 1))
   }
 
+  // So do a sheet's rows, if they have two cells.
+  if @levels(source).has(:rows) { return dict.influenced_by(@whole(site, source)) }
+
   dict.influenced_by(source.influences)
 }
 

@@ -32,6 +32,7 @@ type Slot =
   | members         // what decides which items there are
   | order           // what decides the order that they're in
   | hashes          // of a set: what else decides that, but only shows if it's gone through
+  | cells           // of a row that's been paired with its heading: a read of any of them
   | version         // of a file: what decides whether it's there, and which write it holds
 
 type Object {
@@ -199,13 +200,14 @@ fn Tracer.gather(
   }
 
   found.influences.add_all(@note_use(site, @inputs_in(found), use))
+  found.influences.add_all(@use_rows(site, found, :fixed))
   take found.influences
 }
 
 // `fields` are those that it's matched by. An input or an instance with none is told from the
 // others by which one it is.
 fn Tracer.is_used(self, depth: Depth, kind: Kind, fields: Set<Text>, slot: Slot) -> Bool {
-  if slot is :presence(_) | :hashes { return false }
+  if slot is :presence(_) | :hashes or (slot is :cells and depth is not :whole) { return false }
   if not fields.is_empty() and slot is :named(name) | :key(name) { return fields.has(name) }
   if depth is :whole or kind is not :input | :instance { return true }
 

@@ -130,6 +130,8 @@ fn Tracer.merge_into(edit self, site: Site, holder: Value, source: Value) {
     @write_key(site, holder, keys, @load(source, :other))
     @copy_inputs(holder, source)
   }
+
+  if @slots_of(source).has(:cells) { @store(holder, :cells, @load(source, :cells)) }
 }
 
 type Search =
@@ -173,6 +175,7 @@ fn Tracer.search(
   causes.add_all(@matched(site, items, depth, matching))
   causes.add_all(@presence(site, viewed else haystack, needle))
   causes.add_all(@note_use(site, @inputs_in(haystack), :compared))
+  causes.add_all(@use_rows(site, haystack, :walking))
 
   // A file or a query is searched a row at a time.
   has_rows = not haystack.files(access => access is :reads).is_empty()

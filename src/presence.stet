@@ -65,7 +65,7 @@ fn Tracer.aliases(self, holder: Value) -> Value {
 // What decides how many items or fields it has. Its aliases only matter if it's a record, which
 // isn't known until the end.
 fn Tracer.count(edit self, site: Site, holder: Value) -> Influences {
-  var causes = @members(holder)
+  var causes = @members(holder).union(@load(holder, :cells).influences)
   aliased = @known_keys(@aliases(holder)).influences
   if aliased.is_empty() { return causes }
 

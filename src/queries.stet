@@ -22,6 +22,8 @@ fn Tracer.pieces_of(edit self, site: Site, parts: Value) -> List<Shape> {
     .filter(text => {
       sql.is_select(text)
         or sql.compares_columns(text)
+        or grids.is_link(text)
+        or (@has_sheets and grids.is_column(text))
         or @policy.forbidden.any(field => sql.mentions(text, field))
     })
     .map(text => Shape.piece(text))

@@ -18,8 +18,8 @@ fn describe(action: Action) -> Text {
     :lengthens => "decides how many items there are"
     :places_item => "decides where an item goes"
     :cuts => "takes items by position"
-    :reads_unknown_key => "may read any field"
-    :uses_record | :counts_fields => "uses a whole record"
+    :reads_unknown_key | :reads_cells => "may read any field"
+    :uses_record | :uses_cells | :counts_fields => "uses a whole record"
     :meets_copy => "compares it with a copy"
     :loops => "loops over those items"
     :loops_in_order => "loops in that order"

@@ -39,7 +39,7 @@ fn Tracer.assign(edit self, target: Expression, value: Value) {
   site = target.site
   match target.form {
     :variable(name) => @assign_variable(site, name, value)
-    :attribute(holder, name) => @write_attribute(site, @evaluate(holder), name, value)
+    :attribute(holder, name) => @write_attribute(site, @evaluate_holder(holder), name, value)
     :subscript(holder, key) => {
       (collection, index) = (@evaluate(holder), @evaluate(key))
       @may_overrun(site, collection, index)

@@ -27,11 +27,13 @@ part presence
 part queries
 part scopes
 part sequences
+part sheets
 part statements
 part summaries
 
 import graph
 import ./file_names { Names }
+import ./grids { Level, Pick, Reading }
 import ./influence { Action, Graph, Influences, Step }
 import ./models { FileUse, Model }
 import ./policy { Name, Policy }
@@ -85,6 +87,8 @@ type Tracer {
   // by an input and a step that counts its items, what decides that if it's a record
   input_counts: Map<(Int, Int), Influences> = Map(),
   written_inputs: Set<Int> = Set(),  // those that have been given a field by name
+  has_sheets: Bool = false,          // whether any input is part of a spreadsheet
+  cells: Cells = Cells {},
   deep_copies: Influences = Set(),  // the steps that make them
   copy_searches: Map<Int, CopySearch> = Map(),  // by the step that makes each
   open_loops: List<Int> = [],  // the `for` loops that the present step is in, in any frame
@@ -148,6 +152,7 @@ pub fn trace(policy: Policy, scripts: [Script]) -> Trace {
   tracer.link_input_uses()
   made = tracer.decided.keys().filter(decision => tracer.link_decision(decision))
   tracer.link_copy_searches()
+  tracer.link_walks()
   decisions_made = made.map(decision => policy.decisions[decision])
   Trace { graph: take tracer.graph, decisions_made }
 }
@@ -156,6 +161,7 @@ pub fn trace(policy: Policy, scripts: [Script]) -> Trace {
 fn Tracer.step(edit self, site: Site, action: Action, causes: Influences) -> Int {
   node = @graph.step_node(@frame.scope, Step { site, action })
   @graph.link_all(causes, node)
+  @cells.pass_on(causes, node)
   node
 }
 

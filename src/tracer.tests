@@ -19,7 +19,8 @@ fn outcome(source: Str) -> Text {
   for finding in found {
     steps = traced.graph.steps_along(finding.chain)
     first = steps[0].action
-    if first != :reads(finding.field) and first is not :reads_unknown_key | :uses_record {
+    if first != :reads(finding.field)
+        and first is not :reads_unknown_key | :uses_record | :reads_cells | :uses_cells {
       return "begun without reading the field"
     }
 

@@ -13,6 +13,7 @@ pub type Shape =
   | number(Int)
   | path(name: Text)  // a text or a `Path`, of which only the last part is known
   | piece(Text)       // a text that's been made from this one. It always has another shape too
+  | column            // a position that's been looked up by name in a sheet's heading
   | object(id: Int)
   | file(name: Text?, Access)   // it's open on a file, whose name may not be known
   | generator(id: Int)          // it draws from that random generator
@@ -132,5 +133,5 @@ pub fn Value.is_known_text(self) -> Bool {
 pub fn Value.is_literal(self) -> Bool { @shapes.all(shape => shape is :text(_) | :number(_)) }
 
 pub fn Value.has_scalar(self) -> Bool {
-  @shapes.any(shape => shape is :scalar | :text(_) | :number(_) | :path(_))
+  @shapes.any(shape => shape is :scalar | :text(_) | :number(_) | :path(_) | :column)
 }

@@ -51,6 +51,9 @@ BY_POSITION = [
     "found = [cell for row in rows for cell in row]",
     "found = list(map(str, rows))",
     "found = list(zip(*rows))[1]",
+    "found = [a.family for a in map(collections.namedtuple('Row', 'id family grade')._make, rows)]",
+    "found = [{h: row[1] for h in heading}['grade'] for row in rows]",
+    "found = dict(row[:2] for row in rows)",
     "found = [(lambda number, family, grade: family)(*row) for row in rows]",
     "found = {row[len(row) - 3]: row[len(row) - 2] for row in rows}",
     "found = len({row[len(row) - 2]: 1 for row in rows})",
@@ -82,10 +85,17 @@ PAIRINGS = [
     ("apps = [{h: v for h, v in zip(heading, row) if v is not None} for row in rows]", "a.get('X')"),
     ("apps = [{heading[i]: row[i] for i in range(len(heading))} for row in rows]", "a['X']"),
     ("apps = []\nfor row in rows:\n    a = {}\n    for i, h in enumerate(heading): a[h] = row[i]\n    apps.append(a)", "a['X']"),
+    ("assert 'X' in heading\napps = [dict(zip(heading, row)) for row in rows]", "a['X']"),
     ("apps = [dict(itertools.zip_longest(heading, row)) for row in rows]", "a['X']"),
     ("apps = [{k: str(v) for k, v in dict(zip(heading, row)).items()} for row in rows]", "a['X']"),
     ("apps = [dict(zip(['id', 'surname', 'grade'], row)) for row in rows]", "a['X']"),
     ("Row = collections.namedtuple('Row', heading)\napps = [Row(*row) for row in rows]", "a.X"),
+]
+
+# The rows stay as they are, and a column is looked up in the heading.
+LOOKUPS = [
+    ("apps = rows", "a[heading.index('X')]"),
+    ("apps, at = rows, {name: i for i, name in enumerate(heading)}", "a[at['X']]"),
 ]
 
 BY_NAME = [
@@ -109,9 +119,10 @@ def by_name(field):
     # A sheet may be taken for a record, which is a false alarm of its own, if it's picked from a list or by a key, or
     # is read both by a key that's worked out and by an attribute.
     plain = [table for table in tables(lambda ways, _: ways[0]) if "max_row" not in table]
-    cases = zip(product(plain, PAIRINGS), cycle(BY_NAME + BY_NAME[:1]))
+    cases = list(zip(product(plain, PAIRINGS), cycle(BY_NAME + BY_NAME[:1])))
+    cases += product(product(plain, LOOKUPS), [BY_NAME[0], BY_NAME[2]])
     made = [
-        f"{table}{pairing}\n{use}".replace("FIELD", read.replace("X", field)).replace("ID", read.replace("X", "id"))
+        f"{table}{pairing.replace('X', field)}\n{use}".replace("FIELD", read.replace("X", field)).replace("ID", read.replace("X", "id"))
         for (table, (pairing, read)), use in cases
     ]
     return made + [f"{way}score = [a['{field}'] for a in sheet.get_all_records()]" for way in GSPREAD]
