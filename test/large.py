@@ -1,0 +1,31 @@
+#!/usr/bin/env python3
+"""Checks that the large scripts that README.md times get their answers, and aren't given up on."""
+
+import os
+import subprocess
+from pathlib import Path
+
+RULE = """\
+def rule{n}(a):
+    if a["course"] != "{n}":
+        return 0
+    print(a["surname"])
+    weight = {weight}
+    total = 0
+    for part in ("maths", "paper{n}"):
+        total += float(a[part])
+    best = max(float(a[part]) for part in ("maths", "paper{n}"))
+    return weight * total + best{extra}
+"""
+
+WEIGHTS = ["1", 'tools.weigh(a["maths"], N)', 'json.load(open("weightsN.json"))["maths"]']
+
+Path("policy.json").write_text('{"forbidden": ["surname"], "decisions": ["score"]}')
+for weight in WEIGHTS:
+    extras = {700: ' + len(a["surname"])'}
+    rules = [RULE.format(n=n, weight=weight.replace("N", str(n)), extra=extras.get(n, "")) for n in range(1000)]
+    loop = 'for a in csv.DictReader(open("applicants.csv")):\n    a["score"] = 0\n'
+    calls = [f'    a["score"] += rule{n}(a)\n' for n in range(1000)]
+    Path("large.py").write_text("".join(["import csv, json, tools\n", *rules, loop, *calls]))
+    ran = subprocess.run([os.environ["PROGRAM"], "--policy", "policy.json", "large.py"], capture_output=True, text=True)
+    assert ran.returncode == 1 and "large.py:7011 " in ran.stdout, (weight, ran)
