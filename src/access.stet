@@ -78,7 +78,7 @@ fn Tracer.read_position(
   edit self,
   holder: Value,
   position: Int,
-  read_rest: fn(edit Tracer, Value) -> Value,
+  read_rest: fn(edit Tracer, Value) -> Value fails TooComplex,
 ) -> Value {
   tuples = @only(holder, kind => kind is :tuple and position >= 0)
   var value = read_rest(edit self, holder.with_shapes(holder.shapes.difference(tuples.shapes)))

@@ -28,6 +28,7 @@ fn Tracer.note_handling(edit self, decision: Int, given: Value, began: Int, even
   var changes = List<((Int, Slot, Site), Write)>()
   for id in Set.of(effects.map(((_, id)) => id)) {
     for slot, writes in @object(id).writes {
+      Effort.note(:scan, writes.size)
       for site, write in writes {
         if write.time <= began { continue }
 

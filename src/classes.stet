@@ -128,7 +128,9 @@ fn Tracer.define_namedtuple(edit self, call: LibraryCall) -> Value {
 
 // A class and its ancestors, nearest first. The search doesn't go past a class that's `is_last`.
 fn Tracer.lineage(self, classes: [Int], is_last: fn(Int) -> Bool) -> List<Int> {
-  graph.reachable(classes, id => if is_last(id) { [] } else { @object(id).classes.keys() }).keys()
+  found = graph.reachable(classes, id => if is_last(id) { [] } else { @object(id).classes.keys() })
+  Effort.note(:scan, found.size)
+  found.keys()
 }
 
 fn Tracer.class_member(self, classes: [Int], name: Str) -> Value {

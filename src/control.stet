@@ -20,6 +20,7 @@ type Outcome { variables: Variables? = none, exits: Map<ExitKind, Exit> = Map() 
 type LoopStart { variables: Variables = Map(), guards: Influences = Set() }
 
 fn merge_variable(edit into: Variables, name: Str, value: Frozen<Value>) -> ignorable Bool {
+  Effort.note(:variable, 1)
   edit held = into.get_or_insert(name, value)
   if held.covers(value.value) { return false }
 
@@ -68,7 +69,12 @@ fn Tracer.effect(edit self, site: Site, action: Action, causes: Influences) -> I
 fn Tracer.test(edit self, site: Site, value: Value) -> Int { @step(site, :tests, @truth(value)) }
 
 // Traces code that may or may not run, and leaves the variables as they were.
-fn Tracer.explore(edit self, conditions: Influences, code: fn(edit Tracer)) -> Outcome {
+fn Tracer.explore(
+  edit self,
+  conditions: Influences,
+  code: fn(edit Tracer) fails TooComplex,
+) -> Outcome {
+  Effort.note(:variable, @frame.variables.size)
   inner = Frame { ..@frame, conditions: @control().union(conditions), exits: Map() }
   outer = replace(edit @frame, inner)
   code(edit self)
@@ -168,7 +174,12 @@ fn LoopStart.carry(edit self, ended: Outcome, order: Influences) -> Bool {
 }
 
 // Traces a loop's turn again and again until nothing more is learned, and returns how it may end.
-fn Tracer.repeat(edit self, site: Site, order: Influences, turn: fn(edit Tracer)) -> Outcome {
+fn Tracer.repeat(
+  edit self,
+  site: Site,
+  order: Influences,
+  turn: fn(edit Tracer) fails TooComplex,
+) -> Outcome {
   key = (@frame.scope, site)
   merge(edit @loop_starts.get_or_insert(key, LoopStart {}).variables, @frame.variables)
   loop {

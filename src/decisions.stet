@@ -118,6 +118,7 @@ fn Tracer.link_pair(edit self, field: Int, decision: Int) -> Bool {
 
   // A write under a key that isn't known may be to this decision.
   first_site = decided.settings.keys().first()?.1 else decided.site
+  Effort.note(:scan, @objects.size)
   for id in 0..@objects.size {
     var held = copy (@object(id).slots.get(:other) else continue)
     if not @object(id).slots.has(:named(name)) {
@@ -156,6 +157,7 @@ fn Tracer.endings(
 ) -> List<(Ending, Value)> {
   var parts = List<(Ending, Value)>()
   if @object(id).writes.get(slot) is some(writes) {
+    Effort.note(:scan, writes.size)
     for site, write in writes {
       if write.time > ending.time {
         parts.push((linking.change_at(site, write.time), held.take_shared(write.value)))
@@ -214,6 +216,8 @@ fn Tracer.is_left_out(self, linking: Linking, id: Int, slot: Slot) -> Bool {
 fn Tracer.link_held(edit self, edit linking: Linking, take parts: List<(Ending, Value)>) {
   while not parts.is_empty() {
     for (ending, value) in replace(edit parts, []) {
+      Effort.note(:link, value.influences.size)
+      @check_effort(ending.step.site)
       for cause in value.influences {
         if linking.reached.influences.add(cause) { @end_chain(linking, cause, ending.step) }
       }

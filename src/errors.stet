@@ -104,7 +104,7 @@ fn Tracer.note_assigned(edit self, name: Str, value: Value) {
 fn Tracer.attempt(
   edit self,
   take recovers_from: List<Text>,
-  code: fn(edit Tracer),
+  code: fn(edit Tracer) fails TooComplex,
 ) -> (Outcome, Variables) {
   @attempts.push(Attempt { scope: @frame.scope, variables: @frame.variables, recovers_from })
   was_printing = replace(edit @is_printing, false)

@@ -29,6 +29,7 @@ fn Tracer.written_to(edit self, names: Names) -> Value {
   if @fetch is not none { return Value {} }
 
   @file_reads += names.size
+  Effort.note(:scan, @files.size)
   found = @files.filter(((written, trial), _) => {
     names.any(name => file_names.may_be_same(written, name)) and not @is_hidden(trial)
   })

@@ -82,6 +82,9 @@ pub fn Graph.new(policy: Policy) -> Graph {
   Graph { links: List.filled(first_step, []), field_count, decision_count, first_step }
 }
 
+// How many steps and links it has.
+pub fn Graph.size(self) -> Int { @steps.size + @linked.size }
+
 // These two take positions in the policy's lists.
 pub fn Graph.field_node(self, field: Int) -> Int {
   require 0 <= field < @field_count

@@ -95,7 +95,10 @@ fn Tracer.input_part(edit self, parent: Int, key: Text?, depth: Int) -> Int {
 
 fn Tracer.inputs_in(self, holder: Value) -> Set<Int> {
   var inputs = Set<Int>()
-  for id in holder.objects() { inputs.add_all(@object(id).inputs) }
+  for id in holder.objects() {
+    Effort.note(:input, @object(id).inputs.size)
+    inputs.add_all(@object(id).inputs)
+  }
 
   inputs
 }
@@ -174,6 +177,7 @@ fn Tracer.note_use(edit self, site: Site, inputs: Set<Int>, use: Use) -> Influen
   }
 
   node = @step(site, action, Set())
+  Effort.note(:scan, inputs.size)
   for id in inputs { @input_uses.add((id, use, node)) }
 
   Set.of([node])
@@ -190,6 +194,7 @@ fn Tracer.is_raw_row(self, input: Input) -> Bool {
 }
 
 fn Tracer.may_have_field(self, input: Input, field: Str) -> Bool {
+  Effort.note(:scan, input.names_used.size)
   if input.names_used.any(name => name.equals_no_case_ascii(field)) { return true }
   if input.depth > 0 { return not input.names_used.is_empty() or @is_raw_row(input) }
 
@@ -204,6 +209,7 @@ fn Tracer.may_contain_field(self, id: Int, field: Str) -> Bool {
   if @inputs[id].origin is :file and @inputs[id].root == id { return true }
 
   parts = graph.reachable([id], each => @inputs[each].parts())
+  Effort.note(:scan, parts.size)
   parts.any(each => @may_have_field(@inputs[each], field))
 }
 
@@ -212,8 +218,9 @@ fn Tracer.link_input_uses(edit self) {
     if @inputs[id].is_record() { @graph.link_all(causes, node) }
   }
 
-  for position, field in @policy.forbidden {
-    for (id, use, node) in @input_uses {
+  for position, field in copy @policy.forbidden {
+    for (id, use, node) in copy @input_uses {
+      if @graph.step_at(node) is some(step) { @check_effort(step.site) }
       is_read = match use {
         :whole => @may_contain_field(id, field)
         :unknown_key | :position(_) => @may_have_field(@inputs[id], field)

@@ -8,7 +8,7 @@ import ./findings
 import ./policy { Policy }
 import ./report
 import ./syntax { Syntax }
-import ./tracer { Script }
+import ./tracer { Script, TooComplex, Unfollowable }
 
 type Scripts = List<cli.File> where it.size > 0
 
@@ -79,13 +79,20 @@ fn check(options: Options) -> Bool {
     }
   }
 
+  // A check that gives up prints no verdict, and has no answer.
+  claim if tracer.trace failed _ { fails and io.write_stdout never called }
+
   promise = read_policy(options.policy)
   var scripts = List<Script>()
   for position, file in options.scripts { scripts.push(read_script(position, file)) }
 
   trace = tracer.trace(promise, scripts) catch e {
-    place = "{scripts[e.site.script].path}:{e.site.line}"
-    fail CannotCheck { message: "{place}: influence can't be followed through {e.what}" }
+    (site, reason) = match e {
+      Unfollowable(each) => (each.site, "influence can't be followed through {each.what}")
+      TooComplex(each) => (each.site, "the scripts are too complex to trace")
+    }
+
+    fail CannotCheck { message: "{scripts[site.script].path}:{site.line}: {reason}" }
   }
 
   // Nothing influences a decision that's misspelled, or that's made in a script that was left out.

@@ -169,6 +169,7 @@ fn Tracer.run_uncalled(edit self, mains: [Int]) {
 
   var entries = copy mains
   loop {
+    Effort.note(:scan, @closures.size * @scripts.size)
     uncalled = @closures.filter((_, closure) => not @scope_counts.has(closure.definition.site))
     unnamed = uncalled.filter((_, closure) => {
       not @scripts.any(script => script.module.names_used.has(closure.definition.function.name))

@@ -75,6 +75,7 @@ type Event = made(id: Int) | altered(id: Int, step: Int)
 // The steps that have changed objects since there were this many events, each with its object. It
 // leaves out the objects that were made meanwhile.
 fn Tracer.side_effects(self, event_count: Int) -> List<(Int, Int)> {
+  Effort.note(:scan, @events.size - event_count)
   var made = Set<Int>(), effects = List<(Int, Int)>()
   for event in @events[event_count..] {
     match event {

@@ -53,6 +53,7 @@ fn Tracer.unnamed_members(self, holder: Value) -> Influences {
 // The other inputs that have been written to by name, and may be the same record. Each read of a
 // file makes records of its own.
 fn Tracer.aliases(self, holder: Value) -> Value {
+  Effort.note(:scan, @written_inputs.size)
   own = @inputs_in(holder)
   is_loaded = own.all(id => @inputs[id].origin is :file)
   others = @written_inputs.filter(id => {

@@ -11,9 +11,12 @@ type Fetched =
 // The texts that it may be or be made of, or that it lists.
 fn Tracer.texts_in(edit self, site: Site, take value: Value) -> List<Text> {
   value.absorb(@stored_values(site, @only(value, kind => kind is :list | :tuple)))
-  value.shapes.filter_map(shape => {
+  texts = value.shapes.filter_map(shape => {
     if shape is :text(text) | :piece(text) { some(copy text) } else { none }
   })
+
+  Effort.note(:letter, texts.sum(text => text.size) * (1 + @policy.forbidden.size))
+  texts
 }
 
 // The pieces that a text keeps when it's made of these parts. The rest can't matter to a library.

@@ -47,6 +47,7 @@ fn Tracer.publish(edit self, scope: Int) -> Value {
 
 // The scopes whose variable a name refers to.
 fn Tracer.owners(self, id: Int, name: Str) -> List<Int> {
+  Effort.note(:scan, 1)
   scope = @scopes[id]
   definition = scope.function else return [id]
 

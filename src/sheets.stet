@@ -384,6 +384,7 @@ fn Tracer.link_walks(edit self) {
       if @graph.step_at(node) is some(step) and not @cells.choices.has(node) {
         twin = @graph.step_node(outside - field - field_count * node, step)
         @graph.link(cause, twin)
+        @check_effort(step.site)
         if seen.add(node) { from.extend(@graph.links[node].map(next => (twin, next))) }
       } else {
         @graph.link(cause, node)

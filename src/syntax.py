@@ -30,6 +30,9 @@ from stet import (
 # A value that's passed to Stet can't have more than 256 levels of records and cases.
 MAX_DEPTH = 250
 
+# This many take some 30 seconds to translate and pass on, before the tracer counts any effort.
+MAX_SITES = 2_000_000
+
 # Python calls the other special methods where the tracer doesn't look for a call.
 SPECIAL_NAMES = set(
     "__init__ __post_init__ __call__ __eq__ __ne__ __hash__ __lt__ __le__ __gt__ __ge__ "
@@ -268,7 +271,10 @@ class Translator:
         self.scopes = [Scope()]
 
     def site(self, node):
-        return Site(self.script, line_of(node), next(self.serials))
+        serial = next(self.serials)
+        if serial > MAX_SITES:
+            raise Unreadable(line_of(node), "the scripts are too complex to trace")
+        return Site(self.script, line_of(node), serial)
 
     def at(self, node, form):
         return Expression(self.site(node), form)

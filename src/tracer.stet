@@ -32,6 +32,7 @@ part statements
 part summaries
 
 import graph
+import ./effort { Budget, Effort }
 import ./file_names { Names }
 import ./grids { Level, Pick, Reading }
 import ./influence { Action, Graph, Influences, Step }
@@ -51,6 +52,9 @@ pub data Trace { graph: Graph, decisions_made: List<Name> }
 
 // A script does something that could hide an influence, such as calling `eval`.
 pub data Unfollowable { site: Site, what: Text }
+
+// The tracing was given up at this site.
+pub data TooComplex { site: Site }
 
 // The scope of whoever runs the scripts.
 const outside = -1
@@ -99,6 +103,7 @@ type Tracer {
   definitions: Map<Site, Frozen<Definition>> = Map(),
   scope_counts: Map<Site, Int> = Map(),  // by where the function is defined
   is_shared: Bool = false,  // whether the present step is inside a call with a shared scope
+  kept: Int = 0,  // how many records of its work have been counted as effort
   refusal: Unfollowable? = none,
   producers: Map<Int, Producer> = Map(),  // by the id of the iterator
   lazy_code: Set<Int> = Set(),  // the iterators that may run the scripts' code for each item
@@ -138,7 +143,16 @@ fn run_scripts(policy: Policy, scripts: [Script], launched: [Int]) -> Tracer {
   tracer
 }
 
-pub fn trace(policy: Policy, scripts: [Script]) -> Trace {
+// It has no clock or other port, so it can only give up for what's in the policy and the scripts.
+pub fn trace(policy: Policy, scripts: [Script]) -> Trace uses nothing {
+  trace_within(effort.limit, policy, scripts)
+}
+
+fn trace_within(limit: Int, policy: Policy, scripts: [Script]) -> Trace {
+  with Effort = Budget { left: limit } { trace_all(policy, scripts) }
+}
+
+fn trace_all(policy: Policy, scripts: [Script]) -> Trace {
   // It takes a first pass to learn which `main` functions nothing calls.
   var tracer = run_scripts(policy, scripts, [])
   launched = tracer.scripts_to_launch()
@@ -153,12 +167,29 @@ pub fn trace(policy: Policy, scripts: [Script]) -> Trace {
   made = tracer.decided.keys().filter(decision => tracer.link_decision(decision))
   tracer.link_copy_searches()
   tracer.link_walks()
+
+  // Each pair's chain is then searched for.
+  for site in tracer.decided.map((_, decided) => decided.site) {
+    Effort.note(:search, policy.forbidden.size * tracer.graph.size())
+    tracer.check_effort(site)
+  }
+
   decisions_made = made.map(decision => policy.decisions[decision])
   Trace { graph: take tracer.graph, decisions_made }
 }
 
+// Gives up if there's been too much work. That includes all that's kept, so as to limit the memory.
+fn Tracer.check_effort(edit self, site: Site) {
+  kept = @graph.size() + @events.size + @input_uses.size
+  Effort.note(:kept, kept - replace(edit @kept, kept))
+  if Effort.is_used_up() { fail TooComplex { site } }
+}
+
 // Returns the node for a step that these causes influence.
 fn Tracer.step(edit self, site: Site, action: Action, causes: Influences) -> Int {
+  Effort.note(:step, 1)
+  Effort.note(:link, causes.size)
+  @check_effort(site)
   node = @graph.step_node(@frame.scope, Step { site, action })
   @graph.link_all(causes, node)
   @cells.pass_on(causes, node)

@@ -120,6 +120,47 @@ test "in every case, an exception changes nothing but its own pair's verdict" {
   expect wrong.join("\n") == ""
 }
 
+// It's none if the tracing gives up or refuses the script.
+fn findings_within(limit: Int, scripts: [Script]) -> List<Finding>? {
+  traced = trace_within(limit, office, scripts) catch _ { return none }
+  findings.judge_all(office, traced.graph)
+}
+
+test "in every case, a lower limit on the effort gives the same findings or none" {
+  var given_up = 0
+  for case in all_cases() {
+    module = Syntax.parse(0, case.source) catch _ { continue }
+    scripts = [Script { path: "case.py", module }]
+    full = findings_within(effort.limit, scripts) else continue
+    expect findings_within(0, scripts) is none
+    for limit in [30_000, 100_000, 300_000] {
+      if findings_within(limit, scripts) is some(found) {
+        expect found == full
+      } else {
+        given_up += 1
+      }
+    }
+  }
+
+  expect given_up > 0
+}
+
+test "giving up names the script that was being traced" {
+  hard = layers("[x]", "f0(1)")
+  position = each(0, 1)
+  scripts = [0, 1].map(at => Script {
+    path: "s{at}.py",
+    module: Syntax.parse(at, if at == position { hard } else { "score = 1" }),
+  })
+
+  _ = trace_within(1_000_000, office, scripts) catch TooComplex(e) {
+    expect e.site.script == position
+    return
+  }
+
+  panic("it didn't give up")
+}
+
 test "a long pipeline of generators that change their items is traced in time" {
   var source = "rows = sorted(applicants, key=lambda a: a['surname'])\n"
   for stage in 0..30 {

@@ -1,4 +1,5 @@
 // What's known about a Python value without running the script.
+import ./effort { Effort }
 import ./influence { Influences }
 
 pub type Access =
@@ -53,8 +54,10 @@ pub fn Value.absorb(edit self, other: Value) -> ignorable Bool {
     @item_of = if @shapes.is_empty() { other.item_of } else { none }
   }
 
+  size = @influences.size + @shapes.size
   @influences.add_all(other.influences)
   @shapes.add_all(other.shapes)
+  Effort.note(:copied, @influences.size + @shapes.size - size)
   if other.may_be_none { @may_be_none = true }
   true
 }
@@ -83,6 +86,8 @@ fn Value.is_same_item(self, other: Value) -> Bool {
 }
 
 pub fn Value.covers(self, other: Value) -> Bool {
+  Effort.note(:influence, other.influences.size)
+  Effort.note(:shape, other.shapes.size)
   @influences.has_all(other.influences)
     and @shapes.has_all(other.shapes)
     and (@may_be_none or not other.may_be_none)
@@ -105,6 +110,7 @@ pub fn Value.with_pieces(take self, pieces: [Shape]) -> Value {
 pub fn Value.narrowed_to(self, id: Int) -> Value { @with_shapes(Set.of([Shape.object(id)])) }
 
 pub fn Value.objects(self) -> List<Int> {
+  Effort.note(:object, 1 + @shapes.size)
   @shapes.filter_map(shape => if shape is :object(id) { some(id) } else { none })
 }
 
