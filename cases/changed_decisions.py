@@ -174,3 +174,32 @@ def score(a, tally, notes, rows):
     rows.append((a["surname"], 1))
     return a["grade"]
 score(applicant, {}, {}, [])
+
+## surname -> score: the records have neither the field nor an id
+def score(rows, people):
+    for a in rows:
+        a["points"] = len(people[a["ref"]]["surname"])
+    return 1
+score([{"ref": int(line)} for line in lines], people)
+
+## surname -> score: nor has the only one that it's given
+def score(a, name):
+    a["points"] = len(name)
+    return 1
+score({"grade": int(grade)}, surname)
+
+## surname -> rank: the applicants are plain numbers
+def rank(numbers, people):
+    numbers.sort(key=lambda number: people[number]["surname"])
+    return 1
+rank(list(range(9)), people)
+
+## clear: a method is given no record, and gathers lines that it sorts
+class Marker:
+    def __init__(self):
+        self.lines = []
+    def score(self, grade, name):
+        self.lines.append(name)
+        self.lines.sort()
+        return grade
+Marker().score(grade, surname)
