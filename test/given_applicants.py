@@ -17,7 +17,7 @@ ENTRY = "class Entry:\n    def __init__(self, row): self.id, self.KEY, self.grad
 BY_KEY = {"SURNAME": "a['surname']", "GRADE": "a['grade']", "POINTS": "a['points']", "SEEN": "a['id'], a.get('points')"}
 BY_NAME = {"SURNAME": "a.surname", "GRADE": "a.grade", "POINTS": "a.points", "SEEN": "a.id, getattr(a, 'points', 0)"}
 
-# How the records are made, and how their parts are written. The last has to be read by position.
+# How the records are made, and how their parts are written. Those after the first five are only tried with the surname.
 RECORDS = [
     (f"apps = list({ROWS})", BY_KEY),
     ('apps = json.load(open("applicants.json"))', BY_KEY),
@@ -25,6 +25,14 @@ RECORDS = [
     (f"apps = [dict(id=row['id'], surname=row['surname'], grade=row['grade']) for row in {ROWS}]", BY_KEY),
     (ENTRY.replace("KEY", "surname") + f"apps = [Entry(row) for row in {ROWS}]", BY_NAME),
     (ENTRY.replace("KEY", "name") + f"apps = list(map(Entry, {ROWS}))", BY_NAME | {"SURNAME": "a.name"}),
+    (
+        f"NAMES = [row['surname'] for row in {ROWS}]\napps = [dict(n=n) for n in range(4)]",
+        {"SURNAME": "NAMES[a['n']]", "POINTS": "a['points']", "SEEN": "a['n'], a.get('points')"},
+    ),
+    (
+        f"NAMES = [row['surname'] for row in {ROWS}]\napps = [[n, 0] for n in range(4)]",
+        {"SURNAME": "NAMES[a[0]]", "POINTS": "a[1]", "SEEN": "*a,"},
+    ),
     (
         f"apps = [[int(row['id']), row['surname'].strip(), row['grade'], 0] for row in {ROWS}]",
         {"SURNAME": "a[1]", "GRADE": "a[2]", "POINTS": "a[3]", "SEEN": "a[0], a[3]"},
