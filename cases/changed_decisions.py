@@ -203,3 +203,9 @@ class Marker:
         self.lines.sort()
         return grade
 Marker().score(grade, surname)
+
+## clear: rows for printing are gathered under a heading
+def score(a, table):
+    table.append([a["surname"], a["grade"]])
+    return a["grade"]
+score(applicant, [["Name", "Grade"]])

@@ -9,6 +9,7 @@ part of tracer
 type Handling {
   given: Set<Int> = Set(),  // its arguments' objects, including `self`
   made: Set<Int> = Set(),
+  added_to: Set<Int> = Set(),
   steps: Influences = Set(),  // those that change something
   changes: Map<(Int, Slot, Site), Write> = Map(),
 }
@@ -47,7 +48,9 @@ fn Tracer.note_handling(edit self, decision: Int, given: Value, began: Int, even
     }
   }
 
+  additions = effects.filter(((step, _)) => @graph.step_at(step)?.action is some(:adds_item))
   edit handling = @decided[decision].handling
+  handling.added_to.extend(additions.map(((_, id)) => id))
   handling.given.extend(given.objects())
   handling.steps.add_all(steps)
   for event in @events[event_count..] {
@@ -71,18 +74,27 @@ fn Tracer.link_handling(edit self, edit linking: Linking, handling: Handling) {
 
   for (id, slot, site), write in handling.changes {
     if slot is :named(key) | :key(key) | :presence(key) and @is_carried(linking, key) { continue }
-    if reach.given.has(id) and @changes_applicants(reach, id, slot, write.value) {
+    if reach.given.has(id) and @changes_applicants(handling, reach, id, slot, write.value) {
       @link_held(edit linking, [(linking.change_at(site, write.time), write.value)])
     }
   }
 }
 
-fn Tracer.changes_applicants(self, reach: Reach, id: Int, slot: Slot, written: Value) -> Bool {
+fn Tracer.changes_applicants(
+  self,
+  handling: Handling,
+  reach: Reach,
+  id: Int,
+  slot: Slot,
+  written: Value,
+) -> Bool {
   if @object(id).kind is :iterator or @is_output(id) { return false }
 
   actions = written.influences.filter_map(step => @graph.step_at(step)?.action)
   if slot is :named(name) | :key(name) | :presence(name) {
+    // If it's given nothing that looks like a record, then whatever it writes to may be one.
     return reach.in_records.has(id)
+      or reach.records.is_empty()
       or @parts_named(id, each => each == name).any(each => reach.holders.has(each))
   }
 
@@ -95,9 +107,12 @@ fn Tracer.changes_applicants(self, reach: Reach, id: Int, slot: Slot, written: V
       or actions.any(action => action is not :may_change(_))
   }
 
-  // An input whose items are never looked at may be a list of applicants if it's treated as one.
-  @inputs.has(id) and @is_filled(id) and actions.any(action => match action {
-    :sorts | :removes | :stores => true
+  // Any other list may stand for the applicants, if it's rearranged and nothing is gathered in it.
+  is_input = @inputs.has(id) and @is_filled(id)
+  is_list = is_input or @object(id).kind is :list
+  is_list and not handling.added_to.has(id) and actions.any(action => match action {
+    :sorts | :removes => true
+    :stores => is_input
     :may_change(name) => models.rearranges(name)
     else => false
   })
@@ -195,10 +210,13 @@ fn Tracer.records_among(self, linking: Linking, handling: Handling, given: Set<I
     })
 
     match @object(id).kind {
-      :list => holds_field and listed.has(id)
+      :list => {
+        is_heading = @object(id).slots.get(:other)?.is_known_text() != false
+        listed.has(id) and (holds_field or not (is_heading or handling.added_to.has(id)))
+      }
       :tuple => holds_field
       :dict | :instance | :input => holds_field
-        or (listed.has(id) and @object(id).kind is :instance)
+        or (listed.has(id) and @object(id).slots.any((slot, _) => slot is :named(_)))
         or @parts_named(id, _ => true).any(each => sure.has(each))
       else => false
     }
