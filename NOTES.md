@@ -1,13 +1,9 @@
 # Notes
 
 ## Open questions
-- Is a function that makes records "one place" if it's called from two, as in `load("home.csv") + load("overseas.csv")`? It's taken for two, since the files may share an id. So rule 10 is put before rule 11, and a waiting list of those records is reported.
-- Should an input row equal only itself among its own file's rows, if no script names an `id` in it? It does, since the scripts can't show a file's columns, and a waiting list of rows has to be clear. So dropping duplicates by `row not in seen` is clear, even if the file has no id. A waiting list of several files' rows is clear too, as it was, though they might share a row.
-- Should a rank that's written to an input record under another name count for the list that holds the record? It doesn't, so `def rank(apps)` is clear if it sets `a["position"]` in surname order and returns `apps`. It's reported if it returns nothing, or if `position` is named as a decision. Counting it would also report a list whose records carry a label for printing.
-- Should a spreadsheet's cells that are read by position, as with openpyxl's `iter_rows`, count as every field? They don't, unlike a CSV file's, so such a script is clear, with the note that no script names the field. Counting them would report every script that reads a sheet that way.
-- Should `csv.DictReader(file, fieldnames=[…])` count as reading an input's columns by position? It doesn't, so a surname that's renamed `name` there is clear, with the same note. Counting it would report every script whose file has no heading.
-- Should an error count if its handler only exits, as in `try: int(a["postcode"])` with `except ValueError: sys.exit(…)`? It doesn't, though the same check by `assert` does. Counting it would report most scripts that wrap `main()` in such a handler.
-- Should the checker give up after some time? It doesn't. Python's own copy.py, of 300 lines, takes over a minute, and gzip.py also takes gigabytes. A limit would exit with 2, but could refuse scripts that would have finished.
+- Should a decision's function that returns a value also cover a list of applicants that it isn't given, such as a global one, or a table of results such as `points[a["id"]]` that it is given? It covers neither, since the ticket names the given records and their lists, and such a table looks just like notes for printing. Name the list or the table as a decision too. Covering them would report those notes.
+- Is `dict(zip(["id", "name", "grade"], row))` on a sheet a read by position, or columns that the script names for itself? If the names include the forbidden field, the columns are known by them. If they don't, any column may be that field, since a cell that's read by position must never be called clear. `csv.DictReader(file, fieldnames=…)` is still trusted either way.
+- Should skipping blank rows by `if any(row)`, before they're paired with the heading, be clear? It's reported, as it is for a CSV file, since it looks at every cell. It used to be clear for a sheet.
 
 ## Rules that must always hold
 1. If changing only a forbidden field can change a decision, the checker says so, apart from what's listed at the end of this page. That includes a score that's changed under a condition on the field, a decision that an early exit skips, and a rank that's sorted by the field.
@@ -21,6 +17,9 @@
 9. If a forbidden field can change who's in such a list, or their order, it's never called clear.
 10. A decision that a forbidden field can change through a search for a value that holds it, or through such a key, is never called clear, apart from the exception for an `id` below.
 11. A waiting list of those not admitted isn't reported merely because its records carry the field beside their id.
+12. If a forbidden field can change what a decision's function does to the applicants that it's given, that decision is never called clear, apart from the other decisions and the field itself that they carry.
+13. A decision that goes by a spreadsheet's cell that's read by position is never called clear.
+14. A check that gives up never passes, and whether it gives up doesn't depend on the machine.
 
 ## Other rules
 - The fields, decisions and exceptions are given in one JSON file, the policy.
@@ -30,6 +29,10 @@
 - Refusing bad data counts. `assert applicant["surname"]` is an early exit, so it influences each decision that comes after it.
 - A decision that's a list of applicants isn't influenced just because each has a `surname`. One that holds the surname bare, in a tuple, or in a field of another name in a record that the script built, is, even if that name is forbidden too.
 - If a decision's function returns nothing, the decision is its arguments and all that it changes, apart from files and what it prints.
+- What a decision's function is given includes its parameters' defaults, the attributes of `self` and of its class, and all that those hold. So do the items that a library hands back from any of that, as `itertools.chain` does.
+- Among those, a record is whatever has the field or an `id`, holds the field or one record, or is an input's row or a list's item with parts of its own. What holds a list of records isn't one. If nothing is a record, each write under a name counts.
+- A list of applicants is one that holds records or bare ids, at any depth. So is any other list that the function sorts or removes from, and doesn't add to. For a library's object, that's a call with a name such as `sort…` or `drop…`.
+- What's done to the applicants outside the call isn't the function's work, but a list that it sorts in place keeps its earlier order for ties.
 - A decision that's a loaded table or a `Counter` covers what's written under any of its keys, at any depth short of a list's records.
 - One decision isn't part of another whose records carry it, since it has its own verdict. That covers both what a record holds there and whether it has it at all, and the same goes for the field itself.
 - A decision that's sorted, filtered or worked out by one that its records carry is influenced. That includes asking whether a record has it, and counting or going through a record's fields, but not asking for another field by name.
@@ -46,6 +49,7 @@
 - An input record, or an instance that compares by identity, that's looked for by `in`, `index` or `remove` only equals itself. But where they come from more than one source, or after a deep copy, it may be compared with a copy of itself, and that depends on its keys and on the decisions that it carries.
 - An input record also differs from its copies in whatever else the scripts have written to it. All its fields count if its id has been removed or replaced by a constant, or if it's looked for among records from a different source, and one of the two is a file that the scripts didn't save. Records from several sources may still be looked for by `in` among a part of themselves, if the loop isn't adding to that part.
 - An input may be an instance of one of the scripts' named tuples or data classes, if that has each attribute that's read from it. If the class has no id, the fields that it compares count.
+- A function that makes records and is called from two places, as in `load("home.csv") + load("overseas.csv")`, is two places.
 - A field's verdicts don't depend on which other fields are forbidden.
 - A policy is refused if it has an unknown member, a name that's listed twice, or an exception for a name that it doesn't list.
 - A key or an attribute matches a field whatever its ASCII case. Variables and decisions match exactly.
@@ -63,6 +67,10 @@
 - An unknown library call's result depends on all of its arguments, and on each field that their text or their keywords name, even in one piece of a text that's been put together. If the result is thrown away, the call may have changed them. The calls that change a heap, a queue, a deque or a set do so either way.
 - A method that's named like a list's or a dict's may be a library's own. If it's given other arguments than the built-in one takes, or the result of one such as `sort` or `add` is used, then all of its arguments count.
 - A field that a `SELECT` only fetches counts once it's read by name or position, or its row is used whole. With `*`, any position may be any field. It counts at once with `DISTINCT`, `UNION` or the like, or if the query is ordered or grouped by a column's number.
+- A spreadsheet is known by its library (src/grids.stet lists them), by a method that only a sheet has, such as `iter_rows`, by a link to Google Sheets, or by a parameter or an attribute with a name such as `sheet` or `workbook`. One that's made empty by `Workbook()` isn't input.
+- Going through a sheet's row, slicing it, searching it or using it whole counts as reading every field, and so does a method of a sheet that isn't known. Counting rows, picking one and writing to a cell don't.
+- A cell is paired with its heading when it's stored under a key that also comes from going through a row, or by a named tuple or a data frame that's made from one. `row[heading.index("grade")]` is a read by name too. So is `"grade" in heading`, if the scripts read that key from a paired row.
+- Using a paired row whole, or by a key that can't be worked out, counts as reading every field.
 - File names are compared exactly, and both `/` and `\` end a folder's name. A name that's put together from pieces, such as `STEM + ".csv"`, isn't written out.
 - Standard input, and a file that an unknown library or a caller has opened, may have any name.
 - Searching, counting or cutting a file's text, or one of its lines, counts as reading every field, whichever file it is. Parsing it as JSON, YAML or CSV doesn't.
@@ -83,13 +91,18 @@
 
 ## What the checker can't see
 - A field under another name in the data, such as an e-mail address that holds the surname, or an input file that's already in alphabetical order.
-- That something is a record, if no script reads or writes any field of it by name and it isn't a row of a text file or of a query.
+- That something is a record, if no script reads or writes any field of it by name and it isn't a row of a text file, a query or a spreadsheet.
+- That something is a spreadsheet, if nothing above shows it, or that an unknown library picks cells from a data frame or a whole sheet by position.
+- That a cell is paired with the wrong heading, if both are reached by positions that are worked out, as in `a[heading[i]] = row[i + 1]`.
+- That an unknown call's one result is an applicant that it was given, unless it's also given a function, as `reduce` is.
+- That a list of plain numbers or texts stands for the applicants, if a decision's function that returns a value adds to it.
 - What a library reads by itself, as `os.getenv` and `os.path.getsize` do, or what an unknown one changes in a call whose result is used.
 - That a library pairs two columns by position, as in `DataFrame({"id": ids, "score": draws})`.
 - That a library calls a function later than it's given it, as `atexit` and a thread do, or calls a method of a class that extends its own, as `logging` does.
 - What passes between scripts through a database server, or through the console, as in a pipe or an answer to `input()`.
 - That a library's call uses a file, if neither its name nor its arguments show that, or that it replaces a file's name in a record.
 - An error that ends the program without a `raise`, an `assert`, an `exit`, an `abort` or an argument parser's `error`, or one that comes from a value of the wrong type.
+- An error whose handler only exits, which counts no more than one that isn't caught.
 - That a field tells apart two records from one place that share an `id`, or two rows of one input.
 - What `write` returns, what `heappop` does to a list that was never a heap, or that `+=` adds a text's letters to a deque that has another name too.
 - The effect of order on a list that holds the same record twice, in a loop that only changes its own item.
