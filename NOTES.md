@@ -1,9 +1,7 @@
 # Notes
 
 ## Open questions
-- Should a decision's function that returns a value also cover a list of applicants that it isn't given, such as a global one, or a table of results such as `points[a["id"]]` that it is given? It covers neither, since the ticket names the given records and their lists, and such a table looks just like notes for printing. Name the list or the table as a decision too. Covering them would report those notes.
-- Is `dict(zip(["id", "name", "grade"], row))` on a sheet a read by position, or columns that the script names for itself? If the names include the forbidden field, the columns are known by them. If they don't, any column may be that field, since a cell that's read by position must never be called clear. `csv.DictReader(file, fieldnames=…)` is still trusted either way.
-- Should skipping blank rows by `if any(row)`, before they're paired with the heading, be clear? It's reported, as it is for a CSV file, since it looks at every cell. It used to be clear for a sheet.
+None.
 
 ## Rules that must always hold
 1. If changing only a forbidden field can change a decision, the checker says so, apart from what's listed at the end of this page. That includes a score that's changed under a condition on the field, a decision that an early exit skips, and a rank that's sorted by the field.
@@ -18,8 +16,11 @@
 10. A decision that a forbidden field can change through a search for a value that holds it, or through such a key, is never called clear, apart from the exception for an `id` below.
 11. A waiting list of those not admitted isn't reported merely because its records carry the field beside their id.
 12. If a forbidden field can change what a decision's function does to the applicants that it's given, that decision is never called clear, apart from the other decisions and the field itself that they carry.
-13. A decision that goes by a spreadsheet's cell that's read by position is never called clear.
+13. A decision that goes by a cell that's read by position is never called clear, if the cell is a spreadsheet's or a loaded table's, and its file may not be listed in `inputs`.
 14. A check that gives up never passes, and whether it gives up doesn't depend on the machine.
+15. If the lists in `inputs` are true, a decision that a forbidden column of a listed file can change is never called clear.
+16. A decision isn't reported merely because it reads a listed file's other columns at written-out positions.
+17. Apart from tables that are read by position, the rules for `inputs` change nothing for a policy that has none.
 
 ## Other rules
 - The fields, decisions and exceptions are given in one JSON file, the policy.
@@ -53,7 +54,8 @@
 - A field's verdicts don't depend on which other fields are forbidden.
 - A policy is refused if it has an unknown member, a name that's listed twice, or an exception for a name that it doesn't list.
 - A key or an attribute matches a field whatever its ASCII case. Variables and decisions match exactly.
-- A forbidden field that no script names gets a note, and doesn't fail the check.
+- A policy is also refused if an input has an unknown member, a folder in its name, no columns, or one column twice in any ASCII case, if a file is listed twice, or if a file's or a column's name is blank or has spaces around it.
+- A forbidden field that no script names gets a note, unless it's a listed column. So does a listed file whose name no script writes out, after the fields' notes and in the policy's order. Neither fails the check.
 - A chain's length is the number of steps that are printed. Several may be on one line.
 - In an expression that spans lines, a step is shown at the line that has its attribute, key or method, and otherwise at the line where it begins.
 - Conditions aren't evaluated, so both branches count, even if they do the same thing.
@@ -71,9 +73,11 @@
 - Going through a sheet's row, slicing it, searching it or using it whole counts as reading every field, and so does a method of a sheet that isn't known. Counting rows, picking one and writing to a cell don't.
 - A cell is paired with its heading when it's stored under a key that also comes from going through a row, or by a named tuple or a data frame that's made from one. `row[heading.index("grade")]` is a read by name too. So is `"grade" in heading`, if the scripts read that key from a paired row.
 - Using a paired row whole, or by a key that can't be worked out, counts as reading every field.
+- Names that a script pairs with an unlisted sheet's row, as in `dict(zip(["id", "name", "grade"], row))`, only tell the columns apart if they include the forbidden field.
+- Where a table that a library loads from an unlisted file is read by position, that may be any field.
 - File names are compared exactly, and both `/` and `\` end a folder's name. A name that's put together from pieces, such as `STEM + ".csv"`, isn't written out.
 - Standard input, and a file that an unknown library or a caller has opened, may have any name.
-- Searching, counting or cutting a file's text, or one of its lines, counts as reading every field, whichever file it is. Parsing it as JSON, YAML or CSV doesn't.
+- Searching, counting or cutting a file's text, or one of its lines, counts as reading every field, or every column if the file is listed. Parsing it as JSON, YAML or CSV doesn't.
 - An open file is read wherever it's used, and a loop reads its file as it begins.
 - Making, emptying, moving or removing a file is a write. Asking whether a file is there, or listing a folder, only sees writes of that kind.
 - An unknown library call may read each file that it's given, whether open or by a name such as `list.csv`, and may write it if the result is thrown away, or if it's open to write. One with a name such as `load…`, `save…` or `connect` may take any text as a path.
@@ -89,10 +93,20 @@
 - A module that reads a file as it's imported reads it again for each script that imports it.
 - These are refused: `eval`, `exec`, `globals`, `locals`, `sys.modules`, importing by a computed name, metaclasses, property setters, a script's own context managers, a `yield` whose value is used, special methods other than those that construct, call, compare, hash or format, and code that's nested more than some 80 deep.
 
+### Listed files
+- A read that may be of several files counts what it would read in each. A computed name may be any file, listed or not.
+- A cell that's read by a written-out position from either end, by unpacking, by a slice with written-out ends or by an address is that column and no other.
+- Rows that are paired with the heading row are read by name. Names that a script gives the columns stand for the listed ones, in order.
+- Raw text, a whole row and a position that can't be worked out count as every listed column, and no other field.
+- A position can't be worked out in a row whose cells may have moved. Nor can a position, or a script's own name for a column, in a table that an unknown library has loaded.
+- A read by a forbidden field's own name always counts, and a list of the rows isn't reported merely because they carry the field.
+- The list describes the file before the scripts run. What they write to it still reaches later reads.
+
 ## What the checker can't see
+- That a list in `inputs` is wrong or out of date.
 - A field under another name in the data, such as an e-mail address that holds the surname, or an input file that's already in alphabetical order.
 - That something is a record, if no script reads or writes any field of it by name and it isn't a row of a text file, a query or a spreadsheet.
-- That something is a spreadsheet, if nothing above shows it, or that an unknown library picks cells from a data frame or a whole sheet by position.
+- That something is a spreadsheet, if nothing above shows it, or that an unknown library picks cells by position from a whole sheet of an unlisted workbook.
 - That a cell is paired with the wrong heading, if both are reached by positions that are worked out, as in `a[heading[i]] = row[i + 1]`.
 - That an unknown call's one result is an applicant that it was given, unless it's also given a function, as `reduce` is.
 - That a list of plain numbers or texts stands for the applicants, if a decision's function that returns a value adds to it.
