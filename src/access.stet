@@ -33,9 +33,16 @@ fn Tracer.stored_values(edit self, site: Site, holder: Value) -> Value {
   value
 }
 
-fn Tracer.read_values(edit self, site: Site, holder: Value, position: Int? = none) -> Value {
+fn Tracer.read_values(
+  edit self,
+  site: Site,
+  holder: Value,
+  position: Int? = none,
+  key: Value = Value {},
+) -> Value {
   var value = @stored_values(site, holder)
-  value.absorb(@read_input_values(site, holder, position))
+  value.absorb(@read_input_values(site, holder, position, key))
+  if position is none { value.influences.add_all(@walk_table_row(site, holder)) }
   value.influenced_by(@read_row(site, holder, position))
 }
 
@@ -91,9 +98,19 @@ fn Tracer.read_position(
   value
 }
 
-fn Tracer.read_unknown_key(edit self, site: Site, holder: Value, position: Int? = none) -> Value {
+fn Tracer.read_unknown_key(
+  edit self,
+  site: Site,
+  holder: Value,
+  position: Int? = none,
+  key: Value = Value {},
+) -> Value {
   order = @order_of(@only(holder, kind => kind is not :dict))
-  Listing { items: @read_values(site, holder, position), members: @members(holder), order }.pick()
+  Listing {
+    items: @read_values(site, holder, position, key),
+    members: @members(holder),
+    order,
+  }.pick()
 }
 
 fn Tracer.read_key(edit self, site: Site, holder: Value, key: Value) -> Value {
@@ -113,11 +130,11 @@ fn Tracer.read_key(edit self, site: Site, holder: Value, key: Value) -> Value {
       :text(name) => @read_named(site, holder, name)
       :number(at) =>
         @read_position(holder, at, (tracer, rest) => tracer.read_unknown_key(site, rest, at))
-      else => @read_unknown_key(site, holder)
+      else => @read_unknown_key(site, holder, key: key)
     })
   }
 
-  value.influenced_by(@read_sheet_key(site, holder, key))
+  value.influenced_by(@read_sheet_key(site, holder, key).union(@read_table_key(site, holder, key)))
 }
 
 fn Tracer.write_named(edit self, site: Site, holder: Value, name: Str, value: Value) {
@@ -175,6 +192,7 @@ fn Tracer.read_slice(edit self, site: Site, holder: Value, bounds: Influences?) 
   var listing = @listing(site, holder)
   if bounds is some(causes) {
     listing.members.add(@step(site, :cuts, causes.union(listing.order)))
+    if @has_tables { listing.members.add_all(@cut_heading(site, holder)) }
   }
 
   @make_list(site, listing)

@@ -200,6 +200,7 @@ fn Tracer.read_attribute(edit self, site: Site, holder: Value, name: Str) -> Val
   value.absorb(@read_named(site, rest, name))
   value.absorb(@read_members(site, rest, name))
   value.absorb(@read_sheet_attribute(site, rest, name))
+  value.influences.add_all(@read_table_attribute(site, rest, name))
 
   // A generator's method may be kept for later.
   value.shapes.extend(holder.generators().map(id => Shape.generator(id)))

@@ -27,8 +27,10 @@ type Input {
   queries: Set<Text> = Set(),  // those whose rows it may be, or may give
   fetched: Fetched = :cursor,
   levels: Set<Level> = Set(),  // the parts of a spreadsheet that it may be
+  tables: Set<Table> = Set(),  // those that it may be, or be an item of
   returned_at: Int = -1,       // how many events there were when a library last returned it
   has_keys: Bool = false,
+  is_read_by_name: Bool = false,  // whether it's a table, or a row of one, that's read so
   is_looped_over: Bool = false,
   is_table: Bool = false,         // whether it's a file that's read by `csv.DictReader`
   is_text: Bool = false,          // whether it's all of a file's text, which hasn't been parsed
@@ -149,8 +151,14 @@ fn Tracer.note_keys(edit self, holder: Value, key: Value) {
   }
 }
 
-// `position` is given if only the item there is wanted.
-fn Tracer.read_input_values(edit self, site: Site, holder: Value, position: Int? = none) -> Value {
+// `position` is given if only the item there is wanted, and `key` if that's how it's picked.
+fn Tracer.read_input_values(
+  edit self,
+  site: Site,
+  holder: Value,
+  position: Int? = none,
+  key: Value = Value {},
+) -> Value {
   inputs = @inputs_in(holder)
   use: Use = if position is some(at) { :position(at) } else { :unknown_key }
   var value = Value { influences: @note_use(site, inputs, use) }
@@ -159,6 +167,7 @@ fn Tracer.read_input_values(edit self, site: Site, holder: Value, position: Int?
     @inputs[id].item = item
     @pass_on_to_item(id, item)
     for level in copy @inputs[id].levels { @add_level(item, level.item()) }
+    if @has_tables { @add_tables(item, @tables_picked(id, key)) }
     value.shapes.add(:object(item))
     for field in @inputs[id].named_parts { value.shapes.add(:object(field)) }
   }
@@ -228,7 +237,11 @@ fn Tracer.link_input_uses(edit self) {
         :matched => @is_raw_row(@inputs[id]) or @may_compare_field(id, field)
       }
 
-      if is_read or @inputs[id].is_text or @inputs[id].reads_column(use, field) {
+      input = @inputs[id]
+      if is_read
+          or input.is_text
+          or input.reads_column(use, field)
+          or @picks_table_column(input, use, field) {
         @graph.link(@graph.field_node(position), node)
       }
     }

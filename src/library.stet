@@ -257,7 +257,8 @@ fn Tracer.apply(edit self, model: Model, call: LibraryCall) -> Value {
     :open => @open_file(call)
     :read_csv => {
       index = Arguments.of([@keyword(site, call.arguments, "index_col") else Value {}])
-      @read_path(site, @file_subject(call)).influenced_by(@mentioned_fields(site, index))
+      frame = @read_path(site, @file_subject(call))
+      frame.influenced_by(@mentioned_fields(site, index).union(@load_table(call, frame)))
     }
     :read_text => @as_text(@read_path(site, call.receiver))
     :splitlines => @make_list(site, @listing(site, @without_text(call.receiver)))
@@ -391,6 +392,7 @@ fn Tracer.call_unknown(edit self, call: LibraryCall, may_change_arguments: Bool)
 
   @relate(result, operands)
   @pass_on_queries(call, result)
+  picked = @call_on_table(call, use, files, result)
   if call.arguments.keywords.get("default_factory") is some(factory) {
     @keep_factory(result, factory)
   }
@@ -404,7 +406,7 @@ fn Tracer.call_unknown(edit self, call: LibraryCall, may_change_arguments: Bool)
   }
 
   result.shapes.extend(@generators_since(draw_count).map(id => Shape.generator(id)))
-  result.after(node)
+  result.after(node).influenced_by(picked)
 }
 
 // The collections and records among the arguments, and their items. A field's value is taken to be

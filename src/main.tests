@@ -766,3 +766,13 @@ test "cells may be printed, and rows that are paired with the heading are read b
     """
   expect_clear(score_policy, script, ["score"])
 }
+
+test "a tie-break by a data frame's second column is influenced" with scenarios {
+  script = """
+    import pandas as pd
+    rows = pd.read_csv("applicants.csv").values.tolist()
+    rows.sort(key=lambda r: (-r[3], r[1]))
+    admitted = [r[0] for r in rows[:10]]
+    """
+  expect_failure(admitted_policy, script, ["INFLUENCED: surname -> admitted"])
+}

@@ -30,10 +30,12 @@ part sequences
 part sheets
 part statements
 part summaries
+part tables
 
 import graph
 import ./effort { Budget, Effort }
 import ./file_names { Names }
+import ./frames
 import ./grids { Level, Pick, Reading }
 import ./influence { Action, Graph, Influences, Step }
 import ./models { FileUse, Model }
@@ -92,6 +94,7 @@ type Tracer {
   input_counts: Map<(Int, Int), Influences> = Map(),
   written_inputs: Set<Int> = Set(),  // those that have been given a field by name
   has_sheets: Bool = false,          // whether any input is part of a spreadsheet
+  has_tables: Bool = false,          // or of a table that a library has loaded
   cells: Cells = Cells {},
   deep_copies: Influences = Set(),  // the steps that make them
   copy_searches: Map<Int, CopySearch> = Map(),  // by the step that makes each
@@ -207,6 +210,21 @@ fn Tracer.field_reads(edit self, site: Site, is_read: fn(Str) -> Bool) -> Influe
   }
 
   reads
+}
+
+// Returns one step that may read each field that passes the test.
+fn Tracer.read_fields(
+  edit self,
+  site: Site,
+  action: Action,
+  is_read: fn(Str) -> Bool,
+) -> Influences {
+  step = @step(site, action, Set())
+  for position, field in @policy.forbidden {
+    if is_read(field) { @graph.link(@graph.field_node(position), step) }
+  }
+
+  Set.of([step])
 }
 
 // Column headings are often capitalized, so a key's case is ignored.

@@ -1,0 +1,64 @@
+// What the checker knows about libraries that load tables, such as pandas and NumPy.
+import ./file_names { Names }
+import ./models { FileUse }
+
+const table_extensions = "csv tsv txt dat xls xlsx xlsm xlsb ods npy parquet feather"
+const other_loaders = "yaml toml tomli pickle dill joblib torch xml lxml dotenv plistlib cv2"
+
+pub fn makes_frames(package: Str) -> Bool { package is "pandas" | "polars" | "dask" | "pyarrow" }
+
+pub fn makes_tables(package: Str) -> Bool { makes_frames(package) or package == "numpy" }
+
+pub fn is_table_file(name: Str) -> Bool {
+  name.lower_ascii().split('.').list()[1..].any(each => table_extensions.words().has(each))
+}
+
+// Whether an unknown call gives a table, from one of these files.
+pub fn loads_table(package: Str, use: FileUse, files: Names) -> Bool {
+  if use is not :unsure | :opens | :reads or other_loaders.words().has(package) { return false }
+
+  files.any(file => match file {
+    some(name) if is_table_file(name) => true
+    some(_) => use is :reads and makes_tables(package)
+    none => use is :reads
+  })
+}
+
+// What an attribute of a table is.
+pub type Attribute =
+  | cells    // all of them, without their names
+  | indexer  // it takes positions
+  | heading
+  | other   // of the table as a whole
+  | column  // or anything else that isn't known
+
+pub fn of_attribute(name: Str) -> Attribute {
+  match name {
+    "values" | "T" => :cells
+    "iloc" | "iat" | "rows" | "data" | "flat" => :indexer
+    "columns" => :heading
+    "loc" | "at" | "str" | "dt" | "index" | "shape" | "size" | "empty" | "dtypes" | "height" =>
+      :other
+    else => :column
+  }
+}
+
+// Whether a data frame's method gives rows that are read by position.
+pub fn gives_rows(name: Str) -> Bool {
+  name is "to_numpy" | "to_records" | "itertuples" | "tolist" | "to_list" | "rows" | "row"
+}
+
+// Whether a table's method takes a column's position.
+pub fn picks_column(name: Str) -> Bool { name is "take" | "to_series" | "column" | "item" | "nth" }
+
+// Whether an attribute or a method of this name may look at a data frame's index.
+pub fn may_use_index(name: Str) -> Bool {
+  name.contains("index") or name.starts_with("idx") or name is "loc" | "at" | "items" | "to_dict"
+}
+
+test is_table_file {
+  "a.csv"    => true
+  "A.CSV.gz" => true
+  "csv"      => false
+  "a.json"   => false
+}

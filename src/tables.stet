@@ -1,0 +1,204 @@
+// Tables that a library has loaded, such as data frames and arrays.
+//
+// `table[0]` may be a row that's then read by name, or it may be a column. So most reads by
+// position are judged at the end, by what was done with the item.
+part of tracer
+
+type Table {
+  is_frame: Bool,               // whether its keys name columns, or are conditions on its rows
+  columns: List<Text>? = none,  // all that it may hold, if that's known
+}
+
+fn Table.may_hold(self, field: Str) -> Bool {
+  @columns?.any(column => column.equals_no_case_ascii(field)) else true
+}
+
+fn Tracer.tables_in(self, value: Value) -> Set<Table> {
+  var tables = Set<Table>()
+  if not @has_tables { return tables }
+
+  for id in @inputs_in(value) { tables.add_all(@inputs[id].tables) }
+  tables
+}
+
+fn Tracer.add_tables(edit self, id: Int, tables: Set<Table>) {
+  for each in tables {
+    if not @inputs[id].tables.add(each) { continue }
+    @has_tables = true
+    @changes += 1
+  }
+}
+
+fn as_arrays(tables: Set<Table>) -> Set<Table> {
+  Set.of(tables.map(each => Table { ..each, is_frame: false }))
+}
+
+// A read that may be of any of these tables' cells.
+fn Tracer.read_table_cells(edit self, site: Site, tables: Set<Table>, pick: Pick) -> Influences {
+  if tables.is_empty() { return Set() }
+
+  if tables.any(each => each.columns is none) {
+    @has_sheets = true
+    return @read_cells(site, pick)
+  }
+
+  @read_fields(site, :reads_unknown_key, field => tables.any(each => each.may_hold(field)))
+}
+
+// Notes that a call's result is a table from a file. Returns the cells that it picks by position.
+fn Tracer.load_table(edit self, call: LibraryCall, result: Value) -> Influences {
+  is_frame = frames.makes_frames(call.name.cut('.').0)
+  tables = Set.of([Table { is_frame }])
+  for id in result.objects() { @add_tables(id, tables) }
+
+  var picked =
+    call.arguments.keywords.get(if is_frame { "index_col" } else { "usecols" }) else return Set()
+  picked.absorb(@items_given(picked))
+  is_seen =
+    not is_frame or @scripts.any(script => script.module.names_used.any(frames.may_use_index))
+  is_by_position = picked.shapes.any(shape => shape is :number(_) | :scalar)
+  if is_seen and is_by_position { @read_table_cells(call.site, tables, :fixed) } else { Set() }
+}
+
+// What's in a list or a tuple that a call is given.
+fn Tracer.items_given(self, value: Value) -> Value {
+  lists = @only(value, kind => kind is :list | :tuple)
+  slots = @slots_of(lists).filter(slot => slot is :other | :position(_))
+  values.any_of(slots.map(slot => @load(lists, slot)))
+}
+
+// An unknown call may load a table from these files, or make one from another.
+fn Tracer.call_on_table(
+  edit self,
+  call: LibraryCall,
+  use: FileUse,
+  files: Names,
+  result: Value,
+) -> Influences {
+  (package, name) = (call.name.cut('.').0, models.verb_of(call.name).lower_ascii())
+  is_other_kind = grids.opens_book(package, name)
+    or grids.of_own_call(name) is not none
+    or result.objects().any(id => not @inputs[id].queries.is_empty())
+  if frames.loads_table(package, use, files)
+      and not is_other_kind
+      and call.operands().files(_ => true).is_empty() {
+    return @load_table(call, result)
+  }
+
+  if not @has_tables { return Set() }
+
+  given = call.arguments.any_value()
+  var tables = @tables_in(call.receiver)
+  if frames.makes_tables(package) or grids.hands_on(name) {
+    tables.add_all(@tables_in(values.any_of([given, @items_given(given)])))
+  }
+
+  if frames.gives_rows(name) or package == "numpy" { tables = as_arrays(tables) }
+  for id in result.objects() { @add_tables(id, tables) }
+
+  is_picking =
+    frames.picks_column(name) and not given.is_known_text() and not given.shapes.is_empty()
+  if is_picking { @read_table_cells(call.site, tables, :fixed) } else { Set() }
+}
+
+// A slice of a table is traced as a list of its items.
+fn Tracer.note_table_name(edit self, holder: Value) {
+  if not @has_tables { return }
+
+  for id in @inputs_in(values.any_of([holder, @items_given(holder)])) {
+    @inputs[id].is_read_by_name = true
+  }
+}
+
+fn Tracer.read_table_attribute(edit self, site: Site, holder: Value, name: Str) -> Influences {
+  var causes = Influences()
+  if not @has_tables { return causes }
+
+  attribute = frames.of_attribute(name)
+  if attribute is :column { @note_table_name(holder) }
+  if attribute is :column | :other { return causes }
+
+  for id in @inputs_in(holder) {
+    (tables, part) = (copy @inputs[id].tables, @input_part(id, name, 0))
+    @add_tables(part, as_arrays(tables))
+    from_frames = tables.filter(each => each.is_frame)
+    if from_frames.is_empty() { continue }
+
+    if attribute is :heading {
+      // It holds no cell, but it's what the rows are paired with.
+      step = @step(site, :reads_cells, Set())
+      @cells.walked.add(step)
+      @has_sheets = true
+      causes.add(step)
+    } else if name == "T" or (name == "values" and tables.any(each => each.columns is not none)) {
+      causes.add_all(@read_table_cells(site, from_frames, :fixed))
+    } else if name == "values" {
+      @add_level(part, :rows)
+    }
+  }
+
+  causes
+}
+
+// The tables that `holder[key]` is a part of. A list of names leaves only those columns.
+fn Tracer.tables_picked(self, id: Int, key: Value) -> Set<Table> {
+  tables = @inputs[id].tables
+  names = @items_given(key)
+  if tables.is_empty() or @only(key, kind => kind is :list).shapes != key.shapes { return tables }
+  if not names.is_known_text() { return tables }
+
+  columns =
+    names.shapes.filter_map(shape => if shape is :text(name) { some(copy name) } else { none })
+  Set.of(tables.map(each => Table { ..each, columns }))
+}
+
+// `table[:, 1]`, `table[[0, 1]]` and the like
+fn Tracer.read_table_key(edit self, site: Site, holder: Value, key: Value) -> Influences {
+  if key.shapes.any(shape => shape is :text(_)) { @note_table_name(holder) }
+  tables = @tables_in(holder)
+  if tables.is_empty() { return Set() }
+
+  var column = @load(@only(key, kind => kind is :tuple), :position(1))
+  has_array = tables.any(each => not each.is_frame)
+  is_by_position = has_array and not column.shapes.is_empty() and not column.is_known_text()
+  column.absorb(@items_given(values.any_of([column, @only(key, kind => kind is :list)])))
+
+  // Going through a data frame gives the names of its columns.
+  is_heading =
+    @inputs_in(key).any(id => @inputs[id].depth > 0 and not @inputs[id].tables.is_empty())
+  if is_by_position
+      or column.shapes.any(shape => shape is :number(_))
+      or (is_heading and not has_array) {
+    return @read_table_cells(site, tables, :fixed)
+  }
+
+  Set()
+}
+
+// Going through an array's row, which may be on the way to pairing it with a heading.
+fn Tracer.walk_table_row(edit self, site: Site, holder: Value) -> Influences {
+  if not @has_tables { return Set() }
+
+  rows = @inputs_in(holder).filter(id => @inputs[id].depth > 0 and not @inputs[id].is_read_by_name)
+  arrays = @tables_in(values.of_objects(rows.keys())).filter(each => not each.is_frame)
+  @read_table_cells(site, arrays, :walking)
+}
+
+// `table.columns[1:]`
+fn Tracer.cut_heading(edit self, site: Site, holder: Value) -> Influences {
+  headings = @inputs_in(holder).filter(id => @inputs[id].key == "columns")
+  @read_table_cells(site, @tables_in(values.of_objects(headings.keys())), :fixed)
+}
+
+// Whether this use of a table may pick a column that holds the field.
+fn Tracer.picks_table_column(self, input: Input, use: Use, field: Str) -> Bool {
+  if use is not :position(_) { return false }
+
+  id = input.item else return false
+  item = @inputs[id]
+
+  // An array's row is judged where its own items are read, unless a library is given it.
+  is_row = input.depth == 0 and item.item is not none and @object(id).passed_to.is_empty()
+  not item.is_read_by_name
+    and input.tables.any(each => each.may_hold(field) and (each.is_frame or not is_row))
+}
