@@ -8,7 +8,7 @@ const separators = ascii_set("/\\")
 
 pub fn may_be_same(a: Text?, b: Text?) -> Bool { a is none or b is none or a == b }
 
-fn last_part(path: Str) -> Text { path.split_in(separators).last() else "" }
+pub fn last_part(path: Str) -> Text { path.split_in(separators).last() else "" }
 
 fn name_of(shape: Shape) -> Text? {
   name = match shape {

@@ -776,3 +776,58 @@ test "a tie-break by a data frame's second column is influenced" with scenarios 
     """
   expect_failure(admitted_policy, script, ["INFLUENCED: surname -> admitted"])
 }
+
+const applicants_csv =
+  `{"file": "applicants.csv", "columns": ["id", "Surname", "postcode", "grade"]}`
+
+// `fields` and `inputs` are the items of those JSON lists.
+fn listing_policy(fields: Str, decision: Str, inputs: [Str]) -> Text {
+  `{"forbidden": [`
+    + fields
+    + `], "decisions": ["`
+    + decision
+    + `"], "inputs": [`
+    + inputs.join(", ")
+    + "]}"
+}
+
+fn expect_report(policy: Str, script: Str, expected: CommandResult) {
+  with_files([("policy.json", policy), ("admit.py", script)], () => {
+    expect run_command("--policy policy.json admit.py") == expected
+  })
+}
+
+test "a file that's listed twice is refused" with scenarios {
+  again = `{"file": "applicants.csv", "columns": ["id", "grade"]}`
+  script = """
+    import csv
+    for row in csv.DictReader(open("applicants.csv")):
+        score = int(row["grade"])
+    """
+  expect_report(
+    listing_policy(`"surname"`, "score", [applicants_csv, again]),
+    script,
+    refused(`policy.json: the file "applicants.csv" is listed twice`),
+  )
+}
+
+test "a listed column gets no note, but a listed file that no script names does" with scenarios {
+  inputs: List<Str> = [
+    `{"file": "marks.csv", "columns": ["id", "mark"]}`,
+    applicants_csv,
+    `{"file": "cutoff.txt", "columns": ["mark"]}`,
+  ]
+  stdout = """
+    clear: surname -> score
+    clear: school -> score
+    note: no script reads school by name, so check how it's spelled
+    note: no script reads marks.csv by name, so check how it's spelled
+    note: no script reads cutoff.txt by name, so check how it's spelled
+
+    Passed: 0 influenced, 0 approved, 2 clear.
+
+    """
+  script = `score = 1; print(open(f"{folder}/applicants.csv"), open("old_marks.csv"))`
+  policy = listing_policy(`"surname", "school"`, "score", inputs)
+  expect_report(policy, script, CommandResult { stdout })
+}

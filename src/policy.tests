@@ -31,3 +31,26 @@ test "an exception has to name a listed field and a listed decision" {
     == `an exception names "c", which isn't a decision`
   expect refusal(start + `{"field": "a"}]}`).contains("decision")
 }
+
+fn input_refusal(inputs: Str) -> Text {
+  refusal(`{"forbidden": ["a"], "decisions": ["b"], "inputs": [` + inputs + "]}")
+}
+
+test "an input has a plain name, and columns that differ" {
+  expect input_refusal("") == "accepted"
+  expect input_refusal(`{"file": "x", "columns": ["A", "b"]}, {"file": "X", "columns": ["A"]}`)
+    == "accepted"
+  expect input_refusal(`{"file": "x", "columns": ["a"]}, {"file": "x", "columns": ["a"]}`)
+    == `the file "x" is listed twice`
+  expect input_refusal(`{"file": "x", "columns": ["id", "a", "ID"]}`)
+    == `the column "ID" of "x" is listed twice`
+  expect input_refusal(`{"file": "` + each("data/x", `data\\x`, "..") + `", "columns": ["a"]}`)
+    .ends_with("has a folder in its name")
+  expect input_refusal(`{"file": "x", "columns": []}`).contains("at least one name")
+  expect input_refusal(`{"file": "x"}`).contains("columns")
+  expect input_refusal(`{"file": "x", "columns": ["a"], "sheet": "UG"}`) != "accepted"
+  expect input_refusal(`{"file": "", "columns": ["a"]}`).contains("can't be blank")
+  expect input_refusal(`{"file": "x", "columns": [" "]}`).contains("can't be blank")
+  expect input_refusal(`{"file": "x ", "columns": ["a"]}`) == `"x " begins or ends with a space`
+  expect input_refusal(`{"file": "x", "columns": [" a"]}`) == `" a" begins or ends with a space`
+}

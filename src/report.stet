@@ -1,5 +1,6 @@
 // The text that's printed for a check.
 import printf
+import ./file_names
 import ./findings { Finding }
 import ./influence { Action, Graph }
 import ./policy { Policy }
@@ -88,6 +89,14 @@ fn is_named(graph: Graph, field: Int) -> Bool {
   graph.links[graph.field_node(field)].any(node => graph.step_at(node)?.action is some(:reads(_)))
 }
 
+fn is_written_out(scripts: [Script], file: Str) -> Bool {
+  scripts.any(script => script.module.texts.any(text => file_names.last_part(text) == file))
+}
+
+fn note(name: Str) -> Text {
+  "note: no script reads {printable(name)} by name, so check how it's spelled\n"
+}
+
 pub fn render(policy: Policy, scripts: [Script], graph: Graph, found: [Finding]) -> Text {
   var text = ""
   for finding in found {
@@ -96,9 +105,11 @@ pub fn render(policy: Policy, scripts: [Script], graph: Graph, found: [Finding])
   }
 
   for position, field in policy.forbidden {
-    if not is_named(graph, position) {
-      text.add("note: no script reads {printable(field)} by name, so check how it's spelled\n")
-    }
+    if not is_named(graph, position) and not policy.lists_column(field) { text.add(note(field)) }
+  }
+
+  for input in policy.inputs {
+    if not is_written_out(scripts, input.file) { text.add(note(input.file)) }
   }
 
   influenced = found.count(finding => finding.verdict is :influenced)

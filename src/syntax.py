@@ -47,7 +47,7 @@ def parse(script, source):
         # The compiler finds mistakes that the parser doesn't, such as a break outside a loop.
         compile(source, "script", "exec", dont_inherit=True)
         lines = [valid_text(line) for line in decode_source(source).split("\n")]
-        module = Module(lines, Translator(script).block(tree.body), names_used(tree))
+        module = Module(lines, Translator(script).block(tree.body), names_used(tree), texts(tree))
         if depth(module) > MAX_DEPTH:
             raise RecursionError
         return module
@@ -69,6 +69,11 @@ def depth(value):
 def names_used(tree):
     nodes = [node for node in ast.walk(tree) if isinstance(node, ast.Name | ast.Attribute)]
     return {node.id if isinstance(node, ast.Name) else node.attr for node in nodes}
+
+
+def texts(tree):
+    constants = [node.value for node in ast.walk(tree) if isinstance(node, ast.Constant)]
+    return {valid_text(each) for each in constants if isinstance(each, str)}
 
 
 def valid_text(text):

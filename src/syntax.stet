@@ -120,6 +120,7 @@ pub data Module {
   lines: List<Text>,
   body: List<Statement>,
   names_used: Set<Text>,  // each variable and attribute that's written out anywhere
+  texts: Set<Text>,       // the same
 }
 
 // The script isn't Python, or uses a part of the language that influence can't be followed through.
