@@ -244,5 +244,6 @@ fn Tracer.is_input_record(self, id: Int, field: Str) -> Bool {
     and (@may_have_field(input, field)
       or is_row
       or input.fetched is :row
+      or input.views.any(view => view.part is :row | :record)
       or input.levels.any(level => level is not :book))
 }

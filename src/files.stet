@@ -74,6 +74,7 @@ fn Tracer.as_text(edit self, take contents: Value) -> Value {
     if @inputs.get(id)?.origin is not some(:file) { continue }
     text = @input_part(id, "<text>", 0)
     @inputs[text].is_text = true
+    for view in copy @inputs[id].views { @add_view(text, View { ..view, part: :text }) }
     contents.shapes.add(:object(text))
   }
 
@@ -89,7 +90,9 @@ fn Tracer.without_text(self, take value: Value) -> Value {
 fn Tracer.reread(edit self, site: Site, take value: Value) -> Value {
   names = value.files(access => access is :reads)
   if not names.is_empty() and not @written_to(names).shapes.is_empty() {
-    value.absorb(@read_again(site, names))
+    file = @read_again(site, names)
+    @add_written_lines(site, @only_parts(value, part => part is :lines), file)
+    value.absorb(file)
   }
 
   value
@@ -98,6 +101,7 @@ fn Tracer.reread(edit self, site: Site, take value: Value) -> Value {
 fn Tracer.read_again(edit self, site: Site, names: Names) -> Value {
   file = @read_file(site, names)
   for id in file.objects() { @inputs[id].is_reread = true }
+  @note_source(file, names)
 
   file
 }
@@ -142,6 +146,7 @@ fn Tracer.open_path(edit self, site: Site, path: Value, mode: Value) -> Value {
   is_read = may_allow(mode, "r+")
   var file = @read_file(site, if is_read { names } else { Set() }).influenced_by(path.influences)
   if is_read {
+    file = @with_lines(site, file, names)
     file.shapes.extend(names.map(name => Shape.file(name, :reads)))
   }
 
@@ -225,8 +230,10 @@ fn Tracer.make_reader(edit self, call: LibraryCall) -> Value {
   if @is_foreign_file(@without_text(@file_subject(call))) { names.add(none) }
   if not @written_to(names).shapes.is_empty() { reader.absorb(@read_again(site, names)) }
 
+  if call.name == "csv.reader" { return @parse_lines(call, reader, :rows) }
   if call.name != "csv.DictReader" { return reader }
 
+  reader = @parse_lines(call, reader, :records)
   for id in @only(reader, kind => kind is :input).objects() { @inputs[id].is_table = true }
 
   // Columns that are named afresh may each be any of those that a script made.

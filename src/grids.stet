@@ -156,8 +156,13 @@ pub fn of_method(receiver: Level, name: Str, texts: [Text]) -> Reading {
 
 // Whether a call only hands on the rows or the cells that it's given, without looking at them.
 pub fn hands_on(name: Str) -> Bool {
+  hands_on_items(name) or name is "array" | "asarray" | "tolist" | "stringio"
+}
+
+// Whether those are still the same objects, too.
+pub fn hands_on_items(name: Str) -> Bool {
   name is "islice" | "chain" | "takewhile" | "dropwhile" | "filterfalse" | "tqdm" | "track"
-    | "deque" | "array" | "asarray" | "tolist" | "stringio"
+    | "deque"
 }
 
 test is_column {

@@ -28,6 +28,8 @@ type Input {
   fetched: Fetched = :cursor,
   levels: Set<Level> = Set(),  // the parts of a spreadsheet that it may be
   tables: Set<Table> = Set(),  // those that it may be, or be an item of
+  views: Set<View> = Set(),    // the parts of listed files that it may be
+  is_listed: Bool? = none,     // of a root: whether each file that it's been read from is listed
   returned_at: Int = -1,       // how many events there were when a library last returned it
   has_keys: Bool = false,
   is_read_by_name: Bool = false,  // whether it's a table, or a row of one, that's read so
@@ -63,6 +65,7 @@ type Use =
   | position(Int)
   | compared  // as a key, or by `in`
   | matched   // the same, where it may be compared with other records
+  | counted   // by `len`
 
 fn Tracer.add_input(edit self, key: ObjectKey, take input: Input) -> Int {
   if @objects.position(key) is some(id) { return id }
@@ -163,10 +166,12 @@ fn Tracer.read_input_values(
   use: Use = if position is some(at) { :position(at) } else { :unknown_key }
   var value = Value { influences: @note_use(site, inputs, use) }
   for id in inputs {
+    if @is_blank(id) { continue }
     item = @input_part(id, @inputs[id].key, min(@inputs[id].depth + 1, max_list_depth))
     @inputs[id].item = item
     @pass_on_to_item(id, item)
     for level in copy @inputs[id].levels { @add_level(item, level.item()) }
+    for view in copy @inputs[id].views { @add_view(item, view.item()) }
     if @has_tables { @add_tables(item, @tables_picked(id, key)) }
     value.shapes.add(:object(item))
     for field in @inputs[id].named_parts { value.shapes.add(:object(field)) }
@@ -230,20 +235,24 @@ fn Tracer.link_input_uses(edit self) {
   for position, field in copy @policy.forbidden {
     for (id, use, node) in copy @input_uses {
       if @graph.step_at(node) is some(step) { @check_effort(step.site) }
-      is_read = match use {
-        :whole => @may_contain_field(id, field)
-        :unknown_key | :position(_) => @may_have_field(@inputs[id], field)
-        :compared => @is_raw_row(@inputs[id])
-        :matched => @is_raw_row(@inputs[id]) or @may_compare_field(id, field)
-      }
-
       input = @inputs[id]
-      if is_read
-          or input.is_text
-          or input.reads_column(use, field)
+      if (not @is_listed(id) and @may_read_field(id, use, field))
+          or input.reads_listed_column(use, field)
           or @picks_table_column(input, use, field) {
         @graph.link(@graph.field_node(position), node)
       }
     }
   }
+}
+
+// Whether this use may read the field, in an input whose columns aren't listed.
+fn Tracer.may_read_field(self, id: Int, use: Use, field: Str) -> Bool {
+  is_read = match use {
+    :whole => @may_contain_field(id, field)
+    :unknown_key | :position(_) => @may_have_field(@inputs[id], field)
+    :compared | :counted => @is_raw_row(@inputs[id])
+    :matched => @is_raw_row(@inputs[id]) or @may_compare_field(id, field)
+  }
+
+  is_read or @inputs[id].is_text or @inputs[id].reads_column(use, field)
 }

@@ -150,7 +150,7 @@ fn Tracer.apply(edit self, model: Model, call: LibraryCall) -> Value {
     :query => @call_unknown(call, may_change_arguments: false)
     :unfollowable => @refuse(site, call.name)
     :len => {
-      raw_text = @note_use(site, @inputs_in(call.subject()), :compared)
+      raw_text = @note_use(site, @inputs_in(call.subject()), :counted)
       size = if models.verb_of(call.name) == "bool" {
         @truth(call.subject())
       } else {
@@ -260,7 +260,10 @@ fn Tracer.apply(edit self, model: Model, call: LibraryCall) -> Value {
       frame = @read_path(site, @file_subject(call))
       frame.influenced_by(@mentioned_fields(site, index).union(@load_table(call, frame)))
     }
-    :read_text => @as_text(@read_path(site, call.receiver))
+    :read_text => {
+      file = @read_path(site, call.receiver)
+      @as_text(@with_lines(site, file, file_names.of(call.receiver)))
+    }
     :splitlines => @make_list(site, @listing(site, @without_text(call.receiver)))
     :write_text => @write_text(call, @open_path(site, call.receiver, values.of(:text("w"))))
     // A change to a shelf is a change to its file.
@@ -345,8 +348,11 @@ fn Tracer.call_unknown(edit self, call: LibraryCall, may_change_arguments: Bool)
   var causes = @whole(site, operands).union(@whole(site, call.receiver))
   causes.add_all(@mentioned_fields(site, call.arguments))
   draw_count = @draws.size
-  causes.add_all(@call_back(call, data.without_influences(), Listing { ..listing, items }))
-  if @hands_on_rows(call) { causes = @without_row_uses(site, causes) }
+  hands_on_listed = @hands_on_listed(call, items)
+  passed = if hands_on_listed { Value {} } else { data.without_influences() }
+  causes.add_all(@call_back(call, passed, Listing { ..listing, items }))
+  if hands_on_listed or @hands_on_rows(call) { causes = @without_row_uses(site, causes) }
+  if not hands_on_listed { causes.add_all(@use_given_views(call, items)) }
 
   use = models.file_use(
     call.name,
@@ -399,6 +405,7 @@ fn Tracer.call_unknown(edit self, call: LibraryCall, may_change_arguments: Bool)
 
   own_items = @only(items, kind => kind is not :input)
   @store(result, :other, own_items)
+  if hands_on_listed { @store(result, :other, @only_parts(items, _ => true)) }
   result.absorb(own_items)
   result.absorb(@only(operands, kind => kind is not :input | :opaque))
   if use is :unsure | :opens {

@@ -831,3 +831,46 @@ test "a listed column gets no note, but a listed file that no script names does"
   policy = listing_policy(`"surname", "school"`, "score", inputs)
   expect_report(policy, script, CommandResult { stdout })
 }
+
+test "files with no forbidden column influence nothing" with scenarios {
+  inputs: List<Str> = [
+    applicants_csv,
+    `{"file": "marks.csv", "columns": ["id", "mark"]}`,
+    `{"file": "cutoff.txt", "columns": ["mark"]}`,
+    `{"file": "withdrawn.txt", "columns": ["id"]}`,
+  ]
+  script = """
+    import csv
+    cutoff = int(open("cutoff.txt").read())
+    withdrawn = open("withdrawn.txt").read().split()
+    apps = list(csv.DictReader(open("applicants.csv")))
+    admitted = [a["id"] for a in apps if int(a["grade"]) >= cutoff and a["id"] not in withdrawn]
+    """
+  stdout = """
+    clear: surname -> admitted
+    clear: school -> admitted
+    note: no script reads school by name, so check how it's spelled
+    note: no script reads marks.csv by name, so check how it's spelled
+
+    Passed: 0 influenced, 0 approved, 2 clear.
+
+    """
+  policy = listing_policy(`"surname", "school"`, "admitted", inputs)
+  expect_report(policy, script, CommandResult { stdout })
+}
+
+test "a surname that decides what's added to such a file is still found" with scenarios {
+  inputs: List<Str> = [applicants_csv, `{"file": "withdrawn.txt", "columns": ["id"]}`]
+  script = """
+    import csv
+    rows = list(csv.reader(open("applicants.csv")))[1:]
+    with open("withdrawn.txt", "a") as f:
+        for row in rows:
+            if row[1].startswith("O'"):
+                f.write(row[0] + "\\n")
+    withdrawn = open("withdrawn.txt").read().split()
+    admitted = [row[0] for row in rows if row[0] not in withdrawn]
+    """
+  policy = listing_policy(`"surname"`, "admitted", inputs)
+  expect_failure(policy, script, ["INFLUENCED: surname -> admitted"])
+}

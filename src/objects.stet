@@ -59,6 +59,7 @@ fn Object.held_objects(self) -> List<Int> { @slots.values().flat_map(value => va
 
 type ObjectKey =
   | made(scope: Int, site: Site, kind: Kind)
+  | listed(scope: Int, site: Site)
   | given(name: Text)
   | library(name: Text)
   | input_part(root: Int, key: Text?, depth: Int)
@@ -202,6 +203,7 @@ fn Tracer.gather(
 
   found.influences.add_all(@note_use(site, @inputs_in(found), use))
   found.influences.add_all(@use_rows(site, found, :fixed))
+  if depth is :whole { found.influences.add_all(@use_views(site, found)) }
   take found.influences
 }
 

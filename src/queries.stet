@@ -77,7 +77,7 @@ fn Tracer.pass_on_to_item(edit self, id: Int, item: Int) {
 fn Input.reads_column(self, use: Use, field: Str) -> Bool {
   is_read = match (@fetched, use) {
     (:rows, :whole) | (:row, :whole | :unknown_key | :position(_)) => true
-    (:row, :compared | :matched) => @names_used.is_empty()
+    (:row, :compared | :matched | :counted) => @names_used.is_empty()
     else => false
   }
 

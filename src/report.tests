@@ -22,14 +22,14 @@ fn printed_rows(report: Str, finding: Finding) -> List<Row> {
 
 // Each finding with its printed rows, and the graph, for scripts named s0.py, s1.py and so on. It's
 // none if they're refused.
-fn reported(sources: [Text]) -> (List<(Finding, List<Row>)>, Graph)? {
+fn reported(sources: [Text], policy: Policy = office) -> (List<(Finding, List<Row>)>, Graph)? {
   var scripts = List<Script>()
   for position, source in sources {
     module = Syntax.parse(position, source) catch _ { return none }
     scripts.push(Script { path: "s{position}.py", module })
   }
 
-  graph = (tracer.trace(office, scripts) catch _ { return none }).graph
+  graph = (tracer.trace(policy, scripts) catch _ { return none }).graph
   found = findings.judge_all(office, graph)
   text = render(office, scripts, graph, found)
   (found.map(finding => (copy finding, printed_rows(text, finding))), graph)
@@ -38,7 +38,7 @@ fn reported(sources: [Text]) -> (List<(Finding, List<Row>)>, Graph)? {
 test "in every case, the rows are the path's steps, in order and beside their own code" {
   var wrong = List<Text>()
   for case in all_cases() {
-    (found, graph) = reported([case.source]) else continue
+    (found, graph) = reported([case.source], case.policy) else continue
     for (finding, rows) in found {
       var expected = List<Row>(), last_line = 0
       for step in finding.chain.filter_map(node => graph.step_at(node)) {
@@ -73,7 +73,7 @@ test "a case that gives its rows has exactly those" {
   expect commented.size > 0
 
   for case in commented {
-    (found, _) = reported([case.source]) else panic("{case.title} is refused")
+    (found, _) = reported([case.source], case.policy) else panic("{case.title} is refused")
     for (_, rows) in found.filter(each => each.0.verdict is not :clear) {
       expect rows.map(row => "{row.place} {row.action}") == commented_rows(case.source)
     }

@@ -18,6 +18,7 @@ part inputs
 part iterators
 part library
 part library_files
+part listed
 part mappings
 part modules
 part objects
@@ -33,6 +34,7 @@ part summaries
 part tables
 
 import graph
+import ./columns { Part, View }
 import ./effort { Budget, Effort }
 import ./file_names { Names }
 import ./frames

@@ -4,10 +4,10 @@ import ./policy { Exception }
 import ./report
 import ./syntax { Syntax }
 
-fn outcome(source: Str) -> Text {
+fn outcome(source: Str, policy: Policy = office) -> Text {
   module = Syntax.parse(0, source) catch _ { return "refused" }
   scripts = [Script { path: "case.py", module }]
-  traced = trace(office, scripts) catch _ { return "refused" }
+  traced = trace(policy, scripts) catch _ { return "refused" }
 
   // A decision that isn't seen to be made would be clear for the wrong reason.
   named = office.decisions.filter(decision => source.contains(decision))
@@ -66,7 +66,7 @@ test "a decision's function covers what a helper with a shared scope does for it
 test "every case has the outcome that it says" {
   var wrong = List<Text>()
   for case in all_cases() {
-    found = outcome(case.source)
+    found = outcome(case.source, case.policy)
     if found != case.expected { wrong.push("{case.title}, but it was {found}") }
   }
 
@@ -85,12 +85,12 @@ fn chains(policy: Policy, source: Str) -> List<(Finding, List<Step>)>? {
 test "in every case, a field has the same chains whichever others are forbidden" {
   var wrong = List<Text>()
   for case in all_cases() {
-    together = chains(office, case.source) else continue
+    together = chains(case.policy, case.source) else continue
     for field in office.forbidden {
       // Many of the cases have a key named `extra` or `bonus`.
       crowded: List<Name> = ["extra", "bonus", field]
       for forbidden in [[copy field], crowded] {
-        found = chains(Policy { ..office, forbidden }, case.source) else []
+        found = chains(Policy { ..case.policy, forbidden }, case.source) else []
         if found.filter(each => each.0.field == field)
             != together.filter(each => each.0.field == field) {
           wrong.push("{case.title}, with {forbidden}")
@@ -105,13 +105,13 @@ test "in every case, a field has the same chains whichever others are forbidden"
 test "in every case, an exception changes nothing but its own pair's verdict" {
   var wrong = List<Text>()
   for case in all_cases() {
-    unexcepted = chains(office, case.source) else continue
+    unexcepted = chains(case.policy, case.source) else continue
     for at, (pair, _) in unexcepted {
       var expected = copy unexcepted
       if pair.verdict is :influenced { expected[at].0.verdict = :approved }
 
       exception = Exception { field: pair.field, decision: pair.decision }
-      if chains(Policy { ..office, exceptions: [exception] }, case.source) != expected {
+      if chains(Policy { ..case.policy, exceptions: [exception] }, case.source) != expected {
         wrong.push("{case.title}, with {pair.field} -> {pair.decision}")
       }
     }
@@ -121,8 +121,8 @@ test "in every case, an exception changes nothing but its own pair's verdict" {
 }
 
 // It's none if the tracing gives up or refuses the script.
-fn findings_within(limit: Int, scripts: [Script]) -> List<Finding>? {
-  traced = trace_within(limit, office, scripts) catch _ { return none }
+fn findings_within(limit: Int, policy: Policy, scripts: [Script]) -> List<Finding>? {
+  traced = trace_within(limit, policy, scripts) catch _ { return none }
   findings.judge_all(office, traced.graph)
 }
 
@@ -131,10 +131,10 @@ test "in every case, a lower limit on the effort gives the same findings or none
   for case in all_cases() {
     module = Syntax.parse(0, case.source) catch _ { continue }
     scripts = [Script { path: "case.py", module }]
-    full = findings_within(effort.limit, scripts) else continue
-    expect findings_within(0, scripts) is none
+    full = findings_within(effort.limit, case.policy, scripts) else continue
+    expect findings_within(0, case.policy, scripts) is none
     for limit in [30_000, 100_000, 300_000] {
-      if findings_within(limit, scripts) is some(found) {
+      if findings_within(limit, case.policy, scripts) is some(found) {
         expect found == full
       } else {
         given_up += 1

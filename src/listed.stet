@@ -1,0 +1,170 @@
+// Files whose columns the policy lists.
+//
+// Reading one gives the usual input, which holds what the scripts have written to the file, and
+// beside it one for what the file held before. That has views, which say what part of the file it
+// is. They take the place of the guesses that are made about other inputs.
+part of tracer
+
+fn Tracer.views(self, value: Value) -> Set<View> {
+  var views = Set<View>()
+  if @policy.inputs.is_empty() { return views }
+
+  for id in @inputs_in(value) {
+    for view in @inputs[id].views {
+      Effort.note(:copied, view.columns.size)
+      views.add(view)
+    }
+  }
+
+  views
+}
+
+fn Tracer.add_view(edit self, id: Int, view: View?) {
+  if @inputs[id].views.add(view else return) { @changes += 1 }
+}
+
+// Narrows a value to its objects that may be such a part.
+fn Tracer.only_parts(self, value: Value, is_wanted: fn(Part) -> Bool) -> Value {
+  if @policy.inputs.is_empty() { return value.without_shapes() }
+
+  value.with_shapes(value.shapes.filter(shape => {
+    shape is :object(id)
+      and @object(id).inputs.any(each => @inputs[each].views.any(view => is_wanted(view.part)))
+  }))
+}
+
+// This part of each listed file that may have one of these names.
+fn Tracer.listed_views(self, names: Names, part: Part) -> Set<View> {
+  var views = Set<View>()
+  for file, input in @policy.inputs {
+    if names.any(name => file_names.may_be_same(name, input.file)) {
+      views.add(View { part, file, columns: input.columns })
+    }
+  }
+
+  views
+}
+
+// Notes that an input is read from a file with one of these names.
+fn Tracer.note_source(edit self, root: Value, names: Names) {
+  if @policy.inputs.is_empty() or names.is_empty() { return }
+
+  is_listed = names.all(name => @policy.inputs.any(input => name == input.file))
+  for id in root.objects() {
+    was_listed = replace(edit @inputs[id].is_listed, is_listed)
+    if was_listed == false { @inputs[id].is_listed = false }
+    if was_listed == true and not is_listed { @changes += 1 }
+  }
+}
+
+// Whether it's sure to come from a listed file.
+fn Tracer.is_listed(self, id: Int) -> Bool { @inputs[@inputs[id].root].is_listed == true }
+
+// Whether it only holds what the scripts have written to a listed file.
+fn Tracer.is_blank(self, id: Int) -> Bool {
+  @inputs[id].is_listed == true and @inputs[id].views.is_empty()
+}
+
+// The input for what these files held before the scripts ran.
+fn Tracer.listed_input(edit self, site: Site, views: Set<View>) -> Value {
+  input = @root_input(:listed(@frame.scope, site), :file)
+  for id in input.objects() {
+    @note_made(id)
+    @inputs[id].is_listed = true
+    for view in views {
+      @add_view(id, view)
+      @inputs[id].source_files.add(@policy.inputs[view.file].file)
+    }
+  }
+
+  input
+}
+
+// A file that's been opened to read, with the lines of each listed one that it may be.
+fn Tracer.with_lines(edit self, site: Site, take file: Value, names: Names) -> Value {
+  @note_source(file, names)
+  views = @listed_views(names, :lines)
+  if views.is_empty() { return file }
+
+  lines = @listed_input(site, views)
+  @add_written_lines(site, lines, file)
+  file.absorb(lines)
+  file
+}
+
+// Any line may be one that the scripts have written, and then its parts aren't kept apart.
+fn Tracer.add_written_lines(edit self, site: Site, lines: Value, file: Value) {
+  is_written = file.objects().any(id => @is_blank(id) and not @object(id).slots.is_empty())
+  if is_written and not lines.shapes.is_empty() {
+    @store(lines, :other, values.scalar(@whole(site, file.without_influences())))
+  }
+}
+
+// Gives this part of each listed file in place of its lines, which may have been put in a list.
+fn Tracer.parse_lines(edit self, call: LibraryCall, take reader: Value, part: Part) -> Value {
+  if @policy.inputs.is_empty() { return reader }
+
+  lists = @only(reader, kind => kind is :list | :iterator)
+  lines = @only_parts(values.any_of([reader, @load(lists, :other)]), each => each is :lines | :text)
+  var views = Set.of(@views(lines).map(view => View { ..view, part }))
+
+  // Standard input, or what a library or a caller has opened
+  var names = reader.files(_ => true).filter(name => name is none)
+  if @is_foreign_file(@without_text(@file_subject(call))) { names.add(none) }
+  views.add_all(@listed_views(names, part))
+  if views.is_empty() { return reader }
+
+  parsed = @listed_input(call.site, views)
+  if not lists.shapes.is_empty() {
+    var listing = @listing(call.site, lists)
+    listing.items.shapes.remove_all(lines.shapes)
+    @fill(parsed, listing)
+  }
+
+  reader.shapes.remove_all(lines.shapes.union(lists.shapes))
+  reader.absorb(parsed)
+  reader
+}
+
+// Returns a step that may read every column of these views.
+fn Tracer.read_all_columns(edit self, site: Site, action: Action, views: Set<View>) -> Influences {
+  if views.is_empty() { return Set() }
+
+  step = @read_fields(site, action, field => views.any(view => view.has(field)))
+  @cells.reads.add_all(step)
+  step
+}
+
+// A use of all that's in the value, as by `str`.
+fn Tracer.use_views(edit self, site: Site, value: Value) -> Influences {
+  @read_all_columns(site, :uses_cells, @views(value))
+}
+
+// Whether this use of an input, short of a whole one, may read a listed column that holds the
+// field.
+fn Input.reads_listed_column(self, use: Use, field: Str) -> Bool {
+  @views.any(
+    view => view.has(field) and match (view.part, use) {
+      (_, :whole) => false
+      (:text, _) | (:rows | :row, :compared | :matched) => true
+      (:row | :record, :unknown_key | :position(_)) => true
+      else => false
+    }
+  )
+}
+
+// Whether an unknown call only hands on a listed file's rows, as `itertools.islice` does.
+fn Tracer.hands_on_listed(self, call: LibraryCall, items: Value) -> Bool {
+  name = models.verb_of(call.name)
+  has_test = name is "takewhile" | "dropwhile" | "filterfalse"
+  grids.hands_on_items(name)
+    and (not has_test or call.argument(0).shapes.all(shape => @is_callback(shape)))
+    and @views(call.operands()).all(view => view.item() is not none)
+    and @only_parts(items, _ => true).shapes.size > 0
+}
+
+// A library may pick any column of the rows that it's given, even where it only converts them.
+fn Tracer.use_given_views(edit self, call: LibraryCall, items: Value) -> Influences {
+  views = @views(values.any_of([call.operands(), items]))
+  @read_all_columns(call.site, :uses_record, views)
+}
