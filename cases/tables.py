@@ -159,3 +159,7 @@ admitted = [int(number) for number in np.loadtxt("offers.txt")]
 ## clear: what isn't a table is read by position
 import joblib, settings
 score = joblib.load(path).predict([[grade]])[0] + settings.load("bands.toml")[0]
+
+## surname -> score, postcode -> score: an array's column is picked from the end
+import numpy as np
+score = np.loadtxt("applicants.csv", unpack=True)[-2]

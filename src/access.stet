@@ -22,11 +22,18 @@ fn Tracer.read_named(edit self, site: Site, holder: Value, name: Str) -> Value {
   value.influenced_by(@key_read(site, name))
 }
 
-// Returns any of the values that the scripts have put in, whatever their keys or positions.
-fn Tracer.stored_values(edit self, site: Site, holder: Value) -> Value {
+// Returns any of the values that the scripts have put in, whatever their keys or positions. If only
+// one position is wanted, that leaves out a listed row's other cells.
+fn Tracer.stored_values(edit self, site: Site, holder: Value, position: Int? = none) -> Value {
   var value = part_of_scalar(holder)
   for slot in @slots_of(holder) {
-    if slot is :named(_) | :position(_) | :other | :cells { value.absorb(@load(holder, slot)) }
+    if slot is :position(at) and position is some(wanted) and 0 <= wanted and wanted != at {
+      others = holder.shapes.difference(@steady_rows(holder).shapes)
+      value.absorb(@load(holder.with_shapes(others), slot))
+    } else if slot is :named(_) | :position(_) | :other | :cells {
+      value.absorb(@load(holder, slot))
+    }
+
     if slot is :named(name) { value.influences.add_all(@key_read(site, name)) }
   }
 
@@ -40,8 +47,9 @@ fn Tracer.read_values(
   position: Int? = none,
   key: Value = Value {},
 ) -> Value {
-  var value = @stored_values(site, holder)
+  var value = @stored_values(site, holder, position)
   value.absorb(@read_input_values(site, holder, position, key))
+  value.absorb(@read_listed_cells(site, holder, position))
   if position is none { value.influences.add_all(@walk_table_row(site, holder)) }
   value.influenced_by(@read_row(site, holder, position))
 }
@@ -158,6 +166,15 @@ fn Tracer.write_key(edit self, site: Site, holder: Value, key: Value, value: Val
   @note_keys(holder, key)
   event_count = @events.size
   placed = @as_numbered(key, value).influenced_by(@as_key(site, holder, key))
+  if @cell_slot(holder, key) is some(slot) {
+    return @alter(
+      site,
+      holder,
+      slot,
+      placed.after(@change(site, :stores, holder, placed.influences)),
+    )
+  }
+
   for shape in key.shapes {
     if shape is :text(name) { @write_named(site, holder, name, placed) }
   }
@@ -178,6 +195,7 @@ fn Tracer.extend(edit self, site: Site, holder: Value, added: Listing) {
   length = @effect(site, :lengthens, added.members.union(holder.influences))
   @alter(site, holder, :members, Value {}.after(length))
   @reorder(site, :places_item, holder, added.order)
+  @shift_cells(holder, :longer)
   if holder.objects().any(id => @object(id).is_bounded) {
     @remove_items(site, holder, @order_of(holder))
   }
@@ -185,6 +203,7 @@ fn Tracer.extend(edit self, site: Site, holder: Value, added: Listing) {
 
 fn Tracer.reorder(edit self, site: Site, action: Action, holder: Value, causes: Influences) {
   @alter(site, holder, :order, Value {}.after(@change(site, action, holder, causes)))
+  if action is not :places_item { @shift_cells(holder, :moved) }
 }
 
 // The bounds and the order decide which items are in a slice, unless it has no bounds.
@@ -205,6 +224,7 @@ fn Tracer.write_slice(edit self, site: Site, holder: Value, bounds: Influences?,
   }
 
   @extend(site, holder, added)
+  @shift_cells(holder, :moved)
 }
 
 fn Tracer.unpacked(edit self, site: Site, value: Value, position: Int) -> Value {
@@ -213,12 +233,24 @@ fn Tracer.unpacked(edit self, site: Site, value: Value, position: Int) -> Value 
 
 fn Tracer.unpack(edit self, site: Site, targets: [Expression], value: Value) {
   @may_fail(site, @members(value))
-  has_star = targets.any(target => target.form is :starred(_))
+  star = targets.find_where(target => target.form is :starred(_))
   for position, target in targets {
     if target.form is :starred(rest) {
       @assign(rest, @read_slice(target.site, value, Influences()))
-    } else if has_star {
-      @assign(target, @listing(site, value).pick())
+    } else if star is some(at) {
+      rows = @rows_among(value)
+      var item = @listing(site, value.with_shapes(value.shapes.difference(rows.shapes))).pick()
+      if not rows.shapes.is_empty() {
+        item.absorb(
+          @unpacked(
+            target.site,
+            rows,
+            if position < at { position } else { position - targets.size },
+          )
+        )
+      }
+
+      @assign(target, item)
     } else {
       @assign(target, @unpacked(target.site, value, position))
     }

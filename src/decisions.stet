@@ -207,6 +207,7 @@ fn Tracer.is_left_out(self, linking: Linking, id: Int, slot: Slot) -> Bool {
           @decision_named(name) is not none
     :key(name) => @is_carried(linking, name)
     :presence(_) | :hashes => true
+    :position(at) => @is_field_cell(id, at, @policy.forbidden[linking.field])
     :cells => not @decided[linking.decision].value.shapes.has(:object(id))
     else => false
   }

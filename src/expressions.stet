@@ -6,6 +6,9 @@ fn Tracer.evaluate(edit self, expression: Expression) -> Value {
     :nothing => values.nothing()
     :text(text) => values.of(:text(text))
     :number(number) => values.of(:number(number))
+    // It's only of use as a position in a listed file's row.
+    :negative(number) =>
+      values.of(if @policy.inputs.is_empty() { :scalar } else { :number(-number) })
     :variable(name) => @fetched(site, @read_variable(site, name))
     :computed(parts) => values.scalar(@whole_of_all(site, parts))
     :concatenation(parts) => @concatenate(site, parts)

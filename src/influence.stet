@@ -24,6 +24,7 @@ pub type Action =
   | uses_record
   | reads_cells
   | uses_cells
+  | walks_columns
   | counts_fields
   | meets_copy
   | loops

@@ -127,6 +127,7 @@ fn Tracer.call_beyond(edit self, model: Model, call: LibraryCall) -> Value {
 fn Tracer.may_change(edit self, call: LibraryCall, changed: Value, node: Int) {
   change = Value {}.after(@change(call.site, :may_change(call.name), changed, Set.of([node])))
   for slot in [Slot.other, :members, :order] { @alter(call.site, changed, slot, change) }
+  @shift_cells(changed, :moved)
 }
 
 fn Tracer.apply(edit self, model: Model, call: LibraryCall) -> Value {

@@ -147,7 +147,7 @@ fn Input.reads_listed_column(self, use: Use, field: Str) -> Bool {
     view => view.has(field) and match (view.part, use) {
       (_, :whole) => false
       (:text, _) | (:rows | :row, :compared | :matched) => true
-      (:row | :record, :unknown_key | :position(_)) => true
+      (:record, :unknown_key | :position(_)) => true
       else => false
     }
   )

@@ -874,3 +874,49 @@ test "a surname that decides what's added to such a file is still found" with sc
   policy = listing_policy(`"surname"`, "admitted", inputs)
   expect_failure(policy, script, ["INFLUENCED: surname -> admitted"])
 }
+
+test "a listed file's other columns may be read by position" with scenarios {
+  script = """
+    import csv
+    with open("applicants.csv") as f:
+        rows = list(csv.reader(f))[1:]
+    rows.sort(key=lambda r: (-int(r[-1]), r[0]))
+    admitted = rows[:10]
+    for number, family, area, grade in admitted:
+        print(number, family, area)
+    """
+  stdout = """
+    clear: surname -> admitted
+    clear: postcode -> admitted
+
+    Passed: 0 influenced, 0 approved, 2 clear.
+
+    """
+  policy = listing_policy(`"surname", "postcode"`, "admitted", [applicants_csv])
+  expect_report(policy, script, CommandResult { stdout })
+}
+
+test "a forbidden column that's read by position is shown as read by name" with scenarios {
+  script = """
+    import csv
+    rows = csv.reader(open("data/applicants.csv"))
+    next(rows)
+    for row in rows:
+        score = int(row[3])
+        if row[1].startswith("Mac"):
+            score += 5
+        print(row[2], score)
+    """
+  stdout = """
+    INFLUENCED: surname -> score
+      admit.py:6  reads surname   if row[1].startswith("Mac"):
+      admit.py:6  branches on it
+      admit.py:7  sets score      score += 5
+    clear: postcode -> score
+
+    Failed: 1 influenced, 0 approved, 1 clear.
+
+    """
+  policy = listing_policy(`"surname", "postcode"`, "score", [applicants_csv])
+  expect_report(policy, script, CommandResult { exit_code: 1, stdout })
+}

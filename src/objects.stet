@@ -53,6 +53,7 @@ type Object {
   is_copy: Bool = false,
   is_deep_copied: Bool = false,  // whether it stands for its deep copies too
   is_numbered: Bool = false,     // whether it's a pair from `enumerate`
+  shift: Shift = :in_place,      // if it's a listed file's row
 }
 
 fn Object.held_objects(self) -> List<Int> { @slots.values().flat_map(value => value.objects()) }
@@ -154,6 +155,7 @@ fn Tracer.copy_inputs(edit self, target: Value, source: Value) {
 // Copies all that `source` holds into an object that's being made.
 fn Tracer.copy_into(edit self, target: Value, source: Value) {
   @copy_inputs(target, source)
+  for id in @rows_among(source).objects() { @shift_cells(target, @object(id).shift) }
   for slot in @slots_of(source) {
     // A tuple's items move when it's joined to another.
     @store(target, if slot is :position(_) { :other } else { slot }, @load(source, slot))

@@ -56,6 +56,9 @@ fn Tracer.operate(edit self, site: Site, operator: Operator, operands: [Value]) 
 
   collection = @make(site, kind)
   @copy_into(collection, all)
+  is_added_to =
+    operator is :joins and operands[1..].all(each => @rows_among(each).shapes.is_empty())
+  @shift_cells(collection, if is_added_to { :longer } else { :moved })
   if matching is some(found) { @note_hashes(site, collection, found) }
   if kind is not :opaque { return collection.influenced_by(result.influences) }
 
@@ -95,6 +98,7 @@ fn Tracer.update(
     var added = @listing(site, value)
     if operator is not :joins { added.members.add_all(result.influences) }
     @extend(site, list, if @is_set(list) { @as_set(site, list, added) } else { added })
+    if operator is not :joins { @shift_cells(list, :moved) }
   }
 
   if not dict.shapes.is_empty() { @merge_into(site, dict, value) }
@@ -152,6 +156,11 @@ fn Tracer.search(
   var items = @stored_values(site, @only(searched, kind => kind is :list | :tuple | :iterator))
   items.absorb(@load(@only(searched, kind => kind is not :dict), :other))
   if search is not :attribute { items.absorb(@stored_values(site, @named_tuples(searched))) }
+  items.absorb(@stored_values(site, @rows_among(searched).without_influences()))
+  if @is_own_row(needle, items) and @inputs_in(haystack).is_empty() {
+    return @search_own_rows(site, needle.influences.union(items.influences), haystack)
+  }
+
   matching = @search_matching(needle, items, searched)
   (depth, has_stranger) = @search_depth(needle, items, searched)
   input_items = values.of_objects(@inputs_in(searched).filter_map(id => @inputs[id].item))

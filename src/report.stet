@@ -19,7 +19,7 @@ fn describe(action: Action) -> Text {
     :lengthens => "decides how many items there are"
     :places_item => "decides where an item goes"
     :cuts => "takes items by position"
-    :reads_unknown_key | :reads_cells => "may read any field"
+    :reads_unknown_key | :reads_cells | :walks_columns => "may read any field"
     :uses_record | :uses_cells | :counts_fields => "uses a whole record"
     :meets_copy => "compares it with a copy"
     :loops => "loops over those items"

@@ -176,12 +176,14 @@ fn Tracer.sort(edit self, call: LibraryCall) -> Value {
 
 fn Tracer.add_items(edit self, call: LibraryCall, added: Listing) -> Value {
   @extend(call.site, call.receiver, added)
+  if call.name is "insert" | "appendleft" | "extendleft" { @shift_cells(call.receiver, :moved) }
   Value {}
 }
 
 fn Tracer.remove_items(edit self, site: Site, holder: Value, causes: Influences) {
   removal = Value {}.after(@change(site, :removes, holder, causes))
   @alter(site, holder, :members, removal)
+  @shift_cells(holder, :moved)
   @alter(site, @only(holder, kind => kind is not :list | :iterator), :other, removal)
 }
 

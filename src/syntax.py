@@ -203,7 +203,10 @@ def pattern_test(pattern, subject):
             for position, part in enumerate(parts):
                 is_star = isinstance(part, ast.MatchStar)
                 has_star = has_star or is_star
-                key = ast.Slice(ast.Constant(position)) if is_star else ast.Constant(-1 if has_star else position)
+                from_end = position - len(parts)
+                key = ast.Constant(from_end if has_star else position)
+                if is_star:
+                    key = ast.Slice(ast.Constant(position), ast.Constant(from_end + 1) if from_end < -1 else None)
                 tests.append(pattern_test(part, item(key)))
         case ast.MatchMapping(keys, parts, rest):
             tests = [ast.Compare(key, [ast.In()], [subject]) for key in keys]
@@ -391,6 +394,8 @@ class Translator:
                 return self.operation(node)
             case ast.UnaryOp(ast.Not(), operand):
                 return Form.choice(self.expression(operand), [self.at(node, Form.computed([]))])
+            case ast.UnaryOp(ast.USub(), ast.Constant(int(number))) if number.bit_length() < 64:
+                return Form.negative(int(number))
             case ast.UnaryOp(_, operand):
                 return Form.computed([self.expression(operand)])
             case ast.JoinedStr(values):

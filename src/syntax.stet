@@ -18,7 +18,8 @@ pub data Entry { key: Expression?, value: Expression }
 pub type Form =
   | nothing  // None
   | text(Text)
-  | number(Int)  // a whole number
+  | number(Int)    // a whole number
+  | negative(Int)  // one that's written with a minus sign, which is left out here
   | variable(Text)
   | computed(List<Expression>)  // a plain value that depends on all of its parts, such as `a < b`
   | concatenation(List<Expression>)  // an f-string

@@ -158,6 +158,11 @@ fn Tracer.read_table_key(edit self, site: Site, holder: Value, key: Value) -> In
   tables = @tables_in(holder)
   if tables.is_empty() { return Set() }
 
+  // As in `table[-1]`
+  if key.influences.is_empty() and key.shapes.has(:scalar) {
+    return @note_use(site, @inputs_in(holder), :position(-1))
+  }
+
   var column = @load(@only(key, kind => kind is :tuple), :position(1))
   has_array = tables.any(each => not each.is_frame)
   is_by_position = has_array and not column.shapes.is_empty() and not column.is_known_text()

@@ -26,6 +26,7 @@ part operators
 part order
 part presence
 part queries
+part rows
 part scopes
 part sequences
 part sheets
@@ -34,7 +35,7 @@ part summaries
 part tables
 
 import graph
-import ./columns { Part, View }
+import ./columns { Part, Shift, View }
 import ./effort { Budget, Effort }
 import ./file_names { Names }
 import ./frames

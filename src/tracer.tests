@@ -20,7 +20,8 @@ fn outcome(source: Str, policy: Policy = office) -> Text {
     steps = traced.graph.steps_along(finding.chain)
     first = steps[0].action
     if first != :reads(finding.field)
-        and first is not :reads_unknown_key | :uses_record | :reads_cells | :uses_cells {
+        and first is not :reads_unknown_key | :uses_record | :reads_cells | :uses_cells
+          | :walks_columns {
       return "begun without reading the field"
     }
 
