@@ -195,7 +195,8 @@ fn Tracer.extend(edit self, site: Site, holder: Value, added: Listing) {
   length = @effect(site, :lengthens, added.members.union(holder.influences))
   @alter(site, holder, :members, Value {}.after(length))
   @reorder(site, :places_item, holder, added.order)
-  @shift_cells(holder, :longer)
+  others = holder.shapes.filter(shape => shape is :object(id) and @object(id).filled_at != site)
+  @shift_cells(Value { shapes: others }, :longer)
   if holder.objects().any(id => @object(id).is_bounded) {
     @remove_items(site, holder, @order_of(holder))
   }
@@ -206,15 +207,19 @@ fn Tracer.reorder(edit self, site: Site, action: Action, holder: Value, causes: 
   if action is not :places_item { @shift_cells(holder, :moved) }
 }
 
+// `causes` are what decide a slice's bounds, unless it has none. `bounds` are none if those aren't
+// written out.
+type Cut { causes: Influences?, bounds: Bounds? = none }
+
 // The bounds and the order decide which items are in a slice, unless it has no bounds.
-fn Tracer.read_slice(edit self, site: Site, holder: Value, bounds: Influences?) -> Value {
+fn Tracer.read_slice(edit self, site: Site, holder: Value, cut: Cut) -> Value {
   var listing = @listing(site, holder)
-  if bounds is some(causes) {
+  if cut.causes is some(causes) {
     listing.members.add(@step(site, :cuts, causes.union(listing.order)))
     if @has_tables { listing.members.add_all(@cut_heading(site, holder)) }
   }
 
-  @make_list(site, listing)
+  @copy_items(site, holder, listing, cut.bounds)
 }
 
 fn Tracer.write_slice(edit self, site: Site, holder: Value, bounds: Influences?, value: Value) {
@@ -236,7 +241,9 @@ fn Tracer.unpack(edit self, site: Site, targets: [Expression], value: Value) {
   star = targets.find_where(target => target.form is :starred(_))
   for position, target in targets {
     if target.form is :starred(rest) {
-      @assign(rest, @read_slice(target.site, value, Influences()))
+      after = targets.size - position - 1
+      bounds = Bounds { start: position, end: if after > 0 { some(-after) } else { none } }
+      @assign(rest, @read_slice(target.site, value, Cut { causes: Influences(), bounds }))
     } else if star is some(at) {
       rows = @rows_among(value)
       var item = @listing(site, value.with_shapes(value.shapes.difference(rows.shapes))).pick()

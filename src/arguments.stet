@@ -58,6 +58,8 @@ fn Tracer.spread(edit self, site: Site, collection: Value, edit arguments: Argum
     for position in 0..@object(id).slots.count((slot, _) => slot is :position(_)) {
       arguments.push(@load(collection, :position(position)).influenced_by(collection.influences))
     }
+  } else if @width_of(collection) is some(width) {
+    for position in 0..width { arguments.push(@unpacked(site, collection, position)) }
   } else {
     widen(edit arguments.spread, @listing(site, collection).pick())
   }

@@ -65,3 +65,47 @@ pub fn View.columns_at(self, position: Int) -> [Text] {
   (first, end) = span_at(@columns.size, @shift, position)
   @columns[first..end]
 }
+
+// A slice's bounds, all of which are written out or left out.
+pub data Bounds { start: Int? = none, end: Int? = none, step: Int? = none }
+
+fn place(bound: Int, width: Size) -> Int {
+  if bound < 0 { max(width + bound, 0) } else { min(bound, width) }
+}
+
+// The row that a slice of this one is.
+pub fn View.sliced(self, bounds: Bounds) -> View {
+  step = bounds.step else 1
+  is_from_end = (bounds.start else 0) < 0 or (bounds.end else 0) < 0
+  if @shift is :moved or step < 1 or (is_from_end and @shift is not :in_place) {
+    return View { ..self, shift: :moved }
+  }
+
+  width = @columns.size
+  (first, end) = (place(bounds.start else 0, width), place(bounds.end else width, width))
+  var columns = List<Text>()
+  for at in first..end {
+    if (at - first) % step == 0 { columns.push(@columns[at]) }
+  }
+
+  has_own_end = bounds.end is some(last) and last <= width
+  View { ..self, columns, shift: if has_own_end { :in_place } else { @shift } }
+}
+
+fn letters_sliced(shift: Shift, start: Int?, end: Int?, step: Int?) -> Text {
+  row = View { part: :row, file: 0, columns: ["a", "b", "c", "d"], shift }
+  sliced = row.sliced(Bounds { start, end, step })
+  "{sliced.columns.join("")} {sliced.shift.name}"
+}
+
+test letters_sliced {
+  :in_place, 1, 3, none     => "bc in_place"
+  :in_place, -9, -1, none   => "abc in_place"
+  :in_place, 3, 1, none     => " in_place"
+  :in_place, 1, 9, 2        => "bd in_place"
+  :in_place, none, none, -1 => "abcd moved"
+  :longer, 2, none, none    => "cd longer"
+  :longer, 2, 4, none       => "cd in_place"
+  :longer, -1, none, none   => "abcd moved"
+  :moved, 3, 4, none        => "abcd moved"
+}

@@ -209,6 +209,10 @@ fn Tracer.is_left_out(self, linking: Linking, id: Int, slot: Slot) -> Bool {
     :presence(_) | :hashes => true
     :position(at) => @is_field_cell(id, at, @policy.forbidden[linking.field])
     :cells => not @decided[linking.decision].value.shapes.has(:object(id))
+    :whole_row => {
+      decided = @decided[linking.decision]
+      not decided.value.shapes.has(:object(id)) or decided.handling.given.has(id)
+    }
     else => false
   }
 }

@@ -37,7 +37,7 @@ fn Tracer.evaluate(edit self, expression: Expression) -> Value {
       @may_miss(site, value, index)
       @fetched(site, @read_key(site, value, index))
     }
-    :slice(holder, bounds) => @read_slice(site, @evaluate(holder), @bounds(site, bounds))
+    :slice(holder, bounds) => @read_slice(site, @evaluate(holder), @cut(site, bounds))
     :list(items) => @build_list(site, items)
     :tuple(items) => @build_tuple(site, items)
     :dict(entries) => @build_dict(site, entries)
@@ -78,8 +78,21 @@ fn Tracer.concatenate(edit self, site: Site, parts: [Expression]) -> Value {
   )
 }
 
-fn Tracer.bounds(edit self, site: Site, bounds: [Expression]) -> Influences? {
-  if bounds.is_empty() { none } else { @whole_of_all(site, bounds) }
+fn Tracer.cut(edit self, site: Site, bounds: [Expression?]) -> Cut {
+  var causes: Influences? = none, numbers = List<Int?>()
+  for bound in bounds {
+    var value = values.nothing()
+    if bound is some(expression) {
+      value = @evaluate(expression)
+      causes = @whole(site, value).union(causes else Set())
+    }
+
+    if value.shapes.is_empty() and value.may_be_none { numbers.push(none) }
+    if value.shapes.keys() is [:number(number)] and not value.may_be_none { numbers.push(number) }
+  }
+
+  [start, end, step] = numbers else return Cut { causes }
+  Cut { causes, bounds: Bounds { start, end, step } }
 }
 
 fn Tracer.build_list(edit self, site: Site, items: [Expression]) -> Value {

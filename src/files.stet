@@ -69,12 +69,16 @@ fn Tracer.read_path(edit self, site: Site, path: Value) -> Value {
 
 // What's been read from a file as text. Any use of that may read every field, so it's an input of
 // its own, which parsing leaves behind.
-fn Tracer.as_text(edit self, take contents: Value) -> Value {
+fn Tracer.as_text(edit self, site: Site, take contents: Value) -> Value {
   for id in contents.objects() {
     if @inputs.get(id)?.origin is not some(:file) { continue }
     text = @input_part(id, "<text>", 0)
     @inputs[text].is_text = true
     for view in copy @inputs[id].views { @add_view(text, View { ..view, part: :text }) }
+    if not @inputs[text].views.is_empty() {
+      @mark(values.of(:object(text)), :columns, @use_views(site, values.of(:object(text))))
+    }
+
     contents.shapes.add(:object(text))
   }
 
@@ -256,7 +260,7 @@ fn Tracer.load_file(edit self, call: LibraryCall) -> Value {
   if not loaded.files(_ => true).is_empty() { @remove_items(call.site, loaded, Set()) }
   loaded.shapes.retain(shape => shape is not :file(_, _))
   match call.name {
-    "read" => @as_text(loaded)
+    "read" => @as_text(call.site, loaded)
     "readlines" => @make_list(call.site, @listing(call.site, loaded))
     else => loaded
   }

@@ -33,6 +33,7 @@ type Input {
   returned_at: Int = -1,       // how many events there were when a library last returned it
   has_keys: Bool = false,
   is_read_by_name: Bool = false,  // whether it's a table, or a row of one, that's read so
+  is_marker: Bool = false,        // whether it only says which columns a script's own object has
   is_looped_over: Bool = false,
   is_table: Bool = false,         // whether it's a file that's read by `csv.DictReader`
   is_text: Bool = false,          // whether it's all of a file's text, which hasn't been parsed
@@ -138,7 +139,8 @@ fn Tracer.read_input_field(edit self, holder: Value, name: Str) -> Value {
 }
 
 fn Object.is_changed_list(self) -> Bool {
-  not @slots.is_empty() and not @slots.any((slot, _) => slot is :named(_))
+  @slots.any((slot, _) => slot is not :columns | :whole_row)
+    and not @slots.any((slot, _) => slot is :named(_))
 }
 
 fn Tracer.write_input_field(edit self, holder: Value, name: Str, value: Value) {
@@ -172,6 +174,7 @@ fn Tracer.read_input_values(
     @pass_on_to_item(id, item)
     for level in copy @inputs[id].levels { @add_level(item, level.item()) }
     for view in copy @inputs[id].views { @add_view(item, view.item()) }
+    if @inputs[id].views.any(view => view.part is :lines) { @note_line(site, item) }
     if @has_tables { @add_tables(item, @tables_picked(id, key)) }
     value.shapes.add(:object(item))
     for field in @inputs[id].named_parts { value.shapes.add(:object(field)) }

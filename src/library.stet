@@ -166,7 +166,7 @@ fn Tracer.apply(edit self, model: Model, call: LibraryCall) -> Value {
     :max => @extreme(call)
     :next => @next(call)
     :range => @list_of_scalars(call)
-    :list => @make_list(site, @subject_listing(call))
+    :list => @copy_items(site, call.subject(), @subject_listing(call))
     :set => {
       set = @make(site, :list)
       @fill(set, @as_set(site, set, @subject_listing(call)))
@@ -263,7 +263,7 @@ fn Tracer.apply(edit self, model: Model, call: LibraryCall) -> Value {
     }
     :read_text => {
       file = @read_path(site, call.receiver)
-      @as_text(@with_lines(site, file, file_names.of(call.receiver)))
+      @as_text(site, @with_lines(site, file, file_names.of(call.receiver)))
     }
     :splitlines => @make_list(site, @listing(site, @without_text(call.receiver)))
     :write_text => @write_text(call, @open_path(site, call.receiver, values.of(:text("w"))))

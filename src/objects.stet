@@ -33,6 +33,8 @@ type Slot =
   | order           // what decides the order that they're in
   | hashes          // of a set: what else decides that, but only shows if it's gone through
   | cells           // of a row that's been paired with its heading: a read of any of them
+  | columns         // of a part of a listed file: those that a decision holds by holding it
+  | whole_row       // the same, but only for a decision that is that row
   | version         // of a file: what decides whether it's there, and which write it holds
 
 type Object {
@@ -54,6 +56,7 @@ type Object {
   is_deep_copied: Bool = false,  // whether it stands for its deep copies too
   is_numbered: Bool = false,     // whether it's a pair from `enumerate`
   shift: Shift = :in_place,      // if it's a listed file's row
+  filled_at: Site? = none,       // where such a row's own cells are added
 }
 
 fn Object.held_objects(self) -> List<Int> { @slots.values().flat_map(value => value.objects()) }
@@ -212,7 +215,10 @@ fn Tracer.gather(
 // `fields` are those that it's matched by. An input or an instance with none is told from the
 // others by which one it is.
 fn Tracer.is_used(self, depth: Depth, kind: Kind, fields: Set<Text>, slot: Slot) -> Bool {
-  if slot is :presence(_) | :hashes or (slot is :cells and depth is not :whole) { return false }
+  if slot is :presence(_) | :hashes | :whole_row or (slot is :cells and depth is not :whole) {
+    return false
+  }
+
   if not fields.is_empty() and slot is :named(name) | :key(name) { return fields.has(name) }
   if depth is :whole or kind is not :input | :instance { return true }
 

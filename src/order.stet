@@ -21,11 +21,13 @@ fn Tracer.run_for(edit self, site: Site, each: ForLoop) {
   var collection = @evaluate(each.collection)
   order = @step(site, :loops_in_order, Set())
   _ = @turns.get_or_insert(order, Turns {})
+  began = @progress()
   var outcome = @take_turns(site, each, collection, order)
   while @fetch_again(edit collection, order) {
     outcome = @take_turns(site, each, collection, order)
   }
 
+  if each.keeps_places { @keep_places(site, collection, began) }
   for kind, exit in outcome.exits {
     if kind is not :finished { @use_up(site, collection, exit.guards) }
   }

@@ -36,7 +36,7 @@ fn Tracer.read_listed_cells(edit self, site: Site, holder: Value, position: Int?
   views = @row_views(holder)
   if views.is_empty() { return Value {} }
 
-  at = position else return Value { influences: @read_all_columns(site, :walks_columns, views) }
+  at = position else return Value { influences: Set.of([@walk_columns(site, views)]) }
   moved = views.filter(view => view.shift is :moved)
   columns = views.difference(moved).keys().flat_map(view => copy view.columns_at(at))
   var cell = Value { influences: @read_columns(site, columns) }

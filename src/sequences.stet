@@ -52,7 +52,7 @@ fn Tracer.sorted(edit self, call: LibraryCall, collection: Value) -> Listing {
 // `heapq.nlargest(count, items)`
 fn Tracer.best_few(edit self, call: LibraryCall) -> Value {
   sorted = @make_list(call.site, @sorted(call, call.argument(1)))
-  @read_slice(call.site, sorted, @whole(call.site, call.argument(0)))
+  @read_slice(call.site, sorted, Cut { causes: @whole(call.site, call.argument(0)) })
 }
 
 // `min` and `max`. The first of a tie wins, which only shows if items can tie without being equal.
@@ -120,6 +120,11 @@ fn Tracer.line_up(edit self, call: LibraryCall, first: Int) -> (Arguments, Listi
 }
 
 fn Tracer.zip(edit self, call: LibraryCall) -> Value {
+  // `zip(*rows)` is one row, with a whole column in each place.
+  if call.arguments.positional.is_empty() and @width_of(call.argument(0)) is not none {
+    return @copy_items(call.site, call.argument(0), @subject_listing(call))
+  }
+
   (items, together) = @line_up(call, 0)
   @make_iterator(call.site, Listing { ..together, items: @rest(call.site, items, 0) })
 }
@@ -127,8 +132,9 @@ fn Tracer.zip(edit self, call: LibraryCall) -> Value {
 fn Tracer.map(edit self, call: LibraryCall) -> Value {
   (items, together) = @line_up(call, 1)
   function = call.subject().influenced_by(together.members)
+  began = @progress()
   results = @call_on_each(call.site, function, items, together)
-  @make_iterator(call.site, Listing { ..together, items: results })
+  @mapped(call, Listing { ..together, items: results }, began)
 }
 
 fn Tracer.filter(edit self, call: LibraryCall) -> Value {

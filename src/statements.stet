@@ -45,7 +45,8 @@ fn Tracer.assign(edit self, target: Expression, value: Value) {
       @may_overrun(site, collection, index)
       @write_key(site, collection, index, value)
     }
-    :slice(holder, bounds) => @write_slice(site, @evaluate(holder), @bounds(site, bounds), value)
+    :slice(holder, bounds) =>
+      @write_slice(site, @evaluate(holder), @cut(site, bounds).causes, value)
     :tuple(targets) | :list(targets) => @unpack(site, targets, value)
     else => panic("Python allows no other target")
   }

@@ -140,6 +140,17 @@ def may_jump(node, jumps=(ast.Return, ast.Break, ast.Continue)):
     return isinstance(node, jumps) or any(may_jump(each, jumps) for each in ast.iter_child_nodes(node))
 
 
+def fills_list(before, loop):
+    """Whether they're `items = []`, and a loop that does nothing but append to that."""
+    match before, loop:
+        case (
+            ast.Assign([ast.Name(name)], ast.List([])),
+            ast.For(body=[ast.Expr(ast.Call(ast.Attribute(ast.Name(receiver), "append")))]),
+        ):
+            return name == receiver
+    return False
+
+
 class Redirect(ast.stmt):
     """`with redirect_stdout(file): body`"""
 
@@ -277,6 +288,7 @@ class Translator:
         self.script = script
         self.serials = itertools.count()
         self.scopes = [Scope()]
+        self.fills = set()  # the loops that keep their items' places
 
     def site(self, node):
         serial = next(self.serials)
@@ -288,6 +300,7 @@ class Translator:
         return Expression(self.site(node), form)
 
     def block(self, nodes):
+        self.fills.update(loop for before, loop in zip(nodes, nodes[1:]) if fills_list(before, loop))
         return [Statement(self.site(node), form) for node in nodes for form in self.statement(node)]
 
     def statement(self, node):
@@ -321,7 +334,7 @@ class Translator:
                 return [StatementForm.while_loop(self.branch(node), self.block(otherwise))]
             case ast.For(target, collection, body, otherwise) | ast.AsyncFor(target, collection, body, otherwise):
                 each = self.expressions([target, collection])
-                return [StatementForm.for_loop(ForLoop(*each, self.block(body), self.block(otherwise)))]
+                return [StatementForm.for_loop(ForLoop(*each, self.block(body), self.block(otherwise), node in self.fills))]
             case ast.Break():
                 return [StatementForm.break_loop]
             case ast.Continue():
@@ -417,7 +430,7 @@ class Translator:
             case ast.Attribute(holder, name):
                 return Form.attribute(self.expression(holder), name)
             case ast.Subscript(holder, ast.Slice(lower, upper, step)):
-                return Form.slice(self.expression(holder), self.expressions([lower, upper, step]))
+                return Form.slice(self.expression(holder), [self.optional(each) for each in (lower, upper, step)])
             case ast.Subscript(holder, key):
                 return Form.subscript(self.expression(holder), self.expression(key))
             case ast.Slice(lower, upper, step):
@@ -567,6 +580,8 @@ class Translator:
                 body = ast.copy_location(ast.If(test, [body], []), test)
             body = ast.copy_location(ast.For(clause.target, clause.iter, [body], []), clause.iter)
         first, body.iter = body.iter, located(ast.Name("<items>", ast.Load()), body)
+        if len(node.generators) == 1 and not node.generators[0].ifs:
+            self.fills.add(body)
         signature = ast.arguments([], [located(ast.arg("<items>"), body)], None, [], [], None, [])
         function = self.function("<comprehension>", signature, [body], is_comprehension=True)
         arguments = [Argument.positional(self.expression(first))]

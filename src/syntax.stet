@@ -29,7 +29,7 @@ pub type Form =
   | short_circuit(List<Expression>)
   | attribute(holder: Expression, key: Text)
   | subscript(holder: Expression, key: Expression)
-  | slice(holder: Expression, bounds: List<Expression>)
+  | slice(holder: Expression, bounds: List<Expression?>)  // the start, the end and the step
   | list(List<Expression>)
   | tuple(List<Expression>)
   | dict(List<Entry>)
@@ -89,6 +89,7 @@ pub data ForLoop {
   collection: Expression,
   body: List<Statement>,
   otherwise: List<Statement>,
+  keeps_places: Bool,  // whether each turn just adds one item to a collection that starts empty
 }
 
 pub data Handler {

@@ -26,6 +26,7 @@ part operators
 part order
 part presence
 part queries
+part row_copies
 part rows
 part scopes
 part sequences
@@ -33,9 +34,10 @@ part sheets
 part statements
 part summaries
 part tables
+part walks
 
 import graph
-import ./columns { Part, Shift, View }
+import ./columns { Bounds, Part, Shift, View }
 import ./effort { Budget, Effort }
 import ./file_names { Names }
 import ./frames
@@ -99,6 +101,7 @@ type Tracer {
   has_sheets: Bool = false,          // whether any input is part of a spreadsheet
   has_tables: Bool = false,          // or of a table that a library has loaded
   cells: Cells = Cells {},
+  walks: Map<Int, Walk> = Map(),  // by their steps
   deep_copies: Influences = Set(),  // the steps that make them
   copy_searches: Map<Int, CopySearch> = Map(),  // by the step that makes each
   open_loops: List<Int> = [],  // the `for` loops that the present step is in, in any frame
@@ -173,6 +176,7 @@ fn trace_all(policy: Policy, scripts: [Script]) -> Trace {
   made = tracer.decided.keys().filter(decision => tracer.link_decision(decision))
   tracer.link_copy_searches()
   tracer.link_walks()
+  tracer.link_column_walks()
 
   // Each pair's chain is then searched for.
   for site in tracer.decided.map((_, decided) => decided.site) {
