@@ -17,6 +17,7 @@ fn Tracer.read_named(edit self, site: Site, holder: Value, name: Str) -> Value {
   var value = @load(holder, :named(name))
   value.absorb(@load(holder, :other))
   value.absorb(@read_input_field(holder, name))
+  value.influences.add_all(@read_listed_name(site, holder, name))
   @observe(site, name, value, holder)
   value.absorb(part_of_scalar(holder))
   value.influenced_by(@key_read(site, name))
@@ -133,9 +134,14 @@ fn Tracer.read_key(edit self, site: Site, holder: Value, key: Value) -> Value {
   }
 
   if key.shapes.is_empty() { value.absorb(@load(holder, :other)) }
+  if key.may_be_none {
+    value.influences.add_all(@read_listed_name(site, holder, "<None>"))
+  }
+
   for shape in key.shapes {
     value.absorb(match shape {
-      :text(name) => @read_named(site, holder, name)
+      :text(name) =>
+        @read_named(site, holder, name).influenced_by(@read_row_by_name(site, holder, name))
       :number(at) =>
         @read_position(holder, at, (tracer, rest) => tracer.read_unknown_key(site, rest, at))
       else => @read_unknown_key(site, holder, key: key)
@@ -158,6 +164,7 @@ fn Tracer.write_named(edit self, site: Site, holder: Value, name: Str, value: Va
 fn Tracer.write_attribute(edit self, site: Site, holder: Value, name: Str, value: Value) {
   if name == "__dict__" { return @merge_into(site, holder, value) }
 
+  if name == "fieldnames" { @write_fieldnames(holder, value) }
   @write_named(site, holder, name, value)
   @note_presence(site, @only(holder, kind => kind is not :list), name, Set())
 }

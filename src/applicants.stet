@@ -73,7 +73,10 @@ fn Tracer.link_handling(edit self, edit linking: Linking, handling: Handling) {
   for id in reach.records.difference(handling.made) { linking.reached.shapes.add(:object(id)) }
 
   for (id, slot, site), write in handling.changes {
-    if slot is :named(key) | :key(key) | :presence(key) and @is_carried(linking, key) { continue }
+    if slot is :named(key) | :key(key) | :presence(key) and @is_carried_by(linking, id, key) {
+      continue
+    }
+
     if reach.given.has(id) and @changes_applicants(handling, reach, id, slot, write.value) {
       @link_held(edit linking, [(linking.change_at(site, write.time), write.value)])
     }

@@ -6,6 +6,7 @@ type Arguments {
   spread: Value? = none,  // any of those from a `*` onward, whose positions aren't known
   keywords: Map<Text, Value> = Map(),
   spread_keywords: Value? = none,  // the dict after a `**`
+  row: Value? = none,              // a listed file's, if the positional ones begin with its cells
   is_result_unused: Bool = false,
   has_one_callee: Bool = false,  // whether it's sure which function gets them
 }
@@ -22,7 +23,7 @@ fn Arguments.last(self) -> Value {
 fn Arguments.after(self, count: Int) -> [Value] { @positional[min(count, @positional.size)..] }
 
 fn Arguments.with_first(self, first: Value) -> Arguments {
-  Arguments { ..self, positional: [first] + @positional }
+  Arguments { ..self, positional: [first] + @positional, row: none }
 }
 
 // Marks a lone argument as the present item of this loop, if there is one.
@@ -59,6 +60,10 @@ fn Tracer.spread(edit self, site: Site, collection: Value, edit arguments: Argum
       arguments.push(@load(collection, :position(position)).influenced_by(collection.influences))
     }
   } else if @width_of(collection) is some(width) {
+    if arguments.positional.is_empty() and arguments.spread is none {
+      arguments.row = copy collection
+    }
+
     for position in 0..width { arguments.push(@unpacked(site, collection, position)) }
   } else {
     widen(edit arguments.spread, @listing(site, collection).pick())

@@ -125,6 +125,8 @@ fn Tracer.call_method(
   name: Str,
   arguments: Arguments,
 ) -> Value {
+  if name == "_make" and @make_from_row(site, receiver, arguments) is some(made) { return made }
+
   var (namespaces, rest) = @split_namespaces(receiver)
   var callee = @load(@only(rest, kind => kind is not :class | :dict), :named(name))
     .influenced_by(receiver.influences)
@@ -199,6 +201,7 @@ fn Tracer.read_attribute(edit self, site: Site, holder: Value, name: Str) -> Val
   var value = @look_up(site, namespaces, name)
   value.absorb(@read_named(site, rest, name))
   value.absorb(@read_members(site, rest, name))
+  if name == "fieldnames" { @read_fieldnames(rest) }
   value.absorb(@read_sheet_attribute(site, rest, name))
   value.influences.add_all(@read_table_attribute(site, rest, name))
 

@@ -274,6 +274,11 @@ fn Tracer.instantiate(edit self, site: Site, class: Value, id: Int, arguments: A
     @write_named(site, instance, name, given)
   }
 
+  is_named_row = arguments.row is not none and not fields.is_empty()
+  if is_named_row and arguments.row is some(row) {
+    @name_by_fields(site, instance, row, parameters.map(parameter => parameter.name))
+  }
+
   init_vars = fields.filter(field => field.is_init_var).map(field => values.any_of([
     @load(instance, :named(field.name)),
     @class_member([id], field.name),

@@ -27,13 +27,56 @@ pub fn Shift.or_more(self, other: Shift) -> Shift {
   if Int(self) < Int(other) { other } else { self }
 }
 
+// What a record calls its columns.
+pub type Naming =
+  | heading  // as the list does
+  | given(List<Text>)
+  | unknown
+
 // What a value may be. `file` is a position in the policy's inputs.
-pub data View { part: Part, file: Int, columns: List<Text>, shift: Shift = :in_place }
+pub data View {
+  part: Part,
+  file: Int,
+  columns: List<Text>,
+  shift: Shift = :in_place,
+  naming: Naming = :heading,
+  may_be_renamed: Bool = false,  // whether the script may have changed those names
+  is_heading: Bool = false,      // whether it's a row that's sure to hold only names
+}
 
 pub fn View.item(self) -> View? { View { ..self, part: try @part.item() } }
 
 pub fn View.has(self, field: Str) -> Bool {
-  @columns.any(column => column.equals_no_case_ascii(field))
+  not @is_heading and @columns.any(column => column.equals_no_case_ascii(field))
+}
+
+// As scripts tidy a heading, so that "Panel Mark" becomes "panel_mark"
+fn tidied(name: Str) -> List<u8> {
+  name.lower_ascii().bytes.filter(c => c >= 128 or c.is_letter() or c.is_digit())
+}
+
+fn View.names(self) -> [Text] {
+  match @naming {
+    :heading => @columns
+    :given(names) => names.first_items(@columns.size)
+    :unknown => @columns[..0]
+  }
+}
+
+// The positions of the columns that have this name.
+pub fn View.positions_of(self, name: Str) -> List<Int> {
+  var same = List<Int>(), alike = List<Int>()
+  for at, each in @names() {
+    if each == name { same.push(at) }
+    if tidied(each) == tidied(name) { alike.push(at) }
+  }
+
+  if same.is_empty() { alike } else { same }
+}
+
+// The columns that some other name may stand for. `csv.DictReader` has a key for those left over.
+pub fn View.unnamed(self) -> View {
+  if @may_be_renamed { self } else { View { ..self, columns: @columns[@names().size..] } }
 }
 
 // The columns that `row[position]` may be, as the first one's position and the one after the last.

@@ -111,7 +111,10 @@ fn Tracer.link_pair(edit self, field: Int, decision: Int) -> Bool {
   }
 
   for (id, slot, site) in decided.work {
-    if slot is :named(key) | :key(key) | :presence(key) and @is_carried(linking, key) { continue }
+    if slot is :named(key) | :key(key) | :presence(key) and @is_carried_by(linking, id, key) {
+      continue
+    }
+
     write = copy @object(id).writes[slot][site]
     @link_held(edit linking, [(linking.change_at(site, write.time), write.value)])
   }
@@ -174,6 +177,11 @@ fn Tracer.is_carried(self, linking: Linking, name: Str) -> Bool {
   @policy.forbidden[linking.field].equals_no_case_ascii(name) or @decision_named(name) is not none
 }
 
+// The same, for this record, which may have its own name for a listed column.
+fn Tracer.is_carried_by(self, linking: Linking, id: Int, name: Str) -> Bool {
+  @is_carried(linking, name) or @stands_for(id, name, @policy.forbidden[linking.field])
+}
+
 // Whether an input is the decision itself or a named part of that, and not a record in a list.
 fn Tracer.is_table_of(self, linking: Linking, id: Int) -> Bool {
   @inputs.get(id)?.depth == 0 and linking.tables.has(id)
@@ -198,14 +206,14 @@ fn Tracer.tables(self, linking: Linking) -> Set<Int> {
 // that goes both for what the record holds there and for whether it has it.
 fn Tracer.is_left_out(self, linking: Linking, id: Int, slot: Slot) -> Bool {
   match slot {
-    :named(name) =>
-      @is_carried(linking, name) or (@object(id).kind is :input and not @is_table_of(linking, id))
+    :named(name) => @is_carried_by(linking, id, name)
+      or (@object(id).kind is :input and not @is_table_of(linking, id))
     // A dict that the script builds as the decision isn't an applicant, so the field isn't its own.
     :key(name)
       if @object(id).inputs.is_empty()
         and @decided[linking.decision].value.shapes.has(:object(id)) =>
           @decision_named(name) is not none
-    :key(name) => @is_carried(linking, name)
+    :key(name) => @is_carried_by(linking, id, name)
     :presence(_) | :hashes => true
     :position(at) => @is_field_cell(id, at, @policy.forbidden[linking.field])
     :cells => not @decided[linking.decision].value.shapes.has(:object(id))

@@ -98,14 +98,20 @@ fn Tracer.cut(edit self, site: Site, bounds: [Expression?]) -> Cut {
 fn Tracer.build_list(edit self, site: Site, items: [Expression]) -> Value {
   list = @make(site, :list)
   for id in list.objects() { @object(id).is_written_out = true }
+  var spelled = List<Value>()
   for item in items {
+    var value = Value {}
     if item.form is :starred(collection) {
       @fill(list, @listing(item.site, @evaluate(collection)))
     } else {
-      @store(list, :other, @evaluate(item))
+      value = @evaluate(item)
+      @store(list, :other, value)
     }
+
+    spelled.push(value)
   }
 
+  @spell_out(list, spelled)
   list
 }
 
@@ -114,6 +120,7 @@ fn Tracer.make_tuple(edit self, site: Site, items: [Value]) -> Value {
   for id in tuple.objects() { @object(id).is_written_out = true }
   for position, item in items { @store(tuple, :position(position), item) }
 
+  @spell_out(tuple, items)
   tuple
 }
 

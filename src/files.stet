@@ -244,6 +244,7 @@ fn Tracer.make_reader(edit self, call: LibraryCall) -> Value {
   if @parameter(call, 1, ["fieldnames"]) is not none {
     rows = @load(reader, :other).without_influences()
     reader.influences.add_all(@stored_values(site, rows).influences)
+    reader.influences.add_all(@use_views(site, rows))
   }
 
   reader

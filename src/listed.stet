@@ -19,8 +19,8 @@ fn Tracer.views(self, value: Value) -> Set<View> {
   views
 }
 
-fn Tracer.add_view(edit self, id: Int, view: View?) {
-  if @inputs[id].views.add(view else return) { @changes += 1 }
+fn Tracer.add_view(edit self, id: Int, view: View) {
+  if @inputs[id].views.add(view) { @changes += 1 }
 }
 
 // Narrows a value to its objects that may be such a part.
@@ -113,6 +113,10 @@ fn Tracer.parse_lines(edit self, call: LibraryCall, take reader: Value, part: Pa
   if @is_foreign_file(@without_text(@file_subject(call))) { names.add(none) }
   views.add_all(@listed_views(names, part))
   if views.is_empty() { return reader }
+
+  if part is :records and @parameter(call, 1, ["fieldnames"]) is some(given) {
+    views = @renamed(views, given)
+  }
 
   parsed = @listed_input(call.site, views)
   if not lists.shapes.is_empty() {

@@ -920,3 +920,28 @@ test "a forbidden column that's read by position is shown as read by name" with 
   policy = listing_policy(`"surname", "postcode"`, "score", [applicants_csv])
   expect_report(policy, script, CommandResult { exit_code: 1, stdout })
 }
+
+test "a script's own names stand for the listed columns" with scenarios {
+  script = """
+    import csv
+    rows = csv.DictReader(open("applicants.csv"), fieldnames=["id", "name", "area", "mark"])
+    next(rows)
+    for row in rows:
+        score = int(row["mark"])
+        if row["name"].startswith("Mac"):
+            score += 5
+        print(row["area"], score)
+    """
+  stdout = """
+    INFLUENCED: surname -> score
+      admit.py:6  reads surname   if row["name"].startswith("Mac"):
+      admit.py:6  branches on it
+      admit.py:7  sets score      score += 5
+    clear: postcode -> score
+
+    Failed: 1 influenced, 0 approved, 1 clear.
+
+    """
+  policy = listing_policy(`"surname", "postcode"`, "score", [applicants_csv])
+  expect_report(policy, script, CommandResult { exit_code: 1, stdout })
+}

@@ -53,10 +53,11 @@ type Object {
   is_retraced: Bool = false,     // whether it was made as an iterator's work was traced again
   is_bounded: Bool = false,      // whether it's a deque that drops its oldest items
   is_copy: Bool = false,
-  is_deep_copied: Bool = false,  // whether it stands for its deep copies too
-  is_numbered: Bool = false,     // whether it's a pair from `enumerate`
-  shift: Shift = :in_place,      // if it's a listed file's row
-  filled_at: Site? = none,       // where such a row's own cells are added
+  is_deep_copied: Bool = false,    // whether it stands for its deep copies too
+  is_numbered: Bool = false,       // whether it's a pair from `enumerate`
+  shift: Shift = :in_place,        // if it's a listed file's row
+  spellings: Set<Naming> = Set(),  // if it's written out, as names for columns
+  filled_at: Site? = none,         // where such a row's own cells are added
 }
 
 fn Object.held_objects(self) -> List<Int> { @slots.values().flat_map(value => value.objects()) }

@@ -91,6 +91,7 @@ fn Tracer.presence(edit self, site: Site, holder: Value, key: Value) -> Influenc
   var causes = @unnamed_members(holder)
   for shape in key.shapes {
     :text(name) = shape else continue
+    causes.add_all(@read_listed_name(site, holder, name))
     for slot in [Slot.key(name), :presence(name)] {
       causes.add_all(@load(records, slot).influences)
     }

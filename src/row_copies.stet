@@ -40,7 +40,7 @@ fn Tracer.make_row(
 
   is_changed =
     @slots_of(source).has(:columns) or (results is some(cells) and @are_worked_out(cells, source))
-  held = views.filter(view => is_changed or not @is_whole(view))
+  held = views.filter(view => not view.is_heading and (is_changed or not @is_whole(view)))
   if not held.is_empty() {
     @mark(list, :columns, @read_columns(site, held.keys().flat_map(view => copy view.columns)))
   }

@@ -38,7 +38,10 @@ fn Tracer.read_listed_cells(edit self, site: Site, holder: Value, position: Int?
 
   at = position else return Value { influences: Set.of([@walk_columns(site, views)]) }
   moved = views.filter(view => view.shift is :moved)
-  columns = views.difference(moved).keys().flat_map(view => copy view.columns_at(at))
+  columns = views
+    .filter(view => view.shift is not :moved and not view.is_heading)
+    .keys()
+    .flat_map(view => copy view.columns_at(at))
   var cell = Value { influences: @read_columns(site, columns) }
   cell.influences.add_all(@read_all_columns(site, :reads_unknown_key, moved))
 

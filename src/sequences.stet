@@ -89,7 +89,9 @@ fn Tracer.total(edit self, call: LibraryCall) -> Value {
 // `range` and `split`, whose length and items depend on all that they're given.
 fn Tracer.list_of_scalars(edit self, call: LibraryCall) -> Value {
   causes = @whole(call.site, call.operands())
-  @make_list(call.site, Listing { items: values.scalar(causes), members: causes })
+  list = @make_list(call.site, Listing { items: values.scalar(causes), members: causes })
+  if not @policy.inputs.is_empty() { @spell_split(call, list) }
+  list
 }
 
 fn Tracer.enumerate(edit self, call: LibraryCall) -> Value {

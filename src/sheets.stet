@@ -149,7 +149,7 @@ fn Tracer.read_sheet_attribute(edit self, site: Site, holder: Value, name: Str) 
   }
 
   // As in `map(Row._make, rows)`
-  if name == "_make" and @has_sheets {
+  if name == "_make" and (@has_sheets or not @policy.inputs.is_empty()) {
     value.shapes.extend(
       @only(holder, kind => kind is :class).objects().map(id => Shape.method(id, name))
     )

@@ -21,6 +21,7 @@ part library_files
 part listed
 part mappings
 part modules
+part naming
 part objects
 part operators
 part order
@@ -37,7 +38,7 @@ part tables
 part walks
 
 import graph
-import ./columns { Bounds, Part, Shift, View }
+import ./columns { Bounds, Naming, Part, Shift, View }
 import ./effort { Budget, Effort }
 import ./file_names { Names }
 import ./frames
