@@ -123,7 +123,8 @@ fn Tracer.read_unknown_key(
 }
 
 fn Tracer.read_key(edit self, site: Site, holder: Value, key: Value) -> Value {
-  if key.shapes.has(:column) and key.shapes.size == 1 and @is_from_row(holder) {
+  if key.shapes.keys() is [:column]
+      and (@is_from_row(holder) or not @rows_among(holder).shapes.is_empty()) {
     return @read_column(site, holder, key)
   }
 
@@ -144,7 +145,8 @@ fn Tracer.read_key(edit self, site: Site, holder: Value, key: Value) -> Value {
         @read_named(site, holder, name).influenced_by(@read_row_by_name(site, holder, name))
       :number(at) =>
         @read_position(holder, at, (tracer, rest) => tracer.read_unknown_key(site, rest, at))
-      else => @read_unknown_key(site, holder, key: key)
+      else =>
+        @read_unknown_key(site, holder, key: key).influenced_by(@index_in_line(site, holder, key))
     })
   }
 
@@ -193,6 +195,7 @@ fn Tracer.write_key(edit self, site: Site, holder: Value, key: Value, value: Val
   // A list's length stays the same, but a dict may gain a key.
   @add_key(site, @only(holder, kind => kind is not :list), key)
   if @has_sheets { @note_pairing(site, holder, key, event_count) }
+  @pair_columns(site, holder, key, event_count)
 }
 
 // Adds items to the end of a collection. A loop's order only decides where they go.

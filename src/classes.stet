@@ -15,6 +15,7 @@ type Layout {
   fields: List<Field>,
   base: Base,
   has_other_fields: Bool = false,  // whether it's a named tuple with some that aren't written out
+  is_in_order: Bool = true,        // whether it's sure which field takes each cell of a listed row
   is_dataclass: Bool = false,
   generated: Set<Text> = Set(),  // the special methods that `dataclass` has given it
 }
@@ -110,10 +111,13 @@ fn Tracer.define_namedtuple(edit self, call: LibraryCall) -> Value {
     }
   }
 
+  in_order = @field_names(call.argument(1))
+  if in_order is some(known) { fields = known.map(name => Field { name }) }
   if fields.is_empty() { return @call_unknown(call, may_change_arguments: false) }
 
   has_other_fields = names.shapes.has(:scalar) or not @inputs_in(names).is_empty()
-  layout = Layout { fields, base: :tuple, has_other_fields }
+  is_in_order = in_order is not none or names.shapes.keys() is [:text(_)]
+  layout = Layout { fields, base: :tuple, has_other_fields, is_in_order }
   class = values.of(:object(@add_class(call.site, Scope { script: call.site.script }, layout)))
 
   // Any of the fields may have any of the defaults.
@@ -274,7 +278,8 @@ fn Tracer.instantiate(edit self, site: Site, class: Value, id: Int, arguments: A
     @write_named(site, instance, name, given)
   }
 
-  is_named_row = arguments.row is not none and not fields.is_empty()
+  is_in_order = @lineage([id], _ => false).all(each => @layouts[each].is_in_order)
+  is_named_row = arguments.row is not none and not fields.is_empty() and is_in_order
   if is_named_row and arguments.row is some(row) {
     @name_by_fields(site, instance, row, parameters.map(parameter => parameter.name))
   }
@@ -285,7 +290,8 @@ fn Tracer.instantiate(edit self, site: Site, class: Value, id: Int, arguments: A
   ]))
   initializer = @class_member([id], "__init__")
   has_other_fields = @lineage([id], _ => false).any(each => @layouts[each].has_other_fields)
-  if has_other_fields or (initializer.shapes.is_empty() and fields.is_empty()) {
+  is_unsure = if arguments.row is none { has_other_fields } else { not is_in_order }
+  if is_unsure or (initializer.shapes.is_empty() and fields.is_empty()) {
     @initialize_base(instance, arguments)
   }
 

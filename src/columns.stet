@@ -21,6 +21,7 @@ pub fn Part.item(self) -> Part? {
 pub type Shift =
   | in_place
   | longer  // more have been added at the end
+  | uneven  // or some may have been left off there
   | moved
 
 pub fn Shift.or_more(self, other: Shift) -> Shift {
@@ -91,12 +92,12 @@ pub fn span_at(width: Size, shift: Shift, position: Int) -> (Int, Int) {
     }
   }
 
-  claim if shift is :moved { result == (0, width) }
+  claim if shift is :moved or (shift is :uneven and position < 0) { result == (0, width) }
 
   // If the row is as the file has it, no other column is taken in.
   claim if shift is :in_place { result.1 - result.0 <= 1 }
 
-  if shift is :moved { return (0, width) }
+  if shift is :moved or (shift is :uneven and position < 0) { return (0, width) }
   if position >= width { return (width, width) }
   if position >= 0 { return (position, position + 1) }
 
@@ -131,7 +132,7 @@ pub fn View.sliced(self, bounds: Bounds) -> View {
     if (at - first) % step == 0 { columns.push(@columns[at]) }
   }
 
-  has_own_end = bounds.end is some(last) and last <= width
+  has_own_end = @shift is :longer and bounds.end is some(last) and last <= width
   View { ..self, columns, shift: if has_own_end { :in_place } else { @shift } }
 }
 

@@ -99,6 +99,7 @@ fn Tracer.receive(edit self, scope: Int, parameter: Parameter, value: Value) -> 
   node = @graph.step_node(scope, Step { site: parameter.site, action: :receives(parameter.name) })
   @graph.link_all(value.influences, node)
   @cells.pass_on(value.influences, node)
+  @pass_on_walks(value.influences, node)
   @decide(parameter.site, parameter.name, value.after(node))
   value.after(node)
 }

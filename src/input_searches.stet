@@ -55,7 +55,8 @@ fn Tracer.unknown_fields(
   is_growing = haystack.objects().any(id => not @orders_read(haystack, id, :other).is_empty())
   is_apart = @meets_other_source(sought, held, search is :membership and not is_growing)
   exposed = sought.objects().filter(id => is_apart or @has_lost_id(id))
-  @note_use(site, @inputs_in(values.of_objects(exposed)), :unknown_key)
+  records = values.of_objects(exposed)
+  @note_use(site, @inputs_in(records), :unknown_key).union(@use_views(site, records))
 }
 
 // That may have been before it was copied.

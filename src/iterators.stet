@@ -106,6 +106,7 @@ fn Tracer.refreshed(edit self, site: Site?, take value: Value) -> Value {
         @apply(model, LibraryCall {
           ..call,
           site: site else call.site,
+          retraces: call.retraces else id,
           arguments: Arguments { ..call.arguments, positional },
         })
       }

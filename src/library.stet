@@ -3,7 +3,14 @@ part of tracer
 
 // `receiver` is what a method is called on. For a function it's the package, which stands for the
 // state that it keeps, such as a random seed.
-type LibraryCall { site: Site, name: Text, receiver: Value, arguments: Arguments, is_method: Bool }
+type LibraryCall {
+  site: Site,
+  name: Text,
+  receiver: Value,
+  arguments: Arguments,
+  is_method: Bool,
+  retraces: Int? = none,  // the iterator that it first made, if its work is being traced again
+}
 
 fn LibraryCall.argument(self, position: Int) -> Value { @arguments.at(position) else Value {} }
 
@@ -62,7 +69,8 @@ fn Tracer.call_library(edit self, site: Site, name: Str, arguments: Arguments) -
   call = LibraryCall { site, name, receiver, arguments, is_method: false }
 
   // This pairs a sheet's short rows with its heading, as `zip` does its full ones.
-  if name == "itertools.zip_longest" and @is_from_row(call.operands()) {
+  if name == "itertools.zip_longest"
+      and (@is_from_row(call.operands()) or not @rows_among(call.operands()).shapes.is_empty()) {
     return @call_model(:zip, call)
   }
 
@@ -198,7 +206,8 @@ fn Tracer.apply(edit self, model: Model, call: LibraryCall) -> Value {
       @remove_items(site, call.receiver, found)
       Value { influences: found }
     }
-    :index => @as_column(call, values.scalar(@find(call).union(@order_of(call.receiver))))
+    :index => @find_column(call)
+      else @as_column(call, values.scalar(@find(call).union(@order_of(call.receiver))))
     :count => values.scalar(@find(call))
     :dict => @make_dict(site, call.subject(), call.arguments)
     :defaultdict => @make_defaultdict(call)
@@ -209,10 +218,10 @@ fn Tracer.apply(edit self, model: Model, call: LibraryCall) -> Value {
       @read_key(site, call.receiver, call.argument(0))
     }
     :pop => @pop(call)
-    :popitem => @entry_of(site, call.receiver).influenced_by(@pop(call).influences)
+    :popitem => @entry_of(call).influenced_by(@pop(call).influences)
     :keys => @view(call, @keys_of(call.receiver))
     :values => @view(call, @read_values(site, call.receiver))
-    :items => @view(call, @entry_of(site, call.receiver))
+    :items => @view(call, @entry_of(call))
     :duplicate => {
       copying = if call.name == "copy.deepcopy" {
         @note_deep_copy(site, call.subject())

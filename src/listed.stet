@@ -147,14 +147,10 @@ fn Tracer.use_views(edit self, site: Site, value: Value) -> Influences {
 // Whether this use of an input, short of a whole one, may read a listed column that holds the
 // field.
 fn Input.reads_listed_column(self, use: Use, field: Str) -> Bool {
-  @views.any(
-    view => view.has(field) and match (view.part, use) {
-      (_, :whole) => false
-      (:text, _) | (:rows | :row, :compared | :matched) => true
-      (:record, :unknown_key | :position(_)) => true
-      else => false
-    }
-  )
+  use is not :whole and @views.any(view => {
+    is_searched = view.part is :rows | :row and use is :compared | :matched
+    view.has(field) and (view.part is :text or is_searched)
+  })
 }
 
 // Whether an unknown call only hands on a listed file's rows, as `itertools.islice` does.

@@ -25,7 +25,9 @@ fn Tracer.make_dict(edit self, site: Site, source: Value, arguments: Arguments) 
   }
 
   // So do a sheet's rows, if they have two cells.
-  if @levels(source).has(:rows) { return dict.influenced_by(@whole(site, source)) }
+  if @levels(source).has(:rows) or @views(source).any(view => view.part is :rows) {
+    return dict.influenced_by(@whole(site, source))
+  }
 
   dict.influenced_by(source.influences)
 }
@@ -130,8 +132,10 @@ fn Tracer.view(edit self, call: LibraryCall, items: Value) -> Value {
   @make_iterator(call.site, Listing { items, members: @count(call.site, call.receiver), order })
 }
 
-fn Tracer.entry_of(edit self, site: Site, dict: Value) -> Value {
-  @make_tuple(site, [@keys_of(dict), @read_values(site, dict)])
+fn Tracer.entry_of(edit self, call: LibraryCall) -> Value {
+  (site, dict) = (call.site, call.receiver)
+  keys = @keys_of(dict).influenced_by(@items_in_line(call))
+  @make_tuple(site, [keys, @read_values(site, dict)])
 }
 
 // A deep copy is traced as a shallow one, which can only add influence.

@@ -127,11 +127,14 @@ fn Tracer.read_named_columns(
   is_own: Bool,
 ) -> Influences {
   var causes = Influences()
+
+  // A record may have been merged from several files.
+  is_known = is_own or views.any(view => not view.positions_of(name).is_empty())
   for view in views {
     positions = view.positions_of(name)
     causes.add_all(@read_columns(site, positions.map(at => view.columns[at])))
     others = view.unnamed()
-    if positions.is_empty() and not is_own and not others.columns.is_empty() {
+    if (view.naming is :unknown or not is_known) and not others.columns.is_empty() {
       causes.add_all(@read_all_columns(site, :reads_unknown_key, Set.of([others])))
     }
   }
@@ -196,4 +199,14 @@ fn Tracer.make_from_row(edit self, site: Site, class: Value, arguments: Argument
   var cells = Arguments {}
   @spread(site, row, edit cells)
   @call(site, class, cells)
+}
+
+// The fields of `namedtuple(name, names)`, if they're a listed file's heading or are written out.
+fn Tracer.field_names(self, names: Value) -> List<Text>? {
+  if @policy.inputs.is_empty() { return none }
+  if @spellings(names).keys() is [:given(given)] { return copy given }
+
+  [view] = @heading_views(names).keys() else return none
+  is_sure = @width_of(@rows_among(names)) is not none and not @has_own_text(names)
+  if is_sure and view.naming is :heading { copy view.columns } else { none }
 }

@@ -55,6 +55,7 @@ type Object {
   is_copy: Bool = false,
   is_deep_copied: Bool = false,    // whether it stands for its deep copies too
   is_numbered: Bool = false,       // whether it's a pair from `enumerate`
+  counts: Index? = none,           // if it's a `range` that goes up by one from a known number
   shift: Shift = :in_place,        // if it's a listed file's row
   spellings: Set<Naming> = Set(),  // if it's written out, as names for columns
   filled_at: Site? = none,         // where such a row's own cells are added

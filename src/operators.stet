@@ -27,6 +27,10 @@ fn Tracer.operate(edit self, site: Site, operator: Operator, operands: [Value]) 
     result.influences.add_all(@shared_keys(site, all))
   }
 
+  if operator is :joins and added_index(operands) is some(shapes) {
+    return result.with_shapes(shapes)
+  }
+
   if operator is :divides | :formats { @may_fail(site, result.influences) }
 
   shapes = match (operator, operands) {

@@ -44,7 +44,8 @@ fn Tracer.take_turns(
   order: Int,
 ) -> Outcome {
   @open_loops.push(order)
-  outcome = @repeat(site, Set.of([order]), tracer => {
+  carried = Set.of([order]).union(@carried_columns(site, collection))
+  outcome = @repeat(site, carried, tracer => {
     listing = tracer.listing(site, collection)
     tracer.graph.link_all(listing.order, order)
     tracer.may_exit(:finished, tracer.step(site, :loops, listing.members))

@@ -67,6 +67,7 @@ fn Tracer.aliases(self, holder: Value) -> Value {
 // isn't known until the end.
 fn Tracer.count(edit self, site: Site, holder: Value) -> Influences {
   var causes = @members(holder).union(@load(holder, :cells).influences)
+  causes.add_all(@count_paired(site, holder))
   aliased = @known_keys(@aliases(holder)).influences
   if aliased.is_empty() { return causes }
 

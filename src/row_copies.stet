@@ -77,20 +77,41 @@ fn Tracer.only_changes(self, began: Progress, changed: Value) -> Bool {
 // After a loop that adds an item to an empty list on each turn, as `[cell.value for cell in row]`
 // does.
 fn Tracer.keep_places(edit self, site: Site, source: Value, began: Progress) {
-  views = @row_views(source)
-  if views.is_empty() { return }
+  if @policy.inputs.is_empty() { return }
 
-  walk = @walk_columns(site, views)
-  additions = @side_effects(began.events)
-    .filter(((step, _)) => @graph.step_at(step)?.action is some(:adds_item))
-  [(addition, id)] = Set.of(additions).keys() else return @expose_walk(walk)
-  list = values.of(:object(id))
-  if not @only_changes(began, list) { return @expose_walk(walk) }
+  additions = Set.of(
+    @side_effects(began.events)
+      .filter(((step, _)) => @graph.step_at(step)?.action is some(:adds_item))
+  )
+  var views = @row_views(source), rows = copy source, walks = Set<Int>()
+  if not views.is_empty() {
+    walks.add(@walk_columns(site, views))
+  } else if source.shapes.keys() is [:object(range)]
+      and @object(range).counts is some(line)
+      and @object(range).writes.is_empty() {
+    // As in `[row[i] for i in range(3)]`
+    walks =
+      @behind(Set.of(additions.map(((step, _)) => step))).filter(walk => @walks[walk].line == line)
+    rows = values.any_of(walks.map(walk => copy @walks[walk].rows))
+    for walk in walks {
+      views.extend(@walks[walk].views.map(view => View {
+        ..view,
+        shift: view.shift.or_more(:uneven),
+      }))
+    }
+  }
 
-  added_at = (@graph.step_at(addition) else panic("it has an action")).site
-  @object(id).filled_at = added_at
-  @walks[walk].ends.add(addition)
-  @make_row(site, list, source, views, copy @object(id).writes[:other][added_at].value)
+  if additions.keys() is [(addition, id)]
+      and not views.is_empty()
+      and @only_changes(began, values.of(:object(id))) {
+    added_at = (@graph.step_at(addition) else panic("it has an action")).site
+    @object(id).filled_at = added_at
+    for walk in walks { @end_walk(walk, addition) }
+    results = copy @object(id).writes[:other][added_at].value
+    @make_row(site, values.of(:object(id)), rows, views, results)
+  } else {
+    for walk in walks { @expose_walk(walk) }
+  }
 }
 
 // What `map` gives, from these results of its function.
@@ -102,7 +123,7 @@ fn Tracer.mapped(edit self, call: LibraryCall, take results: Listing, began: Pro
   walk = @walk_columns(site, views)
   if not @only_changes(began, Value {}) { @expose_walk(walk) }
   addition = @step(site, :adds_item, results.items.influences)
-  @walks[walk].ends.add(addition)
+  @end_walk(walk, addition)
   row = @make_iterator(site, Listing { ..results, items: results.items.after(addition) })
   @make_row(site, row, source, views, results.items)
   row

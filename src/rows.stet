@@ -34,15 +34,21 @@ fn Tracer.read_columns(edit self, site: Site, columns: [Text]) -> Influences {
 // Reads the cell at a position, or else any of them.
 fn Tracer.read_listed_cells(edit self, site: Site, holder: Value, position: Int?) -> Value {
   views = @row_views(holder)
-  if views.is_empty() { return Value {} }
 
-  at = position else return Value { influences: Set.of([@walk_columns(site, views)]) }
+  // A record's cells have no positions.
+  walked = @views(holder)
+    .filter(view => view.part is :record)
+    .union(if position is none { copy views } else { Set() })
+  var cell = Value {}
+  if not walked.is_empty() { cell.influences.add(@walk_columns(site, walked)) }
+
+  at = position else return cell
   moved = views.filter(view => view.shift is :moved)
   columns = views
     .filter(view => view.shift is not :moved and not view.is_heading)
     .keys()
     .flat_map(view => copy view.columns_at(at))
-  var cell = Value { influences: @read_columns(site, columns) }
+  cell.influences.add_all(@read_columns(site, columns))
   cell.influences.add_all(@read_all_columns(site, :reads_unknown_key, moved))
 
   // A list of bare ids stands for the applicants.

@@ -89,8 +89,20 @@ fn Tracer.total(edit self, call: LibraryCall) -> Value {
 // `range` and `split`, whose length and items depend on all that they're given.
 fn Tracer.list_of_scalars(edit self, call: LibraryCall) -> Value {
   causes = @whole(call.site, call.operands())
-  list = @make_list(call.site, Listing { items: values.scalar(causes), members: causes })
-  if not @policy.inputs.is_empty() { @spell_split(call, list) }
+  list = @make(call.site, :list)
+  var items = values.scalar(copy causes)
+  if call.name == "range" {
+    start = if call.arguments.at(1) is none { Value {} } else { call.argument(0) }
+    items = @counted(call, start, copy causes)
+    if is_written_start(start) and call.arguments.at(2) is none and not @policy.inputs.is_empty() {
+      line = @line_of(call)
+      for id in list.objects() { @object(id).counts = line }
+    }
+  } else if not @policy.inputs.is_empty() {
+    @spell_split(call, list)
+  }
+
+  @fill(list, Listing { items, members: causes })
   list
 }
 
@@ -99,7 +111,8 @@ fn Tracer.enumerate(edit self, call: LibraryCall) -> Value {
   listing = @subject_listing(call)
   start = call.arguments.at(1) else @keyword(site, call.arguments, "start") else Value {}
   position = @step(site, :numbers, listing.order.union(listing.members).union(start.influences))
-  pair = @make_tuple(site, [values.scalar(Set.of([position])), listing.items])
+  items = listing.items.influenced_by(@enumerate_in_line(call, start))
+  pair = @make_tuple(site, [@counted(call, start, Set.of([position])), items])
   for id in pair.objects() { @object(id).is_numbered = true }
 
   @make_iterator(site, Listing { ..listing, items: pair })
@@ -127,7 +140,8 @@ fn Tracer.zip(edit self, call: LibraryCall) -> Value {
     return @copy_items(call.site, call.argument(0), @subject_listing(call))
   }
 
-  (items, together) = @line_up(call, 0)
+  var (items, together) = @line_up(call, 0)
+  @zip_in_line(call, edit items)
   @make_iterator(call.site, Listing { ..together, items: @rest(call.site, items, 0) })
 }
 

@@ -342,9 +342,11 @@ fn Tracer.as_column(self, call: LibraryCall, take position: Value) -> Value {
 
 // What's stored by `{name: position for position, name in enumerate(heading)}`
 fn Tracer.as_numbered(self, key: Value, take value: Value) -> Value {
+  if @is_place_of(key, value) { return value.with_shapes(Set.of([Shape.column])) }
   if not @has_sheets { return value }
 
-  is_number = value.shapes.keys() is [:scalar] and not value.influences.has_any(@cells.walked)
+  is_number =
+    value.shapes.keys() is [:scalar | :index(_)] and not value.influences.has_any(@cells.walked)
   if is_number and key.influences.has_any(@cells.walked) { value.shapes = Set.of([Shape.column]) }
 
   value
@@ -352,7 +354,7 @@ fn Tracer.as_numbered(self, key: Value, take value: Value) -> Value {
 
 // A read at such a position is a read by name.
 fn Tracer.read_column(edit self, site: Site, holder: Value, key: Value) -> Value {
-  cell = @read_key(site, holder, values.scalar(copy key.influences))
+  cell = @without_walk(site, holder, @read_key(site, holder, values.scalar(copy key.influences)))
   step = @step(site, :picks, cell.influences)
   @pair(step, _ => true)
   cell.after(step)
@@ -361,6 +363,10 @@ fn Tracer.read_column(edit self, site: Site, holder: Value, key: Value) -> Value
 // `needle in haystack`. A search for a column's name, as in `"grade" in heading`, doesn't go by any
 // applicant's cell. Which texts are such names is only known at the end.
 fn Tracer.contains(edit self, site: Site, needle: Value, haystack: Value) -> Value {
+  if @headings_with(haystack, needle) is not none {
+    return values.scalar(@find_name(site, haystack, needle))
+  }
+
   found = values.scalar(@search(site, needle, haystack, :membership))
   if not (needle.is_known_text() and @is_from_row(haystack)) { return found }
 

@@ -25,6 +25,7 @@ part naming
 part objects
 part operators
 part order
+part pairing
 part presence
 part queries
 part row_copies
@@ -51,7 +52,7 @@ import ./syntax {
   Argument, Branch, Class, Entry, Expression, Field, ForLoop, Function, Handler, Module, Operator,
   Parameter, Site, Statement,
 }
-import ./values { Shape, Value }
+import ./values { Index, Shape, Value }
 
 // `path` is as the user wrote it, and `real_path` is the same wherever the checker is run from.
 pub data Script { path: Text, module: Module, real_path: Text? = none }
@@ -103,6 +104,8 @@ type Tracer {
   has_tables: Bool = false,          // or of a table that a library has loaded
   cells: Cells = Cells {},
   walks: Map<Int, Walk> = Map(),  // by their steps
+  // by a step, the walks in line that have been seen to influence it
+  walks_behind: Map<Int, Set<Int>> = Map(),
   deep_copies: Influences = Set(),  // the steps that make them
   copy_searches: Map<Int, CopySearch> = Map(),  // by the step that makes each
   open_loops: List<Int> = [],  // the `for` loops that the present step is in, in any frame
@@ -204,6 +207,7 @@ fn Tracer.step(edit self, site: Site, action: Action, causes: Influences) -> Int
   node = @graph.step_node(@frame.scope, Step { site, action })
   @graph.link_all(causes, node)
   @cells.pass_on(causes, node)
+  @pass_on_walks(causes, node)
   node
 }
 

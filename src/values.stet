@@ -7,6 +7,9 @@ pub type Access =
   | writes
   | either  // by a library's object, such as a workbook, in any of its calls
 
+// A number that's `offset` more than the count of the `range` or `enumerate` that has this counter.
+pub data Index { counter: Int, offset: Int }
+
 // One thing that a value may be. Literals are kept, since they may be used as keys.
 pub type Shape =
   | scalar  // any number, text or Bool
@@ -15,6 +18,7 @@ pub type Shape =
   | path(name: Text)  // a text or a `Path`, of which only the last part is known
   | piece(Text)       // a text that's been made from this one. It always has another shape too
   | column            // a position that's been looked up by name in a sheet's heading
+  | index(Index)
   | object(id: Int)
   | file(name: Text?, Access)   // it's open on a file, whose name may not be known
   | generator(id: Int)          // it draws from that random generator
@@ -139,5 +143,5 @@ pub fn Value.is_known_text(self) -> Bool {
 pub fn Value.is_literal(self) -> Bool { @shapes.all(shape => shape is :text(_) | :number(_)) }
 
 pub fn Value.has_scalar(self) -> Bool {
-  @shapes.any(shape => shape is :scalar | :text(_) | :number(_) | :path(_) | :column)
+  @shapes.any(shape => shape is :scalar | :text(_) | :number(_) | :path(_) | :column | :index(_))
 }

@@ -4,7 +4,13 @@
 // So the fields are only linked to it at the end, once all those steps are known.
 part of tracer
 
-type Walk { views: Set<View> = Set(), ends: Influences = Set() }
+type Walk {
+  views: Set<View> = Set(),
+  ends: Influences = Set(),
+  line: Index? = none,       // walks with the same one are always at the same column
+  rows: Value = Value {},    // what it goes through, if it's in line
+  beside: Value = Value {},  // what `zip` goes through beside that
+}
 
 // Returns the walk's step.
 fn Tracer.walk_columns(edit self, site: Site, views: Set<View>) -> Int {
