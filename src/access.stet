@@ -143,11 +143,14 @@ fn Tracer.read_key(edit self, site: Site, holder: Value, key: Value) -> Value {
     value.absorb(match shape {
       :text(name) =>
         @read_named(site, holder, name).influenced_by(@read_row_by_name(site, holder, name))
+      :address(text) => @read_computed_address(site, holder, text)
       :number(at) =>
         @read_position(holder, at, (tracer, rest) => tracer.read_unknown_key(site, rest, at))
       else =>
         @read_unknown_key(site, holder, key: key).influenced_by(@index_in_line(site, holder, key))
     })
+
+    value.influences.add_all(@read_workbook_key(site, holder, shape))
   }
 
   value.influenced_by(@read_sheet_key(site, holder, key).union(@read_table_key(site, holder, key)))

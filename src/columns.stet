@@ -3,19 +3,17 @@
 pub type Part =
   | lines  // the file when it's open
   | text   // all of it, or one line
+  | book
+  | sheet
+  | new_sheet  // one that the scripts have added, or any part of that
   | rows
   | row      // its cells are read by position
+  | cell     // of a sheet. It was read when it was picked
   | records  // rows that have been paired with names
   | record
 
-pub fn Part.item(self) -> Part? {
-  match self {
-    :lines => :text
-    :rows => :row
-    :records => :record
-    :text | :row | :record => none
-  }
-}
+// What a workbook was opened with. The first two count its columns from 1 and from 0.
+pub type Library = openpyxl | xlrd | other
 
 // What may have become of a row's cells, from the least change to the most.
 pub type Shift =
@@ -39,16 +37,32 @@ pub data View {
   part: Part,
   file: Int,
   columns: List<Text>,
+  library: Library? = none,
   shift: Shift = :in_place,
   naming: Naming = :heading,
   may_be_renamed: Bool = false,  // whether the script may have changed those names
   is_heading: Bool = false,      // whether it's a row that's sure to hold only names
 }
 
-pub fn View.item(self) -> View? { View { ..self, part: try @part.item() } }
+pub fn View.item(self) -> View? {
+  part: Part = match @part {
+    :lines => :text
+    :book => :sheet
+    :sheet | :rows => :row
+    :row if @library is not none => :cell
+    :records => :record
+    :cell | :new_sheet => @part
+    :text | :row | :record => return none
+  }
 
+  View { ..self, part }
+}
+
+// Whether a use of all of it reads the field.
 pub fn View.has(self, field: Str) -> Bool {
-  not @is_heading and @columns.any(column => column.equals_no_case_ascii(field))
+  @part is not :cell | :new_sheet
+    and not @is_heading
+    and @columns.any(column => column.equals_no_case_ascii(field))
 }
 
 // As scripts tidy a heading, so that "Panel Mark" becomes "panel_mark"
@@ -134,6 +148,15 @@ pub fn View.sliced(self, bounds: Bounds) -> View {
 
   has_own_end = @shift is :longer and bounds.end is some(last) and last <= width
   View { ..self, columns, shift: if has_own_end { :in_place } else { @shift } }
+}
+
+// A sheet's columns from `first` up to `end`, which a library fills out with empty cells. Either is
+// none if it can't be worked out.
+pub fn View.between(self, first: Size?, end: Size?) -> View {
+  start = first else return View { ..self, shift: :moved }
+  row = @sliced(Bounds { start, end })
+  is_even = end is some(last) and last <= @columns.size
+  if is_even { row } else { View { ..row, shift: row.shift.or_more(:uneven) } }
 }
 
 fn letters_sliced(shift: Shift, start: Int?, end: Int?, step: Int?) -> Text {

@@ -80,6 +80,7 @@ fn Tracer.is_output(self, id: Int) -> Bool {
 // Stores a value in objects that already exist, and so may be part of a decision.
 fn Tracer.alter(edit self, site: Site, holder: Value, slot: Slot, value: Value) {
   @store(holder, slot, value)
+  @note_cells_written(holder, slot, value.influences)
   @time += 1
   for id in holder.objects() {
     for step in value.influences { @events.push(:altered(id, step)) }

@@ -1,6 +1,10 @@
 part of tracer
 
 fn Tracer.evaluate(edit self, expression: Expression) -> Value {
+  @as_address(expression, @evaluate_form(expression))
+}
+
+fn Tracer.evaluate_form(edit self, expression: Expression) -> Value {
   site = expression.site
   match expression.form {
     :nothing => values.nothing()

@@ -37,7 +37,7 @@ const data_extensions =
     + "joblib npy npz parquet feather h5 db sqlite sqlite3 gz zip"
 
 // The files that a text names, perhaps among other words, as a command may.
-pub fn mentioned(shape: Shape, is_written: fn(Text?) -> Bool) -> List<Text?> {
+pub fn mentioned(shape: Shape, is_known: fn(Text?) -> Bool) -> List<Text?> {
   words = match shape {
     :text(text) => [copy text] + text.words().map(word => copy word)
     :path(name) => [copy name]
@@ -46,7 +46,7 @@ pub fn mentioned(shape: Shape, is_written: fn(Text?) -> Bool) -> List<Text?> {
 
   words.map(word => name_of(:text(word))).filter(each => {
     (stem, some(extension)) = (each else return false).cut_last('.') else return false
-    not stem.is_empty() and (is_written(each) or data_extensions.words().has(extension))
+    not stem.is_empty() and (is_known(each) or data_extensions.words().has(extension))
   })
 }
 

@@ -61,6 +61,36 @@ fn is_block(address: Str) -> Bool {
   top.is_empty() or top != last.trim_chars(letters)
 }
 
+// The columns of an address, from `first` up to `end`, counted from 0.
+pub type Address =
+  | row                            // "2"
+  | rows                           // "2:9"
+  | cells(first: Size, end: Size)  // "B2", "B" or "B:C"
+  | block(first: Size, end: Size)  // "A2:C9"
+
+// A corner's column, counted from 1, and whether it has a row. The column is 0 if it has none.
+fn corner_of(corner: Str) -> (Size, Bool)? {
+  name = corner.trim_chars(row_marks)
+  is_valid = name.size <= 3 and name.bytes.all(c => letters.has(c)) and corner.starts_with(name)
+  if corner.is_empty() or not is_valid { return none }
+
+  var column = 0
+  for c in name.upper_ascii().bytes { column = column * 26 + Int(c) - Int('A') + 1 }
+  (try Size.of(column), name != corner)
+}
+
+// It may have holes for the rows.
+pub fn address_of(text: Str) -> Address? {
+  (left, right) = (text.cut_last('!').1 else text).replace("$", "").replace("%d", "0").cut(':')
+  (first, has_top) = try corner_of(left)
+  other = right else return if first == 0 { :row } else { :cells(first - 1, first) }
+  (last, has_bottom) = try corner_of(other)
+  if first == 0 and last == 0 { return :rows }
+  if first == 0 or last < first { return none }
+
+  if has_top and has_bottom { :block(first - 1, last) } else { :cells(first - 1, last) }
+}
+
 pub fn is_link(text: Str) -> Bool {
   text.contains("docs.google.com/spreadsheets") or text.contains("sheets.googleapis.com")
 }
@@ -74,7 +104,7 @@ pub fn of_name(name: Str) -> Level? {
   }
 }
 
-fn names_sheet(name: Str) -> Bool {
+pub fn names_sheet(name: Str) -> Bool {
   name is "active" | "ws" or (name.contains("sheet") and not name.ends_with("s"))
 }
 
@@ -109,6 +139,23 @@ pub fn of_attribute(holder: Level, name: Str) -> Reading {
       | (:named, "values" | "iloc" | "iat") => Reading { gives: :rows }
     else => Reading {}
   }
+}
+
+// Whether a sheet's attribute or method is sure to give none of its cells.
+pub fn is_about_sheet(name: Str) -> Bool {
+  ["name", "title", "dimension", "max_", "min_", "count"].any(word => name.contains(word))
+    or name is "nrows" | "ncols" | "row_len" | "sheet_state" | "number" | "freeze_panes"
+}
+
+// Whether a cell's attribute or method leads to other cells.
+pub fn leaves_cell(name: Str) -> Bool {
+  name is "offset" | "parent" | "sheet" | "expand" | "end" | "resize" | "options" | "current_region"
+    | "neighbour" | "entirerow" | "api"
+}
+
+// Whether a method whose result is thrown away may move a sheet's cells sideways.
+pub fn moves_cells(name: Str) -> Bool {
+  name.contains("col") or name.contains("move") or name is "insert" | "delete" | "transpose"
 }
 
 // The calls that only a spreadsheet has, so that it doesn't matter what they're made on.
@@ -177,6 +224,19 @@ test is_column {
   "law"          => false
   "values"       => false
   ""             => false
+}
+
+test address_of {
+  "b2"       => :cells(1, 2)
+  "UG!$AA$2" => :cells(26, 27)
+  "B:C"      => :cells(1, 3)
+  "A\{}:C%d" => :block(0, 3)
+  "7"        => :row
+  "2:\{}"    => :rows
+  "C1:A1"    => none
+  "\{}B"     => none
+  "marks"    => none
+  ""         => none
 }
 
 test is_block {

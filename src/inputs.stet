@@ -174,7 +174,7 @@ fn Tracer.read_input_values(
     @inputs[id].item = item
     @pass_on_to_item(id, item)
     for level in copy @inputs[id].levels { @add_level(item, level.item()) }
-    for view in @item_views(id) { @add_view(item, view) }
+    for view in @item_views(id) { @give_view(site, item, view) }
     if @inputs[id].views.any(view => view.part is :lines) { @note_line(site, item) }
     if @has_tables { @add_tables(item, @tables_picked(id, key)) }
     value.shapes.add(:object(item))

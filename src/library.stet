@@ -361,14 +361,18 @@ fn Tracer.call_unknown(edit self, call: LibraryCall, may_change_arguments: Bool)
   hands_on_listed = @hands_on_listed(call, items)
   passed = if hands_on_listed { Value {} } else { data.without_influences() }
   causes.add_all(@call_back(call, passed, Listing { ..listing, items }))
-  if hands_on_listed or @hands_on_rows(call) { causes = @without_row_uses(site, causes) }
-  if not hands_on_listed { causes.add_all(@use_given_views(call, items)) }
 
   use = models.file_use(
     call.name,
     is_on_text: call.is_method and call.receiver.objects().is_empty(),
   )
   files = if use is :unsure | :opens | :reads | :writes { @files_given(call, use) } else { Names() }
+  is_known = hands_on_listed or not @opened_books(call, files).is_empty()
+  if is_known or @is_on_workbook(call) or @hands_on_rows(call) {
+    causes = @without_row_uses(site, causes)
+  }
+
+  if not is_known { causes.add_all(@use_given_views(call)) }
   causes.add_all(@library_reads(call, use, files))
   causes.add_all(@may_draw(site, @generators_in(call.arguments.any_value()), causes))
   node = @step(site, :calls(call.name), causes)
@@ -408,7 +412,8 @@ fn Tracer.call_unknown(edit self, call: LibraryCall, may_change_arguments: Bool)
 
   @relate(result, operands)
   @pass_on_queries(call, result)
-  picked = @call_on_table(call, use, files, result)
+  var picked = @call_on_table(call, use, files, result)
+  for id in result.objects() { picked.add_all(@call_on_workbook(call, files, id)) }
   if call.arguments.keywords.get("default_factory") is some(factory) {
     @keep_factory(result, factory)
   }

@@ -66,7 +66,10 @@ fn Tracer.files_given(edit self, call: LibraryCall, use: FileUse) -> Names {
   var given = call.arguments.any_value()
   given.absorb(@load(@only(given, kind => kind is :list), :other))
   for shape in given.shapes {
-    names.extend(file_names.mentioned(shape, name => @files.any((written, _) => written.0 == name)))
+    names.extend(file_names.mentioned(shape, name => {
+      @files.any((written, _) => written.0 == name)
+        or @policy.inputs.any(input => name == input.file)
+    }))
   }
 
   if use is :unsure { return names }

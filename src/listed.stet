@@ -50,11 +50,13 @@ fn Tracer.note_source(edit self, root: Value, names: Names) {
   if @policy.inputs.is_empty() or names.is_empty() { return }
 
   is_listed = names.all(name => @policy.inputs.any(input => name == input.file))
-  for id in root.objects() {
-    was_listed = replace(edit @inputs[id].is_listed, is_listed)
-    if was_listed == false { @inputs[id].is_listed = false }
-    if was_listed == true and not is_listed { @changes += 1 }
-  }
+  for id in root.objects() { @note_listed(id, is_listed) }
+}
+
+fn Tracer.note_listed(edit self, root: Int, is_listed: Bool) {
+  was_listed = @inputs[root].is_listed
+  @inputs[root].is_listed = is_listed and was_listed != false
+  if was_listed == true and not is_listed { @changes += 1 }
 }
 
 // Whether it's sure to come from a listed file.
@@ -62,7 +64,7 @@ fn Tracer.is_listed(self, id: Int) -> Bool { @inputs[@inputs[id].root].is_listed
 
 // Whether it only holds what the scripts have written to a listed file.
 fn Tracer.is_blank(self, id: Int) -> Bool {
-  @inputs[id].is_listed == true and @inputs[id].views.is_empty()
+  @inputs[id].is_listed == true and @inputs[id].origin is :file and @inputs[id].views.is_empty()
 }
 
 // The input for what these files held before the scripts ran.
@@ -148,7 +150,7 @@ fn Tracer.use_views(edit self, site: Site, value: Value) -> Influences {
 // field.
 fn Input.reads_listed_column(self, use: Use, field: Str) -> Bool {
   use is not :whole and @views.any(view => {
-    is_searched = view.part is :rows | :row and use is :compared | :matched
+    is_searched = view.part is :sheet | :rows | :row and use is :compared | :matched
     view.has(field) and (view.part is :text or is_searched)
   })
 }
@@ -159,12 +161,13 @@ fn Tracer.hands_on_listed(self, call: LibraryCall, items: Value) -> Bool {
   has_test = name is "takewhile" | "dropwhile" | "filterfalse"
   grids.hands_on_items(name)
     and (not has_test or call.argument(0).shapes.all(shape => @is_callback(shape)))
-    and @views(call.operands()).all(view => view.item() is not none)
+    and @views(call.operands()).all(view => view.part is :lines | :sheet | :rows | :records)
     and @only_parts(items, _ => true).shapes.size > 0
 }
 
 // A library may pick any column of the rows that it's given, even where it only converts them.
-fn Tracer.use_given_views(edit self, call: LibraryCall, items: Value) -> Influences {
-  views = @views(values.any_of([call.operands(), items]))
+fn Tracer.use_given_views(edit self, call: LibraryCall) -> Influences {
+  given = if @is_on_workbook(call) { call.arguments.any_value() } else { call.operands() }
+  views = @views(values.any_of([given, @items_given(given)]))
   @read_all_columns(call.site, :uses_record, views)
 }

@@ -945,3 +945,26 @@ test "a script's own names stand for the listed columns" with scenarios {
   policy = listing_policy(`"surname", "postcode"`, "score", [applicants_csv])
   expect_report(policy, script, CommandResult { exit_code: 1, stdout })
 }
+
+test "listed rows that are paired with their heading are read by name" with scenarios {
+  inputs: List<Str> = [
+    `{"file": "applicants.xlsx", "columns": ["id", "surname", "grade"]}`,
+    `{"file": "interviews.csv", "columns": ["id", "surname", "mark"]}`,
+  ]
+  script = """
+    import csv
+    import openpyxl
+    rows = csv.reader(open("interviews.csv"))
+    heading = next(rows)
+    interviews = [dict(zip(heading, row)) for row in rows]
+    marks = \{i["id"]: int(i["mark"]) for i in interviews}
+    sheet = openpyxl.load_workbook("applicants.xlsx").active
+    titles = [cell.value for cell in sheet[1]]
+    for cells in sheet.iter_rows(min_row=2, values_only=True):
+        a = dict(zip(titles, cells))
+        score = a["grade"] + marks[str(a["id"])]
+        print(a["surname"], score)
+    print("first:", sheet["B2"].value)
+    """
+  expect_clear(listing_policy(`"surname"`, "score", inputs), script, ["score"])
+}

@@ -110,7 +110,7 @@ fn Tracer.item_views(self, id: Int) -> List<View> {
     and not names.writes.is_empty()
     and names.shift is not :longer
   @inputs[id].views
-    .filter_map(view => view.item())
+    .filter_map(view => if view.library is none { view.item() } else { @as_left(view).item() })
     .map(view => if is_changed { View { ..view, naming: :unknown } } else { view })
 }
 

@@ -22,7 +22,9 @@ fn Tracer.are_worked_out(self, cells: Value, row: Value) -> Bool {
   roots = @inputs_in(row).map(id => @inputs[id].root)
   shapes = cells.shapes.filter(shape => shape != :text(""))
   shapes.is_empty() or shapes.any(shape => {
-    not (shape is :object(id) and @inputs.get(id) is some(input) and roots.has(input.root))
+    not (shape is :object(id)
+      and @inputs.get(id) is some(input)
+      and (roots.has(input.root) or @is_listed(id)))
   })
 }
 

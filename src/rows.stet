@@ -39,7 +39,7 @@ fn Tracer.read_listed_cells(edit self, site: Site, holder: Value, position: Int?
   walked = @views(holder)
     .filter(view => view.part is :record)
     .union(if position is none { copy views } else { Set() })
-  var cell = Value {}
+  var cell = Value { influences: @read_cells_written(holder) }
   if not walked.is_empty() { cell.influences.add(@walk_columns(site, walked)) }
 
   at = position else return cell

@@ -141,7 +141,7 @@ fn Tracer.read_sheet_attribute(edit self, site: Site, holder: Value, name: Str) 
   }
 
   // It may be a sheet that comes from a caller, or from a library that isn't known.
-  for id in @inputs_in(holder) {
+  for id in @inputs_in(holder).filter(id => not @is_listed(id)) {
     if grids.of_name(lower) is some(level) { @add_level(@input_part(id, name, 0), level) }
     if name == "value" and @inputs[id].key is some(key) and grids.is_cell(key) {
       value.influences.add_all(@read_cells(site, :fixed))
@@ -174,7 +174,8 @@ fn Tracer.read_sheet_key(edit self, site: Site, holder: Value, key: Value) -> In
   }
 
   is_pair = not @only(key, kind => kind is :tuple).shapes.is_empty()
-  is_address = key.shapes.any(shape => shape is :piece(text) and grids.is_column(text))
+  is_address =
+    key.shapes.any(shape => shape is :piece(text) | :address(text) and grids.is_column(text))
   is_constant = key.influences.is_empty() and key.shapes.has(:scalar)  // as in `row[-1]`
   if (levels.has(:row) and is_constant)
       or (levels.has(:named) and column.shapes.any(shape => shape is :number(_)))
@@ -202,7 +203,7 @@ fn Tracer.sheet_readings(edit self, model: Model, call: LibraryCall, name: Str) 
 
   package = call.name.cut('.').0
   texts = call.arguments.any_value().shapes.filter_map(shape => {
-    if shape is :text(text) | :piece(text) { some(copy text) } else { none }
+    if shape is :text(text) | :piece(text) | :address(text) { some(copy text) } else { none }
   })
 
   if not call.is_method and grids.opens_book(package, name) {
@@ -267,6 +268,7 @@ fn Tracer.is_from_row(self, list: Value) -> Bool {
 // Notes what part of a spreadsheet a library's call gives, and returns the cells that it reads.
 fn Tracer.call_on_sheet(edit self, model: Model, call: LibraryCall) -> Influences {
   site = call.site
+  if @is_listed_call(call) { return Set() }
 
   // A method may have been kept for later.
   kept = call.receiver.objects().first_where(id => @inputs.get(id)?.key is not none)

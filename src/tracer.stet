@@ -37,9 +37,10 @@ part statements
 part summaries
 part tables
 part walks
+part workbooks
 
 import graph
-import ./columns { Bounds, Naming, Part, Shift, View }
+import ./columns { Bounds, Library, Naming, Part, Shift, View }
 import ./effort { Budget, Effort }
 import ./file_names { Names }
 import ./frames
@@ -106,6 +107,7 @@ type Tracer {
   walks: Map<Int, Walk> = Map(),  // by their steps
   // by a step, the walks in line that have been seen to influence it
   walks_behind: Map<Int, Set<Int>> = Map(),
+  rearranged: Set<Int> = Set(),  // the listed files whose columns the scripts may have moved
   deep_copies: Influences = Set(),  // the steps that make them
   copy_searches: Map<Int, CopySearch> = Map(),  // by the step that makes each
   open_loops: List<Int> = [],  // the `for` loops that the present step is in, in any frame

@@ -19,6 +19,7 @@ pub type Shape =
   | piece(Text)       // a text that's been made from this one. It always has another shape too
   | column            // a position that's been looked up by name in a sheet's heading
   | index(Index)
+  | address(Text)  // of a sheet's cells, with holes for the rows
   | object(id: Int)
   | file(name: Text?, Access)   // it's open on a file, whose name may not be known
   | generator(id: Int)          // it draws from that random generator
@@ -143,5 +144,7 @@ pub fn Value.is_known_text(self) -> Bool {
 pub fn Value.is_literal(self) -> Bool { @shapes.all(shape => shape is :text(_) | :number(_)) }
 
 pub fn Value.has_scalar(self) -> Bool {
-  @shapes.any(shape => shape is :scalar | :text(_) | :number(_) | :path(_) | :column | :index(_))
+  @shapes.any(
+    shape => shape is :scalar | :text(_) | :number(_) | :path(_) | :column | :index(_) | :address(_)
+  )
 }
