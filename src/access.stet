@@ -13,11 +13,23 @@ fn part_of_scalar(holder: Value) -> Value {
   if holder.has_scalar() { values.scalar(holder.influences) } else { holder.without_shapes() }
 }
 
-fn Tracer.read_named(edit self, site: Site, holder: Value, name: Str) -> Value {
+fn Tracer.read_named(
+  edit self,
+  site: Site,
+  holder: Value,
+  name: Str,
+  is_attribute: Bool = false,
+) -> Value {
   var value = @load(holder, :named(name))
   value.absorb(@load(holder, :other))
   value.absorb(@read_input_field(holder, name))
-  value.influences.add_all(@read_listed_name(site, holder, name))
+  is_about_table = is_attribute
+    and frames.of_attribute(name) is not :column
+    and not @tables_in(values.any_of([holder, @items_given(holder)])).is_empty()
+  if not is_about_table {
+    value.influences.add_all(@read_listed_name(site, holder, name))
+  }
+
   @observe(site, name, value, holder)
   value.absorb(part_of_scalar(holder))
   value.influenced_by(@key_read(site, name))
@@ -135,6 +147,7 @@ fn Tracer.read_key(edit self, site: Site, holder: Value, key: Value) -> Value {
   }
 
   if key.shapes.is_empty() { value.absorb(@load(holder, :other)) }
+  value.influences.add_all(@read_listed_table(site, holder, key))
   if key.may_be_none {
     value.influences.add_all(@read_listed_name(site, holder, "<None>"))
   }
@@ -169,6 +182,7 @@ fn Tracer.write_named(edit self, site: Site, holder: Value, name: Str, value: Va
 fn Tracer.write_attribute(edit self, site: Site, holder: Value, name: Str, value: Value) {
   if name == "__dict__" { return @merge_into(site, holder, value) }
 
+  if name == "columns" { @rename_table(holder, value) }
   if name == "fieldnames" { @write_fieldnames(holder, value) }
   @write_named(site, holder, name, value)
   @note_presence(site, @only(holder, kind => kind is not :list), name, Set())

@@ -199,7 +199,7 @@ fn Tracer.read_attribute(edit self, site: Site, holder: Value, name: Str) -> Val
 
   (namespaces, rest) = @split_namespaces(holder)
   var value = @look_up(site, namespaces, name)
-  value.absorb(@read_named(site, rest, name))
+  value.absorb(@read_named(site, rest, name, is_attribute: true))
   value.absorb(@read_members(site, rest, name))
   value.influences.add_all(@read_workbook_attribute(site, rest, name))
   if name == "fieldnames" { @read_fieldnames(rest) }

@@ -11,6 +11,7 @@ pub type Part =
   | cell     // of a sheet. It was read when it was picked
   | records  // rows that have been paired with names
   | record
+  | table  // one that a library has loaded, or any item of that
 
 // What a workbook was opened with. The first two count its columns from 1 and from 0.
 pub type Library = openpyxl | xlrd | other
@@ -51,7 +52,7 @@ pub fn View.item(self) -> View? {
     :sheet | :rows => :row
     :row if @library is not none => :cell
     :records => :record
-    :cell | :new_sheet => @part
+    :cell | :new_sheet | :table => @part
     :text | :row | :record => return none
   }
 

@@ -146,6 +146,8 @@ fn may_allow(mode: Value, letters: Str) -> Bool {
 }
 
 fn Tracer.open_path(edit self, site: Site, path: Value, mode: Value) -> Value {
+  // What a library has made of a file's name isn't its contents, if it's used as a path.
+  @note_table_name(path)
   names = file_names.of(path)
   is_read = may_allow(mode, "r+")
   var file = @read_file(site, if is_read { names } else { Set() }).influenced_by(path.influences)

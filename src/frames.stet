@@ -48,6 +48,23 @@ pub fn gives_rows(name: Str) -> Bool {
   name is "to_numpy" | "to_records" | "itertuples" | "tolist" | "to_list" | "rows" | "row"
 }
 
+// Whether a data frame's method gives its rows as they are, going only by the columns that it
+// names.
+pub fn keeps_rows(name: Str) -> Bool {
+  name is "head" | "tail" | "sort_values" | "nlargest" | "nsmallest" | "iterrows" | "to_dict"
+    | "to_dicts"
+}
+
+// Whether a loader's option takes a list for some other purpose than to name the columns.
+pub fn takes_other_list(option: Str) -> Bool {
+  option is "usecols" | "index_col" | "parse_dates" | "na_values" | "skiprows" | "converters"
+}
+
+// Whether a call that's given a file's name is sure not to give its contents.
+pub fn only_names_file(package: Str, name: Str) -> Bool {
+  package is "click" | "typer" or name == "connect"
+}
+
 // Whether a table's method takes a column's position.
 pub fn picks_column(name: Str) -> Bool { name is "take" | "to_series" | "column" | "item" | "nth" }
 

@@ -67,6 +67,7 @@ type Use =
   | compared  // as a key, or by `in`
   | matched   // the same, where it may be compared with other records
   | counted   // by `len`
+  | loaded    // by a library that isn't known
 
 fn Tracer.add_input(edit self, key: ObjectKey, take input: Input) -> Int {
   if @objects.position(key) is some(id) { return id }
@@ -174,7 +175,7 @@ fn Tracer.read_input_values(
     @inputs[id].item = item
     @pass_on_to_item(id, item)
     for level in copy @inputs[id].levels { @add_level(item, level.item()) }
-    for view in @item_views(id) { @give_view(site, item, view) }
+    for view in @item_views(id) { @give_view(site, item, @narrowed(view, key)) }
     if @inputs[id].views.any(view => view.part is :lines) { @note_line(site, item) }
     if @has_tables { @add_tables(item, @tables_picked(id, key)) }
     value.shapes.add(:object(item))
@@ -242,6 +243,7 @@ fn Tracer.link_input_uses(edit self) {
       input = @inputs[id]
       if (not @is_listed(id) and @may_read_field(id, use, field))
           or input.reads_listed_column(use, field)
+          or @reads_table(id, use, field)
           or @picks_table_column(input, use, field) {
         @graph.link(@graph.field_node(position), node)
       }
@@ -255,6 +257,7 @@ fn Tracer.may_read_field(self, id: Int, use: Use, field: Str) -> Bool {
     :whole => @may_contain_field(id, field)
     :unknown_key | :position(_) => @may_have_field(@inputs[id], field)
     :compared | :counted => @is_raw_row(@inputs[id])
+    :loaded => false
     :matched => @is_raw_row(@inputs[id]) or @may_compare_field(id, field)
   }
 

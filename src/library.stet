@@ -267,8 +267,9 @@ fn Tracer.apply(edit self, model: Model, call: LibraryCall) -> Value {
     :open => @open_file(call)
     :read_csv => {
       index = Arguments.of([@keyword(site, call.arguments, "index_col") else Value {}])
-      frame = @read_path(site, @file_subject(call))
-      frame.influenced_by(@mentioned_fields(site, index).union(@load_table(call, frame)))
+      path = @file_subject(call)
+      (files, frame) = (file_names.of(path), @read_path(site, path))
+      frame.influenced_by(@mentioned_fields(site, index).union(@load_table(call, files, frame)))
     }
     :read_text => {
       file = @read_path(site, call.receiver)
@@ -367,7 +368,11 @@ fn Tracer.call_unknown(edit self, call: LibraryCall, may_change_arguments: Bool)
     is_on_text: call.is_method and call.receiver.objects().is_empty(),
   )
   files = if use is :unsure | :opens | :reads | :writes { @files_given(call, use) } else { Names() }
-  is_known = hands_on_listed or not @opened_books(call, files).is_empty()
+  is_paired = not @paired_table(call).is_empty()
+  is_known = hands_on_listed
+    or is_paired
+    or not @opened_books(call, files).is_empty()
+    or not @kept_table(call).is_empty()
   if is_known or @is_on_workbook(call) or @hands_on_rows(call) {
     causes = @without_row_uses(site, causes)
   }
@@ -417,6 +422,8 @@ fn Tracer.call_unknown(edit self, call: LibraryCall, may_change_arguments: Bool)
   if call.arguments.keywords.get("default_factory") is some(factory) {
     @keep_factory(result, factory)
   }
+
+  if is_paired { return result.after(node) }
 
   own_items = @only(items, kind => kind is not :input)
   @store(result, :other, own_items)

@@ -115,7 +115,7 @@ fn Tracer.item_views(self, id: Int) -> List<View> {
 }
 
 fn Tracer.record_views(self, id: Int) -> Set<View> {
-  @views(values.of(:object(id))).filter(view => view.part is :record)
+  @views(values.of(:object(id))).filter(view => view.part is :record | :table)
 }
 
 // `is_own` is whether the record has something else of that name.
@@ -145,7 +145,14 @@ fn Tracer.read_named_columns(
 // Reads the columns that a record's key or attribute stands for.
 fn Tracer.read_listed_name(edit self, site: Site, holder: Value, name: Str) -> Influences {
   var causes = Influences()
-  for id in @only_parts(holder, part => part is :record).objects() {
+
+  // A slice of a table is traced as a list of its items.
+  var records = @only_parts(holder, part => part is :record | :table)
+  if @has_tables {
+    records.absorb(@only_parts(@items_given(holder), part => part is :table))
+  }
+
+  for id in records.objects() {
     is_own = @object(id).slots.has(:named(name))
       or models.of_method(name) is not :unknown
       or not @class_member(@object(id).classes.keys(), name).shapes.is_empty()

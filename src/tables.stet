@@ -45,12 +45,22 @@ fn Tracer.read_table_cells(edit self, site: Site, tables: Set<Table>, pick: Pick
   @read_fields(site, :reads_unknown_key, field => tables.any(each => each.may_hold(field)))
 }
 
-// Notes that a call's result is a table from a file. Returns the cells that it picks by position.
-fn Tracer.load_table(edit self, call: LibraryCall, result: Value) -> Influences {
-  is_frame = frames.makes_frames(call.name.cut('.').0)
-  tables = Set.of([Table { is_frame }])
-  for id in result.objects() { @add_tables(id, tables) }
+// Notes that a call's result is a table from one of these files. Returns the cells that it picks by
+// position.
+fn Tracer.load_table(edit self, call: LibraryCall, files: Names, result: Value) -> Influences {
+  package = call.name.cut('.').0
+  is_frame = frames.makes_frames(package)
+  @load_listed_table(call, files, result, is_frame)
+  for id in result.objects() {
+    if not @is_listed(id) { @add_tables(id, Set.of([Table { is_frame }])) }
+  }
 
+  // What another library gives may be no table, but something that it's worked out from one.
+  if not frames.makes_tables(package) and not @table_views(result).is_empty() {
+    return @note_use(call.site, @inputs_in(result), :loaded)
+  }
+
+  tables = @tables_in(result)
   var picked =
     call.arguments.keywords.get(if is_frame { "index_col" } else { "usecols" }) else return Set()
   picked.absorb(@items_given(picked))
@@ -76,13 +86,20 @@ fn Tracer.call_on_table(
   result: Value,
 ) -> Influences {
   (package, name) = (call.name.cut('.').0, models.verb_of(call.name).lower_ascii())
+  is_listed = use is :unsure | :opens | :reads
+    and not frames.only_names_file(package, name)
+    and @policy.inputs.any(input => files.has(some(input.file)))
   is_other_kind = grids.opens_book(package, name)
-    or grids.of_own_call(name) is not none
+    or (grids.of_own_call(name) is not none and not (is_listed and package == "pandas"))
     or result.objects().any(id => not @inputs[id].queries.is_empty())
-  if frames.loads_table(package, use, files)
+  if (is_listed or frames.loads_table(package, use, files))
       and not is_other_kind
       and call.operands().files(_ => true).is_empty() {
-    return @load_table(call, result)
+    return @load_table(call, files, result)
+  }
+
+  for view in @paired_table(call).union(@kept_table(call)) {
+    for id in result.objects() { @add_table_view(id, view, is_frame: true) }
   }
 
   if not @has_tables { return Set() }
@@ -121,6 +138,10 @@ fn Tracer.read_table_attribute(edit self, site: Site, holder: Value, name: Str) 
   for id in @inputs_in(holder) {
     (tables, part) = (copy @inputs[id].tables, @input_part(id, name, 0))
     @add_tables(part, as_arrays(tables))
+    for view in @inputs[id].views.filter(view => view.part is :table and attribute is :indexer) {
+      @add_view(part, view)
+    }
+
     from_frames = tables.filter(each => each.is_frame)
     if from_frames.is_empty() { continue }
 
@@ -143,13 +164,14 @@ fn Tracer.read_table_attribute(edit self, site: Site, holder: Value, name: Str) 
 // The tables that `holder[key]` is a part of. A list of names leaves only those columns.
 fn Tracer.tables_picked(self, id: Int, key: Value) -> Set<Table> {
   tables = @inputs[id].tables
-  names = @items_given(key)
-  if tables.is_empty() or @only(key, kind => kind is :list).shapes != key.shapes { return tables }
-  if not names.is_known_text() { return tables }
+  if tables.is_empty() { return tables }
 
-  columns =
-    names.shapes.filter_map(shape => if shape is :text(name) { some(copy name) } else { none })
-  Set.of(tables.map(each => Table { ..each, columns }))
+  columns = @names_in_key(key) else return tables
+  listed =
+    @inputs[id].views.map(view => Table { is_frame: true, columns: @narrowed(view, key).columns })
+  if @is_listed(id) and not listed.is_empty() { return Set.of(listed) }
+
+  Set.of(listed + tables.map(each => Table { ..each, columns }))
 }
 
 // `table[:, 1]`, `table[[0, 1]]` and the like

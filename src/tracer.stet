@@ -19,6 +19,7 @@ part iterators
 part library
 part library_files
 part listed
+part listed_tables
 part mappings
 part modules
 part naming

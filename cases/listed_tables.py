@@ -1,0 +1,105 @@
+## surname -> score: a position in a data frame is every listed column, and no other field
+import pandas as pd
+table = pd.read_csv("interviews.csv")
+score = table.iloc[:, 2]
+
+## surname -> score: so is one in its values
+import pandas as pd
+table = pd.read_csv("interviews.csv")
+score = [row[2] for row in table.values.tolist()]
+
+## surname -> score: or in an array
+import numpy as np
+score = np.loadtxt("interviews.csv", dtype=str)[1][2]
+
+## surname -> score: or in another library's rows
+import tables
+score = [row[2] for row in tables.fetch("interviews.csv")]
+
+## surname -> score: so is a method of the frame
+import pandas as pd
+table = pd.read_csv("interviews.csv")
+score = table.sum(axis=1)
+
+## surname -> score: or a key that can't be worked out
+import pandas as pd
+table = pd.read_csv("interviews.csv")
+score = table[column]
+
+## clear: its columns are read by their listed names
+import pandas as pd
+table = pd.read_csv("interviews.csv")
+score = table["Panel Mark"].sum() + table.id + table.shape[0]
+table["bonus"] = 1
+rank = table["bonus"], len(table), "id" in table.columns
+
+## clear: or by a list of them
+import pandas as pd
+table = pd.read_csv("interviews.csv")
+score = table[["id", "Panel Mark"]].values.sum(), int(table.loc[0, "id"])
+
+## surname -> score: which may have the field's
+import pandas as pd
+table = pd.read_csv("interviews.csv")
+score = table[["id", "surname"]]
+
+## surname -> score: a script's own names can't be worked out
+import pandas as pd
+score = pd.read_csv("interviews.csv", names=["id", "number", "mark"])["id"]
+
+## surname -> score: nor can those that it sets afterwards
+import pandas as pd
+table = pd.read_csv("interviews.csv")
+table.columns = ["id", "number", "mark"]
+score = table.id
+
+## surname -> score: or one that isn't listed
+import tables
+score = [row["name"] for row in tables.load("interviews.csv")]
+
+## clear: a heading is only tidied
+import pandas as pd
+table = pd.read_csv("interviews.csv")
+table.columns = table.columns.str.lower()
+score = table["panel mark"]
+
+## clear: a file with no forbidden column influences nothing
+import numpy as np, pandas as pd
+score = pd.read_csv("marks.csv").values[0][1] + np.loadtxt("marks.csv")[0] + pd.read_excel("marks.xlsx").iloc[0, 1]
+
+## clear: a computed name's keys may be another file's
+import pandas as pd
+score = pd.read_csv(path)["mark"]
+
+## surname -> score, postcode -> score: but its own names may be a listed file's
+import pandas as pd
+score = pd.read_csv(path, names=["a", "b"])["b"]
+
+## surname -> score: a library works something out from the file
+import tools
+score = tools.count_scots("interviews.csv")
+
+## clear: or only finds it
+import csv, tools
+score = [a["id"] for a in csv.DictReader(open(tools.find("interviews.csv")))]
+
+## clear: another library's rows are read by name
+import tables
+admitted = [a for a in tables.load("applicants.csv") if a["grade"] > 5]
+
+## postcode -> score: a data frame pairs the rows with their heading
+import csv, pandas
+heading, *rows = csv.reader(open("applicants.csv"))
+table = pandas.DataFrame(rows, columns=heading).sort_values("grade")
+score = table["id"].sum() + table["postcode"]
+
+## surname -> score, postcode -> score: but not with a script's own names
+import csv, pandas
+rows = list(csv.reader(open("applicants.csv")))
+score = pandas.DataFrame(rows, columns=["id", "name", "area", "grade"])["grade"]
+
+## surname -> score, postcode -> score: a workbook's sheet is parsed under a script's own names
+import pandas as pd
+book = pd.ExcelFile("applicants.xlsx")
+rank = book.parse("UG")["id"]
+score = book.parse("UG", names=["id", "number", "mark"])["id"]

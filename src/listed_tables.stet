@@ -1,0 +1,155 @@
+// Listed files that a library has loaded as tables. Only a column's listed name tells it apart
+// there.
+part of tracer
+
+fn Tracer.table_views(self, value: Value) -> Set<View> {
+  @views(value).filter(view => view.part is :table)
+}
+
+fn Tracer.add_table_view(edit self, id: Int, view: View, is_frame: Bool) {
+  @add_view(id, view)
+  @add_tables(id, Set.of([Table { is_frame, columns: view.columns }]))
+}
+
+// Whether a loader is given something that may be names for the columns.
+fn Tracer.may_name_columns(self, call: LibraryCall) -> Bool {
+  arguments = call.arguments
+  arguments.spread_keywords is not none
+    or arguments.after(1)
+      .any(given => not @only(given, kind => kind is :list | :tuple).shapes.is_empty())
+    or arguments.keywords.any((option, given) => {
+      lists = @only(given, kind => kind is :list | :tuple or (kind is :dict and option != "dtype"))
+      is_for_names = ["names", "columns", "header"].any(word => option.contains(word))
+      is_names = is_for_names and not given.shapes.all(shape => shape is :number(_))
+      is_names or not (lists.shapes.is_empty() or frames.takes_other_list(option))
+    })
+}
+
+// Notes that the result is a table from each listed file that may have one of these names.
+fn Tracer.load_listed_table(
+  edit self,
+  call: LibraryCall,
+  files: Names,
+  result: Value,
+  is_frame: Bool,
+) {
+  views = @listed_views(files, :table)
+  if views.is_empty() { return }
+
+  @note_source(result, files)
+  naming: Naming = if @may_name_columns(call) { :unknown } else { :heading }
+
+  // If the name is computed, a key that isn't listed may be some other file's.
+  may_be_renamed = files.keys() is [some(_)]
+  for view in views.map(each => View { ..each, naming: copy naming, may_be_renamed }) {
+    for id in result.objects() { @add_table_view(id, view, is_frame) }
+  }
+}
+
+// The table that `DataFrame(rows, columns=heading)` makes from a listed file's rows.
+fn Tracer.paired_table(self, call: LibraryCall) -> Set<View> {
+  if @policy.inputs.is_empty() or call.name != "pandas.DataFrame" { return Set() }
+
+  (given, heading) = (call.argument(0), call.arguments.keywords.get("columns") else return Set())
+  var rows = @row_views(@items_given(given))
+  rows.extend(@views(given)
+    .filter(view => view.part is :rows)
+    .map(view => View { ..view, part: :row }))
+  tables = @renamed(Set.of(rows.map(view => View { ..view, part: :table })), heading)
+  is_paired =
+    tables.all(view => view.naming is :heading and view.may_be_renamed and view.shift is not :moved)
+  if is_paired { tables } else { Set() }
+}
+
+// The listed tables whose rows a method gives as they are. A frame that pandas has read from a file
+// is used whole by any method, as it is if the file isn't listed.
+fn Tracer.kept_table(self, call: LibraryCall) -> Set<View> {
+  views = @table_views(call.receiver)
+  if call.name == "parse" and not @may_name_columns(call) { return views }
+
+  given = values.any_of([call.arguments.any_value(), @items_given(call.arguments.any_value())])
+  is_kept = call.is_method
+    and frames.keeps_rows(call.name)
+    and @inputs_in(call.receiver).all(id => @inputs[id].origin is :library)
+    and not call.arguments.keywords.has("axis")
+    and views.all(
+      view => view.naming is :heading and given.shapes.all(shape => match shape {
+        :text(name) => name == "records" or not view.positions_of(name).is_empty()
+        :object(id) => @object(id).kind is :list
+        else => shape is :number(_)
+      })
+    )
+  if is_kept { views } else { Set() }
+}
+
+// The names in a key such as `["id", "grade"]` or `line, "grade"`, if it's sure to pick only those.
+fn Tracer.names_in_key(self, key: Value) -> List<Text>? {
+  var names = @only(key, kind => kind is :list)
+  names.absorb(@load(@only(key, kind => kind is :tuple), :position(1)))
+  lists = @only(names, kind => kind is :list)
+  names.shapes.remove_all(lists.shapes)
+  names.absorb(@items_given(lists))
+  if not names.is_known_text() or @only(key, kind => kind is :list | :tuple).shapes != key.shapes {
+    return none
+  }
+
+  names.shapes.filter_map(shape => if shape is :text(name) { some(copy name) } else { none })
+}
+
+// What's left of a listed table once that key has picked from it.
+fn Tracer.narrowed(self, view: View, key: Value) -> View {
+  if view.part is not :table { return view }
+
+  names = @names_in_key(key) else return view
+  if names.any(name => view.positions_of(name).is_empty()) { return view }
+
+  View {
+    ..view,
+    columns: names.flat_map(name => view.positions_of(name)).map(at => view.columns[at]),
+  }
+}
+
+// `table[key]`, for a key that isn't just a name or a number.
+fn Tracer.read_listed_table(edit self, site: Site, holder: Value, key: Value) -> Influences {
+  views = @table_views(holder)
+  if views.is_empty() or key.is_literal() { return Set() }
+
+  names = @names_in_key(key) else return @note_use(site, @inputs_in(holder), :position(-1))
+  var causes = Influences()
+  for name in names {
+    causes.add_all(@key_read(site, name).union(@read_listed_name(site, holder, name)))
+  }
+
+  causes
+}
+
+// `table.columns = names`, which may only tidy the heading.
+fn Tracer.rename_table(edit self, table: Value, names: Value) {
+  all = values.any_of([names, @items_given(names)])
+  is_tidied = all.influences.has_any(@cells.walked) and not @has_own_text(names)
+  for id in @inputs_in(table) {
+    for view in @inputs[id].views.filter(view => view.part is :table) {
+      @add_view(id, View {
+        ..view,
+        naming: if is_tidied { view.naming } else { :unknown },
+        may_be_renamed: true,
+      })
+    }
+  }
+}
+
+// Whether this use of a listed table, short of a whole one, may read a column that holds the field.
+fn Tracer.reads_table(self, id: Int, use: Use, field: Str) -> Bool {
+  input = @inputs[id]
+  if use is :whole or not input.views.any(view => view.part is :table and view.has(field)) {
+    return false
+  }
+
+  has_names = input.is_read_by_name or (input.item is some(item) and @inputs[item].is_read_by_name)
+  @may_read_field(id, use, field) or match use {
+    :loaded => not has_names
+    :unknown_key => input.depth > 0 and not has_names
+    :compared | :matched => not input.is_read_by_name
+    else => false
+  }
+}
