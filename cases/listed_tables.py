@@ -103,3 +103,40 @@ import pandas as pd
 book = pd.ExcelFile("applicants.xlsx")
 rank = book.parse("UG")["id"]
 score = book.parse("UG", names=["id", "number", "mark"])["id"]
+
+## postcode -> score: a parsed file is a list of rows
+import json
+data = json.load(open("applicants.json"))
+score = [row[-2] + row[3] for row in data] + [data[0][0]]
+
+## clear: or of records
+import json
+data = json.load(open("applicants.json"))
+for a in data:
+    a["bonus"] = int(a.get("interview", 0))
+admitted = sorted(data, key=lambda a: (a["grade"], a["bonus"]))[:9]
+rank = [a for a in data if a not in admitted]
+
+## postcode -> score: or each of its lines is a row
+import json
+score = [json.loads(line)[2] for line in open("applicants.json")]
+
+## surname -> score, postcode -> score: the rows under a key may be in any layout
+import json
+data = json.load(open("applicants.json"))
+score = [row[3] for row in data["rows"]]
+
+## surname -> score, postcode -> score: even if the key is worked out
+import json
+data = json.load(open("applicants.json"))
+score = data[course][0][0]
+
+## clear: the records under a key are read by name
+import json
+data = json.load(open("applicants.json"))
+score = [a["grade"] for a in data["applicants"]]
+rank = [a["id"] for apps in json.load(open("applicants.json")).values() for a in apps]
+
+## clear: a parsed file has no forbidden column
+import json
+score = [a for a in applicants if a["id"] in json.load(open("withdrawn.txt"))]

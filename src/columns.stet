@@ -11,7 +11,8 @@ pub type Part =
   | cell     // of a sheet. It was read when it was picked
   | records  // rows that have been paired with names
   | record
-  | table  // one that a library has loaded, or any item of that
+  | parsed  // from JSON or the like, which may be a list of rows or of records
+  | table   // one that a library has loaded, or any item of that
 
 // What a workbook was opened with. The first two count its columns from 1 and from 0.
 pub type Library = openpyxl | xlrd | other
@@ -42,14 +43,15 @@ pub data View {
   shift: Shift = :in_place,
   naming: Naming = :heading,
   may_be_renamed: Bool = false,  // whether the script may have changed those names
-  is_heading: Bool = false,      // whether it's a row that's sure to hold only names
+  is_parsed: Bool = false,  // whether it's from JSON or the like, so that a row may be a record
+  is_heading: Bool = false,  // whether it's a row that's sure to hold only names
 }
 
 pub fn View.item(self) -> View? {
   part: Part = match @part {
     :lines => :text
     :book => :sheet
-    :sheet | :rows => :row
+    :sheet | :rows | :parsed => :row
     :row if @library is not none => :cell
     :records => :record
     :cell | :new_sheet | :table => @part

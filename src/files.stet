@@ -260,6 +260,7 @@ fn Tracer.load_file(edit self, call: LibraryCall) -> Value {
   }
 
   var loaded = @make_reader(call)
+  if call.name is not "read" | "readlines" { loaded = @parse_lines(call, loaded, :parsed) }
   if not loaded.files(_ => true).is_empty() { @remove_items(call.site, loaded, Set()) }
   loaded.shapes.retain(shape => shape is not :file(_, _))
   match call.name {

@@ -130,6 +130,7 @@ fn Tracer.read_input_field(edit self, holder: Value, name: Str) -> Value {
     value.shapes.add(:object(field))
     @inputs[id].named_parts.add(field)
     @inputs[id].names_used.add(name)
+    @note_parsed_part(id, field, name)
 
     // A list that was changed under an unknown key may be this one.
     if @inputs[id].item is some(item) and @object(item).is_changed_list() {
@@ -171,6 +172,15 @@ fn Tracer.read_input_values(
   var value = Value { influences: @note_use(site, inputs, use) }
   for id in inputs {
     if @is_blank(id) { continue }
+    if position is none
+        and not key.shapes.is_empty()
+        and @inputs[id].views.any(view => view.part is :parsed) {
+      any_part = @input_part(id, "<any>", 1)
+      @note_parsed_part(id, any_part, none)
+      value.shapes.add(:object(any_part))
+      continue
+    }
+
     item = @input_part(id, @inputs[id].key, min(@inputs[id].depth + 1, max_list_depth))
     @inputs[id].item = item
     @pass_on_to_item(id, item)

@@ -220,7 +220,7 @@ fn Tracer.apply(edit self, model: Model, call: LibraryCall) -> Value {
     :pop => @pop(call)
     :popitem => @entry_of(call).influenced_by(@pop(call).influences)
     :keys => @view(call, @keys_of(call.receiver))
-    :values => @view(call, @read_values(site, call.receiver))
+    :values => @view(call, @read_values(site, call.receiver, key: values.of(:scalar)))
     :items => @view(call, @entry_of(call))
     :duplicate => {
       copying = if call.name == "copy.deepcopy" {
@@ -288,6 +288,7 @@ fn Tracer.apply(edit self, model: Model, call: LibraryCall) -> Value {
       for id in @library_result(site).objects() { @inputs[id].is_in_memory = true }
       buffer
     }
+    :loads if call.name == "json.loads" => @parse_lines(call, @parse_file(call), :parsed)
     :loads => @parse_file(call)
     :reader => @make_reader(call)
     :load => @load_file(call)

@@ -116,6 +116,7 @@ fn Tracer.parse_lines(edit self, call: LibraryCall, take reader: Value, part: Pa
   views.add_all(@listed_views(names, part))
   if views.is_empty() { return reader }
 
+  if part is :parsed { views = @as_parsed(reader, views) }
   if part is :records and @parameter(call, 1, ["fieldnames"]) is some(given) {
     views = @renamed(views, given)
   }
@@ -150,8 +151,8 @@ fn Tracer.use_views(edit self, site: Site, value: Value) -> Influences {
 // field.
 fn Input.reads_listed_column(self, use: Use, field: Str) -> Bool {
   use is not :whole and @views.any(view => {
-    is_searched = view.part is :sheet | :rows | :row and use is :compared | :matched
-    view.has(field) and (view.part is :text or is_searched)
+    is_searched = view.part is :sheet | :rows | :row | :parsed and use is :compared | :matched
+    view.has(field) and (view.part is :text or (is_searched and not @has_keys))
   })
 }
 
@@ -161,7 +162,8 @@ fn Tracer.hands_on_listed(self, call: LibraryCall, items: Value) -> Bool {
   has_test = name is "takewhile" | "dropwhile" | "filterfalse"
   grids.hands_on_items(name)
     and (not has_test or call.argument(0).shapes.all(shape => @is_callback(shape)))
-    and @views(call.operands()).all(view => view.part is :lines | :sheet | :rows | :records)
+    and @views(call.operands())
+      .all(view => view.part is :lines | :sheet | :rows | :records | :parsed)
     and @only_parts(items, _ => true).shapes.size > 0
 }
 

@@ -138,18 +138,46 @@ fn Tracer.rename_table(edit self, table: Value, names: Value) {
   }
 }
 
-// Whether this use of a listed table, short of a whole one, may read a column that holds the field.
+// Whether this use of a listed table may read a column that holds the field.
 fn Tracer.reads_table(self, id: Int, use: Use, field: Str) -> Bool {
   input = @inputs[id]
-  if use is :whole or not input.views.any(view => view.part is :table and view.has(field)) {
-    return false
-  }
+  is_table = input.views.any(view => view.part is :table and view.has(field))
+
+  // What's nested in a parsed file is judged as any input is, but only for its columns.
+  is_nested = not input.views.any(view => view.part is :row)
+    and @inputs[input.root].views.any(view => view.is_parsed and view.has(field))
+    and not input.is_marker
+  if (is_table or is_nested) and @may_read_field(id, use, field) { return true }
+  if not is_table { return false }
 
   has_names = input.is_read_by_name or (input.item is some(item) and @inputs[item].is_read_by_name)
-  @may_read_field(id, use, field) or match use {
+  match use {
     :loaded => not has_names
     :unknown_key => input.depth > 0 and not has_names
     :compared | :matched => not input.is_read_by_name
     else => false
+  }
+}
+
+// What JSON or the like is parsed into. A computed name isn't taken for a file in another format.
+fn Tracer.as_parsed(self, source: Value, views: Set<View>) -> Set<View> {
+  is_sure = @inputs_in(source).all(id => @is_listed(id))
+  is_one_line = is_sure and not @views(source).any(view => view.part is :lines)
+  part: Part = if is_one_line { :row } else { :parsed }
+  parsed = views.filter(view => is_sure or not frames.is_table_file(@policy.inputs[view.file].file))
+  Set.of(parsed.map(view => View { ..view, part, is_parsed: true }))
+}
+
+// A parsed file's items are rows if it's a list. What's under any key but a column's name may hold
+// the columns in any layout, so that `part` is taken for a table.
+fn Tracer.note_parsed_part(edit self, id: Int, part: Int, key: Str?) {
+  if @inputs[id].depth > 0 { return }
+
+  for view in @inputs[id].views.filter(view => view.is_parsed and view.part is :parsed | :table) {
+    is_plain = key is some(name)
+      and (not view.positions_of(name).is_empty() or @object(id).slots.has(:named(name)))
+    if not is_plain {
+      @add_table_view(part, View { ..view, part: :table }, is_frame: true)
+    }
   }
 }

@@ -135,7 +135,7 @@ fn Tracer.view(edit self, call: LibraryCall, items: Value) -> Value {
 fn Tracer.entry_of(edit self, call: LibraryCall) -> Value {
   (site, dict) = (call.site, call.receiver)
   keys = @keys_of(dict).influenced_by(@items_in_line(call))
-  @make_tuple(site, [keys, @read_values(site, dict)])
+  @make_tuple(site, [keys, @read_values(site, dict, key: values.of(:scalar))])
 }
 
 // A deep copy is traced as a shallow one, which can only add influence.

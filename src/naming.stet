@@ -165,7 +165,7 @@ fn Tracer.read_listed_name(edit self, site: Site, holder: Value, name: Str) -> I
 // A row has keys if it's been written to a file and read back by name. Any list of texts that was
 // written beside it may be its heading.
 fn Tracer.read_row_by_name(edit self, site: Site, holder: Value, name: Str) -> Influences {
-  views = @row_views(holder)
+  views = @row_views(holder).filter(view => not view.is_parsed)
   if views.is_empty() { return Set() }
 
   var namings = @spellings(@only(holder, kind => kind is :list)).filter(each => each is :given(_))
@@ -176,7 +176,7 @@ fn Tracer.read_row_by_name(edit self, site: Site, holder: Value, name: Str) -> I
     may_be_renamed: true,
   }))
 
-  @read_named_columns(site, Set.of(records), name, is_own: false)
+  @read_named_columns(site, Set.of(records), name, is_own: @slots_of(holder).has(:named(name)))
 }
 
 // Whether that's only a record's own name for the field.

@@ -194,7 +194,7 @@ fn Tracer.carried_columns(edit self, site: Site, collection: Value) -> Influence
 
 // The heading that it may be, if that has a column for each text that the needle may be.
 fn Tracer.headings_with(self, heading: Value, needle: Value) -> Set<View>? {
-  views = @heading_views(heading)
+  views = @heading_views(heading).filter(view => not view.is_parsed)
   has_all = needle.shapes.all(shape => {
     shape is :text(name) and views.any(view => not view.positions_of(name).is_empty())
   })
