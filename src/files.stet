@@ -158,6 +158,7 @@ fn Tracer.open_path(edit self, site: Site, path: Value, mode: Value) -> Value {
 
   if may_allow(mode, "wxa+") {
     file.shapes.extend(names.map(name => Shape.file(name, :writes)))
+    if not may_allow(mode, "ra") { @made_files.add_all(names) }
     @replace_files(site, @files_at(path).influenced_by(mode.influences))
   }
 

@@ -67,8 +67,7 @@ fn Tracer.files_given(edit self, call: LibraryCall, use: FileUse) -> Names {
   given.absorb(@load(@only(given, kind => kind is :list), :other))
   for shape in given.shapes {
     names.extend(file_names.mentioned(shape, name => {
-      @files.any((written, _) => written.0 == name)
-        or @policy.inputs.any(input => name == input.file)
+      @files.any((written, _) => written.0 == name) or @is_listed_name(name)
     }))
   }
 
@@ -124,6 +123,7 @@ fn Tracer.library_writes(edit self, call: LibraryCall, use: FileUse, names: Name
     @extend(site, @files_named(written), Listing { items: values.scalar(causes), members: causes })
   }
 
+  if is_write { @library_copies(call, use, names) }
   if use is :copies { @copy_file(call) }
   if use is :removes { @replace_files(site, @files_at(call.subject())) }
 }
@@ -171,6 +171,7 @@ fn Tracer.copy_file(edit self, call: LibraryCall) {
 
   written = @written_to(file_names.of(source))
   copies = @files_at(target).influenced_by(source.influences)
+  @note_copy(file_names.of(source), file_names.of(target))
   @copy_inputs(copies, written)
   for slot in @slots_of(written) { @store(copies, slot, @read_slot(site, written, slot)) }
   @replace_files(site, copies)

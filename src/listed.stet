@@ -36,20 +36,25 @@ fn Tracer.only_parts(self, value: Value, is_wanted: fn(Part) -> Bool) -> Value {
 // This part of each listed file that may have one of these names.
 fn Tracer.listed_views(self, names: Names, part: Part) -> Set<View> {
   var views = Set<View>()
+  sources = @with_sources(copy names)
   for file, input in @policy.inputs {
-    if names.any(name => file_names.may_be_same(name, input.file)) {
-      views.add(View { part, file, columns: input.columns })
+    if sources.any(name => file_names.may_be_same(name, input.file)) {
+      views.add(@as_left(View { part, file, columns: input.columns }))
     }
   }
 
   views
 }
 
+fn Tracer.is_listed_name(self, name: Text?) -> Bool {
+  @policy.inputs.any(input => name == input.file)
+}
+
 // Notes that an input is read from a file with one of these names.
 fn Tracer.note_source(edit self, root: Value, names: Names) {
   if @policy.inputs.is_empty() or names.is_empty() { return }
 
-  is_listed = names.all(name => @policy.inputs.any(input => name == input.file))
+  is_listed = @with_sources(copy names).all(name => @is_listed_name(name))
   for id in root.objects() { @note_listed(id, is_listed) }
 }
 

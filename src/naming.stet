@@ -81,7 +81,10 @@ fn Tracer.renamed(self, views: Set<View>, names: Value) -> Set<View> {
 
   var spellings = @spellings(names)
   if names.may_be_none or names.shapes.is_empty() { spellings.add(:heading) }
-  Set.of(views.keys().flat_map(view => spellings.map(naming => View { ..view, naming })))
+  Set.of(views.keys().flat_map(view => spellings.map(naming => View {
+    ..view,
+    naming: if view.shift is :moved { :unknown } else { naming },
+  })))
 }
 
 // `reader.fieldnames`

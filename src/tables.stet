@@ -88,12 +88,13 @@ fn Tracer.call_on_table(
   (package, name) = (call.name.cut('.').0, models.verb_of(call.name).lower_ascii())
   is_listed = use is :unsure | :opens | :reads
     and not frames.only_names_file(package, name)
-    and @policy.inputs.any(input => files.has(some(input.file)))
+    and files.any(file => @is_listed_name(file))
   is_other_kind = grids.opens_book(package, name)
     or (grids.of_own_call(name) is not none and not (is_listed and package == "pandas"))
     or result.objects().any(id => not @inputs[id].queries.is_empty())
   if (is_listed or frames.loads_table(package, use, files))
       and not is_other_kind
+      and not call.arguments.is_result_unused
       and call.operands().files(_ => true).is_empty() {
     return @load_table(call, files, result)
   }

@@ -20,6 +20,7 @@ part library
 part library_files
 part listed
 part listed_tables
+part listed_writes
 part mappings
 part modules
 part naming
@@ -131,6 +132,8 @@ type Tracer {
   has_ids: Bool = false,  // whether a record that the scripts make has been given an `id`
   cached_arguments: Map<Int, Value> = Map(),  // by the id of the function
   files: Map<(Text?, Trial?), Int> = Map(),  // by name, the objects that hold what's been written
+  copied_from: Map<Text?, Names> = Map(),  // by a file's name, those that have been copied to it
+  made_files: Names = Set(),  // those that the scripts have opened to write afresh
   trial: Trial? = none,  // the one that the present step is in
   redirected: Value = Value {},  // the file of the `redirect_stdout` that the present step is in
   file_writes: Int = 0,  // how many have been traced
