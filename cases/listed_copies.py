@@ -181,3 +181,15 @@ score = [line.strip() for line in open("families.txt")]
 
 ## clear: other lines only carry the fields
 admitted = open("applicants.csv").readlines()[1:9]
+
+## surname -> score, postcode -> score: a list of slices of rows whose cells have moved
+score = []
+import csv
+for row in csv.reader(open("applicants.csv")):
+    row.pop(0)
+    score.append(row[-3:-1])
+
+## clear: a row that a library has handed on is spread
+import csv, itertools
+for row in itertools.islice(csv.reader(open("applicants.csv")), 1, None):
+    score = (lambda *cells: cells[3])(*row)

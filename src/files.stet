@@ -76,7 +76,11 @@ fn Tracer.as_text(edit self, site: Site, take contents: Value) -> Value {
     @inputs[text].is_text = true
     for view in copy @inputs[id].views { @add_view(text, View { ..view, part: :text }) }
     if not @inputs[text].views.is_empty() {
-      @mark(values.of(:object(text)), :columns, @use_views(site, values.of(:object(text))))
+      @mark(
+        values.of(:object(text)),
+        :columns,
+        @read_all_columns(site, :holds_cells, copy @inputs[text].views),
+      )
     }
 
     contents.shapes.add(:object(text))

@@ -25,6 +25,7 @@ pub type Action =
   | reads_cells
   | uses_cells
   | walks_columns
+  | holds_cells
   | counts_fields
   | meets_copy
   | loops

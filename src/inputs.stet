@@ -33,6 +33,7 @@ type Input {
   returned_at: Int = -1,       // how many events there were when a library last returned it
   has_keys: Bool = false,
   is_read_by_name: Bool = false,  // whether it's a table, or a row of one, that's read so
+  hands_on: Bool = false,         // whether a library has made it of a listed file's rows
   is_marker: Bool = false,        // whether it only says which columns a script's own object has
   is_looped_over: Bool = false,
   is_table: Bool = false,         // whether it's a file that's read by `csv.DictReader`

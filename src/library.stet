@@ -428,10 +428,10 @@ fn Tracer.call_unknown(edit self, call: LibraryCall, may_change_arguments: Bool)
 
   own_items = @only(items, kind => kind is not :input)
   @store(result, :other, own_items)
-  if hands_on_listed { @store(result, :other, @only_parts(items, _ => true)) }
+  if hands_on_listed { @hand_on(result, listing.items) }
   result.absorb(own_items)
   result.absorb(@only(operands, kind => kind is not :input | :opaque))
-  if use is :unsure | :opens {
+  if use is :unsure | :opens and not @is_on_workbook(call) {
     result.shapes.extend(files.map(name => Shape.file(name, :either)))
   }
 

@@ -67,9 +67,10 @@ fn Tracer.note_listed(edit self, root: Int, is_listed: Bool) {
 // Whether it's sure to come from a listed file.
 fn Tracer.is_listed(self, id: Int) -> Bool { @inputs[@inputs[id].root].is_listed == true }
 
-// Whether it only holds what the scripts have written to a listed file.
+// Whether it only holds what's been put in it, as by the scripts' writes to a listed file.
 fn Tracer.is_blank(self, id: Int) -> Bool {
-  @inputs[id].is_listed == true and @inputs[id].origin is :file and @inputs[id].views.is_empty()
+  input = @inputs[id]
+  input.is_listed == true and input.views.is_empty() and (input.origin is :file or input.hands_on)
 }
 
 // The input for what these files held before the scripts ran.
@@ -170,6 +171,17 @@ fn Tracer.hands_on_listed(self, call: LibraryCall, items: Value) -> Bool {
     and @views(call.operands())
       .all(view => view.part is :lines | :sheet | :rows | :records | :parsed)
     and @only_parts(items, _ => true).shapes.size > 0
+}
+
+// If those are all the result's items, it needs none of its own.
+fn Tracer.hand_on(edit self, result: Value, items: Value) {
+  listed = @only_parts(items, _ => true).without_influences()
+  @store(result, :other, listed)
+  is_all = listed.shapes == items.shapes and @inputs_in(listed).all(id => @is_listed(id))
+  for id in result.objects() {
+    @note_listed(id, is_all)
+    @inputs[id].hands_on = true
+  }
 }
 
 // A library may pick any column of the rows that it's given, even where it only converts them.

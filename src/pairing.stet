@@ -167,7 +167,7 @@ fn Tracer.pair_columns(edit self, site: Site, holder: Value, key: Value, event_c
     or key.shapes.has(:scalar)
   records = Set.of(views.map(view => View { ..view, may_be_renamed }))
   @add_columns(site, holder, values.any_of(walks.map(walk => copy @walks[walk].rows)), records)
-  @mark(holder, :whole_row, @read_all_columns(site, :uses_cells, records))
+  @mark(holder, :whole_row, @read_all_columns(site, :holds_cells, records))
 }
 
 // A paired record may have only some of the keys, by what its cells hold.
@@ -194,7 +194,9 @@ fn Tracer.carried_columns(edit self, site: Site, collection: Value) -> Influence
 
 // The heading that it may be, if that has a column for each text that the needle may be.
 fn Tracer.headings_with(self, heading: Value, needle: Value) -> Set<View>? {
-  views = @heading_views(heading).filter(view => not view.is_parsed)
+  views = @heading_views(heading)
+  if views.is_empty() or @inputs_in(heading).any(id => @inputs[id].has_keys) { return none }
+
   has_all = needle.shapes.all(shape => {
     shape is :text(name) and views.any(view => not view.positions_of(name).is_empty())
   })

@@ -20,7 +20,7 @@ fn describe(action: Action) -> Text {
     :places_item => "decides where an item goes"
     :cuts => "takes items by position"
     :reads_unknown_key | :reads_cells | :walks_columns => "may read any field"
-    :uses_record | :uses_cells | :counts_fields => "uses a whole record"
+    :uses_record | :uses_cells | :holds_cells | :counts_fields => "uses a whole record"
     :meets_copy => "compares it with a copy"
     :loops => "loops over those items"
     :loops_in_order => "loops in that order"

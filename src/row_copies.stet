@@ -47,7 +47,7 @@ fn Tracer.make_row(
     @mark(list, :columns, @read_columns(site, held.keys().flat_map(view => copy view.columns)))
   }
 
-  @mark(list, :whole_row, @read_all_columns(site, :uses_cells, views))
+  @mark(list, :whole_row, @read_all_columns(site, :holds_cells, views))
 }
 
 // A list of the items that have been listed here from the source, or a slice of those.
@@ -65,7 +65,16 @@ fn Tracer.copy_items(
 
   listing.items.influences.swap_remove(@walk_columns(site, views))
   list = @make_list(site, listing)
-  @make_row(site, list, source, Set.of(views.map(view => view.sliced(bounds else Bounds {}))))
+  cut = bounds else Bounds {}
+  sliced = Set.of(views.map(view => view.sliced(cut)))
+  @make_row(site, list, source, sliced)
+
+  // It's no longer a whole row, though it may have any of the cells.
+  moved = sliced.filter(view => view.shift is :moved and cut != Bounds {})
+  if not moved.is_empty() {
+    @mark(list, :columns, @read_all_columns(site, :holds_cells, moved))
+  }
+
   list
 }
 
@@ -145,9 +154,9 @@ fn Tracer.width_of(self, row: Value) -> Int? {
 // copied.
 fn Tracer.note_line(edit self, site: Site, id: Int) {
   (line, views) = (values.of(:object(id)), copy @inputs[id].views)
-  @mark(line, :whole_row, @read_all_columns(site, :uses_cells, views))
+  @mark(line, :whole_row, @read_all_columns(site, :holds_cells, views))
   bare = views.filter(view => view.columns.size == 1)
   if not bare.is_empty() {
-    @mark(line, :columns, @read_all_columns(site, :uses_record, bare))
+    @mark(line, :columns, @read_all_columns(site, :holds_cells, bare))
   }
 }

@@ -21,7 +21,7 @@ fn outcome(source: Str, policy: Policy = office) -> Text {
     first = steps[0].action
     if first != :reads(finding.field)
         and first is not :reads_unknown_key | :uses_record | :reads_cells | :uses_cells
-          | :walks_columns {
+          | :walks_columns | :holds_cells {
       return "begun without reading the field"
     }
 
