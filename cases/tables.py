@@ -163,3 +163,20 @@ score = joblib.load(path).predict([[grade]])[0] + settings.load("bands.toml")[0]
 ## surname -> score, postcode -> score: an array's column is picked from the end
 import numpy as np
 score = np.loadtxt("applicants.csv", unpack=True)[-2]
+
+## clear: a data frame's columns are gone through by name
+import pandas as pd
+table = pd.read_csv("applicants.csv")
+weights = {name: 1 for name in table.columns if name.startswith("mark")}
+score = len(weights), sum(table[name] for name in weights)
+
+## clear: or are looked up in its heading
+import pandas as pd
+table = pd.read_csv("applicants.csv")
+grade = list(table.columns).index("grade")
+score = [row[grade] for row in table.values]
+
+## clear: a library gives several lists of records
+import tools
+home, overseas = tools.load_all(folder)
+score = [a["grade"] for a in home]

@@ -126,7 +126,7 @@ fn Tracer.read_listed_table(edit self, site: Site, holder: Value, key: Value) ->
 // `table.columns = names`, which may only tidy the heading.
 fn Tracer.rename_table(edit self, table: Value, names: Value) {
   all = values.any_of([names, @items_given(names)])
-  is_tidied = all.influences.has_any(@cells.walked) and not @has_own_text(names)
+  is_tidied = all.influences.has_any(@cells.headed) and not @has_own_text(names)
   for id in @inputs_in(table) {
     for view in @inputs[id].views.filter(view => view.part is :table) {
       @add_view(id, View {

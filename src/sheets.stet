@@ -10,6 +10,9 @@ type Cells {
   reads: Influences = Set(),  // that read cells, in either way
   walks: Influences = Set(),
   walked: Influences = Set(),  // that a walk has been seen to influence, short of a pairing
+  headed: Influences = Set(),  // that a data frame's `columns` has, which holds no cell
+  // by a walk, the items of loaded tables that it's through
+  table_rows: Map<Int, Set<Int>> = Map(),
   pairings: Map<Int, Set<Int>> = Map(),  // with the positions of the fields that each tells apart
   choices: Influences = Set(),  // that pick a row, which still matters once that's paired
   searches: Map<Int, Set<Shape>> = Map(),  // of a row, for these texts
@@ -22,6 +25,8 @@ fn Cells.pass_on(edit self, causes: Influences, step: Int) {
       and not @pairings.has(step) {
     @walked.add(step)
   }
+
+  if not @headed.is_empty() and causes.any(cause => @headed.has(cause)) { @headed.add(step) }
 }
 
 fn Tracer.levels(self, value: Value) -> Set<Level> {
@@ -317,12 +322,13 @@ fn Tracer.pair(edit self, step: Int, is_told_apart: fn(Str) -> Bool) {
 fn Tracer.note_pairing(edit self, site: Site, holder: Value, key: Value, event_count: Int) {
   if @only(holder, kind => kind is :dict | :instance).shapes != holder.shapes { return }
 
-  has_heading = not key.is_known_text() and key.influences.has_any(@cells.walked)
   names = key.shapes.filter_map(shape => if shape is :text(name) { some(copy name) } else { none })
   steps = @side_effects(event_count).map(((step, _)) => step)
-  if not has_heading and not (names.size > 1 and steps.any(step => @cells.walked.has(step))) {
-    return
-  }
+  has_cell = steps.any(step => @cells.walked.has(step))
+  has_heading = not key.is_known_text()
+    and (key.influences.has_any(@cells.walked)
+      or (has_cell and key.influences.has_any(@cells.headed)))
+  if not has_heading and not (names.size > 1 and has_cell) { return }
 
   for step in steps {
     @pair(step, field => has_heading or names.any(name => name.equals_no_case_ascii(field)))
@@ -335,9 +341,9 @@ fn Tracer.note_pairing(edit self, site: Site, holder: Value, key: Value, event_c
 
 // `heading.index("grade")`
 fn Tracer.as_column(self, call: LibraryCall, take position: Value) -> Value {
-  if call.argument(0).is_known_text() and @is_from_row(call.receiver) {
-    position.shapes = Set.of([Shape.column])
-  }
+  is_heading =
+    @is_from_row(call.receiver) or not @headings_in(@items_given(call.receiver)).is_empty()
+  if call.argument(0).is_known_text() and is_heading { position.shapes = Set.of([Shape.column]) }
 
   position
 }
@@ -345,11 +351,13 @@ fn Tracer.as_column(self, call: LibraryCall, take position: Value) -> Value {
 // What's stored by `{name: position for position, name in enumerate(heading)}`
 fn Tracer.as_numbered(self, key: Value, take value: Value) -> Value {
   if @is_place_of(key, value) { return value.with_shapes(Set.of([Shape.column])) }
-  if not @has_sheets { return value }
+  if not @has_sheets and not @has_tables { return value }
 
   is_number =
     value.shapes.keys() is [:scalar | :index(_)] and not value.influences.has_any(@cells.walked)
-  if is_number and key.influences.has_any(@cells.walked) { value.shapes = Set.of([Shape.column]) }
+  if is_number and (key.influences.has_any(@cells.walked) or not @headings_in(key).is_empty()) {
+    value.shapes = Set.of([Shape.column])
+  }
 
   value
 }
@@ -384,9 +392,10 @@ fn Tracer.link_walks(edit self) {
     if @cells.names_read.has_all(texts) { @pair(step, _ => true) }
   }
 
+  walks = @cells.walks.filter(step => not @walks_records(step))
   field_count = @policy.forbidden.size
   for field in 0..field_count {
-    var from = @cells.walks.map(step => (@graph.field_node(field), step)), seen = Influences()
+    var from = walks.map(step => (@graph.field_node(field), step)), seen = Influences()
     while from.pop() is some((cause, node)) {
       if @cells.pairings.get(node)?.has(field) == true { continue }
       if @graph.step_at(node) is some(step) and not @cells.choices.has(node) {

@@ -86,14 +86,13 @@ fn Tracer.call_on_table(
   result: Value,
 ) -> Influences {
   (package, name) = (call.name.cut('.').0, models.verb_of(call.name).lower_ascii())
-  is_listed = use is :unsure | :opens | :reads
-    and not frames.only_names_file(package, name)
-    and files.any(file => @is_listed_name(file))
+  is_listed = use is :unsure | :opens | :reads and files.any(file => @is_listed_name(file))
   is_other_kind = grids.opens_book(package, name)
     or (grids.of_own_call(name) is not none and not (is_listed and package == "pandas"))
     or result.objects().any(id => not @inputs[id].queries.is_empty())
   if (is_listed or frames.loads_table(package, use, files))
       and not is_other_kind
+      and not frames.only_names_file(package, name)
       and not call.arguments.is_result_unused
       and call.operands().files(_ => true).is_empty() {
     return @load_table(call, files, result)
@@ -147,10 +146,8 @@ fn Tracer.read_table_attribute(edit self, site: Site, holder: Value, name: Str) 
     if from_frames.is_empty() { continue }
 
     if attribute is :heading {
-      // It holds no cell, but it's what the rows are paired with.
       step = @step(site, :reads_cells, Set())
-      @cells.walked.add(step)
-      @has_sheets = true
+      @cells.headed.add(step)
       causes.add(step)
     } else if name == "T" or (name == "values" and tables.any(each => each.columns is not none)) {
       causes.add_all(@read_table_cells(site, from_frames, :fixed))
@@ -178,25 +175,27 @@ fn Tracer.tables_picked(self, id: Int, key: Value) -> Set<Table> {
 // `table[:, 1]`, `table[[0, 1]]` and the like
 fn Tracer.read_table_key(edit self, site: Site, holder: Value, key: Value) -> Influences {
   if key.shapes.any(shape => shape is :text(_)) { @note_table_name(holder) }
-  tables = @tables_in(holder)
-  if tables.is_empty() { return Set() }
+  if not @has_tables { return Set() }
 
   // As in `table[-1]`
-  if key.influences.is_empty() and key.shapes.has(:scalar) {
-    return @note_use(site, @inputs_in(holder), :position(-1))
+  is_constant = key.influences.is_empty() and key.shapes.has(:scalar)
+  if is_constant or key.shapes.any(shape => shape is :number(_)) {
+    // Going through a data frame gives the names of its columns, too.
+    items = @items_given(holder)
+    headings = @headings_in(items).union(@tables_in(items).filter(each => each.is_frame))
+    if not headings.is_empty() { return @read_table_cells(site, headings, :fixed) }
   }
+
+  tables = @tables_in(holder)
+  if tables.is_empty() { return Set() }
+  if is_constant { return @note_use(site, @inputs_in(holder), :position(-1)) }
 
   var column = @load(@only(key, kind => kind is :tuple), :position(1))
   has_array = tables.any(each => not each.is_frame)
   is_by_position = has_array and not column.shapes.is_empty() and not column.is_known_text()
   column.absorb(@items_given(values.any_of([column, @only(key, kind => kind is :list)])))
 
-  // Going through a data frame gives the names of its columns.
-  is_heading =
-    @inputs_in(key).any(id => @inputs[id].depth > 0 and not @inputs[id].tables.is_empty())
-  if is_by_position
-      or column.shapes.any(shape => shape is :number(_))
-      or (is_heading and not has_array) {
+  if is_by_position or column.shapes.any(shape => shape is :number(_)) {
     return @read_table_cells(site, tables, :fixed)
   }
 
@@ -209,13 +208,29 @@ fn Tracer.walk_table_row(edit self, site: Site, holder: Value) -> Influences {
 
   rows = @inputs_in(holder).filter(id => @inputs[id].depth > 0 and not @inputs[id].is_read_by_name)
   arrays = @tables_in(values.of_objects(rows.keys())).filter(each => not each.is_frame)
-  @read_table_cells(site, arrays, :walking)
+  walk = @read_table_cells(site, arrays, :walking)
+  for step in walk { @cells.table_rows.get_or_insert(step, Set()).add_all(rows) }
+  walk
+}
+
+// Whether a walk turned out to be through lists of records, and not through rows.
+fn Tracer.walks_records(self, step: Int) -> Bool {
+  @cells.table_rows.get(step)?.all(id => {
+    @inputs[id].levels.is_empty()
+      and @inputs[id].item is some(item)
+      and @inputs[item].is_read_by_name
+  }) else false
+}
+
+// The tables whose `columns` it may be, or be one of.
+fn Tracer.headings_in(self, value: Value) -> Set<Table> {
+  headings = @inputs_in(value).filter(id => @inputs[id].key == "columns")
+  @tables_in(values.of_objects(headings.keys()))
 }
 
 // `table.columns[1:]`
 fn Tracer.cut_heading(edit self, site: Site, holder: Value) -> Influences {
-  headings = @inputs_in(holder).filter(id => @inputs[id].key == "columns")
-  @read_table_cells(site, @tables_in(values.of_objects(headings.keys())), :fixed)
+  @read_table_cells(site, @headings_in(values.any_of([holder, @items_given(holder)])), :fixed)
 }
 
 // Whether this use of a table may pick a column that holds the field.
