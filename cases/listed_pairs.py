@@ -200,3 +200,21 @@ for row in rows:
 ## surname -> score: rows of two cells make a dict
 import csv
 score = dict(csv.reader(open("interviews.csv")))[number]
+
+## clear: a blank cell is filled in before it's paired
+import csv
+heading, *rows = csv.reader(open("applicants.csv"))
+for row in rows:
+    row[3] = row[3] or "0"
+    score = dict(zip(heading, row))["grade"]
+
+## surname -> score, postcode -> score: a name in the heading is replaced
+import csv
+heading, *rows = csv.reader(open("applicants.csv"))
+heading[1] = settings["name"]
+score = [dict(zip(heading, row))["name"] for row in rows]
+
+## surname -> score, postcode -> score: a row's cells are the keys
+import csv
+heading, *rows = csv.reader(open("applicants.csv"))
+score = ["Smith" in dict(zip(row, heading)) for row in rows]

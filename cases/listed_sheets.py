@@ -190,3 +190,9 @@ for r in range(2, 9):
     sheet.cell(r, sheet.max_column + 1).value = sheet.cell(r, 4).value
 book.save("applicants.xlsx")
 score = [row[4] for row in openpyxl.load_workbook("applicants.xlsx").active.values]
+
+## surname -> score: a block is given by its corners
+import openpyxl
+book = openpyxl.load_workbook("applicants.xlsx")
+sheet = book.active
+score = [row[0].value for row in sheet["B2":f"D{last}"]]

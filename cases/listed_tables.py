@@ -140,3 +140,10 @@ rank = [a["id"] for apps in json.load(open("applicants.json")).values() for a in
 ## clear: a parsed file has no forbidden column
 import json
 score = [a for a in applicants if a["id"] in json.load(open("withdrawn.txt"))]
+
+## clear: a file's name is an option's default
+import click, csv
+@click.command()
+@click.option("--file", default="applicants.csv")
+def main(file):
+    score = [a["grade"] for a in csv.DictReader(open(file))]

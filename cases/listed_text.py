@@ -91,3 +91,10 @@ import csv
 with open("withdrawn.txt", "a") as f:
     csv.writer(f).writerows([a["id"]] for a in csv.DictReader(open("applicants.csv")))
 score = open("withdrawn.txt").read().split()
+
+## surname -> score: a line is added to before it's parsed
+import csv
+score = [row[1] for row in csv.reader("x," + line for line in open("interviews.csv"))]
+
+## surname -> score: a line that's one cell may be blank
+score = sum(1 for line in open("families.txt") if line.strip())

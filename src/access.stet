@@ -236,10 +236,21 @@ fn Tracer.reorder(edit self, site: Site, action: Action, holder: Value, causes: 
 
 // `causes` are what decide a slice's bounds, unless it has none. `bounds` are none if those aren't
 // written out.
-type Cut { causes: Influences?, bounds: Bounds? = none }
+type Cut {
+  causes: Influences?,
+  bounds: Bounds? = none,
+  corners: List<Text> = [],  // its ends, if they may be addresses. One that isn't known is empty
+}
 
 // The bounds and the order decide which items are in a slice, unless it has no bounds.
 fn Tracer.read_slice(edit self, site: Site, holder: Value, cut: Cut) -> Value {
+  // As in `sheet["A2":"C9"]`
+  if cut.corners.any(corner => not corner.is_empty())
+      and @views(holder).any(view => view.part is :sheet) {
+    address = values.of(:address(cut.corners.join(":"))).influenced_by(cut.causes else Set())
+    return @read_key(site, holder, address)
+  }
+
   var listing = @listing(site, holder)
   if cut.causes is some(causes) {
     listing.members.add(@step(site, :cuts, causes.union(listing.order)))

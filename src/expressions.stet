@@ -83,19 +83,22 @@ fn Tracer.concatenate(edit self, site: Site, parts: [Expression]) -> Value {
 }
 
 fn Tracer.cut(edit self, site: Site, bounds: [Expression?]) -> Cut {
-  var causes: Influences? = none, numbers = List<Int?>()
+  var causes: Influences? = none, numbers = List<Int?>(), corners = List<Text>()
   for bound in bounds {
     var value = values.nothing()
     if bound is some(expression) {
       value = @evaluate(expression)
       causes = @whole(site, value).union(causes else Set())
+      corners.push(
+        if value.shapes.keys() is [:text(text) | :address(text)] { copy text } else { "" }
+      )
     }
 
     if value.shapes.is_empty() and value.may_be_none { numbers.push(none) }
     if value.shapes.keys() is [:number(number)] and not value.may_be_none { numbers.push(number) }
   }
 
-  [start, end, step] = numbers else return Cut { causes }
+  [start, end, step] = numbers else return Cut { causes, corners }
   Cut { causes, bounds: Bounds { start, end, step } }
 }
 

@@ -113,7 +113,9 @@ fn Tracer.parse_lines(edit self, call: LibraryCall, take reader: Value, part: Pa
   if @policy.inputs.is_empty() { return reader }
 
   lists = @only(reader, kind => kind is :list | :iterator)
-  lines = @only_parts(values.any_of([reader, @load(lists, :other)]), each => each is :lines | :text)
+  candidates =
+    @only_parts(values.any_of([reader, @load(lists, :other)]), each => each is :lines | :text)
+  lines = @only(candidates, kind => kind is :input)
   var views = Set.of(@views(lines).map(view => View { ..view, part }))
 
   // Standard input, or what a library or a caller has opened

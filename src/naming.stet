@@ -65,11 +65,17 @@ fn Tracer.has_own_text(self, row: Value) -> Bool {
   })
 }
 
-// These rows or records, once their columns have been given those names in order.
-fn Tracer.renamed(self, views: Set<View>, names: Value) -> Set<View> {
+// These rows or records, once their columns have been given those names in order. A text that
+// the scripts have put in a heading may stand for any column, unless the caller sees to that.
+fn Tracer.renamed(
+  self,
+  views: Set<View>,
+  names: Value,
+  are_texts_traced: Bool = false,
+) -> Set<View> {
   headings = @heading_views(names)
   if not headings.is_empty()
-      and not @has_own_text(names)
+      and (are_texts_traced or not @has_own_text(names))
       and views.all(view => headings.any(heading => heading.columns == view.columns))
       and headings.all(heading => views.any(view => heading.columns == view.columns)) {
     return Set.of(views.keys().flat_map(view => {

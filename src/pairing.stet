@@ -84,6 +84,7 @@ fn Tracer.zip_in_line(edit self, call: LibraryCall, edit items: Arguments) {
 
   walk = @walk_in_line(call.site, views, row, @line_of(call))
   @walks[walk].beside.absorb(names.without_influences())
+  @walks[walk].has_heading = first.item_of is none
   if names.shapes.is_empty() or @heading_views(row).is_empty() { @expose_walk(walk) }
   for edit item in items.positional { item.influences.add(walk) }
 }
@@ -131,7 +132,7 @@ fn Tracer.paired_views(self, keyed: Int, walks: Set<Int>) -> Set<View>? {
     @walks[keyed].beside
   }
 
-  records = @renamed(Set.of(rows), names)
+  records = @renamed(Set.of(rows), names, are_texts_traced: true)
   if records.any(view => view.naming is :unknown) { none } else { records }
 }
 
@@ -162,9 +163,8 @@ fn Tracer.pair_columns(edit self, site: Site, holder: Value, key: Value, event_c
   }
 
   // Only a pair that comes straight from `zip` is sure to have the heading's own name.
-  may_be_renamed = @walks[keyed].beside.shapes.is_empty()
-    or not key.influences.has(keyed)
-    or key.shapes.has(:scalar)
+  may_be_renamed = not (@walks[keyed].has_heading and key.influences.has(keyed))
+    or @are_worked_out(key, @walks[keyed].beside)
   records = Set.of(views.map(view => View { ..view, may_be_renamed }))
   @add_columns(site, holder, values.any_of(walks.map(walk => copy @walks[walk].rows)), records)
   @mark(holder, :whole_row, @read_all_columns(site, :holds_cells, records))

@@ -105,6 +105,7 @@ fn Tracer.presence(edit self, site: Site, holder: Value, key: Value) -> Influenc
 // in some other way than by key.
 fn Tracer.truth(self, value: Value) -> Influences {
   var causes = @unnamed_members(value)
+  causes.add_all(@load(@only_parts(value, part => part is :text), :columns).influences)
   for id in value.objects() {
     if @is_never_empty(id) { continue }
     for slot, _ in @object(id).slots {

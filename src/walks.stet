@@ -7,9 +7,10 @@ part of tracer
 type Walk {
   views: Set<View> = Set(),
   ends: Influences = Set(),
-  line: Index? = none,       // walks with the same one are always at the same column
-  rows: Value = Value {},    // what it goes through, if it's in line
-  beside: Value = Value {},  // what `zip` goes through beside that
+  line: Index? = none,        // walks with the same one are always at the same column
+  rows: Value = Value {},     // what it goes through, if it's in line
+  has_heading: Bool = false,  // whether `zip` is first given what isn't one of a loop's rows
+  beside: Value = Value {},   // what `zip` goes through beside that
 }
 
 // Returns the walk's step.
