@@ -83,13 +83,19 @@ fn View.names(self) -> [Text] {
 
 // The positions of the columns that have this name.
 pub fn View.positions_of(self, name: Str) -> List<Int> {
-  var same = List<Int>(), alike = List<Int>()
+  var positions = List<Int>()
   for at, each in @names() {
-    if each == name { same.push(at) }
-    if tidied(each) == tidied(name) { alike.push(at) }
+    if each == name { positions.push(at) }
   }
 
-  if same.is_empty() { alike } else { same }
+  if not positions.is_empty() { return positions }
+
+  wanted = tidied(name)
+  for at, each in @names() {
+    if tidied(each) == wanted { positions.push(at) }
+  }
+
+  positions
 }
 
 // The columns that some other name may stand for. `csv.DictReader` has a key for those left over.

@@ -126,7 +126,7 @@ fn Tracer.read_input_field(edit self, holder: Value, name: Str) -> Value {
 
   var value = @load(@shared_fields(holder), :named(name))
   for id in inputs {
-    if @inputs[id].is_marker { continue }
+    if @inputs[id].is_marker or (@is_blank(id) and not @inputs[id].hands_on) { continue }
     field = @input_part(id, name, 0)
     value.shapes.add(:object(field))
     @inputs[id].named_parts.add(field)

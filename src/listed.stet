@@ -7,7 +7,7 @@ part of tracer
 
 fn Tracer.views(self, value: Value) -> Set<View> {
   var views = Set<View>()
-  if @policy.inputs.is_empty() { return views }
+  if @viewed.is_empty() { return views }
 
   for id in @inputs_in(value) {
     for view in @inputs[id].views {
@@ -21,16 +21,28 @@ fn Tracer.views(self, value: Value) -> Set<View> {
 
 fn Tracer.add_view(edit self, id: Int, view: View) {
   if @inputs[id].views.add(view) { @changes += 1 }
+  @viewed.get_or_insert(view.part, Set()).add(id)
 }
 
 // Narrows a value to its objects that may be such a part.
 fn Tracer.only_parts(self, value: Value, is_wanted: fn(Part) -> Bool) -> Value {
-  if @policy.inputs.is_empty() { return value.without_shapes() }
+  var found = value.with_shapes(Set())
+  for part, inputs in @viewed {
+    if not is_wanted(part) { continue }
+    for id in value.objects() {
+      own = @object(id).inputs
+      Effort.note(:input, min(own.size, inputs.size))
+      is_part = if own.size < inputs.size {
+        own.any(each => inputs.has(each))
+      } else {
+        inputs.any(each => own.has(each))
+      }
 
-  value.with_shapes(value.shapes.filter(shape => {
-    shape is :object(id)
-      and @object(id).inputs.any(each => @inputs[each].views.any(view => is_wanted(view.part)))
-  }))
+      if is_part { found.shapes.add(:object(id)) }
+    }
+  }
+
+  found
 }
 
 // This part of each listed file that may have one of these names.

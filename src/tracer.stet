@@ -106,7 +106,8 @@ type Tracer {
   has_sheets: Bool = false,          // whether any input is part of a spreadsheet
   has_tables: Bool = false,          // or of a table that a library has loaded
   cells: Cells = Cells {},
-  walks: Map<Int, Walk> = Map(),  // by their steps
+  viewed: Map<Part, Set<Int>> = Map(),  // the inputs that may be each part of a listed file
+  walks: Map<Int, Walk> = Map(),        // by their steps
   // by a step, the walks in line that have been seen to influence it
   walks_behind: Map<Int, Set<Int>> = Map(),
   rearranged: Set<Int> = Set(),  // the listed files whose columns the scripts may have moved

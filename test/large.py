@@ -1,6 +1,7 @@
 #!/usr/bin/env python3
 """Checks that the large scripts that README.md times get their answers, and aren't given up on."""
 
+import json
 import os
 import subprocess
 from pathlib import Path
@@ -20,8 +21,13 @@ def rule{n}(a):
 
 WEIGHTS = ["1", 'tools.weigh(a["maths"], N)', 'json.load(open("weightsN.json"))["maths"]']
 
-Path("policy.json").write_text('{"forbidden": ["surname"], "decisions": ["score"]}')
-for weight in WEIGHTS:
+POLICY = {"forbidden": ["surname"], "decisions": ["score"]}
+COLUMNS = ["id", "surname", "course", "maths", *(f"paper{n}" for n in range(1000))]
+INPUTS = [{"file": "applicants.csv", "columns": COLUMNS}]
+INPUTS += [{"file": f"weights{n}.json", "columns": ["maths"]} for n in range(1000)]
+
+for weight, policy in [*((weight, POLICY) for weight in WEIGHTS), (WEIGHTS[0], POLICY | {"inputs": INPUTS})]:
+    Path("policy.json").write_text(json.dumps(policy))
     extras = {700: ' + len(a["surname"])'}
     rules = [RULE.format(n=n, weight=weight.replace("N", str(n)), extra=extras.get(n, "")) for n in range(1000)]
     loop = 'for a in csv.DictReader(open("applicants.csv")):\n    a["score"] = 0\n'
