@@ -1,7 +1,7 @@
 # Notes
 
 ## Open questions
-None.
+- Should two older misses be mended for unlisted files? `table[["surname"]]` or `table.loc[0, "surname"]` on a data frame, and `map(Row._make, rows)` on a CSV file's rows, can be called clear. They're left, since a policy without `inputs` has to get the same report as before. Listing the file finds both.
 
 ## Rules that must always hold
 1. If changing only a forbidden field can change a decision, the checker says so, apart from what's listed at the end of this page. That includes a score that's changed under a condition on the field, a decision that an early exit skips, and a rank that's sorted by the field.
@@ -74,7 +74,9 @@ None.
 - A cell is paired with its heading when it's stored under a key that also comes from going through a row, or by a named tuple or a data frame that's made from one. `row[heading.index("grade")]` is a read by name too. So is `"grade" in heading`, if the scripts read that key from a paired row.
 - Using a paired row whole, or by a key that can't be worked out, counts as reading every field.
 - Names that a script pairs with an unlisted sheet's row, as in `dict(zip(["id", "name", "grade"], row))`, only tell the columns apart if they include the forbidden field.
-- Where a table that a library loads from an unlisted file is read by position, that may be any field.
+- Where a table that a library loads from an unlisted file is read by position, that may be any field. A row that's picked by position and then read by name isn't such a read, but a use of all of a data frame's `values` is.
+- An unknown call gives a table if it's given a name such as `list.csv`, or if it's named like `load…` or `read…` and given a computed name. src/frames.stet lists the formats, and the libraries that load something else.
+- A data frame's `index_col`, given by position, counts if a script has a name that may use the index, such as `sort_index` or `loc`.
 - File names are compared exactly, and both `/` and `\` end a folder's name. A name that's put together from pieces, such as `STEM + ".csv"`, isn't written out.
 - Standard input, and a file that an unknown library or a caller has opened, may have any name.
 - Searching, counting or cutting a file's text, or one of its lines, counts as reading every field, or every column if the file is listed. Parsing it as JSON, YAML or CSV doesn't.
@@ -94,20 +96,30 @@ None.
 - These are refused: `eval`, `exec`, `globals`, `locals`, `sys.modules`, importing by a computed name, metaclasses, property setters, a script's own context managers, a `yield` whose value is used, special methods other than those that construct, call, compare, hash or format, and code that's nested more than some 80 deep.
 
 ### Listed files
-- A read that may be of several files counts what it would read in each. A computed name may be any file, listed or not.
-- A cell that's read by a written-out position from either end, by unpacking, by a slice with written-out ends or by an address is that column and no other.
-- Rows that are paired with the heading row are read by name. Names that a script gives the columns stand for the listed ones, in order.
-- Raw text, a whole row and a position that can't be worked out count as every listed column, and no other field.
-- A position can't be worked out in a row whose cells may have moved. Nor can a position, or a script's own name for a column, in a table that an unknown library has loaded.
-- A read by a forbidden field's own name always counts, and a list of the rows isn't reported merely because they carry the field.
-- The list describes the file before the scripts run. What they write to it still reaches later reads.
+- A position is written out if it's a number, directly or through variables. It may also be looked up by name, in the heading or in a script's own list of names.
+- A copy of a row keeps its columns apart if it's made by `list`, `tuple`, `copy`, `map`, a comprehension with no `if`, or a loop that only appends to a new list. So do `f(*row)` and `zip(*rows)`.
+- Cells have moved once any is removed, inserted or reordered, or the row is given to an unknown library that may change it. Adding cells at the end moves none, but a position from the end may then be any later column.
+- A workbook's columns have moved, on all its sheets, after a call such as `delete_cols`. Any listed file's have after an unknown call is given its name and the result is thrown away.
+- A decision that holds a slice of a row, a row that's been worked out cell by cell, a file's whole text or a one-column file's lines holds those columns. So does one that is itself a line, a paired row, or a row that's been copied item by item.
+- `len(row)` and `if row:` read no column. A row with an `id` column that's looked for among the same rows only equals itself. Any other search for a row reads every column.
+- A row is paired with the heading, or with a script's own names, by one `zip` or one index, and only if neither has moved and both have the same columns. Otherwise each key may be any column. So may each of the names in a `fieldnames` that isn't written out.
+- A key matches a listed column or a script's own name if they only differ in ASCII case, spaces and punctuation. A key that matches none may be any column, unless the script has already set it, or the record comes straight from `csv.DictReader`, JSON or `dict(zip(heading, row))`.
+- Only openpyxl's and xlrd's numbers for columns are worked out. An address may have a row that's computed, as in `f"C{row}"`. Any other computed key of a sheet may be any column, unless it comes from `range` or `enumerate`.
+- What's written to any cell of a listed workbook reaches each later read of its cells, apart from what goes to a sheet that the scripts add.
+- A listed JSON file's items are rows if it's a list. A position under one of its keys can't be worked out. A computed name that's parsed as JSON isn't taken for a listed file with a name such as `list.csv`.
+- A file that's copied, renamed or saved over another may then have the columns of either. An unknown call whose result is thrown away may fill each file that it names from the others, and another program may reorder a file by any column.
+- An unknown library's result from a listed file counts as every column, unless it's read by name or used as a path.
+- Listing a database doesn't change how its queries are judged, and an online sheet can't be listed.
+- A script writes out a file's name if one of its texts is that name, or a path that ends with it.
 
 ## What the checker can't see
 - That a list in `inputs` is wrong or out of date.
 - A field under another name in the data, such as an e-mail address that holds the surname, or an input file that's already in alphabetical order.
-- That something is a record, if no script reads or writes any field of it by name and it isn't a row of a text file, a query or a spreadsheet.
+- That something is a record, if no script reads or writes any field of it by name and it isn't a row of a text file, a query, a spreadsheet or a listed file.
 - That something is a spreadsheet, if nothing above shows it, or that an unknown library picks cells by position from a whole sheet of an unlisted workbook.
-- That a cell is paired with the wrong heading, if both are reached by positions that are worked out, as in `a[heading[i]] = row[i + 1]`.
+- That an unlisted sheet's cell is paired with the wrong heading, if both are reached by positions that are worked out, as in `a[heading[i]] = row[i + 1]`. In a listed file, that's only so if a loop over indexes passes a cell on to a later turn, or if one turn leaves it in a list for another.
+- That a row which is picked to be the heading is really an applicant's, or that a listed file is parsed with the wrong delimiter.
+- The two misses in the open question above.
 - That an unknown call's one result is an applicant that it was given, unless it's also given a function, as `reduce` is.
 - That a list of plain numbers or texts stands for the applicants, if a decision's function that returns a value adds to it.
 - What a library reads by itself, as `os.getenv` and `os.path.getsize` do, or what an unknown one changes in a call whose result is used.
