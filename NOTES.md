@@ -1,7 +1,7 @@
 # Notes
 
 ## Open questions
-- Should two older misses be mended for unlisted files? `table[["surname"]]` or `table.loc[0, "surname"]` on a data frame, and `map(Row._make, rows)` on a CSV file's rows, can be called clear. They're left, since a policy without `inputs` has to get the same report as before. Listing the file finds both.
+- Should a method of an unlisted data frame that's been narrowed to several columns, as in `table[["id", "surname"]].apply(f)`, count as reading them? It can be called clear, as before. Counting it would also report fair scripts that have no `inputs`, such as one that calls `to_dict` there and reads the ids. Listing the file finds it.
 
 ## Rules that must always hold
 1. If changing only a forbidden field can change a decision, the checker says so, apart from what's listed at the end of this page. That includes a score that's changed under a condition on the field, a decision that an early exit skips, and a rank that's sorted by the field.
@@ -20,7 +20,7 @@
 14. A check that gives up never passes, and whether it gives up doesn't depend on the machine.
 15. If the lists in `inputs` are true, a decision that a forbidden column of a listed file can change is never called clear.
 16. A decision isn't reported merely because it reads a listed file's other columns at written-out positions.
-17. Apart from tables that are read by position, the rules for `inputs` change nothing for a policy that has none.
+17. The rules for listed files change nothing for a policy that has no `inputs`.
 
 ## Other rules
 - The fields, decisions and exceptions are given in one JSON file, the policy.
@@ -119,7 +119,6 @@
 - That something is a spreadsheet, if nothing above shows it, or that an unknown library picks cells by position from a whole sheet of an unlisted workbook.
 - That an unlisted sheet's cell is paired with the wrong heading, if both are reached by positions that are worked out, as in `a[heading[i]] = row[i + 1]`. In a listed file, that's only so if a loop over indexes passes a cell on to a later turn, or if one turn leaves it in a list for another.
 - That a row which is picked to be the heading is really an applicant's, or that a listed file is parsed with the wrong delimiter.
-- The two misses in the open question above.
 - That an unknown call's one result is an applicant that it was given, unless it's also given a function, as `reduce` is.
 - That a list of plain numbers or texts stands for the applicants, if a decision's function that returns a value adds to it.
 - What a library reads by itself, as `os.getenv` and `os.path.getsize` do, or what an unknown one changes in a call whose result is used.

@@ -180,3 +180,18 @@ score = [row[grade] for row in table.values]
 import tools
 home, overseas = tools.load_all(folder)
 score = [a["grade"] for a in home]
+
+## surname -> score: a cell is picked by its row and its column's name
+import pandas as pd
+table = pd.read_csv("applicants.csv")
+score = table.loc[0, "surname"]
+
+## surname -> score: a list of one name picks that column
+import pandas as pd
+table = pd.read_csv("applicants.csv")
+score = table[["surname"]]
+
+## surname -> score, postcode -> score: a file's rows are made into named tuples
+import collections, csv
+Row = collections.namedtuple("Row", "id family grade")
+score = [a.family for a in map(Row._make, csv.reader(open("applicants.csv")))]

@@ -154,7 +154,7 @@ fn Tracer.read_sheet_attribute(edit self, site: Site, holder: Value, name: Str) 
   }
 
   // As in `map(Row._make, rows)`
-  if name == "_make" and (@has_sheets or not @policy.inputs.is_empty()) {
+  if name == "_make" {
     value.shapes.extend(
       @only(holder, kind => kind is :class).objects().map(id => Shape.method(id, name))
     )

@@ -190,6 +190,9 @@ fn Tracer.read_table_key(edit self, site: Site, holder: Value, key: Value) -> In
   if tables.is_empty() { return Set() }
   if is_constant { return @note_use(site, @inputs_in(holder), :position(-1)) }
 
+  // As in `table.loc[line, "surname"]`
+  if @names_in_key(key) is some([name]) { return @key_read(site, name) }
+
   var column = @load(@only(key, kind => kind is :tuple), :position(1))
   has_array = tables.any(each => not each.is_frame)
   is_by_position = has_array and not column.shapes.is_empty() and not column.is_known_text()
