@@ -968,3 +968,34 @@ test "listed rows that are paired with their heading are read by name" with scen
     """
   expect_clear(listing_policy(`"surname"`, "score", inputs), script, ["score"])
 }
+
+const age_policy = `{"forbidden": ["age"], "decisions": ["score"]}`
+const reading_frame = "import pandas as pd\ndf = pd.read_csv(\"applicants.csv\")\n"
+
+test "a score column that's changed in the rows that age picks is influenced" with scenarios {
+  script = """
+    df = df.assign(score=df["maths"] * 2)
+    df.loc[df["age"] > 21, "score"] += 5
+    df.to_csv("final.csv")
+    """
+  stdout = """
+    INFLUENCED: age -> score
+      admit.py:4  reads age   df.loc[df["age"] > 21, "score"] += 5
+      admit.py:4  sets score
+
+    Failed: 1 influenced, 0 approved, 0 clear.
+
+    """
+  expect_report(age_policy, reading_frame + script, CommandResult { exit_code: 1, stdout })
+}
+
+const age_is_clear = "clear: age -> score\n\nPassed: 0 influenced, 0 approved, 1 clear.\n"
+
+test "a score that's only made by writes to some rows gets a verdict" with scenarios {
+  script = """
+    df.loc[df["maths"] >= 60, "score"] = 2
+    df.loc[df["maths"] < 60, "score"] = 1
+    print(df["age"])
+    """
+  expect_report(age_policy, reading_frame + script, CommandResult { stdout: age_is_clear })
+}

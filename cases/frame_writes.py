@@ -1,0 +1,124 @@
+## surname -> score: a column that's added by a keyword is changed in some rows
+import pandas as pd
+table = pd.read_csv("applicants.csv")
+table = table.assign(score=table["grade"] * 2)
+table.loc[table["surname"] < "M", "score"] += 5  # ends here
+
+## surname -> score: a copy's column is
+import pandas as pd
+table = pd.read_csv("applicants.csv")
+table["score"] = table["grade"]
+final = table.copy()
+final.loc[final["surname"] < "M", "score"] += 5  # ends here
+
+## surname -> score: or a slice's
+import pandas as pd
+table = pd.read_csv("applicants.csv")
+table["score"] = 0
+first = table[:10]
+first.loc[first["surname"] < "M", "score"] = 5  # ends here
+
+## surname -> score, postcode -> rank: or a column that's held by itself
+import pandas as pd
+table = pd.read_csv("applicants.csv")
+score = table["grade"] * 2
+score.loc[table["surname"] < "M"] += 5  # ends here
+rank = table["grade"].copy()
+rank.iloc[(table["postcode"] < "M").values] = 1  # ends here
+
+## surname -> score, postcode -> rank: even if it's worked out as a number would be
+import pandas as pd
+table = pd.read_csv("applicants.csv")
+def favour(marks, field):
+    marks[table[field] < "M"] += 5
+score = sum(table[paper] for paper in ["maths", "english"])
+favour(score, "surname")
+rank = round(table["grade"].fillna(0))
+favour(rank, "postcode")
+
+## surname -> score, postcode -> rank: from a table that isn't seen to be loaded
+def mark(table):
+    score = round(table["grade"])
+    score.loc[table["surname"] < "M"] += 5
+    rank = -table["grade"]
+    rank[table["postcode"].idxmax():] = 1
+
+## surname -> score: rows are picked by their labels
+import pandas as pd
+table = pd.read_csv("applicants.csv")
+for label in table.index:
+    if table.at[label, "surname"] < "M":
+        table.at[label, "score"] = 5  # ends here
+
+## surname -> score: which may be the field
+import pandas as pd
+table = pd.read_csv("applicants.csv", index_col="surname")
+table.loc["Smith", "score"] = 5
+
+## surname -> score, postcode -> score: the value counts too
+import pandas as pd
+table = pd.read_csv("applicants.csv")
+table.loc[table["surname"] < "M", "score"] = table["postcode"].str.len()
+
+## surname -> score, surname -> rank: several columns are named
+import pandas as pd
+table = pd.read_csv("applicants.csv")
+table.loc[table["surname"] < "M", ["score", "rank"]] = 0
+
+## surname -> score: whole rows are overwritten
+import pandas as pd
+table = pd.read_csv("applicants.csv").assign(score=1)
+table[table["surname"] < "M"] = 0
+
+## surname -> score, postcode -> score: in a frame that a method has made of it
+import pandas as pd
+table = pd.read_csv("applicants.csv").assign(score=1).sort_values("id").reset_index()
+table.loc[table["surname"] < "M", :] = 0
+
+## surname -> score, postcode -> score: or a method changes them
+import pandas as pd
+table = pd.read_csv("applicants.csv").assign(score=1).sort_values("id")
+table.mask(table["surname"] < "M", 0, inplace=True)
+
+## surname -> admitted: a new label adds a row
+import pandas as pd
+offers = pd.DataFrame()
+for a in applicants:
+    if a["surname"] < "M":
+        offers.loc[a["id"], "term"] = 1
+admitted = list(offers.index)
+
+## surname -> score: a copy's new column is read by label
+import pandas as pd
+table = pd.read_csv("applicants.csv").copy()
+table["bonus"] = table["surname"].str.len()
+score = table.loc[3, "bonus"]
+
+## clear: a score is only made by writes to some rows
+import pandas as pd
+table = pd.read_csv("applicants.csv")
+table.loc[table["grade"] >= 60, "score"] = 2
+table.loc[table["grade"] < 60, "score"] = table.loc[table["grade"] < 60, "interview"]
+table.loc[:, "rank"] = 1
+print(table["surname"], table.loc[table["surname"] < "M", "score"].mean())
+
+## clear: it's changed in rows that another column picks
+import pandas as pd
+table = pd.read_csv("applicants.csv")
+table = table.assign(label=table["surname"], score=table["grade"] * 2)
+table.loc[table["interview"] > 5, "score"] += 5
+rank = round(table["grade"])
+rank.loc[table["interview"] > 5] += 1
+
+## clear: the field picks the rows of another column, or of a copy
+import pandas as pd
+table = pd.read_csv("applicants.csv")
+table.loc[table["surname"] < "M", "room"] = 1
+trial = table.copy()
+trial.loc[trial["surname"] < "M", "grade"] = 0
+table["score"] = table["grade"]
+
+## clear: a dict's key is a pair
+seats = {}
+seats[applicant["surname"], "score"] = 1
+score = 1
