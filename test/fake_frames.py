@@ -1,0 +1,120 @@
+"""Stands in for pandas, as far as frames.py uses it. Every cell is a number, or None if it's blank."""
+
+import csv
+import operator
+import sys
+from types import SimpleNamespace as Stub
+
+
+def cell(value, label):
+    return value.cells.get(label) if isinstance(value, Series) else value
+
+
+def labels(index, rows):
+    """The labels that a condition, a list, a slice or one label picks."""
+    if isinstance(rows, Series):
+        return [label for label in index if rows.cells[label]]
+    if isinstance(rows, slice):
+        return index[rows]
+    return rows if isinstance(rows, list) else [rows]
+
+
+def cellwise(operation):
+    def method(self, other=None):
+        pairs = {label: (own, cell(other, label)) for label, own in self.cells.items()}
+        return Series({label: operation(a or 0, b or 0) for label, (a, b) in pairs.items()})
+
+    return method
+
+
+class Series:
+    def __init__(self, cells):
+        self.cells = cells
+
+    __add__ = __radd__ = cellwise(operator.add)
+    __mul__ = cellwise(operator.mul)
+    __truediv__ = cellwise(operator.truediv)
+    __gt__ = cellwise(operator.gt)
+    __and__ = cellwise(operator.and_)
+    __neg__ = cellwise(lambda a, _: -a)
+    __invert__ = cellwise(lambda a, _: not a)
+    __abs__ = __round__ = cellwise(lambda a, _: round(abs(a)))
+    fillna = cellwise(lambda a, b: a or b)
+    loc = property(lambda self: self)
+    index = property(lambda self: list(self.cells))
+
+    def __getitem__(self, rows):
+        return Series({label: self.cells[label] for label in labels(self.index, rows)})
+
+    def __setitem__(self, rows, value):
+        self.cells.update({label: cell(value, label) for label in labels(self.index, rows)})
+
+    def between(self, low, high):
+        return Series({label: low <= (own or 0) <= high for label, own in self.cells.items()})
+
+    def copy(self):
+        return Series(dict(self.cells))
+
+    def tolist(self):
+        return list(self.cells.values())
+
+
+class ByLabel:
+    def __init__(self, frame):
+        self.frame = frame
+
+    def __getitem__(self, key):
+        rows, columns = key if isinstance(key, tuple) else (key, self.frame.columns)
+        if isinstance(rows, int):
+            return self.frame[columns].cells[rows]
+        return self.frame[columns][rows]
+
+    def __setitem__(self, key, value):
+        rows, columns = key if isinstance(key, tuple) else (key, self.frame.columns)
+        for name in [columns] if isinstance(columns, str) else columns:
+            self.frame.series.setdefault(name, Series(dict.fromkeys(self.frame.index)))[rows] = value
+
+
+class DataFrame:
+    def __init__(self, series):
+        self.series = {name: column.copy() for name, column in series.items()}
+
+    columns = property(lambda self: list(self.series))
+    index = property(lambda self: next(iter(self.series.values())).index)
+    loc = at = property(ByLabel)
+
+    def __getattr__(self, name):
+        return self.series[name]
+
+    def __getitem__(self, key):
+        if isinstance(key, str):
+            return self.series[key]
+        if isinstance(key, list):
+            return DataFrame({name: self.series[name] for name in key})
+        return DataFrame({name: column[key] for name, column in self.series.items()})
+
+    def __setitem__(self, key, value):
+        self.loc[(slice(None), key) if isinstance(key, str | list) else key] = value
+
+    def copy(self):
+        return DataFrame(self.series)
+
+    def assign(self, **columns):
+        frame = self.copy()
+        for name, value in columns.items():
+            frame[name] = value
+        return frame
+
+    def reset_index(self, drop):
+        return self.copy()
+
+
+def read_csv(path):
+    with open(path) as file:
+        heading, *rows = csv.reader(file)
+    cells = [[int(text) if text else None for text in column] for column in zip(*rows)]
+    return DataFrame({name: Series(dict(enumerate(column))) for name, column in zip(heading, cells)})
+
+
+def install():
+    sys.modules["pandas"] = Stub(read_csv=read_csv, read_table=read_csv, DataFrame=DataFrame)

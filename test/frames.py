@@ -1,0 +1,146 @@
+#!/usr/bin/env python3
+"""Checks data frames against Python, on random scripts that get a frame, add to it and work out a score.
+
+Each script is run with different ages and then with different postcodes, and is checked with its file listed and not.
+If a field changes its score, that has to be reported. If all its steps are exact, then a field has to be clear unless
+it's among the columns that those steps go by, however it's printed, saved or carried.
+"""
+
+import contextlib
+import csv
+import json
+import os
+import random
+import re
+import subprocess
+import sys
+from concurrent.futures import ThreadPoolExecutor
+from pathlib import Path
+
+import fake_frames
+
+fake_frames.install()
+
+COUNT = int(sys.argv[1]) if len(sys.argv) > 1 else 300
+FIELDS = ["age", "postcode"]
+CELLS = {"id": [1, 2, 3, 4], "maths": [9, 2, 7, 4], "age": [1, 8, 3, 9], "english": [3, 6, 8, 1], "postcode": [7, 2, 2, 8]}
+OTHER_CELLS = {"age": [9, None, 7, 2], "postcode": [1, 9, 6, None]}
+
+# In the steps below, COLUMN is any column, which the step goes by. FIELD is a field that it only carries or shows.
+# A step that begins with "~" isn't exact: the checker may take it for a use of any field.
+HOLES = {
+    "ROWS": [
+        "df[COLUMN] > 5",
+        "~(df[COLUMN] > 5)",
+        "df[COLUMN].between(6, 9)",
+        "(df[COLUMN] > 5) & (df[COLUMN] > 1)",
+        "df.loc[df[COLUMN] > 5, 'id'].index",
+    ],
+    "VALUE": [
+        "df[COLUMN].copy()",
+        "df[COLUMN] * 2",
+        "df[COLUMN] / 2",
+        "-df[COLUMN]",
+        "round(df[COLUMN].fillna(0))",
+        "(df[COLUMN] > 5) * 2",
+        "sum(df[name] for name in [COLUMN, COLUMN])",
+    ],
+}
+
+LOADS = ["df = pd.read_csv('applicants.csv')", "df = pd.read_table('applicants.csv')"]
+
+# These leave a score as it is.
+ASIDES = [
+    "df = df.copy()",
+    "df = df.assign(label=df[FIELD])",
+    "df.loc[df[FIELD] > 5, 'room'] = 1",
+    "print(df.loc[df[FIELD] > 5, 'id'])",
+    "df.loc[ROWS, 'maths'] += 1",
+    "df = df.assign(english=VALUE)",
+    "~df = df.reset_index(drop=True)",
+]
+
+COLUMN_SCORES = [
+    "df['score'] = VALUE",
+    "df = df.assign(score=VALUE)",
+    "df.loc[ROWS, 'score'] = 1",
+    "df.loc[:, 'score'] = VALUE",
+]
+
+COLUMN_CHANGES = [
+    "df.loc[ROWS, 'score'] += 5",
+    "df.loc[ROWS, 'score'] = VALUE",
+    "df.loc[ROWS, ['score', 'room']] = 50",
+    "df['score'][ROWS] = 50",
+    "marks = df['score']\nmarks.loc[ROWS] += 5",
+    "for label in df.index:\n    if (df.at[label, COLUMN] or 0) > 5:\n        df.at[label, 'score'] = 50",
+    "~df.loc[ROWS] = 50",
+    "~df[df[COLUMN] > 5] = 50",
+]
+
+LONE_SCORES = ["score = VALUE"]
+
+LONE_CHANGES = [
+    "score[ROWS] += 5",
+    "score.loc[ROWS] = 50",
+    "score = score.copy()",
+    "def favour(marks):\n    marks.loc[ROWS] += 5\nfavour(score)",
+]
+
+
+def run(script, changed=None):
+    cells = {name: OTHER_CELLS[name] if name == changed else usual for name, usual in CELLS.items()}
+    with open("applicants.csv", "w") as file:
+        csv.writer(file, lineterminator="\n").writerows([cells, *zip(*cells.values())])
+    variables = {}
+    with contextlib.redirect_stdout(None):
+        exec(script, variables)
+    return (variables["score"] if "score" in variables else variables["df"]["score"]).cells
+
+
+def make_trial(rng):
+    """Returns a script, the fields that have to be reported, and those that may be."""
+    scores, changes = rng.choice([(COLUMN_SCORES, COLUMN_CHANGES), (LONE_SCORES, LONE_CHANGES)])
+    steps = [rng.choice(LOADS), *rng.choices(ASIDES, k=rng.randrange(3)), rng.choice(scores)]
+    steps += [rng.choice(rng.choice([ASIDES, changes, changes])) for _ in range(rng.randrange(4))]
+    allowed = set(FIELDS) if any(step.startswith("~") for step in steps) else set()
+
+    def filled(hole):
+        if hole[0] in HOLES:
+            return f"({fill(rng.choice(HOLES[hole[0]]))})"
+        if hole[0] == "FIELD":
+            return repr(rng.choice(FIELDS))
+        [name] = rng.choices(["maths", "english", *FIELDS], [3, 3, 1, 1])
+        allowed.add(name)
+        return repr(name)
+
+    def fill(text):
+        return re.sub(r"[A-Z]{4,}", filled, text)
+
+    script = "import pandas as pd\n" + "".join(fill(step.removeprefix("~")) + "\n" for step in steps)
+    return script, {field for field in FIELDS if run(script, field) != run(script)}, allowed
+
+
+def problem(number, trial):
+    script, changing, allowed = trial
+    Path(f"{number}.py").write_text(script)
+    for policy in ["unlisted.json", "listed.json"]:
+        command = [os.environ["PROGRAM"], "--policy", policy, f"{number}.py"]
+        ran = subprocess.run(command, capture_output=True, text=True)
+        found = {line.split()[1] for line in ran.stdout.splitlines() if line.startswith("INFLUENCED")}
+        if ran.returncode != bool(found) or not changing <= found <= allowed:
+            return f"With {policy}, {changing or 'nothing'} changes the score of\n{script}{ran.stdout}{ran.stderr}"
+
+
+policy = {"forbidden": FIELDS, "decisions": ["score"]}
+Path("unlisted.json").write_text(json.dumps(policy))
+Path("listed.json").write_text(json.dumps(policy | {"inputs": [{"file": "applicants.csv", "columns": list(CELLS)}]}))
+
+rng = random.Random(int(sys.argv[2]) if len(sys.argv) > 2 else 1)
+trials = [make_trial(rng) for _ in range(COUNT)]
+with ThreadPoolExecutor(4) as pool:
+    problems = list(filter(None, pool.map(problem, range(COUNT), trials)))
+
+influenced = sum(bool(changing) for _, changing, _ in trials)
+print(*problems, f"{len(problems)} wrong of {COUNT} scripts, of which {influenced} have an influence", sep="\n")
+assert not problems and COUNT / 4 < influenced < COUNT * 3 / 4
