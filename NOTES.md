@@ -21,6 +21,7 @@
 15. If the lists in `inputs` are true, a decision that a forbidden column of a listed file can change is never called clear.
 16. A decision isn't reported merely because it reads a listed file's other columns at written-out positions.
 17. The rules for listed files change nothing for a policy that has no `inputs`.
+18. A score column that's changed in rows that a forbidden field picks is never called clear.
 
 ## Other rules
 - The fields, decisions and exceptions are given in one JSON file, the policy.
@@ -94,6 +95,11 @@
 - An import finds each given script whose full path ends with the module's name, wherever the checker is run from. A relative one also sees the `__init__.py` of each package that it's in. It skips the script's `if __name__ == "__main__"` block, which runs in the script's own turn.
 - A module that reads a file as it's imported reads it again for each script that imports it.
 - These are refused: `eval`, `exec`, `globals`, `locals`, `sys.modules`, importing by a computed name, metaclasses, property setters, a script's own context managers, a `yield` whose value is used, special methods other than those that construct, call, compare, hash or format, and code that's nested more than some 80 deep.
+
+### Data frames
+- A write to whole rows, or to a column that can't be worked out, may change each decision that's a column of that frame, or of one that it was made from. So may `mask` and `where`, in place.
+- A write by a label may add a row, unless the label comes from the frame's own `index`. That counts for the frame's length and its index, and for a use of all of it.
+- `assign` gives a copy with those columns set, and isn't a use of the whole frame.
 
 ### Listed files
 - A position is written out if it's a number, directly or through variables. It may also be looked up by name, in the heading or in a script's own list of names.

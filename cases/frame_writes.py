@@ -11,7 +11,7 @@ table["score"] = table["grade"]
 final = table.copy()
 final.loc[final["surname"] < "M", "score"] += 5  # ends here
 
-## surname -> score: or a slice's
+## surname -> score, postcode -> score: or a slice's, which may have read any field
 import pandas as pd
 table = pd.read_csv("applicants.csv")
 table["score"] = 0
@@ -69,6 +69,11 @@ table.loc[table["surname"] < "M", ["score", "rank"]] = 0
 import pandas as pd
 table = pd.read_csv("applicants.csv").assign(score=1)
 table[table["surname"] < "M"] = 0
+
+## surname -> score: or a range of them
+import pandas as pd
+table = pd.read_csv("applicants.csv").assign(score=1)
+table.loc[table["surname"].idxmax():] = 0
 
 ## surname -> score, postcode -> score: in a frame that a method has made of it
 import pandas as pd

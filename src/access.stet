@@ -140,6 +140,8 @@ fn Tracer.read_key(edit self, site: Site, holder: Value, key: Value) -> Value {
     return @read_column(site, holder, key)
   }
 
+  if @read_selection(site, holder, key) is some(selected) { return selected }
+
   var value = holder.without_shapes().influenced_by(@as_key(site, holder, key))
   @note_keys(holder, key)
   for id in holder.objects() {
@@ -206,6 +208,7 @@ fn Tracer.write_key(edit self, site: Site, holder: Value, key: Value, value: Val
   }
 
   if key.shapes.is_empty() or key.shapes.any(shape => shape is not :text(_)) {
+    @expose_decisions(holder)
     @alter(site, holder, :other, placed.after(@change(site, :stores, holder, placed.influences)))
   }
 
@@ -266,7 +269,13 @@ fn Tracer.write_slice(edit self, site: Site, holder: Value, bounds: Influences?,
     added.members.add_all(causes.union(@load(holder, :order).influences))
   }
 
-  @extend(site, holder, added)
+  // A frame keeps its rows, and the bounds decide which of them change.
+  if holder.shapes.has(:by_label) or @is_from_frame(holder) {
+    added.items.influences.add_all(added.members)
+  }
+
+  @expose_decisions(holder)
+  @extend(site, @without_indexer(holder), added)
   @shift_cells(holder, :moved)
 }
 

@@ -209,8 +209,12 @@ fn Tracer.read_attribute(edit self, site: Site, holder: Value, name: Str) -> Val
   // A generator's method may be kept for later.
   value.shapes.extend(holder.generators().map(id => Shape.generator(id)))
 
-  // In pandas, these give access to the table itself by key.
-  if name is "loc" | "iloc" | "at" | "iat" { value.absorb(@only(rest, kind => kind is :input)) }
+  value.absorb(@read_indexer(rest, name))
+  if frames.counts_rows(name) {
+    value.influences.add_all(
+      @load(@only(rest, kind => kind is :input | :opaque), :members).influences
+    )
+  }
 
   // It may be a method that's kept for later, as in `key=marks.get`.
   if models.of_method(name) is not :unknown {

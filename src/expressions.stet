@@ -14,7 +14,7 @@ fn Tracer.evaluate_form(edit self, expression: Expression) -> Value {
     :negative(number) =>
       values.of(if @policy.inputs.is_empty() { :scalar } else { :number(-number) })
     :variable(name) => @fetched(site, @read_variable(site, name))
-    :computed(parts) => values.scalar(@whole_of_all(site, parts))
+    :computed(parts) => @compute(site, parts)
     :concatenation(parts) => @concatenate(site, parts)
     :formatted(template, source) => {
       fillers = @evaluate(source)
@@ -62,11 +62,15 @@ fn Tracer.evaluate_form(edit self, expression: Expression) -> Value {
   }
 }
 
-fn Tracer.whole_of_all(edit self, site: Site, parts: [Expression]) -> Influences {
-  var causes = Influences()
-  for operand in parts { causes.add_all(@whole(site, @evaluate(operand))) }
+fn Tracer.compute(edit self, site: Site, parts: [Expression]) -> Value {
+  var result = values.of(:scalar)
+  for each in parts {
+    operand = @evaluate(each)
+    result.influences.add_all(@whole(site, operand))
+    result.absorb(@as_series(site, operand, is_mask: true))
+  }
 
-  causes
+  result
 }
 
 fn Tracer.concatenate(edit self, site: Site, parts: [Expression]) -> Value {

@@ -1,6 +1,7 @@
 // What the checker knows about libraries that load tables, such as pandas and NumPy.
 import ./file_names { Names }
 import ./models { FileUse }
+import ./values { Shape }
 
 const table_extensions = "csv tsv txt dat xls xlsx xlsm xlsb ods npy parquet feather"
 const other_loaders = "yaml toml tomli pickle dill joblib torch xml lxml dotenv plistlib cv2"
@@ -42,6 +43,30 @@ pub fn of_attribute(name: Str) -> Attribute {
     else => :column
   }
 }
+
+// What an attribute is, if its keys are the table's own.
+pub fn indexer(name: Str) -> Shape? {
+  match name {
+    "loc" | "at" => :by_label
+    "iloc" | "iat" => :by_position
+    else => none
+  }
+}
+
+// Whether an attribute of a data frame tells which rows it has.
+pub fn counts_rows(name: Str) -> Bool { name is "index" | "shape" | "size" | "empty" }
+
+// Whether a built-in function gives a column, if it's given columns.
+pub fn works_by_cell(name: Str) -> Bool { name is "round" | "abs" | "pow" | "sum" }
+
+// Whether a call on a data frame or a column gives a condition on its rows.
+pub fn gives_mask(name: Str) -> Bool {
+  name is "isin" | "between" | "isna" | "notna" | "isnull" | "notnull" | "duplicated" | "any"
+    | "all" | "eq" | "ne" | "lt" | "le" | "gt" | "ge" | "contains" | "startswith" | "endswith"
+}
+
+// Whether a data frame's method may overwrite the rows that a condition picks.
+pub fn overwrites_rows(name: Str) -> Bool { name is "mask" | "where" }
 
 // Whether a data frame's method gives rows that are read by position.
 pub fn gives_rows(name: Str) -> Bool {

@@ -35,6 +35,8 @@ type Input {
   is_read_by_name: Bool = false,  // whether it's a table, or a row of one, that's read so
   hands_on: Bool = false,         // whether a library has made it of a listed file's rows
   is_marker: Bool = false,        // whether it only says which columns a script's own object has
+  is_from_frame: Bool = false,    // of a root: whether it may be a data frame, or made from one
+  is_mask: Bool = false,          // whether it's a condition on a frame's rows
   is_looped_over: Bool = false,
   is_table: Bool = false,         // whether it's a file that's read by `csv.DictReader`
   is_text: Bool = false,          // whether it's all of a file's text, which hasn't been parsed

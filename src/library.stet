@@ -83,6 +83,7 @@ fn Tracer.call_model(edit self, model: Model, call: LibraryCall) -> Value {
   if @is_beyond(model, call) { result.absorb(@call_beyond(model, call)) }
   @read_by_library(model, call)
   result.influences.add_all(@call_on_sheet(model, call))
+  result.absorb(@call_on_series(model, call))
 
   may_give_text = model is :formatting | :format | :strip
     or (model is :unknown and call.operands().objects().is_empty())
@@ -136,6 +137,7 @@ fn Tracer.may_change(edit self, call: LibraryCall, changed: Value, node: Int) {
   change = Value {}.after(@change(call.site, :may_change(call.name), changed, Set.of([node])))
   for slot in [Slot.other, :members, :order] { @alter(call.site, changed, slot, change) }
   @shift_cells(changed, :moved)
+  if frames.overwrites_rows(call.name) { @expose_decisions(changed) }
 }
 
 fn Tracer.apply(edit self, model: Model, call: LibraryCall) -> Value {
@@ -269,6 +271,7 @@ fn Tracer.apply(edit self, model: Model, call: LibraryCall) -> Value {
       index = Arguments.of([@keyword(site, call.arguments, "index_col") else Value {}])
       path = @file_subject(call)
       (files, frame) = (file_names.of(path), @read_path(site, path))
+      @note_from_frame(frame)
       frame.influenced_by(@mentioned_fields(site, index).union(@load_table(call, files, frame)))
     }
     :read_text => {
@@ -302,7 +305,7 @@ fn Tracer.apply(edit self, model: Model, call: LibraryCall) -> Value {
     :writerows => @write_rows(call, @listing(site, call.argument(0)))
     :dump => @dump(call)
     :partial => @make_partial(call)
-    :unknown => @call_unknown(call, may_change_arguments: true)
+    :unknown => @call_on_frame(call) else @call_unknown(call, may_change_arguments: true)
   }
 }
 
@@ -418,6 +421,7 @@ fn Tracer.call_unknown(edit self, call: LibraryCall, may_change_arguments: Bool)
 
   @relate(result, operands)
   @pass_on_queries(call, result)
+  @pass_on_frame(call, result)
   var picked = @call_on_table(call, use, files, result)
   for id in result.objects() { picked.add_all(@call_on_workbook(call, files, id)) }
   if call.arguments.keywords.get("default_factory") is some(factory) {

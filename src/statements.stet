@@ -43,10 +43,24 @@ fn Tracer.assign(edit self, target: Expression, value: Value) {
     :subscript(holder, key) => {
       (collection, index) = (@evaluate(holder), @evaluate(key))
       @may_overrun(site, collection, index)
-      @write_key(site, collection, index, value)
+      @write_subscript(site, collection, index, value)
+      if collection.is_scalar() {
+        @write_to_scalar(holder, collection.influenced_by(@whole(site, values.any_of([
+          index,
+          value,
+        ]))))
+      }
     }
-    :slice(holder, bounds) =>
-      @write_slice(site, @evaluate(holder), @cut(site, bounds).causes, value)
+    :slice(holder, bounds) => {
+      (collection, causes) = (@evaluate(holder), @cut(site, bounds).causes)
+      @write_slice(site, collection, causes, value)
+      if collection.is_scalar() {
+        @write_to_scalar(
+          holder,
+          collection.influenced_by(@whole(site, value).union(causes else Set())),
+        )
+      }
+    }
     :tuple(targets) | :list(targets) => @unpack(site, targets, value)
     else => panic("Python allows no other target")
   }

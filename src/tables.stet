@@ -135,6 +135,11 @@ fn Tracer.read_table_attribute(edit self, site: Site, holder: Value, name: Str) 
   if attribute is :column { @note_table_name(holder) }
   if attribute is :column | :other { return causes }
 
+  // The columns that the scripts have added are among its cells.
+  if attribute is :cells and @tables_in(holder).any(each => each.is_frame) {
+    causes.add_all(@stored_values(site, holder).influences)
+  }
+
   for id in @inputs_in(holder) {
     (tables, part) = (copy @inputs[id].tables, @input_part(id, name, 0))
     @add_tables(part, as_arrays(tables))

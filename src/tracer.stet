@@ -12,6 +12,8 @@ part equality
 part errors
 part expressions
 part files
+part frame_calls
+part frame_keys
 part functions
 part input_searches
 part inputs
@@ -105,6 +107,7 @@ type Tracer {
   written_inputs: Set<Int> = Set(),  // those that have been given a field by name
   has_sheets: Bool = false,          // whether any input is part of a spreadsheet
   has_tables: Bool = false,          // or of a table that a library has loaded
+  has_frames: Bool = false,          // or comes from a data frame
   cells: Cells = Cells {},
   viewed: Map<Part, Set<Int>> = Map(),  // the inputs that may be each part of a listed file
   walks: Map<Int, Walk> = Map(),        // by their steps

@@ -20,6 +20,8 @@ pub type Shape =
   | column            // a position that's been looked up by name in a sheet's heading
   | index(Index)
   | address(Text)  // of a sheet's cells, with holes for the rows
+  | by_label       // it's a table's `loc` or `at`. It always has the table's shapes too
+  | by_position    // the same, for `iloc` or `iat`
   | object(id: Int)
   | file(name: Text?, Access)   // it's open on a file, whose name may not be known
   | generator(id: Int)          // it draws from that random generator
@@ -142,6 +144,9 @@ pub fn Value.is_known_text(self) -> Bool {
 
 // Whether it's sure to be None, or a text or a number that's written out.
 pub fn Value.is_literal(self) -> Bool { @shapes.all(shape => shape is :text(_) | :number(_)) }
+
+// Whether it's been worked out, and is sure to be no object.
+pub fn Value.is_scalar(self) -> Bool { @shapes.has(:scalar) and @objects().is_empty() }
 
 pub fn Value.has_scalar(self) -> Bool {
   @shapes.any(

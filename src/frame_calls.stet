@@ -1,0 +1,82 @@
+// The data frames and columns that the scripts make from others.
+part of tracer
+
+// Whether it may be a data frame, or a column or the like that's been got from one.
+fn Tracer.is_from_frame(self, value: Value) -> Bool {
+  @has_frames
+    and @inputs_in(values.any_of([value, @items_given(value)]))
+      .any(id => @inputs[@inputs[id].root].is_from_frame)
+}
+
+// Whether it's sure to be a condition on a frame's rows.
+fn Tracer.is_mask(self, value: Value) -> Bool {
+  objects = value.objects()
+  not objects.is_empty()
+    and objects.all(id => @object(id).inputs.any(each => @inputs[each].is_mask))
+}
+
+fn Tracer.note_from_frame(edit self, result: Value, is_mask: Bool = false) {
+  @has_frames = true
+  for id in result.objects() {
+    if not replace(edit @inputs[id].is_from_frame, true) { @changes += 1 }
+    @inputs[id].is_mask = is_mask
+  }
+}
+
+// What's worked out from a column is a column too, which can be changed in place.
+fn Tracer.as_series(edit self, site: Site, operands: Value, is_mask: Bool) -> Value {
+  if not @is_from_frame(operands) { return Value {} }
+
+  (series, source) = (@make(site, :opaque), @library_result(site))
+  @note_from_frame(source, is_mask)
+  @copy_inputs(series, source)
+  series
+}
+
+// The column that `round(table["grade"])` and the like give.
+fn Tracer.call_on_series(edit self, model: Model, call: LibraryCall) -> Value {
+  is_by_cell = frames.works_by_cell(call.name) or (model is :formatting and call.is_method)
+  if not @has_frames or model is :unknown or not is_by_cell { return Value {} }
+
+  operands = values.any_of([call.operands(), @load(call.subject(), :other)])
+  @as_series(call.site, operands, frames.gives_mask(call.name))
+}
+
+// An unknown call may make a frame, which then has the decisions' columns of those that it's given.
+fn Tracer.pass_on_frame(edit self, call: LibraryCall, result: Value) {
+  package = call.name.cut('.').0
+  source = if package == "numpy" { call.arguments.any_value() } else { call.receiver }
+  if not frames.makes_frames(package) and not @is_from_frame(source) { return }
+
+  @note_from_frame(result, frames.gives_mask(models.verb_of(call.name)))
+  for slot in @slots_of(values.any_of([call.operands(), @items_given(call.operands())])) {
+    if slot is :named(name) | :presence(name) and @decision_named(name) is not none {
+      @mark(result, :presence(name), Set())
+    }
+  }
+}
+
+// A write to whole rows, or to a column that isn't known, may be to any of those decisions.
+fn Tracer.expose_decisions(edit self, holder: Value) {
+  if not @is_from_frame(holder) { return }
+
+  for slot in @slots_of(holder) {
+    if slot is :presence(name) and @decision_named(name) is not none {
+      @mark(holder, :named(name), Set())
+    }
+  }
+}
+
+// The methods of a frame that keep its columns apart. It's none for any other call.
+fn Tracer.call_on_frame(edit self, call: LibraryCall) -> Value? {
+  if call.name != "assign" or not @is_from_frame(call.receiver) { return none }
+  if call.arguments.any_value().shapes.any(shape => @is_callback(shape)) { return none }
+
+  frame = @duplicate(call.site, call.receiver)
+  for name, value in call.arguments.keywords {
+    @write_key(call.site, frame, values.of(:text(name)), value)
+  }
+
+  if call.arguments.spread_keywords is some(dict) { @merge_into(call.site, frame, dict) }
+  frame
+}

@@ -1,0 +1,122 @@
+// The keys of a data frame that pick rows, columns or both, as in `table.loc[rows, "score"]`.
+part of tracer
+
+// What a key picks from. `rows` is none if it only picks columns.
+type Selection { frame: Value, rows: Value?, columns: Value }
+
+// The names that a key gives for columns. It may pick others too, unless they're `all_known`.
+type ColumnNames { names: List<Text>, are_listed: Bool, are_all_known: Bool }
+
+// A slice of a table is traced as a list of its items.
+fn Tracer.only_tables(self, value: Value) -> Value {
+  @only(value, kind => kind is :input | :opaque | :list)
+}
+
+// `table.loc` and the like give access to the table itself by key.
+fn Tracer.read_indexer(self, holder: Value, name: Str) -> Value {
+  shape = frames.indexer(name) else return Value {}
+  var table = @only_tables(holder)
+  if not table.shapes.is_empty() { table.shapes.add(shape) }
+  table
+}
+
+// The table that an indexer is of. One input stands for the `loc` of all its copies and columns.
+fn Tracer.without_indexer(self, holder: Value) -> Value {
+  if not holder.shapes.has(:by_label) { return holder }
+
+  holder.with_shapes(holder.shapes.filter(shape => match shape {
+    :by_label => false
+    :object(id) => @inputs.get(id)?.key is not some("loc" | "at")
+    else => true
+  }))
+}
+
+fn Tracer.is_list(self, key: Value) -> Bool {
+  not key.shapes.is_empty()
+    and @only(key, kind => kind is :list | :iterator).shapes.size == key.shapes.size
+}
+
+// It's none for any other key, or if the holder may as well be a dict whose keys are pairs.
+fn Tracer.selection(self, holder: Value, key: Value) -> Selection? {
+  if key.shapes.is_empty() or holder.shapes.has(:by_position) { return none }
+
+  is_by_label = holder.shapes.has(:by_label)
+  if @is_list(key) and not is_by_label and not @only_tables(holder).shapes.is_empty() {
+    return Selection { frame: holder, rows: none, columns: key }
+  }
+
+  is_pair = key.shapes.all(shape => shape is :object(id) and @object(id).kind is :tuple)
+  if not is_pair or not (is_by_label or not @tables_in(holder).is_empty()) { return none }
+
+  Selection {
+    frame: @without_indexer(holder),
+    rows: @load(key, :position(0)),
+    columns: @load(key, :position(1)),
+  }
+}
+
+fn Tracer.column_names(self, columns: Value) -> ColumnNames {
+  lists = @only(columns, kind => kind is :list | :tuple | :iterator)
+  var given = values.any_of([columns, @items_given(lists), @load(lists, :other)])
+  given.shapes.remove_all(lists.shapes)
+  ColumnNames {
+    names: given.shapes.filter_map(shape => {
+      if shape is :text(name) { some(copy name) } else { none }
+    }),
+    are_listed: not lists.shapes.is_empty(),
+    are_all_known: given.is_known_text(),
+  }
+}
+
+// `table.loc[rows, "grade"]`. It's none for any other key.
+fn Tracer.read_selection(edit self, site: Site, holder: Value, key: Value) -> Value? {
+  Selection { frame, columns, .. } = try @selection(holder, key)
+  if not columns.is_known_text() { return none }
+
+  cells = @column_names(columns).names.map(name => @read_named(site, frame, name))
+  values.any_of(cells).influenced_by(@as_key(site, frame, key))
+}
+
+// `holder[key] = value`, which sets each column that the key names.
+fn Tracer.write_subscript(edit self, site: Site, holder: Value, key: Value, value: Value) {
+  Selection { frame, rows, columns } = @selection(holder, key) else {
+    var widened = copy key
+    if @is_label(holder, key) { widened.shapes.add(:scalar) }
+    return @write_key(site, @without_indexer(holder), widened, value)
+  }
+
+  picked = @column_names(columns)
+  causes = @as_key(site, frame, key)
+  placed = value.influenced_by(causes)
+  for name in picked.names { @write_key(site, frame, values.of(:text(name)), placed) }
+
+  if not picked.are_all_known {
+    @write_key(site, frame, key, value)
+  } else if rows is some(labels) and @may_be_new(frame, labels) {
+    @alter(site, frame, :members, Value {}.after(@change(site, :lengthens, frame, causes)))
+  }
+}
+
+// Whether it's `table.loc["A1"]`, whose key may look like a column's name but picks a whole row.
+fn Tracer.is_label(self, holder: Value, key: Value) -> Bool {
+  holder.shapes.has(:by_label) and key.is_known_text() and @inputs_in(holder).any(id => {
+    @inputs[id].depth == 0 and @inputs[id].tables.any(each => each.is_frame)
+  })
+}
+
+// Whether a write to these rows may add one to the frame.
+fn Tracer.may_be_new(self, frame: Value, rows: Value) -> Bool {
+  roots = @inputs_in(frame).map(id => @inputs[id].root)
+  is_own = @inputs_in(rows).any(id => @inputs[id].key == "index" and roots.has(@inputs[id].root))
+  not (is_own or @is_mask(rows) or @is_list(rows))
+}
+
+// Only an array or a column can be written to by key, so that's what a plain value must be if it
+// is. It has no object, so the change goes to the place that it was read from.
+fn Tracer.write_to_scalar(edit self, place: Expression, changed: Value) {
+  match place.form {
+    :attribute(table, name) if frames.indexer(name) is not none => @write_to_scalar(table, changed)
+    :variable(_) | :attribute(_, _) | :subscript(_, _) => @assign(place, changed)
+    else => {}
+  }
+}
