@@ -999,3 +999,21 @@ test "a score that's only made by writes to some rows gets a verdict" with scena
     """
   expect_report(age_policy, reading_frame + script, CommandResult { stdout: age_is_clear })
 }
+
+fn listed_age_policy(decision: Str) -> Text {
+  applicants = `{"file": "applicants.csv", "columns": ["id", "maths", "age", "english"]}`
+  listing_policy(`"age"`, decision, [applicants])
+}
+
+test "a score column that a function works out from age is influenced" with scenarios {
+  script = """
+    df = df.assign(score=lambda d: d["maths"] + d["age"])
+    df.to_csv("final.csv")
+    """
+  expect_failure(listed_age_policy("score"), reading_frame + script, ["INFLUENCED: age -> score"])
+}
+
+test "rows that a function picks by age are influenced" with scenarios {
+  script = reading_frame + `admitted = df.loc[lambda d: d["age"] < 21, "id"].tolist()`
+  expect_failure(listed_age_policy("admitted"), script, ["INFLUENCED: age -> admitted"])
+}
