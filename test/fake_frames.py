@@ -10,6 +10,10 @@ def cell(value, label):
     return value.cells.get(label) if isinstance(value, Series) else value
 
 
+def given(value, holder):
+    return value(holder) if callable(value) else value
+
+
 def labels(index, rows):
     """The labels that a condition, a list, a slice or one label picks."""
     if isinstance(rows, Series):
@@ -44,10 +48,10 @@ class Series:
     index = property(lambda self: list(self.cells))
 
     def __getitem__(self, rows):
-        return Series({label: self.cells[label] for label in labels(self.index, rows)})
+        return Series({label: self.cells[label] for label in labels(self.index, given(rows, self))})
 
     def __setitem__(self, rows, value):
-        self.cells.update({label: cell(value, label) for label in labels(self.index, rows)})
+        self.cells.update({label: cell(value, label) for label in labels(self.index, given(rows, self))})
 
     def between(self, low, high):
         return Series({label: low <= (own or 0) <= high for label, own in self.cells.items()})
@@ -67,10 +71,11 @@ class ByLabel:
         rows, columns = key if isinstance(key, tuple) else (key, self.frame.columns)
         if isinstance(rows, int):
             return self.frame[columns].cells[rows]
-        return self.frame[columns][rows]
+        return self.frame[columns][given(rows, self.frame)]
 
     def __setitem__(self, key, value):
         rows, columns = key if isinstance(key, tuple) else (key, self.frame.columns)
+        rows = given(rows, self.frame)
         for name in [columns] if isinstance(columns, str) else columns:
             self.frame.series.setdefault(name, Series(dict.fromkeys(self.frame.index)))[rows] = value
 
@@ -87,6 +92,7 @@ class DataFrame:
         return self.series[name]
 
     def __getitem__(self, key):
+        key = given(key, self)
         if isinstance(key, str):
             return self.series[key]
         if isinstance(key, list):
@@ -102,7 +108,7 @@ class DataFrame:
     def assign(self, **columns):
         frame = self.copy()
         for name, value in columns.items():
-            frame[name] = value
+            frame[name] = given(value, frame)
         return frame
 
     def reset_index(self, drop):

@@ -36,6 +36,8 @@ HOLES = {
         "(df[COLUMN] > 5) & (df[COLUMN] > 1)",
         "df.loc[df[COLUMN] > 5, 'id'].index",
     ],
+    "FILTER": ["ROWS", "lambda d: d[COLUMN] > 5", "lambda d: ~d[COLUMN].between(6, 9)", "lambda d: ROWS"],
+    "RULE": ["VALUE", "lambda d: d[COLUMN] + d[COLUMN]", "lambda d: VALUE", "lambda d, name=COLUMN: getattr(d, name)"],
     "VALUE": [
         "df[COLUMN].copy()",
         "df[COLUMN] * 2",
@@ -56,19 +58,23 @@ ASIDES = [
     "df.loc[df[FIELD] > 5, 'room'] = 1",
     "print(df.loc[df[FIELD] > 5, 'id'])",
     "df.loc[ROWS, 'maths'] += 1",
-    "df = df.assign(english=VALUE)",
+    "df = df.assign(english=RULE)",
+    "df = df.assign(label=lambda d: d[FIELD])",
+    "print(df[lambda d: d[FIELD] > 5])",
     "~df = df.reset_index(drop=True)",
 ]
 
 COLUMN_SCORES = [
     "df['score'] = VALUE",
-    "df = df.assign(score=VALUE)",
-    "df.loc[ROWS, 'score'] = 1",
+    "df = df.assign(score=RULE)",
+    "df = df.assign(bonus=RULE, label=lambda d: d[FIELD], score=lambda d: d.bonus * 2)",
+    "df = df.assign(**{'bonus': RULE, 'score': lambda d: d['bonus']})",
+    "df.loc[FILTER, 'score'] = 1",
     "df.loc[:, 'score'] = VALUE",
 ]
 
 COLUMN_CHANGES = [
-    "df.loc[ROWS, 'score'] += 5",
+    "df.loc[FILTER, 'score'] += 5",
     "df.loc[ROWS, 'score'] = VALUE",
     "df.loc[ROWS, ['score', 'room']] = 50",
     "df['score'][ROWS] = 50",
@@ -78,11 +84,17 @@ COLUMN_CHANGES = [
     "~df[df[COLUMN] > 5] = 50",
 ]
 
-LONE_SCORES = ["score = VALUE"]
+LONE_SCORES = [
+    "score = VALUE",
+    "score = df['id'] * 0 + df.loc[FILTER, 'id']",
+    "score = df['id'] * 0 + df[lambda d: d[COLUMN] > 5]['id']",
+    "score = df['id'] * 0 + df.loc[lambda d: d[COLUMN] > 5]['id']",
+]
 
 LONE_CHANGES = [
     "score[ROWS] += 5",
     "score.loc[ROWS] = 50",
+    "score.loc[lambda marks: ROWS] += 5",
     "score = score.copy()",
     "def favour(marks):\n    marks.loc[ROWS] += 5\nfavour(score)",
 ]
