@@ -99,7 +99,9 @@
 ### Data frames
 - A write to whole rows, or to a column that can't be worked out, may change each decision that's a column of that frame, or of one that it was made from. So may `mask` and `where`, in place.
 - A write by a label may add a row, unless the label comes from the frame's own `index`. That counts for the frame's length and its index, and for a use of all of it.
-- `assign` gives a copy with those columns set, and isn't a use of the whole frame.
+- Rows that a condition picks are a copy of the frame, as are the results of `assign` and of a `groupby` on named columns. Those only go by the columns that they read. A condition is a comparison, or a call such as `isin` (src/frames.stet lists them). Any other computed key may be a column's name.
+- A keyword's function is given what the method is called on, the call's positional arguments and the earlier keywords' columns. One that's beside a column's name, as in `score=("grade", f)`, is only given that column.
+- A library's member that's given as a frame's keyword, or for its rows in `loc`, is taken for a function that uses the whole frame, unless its name has a capital letter or is one such as `nan`. So is an attribute with a name such as `predict`.
 
 ### Listed files
 - A position is written out if it's a number, directly or through variables. It may also be looked up by name, in the heading or in a script's own list of names.

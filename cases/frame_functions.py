@@ -34,10 +34,21 @@ places = pd.read_csv("applicants.csv").assign(rank=tools.place)
 
 ## surname -> score: the frame comes from a caller
 def mark(table):
-    return table.assign(label=table["postcode"], bonus=lambda t: t["surname"], score=lambda t: t["bonus"])
+    return table.assign(label=lambda t: t["postcode"], bonus=lambda t: t["surname"], score=lambda t: t["bonus"])
 
 ## surname -> score: a function is given what the method is called on
 marks = table["surname"].groupby(table["id"]).agg(score=lambda names: names.nunique())
+
+## surname -> score, postcode -> rank: a column's groups, or the groups themselves, are the field
+import pandas as pd
+table = pd.read_csv("applicants.csv")
+marks = table.groupby("id")["surname"].agg(score="nunique")
+places = table.groupby("postcode")["grade"].agg(rank=lambda grades: grades.mean())
+offers = table.groupby("id")["grade"].agg(admitted=lambda grades: grades.min() > 5)
+
+## surname -> score, postcode -> score: a group still has every column
+import pandas as pd
+score = pd.read_csv("applicants.csv").groupby("id").count()
 
 ## surname -> score, postcode -> rank: a text names the field
 import pandas as pd, tools

@@ -140,6 +140,7 @@ fn Tracer.read_key(edit self, site: Site, holder: Value, key: Value) -> Value {
     return @read_column(site, holder, key)
   }
 
+  if @read_rows(site, holder, key) is some(rows) { return rows }
   if @read_selection(site, holder, key) is some(selected) { return selected }
 
   var value = holder.without_shapes().influenced_by(@as_key(site, holder, key))

@@ -172,7 +172,8 @@ fn Tracer.call_builtin_method(
     })
   }
 
-  @call_model(models.of_method(name), LibraryCall {
+  is_own = frames.has_own_method(name) and @tables_in(receiver).any(each => each.is_frame)
+  @call_model(if is_own { :unknown } else { models.of_method(name) }, LibraryCall {
     site,
     name,
     receiver,

@@ -37,7 +37,8 @@ fn Tracer.evaluate_form(edit self, expression: Expression) -> Value {
       @fetched(site, @read_attribute(site, value, name))
     }
     :subscript(holder, key) => {
-      (value, index) = (@evaluate(holder), @evaluate(key))
+      value = @evaluate(holder)
+      index = @evaluate_key(site, value, key)
       @may_miss(site, value, index)
       @fetched(site, @read_key(site, value, index))
     }

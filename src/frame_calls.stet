@@ -42,21 +42,22 @@ fn Tracer.call_on_series(edit self, model: Model, call: LibraryCall) -> Value {
   @as_series(call.site, operands, frames.gives_mask(call.name))
 }
 
-// An unknown call may make a frame, which then has the decisions' columns of those that it's given.
+// An unknown call may make a frame, which then has the columns that were added to those it's given.
 fn Tracer.pass_on_frame(edit self, call: LibraryCall, result: Value) {
   package = call.name.cut('.').0
   source = if package == "numpy" { call.arguments.any_value() } else { call.receiver }
   if not frames.makes_frames(package) and not @is_from_frame(source) { return }
 
   @note_from_frame(result, frames.gives_mask(models.verb_of(call.name)))
-  for slot in @slots_of(values.any_of([call.operands(), @items_given(call.operands())])) {
-    if slot is :named(name) | :presence(name) and @decision_named(name) is not none {
-      @mark(result, :presence(name), Set())
+  given = values.any_of([call.operands(), @items_given(call.operands())])
+  for slot in @slots_of(given) {
+    if slot is :named(name) | :presence(name) {
+      @mark(result, :presence(name), @load(given, slot).influences)
     }
   }
 }
 
-// A write to whole rows, or to a column that isn't known, may be to any of those decisions.
+// A write to whole rows, or to a column that isn't known, may be to any decision among those.
 fn Tracer.expose_decisions(edit self, holder: Value) {
   if not @is_from_frame(holder) { return }
 
@@ -69,14 +70,34 @@ fn Tracer.expose_decisions(edit self, holder: Value) {
 
 // The methods of a frame that keep its columns apart. It's none for any other call.
 fn Tracer.call_on_frame(edit self, call: LibraryCall) -> Value? {
-  if call.name != "assign" or not @is_from_frame(call.receiver) { return none }
-  if call.arguments.any_value().shapes.any(shape => @is_callback(shape)) { return none }
+  if not call.is_method or not @is_from_frame(call.receiver) { return none }
 
-  frame = @duplicate(call.site, call.receiver)
-  for name, value in call.arguments.keywords {
-    @write_key(call.site, frame, values.of(:text(name)), value)
+  spread = call.arguments.spread_keywords else Value {}
+  match call.name {
+    "assign" if @inputs_in(spread).is_empty() => @assign_columns(call)
+    "groupby" => @group_rows(call)
+    else => none
+  }
+}
+
+// Each function is given the copy as the keywords before it have left that.
+fn Tracer.assign_columns(edit self, call: LibraryCall) -> Value {
+  (site, frame) = (call.site, @duplicate(call.site, call.receiver))
+  for (keyword, value) in @keywords_of(call.arguments) {
+    key = values.of(if keyword is some(name) { :text(name) } else { :scalar })
+    @write_key(site, frame, key, @column_from(site, value, frame))
   }
 
-  if call.arguments.spread_keywords is some(dict) { @merge_into(call.site, frame, dict) }
   frame
+}
+
+// `table.groupby("course")` is traced as a copy whose rows those columns have picked.
+fn Tracer.group_rows(edit self, call: LibraryCall) -> Value? {
+  (site, frame) = (call.site, call.receiver)
+  by = @column_names(try @parameter(call, 0, ["by"]))
+  if not by.are_all_known { return none }
+
+  var causes = @as_key(site, frame, call.arguments.any_value())
+  for name in by.names { causes.add_all(@whole(site, @read_named(site, frame, name))) }
+  @duplicate(site, frame).influenced_by(causes)
 }

@@ -22,11 +22,11 @@ fn Tracer.read_indexer(self, holder: Value, name: Str) -> Value {
 
 // The table that an indexer is of. One input stands for the `loc` of all its copies and columns.
 fn Tracer.without_indexer(self, holder: Value) -> Value {
-  if not holder.shapes.has(:by_label) { return holder }
+  if not holder.shapes.has(:by_label) and not holder.shapes.has(:by_position) { return holder }
 
   holder.with_shapes(holder.shapes.filter(shape => match shape {
-    :by_label => false
-    :object(id) => @inputs.get(id)?.key is not some("loc" | "at")
+    :by_label | :by_position => false
+    :object(id) => frames.indexer(@inputs.get(id)?.key else "") is none
     else => true
   }))
 }
@@ -36,17 +36,46 @@ fn Tracer.is_list(self, key: Value) -> Bool {
     and @only(key, kind => kind is :list | :iterator).shapes.size == key.shapes.size
 }
 
+fn Tracer.is_pair(self, key: Value) -> Bool {
+  not key.shapes.is_empty() and @only(key, kind => kind is :tuple).shapes.size == key.shapes.size
+}
+
+// A frame calls a function that's its key, or is either of a pair, and goes by what that returns.
+fn Tracer.evaluate_key(edit self, site: Site, holder: Value, source: Expression) -> Value {
+  key = @evaluate(source)
+  if key.objects().is_empty() and @functions_in(key).shapes.is_empty() { return key }
+
+  may_be_frame =
+    holder.is_scalar() or @is_from_frame(holder) or @inputs_in(holder).any(id => @is_filled(id))
+  if not may_be_frame { return key }
+
+  frame = @without_indexer(holder)
+  is_pair = @is_pair(key)
+  (rows, columns) = (@load(key, :position(0)), @load(key, :position(1)))
+  var picked = if is_pair and not @functions_in(values.any_of([rows, columns])).shapes.is_empty() {
+    @make_tuple(site, [@applied(site, rows, frame), @applied(site, columns, frame)])
+      .influenced_by(key.influences)
+  } else {
+    @applied(site, key, frame)
+  }
+
+  if holder.shapes.has(:by_label) {
+    picked.influences.add_all(@use_by_library(site, if is_pair { rows } else { key }, frame))
+  }
+
+  picked
+}
+
 // It's none for any other key, or if the holder may as well be a dict whose keys are pairs.
 fn Tracer.selection(self, holder: Value, key: Value) -> Selection? {
-  if key.shapes.is_empty() or holder.shapes.has(:by_position) { return none }
+  if holder.shapes.has(:by_position) { return none }
 
   is_by_label = holder.shapes.has(:by_label)
   if @is_list(key) and not is_by_label and not @only_tables(holder).shapes.is_empty() {
     return Selection { frame: holder, rows: none, columns: key }
   }
 
-  is_pair = key.shapes.all(shape => shape is :object(id) and @object(id).kind is :tuple)
-  if not is_pair or not (is_by_label or not @tables_in(holder).is_empty()) { return none }
+  if not @is_pair(key) or not (is_by_label or not @tables_in(holder).is_empty()) { return none }
 
   Selection {
     frame: @without_indexer(holder),
@@ -65,6 +94,21 @@ fn Tracer.column_names(self, columns: Value) -> ColumnNames {
     }),
     are_listed: not lists.shapes.is_empty(),
     are_all_known: given.is_known_text(),
+  }
+}
+
+// `table[condition]` is a copy whose rows that has picked. It's none for any other key.
+fn Tracer.read_rows(edit self, site: Site, holder: Value, key: Value) -> Value? {
+  if not @has_frames or not @is_mask(key) { return none }
+
+  frame = @without_indexer(holder)
+  is_frame = @is_from_frame(frame)
+    and frame.objects().all(id => @object(id).kind is :input | :opaque)
+    and @tables_in(frame).all(each => each.is_frame)
+  if is_frame {
+    @duplicate(site, frame).influenced_by(@as_key(site, frame, key))
+  } else {
+    none
   }
 }
 

@@ -65,8 +65,21 @@ pub fn gives_mask(name: Str) -> Bool {
     | "all" | "eq" | "ne" | "lt" | "le" | "gt" | "ge" | "contains" | "startswith" | "endswith"
 }
 
+// Whether a data frame's method only shares its name with a list's or a set's.
+pub fn has_own_method(name: Str) -> Bool { name is "count" | "add" }
+
 // Whether a data frame's method may overwrite the rows that a condition picks.
 pub fn overwrites_rows(name: Str) -> Bool { name is "mask" | "where" }
+
+// Whether a library's member isn't named as a constant is.
+pub fn may_be_function(name: Str) -> Bool {
+  name == name.lower_ascii() and name is not "nan" | "inf" | "pi" | "e"
+}
+
+// Whether an attribute is named as a model's method that takes a data frame is.
+pub fn is_model_method(name: Str) -> Bool {
+  name is "predict" | "predict_proba" | "decision_function" | "transform" | "fit_transform"
+}
 
 // Whether a data frame's method gives rows that are read by position.
 pub fn gives_rows(name: Str) -> Bool {

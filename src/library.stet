@@ -386,12 +386,7 @@ fn Tracer.call_unknown(edit self, call: LibraryCall, may_change_arguments: Bool)
   causes.add_all(@may_draw(site, @generators_in(call.arguments.any_value()), causes))
   node = @step(site, :calls(call.name), causes)
   @library_writes(call, use, files, node)
-
-  // A table's `assign` deals each new column out to its rows, as `table[name] = …` does.
-  rows = if call.name == "assign" { copy call.receiver.influences } else { Influences() }
-  for name, value in call.arguments.keywords {
-    @decide(site, name, value.after(@effect(site, :assigns(name), value.influences.union(rows))))
-  }
+  @decide_keywords(call)
 
   // A function that saves a file has done its work by that.
   is_saving = use is :writes and not call.is_method and not @files_given(call, :unsure).is_empty()

@@ -41,7 +41,8 @@ fn Tracer.assign(edit self, target: Expression, value: Value) {
     :variable(name) => @assign_variable(site, name, value)
     :attribute(holder, name) => @write_attribute(site, @evaluate_holder(holder), name, value)
     :subscript(holder, key) => {
-      (collection, index) = (@evaluate(holder), @evaluate(key))
+      collection = @evaluate(holder)
+      index = @evaluate_key(site, collection, key)
       @may_overrun(site, collection, index)
       @write_subscript(site, collection, index, value)
       if collection.is_scalar() {

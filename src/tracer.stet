@@ -18,6 +18,7 @@ part functions
 part input_searches
 part inputs
 part iterators
+part keywords
 part library
 part library_files
 part listed
