@@ -1017,3 +1017,29 @@ test "rows that a function picks by age are influenced" with scenarios {
   script = reading_frame + `admitted = df.loc[lambda d: d["age"] < 21, "id"].tolist()`
   expect_failure(listed_age_policy("admitted"), script, ["INFLUENCED: age -> admitted"])
 }
+
+test "a score that's worked out from picked columns with the field is influenced" with scenarios {
+  (field, script) = each(
+    ("age", `score = df[["maths", "english", "age"]].sum(axis=1)`),
+    (
+      "postcode",
+      """
+        import joblib
+        FEATURES = ["maths", "english", "postcode"]
+        model = joblib.load("model.pkl")
+        score = model.predict(df[FEATURES])
+        """,
+    ),
+    ("age", `score = df.loc[:, "maths":"english"].sum(axis=1)`),
+  )
+  policy = age_policy.replace("age", field)
+  expect_failure(policy, reading_frame + script, ["INFLUENCED: {field} -> score"])
+}
+
+test "a score from other picked columns is clear, and a picked field gets no note" with scenarios {
+  script = """
+    df["score"] = df[["maths", "english"]].sum(axis=1)
+    print(df[["id", "age", "score"]])
+    """
+  expect_report(age_policy, reading_frame + script, CommandResult { stdout: age_is_clear })
+}
