@@ -69,6 +69,9 @@ class ByLabel:
 
     def __getitem__(self, key):
         rows, columns = key if isinstance(key, tuple) else (key, self.frame.columns)
+        if isinstance(columns, slice):
+            names = self.frame.columns
+            columns = names[names.index(columns.start) : names.index(columns.stop) + 1]
         if isinstance(rows, int):
             return self.frame[columns].cells[rows]
         return self.frame[columns][given(rows, self.frame)]
@@ -113,6 +116,30 @@ class DataFrame:
 
     def reset_index(self, drop):
         return self.copy()
+
+    def row(self, label):
+        return [column.cells[label] for column in self.series.values()]
+
+    def apply(self, function, axis):
+        return Series({label: function([each or 0 for each in self.row(label)]) for label in self.index})
+
+    def sum(self, axis):
+        return self.apply(sum, axis)
+
+    def __matmul__(self, weight):
+        return self.sum(axis=1) * weight
+
+    def fillna(self, value):
+        return DataFrame({name: column.fillna(value) for name, column in self.series.items()})
+
+    def dropna(self):
+        return self[Series({label: None not in self.row(label) for label in self.index})]
+
+    def to_html(self, path):
+        with open(path, "w") as file:
+            print(*map(self.row, self.index), file=file)
+
+    to_csv = to_html
 
 
 def read_csv(path):

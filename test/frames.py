@@ -38,7 +38,21 @@ HOLES = {
     ],
     "FILTER": ["ROWS", "lambda d: d[COLUMN] > 5", "lambda d: ~d[COLUMN].between(6, 9)", "lambda d: ROWS"],
     "RULE": ["VALUE", "lambda d: d[COLUMN] + d[COLUMN]", "lambda d: VALUE", "lambda d, name=COLUMN: getattr(d, name)"],
+    "NAMES": ["[COLUMN, 'id', COLUMN]", "['id'] + [COLUMN]", "list({COLUMN: 1, 'id': 2})"],
+    "PICKED": [
+        "df[NAMES]",
+        "df.loc[:, NAMES]",
+        "df.loc[FILTER, NAMES]",
+        "df[NAMES].copy()",
+        "df[NAMES].fillna(0)",
+        "df[[FIELD, 'maths', 'id']][['id', 'maths']]",
+    ],
     "VALUE": [
+        "df['id'] * 0 + PICKED.sum(axis=1)",
+        "df['id'] * 0 + PICKED.apply(lambda row: max(row) + row[0], axis=1)",
+        "df['id'] * 0 + PICKED @ 2",
+        "df['id'] * 0 + PICKED.dropna()['id']",
+        "df[[FIELD, 'id', 'maths']]['maths'] * 2",
         "df[COLUMN].copy()",
         "df[COLUMN] * 2",
         "df[COLUMN] / 2",
@@ -49,9 +63,14 @@ HOLES = {
     ],
 }
 
-LOADS = ["df = pd.read_csv('applicants.csv')", "df = pd.read_table('applicants.csv')"]
+LOADS = [
+    "df = pd.read_csv('applicants.csv')",
+    "df = pd.read_table('applicants.csv')",
+    "df = pd.read_csv('applicants.csv')[['id', 'maths', 'age', 'english', 'postcode']]",
+    "df = pd.read_csv('applicants.csv').loc[:, 'id':'postcode']",
+]
 
-# These leave a score as it is.
+# These may come before or after the score is made, and don't set it.
 ASIDES = [
     "df = df.copy()",
     "df = df.assign(label=df[FIELD])",
@@ -61,6 +80,9 @@ ASIDES = [
     "df = df.assign(english=RULE)",
     "df = df.assign(label=lambda d: d[FIELD])",
     "print(df[lambda d: d[FIELD] > 5])",
+    "print(df[['id', FIELD]], df.loc[:, 'id':'postcode'])",
+    "df[[FIELD, 'id']].to_csv('list.csv')",
+    "df[df.columns].to_html('list.html')",
     "~df = df.reset_index(drop=True)",
 ]
 
@@ -71,6 +93,7 @@ COLUMN_SCORES = [
     "df = df.assign(**{'bonus': RULE, 'score': lambda d: d['bonus']})",
     "df.loc[FILTER, 'score'] = 1",
     "df.loc[:, 'score'] = VALUE",
+    "~df['score'] = df.loc[:, 'maths':'english'].sum(axis=1)",
 ]
 
 COLUMN_CHANGES = [
@@ -86,6 +109,8 @@ COLUMN_CHANGES = [
 
 LONE_SCORES = [
     "score = VALUE",
+    "score = df[NAMES].sum(axis=1)",
+    "~score = df[[name for name in df.columns if name != 'id']].sum(axis=1)",
     "score = df['id'] * 0 + df.loc[FILTER, 'id']",
     "score = df['id'] * 0 + df[lambda d: d[COLUMN] > 5]['id']",
     "score = df['id'] * 0 + df.loc[lambda d: d[COLUMN] > 5]['id']",
