@@ -1,7 +1,7 @@
 # Notes
 
 ## Open questions
-- Should a method of an unlisted data frame that's been narrowed to several columns, as in `table[["id", "surname"]].apply(f)`, count as reading them? It can be called clear, as before. Counting it would also report fair scripts that have no `inputs`, such as one that calls `to_dict` there and reads the ids. Listing the file finds it.
+None.
 
 ## Rules that must always hold
 1. If changing only a forbidden field can change a decision, the checker says so, apart from what's listed at the end of this page. That includes a score that's changed under a condition on the field, a decision that an early exit skips, and a rank that's sorted by the field.
@@ -22,6 +22,8 @@
 16. A decision isn't reported merely because it reads a listed file's other columns at written-out positions.
 17. The rules for listed files change nothing for a policy that has no `inputs`.
 18. A score column that's changed in rows that a forbidden field picks is never called clear.
+19. A decision that's worked out from a forbidden column is never called clear because the column was picked along with others, or read inside a function.
+20. Merely printing or saving picked columns never counts.
 
 ## Other rules
 - The fields, decisions and exceptions are given in one JSON file, the policy.
@@ -97,11 +99,16 @@
 - These are refused: `eval`, `exec`, `globals`, `locals`, `sys.modules`, importing by a computed name, metaclasses, property setters, a script's own context managers, a `yield` whose value is used, special methods other than those that construct, call, compare, hash or format, and code that's nested more than some 80 deep.
 
 ### Data frames
-- A write to whole rows, or to a column that can't be worked out, may change each decision that's a column of that frame, or of one that it was made from. So may `mask` and `where`, in place.
+- A write to whole rows, or to a column that can't be worked out, may change each decision that's a column of that frame, or of one that it was made from. So may `mask`, `where` and `eval`, in place. Any other call that may change a frame reaches the later reads of its columns, and each decision that's been set there by key.
 - A write by a label may add a row, unless the label comes from the frame's own `index`. That counts for the frame's length and its index, and for a use of all of it.
 - Rows that a condition picks are a copy of the frame, as are the results of `assign` and of a `groupby` on named columns. Those only go by the columns that they read. A condition is a comparison, or a call such as `isin` (src/frames.stet lists them). Any other computed key may be a column's name.
 - A keyword's function is given what the method is called on, the call's positional arguments and the earlier keywords' columns. One that's beside a column's name, as in `score=("grade", f)`, is only given that column.
 - A library's member that's given as a frame's keyword, or for its rows in `loc`, is taken for a function that uses the whole frame, unless its name has a capital letter or is one such as `nan`. So is an attribute with a name such as `predict`.
+- A decision that's a table of several picked columns only carries them, as it would the whole table's. A list of one name reads that column.
+- An operator uses all of a frame. Several columns that are set at once each depend on all of the frame that they're set from.
+- A list of names can be worked out if all its items are written out, directly or through variables, however it's put together. It then has each name that it may ever have had.
+- Any other key that comes from input or from a library may be such a list, unless it's a condition or one name from the frame's heading.
+- A frame's method with a name such as `to_…`, `info` or `plot` doesn't change it, and `display` is printing.
 
 ### Listed files
 - A position is written out if it's a number, directly or through variables. It may also be looked up by name, in the heading or in a script's own list of names.

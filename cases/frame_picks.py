@@ -35,6 +35,12 @@ table = pd.read_csv("applicants.csv")
 score = max(table.loc[label, ["grade", "surname"]])
 number, rank = table.loc[label, ["id", "postcode"]]
 
+## surname -> score, postcode -> rank: or are gone through
+import pandas as pd
+table = pd.read_csv("applicants.csv")
+score = list(table.loc[label, ["grade", "surname"]])
+rank = [column for name, column in table[["grade", "postcode"]].items()]
+
 ## surname -> score, postcode -> rank: one of them has been worked out from the field
 import pandas as pd
 table = pd.read_csv("applicants.csv").assign(local=other["postcode"])
@@ -94,7 +100,7 @@ table["bursary"] = table[["maths", "english"]].loc[:, "maths":"english"] @ weigh
 import pandas as pd
 table = pd.read_csv("applicants.csv")
 few = table[["id", "surname", "grade"]]
-score = few["grade"] + few.iloc[0]["grade"] + len(few) + few[["id", "grade"]].sum(axis=1)
+score = few["grade"] + table[["surname", "grade"]].iloc[0]["grade"] + len(few) + few[["id", "grade"]].sum(axis=1)
 rank = table.loc[:, "id":"grade"]["grade"]
 admitted = few[few["grade"] > 5]
 
@@ -107,6 +113,16 @@ display(table[["surname", "score"]])
 table[["surname", "score"]].to_html("list.html")
 table[["id", "surname", "grade"]].to_csv("list.csv")
 rank = pd.read_csv("list.csv")["grade"]
+
+## clear: what's made from picked columns is changed, or a library is given them
+import pandas as pd, tools
+table = pd.read_csv("applicants.csv")
+table["score"] = table["grade"] * 2
+table["bonus"] = table["interview"] * 2
+order = table[["grade", "bonus"]].sum(axis=1)
+order[table["surname"] < "M"] += 100
+rank = table["bonus"]
+tools.upload(table[["surname", "score"]])
 
 ## surname -> score: a method or a loader picks them
 import pandas as pd

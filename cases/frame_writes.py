@@ -123,6 +123,13 @@ trial = table.copy()
 trial.loc[trial["surname"] < "M", "grade"] = 0
 table["score"] = table["grade"]
 
+## clear: a frame with a new column is sorted in place, or a library is given it
+import pandas as pd, tools
+table = pd.read_csv("applicants.csv")
+table = table.assign(score=table["grade"])
+table.sort_values("score", inplace=True)
+tools.upload(table)
+
 ## clear: a dict's key is a pair
 seats = {}
 seats[applicant["surname"], "score"] = 1

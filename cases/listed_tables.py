@@ -41,7 +41,24 @@ score = table[["id", "Panel Mark"]].values.sum(), int(table.loc[0, "id"])
 ## surname -> score: which may have the field's
 import pandas as pd
 table = pd.read_csv("interviews.csv")
-score = table[["id", "surname"]]
+score = table[["id", "surname"]].sum(axis=1)
+
+## clear: but its rows then only carry that, as the whole table's do
+import pandas as pd
+table = pd.read_csv("interviews.csv")
+admitted = table[["id", "surname"]]
+
+## surname -> score: a range may pick any listed column, and no other field
+import pandas as pd
+score = pd.read_csv("interviews.csv").loc[:, "id":"Panel Mark"].sum(axis=1)
+
+## surname -> score: so may a script's own names
+import pandas as pd
+score = pd.read_csv("interviews.csv", names=["a", "b", "c"])[["b", "c"]].sum(axis=1)
+
+## clear: picked columns keep their rows through a method if the whole table would
+import pandas as pd
+admitted = pd.read_table("applicants.csv")[["id", "surname", "grade"]].sort_values("grade")["id"]
 
 ## surname -> score: a script's own names can't be worked out
 import pandas as pd

@@ -169,6 +169,7 @@ fn Tracer.read_key(edit self, site: Site, holder: Value, key: Value) -> Value {
     value.influences.add_all(@read_workbook_key(site, holder, shape))
   }
 
+  value.absorb(@may_pick_columns(site, holder, key))
   value.influenced_by(@read_sheet_key(site, holder, key).union(@read_table_key(site, holder, key)))
 }
 

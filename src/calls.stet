@@ -172,7 +172,7 @@ fn Tracer.call_builtin_method(
     })
   }
 
-  is_own = frames.has_own_method(name) and @tables_in(receiver).any(each => each.is_frame)
+  is_own = frames.has_own_method(name) and not @only_frames(receiver).shapes.is_empty()
   @call_model(if is_own { :unknown } else { models.of_method(name) }, LibraryCall {
     site,
     name,

@@ -34,10 +34,10 @@ pub type Naming =
   | given(List<Text>)
   | unknown
 
-// What a value may be. `file` is a position in the policy's inputs.
+// What a value may be. `file` is a position in the policy's inputs, or none for picked columns.
 pub data View {
   part: Part,
-  file: Int,
+  file: Int?,
   columns: List<Text>,
   library: Library? = none,
   shift: Shift = :in_place,
@@ -101,6 +101,32 @@ pub fn View.positions_of(self, name: Str) -> List<Int> {
 // The columns that some other name may stand for. `csv.DictReader` has a key for those left over.
 pub fn View.unnamed(self) -> View {
   if @may_be_renamed { self } else { View { ..self, columns: @columns[@names().size..] } }
+}
+
+// The table that these names pick from one with those views. Each name stands for itself, and for
+// the columns that reading it would. `is_own` is whether the scripts have added one of that name.
+pub fn picked(views: Set<View>, names: [Text], is_own: fn(Str) -> Bool) -> View {
+  var given = List<Text>(), columns = List<Text>()
+  for name in names {
+    is_known = is_own(name) or views.any(view => not view.positions_of(name).is_empty())
+    var meant = List<Text>()
+    for view in views {
+      meant.extend(view.positions_of(name).map(at => view.columns[at]))
+      if view.naming is :unknown or not is_known { meant.extend(view.unnamed().columns) }
+    }
+
+    for column in [copy name] + meant.filter(each => not each.equals_no_case_ascii(name)) {
+      given.push(name)
+      columns.push(column)
+    }
+  }
+
+  View {
+    part: :table,
+    file: none,
+    columns,
+    naming: if given == columns { :heading } else { :given(given) },
+  }
 }
 
 // The columns that `row[position]` may be, as the first one's position and the one after the last.

@@ -125,7 +125,7 @@ fn Tracer.link_pair(edit self, field: Int, decision: Int) -> Bool {
   Effort.note(:scan, @objects.size)
   for id in 0..@objects.size {
     var held = copy (@object(id).slots.get(:other) else continue)
-    if not @object(id).slots.has(:named(name)) {
+    if not @exposes(id, name) {
       if not decided.holders.has(id) { continue }
       held.influences.retain_all(decided.value.influences)
       held.shapes.retain_all(decided.value.shapes)

@@ -29,6 +29,7 @@ fn Tracer.as_series(edit self, site: Site, operands: Value, is_mask: Bool) -> Va
 
   (series, source) = (@make(site, :opaque), @library_result(site))
   @note_from_frame(source, is_mask)
+  for id in source.objects() { @note_listed(id, true) }
   @copy_inputs(series, source)
   series
 }
@@ -62,10 +63,20 @@ fn Tracer.expose_decisions(edit self, holder: Value) {
   if not @is_from_frame(holder) { return }
 
   for slot in @slots_of(holder) {
-    if slot is :presence(name) and @decision_named(name) is not none {
-      @mark(holder, :named(name), Set())
+    if slot is :named(name) | :presence(name) and @decision_named(name) is not none {
+      for each in [Slot.named(name), :key(name)] { @mark(holder, each, Set()) }
     }
   }
+}
+
+// Whether any change to the object under a key that isn't known may be to this decision. A frame
+// that only got its column from `assign`, or by picking, may be sorted in place all the same.
+fn Tracer.exposes(self, id: Int, decision: Str) -> Bool {
+  slots = @object(id).slots
+  slots.has(:named(decision))
+    and (slots.has(:key(decision))
+      or slots.has(:presence(decision))
+      or not @is_from_frame(values.of(:object(id))))
 }
 
 // The methods of a frame that keep its columns apart. It's none for any other call.
@@ -76,6 +87,8 @@ fn Tracer.call_on_frame(edit self, call: LibraryCall) -> Value? {
   match call.name {
     "assign" if @inputs_in(spread).is_empty() => @assign_columns(call)
     "groupby" => @group_rows(call)
+    "filter" | "select" => @pick_by_method(call, "items")
+    "reindex" if call.arguments.at(0) is none => @pick_by_method(call, "columns")
     else => none
   }
 }
@@ -84,11 +97,27 @@ fn Tracer.call_on_frame(edit self, call: LibraryCall) -> Value? {
 fn Tracer.assign_columns(edit self, call: LibraryCall) -> Value {
   (site, frame) = (call.site, @duplicate(call.site, call.receiver))
   for (keyword, value) in @keywords_of(call.arguments) {
-    key = values.of(if keyword is some(name) { :text(name) } else { :scalar })
-    @write_key(site, frame, key, @column_from(site, value, frame))
+    column = @column_from(site, value, frame)
+    if keyword is some(name) {
+      @write_named(site, frame, name, column)
+    } else {
+      @write_key(site, frame, values.of(:scalar), column)
+    }
   }
 
   frame
+}
+
+// `table.filter(["id", "grade"])` and the like, if they're given nothing else.
+fn Tracer.pick_by_method(edit self, call: LibraryCall, keyword: Str) -> Value? {
+  names = try @parameter(call, 0, [keyword])
+  is_alone = names.shapes == call.arguments.any_value().shapes
+  if is_alone { @pick_by_names(call.site, call.receiver, names) } else { none }
+}
+
+// It's none unless they're a list of names that are all known.
+fn Tracer.pick_by_names(edit self, site: Site, frame: Value, names: Value) -> Value? {
+  if @column_names(names).are_all_known { @read_selection(site, frame, names) } else { none }
 }
 
 // `table.groupby("course")` is traced as a copy whose rows those columns have picked.

@@ -4,8 +4,8 @@ part of tracer
 // What a key picks from. `rows` is none if it only picks columns.
 type Selection { frame: Value, rows: Value?, columns: Value }
 
-// The names that a key gives for columns. It may pick others too, unless they're `all_known`.
-type ColumnNames { names: List<Text>, are_listed: Bool, are_all_known: Bool }
+// The names that a key gives for columns. Unless those are all known, it may pick others too.
+type ColumnNames { names: List<Text> = [], are_all_known: Bool = false, has_number: Bool = false }
 
 // A slice of a table is traced as a list of its items.
 fn Tracer.only_tables(self, value: Value) -> Value {
@@ -92,8 +92,8 @@ fn Tracer.column_names(self, columns: Value) -> ColumnNames {
     names: given.shapes.filter_map(shape => {
       if shape is :text(name) { some(copy name) } else { none }
     }),
-    are_listed: not lists.shapes.is_empty(),
     are_all_known: given.is_known_text(),
+    has_number: given.shapes.any(shape => shape is :number(_) | :index(_)),
   }
 }
 
@@ -112,13 +112,27 @@ fn Tracer.read_rows(edit self, site: Site, holder: Value, key: Value) -> Value? 
   }
 }
 
-// `table.loc[rows, "grade"]`. It's none for any other key.
+// `table.loc[rows, "grade"]` or `table[["id", "grade"]]`. It's none for any other key.
 fn Tracer.read_selection(edit self, site: Site, holder: Value, key: Value) -> Value? {
-  Selection { frame, columns, .. } = try @selection(holder, key)
-  if not columns.is_known_text() { return none }
+  Selection { frame, rows, columns } = try @selection(holder, key)
+  picked = @column_names(columns)
+  if columns.is_known_text() {
+    cells = picked.names.map(name => @read_named(site, frame, name))
+    return values.any_of(cells).influenced_by(@as_key(site, frame, key))
+  }
 
-  cells = @column_names(columns).names.map(name => @read_named(site, frame, name))
-  values.any_of(cells).influenced_by(@as_key(site, frame, key))
+  are_names = picked.are_all_known
+    or (not picked.has_number and (holder.shapes.has(:by_label) or @is_frame(frame)))
+  if not are_names or not (@is_list(columns) or @is_pair(columns)) { return none }
+
+  table = @pick_columns(site, frame, picked)
+
+  // One label gives a row, and going through that gives its cells.
+  if rows is some(labels) and not @is_mask(labels) and not @is_list(labels) {
+    for id in table.objects() { @inputs[id].has_keys = true }
+  }
+
+  table.influenced_by(@as_key(site, frame, key))
 }
 
 // `holder[key] = value`, which sets each column that the key names.
@@ -131,7 +145,7 @@ fn Tracer.write_subscript(edit self, site: Site, holder: Value, key: Value, valu
 
   picked = @column_names(columns)
   causes = @as_key(site, frame, key)
-  placed = value.influenced_by(causes)
+  placed = value.influenced_by(causes.union(@use_frames(site, value)))
   for name in picked.names { @write_key(site, frame, values.of(:text(name)), placed) }
 
   if not picked.are_all_known {
@@ -143,9 +157,10 @@ fn Tracer.write_subscript(edit self, site: Site, holder: Value, key: Value, valu
 
 // Whether it's `table.loc["A1"]`, whose key may look like a column's name but picks a whole row.
 fn Tracer.is_label(self, holder: Value, key: Value) -> Bool {
-  holder.shapes.has(:by_label) and key.is_known_text() and @inputs_in(holder).any(id => {
-    @inputs[id].depth == 0 and @inputs[id].tables.any(each => each.is_frame)
-  })
+  if not holder.shapes.has(:by_label) or not key.is_known_text() { return false }
+
+  tables = @inputs_in(@only_frames(holder))
+  not tables.is_empty() and tables.all(id => @inputs[id].depth == 0)
 }
 
 // Whether a write to these rows may add one to the frame.

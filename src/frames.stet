@@ -65,11 +65,16 @@ pub fn gives_mask(name: Str) -> Bool {
     | "all" | "eq" | "ne" | "lt" | "le" | "gt" | "ge" | "contains" | "startswith" | "endswith"
 }
 
-// Whether a data frame's method only shares its name with a list's or a set's.
-pub fn has_own_method(name: Str) -> Bool { name is "count" | "add" }
+// Whether a data frame's method only shares its name with a built-in type's.
+pub fn has_own_method(name: Str) -> Bool { name is "count" | "add" | "items" | "join" }
+
+// Whether a data frame's method only prints or saves it.
+pub fn only_shows(name: Str) -> Bool {
+  name.starts_with("to_") or name.starts_with("write_") or name is "info" | "plot" | "hist"
+}
 
 // Whether a data frame's method may overwrite the rows that a condition picks.
-pub fn overwrites_rows(name: Str) -> Bool { name is "mask" | "where" }
+pub fn overwrites_rows(name: Str) -> Bool { name is "mask" | "where" | "eval" }
 
 // Whether a library's member isn't named as a constant is.
 pub fn may_be_function(name: Str) -> Bool {

@@ -6,7 +6,11 @@
 // noted as they're met, and linked to the fields at the end.
 part of tracer
 
-type Origin = caller | library | file
+type Origin =
+  | caller
+  | library
+  | file
+  | picked  // some of a table's columns
 
 // Deeper lists are treated as their own items, so that a loop which digs into one comes to an end.
 const max_list_depth = 3
@@ -29,7 +33,7 @@ type Input {
   levels: Set<Level> = Set(),  // the parts of a spreadsheet that it may be
   tables: Set<Table> = Set(),  // those that it may be, or be an item of
   views: Set<View> = Set(),    // the parts of listed files that it may be
-  is_listed: Bool? = none,     // of a root: whether each file that it's been read from is listed
+  is_listed: Bool? = none,     // of a root: whether it only has columns that are listed or picked
   returned_at: Int = -1,       // how many events there were when a library last returned it
   has_keys: Bool = false,
   is_read_by_name: Bool = false,  // whether it's a table, or a row of one, that's read so
@@ -188,9 +192,9 @@ fn Tracer.read_input_values(
     @inputs[id].item = item
     @pass_on_to_item(id, item)
     for level in copy @inputs[id].levels { @add_level(item, level.item()) }
-    for view in @item_views(id) { @give_view(site, item, @narrowed(view, key)) }
+    for view in @item_views(id) { @give_view(site, item, view) }
     if @inputs[id].views.any(view => view.part is :lines) { @note_line(site, item) }
-    if @has_tables { @add_tables(item, @tables_picked(id, key)) }
+    if @has_tables { @add_tables(item, copy @inputs[id].tables) }
     value.shapes.add(:object(item))
     for field in @inputs[id].named_parts { value.shapes.add(:object(field)) }
   }

@@ -272,7 +272,9 @@ fn Tracer.apply(edit self, model: Model, call: LibraryCall) -> Value {
       path = @file_subject(call)
       (files, frame) = (file_names.of(path), @read_path(site, path))
       @note_from_frame(frame)
-      frame.influenced_by(@mentioned_fields(site, index).union(@load_table(call, files, frame)))
+      causes = @mentioned_fields(site, index).union(@load_table(call, files, frame))
+      used = call.arguments.keywords.get("usecols") else Value {}
+      (@pick_by_names(site, frame, used) else frame).influenced_by(causes)
     }
     :read_text => {
       file = @read_path(site, call.receiver)
@@ -392,7 +394,8 @@ fn Tracer.call_unknown(edit self, call: LibraryCall, may_change_arguments: Bool)
   is_saving = use is :writes and not call.is_method and not @files_given(call, :unsure).is_empty()
   changes_subject = models.changes_subject(call.name)
   if changes_subject or (call.arguments.is_result_unused and not is_saving) {
-    var changed = copy call.receiver
+    is_shown = frames.only_shows(call.name) and @is_from_frame(call.receiver)
+    var changed = if is_shown { Value {} } else { copy call.receiver }
     if may_change_arguments { changed.absorb(@changeable(site, call.arguments)) }
     @may_change(call, changed, node)
   }
@@ -425,7 +428,9 @@ fn Tracer.call_unknown(edit self, call: LibraryCall, may_change_arguments: Bool)
 
   if is_paired { return result.after(node) }
 
-  own_items = @only(items, kind => kind is not :input)
+  // What's made from a frame has columns of its own.
+  var own_items = @only(items, kind => kind is not :input)
+  own_items.shapes.remove_all(@added_columns(@only_frames(data)).shapes)
   @store(result, :other, own_items)
   if hands_on_listed { @hand_on(result, listing.items) }
   result.absorb(own_items)
@@ -450,7 +455,10 @@ fn Tracer.changeable(edit self, site: Site, arguments: Arguments) -> Value {
   )
   changed.absorb(@only(arguments.at(0) else Value {}, kind => kind is :input))
 
-  items = @listing(site, changed).items
+  // A frame may be a copy, and a change to it leaves the columns that it was made from alone.
+  frame = @only_frames(arguments.at(0) else Value {})
+  items = @listing(site, changed.with_shapes(changed.shapes.difference(frame.shapes))).items
+  changed.absorb(frame)
   for id in items.objects() {
     if not (@inputs.get(id) is some(input) and input.is_field_value()) {
       changed.shapes.add(:object(id))

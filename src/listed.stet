@@ -58,6 +58,8 @@ fn Tracer.listed_views(self, names: Names, part: Part) -> Set<View> {
   views
 }
 
+fn Tracer.file_name(self, view: View) -> Text? { @policy.inputs[try view.file].file }
+
 fn Tracer.is_listed_name(self, name: Text?) -> Bool {
   @policy.inputs.any(input => name == input.file)
 }
@@ -76,7 +78,7 @@ fn Tracer.note_listed(edit self, root: Int, is_listed: Bool) {
   if was_listed == true and not is_listed { @changes += 1 }
 }
 
-// Whether it's sure to come from a listed file.
+// Whether it's sure to come from a listed file, or from columns that have been picked by name.
 fn Tracer.is_listed(self, id: Int) -> Bool { @inputs[@inputs[id].root].is_listed == true }
 
 // Whether it only holds what's been put in it, as by the scripts' writes to a listed file.
@@ -93,7 +95,7 @@ fn Tracer.listed_input(edit self, site: Site, views: Set<View>) -> Value {
     @inputs[id].is_listed = true
     for view in views {
       @add_view(id, view)
-      @inputs[id].source_files.add(@policy.inputs[view.file].file)
+      @inputs[id].source_files.add(@file_name(view))
     }
   }
 

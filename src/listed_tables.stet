@@ -82,45 +82,12 @@ fn Tracer.kept_table(self, call: LibraryCall) -> Set<View> {
   if is_kept { views } else { Set() }
 }
 
-// The names in a key such as `["id", "grade"]` or `line, "grade"`, if it's sure to pick only those.
-fn Tracer.names_in_key(self, key: Value) -> List<Text>? {
-  var names = @only(key, kind => kind is :list)
-  names.absorb(@load(@only(key, kind => kind is :tuple), :position(1)))
-  lists = @only(names, kind => kind is :list)
-  names.shapes.remove_all(lists.shapes)
-  names.absorb(@items_given(lists))
-  if not names.is_known_text() or @only(key, kind => kind is :list | :tuple).shapes != key.shapes {
-    return none
-  }
-
-  names.shapes.filter_map(shape => if shape is :text(name) { some(copy name) } else { none })
-}
-
-// What's left of a listed table once that key has picked from it.
-fn Tracer.narrowed(self, view: View, key: Value) -> View {
-  if view.part is not :table { return view }
-
-  names = @names_in_key(key) else return view
-  if names.any(name => view.positions_of(name).is_empty()) { return view }
-
-  View {
-    ..view,
-    columns: names.flat_map(name => view.positions_of(name)).map(at => view.columns[at]),
-  }
-}
-
 // `table[key]`, for a key that isn't just a name or a number.
 fn Tracer.read_listed_table(edit self, site: Site, holder: Value, key: Value) -> Influences {
   views = @table_views(holder)
   if views.is_empty() or key.is_literal() { return Set() }
 
-  names = @names_in_key(key) else return @note_use(site, @inputs_in(holder), :position(-1))
-  var causes = Influences()
-  for name in names {
-    causes.add_all(@key_read(site, name).union(@read_listed_name(site, holder, name)))
-  }
-
-  causes
+  @note_use(site, @inputs_in(holder), :position(-1))
 }
 
 // `table.columns = names`, which may only tidy the heading.
@@ -164,7 +131,7 @@ fn Tracer.as_parsed(self, source: Value, views: Set<View>) -> Set<View> {
   is_sure = @inputs_in(source).all(id => @is_listed(id))
   is_one_line = is_sure and not @views(source).any(view => view.part is :lines)
   part: Part = if is_one_line { :row } else { :parsed }
-  parsed = views.filter(view => is_sure or not frames.is_table_file(@policy.inputs[view.file].file))
+  parsed = views.filter(view => is_sure or not frames.is_table_file(@file_name(view) else ""))
   Set.of(parsed.map(view => View { ..view, part, is_parsed: true }))
 }
 

@@ -34,7 +34,7 @@ fn Tracer.library_copies(edit self, call: LibraryCall, use: FileUse, names: Name
   site = call.site
   if use is :writes {
     var sources = Names()
-    for view in @sheet_views(call.receiver) { sources.add(@policy.inputs[view.file].file) }
+    for view in @sheet_views(call.receiver) { sources.add(@file_name(view)) }
     if not @levels(call.receiver).is_empty() { sources.add(none) }
     return @note_copy(sources, names)
   }

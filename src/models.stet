@@ -168,6 +168,7 @@ pub fn of_function(name: Str) -> Model {
 
   match name {
     "print" => :print
+    "display" | "IPython.display.display" => :output
     "int" | "float" | "abs" | "round" | "pow" | "divmod" | "chr" | "ord" => :calculation
     "repr" | "ascii" | "format" | "hash" | "json.dumps" => :formatting
     "functools.cache" | "functools.total_ordering" | "abc.abstractmethod" => :unchanged

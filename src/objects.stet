@@ -66,7 +66,8 @@ fn Object.held_objects(self) -> List<Int> { @slots.values().flat_map(value => va
 type ObjectKey =
   | made(scope: Int, site: Site, kind: Kind)
   | listed(scope: Int, site: Site)
-  | cells_written(file: Int)
+  | picked(scope: Int, site: Site)
+  | cells_written(file: Int?)
   | given(name: Text)
   | library(name: Text)
   | input_part(root: Int, key: Text?, depth: Int)

@@ -15,6 +15,8 @@ fn Tracer.operate(edit self, site: Site, operator: Operator, operands: [Value]) 
     :divides | :formats => @whole(site, all)
   })
 
+  result.influences.add_all(@use_frames(site, all))
+
   // Sets and dicts drop their duplicates.
   var matching: Matching? = none
   if operator is :joins | :combines and @is_set(all) {

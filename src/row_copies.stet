@@ -14,7 +14,7 @@ fn Tracer.add_columns(edit self, site: Site, made: Value, source: Value, views: 
 }
 
 fn Tracer.is_whole(self, view: View) -> Bool {
-  view.columns.size == @policy.inputs[view.file].columns.size
+  view.file is some(file) and view.columns.size == @policy.inputs[file].columns.size
 }
 
 // Whether these have been worked out from a row's cells, as against being just what those hold.

@@ -434,7 +434,10 @@ class Translator:
             case ast.Subscript(holder, key):
                 return Form.subscript(self.expression(holder), self.expression(key))
             case ast.Slice(lower, upper, step):
-                return Form.computed(self.expressions([lower, upper, step]))
+                # Beside another key, it's like a list that has its named ends and whatever is between them.
+                between = self.at(node, Form.computed(self.expressions([lower, upper, step])))
+                ends = [each for each in (lower, upper) if isinstance(getattr(each, "value", None), str)]
+                return Form.list([between, *self.expressions(ends)])
             case ast.List(items):
                 return Form.list(self.expressions(items))
             case ast.Tuple(items):

@@ -112,6 +112,7 @@ fn Tracer.call_on_table(
 
   if frames.gives_rows(name) or package == "numpy" { tables = as_arrays(tables) }
   for id in result.objects() { @add_tables(id, tables) }
+  if not tables.is_empty() and @is_from_frame(result) { @keep_columns_known(call, result) }
 
   is_picking =
     frames.picks_column(name) and not given.is_known_text() and not given.shapes.is_empty()
@@ -164,19 +165,6 @@ fn Tracer.read_table_attribute(edit self, site: Site, holder: Value, name: Str) 
   causes
 }
 
-// The tables that `holder[key]` is a part of. A list of names leaves only those columns.
-fn Tracer.tables_picked(self, id: Int, key: Value) -> Set<Table> {
-  tables = @inputs[id].tables
-  if tables.is_empty() { return tables }
-
-  columns = @names_in_key(key) else return tables
-  listed =
-    @inputs[id].views.map(view => Table { is_frame: true, columns: @narrowed(view, key).columns })
-  if @is_listed(id) and not listed.is_empty() { return Set.of(listed) }
-
-  Set.of(listed + tables.map(each => Table { ..each, columns }))
-}
-
 // `table[:, 1]`, `table[[0, 1]]` and the like
 fn Tracer.read_table_key(edit self, site: Site, holder: Value, key: Value) -> Influences {
   if key.shapes.any(shape => shape is :text(_)) { @note_table_name(holder) }
@@ -194,9 +182,6 @@ fn Tracer.read_table_key(edit self, site: Site, holder: Value, key: Value) -> In
   tables = @tables_in(holder)
   if tables.is_empty() { return Set() }
   if is_constant { return @note_use(site, @inputs_in(holder), :position(-1)) }
-
-  // As in `table.loc[line, "surname"]`
-  if @names_in_key(key) is some([name]) { return @key_read(site, name) }
 
   var column = @load(@only(key, kind => kind is :tuple), :position(1))
   has_array = tables.any(each => not each.is_frame)

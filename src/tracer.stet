@@ -31,6 +31,7 @@ part objects
 part operators
 part order
 part pairing
+part picked_tables
 part presence
 part queries
 part row_copies
@@ -114,7 +115,7 @@ type Tracer {
   walks: Map<Int, Walk> = Map(),        // by their steps
   // by a step, the walks in line that have been seen to influence it
   walks_behind: Map<Int, Set<Int>> = Map(),
-  rearranged: Set<Int> = Set(),  // the listed files whose columns the scripts may have moved
+  rearranged: Set<Int?> = Set(),  // the listed files whose columns the scripts may have moved
   deep_copies: Influences = Set(),  // the steps that make them
   copy_searches: Map<Int, CopySearch> = Map(),  // by the step that makes each
   open_loops: List<Int> = [],  // the `for` loops that the present step is in, in any frame

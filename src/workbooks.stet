@@ -10,13 +10,13 @@ fn Tracer.as_left(self, view: View) -> View {
   if @rearranged.has(view.file) { View { ..view, shift: :moved } } else { view }
 }
 
-fn Tracer.rearrange(edit self, file: Int) {
+fn Tracer.rearrange(edit self, file: Int?) {
   if @rearranged.add(file) { @changes += 1 }
 }
 
 // Holds all that's been written to a workbook's cells, since a sheet may be got in several ways.
 // What's in its `keys` went to the sheets that were added.
-fn Tracer.cells_written(edit self, file: Int) -> Value {
+fn Tracer.cells_written(edit self, file: Int?) -> Value {
   values.of(:object(@objects.position_or_insert(:cells_written(file), Object { kind: :opaque })))
 }
 

@@ -74,7 +74,8 @@ class ByLabel:
             columns = names[names.index(columns.start) : names.index(columns.stop) + 1]
         if isinstance(rows, int):
             return self.frame[columns].cells[rows]
-        return self.frame[columns][given(rows, self.frame)]
+        rows, picked = given(rows, self.frame), self.frame[columns]
+        return picked[rows] if isinstance(picked, Series) else picked.only_rows(rows)
 
     def __setitem__(self, key, value):
         rows, columns = key if isinstance(key, tuple) else (key, self.frame.columns)
@@ -100,7 +101,10 @@ class DataFrame:
             return self.series[key]
         if isinstance(key, list):
             return DataFrame({name: self.series[name] for name in key})
-        return DataFrame({name: column[key] for name, column in self.series.items()})
+        return self.only_rows(key)
+
+    def only_rows(self, rows):
+        return DataFrame({name: column[rows] for name, column in self.series.items()})
 
     def __setitem__(self, key, value):
         self.loc[(slice(None), key) if isinstance(key, str | list) else key] = value
