@@ -43,6 +43,27 @@ def mark(table):
     rank = -table["grade"]
     rank[table["postcode"].idxmax():] = 1
 
+## surname -> score: a copy of the column is changed under another name
+import pandas as pd
+table = pd.read_csv("applicants.csv").assign(score=1)
+final = table["score"].copy()
+final.loc[table["surname"] < "M"] += 5  # ends here
+bonus = table["score"] / 10
+bonus.loc[table["postcode"] < "M"] = 0
+
+## surname -> score, postcode -> rank: a column is changed through its array
+import pandas as pd
+table = pd.read_csv("applicants.csv")
+score = table["grade"] * 2
+score.values[table["surname"] < "M"] = 0
+rank = table[["maths", "art"]].sum(axis=1)
+rank.values[table["postcode"].argmax():] = 0
+
+## surname -> score: whole rows of a caller's frame are overwritten
+def mark(table):
+    table = table.assign(score=1)
+    table[table["surname"] < "M"] = 0
+
 ## surname -> score: rows are picked by their labels
 import pandas as pd
 table = pd.read_csv("applicants.csv")

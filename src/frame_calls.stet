@@ -47,9 +47,14 @@ fn Tracer.call_on_series(edit self, model: Model, call: LibraryCall) -> Value {
 fn Tracer.pass_on_frame(edit self, call: LibraryCall, result: Value) {
   package = call.name.cut('.').0
   source = if package == "numpy" { call.arguments.any_value() } else { call.receiver }
-  if not frames.makes_frames(package) and not @is_from_frame(source) { return }
+  is_assigned = call.name == "assign" and call.arguments.at(0) is none
+  if not (frames.makes_frames(package) or is_assigned or @is_from_frame(source)) { return }
 
   @note_from_frame(result, frames.gives_mask(models.verb_of(call.name)))
+  if is_assigned {
+    for name, _ in call.arguments.keywords { @mark(result, :presence(name), Set()) }
+  }
+
   given = values.any_of([call.operands(), @items_given(call.operands())])
   for slot in @slots_of(given) {
     if slot is :named(name) | :presence(name) {
@@ -62,10 +67,15 @@ fn Tracer.pass_on_frame(edit self, call: LibraryCall, result: Value) {
 fn Tracer.expose_decisions(edit self, holder: Value) {
   if not @is_from_frame(holder) { return }
 
-  for slot in @slots_of(holder) {
-    if slot is :named(name) | :presence(name) and @decision_named(name) is not none {
-      for each in [Slot.named(name), :key(name)] { @mark(holder, each, Set()) }
-    }
+  var names = @slots_of(holder).filter_map(slot => {
+    if slot is :named(name) | :presence(name) { some(copy name) } else { none }
+  })
+
+  // A copy of a column is still that column.
+  copies = values.of_objects(holder.objects().filter(id => @object(id).is_copy))
+  names.extend(@inputs_in(copies).filter_map(id => copy @inputs[id].key))
+  for name in names.filter(each => @decision_named(each) is not none) {
+    for slot in [Slot.named(name), :key(name)] { @mark(holder, slot, Set()) }
   }
 }
 

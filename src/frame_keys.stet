@@ -135,6 +135,13 @@ fn Tracer.read_selection(edit self, site: Site, holder: Value, key: Value) -> Va
   table.influenced_by(@as_key(site, frame, key))
 }
 
+// What's written to by key. A write to a column's `values` is a write to the column.
+fn Tracer.evaluate_written(edit self, holder: Expression) -> Value {
+  :attribute(source, "values") = holder.form else return @evaluate(holder)
+  column = @evaluate(source)
+  if @is_from_frame(column) { column } else { @evaluate(holder) }
+}
+
 // `holder[key] = value`, which sets each column that the key names.
 fn Tracer.write_subscript(edit self, site: Site, holder: Value, key: Value, value: Value) {
   Selection { frame, rows, columns } = @selection(holder, key) else {

@@ -41,7 +41,7 @@ fn Tracer.assign(edit self, target: Expression, value: Value) {
     :variable(name) => @assign_variable(site, name, value)
     :attribute(holder, name) => @write_attribute(site, @evaluate_holder(holder), name, value)
     :subscript(holder, key) => {
-      collection = @evaluate(holder)
+      collection = @evaluate_written(holder)
       index = @evaluate_key(site, collection, key)
       @may_overrun(site, collection, index)
       @write_subscript(site, collection, index, value)
@@ -53,7 +53,7 @@ fn Tracer.assign(edit self, target: Expression, value: Value) {
       }
     }
     :slice(holder, bounds) => {
-      (collection, causes) = (@evaluate(holder), @cut(site, bounds).causes)
+      (collection, causes) = (@evaluate_written(holder), @cut(site, bounds).causes)
       @write_slice(site, collection, causes, value)
       if collection.is_scalar() {
         @write_to_scalar(

@@ -102,6 +102,7 @@ COLUMN_CHANGES = [
     "df.loc[ROWS, ['score', 'room']] = 50",
     "df['score'][ROWS] = 50",
     "marks = df['score']\nmarks.loc[ROWS] += 5",
+    "marks = df['score'].copy()\nmarks[ROWS] += 5\ndf['score'] = marks",
     "for label in df.index:\n    if (df.at[label, COLUMN] or 0) > 5:\n        df.at[label, 'score'] = 50",
     "~df.loc[ROWS] = 50",
     "~df[df[COLUMN] > 5] = 50",
