@@ -56,6 +56,20 @@ score = pd.read_csv("interviews.csv").loc[:, "id":"Panel Mark"].sum(axis=1)
 import pandas as pd
 score = pd.read_csv("interviews.csv", names=["a", "b", "c"])[["b", "c"]].sum(axis=1)
 
+## clear: a score is only shown for each of the field's groups
+import pandas as pd
+table = pd.read_csv("interviews.csv")
+table["score"] = table["Panel Mark"]
+table.groupby("surname").boxplot()
+for surname, group in table.groupby("surname"):
+    print(surname, group["score"].mean())
+
+## surname -> score: but a group has the columns that have been added
+import pandas as pd
+table = pd.read_csv("marks.csv").assign(bonus=other["surname"])
+for number, group in table.groupby("id"):
+    score = group["bonus"]
+
 ## clear: picked columns keep their rows through a method if the whole table would
 import pandas as pd
 admitted = pd.read_table("applicants.csv")[["id", "surname", "grade"]].sort_values("grade")["id"]

@@ -138,5 +138,13 @@ fn Tracer.group_rows(edit self, call: LibraryCall) -> Value? {
 
   var causes = @as_key(site, frame, call.arguments.any_value())
   for name in by.names { causes.add_all(@whole(site, @read_named(site, frame, name))) }
-  @duplicate(site, frame).influenced_by(causes)
+
+  // Its methods can't change the frame, so it has none of the keys that would expose a decision.
+  groups = @make(site, :opaque)
+  @copy_inputs(groups, frame)
+  for slot in @slots_of(frame) {
+    if slot is not :key(_) { @store(groups, slot, @load(frame, slot)) }
+  }
+
+  groups.influenced_by(frame.influences.union(causes))
 }

@@ -70,7 +70,9 @@ pub fn has_own_method(name: Str) -> Bool { name is "count" | "add" | "items" | "
 
 // Whether a data frame's method only prints or saves it.
 pub fn only_shows(name: Str) -> Bool {
-  name.starts_with("to_") or name.starts_with("write_") or name is "info" | "plot" | "hist"
+  name.starts_with("to_")
+    or name.starts_with("write_")
+    or name is "info" | "describe" | "plot" | "hist"
 }
 
 // Whether a data frame's method may overwrite the rows that a condition picks.

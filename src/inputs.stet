@@ -24,8 +24,9 @@ type Input {
   depth: Int = 0,
   named_parts: Set<Int> = Set(),
   item: Int? = none,
-  relatives: Set<Int> = Set(),    // what a library has made of it, or made it of
-  names_used: Set<Text> = Set(),  // both keys and attributes
+  relatives: Set<Int> = Set(),       // what a library has made of it, or made it of
+  names_used: Set<Text> = Set(),     // both keys and attributes
+  added_columns: Set<Text> = Set(),  // of a root: those set in the frame, or in a copy of it
   // the files that it's read from, unless the scripts saved records there
   source_files: Names = Set(),
   queries: Set<Text> = Set(),  // those whose rows it may be, or may give
@@ -156,6 +157,7 @@ fn Object.is_changed_list(self) -> Bool {
 fn Tracer.write_input_field(edit self, holder: Value, name: Str, value: Value) {
   inputs = @only(holder, kind => kind is :input).objects()
   for id in inputs { @inputs[id].names_used.add(name) }
+  for id in @inputs_in(@only_frames(holder)) { @inputs[@inputs[id].root].added_columns.add(name) }
   @written_inputs.extend(inputs)
   if not inputs.is_empty() { @store(@shared_fields(holder), :named(name), value) }
 }

@@ -430,7 +430,7 @@ fn Tracer.call_unknown(edit self, call: LibraryCall, may_change_arguments: Bool)
 
   // What's made from a frame has columns of its own.
   var own_items = @only(items, kind => kind is not :input)
-  own_items.shapes.remove_all(@added_columns(@only_frames(data)).shapes)
+  own_items.shapes.remove_all(@written_columns(@only_frames(data)).shapes)
   @store(result, :other, own_items)
   if hands_on_listed { @hand_on(result, listing.items) }
   result.absorb(own_items)

@@ -163,6 +163,7 @@ fn Tracer.read_listed_name(edit self, site: Site, holder: Value, name: Str) -> I
 
   for id in records.objects() {
     is_own = @object(id).slots.has(:named(name))
+      or @object(id).inputs.any(each => @inputs[@inputs[each].root].added_columns.has(name))
       or models.of_method(name) is not :unknown
       or not @class_member(@object(id).classes.keys(), name).shapes.is_empty()
     causes.add_all(@read_named_columns(site, @record_views(id), name, is_own))

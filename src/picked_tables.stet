@@ -133,7 +133,7 @@ fn Tracer.use_frames(edit self, site: Site, operands: Value) -> Influences {
   if frames_used.shapes.is_empty() { Set() } else { @whole(site, frames_used) }
 }
 
-fn Tracer.added_columns(self, frame: Value) -> Value {
+fn Tracer.written_columns(self, frame: Value) -> Value {
   values.any_of(@slots_of(frame).filter(slot => slot is :named(_)).map(slot => @load(frame, slot)))
 }
 
