@@ -76,6 +76,19 @@ import pandas as pd
 table = pd.read_csv("applicants.csv", index_col="surname")
 table.loc["Smith", "score"] = 5
 
+## surname -> score, surname -> rank, surname -> admitted: or be set from it
+import pandas as pd
+table = pd.read_csv("applicants.csv")
+table.index = table["surname"]
+rank = table.loc["Smith", "id"]
+admitted = table[["id", "grade"]].sort_index().head(5)
+table.loc["Smith", "score"] = 5
+
+## surname -> score, postcode -> score: a frame with a new column is read by a key that isn't known
+import pandas as pd
+table = pd.read_csv("applicants.csv").assign(bonus=1)
+score = sum(table[name] for name in table.columns)
+
 ## surname -> score, postcode -> score: the value counts too
 import pandas as pd
 table = pd.read_csv("applicants.csv")

@@ -109,6 +109,7 @@ fn Tracer.assign_columns(edit self, call: LibraryCall) -> Value {
   for (keyword, value) in @keywords_of(call.arguments) {
     column = @column_from(site, value, frame)
     if keyword is some(name) {
+      @note_keys(frame, values.of(:text(name)))
       @write_named(site, frame, name, column)
     } else {
       @write_key(site, frame, values.of(:scalar), column)

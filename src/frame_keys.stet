@@ -97,6 +97,12 @@ fn Tracer.column_names(self, columns: Value) -> ColumnNames {
   }
 }
 
+// What decides which cells a key picks. That includes any labels that the scripts have given the
+// rows.
+fn Tracer.picked_by(edit self, site: Site, frame: Value, key: Value) -> Influences {
+  @as_key(site, frame, key).union(@load(frame, :named("index")).influences)
+}
+
 // `table[condition]` is a copy whose rows that has picked. It's none for any other key.
 fn Tracer.read_rows(edit self, site: Site, holder: Value, key: Value) -> Value? {
   if not @has_frames or not @is_mask(key) { return none }
@@ -118,7 +124,7 @@ fn Tracer.read_selection(edit self, site: Site, holder: Value, key: Value) -> Va
   picked = @column_names(columns)
   if columns.is_known_text() {
     cells = picked.names.map(name => @read_named(site, frame, name))
-    return values.any_of(cells).influenced_by(@as_key(site, frame, key))
+    return values.any_of(cells).influenced_by(@picked_by(site, frame, key))
   }
 
   are_names = picked.are_all_known
@@ -132,7 +138,7 @@ fn Tracer.read_selection(edit self, site: Site, holder: Value, key: Value) -> Va
     for id in table.objects() { @inputs[id].has_keys = true }
   }
 
-  table.influenced_by(@as_key(site, frame, key))
+  table.influenced_by(@picked_by(site, frame, key))
 }
 
 // What's written to by key. A write to a column's `values` is a write to the column.
@@ -151,7 +157,7 @@ fn Tracer.write_subscript(edit self, site: Site, holder: Value, key: Value, valu
   }
 
   picked = @column_names(columns)
-  causes = @as_key(site, frame, key)
+  causes = @picked_by(site, frame, key)
   placed = value.influenced_by(causes.union(@use_frames(site, value)))
   for name in picked.names { @write_key(site, frame, values.of(:text(name)), placed) }
 
