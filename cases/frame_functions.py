@@ -46,6 +46,10 @@ marks = table.groupby("id")["surname"].agg(score="nunique")
 places = table.groupby("postcode")["grade"].agg(rank=lambda grades: grades.mean())
 offers = table.groupby("id")["grade"].agg(admitted=lambda grades: grades.min() > 5)
 
+## surname -> score: another column is summed up for each of the field's groups
+import pandas as pd
+marks = pd.read_csv("applicants.csv").groupby("surname").agg(score=("grade", "mean"))
+
 ## surname -> score, postcode -> score: a group still has every column
 import pandas as pd
 score = pd.read_csv("applicants.csv").groupby("id").count()

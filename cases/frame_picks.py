@@ -96,6 +96,13 @@ marks = table[["maths", "english"]].dropna()
 marks["admitted"] = marks.mean(axis=1) + marks.iloc[:, 0] + np.mean(marks.values)
 table["bursary"] = table[["maths", "english"]].loc[:, "maths":"english"] @ weights
 
+## postcode -> rank: they're picked from a sheet's rows that have been paired with their heading
+import openpyxl, pandas as pd
+rows = list(openpyxl.load_workbook("applicants.xlsx").active.values)
+table = pd.DataFrame(rows[1:], columns=rows[0])
+score = table[["maths", "english"]].sum(axis=1)
+rank = table[["maths", "postcode"]].sum(axis=1)
+
 ## clear: the other picked columns are read by name
 import pandas as pd
 table = pd.read_csv("applicants.csv")

@@ -138,7 +138,9 @@ fn Tracer.group_rows(edit self, call: LibraryCall) -> Value? {
   if not by.are_all_known { return none }
 
   var causes = @as_key(site, frame, call.arguments.any_value())
-  for name in by.names { causes.add_all(@whole(site, @read_named(site, frame, name))) }
+  for name in by.names {
+    causes.add_all(@whole(site, @read_named(site, frame.without_influences(), name)))
+  }
 
   // Its methods can't change the frame, so it has none of the keys that would expose a decision.
   groups = @make(site, :opaque)
@@ -147,5 +149,6 @@ fn Tracer.group_rows(edit self, call: LibraryCall) -> Value? {
     if slot is not :key(_) { @store(groups, slot, @load(frame, slot)) }
   }
 
+  @mark(groups, :members, causes)
   groups.influenced_by(frame.influences.union(causes))
 }

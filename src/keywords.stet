@@ -34,8 +34,13 @@ fn Tracer.decide_keywords(edit self, call: LibraryCall) {
 
     // A table's `assign` deals each new column out to its rows, as `table[name] = …` does. In
     // `column.agg(score="max")`, the text names a function of that column.
-    if call.name == "assign" or (call.name is "agg" | "aggregate" and value.is_known_text()) {
+    is_by_group = call.name is "agg" | "aggregate"
+    if call.name == "assign" or (is_by_group and value.is_known_text()) {
       column.influences.add_all(call.receiver.influences)
+    }
+
+    if is_by_group {
+      column.influences.add_all(@load(call.receiver, :members).influences)
     }
 
     @store(added, if keyword is some(name) { :named(name) } else { :other }, column)

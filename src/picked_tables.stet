@@ -79,7 +79,9 @@ fn Tracer.copy_written(edit self, table: Value, frame: Value, picked: ColumnName
 
   for slot in @slots_of(frame) {
     if slot is :other | :members | :order or (slot is :presence(name) and names.has(name)) {
-      @store(table, slot, @load(frame, slot))
+      // An input there is a row that the frame was made from, which has every column.
+      held = @load(frame, slot)
+      @store(table, slot, @only(held, kind => kind is not :input))
     }
   }
 }
