@@ -40,6 +40,8 @@ SCRIPTS = {
     "keys": "T = {" + lines(10000, lambda n: f'"k{n}": {n},') + "}\n" + "x = T[k]\n" * 5000,
     "text": f'import lib\nT = "{"word " * 400000}"\n' + "lib.f(T)\n" * 3000,
     "uses": lines(40000, lambda n: f"x = data.k{n}\nprint(data)"),
+    "frames": 'import pandas\nt = pandas.read_csv("a.csv")\n'
+    + lines(4000, lambda n: f't = t.assign(c{n}=t[["a", "c{n - 1}"]].sum(axis=1)).fillna(0).loc[:, "a":"z"]'),
     "comparisons": "x = " + "a < (" * 26 + "b" + ") < c" * 26,
 }
 

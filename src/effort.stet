@@ -20,6 +20,7 @@ pub table Work | cost: Int {
   scan         | 20  // an item of any other collection that grows with the scripts
   search       | 2  // a step or a link, in the search for one chain
   kept         | 1500  // a step, a link or the like. It's far more than its time, to limit the memory
+  column       | 20000  // of a data frame, copied to another. The same goes for this
 }
 
 pub port Effort {

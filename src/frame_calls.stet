@@ -23,6 +23,18 @@ fn Tracer.note_from_frame(edit self, result: Value, is_mask: Bool = false) {
   }
 }
 
+// Each frame keeps its own note of the columns that have been added, which takes memory.
+fn Tracer.slots_to_copy(self, frame: Value) -> Set<Slot> {
+  slots = @slots_of(frame)
+  Effort.note(:column, slots.size)
+  slots
+}
+
+fn Tracer.copy_frame(edit self, site: Site, frame: Value) -> Value {
+  Effort.note(:column, @slots_of(frame).size)
+  @duplicate(site, frame)
+}
+
 // What's worked out from a column is a column too, which can be changed in place.
 fn Tracer.as_series(edit self, site: Site, operands: Value, is_mask: Bool) -> Value {
   if not @is_from_frame(operands) { return Value {} }
@@ -56,7 +68,7 @@ fn Tracer.pass_on_frame(edit self, call: LibraryCall, result: Value) {
   }
 
   given = values.any_of([call.operands(), @items_given(call.operands())])
-  for slot in @slots_of(given) {
+  for slot in @slots_to_copy(given) {
     if slot is :named(name) | :presence(name) {
       @mark(result, :presence(name), @load(given, slot).influences)
     }
@@ -105,7 +117,7 @@ fn Tracer.call_on_frame(edit self, call: LibraryCall) -> Value? {
 
 // Each function is given the copy as the keywords before it have left that.
 fn Tracer.assign_columns(edit self, call: LibraryCall) -> Value {
-  (site, frame) = (call.site, @duplicate(call.site, call.receiver))
+  (site, frame) = (call.site, @copy_frame(call.site, call.receiver))
   for (keyword, value) in @keywords_of(call.arguments) {
     column = @column_from(site, value, frame)
     if keyword is some(name) {
@@ -145,7 +157,7 @@ fn Tracer.group_rows(edit self, call: LibraryCall) -> Value? {
   // Its methods can't change the frame, so it has none of the keys that would expose a decision.
   groups = @make(site, :opaque)
   @copy_inputs(groups, frame)
-  for slot in @slots_of(frame) {
+  for slot in @slots_to_copy(frame) {
     if slot is not :key(_) { @store(groups, slot, @load(frame, slot)) }
   }
 

@@ -112,7 +112,7 @@ fn Tracer.read_rows(edit self, site: Site, holder: Value, key: Value) -> Value? 
     and frame.objects().all(id => @object(id).kind is :input | :opaque)
     and @tables_in(frame).all(each => each.is_frame)
   if is_frame {
-    @duplicate(site, frame).influenced_by(@as_key(site, frame, key))
+    @copy_frame(site, frame).influenced_by(@as_key(site, frame, key))
   } else {
     none
   }

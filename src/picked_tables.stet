@@ -70,6 +70,7 @@ fn Tracer.copy_written(edit self, table: Value, frame: Value, picked: ColumnName
     }
   }
 
+  Effort.note(:column, names.size)
   for name in names {
     column = values.any_of([@load(frame, :named(name)), @read_input_field(frame, name)])
     if not column.influences.is_empty() or not @slots_of(column).is_empty() {
