@@ -72,6 +72,11 @@ import pandas as pd
 table = pd.read_csv("applicants.csv")
 score = table[[name for name in table.columns if name != "id"]].sum(axis=1)
 
+## surname -> score, postcode -> score: or a part of the heading
+import pandas as pd
+table = pd.read_csv("applicants.csv")
+score = table[table.columns[table.columns != "id"]].sum(axis=1)
+
 ## surname -> score, postcode -> score: or what may be such a list
 import pandas as pd, settings
 score = pd.read_csv("applicants.csv")[settings.FEATURES].sum(axis=1)

@@ -103,14 +103,15 @@ fn Tracer.picked_by(edit self, site: Site, frame: Value, key: Value) -> Influenc
   @as_key(site, frame, key).union(@load(frame, :named("index")).influences)
 }
 
-// `table[condition]` is a copy whose rows that has picked. It's none for any other key.
+// `table[condition]` is a copy whose rows that has picked, and so is a part of its heading. It's
+// none for any other key.
 fn Tracer.read_rows(edit self, site: Site, holder: Value, key: Value) -> Value? {
   if not @has_frames or not @is_mask(key) { return none }
 
   frame = @without_indexer(holder)
   is_frame = @is_from_frame(frame)
     and frame.objects().all(id => @object(id).kind is :input | :opaque)
-    and @tables_in(frame).all(each => each.is_frame)
+    and (@tables_in(frame).all(each => each.is_frame) or not @headings_in(frame).is_empty())
   if is_frame {
     @copy_frame(site, frame).influenced_by(@as_key(site, frame, key))
   } else {

@@ -1036,6 +1036,11 @@ test "a score that's worked out from picked columns with the field is influenced
   expect_failure(policy, reading_frame + script, ["INFLUENCED: {field} -> score"])
 }
 
+test "a field that's picked along with names that aren't known gets no note" with scenarios {
+  script = reading_frame + `score = df["maths"]; print(df[["age"] + settings.SHOWN])`
+  expect_report(age_policy, script, CommandResult { stdout: age_is_clear })
+}
+
 test "a score from other picked columns is clear, and a picked field gets no note" with scenarios {
   script = """
     df["score"] = df[["maths", "english"]].sum(axis=1)

@@ -100,10 +100,12 @@ fn Tracer.may_pick_columns(edit self, site: Site, holder: Value, key: Value) -> 
   is_row = holder.shapes.has(:by_label)
     and selected is none
     and (not key.is_known_text() or @is_label(holder, key))
-  may_be_list = @inputs_in(selected?.columns else key).any(id => not @is_column_name(id))
+  given = selected?.columns else key
+  may_be_list = @inputs_in(given).any(id => not @is_column_name(id))
   if not is_row and not may_be_list { return Value {} }
 
-  @pick_columns(site, @without_indexer(holder), ColumnNames {})
+  names = @column_names(@load(given, :other)).names
+  @pick_columns(site, @without_indexer(holder), ColumnNames { names })
 }
 
 // Whether it's got by going through a frame or its heading.
