@@ -1,7 +1,8 @@
 # Notes
 
 ## Open questions
-None.
+- Should an unlisted frame that no script reads by a written-out key count as holding every field? Two uses of one can be called clear: going through its columns by name, as in `sum(df[c] for c in df.columns)`, and a method of one from a loader that src/models.stet doesn't list, as in `pd.read_table(path).sum(axis=1)`. Counting them would also report fair scripts, such as one that adds up the columns whose names begin with `mark`. Listing the file finds both.
+- Should a keyword that's a decision, as in `agg(score=("maths", "mean"))`, also cover what picked the frame's rows before the call? It only does for `assign`, so `df[df["age"] > 21].groupby("id").agg(score=("maths", "mean"))` can be called clear. Counting it would also report that call on any frame that's been sorted or merged.
 
 ## Rules that must always hold
 1. If changing only a forbidden field can change a decision, the checker says so, apart from what's listed at the end of this page. That includes a score that's changed under a condition on the field, a decision that an early exit skips, and a rank that's sorted by the field.
@@ -102,7 +103,9 @@ None.
 - A write to whole rows, or to a column that can't be worked out, may change each decision that's a column of that frame, or of one that it was made from. So may `mask`, `where` and `eval`, in place. A `copy` of a decision's column is still that decision, under any name. Any other call that may change a frame reaches the later reads of its columns, and each decision that's been set there by key.
 - A write by a label may add a row, unless the label comes from the frame's own `index`. That counts for the frame's length and its index, and for a use of all of it.
 - Rows that a condition picks are a copy of the frame, as are the results of `assign` and of a `groupby` on named columns. Those only go by the columns that they read. A condition is a comparison, or a call such as `isin` (src/frames.stet lists them). Any other computed key may be a column's name.
+- A keyword of `agg` covers the columns that the frame is grouped by. If it's one text, as in `agg(score="max")`, it covers the column that it's called on.
 - A keyword's function is given what the method is called on, the call's positional arguments and the earlier keywords' columns. One that's beside a column's name, as in `score=("grade", f)`, is only given that column.
+- `assign` is only a copy if it's called on something that's seen to come from a frame. Otherwise each of its functions may see all of its keywords.
 - A library's member that's given as a frame's keyword, or for its rows in `loc`, is taken for a function that uses the whole frame, unless its name has a capital letter or is one such as `nan`. So is an attribute with a name such as `predict`.
 - A decision that's a table of several picked columns only carries them, as it would the whole table's. A list of one name reads that column.
 - An operator uses all of a frame. Several columns that are set at once each depend on all of the frame that they're set from.
@@ -137,6 +140,7 @@ None.
 - That an unknown call's one result is an applicant that it was given, unless it's also given a function, as `reduce` is.
 - That a list of plain numbers or texts stands for the applicants, if a decision's function that returns a value adds to it.
 - What a library reads by itself, as `os.getenv` and `os.path.getsize` do, or what an unknown one changes in a call whose result is used.
+- That a write under a new label leaves a blank in a frame's other columns, or that picked columns are reached through an attribute such as `style`.
 - That a library pairs two columns by position, as in `DataFrame({"id": ids, "score": draws})`.
 - That a library calls a function later than it's given it, as `atexit` and a thread do, or calls a method of a class that extends its own, as `logging` does.
 - What passes between scripts through a database server, or through the console, as in a pipe or an answer to `input()`.
