@@ -1,14 +1,13 @@
 # Notes
 
 ## Open questions
-- Should an unlisted frame that no script reads by a written-out key count as holding every field? Two uses of one can be called clear: going through its columns by name, as in `sum(df[c] for c in df.columns)`, and a method of one from a loader that src/models.stet doesn't list, as in `pd.read_table(path).sum(axis=1)`. Counting them would also report fair scripts, such as one that adds up the columns whose names begin with `mark`. Listing the file finds both.
-- Should a keyword that's a decision, as in `agg(score=("maths", "mean"))`, also cover what picked the frame's rows before the call? It only does for `assign`, so `df[df["age"] > 21].groupby("id").agg(score=("maths", "mean"))` can be called clear. Counting it would also report that call on any frame that's been sorted or merged.
+None.
 
 ## Rules that must always hold
 1. If changing only a forbidden field can change a decision, the checker says so, apart from what's listed at the end of this page. That includes a score that's changed under a condition on the field, a decision that an early exit skips, and a rank that's sorted by the field.
 2. Merely printing a field never counts.
 3. An exception clears only the field and the decision that it names.
-4. The chain that's shown really leads from the field to the decision, and no chain is shorter. It begins where the field is or may be read. Its last row names the decision, at a line that makes or changes it, or may do so.
+4. The chain that's shown really leads from the field to the decision, and no chain is shorter. If the pair is INFLUENCED, that's among the chains whose reads no exception covers. It begins where the field is or may be read. Its last row names the decision, at a line that makes or changes it, or may do so.
 5. Scripts that couldn't be checked are never called clear, and nor is a decision that no script makes.
 6. The scripts are only read. They're never run.
 7. A decision that a forbidden field can change through a file that the scripts write and read, or through the order of random draws, is never called clear.
@@ -25,12 +24,16 @@
 18. A score column that's changed in rows that a forbidden field picks is never called clear.
 19. A decision that's worked out from a forbidden column is never called clear because the column was picked along with others, or read inside a function.
 20. Merely printing or saving picked columns never counts.
+21. A check never passes if a forbidden field reaches a decision from a read that no exception covers.
+22. The rules for an exception's `script` change nothing for a policy whose exceptions name no script.
 
 ## Other rules
 - The fields, decisions and exceptions are given in one JSON file, the policy.
 - A sort whose `key` may be None compares its items themselves too, if they're tuples or lists.
 - A tie counts. Python's sort is stable, so a list that's sorted by surname and then by score still breaks its ties by surname.
 - An exception doesn't carry on to a later decision. If postcode may affect the bursary, and the bursary affects the rank, then postcode is still reported for the rank.
+- An exception's `script` is compared exactly with the last part of each script's path, as that's given on the command line. It's refused if it's blank or null, or has a folder or spaces around it. One that matches no script gets no note.
+- An approved pair is shown by its shortest chain. If the first exception that covers that has no reason, none is printed.
 - Refusing bad data counts. `assert applicant["surname"]` is an early exit, so it influences each decision that comes after it.
 - A decision that's a list of applicants isn't influenced just because each has a `surname`. One that holds the surname bare, in a tuple, or in a field of another name in a record that the script built, is, even if that name is forbidden too.
 - If a decision's function returns nothing, the decision is its arguments and all that it changes, apart from files and what it prints.
@@ -101,9 +104,11 @@
 
 ### Data frames
 - A write to whole rows, or to a column that can't be worked out, may change each decision that's a column of that frame, or of one that it was made from. So may `mask`, `where` and `eval`, in place. A `copy` of a decision's column is still that decision, under any name. Any other call that may change a frame reaches the later reads of its columns, and each decision that's been set there by key.
-- A write by a label may add a row, unless the label comes from the frame's own `index`. That counts for the frame's length and its index, and for a use of all of it.
+- A write by a label may add a row, unless the label comes from the frame's own `index`. That counts for the frame's length and its index, and for a use of all of it. The row is blank in the other columns, so it counts for those too.
 - Rows that a condition picks are a copy of the frame, as are the results of `assign` and of a `groupby` on named columns. Those only go by the columns that they read. A condition is a comparison, or a call such as `isin` (src/frames.stet lists them). Any other computed key may be a column's name.
-- A keyword of `agg` covers the columns that the frame is grouped by. If it's one text, as in `agg(score="max")`, it covers the column that it's called on.
+- A keyword that's a decision covers whatever picked the rows of the frame that the call is on, or is given by position. That includes the columns that it's grouped by, and an earlier method that used all of it, such as a sort or a merge. A keyword of `agg` also covers the column that it's called on.
+- A frame that's loaded from an unlisted file holds every field, whether or not a script reads it by a written-out key.
+- A frame's `style` is a use of all of it.
 - A keyword's function is given what the method is called on, the call's positional arguments and the earlier keywords' columns. One that's beside a column's name, as in `score=("grade", f)`, is only given that column.
 - `assign` is only a copy if it's called on something that's seen to come from a frame. Otherwise each of its functions may see all of its keywords.
 - A library's member that's given as a frame's keyword, or for its rows in `loc`, is taken for a function that uses the whole frame, unless its name has a capital letter or is one such as `nan`. So is an attribute with a name such as `predict`.
@@ -140,7 +145,6 @@
 - That an unknown call's one result is an applicant that it was given, unless it's also given a function, as `reduce` is.
 - That a list of plain numbers or texts stands for the applicants, if a decision's function that returns a value adds to it.
 - What a library reads by itself, as `os.getenv` and `os.path.getsize` do, or what an unknown one changes in a call whose result is used.
-- That a write under a new label leaves a blank in a frame's other columns, or that picked columns are reached through an attribute such as `style`.
 - That a library pairs two columns by position, as in `DataFrame({"id": ids, "score": draws})`.
 - That a library calls a function later than it's given it, as `atexit` and a thread do, or calls a method of a class that extends its own, as `logging` does.
 - What passes between scripts through a database server, or through the console, as in a pipe or an answer to `input()`.
