@@ -45,7 +45,7 @@ fn judge(policy: Policy, graph: Graph, field: Int, decision: Int) -> Finding {
   }
 
   (start, goal) = (graph.field_node(field), graph.decision_node(field, decision))
-  finding.chain = paths.shortest(graph.links, start, goal) else return finding
+  finding.chain = paths.shortest(graph.links, [start], goal) else return finding
   is_approved = policy.exception_for(finding.field, finding.decision) is not none
   finding.verdict = if is_approved { :approved } else { :influenced }
   finding

@@ -24,10 +24,10 @@ spec fn is_expanded(links: [List<Int>], arrivals: [Arrival?], node: Int) -> Bool
   }
 }
 
-// The node is the start, or was reached by a link from a node that's one link nearer.
-spec fn leads_back(links: [List<Int>], arrivals: [Arrival?], start: Int, node: Int) -> Bool {
+// The node is a start, or was reached by a link from a node that's one link nearer.
+spec fn leads_back(links: [List<Int>], arrivals: [Arrival?], starts: [Int], node: Int) -> Bool {
   if 0 <= node < arrivals.size and arrivals[node] is some(arrival) {
-    (node == start and arrival.distance == 0)
+    (starts.has(node) and arrival.distance == 0)
       or (arrival.distance > 0
         and 0 <= arrival.from < links.size
         and arrival.from < arrivals.size
@@ -39,15 +39,16 @@ spec fn leads_back(links: [List<Int>], arrivals: [Arrival?], start: Int, node: I
   }
 }
 
-fn search(links: [List<Int>], start: Int) -> List<Arrival?> {
-  require 0 <= start < links.size
-  claim result.size == links.size and is_within(result, start, 0)
+fn search(links: [List<Int>], starts: [Int]) -> List<Arrival?> {
+  require starts.all(start => 0 <= start < links.size)
+  claim result.size == links.size and every start in starts { is_within(result, start, 0) }
   claim every node in 0..links.size { is_expanded(links, result, node) }
-  claim every node in 0..links.size { leads_back(links, result, start, node) }
+  claim every node in 0..links.size { leads_back(links, result, starts, node) }
 
   var arrivals = List<Arrival?>.filled(links.size, none)
-  arrivals[start] = Arrival { distance: 0, from: start }
-  var frontier: List<Int> = [start], distance = 0
+  for start in starts { arrivals[start] = Arrival { distance: 0, from: start } }
+
+  var frontier: List<Int> = copy starts, distance = 0
   while not frontier.is_empty() {
     // Only the frontier is left to expand, so the whole search is done once that's empty.
     invariant every node in 0..links.size {
@@ -124,20 +125,28 @@ proof fn no_shortcut(links: [List<Int>], arrivals: [Arrival?], path: [Int], star
   }
 }
 
-// Returns the nodes of a path with the fewest links, including both ends, or none if there's no
-// path.
-pub fn shortest(links: [List<Int>], start: Int, goal: Int) -> List<Int>? {
-  require 0 <= start < links.size, 0 <= goal < links.size
-  claim if result is some(found) { is_path(links, found, start, goal) }
+pub spec fn is_path_from(links: [List<Int>], path: [Int], starts: [Int], goal: Int) -> Bool {
+  path.size > 0 and starts.has(path[0]) and is_path(links, path, path[0], goal)
+}
+
+// Returns the nodes of a path with the fewest links from any of the starts, including both ends, or
+// none if there's no path.
+pub fn shortest(links: [List<Int>], starts: [Int], goal: Int) -> List<Int>? {
+  require starts.all(start => 0 <= start < links.size), 0 <= goal < links.size
+  claim if result is some(found) { is_path_from(links, found, starts, goal) }
   claim every other: List<Int> {
-    if is_path(links, other, start, goal) { result is some(found) and found.size <= other.size }
+    if is_path_from(links, other, starts, goal) {
+      result is some(found) and found.size <= other.size
+    }
   }
 
-  arrivals = search(links, start)
+  if starts.is_empty() { return none }
+
+  arrivals = search(links, starts)
   prove every other: List<Int> {
-    if is_path(links, other, start, goal) { is_within(arrivals, goal, other.size - 1) }
+    if is_path_from(links, other, starts, goal) { is_within(arrivals, goal, other.size - 1) }
   } by {
-    no_shortcut(links, arrivals, other, start, goal)
+    no_shortcut(links, arrivals, other, other[0], goal)
   }
 
   last = try arrivals[goal]
