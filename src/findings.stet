@@ -2,61 +2,105 @@
 import ./influence { Graph }
 import ./paths
 import ./policy { Policy }
+import ./tracer { Script }
 
 pub type Verdict = clear | approved | influenced
 
-// `chain` is a path in the graph, and is empty if the verdict is clear.
+// `chain` is a path in the graph, and is empty if the verdict is clear. Its first step is its read.
 pub data Finding { field: Text, decision: Text, verdict: Verdict, chain: List<Int> }
 
 spec fn is_chain(graph: Graph, path: [Int], field: Int, decision: Int) -> Bool {
   paths.is_path(graph.links, path, graph.field_node(field), graph.decision_node(field, decision))
 }
 
-spec fn is_excepted(policy: Policy, field: Int, decision: Int) -> Bool {
-  any exception in policy.exceptions {
-    exception.field == policy.forbidden[field] and exception.decision == policy.decisions[decision]
-  }
+// Whether some exception for the pair covers the script that the chain's first step is in.
+spec fn is_excepted(
+  policy: Policy,
+  scripts: [Script],
+  graph: Graph,
+  chain: [Int],
+  field: Int,
+  decision: Int,
+) -> Bool {
+  chain.size > 1
+    and graph.step_at(chain[1]) is some(read)
+    and 0 <= read.site.script < scripts.size
+    and any exception in policy.exceptions {
+      exception.covers(
+        policy.forbidden[field],
+        policy.decisions[decision],
+        scripts[read.site.script].name(),
+      )
+    }
 }
 
-fn judge(policy: Policy, graph: Graph, field: Int, decision: Int) -> Finding {
+// A shortest chain, among those whose first step is one of these reads of the field.
+fn chain_by(graph: Graph, reads: [Int], field: Int, decision: Int) -> List<Int>? {
+  (start, goal) = (graph.field_node(field), graph.decision_node(field, decision))
+  [start] + (try paths.shortest(graph.links, reads, goal))
+}
+
+fn judge(policy: Policy, scripts: [Script], graph: Graph, field: Int, decision: Int) -> Finding {
   require 0 <= field < policy.forbidden.size, 0 <= decision < policy.decisions.size
   claim result.field == policy.forbidden[field] and result.decision == policy.decisions[decision]
   claim if result.verdict is :clear { result.chain.is_empty() }
 
-  // A pair that isn't clear has a real chain, and is approved exactly if an exception names both.
+  // A pair that isn't clear has a real chain, and is approved exactly if an exception covers that.
   claim if result.verdict is not :clear {
     is_chain(graph, result.chain, field, decision)
       and graph.is_chain(result.chain)
-      and (result.verdict is :approved) == is_excepted(policy, field, decision)
+      and (result.verdict is :approved)
+        == is_excepted(policy, scripts, graph, result.chain, field, decision)
   }
 
-  // A pair that has any chain isn't clear, and is given one that's no longer.
+  // A pair with a chain that no exception covers is influenced, and is given one that's no longer.
   claim every other: List<Int> {
-    if is_chain(graph, other, field, decision) {
-      result.verdict is not :clear and result.chain.size <= other.size
+    if is_chain(graph, other, field, decision)
+        and not is_excepted(policy, scripts, graph, other, field, decision) {
+      result.verdict is :influenced and result.chain.size <= other.size
     }
   }
 
-  var finding = Finding {
+  // Any other pair that has a chain is approved, and is given one that's no longer.
+  claim every other: List<Int> {
+    if is_chain(graph, other, field, decision) and result.verdict is not :influenced {
+      result.verdict is :approved and result.chain.size <= other.size
+    }
+  }
+
+  finding = Finding {
     field: policy.forbidden[field],
     decision: policy.decisions[decision],
     verdict: :clear,
     chain: [],
   }
 
-  (start, goal) = (graph.field_node(field), graph.decision_node(field, decision))
-  finding.chain = paths.shortest(graph.links, [start], goal) else return finding
-  is_approved = policy.exception_for(finding.field, finding.decision) is not none
-  finding.verdict = if is_approved { :approved } else { :influenced }
-  finding
+  is_covered = scripts.map(script => {
+    policy.exception_for(finding.field, finding.decision, script.name()) is not none
+  })
+
+  var covered = List<Int>(), uncovered = List<Int>()
+  for read in graph.links[graph.field_node(field)] {
+    step = graph.step_at(read) else panic("a field only leads to steps")
+    if is_covered[step.site.script] { covered.push(read) } else { uncovered.push(read) }
+  }
+
+  if chain_by(graph, uncovered, field, decision) is some(chain) {
+    return Finding { ..finding, verdict: :influenced, chain }
+  }
+
+  chain = chain_by(graph, covered, field, decision) else return finding
+  Finding { ..finding, verdict: :approved, chain }
 }
 
-pub fn judge_all(policy: Policy, graph: Graph) -> List<Finding> {
-  // The check never passes while a field has a chain to a decision that no exception allows it.
+pub fn judge_all(policy: Policy, scripts: [Script], graph: Graph) -> List<Finding> {
+  // The check never passes while a field has a chain to a decision from a read that no exception
+  // covers.
   claim every field in 0..policy.forbidden.size {
     every decision in 0..policy.decisions.size {
       every path: List<Int> {
-        if is_chain(graph, path, field, decision) and not is_excepted(policy, field, decision) {
+        if is_chain(graph, path, field, decision)
+            and not is_excepted(policy, scripts, graph, path, field, decision) {
           not passes(result)
         }
       }
@@ -68,17 +112,18 @@ pub fn judge_all(policy: Policy, graph: Graph) -> List<Finding> {
   claim result.size == policy.forbidden.size * policy.decisions.size
   claim every field in 0..policy.forbidden.size {
     every decision in 0..policy.decisions.size {
-      result[field * policy.decisions.size + decision] == judge(policy, graph, field, decision)
+      result[field * policy.decisions.size + decision]
+        == judge(policy, scripts, graph, field, decision)
     }
   }
 
-  // The check only fails for a chain that no exception allows.
+  // The check only fails for a chain that no exception covers.
   claim every finding in result {
     if finding.verdict is :influenced {
       any field in 0..policy.forbidden.size {
         any decision in 0..policy.decisions.size {
           is_chain(graph, finding.chain, field, decision)
-            and not is_excepted(policy, field, decision)
+            and not is_excepted(policy, scripts, graph, finding.chain, field, decision)
         }
       }
     }
@@ -87,14 +132,16 @@ pub fn judge_all(policy: Policy, graph: Graph) -> List<Finding> {
   // Nothing else is reported.
   claim every finding in result {
     any field in 0..policy.forbidden.size {
-      any decision in 0..policy.decisions.size { finding == judge(policy, graph, field, decision) }
+      any decision in 0..policy.decisions.size {
+        finding == judge(policy, scripts, graph, field, decision)
+      }
     }
   }
 
   var findings = List<Finding>()
   for field in 0..policy.forbidden.size {
     for decision in 0..policy.decisions.size {
-      findings.push(judge(policy, graph, field, decision))
+      findings.push(judge(policy, scripts, graph, field, decision))
     }
   }
 

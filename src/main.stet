@@ -65,7 +65,7 @@ fn check(options: Options) -> Bool {
   claim never uses Stdout except [io.write_stdout]
   claim before io.write_stdout(text) {
     any tracer.trace(promise, scripts) returned trace {
-      found = findings.judge_all(promise, trace.graph)
+      found = findings.judge_all(promise, scripts, trace.graph)
       every decision in promise.decisions { trace.decisions_made.has(decision) }
         and text == report.render(promise, scripts, trace.graph, found).bytes
     }
@@ -74,8 +74,8 @@ fn check(options: Options) -> Bool {
   // There's only an answer once that's been printed, and it's of the same findings.
   claim tracer.trace.calls.size <= 1
   claim if succeeds {
-    io.write_stdout returned _ and any tracer.trace(promise, _) returned trace {
-      result == findings.passes(findings.judge_all(promise, trace.graph))
+    io.write_stdout returned _ and any tracer.trace(promise, scripts) returned trace {
+      result == findings.passes(findings.judge_all(promise, scripts, trace.graph))
     }
   }
 
@@ -100,7 +100,7 @@ fn check(options: Options) -> Bool {
     fail CannotCheck { message: "no script makes the decision {missing}" }
   }
 
-  found = findings.judge_all(promise, trace.graph)
+  found = findings.judge_all(promise, scripts, trace.graph)
   io.write_stdout(report.render(promise, scripts, trace.graph, found)) catch e {
     fail CannotCheck { message: "the report is incomplete: {e}" }
   }

@@ -1048,3 +1048,105 @@ test "a score from other picked columns is clear, and a picked field gets no not
     """
   expect_report(age_policy, reading_frame + script, CommandResult { stdout: age_is_clear })
 }
+
+const access_script = """
+  def access_points(applicant):
+      if applicant["postcode"] in \{"B8", "L5"}:
+          return 5
+      return 0
+
+  """
+const marking_script = """
+  import csv
+  from access import access_points
+  for applicant in csv.DictReader(open("applicants.csv")):
+      applicant["score"] = int(applicant["maths"]) + access_points(applicant)
+
+  """
+const local_points = `    applicant["score"] += applicant["postcode"] == "SW1"`
+
+const access_chain = """
+    access.py:2  reads postcode  if applicant["postcode"] in \{"B8", "L5"}:
+    access.py:2  branches on it
+    access.py:3  returns it      return 5
+    mark.py:4    sets score      applicant["score"] = int(applicant["maths"]) + access_points(applicant)
+
+  """
+
+const for_access = `"script": "access.py", "reason": "widening access"`
+const for_marking = `"script": "mark.py", "reason": "local scheme"`
+
+// Checks access.py and mark.py, with an exception for postcode in the score for each of `members`.
+fn expect_excepted(
+  members: [Str],
+  access: Str,
+  marking: Str,
+  expected: CommandResult,
+  folder: Str = "",
+) {
+  exceptions = members.map(rest => `{"field": "postcode", "decision": "score", ` + rest + "}")
+  policy = `{"forbidden": ["postcode"], "decisions": ["score"], "exceptions": [`
+    + exceptions.join(", ")
+    + "]}"
+  (first, second) = ("{folder}access.py", "{folder}mark.py")
+  with_files([("policy.json", policy), (first, access), (second, marking)], () => {
+    expect run_command("--policy policy.json {first} {second}") == expected
+  })
+}
+
+fn approved(reason: Str, chain: Str) -> CommandResult {
+  totals = "Passed: 0 influenced, 1 approved, 0 clear."
+  CommandResult { stdout: "approved: postcode -> score{reason}\n{chain}\n{totals}\n" }
+}
+
+fn influenced(chain: Str) -> CommandResult {
+  totals = "Failed: 1 influenced, 0 approved, 0 clear."
+  CommandResult { exit_code: 1, stdout: "INFLUENCED: postcode -> score\n{chain}\n{totals}\n" }
+}
+
+test "an exception approves its script's read, wherever the value goes" with scenarios {
+  expected = approved(" (widening access)", access_chain)
+  expect_excepted([for_access], access_script, marking_script, expected)
+}
+
+test "one for the script that sets the score, or isn't checked, approves nothing" with scenarios {
+  members: List<Str> = [for_marking, `"script": "access_2026.py", "reason": "widening access"`]
+  expect_excepted(members, access_script, marking_script, influenced(access_chain))
+}
+
+test "a read in another script is reported, whether its chain is shorter or longer" with scenarios {
+  chain = """
+      mark.py:5  reads postcode  applicant["score"] += applicant["postcode"] == "SW1"
+      mark.py:5  sets score
+
+    """
+  marking = marking_script + local_points
+  expect_excepted([for_access], access_script, marking, influenced(chain))
+  expect_excepted([for_marking], access_script, marking, influenced(access_chain))
+}
+
+test "several exceptions cover a pair together, whatever the scripts' folder" with scenarios {
+  chain = """
+      office/mark.py:5  reads postcode  applicant["score"] += applicant["postcode"] == "SW1"
+      office/mark.py:5  sets score
+
+    """
+  (marking, expected) = (marking_script + local_points, approved(" (local scheme)", chain))
+  expect_excepted([for_access, for_marking], access_script, marking, expected, "office/")
+}
+
+test "the reason is from the first exception that covers the printed chain" with scenarios {
+  for_all = `"reason": "Senate"`
+  (members, reason): (List<Str>, Str) = each(
+    ([for_marking, for_access, for_all], " (widening access)"),
+    ([for_marking, for_all, for_access], " (Senate)"),
+    ([`"script": "access.py"`, for_access], ""),
+  )
+  expect_excepted(members, access_script, marking_script, approved(reason, access_chain))
+}
+
+test "an exception's script is refused if it has a folder" with scenarios {
+  expected = refused(`policy.json: the script "office/access.py" has a folder in its name`)
+  members: List<Str> = [`"script": "office/access.py", "reason": "widening access"`]
+  expect_excepted(members, access_script, marking_script + local_points, expected, "office/")
+}

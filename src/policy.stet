@@ -5,7 +5,8 @@ import json { Json }
 pub type Name = Text where not it.is_blank(), "can't be blank"
 pub type Names = List<Name> where it.size > 0, "needs at least one name"
 
-pub data Exception { field: Name, decision: Name, reason: Text? = none }
+// With no `script`, it covers every script. That's optional twice so that a null can be refused.
+pub data Exception { field: Name, decision: Name, script: Name?? = none, reason: Text? = none }
 
 // `columns` are all that the file holds, from left to right.
 pub data ListedFile { file: Name, columns: Names }
@@ -21,14 +22,17 @@ Policy is Json
 
 pub data InvalidPolicy { message: Text }
 
-// No name has spaces around it, the file's has no folder, and no column is there twice in any case.
+// It has no spaces around it, and no folder.
+spec fn is_file_name(name: Str) -> Bool {
+  name == name.trim() and not (name.has('/') or name.has('\\') or name == "." or name == "..")
+}
+
+// The file has a plain name, and no column has spaces around it or is there twice in any case.
 spec fn is_valid_input(input: ListedFile) -> Bool {
-  input.file == input.file.trim()
-    and not (input.file.has('/') or input.file.has('\\') or input.file == "." or input.file == "..")
-    and every at, column in input.columns {
-      column == column.trim()
-        and every earlier in 0..at { not input.columns[earlier].equals_no_case_ascii(column) }
-    }
+  is_file_name(input.file) and every at, column in input.columns {
+    column == column.trim()
+      and every earlier in 0..at { not input.columns[earlier].equals_no_case_ascii(column) }
+  }
 }
 
 // Each is valid, and no file is listed twice.
@@ -38,12 +42,16 @@ spec fn are_valid_inputs(inputs: [ListedFile]) -> Bool {
   }
 }
 
-// No name has spaces around it or is listed twice, and each exception is for a listed pair.
+// No name has spaces around it or is listed twice, and each exception is for a listed pair, and for
+// a script's plain name if it has one.
 spec fn is_valid(policy: Policy) -> Bool {
   names = policy.forbidden + policy.decisions
   every at, name in names { name == name.trim() and not names[..at].has(name) }
     and every exception in policy.exceptions {
-      policy.forbidden.has(exception.field) and policy.decisions.has(exception.decision)
+      policy.forbidden.has(exception.field)
+        and policy.decisions.has(exception.decision)
+        and (exception.script is none
+          or (exception.script is some(some(name)) and is_file_name(name)))
     }
     and are_valid_inputs(policy.inputs)
 }
@@ -78,6 +86,11 @@ fn Policy.problem(self) -> Text? {
     if not @decisions.has(exception.decision) {
       return "an exception names {json.quote(exception.decision)}, which isn't a decision"
     }
+
+    if exception.script is some(script) {
+      name = script else return "an exception's script can't be null"
+      if problem_with_name("script", name) is some(message) { return message }
+    }
   }
 
   problem_among(@inputs)
@@ -96,19 +109,26 @@ fn problem_among(inputs: [ListedFile]) -> Text? {
   none
 }
 
+fn problem_with_name(kind: Str, name: Str) -> Text? {
+  claim (result is none) == is_file_name(name)
+
+  if name != name.trim() { return "{json.quote(name)} begins or ends with a space" }
+  if name.has('/') or name.has('\\') or name == "." or name == ".." {
+    return "the {kind} {json.quote(name)} has a folder in its name"
+  }
+
+  none
+}
+
 fn ListedFile.problem(self) -> Text? {
   claim (result is none) == is_valid_input(self)
 
-  file = json.quote(@file)
-  if @file != @file.trim() { return "{file} begins or ends with a space" }
-  if @file.has('/') or @file.has('\\') or @file == "." or @file == ".." {
-    return "the file {file} has a folder in its name"
-  }
+  if problem_with_name("file", @file) is some(message) { return message }
 
   for at, column in @columns {
     if column != column.trim() { return "{json.quote(column)} begins or ends with a space" }
     if @columns[..at].any(earlier => earlier.equals_no_case_ascii(column)) {
-      return "the column {json.quote(column)} of {file} is listed twice"
+      return "the column {json.quote(column)} of {json.quote(@file)} is listed twice"
     }
   }
 
@@ -119,11 +139,29 @@ pub fn Policy.lists_column(self, name: Str) -> Bool {
   @inputs.any(input => input.columns.any(column => column.equals_no_case_ascii(name)))
 }
 
-pub fn Policy.exception_for(self, field: Str, decision: Str) -> Exception? {
-  claim (result is not none) == @exceptions.any(it => it.field == field and it.decision == decision)
+pub spec fn Exception.covers(self, field: Str, decision: Str, script: Str) -> Bool {
+  @field == field
+    and @decision == decision
+    and (@script is none or (@script is some(some(name)) and name == script))
+}
+
+// The first that lets the field reach the decision from a read in a script of this name.
+pub fn Policy.exception_for(self, field: Str, decision: Str, script: Str) -> Exception? {
+  claim (result is not none)
+    == any exception in @exceptions { exception.covers(field, decision, script) }
+
   claim if result is some(found) {
-    @exceptions.has(found) and found.field == field and found.decision == decision
+    found.covers(field, decision, script) and any at in 0..@exceptions.size {
+      @exceptions[at] == found
+        and every earlier in 0..at { not @exceptions[earlier].covers(field, decision, script) }
+    }
   }
 
-  @exceptions.first_where(exception => exception.field == field and exception.decision == decision)
+  @exceptions.first_where(exception => {
+    exception.field == field
+      and exception.decision == decision
+      and (exception.script is none or exception.names(script))
+  })
 }
+
+pub fn Exception.names(self, script: Str) -> Bool { @script is some(some(name)) and name == script }

@@ -8,9 +8,9 @@ test "an exception is found only for its own field and decision" {
     `{"forbidden": ["surname", "postcode"], "decisions": ["rank", "bursary"], "exceptions": `
       + `[{"field": "postcode", "decision": "bursary", "reason": "Senate"}]}`
   )
-  expect policy.exception_for("postcode", "bursary")?.reason == "Senate"
-  expect policy.exception_for("postcode", "rank") is none
-  expect policy.exception_for("surname", "bursary") is none
+  expect policy.exception_for("postcode", "bursary", "s.py")?.reason == "Senate"
+  expect policy.exception_for("postcode", "rank", "s.py") is none
+  expect policy.exception_for("surname", "bursary", "s.py") is none
 }
 
 test "a policy that would check less than it seems to is refused" {
@@ -30,6 +30,22 @@ test "an exception has to name a listed field and a listed decision" {
   expect refusal(start + `{"field": "a", "decision": "c"}]}`)
     == `an exception names "c", which isn't a decision`
   expect refusal(start + `{"field": "a"}]}`).contains("decision")
+}
+
+fn script_refusal(script: Str) -> Text {
+  start = `{"forbidden": ["a"], "decisions": ["b"], "exceptions": [`
+  refusal(start + `{"field": "a", "decision": "b", "script": ` + script + "}]}")
+}
+
+test "an exception's script has a plain name" {
+  expect script_refusal(`"x.py"`) == "accepted"
+  expect script_refusal(`"office/x.py"`) == `the script "office/x.py" has a folder in its name`
+  expect script_refusal(each(`"office\\x.py"`, `"./x.py"`, `"."`, `".."`))
+    .ends_with("has a folder in its name")
+  expect script_refusal(each(`""`, `" "`)).contains("can't be blank")
+  expect script_refusal(`"x.py "`) == `"x.py " begins or ends with a space`
+  expect script_refusal("null") == "an exception's script can't be null"
+  expect script_refusal(`["x.py"]`) != "accepted"
 }
 
 fn input_refusal(inputs: Str) -> Text {

@@ -46,12 +46,18 @@ fn describe(action: Action) -> Text {
 // Scripts and policies are other people's text, which mustn't be able to redraw the terminal.
 fn printable(text: Str) -> Text { printf.replace_control_chars(text.replace("\t", " ")) }
 
-fn heading(policy: Policy, finding: Finding) -> Text {
+// It's from the first exception that covers the chain's read.
+fn reason_for(policy: Policy, scripts: [Script], graph: Graph, finding: Finding) -> Text? {
+  read = graph.steps_along(finding.chain)[0]
+  policy.exception_for(finding.field, finding.decision, scripts[read.site.script].name())?.reason
+}
+
+fn heading(policy: Policy, scripts: [Script], graph: Graph, finding: Finding) -> Text {
   pair = "{finding.field} -> {finding.decision}"
   match finding.verdict {
     :clear => "clear: {pair}"
     :influenced => "INFLUENCED: {pair}"
-    :approved => if policy.exception_for(finding.field, finding.decision)?.reason is some(reason) {
+    :approved => if reason_for(policy, scripts, graph, finding) is some(reason) {
       "approved: {pair} ({reason})"
     } else {
       "approved: {pair}"
@@ -100,7 +106,7 @@ fn note(name: Str) -> Text {
 pub fn render(policy: Policy, scripts: [Script], graph: Graph, found: [Finding]) -> Text {
   var text = ""
   for finding in found {
-    text.add("{printable(heading(policy, finding))}\n")
+    text.add("{printable(heading(policy, scripts, graph, finding))}\n")
     text.add(chain_table(scripts, graph, finding.chain))
   }
 

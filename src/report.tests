@@ -30,7 +30,7 @@ fn reported(sources: [Text], policy: Policy = office) -> (List<(Finding, List<Ro
   }
 
   graph = (tracer.trace(policy, scripts) catch _ { return none }).graph
-  found = findings.judge_all(office, graph)
+  found = findings.judge_all(office, scripts, graph)
   text = render(office, scripts, graph, found)
   (found.map(finding => (copy finding, printed_rows(text, finding))), graph)
 }

@@ -64,6 +64,9 @@ import ./values { Index, Shape, Value }
 // `path` is as the user wrote it, and `real_path` is the same wherever the checker is run from.
 pub data Script { path: Text, module: Module, real_path: Text? = none }
 
+// What an exception calls it.
+pub fn Script.name(self) -> Text { file_names.last_part(@path) }
+
 pub data Trace { graph: Graph, decisions_made: List<Name> }
 
 // A script does something that could hide an influence, such as calling `eval`.

@@ -15,7 +15,8 @@ fn outcome(source: Str, policy: Policy = office) -> Text {
     return "undecided"
   }
 
-  found = findings.judge_all(office, traced.graph).filter(each => each.verdict is not :clear)
+  found =
+    findings.judge_all(office, scripts, traced.graph).filter(each => each.verdict is not :clear)
   for finding in found {
     steps = traced.graph.steps_along(finding.chain)
     first = steps[0].action
@@ -77,8 +78,9 @@ test "every case has the outcome that it says" {
 // The findings, each with the steps of its chain. It's none if the script is refused.
 fn chains(policy: Policy, source: Str) -> List<(Finding, List<Step>)>? {
   module = Syntax.parse(0, source) catch _ { return none }
-  traced = trace(policy, [Script { path: "case.py", module }]) catch _ { return none }
-  findings.judge_all(policy, traced.graph).map(finding => {
+  scripts = [Script { path: "case.py", module }]
+  traced = trace(policy, scripts) catch _ { return none }
+  findings.judge_all(policy, scripts, traced.graph).map(finding => {
     (Finding { ..finding, chain: [] }, traced.graph.steps_along(finding.chain))
   })
 }
@@ -124,7 +126,7 @@ test "in every case, an exception changes nothing but its own pair's verdict" {
 // It's none if the tracing gives up or refuses the script.
 fn findings_within(limit: Int, policy: Policy, scripts: [Script]) -> List<Finding>? {
   traced = trace_within(limit, policy, scripts) catch _ { return none }
-  findings.judge_all(office, traced.graph)
+  findings.judge_all(office, scripts, traced.graph)
 }
 
 test "in every case, a lower limit on the effort gives the same findings or none" {
