@@ -142,3 +142,35 @@ table = pd.read_csv("applicants.csv")
 score = table.filter(["grade", "surname"]).sum(axis=1)
 rank = table.filter(items=["maths", "art"]).sum(axis=1) + table.reindex(columns=["law", "art"]).sum(axis=1)
 admitted = pd.read_csv("applicants.csv", usecols=["id", "grade"]).dropna()
+
+## surname -> score, postcode -> rank: they're reached through the frame's style
+import pandas as pd
+table = pd.read_csv("applicants.csv")
+score = table[["grade", "surname"]].style.data.sum(axis=1)
+table["local"] = table["postcode"]
+styled = table[["grade", "local"]].copy().style.format(precision=1)
+rank = styled.data.iloc[:, 1]
+
+## surname -> score, postcode -> score: so is the whole frame
+import pandas as pd
+table = pd.read_csv("applicants.csv")
+score = table["grade"] + table.style.data.sum(axis=1)
+
+## surname -> score, postcode -> rank: or through another attribute that isn't one of them
+import pandas as pd
+table = pd.read_csv("applicants.csv")
+score = table[["grade", "surname"]].sparse.to_dense().sum(axis=1)
+add_up = table[["grade", "postcode"]].sum
+rank = add_up(axis=1)
+
+## clear: they're styled to be shown, or the attribute is a column
+import pandas as pd
+table = pd.read_csv("applicants.csv")
+admitted = table[["id", "surname", "grade"]]
+admitted["bonus"] = 1
+admitted.style.set_caption("Offers")
+admitted.plot.bar()
+admitted.style.to_html("list.html")
+display(table.style.highlight_max())
+score = admitted.grade + admitted.bonus + admitted.ndim
+rank = table[["maths", "english"]].style.data.sum(axis=1)

@@ -43,6 +43,12 @@ import pandas as pd
 table = pd.read_csv("interviews.csv")
 score = table[["id", "surname"]].sum(axis=1)
 
+## surname -> score: even if they're reached through the frame's style
+import pandas as pd
+table = pd.read_csv("applicants.csv")
+score = table[["grade", "surname"]].style.data.sum(axis=1)
+rank = table[["id", "grade"]].style.data.sum(axis=1)
+
 ## clear: but its rows then only carry that, as the whole table's do
 import pandas as pd
 table = pd.read_csv("interviews.csv")

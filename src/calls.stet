@@ -198,8 +198,16 @@ fn Tracer.read_attribute(edit self, site: Site, holder: Value, name: Str) -> Val
   if name == "__dict__" { return holder }
   if name == "__class__" { return @type_of(holder) }
 
-  (namespaces, rest) = @split_namespaces(holder)
+  var (namespaces, rest) = @split_namespaces(holder)
   var value = @look_up(site, namespaces, name)
+
+  // That's taken for a plain value, so that styling it doesn't change the frame.
+  used = @frames_behind(rest, name)
+  if not used.shapes.is_empty() {
+    value.absorb(values.scalar(@whole(site, used)))
+    rest.shapes.remove_all(used.shapes)
+  }
+
   value.absorb(@read_named(site, rest, name, is_attribute: true))
   value.absorb(@read_members(site, rest, name))
   value.influences.add_all(@read_workbook_attribute(site, rest, name))

@@ -38,8 +38,8 @@ pub fn of_attribute(name: Str) -> Attribute {
     "values" | "T" => :cells
     "iloc" | "iat" | "rows" | "data" | "flat" => :indexer
     "columns" => :heading
-    "loc" | "at" | "str" | "dt" | "index" | "shape" | "size" | "empty" | "dtypes" | "height" =>
-      :other
+    "loc" | "at" | "str" | "dt" | "index" | "shape" | "size" | "empty" | "dtypes" | "height"
+      | "ndim" => :other
     else => :column
   }
 }

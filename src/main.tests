@@ -1049,6 +1049,11 @@ test "a score from other picked columns is clear, and a picked field gets no not
   expect_report(age_policy, reading_frame + script, CommandResult { stdout: age_is_clear })
 }
 
+test "a score from picked columns that are reached through a style is influenced" with scenarios {
+  script = reading_frame + `score = df[["maths", "age"]].style.data.sum(axis=1)`
+  expect_failure(listed_age_policy("score"), script, ["INFLUENCED: age -> score"])
+}
+
 const access_script = """
   def access_points(applicant):
       if applicant["postcode"] in \{"B8", "L5"}:

@@ -138,6 +138,30 @@ fn Tracer.use_frames(edit self, site: Site, operands: Value) -> Influences {
   if frames_used.shapes.is_empty() { Set() } else { @whole(site, frames_used) }
 }
 
+// Narrows a value to the frames whose attribute of this name may lead to all their cells, as
+// `style` does. So may any that isn't known, if it's none of the columns that have been picked.
+fn Tracer.frames_behind(self, holder: Value, name: Str) -> Value {
+  if not @has_frames
+      or frames.of_attribute(name) is not :column
+      or frames.only_shows(name)
+      or models.of_method(name) is not :unknown {
+    return Value {}
+  }
+
+  holder.with_shapes(@only_frames(holder).shapes.filter(shape => {
+    frame = values.of(shape)
+    views = @table_views(frame)
+    is_no_column = not views.is_empty()
+      and views.all(
+        view => view.file is none
+          and view.naming is not :unknown
+          and view.positions_of(name).is_empty()
+      )
+      and not @slots_of(frame).has(:named(name))
+    (name == "style" or is_no_column) and @inputs_in(frame).all(id => @inputs[id].depth == 0)
+  }))
+}
+
 fn Tracer.written_columns(self, frame: Value) -> Value {
   values.any_of(@slots_of(frame).filter(slot => slot is :named(_)).map(slot => @load(frame, slot)))
 }

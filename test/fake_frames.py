@@ -91,6 +91,7 @@ class DataFrame:
     columns = property(lambda self: list(self.series))
     index = property(lambda self: next(iter(self.series.values())).index)
     loc = at = property(ByLabel)
+    style = property(lambda self: Stub(data=self, to_html=self.to_html))
 
     def __getattr__(self, name):
         return self.series[name]

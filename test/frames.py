@@ -44,6 +44,7 @@ HOLES = {
         "df.loc[:, NAMES]",
         "df.loc[FILTER, NAMES]",
         "df[NAMES].copy()",
+        "df[NAMES].style.data",
         "df[NAMES].fillna(0)",
         "df[[FIELD, 'maths', 'id']][['id', 'maths']]",
     ],
@@ -82,6 +83,7 @@ ASIDES = [
     "print(df[lambda d: d[FIELD] > 5])",
     "print(df[['id', FIELD]], df.loc[:, 'id':'postcode'])",
     "df[[FIELD, 'id']].to_csv('list.csv')",
+    "df[[FIELD, 'id']].style.to_html('list.html')",
     "df[df.columns].to_html('list.html')",
     "~df = df.reset_index(drop=True)",
 ]
