@@ -104,7 +104,7 @@ None.
 
 ### Data frames
 - A write to whole rows, or to a column that can't be worked out, may change each decision that's a column of that frame, or of one that it was made from. So may `mask`, `where` and `eval`, in place. A `copy` of a decision's column is still that decision, under any name. Any other call that may change a frame reaches the later reads of its columns, and each decision that's been set there by key.
-- A write by a label may add a row, unless the label comes from the frame's own `index`. That counts for the frame's length and its index, and for a use of all of it. The row is blank in the other columns, so it counts for those too.
+- A write by a label may add a row, unless the label comes from the frame's own `index`. That counts for the frame's length and its index, and for a use of all of it. The row is blank in the other columns, so it counts for those too, unless the script's own words show that the label is the frame's: it's from its `idxmax` or `idxmin`, or from a loop over its `index`, `iterrows`, `itertuples` or `items`, or it counts the rows of a whole loaded frame with no `index_col`, by `range(len(…))` or `enumerate`.
 - Rows that a condition picks are a copy of the frame, as are the results of `assign` and of a `groupby` on named columns. Those only go by the columns that they read. A condition is a comparison, or a call such as `isin` (src/frames.stet lists them). Any other computed key may be a column's name.
 - A keyword that's a decision covers whatever picked the rows of the frame that the call is on, or is given by position. That includes the columns that it's grouped by, and an earlier method that used all of it, such as a sort or a merge. A keyword of `agg` also covers the column that it's called on.
 - A frame that's loaded from an unlisted file holds every field, whether or not a script reads it by a written-out key.

@@ -127,6 +127,114 @@ for a in applicants:
         offers.loc[a["id"], "term"] = 1
 admitted = list(offers.index)
 
+## surname -> score, postcode -> rank: which is blank in the other columns
+import pandas as pd
+table = pd.read_csv("applicants.csv")
+other = table.copy()
+table.loc[table["surname"].max(), "room"] = 1
+score = table["grade"].isna().sum()
+for label, row in other[["id", "postcode"]].iterrows():
+    other.at[row["postcode"], "room"] = 1
+rank = other.grade.isna().sum()
+
+## surname -> score, postcode -> rank: even if the label is negated, or worked out from the frame's own
+import pandas as pd
+table = pd.read_csv("applicants.csv")
+other = table.copy()
+table.loc[-table["surname"].nunique(), "room"] = 1
+score = table["grade"].isna().sum()
+for label in other.index:
+    label = label + len(other.at[label, "postcode"])
+    other.loc[label, "room"] = 1
+rank = other["grade"].isna().sum()
+
+## surname -> score, postcode -> rank: or is another frame's, or the field decides whether it's written
+import pandas as pd
+table = pd.read_csv("applicants.csv")
+good = table[table["grade"] > 5]
+good.loc[table["surname"].idxmax(), "room"] = 1
+score = good["grade"].isna().sum()
+if table["postcode"].max() > "M":
+    table.loc[len(table), "room"] = 1
+rank = table["grade"].isna().sum()
+
+## surname -> score, postcode -> rank: some of a frame's rows lack its other labels, and aren't numbered
+import pandas as pd
+table = pd.read_csv("applicants.csv")
+good = table[table["grade"] > 5].copy()
+good.loc[table[table["surname"] < "M"].index[0], "room"] = 1
+score = good["grade"].isna().sum()
+best = table[table["grade"] > 8]
+for at, postcode in enumerate(best["postcode"]):
+    best.loc[at, "room"] = 1
+rank = best["grade"].isna().sum()
+
+## surname -> score: nor are those that a column labels
+import pandas as pd
+table = pd.read_csv("applicants.csv", index_col="id")
+for at, name in enumerate(table["surname"]):
+    if name < "M":
+        table.loc[at, "room"] = 1
+score = table["grade"].isna().sum()
+
+## surname -> score: a caller's frame gets such a row
+def mark(table, applicant):
+    table.loc[applicant["surname"].lower(), "room"] = applicant["postcode"]
+    table.loc[str(applicant["surname"]), "room"] = 1
+    score = table["grade"].isna().sum()
+
+## clear: a condition adds no row
+import pandas as pd
+table = pd.read_csv("applicants.csv")
+table["is_early"] = table["surname"] < "M"
+table.loc[table["is_early"], "room"] = 1
+table.loc[~table["is_early"], "room"] = 2
+table.loc[(table["surname"] < "M").values, "room"] = 3
+is_long = table["surname"].apply(lambda name: len(name) > 9)
+table.loc[is_long, "room"] = 4
+table.loc[table["postcode"].astype(bool), "room"] = 5
+score = table["grade"].isna().sum()
+def place(frame):
+    is_local = (frame["postcode"] < "M") & ~frame["postcode"].isin(["B8"])
+    frame.loc[is_local, "seat"] = 1
+    rank = frame["grade"].isna().sum()
+
+## clear: nor does a label that the frame has
+import pandas as pd
+table = pd.read_csv("applicants.csv")
+first = table["surname"].idxmin()
+table.loc[first, "room"] = 1
+table.loc[table.nlargest(3, "surname").index, "room"] = 2
+for label, row in table.sort_values("surname").iterrows():
+    table.at[label, "room"] = 3
+for row in table.itertuples():
+    table.at[row.Index, "room"] = 4
+for label in table[table["surname"] < "M"].index.tolist():
+    table.at[label, "room"] = 5
+for label, name in table["surname"].items():
+    table.at[label, "room"] = name
+for at, name in enumerate(table["surname"]):
+    table.at[at, "room"] = name
+for at in range(len(table)):
+    if table.loc[at, "postcode"] < "M":
+        table.loc[at, "room"] = 6
+score = table["grade"].isna().sum()
+loaded = pd.read_csv("applicants.csv")
+good = loaded[loaded["grade"] > 5].copy()
+for label in good.index:
+    if good.at[label, "surname"] < "M":
+        good.at[label, "room"] = 7
+rank = good["grade"].isna().sum() + good.shape[0]
+
+## clear: the blanks are counted first, or are in a copy, or the field is only what's written
+import pandas as pd
+table = pd.read_csv("applicants.csv")
+trial = table.copy()
+trial.loc[trial["surname"].max(), "room"] = 1
+table.loc["spare", "room"] = table["postcode"].max()
+score = table["grade"].isna().sum()
+table.loc[table["surname"].max(), "room"] = 1
+
 ## surname -> score: a copy's new column is read by label
 import pandas as pd
 table = pd.read_csv("applicants.csv").copy()

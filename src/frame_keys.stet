@@ -112,11 +112,11 @@ fn Tracer.read_rows(edit self, site: Site, holder: Value, key: Value) -> Value? 
   is_frame = @is_from_frame(frame)
     and frame.objects().all(id => @object(id).kind is :input | :opaque)
     and (@tables_in(frame).all(each => each.is_frame) or not @headings_in(frame).is_empty())
-  if is_frame {
-    @copy_frame(site, frame).influenced_by(@as_key(site, frame, key))
-  } else {
-    none
-  }
+  if not is_frame { return none }
+
+  rows = @copy_frame(site, frame)
+  for id in rows.objects() { @object(id).is_filtered = true }
+  rows.influenced_by(@as_key(site, frame, key))
 }
 
 // `table.loc[rows, "grade"]` or `table[["id", "grade"]]`. It's none for any other key.
@@ -134,6 +134,10 @@ fn Tracer.read_selection(edit self, site: Site, holder: Value, key: Value) -> Va
 
   table = @pick_columns(site, frame, picked)
 
+  for id in table.objects() {
+    @inputs[id].is_numbered = rows is none and @is_numbered(frame)
+  }
+
   // One label gives a row, and going through that gives its cells.
   if rows is some(labels) and not @is_mask(labels) and not @is_list(labels) {
     for id in table.objects() { @inputs[id].has_keys = true }
@@ -150,7 +154,14 @@ fn Tracer.evaluate_written(edit self, holder: Expression) -> Value {
 }
 
 // `holder[key] = value`, which sets each column that the key names.
-fn Tracer.write_subscript(edit self, site: Site, holder: Value, key: Value, value: Value) {
+fn Tracer.write_subscript(
+  edit self,
+  site: Site,
+  holder: Value,
+  key: Value,
+  value: Value,
+  are_rows_own: Bool,
+) {
   Selection { frame, rows, columns } = @selection(holder, key) else {
     var widened = copy key
     if @is_label(holder, key) { widened.shapes.add(:scalar) }
@@ -164,8 +175,8 @@ fn Tracer.write_subscript(edit self, site: Site, holder: Value, key: Value, valu
 
   if not picked.are_all_known {
     @write_key(site, frame, key, value)
-  } else if rows is some(labels) and @may_be_new(frame, labels) {
-    @alter(site, frame, :members, Value {}.after(@change(site, :lengthens, frame, causes)))
+  } else if rows is some(labels) and not @is_mask(labels) and not @is_list(labels) {
+    @add_row(site, frame, labels, causes, are_rows_own)
   }
 }
 
@@ -175,13 +186,6 @@ fn Tracer.is_label(self, holder: Value, key: Value) -> Bool {
 
   tables = @inputs_in(@only_frames(holder))
   not tables.is_empty() and tables.all(id => @inputs[id].depth == 0)
-}
-
-// Whether a write to these rows may add one to the frame.
-fn Tracer.may_be_new(self, frame: Value, rows: Value) -> Bool {
-  roots = @inputs_in(frame).map(id => @inputs[id].root)
-  is_own = @inputs_in(rows).any(id => @inputs[id].key == "index" and roots.has(@inputs[id].root))
-  not (is_own or @is_mask(rows) or @is_list(rows))
 }
 
 // Only an array or a column can be written to by key, so that's what a plain value must be if it

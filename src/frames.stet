@@ -65,6 +65,16 @@ pub fn gives_mask(name: Str) -> Bool {
     | "all" | "eq" | "ne" | "lt" | "le" | "gt" | "ge" | "contains" | "startswith" | "endswith"
 }
 
+// Whether it gives a whole column, which has to be a condition if it's used to pick rows.
+pub fn may_give_mask(name: Str) -> Bool {
+  gives_mask(name) or name is "apply" | "map" | "fillna" | "match" | "fullmatch"
+}
+
+// Whether a data frame's method gives some of its rows, under the labels that they had.
+pub fn keeps_labels(name: Str) -> Bool {
+  name is "copy" | "query" | "dropna" | "head" | "tail" | "sort_values" | "nlargest" | "nsmallest"
+}
+
 // Whether a data frame's method only shares its name with a built-in type's.
 pub fn has_own_method(name: Str) -> Bool { name is "count" | "add" | "items" | "join" }
 

@@ -42,6 +42,7 @@ type Input {
   is_marker: Bool = false,        // whether it only says which columns a script's own object has
   is_from_frame: Bool = false,    // of a root: whether it may be a data frame, or made from one
   is_mask: Bool = false,          // whether it's a condition on a frame's rows
+  is_numbered: Bool = false,      // whether it's a frame whose rows are labeled from 0
   is_looped_over: Bool = false,
   is_table: Bool = false,         // whether it's a file that's read by `csv.DictReader`
   is_text: Bool = false,          // whether it's all of a file's text, which hasn't been parsed

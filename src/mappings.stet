@@ -150,6 +150,7 @@ fn Tracer.duplicate(edit self, site: Site, original: Value) -> Value {
       for each in duplicate.objects() {
         @object(each).classes.add_all(classes)
         @object(each).is_copy = true
+        if @object(id).is_filtered { @object(each).is_filtered = true }
       }
 
       result.absorb(duplicate)

@@ -43,6 +43,7 @@ fn Tracer.take_turns(
   collection: Value,
   order: Int,
 ) -> Outcome {
+  @note_label_loop(each.target, each.collection)
   @open_loops.push(order)
   carried = Set.of([order]).union(@carried_columns(site, collection))
   outcome = @repeat(site, carried, tracer => {

@@ -16,7 +16,10 @@ fn Tracer.execute(edit self, statement: Statement) {
     }
     :assign(targets, source) => {
       value = @evaluate(source)
-      for target in targets { @assign(target, value) }
+      for target in targets {
+        @note_row_key(target, source)
+        @assign(target, value)
+      }
     }
     :branch(branches, otherwise) => @run_if(branches, otherwise)
     :main_block(body) => if site.script == @turn { @run(body) }
@@ -44,7 +47,7 @@ fn Tracer.assign(edit self, target: Expression, value: Value) {
       collection = @evaluate_written(holder)
       index = @evaluate_key(site, collection, key)
       @may_overrun(site, collection, index)
-      @write_subscript(site, collection, index, value)
+      @write_subscript(site, collection, index, value, @picks_own_rows(holder, key, collection))
       if collection.is_scalar() {
         @write_to_scalar(holder, collection.influenced_by(@whole(site, values.any_of([
           index,

@@ -409,6 +409,9 @@ class Translator:
                 return Form.choice(self.expression(operand), [self.at(node, Form.computed([]))])
             case ast.UnaryOp(ast.USub(), ast.Constant(int(number))) if number.bit_length() < 64:
                 return Form.negative(int(number))
+            case ast.UnaryOp(ast.Invert(), operand):
+                # It's like a comparison with False.
+                return Form.computed([self.expression(operand), self.at(node, Form.computed([]))])
             case ast.UnaryOp(_, operand):
                 return Form.computed([self.expression(operand)])
             case ast.JoinedStr(values):

@@ -53,6 +53,9 @@ fn Tracer.load_table(edit self, call: LibraryCall, files: Names, result: Value) 
   @load_listed_table(call, files, result, is_frame)
   for id in result.objects() {
     if not @is_listed(id) { @add_tables(id, Set.of([Table { is_frame }])) }
+    @inputs[id].is_numbered = is_frame
+      and not call.arguments.keywords.has("index_col")
+      and call.arguments.spread_keywords is none
   }
 
   // What another library gives may be no table, but something that it's worked out from one.

@@ -19,6 +19,7 @@ part input_searches
 part inputs
 part iterators
 part keywords
+part labels
 part library
 part library_files
 part listed
@@ -109,10 +110,11 @@ type Tracer {
   input_uses: Set<(Int, Use, Int)> = Set(),  // an input, how it's used, and the step that does so
   // by an input and a step that counts its items, what decides that if it's a record
   input_counts: Map<(Int, Int), Influences> = Map(),
-  written_inputs: Set<Int> = Set(),  // those that have been given a field by name
-  has_sheets: Bool = false,          // whether any input is part of a spreadsheet
-  has_tables: Bool = false,          // or of a table that a library has loaded
-  has_frames: Bool = false,          // or comes from a data frame
+  written_inputs: Set<Int> = Set(),     // those that have been given a field by name
+  has_sheets: Bool = false,             // whether any input is part of a spreadsheet
+  has_tables: Bool = false,             // or of a table that a library has loaded
+  has_frames: Bool = false,             // or comes from a data frame
+  row_keys: Map<Site, RowKey> = Map(),  // by where a variable is set to one
   cells: Cells = Cells {},
   viewed: Map<Part, Set<Int>> = Map(),  // the inputs that may be each part of a listed file
   walks: Map<Int, Walk> = Map(),        // by their steps

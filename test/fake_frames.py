@@ -56,6 +56,21 @@ class Series:
     def between(self, low, high):
         return Series({label: low <= (own or 0) <= high for label, own in self.cells.items()})
 
+    def isna(self):
+        return Series({label: own is None for label, own in self.cells.items()})
+
+    def max(self):
+        return max(own or 0 for own in self.cells.values())
+
+    def min(self):
+        return min(own or 0 for own in self.cells.values())
+
+    def idxmax(self):
+        return max(self.cells, key=lambda label: self.cells[label] or 0)
+
+    def items(self):
+        return list(self.cells.items())
+
     def copy(self):
         return Series(dict(self.cells))
 
@@ -80,6 +95,9 @@ class ByLabel:
     def __setitem__(self, key, value):
         rows, columns = key if isinstance(key, tuple) else (key, self.frame.columns)
         rows = given(rows, self.frame)
+        if isinstance(rows, int):
+            for column in self.frame.series.values():
+                column.cells.setdefault(rows, None)
         for name in [columns] if isinstance(columns, str) else columns:
             self.frame.series.setdefault(name, Series(dict.fromkeys(self.frame.index)))[rows] = value
 

@@ -36,6 +36,7 @@ HOLES = {
         "(df[COLUMN] > 5) & (df[COLUMN] > 1)",
         "df.loc[df[COLUMN] > 5, 'id'].index",
     ],
+    "LABEL": ["df[COLUMN].max()", "-df[COLUMN].min() + 2", "-df[COLUMN].max()", "df.index[0] + df[COLUMN].max()"],
     "FILTER": ["ROWS", "lambda d: d[COLUMN] > 5", "lambda d: ~d[COLUMN].between(6, 9)", "lambda d: ROWS"],
     "RULE": ["VALUE", "lambda d: d[COLUMN] + d[COLUMN]", "lambda d: VALUE", "lambda d, name=COLUMN: getattr(d, name)"],
     "NAMES": ["[COLUMN, 'id', COLUMN]", "['id'] + [COLUMN]", "list({COLUMN: 1, 'id': 2})"],
@@ -113,6 +114,9 @@ COLUMN_CHANGES = [
 LONE_SCORES = [
     "score = VALUE",
     "score = df[NAMES].sum(axis=1)",
+    "df.loc[df[FIELD].idxmax(), 'room'] = 1\nscore = df['id'].isna()",
+    "for label, cell in df[FIELD].items():\n    df.at[label, 'room'] = cell\nscore = df['id'].isna()",
+    "df.loc[LABEL, 'room'] = 1\nscore = df['id'].isna()",
     "~score = df[[name for name in df.columns if name != 'id']].sum(axis=1)",
     "score = df['id'] * 0 + df.loc[FILTER, 'id']",
     "score = df['id'] * 0 + df[lambda d: d[COLUMN] > 5]['id']",
