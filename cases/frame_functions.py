@@ -50,6 +50,37 @@ offers = table.groupby("id")["grade"].agg(admitted=lambda grades: grades.min() >
 import pandas as pd
 marks = pd.read_csv("applicants.csv").groupby("surname").agg(score=("grade", "mean"))
 
+## surname -> score, postcode -> rank: or the field has picked the rows beforehand
+import pandas as pd
+table = pd.read_csv("applicants.csv")
+marks = table[table["surname"] < "M"].groupby("id").agg(score=("grade", "mean"))
+local = table.loc[lambda t: t["postcode"] < "M", ["id", "grade"]]
+places = local.groupby("id")["grade"].aggregate(rank=lambda grades: 1)
+
+## surname -> score, postcode -> rank: for any library's keyword
+import pandas as pd, tools
+table = pd.read_csv("applicants.csv")
+marks = tools.summarise(table[table["surname"] < "M"], score="mean(grade)")
+places = table[table["postcode"] < "M"].pipe(tools.summarise, rank="mean(grade)")
+
+## surname -> score, postcode -> score: a sort uses the whole frame
+import pandas as pd
+marks = pd.read_csv("applicants.csv").sort_values("surname").groupby("id").agg(score=("grade", "first"))
+
+## surname -> score, postcode -> score: so does dropping rows in place
+import pandas as pd, tools
+table = pd.read_csv("applicants.csv")
+table.drop(table[table["surname"] < "M"].index, inplace=True)
+marks = tools.summarise(table, score="mean(grade)")
+
+## clear: another column has picked the rows, or the field is only beside the keyword
+import pandas as pd, tools
+table = pd.read_csv("applicants.csv")
+print(table[table["surname"] < "M"])
+marks = table[table["grade"] > 5].groupby("id").agg(score=("grade", "mean"), name=("surname", "first"))
+places = table[["id", "grade"]].sort_values("grade").groupby("id").agg(rank=("grade", "first"))
+letter = tools.letter(table["surname"], table, bursary=table["grade"])
+
 ## surname -> score, postcode -> score: a group still has every column
 import pandas as pd
 score = pd.read_csv("applicants.csv").groupby("id").count()

@@ -29,24 +29,24 @@ fn Tracer.decide_keywords(edit self, call: LibraryCall) {
     @only(values.any_of([call.subject()] + call.arguments.positional), kind => kind.is_data())
   table.absorb(added)
 
+  rows = @rows_picked(call)
   for (keyword, value) in keywords {
-    var column = @column_from(site, value, table)
-
-    // A table's `assign` deals each new column out to its rows, as `table[name] = …` does. In
-    // `column.agg(score="max")`, the text names a function of that column.
-    is_by_group = call.name is "agg" | "aggregate"
-    if call.name == "assign" or (is_by_group and value.is_known_text()) {
-      column.influences.add_all(call.receiver.influences)
-    }
-
-    if is_by_group {
-      column.influences.add_all(@load(call.receiver, :members).influences)
-    }
-
+    column = @column_from(site, value, table).influenced_by(rows)
     @store(added, if keyword is some(name) { :named(name) } else { :other }, column)
     name = keyword else continue
     @decide(site, name, column.after(@effect(site, :assigns(name), column.influences)))
   }
+}
+
+// What has picked the rows that a call makes its columns from, or has put them in order. In
+// `column.agg(score="max")`, that includes the column itself.
+fn Tracer.rows_picked(self, call: LibraryCall) -> Influences {
+  var sources = values.any_of(call.arguments.positional.filter(given => @is_frame(given)))
+  if call.name is "assign" | "agg" | "aggregate" or @is_from_frame(call.receiver) {
+    sources.absorb(call.receiver)
+  }
+
+  @unnamed_members(sources)
 }
 
 // What a keyword with this value makes from a table.

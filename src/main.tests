@@ -1054,6 +1054,15 @@ test "a score from picked columns that are reached through a style is influenced
   expect_failure(listed_age_policy("score"), script, ["INFLUENCED: age -> score"])
 }
 
+test "a keyword's score is influenced if age has picked the frame's rows" with scenarios {
+  script = """
+    import pandas as pd
+    df = pd.read_csv("marks.csv")
+    results = df[df["age"] > 21].groupby("id").agg(score=("maths", "mean"))
+    """
+  expect_failure(age_policy, script, ["INFLUENCED: age -> score"])
+}
+
 const access_script = """
   def access_points(applicant):
       if applicant["postcode"] in \{"B8", "L5"}:
