@@ -107,7 +107,7 @@ None.
 - A write by a label may add a row, unless the label comes from the frame's own `index`. That counts for the frame's length and its index, and for a use of all of it. The row is blank in the other columns, so it counts for those too, unless the script's own words show that the label is the frame's: it's from its `idxmax` or `idxmin`, or from a loop over its `index`, `iterrows`, `itertuples` or `items`, or it counts the rows of a whole loaded frame with no `index_col`, by `range(len(…))` or `enumerate`.
 - Rows that a condition picks are a copy of the frame, as are the results of `assign` and of a `groupby` on named columns. Those only go by the columns that they read. A condition is a comparison, or a call such as `isin` (src/frames.stet lists them). Any other computed key may be a column's name.
 - A keyword that's a decision covers whatever picked the rows of the frame that the call is on, or is given by position. That includes the columns that it's grouped by, and an earlier method that used all of it, such as a sort or a merge. A keyword of `agg` also covers the column that it's called on.
-- A frame that's loaded from an unlisted file holds every field, whether or not a script reads it by a written-out key.
+- A frame that's loaded from an unlisted file holds every field, whether or not a script reads it by a written-out key. That goes for any `read…`, `load…` or `scan_…` of a library that makes frames, unless a query or a list of names picks its columns, and for any loaded table whose `columns` are used.
 - A frame's `style` is a use of all of it. So is any other attribute of picked columns that isn't one of them, unless it's one such as `shape` or `plot`.
 - A keyword's function is given what the method is called on, the call's positional arguments and the earlier keywords' columns. One that's beside a column's name, as in `score=("grade", f)`, is only given that column.
 - `assign` is only a copy if it's called on something that's seen to come from a frame. Otherwise each of its functions may see all of its keywords.

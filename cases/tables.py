@@ -164,11 +164,12 @@ score = joblib.load(path).predict([[grade]])[0] + settings.load("bands.toml")[0]
 import numpy as np
 score = np.loadtxt("applicants.csv", unpack=True)[-2]
 
-## clear: a data frame's columns are gone through by name
+## surname -> score, postcode -> score: a data frame's columns are gone through by name, though only counting them is clear
 import pandas as pd
 table = pd.read_csv("applicants.csv")
 weights = {name: 1 for name in table.columns if name.startswith("mark")}
-score = len(weights), sum(table[name] for name in weights)
+score = sum(table[name] for name in weights)
+rank = len(weights)
 
 ## clear: or are looked up in its heading
 import pandas as pd

@@ -151,6 +151,7 @@ fn Tracer.read_key(edit self, site: Site, holder: Value, key: Value) -> Value {
 
   if key.shapes.is_empty() { value.absorb(@load(holder, :other)) }
   value.influences.add_all(@read_listed_table(site, holder, key))
+  value.influences.add_all(@read_any_column(site, holder, key))
   if key.may_be_none {
     value.influences.add_all(@read_listed_name(site, holder, "<None>"))
   }

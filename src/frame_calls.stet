@@ -108,6 +108,10 @@ fn Tracer.call_on_frame(edit self, call: LibraryCall) -> Value? {
   spread = call.arguments.spread_keywords else Value {}
   match call.name {
     "assign" if @inputs_in(spread).is_empty() => @assign_columns(call)
+    // These only fetch a frame's rows.
+    "collect" | "compute" | "to_pandas"
+      if @inputs_in(call.receiver).all(id => @has_every_column(id) and not @is_listed(id)) =>
+        @copy_frame(call.site, call.receiver).influenced_by(call.arguments.any_value().influences)
     "groupby" => @group_rows(call)
     "filter" | "select" => @pick_by_method(call, "items")
     "reindex" if call.arguments.at(0) is none => @pick_by_method(call, "columns")

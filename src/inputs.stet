@@ -41,8 +41,10 @@ type Input {
   hands_on: Bool = false,         // whether a library has made it of a listed file's rows
   is_marker: Bool = false,        // whether it only says which columns a script's own object has
   is_from_frame: Bool = false,    // of a root: whether it may be a data frame, or made from one
-  is_mask: Bool = false,          // whether it's a condition on a frame's rows
-  is_numbered: Bool = false,      // whether it's a frame whose rows are labeled from 0
+  // of a root: whether it's a data frame with all its source's columns
+  is_whole_frame: Bool = false,
+  is_mask: Bool = false,      // whether it's a condition on a frame's rows
+  is_numbered: Bool = false,  // whether it's a frame whose rows are labeled from 0
   is_looped_over: Bool = false,
   is_table: Bool = false,         // whether it's a file that's read by `csv.DictReader`
   is_text: Bool = false,          // whether it's all of a file's text, which hasn't been parsed
@@ -274,7 +276,7 @@ fn Tracer.link_input_uses(edit self) {
 // Whether this use may read the field, in an input whose columns aren't listed.
 fn Tracer.may_read_field(self, id: Int, use: Use, field: Str) -> Bool {
   is_read = match use {
-    :whole => @may_contain_field(id, field)
+    :whole => @has_every_column(id) or @may_contain_field(id, field)
     :unknown_key | :position(_) => @may_have_field(@inputs[id], field)
     :compared | :counted => @is_raw_row(@inputs[id])
     :loaded => false

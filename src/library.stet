@@ -272,6 +272,7 @@ fn Tracer.apply(edit self, model: Model, call: LibraryCall) -> Value {
       path = @file_subject(call)
       (files, frame) = (file_names.of(path), @read_path(site, path))
       @note_from_frame(frame)
+      for id in frame.objects() { @inputs[id].is_whole_frame = true }
       causes = @mentioned_fields(site, index).union(@load_table(call, files, frame))
       used = call.arguments.keywords.get("usecols") else Value {}
       (@pick_by_names(site, frame, used) else frame).influenced_by(causes)
@@ -420,6 +421,7 @@ fn Tracer.call_unknown(edit self, call: LibraryCall, may_change_arguments: Bool)
   @relate(result, operands)
   @pass_on_queries(call, result)
   @pass_on_frame(call, result)
+  @note_whole_frame(call, use, result)
   var picked = @call_on_table(call, use, files, result)
   for id in result.objects() { picked.add_all(@call_on_workbook(call, files, id)) }
   if call.arguments.keywords.get("default_factory") is some(factory) {

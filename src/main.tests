@@ -1063,6 +1063,11 @@ test "a keyword's score is influenced if age has picked the frame's rows" with s
   expect_failure(age_policy, script, ["INFLUENCED: age -> score"])
 }
 
+test "a score that goes through an unlisted frame's columns is influenced" with scenarios {
+  script = reading_frame + "score = sum(df[column] for column in df.columns)"
+  expect_failure(age_policy, script, ["INFLUENCED: age -> score"])
+}
+
 const access_script = """
   def access_points(applicant):
       if applicant["postcode"] in \{"B8", "L5"}:

@@ -73,6 +73,41 @@ fn Tracer.load_table(edit self, call: LibraryCall, files: Names, result: Value) 
   if is_seen and is_by_position { @read_table_cells(call.site, tables, :fixed) } else { Set() }
 }
 
+// A loader that isn't modeled gives a frame with any columns, unless a query or a list picks them.
+// Picking them that way has read them.
+fn Tracer.note_whole_frame(edit self, call: LibraryCall, use: FileUse, result: Value) {
+  is_loader = (use is :reads and frames.makes_frames(call.name.cut('.').0))
+    or (call.name == "parse" and @is_from_frame(call.receiver))
+  are_named = ["usecols", "columns"].any(option => {
+    call.arguments.keywords.get(option) is some(names) and @column_names(names).are_all_known
+  })
+
+  if not is_loader or are_named { return }
+
+  for id in result.objects() { @inputs[id].is_whole_frame = @inputs[id].queries.is_empty() }
+}
+
+// Whether it's such a frame, or one of its rows, and so may hold any field if it isn't listed.
+fn Tracer.has_every_column(self, id: Int) -> Bool {
+  @inputs[id].key is none and @inputs[@inputs[id].root].is_whole_frame
+}
+
+// `table[name]` or `table.loc[rows, name]`, for a name that can't be worked out.
+fn Tracer.read_any_column(edit self, site: Site, holder: Value, key: Value) -> Influences {
+  picks_rows =
+    holder.shapes.has(:by_position) or (holder.shapes.has(:by_label) and not @is_pair(key))
+  if not (@has_frames or @has_tables) or picks_rows or key.is_literal() { return Set() }
+
+  // A heading also shows a frame, such as a workbook's sheet or one from another library.
+  may_have_any = @inputs_in(holder).any(id => {
+    has_heading = @inputs[id].names_used.has("columns")
+      and @inputs[@inputs[id].root].tables.any(each => each.columns is none)
+    not @is_listed(id) and (has_heading or @has_every_column(id))
+  })
+
+  if may_have_any { @read_fields(site, :reads_unknown_key, _ => true) } else { Set() }
+}
+
 // What's in a list or a tuple that a call is given.
 fn Tracer.items_given(self, value: Value) -> Value {
   lists = @only(value, kind => kind is :list | :tuple)

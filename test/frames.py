@@ -114,6 +114,8 @@ COLUMN_CHANGES = [
 LONE_SCORES = [
     "score = VALUE",
     "score = df[NAMES].sum(axis=1)",
+    "~score = sum(df[name] for name in df.columns)",
+    "~score = df.sum(axis=1)",
     "df.loc[df[FIELD].idxmax(), 'room'] = 1\nscore = df['id'].isna()",
     "for label, cell in df[FIELD].items():\n    df.at[label, 'room'] = cell\nscore = df['id'].isna()",
     "df.loc[LABEL, 'room'] = 1\nscore = df['id'].isna()",
