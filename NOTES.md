@@ -33,6 +33,7 @@ None.
 - A tie counts. Python's sort is stable, so a list that's sorted by surname and then by score still breaks its ties by surname.
 - An exception doesn't carry on to a later decision. If postcode may affect the bursary, and the bursary affects the rank, then postcode is still reported for the rank.
 - An exception's `script` is compared exactly with the last part of each script's path, as that's given on the command line. It's refused if it's blank or null, or has a folder or spaces around it. One that matches no script gets no note.
+- A data frame that a method makes in a script with its own exception, as `merge` and `fillna` do, still has its columns. So another script that uses all of it reads the field. What a method such as `sum` or `apply` works out doesn't (src/frames.stet lists those).
 - An approved pair is shown by its shortest chain. If the first exception that covers that has no reason, none is printed.
 - Refusing bad data counts. `assert applicant["surname"]` is an early exit, so it influences each decision that comes after it.
 - A decision that's a list of applicants isn't influenced just because each has a `surname`. One that holds the surname bare, in a tuple, or in a field of another name in a record that the script built, is, even if that name is forbidden too.

@@ -75,6 +75,27 @@ fn Tracer.pass_on_frame(edit self, call: LibraryCall, result: Value) {
   }
 }
 
+// A method such as `merge` has used all of a frame, so a later use of its result adds nothing. But
+// an exception may only approve this script's use, and the result still has the columns.
+fn Tracer.keep_columns_readable(edit self, call: LibraryCall, result: Value) {
+  if not @is_from_frame(result) or frames.sums_up(call.name) { return }
+
+  script = @scripts[call.site.script].name()
+  if not @policy.exceptions.any(exception => exception.names(script)) { return }
+
+  given = values.any_of([call.operands(), @items_given(call.operands())])
+  has_any = @inputs_in(given).any(id => {
+    (@has_every_column(id) or @objects.key_at(id) is :picked(_, _)) and not @is_listed(id)
+  })
+
+  for id in result.objects() {
+    if has_any and not replace(edit @inputs[id].is_whole_frame, true) { @changes += 1 }
+    for view in @table_views(given) {
+      @add_table_view(id, View { ..view, may_be_renamed: false }, is_frame: true)
+    }
+  }
+}
+
 // A write to whole rows, or to a column that isn't known, may be to any decision among those.
 fn Tracer.expose_decisions(edit self, holder: Value) {
   if not @is_from_frame(holder) { return }

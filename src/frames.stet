@@ -75,6 +75,12 @@ pub fn keeps_labels(name: Str) -> Bool {
   name is "copy" | "query" | "dropna" | "head" | "tail" | "sort_values" | "nlargest" | "nsmallest"
 }
 
+// Whether a data frame's method works out something else from its columns.
+pub fn sums_up(name: Str) -> Bool {
+  name is "sum" | "mean" | "median" | "max" | "min" | "prod" | "std" | "var" | "count" | "nunique"
+    | "any" | "all" | "idxmax" | "idxmin" | "duplicated" | "size" | "apply" | "dot" | "eval"
+}
+
 // Whether a data frame's method only shares its name with a built-in type's.
 pub fn has_own_method(name: Str) -> Bool { name is "count" | "add" | "items" | "join" }
 

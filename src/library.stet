@@ -423,6 +423,7 @@ fn Tracer.call_unknown(edit self, call: LibraryCall, may_change_arguments: Bool)
   @pass_on_frame(call, result)
   @note_whole_frame(call, use, result)
   var picked = @call_on_table(call, use, files, result)
+  @keep_columns_readable(call, result)
   for id in result.objects() { picked.add_all(@call_on_workbook(call, files, id)) }
   if call.arguments.keywords.get("default_factory") is some(factory) {
     @keep_factory(result, factory)

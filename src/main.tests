@@ -1169,3 +1169,47 @@ test "an exception's script is refused if it has a folder" with scenarios {
   members: List<Str> = [`"script": "office/access.py", "reason": "widening access"`]
   expect_excepted(members, access_script, marking_script + local_points, expected, "office/")
 }
+
+// The first row of the chain, where access.py has an exception and mark.py gets `table` from it.
+fn first_row(made: Str, score: Str, is_listed: Bool) -> Text {
+  inputs = if is_listed {
+    `{"file": "applicants.csv", "columns": ["id", "postcode", "maths"]}, `
+      + `{"file": "bands.csv", "columns": ["postcode", "points"]}`
+  } else {
+    ""
+  }
+
+  policy = `{"forbidden": ["postcode"], "decisions": ["score"], "inputs": [`
+    + inputs
+    + `], "exceptions": [{"field": "postcode", "decision": "score", "script": "access.py"}]}`
+  access = reading_frame + "bands = pd.read_csv('bands.csv')\ntable = {made}"
+  marking = "import tools\nfrom access import table\nscore = {score}"
+  var row = ""
+  with_files([("p.json", policy), ("access.py", access), ("mark.py", marking)], () => {
+    lines = run_command("-p p.json access.py mark.py").stdout.lines().map(line => copy line)
+    row = "{lines[0].cut(':').0} {lines[1].trim().cut(':').0}"
+  })
+
+  row
+}
+
+test "a frame that the approved script has merged or tidied still has the field" with scenarios {
+  made = each("df.merge(bands, on='postcode')", "df.loc[:, 'id':'maths'].dropna().fillna(0)")
+  score = each(
+    "table.sum(axis=1)",
+    "table[tools.column()]",
+    "table.loc[:, 'id':'maths'].sum(axis=1)",
+    "tools.predict(table)",
+  )
+  expect first_row(made, score, each(false, true)) == "INFLUENCED mark.py"
+}
+
+test "but another script may use what it has worked out from the field" with scenarios {
+  (made, score) = each(
+    ("df.merge(bands, on='postcode')", "table['maths'] + table.points"),
+    ("df[['id', 'postcode']].merge(bands)", "table[['id', 'points']].sum(axis=1) + table.points"),
+    ("df[['postcode']].isin(['B8']).any(axis=1).astype(int)", "table.round()"),
+    ("df['postcode'].map(bands['points']).fillna(0)", "table.round()"),
+  )
+  expect first_row(made, score, each(false, true)) == "approved access.py"
+}

@@ -158,6 +158,7 @@ fn Tracer.frames_behind(self, holder: Value, name: Str) -> Value {
           and view.positions_of(name).is_empty()
       )
       and not @slots_of(frame).has(:named(name))
+      and @inputs_in(frame).all(id => @is_listed(id))
     (name == "style" or is_no_column) and @inputs_in(frame).all(id => @inputs[id].depth == 0)
   }))
 }
