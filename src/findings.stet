@@ -22,22 +22,56 @@ spec fn is_excepted(
   field: Int,
   decision: Int,
 ) -> Bool {
-  chain.size > 1
-    and graph.step_at(chain[1]) is some(read)
-    and 0 <= read.site.script < scripts.size
+  chain.size > 1 and is_covered(policy, scripts, graph, chain[1], field, decision)
+}
+
+spec fn is_covered(
+  policy: Policy,
+  scripts: [Script],
+  graph: Graph,
+  read: Int,
+  field: Int,
+  decision: Int,
+) -> Bool {
+  graph.step_at(read) is some(step)
+    and 0 <= step.site.script < scripts.size
     and any exception in policy.exceptions {
       exception.covers(
         policy.forbidden[field],
         policy.decisions[decision],
-        scripts[read.site.script].name(),
+        scripts[step.site.script].name(),
       )
     }
 }
 
-// A shortest chain, among those whose first step is one of these reads of the field.
-fn chain_by(graph: Graph, reads: [Int], field: Int, decision: Int) -> List<Int>? {
-  (start, goal) = (graph.field_node(field), graph.decision_node(field, decision))
-  [start] + (try paths.shortest(graph.links, reads, goal))
+// The field's reads that some exception for the pair covers, and those that none does.
+fn split_reads(
+  policy: Policy,
+  scripts: [Script],
+  graph: Graph,
+  field: Int,
+  decision: Int,
+) -> (List<Int>, List<Int>) {
+  require 0 <= field < policy.forbidden.size, 0 <= decision < policy.decisions.size
+  claim every read: Int {
+    is_read = graph.links[graph.field_node(field)].has(read)
+    result.0.has(read) == (is_read and is_covered(policy, scripts, graph, read, field, decision))
+      and result.1.has(read)
+        == (is_read and not is_covered(policy, scripts, graph, read, field, decision))
+  }
+
+  has_exception = scripts.map(script => {
+    policy.exception_for(policy.forbidden[field], policy.decisions[decision], script.name())
+      is not none
+  })
+
+  var covered = List<Int>(), uncovered = List<Int>()
+  for read in graph.links[graph.field_node(field)] {
+    step = graph.step_at(read) else panic("a field only leads to steps")
+    if has_exception[step.site.script] { covered.push(read) } else { uncovered.push(read) }
+  }
+
+  (covered, uncovered)
 }
 
 fn judge(policy: Policy, scripts: [Script], graph: Graph, field: Int, decision: Int) -> Finding {
@@ -75,21 +109,13 @@ fn judge(policy: Policy, scripts: [Script], graph: Graph, field: Int, decision: 
     chain: [],
   }
 
-  is_covered = scripts.map(script => {
-    policy.exception_for(finding.field, finding.decision, script.name()) is not none
-  })
-
-  var covered = List<Int>(), uncovered = List<Int>()
-  for read in graph.links[graph.field_node(field)] {
-    step = graph.step_at(read) else panic("a field only leads to steps")
-    if is_covered[step.site.script] { covered.push(read) } else { uncovered.push(read) }
-  }
-
-  if chain_by(graph, uncovered, field, decision) is some(chain) {
+  (covered, uncovered) = split_reads(policy, scripts, graph, field, decision)
+  (start, goal) = (graph.field_node(field), graph.decision_node(field, decision))
+  if paths.shortest_by(graph.links, start, uncovered, goal) is some(chain) {
     return Finding { ..finding, verdict: :influenced, chain }
   }
 
-  chain = chain_by(graph, covered, field, decision) else return finding
+  chain = paths.shortest_by(graph.links, start, covered, goal) else return finding
   Finding { ..finding, verdict: :approved, chain }
 }
 

@@ -125,13 +125,13 @@ proof fn no_shortcut(links: [List<Int>], arrivals: [Arrival?], path: [Int], star
   }
 }
 
-pub spec fn is_path_from(links: [List<Int>], path: [Int], starts: [Int], goal: Int) -> Bool {
+spec fn is_path_from(links: [List<Int>], path: [Int], starts: [Int], goal: Int) -> Bool {
   path.size > 0 and starts.has(path[0]) and is_path(links, path, path[0], goal)
 }
 
 // Returns the nodes of a path with the fewest links from any of the starts, including both ends, or
 // none if there's no path.
-pub fn shortest(links: [List<Int>], starts: [Int], goal: Int) -> List<Int>? {
+fn shortest(links: [List<Int>], starts: [Int], goal: Int) -> List<Int>? {
   require starts.all(start => 0 <= start < links.size), 0 <= goal < links.size
   claim if result is some(found) { is_path_from(links, found, starts, goal) }
   claim every other: List<Int> {
@@ -162,4 +162,37 @@ pub fn shortest(links: [List<Int>], starts: [Int], goal: Int) -> List<Int>? {
   }
 
   path
+}
+
+proof fn rest_is_path(links: [List<Int>], path: [Int], start: Int, goal: Int) {
+  require is_path(links, path, start, goal), path.size > 1
+  claim is_path(links, path[1..], path[1], goal)
+}
+
+// The same from one start, among the paths that leave it by one of these of its links.
+pub fn shortest_by(links: [List<Int>], start: Int, firsts: [Int], goal: Int) -> List<Int>? {
+  require 0 <= start < links.size
+  proved require every first in firsts { links[start].has(first) }
+  claim if result is some(found) {
+    is_path(links, found, start, goal) and found.size > 1 and firsts.has(found[1])
+  }
+
+  claim every other: List<Int> {
+    if is_path(links, other, start, goal) and other.size > 1 and firsts.has(other[1]) {
+      result is some(found) and found.size <= other.size
+    }
+  }
+
+  rest = shortest(links, firsts, goal)
+  prove every other: List<Int> {
+    if is_path(links, other, start, goal) and other.size > 1 and firsts.has(other[1]) {
+      rest is some(found) and found.size < other.size
+    }
+  } by {
+    rest_is_path(links, other, start, goal)
+    spec tail: List<Int> = copy other[1..]
+    prove is_path_from(links, tail, firsts, goal)
+  }
+
+  [start] + (try rest)
 }
