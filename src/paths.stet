@@ -190,8 +190,6 @@ pub fn shortest_by(links: [List<Int>], start: Int, firsts: [Int], goal: Int) -> 
     }
   } by {
     rest_is_path(links, other, start, goal)
-    spec tail: List<Int> = copy other[1..]
-    prove is_path_from(links, tail, firsts, goal)
   }
 
   [start] + (try rest)
