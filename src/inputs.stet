@@ -276,7 +276,9 @@ fn Tracer.link_input_uses(edit self) {
 // Whether this use may read the field, in an input whose columns aren't listed.
 fn Tracer.may_read_field(self, id: Int, use: Use, field: Str) -> Bool {
   is_read = match use {
-    :whole => @has_every_column(id) or @may_contain_field(id, field)
+    // A file's own items are judged as raw rows, but a library's may be chunks of the frame.
+    :whole => @may_contain_field(id, field)
+      or (@has_every_column(id) and (@inputs[id].depth == 0 or @inputs[id].origin is :library))
     :unknown_key | :position(_) => @may_have_field(@inputs[id], field)
     :compared | :counted => @is_raw_row(@inputs[id])
     :loaded => false
