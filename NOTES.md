@@ -1,7 +1,7 @@
 # Notes
 
 ## Open questions
-None.
+- Should a script's exception stop at rows that it only tidies? If access.py returns `[[cell.strip() for cell in row] for row in rows]` from an unlisted file, or `tools.clean(rows)`, that's a read in access.py, and the ticket approves it wherever the value goes. So another script's `row[2]`, or `record[key]`, on the result can pass. The same goes for a whole use of a data frame that access.py builds from such rows, or tidies after a query. Counting those would also fail a script that uses the points which access.py has worked out that way. README.md says to keep tidying out of the approved script.
 
 ## Rules that must always hold
 1. If changing only a forbidden field can change a decision, the checker says so, apart from what's listed at the end of this page. That includes a score that's changed under a condition on the field, a decision that an early exit skips, and a rank that's sorted by the field.
@@ -107,8 +107,8 @@ None.
 - A write to whole rows, or to a column that can't be worked out, may change each decision that's a column of that frame, or of one that it was made from. So may `mask`, `where` and `eval`, in place. A `copy` of a decision's column is still that decision, under any name. Any other call that may change a frame reaches the later reads of its columns, and each decision that's been set there by key.
 - A write by a label may add a row, unless the label comes from the frame's own `index`. That counts for the frame's length and its index, and for a use of all of it. The row is blank in the other columns, so it counts for those too, unless the script's own words show that the label is the frame's: it's from its `idxmax` or `idxmin`, or from a loop over its `index`, `iterrows`, `itertuples` or `items`, or it counts the rows of a whole loaded frame with no `index_col`, by `range(len(…))` or `enumerate`.
 - Rows that a condition picks are a copy of the frame, as are the results of `assign` and of a `groupby` on named columns. Those only go by the columns that they read. A condition is a comparison, or a call such as `isin` (src/frames.stet lists them). Any other computed key may be a column's name.
-- A keyword that's a decision covers whatever picked the rows of the frame that the call is on, or is given by position. That includes the columns that it's grouped by, and an earlier method that used all of it, such as a sort or a merge. A keyword of `agg` also covers the column that it's called on.
-- A frame that's loaded from an unlisted file holds every field, whether or not a script reads it by a written-out key. That goes for any `read…`, `load…` or `scan_…` of a library that makes frames, unless a query or a list of names picks its columns, and for any loaded table whose `columns` are used.
+- A keyword that's a decision covers whatever picked the rows of the frame that the call is on, or is given by position. That includes the columns that it's grouped by, and an earlier method that used all of it, such as a sort or a merge, or a `groupby` on a frame that isn't seen to come from pandas. A keyword of `agg` also covers the column that it's called on.
+- A frame that's loaded from an unlisted file holds every field, whether or not a script reads it by a written-out key. That goes for any `read…`, `load…` or `scan_…` of a library that makes frames, unless a query or a list of names picks its columns, and for any loaded table whose `columns` are used. Its `collect`, `compute` and `to_pandas` only copy it.
 - A frame's `style` is a use of all of it. So is any other attribute of picked columns that isn't one of them, unless it's one such as `shape` or `plot`.
 - A keyword's function is given what the method is called on, the call's positional arguments and the earlier keywords' columns. One that's beside a column's name, as in `score=("grade", f)`, is only given that column.
 - `assign` is only a copy if it's called on something that's seen to come from a frame. Otherwise each of its functions may see all of its keywords.

@@ -148,6 +148,12 @@ for label in other.index:
     other.loc[label, "room"] = 1
 rank = other["grade"].isna().sum()
 
+## surname -> score: or from a condition
+import pandas as pd
+table = pd.read_csv("applicants.csv")
+table.loc[100 * (table["surname"].max() < "M"), "room"] = 1
+score = table["grade"].isna().sum()
+
 ## surname -> score, postcode -> rank: or is another frame's, or the field decides whether it's written
 import pandas as pd
 table = pd.read_csv("applicants.csv")

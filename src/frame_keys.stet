@@ -175,7 +175,7 @@ fn Tracer.write_subscript(
 
   if not picked.are_all_known {
     @write_key(site, frame, key, value)
-  } else if rows is some(labels) and not @is_mask(labels) and not @is_list(labels) {
+  } else if rows is some(labels) and @may_be_label(labels) {
     @add_row(site, frame, labels, causes, are_rows_own)
   }
 }

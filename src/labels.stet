@@ -123,6 +123,12 @@ fn Tracer.is_numbered(self, frame: Value) -> Bool {
     and not @slots_of(frame).has(:named("index"))
 }
 
+// `100 + (age > 21)` has a condition in it, but isn't one.
+fn Tracer.may_be_label(self, rows: Value) -> Bool {
+  not (@is_mask(rows) or @is_list(rows))
+    or rows.objects().any(id => @object(id).is_arithmetic and @object(id).kind is :opaque)
+}
+
 // A write by a label may add a row, unless that's from the frame's `index`.
 fn Tracer.add_row(
   edit self,

@@ -54,6 +54,7 @@ type Object {
   is_bounded: Bool = false,      // whether it's a deque that drops its oldest items
   is_copy: Bool = false,
   is_filtered: Bool = false,       // whether it's a copy of only some of a data frame's rows
+  is_arithmetic: Bool = false,     // whether an operator has made it with a written-out number
   is_deep_copied: Bool = false,    // whether it stands for its deep copies too
   is_numbered: Bool = false,       // whether it's a pair from `enumerate`
   counts: Index? = none,           // if it's a `range` that goes up by one from a known number

@@ -62,6 +62,10 @@ fn Tracer.operate(edit self, site: Site, operator: Operator, operands: [Value]) 
 
   collection = @make(site, kind)
   @copy_into(collection, all)
+  if all.shapes.any(shape => shape is :number(_)) {
+    for id in collection.objects() { @object(id).is_arithmetic = true }
+  }
+
   is_added_to =
     operator is :joins and operands[1..].all(each => @rows_among(each).shapes.is_empty())
   @shift_cells(collection, if is_added_to { :longer } else { :moved })
