@@ -170,3 +170,228 @@ The likeliest to hurt come first.
   plain numbers that a decision's function adds to a list in surname order.
 - **Less likely:** a second access.py in another folder, an uncaught `KeyError` on a surname that stops the marking, two
   records that share an `id`, `os.getenv`, a thread that's started later, and a method that a library's base class calls.
+
+## 2027-01-09, again, at 7424b17
+The code is as it was above, so those eight bugs are still open. I looked where that review didn't, with some 390 small
+scripts: workbooks, the text of queries, records that pass through `itertools`, packages, folders, files that one
+script writes and reads back, and random draws. Each was run in Python on five sets of surnames, and checked both with
+its file listed and not. openpyxl isn't installed, so workbooks ran on a stand-in that follows its documented behavior.
+I didn't try xlrd or online sheets.
+
+I found nothing wrong with random draws, or with a listed workbook's positions, addresses and moved columns. I also gave
+it 700 files from Python's own library, and none crashed it. Four made it give up, the slowest
+(xml/etree/ElementPath.py) after 65 to 75 seconds.
+
+### Bugs, worst first
+The policy is `{"forbidden": ["surname"], "decisions": ["score"]}`. The columns are `id`, `surname`, `grade` and
+`course`: in applicants.csv, in applicants.xlsx, and in the table `a` of applicants.db. A script that uses `apps` begins
+with this:
+
+    import csv
+    apps = list(csv.DictReader(open("applicants.csv")))
+
+**For bugs 9 to 18, the program prints `clear` and `Passed`, and exits with 0. The right answer is INFLUENCED and 1,**
+since I saw the score change in Python when only the surnames did (NOTES.md, rule 1). Listing the file makes no
+difference, unless that's said.
+
+**9. Points that are added inside `itertools.groupby` pass.** SPEC.md says that a change under a condition on the field
+always counts. It's the same with a data class, and with `combinations`, `pairwise`, `product`, `zip_longest` or `tee`.
+It's reported with `chain`, or if the records are `csv.DictReader`'s own.
+
+```python
+import itertools
+people = [{"surname": a["surname"], "course": a["course"], "points": int(a["grade"])} for a in apps]
+for course, group in itertools.groupby(people, key=lambda p: p["course"]):
+    for p in group:
+        if p["surname"] < "M":
+            p["points"] += 5
+score = [p["points"] for p in people]
+```
+
+**10. A surname that `SELECT *` fetches passes, if the query isn't written in the plainest way.** README.md says that a
+position may then be any field, and that a query may be put together from pieces. It's reported with plain
+`"select * from a"`. It passes with the comment below, or with any of these as the query:
+- `"select * " + "from a"`
+- `"select distinct * from a"`, which NOTES.md says counts at once
+- `"with good as (select * from a where grade >= 50) select * from good"`
+
+```python
+import sqlite3
+query = """-- this year's applicants
+           select * from a"""
+for number, name, grade, course in sqlite3.connect("applicants.db").execute(query):
+    score = grade + (5 if name < "M" else 0)
+```
+
+The plain query passes too, if a row factory reads the position:
+
+```python
+import sqlite3
+db = sqlite3.connect("applicants.db")
+db.row_factory = lambda cursor, row: {"points": row[2] + 5 * (row[1] < "M")}
+score = [a["points"] for a in db.execute("select * from a")]
+```
+
+**11. What's written to a sheet passes when it's read back.** The first script is reported if the workbook is listed, or
+if it writes by `sheet.cell(n, 3, value)`. A `delete_rows` under that condition passes too, if the rows are then read
+through `book["UG"]`. The second uses a new workbook, which can't be listed.
+
+```python
+import openpyxl
+sheet = openpyxl.load_workbook("applicants.xlsx").active
+def read():
+    rows = sheet.iter_rows(values_only=True)
+    heading = next(rows)
+    return [dict(zip(heading, row)) for row in rows]
+for n, a in enumerate(read(), 2):
+    if a["surname"] < "M":
+        sheet.cell(n, 3).value = a["grade"] + 5
+score = [a["grade"] for a in read()]
+```
+```python
+import openpyxl
+sheet = openpyxl.Workbook().active
+for n, a in enumerate(apps, 1):
+    sheet.cell(n, 1).value = int(a["grade"]) + 5 * (a["surname"] < "M")
+score = [row[0] for row in sheet.values]
+```
+
+**12. A column that's saved under another heading passes** (rule 7). In the first script, the bonus is saved under a
+title for people to read. In the second, it's saved by `json.dump`'s `default`.
+
+```python
+with open("points.csv", "w") as file:
+    writer = csv.DictWriter(file, ["id", "bonus"])
+    writer.writerow({"id": "Number", "bonus": "Extra points"})
+    for a in apps:
+        writer.writerow({"id": a["id"], "bonus": 5 * (a["surname"] < "M")})
+score = [int(row["Extra points"]) for row in csv.DictReader(open("points.csv"))]
+```
+```python
+import json
+class Applicant:
+    def __init__(self, row): self.row = row
+    def to_json(self): return {"bonus": 5 * (self.row["surname"] < "M")}
+with open("points.json", "w") as file:
+    json.dump([Applicant(a) for a in apps], file, default=Applicant.to_json)
+score = [row["bonus"] for row in json.load(open("points.json"))]
+```
+
+**13. An unlisted sheet's rows pass once they're paired, even if the surname decides what's paired.** In the first
+script, the surname is dropped from the heading alone, so `grade` is the surname itself. No position is worked out, so
+it isn't the gap that NOTES.md names. In the second, a blank surname ends the list, which is an early exit. A blank one
+also goes unseen if it shifts the row, as in `zip(heading, [c for c in row if c])`, or breaks out of the loop that pairs
+the cells. All are reported if the workbook is listed.
+
+```python
+import openpyxl
+rows = openpyxl.load_workbook("applicants.xlsx").active.iter_rows(values_only=True)
+heading = [name for name in next(rows) if name != "surname"]
+score = [dict(zip(heading, row))["grade"] for row in rows]
+```
+```python
+import itertools, openpyxl
+rows = openpyxl.load_workbook("applicants.xlsx").active.iter_rows(values_only=True)
+heading = next(rows)
+score = [dict(zip(heading, row))["grade"] for row in itertools.takewhile(all, rows)]
+```
+
+**14. A rule that a package registers in its `__init__.py` passes,** if the four files are named in this order. It's
+reported if mark.py is named last, though README.md asks for no order among modules.
+
+```python
+# mark.py
+from office.registry import RULES
+score = [int(a["grade"]) + sum(rule(a) for rule in RULES) for a in apps]
+# office/__init__.py
+from . import extra
+# office/registry.py
+RULES = []
+# office/extra.py
+from .registry import RULES
+RULES.append(lambda a: 5 * (a["surname"] < "M"))
+```
+
+A named module's table of bonuses, which it works out from the surnames, also passes if the module comes from
+`from office import *` with `__all__ = ["rules"]`, or from `import uni.office.ug.rules.bonus`. One level less is reported.
+
+**15. A bonus that's given to another script on its command line passes,** with both scripts named, in either order.
+NOTES.md only leaves out what goes through a pipe, the console or a database server.
+
+```python
+# run.py
+import subprocess, sys
+for a in apps:
+    subprocess.run([sys.executable, "mark.py", a["grade"], str(5 * (a["surname"] < "M"))])
+# mark.py
+import sys
+score = int(sys.argv[1]) + int(sys.argv[2])
+```
+
+**16. A folder that's made or removed for a surname passes.** It's reported with `touch` in place of `mkdir`. It also
+passes if `shutil.rmtree` removes an applicant's folder, and the score goes by whether a file in it is still there
+(rule 7).
+
+```python
+from pathlib import Path
+for a in apps:
+    if a["surname"] < "M":
+        Path("priority", a["id"]).mkdir(parents=True)
+score = [int(a["grade"]) + 5 * Path("priority", a["id"]).exists() for a in apps]
+```
+
+**17. A change to an SQLite file that's only committed for some surnames passes** (rule 7).
+
+```python
+import sqlite3
+for a in apps:
+    db = sqlite3.connect("applicants.db")
+    db.execute("update a set grade = grade + 5 where id = ?", (int(a["id"]),))
+    if a["surname"] < "M":
+        db.commit()
+    db.close()
+score = [row[0] for row in sqlite3.connect("applicants.db").execute("select grade from a")]
+```
+
+**18. A cached value passes, if the surname decides when it's first worked out.** So does a function with
+`functools.cache`.
+
+```python
+import functools
+class Result:
+    def __init__(self, grade): self.grade = grade
+    @functools.cached_property
+    def total(self): return self.grade * 2
+score = []
+for a in apps:
+    result = Result(int(a["grade"]))
+    if a["surname"] < "M":
+        print(result.total)
+    result.grade += 5
+    score.append(result.total)
+```
+
+**19. Printing the surnames fails the check, if the same cursor then fetches the grades.** This should be clear, since
+merely printing never counts (SPEC.md, and rule 2). The program says INFLUENCED, by "may read any field" on the last
+line, and exits with 1. It's clear if each query has its own cursor, or if the printing comes last.
+
+```python
+import sqlite3
+cursor = sqlite3.connect("applicants.db").cursor()
+cursor.execute("select surname from a order by surname")
+print(cursor.fetchall())
+cursor.execute("select grade from a")
+score = [row[0] for row in cursor.fetchall()]
+```
+
+### Known gaps, for the owner to decide
+README.md or NOTES.md names each of these, and the review above didn't try them.
+
+- **An unlisted sheet's cell under the wrong heading,** as in `a[heading[i]] = row[i + 1]`, passes though the score is
+  the surname itself. So does a cell that a library picks from the whole sheet, as in `operator.getitem(sheet, "B2")`.
+  Listing the workbook catches both.
+- **An applicant's row that's taken for the heading** passes, listed or not.
+- **A sum of fractions in surname order** passes, since `sum` is taken not to depend on the order. Its rounding can
+  differ, which could break a tie.
+- **A false alarm that many will meet:** with `heading = [c.value for c in sheet[1]]`, an everyday way to get the heading
+  in openpyxl, a fair script that pairs its rows and reads `grade` by name fails, unless the workbook is listed.
