@@ -1,13 +1,13 @@
 # Notes
 
 ## Open questions
-- Should a script's exception stop at rows that it only tidies? If access.py returns `[[cell.strip() for cell in row] for row in rows]` from an unlisted file, or `tools.clean(rows)`, that's a read in access.py, and the ticket approves it wherever the value goes. So another script's `row[2]`, or `record[key]`, on the result can pass. The same goes for a whole use of a data frame that access.py builds from such rows, or tidies after a query. Counting those would also fail a script that uses the points which access.py has worked out that way. README.md says to keep tidying out of the approved script.
+None.
 
 ## Rules that must always hold
 1. If changing only a forbidden field can change a decision, the checker says so, apart from what's listed at the end of this page. That includes a score that's changed under a condition on the field, a decision that an early exit skips, and a rank that's sorted by the field.
 2. Merely printing a field never counts.
 3. An exception clears only the field and the decision that it names.
-4. The chain that's shown really leads from the field to the decision, and no chain is shorter. If the pair is INFLUENCED, that's among the chains whose reads no exception covers. It begins where the field is or may be read. Its last row names the decision, at a line that makes or changes it, or may do so.
+4. Each affected pair shows a chain that really leads from the field to the decision, and no chain is shorter. An INFLUENCED pair first shows the shortest that no exception covers, and only shows another if that's strictly shorter. Each chain begins where the field is or may be read. Its last row names the decision, at a line that makes or changes it, or may do so.
 5. Scripts that couldn't be checked are never called clear, and nor is a decision that no script makes.
 6. The scripts are only read. They're never run.
 7. A decision that a forbidden field can change through a file that the scripts write and read, or through the order of random draws, is never called clear.
