@@ -7,7 +7,13 @@ import ./tracer { Script }
 pub type Verdict = clear | approved | influenced
 
 // `chain` is a path in the graph, and is empty if the verdict is clear. Its first step is its read.
-pub data Finding { field: Text, decision: Text, verdict: Verdict, chain: List<Int> }
+pub data Finding {
+  field: Text,
+  decision: Text,
+  verdict: Verdict,
+  chain: List<Int>,
+  shorter: List<Int>? = none,  // the shortest of all, if that's approved and `chain` is longer
+}
 
 spec fn is_chain(graph: Graph, path: [Int], field: Int, decision: Int) -> Bool {
   paths.is_path(graph.links, path, graph.field_node(field), graph.decision_node(field, decision))
@@ -87,6 +93,22 @@ fn judge(policy: Policy, scripts: [Script], graph: Graph, field: Int, decision: 
         == is_excepted(policy, scripts, graph, result.chain, field, decision)
   }
 
+  // A pair that has any chain isn't clear, and is given one that's no longer.
+  claim every other: List<Int> {
+    if is_chain(graph, other, field, decision) {
+      result.verdict is not :clear and (result.shorter else result.chain).size <= other.size
+    }
+  }
+
+  // Only an influenced pair has a second chain, which is real, approved and strictly shorter.
+  claim if result.shorter is some(shorter) {
+    result.verdict is :influenced
+      and is_chain(graph, shorter, field, decision)
+      and graph.is_chain(shorter)
+      and is_excepted(policy, scripts, graph, shorter, field, decision)
+      and shorter.size < result.chain.size
+  }
+
   // A pair with a chain that no exception covers is influenced, and is given one that's no longer.
   claim every other: List<Int> {
     if is_chain(graph, other, field, decision)
@@ -111,11 +133,13 @@ fn judge(policy: Policy, scripts: [Script], graph: Graph, field: Int, decision: 
 
   (covered, uncovered) = split_reads(policy, scripts, graph, field, decision)
   (start, goal) = (graph.field_node(field), graph.decision_node(field, decision))
+  approved = paths.shortest_by(graph.links, start, covered, goal)
   if paths.shortest_by(graph.links, start, uncovered, goal) is some(chain) {
-    return Finding { ..finding, verdict: :influenced, chain }
+    shorter = if approved is some(other) and other.size < chain.size { approved } else { none }
+    return Finding { ..finding, verdict: :influenced, chain, shorter }
   }
 
-  chain = paths.shortest_by(graph.links, start, covered, goal) else return finding
+  chain = approved else return finding
   Finding { ..finding, verdict: :approved, chain }
 }
 

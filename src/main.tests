@@ -1141,7 +1141,48 @@ test "a read in another script is reported, whether its chain is shorter or long
     """
   marking = marking_script + local_points
   expect_excepted([for_access], access_script, marking, influenced(chain))
-  expect_excepted([for_marking], access_script, marking, influenced(access_chain))
+  both = access_chain + "  shortest chain, approved (local scheme):\n" + chain
+  expect_excepted([for_marking], access_script, marking, influenced(both))
+}
+
+const adding_script = """
+  def add_points(applicant):
+      applicant["score"] += applicant["postcode"] == "B8"
+
+  """
+
+test "a shorter chain that's approved comes second, with its own reason" with scenarios {
+  marking = """
+    import csv
+    from access import add_points
+    for applicant in csv.DictReader(open("applicants.csv")):
+        local = applicant["postcode"] == "SW1"
+        applicant["score"] = int(applicant["maths"]) + local
+        add_points(applicant)
+
+    """
+  (members, reason): (List<Str>, Str) = each(
+    ([for_access], " (widening access)"),
+    ([`"script": "other.py", "reason": "Senate"`, for_access], " (widening access)"),
+    ([`"script": "access.py"`, for_access], ""),
+    ([`"script": "access.py", "reason": "a\u001b[2J"`], " (a\u{fffd}[2J)"),
+  )
+  chains = """
+      mark.py:4  reads postcode  local = applicant["postcode"] == "SW1"
+      mark.py:4  sets local
+      mark.py:5  sets score      applicant["score"] = int(applicant["maths"]) + local
+      shortest chain, approved{reason}:
+      access.py:2  reads postcode  applicant["score"] += applicant["postcode"] == "B8"
+      access.py:2  sets score
+
+    """
+  expect_excepted(members, adding_script, marking, influenced(chains))
+}
+
+test "an approved chain that's only as short isn't printed" with scenarios {
+  marking = "from access import add_points\nadd_points(applicant)\nscore = postcode"
+  chain = "  mark.py:3  reads postcode  score = postcode\n  mark.py:3  sets score\n"
+  expect_excepted([for_access], adding_script, marking, influenced(chain))
 }
 
 test "several exceptions cover a pair together, whatever the scripts' folder" with scenarios {

@@ -46,10 +46,17 @@ fn describe(action: Action) -> Text {
 // Scripts and policies are other people's text, which mustn't be able to redraw the terminal.
 fn printable(text: Str) -> Text { printf.replace_control_chars(text.replace("\t", " ")) }
 
-// It's from the first exception that covers the chain's read.
-fn reason_for(policy: Policy, scripts: [Script], graph: Graph, finding: Finding) -> Text? {
-  read = graph.steps_along(finding.chain)[0]
-  policy.exception_for(finding.field, finding.decision, scripts[read.site.script].name())?.reason
+// What follows "approved". It's from the first exception that covers the chain's read.
+fn reason_for(
+  policy: Policy,
+  scripts: [Script],
+  graph: Graph,
+  finding: Finding,
+  chain: [Int],
+) -> Text {
+  script = scripts[graph.steps_along(chain)[0].site.script].name()
+  reason = policy.exception_for(finding.field, finding.decision, script)?.reason else return ""
+  " ({reason})"
 }
 
 fn heading(policy: Policy, scripts: [Script], graph: Graph, finding: Finding) -> Text {
@@ -57,11 +64,7 @@ fn heading(policy: Policy, scripts: [Script], graph: Graph, finding: Finding) ->
   match finding.verdict {
     :clear => "clear: {pair}"
     :influenced => "INFLUENCED: {pair}"
-    :approved => if reason_for(policy, scripts, graph, finding) is some(reason) {
-      "approved: {pair} ({reason})"
-    } else {
-      "approved: {pair}"
-    }
+    :approved => "approved: {pair}{reason_for(policy, scripts, graph, finding, finding.chain)}"
   }
 }
 
@@ -108,6 +111,11 @@ pub fn render(policy: Policy, scripts: [Script], graph: Graph, found: [Finding])
   for finding in found {
     text.add("{printable(heading(policy, scripts, graph, finding))}\n")
     text.add(chain_table(scripts, graph, finding.chain))
+    if finding.shorter is some(chain) {
+      reason = reason_for(policy, scripts, graph, finding, chain)
+      text.add("  shortest chain, approved{printable(reason)}:\n")
+      text.add(chain_table(scripts, graph, chain))
+    }
   }
 
   for position, field in policy.forbidden {

@@ -5,7 +5,7 @@ Those read two fields, each in one place. Here both places read the postcode, on
 in a module, so the two fields show what each script's read does.
 - If a read that no exception covers really changes a decision in Python, the pair has to be INFLUENCED.
 - With each choice of exceptions, the verdict, the reason and the chain's script and length follow from the chains that
-  the two fields have.
+  the two fields have. So does any second chain, and the last that's printed is always a shortest of all.
 
 Usage: script_exceptions.py [COUNT [FIRST_SEED]], with the built checker in $PROGRAM.
 """
@@ -25,19 +25,26 @@ from two_fields import DECISIONS, READS, Trial
 
 READERS = {"surname": "access.py", "postcode": "mark.py"}
 
+REASON, ROWS = r"(?: \((.*)\))?", r"((?:  \w+\.py:.*\n)*)"
+PAIR = rf"^(\w+): (\w+) -> (\w+){REASON}\n{ROWS}(?:  shortest chain, approved{REASON}:\n{ROWS})?"
+
+
+def chain(verdict, reason, rows):
+    return verdict, reason, rows.split(":")[0].strip(), rows.count("\n")
+
 
 def check(script, field_in_module, policy):
-    """Returns the exit code, and each pair's verdict, reason, first row's script and number of rows."""
+    """Returns the exit code, and each pair's chains: their verdict, reason, first row's script and number of rows."""
     with tempfile.TemporaryDirectory(dir=".") as folder:
         Path(folder, "policy.json").write_text(json.dumps(policy | {"decisions": DECISIONS}))
         Path(folder, "access.py").write_text(f'def read(p):\n    return len(p["{field_in_module}"])\n')
         Path(folder, "mark.py").write_text("import access\n" + script.replace(READS["surname"], "access.read("))
         command = [os.environ["PROGRAM"], "--policy", "policy.json", "access.py", "mark.py"]
         ran = subprocess.run(command, cwd=folder, capture_output=True, text=True, timeout=60)
-    found = re.findall(r"^(\w+): (\w+) -> (\w+)(?: \((.*)\))?\n((?:  .*\n)*)", ran.stdout, re.MULTILINE)
+    found = re.findall(PAIR, ran.stdout, re.MULTILINE)
     return ran.returncode, {
-        (field, name): (verdict, reason, rows.split(":")[0].strip(), rows.count("\n"))
-        for verdict, field, name, reason, rows in found
+        (field, name): [chain(verdict, reason, rows)] + [chain("approved", *second)] * bool(second[1])
+        for verdict, field, name, reason, rows, *second in found
     }
 
 
@@ -45,11 +52,12 @@ def allowed(apart, exceptions, decision):
     """What may be printed for the decision. There's a choice if two chains tie."""
     outcomes = []
     for field, script in READERS.items():
-        if row_count := apart[field, decision][3]:
+        if row_count := apart[field, decision][0][3]:
             own = [each for each in exceptions if each["decision"] == decision and each.get("script", script) == script]
             outcomes.append(("approved", own[0]["reason"], script, row_count) if own else ("INFLUENCED", "", script, row_count))
-    outcomes = [each for each in outcomes if each[0] == "INFLUENCED"] or outcomes or [("clear", "", "", 0)]
-    return [each for each in outcomes if each[3] == min(other[3] for other in outcomes)]
+    firsts = [each for each in outcomes if each[0] == "INFLUENCED"] or outcomes or [("clear", "", "", 0)]
+    shortest = [each for each in firsts if each[3] == min(other[3] for other in firsts)]
+    return [[first] + [each for each in outcomes if each[3] < first[3]] for first in shortest]
 
 
 def fault(trial):
@@ -65,9 +73,9 @@ def fault(trial):
         covered = {(each.get("script"), each["decision"]) for each in exceptions}
         harmed = [name for field, name in trial.real if not covered & {(READERS[field], name), (None, name)}]
         if (
-            any(found["postcode", name][0] != "INFLUENCED" for name in harmed)
+            any(found["postcode", name][0][0] != "INFLUENCED" for name in harmed)
             or any(found["postcode", name] not in allowed(apart, exceptions, name) for name in DECISIONS)
-            or code != any(verdict == "INFLUENCED" for verdict, *_ in found.values())
+            or code != any(verdict == "INFLUENCED" for (verdict, *_), *_ in found.values())
         ):
             return f"Seed {trial.seed} gives {found} with {exceptions}, where two fields give {apart}:\n{trial.script}"
     return None
