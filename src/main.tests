@@ -1254,3 +1254,37 @@ test "but another script may use what it has worked out from the field" with sce
   )
   expect first_row(made, score, each(false, true)) == "approved access.py"
 }
+
+const reading_apps = "import csv\napps = list(csv.DictReader(open(\"applicants.csv\")))\n"
+
+test "a score is influenced if the surname picks which record is kept" with scenarios {
+  script = each(
+    """
+      results = []
+      for a in apps:
+          plain = \{"id": a["id"], "score": int(a["grade"])}
+          raised = \{"id": a["id"], "score": int(a["grade"]) + 5}
+          results.append(raised if a["surname"] < "M" else plain)
+      print([r["score"] for r in results])
+      """,
+    """
+      BANDS = \{"Adams": \{"score": 3}, "Young": \{"score": 2}}
+      for a in apps:
+          a["band"] = BANDS.get(a["surname"], \{"score": 1})
+      """,
+  )
+  expect_failure(score_policy, reading_apps + script, ["INFLUENCED: surname -> score"])
+}
+
+test "but not if the course picks it, and the records are printed by surname" with scenarios {
+  script = """
+    results = []
+    for a in apps:
+        plain = \{"id": a["id"], "surname": a["surname"], "score": int(a["grade"])}
+        raised = \{"id": a["id"], "surname": a["surname"], "score": int(a["grade"]) + 5}
+        results.append(raised if a["course"] == "law" else plain)
+    for r in sorted(results, key=lambda r: r["surname"]):
+        print(r["surname"], r["score"])
+    """
+  expect_clear(score_policy, reading_apps + script, ["score"])
+}
