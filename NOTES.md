@@ -26,6 +26,8 @@ None.
 20. Merely printing or saving picked columns never counts.
 21. A check never passes if a forbidden field reaches a decision from a read that no exception covers.
 22. The rules for an exception's `script` change nothing for a policy whose exceptions name no script.
+23. A score that a forbidden field picks, looks up or changes is never called clear, whether that's by a choice between scored records, a statement of SQL, a data frame's method or a group from `itertools`, apart from what's listed at the end of this page.
+24. Merely printing scored records, in any order, never counts.
 
 ## Other rules
 - The fields, decisions and exceptions are given in one JSON file, the policy.
@@ -103,6 +105,13 @@ None.
 - A module that reads a file as it's imported reads it again for each script that imports it.
 - These are refused: `eval`, `exec`, `globals`, `locals`, `sys.modules`, importing by a computed name, metaclasses, property setters, a script's own context managers, a `yield` whose value is used, special methods other than those that construct, call, compare, hash or format, and code that's nested more than some 80 deep.
 
+### Scored records
+- Whatever picks between records whose scores were set at different places, or between a scored record and an applicant's that has none, influences the score if the result is kept. The same goes for any other decision.
+- It's kept if it, a copy of it or the score that's read from it is put in a list, a record or a file, or is returned by a function that nothing calls. A variable, a tuple, a text and the arguments of a `print` don't keep it.
+- Two lines that put different scored records in one place, in the same loop, are a choice too. So is a line that gives an applicant's record a scored part, or puts a band under an `id`.
+- To pick among the records of one list of applicants is no such choice. Those have the field or an `id`, hold what does, or were made in a loop over such records. Any other scored record is a band, and so is one that's written out in a list of them without the field's value.
+- A scored record that's looked up by a key is a band, unless it has an `id`, or has the field and is looked up by the column that it was filed under. Going through a table's own keys looks nothing up.
+
 ### Data frames
 - A write to whole rows, or to a column that can't be worked out, may change each decision that's a column of that frame, or of one that it was made from. So may `mask`, `where` and `eval`, in place. A `copy` of a decision's column is still that decision, under any name. Any other call that may change a frame reaches the later reads of its columns, and each decision that's been set there by key.
 - A write by a label may add a row, unless the label comes from the frame's own `index`. That counts for the frame's length and its index, and for a use of all of it. The row is blank in the other columns, so it counts for those too, unless the script's own words show that the label is the frame's: it's from its `idxmax` or `idxmin`, or from a loop over its `index`, `iterrows`, `itertuples` or `items`, or it counts the rows of a whole loaded frame with no `index_col`, by `range(len(…))` or `enumerate`.
@@ -144,6 +153,7 @@ None.
 - That an unlisted sheet's cell is paired with the wrong heading, if both are reached by positions that are worked out, as in `a[heading[i]] = row[i + 1]`. In a listed file, that's only so if a loop over indexes passes a cell on to a later turn, or if one turn leaves it in a list for another.
 - That a row which is picked to be the heading is really an applicant's, or that a listed file is parsed with the wrong delimiter.
 - That an unknown call's one result is an applicant that it was given, unless it's also given a function, as `reduce` is.
+- That two records in one list of applicants are scores for the same applicant, or that a table's rows are bands if they have an `id`, or have the field and are searched one by one. Putting one in an applicant's record is still seen.
 - That a list of plain numbers or texts stands for the applicants, if a decision's function that returns a value adds to it.
 - What a library reads by itself, as `os.getenv` and `os.path.getsize` do, or what an unknown one changes in a call whose result is used.
 - That a library pairs two columns by position, as in `DataFrame({"id": ids, "score": draws})`.

@@ -206,7 +206,7 @@ admitted = [a for a in apps if a in before]
 AWARD = {"bursary": 2000}
 admitted = [{**a, **(AWARD if a["postcode"] else {})} for a in applicants]
 
-## postcode -> admitted: or it picks a dict that has more
+## postcode -> admitted, postcode -> bursary: or it picks a dict that has more
 FIRST, SECOND = {"id": 1, "bursary": 0}, {"id": 2, "bursary": 0}
 admitted = [{"year": 2027, **(FIRST if postcode else SECOND)}]
 

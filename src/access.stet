@@ -31,8 +31,13 @@ fn Tracer.read_named(
   }
 
   @observe(site, name, value, holder)
+  if @decision_named(name) is some(decision) {
+    value.choices.add_all(@choices_of(site, holder)
+      .filter(id => { @choices.value_at(id).decision == decision }))
+  }
+
   value.absorb(part_of_scalar(holder))
-  value.influenced_by(@key_read(site, name))
+  @as_held(value, holder, :named(name)).influenced_by(@key_read(site, name))
 }
 
 // Returns any of the values that the scripts have put in, whatever their keys or positions. If only
@@ -110,7 +115,7 @@ fn Tracer.read_position(
 ) -> Value {
   tuples = @only(holder, kind => kind is :tuple and position >= 0)
   var value = read_rest(edit self, holder.with_shapes(holder.shapes.difference(tuples.shapes)))
-  value.absorb(@load(tuples, :position(position)))
+  value.absorb(@as_held(@load(tuples, :position(position)), tuples, :position(position)))
 
   // A loop over numbered items still has a different item on each turn.
   is_numbered = holder.shapes.all(shape => shape is :object(id) and @object(id).is_numbered)
@@ -170,6 +175,7 @@ fn Tracer.read_key(edit self, site: Site, holder: Value, key: Value) -> Value {
     value.influences.add_all(@read_workbook_key(site, holder, shape))
   }
 
+  value.choices.add_all(@look_up_record(site, holder, key, value))
   value.absorb(@may_pick_columns(site, holder, key))
   value.influenced_by(@read_sheet_key(site, holder, key).union(@read_table_key(site, holder, key)))
 }
@@ -187,6 +193,7 @@ fn Tracer.write_named(edit self, site: Site, holder: Value, name: Str, value: Va
 fn Tracer.write_attribute(edit self, site: Site, holder: Value, name: Str, value: Value) {
   if name == "__dict__" { return @merge_into(site, holder, value) }
 
+  @keep_under(site, holder, values.of(:text(name)), value)
   if name == "columns" { @rename_table(holder, value) }
   if name == "fieldnames" { @write_fieldnames(holder, value) }
   @write_named(site, holder, name, value)
@@ -223,6 +230,7 @@ fn Tracer.write_key(edit self, site: Site, holder: Value, key: Value, value: Val
 
 // Adds items to the end of a collection. A loop's order only decides where they go.
 fn Tracer.extend(edit self, site: Site, holder: Value, added: Listing) {
+  @keep_in(site, holder, :other, added.items)
   item = @effect(site, :adds_item, added.items.influences.union(holder.influences))
   @alter(site, holder, :other, added.items.after(item))
   length = @effect(site, :lengthens, added.members.union(holder.influences))

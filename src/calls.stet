@@ -249,11 +249,11 @@ fn Tracer.evaluate_call(
     else => (@evaluate(callee), Model.unknown)
   }
 
-  was_printing = @is_printing
-  if model.is_output() { @is_printing = true }
+  before = (@is_printing, @is_showing)
+  if model.is_output() { (@is_printing, @is_showing) = (true, true) }
   has_one_callee = subject.objects().size == 1
   arguments = Arguments { ..@evaluate_arguments(list), is_result_unused, has_one_callee }
-  @is_printing = was_printing
+  (@is_printing, @is_showing) = before
 
   if callee.form is :attribute(_, name) {
     @call_method(site, subject, name, arguments)

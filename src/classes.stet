@@ -275,6 +275,7 @@ fn Tracer.instantiate(edit self, site: Site, class: Value, id: Int, arguments: A
       given.absorb(@call(site, copy (@factories.get(default) else continue), Arguments {}))
     }
 
+    @keep(site, given)
     @write_named(site, instance, name, given)
   }
 

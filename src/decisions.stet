@@ -146,6 +146,7 @@ fn Tracer.link_pair(edit self, field: Int, decision: Int) -> Bool {
   @link_held(edit linking, [(linking.change_at(first_site, 0), decided.value)])
   parts = values.of_objects(linking.tables.keys())
   @link_held(edit linking, [(linking.change_at(first_site, 0), parts)])
+  @link_choices(edit linking)
   @link_handling(edit linking, decided.handling)
   not (decided.settings.is_empty() and linking.reached.influences.is_empty())
 }

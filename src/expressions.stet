@@ -110,21 +110,28 @@ fn Tracer.cut(edit self, site: Site, bounds: [Expression?]) -> Cut {
 fn Tracer.build_list(edit self, site: Site, items: [Expression]) -> Value {
   list = @make(site, :list)
   for id in list.objects() { @object(id).is_written_out = true }
-  var spelled = List<Value>()
+  var spelled = List<Value>(), choices = Set<Int>()
   for item in items {
     var value = Value {}
     if item.form is :starred(collection) {
       @fill(list, @listing(item.site, @evaluate(collection)))
     } else {
       value = @evaluate(item)
+      choices.add_all(@choices_of(item.site, value))
       @store(list, :other, value)
     }
 
     spelled.push(value)
   }
 
+  held = spelled.map(item => item.objects()).filter(objects => not objects.is_empty())
+  for id in list.objects() {
+    @object(id).is_assorted = held.any(objects => objects != held[0])
+  }
+
   @spell_out(list, spelled)
-  list
+  @keep_choices(site, choices)
+  list.chosen_by(choices)
 }
 
 fn Tracer.make_tuple(edit self, site: Site, items: [Value]) -> Value {
@@ -139,14 +146,21 @@ fn Tracer.make_tuple(edit self, site: Site, items: [Value]) -> Value {
 fn Tracer.build_tuple(edit self, site: Site, items: [Expression]) -> Value {
   if items.any(item => item.form is :starred(_)) { return @build_list(site, items) }
 
-  @make_tuple(site, items.map(item => @evaluate(item)))
+  // A tuple may only be on its way to being unpacked, or to filling a text.
+  parts = items.map(item => @evaluate(item))
+  var tuple = @make_tuple(site, parts)
+  for at, part in parts { tuple.choices.add_all(@choices_of(items[at].site, part)) }
+
+  tuple
 }
 
 fn Tracer.build_dict(edit self, site: Site, entries: [Entry]) -> Value {
   var dict = @make(site, :dict)
   for entry in entries {
     if entry.key is some(key) {
-      @write_key(key.site, dict, @evaluate(key), @evaluate(entry.value))
+      (index, value) = (@evaluate(key), @evaluate(entry.value))
+      @keep(key.site, value)
+      @write_key(key.site, dict, index, value)
       if key.form is :text(name) and @decision_named(name) is none {
         for id in dict.objects() { @object(id).starts_with_key = true }
       }
@@ -155,6 +169,7 @@ fn Tracer.build_dict(edit self, site: Site, entries: [Entry]) -> Value {
       if entries.size > 1 { source = @as_addition(entry.value.site, source) }
       @copy_into(dict, source)
       dict.influences.add_all(source.influences)
+      dict.choices.add_all(@choices_of(entry.value.site, source))
       if entries.size > 1 { dict.influences.add_all(@shared_keys(site, dict)) }
     }
   }

@@ -308,7 +308,9 @@ fn Tracer.write_value(edit self, site: Site, file: Value, value: Value) {
 // `json.dump(value, file)`
 fn Tracer.dump(edit self, call: LibraryCall) -> Value {
   file = @file_argument(call, 1)
-  @write_value(call.site, file, @parameter(call, 0, ["obj", "data"]) else Value {})
+  value = @parameter(call, 0, ["obj", "data"]) else Value {}
+  @keep_in(call.site, @contents_of(file), :other, value)
+  @write_value(call.site, file, value)
 
   // A file may hold many pickles, which are loaded in the order that they were dumped.
   if call.name == "pickle.dump" { @replace_files(call.site, @contents_of(file)) }

@@ -72,6 +72,8 @@ fn Tracer.call_function(
   (scope, is_shared) = if running is some(own) { (own, true) } else { @scope_for(call) }
   if @scopes[scope].parents.add(@closures[id].parent) and is_shared { @changes += 1 }
 
+  was_showing = @is_showing
+  if not function.is_comprehension() { @is_showing = false }
   result = if running is not none {
     @recurse(scope, call)
   } else if is_shared {
@@ -80,6 +82,7 @@ fn Tracer.call_function(
     @call_alone(scope, call)
   }
 
+  @is_showing = was_showing
   if decision is some(own) {
     _ = @deciding.pop()
 

@@ -151,7 +151,8 @@ fn Tracer.apply(edit self, model: Model, call: LibraryCall) -> Value {
     :file_type =>
       @open_path(site, Value {}, @parameter(call, 0, ["mode"]) else values.of(:text("r")))
     :add_argument => @add_argument(call)
-    :calculation | :formatting => values.scalar(@whole(site, call.operands()))
+    :calculation => values.scalar(@whole(site, call.operands())).chosen_by(call.operands().choices)
+    :formatting => values.scalar(@whole(site, call.operands()))
     :unchanged => call.subject().influenced_by(call.arguments.any_value().influences)
     :settings => {
       parser = @library_result(site)
@@ -216,6 +217,7 @@ fn Tracer.apply(edit self, model: Model, call: LibraryCall) -> Value {
     :update => @update_method(call)
     :get => @get(call)
     :setdefault => {
+      @keep_under(site, call.receiver, call.argument(0), call.argument(1))
       @write_key(site, call.receiver, call.argument(0), call.argument(1))
       @read_key(site, call.receiver, call.argument(0))
     }
@@ -239,6 +241,7 @@ fn Tracer.apply(edit self, model: Model, call: LibraryCall) -> Value {
       value
     }
     :setattr => {
+      @keep_under(site, call.argument(0), call.argument(1), call.argument(2))
       @write_key(site, call.argument(0), call.argument(1), call.argument(2))
       Value {}
     }

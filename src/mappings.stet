@@ -8,7 +8,8 @@ fn Tracer.make_dict(edit self, site: Site, source: Value, arguments: Arguments) 
     keywords.spread_keywords = @as_addition(site, spread)
   }
 
-  dict = @keyword_dict(site, keywords, _ => false)
+  for _, value in arguments.keywords { @keep(site, value) }
+  dict = @keyword_dict(site, keywords, _ => false).chosen_by(@choices_of(site, source))
   @copy_into(dict, @only(source, kind => kind is not :list | :tuple | :iterator))
 
   if source.shapes.is_empty()
@@ -140,7 +141,7 @@ fn Tracer.entry_of(edit self, call: LibraryCall) -> Value {
 
 // A deep copy is traced as a shallow one, which can only add influence.
 fn Tracer.duplicate(edit self, site: Site, original: Value) -> Value {
-  var result = Value { influences: original.influences }
+  var result = Value { influences: original.influences, choices: @choices_of(site, original) }
   for shape in original.shapes {
     if shape is :object(id) and @object(id).kind.is_data() and @object(id).kind is not :tuple {
       kind = @object(id).kind

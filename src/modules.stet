@@ -202,5 +202,8 @@ fn Tracer.run_entry(edit self, id: Int) {
     }
   }
 
-  _ = @explore(Set(), tracer => _ = tracer.call_function(definition.site, id, Set(), arguments))
+  // Its caller may keep what it returns.
+  _ = @explore(Set(), tracer => {
+    tracer.keep(definition.site, tracer.call_function(definition.site, id, Set(), arguments))
+  })
 }

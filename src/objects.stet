@@ -50,6 +50,7 @@ type Object {
   may_lose_key: Bool = false,    // whether such a key may be removed
   starts_with_id: Bool = false,  // whether it's a dict that's written out with an id, and no `**`
   is_written_out: Bool = false,  // whether it's a list or a tuple whose items are spelled out
+  is_assorted: Bool = false,     // whether it's such a list, and those are different objects
   is_retraced: Bool = false,     // whether it was made as an iterator's work was traced again
   is_bounded: Bool = false,      // whether it's a deque that drops its oldest items
   is_copy: Bool = false,
@@ -57,6 +58,7 @@ type Object {
   is_arithmetic: Bool = false,     // whether an operator has made it with a written-out number
   is_deep_copied: Bool = false,    // whether it stands for its deep copies too
   is_numbered: Bool = false,       // whether it's a pair from `enumerate`
+  made_in: Int? = none,            // the innermost loop that it's made in
   counts: Index? = none,           // if it's a `range` that goes up by one from a known number
   shift: Shift = :in_place,        // if it's a listed file's row
   spellings: Set<Naming> = Set(),  // if it's written out, as names for columns

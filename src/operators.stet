@@ -16,6 +16,9 @@ fn Tracer.operate(edit self, site: Site, operator: Operator, operands: [Value]) 
   })
 
   result.influences.add_all(@use_frames(site, all))
+  if operator is not :formats {
+    for operand in operands { result.choices.add_all(@choices_of(site, operand)) }
+  }
 
   // Sets and dicts drop their duplicates.
   var matching: Matching? = none
@@ -70,7 +73,8 @@ fn Tracer.operate(edit self, site: Site, operator: Operator, operands: [Value]) 
     operator is :joins and operands[1..].all(each => @rows_among(each).shapes.is_empty())
   @shift_cells(collection, if is_added_to { :longer } else { :moved })
   if matching is some(found) { @note_hashes(site, collection, found) }
-  if kind is not :opaque { return collection.influenced_by(result.influences) }
+  if kind is :list { @keep_choices(site, result.choices) }
+  if kind is not :opaque { return result.with_shapes(collection.shapes) }
 
   result.absorb(collection)
   result

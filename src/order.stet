@@ -10,6 +10,8 @@ part of tracer
 type Turns {
   made: Set<Int> = Set(),             // the objects that each turn makes for itself
   written: Set<(Int, Slot)> = Set(),  // the slots of other objects that a turn may write
+  items: Set<Int> = Set(),            // the objects that it goes through, and those in them
+  members: Influences = Set(),        // what decides which items there are
   paces: Map<Int, Pace> = Map(),      // of the first draw from each generator that the turns share
 }
 
@@ -49,6 +51,9 @@ fn Tracer.take_turns(
   outcome = @repeat(site, carried, tracer => {
     listing = tracer.listing(site, collection)
     tracer.graph.link_all(listing.order, order)
+    items = listing.items.objects() + tracer.items_given(listing.items).objects()
+    tracer.turns[order].items.extend(items)
+    tracer.turns[order].members.add_all(listing.members)
     tracer.may_exit(:finished, tracer.step(site, :loops, listing.members))
     tracer.assign(each.target, Value { ..listing.items, item_of: order })
     tracer.run(each.body)
@@ -108,6 +113,7 @@ fn Tracer.call_on_each(
 
 fn Tracer.note_made(edit self, id: Int) {
   @events.push(:made(id))
+  @object(id).made_in = @object(id).made_in else @open_loops.last()
   for order in @open_loops { @turns[order].made.add(id) }
 }
 

@@ -150,6 +150,7 @@ fn Tracer.map(edit self, call: LibraryCall) -> Value {
   function = call.subject().influenced_by(together.members)
   began = @progress()
   results = @call_on_each(call.site, function, items, together)
+  @keep(call.site, results)
   @mapped(call, Listing { ..together, items: results }, began)
 }
 

@@ -47,6 +47,7 @@ fn Tracer.assign(edit self, target: Expression, value: Value) {
       collection = @evaluate_written(holder)
       index = @evaluate_key(site, collection, key)
       @may_overrun(site, collection, index)
+      @keep_under(site, collection, index, value)
       @write_subscript(site, collection, index, value, @picks_own_rows(holder, key, collection))
       if collection.is_scalar() {
         @write_to_scalar(holder, collection.influenced_by(@whole(site, values.any_of([

@@ -66,6 +66,8 @@ pub data Function {
 
 pub fn Function.is_cached(self) -> Bool { @decorators.any(name => name.contains("cache")) }
 
+pub fn Function.is_comprehension(self) -> Bool { @name == "<comprehension>" }
+
 // Whether it's a command of Click's or Typer's.
 pub fn Function.is_command(self) -> Bool { @decorators.has("command") }
 

@@ -4,6 +4,7 @@ part access
 part applicants
 part arguments
 part calls
+part choices
 part classes
 part control
 part decisions
@@ -100,7 +101,11 @@ type Tracer {
   frame: Frame = Frame { scope: outside },
   callers: List<Frame> = [],
   decided: Map<Int, Decided> = Map(),  // by the decision's position in the policy
-  deciding: List<Int> = [],            // the decisions whose functions the present step is in
+  deciding: List<Int> = [],  // the decisions whose functions the present step is in
+  choices: Map<(Int, Site, Way, Int), Choice> = Map(),  // by scope and site, way and decision
+  // by scope and site, the scored records that are put in each place, and what decides that
+  placed: Map<Place, Map<(Int, Site), Value>> = Map(),
+  holdings: Set<(Int, Slot)> = Set(),  // the records' slots that scored parts have been read from
   loop_starts: Map<(Int, Site), LoopStart> = Map(),
   objects: Map<ObjectKey, Object> = Map(),
   changes: Int = 0,  // goes up whenever an object may hold more than it did
@@ -139,6 +144,7 @@ type Tracer {
   is_retracing: Bool = false,  // whether an iterator's work is being traced again
   attempts: List<Attempt> = [],
   is_printing: Bool = false,  // whether the arguments of a `print` are being evaluated
+  is_showing: Bool = false,  // the same, outside any function that they call
   layouts: Map<Int, Layout> = Map(),  // by the id of the class
   has_ids: Bool = false,  // whether a record that the scripts make has been given an `id`
   cached_arguments: Map<Int, Value> = Map(),  // by the id of the function

@@ -31,8 +31,10 @@ pub type Shape =
 pub data Value {
   influences: Influences = Set(),
   shapes: Set<Shape> = Set(),
-  item_of: Int? = none,       // the loop whose present item this is sure to be
+  item_of: Int? = none,  // the loop whose present item this is sure to be
   may_be_none: Bool = false,  // which matters where None stands in for a function
+  holding: Int? = none,  // the slot that it's sure to be from, if it's a scored part of a record
+  choices: Set<Int> = Set(),  // those that have picked the score that it is or holds
 }
 
 pub fn nothing() -> Value { Value { may_be_none: true } }
@@ -61,9 +63,14 @@ pub fn Value.absorb(edit self, other: Value) -> ignorable Bool {
     @item_of = if @shapes.is_empty() { other.item_of } else { none }
   }
 
+  if not @is_same_holding(other) {
+    @holding = if @shapes.is_empty() { other.holding } else { none }
+  }
+
   size = @influences.size + @shapes.size
   @influences.add_all(other.influences)
   @shapes.add_all(other.shapes)
+  @choices.add_all(other.choices)
   Effort.note(:copied, @influences.size + @shapes.size - size)
   if other.may_be_none { @may_be_none = true }
   true
@@ -88,17 +95,28 @@ pub fn Value.influenced_by(take self, causes: Influences) -> Value {
   self
 }
 
+pub fn Value.chosen_by(take self, choices: Set<Int>) -> Value {
+  @choices.add_all(choices)
+  self
+}
+
 fn Value.is_same_item(self, other: Value) -> Bool {
   other.shapes.is_empty() or @item_of == other.item_of
 }
 
+fn Value.is_same_holding(self, other: Value) -> Bool {
+  other.shapes.is_empty() or @holding == other.holding
+}
+
 pub fn Value.covers(self, other: Value) -> Bool {
-  Effort.note(:influence, other.influences.size)
+  Effort.note(:influence, other.influences.size + other.choices.size)
   Effort.note(:shape, other.shapes.size)
   @influences.has_all(other.influences)
     and @shapes.has_all(other.shapes)
+    and @choices.has_all(other.choices)
     and (@may_be_none or not other.may_be_none)
     and (@item_of is none or @is_same_item(other))
+    and (@holding is none or @is_same_holding(other))
 }
 
 pub fn Value.without_shapes(self) -> Value { Value { influences: @influences } }
@@ -106,7 +124,13 @@ pub fn Value.without_shapes(self) -> Value { Value { influences: @influences } }
 pub fn Value.without_influences(self) -> Value { Value { ..self, influences: Set() } }
 
 pub fn Value.with_shapes(self, take shapes: Set<Shape>) -> Value {
-  Value { influences: copy @influences, shapes, item_of: @item_of }
+  Value {
+    influences: copy @influences,
+    shapes,
+    item_of: @item_of,
+    holding: @holding,
+    choices: copy @choices,
+  }
 }
 
 pub fn Value.with_pieces(take self, pieces: [Shape]) -> Value {

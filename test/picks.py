@@ -75,8 +75,8 @@ BANDS = [
     'BANDS = {"Adams": {"score": 3}, "Li": {"score": 2}}',
     'BANDS = {name: {"score": len(name)} for name in ["Adams", "Li"]}',
     'BANDS = {name: {"surname": name, "score": len(name)} for name in ["Adams", "Li"]}',
-    'pathlib.Path("bands.csv").write_text("surname,points\\nAdams,3\\nLi,2")\n'
-    'BANDS = {row["surname"]: {"score": int(row["points"])} for row in csv.DictReader(open("bands.csv"))}',
+    'pathlib.Path("bands.csv").write_text("FIELD,points\\nAdams,3\\nLi,2")\n'
+    'BANDS = {row["FIELD"]: {"score": int(row["points"])} for row in csv.DictReader(open("bands.csv"))}',
 ]
 
 GIVING = [
@@ -126,14 +126,16 @@ def script(before, *steps):
 def scripts(field):
     ways = [*map("\n".join, product(PICKING, KEEPING)), *BRANCHING]
     made = [script(*making, way.replace("X", f'(a["{field}"] < "M")')) for making in MAKING for way in ways]
-    return made + [script(bands, giving.replace("KEY", f'a["{field}"]')) for bands in BANDS for giving in GIVING]
+    made += [script(bands, giving.replace("KEY", 'a["FIELD"]')) for bands in BANDS for giving in GIVING]
+    return [each.replace("FIELD", field) for each in made]
 
 
 shown = [
     script(*making, picking.replace("X", '(a["surname"] < "M")'), showing)
     for making, picking, showing in product(MAKING, PICKING, SHOWING)
 ]
-shown += [script(bands, 'band = BANDS.get(a["surname"])\nif band: print(band["score"])') for bands in BANDS]
+looking = 'band = BANDS.get(a["surname"])\nif band: print(band["score"])'
+shown += [script(bands.replace("FIELD", "surname"), looking) for bands in BANDS]
 shown += [
     f'{APPS}{scoring}\n{arranging.replace("NAME", name)}\nprint(shown)\nresult = [r["score"] for r in results]'
     for (scoring, name), arranging in product(SCORING, ARRANGING)

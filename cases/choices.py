@@ -1,0 +1,137 @@
+## surname -> score: the field picks which of two scored records is kept
+plain, raised = {"score": grade}, {"score": grade + 5}
+results.append(raised if surname < "M" else plain)  # ends here
+
+## postcode -> bursary: the records only differ in another decision
+for a in applicants:
+    plain = {"id": a["id"], "score": a["grade"]}
+    helped = {**plain, "bursary": 2000}
+    results.append(helped if a["postcode"] == "B8" else plain)
+
+## surname -> score: a band is merged into a copy of the applicant
+BANDS = {"Adams": {"label": "A", "score": 3}, "Young": {"label": "B", "score": 1}}
+results = [{**a, **BANDS[a["surname"]]} for a in applicants]
+
+## surname -> score: a picked record is copied
+plain, raised = {"score": grade}, {"score": grade + 5}
+chosen = raised if surname < "M" else plain
+results.append(dict(chosen.copy(), year=2027))
+
+## surname -> score: a picked record is saved
+import json
+plain, raised = {"score": grade}, {"score": grade + 5}
+json.dump(raised if surname < "M" else plain, open("result.json", "w"))
+
+## clear: a picked record is written to the console
+import csv, sys
+plain, raised = {"score": grade}, {"score": grade + 5}
+csv.DictWriter(sys.stdout, ["score"]).writerow(raised if surname < "M" else plain)
+
+## surname -> score: a function that's called in order to print keeps a picked record
+def mark(applicants):
+    results = []
+    for a in applicants:
+        plain, raised = {"score": a["grade"]}, {"score": a["grade"] + 5}
+        results.append(raised if a["surname"] < "M" else plain)
+    return results
+print(mark(applicants))
+
+## surname -> score: a function that nothing calls returns a picked record
+def mark(a):
+    plain, raised = {"id": a["id"], "score": a["grade"]}, {"id": a["id"], "score": a["grade"] + 5}
+    return [plain, raised][a["surname"] < "M"]
+
+## surname -> score: map picks each record
+def mark(a):
+    plain, raised = {"score": a["grade"]}, {"score": a["grade"] + 5}
+    return raised if a["surname"] < "M" else plain
+results = list(map(mark, applicants))
+
+## surname -> score: one line makes all of an applicant's choices
+for a in applicants:
+    options = [{"id": a["id"], "score": a["grade"] + bonus} for bonus in (0, 5)]
+    results.append(options[a["surname"] < "M"])
+
+## surname -> score: a band is searched for
+BANDS = [{"before": limit, "score": points} for limit, points in [("M", 5), ("~", 0)]]
+results = [next(band for band in BANDS if a["surname"] < band["before"]) for a in applicants]
+
+## surname -> score: the bands are classes
+class High: score = 5
+class Low: score = 0
+for a in applicants:
+    a.band = High() if a.surname < "M" else Low()
+
+## surname -> score: the bands are loaded with their scores
+import json
+bands = json.load(open("bands.json"))
+for a in applicants:
+    a["band"] = bands[a["surname"]]
+print([a["band"]["score"] for a in applicants])
+
+## surname -> score: a family shares its best score
+best = {}
+for a in applicants:
+    best[a["surname"]] = {"score": a["grade"]}
+results = [best[a["surname"]] for a in applicants]
+
+## surname -> score: only some applicants are given a band
+HIGH = {"score": 5}
+for a in applicants:
+    if a["surname"] < "M":
+        bands[a["id"]] = HIGH
+
+## clear: applicants that are written out are filtered to print
+results = [{"surname": "Adams", "score": 3}, {"surname": "Young", "score": 5}]
+shown = [r for r in results if r["surname"] < "M"]
+print(shown)
+
+## clear: applicants are looked up by name to print
+for a in applicants:
+    a["score"] = a["grade"]
+by_name = {a["surname"]: a for a in applicants}
+shown = [by_name[name] for name in sorted(a["surname"] for a in applicants)]
+print(shown)
+
+## clear: a record that the course has picked is filed by name to print
+early, late, by_name = [], [], {}
+for a in applicants:
+    plain, raised = {"id": a["id"], "score": a["grade"]}, {"id": a["id"], "score": a["grade"] + 5}
+    result = raised if a["course"] == "law" else plain
+    by_name[a["surname"]] = result
+    if a["surname"] < "M":
+        early.append(result)
+    else:
+        late.append(result)
+print(early, late, by_name)
+
+## clear: the field picks between a record and a labeled copy of it
+for a in applicants:
+    result = {"id": a["id"], "score": a["grade"]}
+    shown.append({**result, "room": 1} if a["surname"] < "M" else result)
+
+## clear: two lists of applicants are gone through to print some
+home = [{"surname": a["surname"], "score": a["grade"]} for a in home_rows]
+overseas = [{"surname": a["surname"], "score": a["grade"] + 1} for a in overseas_rows]
+shown = []
+for group in (home, overseas):
+    for r in group:
+        if r["surname"] < "M":
+            shown.append(r)
+print(shown)
+
+## clear: the bands that the course has given are gathered to print
+BANDS = {"law": {"score": 3}, "art": {"score": 2}}
+for a in applicants:
+    a["band"] = BANDS[a["course"]]
+first = sorted(applicants, key=lambda a: a["surname"])[:10]
+rows = [[a["surname"], a["band"]["score"]] for a in first]
+
+## surname -> score: but the field may swap one for another
+LOW, HIGH = {"score": 1}, {"score": 5}
+for a in applicants:
+    a["band"] = HIGH if a["course"] == "law" else LOW
+    band = a["band"]
+    if a["surname"] < "M":
+        band = HIGH
+    results.append(band)

@@ -1,0 +1,320 @@
+// A score that's picked along with the record that holds it.
+//
+// Picking one of the applicants changes nobody's score, but picking among the scores that one of
+// them could have does. Which it is can only be told from all that the scripts do with the records,
+// so choices are noted as they're met, and sorted out at the end. One only counts if what it picks
+// is kept, since it may just be printed.
+part of tracer
+
+// How the records of a choice are found.
+type Among =
+  | apart         // in no one collection, or made for the present turn of a loop
+  | written_out   // side by side in a list that's spelled out
+  | gathered      // in some other collection
+  | held_by(Int)  // in one slot of this record
+  | by_key        // under the keys of a table
+  | by_own_field  // the same, if the key is from where the table's own came from
+
+type Way = between | lookup | gift
+
+type Choice {
+  decision: Int,
+  among: Among,
+  records: Set<Int> = Set(),
+  causes: Influences = Set(),
+  kept_at: Site? = none,
+}
+
+// Where writes may stand in for one another: an object's slot, in the turns of one loop.
+type Place { id: Int, slot: Slot, order: Int? }
+
+// Returns the choice's id, which is its position in the map.
+fn Tracer.note_choice(edit self, site: Site, way: Way, found: Choice) -> Int {
+  id = @choices.position_or_insert((@frame.scope, site, way, found.decision), found)
+  edit choice = @choices.value_at(id)
+  if found.among is :apart or choice.among is :held_by(_) { choice.among = found.among }
+  choice.records.add_all(found.records)
+  choice.causes.add_all(found.causes)
+  id
+}
+
+// The steps that have set this decision in the object, or in its class.
+fn Tracer.score_in(self, id: Int, name: Str) -> Influences {
+  if @object(id).slots.get(:named(name)) is some(score) { return score.influences }
+
+  if @object(id).kind is :instance {
+    @class_member(@classes_of(id), name).influences
+  } else {
+    Set()
+  }
+}
+
+// The object if it has this decision, or else those that it holds which do.
+fn Tracer.scored_records(self, id: Int, name: Str) -> List<Int> {
+  if not @score_in(id, name).is_empty() { return [id] }
+  if @object(id).kind is not :list | :tuple | :dict | :instance { return [] }
+
+  @object(id).held_objects().filter(each => not @score_in(each, name).is_empty())
+}
+
+// Whether it's been made for the present turn of a loop.
+fn Tracer.is_fresh(self, id: Int) -> Bool {
+  @object(id).made_in is some(order) and @open_loops.has(order)
+}
+
+// Whether it stands for the items of an input, or for all that a finished loop has made.
+fn Tracer.is_one_of_many(self, id: Int) -> Bool {
+  if @inputs.get(id) is some(input) { return input.depth > 0 }
+
+  @object(id).made_in is not none and not @is_fresh(id)
+}
+
+// The scored records that a value may be or hold, if their scores may differ.
+fn Tracer.rivals(self, value: Value, name: Str) -> Set<Int> {
+  var records = Set<Int>(), scores = List<Influences>(), unscored = List<Int>()
+  for id in value.objects() {
+    own = @scored_records(id, name)
+    records.extend(own)
+    if own.is_empty() {
+      unscored.push(id)
+    } else {
+      scores.push(Set.of(own.flat_map(each => @score_in(each, name).keys())))
+    }
+  }
+
+  if records.is_empty() { return records }
+
+  // An applicant may also be left with no score.
+  copied = @inputs_in(values.of_objects(records.keys()))
+  may_differ = scores.any(each => each != scores[0])
+    or value.objects().any(id => records.has(id) and @is_one_of_many(id))
+    or unscored.any(id => @has_name(id, "id") or copied.has(id))
+  if may_differ { records } else { Set() }
+}
+
+fn Tracer.among(self, records: Set<Int>) -> Among {
+  if records.any(id => @is_fresh(id)) { return :apart }
+  if records.size == 1 { return :gathered }
+
+  Effort.note(:scan, @objects.size)
+  var found: Among = if @are_gone_through(records) { :gathered } else { :apart }
+  for _, object in @objects {
+    items = object.slots.get(:other) else continue
+    if not records.all(id => items.shapes.has(:object(id))) { continue }
+    if object.is_assorted { return :written_out }
+
+    found = :gathered
+  }
+
+  found
+}
+
+// The value that's been read from this slot. If that's an applicant's, so is the score in it.
+fn Tracer.as_held(edit self, take value: Value, holder: Value, slot: Slot) -> Value {
+  id = holder.objects().first_where(each => @is_one_of_many(each)) else return value
+  is_scored = @policy.decisions.any(name => {
+    value.objects().any(each => not @score_in(each, name).is_empty())
+  })
+
+  if is_scored and value.holding is none {
+    @holdings.add((id, slot))
+    value.holding = @holdings.position((id, slot))
+  }
+
+  value
+}
+
+// Whether the present step is in a loop over them.
+fn Tracer.are_gone_through(self, records: Set<Int>) -> Bool {
+  @open_loops.any(order => @turns[order].items.has_all(records))
+}
+
+// The choices that decide which score a value is or holds. That includes the one between all that
+// it may be, which a condition makes too if it's the item of a loop.
+fn Tracer.choices_of(edit self, site: Site, value: Value) -> Set<Int> {
+  var choices = copy value.choices
+  for decision in @decided.keys() {
+    records = @rivals(value, @policy.decisions[decision])
+    if records.is_empty() { continue }
+
+    causes = if @are_gone_through(records) { @control() } else { Influences() }
+    choices.add(@note_choice(site, :between, Choice {
+      decision,
+      among: if value.holding is some(at) {
+        :held_by(@holdings.key_at(at).0)
+      } else {
+        @among(records)
+      },
+      records,
+      causes: causes.union(value.influences),
+    }))
+  }
+
+  choices
+}
+
+// Notes a choice among the records that a value may be. An input's score may only be read later.
+fn Tracer.choose_record(
+  edit self,
+  site: Site,
+  way: Way,
+  among: Among,
+  value: Value,
+  causes: Influences,
+) -> Set<Int> {
+  var choices = Set<Int>()
+  for decision, name in copy @policy.decisions {
+    records = Set.of(value.objects().flat_map(id => {
+      if @inputs.has(id) { [id] } else { @scored_records(id, name) }
+    }))
+
+    if records.is_empty() { continue }
+    choices.add(@note_choice(site, way, Choice { decision, among, records, causes: copy causes }))
+  }
+
+  choices
+}
+
+// `table[key]`, which has given this value. Going through a table's own keys picks nothing.
+fn Tracer.look_up_record(
+  edit self,
+  site: Site,
+  table: Value,
+  key: Value,
+  found: Value,
+) -> Set<Int> {
+  records = found.with_shapes(found.shapes.filter(shape => {
+    shape is :object(id) and @inputs.get(id)?.depth != 0
+  }))
+
+  is_own_key =
+    key.item_of is some(order) and @turns[order].members.has_any(@load(table, :members).influences)
+  if key.influences.is_empty() or is_own_key or @is_from_frame(table) { return Set() }
+
+  is_made_for_turn = @open_loops.last() is some(order)
+    and records.objects().any(id => @turns[order].made.has(id) and @is_one_of_many(id))
+    and @inputs_in(records).is_empty()
+  among: Among = if is_made_for_turn {
+    :apart
+  } else if @inputs_in(key).has_any(@inputs_in(@load(table, :keys))) {
+    :by_own_field
+  } else if @inputs_in(key).is_empty() and @only(table, kind => kind is :dict).shapes.is_empty() {
+    :gathered
+  } else {
+    :by_key
+  }
+
+  @choose_record(site, :lookup, among, records, key.influences)
+}
+
+fn Tracer.keep_choices(edit self, site: Site, choices: Set<Int>) {
+  if @is_showing { return }
+
+  for id in choices {
+    edit choice = @choices.value_at(id)
+    choice.kept_at = choice.kept_at else site
+  }
+}
+
+// The value is put in a collection or a record.
+fn Tracer.keep(edit self, site: Site, value: Value) {
+  @keep_choices(site, @choices_of(site, value))
+}
+
+// The same, in one that already exists. If other lines put other scores in that slot, then whatever
+// decides which of them are run is a choice too.
+fn Tracer.keep_in(edit self, site: Site, holder: Value, slot: Slot, value: Value) {
+  ids = holder.objects().filter(id => not (@inputs.get(id) is some(input) and input.is_console()))
+  if ids.is_empty() { return }
+
+  @keep(site, value)
+  for decision in @decided.keys() {
+    name = copy @policy.decisions[decision]
+    if value.objects().all(id => @scored_records(id, name).is_empty()) { continue }
+
+    for id in ids {
+      place = Place { id, slot, order: @open_loops.last() }
+      written = Value { influences: @control(), shapes: value.shapes }
+      @placed.get_or_insert(place, Map())[(@frame.scope, site)] = written
+      if @placed[place].size == 1 { continue }
+
+      all = values.any_of(@placed[place].values())
+      records = @rivals(all, name)
+      if records.is_empty() { continue }
+
+      are_alike = @placed[place].all((_, each) => @rivals(each, name) == records)
+      among: Among = if are_alike { @among(records) } else { :apart }
+      found = Choice { decision, among, records, causes: all.influences }
+      @keep_choices(site, Set.of([@note_choice(site, :between, found)]))
+    }
+  }
+}
+
+// `holder[key] = value`. A score that's put in an applicant's record, or under an id, is given to
+// that applicant, if the line is run.
+fn Tracer.keep_under(edit self, site: Site, holder: Value, key: Value, value: Value) {
+  name = if key.shapes.keys() is [:text(text)] { some(copy text) } else { none }
+  @keep_in(site, holder, if name is some(text) { :named(text) } else { :other }, value)
+
+  is_in_record = name is some(text)
+    and @decision_named(text) is none
+    and not value.shapes.has_any(holder.shapes)
+    and holder.objects().any(id => @is_one_of_many(id) or @inputs.get(id)?.has_keys == true)
+  if is_in_record or @inputs_in(key).any(id => @inputs[id].key == "id") {
+    among: Among = if is_in_record { :apart } else { :gathered }
+    causes = @control().union(value.influences)
+    @keep_choices(site, @choose_record(site, :gift, among, value, causes))
+  }
+}
+
+// Whether it has the field or an id, holds what does, or was made in a loop over such records.
+fn Tracer.is_applicant(self, id: Int, field: Str) -> Bool {
+  related = graph.reachable([id], each => {
+    if @inputs.has(each) or not @object(each).kind.is_data() { return [] }
+
+    sources = if @object(each).made_in is some(order) { @turns[order].items.keys() } else { [] }
+    sources + @object(each).held_objects()
+  })
+
+  Effort.note(:scan, related.size)
+  related.any(each => {
+    key = @inputs.get(each)?.key else ""
+    ["id", field].any(name => @has_column(each, name) or key.equals_no_case_ascii(name))
+  })
+}
+
+fn Tracer.has_column(self, id: Int, name: Str) -> Bool {
+  @has_name(id, name) or @record_views(id).any(view => view.has(name))
+}
+
+// Whether to pick this record is only to pick one of the applicants.
+fn Tracer.is_own_record(self, id: Int, among: Among, field: Str) -> Bool {
+  match among {
+    :apart => false
+    :written_out => @object(id).slots.any((slot, held) => {
+      slot is :named(name) and name.equals_no_case_ascii(field) and held.is_known_text()
+    })
+    :gathered => @is_applicant(id, field)
+    :held_by(holder) => @is_applicant(holder, field)
+    :by_key => @has_column(id, "id")
+    :by_own_field => @has_column(id, "id") or @has_column(id, field)
+  }
+}
+
+fn Tracer.link_choices(edit self, edit linking: Linking) {
+  Effort.note(:scan, @choices.size)
+  field = copy @policy.forbidden[linking.field]
+  for id in 0..@choices.size {
+    choice = @choices.value_at(id)
+    site = choice.kept_at else continue
+    is_of_scores = choice.decision == linking.decision and choice.records.any(each => {
+      has_score =
+        not @score_in(each, linking.name).is_empty() or @decided[linking.decision].holders.has(each)
+      has_score and not @is_own_record(each, choice.among, field)
+    })
+
+    if is_of_scores {
+      @link_held(edit linking, [(linking.change_at(site, 0), Value { influences: choice.causes })])
+    }
+  }
+}
