@@ -1288,3 +1288,14 @@ test "but not if the course picks it, and the records are printed by surname" wi
     """
   expect_clear(score_policy, reading_apps + script, ["score"])
 }
+
+test "a surname's position is seen in a query that begins with a comment" with scenarios {
+  script = `
+    import sqlite3
+    query = """-- this year's applicants
+               select * from applicants"""
+    for number, name, grade, course in sqlite3.connect("applicants.db").execute(query):
+        score = grade + (5 if name < "M" else 0)
+    `
+  expect_failure(score_policy, script, ["INFLUENCED: surname -> score"])
+}
