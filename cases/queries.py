@@ -36,3 +36,17 @@ for number, name, grade in db.execute(f"SELECT id, surname, grade FROM applicant
 
 ## clear: a text that speaks of the field isn't given to a library
 score = f"{grade} marks, whatever the surname"
+
+## surname -> admitted, postcode -> admitted: the rows that differ in any column are counted
+admitted = len(db.execute("SELECT DISTINCT * FROM applicants").fetchall())
+
+## surname -> score, postcode -> score: a class is the row factory
+class Applicant:
+    def __init__(self, cursor, row):
+        self.points = row[1]
+db.row_factory = Applicant
+score = db.execute("SELECT * FROM applicants").fetchone().points
+
+## clear: a star in a piece that's only a condition fetches nothing
+query = "SELECT id, grade FROM applicants WHERE grade" + " * 2 > 100"
+score = [row[1] for row in db.execute(query)]

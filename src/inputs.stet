@@ -196,6 +196,7 @@ fn Tracer.read_input_values(
     item = @input_part(id, @inputs[id].key, min(@inputs[id].depth + 1, max_list_depth))
     @inputs[id].item = item
     @pass_on_to_item(id, item)
+    if @inputs[id].gives_rows() { value.absorb(@made_by_factory(site, id)) }
     for level in copy @inputs[id].levels { @add_level(item, level.item()) }
     for view in @item_views(id) { @give_view(site, item, view) }
     if @inputs[id].views.any(view => view.part is :lines) { @note_line(site, item) }

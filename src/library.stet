@@ -363,8 +363,14 @@ fn Tracer.call_unknown(edit self, call: LibraryCall, may_change_arguments: Bool)
   site = call.site
   operands = call.operands()
   data = @only(operands, kind => kind.is_data())
+  event_count = @events.size
   listing = @listing(site, data)
-  items = @only(listing.items, kind => kind.is_data()).without_influences()
+  var items = @only(listing.items, kind => kind.is_data()).without_influences()
+
+  // A row factory is traced again wherever the result's rows are read.
+  for event in @events[event_count..] {
+    if event is :made(id) { items.shapes.swap_remove(:object(id)) }
+  }
 
   var causes = @whole(site, operands).union(@whole(site, call.receiver))
   causes.add_all(@mentioned_fields(site, call.arguments))
@@ -446,7 +452,7 @@ fn Tracer.call_unknown(edit self, call: LibraryCall, may_change_arguments: Bool)
   }
 
   result.shapes.extend(@generators_since(draw_count).map(id => Shape.generator(id)))
-  result.after(node).influenced_by(picked)
+  values.any_of([result.after(node).influenced_by(picked), @one_row_made(site)])
 }
 
 // The collections and records among the arguments, and their items. A field's value is taken to be

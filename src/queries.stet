@@ -7,6 +7,7 @@ type Fetched =
   | cursor  // or anything else that rows may be taken from
   | rows
   | row
+  | paired_row  // one that a row factory is given, if that asks for the columns' names
 
 // The texts that it may be or be made of, or that it lists.
 fn Tracer.texts_in(edit self, site: Site, take value: Value) -> List<Text> {
@@ -21,9 +22,12 @@ fn Tracer.texts_in(edit self, site: Site, take value: Value) -> List<Text> {
 
 // The pieces that a text keeps when it's made of these parts. The rest can't matter to a library.
 fn Tracer.pieces_of(edit self, site: Site, parts: Value) -> List<Shape> {
-  @texts_in(site, copy parts)
+  texts = @texts_in(site, copy parts)
+  is_query = texts.any(sql.is_select)
+  texts
     .filter(text => {
-      sql.is_select(text)
+      is_query
+        or sql.is_star_piece(text)
         or sql.compares_columns(text)
         or grids.is_link(text)
         or (@has_sheets and grids.is_column(text))
@@ -32,12 +36,27 @@ fn Tracer.pieces_of(edit self, site: Site, parts: Value) -> List<Shape> {
     .map(text => Shape.piece(text))
 }
 
+// The queries that it may be, each with all the other pieces that it may be made of.
+fn Tracer.queries_in(edit self, site: Site, value: Value) -> List<Text> {
+  pieces =
+    value.shapes.filter_map(shape => if shape is :piece(text) { some(copy text) } else { none })
+  others = pieces.filter(piece => not sql.is_select(piece))
+  @texts_in(site, copy value)
+    .filter(sql.is_select)
+    .map(query => if pieces.has(query) { sql.assembled(query, others) } else { copy query })
+}
+
 // Reads the fields that the arguments name, as in `table.sort_values(["surname"])`.
 fn Tracer.mentioned_fields(edit self, site: Site, arguments: Arguments) -> Influences {
   texts = @texts_in(site, arguments.any_value()) + arguments.keywords.keys()
-  compares_columns = texts.any(sql.compares_columns)
+  compared = if texts.any(sql.compares_columns) {
+    @queries_in(site, arguments.any_value())
+  } else {
+    []
+  }
+
   @field_reads(site, field => {
-    texts.any(text => sql.mentions(text, field) or (compares_columns and sql.fetches(text, field)))
+    texts.any(text => sql.mentions(text, field)) or compared.any(query => sql.fetches(query, field))
   })
 }
 
@@ -49,7 +68,7 @@ fn Tracer.add_queries(edit self, id: Int, queries: Set<Text>) {
 
 // An unknown call may give the rows of a query that it's given, or of one that's been run already.
 fn Tracer.pass_on_queries(edit self, call: LibraryCall, result: Value) {
-  var queries = Set.of(@texts_in(call.site, call.arguments.any_value()).filter(sql.is_select))
+  var queries = Set.of(@queries_in(call.site, call.arguments.any_value()))
   if queries.is_empty() {
     for id in @inputs_in(call.operands()) { queries.add_all(@inputs[id].queries) }
   } else if call.is_method and call.arguments.is_result_unused {
@@ -67,16 +86,42 @@ fn Tracer.pass_on_queries(edit self, call: LibraryCall, result: Value) {
 }
 
 fn Tracer.pass_on_to_item(edit self, id: Int, item: Int) {
-  if item != id and @inputs[id].fetched is not :row and not @inputs[id].queries.is_empty() {
+  if item != id and @inputs[id].gives_rows() {
     @add_queries(item, copy @inputs[id].queries)
     @inputs[item].fetched = :row
   }
+}
+
+fn Input.gives_rows(self) -> Bool { @fetched is :cursor | :rows and not @queries.is_empty() }
+
+// What the scripts' row factories make of a row from this input's queries.
+fn Tracer.made_by_factory(edit self, site: Site, id: Int) -> Value {
+  given = @load(@shared_fields(Value {}), :named("row_factory"))
+  var factories = @functions_in(given)
+  factories.absorb(@only(given, kind => kind is :class))
+  if factories.shapes.is_empty() { return Value {} }
+
+  (cursor, row) = (@input_part(id, "<cursor>", 0), @input_part(id, "<row>", 1))
+  @add_queries(row, copy @inputs[id].queries)
+  @inputs[row].fetched = :row
+  made = @call(site, factories, Arguments.of([values.of(:object(cursor)), values.of(:object(row))]))
+  if @inputs[cursor].names_used.has("description") { @inputs[row].fetched = :paired_row }
+  made
+}
+
+// The same for the unknown call at this site, if it fetches one row.
+fn Tracer.one_row_made(edit self, site: Site) -> Value {
+  id = @objects.position(:made(@frame.scope, site, :input)) else return Value {}
+  is_row = @inputs[id].fetched is :row and not @inputs[id].queries.is_empty()
+  if is_row { @made_by_factory(site, id) } else { Value {} }
 }
 
 // Whether this use of it may read a column that holds the field.
 fn Input.reads_column(self, use: Use, field: Str) -> Bool {
   is_read = match (@fetched, use) {
     (:rows, :whole) | (:row, :whole | :unknown_key | :position(_)) => true
+    (:paired_row, :position(_)) => true
+    (:rows, :counted) => @queries.any(sql.drops_copies)
     (:row, :compared | :matched | :counted) => @names_used.is_empty()
     else => false
   }
