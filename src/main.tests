@@ -1299,3 +1299,19 @@ test "a surname's position is seen in a query that begins with a comment" with s
     `
   expect_failure(score_policy, script, ["INFLUENCED: surname -> score"])
 }
+
+test "a score that the database changes for some surnames is influenced" with scenarios {
+  script = """
+    import sqlite3
+    db = sqlite3.connect(":memory:")
+    db.row_factory = sqlite3.Row
+    db.execute("create table marks (id, surname, score)")
+    for a in apps:
+        a["score"] = int(a["grade"])
+        db.execute("insert into marks values (:id, :surname, :score)", a)
+    db.execute("update marks set score = score + 5 where surname < 'M'")
+    print([row["score"] for row in db.execute("select score from marks")])
+    """
+  expect_failure(score_policy, reading_apps + script, ["INFLUENCED: surname -> score"])
+  expect_clear(score_policy, reading_apps + script.replace("surname <", "id <"), ["score"])
+}
