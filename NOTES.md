@@ -114,6 +114,13 @@
 - To pick among the records of one list of applicants is no such choice. Those have the field or an `id`, hold what does, or were made in a loop over such records. Any other scored record is a band, and so is one that's written out in a list of them without the field's value.
 - A scored record that's looked up by a key is a band, unless it has an `id`, or has the field and is looked up by the column that it was filed under. Going through a table's own keys looks nothing up.
 
+### SQL
+- `UPDATE`, `INSERT`, a generated column and a `SELECT`'s `AS` make the decision that a column is named for, in any ASCII case. Only fetching that column, or copying it to a new table or view, doesn't.
+- It goes by the column's own value or parameter, by what picks the statement's rows, by whether it's run, and by all that's put into its text. An `ORDER BY` only counts if the rows are cut short or numbered.
+- A decision's column that may be from a joined table, and not the first, goes by what joins them.
+- What a statement puts in any column reaches the later statements and rows that use it, whether or not its result is used. So does whatever adds or removes a table's rows. A table is known by its name alone.
+- A value whose column isn't known may be in any of them, unless it's a named parameter or a field's own value, which goes in the column of that name.
+
 ### Data frames
 - A write to whole rows, or to a column that can't be worked out, may change each decision that's a column of that frame, or of one that it was made from. So may `mask`, `where` and `eval`, in place. A `copy` of a decision's column is still that decision, under any name. Any other call that may change a frame reaches the later reads of its columns, and each decision that's been set there by key.
 - A write by a label may add a row, unless the label comes from the frame's own `index`. That counts for the frame's length and its index, and for a use of all of it. The row is blank in the other columns, so it counts for those too, unless the script's own words show that the label is the frame's: it's from its `idxmax` or `idxmin`, or from a loop over its `index`, `iterrows`, `itertuples` or `items`, or it counts the rows of a whole loaded frame with no `index_col`, by `range(len(…))` or `enumerate`.
@@ -157,10 +164,11 @@
 - That an unknown call's one result is an applicant that it was given, unless it's also given a function, as `reduce` is.
 - That two records in one list of applicants are scores for the same applicant, or that a table's rows are bands if they have an `id`, or have the field and are searched one by one. Putting one in an applicant's record is still seen.
 - That a list of plain numbers or texts stands for the applicants, if a decision's function that returns a value adds to it.
-- What a library reads by itself, as `os.getenv` and `os.path.getsize` do, or what an unknown one changes in a call whose result is used.
+- What a library reads by itself, as `os.getenv` and `os.path.getsize` do, or what an unknown one changes in a call whose result is used, as in `history = model.fit(…)`, unless that's by SQL.
 - That a library pairs two columns by position, as in `DataFrame({"id": ids, "score": draws})`.
 - That a library calls a function later than it's given it, as `atexit` and a thread do, or calls a method of a class that extends its own, as `logging` does.
-- What passes between scripts through a database server, or through the console, as in a pipe or an answer to `input()`.
+- What a database does that its statements don't spell out, such as numbering the rows as they're added, a `NATURAL JOIN`, or dropping a row for a unique key. Nor the parts of a statement that come from outside the scripts.
+- What passes between scripts through a database server, apart from the columns that their SQL names, or through the console, as in a pipe or an answer to `input()`.
 - That a library's call uses a file, if neither its name nor its arguments show that, or that it replaces a file's name in a record.
 - An error that ends the program without a `raise`, an `assert`, an `exit`, an `abort` or an argument parser's `error`, or one that comes from a value of the wrong type.
 - An error whose handler only exits, which counts no more than one that isn't caught.

@@ -294,6 +294,20 @@ fn Tracer.unpacked(edit self, site: Site, value: Value, position: Int) -> Value 
   @read_position(value, position, (tracer, rest) => tracer.listing(site, rest, position).pick())
 }
 
+// The same, but it also tells apart the items of a list that's still as it was written.
+fn Tracer.item_at(edit self, site: Site, value: Value, position: Int) -> Value {
+  var item = value.without_shapes(), rest = copy value
+  for id in value.objects() {
+    if @object(id).writes.is_empty() and @object(id).items.get(position) is some(written) {
+      item.absorb(written)
+      rest.shapes.swap_remove(:object(id))
+    }
+  }
+
+  item.absorb(@unpacked(site, rest, position))
+  item
+}
+
 fn Tracer.unpack(edit self, site: Site, targets: [Expression], value: Value) {
   @may_fail(site, @members(value))
   star = targets.find_where(target => target.form is :starred(_))

@@ -127,6 +127,11 @@ fn Tracer.build_list(edit self, site: Site, items: [Expression]) -> Value {
   held = spelled.map(item => item.objects()).filter(objects => not objects.is_empty())
   for id in list.objects() {
     @object(id).is_assorted = held.any(objects => objects != held[0])
+    if items.any(item => item.form is :starred(_)) { continue }
+
+    edit known = @object(id).items
+    known.grow_to(spelled.size, Value {})
+    for at, item in spelled { known[at].absorb(item) }
   }
 
   @spell_out(list, spelled)

@@ -137,6 +137,10 @@ fn Tracer.read_input_field(edit self, holder: Value, name: Str) -> Value {
   var value = @load(@shared_fields(holder), :named(name))
   for id in inputs {
     if @inputs[id].is_marker or (@is_blank(id) and not @inputs[id].hands_on) { continue }
+    value.influences.add_all(@columns_read(@inputs[id].queries, (_, column) => {
+      column?.equals_no_case_ascii(name) == true
+    }))
+
     field = @input_part(id, name, 0)
     value.shapes.add(:object(field))
     @inputs[id].named_parts.add(field)
@@ -220,9 +224,15 @@ fn Tracer.note_use(edit self, site: Site, inputs: Set<Int>, use: Use) -> Influen
 
   node = @step(site, action, Set())
   Effort.note(:scan, inputs.size)
-  for id in inputs { @input_uses.add((id, use, node)) }
+  var causes = Set.of([node])
+  for id in inputs {
+    @input_uses.add((id, use, node))
+    causes.add_all(@columns_read(@inputs[id].queries, (_, column) => {
+      column is some(name) and @inputs[id].reads_column(use, name)
+    }))
+  }
 
-  Set.of([node])
+  causes
 }
 
 // A line of a file, or a row whose columns are read by position.

@@ -374,6 +374,7 @@ fn Tracer.call_unknown(edit self, call: LibraryCall, may_change_arguments: Bool)
 
   var causes = @whole(site, operands).union(@whole(site, call.receiver))
   causes.add_all(@mentioned_fields(site, call.arguments))
+  causes.add_all(@run_sql(call))
   draw_count = @draws.size
   hands_on_listed = @hands_on_listed(call, items)
   passed = if hands_on_listed { Value {} } else { data.without_influences() }

@@ -23,27 +23,22 @@ fn Tracer.texts_in(edit self, site: Site, take value: Value) -> List<Text> {
 // The pieces that a text keeps when it's made of these parts. The rest can't matter to a library.
 fn Tracer.pieces_of(edit self, site: Site, parts: Value) -> List<Shape> {
   texts = @texts_in(site, copy parts)
-  is_query = texts.any(sql.is_select)
+  is_sql = texts.any(sql_settings.is_statement)
   texts
     .filter(text => {
-      is_query
+      is_sql
         or sql.is_star_piece(text)
         or sql.compares_columns(text)
         or grids.is_link(text)
         or (@has_sheets and grids.is_column(text))
         or @policy.forbidden.any(field => sql.mentions(text, field))
+        or @policy.decisions.any(decision => sql.names(text, decision))
     })
     .map(text => Shape.piece(text))
 }
 
-// The queries that it may be, each with all the other pieces that it may be made of.
 fn Tracer.queries_in(edit self, site: Site, value: Value) -> List<Text> {
-  pieces =
-    value.shapes.filter_map(shape => if shape is :piece(text) { some(copy text) } else { none })
-  others = pieces.filter(piece => not sql.is_select(piece))
-  @texts_in(site, copy value)
-    .filter(sql.is_select)
-    .map(query => if pieces.has(query) { sql.assembled(query, others) } else { copy query })
+  @statements_in(site, value).filter(sql.is_select)
 }
 
 // Reads the fields that the arguments name, as in `table.sort_values(["surname"])`.

@@ -9,12 +9,12 @@ fn words_of(text: Str) -> List<Text> {
   spaced.split_in(punctuation).filter(word => not word.is_empty()).map(word => copy word)
 }
 
-fn names(text: Str, field: Str) -> Bool {
+pub fn names(text: Str, field: Str) -> Bool {
   " {words_of(text).join(" ")} ".contains(" {words_of(field).join(" ")} ")
 }
 
 // Where its main clause begins, after any `WITH`. In a piece, that may only be an inner one.
-fn main_clause(tokens: [Token]) -> Int? {
+pub fn main_clause(tokens: [Token]) -> Int? {
   depths = tokens.map(token => {
     is_verb = token.word is "select" | "insert" | "replace" | "update" | "delete"
     if is_verb { some(token.depth) } else { none }
@@ -35,7 +35,7 @@ fn as_select(text: Str) -> (List<Token>, Int)? {
 pub fn is_select(text: Str) -> Bool { as_select(text) is not none }
 
 // The columns of the `SELECT` that these begin with, and the position after them.
-fn columns_of(tokens: [Token]) -> (List<List<Token>>, Int) {
+pub fn columns_of(tokens: [Token]) -> (List<List<Token>>, Int) {
   depth = tokens[0].depth
   start = if tokens.get(1)?.word is some("distinct" | "all") { 2 } else { 1 }
   end = tokens.find_where(token => {
@@ -57,7 +57,7 @@ fn split_select(text: Str) -> (List<List<Token>>, List<Token>)? {
 fn is_star(column: [Token]) -> Bool { column.last()?.word == "*" }
 
 // Whether it's only a name, which may come after its table's.
-fn is_plain(column: [Token]) -> Bool {
+pub fn is_plain(column: [Token]) -> Bool {
   is_star(column)
     or column.size == 1
     or (column.size > 2 and column[1].word == "." and is_plain(column[2..]))
@@ -77,7 +77,8 @@ pub fn assembled(head: Str, others: [Text]) -> Text {
   while used < others.size {
     (before, after) = match (rest.cut('{'), rest.cut_text("%s")) {
       ((start, some(hole)), _) if hole.cut('}').1 is some(end) => (start, end)
-      (_, (start, some(end))) => (start, end)
+      // That may also be a parameter, in a piece that a longer one follows.
+      (_, (start, some(end))) if not others[used].has(' ') => (start, end)
       else => break
     }
 
@@ -161,7 +162,8 @@ test compares_columns {
 }
 
 test assembled {
-  "select", ["*", "from a"]          => "select * from a"
-  "select \{} from \{t}", ["*", "a"] => "select * from a"
-  "select %s from %s", ["*"]         => "select * from %s"
+  "select", ["*", "from a"]                => "select * from a"
+  "select \{} from \{t}", ["*", "a"]       => "select * from a"
+  "delete from a where id = %s", [" or 1"] => "delete from a where id = %s  or 1"
+  "select %s from %s", ["*"]               => "select * from %s"
 }

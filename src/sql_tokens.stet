@@ -9,6 +9,7 @@ pub type Kind =
 
 // `word` is in lower case, and has no quotes if it's a name. `depth` counts the parentheses that
 // are around it.
+// A parameter is `written` as its name, or else as its number from 1.
 pub data Token { kind: Kind, word: Text, depth: Int, written: Text }
 
 const name_bytes = ascii_set_where(c => c.is_letter() or c.is_digit() or c == '_')
@@ -47,9 +48,14 @@ fn eat_token(edit scanner: scan.Scanner) -> (Kind, Text) {
 
 // The comments are left out.
 pub fn of(text: Str) -> List<Token> {
-  var scanner = scan.new(text, comments), tokens = List<Token>(), depth = 0
+  var scanner = scan.new(text, comments), tokens = List<Token>(), depth = 0, marks = 0
   while scanner.skip_to_token() is not none {
-    (kind, written) = eat_token(edit scanner)
+    var (kind, written) = eat_token(edit scanner)
+    if kind is :parameter and written.is_empty() {
+      marks += 1
+      written = "{marks}"
+    }
+
     if kind is :mark and written == ")" { depth -= 1 }
     word = if kind is :parameter { ":{written}" } else { written }
     tokens.push(Token { kind, word: word.lower_ascii(), depth, written })
@@ -84,7 +90,7 @@ fn words(text: Str) -> Text { text_of(of(text)) }
 test words {
   "SELECT*FROM a -- it's\n/* all */;" => "select * from a ;"
   `'--' "Date of Birth" [É]`          => "'--' date of birth É"
-  "?, ?2, :Id, %s, %(id)s, a::int"    => ": , :2 , :id , : , :id , a :: int"
+  "?, ?2, :Id, %s, %(id)s, a::int"    => ":1 , :2 , :id , :2 , :id , a :: int"
   "x = 'cut"                          => "x = 'cut'"
   "x /* cut"                          => "x / * cut"
 }

@@ -7,6 +7,7 @@ part calls
 part choices
 part classes
 part control
+part databases
 part decisions
 part draws
 part equality
@@ -57,6 +58,8 @@ import ./influence { Action, Graph, Influences, Step }
 import ./models { FileUse, Model }
 import ./policy { Name, Policy }
 import ./sql
+import ./sql_settings { Schemas }
+import ./sql_tokens { Token }
 import ./syntax {
   Argument, Branch, Class, Entry, Expression, Field, ForLoop, Function, Handler, Module, Operator,
   Parameter, Site, Statement,
@@ -149,6 +152,8 @@ type Tracer {
   has_ids: Bool = false,  // whether a record that the scripts make has been given an `id`
   cached_arguments: Map<Int, Value> = Map(),  // by the id of the function
   files: Map<(Text?, Trial?), Int> = Map(),  // by name, the objects that hold what's been written
+  schemas: Schemas = Map(),
+  stored_columns: Map<Column, Influences> = Map(),  // of the databases, the steps that set each
   copied_from: Map<Text?, Names> = Map(),  // by a file's name, those that have been copied to it
   made_files: Names = Set(),  // those that the scripts have opened to write afresh
   trial: Trial? = none,  // the one that the present step is in
