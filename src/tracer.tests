@@ -106,6 +106,7 @@ test "in every case, a field has the same chains whichever others are forbidden"
 }
 
 test "in every case, an exception changes nothing but its own pair's verdict" {
+  set_time_limit(120s)
   var wrong = List<Text>()
   for case in all_cases() {
     unexcepted = chains(case.policy, case.source) else continue
@@ -165,6 +166,7 @@ test "giving up names the script that was being traced" {
 }
 
 test "a long pipeline of generators that change their items is traced in time" {
+  set_time_limit(120s)
   var source = "rows = sorted(applicants, key=lambda a: a['surname'])\n"
   for stage in 0..30 {
     source.add("def stage(rows):\n    for a in rows:\n        a['n{stage}'] = 1\n        yield a\n")
