@@ -1315,3 +1315,33 @@ test "a score that the database changes for some surnames is influenced" with sc
   expect_failure(score_policy, reading_apps + script, ["INFLUENCED: surname -> score"])
   expect_clear(score_policy, reading_apps + script.replace("surname <", "id <"), ["score"])
 }
+
+test "a frame's score that a method makes from the age is influenced" with scenarios {
+  script = each(
+    """
+      bands = pd.DataFrame(\{"age": [18, 19, 20], "score": [1, 2, 3]})
+      df = df.merge(bands, on="age")
+      print(df["score"])
+      """,
+    """
+      df["score"] = df["maths"]
+      df = df.eval("score = score + age")
+      print(df["score"])
+      """,
+    """
+      df["score"] = df["maths"]
+      df = df.mask(df["age"] > 21, 0)
+      df.to_csv("results.csv")
+      """,
+    """
+      df["score"] = df["maths"]
+      df["total"] = df["score"] + df["age"]
+      df[["id", "total"]].rename(columns=\{"total": "score"}).to_csv("results.csv")
+      """,
+    `df.insert(1, "score", df["maths"] + df["age"])`,
+  )
+  expect_failure(age_policy, reading_frame + script, ["INFLUENCED: age -> score"])
+
+  fair = reading_frame + script.replace("age", "english") + "\nprint(df['age'])"
+  expect_report(age_policy, fair, CommandResult { stdout: age_is_clear })
+}
