@@ -74,6 +74,9 @@ class Series:
     def copy(self):
         return Series(dict(self.cells))
 
+    def to_frame(self, name):
+        return DataFrame({name: self})
+
     def tolist(self):
         return list(self.cells.values())
 
@@ -104,9 +107,15 @@ class ByLabel:
 
 class DataFrame:
     def __init__(self, series):
-        self.series = {name: column.copy() for name, column in series.items()}
+        self.series = {
+            name: column.copy() if isinstance(column, Series) else Series(dict(enumerate(column)))
+            for name, column in series.items()
+        }
 
-    columns = property(lambda self: list(self.series))
+    def set_columns(self, names):
+        self.series = dict(zip(names, self.series.values()))
+
+    columns = property(lambda self: list(self.series), set_columns)
     index = property(lambda self: next(iter(self.series.values())).index)
     loc = at = property(ByLabel)
     style = property(lambda self: Stub(data=self, to_html=self.to_html))
@@ -136,6 +145,44 @@ class DataFrame:
         for name, value in columns.items():
             frame[name] = given(value, frame)
         return frame
+
+    def insert(self, position, name, value):
+        self[name] = value
+
+    def eval(self, text, inplace=False, local_dict={}):
+        frame = self if inplace else self.copy()
+        for line in text.replace("@", "").splitlines():
+            name, formula = line.split(" = ")
+            frame[name] = eval(formula, local_dict | frame.series)
+        return frame
+
+    def mask(self, rows, other):
+        frame = self.copy()
+        frame.loc[given(rows, self)] = other
+        return frame
+
+    def where(self, rows, other):
+        return self.mask(~given(rows, self), other)
+
+    def add(self, other, axis):
+        return DataFrame({name: column + other for name, column in self.series.items()})
+
+    def rename(self, columns):
+        return DataFrame({columns.get(name, name): column for name, column in self.series.items()})
+
+    def sort_values(self, name):
+        order = sorted(self.index, key=lambda label: self[name].cells[label] or 0)
+        return self.only_rows(order)
+
+    def merge(self, other, on=None, how="inner"):
+        """One side's keys are all different. The other's rows keep their labels."""
+        if how == "right":
+            return other.merge(self, on, "left")
+        [key] = [on] if on else set(self.columns) & set(other.columns)
+        found = {each: label for label, each in other[key].cells.items()}
+        rows = {label: found.get(each) for label, each in self[key].cells.items() if how == "left" or each in found}
+        added = {name: Series({a: other[name].cells.get(b) for a, b in rows.items()}) for name in other.columns}
+        return DataFrame(added | self.only_rows(list(rows)).series)
 
     def reset_index(self, drop):
         return self.copy()
@@ -173,4 +220,4 @@ def read_csv(path):
 
 
 def install():
-    sys.modules["pandas"] = Stub(read_csv=read_csv, read_table=read_csv, DataFrame=DataFrame)
+    sys.modules["pandas"] = Stub(read_csv=read_csv, read_table=read_csv, DataFrame=DataFrame, merge=DataFrame.merge)

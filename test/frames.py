@@ -21,7 +21,7 @@ import fake_frames
 
 fake_frames.install()
 
-COUNT = int(sys.argv[1]) if len(sys.argv) > 1 else 300
+COUNT = int(sys.argv[1]) if len(sys.argv) > 1 else 500
 FIELDS = ["age", "postcode"]
 CELLS = {"id": [1, 2, 3, 4], "maths": [9, 2, 7, 4], "age": [1, 8, 3, 9], "english": [3, 6, 8, 1], "postcode": [7, 2, 2, 8]}
 OTHER_CELLS = {"age": [9, None, 7, 2], "postcode": [1, 9, 6, None]}
@@ -96,6 +96,8 @@ COLUMN_SCORES = [
     "df = df.assign(**{'bonus': RULE, 'score': lambda d: d['bonus']})",
     "df.loc[FILTER, 'score'] = 1",
     "df.loc[:, 'score'] = VALUE",
+    "df.insert(1, 'score', VALUE)",
+    "df = df.eval('bonus = ' COLUMN '\\nlabel = ' FIELD '\\nscore = bonus * 2')",
     "~df['score'] = df.loc[:, 'maths':'english'].sum(axis=1)",
 ]
 
@@ -109,6 +111,23 @@ COLUMN_CHANGES = [
     "for label in df.index:\n    if (df.at[label, COLUMN] or 0) > 5:\n        df.at[label, 'score'] = 50",
     "~df.loc[ROWS] = 50",
     "~df[df[COLUMN] > 5] = 50",
+]
+
+# Most of these use the whole frame, so nothing follows them. The last three only carry the score along.
+COLUMN_ENDINGS = [
+    "df = df.mask(df[COLUMN] > 5, 50)",
+    "df = df.where(lambda d: d[COLUMN] > 5, other=50)",
+    "df = df.add(VALUE, axis=0)",
+    "df = df.eval('score = score + ' COLUMN)",
+    "more = VALUE\ndf.eval('score = score + @more', inplace=True, local_dict={'more': more})",
+    "df['total'] = VALUE\ndf = df[['id', FIELD, 'total']].rename(columns={'total': 'score'})",
+    "df['total'] = VALUE\ndf = df[['id', FIELD, 'total']]\ndf.columns = ['id', 'label', 'score']",
+    "df = VALUE.to_frame('score')",
+    "key = COLUMN\ndf = df[['id', key]].merge(pd.DataFrame({key: range(10), 'score': range(10)}), on=key)",
+    "key = COLUMN\ndf = pd.merge(pd.DataFrame({key: range(10), 'score': range(10)}), df[['id', key]], how='right')",
+    "key = FIELD\ndf = df.merge(pd.DataFrame({key: range(10), 'seat': range(10)}), on=key, how='left')",
+    "key = FIELD\ndf = pd.DataFrame({key: range(10), 'seat': range(10)}).merge(df, on=key, how='right')",
+    "df = df.sort_values(FIELD).fillna(0)",
 ]
 
 LONE_SCORES = [
@@ -146,9 +165,11 @@ def run(script, changed=None):
 
 def make_trial(rng):
     """Returns a script, the fields that have to be reported, and those that may be."""
-    scores, changes = rng.choice([(COLUMN_SCORES, COLUMN_CHANGES), (LONE_SCORES, LONE_CHANGES)])
+    scores, changes = rng.choice([(COLUMN_SCORES, COLUMN_CHANGES)] * 2 + [(LONE_SCORES, LONE_CHANGES)])
     steps = [rng.choice(LOADS), *rng.choices(ASIDES, k=rng.randrange(3)), rng.choice(scores)]
     steps += [rng.choice(rng.choice([ASIDES, changes, changes])) for _ in range(rng.randrange(4))]
+    if scores is COLUMN_SCORES:
+        steps += rng.choices(COLUMN_ENDINGS, k=rng.randrange(2))
     allowed = set(FIELDS) if any(step.startswith("~") for step in steps) else set()
 
     def filled(hole):
