@@ -123,6 +123,11 @@
 
 ### Data frames
 - A write to whole rows, or to a column that can't be worked out, may change each decision that's a column of that frame, or of one that it was made from. So may `mask`, `where` and `eval`, in place. A `copy` of a decision's column is still that decision, under any name. Any other call that may change a frame reaches the later reads of its columns, and each decision that's been set there by key.
+- `insert`, and an `eval` whose lines are written out and each set a column, go by just the columns and variables that they use. An `eval` of a text that's put together uses the whole frame.
+- `mask`, `where`, `fillna`, `add` and the like (src/frames.stet lists them) change each decision among the frame's columns, by their arguments. `transform`, `rank` and the like also go by what has grouped, picked or sorted its rows.
+- A column that's given a decision's name makes that decision, as by `rename`, `to_frame`, `name=` or `columns`. Naming an input's own rows, or cells that are that decision already, doesn't.
+- A merge or a join carries the applicants' decisions along, and looks up the other frame's by its keys, unless one of those is `id`. The applicants' frame is the one that's loaded and not written out, or else the one that's seen to have an `id`, or else the left one (the right, with `how="right"`). With no keys, it goes by all the other frame's columns.
+- A decision that no script sets, and that's read from a merge with an unlisted file, may be from that file.
 - A write by a label may add a row, unless the label comes from the frame's own `index`. That counts for the frame's length and its index, and for a use of all of it. The row is blank in the other columns, so it counts for those too, unless the script's own words show that the label is the frame's: it's from its `idxmax` or `idxmin`, or from a loop over its `index`, `iterrows`, `itertuples` or `items`, or it counts the rows of a whole loaded frame with no `index_col`, by `range(len(…))` or `enumerate`.
 - Rows that a condition picks are a copy of the frame, as are the results of `assign` and of a `groupby` on named columns. Those only go by the columns that they read. A condition is a comparison, or a call such as `isin` (src/frames.stet lists them). Any other computed key may be a column's name.
 - A keyword that's a decision covers whatever picked the rows of the frame that the call is on, or is given by position. That includes the columns that it's grouped by, and an earlier method that used all of it, such as a sort or a merge, or a `groupby` on a frame that isn't seen to come from pandas. A keyword of `agg` also covers the column that it's called on.
@@ -165,6 +170,7 @@
 - That two records in one list of applicants are scores for the same applicant, or that a table's rows are bands if they have an `id`, or have the field and are searched one by one. Putting one in an applicant's record is still seen.
 - That a list of plain numbers or texts stands for the applicants, if a decision's function that returns a value adds to it.
 - What a library reads by itself, as `os.getenv` and `os.path.getsize` do, or what an unknown one changes in a call whose result is used, as in `history = model.fit(…)`, unless that's by SQL.
+- That a frame's score is looked up, if that's by `loc` and it's never set under its own name, or if the bands are loaded and are on the left of the merge.
 - That a library pairs two columns by position, as in `DataFrame({"id": ids, "score": draws})`.
 - That a library calls a function later than it's given it, as `atexit` and a thread do, or calls a method of a class that extends its own, as `logging` does.
 - What a database does that its statements don't spell out, such as numbering the rows as they're added, a `NATURAL JOIN`, or dropping a row for a unique key. Nor the parts of a statement that come from outside the scripts.

@@ -194,7 +194,11 @@ fn Tracer.write_attribute(edit self, site: Site, holder: Value, name: Str, value
   if name == "__dict__" { return @merge_into(site, holder, value) }
 
   @keep_under(site, holder, values.of(:text(name)), value)
-  if name == "columns" { @rename_table(holder, value) }
+  if name == "columns" {
+    if @is_from_frame(holder) { @name_columns(site, holder, holder, value) }
+    @rename_table(holder, value)
+  }
+
   if name == "fieldnames" { @write_fieldnames(holder, value) }
   @write_named(site, holder, name, value)
   @note_presence(site, @only(holder, kind => kind is not :list), name, Set())

@@ -172,14 +172,14 @@ fn Tracer.call_builtin_method(
     })
   }
 
-  is_own = frames.has_own_method(name) and not @only_frames(receiver).shapes.is_empty()
-  @call_model(if is_own { :unknown } else { models.of_method(name) }, LibraryCall {
-    site,
-    name,
-    receiver,
-    arguments,
-    is_method: true,
-  })
+  call = LibraryCall { site, name, receiver, arguments, is_method: true }
+  is_own = (frames.has_own_method(name) and not @only_frames(receiver).shapes.is_empty())
+    or (name == "insert" and @inserted_column(call) is not none)
+    or (name == "join"
+      and @is_from_frame(receiver)
+      and @is_from_frame(call.argument(0))
+      and not receiver.has_scalar())
+  @call_model(if is_own { :unknown } else { models.of_method(name) }, call)
 }
 
 fn Tracer.look_up(edit self, site: Site, namespaces: Value, name: Str) -> Value {

@@ -68,8 +68,9 @@ fn Tracer.pass_on_frame(edit self, call: LibraryCall, result: Value) {
   }
 
   given = values.any_of([call.operands(), @items_given(call.operands())])
+  dropped = @column_names(if call.name == "drop" { call.arguments.any_value() } else { Value {} })
   for slot in @slots_to_copy(given) {
-    if slot is :named(name) | :presence(name) {
+    if slot is :named(name) | :presence(name) and not dropped.names.has(name) {
       @mark(result, :presence(name), @load(given, slot).influences)
     }
   }
@@ -124,6 +125,7 @@ fn Tracer.exposes(self, id: Int, decision: Str) -> Bool {
 
 // The methods of a frame that keep its columns apart. It's none for any other call.
 fn Tracer.call_on_frame(edit self, call: LibraryCall) -> Value? {
+  if call.is_method and call.name == "insert" { return @insert_column(call) }
   if not call.is_method or not @is_from_frame(call.receiver) { return none }
 
   spread = call.arguments.spread_keywords else Value {}
@@ -133,6 +135,7 @@ fn Tracer.call_on_frame(edit self, call: LibraryCall) -> Value? {
     "collect" | "compute" | "to_pandas"
       if @inputs_in(call.receiver).all(id => @has_every_column(id) and not @is_listed(id)) =>
         @copy_frame(call.site, call.receiver).influenced_by(call.arguments.any_value().influences)
+    "eval" => @evaluate_columns(call)
     "groupby" => @group_rows(call)
     "filter" | "select" => @pick_by_method(call, "items")
     "reindex" if call.arguments.at(0) is none => @pick_by_method(call, "columns")

@@ -1,6 +1,7 @@
 // What the checker knows about libraries that load tables, such as pandas and NumPy.
 import ./file_names { Names }
 import ./models { FileUse }
+import ./sql_tokens
 import ./values { Shape }
 
 const table_extensions = "csv tsv txt dat xls xlsx xlsm xlsb ods npy parquet feather"
@@ -94,6 +95,48 @@ pub fn only_shows(name: Str) -> Bool {
 // Whether a data frame's method may overwrite the rows that a condition picks.
 pub fn overwrites_rows(name: Str) -> Bool { name is "mask" | "where" | "eval" }
 
+// How a data frame's method changes the cells of every column.
+pub type Change =
+  | by_arguments
+  | tidies       // the same, but it leaves most of them alone
+  | across_rows  // by the other rows, or those of each group
+
+pub fn of_change(name: Str) -> Change? {
+  match name {
+    "mask" | "where" | "clip" | "combine" | "combine_first" | "add" | "radd" | "sub" | "subtract"
+      | "rsub" | "mul" | "multiply" | "div" | "divide" | "truediv" | "floordiv" | "mod" | "pow" =>
+        :by_arguments
+    "fillna" | "replace" => :tidies
+    "transform" | "rank" | "cumsum" | "shift" | "diff" | "ffill" | "bfill" => :across_rows
+    else => none
+  }
+}
+
+// A line that a data frame's `eval` is given. It may set a column, from others and from variables.
+pub data Formula { column: Text?, columns: List<Text> = [], variables: List<Text> = [] }
+
+pub fn formulas(text: Str) -> List<Formula> {
+  // Apart from these marks, it has the same tokens as SQL.
+  plain = text.replace("\"", "'").replace("[", "(").replace("-", "+").replace(":", ",")
+  plain.lines().filter(line => not line.is_blank()).map(line => {
+    tokens = sql_tokens.of(line)
+    is_setting = tokens.get(1)?.word == "=" and tokens.get(2)?.word != "="
+    var formula = Formula { column: if is_setting { some(copy tokens[0].written) } else { none } }
+    for at in (if is_setting { 2 } else { 0 })..tokens.size {
+      token = tokens[at]
+      is_column = token.kind is :name
+        and token.word is not "and" | "or" | "not" | "in" | "true" | "false"
+        and token.word.to_float() is none
+        and tokens.get(at - 1)?.word != "."
+        and tokens.get(at + 1)?.word != "("
+      if is_column { formula.columns.push(token.written) }
+      if token.kind is :parameter { formula.variables.push(token.written) }
+    }
+
+    formula
+  })
+}
+
 // Whether a library's member isn't named as a constant is.
 pub fn may_be_function(name: Str) -> Bool {
   name == name.lower_ascii() and name is not "nan" | "inf" | "pi" | "e"
@@ -132,6 +175,14 @@ pub fn picks_column(name: Str) -> Bool { name is "take" | "to_series" | "column"
 // Whether an attribute or a method of this name may look at a data frame's index.
 pub fn may_use_index(name: Str) -> Bool {
   name.contains("index") or name.starts_with("idx") or name is "loc" | "at" | "items" | "to_dict"
+}
+
+test formulas {
+  "a == 1" => [Formula { column: none, columns: ["a"], variables: [] }]
+  "\n a = `B c`--abs(d.dt.year) * 1.5 + @e\nf = g in [\"h\"]" => [
+    Formula { column: "a", columns: ["B c", "d"], variables: ["e"] },
+    Formula { column: "f", columns: ["g"], variables: [] },
+  ]
 }
 
 test is_table_file {

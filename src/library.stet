@@ -277,6 +277,7 @@ fn Tracer.apply(edit self, model: Model, call: LibraryCall) -> Value {
       @note_from_frame(frame)
       for id in frame.objects() { @inputs[id].is_whole_frame = true }
       causes = @mentioned_fields(site, index).union(@load_table(call, files, frame))
+      if not causes.is_empty() { @mark(frame, :presence("index"), causes) }
       used = call.arguments.keywords.get("usecols") else Value {}
       (@pick_by_names(site, frame, used) else frame).influenced_by(causes)
     }
@@ -434,6 +435,7 @@ fn Tracer.call_unknown(edit self, call: LibraryCall, may_change_arguments: Bool)
   @note_whole_frame(call, use, result)
   var picked = @call_on_table(call, use, files, result)
   @keep_columns_readable(call, result)
+  @decide_columns(call, result, node)
   for id in result.objects() { picked.add_all(@call_on_workbook(call, files, id)) }
   if call.arguments.keywords.get("default_factory") is some(factory) {
     @keep_factory(result, factory)

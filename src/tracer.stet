@@ -16,6 +16,7 @@ part expressions
 part files
 part frame_calls
 part frame_keys
+part frame_scores
 part functions
 part input_searches
 part inputs
@@ -123,6 +124,7 @@ type Tracer {
   has_tables: Bool = false,             // or of a table that a library has loaded
   has_frames: Bool = false,             // or comes from a data frame
   row_keys: Map<Site, RowKey> = Map(),  // by where a variable is set to one
+  merges: Map<Int, Merge> = Map(),      // by the frame that each gives
   cells: Cells = Cells {},
   viewed: Map<Part, Set<Int>> = Map(),  // the inputs that may be each part of a listed file
   walks: Map<Int, Walk> = Map(),        // by their steps
