@@ -1345,3 +1345,19 @@ test "a frame's score that a method makes from the age is influenced" with scena
   fair = reading_frame + script.replace("age", "english") + "\nprint(df['age'])"
   expect_report(age_policy, fair, CommandResult { stdout: age_is_clear })
 }
+
+test "points that are added for the surname within groups are influenced" with scenarios {
+  script = `
+    import itertools
+    people = [{"surname": a["surname"], "course": a["course"], "points": int(a["grade"])} for a in apps]
+    for course, group in itertools.groupby(people, key=lambda p: p["course"]):
+        for p in group:
+            if p["surname"] < "M":
+                p["points"] += 5
+    score = [p["points"] for p in people]
+    `
+  expect_failure(score_policy, reading_apps + script, ["INFLUENCED: surname -> score"])
+
+  fair = script.replace(`p["surname"] <`, `p["course"] <`)
+  expect_clear(score_policy, reading_apps + fair, ["score"])
+}
