@@ -77,6 +77,7 @@
 - An operation that may raise is an early exit inside a `try` that carries on afterwards. If that catches `KeyError`, so is reading a field that may be missing, unless it's only being printed. If it catches `TypeError`, so is passing a record by `**`, and if it names `NameError`, so is reading a variable.
 - A `try` may carry on unless each handler ends with a `raise` or an `exit`, and can't be left by `return`, `break` or `continue`. A `finally` that can be left that way catches everything.
 - An unknown library call's result depends on all of its arguments, and on each field that their text or their keywords name, even in one piece of a text that's been put together. If the result is thrown away, the call may have changed them. The calls that change a heap, a queue, a deque or a set do so either way.
+- What `itertools` groups, pairs or copies are the same records, and so may be the items of an unknown call's result, at any depth. Which records meet in a group or a pair depends on their order.
 - A method that's named like a list's or a dict's may be a library's own. If it's given other arguments than the built-in one takes, or the result of one such as `sort` or `add` is used, then all of its arguments count.
 - A field that a `SELECT` only fetches counts once it's read by name or position, or its row is used whole. With `*`, any position may be any field. It counts at once with `DISTINCT`, `UNION` or the like, or if the query is ordered or grouped by a column's number. But `SELECT DISTINCT *` is judged as `SELECT *` is, apart from the `len` of its rows.
 - A query's comments are ignored. After `WITH`, its columns are the main `SELECT`'s, and a field that's named before that counts at once.

@@ -202,3 +202,30 @@ marks = {a["id"]: a["grade"] for a in applicants}
 for key, mark in marks.items():
     score = mark
     marks[key] = f"{mark} {surname}"
+
+## surname -> score: a loop over pairs stops early, and so does the work behind it
+import itertools
+def marked(people):
+    for p in people:
+        p["points"] = 1
+        yield p
+for p, q in itertools.pairwise(marked(people)):
+    if p["surname"] < "M":
+        break
+score = [p["points"] for p in people]
+
+## surname -> score: the field decides whether the groups can be made
+import itertools
+try:
+    groups = itertools.combinations(people, len(surname) - 3)
+    score = 1
+except ValueError:
+    score = 0
+
+## surname -> score: records are changed inside numbered batches
+import itertools
+people = [{"surname": a["surname"], "points": 0} for a in applicants]
+for batch in itertools.batched(enumerate(people), 2):
+    for _, p in batch:
+        p["points"] += len(p["surname"])
+score = [p["points"] for p in people]

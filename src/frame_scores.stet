@@ -10,10 +10,6 @@ type Side { is_loaded: Bool, has_id: Bool, is_first: Bool }
 
 Side is Ordered
 
-// A site for steps and objects that mustn't be taken for those of the call itself, which may use
-// all of its frame.
-fn beside(site: Site) -> Site { Site { ..site, serial: -1 - site.serial } }
-
 fn Tracer.make_column(edit self, site: Site, name: Str, causes: Influences) {
   @decide(site, name, Value {}.after(@step(site, :assigns(name), causes)))
 }
@@ -72,6 +68,7 @@ fn Tracer.evaluate_columns(edit self, call: LibraryCall) -> Value? {
 fn Tracer.decide_columns(edit self, call: LibraryCall, result: Value, node: Int) {
   if not call.is_method and not frames.makes_frames(call.name.cut('.').0) { return }
 
+  // The call itself has used all of its frame.
   aside = LibraryCall { ..call, site: beside(call.site) }
   match models.verb_of(call.name) {
     "merge" | "merge_asof" | "merge_ordered" | "join" | "join_asof" => @merge_frames(aside, result)

@@ -206,6 +206,13 @@ fn Tracer.read_input_values(
     if @inputs[id].views.any(view => view.part is :lines) { @note_line(site, item) }
     if @has_tables { @add_tables(item, copy @inputs[id].tables) }
     value.shapes.add(:object(item))
+
+    // A library may hand back what it was given at any depth, as in groups or pages.
+    root = @inputs[id].root
+    if root != id and @inputs[id].origin is :library and @inputs[root].name is none {
+      value.absorb(@load(values.of(:object(root)), :other).without_influences())
+    }
+
     for field in @inputs[id].named_parts { value.shapes.add(:object(field)) }
   }
 

@@ -27,7 +27,7 @@ fn Tracer.deferred(edit self, take value: Value, producer: Producer, began: Prog
 fn Tracer.defer(edit self, id: Int, producer: Producer, began: Progress) {
   @producers[id] = producer
   calls_back = match producer {
-    :generator(_, _, _) | :library(:map | :filter, _) => true
+    :generator(_, _, _) | :library(:map | :filter | :groupby, _) => true
     :library(_, call) => call.operands().objects().any(each => @lazy_code.has(each))
   }
 
@@ -77,7 +77,7 @@ fn Tracer.read_by_library(edit self, model: Model, call: LibraryCall) {
   if @put_off_draws(operands).is_empty() and @late_effects_of(operands).is_empty() { return }
 
   listing = @listing(call.site, operands)
-  stops_at_item = model is :next | :unknown or models.verb_of(call.name) is "any" | "all"
+  stops_at_item = model is :next | :tee | :unknown or models.verb_of(call.name) is "any" | "all"
   has_two = call.arguments.at(2) is not none
   @read_until(operands, match model {
     :zip | :map if model is :zip or has_two => {
@@ -85,7 +85,7 @@ fn Tracer.read_by_library(edit self, model: Model, call: LibraryCall) {
       listing.members
     }
     _ if stops_at_item => listing.pick().influences
-    :map | :filter | :max => Set()
+    :map | :filter | :max | :groupby => Set()
     else => return
   })
 }

@@ -12,6 +12,9 @@ type LibraryCall {
   retraces: Int? = none,  // the iterator that it first made, if its work is being traced again
 }
 
+// A site for the steps and objects that mustn't be taken for a call's own.
+fn beside(site: Site) -> Site { Site { ..site, serial: -1 - site.serial } }
+
 fn LibraryCall.argument(self, position: Int) -> Value { @arguments.at(position) else Value {} }
 
 // What the call works on: a method's receiver, or a function's first argument.
@@ -68,13 +71,15 @@ fn Tracer.call_library(edit self, site: Site, name: Str, arguments: Arguments) -
   receiver = @library(name.cut('.').0)
   call = LibraryCall { site, name, receiver, arguments, is_method: false }
 
-  // This pairs a sheet's short rows with its heading, as `zip` does its full ones.
-  if name == "itertools.zip_longest"
+  // `zip_longest` pairs a sheet's short rows with its heading, as `zip` does its full ones. The
+  // others like it would lose track of the columns.
+  model = models.of_function(name.trim_prefix("builtins."))
+  if model.regroups()
       and (@is_from_row(call.operands()) or not @rows_among(call.operands()).shapes.is_empty()) {
-    return @call_model(:zip, call)
+    return @call_model(if name == "itertools.zip_longest" { :zip } else { :unknown }, call)
   }
 
-  @call_model(models.of_function(name.trim_prefix("builtins.")), call)
+  @call_model(model, call)
 }
 
 fn Tracer.call_model(edit self, model: Model, call: LibraryCall) -> Value {
@@ -191,6 +196,11 @@ fn Tracer.apply(edit self, model: Model, call: LibraryCall) -> Value {
     :zip => @zip(call)
     :map => @map(call)
     :filter => @filter(call)
+    :groupby => @groupby(call)
+    :combinations => @combinations(call)
+    :product => @product(call)
+    :tee => @tee(call)
+    :flatten => @flatten(call)
     :choice => @pick(site, @sample(call))
     :sample => @make_list(site, @sample(call))
     :shuffle => @shuffle(call)

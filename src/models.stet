@@ -25,6 +25,11 @@ pub type Model =
   | zip
   | map
   | filter
+  | groupby
+  | combinations
+  | product
+  | tee
+  | flatten
   | choice
   | sample
   | shuffle
@@ -90,7 +95,12 @@ pub type Model =
   | unknown
 
 pub fn Model.is_lazy(self) -> Bool {
-  self is :iter | :enumerate | :zip | :map | :filter | :keys | :values | :items
+  self is :iter | :enumerate | :zip | :map | :filter | :keys | :values | :items | :groupby
+    | :combinations | :product | :flatten
+}
+
+pub fn Model.regroups(self) -> Bool {
+  self is :groupby | :combinations | :product | :tee | :flatten
 }
 
 pub fn Model.is_output(self) -> Bool {
@@ -100,7 +110,8 @@ pub fn Model.is_output(self) -> Bool {
 // Whether it raises for some values of its arguments, when they're of the right types.
 pub fn Model.may_raise(self) -> Bool {
   self is :calculation | :query | :unknown | :max | :next | :remove | :index | :pop | :popitem
-    | :getattr | :open | :read_text | :read_csv | :shelve | :load | :loads
+    | :getattr | :open | :read_text | :read_csv | :shelve | :load | :loads | :combinations
+    | :product | :tee
 }
 
 // Whether it's a method that changes a built-in collection, and gives None.
@@ -194,6 +205,12 @@ pub fn of_function(name: Str) -> Model {
     "zip" => :zip
     "map" => :map
     "filter" => :filter
+    "itertools.groupby" => :groupby
+    "itertools.combinations" | "itertools.combinations_with_replacement" => :combinations
+    "itertools.permutations" | "itertools.pairwise" | "itertools.batched" => :combinations
+    "itertools.product" | "itertools.zip_longest" => :product
+    "itertools.tee" => :tee
+    "itertools.chain.from_iterable" => :flatten
     "dict" | "collections.OrderedDict" | "types.SimpleNamespace" | "dataclasses.asdict" => :dict
     "collections.defaultdict" => :defaultdict
     "copy.copy" | "copy.deepcopy" => :duplicate

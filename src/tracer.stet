@@ -18,6 +18,7 @@ part frame_calls
 part frame_keys
 part frame_scores
 part functions
+part groups
 part input_searches
 part inputs
 part iterators

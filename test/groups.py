@@ -43,7 +43,7 @@ ITERTOOLS = [
     "for q, p in itertools.product(people, repeat=2):",
     "for p, n in itertools.zip_longest(people, [1, 2]):",
     "for n, p in itertools.zip_longest([1, 2], [], fillvalue=people[0]):",
-    "for q, p in itertools.zip_longest(*[iter(people)] * 2):",
+    "rest = iter(people)\nfor q, p in itertools.zip_longest(*[rest, rest]):",
     "first, second = itertools.tee(people)\nfor p in second:",
     "for p in itertools.chain.from_iterable([people[:2], people[2:]]):",
 ]
