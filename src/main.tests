@@ -1361,3 +1361,26 @@ test "points that are added for the surname within groups are influenced" with s
   fair = script.replace(`p["surname"] <`, `p["course"] <`)
   expect_clear(score_policy, reading_apps + fair, ["score"])
 }
+
+test "an applicant who's skipped for a row that can't be saved is influenced" with scenarios {
+  policy = `{"forbidden": ["postcode"], "decisions": ["bursary", "admitted"], `
+    + `"exceptions": [{"field": "postcode", "decision": "bursary"}]}`
+  script = loads_applicants + `
+    columns = ["id", "surname", "born", "town", "postcode", "school", "grade"]
+    admitted = []
+    with open("offers.csv", "w", newline="") as f:
+        out = csv.DictWriter(f, columns)
+        for a in apps:
+            if a["postcode"] == "B8":
+                a["bursary"] = 2000
+            try:
+                out.writerow(a)
+            except ValueError:
+                continue
+            admitted.append(a["id"])
+    `
+  expect_failure(policy, script, [
+    "approved: postcode -> bursary",
+    "INFLUENCED: postcode -> admitted",
+  ])
+}
