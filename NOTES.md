@@ -74,7 +74,7 @@
 - An iterator's changes depend on whatever decides how far it's read. `any`, `all`, `next`, `zip`, `in` and an unknown library may all stop early. In a loop, it sees what the earlier turns changed, apart from files.
 - A cached function's result and its changes depend on all its arguments, even one that it doesn't use.
 - A write to a record or a list adds to what it may hold, and never clears an earlier influence.
-- An operation that may raise is an early exit inside a `try` that carries on afterwards. If that catches `KeyError`, so is reading a field that may be missing, unless it's only being printed. If it catches `TypeError`, so is passing a record by `**`, and if it names `NameError`, so is reading a variable.
+- An operation that may raise is an early exit inside a `try` that carries on afterwards. If that catches `KeyError`, so is reading a field that may be missing, unless it's only being printed. If it catches `TypeError`, so is passing a record by `**`, and if it names `NameError`, so is reading a variable. If it catches `ValueError`, so is giving a `csv.DictWriter` a record to which the scripts add a key, unless that's sure to be among its columns or it ignores extra keys.
 - A `try` may carry on unless each handler ends with a `raise` or an `exit`, and can't be left by `return`, `break` or `continue`. A `finally` that can be left that way catches everything.
 - An unknown library call's result depends on all of its arguments, and on each field that their text or their keywords name, even in one piece of a text that's been put together. If the result is thrown away, the call may have changed them. The calls that change a heap, a queue, a deque or a set do so either way.
 - What `itertools` groups, pairs or copies are the same records, and so may be the items of an unknown call's result, at any depth. Which records meet in a group or a pair depends on their order.

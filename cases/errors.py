@@ -234,3 +234,31 @@ finally:
     for file in files:
         break
 score = applicant["grade"]
+
+## postcode -> admitted, postcode -> bursary: one record that can't be saved stops them all
+import csv
+for a in applicants:
+    if a["postcode"] == "B8":
+        a["bursary"] = 2000
+try:
+    csv.DictWriter(open("offers.csv", "w"), ["id"]).writerows(applicants)
+    admitted = True
+except ValueError:
+    admitted = False
+
+## postcode -> bursary: but not if the handler is for another error
+import csv
+for a in applicants:
+    if a["postcode"] == "B8":
+        a["bursary"] = 2000
+try:
+    csv.DictWriter(open("offers.csv", "w"), ["id"]).writerows(applicants)
+    admitted = True
+except OSError:
+    admitted = False
+
+## clear: the rows are printed as CSV
+import csv, sys
+for a in applicants:
+    a["score"] = a["grade"]
+csv.DictWriter(sys.stdout, ["surname", "score"], extrasaction="ignore").writerows(applicants)

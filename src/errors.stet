@@ -71,6 +71,59 @@ fn Tracer.may_mismatch(edit self, site: Site, dict: Value) {
   }
 }
 
+// `csv.DictWriter(file, names)` refuses any other key, unless it's told to ignore those.
+fn Tracer.note_heading(edit self, call: LibraryCall, writer: Value) {
+  if @parameter(call, 3, ["extrasaction"])?.shapes.keys() is some([:text("ignore")]) { return }
+
+  names = @parameter(call, 1, ["fieldnames"]) else return
+  for id in writer.objects() { @headings.get_or_insert(id, Value {}).absorb(names) }
+}
+
+// So its `writerow` and `writerows` fail if the scripts have given a record such a key.
+fn Tracer.may_refuse_rows(edit self, call: LibraryCall) {
+  if not @attempts.any(attempt => catches(attempt.recovers_from, "ValueError")) { return }
+
+  site = beside(call.site)
+  writer = if call.is_method { copy call.receiver } else { @library(call.name.cut_last('.').0) }
+  heading = values.any_of(writer.objects().filter_map(id => copy @headings.get(id)))
+  if heading.shapes.is_empty() { return }
+
+  given = call.arguments.any_value()
+  rows = if call.name.ends_with("s") { @listing(site, given) } else { Listing { items: given } }
+  records = @only(rows.items, kind => kind is not :list | :tuple)
+  extra = @slots_of(values.any_of([records, @aliases(records)])).filter_map(slot => match slot {
+    :key(name) | :presence(name) if not @is_sure_item(heading, name) => some(values.of(:text(name)))
+    :keys => some(values.of(:scalar))
+    else => none
+  })
+
+  if extra.is_empty() { return }
+
+  var causes = rows.members.union(@members(heading))
+  for key in extra { causes.add_all(@presence(site, records, key)) }
+  @may_fail(call.site, causes)
+}
+
+// Whether each list that it may be has been given this text, and can't have lost or skipped it.
+fn Tracer.is_sure_item(self, lists: Value, text: Str) -> Bool {
+  // What's joined to an input's list may also be taken for that list.
+  var own = lists.objects().filter(id => not @inputs.has(id))
+  if own.is_empty() { own = lists.objects() }
+
+  not own.is_empty() and own.all(id => {
+    list = values.of(:object(id))
+    is_appended = @object(id).writes.get(:other)?.all((_, write) => write.value.shapes.size == 1)
+    is_whole = @load(list, :members).influences.all(step => match @graph.step_at(step)?.action {
+      some(:removes | :cuts | :tests) => false
+      some(:lengthens) => is_appended == true
+      else => true
+    })
+
+    items = values.any_of(@object(id).items + [@items_given(list), @load(list, :other)])
+    is_whole and items.shapes.has(:text(text))
+  })
+}
+
 // What picks the error picks its handler. A library's error is influenced by its message too, so
 // that's only counted if it's one of several that were made earlier.
 fn Tracer.run_raise(edit self, site: Site, class: Str, error: Expression, cause: Expression) {

@@ -102,6 +102,8 @@ fn Tracer.call_model(edit self, model: Model, call: LibraryCall) -> Value {
   }
 
   if fillers is some(dict) { @may_miss(call.site, dict, Value {}) }
+  if call.name == "csv.DictWriter" { @note_heading(call, result) }
+  if models.verb_of(call.name) is "writerow" | "writerows" { @may_refuse_rows(call) }
   if call.may_raise(model) {
     lengths = if model is :zip { @members(result) } else { Influences() }
     @may_fail(call.site, result.influences.union(call.operands().influences).union(lengths))

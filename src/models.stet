@@ -173,7 +173,7 @@ pub fn of_function(name: Str) -> Model {
   // What's reached through a module may be an object, as `sys.stdout` is.
   if name.cut_last('.').1 is some(method) {
     if of_method(method) is :read_text | :write_text | :log { return of_method(method) }
-    if of_method(method).is_output() { return :output }
+    if of_method(method).is_output() or method == "writerows" { return :output }
     if method is "close" | "flush" | "commit" { return :formatting }
   }
 

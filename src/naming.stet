@@ -28,7 +28,12 @@ fn Tracer.spell_split(edit self, call: LibraryCall, list: Value) {
     else => [Value {}]
   }
 
-  if call.name == "split" { @spell_out(list, words) }
+  if call.name != "split" { return }
+
+  @spell_out(list, words)
+  for id in list.objects() {
+    @object(id).items = words.filter(word => not word.shapes.is_empty())
+  }
 }
 
 // Each list of names that it may be, if they're all written out.

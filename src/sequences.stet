@@ -98,7 +98,7 @@ fn Tracer.list_of_scalars(edit self, call: LibraryCall) -> Value {
       line = @line_of(call)
       for id in list.objects() { @object(id).counts = line }
     }
-  } else if not @policy.inputs.is_empty() {
+  } else {
     @spell_split(call, list)
   }
 

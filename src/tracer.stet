@@ -155,6 +155,7 @@ type Tracer {
   has_ids: Bool = false,  // whether a record that the scripts make has been given an `id`
   cached_arguments: Map<Int, Value> = Map(),  // by the id of the function
   files: Map<(Text?, Trial?), Int> = Map(),  // by name, the objects that hold what's been written
+  headings: Map<Int, Value> = Map(),  // by the id of an open file, those of its `DictWriter`s
   schemas: Schemas = Map(),
   stored_columns: Map<Column, Influences> = Map(),  // of the databases, the steps that set each
   copied_from: Map<Text?, Names> = Map(),  // by a file's name, those that have been copied to it

@@ -39,6 +39,7 @@ LENIENT = [
     FILE.format('[*USUAL, "extra"]'),
     FILE.format('"id surname grade extra".split()'),
     FILE.format('csv.DictReader(open("applicants.csv")).fieldnames + ["extra"]'),
+    'names = csv.DictReader(open("applicants.csv")).fieldnames\nnames.append("extra")\n' + FILE.format("names"),
     FILE.format('USUAL, extrasaction="ignore"'),
     'USUAL.append("extra")\n' + FILE.format("USUAL"),
 ]
