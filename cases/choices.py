@@ -135,3 +135,13 @@ for a in applicants:
     if a["surname"] < "M":
         band = HIGH
     results.append(band)
+
+## clear: the same, for the records of a list
+results = [{"surname": a["surname"], "score": a["grade"]} for a in applicants]
+shown = [{**r, "room": 1} if r["surname"] < "M" else r for r in results]
+listed = []
+for r in results:
+    if r["surname"] < "M":
+        listed.append(r)
+    else:
+        listed.append(dict(r, room=2))

@@ -42,6 +42,11 @@ SCRIPTS = {
     "uses": lines(40000, lambda n: f"x = data.k{n}\nprint(data)"),
     "frames": 'import pandas\nt = pandas.read_csv("a.csv")\n'
     + lines(4000, lambda n: f't = t.assign(c{n}=t[["a", "c{n - 1}"]].sum(axis=1)).fillna(0).loc[:, "a":"z"]'),
+    "choices": "out = []\nfor a in apps:\n"
+    + lines(8000, lambda n: f"    p, r = {{'score': 1}}, {{'score': 2}}\n    out.append(r if a['k{n}'] else p)"),
+    "statements": "def run(sql): return db.execute(sql).fetchall()\n"
+    + lines(2000, lambda n: f"run('update t set c{n} = c{n - 1}')\nx = run('select * from t')[0][0]"),
+    "aliases": "db.execute('create view v as select " + ", ".join(f"c{n - 1} + 1 as c{n}" for n in range(9000)) + " from t')",
     "comparisons": "x = " + "a < (" * 26 + "b" + ") < c" * 26,
 }
 

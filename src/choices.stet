@@ -26,7 +26,10 @@ type Choice {
 }
 
 // Where writes may stand in for one another: an object's slot, in the turns of one loop.
-type Place { id: Int, slot: Slot, order: Int? }
+type Place { decision: Int, id: Int, slot: Slot, order: Int? }
+
+// The scored records that a line puts in a place, with what decides whether it's run.
+type Placing { scope: Int, site: Site, value: Value }
 
 // Returns the choice's id, which is its position in the map.
 fn Tracer.note_choice(edit self, site: Site, way: Way, found: Choice) -> Int {
@@ -54,6 +57,7 @@ fn Tracer.scored_records(self, id: Int, name: Str) -> List<Int> {
   if not @score_in(id, name).is_empty() { return [id] }
   if @object(id).kind is not :list | :tuple | :dict | :instance { return [] }
 
+  Effort.note(:scan, @object(id).slots.size)
   @object(id).held_objects().filter(each => not @score_in(each, name).is_empty())
 }
 
@@ -69,27 +73,38 @@ fn Tracer.is_one_of_many(self, id: Int) -> Bool {
   @object(id).made_in is not none and not @is_fresh(id)
 }
 
-// The scored records that a value may be or hold, if their scores may differ.
-fn Tracer.rivals(self, value: Value, name: Str) -> Set<Int> {
-  var records = Set<Int>(), scores = List<Influences>(), unscored = List<Int>()
-  for id in value.objects() {
-    own = @scored_records(id, name)
-    records.extend(own)
-    if own.is_empty() {
-      unscored.push(id)
-    } else {
-      scores.push(Set.of(own.flat_map(each => @score_in(each, name).keys())))
-    }
+// The steps that have set the decision in any of these objects, or in what they hold.
+fn Tracer.scores_of(self, ids: [Int], name: Str) -> Influences {
+  var steps = Influences()
+  for id in ids {
+    for record in @scored_records(id, name) { steps.add_all(@score_in(record, name)) }
   }
 
-  if records.is_empty() { return records }
+  steps
+}
+
+// The scored records that a value may be or hold, if their scores may differ.
+fn Tracer.rivals(self, value: Value, name: Str) -> Set<Int> {
+  objects = value.objects()
+  var scored = objects.filter(id => not @scored_records(id, name).is_empty())
+  if scored.is_empty() { return Set() }
 
   // An applicant may also be left with no score.
-  copied = @inputs_in(values.of_objects(records.keys()))
-  may_differ = scores.any(each => each != scores[0])
-    or value.objects().any(id => records.has(id) and @is_one_of_many(id))
-    or unscored.any(id => @has_name(id, "id") or copied.has(id))
-  if may_differ { records } else { Set() }
+  copied = @inputs_in(values.of_objects(scored))
+  may_lack = objects.size > scored.size and objects.any(id => {
+    (@has_name(id, "id") or copied.has(id)) and @scored_records(id, name).is_empty()
+  })
+
+  // A copy of one of the others is no further choice.
+  originals = @scores_of(scored.filter(id => not @is_fresh(id)), name)
+  scored.retain(id => not (@is_fresh(id) and originals.has_all(@scores_of([id], name))))
+
+  first = @scores_of(scored.first_items(1), name)
+  may_differ = may_lack or scored.any(id => {
+    @scores_of([id], name) != first or (@is_one_of_many(id) and not @score_in(id, name).is_empty())
+  })
+
+  if may_differ { Set.of(scored.flat_map(id => @scored_records(id, name))) } else { Set() }
 }
 
 fn Tracer.among(self, records: Set<Int>) -> Among {
@@ -221,8 +236,8 @@ fn Tracer.keep(edit self, site: Site, value: Value) {
   @keep_choices(site, @choices_of(site, value))
 }
 
-// The same, in one that already exists. If other lines put other scores in that slot, then whatever
-// decides which of them are run is a choice too.
+// The same, in one that already exists. If another line has put other scores in that slot, then
+// whatever decides which of them is run is a choice too.
 fn Tracer.keep_in(edit self, site: Site, holder: Value, slot: Slot, value: Value) {
   ids = holder.objects().filter(id => not (@inputs.get(id) is some(input) and input.is_console()))
   if ids.is_empty() { return }
@@ -232,19 +247,20 @@ fn Tracer.keep_in(edit self, site: Site, holder: Value, slot: Slot, value: Value
     name = copy @policy.decisions[decision]
     if value.objects().all(id => @scored_records(id, name).is_empty()) { continue }
 
+    written = Value { influences: @control(), shapes: copy value.shapes }
     for id in ids {
-      place = Place { id, slot, order: @open_loops.last() }
-      written = Value { influences: @control(), shapes: value.shapes }
-      @placed.get_or_insert(place, Map())[(@frame.scope, site)] = written
-      if @placed[place].size == 1 { continue }
+      place = Place { decision, id, slot, order: @open_loops.last() }
+      placing = Placing { scope: @frame.scope, site, value: copy written }
+      last = replace(edit @placed.get_or_insert(place, copy placing), placing)
+      if (last.scope, last.site) == (@frame.scope, site) { continue }
 
-      all = values.any_of(@placed[place].values())
-      records = @rivals(all, name)
+      both = values.any_of([last.value, copy written])
+      records = @rivals(both, name)
       if records.is_empty() { continue }
 
-      are_alike = @placed[place].all((_, each) => @rivals(each, name) == records)
+      are_alike = @scores_of(last.value.objects(), name) == @scores_of(value.objects(), name)
       among: Among = if are_alike { @among(records) } else { :apart }
-      found = Choice { decision, among, records, causes: all.influences }
+      found = Choice { decision, among, records, causes: both.influences }
       @keep_choices(site, Set.of([@note_choice(site, :between, found)]))
     }
   }
@@ -304,13 +320,18 @@ fn Tracer.is_own_record(self, id: Int, among: Among, field: Str) -> Bool {
 fn Tracer.link_choices(edit self, edit linking: Linking) {
   Effort.note(:scan, @choices.size)
   field = copy @policy.forbidden[linking.field]
+  var are_own = Map<(Int, Among), Bool>()
   for id in 0..@choices.size {
     choice = @choices.value_at(id)
     site = choice.kept_at else continue
+    @check_effort(site)
+    Effort.note(:scan, choice.records.size)
     is_of_scores = choice.decision == linking.decision and choice.records.any(each => {
       has_score =
         not @score_in(each, linking.name).is_empty() or @decided[linking.decision].holders.has(each)
-      has_score and not @is_own_record(each, choice.among, field)
+      has_score and not are_own.get_or_insert_by((each, choice.among), () => {
+        @is_own_record(each, choice.among, field)
+      })
     })
 
     if is_of_scores {

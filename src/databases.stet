@@ -31,6 +31,7 @@ fn Tracer.run_sql(edit self, call: LibraryCall) -> Influences {
 
     for text in @statements_in(site, source) {
       (parameters, repeats) = @parameters_after(call, at)
+      Effort.note(:token, text.size)
       for statement in sql_settings.parse(text, edit @schemas) {
         @run_statement(statement, parameters, source.influences.union(repeats))
       }
@@ -82,8 +83,10 @@ fn Tracer.sql_sources(
   edit self,
   statement: sql_settings.Statement,
   parameters: Parameters,
-  tokens: [Token],
+  part: [Token],
 ) -> Influences {
+  tokens = statement.expanded(part)
+  Effort.note(:token, tokens.size)
   text = sql_tokens.text_of(tokens.filter(token => token.kind is not :parameter))
   var causes = @field_reads(parameters.site, field => sql.names(text, field))
   for token in tokens {
@@ -92,10 +95,10 @@ fn Tracer.sql_sources(
     }
   }
 
-  Effort.note(:scan, @stored_columns.size * tokens.size)
+  words = Set.of(tokens.map(token => copy token.word))
+  Effort.note(:scan, @stored_columns.size)
   for column, held in @stored_columns {
-    word = column.name else column.table
-    if statement.words.has(column.table) and tokens.any(token => token.word == word) {
+    if statement.words.has(column.table) and words.has(column.name else column.table) {
       causes.add_all(held)
     }
   }
@@ -118,10 +121,13 @@ fn Tracer.run_statement(
   }
 
   for setting in statement.settings {
+    name = setting.column else @carried_name(parameters, setting.sources)
+    decisions = @policy.decisions.filter(each => name?.equals_no_case_ascii(each) == true)
+    if decisions.is_empty() and statement.table is none { continue }
+
     causes = @sql_sources(statement, parameters, setting.sources)
     picked = causes.union(conditions)
-    name = setting.column else @carried_name(parameters, setting.sources)
-    for decision in @policy.decisions.filter(each => name?.equals_no_case_ascii(each) == true) {
+    for decision in decisions {
       match setting.effect {
         :sets | :names => {
           made = @step(site, :assigns(decision), picked)
@@ -162,10 +168,19 @@ fn Tracer.set_column(edit self, site: Site, column: Column, causes: Influences) 
 // What's been put in those columns of these queries' tables that pass the test.
 fn Tracer.columns_read(self, queries: Set<Text>, is_read: fn(Str, Text?) -> Bool) -> Influences {
   var causes = Influences()
+  if @stored_columns.is_empty() { return causes }
+
   for query in queries {
-    Effort.note(:letter, @stored_columns.size * query.size)
+    tokens = sql_tokens.of(query)
+    words = Set.of(tokens.map(token => copy token.word))
+    Effort.note(:token, tokens.size)
+    Effort.note(:scan, @stored_columns.size)
     for column, held in @stored_columns {
-      if sql.names(query, column.table) and is_read(query, column.name) { causes.add_all(held) }
+      may_be_read = words.has(column.name else column.table) or words.has("*")
+      if not may_be_read or not words.has(column.table) { continue }
+
+      Effort.note(:token, tokens.size)
+      if is_read(query, column.name) { causes.add_all(held) }
     }
   }
 

@@ -17,6 +17,7 @@ pub table Work | cost: Int {
   link         | 20
   variable     | 20  // copied or merged
   letter       | 20  // of a text that a library is given
+  token        | 500  // of a statement in SQL, or a letter of one that's parsed
   scan         | 20  // an item of any other collection that grows with the scripts
   search       | 2  // a step or a link, in the search for one chain
   kept         | 1500  // a step, a link or the like. It's far more than its time, to limit the memory

@@ -19,11 +19,12 @@ pub data Statement {
   table: Text? = none,  // the one that it writes to
   is_update: Bool = false,
   settings: List<Setting> = [],
+  aliases: Map<Text, List<Token>> = Map(),
   conditions: List<Token> = [],  // what picks its rows
 }
 
 // A column's name, and the value that it's given.
-type Item { name: Text?, value: List<Token> }
+type Item { name: Text, value: List<Token> }
 
 pub fn is_statement(text: Str) -> Bool {
   sql_tokens.first_word(text) is "select" | "with" | "insert" | "replace" | "update" | "delete"
@@ -163,20 +164,23 @@ fn aliases_in(tokens: [Token]) -> List<Item> {
 }
 
 // These, and the value of each alias that they use, directly or through another.
-fn expanded(tokens: [Token], aliases: [Item]) -> List<Token> {
-  var found = copy tokens, left = copy aliases
-  while left.find_where(alias => found.any(token => token.word == alias.name)) is some(at) {
-    found += left.swap_remove(at).value
+pub fn Statement.expanded(self, tokens: [Token]) -> List<Token> {
+  var found = copy tokens, used = Set<Text>(), at = 0
+  while at < found.size {
+    word = copy found[at].word
+    if @aliases.get(word) is some(value) and used.add(word) { found += value }
+    at += 1
   }
 
   found
 }
 
-// Takes what picks the statement's rows from `tokens`, and works the settings out from its aliases.
+// Takes the statement's aliases, and what picks its rows, from these.
 fn settle(tokens: [Token], edit statement: Statement) {
-  aliases = aliases_in(tokens)
-  statement.conditions = expanded(conditions_in(tokens), aliases)
-  for edit setting in statement.settings { setting.sources = expanded(setting.sources, aliases) }
+  statement.conditions = conditions_in(tokens)
+  for alias in aliases_in(tokens) {
+    statement.aliases.get_or_insert(alias.name, []) += alias.value
+  }
 }
 
 fn select(tokens: [Token], schemas: Schemas, edit statement: Statement) {
@@ -339,7 +343,6 @@ fn define(tokens: [Token], edit statement: Statement, edit schemas: Schemas) {
       if plain_name(setting.sources) == setting.column { setting.effect = :copies }
     }
 
-    settle(query, edit own)
     statement.settings += own.settings
     return
   }

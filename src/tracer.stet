@@ -108,8 +108,7 @@ type Tracer {
   decided: Map<Int, Decided> = Map(),  // by the decision's position in the policy
   deciding: List<Int> = [],  // the decisions whose functions the present step is in
   choices: Map<(Int, Site, Way, Int), Choice> = Map(),  // by scope and site, way and decision
-  // by scope and site, the scored records that are put in each place, and what decides that
-  placed: Map<Place, Map<(Int, Site), Value>> = Map(),
+  placed: Map<Place, Placing> = Map(),  // the latest in each
   holdings: Set<(Int, Slot)> = Set(),  // the records' slots that scored parts have been read from
   loop_starts: Map<(Int, Site), LoopStart> = Map(),
   objects: Map<ObjectKey, Object> = Map(),
