@@ -162,6 +162,20 @@
 
 ## What the checker can't see
 - That a list in `inputs` is wrong or out of date.
+- What a module of your own does, if it isn't named on the command line. It's taken for a library, with no warning.
+- What a package's `__init__.py` registers, if the script that uses it is named before the modules. Nor a module that only comes from `import *` by `__all__`, or from an `import` of a name with five parts or more.
+- A method or a property that's picked by a computed name, as in `getattr(marker, "mark_" + course)`, unless it's static.
+- What's left in a file's reader, an `iter` or a library's iterator, after a field has decided how far it's read.
+- That `dataclasses.replace` runs `__post_init__` again.
+- That a field decides when a cached value is first worked out.
+- That a write through a view of an array, such as a slice or a `reshape`, changes the array.
+- What's read back from a new or an unlisted workbook, after it's written by `sheet.cell(…).value = …`, or after rows are deleted through another name for the sheet.
+- That a field decides which of an unlisted sheet's cells or rows are paired with its heading, as when either is filtered first.
+- That a column is saved under another heading, or by the `default` of `json.dump`, and is read back by that name.
+- What one script passes to another on its command line.
+- That a folder is made or removed.
+- That a field decides whether a database's changes are committed.
+- That the order of a `sum` can change its rounding, or that a time stamp follows the order of a loop.
 - A field under another name in the data, such as an e-mail address that holds the surname, or an input file that's already in alphabetical order.
 - That something is a record, if no script reads or writes any field of it by name and it isn't a row of a text file, a query, a spreadsheet or a listed file.
 - That something is a spreadsheet, if nothing above shows it, or that an unknown library picks cells by position from a whole sheet of an unlisted workbook.
