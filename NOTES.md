@@ -112,8 +112,8 @@
 - Whatever picks between records whose scores were set at different places, or between a scored record and an applicant's that has none, influences the score if the result is kept. The same goes for any other decision.
 - It's kept if it, a copy of it or the score that's read from it is put in a list, a record or a file, or is returned by a function that nothing calls. A variable, a tuple, a text and the arguments of a `print` don't keep it.
 - Two lines that put different scored records in one place, in the same loop, are a choice too. So is a line that gives an applicant's record a scored part, or puts a band under an `id`.
-- To pick among the records of one list of applicants is no such choice. Those have the field or an `id`, hold what does, or were made in a loop over such records. Any other scored record is a band, and so is one that's written out in a list of them without the field's value.
-- A scored record that's looked up by a key is a band, unless it has an `id`, or has the field and is looked up by the column that it was filed under. Going through a table's own keys looks nothing up.
+- To pick among the records of one list of applicants is no such choice. Those have the field or an `id`, hold what does, or were made in a loop over such records. Any other scored record is a band, and so is one that's written out in a list of them, unless that has the field's value and isn't searched for each row of an input. So are the records that one turn of a loop makes from plain values.
+- A scored record that's looked up by a key is a band, unless it has an `id` that isn't written out, or has the field and is looked up by the column that it was filed under. Going through a table's own keys looks nothing up.
 
 ### SQL
 - `UPDATE`, `INSERT`, a generated column and a `SELECT`'s `AS` make the decision that a column is named for, in any ASCII case. Only fetching that column, or copying it to a new table or view, doesn't.
@@ -182,7 +182,7 @@
 - That an unlisted sheet's cell is paired with the wrong heading, if both are reached by positions that are worked out, as in `a[heading[i]] = row[i + 1]`. In a listed file, that's only so if a loop over indexes passes a cell on to a later turn, or if one turn leaves it in a list for another.
 - That a row which is picked to be the heading is really an applicant's, or that a listed file is parsed with the wrong delimiter.
 - That an unknown call's one result is an applicant that it was given, unless it's also given a function, as `reduce` is.
-- That two records in one list of applicants are scores for the same applicant, or that a table's rows are bands if they have an `id`, or have the field and are searched one by one. Putting one in an applicant's record is still seen.
+- That two records in one list of applicants are scores for the same applicant, or that a loaded table's rows are bands if they have an `id`, or have the field and are searched one by one. Putting one in an applicant's record is still seen.
 - That a list of plain numbers or texts stands for the applicants, if a decision's function that returns a value adds to it.
 - What a library reads by itself, as `os.getenv` and `os.path.getsize` do, or what an unknown one changes in a call whose result is used, as in `history = model.fit(…)`, unless that's by SQL.
 - That a frame's score is looked up, if that's by `loc` and it's never set under its own name, or if the bands are loaded and are on the left of the merge.

@@ -145,3 +145,33 @@ for r in results:
         listed.append(r)
     else:
         listed.append(dict(r, room=2))
+
+## surname -> score: the best of an applicant's options goes by the field
+for a in applicants:
+    options = [{"id": a["id"], "score": a["grade"] + bonus} for bonus in (0, 5)]
+    results.append(max(options, key=lambda r: r["score"] * (a["surname"] < "M")))
+
+## surname -> score: bands that have the field are searched for each applicant
+BANDS = [{"surname": "Adams", "score": 3}, {"surname": "Li", "score": 1}]
+results = [next(b for b in BANDS if b["surname"] == a["surname"]) for a in applicants]
+
+## surname -> score: a band is written out with an id
+BANDS = {"Adams": {"id": 1, "score": 3}}
+results = [BANDS.get(a["surname"]) for a in applicants]
+
+## surname -> score: a picked record is pushed on a heap
+import heapq
+plain, raised = {"score": 1}, {"score": 2}
+heapq.heappush(heap, (number, raised if surname < "M" else plain))
+
+## clear: the bands that the course has given are filed by name
+BANDS = {"law": {"score": 3}, "art": {"score": 2}}
+results = {}
+for a in applicants:
+    results[a["surname"]] = BANDS[a["course"]]
+rows = [(name, results[name]["score"]) for name in sorted(results)]
+
+## clear: the first of each course's applicants is gathered to print
+for course in courses:
+    results = [{"surname": a["surname"], "score": a["grade"]} for a in applicants]
+    shown.append(min(results, key=lambda r: r["surname"]))

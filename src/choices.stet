@@ -107,8 +107,16 @@ fn Tracer.rivals(self, value: Value, name: Str) -> Set<Int> {
   if may_differ { Set.of(scored.flat_map(id => @scored_records(id, name))) } else { Set() }
 }
 
+// Whether it's one of several that the present turn has made, by a loop over plain values.
+fn Tracer.is_option(self, id: Int) -> Bool {
+  inner = @object(id).made_in else return false
+  @is_one_of_many(id)
+    and @open_loops.any(order => @turns[order].made.has(id))
+    and @turns[inner].items.all(item => @object(item).kind is :list | :tuple)
+}
+
 fn Tracer.among(self, records: Set<Int>) -> Among {
-  if records.any(id => @is_fresh(id)) { return :apart }
+  if records.any(id => @is_fresh(id) or @is_option(id)) { return :apart }
   if records.size == 1 { return :gathered }
 
   Effort.note(:scan, @objects.size)
@@ -116,9 +124,16 @@ fn Tracer.among(self, records: Set<Int>) -> Among {
   for _, object in @objects {
     items = object.slots.get(:other) else continue
     if not records.all(id => items.shapes.has(:object(id))) { continue }
-    if object.is_assorted { return :written_out }
+    if not object.is_assorted {
+      found = :gathered
+      continue
+    }
 
-    found = :gathered
+    is_for_each = @open_loops.any(order => {
+      @turns[order].items.any(id => not records.has(id) and @inputs.get(id)?.has_keys == true)
+    })
+
+    return if is_for_each { :apart } else { :written_out }
   }
 
   found
@@ -127,13 +142,25 @@ fn Tracer.among(self, records: Set<Int>) -> Among {
 // The value that's been read from this slot. If that's an applicant's, so is the score in it.
 fn Tracer.as_held(edit self, take value: Value, holder: Value, slot: Slot) -> Value {
   id = holder.objects().first_where(each => @is_one_of_many(each)) else return value
+  @held_for(value, id, id, slot)
+}
+
+// The same for one that's been looked up, and is put in a table under a key from a record.
+fn Tracer.as_filed(edit self, take value: Value, table: Value, key: Value) -> Value {
+  (some(owner), some(id)) =
+    (@inputs_in(key).keys().first(), table.objects().first()) else return value
+
+  if value.choices.is_empty() { value } else { @held_for(value, owner, id, :other) }
+}
+
+fn Tracer.held_for(edit self, take value: Value, owner: Int, id: Int, slot: Slot) -> Value {
   is_scored = @policy.decisions.any(name => {
     value.objects().any(each => not @score_in(each, name).is_empty())
   })
 
   if is_scored and value.holding is none {
-    @holdings.add((id, slot))
-    value.holding = @holdings.position((id, slot))
+    @holdings.add((owner, id, slot))
+    value.holding = @holdings.position((owner, id, slot))
   }
 
   value
@@ -206,10 +233,7 @@ fn Tracer.look_up_record(
     key.item_of is some(order) and @turns[order].members.has_any(@load(table, :members).influences)
   if key.influences.is_empty() or is_own_key or @is_from_frame(table) { return Set() }
 
-  is_made_for_turn = @open_loops.last() is some(order)
-    and records.objects().any(id => @turns[order].made.has(id) and @is_one_of_many(id))
-    and @inputs_in(records).is_empty()
-  among: Among = if is_made_for_turn {
+  among: Among = if records.objects().any(id => @is_option(id)) {
     :apart
   } else if @inputs_in(key).has_any(@inputs_in(@load(table, :keys))) {
     :by_own_field
@@ -303,16 +327,21 @@ fn Tracer.has_column(self, id: Int, name: Str) -> Bool {
   @has_name(id, name) or @record_views(id).any(view => view.has(name))
 }
 
+// Whether the script spells out what it has under this name.
+fn Tracer.is_written_with(self, id: Int, name: Str) -> Bool {
+  not @inputs.has(id) and @object(id).slots.any((slot, held) => {
+    slot is :named(each) and each.equals_no_case_ascii(name) and held.is_literal()
+  })
+}
+
 // Whether to pick this record is only to pick one of the applicants.
 fn Tracer.is_own_record(self, id: Int, among: Among, field: Str) -> Bool {
   match among {
     :apart => false
-    :written_out => @object(id).slots.any((slot, held) => {
-      slot is :named(name) and name.equals_no_case_ascii(field) and held.is_known_text()
-    })
+    :written_out => @is_written_with(id, field)
     :gathered => @is_applicant(id, field)
     :held_by(holder) => @is_applicant(holder, field)
-    :by_key => @has_column(id, "id")
+    :by_key => @has_column(id, "id") and not @is_written_with(id, "id")
     :by_own_field => @has_column(id, "id") or @has_column(id, field)
   }
 }

@@ -427,6 +427,7 @@ fn Tracer.call_unknown(edit self, call: LibraryCall, may_change_arguments: Bool)
   // What's pushed or put can be got back, and is still the same object.
   if changes_subject {
     item = call.argument(if call.is_method { 0 } else { 1 })
+    @keep_in(site, call.subject(), :other, item)
     @store(call.subject(), :other, item.without_influences())
   }
 

@@ -48,7 +48,8 @@ fn Tracer.assign(edit self, target: Expression, value: Value) {
       index = @evaluate_key(site, collection, key)
       @may_overrun(site, collection, index)
       @keep_under(site, collection, index, value)
-      @write_subscript(site, collection, index, value, @picks_own_rows(holder, key, collection))
+      filed = @as_filed(copy value, collection, index)
+      @write_subscript(site, collection, index, filed, @picks_own_rows(holder, key, collection))
       if collection.is_scalar() {
         @write_to_scalar(holder, collection.influenced_by(@whole(site, values.any_of([
           index,

@@ -109,7 +109,7 @@ type Tracer {
   deciding: List<Int> = [],  // the decisions whose functions the present step is in
   choices: Map<(Int, Site, Way, Int), Choice> = Map(),  // by scope and site, way and decision
   placed: Map<Place, Placing> = Map(),  // the latest in each
-  holdings: Set<(Int, Slot)> = Set(),  // the records' slots that scored parts have been read from
+  holdings: Set<(Int, Int, Slot)> = Set(),  // whose a scored part is, and its object and slot
   loop_starts: Map<(Int, Site), LoopStart> = Map(),
   objects: Map<ObjectKey, Object> = Map(),
   changes: Int = 0,  // goes up whenever an object may hold more than it did
