@@ -57,8 +57,9 @@ fn Tracer.scored_records(self, id: Int, name: Str) -> List<Int> {
   if not @score_in(id, name).is_empty() { return [id] }
   if @object(id).kind is not :list | :tuple | :dict | :instance { return [] }
 
-  Effort.note(:scan, @object(id).slots.size)
-  @object(id).held_objects().filter(each => not @score_in(each, name).is_empty())
+  held = @object(id).held_objects()
+  Effort.note(:scan, @object(id).slots.size + held.size)
+  held.filter(each => not @score_in(each, name).is_empty())
 }
 
 // Whether it's been made for the present turn of a loop.
