@@ -113,7 +113,7 @@
 - It's kept if it, a copy of it or the score that's read from it is put in a list, a record or a file, or is returned by a function that nothing calls. A variable, a tuple, a text and the arguments of a `print` don't keep it.
 - Two lines that put different scored records in one place, in the same loop, are a choice too. So is a line that gives an applicant's record a scored part, or puts a band under an `id`.
 - To pick among the records of one list of applicants is no such choice. Those have the field or an `id`, hold what does, or were made in a loop over such records. Any other scored record is a band, and so is one that's written out in a list of them, unless that has the field's value and isn't searched for each row of an input. So are the records that one turn of a loop makes from plain values.
-- A scored record that's looked up by a key is a band, unless it has an `id` that isn't written out, or has the field and is looked up by the column that it was filed under. Going through a table's own keys looks nothing up.
+- A scored record that's looked up by a key is a band, unless it has an `id` that isn't written out, or has the field and is looked up by the column that it was filed under. A position that's worked out from plain numbers, or from the records' own fields, only picks among them. Going through a table's own keys looks nothing up.
 
 ### SQL
 - `UPDATE`, `INSERT`, a generated column and a `SELECT`'s `AS` make the decision that a column is named for, in any ASCII case. Only fetching that column, or copying it to a new table or view, doesn't.

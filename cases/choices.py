@@ -175,3 +175,18 @@ rows = [(name, results[name]["score"]) for name in sorted(results)]
 for course in courses:
     results = [{"surname": a["surname"], "score": a["grade"]} for a in applicants]
     shown.append(min(results, key=lambda r: r["surname"]))
+
+## clear: an applicant is picked at a position that's worked out from the applicants' own fields
+for a in applicants:
+    a["score"] = a["grade"]
+people = list(applicants)
+for b in applicants:
+    chosen.append(people[(len(b["surname"]) + b["grade"]) % 2])
+
+## surname -> score: a band is picked at a position that's worked out from its own field and an applicant's
+for band in bands:
+    band["score"] = band["points"]
+    print(band["surname"])
+table = list(bands)
+for a in applicants:
+    results.append(table[a["surname"] + table[0]["offset"]])

@@ -218,6 +218,15 @@ fn Tracer.choose_record(
   choices
 }
 
+// Whether all of the inputs that the key is made from are fields of these records.
+fn Tracer.is_from(self, key: Value, records: Value) -> Bool {
+  owners = @inputs_in(records)
+  @inputs_in(key).all(part => {
+    Effort.note(:input, owners.size)
+    owners.any(id => @inputs[id].named_parts.has(part))
+  })
+}
+
 // `table[key]`, which has given this value. Going through a table's own keys picks nothing.
 fn Tracer.look_up_record(
   edit self,
@@ -238,7 +247,7 @@ fn Tracer.look_up_record(
     :apart
   } else if @inputs_in(key).has_any(@inputs_in(@load(table, :keys))) {
     :by_own_field
-  } else if @inputs_in(key).is_empty() and @only(table, kind => kind is :dict).shapes.is_empty() {
+  } else if @is_from(key, records) and @only(table, kind => kind is :dict).shapes.is_empty() {
     :gathered
   } else {
     :by_key
