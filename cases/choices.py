@@ -190,3 +190,16 @@ for band in bands:
 table = list(bands)
 for a in applicants:
     results.append(table[a["surname"] + table[0]["offset"]])
+
+## surname -> score: scored records with neither an id nor the field may be bands
+for row in rows:
+    row["score"] = row["grade"]
+def pick(a):
+    return [row for row in rows if a["surname"] > row["town"]]
+
+## clear: the same records are applicants once their id is read
+for row in rows:
+    row["score"] = row["grade"]
+    print(row["id"])
+def pick(a):
+    return [row for row in rows if a["surname"] > row["town"]]

@@ -265,14 +265,17 @@ def fits(action, line):
 
 
 def has_stray_chain(script, report):
-    """Whether a chain has a row at a line that it shouldn't, or its last row names no decision."""
+    """Whether a chain has a row at a line that it shouldn't, or its last row names no decision.
+
+    Scored records with no id may be bands, so a chain may then end where some of them are picked."""
     lines = ["", *script.splitlines()]
     for field, decision, table in re.findall(r"(?:INFLUENCED|approved): (\w+) -> (\w+)\n((?:  .*\n)*)", report):
         rows = re.findall(r"\.py:(\d+) +(.*?)(?:  .*)?\n", table)
         if not all(fits(action, lines[int(number)]) for number, action in rows):
             return True
         (first, _), (last, action) = rows[0], rows[-1]
-        is_ended = decision in action.split() and re.search(CHANGES[decision], lines[int(last)])
+        is_pick = action == "may change score" and '"id"' not in script and "[p for p in" in lines[int(last)]
+        is_ended = decision in action.split() and (is_pick or re.search(CHANGES[decision], lines[int(last)]))
         if not is_ended or field not in lines[int(first)]:
             return True
     return False

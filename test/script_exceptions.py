@@ -62,22 +62,25 @@ def allowed(apart, exceptions, decision):
 
 def fault(trial):
     chance = random.Random(trial.seed)
-    _, apart = check(trial.script, "surname", {"forbidden": list(READS)})
+    # Without an id, one script's read may be all that shows the other's records to be applicants, and not bands.
+    with_id = trial.script + '\nprint(applicants[0]["id"])\n'
+    _, apart = check(with_id, "surname", {"forbidden": list(READS)})
     for _ in range(2):
         scripts = chance.choices(["access.py", "mark.py", "other.py", None], [4, 4, 1, 1], k=chance.randint(1, 5))
         exceptions = [
             {"field": "postcode", "decision": chance.choice(DECISIONS), "reason": str(at)} | ({"script": name} if name else {})
             for at, name in enumerate(scripts)
         ]
-        code, found = check(trial.script, "postcode", {"forbidden": ["postcode"], "exceptions": exceptions})
         covered = {(each.get("script"), each["decision"]) for each in exceptions}
         harmed = [name for field, name in trial.real if not covered & {(READERS[field], name), (None, name)}]
-        if (
-            any(found["postcode", name][0][0] != "INFLUENCED" for name in harmed)
-            or any(found["postcode", name] not in allowed(apart, exceptions, name) for name in DECISIONS)
-            or code != any(verdict == "INFLUENCED" for (verdict, *_), *_ in found.values())
-        ):
-            return f"Seed {trial.seed} gives {found} with {exceptions}, where two fields give {apart}:\n{trial.script}"
+        for script in trial.script, with_id:
+            code, found = check(script, "postcode", {"forbidden": ["postcode"], "exceptions": exceptions})
+            if (
+                any(found["postcode", name][0][0] != "INFLUENCED" for name in harmed)
+                or (script == with_id and any(found["postcode", name] not in allowed(apart, exceptions, name) for name in DECISIONS))
+                or code != any(verdict == "INFLUENCED" for (verdict, *_), *_ in found.values())
+            ):
+                return f"Seed {trial.seed} gives {found} with {exceptions}, where two fields give {apart}:\n{script}"
     return None
 
 

@@ -22,9 +22,10 @@ import tempfile
 from concurrent.futures import ProcessPoolExecutor, ThreadPoolExecutor
 from pathlib import Path
 
-from against_python import ID, KINDS, START, SURNAME, Writer, has_stray_chain, really_influenced
+from against_python import KINDS, START, SURNAME, Writer, has_stray_chain, really_influenced
 
 READS = {"surname": SURNAME, "postcode": SURNAME.replace("surname", "postcode")}
+OTHER_READ = SURNAME.replace("surname", "town")  # not the id, which would tell applicants from bands
 DECISIONS = ["score", "admitted"]
 PAIRS = list(itertools.product(READS, DECISIONS))
 
@@ -65,7 +66,7 @@ class Trial:
             return f"the exit code or a chain is wrong:\n{report}"
 
         for field, read in READS.items():
-            without, left = self.check(self.script.replace(read, ID))
+            without, left = self.check(self.script.replace(read, OTHER_READ))
             if left != [(each[0], "clear", 0) if each[0][0] == field else each for each in found]:
                 return f"it should only lose the chains of {field}:\n{report}\n{without.stdout}{without.stderr}"
         return None
