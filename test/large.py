@@ -4,6 +4,7 @@
 import json
 import os
 import subprocess
+from concurrent.futures import ThreadPoolExecutor
 from pathlib import Path
 
 RULE = """\
@@ -26,12 +27,21 @@ COLUMNS = ["id", "surname", "course", "maths", *(f"paper{n}" for n in range(1000
 INPUTS = [{"file": "applicants.csv", "columns": COLUMNS}]
 INPUTS += [{"file": f"weights{n}.json", "columns": ["maths"]} for n in range(1000)]
 
-for weight, policy in [*((weight, POLICY) for weight in WEIGHTS), (WEIGHTS[0], POLICY | {"inputs": INPUTS})]:
-    Path("policy.json").write_text(json.dumps(policy))
+
+def check(number, weight, policy):
+    folder = Path(f"run{number}")
+    folder.mkdir(exist_ok=True)
+    Path(folder, "policy.json").write_text(json.dumps(policy))
     extras = {700: ' + len(a["surname"])'}
     rules = [RULE.format(n=n, weight=weight.replace("N", str(n)), extra=extras.get(n, "")) for n in range(1000)]
     loop = 'for a in csv.DictReader(open("applicants.csv")):\n    a["score"] = 0\n'
     calls = [f'    a["score"] += rule{n}(a)\n' for n in range(1000)]
-    Path("large.py").write_text("".join(["import csv, json, tools\n", *rules, loop, *calls]))
-    ran = subprocess.run([os.environ["PROGRAM"], "--policy", "policy.json", "large.py"], capture_output=True, text=True)
+    Path(folder, "large.py").write_text("".join(["import csv, json, tools\n", *rules, loop, *calls]))
+    command = [os.environ["PROGRAM"], "--policy", "policy.json", "large.py"]
+    ran = subprocess.run(command, cwd=folder, capture_output=True, text=True)
     assert ran.returncode == 1 and "large.py:7011 " in ran.stdout, (weight, ran)
+
+
+RUNS = [*((weight, POLICY) for weight in WEIGHTS), (WEIGHTS[0], POLICY | {"inputs": INPUTS})]
+with ThreadPoolExecutor(4) as pool:
+    list(pool.map(check, range(len(RUNS)), *zip(*RUNS)))
