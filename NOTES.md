@@ -1,7 +1,7 @@
 # Notes
 
 ## Open questions
-- Should `SELECT DISTINCT *` count every field at once? The ticket asks for it to be judged as the plain query is, so it's clear if its rows are only read by other names. That trusts that no two rows differ only in the field, as the checker does for any input's rows.
+None.
 
 ## Rules that must always hold
 1. If changing only a forbidden field can change a decision, the checker says so, apart from what's listed at the end of this page. That includes a score that's changed under a condition on the field, a decision that an early exit skips, and a rank that's sorted by the field.
@@ -79,7 +79,7 @@
 - An unknown library call's result depends on all of its arguments, and on each field that their text or their keywords name, even in one piece of a text that's been put together. If the result is thrown away, the call may have changed them. The calls that change a heap, a queue, a deque or a set do so either way.
 - What `itertools` groups, pairs or copies are the same records, and so may be the items of an unknown call's result, at any depth. Which records meet in a group or a pair depends on their order.
 - A method that's named like a list's or a dict's may be a library's own. If it's given other arguments than the built-in one takes, or the result of one such as `sort` or `add` is used, then all of its arguments count.
-- A field that a `SELECT` only fetches counts once it's read by name or position, or its row is used whole. With `*`, any position may be any field. It counts at once with `DISTINCT`, `UNION` or the like, or if the query is ordered or grouped by a column's number. But `SELECT DISTINCT *` is judged as `SELECT *` is, apart from the `len` of its rows.
+- A field that a `SELECT` only fetches counts once it's read by name or position, or its row is used whole. With `*`, any position may be any field. It counts at once with `DISTINCT`, `UNION` or the like, or if the query is ordered or grouped by a column's number. But `SELECT DISTINCT *` is judged as `SELECT *` is, apart from the `len` of its rows. That trusts that no two rows differ only in the field.
 - A query's comments are ignored. After `WITH`, its columns are the main `SELECT`'s, and a field that's named before that counts at once.
 - A `row_factory` may make the rows of any query. If it reads the cursor's `description`, it's taken to pair each cell with its name, and only a written-out position counts.
 - A spreadsheet is known by its library (src/grids.stet lists them), by a method that only a sheet has, such as `iter_rows`, by a link to Google Sheets, or by a parameter or an attribute with a name such as `sheet` or `workbook`. One that's made empty by `Workbook()` isn't input.
