@@ -1384,3 +1384,52 @@ test "an applicant who's skipped for a row that can't be saved is influenced" wi
     "INFLUENCED: postcode -> admitted",
   ])
 }
+
+const marking_twice = reading_apps + `
+  plain = [{"id": a["id"], "score": int(a["grade"])} for a in apps]
+  raised = [{"id": a["id"], "score": int(a["grade"]) + 5} for a in apps]
+  `
+
+test "a score is influenced if the surname picks between two lists of marks" with scenarios {
+  script = marking_twice + "\n" + `
+    final = [r if a["surname"] < "M" else p for a, p, r in zip(apps, plain, raised)]
+    print(final)
+    `
+  expect_failure(score_policy, script, ["INFLUENCED: surname -> score"])
+}
+
+test "so it is if an earlier script has saved the lists, and a helper picks" with scenarios {
+  mark = `
+    import csv, json
+    apps = list(csv.DictReader(open("applicants.csv")))
+    with open("first.json", "w") as file:
+        json.dump([{"id": a["id"], "score": int(a["grade"])} for a in apps], file)
+    with open("second.json", "w") as file:
+        json.dump([{"id": a["id"], "score": int(a["grade"]) + 5} for a in apps], file)
+    `
+  combine = `
+    import csv, json
+    def choose(a, first, second):
+        return first if a["surname"] < "M" else second
+    apps = list(csv.DictReader(open("applicants.csv")))
+    final = []
+    for a, x, y in zip(apps, json.load(open("first.json")), json.load(open("second.json"))):
+        final.append(choose(a, x, y))
+    print(final)
+    `
+  with_files([("p.json", score_policy), ("mark.py", mark), ("combine.py", combine)], () => {
+    result = run_command("--policy p.json mark.py combine.py")
+    expect result.stdout.starts_with("INFLUENCED: surname -> score\n  combine.py:3 ")
+    expect result.exit_code == 1
+  })
+}
+
+test "but not if the course picks between them, and the surname only to print" with scenarios {
+  script = marking_twice + "\n" + `
+    final = [r if a["course"] == "law" else p for a, p, r in zip(apps, plain, raised)]
+    for a, p, r in zip(apps, plain, raised):
+        print(r if a["surname"] < "M" else p)
+    print(final)
+    `
+  expect_clear(score_policy, script, ["score"])
+}
