@@ -229,3 +229,23 @@ for batch in itertools.batched(enumerate(people), 2):
     for _, p in batch:
         p["points"] += len(p["surname"])
 score = [p["points"] for p in people]
+
+## clear: a comprehension numbers the pairs from a zip
+score = [n + a["grade"] + b["mark"] for n, (a, b) in enumerate(zip(applicants, interviews))]
+print([a["surname"] for a in applicants])
+
+## clear: a comprehension zips a list with a table's values
+by_id = {a["id"]: a for a in applicants}
+score = [a["grade"] + b["grade"] for a, b in zip(applicants, by_id.values())]
+print([a["surname"] for a in applicants])
+
+## clear: two iterators that are zipped keep their own items
+names = [a["surname"] for a in applicants]
+pairs = zip(reversed(names), reversed([a["grade"] for a in applicants]))
+score = [grade for name, grade in pairs]
+
+## surname -> score: an iterator inside a zip still sees what's changed since it was made
+bonus = 0
+pairs = zip(applicants, map(lambda a: a["grade"] + bonus, applicants))
+bonus = len(surname)
+score = [points for a, points in pairs]
