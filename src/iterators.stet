@@ -91,8 +91,8 @@ fn Tracer.read_by_library(edit self, model: Model, call: LibraryCall) {
 }
 
 // Traces the work of its iterators again, as a call at this site, or else as the call that made
-// each.
-fn Tracer.refreshed(edit self, site: Site?, take value: Value) -> Value {
+// each. One that's inside another keeps its own serial, or the two would be taken for one object.
+fn Tracer.refreshed(edit self, site: Site?, take value: Value, is_inner: Bool = false) -> Value {
   for id in value.objects() {
     // It's left out of the map meanwhile, in case it was made from itself.
     producer = @producers.swap_remove(id) else continue
@@ -102,10 +102,12 @@ fn Tracer.refreshed(edit self, site: Site?, take value: Value) -> Value {
       :generator(made_at, function, arguments) =>
         @call_function(site else made_at, function, Set(), arguments)
       :library(model, call) => {
-        positional = call.arguments.positional.map(argument => @refreshed(site, copy argument))
+        positional =
+          call.arguments.positional.map(argument => @refreshed(site, copy argument, is_inner: true))
+        at = site else call.site
         @apply(model, LibraryCall {
           ..call,
-          site: site else call.site,
+          site: if is_inner { Site { ..at, serial: call.site.serial } } else { at },
           retraces: call.retraces else id,
           arguments: Arguments { ..call.arguments, positional },
         })
