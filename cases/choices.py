@@ -203,3 +203,37 @@ for row in rows:
     print(row["id"])
 def pick(a):
     return [row for row in rows if a["surname"] > row["town"]]
+
+## surname -> score: the field picks between two loaded lists, whose scores are only read later
+import json
+first, second = json.load(open("first.json")), json.load(open("second.json"))
+final = [x if a["surname"] < "M" else y for a, x, y in zip(applicants, first, second)]  # ends here
+print([r["score"] for r in final])
+
+## postcode -> bursary: two lists only differ in another decision
+plain = [{"id": a["id"], "score": a["grade"]} for a in applicants]
+helped = [{**p, "bursary": 2000} for p in plain]
+final = [h if a["postcode"] == "B8" else p for a, p, h in zip(applicants, plain, helped)]
+
+## surname -> score: a pool maps a pick over two lists
+plain = [{"id": a["id"], "score": a["grade"]} for a in applicants]
+raised = [{"id": a["id"], "score": a["grade"] + 5} for a in applicants]
+final = pool.map(lambda a, p, r: r if a["surname"] < "M" else p, applicants, plain, raised)
+fair = pool.map(lambda a, p, r: r if a["course"] == "law" else p, applicants, plain, raised)
+print([a["postcode"] for a in applicants])
+
+## clear: both of an applicant's marks are gathered to print
+plain = [{"id": a["id"], "score": a["grade"]} for a in applicants]
+raised = [{"id": a["id"], "score": a["grade"] + 5} for a in applicants]
+morning = [(a, p, r) for a, p, r in zip(applicants, plain, raised) if a["surname"] < "M"]
+rows = [[a["surname"], p["score"], r["score"]] for a, p, r in morning]
+
+## clear: the first by name is searched for in one list that has both kinds of mark
+plain = [{"surname": a["surname"], "score": a["grade"]} for a in applicants]
+raised = [{"surname": a["surname"], "score": a["grade"] + 5} for a in applicants]
+final = [r if a["course"] == "law" else p for a, p, r in zip(applicants, plain, raised)]
+first = final[0]
+for r in final:
+    if r["surname"] < first["surname"]:
+        first = r
+shown.append(first)

@@ -21,7 +21,7 @@ fn Tracer.read_named(
   is_attribute: Bool = false,
 ) -> Value {
   var value = @load(holder, :named(name))
-  value.absorb(@load(holder, :other))
+  value.absorb(@as_items(site, holder, @load(holder, :other)))
   value.absorb(@read_input_field(holder, name))
   is_about_table = is_attribute
     and frames.of_attribute(name) is not :column
@@ -37,7 +37,7 @@ fn Tracer.read_named(
   }
 
   value.absorb(part_of_scalar(holder))
-  @as_held(value, holder, :named(name)).influenced_by(@key_read(site, name))
+  @as_held(site, value, holder, :named(name)).influenced_by(@key_read(site, name))
 }
 
 // Returns any of the values that the scripts have put in, whatever their keys or positions. If only
@@ -69,7 +69,9 @@ fn Tracer.read_values(
   value.absorb(@read_input_values(site, holder, position, key))
   value.absorb(@read_listed_cells(site, holder, position))
   if position is none { value.influences.add_all(@walk_table_row(site, holder)) }
-  value.influenced_by(@read_row(site, holder, position))
+  @as_items(site, holder, value)
+    .chosen_by(@choose_list(site, holder))
+    .influenced_by(@read_row(site, holder, position))
 }
 
 // What decides which items or keys it has.
@@ -96,6 +98,13 @@ fn Tracer.listing(edit self, site: Site, collection: Value, position: Int? = non
 // Adds a listing's items to a collection that's being made.
 fn Tracer.fill(edit self, collection: Value, listing: Listing) {
   @store(collection, :other, listing.items)
+
+  // Whatever decides which options are left picks among them.
+  if listing.items.reads.size > 1 {
+    @note_options(collection)
+    @mark(collection, :other, listing.members)
+  }
+
   @mark(collection, :members, listing.members)
   @mark(collection, :order, listing.order)
 }
@@ -109,13 +118,14 @@ fn Tracer.make_list(edit self, site: Site, listing: Listing) -> Value {
 // Reads the tuples that a value may be at a position, and gives the rest of it to `read_rest`.
 fn Tracer.read_position(
   edit self,
+  site: Site,
   holder: Value,
   position: Int,
   read_rest: fn(edit Tracer, Value) -> Value fails TooComplex,
 ) -> Value {
   tuples = @only(holder, kind => kind is :tuple and position >= 0)
   var value = read_rest(edit self, holder.with_shapes(holder.shapes.difference(tuples.shapes)))
-  value.absorb(@as_held(@load(tuples, :position(position)), tuples, :position(position)))
+  value.absorb(@as_held(site, @load(tuples, :position(position)), tuples, :position(position)))
 
   // A loop over numbered items still has a different item on each turn.
   is_numbered = holder.shapes.all(shape => shape is :object(id) and @object(id).is_numbered)
@@ -167,7 +177,7 @@ fn Tracer.read_key(edit self, site: Site, holder: Value, key: Value) -> Value {
         @read_named(site, holder, name).influenced_by(@read_row_by_name(site, holder, name))
       :address(text) => @read_computed_address(site, holder, text)
       :number(at) =>
-        @read_position(holder, at, (tracer, rest) => tracer.read_unknown_key(site, rest, at))
+        @read_position(site, holder, at, (tracer, rest) => tracer.read_unknown_key(site, rest, at))
       else =>
         @read_unknown_key(site, holder, key: key).influenced_by(@index_in_line(site, holder, key))
     })
@@ -295,7 +305,12 @@ fn Tracer.write_slice(edit self, site: Site, holder: Value, bounds: Influences?,
 }
 
 fn Tracer.unpacked(edit self, site: Site, value: Value, position: Int) -> Value {
-  @read_position(value, position, (tracer, rest) => tracer.listing(site, rest, position).pick())
+  @read_position(
+    site,
+    value,
+    position,
+    (tracer, rest) => tracer.listing(site, rest, position).pick(),
+  )
 }
 
 // The same, but it also tells apart the items of a list that's still as it was written.

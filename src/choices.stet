@@ -14,19 +14,22 @@ type Among =
   | held_by(Int)  // in one slot of this record
   | by_key        // under the keys of a table
   | by_own_field  // the same, if the key is from where the table's own came from
+  | lists         // in the lists that the choice's reads are of
 
-type Way = between | lookup | gift
+type Way = between | lookup | gift | item | list | line
 
 type Choice {
   decision: Int,
   among: Among,
   records: Set<Int> = Set(),
+  reads: Set<Int> = Set(),
   causes: Influences = Set(),
   kept_at: Site? = none,
 }
 
-// Where writes may stand in for one another: an object's slot, in the turns of one loop.
-type Place { decision: Int, id: Int, slot: Slot, order: Int? }
+// Where writes may stand in for one another: an object's slot, in the turns of one loop. It has no
+// decision if they're items of lists, which may be scored later.
+type Place { decision: Int?, id: Int, slot: Slot, order: Int? }
 
 // The scored records that a line puts in a place, with what decides whether it's run.
 type Placing { scope: Int, site: Site, value: Value }
@@ -37,6 +40,7 @@ fn Tracer.note_choice(edit self, site: Site, way: Way, found: Choice) -> Int {
   edit choice = @choices.value_at(id)
   if found.among is :apart or choice.among is :held_by(_) { choice.among = found.among }
   choice.records.add_all(found.records)
+  choice.reads.add_all(found.reads)
   choice.causes.add_all(found.causes)
   id
 }
@@ -110,10 +114,7 @@ fn Tracer.rivals(self, value: Value, name: Str) -> Set<Int> {
 
 // Whether it's one of several that the present turn has made, by a loop over plain values.
 fn Tracer.is_option(self, id: Int) -> Bool {
-  inner = @object(id).made_in else return false
-  @is_one_of_many(id)
-    and @open_loops.any(order => @turns[order].made.has(id))
-    and @turns[inner].items.all(item => @object(item).kind is :list | :tuple)
+  @is_made_for_each_value(id) and @open_loops.any(order => @turns[order].made.has(id))
 }
 
 fn Tracer.among(self, records: Set<Int>) -> Among {
@@ -125,6 +126,10 @@ fn Tracer.among(self, records: Set<Int>) -> Among {
   for _, object in @objects {
     items = object.slots.get(:other) else continue
     if not records.all(id => items.shapes.has(:object(id))) { continue }
+
+    // Records from other lists are a choice of their own, where they're picked.
+    if object.has_options and items.reads.size > 1 { continue }
+
     if not object.is_assorted {
       found = :gathered
       continue
@@ -141,7 +146,11 @@ fn Tracer.among(self, records: Set<Int>) -> Among {
 }
 
 // The value that's been read from this slot. If that's an applicant's, so is the score in it.
-fn Tracer.as_held(edit self, take value: Value, holder: Value, slot: Slot) -> Value {
+fn Tracer.as_held(edit self, site: Site, take value: Value, holder: Value, slot: Slot) -> Value {
+  if holder.reads.size > 1 and @is_scored(value) {
+    value.choices.add_all(@choose_item(site, holder))
+  }
+
   id = holder.objects().first_where(each => @is_one_of_many(each)) else return value
   @held_for(value, id, id, slot)
 }
@@ -154,12 +163,12 @@ fn Tracer.as_filed(edit self, take value: Value, table: Value, key: Value) -> Va
   if value.choices.is_empty() { value } else { @held_for(value, owner, id, :other) }
 }
 
-fn Tracer.held_for(edit self, take value: Value, owner: Int, id: Int, slot: Slot) -> Value {
-  is_scored = @policy.decisions.any(name => {
-    value.objects().any(each => not @score_in(each, name).is_empty())
-  })
+fn Tracer.is_scored(self, value: Value) -> Bool {
+  @policy.decisions.any(name => value.objects().any(id => not @score_in(id, name).is_empty()))
+}
 
-  if is_scored and value.holding is none {
+fn Tracer.held_for(edit self, take value: Value, owner: Int, id: Int, slot: Slot) -> Value {
+  if @is_scored(value) and value.holding is none {
     @holdings.add((owner, id, slot))
     value.holding = @holdings.position((owner, id, slot))
   }
@@ -175,7 +184,7 @@ fn Tracer.are_gone_through(self, records: Set<Int>) -> Bool {
 // The choices that decide which score a value is or holds. That includes the one between all that
 // it may be, which a condition makes too if it's the item of a loop.
 fn Tracer.choices_of(edit self, site: Site, value: Value) -> Set<Int> {
-  var choices = copy value.choices
+  var choices = value.choices.union(@choose_item(site, value))
   for decision in @decided.keys() {
     records = @rivals(value, @policy.decisions[decision])
     if records.is_empty() { continue }
@@ -270,29 +279,43 @@ fn Tracer.keep(edit self, site: Site, value: Value) {
   @keep_choices(site, @choices_of(site, value))
 }
 
-// The same, in one that already exists. If another line has put other scores in that slot, then
-// whatever decides which of them is run is a choice too.
+// Notes that this line puts the value in a slot. Returns what was last put there, with what decided
+// whether that was done, if it was by another line.
+fn Tracer.replace_placing(
+  edit self,
+  site: Site,
+  decision: Int?,
+  id: Int,
+  slot: Slot,
+  value: Value,
+) -> Value? {
+  written = Value { influences: @control(), shapes: value.shapes, reads: value.reads }
+  place = Place { decision, id, slot, order: @open_loops.last() }
+  placing = Placing { scope: @frame.scope, site, value: written }
+  last = replace(edit @placed.get_or_insert(place, copy placing), placing)
+  if (last.scope, last.site) == (@frame.scope, site) { none } else { last.value }
+}
+
+// Keeps a value in a collection or a record that already exists. If another line has put other
+// scores in that slot, then whatever decides which of them is run is a choice too.
 fn Tracer.keep_in(edit self, site: Site, holder: Value, slot: Slot, value: Value) {
   ids = holder.objects().filter(id => not (@inputs.get(id) is some(input) and input.is_console()))
   if ids.is_empty() { return }
 
   @keep(site, value)
+  if slot is :other { @add_option(ids, value) }
+  @keep_choices(site, @choose_line(site, ids, slot, value))
   for decision in @decided.keys() {
     name = copy @policy.decisions[decision]
     if value.objects().all(id => @scored_records(id, name).is_empty()) { continue }
 
-    written = Value { influences: @control(), shapes: copy value.shapes }
     for id in ids {
-      place = Place { decision, id, slot, order: @open_loops.last() }
-      placing = Placing { scope: @frame.scope, site, value: copy written }
-      last = replace(edit @placed.get_or_insert(place, copy placing), placing)
-      if (last.scope, last.site) == (@frame.scope, site) { continue }
-
-      both = values.any_of([last.value, copy written])
+      last = @replace_placing(site, decision, id, slot, value) else continue
+      both = values.any_of([last, value.without_influences()]).influenced_by(@control())
       records = @rivals(both, name)
       if records.is_empty() { continue }
 
-      are_alike = @scores_of(last.value.objects(), name) == @scores_of(value.objects(), name)
+      are_alike = @scores_of(last.objects(), name) == @scores_of(value.objects(), name)
       among: Among = if are_alike { @among(records) } else { :apart }
       found = Choice { decision, among, records, causes: both.influences }
       @keep_choices(site, Set.of([@note_choice(site, :between, found)]))
@@ -347,7 +370,7 @@ fn Tracer.is_written_with(self, id: Int, name: Str) -> Bool {
 // Whether to pick this record is only to pick one of the applicants.
 fn Tracer.is_own_record(self, id: Int, among: Among, field: Str) -> Bool {
   match among {
-    :apart => false
+    :apart | :lists => false
     :written_out => @is_written_with(id, field)
     :gathered => @is_applicant(id, field)
     :held_by(holder) => @is_applicant(holder, field)
@@ -359,19 +382,26 @@ fn Tracer.is_own_record(self, id: Int, among: Among, field: Str) -> Bool {
 fn Tracer.link_choices(edit self, edit linking: Linking) {
   Effort.note(:scan, @choices.size)
   field = copy @policy.forbidden[linking.field]
+  inputs = @scored_inputs(linking.decision)
   var are_own = Map<(Int, Among), Bool>()
   for id in 0..@choices.size {
     choice = @choices.value_at(id)
     site = choice.kept_at else continue
     @check_effort(site)
     Effort.note(:scan, choice.records.size)
-    is_of_scores = choice.decision == linking.decision and choice.records.any(each => {
-      has_score =
-        not @score_in(each, linking.name).is_empty() or @decided[linking.decision].holders.has(each)
-      has_score and not are_own.get_or_insert_by((each, choice.among), () => {
-        @is_own_record(each, choice.among, field)
+    if choice.decision != linking.decision { continue }
+
+    is_of_scores = if choice.among is :lists {
+      @do_lists_differ(linking.name, inputs, choice)
+    } else {
+      choice.records.any(each => {
+        has_score = not @score_in(each, linking.name).is_empty()
+          or @decided[linking.decision].holders.has(each)
+        has_score and not are_own.get_or_insert_by((each, choice.among), () => {
+          @is_own_record(each, choice.among, field)
+        })
       })
-    })
+    }
 
     if is_of_scores {
       @link_held(edit linking, [(linking.change_at(site, 0), Value { influences: choice.causes })])

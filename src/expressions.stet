@@ -129,6 +129,7 @@ fn Tracer.build_list(edit self, site: Site, items: [Expression]) -> Value {
     @object(id).is_assorted = held.any(objects => objects != held[0])
     if items.any(item => item.form is :starred(_)) { continue }
 
+    if items.size > 1 { @object(id).has_options = true }
     edit known = @object(id).items
     known.grow_to(spelled.size, Value {})
     for at, item in spelled { known[at].absorb(item) }
@@ -179,6 +180,7 @@ fn Tracer.build_dict(edit self, site: Site, entries: [Entry]) -> Value {
     }
   }
 
+  if entries.size > 1 and entries.all(entry => entry.key is not none) { @note_options(dict) }
   if entries.all(entry => entry.key is not none)
       and entries.any(entry => entry.key?.form is some(:text("id"))) {
     for id in dict.objects() { @object(id).starts_with_id = true }

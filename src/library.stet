@@ -506,7 +506,7 @@ fn Tracer.call_back(edit self, call: LibraryCall, data: Value, listing: Listing)
   var passed = @library_result(site).influenced_by(given.influences)
   passed.absorb(data)
   passed.absorb(listing.items)
-  arguments = Arguments { spread: passed }
+  arguments = @side_by_side(call, listing.items) else Arguments { spread: passed }
 
   outer = copy @trial
   command = @command_given(call)
@@ -518,7 +518,23 @@ fn Tracer.call_back(edit self, call: LibraryCall, data: Value, listing: Listing)
   }
 
   @trial = outer
+  @keep_choices(site, @choose_item(site, result))
   @whole(site, result)
+}
+
+// What a function gets from `starmap`, or from a pool's `map` over several lists.
+fn Tracer.side_by_side(edit self, call: LibraryCall, items: Value) -> Arguments? {
+  if not call.argument(0).shapes.any(shape => @is_callback(shape)) { return none }
+
+  match models.verb_of(call.name) {
+    "map" if call.arguments.positional.size > 2 => @line_up(call, 1).0
+    "starmap" if items.objects() is [id] and @object(id).kind is :tuple => {
+      var arguments = Arguments {}
+      @spread(call.site, items, edit arguments)
+      arguments
+    }
+    else => none
+  }
 }
 
 // Where it's defined, if the call is only given a command, as a decorator is.

@@ -51,6 +51,7 @@ type Object {
   starts_with_id: Bool = false,  // whether it's a dict that's written out with an id, and no `**`
   is_written_out: Bool = false,  // whether it's a list or a tuple whose items are spelled out
   is_assorted: Bool = false,     // whether it's such a list, and those are different objects
+  has_options: Bool = false,     // whether its items are put side by side, and not gathered
   is_retraced: Bool = false,     // whether it was made as an iterator's work was traced again
   is_bounded: Bool = false,      // whether it's a deque that drops its oldest items
   is_copy: Bool = false,

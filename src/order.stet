@@ -11,6 +11,7 @@ type Turns {
   made: Set<Int> = Set(),             // the objects that each turn makes for itself
   written: Set<(Int, Slot)> = Set(),  // the slots of other objects that a turn may write
   items: Set<Int> = Set(),            // the objects that it goes through, and those in them
+  reads: Set<Int> = Set(),            // the lists that those are from, if there are several
   members: Influences = Set(),        // what decides which items there are
   paces: Map<Int, Pace> = Map(),      // of the first draw from each generator that the turns share
 }
@@ -53,6 +54,7 @@ fn Tracer.take_turns(
     tracer.graph.link_all(listing.order, order)
     items = listing.items.objects() + tracer.items_given(listing.items).objects()
     tracer.turns[order].items.extend(items)
+    tracer.turns[order].reads.add_all(tracer.reads_gone_through(listing.items))
     tracer.turns[order].members.add_all(listing.members)
     tracer.may_exit(:finished, tracer.step(site, :loops, listing.members))
     tracer.assign(each.target, Value { ..listing.items, item_of: order })

@@ -124,11 +124,17 @@ fn Tracer.line_up(edit self, call: LibraryCall, first: Int) -> (Arguments, Listi
   var together = Listing {}, items = Arguments {}
   is_alone = call.arguments.positional.size == first + 1 and call.arguments.spread is none
   for position in first..call.arguments.positional.size + 1 {
-    listing = @listing(call.site, call.arguments.at(position) else break)
+    collection = call.arguments.at(position) else break
+    var listing = @listing(call.site, collection)
+    listing.items = @as_items(call.site, collection, listing.items, :argument(position))
     together.members.add_all(listing.members)
     together.order.add_all(listing.order)
     item = if is_alone { listing.items } else { listing.pick() }
-    if position < call.arguments.positional.size { items.push(item) } else { items.spread = item }
+    if position < call.arguments.positional.size {
+      items.push(item)
+    } else {
+      items.spread = @as_spread_items(call.site, item)
+    }
   }
 
   (items, together)

@@ -42,6 +42,7 @@ part queries
 part row_copies
 part rows
 part scopes
+part score_lists
 part sequences
 part sheets
 part statements
@@ -108,6 +109,7 @@ type Tracer {
   decided: Map<Int, Decided> = Map(),  // by the decision's position in the policy
   deciding: List<Int> = [],  // the decisions whose functions the present step is in
   choices: Map<(Int, Site, Way, Int), Choice> = Map(),  // by scope and site, way and decision
+  list_reads: Map<(Int, Site, Lists), ListRead> = Map(),  // by scope and site
   placed: Map<Place, Placing> = Map(),  // the latest in each
   holdings: Set<(Int, Int, Slot)> = Set(),  // whose a scored part is, and its object and slot
   loop_starts: Map<(Int, Site), LoopStart> = Map(),

@@ -35,6 +35,7 @@ pub data Value {
   may_be_none: Bool = false,  // which matters where None stands in for a function
   holding: Int? = none,  // the slot that it's sure to be from, if it's a scored part of a record
   choices: Set<Int> = Set(),  // those that have picked the score that it is or holds
+  reads: Set<Int> = Set(),  // the reads of lists that it may be an item from
 }
 
 pub fn nothing() -> Value { Value { may_be_none: true } }
@@ -71,6 +72,7 @@ pub fn Value.absorb(edit self, other: Value) -> ignorable Bool {
   @influences.add_all(other.influences)
   @shapes.add_all(other.shapes)
   @choices.add_all(other.choices)
+  @reads.add_all(other.reads)
   Effort.note(:copied, @influences.size + @shapes.size - size)
   if other.may_be_none { @may_be_none = true }
   true
@@ -109,11 +111,12 @@ fn Value.is_same_holding(self, other: Value) -> Bool {
 }
 
 pub fn Value.covers(self, other: Value) -> Bool {
-  Effort.note(:influence, other.influences.size + other.choices.size)
+  Effort.note(:influence, other.influences.size + other.choices.size + other.reads.size)
   Effort.note(:shape, other.shapes.size)
   @influences.has_all(other.influences)
     and @shapes.has_all(other.shapes)
     and @choices.has_all(other.choices)
+    and @reads.has_all(other.reads)
     and (@may_be_none or not other.may_be_none)
     and (@item_of is none or @is_same_item(other))
     and (@holding is none or @is_same_holding(other))
@@ -124,12 +127,14 @@ pub fn Value.without_shapes(self) -> Value { Value { influences: @influences } }
 pub fn Value.without_influences(self) -> Value { Value { ..self, influences: Set() } }
 
 pub fn Value.with_shapes(self, take shapes: Set<Shape>) -> Value {
+  reads = if shapes.is_empty() { Set<Int>() } else { copy @reads }
   Value {
     influences: copy @influences,
     shapes,
     item_of: @item_of,
     holding: @holding,
     choices: copy @choices,
+    reads,
   }
 }
 

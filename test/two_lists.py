@@ -33,6 +33,8 @@ MAKING = [
     'lows, highs = json.load(open("low.json")), json.load(open("high.json"))',
     'for name, bonus in [("low.json", 0), ("high.json", 5)]:\n    with open(name, "w") as file: json.dump(mark(bonus), file)\n'
     'lows, highs = json.load(open("low.json")), json.load(open("high.json"))',
+    'for name, rows in [("low.json", mark(0)), ("high.json", mark(5))]: pathlib.Path(name).write_text(json.dumps(rows))\n'
+    'lows, highs = json.load(open("low.json")), json.load(open("high.json"))',
 ]
 
 # The same, but no score differs between them.
@@ -90,6 +92,7 @@ BRANCHING = [
     'table[a["id"]] = low\nif X: table[a["id"]] = high',
     "for n, each in enumerate([low, high]):\n    if n == X: kept.append(each)",
     "kept += [each for each in (low, high) if X == (each is high)]",
+    "kept.extend(filter(lambda each: X == (each is high), (low, high)))",
 ]
 
 # These need no meeting.
@@ -99,6 +102,11 @@ WHOLE = [
     "kept = [pair[X] for a, *pair in zip(apps, lows, highs)]",
     'table = {a["id"]: high if X else low for a, low, high in zip(apps, lows, highs)}',
     "kept = list(map(lambda a, low, high: high if X else low, apps, lows, highs))",
+    "kept = list(itertools.starmap(lambda a, low, high: high if X else low, zip(apps, lows, highs)))",
+    "both = [lows, highs]\nkept = [high if X else low for a, low, high in zip(apps, both[0], both[1])]",
+    "kept = [pair[X] for a, pair in zip(apps, zip(*[lows, highs]))]",
+    "first, second = [(0, r) for r in lows], [(0, r) for r in highs]\n"
+    "kept = [(high if X else low)[1] for a, low, high in zip(apps, first, second)]",
     "kept = [(lows, highs)[X][n] for n, a in enumerate(apps)]",
     'kept = [next(r for r in (highs if X else lows) if r["id"] == a["id"]) for a in apps]',
 ]

@@ -1,0 +1,234 @@
+// A pick between records from two lists of scores.
+//
+// Both lists may hold the same applicants, so what picks between them picks a score. A value knows
+// which reads of a list it may have come from, until it's put in one list and read from that.
+// Whether the lists' scores differ is only known at the end.
+part of tracer
+
+// Which of the lists that a step is given.
+type Lists = together | argument(Int) | alone(id: Int)
+
+type ListRead {
+  items: Set<Int> = Set(),
+  is_sure: Bool = true,  // whether it's of one list, which isn't lined up with another
+}
+
+// Returns the read's id, which is its position in the map.
+fn Tracer.note_read(edit self, site: Site, lists: Lists, items: [Int], is_sure: Bool) -> Int {
+  id = @list_reads.position_or_insert((@frame.scope, site, lists), ListRead {})
+  @list_reads.value_at(id).items.extend(items)
+  if not is_sure { @list_reads.value_at(id).is_sure = false }
+  id
+}
+
+// Whether it holds a few things side by side, each of which is still from its own list.
+fn Tracer.has_options(self, id: Int) -> Bool {
+  object = @object(id)
+  object.has_options or (object.inputs.is_empty() and not object.slots.has(:other))
+}
+
+fn Tracer.note_options(edit self, holder: Value) {
+  for id in holder.objects() { @object(id).has_options = true }
+}
+
+// A list that the present turn has made has options once it's given items from different reads.
+fn Tracer.add_option(edit self, lists: [Int], item: Value) {
+  for id in lists {
+    is_for_turn = @object(id).made_in is some(order) and @open_loops.last() == order
+    held = @object(id).slots.get(:other) else continue
+    if is_for_turn and not item.reads.has_all(held.reads) { @object(id).has_options = true }
+  }
+}
+
+// The items that have been read from this holder. An iterator's second trace is no other list.
+fn Tracer.as_items(
+  edit self,
+  site: Site,
+  holder: Value,
+  take items: Value,
+  lists: Lists = :together,
+) -> Value {
+  (objects, holders) = (items.objects(), holder.objects())
+  if objects.is_empty() or holders.all(id => @has_options(id)) { return items }
+  if @is_retracing { return Value { ..items, reads: Set() } }
+
+  is_sure = lists is :together and holders is [id] and not @inputs.has(id)
+  Value { ..items, reads: Set.of([@note_read(site, lists, objects, is_sure)]) }
+}
+
+// Items that may be from any of a call's arguments, as in `zip(*lists)`.
+fn Tracer.as_spread_items(edit self, site: Site, take items: Value) -> Value {
+  for position in 0..2 {
+    items.reads.add(@note_read(beside(site), :argument(position), items.objects(), is_sure: false))
+  }
+
+  items
+}
+
+// The choice of which list to read, as in `(raised if early else plain)[n]`.
+fn Tracer.choose_list(edit self, site: Site, holder: Value) -> Set<Int> {
+  lists = holder.objects().filter(id => {
+    not (@has_options(id) or @object(id).is_retraced or @inputs.get(id)?.is_reread == true)
+  })
+
+  // A library's result is taken to be any of its arguments, though nothing has picked one.
+  if holder.influences.is_empty()
+      or lists.any(id => @inputs.get(id)?.origin is some(:library))
+      or (lists.size < 2 and not lists.any(id => @is_made_for_each_value(id))) {
+    return Set()
+  }
+
+  var items =
+    values.of_objects(lists.flat_map(id => @items_of(id))).influenced_by(holder.influences)
+  for id in lists {
+    items.reads.add(@note_read(site, :alone(id), @items_of(id), is_sure: true))
+  }
+
+  if lists.size == 1 {
+    items.reads.add(@note_read(site, :together, items.objects(), is_sure: true))
+  }
+
+  @choose_between_lists(site, :list, items)
+}
+
+// The choice among all that a value may be, which a condition makes too if a loop goes over them.
+fn Tracer.choose_item(edit self, site: Site, value: Value) -> Set<Int> {
+  if value.reads.size < 2 or value.holding is not none { return Set() }
+
+  are_gone_through = @open_loops.any(order => @turns[order].reads.has_all(value.reads))
+  causes = if are_gone_through { @control() } else { Influences() }
+  @choose_between_lists(site, :item, value.influenced_by(causes))
+}
+
+// The choice between the lines that put items of different lists in these objects' slot.
+fn Tracer.choose_line(edit self, site: Site, ids: [Int], slot: Slot, item: Value) -> Set<Int> {
+  var choices = Set<Int>()
+  if item.reads.is_empty() { return choices }
+
+  for id in ids {
+    last = @replace_placing(site, none, id, slot, item) else continue
+    if last.reads == item.reads { continue }
+
+    both = values.any_of([last, item.without_influences()]).influenced_by(@control())
+    choices.add_all(@choose_between_lists(site, :line, both))
+  }
+
+  choices
+}
+
+fn Tracer.choose_between_lists(edit self, site: Site, way: Way, items: Value) -> Set<Int> {
+  records = Set.of(items.objects())
+  var choices = Set<Int>()
+  if records.is_empty() { return choices }
+
+  var found = Choice {
+    decision: 0,
+    among: :lists,
+    records,
+    reads: items.reads,
+    causes: items.influences,
+  }
+
+  for decision in 0..@policy.decisions.size {
+    found.decision = decision
+    choices.add(@note_choice(site, way, found))
+  }
+
+  choices
+}
+
+// The reads that a loop's item, or one of its positions, may be any of.
+fn Tracer.reads_gone_through(self, items: Value) -> Set<Int> {
+  tuples = @only(items, kind => kind is :tuple)
+  var reads = Set<Int>()
+  for each in [copy items] + @slots_of(tuples).map(slot => @load(tuples, slot)) {
+    if each.reads.size > 1 { reads.add_all(each.reads) }
+  }
+
+  reads
+}
+
+fn Tracer.is_over_plain_values(self, order: Int) -> Bool {
+  @turns[order].items.all(item => @object(item).kind is :list | :tuple)
+}
+
+// Whether it stands for all that a finished loop over plain values has made.
+fn Tracer.is_made_for_each_value(self, id: Int) -> Bool {
+  @is_one_of_many(id) and @object(id).made_in is some(order) and @is_over_plain_values(order)
+}
+
+// Whether it may stand for one applicant's record in each of several lists. That's so if a deep
+// copy's score is changed, or if a loop over plain values makes a list on each turn.
+fn Tracer.is_in_several_lists(self, id: Int, name: Str) -> Bool {
+  if @object(id).is_deep_copied and @score_in(id, name).size > 1 { return true }
+
+  Effort.note(:scan, @turns.size)
+  loops = @turns.keys().filter(order => @turns[order].made.has(id))
+  loops.size > 1 and loops.any(order => @is_over_plain_values(order))
+}
+
+// The inputs that may come with this decision: those that it's read from, and the rows of a file
+// that it's been written to.
+fn Tracer.scored_inputs(self, decision: Int) -> Set<Int> {
+  decided = @decided[decision]
+  Effort.note(:scan, @graph.size() + @inputs.size)
+  from_scores = graph.reachable(decided.value.influences.keys(), node => @graph.links[node])
+  Set.of(@inputs.keys().filter(id => {
+    input = @inputs[id]
+    written = @load(values.of(:object(input.root)), :other).influences
+    decided.holders.has(id)
+      or (input.origin is :file and input.depth > 0 and written.has_any(from_scores))
+  }))
+}
+
+// Whether these objects may have other scores than those. One line may score several records, but
+// a copy only has its original's score.
+fn Tracer.do_scores_differ(self, name: Str, inputs: Set<Int>, these: [Int], those: [Int]) -> Bool {
+  if @scores_of(these, name) != @scores_of(those, name) { return true }
+
+  (own, others) = (@scored_originals(name, inputs, these), @scored_originals(name, inputs, those))
+  not own.is_empty() and not others.is_empty() and own != others
+}
+
+fn Tracer.scored_originals(self, name: Str, inputs: Set<Int>, ids: [Int]) -> Set<Int> {
+  records = ids.flat_map(id => @scored_records(id, name))
+  written = records.filter(id => @object(id).writes.has(:named(name)))
+  Set.of(if records.is_empty() { ids.filter(id => inputs.has(id)) } else { written })
+}
+
+// The scored records that an object is or holds, or else the applicants that have no score. A lone
+// record from a caller may be any list's own, so it shows no difference.
+fn Tracer.candidates(self, name: Str, inputs: Set<Int>, id: Int) -> List<Int> {
+  if @inputs.get(id) is some(input) and input.origin is :caller and input.root == id { return [] }
+
+  records = @scored_records(id, name)
+  if not records.is_empty() { return records }
+
+  held = if @object(id).kind is :tuple { @object(id).held_objects() } else { [id] }
+  held.filter(each => inputs.has(each) or @has_name(each, "id"))
+}
+
+// Whether two of a choice's lists may give an applicant different scores.
+fn Tracer.do_lists_differ(self, name: Str, inputs: Set<Int>, choice: Choice) -> Bool {
+  var lists = List<List<Int>>(), unsure_count = 0
+  for at in choice.reads {
+    listed = @list_reads.value_at(at)
+    Effort.note(:scan, listed.items.size + lists.size)
+    items = listed.items.intersection(choice.records).keys()
+    records = items.flat_map(id => @candidates(name, inputs, id))
+    if records.is_empty() { continue }
+    if lists.any(other => @do_scores_differ(name, inputs, records, other)) { return true }
+
+    lists.push(records)
+    if not listed.is_sure { unsure_count += 1 }
+  }
+
+  // They look the same, but each may really have just some of those records. A file's row only
+  // stands for those that were saved in it.
+  [first, _, ..] = lists else return false
+  records = first.filter(id => not (inputs.has(id) and @score_in(id, name).is_empty()))
+  records.any(id => {
+    (not @score_in(id, name).is_empty() and @is_in_several_lists(id, name))
+      or (unsure_count > 1 and @do_scores_differ(name, inputs, [records[0]], [id]))
+  })
+}
