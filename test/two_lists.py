@@ -111,6 +111,44 @@ WHOLE = [
     'kept = [next(r for r in (highs if X else lows) if r["id"] == a["id"]) for a in apps]',
 ]
 
+# These put both lists' records together, and let one stand in for the other.
+EARLY = "[r for a, r in zip(apps, highs) if X]"
+LATE = "[r for a, r in zip(apps, lows) if not X]"
+JOINING = [
+    f"kept = {EARLY} + {LATE}",
+    f"kept = [*{EARLY}, *{LATE}]",
+    f"kept = {EARLY}\nkept += {LATE}",
+    f"kept.extend({EARLY})\nkept.extend({LATE})",
+    "for a, r in zip(apps, highs):\n    if X: kept.append(r)\nfor a, r in zip(apps, lows):\n    if not X: kept.append(r)",
+    "kept = list(lows)\nfor n, a in enumerate(apps):\n    if X: kept[n] = highs[n]",
+]
+
+BY_ID = 'table = {r["id"]: r for r in lows}\n'
+FILING = [
+    BY_ID + 'for a, r in zip(apps, highs):\n    if X: table[r["id"]] = r',
+    BY_ID + f'table.update({{r["id"]: r for r in {EARLY}}})',
+    BY_ID + f'table = table | {{r["id"]: r for r in {EARLY}}}',
+    BY_ID + f'table = {{**table, **{{r["id"]: r for r in {EARLY}}}}}',
+    f'table = {{r["id"]: r for r in {EARLY}}}\nfor r in lows: table.setdefault(r["id"], r)',
+]
+
+# Each shows that its lists hold the same applicants.
+MAKING_FOR_ALL = [
+    *MAKING[:2],
+    *MAKING[3:5],
+    'apps = [a for a in apps if a["id"]]\nlows, highs = mark(0), mark(5)',
+    MAKING[9],
+]
+
+# In these, nobody is in both.
+MAKING_APART = [
+    "lows, highs = [make(a, 0) for a in apps[:2]], [make(a, 5) for a in apps[2:]]",
+    'lows = [make(a, 0) for a in apps if a["id"] < "2"]\nhighs = [make(a, 5) for a in apps if a["id"] >= "2"]',
+    'lows, highs = [], []\nfor a in apps:\n    if a["id"] < "2": lows.append(make(a, 0))\n    else: highs.append(make(a, 5))',
+    'home, away = [], []\nfor a in apps:\n    if a["id"] < "2": home.append(a)\n    else: away.append(a)\n'
+    "lows, highs = [make(a, 0) for a in home], [make(a, 5) for a in away]",
+]
+
 SHOWING = ["print(chosen)", 'print(a["id"], chosen.get("score"))', 'kept.append(f"{chosen}")\nprint(kept.pop())']
 
 # These pick among the applicants, once each has a record.
@@ -141,4 +179,11 @@ real = [script("surname", MAKING, way()) for _ in range(700)]
 blind = [script("grade", MAKING, way(), GATHERING + random.choice(ARRANGING)) for _ in range(300)]
 blind += [script("surname", MAKING, loop(random.choice(PICKING), random.choice(SHOWING))) for _ in range(200)]
 blind += [script("surname", MAKING_ALIKE, WHOLE[0], result='[r["score"] for r in kept]') for _ in range(20)]
+real += [script("surname", [making], joining) for making in MAKING_FOR_ALL for joining in JOINING + FILING]
+blind += [
+    script("grade", [making], joining, GATHERING + random.choice(ARRANGING))
+    for making in MAKING_FOR_ALL
+    for joining in JOINING + FILING
+]
+blind += [script("surname", [making], joining, result="lows, highs") for making in MAKING_APART for joining in JOINING[:5]]
 compare(real, blind, result="result")
