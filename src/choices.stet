@@ -15,8 +15,9 @@ type Among =
   | by_key        // under the keys of a table
   | by_own_field  // the same, if the key is from where the table's own came from
   | lists         // in the lists that the choice's reads are of
+  | joined        // the same, if those may hold different applicants
 
-type Way = between | lookup | gift | item | list | line
+type Way = between | lookup | gift | item | list | line | join
 
 type Choice {
   decision: Int,
@@ -303,7 +304,11 @@ fn Tracer.keep_in(edit self, site: Site, holder: Value, slot: Slot, value: Value
   if ids.is_empty() { return }
 
   @keep(site, value)
-  if slot is :other { @add_option(ids, value) }
+  if slot is :other {
+    @add_option(ids, value)
+    @join_items(site, holder, value)
+  }
+
   @keep_choices(site, @choose_line(site, ids, slot, value))
   for decision in @decided.keys() {
     name = copy @policy.decisions[decision]
@@ -323,6 +328,8 @@ fn Tracer.keep_in(edit self, site: Site, holder: Value, slot: Slot, value: Value
   }
 }
 
+fn Tracer.is_id(self, key: Value) -> Bool { @inputs_in(key).any(id => @inputs[id].key == "id") }
+
 // `holder[key] = value`. A score that's put in an applicant's record, or under an id, is given to
 // that applicant, if the line is run.
 fn Tracer.keep_under(edit self, site: Site, holder: Value, key: Value, value: Value) {
@@ -333,7 +340,7 @@ fn Tracer.keep_under(edit self, site: Site, holder: Value, key: Value, value: Va
     and @decision_named(text) is none
     and not value.shapes.has_any(holder.shapes)
     and holder.objects().any(id => @is_one_of_many(id) or @inputs.get(id)?.has_keys == true)
-  if is_in_record or @inputs_in(key).any(id => @inputs[id].key == "id") {
+  if is_in_record or @is_id(key) {
     among: Among = if is_in_record { :apart } else { :gathered }
     causes = @control().union(value.influences)
     @keep_choices(site, @choose_record(site, :gift, among, value, causes))
@@ -370,7 +377,7 @@ fn Tracer.is_written_with(self, id: Int, name: Str) -> Bool {
 // Whether to pick this record is only to pick one of the applicants.
 fn Tracer.is_own_record(self, id: Int, among: Among, field: Str) -> Bool {
   match among {
-    :apart | :lists => false
+    :apart | :lists | :joined => false
     :written_out => @is_written_with(id, field)
     :gathered => @is_applicant(id, field)
     :held_by(holder) => @is_applicant(holder, field)
@@ -393,6 +400,8 @@ fn Tracer.link_choices(edit self, edit linking: Linking) {
 
     is_of_scores = if choice.among is :lists {
       @do_lists_differ(linking.name, inputs, choice)
+    } else if choice.among is :joined {
+      @has_two_scores_for_one(linking.name, inputs, choice)
     } else {
       choice.records.any(each => {
         has_score = not @score_in(each, linking.name).is_empty()

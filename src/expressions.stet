@@ -114,7 +114,9 @@ fn Tracer.build_list(edit self, site: Site, items: [Expression]) -> Value {
   for item in items {
     var value = Value {}
     if item.form is :starred(collection) {
-      @fill(list, @listing(item.site, @evaluate(collection)))
+      listing = @listing(item.site, @evaluate(collection))
+      @join_items(item.site, list, listing.items)
+      @fill(list, listing)
     } else {
       value = @evaluate(item)
       choices.add_all(@choices_of(item.site, value))
@@ -173,6 +175,7 @@ fn Tracer.build_dict(edit self, site: Site, entries: [Entry]) -> Value {
     } else {
       var source = @evaluate(entry.value)
       if entries.size > 1 { source = @as_addition(entry.value.site, source) }
+      @join_collections(entry.value.site, dict, source)
       @copy_into(dict, source)
       dict.influences.add_all(source.influences)
       dict.choices.add_all(@choices_of(entry.value.site, source))

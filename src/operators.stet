@@ -64,6 +64,14 @@ fn Tracer.operate(edit self, site: Site, operator: Operator, operands: [Value]) 
   }
 
   collection = @make(site, kind)
+  if operator is :joins and kind is not :opaque {
+    var earlier = Value {}
+    for operand in operands {
+      @join_collections(site, earlier, operand)
+      earlier.absorb(operand)
+    }
+  }
+
   @copy_into(collection, all)
   if all.shapes.any(shape => shape is :number(_)) {
     for id in collection.objects() { @object(id).is_arithmetic = true }
@@ -134,6 +142,7 @@ fn Tracer.update(
 
 // Writes each of the source's entries, as `dict.update` does.
 fn Tracer.merge_into(edit self, site: Site, holder: Value, source: Value) {
+  @join_collections(site, holder, source)
   for slot in @slots_of(source) {
     if slot is :named(name) {
       key = values.of(:text(name))

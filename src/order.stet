@@ -13,6 +13,7 @@ type Turns {
   items: Set<Int> = Set(),            // the objects that it goes through, and those in them
   reads: Set<Int> = Set(),            // the lists that those are from, if there are several
   members: Influences = Set(),        // what decides which items there are
+  has_branch: Bool = false,           // whether its body may pass over some of them
   paces: Map<Int, Pace> = Map(),      // of the first draw from each generator that the turns share
 }
 
@@ -23,7 +24,8 @@ type Fetch { order: Int, depth: Int }
 fn Tracer.run_for(edit self, site: Site, each: ForLoop) {
   var collection = @evaluate(each.collection)
   order = @step(site, :loops_in_order, Set())
-  _ = @turns.get_or_insert(order, Turns {})
+  has_branch = each.body.any(statement => statement.form is :branch(_, _) | :try_except(_, _, _))
+  _ = @turns.get_or_insert(order, Turns { has_branch })
   began = @progress()
   var outcome = @take_turns(site, each, collection, order)
   while @fetch_again(edit collection, order) {

@@ -6,7 +6,7 @@
 part of tracer
 
 // Which of the lists that a step is given.
-type Lists = together | argument(Int) | alone(id: Int)
+type Lists = together | argument(Int) | alone(id: Int) | held | added
 
 type ListRead {
   items: Set<Int> = Set(),
@@ -116,18 +116,18 @@ fn Tracer.choose_line(edit self, site: Site, ids: [Int], slot: Slot, item: Value
   choices
 }
 
-fn Tracer.choose_between_lists(edit self, site: Site, way: Way, items: Value) -> Set<Int> {
+fn Tracer.choose_between_lists(
+  edit self,
+  site: Site,
+  way: Way,
+  items: Value,
+  among: Among = :lists,
+) -> Set<Int> {
   records = Set.of(items.objects())
   var choices = Set<Int>()
   if records.is_empty() { return choices }
 
-  var found = Choice {
-    decision: 0,
-    among: :lists,
-    records,
-    reads: items.reads,
-    causes: items.influences,
-  }
+  var found = Choice { decision: 0, among, records, reads: items.reads, causes: items.influences }
 
   for decision in 0..@policy.decisions.size {
     found.decision = decision

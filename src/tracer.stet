@@ -22,6 +22,7 @@ part groups
 part input_searches
 part inputs
 part iterators
+part joined_lists
 part keywords
 part labels
 part library

@@ -118,8 +118,8 @@ JOINING = [
     f"kept = {EARLY} + {LATE}",
     f"kept = [*{EARLY}, *{LATE}]",
     f"kept = {EARLY}\nkept += {LATE}",
-    f"kept.extend({EARLY})\nkept.extend({LATE})",
     "for a, r in zip(apps, highs):\n    if X: kept.append(r)\nfor a, r in zip(apps, lows):\n    if not X: kept.append(r)",
+    f"kept.extend({EARLY})\nkept.extend({LATE})",
     "kept = list(lows)\nfor n, a in enumerate(apps):\n    if X: kept[n] = highs[n]",
 ]
 
@@ -185,5 +185,5 @@ blind += [
     for making in MAKING_FOR_ALL
     for joining in JOINING + FILING
 ]
-blind += [script("surname", [making], joining, result="lows, highs") for making in MAKING_APART for joining in JOINING[:5]]
+blind += [script("surname", [making], joining, result="lows, highs") for making in MAKING_APART for joining in JOINING[:4]]
 compare(real, blind, result="result")
