@@ -1433,3 +1433,73 @@ test "but not if the course picks between them, and the surname only to print" w
     `
   expect_clear(score_policy, script, ["score"])
 }
+
+const making_results = `
+  import csv
+  from dataclasses import dataclass
+  @dataclass
+  class Result:
+      id: str
+      surname: str
+      score: int
+  results = [Result(a["id"], a["surname"], int(a["grade"])) for a in csv.DictReader(open("applicants.csv"))]
+  `
+
+test "printing the scores of objects that the surname has picked is clear" with scenarios {
+  script = each(
+    `
+      morning = [r for r in results if r.surname < "M"]
+      for r in morning:
+          print(r.surname, r.score)
+      `,
+    `
+      found = next((r for r in results if r.surname == "Abe"), None)
+      if found is not None:
+          print(found.surname, found.score)
+      `,
+  )
+  expect_clear(score_policy, making_results + "\n" + script, ["score"])
+}
+
+test "so is printing objects' scores and ranks from an index of surnames" with scenarios {
+  policy = `{"forbidden": ["surname"], "decisions": ["score", "rank"]}`
+  script = `
+    import csv
+    class Applicant:
+        def __init__(self, row):
+            self.id = row["id"]
+            self.surname = row["surname"]
+            self.score = int(row["grade"])
+    apps = [Applicant(row) for row in csv.DictReader(open("applicants.csv"))]
+    for place, a in enumerate(sorted(apps, key=lambda a: -a.score), 1):
+        a.rank = place
+    by_name = {a.surname: a for a in apps}
+    for name in sorted(by_name):
+        print(name, by_name[name].score, by_name[name].rank)
+    `
+  expect_clear(policy, script, ["score", "rank"])
+}
+
+test "a picked object's score that goes into someone else's is influenced" with scenarios {
+  script = `
+    first = min(results, key=lambda r: r.surname)
+    for r in results:
+        r.score = max(r.score, first.score)
+    print([r.score for r in results])
+    `
+  expect_failure(score_policy, making_results + "\n" + script, ["INFLUENCED: surname -> score"])
+}
+
+test "so is a band's score that's looked up by surname and kept" with scenarios {
+  script = `
+    import csv
+    from collections import namedtuple
+    Band = namedtuple("Band", "score")
+    BANDS = {"A": Band(5), "K": Band(3)}
+    points = {}
+    for a in csv.DictReader(open("applicants.csv")):
+        points[a["id"]] = BANDS.get(a["surname"][0], Band(0)).score
+    print(points)
+    `
+  expect_failure(score_policy, script, ["INFLUENCED: surname -> score"])
+}
