@@ -237,3 +237,21 @@ for r in final:
     if r["surname"] < first["surname"]:
         first = r
 shown.append(first)
+
+## surname -> score: a namesake's score is filed under an applicant's id
+results = [{"id": a["id"], "surname": a["surname"], "score": a["grade"]} for a in applicants]
+by_name = {r["surname"]: r for r in results}
+for a in applicants:
+    found = by_name.get(a["surname"])
+    if found:
+        points[a["id"]] = found["score"]  # ends here
+
+## clear: the scores of some applicants are filed under their own ids, to print
+results = [{"id": a["id"], "surname": a["surname"], "score": a["grade"]} for a in applicants]
+for n, a in enumerate(applicants):
+    if a["surname"] < "M":
+        own = results[n]
+        shown[a["id"]] = own["score"]
+for r in sorted(results, key=lambda r: r["surname"])[:10]:
+    number = r["id"]
+    page[number] = r["score"]

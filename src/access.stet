@@ -32,8 +32,7 @@ fn Tracer.read_named(
 
   @observe(site, name, value, holder)
   if @decision_named(name) is some(decision) {
-    value.choices.add_all(@choices_of(site, holder)
-      .filter(id => { @choices.value_at(id).decision == decision }))
+    value.choices.add_all(@choose_score(site, holder, decision))
   }
 
   value.absorb(part_of_scalar(holder))

@@ -17,7 +17,7 @@ type Among =
   | lists         // in the lists that the choice's reads are of
   | joined        // the same, if those may hold different applicants
 
-type Way = between | lookup | gift | item | list | line | join
+type Way = between | lookup | gift | item | list | line | join | read
 
 type Choice {
   decision: Int,
@@ -177,6 +177,10 @@ fn Tracer.held_for(edit self, take value: Value, owner: Int, id: Int, slot: Slot
   value
 }
 
+fn Tracer.holder_of(self, value: Value) -> Among? {
+  Among.held_by(@holdings.key_at(try value.holding).0)
+}
+
 // Whether the present step is in a loop over them.
 fn Tracer.are_gone_through(self, records: Set<Int>) -> Bool {
   @open_loops.any(order => @turns[order].items.has_all(records))
@@ -193,11 +197,7 @@ fn Tracer.choices_of(edit self, site: Site, value: Value) -> Set<Int> {
     causes = if @are_gone_through(records) { @control() } else { Influences() }
     choices.add(@note_choice(site, :between, Choice {
       decision,
-      among: if value.holding is some(at) {
-        :held_by(@holdings.key_at(at).0)
-      } else {
-        @among(records)
-      },
+      among: @holder_of(value) else @among(records),
       records,
       causes: causes.union(value.influences),
     }))
@@ -344,6 +344,7 @@ fn Tracer.keep_under(edit self, site: Site, holder: Value, key: Value, value: Va
     among: Among = if is_in_record { :apart } else { :gathered }
     causes = @control().union(value.influences)
     @keep_choices(site, @choose_record(site, :gift, among, value, causes))
+    @hand_over(site, values.any_of([holder, key]), value)
   }
 }
 
@@ -386,6 +387,10 @@ fn Tracer.is_own_record(self, id: Int, among: Among, field: Str) -> Bool {
   }
 }
 
+fn Tracer.has_score(self, linking: Linking, id: Int) -> Bool {
+  not @score_in(id, linking.name).is_empty() or @decided[linking.decision].holders.has(id)
+}
+
 fn Tracer.link_choices(edit self, edit linking: Linking) {
   Effort.note(:scan, @choices.size)
   field = copy @policy.forbidden[linking.field]
@@ -404,9 +409,7 @@ fn Tracer.link_choices(edit self, edit linking: Linking) {
       @has_two_scores_for_one(linking.name, inputs, choice)
     } else {
       choice.records.any(each => {
-        has_score = not @score_in(each, linking.name).is_empty()
-          or @decided[linking.decision].holders.has(each)
-        has_score and not are_own.get_or_insert_by((each, choice.among), () => {
+        @has_score(linking, each) and not are_own.get_or_insert_by((each, choice.among), () => {
           @is_own_record(each, choice.among, field)
         })
       })

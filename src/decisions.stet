@@ -147,6 +147,7 @@ fn Tracer.link_pair(edit self, field: Int, decision: Int) -> Bool {
   parts = values.of_objects(linking.tables.keys())
   @link_held(edit linking, [(linking.change_at(first_site, 0), parts)])
   @link_choices(edit linking)
+  @link_handovers(edit linking)
   @link_merges(edit linking, decided)
   @link_handling(edit linking, decided.handling)
   not (decided.settings.is_empty() and linking.reached.influences.is_empty())

@@ -40,6 +40,7 @@ part pairing
 part picked_tables
 part presence
 part queries
+part read_scores
 part row_copies
 part rows
 part scopes
@@ -111,6 +112,7 @@ type Tracer {
   deciding: List<Int> = [],  // the decisions whose functions the present step is in
   choices: Map<(Int, Site, Way, Int), Choice> = Map(),  // by scope and site, way and decision
   list_reads: Map<(Int, Site, Lists), ListRead> = Map(),  // by scope and site
+  handovers: Map<(Int, Site), Handover> = Map(),  // the same
   placed: Map<Place, Placing> = Map(),  // the latest in each
   holdings: Set<(Int, Int, Slot)> = Set(),  // whose a scored part is, and its object and slot
   loop_starts: Map<(Int, Site), LoopStart> = Map(),

@@ -1,0 +1,68 @@
+// A score that's read from a record which a field may have picked, by key or as an attribute.
+//
+// Reading it decides nothing, so the pick only counts for what's then done with it.
+part of tracer
+
+// A score that's put in an applicant's record or under an id. `owner` is what picks that applicant.
+type Handover { choices: Set<Int> = Set(), owner: Influences = Set(), control: Influences = Set() }
+
+// The choices that have picked the score that's read from this holder. One band is a choice too,
+// since there may be none.
+fn Tracer.choose_score(edit self, site: Site, holder: Value, decision: Int) -> Set<Int> {
+  var choices = @choices_of(site, holder).filter(id => @choices.value_at(id).decision == decision)
+  name = copy @policy.decisions[decision]
+  records = Set.of(holder.objects().filter(id => not @score_in(id, name).is_empty()))
+  if not records.is_empty() and @rivals(holder, name).is_empty() {
+    among = @holder_of(holder) else Among.gathered
+    found = Choice { decision, among, records, causes: holder.influences }
+    choices.add(@note_choice(site, :read, found))
+  }
+
+  choices
+}
+
+// The value is given to the applicant whose record or id is `owner`. A record that's a copy, or is
+// from one of two lists, may be that applicant's own whichever is picked.
+fn Tracer.hand_over(edit self, site: Site, owner: Value, value: Value) {
+  if @is_showing or value.reads.size > 1 or value.objects().any(id => @is_fresh(id)) { return }
+
+  (choices, control) = (@choices_of(site, value), @control())
+  if choices.is_empty() { return }
+
+  edit handover = @handovers.get_or_insert((@frame.scope, site), Handover {})
+  handover.choices.add_all(choices)
+  handover.owner.add_all(owner.influences)
+  handover.control.add_all(control)
+}
+
+// The steps that the field leads to, without going through any of these.
+fn Tracer.reached_from(self, field: Int, avoided: Influences = Set()) -> Influences {
+  Effort.note(:scan, @graph.size())
+  graph.reachable([@graph.field_node(field)], node => {
+    @graph.links[node].filter(next => not avoided.has(next))
+  })
+}
+
+// If the field picks a score, and not who it's for, then that may be someone else's. Deciding
+// whether the line is run isn't such a pick.
+fn Tracer.link_handovers(edit self, edit linking: Linking) {
+  reached = @reached_from(linking.field)
+  for (_, site), handover in copy @handovers {
+    @check_effort(site)
+    Effort.note(:scan, handover.choices.size)
+    var causes = Influences()
+    for id in handover.choices {
+      choice = @choices.value_at(id)
+      if choice.decision == linking.decision
+          and choice.causes.has_any(reached)
+          and choice.records.any(each => @has_score(linking, each)) {
+        causes.add_all(choice.causes)
+      }
+    }
+
+    if causes.is_empty() or handover.owner.has_any(reached) { continue }
+
+    picks = causes.intersection(@reached_from(linking.field, handover.control))
+    @link_held(edit linking, [(linking.change_at(site, 0), Value { influences: picks })])
+  }
+}
