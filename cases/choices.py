@@ -255,3 +255,61 @@ for n, a in enumerate(applicants):
 for r in sorted(results, key=lambda r: r["surname"])[:10]:
     number = r["id"]
     page[number] = r["score"]
+
+## surname -> score: the field picks an applicant's class, which has the score
+class Plain:
+    score = 1
+    def __init__(self, a): self.id = a["id"]
+class Ordinary(Plain): pass
+class Raised(Plain): score = 5
+results = [(Raised if a["surname"] < "M" else Ordinary)(a) for a in applicants]
+
+## surname -> score: a data class works its score out again on replace
+from dataclasses import dataclass, replace
+@dataclass
+class Result:
+    grade: int
+    bonus: int = 0
+    def __post_init__(self): self.score = self.grade + self.bonus
+results = [replace(Result(a["grade"]), bonus=5 * (a["surname"] < "M")) for a in applicants]
+
+## surname -> score: one line scores both of the records that the field picks between
+for a in applicants:
+    plain, raised = {"id": a["id"], "bonus": 0}, {"id": a["id"], "bonus": 5}
+    for r in (plain, raised):
+        r["score"] = a["grade"] + r["bonus"]
+    results.append(raised if a["surname"] < "M" else plain)
+
+## surname -> score: each applicant's two scores were paired earlier
+pairs = [({"id": a["id"], "score": 1}, {"id": a["id"], "score": 6}) for a in applicants]
+results = [pair[a["surname"] < "M"] for a, pair in zip(applicants, pairs)]
+print([pair[a["postcode"] == "B8"] for a, pair in zip(applicants, pairs)])
+
+## surname -> score: each applicant's options were listed earlier
+options = [[{"id": a["id"], "score": bonus} for bonus in (0, 5)] for a in applicants]
+results = [own[a["surname"] < "M"] for a, own in zip(applicants, options)]
+
+## surname -> score: a band's score is added up with the grade
+BANDS = {"A": {"score": 5}}
+points = [sum((a["grade"], BANDS[a["surname"][0]]["score"])) for a in applicants]
+
+## surname -> score: a band's score is negated
+BANDS = {"A": {"score": 5}}
+points = [-BANDS[a["surname"][0]]["score"] for a in applicants]
+
+## surname -> score: a band's score is stored in a database
+BANDS = {"A": {"score": 5}}
+for a in applicants:
+    db.execute("insert into points values (?, ?)", (a["id"], BANDS[a["surname"][0]]["score"]))
+
+## surname -> score: another applicant's score is kept beside an id
+results = [{"id": int(a["id"]), "surname": a["surname"], "score": a["grade"]} for a in applicants]
+first = min(results, key=lambda r: r["surname"])
+final = [{"id": r["id"], "points": max(r["score"], first["score"])} for r in results]
+
+## clear: the scores of some applicants are kept beside their own ids, to print
+results = [{"id": int(a["id"]), "surname": a["surname"], "score": a["grade"]} for a in applicants]
+page = sorted(results, key=lambda r: r["surname"])[:10]
+rows = [(r["id"], r["score"]) for r in page]
+rows += [[a["id"], r["score"]] for a, r in zip(applicants, results) if a["surname"] < "M"]
+rows += [(r["id"], r["score"] if r["surname"] < "M" else "later") for r in results]

@@ -25,6 +25,7 @@ type Choice {
   records: Set<Int> = Set(),
   reads: Set<Int> = Set(),
   causes: Influences = Set(),
+  conditions: Influences = Set(),  // on a loop's item, which pick it as well
   kept_at: Site? = none,
 }
 
@@ -43,6 +44,7 @@ fn Tracer.note_choice(edit self, site: Site, way: Way, found: Choice) -> Int {
   choice.records.add_all(found.records)
   choice.reads.add_all(found.reads)
   choice.causes.add_all(found.causes)
+  choice.conditions.add_all(found.conditions)
   id
 }
 
@@ -50,7 +52,7 @@ fn Tracer.note_choice(edit self, site: Site, way: Way, found: Choice) -> Int {
 fn Tracer.score_in(self, id: Int, name: Str) -> Influences {
   if @object(id).slots.get(:named(name)) is some(score) { return score.influences }
 
-  if @object(id).kind is :instance {
+  if @object(id).kind is :instance | :class {
     @class_member(@classes_of(id), name).influences
   } else {
     Set()
@@ -105,9 +107,9 @@ fn Tracer.rivals(self, value: Value, name: Str) -> Set<Int> {
   originals = @scores_of(scored.filter(id => not @is_fresh(id)), name)
   scored.retain(id => not (@is_fresh(id) and originals.has_all(@scores_of([id], name))))
 
-  first = @scores_of(scored.first_items(1), name)
   may_differ = may_lack or scored.any(id => {
-    @scores_of([id], name) != first or (@is_one_of_many(id) and not @score_in(id, name).is_empty())
+    @do_scores_differ(name, Set(), scored.first_items(1), [id])
+      or (@is_one_of_many(id) and not @score_in(id, name).is_empty())
   })
 
   if may_differ { Set.of(scored.flat_map(id => @scored_records(id, name))) } else { Set() }
@@ -116,6 +118,16 @@ fn Tracer.rivals(self, value: Value, name: Str) -> Set<Int> {
 // Whether it's one of several that the present turn has made, by a loop over plain values.
 fn Tracer.is_option(self, id: Int) -> Bool {
   @is_made_for_each_value(id) and @open_loops.any(order => @turns[order].made.has(id))
+}
+
+// The same, if an earlier loop has made this table of one applicant's records.
+fn Tracer.is_option_in(self, table: Value, id: Int) -> Bool {
+  table.objects().any(each => {
+    order = @object(each).made_in else return false
+    is_listed =
+      @is_made_for_each_value(id) and @object(id).made_in != order and @turns[order].made.has(id)
+    is_listed or (@object(each).kind is :tuple and @is_one_of_many(each))
+  })
 }
 
 fn Tracer.among(self, records: Set<Int>) -> Among {
@@ -194,12 +206,13 @@ fn Tracer.choices_of(edit self, site: Site, value: Value) -> Set<Int> {
     records = @rivals(value, @policy.decisions[decision])
     if records.is_empty() { continue }
 
-    causes = if @are_gone_through(records) { @control() } else { Influences() }
+    conditions = if @are_gone_through(records) { @control() } else { Influences() }
     choices.add(@note_choice(site, :between, Choice {
       decision,
       among: @holder_of(value) else @among(records),
       records,
-      causes: causes.union(value.influences),
+      causes: copy value.influences,
+      conditions,
     }))
   }
 
@@ -253,7 +266,7 @@ fn Tracer.look_up_record(
     key.item_of is some(order) and @turns[order].members.has_any(@load(table, :members).influences)
   if key.influences.is_empty() or is_own_key or @is_from_frame(table) { return Set() }
 
-  among: Among = if records.objects().any(id => @is_option(id)) {
+  among: Among = if records.objects().any(id => @is_option(id) or @is_option_in(table, id)) {
     :apart
   } else if @inputs_in(key).has_any(@inputs_in(@load(table, :keys))) {
     :by_own_field
@@ -307,6 +320,7 @@ fn Tracer.keep_in(edit self, site: Site, holder: Value, slot: Slot, value: Value
   if slot is :other {
     @add_option(ids, value)
     @join_items(site, holder, value)
+    @hand_over_row(site, value)
   }
 
   @keep_choices(site, @choose_line(site, ids, slot, value))
@@ -328,7 +342,11 @@ fn Tracer.keep_in(edit self, site: Site, holder: Value, slot: Slot, value: Value
   }
 }
 
-fn Tracer.is_id(self, key: Value) -> Bool { @inputs_in(key).any(id => @inputs[id].key == "id") }
+fn Tracer.is_id(self, key: Value) -> Bool {
+  @inputs_in(key).any(id => @inputs[id].key == "id")
+    or (key.has_scalar()
+      and key.influences.any(step => @graph.step_at(step)?.action == :assigns("id")))
+}
 
 // `holder[key] = value`. A score that's put in an applicant's record, or under an id, is given to
 // that applicant, if the line is run.
@@ -416,7 +434,8 @@ fn Tracer.link_choices(edit self, edit linking: Linking) {
     }
 
     if is_of_scores {
-      @link_held(edit linking, [(linking.change_at(site, 0), Value { influences: choice.causes })])
+      picks = Value { influences: choice.conditions.union(choice.causes) }
+      @link_held(edit linking, [(linking.change_at(site, 0), picks)])
     }
   }
 }

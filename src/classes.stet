@@ -255,7 +255,8 @@ fn Tracer.call_special(edit self, site: Site, instances: Value, names: [Text]) -
 }
 
 fn Tracer.instantiate(edit self, site: Site, class: Value, id: Int, arguments: Arguments) -> Value {
-  instance = @make(site, :instance).influenced_by(class.influences)
+  instance =
+    @make(site, :instance).influenced_by(class.influences).chosen_by(@choices_of(site, class))
   for each in instance.objects() { @object(each).classes.add(id) }
   @copy_inputs(instance, class.narrowed_to(id))
 
@@ -310,6 +311,20 @@ fn Tracer.instantiate(edit self, site: Site, class: Value, id: Int, arguments: A
   } else {
     instance
   }
+}
+
+// `dataclasses.replace`, which makes an instance afresh, or a named tuple's `_replace`.
+fn Tracer.replace_fields(edit self, call: LibraryCall) -> Value {
+  result = @duplicate(call.site, call.subject())
+  @merge_into(call.site, result, @keyword_dict(call.site, call.arguments, _ => false))
+  for family in @families(@only(result, kind => kind is :instance)) {
+    member = @class_member(family.classes, "__post_init__")
+    _ = @call_member(call.site, family, member, Arguments {
+      keywords: copy call.arguments.keywords,
+    })
+  }
+
+  result
 }
 
 // A library's base class, such as `Exception` or `list`, may keep its arguments anywhere.

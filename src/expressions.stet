@@ -68,6 +68,7 @@ fn Tracer.compute(edit self, site: Site, parts: [Expression]) -> Value {
   for each in parts {
     operand = @evaluate(each)
     result.influences.add_all(@whole(site, operand))
+    if parts.size == 1 { result.choices.add_all(operand.choices) }
     result.absorb(@as_series(site, operand, is_mask: parts.size > 1 or @is_mask(operand)))
   }
 

@@ -28,6 +28,14 @@ fn Tracer.join_collections(edit self, site: Site, collection: Value, source: Val
   @join_items(site, collection, @load(source, :other).influenced_by(source.influences))
 }
 
+fn Tracer.join_all(edit self, site: Site, collections: [Value]) {
+  var earlier = Value {}
+  for collection in collections {
+    @join_collections(site, earlier, collection)
+    earlier.absorb(collection)
+  }
+}
+
 // The steps that have added, cut or removed the items that a loop goes through.
 fn Tracer.selection_of(self, order: Int) -> Influences {
   @turns[order].members.filter(step => {

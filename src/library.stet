@@ -166,7 +166,10 @@ fn Tracer.apply(edit self, model: Model, call: LibraryCall) -> Value {
       for id in parser.objects() { @inputs[id].is_parser = true }
       parser
     }
-    :query => @call_unknown(call, may_change_arguments: false)
+    :query => {
+      @keep_choices(site, call.argument(1).choices)
+      @call_unknown(call, may_change_arguments: false)
+    }
     :unfollowable => @refuse(site, call.name)
     :len => {
       raw_text = @note_use(site, @inputs_in(call.subject()), :counted)
@@ -269,11 +272,7 @@ fn Tracer.apply(edit self, model: Model, call: LibraryCall) -> Value {
     :classmethod => @set_role(call, :class_method)
     :property => @set_role(call, :property)
     :namedtuple => @define_namedtuple(call)
-    :replace => {
-      result = @duplicate(site, call.subject())
-      @merge_into(site, result, @keyword_dict(site, call.arguments, _ => false))
-      result
-    }
+    :replace => @replace_fields(call)
     // An object that isn't a `Path` may have a method of the same name.
     :abspath if call.is_method and not call.receiver.objects().is_empty() =>
       @call_unknown(call, may_change_arguments: true)
@@ -413,6 +412,7 @@ fn Tracer.call_unknown(edit self, call: LibraryCall, may_change_arguments: Bool)
   node = @step(site, :calls(call.name), causes)
   @library_writes(call, use, files, node)
   @decide_keywords(call)
+  if call.name == "itertools.chain" { @join_all(site, call.arguments.positional) }
 
   // A function that saves a file has done its work by that.
   is_saving = use is :writes and not call.is_method and not @files_given(call, :unsure).is_empty()

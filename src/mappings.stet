@@ -22,9 +22,7 @@ fn Tracer.make_dict(edit self, site: Site, source: Value, arguments: Arguments) 
   pairs = @only(source, kind => kind is :list | :tuple | :iterator)
   if not pairs.shapes.is_empty() {
     pair = @listing(site, pairs).pick()
-    (key, value) = (@unpacked(site, pair, 0), @unpacked(site, pair, 1))
-    if @is_id(key) { @hand_over(site, key, value) }
-    @write_key(site, dict, key, value)
+    @write_key(site, dict, @unpacked(site, pair, 0), @unpacked(site, pair, 1))
   }
 
   // So do a sheet's rows, if they have two cells.

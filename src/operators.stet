@@ -64,14 +64,7 @@ fn Tracer.operate(edit self, site: Site, operator: Operator, operands: [Value]) 
   }
 
   collection = @make(site, kind)
-  if operator is :joins and kind is not :opaque {
-    var earlier = Value {}
-    for operand in operands {
-      @join_collections(site, earlier, operand)
-      earlier.absorb(operand)
-    }
-  }
-
+  if operator is :joins and kind is not :opaque { @join_all(site, operands) }
   @copy_into(collection, all)
   if all.shapes.any(shape => shape is :number(_)) {
     for id in collection.objects() { @object(id).is_arithmetic = true }

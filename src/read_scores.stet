@@ -3,7 +3,7 @@
 // Reading it decides nothing, so the pick only counts for what's then done with it.
 part of tracer
 
-// A score that's put in an applicant's record or under an id. `owner` is what picks that applicant.
+// A score that's put in an applicant's record, or with an id. `owner` is what picks that applicant.
 type Handover { choices: Set<Int> = Set(), owner: Influences = Set(), control: Influences = Set() }
 
 // The choices that have picked the score that's read from this holder. One band is a choice too,
@@ -33,6 +33,20 @@ fn Tracer.hand_over(edit self, site: Site, owner: Value, value: Value) {
   handover.choices.add_all(choices)
   handover.owner.add_all(owner.influences)
   handover.control.add_all(control)
+}
+
+// The same, for what's beside an id in a row that's just been made.
+fn Tracer.hand_over_row(edit self, site: Site, row: Value) {
+  for id in row.objects() {
+    if not @is_fresh(id) { continue }
+
+    object = @object(id)
+    cells = if object.items.is_empty() { object.slots.values() } else { copy object.items }
+    owner = values.any_of(cells.filter(cell => @is_id(cell)))
+    if owner.shapes.is_empty() { continue }
+
+    for cell in cells { @hand_over(site, owner, cell) }
+  }
 }
 
 // The steps that the field leads to, without going through any of these.

@@ -84,6 +84,7 @@ fn Tracer.total(edit self, call: LibraryCall) -> Value {
 
   listing = @subject_listing(call)
   values.scalar(@whole(site, listing.items).union(listing.members).union(@whole(site, start)))
+    .chosen_by(listing.items.choices)
 }
 
 // `range` and `split`, whose length and items depend on all that they're given.

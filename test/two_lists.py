@@ -120,6 +120,7 @@ JOINING = [
     f"kept = {EARLY}\nkept += {LATE}",
     "for a, r in zip(apps, highs):\n    if X: kept.append(r)\nfor a, r in zip(apps, lows):\n    if not X: kept.append(r)",
     f"kept.extend({EARLY})\nkept.extend({LATE})",
+    f"kept = list(itertools.chain({EARLY}, {LATE}))",
     "kept = list(lows)\nfor n, a in enumerate(apps):\n    if X: kept[n] = highs[n]",
 ]
 
