@@ -32,7 +32,7 @@ fn Tracer.read_named(
 
   @observe(site, name, value, holder)
   if @decision_named(name) is some(decision) {
-    value.choices.add_all(@choose_score(site, holder, decision))
+    value.choices.add_all(@choose_score(site, holder, decision, is_attribute))
   }
 
   value.absorb(part_of_scalar(holder))

@@ -199,7 +199,7 @@ fn Tracer.read_attribute(edit self, site: Site, holder: Value, name: Str) -> Val
   if name == "__class__" { return @type_of(holder) }
 
   var (namespaces, rest) = @split_namespaces(holder)
-  var value = @look_up(site, namespaces, name)
+  var value = if namespaces.shapes.is_empty() { Value {} } else { @look_up(site, namespaces, name) }
 
   // That's taken for a plain value, so that styling it doesn't change the frame.
   used = @frames_behind(rest, name)

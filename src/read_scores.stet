@@ -7,11 +7,18 @@ part of tracer
 type Handover { choices: Set<Int> = Set(), owner: Influences = Set(), control: Influences = Set() }
 
 // The choices that have picked the score that's read from this holder. One band is a choice too,
-// since there may be none.
-fn Tracer.choose_score(edit self, site: Site, holder: Value, decision: Int) -> Set<Int> {
+// since there may be none. So is an object that the scripts haven't scored, such as a library's.
+fn Tracer.choose_score(
+  edit self,
+  site: Site,
+  holder: Value,
+  decision: Int,
+  is_attribute: Bool,
+) -> Set<Int> {
   var choices = @choices_of(site, holder).filter(id => @choices.value_at(id).decision == decision)
   name = copy @policy.decisions[decision]
-  records = Set.of(holder.objects().filter(id => not @score_in(id, name).is_empty()))
+  var records = Set.of(holder.objects().filter(id => not @score_in(id, name).is_empty()))
+  if records.is_empty() and is_attribute { records = Set.of(holder.objects()) }
   if not records.is_empty() and @rivals(holder, name).is_empty() {
     among = @holder_of(holder) else Among.gathered
     found = Choice { decision, among, records, causes: holder.influences }
