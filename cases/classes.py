@@ -275,3 +275,70 @@ import sys
 extra = 0
 setattr(sys.modules[__name__], "extra", len(surname))
 score = extra
+
+## surname -> score: the field decides when a cached score is first worked out
+import functools
+class Result:
+    def __init__(self, grade): self.grade = grade
+    @functools.cached_property
+    def score(self): return self.grade * 2
+for a in applicants:
+    result = Result(a["grade"])
+    if a["surname"] < "M":
+        print(result.score)  # ends here
+    result.grade += 5
+    print(result.score)
+
+## surname -> score: reading a score's property changes it
+class Result:
+    def __init__(self, grade): self.grade = grade
+    @property
+    def score(self):
+        self.grade += 1
+        return self.grade
+for a in applicants:
+    result = Result(a["grade"])
+    if a["surname"] < "M":
+        print(result.score)
+    print(result.score)
+
+## surname -> admitted: a picked applicant's score raises an error, which skips the offers
+class Result:
+    def __init__(self, a): self.surname, self.grade = a["surname"], a["grade"]
+    @property
+    def score(self):
+        if self.grade is None:
+            raise ValueError
+        return self.grade
+results = [Result(a) for a in applicants]
+print(min(results, key=lambda r: r.surname).score)
+admitted = applicants[:10]
+
+## surname -> score: a score's property goes by a band that the field has picked
+class Band:
+    def __init__(self, points): self.points = points
+class Result:
+    def __init__(self, band): self.band = band
+    @property
+    def score(self): return self.band.points
+LOW, HIGH = Band(1), Band(5)
+for a in applicants:
+    print(Result(HIGH if a["surname"] < "M" else LOW).score)
+
+## surname -> score: the field picks a class whose weight a score's property goes by
+class Plain:
+    weight = 1
+    def __init__(self, a): self.id, self.grade = a["id"], a["grade"]
+    @property
+    def score(self): return self.grade * self.weight
+class Raised(Plain): weight = 2
+results = [(Raised if a["surname"] < "M" else Plain)(a) for a in applicants]
+print([r.score for r in results])
+
+## surname -> score: a library finds a band by the field
+import bands
+points = [bands.find(a["surname"]).score for a in applicants]
+
+## surname -> score: the field picks the module that has the score
+import high, low
+points = [(high if a["surname"] < "M" else low).score for a in applicants]

@@ -48,15 +48,24 @@ fn Tracer.note_choice(edit self, site: Site, way: Way, found: Choice) -> Int {
   id
 }
 
-// The steps that have set this decision in the object, or in its class.
+// The steps that have set this decision in the object, or in its class. A property may go by any of
+// their attributes.
 fn Tracer.score_in(self, id: Int, name: Str) -> Influences {
   if @object(id).slots.get(:named(name)) is some(score) { return score.influences }
+  if @object(id).kind is not :instance | :class { return Set() }
 
-  if @object(id).kind is :instance | :class {
-    @class_member(@classes_of(id), name).influences
-  } else {
-    Set()
+  member = @class_member(@classes_of(id), name)
+  var steps = copy member.influences
+  if member.shapes.any(shape => @role_of(shape) is :property) {
+    for each in [id] + @lineage(@classes_of(id), _ => false) {
+      Effort.note(:scan, @object(each).slots.size)
+      for slot, held in @object(each).slots {
+        if slot is :named(_) { steps.add_all(held.influences) }
+      }
+    }
   }
+
+  steps
 }
 
 // The object if it has this decision, or else those that it holds which do.

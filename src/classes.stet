@@ -232,7 +232,13 @@ fn Tracer.read_members(edit self, site: Site, holder: Value, name: Str) -> Value
         }
         :property => {
           getter = holder.with_shapes(Set.of([shape]))
-          value.absorb(@call(site, getter, Arguments {}.with_first(family.value)))
+          value.absorb(
+            if @decision_named(name) is some(decision) {
+              @read_score_property(site, decision, getter, family.value)
+            } else {
+              @call(site, getter, Arguments {}.with_first(family.value))
+            }
+          )
         }
       }
     }

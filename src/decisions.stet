@@ -9,11 +9,12 @@ part of tracer
 type Write { value: Value = Value {}, time: Int = 0, loops: List<Int> = [] }
 
 type Decided {
-  site: Site,                                 // where it's first named
-  value: Value = Value {},                    // all that it's been seen to hold
-  settings: Map<(Int, Site), Write> = Map(),  // by scope and site
-  work: Set<(Int, Slot, Site)> = Set(),       // the writes that its function makes to objects
-  holders: Set<Int> = Set(),                  // the objects that it's been read from
+  site: Site,                                     // where it's first named
+  value: Value = Value {},                        // all that it's been seen to hold
+  settings: Map<(Int, Site), Write> = Map(),      // by scope and site
+  work: Set<(Int, Slot, Site)> = Set(),           // the writes that its function makes to objects
+  holders: Set<Int> = Set(),                      // the objects that it's been read from
+  cached_reads: Map<(Int, Site), Write> = Map(),  // of its property, with their holders
   handling: Handling = Handling {},
 }
 
@@ -148,6 +149,7 @@ fn Tracer.link_pair(edit self, field: Int, decision: Int) -> Bool {
   @link_held(edit linking, [(linking.change_at(first_site, 0), parts)])
   @link_choices(edit linking)
   @link_handovers(edit linking)
+  @link_cached_reads(edit linking, decided)
   @link_merges(edit linking, decided)
   @link_handling(edit linking, decided.handling)
   not (decided.settings.is_empty() and linking.reached.influences.is_empty())

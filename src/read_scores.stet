@@ -81,9 +81,65 @@ fn Tracer.link_handovers(edit self, edit linking: Linking) {
       }
     }
 
-    if causes.is_empty() or handover.owner.has_any(reached) { continue }
+    if handover.owner.has_all(causes) { continue }
 
-    picks = causes.intersection(@reached_from(linking.field, handover.control))
-    @link_held(edit linking, [(linking.change_at(site, 0), Value { influences: picks })])
+    picked = @reached_from(linking.field, handover.control)
+    if not handover.owner.has_any(picked) {
+      picks = Value { influences: causes.intersection(picked) }
+      @link_held(edit linking, [(linking.change_at(site, 0), picks)])
+    }
+  }
+}
+
+// A decision that's a property is read as if it were stored, so neither what picks the holder nor
+// what leads to the read is part of it. That's unless reading it changes something.
+fn Tracer.read_score_property(
+  edit self,
+  site: Site,
+  decision: Int,
+  getter: Value,
+  holder: Value,
+) -> Value {
+  (control, event_count) = (@control(), @events.size)
+  before = (@draws.size, @file_writes)
+  outer = (replace(edit @frame.conditions, Set()), replace(edit @frame.exits, Map()))
+  var value = @call(site, getter.without_influences(), Arguments.of([holder.without_influences()]))
+  errors = replace(edit @frame.exits, outer.1)
+  @frame.conditions = outer.0
+
+  has_effects = (@draws.size, @file_writes) != before
+    or @side_effects(event_count).any(((_, id)) => not @is_output(id))
+  if has_effects { return @call(site, getter, Arguments.of([copy holder])) }
+
+  for kind, error in errors {
+    guard = @step(site, :may_fail, error.guards.union(control).union(holder.influences))
+    @frame.exits.get_or_insert(kind, Exit {})
+      .absorb(Exit { guards: Set.of([guard]), value: copy error.value })
+  }
+
+  if getter.objects().any(id => @closures[id].definition.function.is_cached()) {
+    edit read = @decided
+      .get_or_insert(decision, Decided { site }).cached_reads
+      .get_or_insert((@frame.scope, site), Write {})
+    read.value.absorb(holder.influenced_by(control))
+    read.time = @time
+  }
+
+  value.influenced_by(holder.influences)
+}
+
+// A cached score is fixed when it's first read, which matters if its holder is changed afterwards.
+fn Tracer.link_cached_reads(edit self, edit linking: Linking, decided: Decided) {
+  for (_, site), read in decided.cached_reads {
+    parts = graph.reachable(read.value.objects(), id => @object(id).held_objects())
+    Effort.note(:scan, parts.size)
+    is_changed = parts.any(id => @object(id).writes.any((slot, writes) => {
+      is_new = slot is :key(_) | :presence(_) or (slot is :named(_) and writes.size == 1)
+      not is_new and writes.any((_, write) => write.time > read.time)
+    }))
+
+    if is_changed {
+      @link_held(edit linking, [(linking.change_at(site, 0), read.value.without_shapes())])
+    }
   }
 }
