@@ -342,3 +342,15 @@ points = [bands.find(a["surname"]).score for a in applicants]
 ## surname -> score: the field picks the module that has the score
 import high, low
 points = [(high if a["surname"] < "M" else low).score for a in applicants]
+
+## surname -> score: the field picks a deep copy, whose marks a score's property adds up
+import copy
+class Result:
+    def __init__(self, a): self.surname, self.marks = a["surname"], [a["grade"]]
+    @property
+    def score(self): return sum(self.marks)
+for r in [Result(a) for a in applicants]:
+    raised = copy.deepcopy(r)
+    raised.marks.append(5)
+    final.append(raised if r.surname < "M" else r)
+print([r.score for r in final])

@@ -112,9 +112,10 @@ fn Tracer.rivals(self, value: Value, name: Str) -> Set<Int> {
     (@has_name(id, "id") or copied.has(id)) and @scored_records(id, name).is_empty()
   })
 
-  // A copy of one of the others is no further choice.
+  // A copy of one of the others is no further choice. But a property may go by a deep copy's parts.
   originals = @scores_of(scored.filter(id => not @is_fresh(id)), name)
-  scored.retain(id => not (@is_fresh(id) and originals.has_all(@scores_of([id], name))))
+  is_deep = scored.any(id => @object(id).is_deep_copied and not @has_name(id, name))
+  scored.retain(id => is_deep or not (@is_fresh(id) and originals.has_all(@scores_of([id], name))))
 
   may_differ = may_lack or scored.any(id => {
     @do_scores_differ(name, Set(), scored.first_items(1), [id])
