@@ -422,7 +422,8 @@ fn Tracer.has_score(self, linking: Linking, id: Int) -> Bool {
 fn Tracer.link_choices(edit self, edit linking: Linking) {
   Effort.note(:scan, @choices.size)
   field = copy @policy.forbidden[linking.field]
-  inputs = @scored_inputs(linking.decision)
+  has_lists = @choices.any((_, choice) => choice.among is :lists and choice.kept_at is not none)
+  inputs = if has_lists { @scored_inputs(linking.decision) } else { Set<Int>() }
   var are_own = Map<(Int, Among), Bool>()
   for id in 0..@choices.size {
     choice = @choices.value_at(id)
@@ -434,7 +435,7 @@ fn Tracer.link_choices(edit self, edit linking: Linking) {
     is_of_scores = if choice.among is :lists {
       @do_lists_differ(linking.name, inputs, choice)
     } else if choice.among is :joined {
-      @has_two_scores_for_one(linking.name, inputs, choice)
+      @has_two_scores_for_one(linking.name, choice)
     } else {
       choice.records.any(each => {
         @has_score(linking, each) and not are_own.get_or_insert_by((each, choice.among), () => {

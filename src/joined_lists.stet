@@ -57,13 +57,13 @@ fn Tracer.are_for_same_applicants(self, one: Int, other: Int) -> Bool {
     and @selection_of(first) == @selection_of(second)
 }
 
-fn Tracer.has_two_scores_for_one(self, name: Str, inputs: Set<Int>, choice: Choice) -> Bool {
+fn Tracer.has_two_scores_for_one(self, name: Str, choice: Choice) -> Bool {
   [held, added] = choice.reads.keys().map(at => {
     @list_reads.value_at(at).items.keys().flat_map(id => @scored_records(id, name))
   }) else panic("a join has two reads")
 
   Effort.note(:scan, held.size * added.size)
   held.any(one => added.any(other => {
-    @are_for_same_applicants(one, other) and @do_scores_differ(name, inputs, [one], [other])
+    @are_for_same_applicants(one, other) and @do_scores_differ(name, Set(), [one], [other])
   }))
 }

@@ -67,6 +67,8 @@ fn Tracer.reached_from(self, field: Int, avoided: Influences = Set()) -> Influen
 // If the field picks a score, and not who it's for, then that may be someone else's. Deciding
 // whether the line is run isn't such a pick.
 fn Tracer.link_handovers(edit self, edit linking: Linking) {
+  if @handovers.is_empty() { return }
+
   reached = @reached_from(linking.field)
   for (_, site), handover in copy @handovers {
     @check_effort(site)
