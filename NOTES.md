@@ -1,7 +1,7 @@
 # Notes
 
 ## Open questions
-None.
+- Should the limits on scored records hold for objects, as they do for dicts? The ticket asks for the two to be judged alike, and also for every unfair script to go on failing. Those clash where the scripts can't show that a pick is unfair, as for two filtered lists from different files that are joined. With objects, such a script used to fail only because any read of a picked score did. It now passes, as it does with dicts, since failing it would fail an interview list too. README.md lists these under "A choice between scored records".
 
 ## Rules that must always hold
 1. If changing only a forbidden field can change a decision, the checker says so, apart from what's listed at the end of this page. That includes a score that's changed under a condition on the field, a decision that an early exit skips, and a rank that's sorted by the field.
@@ -28,6 +28,8 @@ None.
 22. The rules for an exception's `script` change nothing for a policy whose exceptions name no script.
 23. A score that a forbidden field picks, looks up or changes is never called clear, whether that's by a choice between scored records, a statement of SQL, a data frame's method or a group from `itertools`, apart from what's listed at the end of this page.
 24. Merely printing scored records, in any order, never counts.
+25. If a forbidden field picks between records from two lists of scores, and the result is kept, the score is never called clear, apart from what's listed at the end of this page.
+26. Merely printing the scores or ranks of applicants that a field has picked never counts, whether they're dicts or objects.
 
 ## Other rules
 - The fields, decisions and exceptions are given in one JSON file, the policy.
@@ -110,10 +112,16 @@ None.
 
 ### Scored records
 - Whatever picks between records whose scores were set at different places, or between a scored record and an applicant's that has none, influences the score if the result is kept. The same goes for any other decision.
-- It's kept if it, a copy of it or the score that's read from it is put in a list, a record or a file, or is returned by a function that nothing calls. A variable, a tuple, a text and the arguments of a `print` don't keep it.
+- It's kept if it, a copy of it or the score that's read from it is put in a list, a record, a file or a query's parameters, or is returned by a function that nothing calls. That includes a number that's worked out from the score by arithmetic, apart from `%`. A variable, a tuple, a text, a comparison and the arguments of a `print` don't keep it.
 - Two lines that put different scored records in one place, in the same loop, are a choice too. So is a line that gives an applicant's record a scored part, or puts a band under an `id`.
 - To pick among the records of one list of applicants is no such choice. Those have the field or an `id`, hold what does, or were made in a loop over such records. Any other scored record is a band, and so is one that's written out in a list of them, unless that has the field's value and isn't searched for each row of an input. So are the records that one turn of a loop makes from plain values.
 - A scored record that's looked up by a key is a band, unless it has an `id` that isn't written out, or has the field and is looked up by the column that it was filed under. A position that's worked out from plain numbers, or from the records' own fields, only picks among them. Going through a table's own keys looks nothing up.
+- Whatever picks between items of two lists, or picks which list is read, is a choice if their scores may differ. Copies that have their originals' scores don't differ. Once what's picked has been gathered in one list, that's a list of applicants.
+- Two lists may differ if one loop over plain values has made both, or if one is a deep copy and a score is set twice. A loaded list has scores if a script reads one from it, or has written any to its file.
+- When the records of two lists are put in one list or table, whatever has filtered either is a choice if they're for the same applicants. They are if the table is by `id`, if one record is made in a loop over the other, or if both are made in loops over the same list that have no `if` or `try`.
+- An applicant's score that a field has picked counts if it's put in a record, under an id or beside one, unless the field has picked that record or id too.
+- An attribute is judged as a key is. An object that the scripts don't score, such as a library's result, is a band unless it has the field or an `id`. Whatever picks a module counts for its variables at once.
+- A property that's a decision is read as if it were stored, and may go by any of its object's attributes. But whatever picks the object, or leads to the read, counts if reading it changes anything, or if it's cached and the object is changed afterwards.
 
 ### SQL
 - `UPDATE`, `INSERT`, a generated column and a `SELECT`'s `AS` make the decision that a column is named for, in any ASCII case. Only fetching that column, or copying it to a new table or view, doesn't.
@@ -166,8 +174,7 @@ None.
 - What a package's `__init__.py` registers, if the script that uses it is named before the modules. Nor a module that only comes from `import *` by `__all__`, or from an `import` of a name with five parts or more.
 - A method or a property that's picked by a computed name, as in `getattr(marker, "mark_" + course)`, unless it's static.
 - What's left in a file's reader, an `iter` or a library's iterator, after a field has decided how far it's read.
-- That `dataclasses.replace` runs `__post_init__` again.
-- That a field decides when a cached value is first worked out.
+- That a field decides when a cached value is first worked out, unless that's a decision's property and its own object is changed.
 - That a write through a view of an array, such as a slice or a `reshape`, changes the array.
 - What's read back from a new or an unlisted workbook, after it's written by `sheet.cell(…).value = …`, or after rows are deleted through another name for the sheet.
 - That a field decides which of an unlisted sheet's cells or rows are paired with its heading, as when either is filtered first.
@@ -183,6 +190,8 @@ None.
 - That a row which is picked to be the heading is really an applicant's, or that a listed file is parsed with the wrong delimiter.
 - That an unknown call's one result is an applicant that it was given, unless it's also given a function, as `reduce` is.
 - That two records in one list of applicants are scores for the same applicant, or that a loaded table's rows are bands if they have an `id`, or have the field and are searched one by one. Putting one in an applicant's record is still seen.
+- That two lists which are joined hold the same applicants, or that a record which overwrites another in a list is the same applicant's, unless the rules for scored records show it. Nor that a field has put a pair of records in a different order.
+- That a picked applicant's score is meant for someone else, if it's kept under no decision's name and with no id, or the field has picked that id too.
 - That a list of plain numbers or texts stands for the applicants, if a decision's function that returns a value adds to it.
 - What a library reads by itself, as `os.getenv` and `os.path.getsize` do, or what an unknown one changes in a call whose result is used, as in `history = model.fit(…)`, unless that's by SQL.
 - That a frame's score is looked up, if that's by `loc` and it's never set under its own name, or if the bands are loaded and are on the left of the merge.

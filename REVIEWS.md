@@ -1,5 +1,5 @@
 # Reviews
-Bugs 1, 2, 5, 8, 9 and 10 below are fixed, and so is the known gap for a helper that runs SQL. The others are still there.
+Bugs 1, 2, 5, 6, 8, 9 and 10 below are fixed, and so is the known gap for a helper that runs SQL. The others are still there.
 NOTES.md lists them under what the checker can't see, and README.md has the false alarms and the gaps in an exception.
 
 ## 2027-01-09, at 147023d
