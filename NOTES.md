@@ -119,7 +119,7 @@
 - Whatever picks between items of two lists, or picks which list is read, is a choice if their scores may differ. Copies that have their originals' scores don't differ. Once what's picked has been gathered in one list, that's a list of applicants.
 - Two lists may differ if one loop over plain values has made both, or if one is a deep copy and a score is set twice. A loaded list has scores if a script reads one from it, or has written any to its file.
 - When the records of two lists are put in one list or table, whatever has filtered either is a choice if they're for the same applicants. They are if the table is by `id`, if one record is made in a loop over the other, or if both are made in loops over the same list that have no `if` or `try`.
-- An applicant's score that a field has picked counts if it's put in a record, under an id or beside one, unless the field has picked that record or id too.
+- An applicant's score that a field has picked counts if it's put under an id, beside one, or in a record of another list, unless the field has picked that id or record too.
 - An attribute is judged as a key is. An object that the scripts don't score, such as a library's result, is a band unless it has the field or an `id`. Whatever picks a module counts for its variables at once.
 - A property that's a decision is read as if it were stored, and may go by any of its object's attributes. But whatever picks the object, or leads to the read, counts if reading it changes anything, or if it's cached and the object is changed afterwards.
 

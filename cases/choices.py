@@ -313,3 +313,10 @@ page = sorted(results, key=lambda r: r["surname"])[:10]
 rows = [(r["id"], r["score"]) for r in page]
 rows += [[a["id"], r["score"]] for a, r in zip(applicants, results) if a["surname"] < "M"]
 rows += [(r["id"], r["score"] if r["surname"] < "M" else "later") for r in results]
+
+## clear: a picked applicant's score is noted in another field of the same records
+for a in applicants:
+    a["score"] = a["grade"]
+first = min(applicants, key=lambda a: a["surname"])
+for a in applicants:
+    a["gap"] = a["score"] - first["score"]

@@ -33,9 +33,15 @@ fn Tracer.choose_score(
 fn Tracer.hand_over(edit self, site: Site, owner: Value, value: Value) {
   if @is_showing or value.reads.size > 1 or value.objects().any(id => @is_fresh(id)) { return }
 
-  (choices, control) = (@choices_of(site, value), @control())
+  // If it's one of the scored records itself, then this only sets another of its fields.
+  owners = owner.objects()
+  choices = @choices_of(site, value).filter(id => {
+    not owners.any(each => @choices.value_at(id).records.has(each))
+  })
+
   if choices.is_empty() { return }
 
+  control = @control()
   edit handover = @handovers.get_or_insert((@frame.scope, site), Handover {})
   handover.choices.add_all(choices)
   handover.owner.add_all(owner.influences)
