@@ -208,6 +208,13 @@ fn Tracer.candidates(self, name: Str, inputs: Set<Int>, id: Int) -> List<Int> {
   held.filter(each => inputs.has(each) or @has_name(each, "id"))
 }
 
+// Whether it's a file's row that's only another look at the records that were saved there.
+fn Tracer.stands_for_saved(self, id: Int) -> Bool {
+  root = @inputs.get(id)?.root else return false
+  @inputs[root].is_reread
+    or (@inputs[root].origin is :file and not @object(root).held_objects().is_empty())
+}
+
 // Whether two of a choice's lists may give an applicant different scores.
 fn Tracer.do_lists_differ(self, name: Str, inputs: Set<Int>, choice: Choice) -> Bool {
   var lists = List<List<Int>>(), unsure_count = 0
@@ -223,10 +230,9 @@ fn Tracer.do_lists_differ(self, name: Str, inputs: Set<Int>, choice: Choice) -> 
     if not listed.is_sure { unsure_count += 1 }
   }
 
-  // They look the same, but each may really have just some of those records. A file's row only
-  // stands for those that were saved in it.
+  // They look the same, but each may really have just some of those records.
   [first, _, ..] = lists else return false
-  records = first.filter(id => not (inputs.has(id) and @score_in(id, name).is_empty()))
+  records = first.filter(id => not @stands_for_saved(id))
   records.any(id => {
     (not @score_in(id, name).is_empty() and @is_in_several_lists(id, name))
       or (unsure_count > 1 and @do_scores_differ(name, inputs, [records[0]], [id]))

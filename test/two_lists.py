@@ -180,6 +180,7 @@ real = [script("surname", MAKING, way()) for _ in range(700)]
 blind = [script("grade", MAKING, way(), GATHERING + random.choice(ARRANGING)) for _ in range(300)]
 blind += [script("surname", MAKING, loop(random.choice(PICKING), random.choice(SHOWING))) for _ in range(200)]
 blind += [script("surname", MAKING_ALIKE, WHOLE[0], result='[r["score"] for r in kept]') for _ in range(20)]
+real += [script("surname", [making], whole) for making in MAKING for whole in WHOLE]
 real += [script("surname", [making], joining) for making in MAKING_FOR_ALL for joining in JOINING + FILING]
 blind += [
     script("grade", [making], joining, GATHERING + random.choice(ARRANGING))
