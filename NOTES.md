@@ -1,35 +1,23 @@
 # Notes
 
-## Open questions
-- Should the limits on scored records hold for objects, as they do for dicts? The ticket asks for the two to be judged alike, and also for every unfair script to go on failing. Those clash where the scripts can't show that a pick is unfair, as for two filtered lists from different files that are joined. With objects, such a script used to fail only because any read of a picked score did. It now passes, as it does with dicts, since failing it would fail an interview list too. README.md lists these under "A choice between scored records".
-
 ## Rules that must always hold
-1. If changing only a forbidden field can change a decision, the checker says so, apart from what's listed at the end of this page. That includes a score that's changed under a condition on the field, a decision that an early exit skips, and a rank that's sorted by the field.
-2. Merely printing a field never counts.
-3. An exception clears only the field and the decision that it names.
-4. Each affected pair shows a chain that really leads from the field to the decision, and no chain is shorter. An INFLUENCED pair first shows the shortest that no exception covers, and only shows another if that's strictly shorter. Each chain begins where the field is or may be read. Its last row names the decision, at a line that makes or changes it, or may do so.
-5. Scripts that couldn't be checked are never called clear, and nor is a decision that no script makes.
-6. The scripts are only read. They're never run.
-7. A decision that a forbidden field can change through a file that the scripts write and read, or through the order of random draws, is never called clear.
-8. A list of applicants isn't reported merely because its records carry, or lack, another decision or the field itself.
-9. If a forbidden field can change who's in such a list, or their order, it's never called clear.
-10. A decision that a forbidden field can change through a search for a value that holds it, or through such a key, is never called clear, apart from the exception for an `id` below.
-11. A waiting list of those not admitted isn't reported merely because its records carry the field beside their id.
-12. If a forbidden field can change what a decision's function does to the applicants that it's given, that decision is never called clear, apart from the other decisions and the field itself that they carry.
-13. A decision that goes by a cell that's read by position is never called clear, if the cell is a spreadsheet's or a loaded table's, and its file may not be listed in `inputs`.
-14. A check that gives up never passes, and whether it gives up doesn't depend on the machine.
-15. If the lists in `inputs` are true, a decision that a forbidden column of a listed file can change is never called clear.
-16. A decision isn't reported merely because it reads a listed file's other columns at written-out positions.
-17. The rules for listed files change nothing for a policy that has no `inputs`.
-18. A score column that's changed in rows that a forbidden field picks is never called clear.
-19. A decision that's worked out from a forbidden column is never called clear because the column was picked along with others, or read inside a function.
-20. Merely printing or saving picked columns never counts.
-21. A check never passes if a forbidden field reaches a decision from a read that no exception covers.
-22. The rules for an exception's `script` change nothing for a policy whose exceptions name no script.
-23. A score that a forbidden field picks, looks up or changes is never called clear, whether that's by a choice between scored records, a statement of SQL, a data frame's method or a group from `itertools`, apart from what's listed at the end of this page.
-24. Merely printing scored records, in any order, never counts.
-25. If a forbidden field picks between records from two lists of scores, and the result is kept, the score is never called clear, apart from what's listed at the end of this page.
-26. Merely printing the scores or ranks of applicants that a field has picked never counts, whether they're dicts or objects.
+1. If changing only a forbidden field can change a decision, that decision is never called clear, apart from the limits at the end of this page. That's so whether the field acts through:
+   - a condition, an early exit or a sort
+   - who's in a list of applicants, or their order
+   - a file that the scripts write and read, or the order of random draws
+   - a search for a value that holds the field, or such a key
+   - what a decision's function does to the applicants that it's given, apart from the other decisions and the field itself that they carry
+   - a cell that's read by position from a spreadsheet or a loaded table, if its file may not be listed in `inputs`
+   - a column of a listed file, so long as the list is true
+   - the rows of a data frame that it picks, a column that's picked along with others or read inside a function, or a frame's method
+   - a choice between scored records or between two lists of scores, if the result is kept
+   - a statement of SQL, or a group from `itertools`.
+2. Merely printing never counts. That goes for the field, for picked columns (which may be saved too), for scored records in any order, and for the scores or ranks of applicants that the field has picked, whether they're dicts or objects.
+3. An exception clears only the field and the decision that it names. A check never passes if a forbidden field reaches a decision from a read that no exception covers.
+4. A decision isn't reported merely because the field is beside what it uses. So a list of applicants, such as those admitted or a waiting list of the rest, isn't reported because its records carry or lack the field or another decision. Nor is a decision that reads a listed file's other columns at written-out positions.
+5. Each affected pair shows a chain that really leads from the field to the decision, and no chain is shorter. An INFLUENCED pair first shows the shortest that no exception covers, and only shows another if that's strictly shorter. Each chain begins where the field is or may be read. Its last row names the decision, at a line that makes or changes it, or may do so.
+6. A check that couldn't be finished never passes, whether a script couldn't be checked, the checker gave up or no script makes a decision. Whether it gives up doesn't depend on the machine.
+7. The scripts are only read. They're never run.
 
 ## Other rules
 - The fields, decisions and exceptions are given in one JSON file, the policy.
@@ -120,7 +108,7 @@
 - Two lists may differ if one loop over plain values has made both, or if one is a deep copy and a score is set twice. A loaded list has scores if a script reads one from it, or has written any to its file.
 - When the records of two lists are put in one list or table, whatever has filtered either is a choice if they're for the same applicants. They are if the table is by `id`, if one record is made in a loop over the other, or if both are made in loops over the same list that have no `if` or `try`.
 - An applicant's score that a field has picked counts if it's put under an id, beside one, or in a record of another list, unless the field has picked that id or record too.
-- An attribute is judged as a key is. An object that the scripts don't score, such as a library's result, is a band unless it has the field or an `id`. Whatever picks a module counts for its variables at once.
+- An attribute is judged as a key is, so the limits on scored records hold for objects as they do for dicts. An object that the scripts don't score, such as a library's result, is a band unless it has the field or an `id`. Whatever picks a module counts for its variables at once.
 - A property that's a decision is read as if it were stored, and may go by any of its object's attributes. But whatever picks the object, or leads to the read, counts if reading it changes anything, or if it's cached and the object is changed afterwards.
 
 ### SQL
