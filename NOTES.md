@@ -1,7 +1,7 @@
 # Notes
 
 ## Rules that must always hold
-1. If changing only a forbidden field can change a decision, that decision is never called clear, apart from the limits at the end of this page. That's so whether the field acts through:
+1. If changing only a forbidden field can change a decision, that decision is never called clear, apart from [the limits in README.md](README.md#unfair-scripts-that-can-pass). That's so whether the field acts through:
    - a condition, an early exit or a sort
    - who's in a list of applicants, or their order
    - a file that the scripts write and read, or the order of random draws
@@ -155,41 +155,3 @@
 - An unknown library's result from a listed file counts as every column, unless it's read by name or used as a path.
 - Listing a database doesn't change how its queries are judged, and an online sheet can't be listed.
 - A script writes out a file's name if one of its texts is that name, or a path that ends with it.
-
-## What the checker can't see
-- That a list in `inputs` is wrong or out of date.
-- What a module of your own does, if it isn't named on the command line. It's taken for a library, with no warning.
-- What a package's `__init__.py` registers, if the script that uses it is named before the modules. Nor a module that only comes from `import *` by `__all__`, or from an `import` of a name with five parts or more.
-- A method or a property that's picked by a computed name, as in `getattr(marker, "mark_" + course)`, unless it's static.
-- What's left in a file's reader, an `iter` or a library's iterator, after a field has decided how far it's read.
-- That a field decides when a cached value is first worked out, unless that's a decision's property and its own object is changed.
-- That a write through a view of an array, such as a slice or a `reshape`, changes the array.
-- What's read back from a new or an unlisted workbook, after it's written by `sheet.cell(…).value = …`, or after rows are deleted through another name for the sheet.
-- That a field decides which of an unlisted sheet's cells or rows are paired with its heading, as when either is filtered first.
-- That a column is saved under another heading, or by the `default` of `json.dump`, and is read back by that name.
-- What one script passes to another on its command line.
-- That a folder is made or removed.
-- That a field decides whether a database's changes are committed.
-- That the order of a `sum` can change its rounding, or that a time stamp follows the order of a loop.
-- A field under another name in the data, such as an e-mail address that holds the surname, or an input file that's already in alphabetical order.
-- That something is a record, if no script reads or writes any field of it by name and it isn't a row of a text file, a query, a spreadsheet or a listed file.
-- That something is a spreadsheet, if nothing above shows it, or that an unknown library picks cells by position from a whole sheet of an unlisted workbook.
-- That an unlisted sheet's cell is paired with the wrong heading, if both are reached by positions that are worked out, as in `a[heading[i]] = row[i + 1]`. In a listed file, that's only so if a loop over indexes passes a cell on to a later turn, or if one turn leaves it in a list for another.
-- That a row which is picked to be the heading is really an applicant's, or that a listed file is parsed with the wrong delimiter.
-- That an unknown call's one result is an applicant that it was given, unless it's also given a function, as `reduce` is.
-- That two records in one list of applicants are scores for the same applicant, or that a loaded table's rows are bands if they have an `id`, or have the field and are searched one by one. Putting one in an applicant's record is still seen.
-- That two lists which are joined hold the same applicants, or that a record which overwrites another in a list is the same applicant's, unless the rules for scored records show it. Nor that a field has put a pair of records in a different order.
-- That a picked applicant's score is meant for someone else, if it's kept under no decision's name and with no id, or the field has picked that id too.
-- That a list of plain numbers or texts stands for the applicants, if a decision's function that returns a value adds to it.
-- What a library reads by itself, as `os.getenv` and `os.path.getsize` do, or what an unknown one changes in a call whose result is used, as in `history = model.fit(…)`, unless that's by SQL.
-- That a frame's score is looked up, if that's by `loc` and it's never set under its own name, or if the bands are loaded and are on the left of the merge.
-- That a library pairs two columns by position, as in `DataFrame({"id": ids, "score": draws})`.
-- That a library calls a function later than it's given it, as `atexit` and a thread do, or calls a method of a class that extends its own, as `logging` does.
-- What a database does that its statements don't spell out, such as numbering the rows as they're added, a `NATURAL JOIN`, or dropping a row for a unique key. Nor the parts of a statement that come from outside the scripts.
-- What passes between scripts through a database server, apart from the columns that their SQL names, or through the console, as in a pipe or an answer to `input()`.
-- That a library's call uses a file, if neither its name nor its arguments show that, or that it replaces a file's name in a record.
-- An error that ends the program without a `raise`, an `assert`, an `exit`, an `abort` or an argument parser's `error`, or one that comes from a value of the wrong type.
-- An error whose handler only exits, which counts no more than one that isn't caught.
-- That a field tells apart two records from one place that share an `id`, or two rows of one input.
-- What `write` returns, what `heappop` does to a list that was never a heap, or that `+=` adds a text's letters to a deque that has another name too.
-- The effect of order on a list that holds the same record twice, in a loop that only changes its own item.

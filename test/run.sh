@@ -21,6 +21,7 @@ grep -q usage out
 cp -R "$(dirname "$0")/../example" .
 expect_exit 1 --policy example/policy.json example/admissions.py
 diff example/report.txt out
+sed -n '/^```text$/,/^```$/p' "$(dirname "$0")/../README.md" | grep -v '^```' | diff - out
 sed -e '/^applicants.sort.*surname/d' \
   -e 's/^for applicant in applicants:/for applicant in sorted(applicants, key=lambda a: a["surname"]):/' \
   example/admissions.py > mended.py
