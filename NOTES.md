@@ -13,36 +13,43 @@
    - a choice between scored records or between two lists of scores, if the result is kept
    - a statement of SQL, or a group from `itertools`.
 2. Merely printing never counts. That goes for the field, for picked columns (which may be saved too), for scored records in any order, and for the scores or ranks of applicants that the field has picked, whether they're dicts or objects.
-3. An exception clears only the field and the decision that it names. A check never passes if a forbidden field reaches a decision from a read that no exception covers.
+3. An exception clears only the field and the decision that it names, and not a later decision that goes by that one. A check never passes if a forbidden field reaches a decision from a read that no exception covers.
 4. A decision isn't reported merely because the field is beside what it uses. So a list of applicants, such as those admitted or a waiting list of the rest, isn't reported because its records carry or lack the field or another decision. Nor is a decision that reads a listed file's other columns at written-out positions.
 5. Each affected pair shows a chain that really leads from the field to the decision, and no chain is shorter. An INFLUENCED pair first shows the shortest that no exception covers, and only shows another if that's strictly shorter. Each chain begins where the field is or may be read. Its last row names the decision, at a line that makes or changes it, or may do so.
 6. A check that couldn't be finished never passes, whether a script couldn't be checked, the checker gave up or no script makes a decision. Whether it gives up doesn't depend on the machine.
 7. The scripts are only read. They're never run.
 
 ## Other rules
-- The fields, decisions and exceptions are given in one JSON file, the policy.
-- A sort whose `key` may be None compares its items themselves too, if they're tuples or lists.
-- A tie counts. Python's sort is stable, so a list that's sorted by surname and then by score still breaks its ties by surname.
-- An exception doesn't carry on to a later decision. If postcode may affect the bursary, and the bursary affects the rank, then postcode is still reported for the rank.
-- An exception's `script` is compared exactly with the last part of each script's path, as that's given on the command line. It's refused if it's blank or null, or has a folder or spaces around it. One that matches no script gets no note.
+These are the rules that neither SPEC.md nor README.md gives.
+
+### The policy and the report
+- A policy is refused if it or one of its inputs has an unknown member, or if a file's or a column's name is blank.
+- A key or an attribute matches a field whatever its ASCII case. Variables and decisions match exactly.
+- A field's verdicts don't depend on which other fields are forbidden.
+- An exception's `script` is compared with the last part of each script's path, as that's given on the command line. It's refused if it's blank. One that matches no script gets no note.
 - A data frame that a method makes in a script with its own exception, as `merge` and `fillna` do, still has its columns. So another script that uses all of it reads the field. What a method such as `sum` or `apply` works out doesn't (src/frames.stet lists those).
-- An approved pair is shown by its shortest chain. If the first exception that covers that has no reason, none is printed.
-- Refusing bad data counts. `assert applicant["surname"]` is an early exit, so it influences each decision that comes after it.
-- A decision that's a list of applicants isn't influenced just because each has a `surname`. One that holds the surname bare, in a tuple, or in a field of another name in a record that the script built, is, even if that name is forbidden too.
-- If a decision's function returns nothing, the decision is its arguments and all that it changes, apart from files and what it prints.
+- If the first exception that covers an approved pair's chain has no reason, none is printed.
+- A forbidden field that no script names gets a note, unless it's a listed column. The notes on listed files come after those, in the policy's order. Neither kind fails the check.
+- A chain's length is the number of steps that are printed. Several may be on one line.
+- In an expression that spans lines, a step is shown at the line that has its attribute, key or method, and otherwise at the line where it begins.
+
+### Functions that are decisions
 - What a decision's function is given includes its parameters' defaults, the attributes of `self` and of its class, and all that those hold. So do the items that a library hands back from any of that, as `itertools.chain` does.
 - Among those, a record is whatever has the field or an `id`, holds the field or one record, or is an input's row or a list's item with parts of its own. What holds a list of records isn't one. If nothing is a record, each write under a name counts.
 - A list of applicants is one that holds records or bare ids, at any depth. So is any other list that the function sorts or removes from, and doesn't add to. For a library's object, that's a call with a name such as `sort…` or `drop…`.
 - What's done to the applicants outside the call isn't the function's work, but a list that it sorts in place keeps its earlier order for ties.
+
+### What records carry
+- A decision that's a list of applicants isn't influenced just because each has a `surname`. One that holds the surname bare, in a tuple, or in a field of another name in a record that the script built, is, even if that name is forbidden too.
 - A decision that's a loaded table or a `Counter` covers what's written under any of its keys, at any depth short of a list's records.
-- One decision isn't part of another whose records carry it, since it has its own verdict. That covers both what a record holds there and whether it has it at all, and the same goes for the field itself.
-- A decision that's sorted, filtered or worked out by one that its records carry is influenced. That includes asking whether a record has it, and counting or going through a record's fields, but not asking for another field by name.
-- A condition that picks between a record and its copy, as in `{**a, "bursary": 2000} if local else a`, influences a list that holds the result.
+- No decision includes the field or another decision that its records only carry. But one that's sorted, filtered or worked out by what they carry is influenced. That includes asking whether a record has it, but not asking for another field by name.
 - Testing a record, as in `if a:`, counts its keys, unless it's a row from `csv.DictReader` or is written out with another key, and loses no key but a decision's.
 - If a field decides whether a record gets a key that's neither a decision nor the field, such as `flag`, that influences a decision that holds the record. So does a key with the field's own name, if the decision is itself a dict that the script built.
 - Whether a record has a field follows each way of setting it: by key, as an attribute, by `update` or by `|=`. One input may be the same record as another, unless both are read from files.
 - Whatever picks a dict that only has decisions, to merge with a record by `**` or `|`, sets those decisions and doesn't pick the record.
-- When a named tuple or a data class is looked for, counted, put in a set or used as a key, each field that it compares counts, whatever its name. In a set or a key, so does each that it hashes.
+
+### Searches, sets and keys
+- In a set or a key, each field that a named tuple or a data class hashes counts, as well as those that it compares.
 - A class that extends a library's, such as `TypedDict` or `BaseModel`, is taken to compare all of its attributes. That leaves out `object`, `ABC`, `Generic`, `Protocol` and exceptions.
 - A record that compares a field named exactly `id` is told by that field alone, if all that it may equal in that search, set or dict were made at one place, and none is a copy or has been deep-copied. What's input, or loaded from a file, is from another place, and so is a plain tuple that meets a named one.
 - That goes for a dict or a `SimpleNamespace` too, if it's written out with an `id` and no `**`. No record has an id once that's removed, or replaced by a constant.
@@ -51,14 +58,12 @@
 - An input record also differs from its copies in whatever else the scripts have written to it. All its fields count if its id has been removed or replaced by a constant, or if it's looked for among records from a different source, and one of the two is a file that the scripts didn't save. Records from several sources may still be looked for by `in` among a part of themselves, if the loop isn't adding to that part.
 - An input may be an instance of one of the scripts' named tuples or data classes, if that has each attribute that's read from it. If the class has no id, the fields that it compares count.
 - A function that makes records and is called from two places, as in `load("home.csv") + load("overseas.csv")`, is two places.
-- A field's verdicts don't depend on which other fields are forbidden.
-- A policy is refused if it has an unknown member, a name that's listed twice, or an exception for a name that it doesn't list.
-- A key or an attribute matches a field whatever its ASCII case. Variables and decisions match exactly.
-- A policy is also refused if an input has an unknown member, a folder in its name, no columns, or one column twice in any ASCII case, if a file is listed twice, or if a file's or a column's name is blank or has spaces around it.
-- A forbidden field that no script names gets a note, unless it's a listed column. So does a listed file whose name no script writes out, after the fields' notes and in the policy's order. Neither fails the check.
-- A chain's length is the number of steps that are printed. Several may be on one line.
-- In an expression that spans lines, a step is shown at the line that has its attribute, key or method, and otherwise at the line where it begins.
+
+### Conditions, order and errors
 - Conditions aren't evaluated, so both branches count, even if they do the same thing.
+- Refusing bad data counts. `assert applicant["surname"]` is an early exit, so it influences each decision that comes after it.
+- A tie counts. Python's sort is stable, so a list that's sorted by surname and then by score still breaks its ties by surname.
+- A sort whose `key` may be None compares its items themselves too, if they're tuples or lists.
 - A loop's order influences what one turn passes to another, even a running total. `sum`, `len` and `in` don't depend on the order.
 - A function that's given to `map`, `filter`, a sort or a library is a loop's body, if it changes anything that it didn't make.
 - An iterator's changes depend on whatever decides how far it's read. `any`, `all`, `next`, `zip`, `in` and an unknown library may all stop early. In a loop, it sees what the earlier turns changed, apart from files.
@@ -66,20 +71,28 @@
 - A write to a record or a list adds to what it may hold, and never clears an earlier influence.
 - An operation that may raise is an early exit inside a `try` that carries on afterwards. If that catches `KeyError`, so is reading a field that may be missing, unless it's only being printed. If it catches `TypeError`, so is passing a record by `**`, and if it names `NameError`, so is reading a variable. If it catches `ValueError`, so is giving a `csv.DictWriter` a record to which the scripts add a key, unless that's sure to be among its columns or it ignores extra keys.
 - A `try` may carry on unless each handler ends with a `raise` or an `exit`, and can't be left by `return`, `break` or `continue`. A `finally` that can be left that way catches everything.
+
+### Libraries
 - An unknown library call's result depends on all of its arguments, and on each field that their text or their keywords name, even in one piece of a text that's been put together. If the result is thrown away, the call may have changed them. The calls that change a heap, a queue, a deque or a set do so either way.
 - What `itertools` groups, pairs or copies are the same records, and so may be the items of an unknown call's result, at any depth. Which records meet in a group or a pair depends on their order.
 - A method that's named like a list's or a dict's may be a library's own. If it's given other arguments than the built-in one takes, or the result of one such as `sort` or `add` is used, then all of its arguments count.
-- A field that a `SELECT` only fetches counts once it's read by name or position, or its row is used whole. With `*`, any position may be any field. It counts at once with `DISTINCT`, `UNION` or the like, or if the query is ordered or grouped by a column's number. But `SELECT DISTINCT *` is judged as `SELECT *` is, apart from the `len` of its rows. That trusts that no two rows differ only in the field.
+
+### Queries
+- A field that a `SELECT` only fetches counts once it's read by name or position, or its row is used whole. With `*`, any position may be any field. It counts at once with `DISTINCT`, `UNION` or the like, or if the query is ordered or grouped by a column's number. But `SELECT DISTINCT *` is judged as `SELECT *` is, apart from the `len` of its rows.
 - A query's comments are ignored. After `WITH`, its columns are the main `SELECT`'s, and a field that's named before that counts at once.
 - A `row_factory` may make the rows of any query. If it reads the cursor's `description`, it's taken to pair each cell with its name, and only a written-out position counts.
+
+### Spreadsheets and loaded tables
 - A spreadsheet is known by its library (src/grids.stet lists them), by a method that only a sheet has, such as `iter_rows`, by a link to Google Sheets, or by a parameter or an attribute with a name such as `sheet` or `workbook`. One that's made empty by `Workbook()` isn't input.
 - Going through a sheet's row, slicing it, searching it or using it whole counts as reading every field, and so does a method of a sheet that isn't known. Counting rows, picking one and writing to a cell don't.
 - A cell is paired with its heading when it's stored under a key that also comes from going through a row, or by a named tuple or a data frame that's made from one. `row[heading.index("grade")]` is a read by name too. So is `"grade" in heading`, if the scripts read that key from a paired row.
 - Using a paired row whole, or by a key that can't be worked out, counts as reading every field.
 - Names that a script pairs with an unlisted sheet's row, as in `dict(zip(["id", "name", "grade"], row))`, only tell the columns apart if they include the forbidden field.
-- Where a table that a library loads from an unlisted file is read by position, that may be any field. A row that's picked by position and then read by name isn't such a read, but a use of all of a data frame's `values` is.
+- A loaded table's row that's picked by position and then read by name is no read by position, but a use of all of a data frame's `values` is.
 - An unknown call gives a table if it's given a name such as `list.csv`, or if it's named like `load…` or `read…` and given a computed name. src/frames.stet lists the formats, and the libraries that load something else.
 - A data frame's `index_col`, given by position, counts if a script has a name that may use the index, such as `sort_index` or `loc`.
+
+### Files
 - File names are compared exactly, and both `/` and `\` end a folder's name. A name that's put together from pieces, such as `STEM + ".csv"`, isn't written out.
 - Standard input, and a file that an unknown library or a caller has opened, may have any name.
 - Searching, counting or cutting a file's text, or one of its lines, counts as reading every field, or every column if the file is listed. Parsing it as JSON, YAML or CSV doesn't.
@@ -87,10 +100,14 @@
 - Making, emptying, moving or removing a file is a write. Asking whether a file is there, or listing a folder, only sees writes of that kind.
 - An unknown library call may read each file that it's given, whether open or by a name such as `list.csv`, and may write it if the result is thrown away, or if it's open to write. One with a name such as `load…`, `save…` or `connect` may take any text as a path.
 - Saving a library's object, such as a workbook, writes all that's been put in the objects that were got from it, or that it was made from.
+
+### Random draws
 - A loop's order affects the draws that come after the loop, unless its own draws are all `random` or `uniform`, or are all the same call with constant arguments.
 - The generators that one line makes with no seed count as one, since they all draw from the system.
 - A seed undoes the earlier draws for the rest of its block, if it's sure which generator it's for. Each script starts its generators afresh.
 - A call with a name such as `randint` or `sample`, on something that the scripts aren't seen to make, may draw from the shared generators. A library that's given a generator may draw from it.
+
+### Calls and imports
 - A function that nothing calls is checked as if it were called on unknown input, many times, after the last script. A `main` that nothing calls is run in its script's turn, and only again if there's another such function.
 - A library that's given a function may call it many times, so one call may read a file that another wrote. A command runs once: that's a function decorated with `command`, or given to `typer.run`, `fire.Fire` or `absl.app.run`.
 - A function's calls are traced separately from its first 200 places, and together after that.
@@ -108,10 +125,10 @@
 - Two lists may differ if one loop over plain values has made both, or if one is a deep copy and a score is set twice. A loaded list has scores if a script reads one from it, or has written any to its file.
 - When the records of two lists are put in one list or table, whatever has filtered either is a choice if they're for the same applicants. They are if the table is by `id`, if one record is made in a loop over the other, or if both are made in loops over the same list that have no `if` or `try`.
 - An applicant's score that a field has picked counts if it's put under an id, beside one, or in a record of another list, unless the field has picked that id or record too.
-- An attribute is judged as a key is, so the limits on scored records hold for objects as they do for dicts. An object that the scripts don't score, such as a library's result, is a band unless it has the field or an `id`. Whatever picks a module counts for its variables at once.
+- An object that the scripts don't score, such as a library's result, is a band unless it has the field or an `id`. Whatever picks a module counts for its variables at once.
 - A property that's a decision is read as if it were stored, and may go by any of its object's attributes. But whatever picks the object, or leads to the read, counts if reading it changes anything, or if it's cached and the object is changed afterwards.
 
-### SQL
+### Statements of SQL
 - `UPDATE`, `INSERT`, a generated column and a `SELECT`'s `AS` make the decision that a column is named for, in any ASCII case. Only fetching that column, or copying it to a new table or view, doesn't.
 - It goes by the column's own value or parameter, by what picks the statement's rows, by whether it's run, and by all that's put into its text. An `ORDER BY` only counts if the rows are cut short or numbered.
 - A decision's column that may be from a joined table, and not the first, goes by what joins them.
@@ -119,7 +136,7 @@
 - A value whose column isn't known may be in any of them, unless it's a named parameter or a field's own value, which goes in the column of that name.
 
 ### Data frames
-- A write to whole rows, or to a column that can't be worked out, may change each decision that's a column of that frame, or of one that it was made from. So may `mask`, `where` and `eval`, in place. A `copy` of a decision's column is still that decision, under any name. Any other call that may change a frame reaches the later reads of its columns, and each decision that's been set there by key.
+- A write to whole rows, or to a column that can't be worked out, may change each decision that's a column of that frame, or of one that it was made from. So may `mask`, `where` and `eval`, in place. Any other call that may change a frame reaches the later reads of its columns, and each decision that's been set there by key.
 - `insert`, and an `eval` whose lines are written out and each set a column, go by just the columns and variables that they use. An `eval` of a text that's put together uses the whole frame.
 - `mask`, `where`, `fillna`, `add` and the like (src/frames.stet lists them) change each decision among the frame's columns, by their arguments. `transform`, `rank` and the like also go by what has grouped, picked or sorted its rows.
 - A column that's given a decision's name makes that decision, as by `rename`, `to_frame`, `name=` or `columns`. Naming an input's own rows, or cells that are that decision already, doesn't.
@@ -129,12 +146,12 @@
 - Rows that a condition picks are a copy of the frame, as are the results of `assign` and of a `groupby` on named columns. Those only go by the columns that they read. A condition is a comparison, or a call such as `isin` (src/frames.stet lists them). Any other computed key may be a column's name.
 - A keyword that's a decision covers whatever picked the rows of the frame that the call is on, or is given by position. That includes the columns that it's grouped by, and an earlier method that used all of it, such as a sort or a merge, or a `groupby` on a frame that isn't seen to come from pandas. A keyword of `agg` also covers the column that it's called on.
 - A frame that's loaded from an unlisted file holds every field, whether or not a script reads it by a written-out key. That goes for any `read…`, `load…` or `scan_…` of a library that makes frames, unless a query or a list of names picks its columns, and for any loaded table whose `columns` are used. Its `collect`, `compute` and `to_pandas` only copy it.
-- A frame's `style` is a use of all of it. So is any other attribute of picked columns that isn't one of them, unless it's one such as `shape` or `plot`.
+- An attribute of picked columns that isn't one of them is a use of all of them, unless it's one such as `shape` or `plot`.
 - A keyword's function is given what the method is called on, the call's positional arguments and the earlier keywords' columns. One that's beside a column's name, as in `score=("grade", f)`, is only given that column.
 - `assign` is only a copy if it's called on something that's seen to come from a frame. Otherwise each of its functions may see all of its keywords.
 - A library's member that's given as a frame's keyword, or for its rows in `loc`, is taken for a function that uses the whole frame, unless its name has a capital letter or is one such as `nan`. So is an attribute with a name such as `predict`.
 - A decision that's a table of several picked columns only carries them, as it would the whole table's. A list of one name reads that column.
-- An operator uses all of a frame. Several columns that are set at once each depend on all of the frame that they're set from.
+- Several columns that are set at once each depend on all of the frame that they're set from.
 - A list of names can be worked out if all its items are written out, directly or through variables, however it's put together. It then has each name that it may ever have had.
 - Any other key that comes from input or from a library may be such a list, unless it's a condition or one name from the frame's heading.
 - A frame's method with a name such as `to_…`, `info` or `plot` doesn't change it, and `display` is printing.
