@@ -142,3 +142,23 @@ test "a chain that's only carried by a loop's order ends where the decision is s
     expect run_command("-p p.json s.py").stdout.contains("s.py:2  sets score ")
   })
 }
+
+test "a decision that no script makes is refused, though the others are clear" with scenarios {
+  script = reading_apps + `
+    for a in apps:
+        a["score"] = int(a["grade"])
+        print(a["surname"], a["score"])
+    `
+  expect check_script(`{"forbidden": ["surname"], "decisions": ["score", "rank"]}`, script)
+    == refused("no script makes the decision rank")
+}
+
+test "a rule that's read from a file and run by eval is refused" with scenarios {
+  script = reading_apps + `
+    rule = open("rule.txt").read()
+    for a in apps:
+        a["score"] = eval(rule)
+    `
+  expect check_script(score_policy, script)
+    == refused("admit.py:5: influence can't be followed through eval")
+}

@@ -139,3 +139,24 @@ test "a frame's score that a method makes from the age is influenced" with scena
   fair = reading_frame + script.replace("age", "english") + "\nprint(df['age'])"
   expect_clear(age_policy, fair, ["score"], "age")
 }
+
+test "a slice of picked columns may be printed, and a field that's never named gets a note"
+    with scenarios {
+  script = `
+    import pandas as pd
+    df = pd.read_csv("applicants.csv")
+    marks = df[["id", "maths", "english"]]
+    df["score"] = marks[["maths", "english"]].sum(axis=1)
+    print(df[["surname", "score"]][:10])
+    `
+  stdout = """
+    clear: surname -> score
+    clear: post code -> score
+    note: no script reads post code by name, so check how it's spelled
+
+    Passed: 0 influenced, 0 approved, 2 clear.
+
+    """
+  policy = `{"forbidden": ["surname", "post code"], "decisions": ["score"]}`
+  expect check_script(policy, script) == CommandResult { stdout }
+}

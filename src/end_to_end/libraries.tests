@@ -1,6 +1,8 @@
 // Databases, and Python's own libraries.
-import server/scenarios
-import ../main { expect_clear, expect_failure, reading_apps, score_policy }
+import server/scenarios { CommandResult }
+import ../main {
+  check_script, expect_clear, expect_failure, rank_policy, reading_apps, score_policy,
+}
 
 test "a surname's position is seen in a query that begins with a comment" with scenarios {
   script = `
@@ -43,4 +45,28 @@ test "points that are added for the surname within groups are influenced" with s
 
   fair = script.replace(`p["surname"] <`, `p["course"] <`)
   expect_clear(score_policy, reading_apps + fair, ["score"])
+}
+
+test "a rank is influenced if a heap breaks its ties by surname" with scenarios {
+  script = reading_apps + `
+    import heapq
+    queue = []
+    for a in apps:
+        heapq.heappush(queue, (-int(a["grade"]), a["surname"], a["id"]))
+    rank = [heapq.heappop(queue)[2] for a in apps]
+    print(rank)
+    `
+  stdout = """
+    INFLUENCED: surname -> rank
+      admit.py:6  reads surname                     heapq.heappush(queue, (-int(a["grade"]), a["surname"], a["id"]))
+      admit.py:6  calls heapq.heappush
+      admit.py:6  may be changed by heapq.heappush
+      admit.py:7  picks an item                     rank = [heapq.heappop(queue)[2] for a in apps]
+      admit.py:7  adds an item
+      admit.py:7  sets rank
+
+    Failed: 1 influenced, 0 approved, 0 clear.
+
+    """
+  expect check_script(rank_policy, script) == CommandResult { exit_code: 1, stdout }
 }

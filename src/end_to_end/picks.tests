@@ -1,6 +1,8 @@
 // Picks between scored records.
-import server/scenarios { run_command }
-import ../main { expect_clear, expect_failure, reading_apps, score_policy, with_files }
+import server/scenarios { CommandResult, run_command }
+import ../main {
+  check_script, expect_clear, expect_failure, reading_apps, score_policy, with_files,
+}
 
 const marking_twice = reading_apps + `
   plain = [{"id": a["id"], "score": int(a["grade"])} for a in apps]
@@ -154,4 +156,57 @@ test "a band's score that's looked up by surname and kept is influenced" with sc
     print(points)
     `
   expect_failure(score_policy, script, ["INFLUENCED: surname -> score"])
+}
+
+test "a score is influenced if the surname filters two lists of marks that are joined"
+    with scenarios {
+  script = reading_apps + `
+    plain = [{"id": a["id"], "surname": a["surname"], "score": int(a["grade"])} for a in apps]
+    raised = [{**p, "score": p["score"] + 5} for p in plain]
+    early = [r for r in raised if r["surname"] < "M"]
+    late = [p for p in plain if p["surname"] >= "M"]
+    results = early + late
+    print(sorted((r["id"], r["score"]) for r in results))
+    `
+  stdout = """
+    INFLUENCED: surname -> score
+      admit.py:5  reads surname     early = [r for r in raised if r["surname"] < "M"]
+      admit.py:5  branches on it
+      admit.py:5  adds an item
+      admit.py:7  may change score  results = early + late
+
+    Failed: 1 influenced, 0 approved, 0 clear.
+
+    """
+  expect check_script(score_policy, script) == CommandResult { exit_code: 1, stdout }
+}
+
+test "a cached score is influenced if the surname decides when it's first read" with scenarios {
+  script = reading_apps + `
+    from functools import cached_property
+    class Result:
+        def __init__(self, row):
+            self.surname = row["surname"]
+            self.points = int(row["grade"])
+        @cached_property
+        def score(self):
+            return self.points * 2
+    results = [Result(a) for a in apps]
+    for r in results:
+        if r.surname < "M":
+            print(r.score)
+    for r in results:
+        r.points += 5
+    print([r.score for r in results])
+    `
+  stdout = """
+    INFLUENCED: surname -> score
+      admit.py:13  reads surname     if r.surname < "M":
+      admit.py:13  branches on it
+      admit.py:14  may change score  print(r.score)
+
+    Failed: 1 influenced, 0 approved, 0 clear.
+
+    """
+  expect check_script(score_policy, script) == CommandResult { exit_code: 1, stdout }
 }
