@@ -9,16 +9,17 @@ surname to one that sets or changes its decision, and each of its rows has to fi
 Usage: against_python.py [COUNT [FIRST_SEED]], with the built checker in $PROGRAM.
 """
 
+import contextlib
 import itertools
 import json
-import os
 import random
 import re
-import subprocess
 import sys
 import tempfile
 from concurrent.futures import ThreadPoolExecutor
 from pathlib import Path
+
+from checker import check_script
 
 START = """\
 import random, sys
@@ -250,13 +251,6 @@ def really_influenced(script, field="surname"):
     return [name for name in ("score", "admitted") if any(run[name] != runs[0][name] for run in runs)]
 
 
-def check(folder, number, script):
-    path = Path(folder, f"{number}.py")
-    path.write_text(script)
-    command = [os.environ["PROGRAM"], "--policy", Path(folder, "policy.json"), path]
-    return subprocess.run(command, capture_output=True, text=True, timeout=60)
-
-
 def fits(action, line):
     for step, code in STEPS.items():
         if row := re.fullmatch(step, action):
@@ -290,10 +284,10 @@ def main(count=2000, first_seed=0):
         if only_prints or influenced:
             trials.append((seed, script, influenced))
 
-    with tempfile.TemporaryDirectory(dir=".") as folder, ThreadPoolExecutor(4) as pool:
+    with tempfile.TemporaryDirectory(dir=".") as folder, contextlib.chdir(folder), ThreadPoolExecutor(4) as pool:
         policy = {"forbidden": ["surname"], "decisions": ["score", "admitted"]}
-        Path(folder, "policy.json").write_text(json.dumps(policy))
-        results = list(pool.map(lambda n: check(folder, n, trials[n][1]), range(len(trials))))
+        Path("policy.json").write_text(json.dumps(policy))
+        results = list(pool.map(lambda n: check_script(n, trials[n][1]), range(len(trials))))
 
     wrong = 0
     for (seed, script, influenced), result in zip(trials, results):

@@ -13,15 +13,14 @@ Usage: carried.py [COUNT [FIRST_SEED]], with the built checker in $PROGRAM.
 
 import contextlib
 import json
-import os
 import random
 import re
-import subprocess
 import sys
 import tempfile
-from concurrent.futures import ThreadPoolExecutor
 from pathlib import Path
 from types import SimpleNamespace
+
+from checker import check_lists
 
 START = """\
 import copy, csv, json, pickle, types
@@ -229,13 +228,8 @@ class Trial:
         columns = [["N1"] * 4, ["B8", "N1", "N1", "B8"], ["N1", "B8", "B8", "N1"]]
         return len({self.admitted(postcodes) for postcodes in columns} - {None}) > 1
 
-    def check(self):
-        Path(f"{self.seed}.py").write_text(self.script)
-        command = [os.environ["PROGRAM"], "--policy", "policy.json", f"{self.seed}.py"]
-        return subprocess.run(command, capture_output=True, text=True, timeout=60)
-
-    def is_right(self, report):
-        return re.findall(r"^(\w+): postcode -> ", report, re.MULTILINE) == [
+    def is_right(self, result):
+        return re.findall(r"^(\w+): postcode -> ", result.stdout, re.MULTILINE) == [
             "clear",
             "approved" if self.name == "bursary" else "clear",
             "clear" if self.is_blind else "INFLUENCED",
@@ -244,24 +238,13 @@ class Trial:
 
 def main(count=1500, first_seed=0):
     trials = [Trial(seed) for seed in range(first_seed, first_seed + count)]
-    with tempfile.TemporaryDirectory(dir=".") as folder, contextlib.chdir(folder), ThreadPoolExecutor(4) as pool:
+    exceptions = [{"field": "postcode", "decision": "bursary"}]
+    policy = {"forbidden": ["postcode"], "decisions": ["score", "bursary", "admitted"], "exceptions": exceptions}
+    with tempfile.TemporaryDirectory(dir=".") as folder, contextlib.chdir(folder):
         real = [trial for trial in trials if trial.really_differs()]
-        trials = real + [trial for trial in trials if trial.is_blind]
-        exceptions = [{"field": "postcode", "decision": "bursary"}]
-        policy = {"forbidden": ["postcode"], "decisions": ["score", "bursary", "admitted"], "exceptions": exceptions}
-        Path("policy.json").write_text(json.dumps(policy))
-        results = list(pool.map(Trial.check, trials))
-
-    wrong = [(trial, result) for trial, result in zip(trials, results) if not trial.is_right(result.stdout)]
-    for trial, result in wrong:
-        print(f"Seed {trial.seed}:\n{trial.script.removeprefix(START)}\n{result.stdout}{result.stderr}")
-
-    missed = sum(1 for trial, _ in wrong if not trial.is_blind)
-    print(f"{missed} wrong of {len(real)} lists with an influence,",
-          f"and {len(wrong) - missed} of {len(trials) - len(real)} without")
-    assert not any(trial.is_blind for trial in real), "a list that should be blind isn't"
-    assert len(real) > count // 5, "too few lists had an influence for this to show much"
-    return 1 if wrong else 0
+        assert len(real) > count // 5, "too few lists had an influence for this to show much"
+        blind = [trial for trial in trials if trial.is_blind]
+        return check_lists(real, blind, policy, Trial.is_right, START)
 
 
 sys.exit(main(*map(int, sys.argv[1:])))

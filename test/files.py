@@ -12,11 +12,12 @@ import contextlib
 import json
 import os
 import random
-import subprocess
 import sys
 import tempfile
 from concurrent.futures import ThreadPoolExecutor
 from pathlib import Path
+
+from checker import run_checker
 
 NAMES = ["sorted.csv", "marks.csv"]
 
@@ -135,8 +136,7 @@ class Trial:
         paths = [f"{self.seed}_{n}.py" for n in range(len(self.scripts))]
         for path, script in zip(paths, self.scripts):
             Path(path).write_text(script)
-        command = [os.environ["PROGRAM"], "--policy", "policy.json", *paths]
-        return subprocess.run(command, capture_output=True, text=True, timeout=60)
+        return run_checker(*paths)
 
 
 def main(count=600, first_seed=0):

@@ -8,16 +8,12 @@ it's among the columns that those steps go by, however it's printed, saved or ca
 
 import contextlib
 import csv
-import json
-import os
 import random
 import re
-import subprocess
 import sys
-from concurrent.futures import ThreadPoolExecutor
-from pathlib import Path
 
 import fake_frames
+from checker import check_fields
 
 fake_frames.install()
 
@@ -164,7 +160,7 @@ def run(script, changed=None):
 
 
 def make_trial(rng):
-    """Returns a script, the fields that have to be reported, and those that may be."""
+    """Returns a script, its policies, the fields that have to be reported, and those that may be."""
     scores, changes = rng.choice([(COLUMN_SCORES, COLUMN_CHANGES)] * 2 + [(LONE_SCORES, LONE_CHANGES)])
     steps = [rng.choice(LOADS), *rng.choices(ASIDES, k=rng.randrange(3)), rng.choice(scores)]
     steps += [rng.choice(rng.choice([ASIDES, changes, changes])) for _ in range(rng.randrange(4))]
@@ -185,29 +181,10 @@ def make_trial(rng):
         return re.sub(r"[A-Z]{4,}", filled, text)
 
     script = "import pandas as pd\n" + "".join(fill(step.removeprefix("~")) + "\n" for step in steps)
-    return script, {field for field in FIELDS if run(script, field) != run(script)}, allowed
+    unlisted = {"forbidden": FIELDS, "decisions": ["score"]}
+    listed = unlisted | {"inputs": [{"file": "applicants.csv", "columns": list(CELLS)}]}
+    return script, [unlisted, listed], {field for field in FIELDS if run(script, field) != run(script)}, allowed
 
-
-def problem(number, trial):
-    script, changing, allowed = trial
-    Path(f"{number}.py").write_text(script)
-    for policy in ["unlisted.json", "listed.json"]:
-        command = [os.environ["PROGRAM"], "--policy", policy, f"{number}.py"]
-        ran = subprocess.run(command, capture_output=True, text=True)
-        found = {line.split()[1] for line in ran.stdout.splitlines() if line.startswith("INFLUENCED")}
-        if ran.returncode != bool(found) or not changing <= found <= allowed:
-            return f"With {policy}, {changing or 'nothing'} changes the score of\n{script}{ran.stdout}{ran.stderr}"
-
-
-policy = {"forbidden": FIELDS, "decisions": ["score"]}
-Path("unlisted.json").write_text(json.dumps(policy))
-Path("listed.json").write_text(json.dumps(policy | {"inputs": [{"file": "applicants.csv", "columns": list(CELLS)}]}))
 
 rng = random.Random(int(sys.argv[2]) if len(sys.argv) > 2 else 1)
-trials = [make_trial(rng) for _ in range(COUNT)]
-with ThreadPoolExecutor(4) as pool:
-    problems = list(filter(None, pool.map(problem, range(COUNT), trials)))
-
-influenced = sum(bool(changing) for _, changing, _ in trials)
-print(*problems, f"{len(problems)} wrong of {COUNT} scripts, of which {influenced} have an influence", sep="\n")
-assert not problems and COUNT / 4 < influenced < COUNT * 3 / 4
+check_fields([make_trial(rng) for _ in range(COUNT)])

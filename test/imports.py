@@ -16,6 +16,8 @@ import tempfile
 from concurrent.futures import ThreadPoolExecutor
 from pathlib import Path
 
+from checker import run_checker
+
 BONUSES = 'import json\nunfair = len(json.load(open("a.json"))["surname"])\nfair = 1\n'
 
 # By where the bonuses are, the ways that office/steps/total.py can get one.
@@ -52,8 +54,7 @@ def mistakes(layout):
         found = []
         for folder, spell in itertools.product(["", "office", "office/steps"], SPELLINGS):
             names = [spell(Path(top, name), Path(top, folder)) for name in files]
-            command = [os.environ["PROGRAM"], "--policy", f"{top}/policy.json", *names]
-            result = subprocess.run(command, cwd=Path(top, folder), capture_output=True, text=True, timeout=60)
+            result = run_checker(*names, policy=f"{top}/policy.json", cwd=Path(top, folder))
             found.append(result.returncode != is_real)
             if found[-1]:
                 print(f"{names} should exit with {is_real:d}:", form, result.stdout + result.stderr, sep="\n")

@@ -2,10 +2,10 @@
 """Checks that the large scripts that README.md times get their answers, and aren't given up on."""
 
 import json
-import os
-import subprocess
 from concurrent.futures import ThreadPoolExecutor
 from pathlib import Path
+
+from checker import run_checker
 
 RULE = """\
 def rule{n}(a):
@@ -37,8 +37,7 @@ def check(number, weight, policy):
     loop = 'for a in csv.DictReader(open("applicants.csv")):\n    a["score"] = 0\n'
     calls = [f'    a["score"] += rule{n}(a)\n' for n in range(1000)]
     Path(folder, "large.py").write_text("".join(["import csv, json, tools\n", *rules, loop, *calls]))
-    command = [os.environ["PROGRAM"], "--policy", "policy.json", "large.py"]
-    ran = subprocess.run(command, cwd=folder, capture_output=True, text=True)
+    ran = run_checker("large.py", cwd=folder, timeout=None)
     assert ran.returncode == 1 and "large.py:7011 " in ran.stdout, (weight, ran)
 
 

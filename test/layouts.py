@@ -9,12 +9,13 @@ Usage: layouts.py, with the built checker in $PROGRAM.
 
 import itertools
 import json
-import os
 import subprocess
 import sys
 import tempfile
 from concurrent.futures import ThreadPoolExecutor
 from pathlib import Path
+
+from checker import run_checker
 
 SAVE = 'json.dump(sorted(json.load(open("given.json")), key=lambda a: a["surname"]), open("list.json", "w"))'
 LOAD = 'json.load(open("list.json"))'
@@ -58,8 +59,7 @@ def is_wrong(layout):
             Path(folder, name).write_text(text)
         is_real = list(ranks(folder, files, order, "AB")) != list(ranks(folder, files, order, "BA"))
         for names in ([*MODULES, *order], [*order, *MODULES]):
-            command = [os.environ["PROGRAM"], "--policy", "policy.json", *names]
-            result = subprocess.run(command, cwd=folder, capture_output=True, text=True, timeout=60)
+            result = run_checker(*names, cwd=folder)
             if result.returncode != is_real:
                 print(f"{names} should exit with {is_real:d}:", *files.values(), result.stdout + result.stderr, sep="\n")
                 return True

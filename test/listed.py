@@ -9,14 +9,12 @@ written out, then each field that doesn't change it has to be clear. A field tha
 import contextlib
 import csv
 import json
-import os
 import random
-import subprocess
 import sys
-from concurrent.futures import ThreadPoolExecutor
 from pathlib import Path
 
 import fake_sheets
+from checker import check_fields
 
 fake_sheets.install()
 
@@ -139,7 +137,7 @@ def run(script, columns, changed=None):
 
 
 def make_trial(rng):
-    """Returns a script, its columns, the fields that change its score, and whether its steps are exact."""
+    """Returns a script, its policy, the fields that change its score, and those that may be reported."""
     columns = rng.sample(["id", "surname", "postcode", "grade", "interview"], 5)
     is_exact = rng.random() < 0.5
     steps = rng.choices(EXACT_STEPS if is_exact else EXACT_STEPS + OTHER_STEPS, k=rng.randrange(4))
@@ -168,27 +166,12 @@ def make_trial(rng):
     usual, *others = [run(text, columns, changed) for changed in [None, *FIELDS]]
     if usual is None or None in others:
         return make_trial(rng)
-    return text, columns, {field for field, other in zip(FIELDS, others) if other != usual}, is_exact
 
-
-def problem(number, trial):
-    script, columns, changing, is_exact = trial
+    changing = {field for field, other in zip(FIELDS, others) if other != usual}
     inputs = [{"file": f"applicants.{kind}", "columns": columns} for kind in ["csv", "json", "xlsx", "xls"]]
     policy = {"forbidden": [*FIELDS, "school"], "decisions": ["score"], "inputs": inputs}
-    Path(f"{number}.json").write_text(json.dumps(policy))
-    Path(f"{number}.py").write_text(script)
-    command = [os.environ["PROGRAM"], "--policy", f"{number}.json", f"{number}.py"]
-    ran = subprocess.run(command, capture_output=True, text=True)
-    found = {line.split()[1] for line in ran.stdout.splitlines() if line.startswith("INFLUENCED")}
-    if ran.returncode != bool(found) or not changing <= found <= (changing if is_exact else set(FIELDS)):
-        return f"With {columns}, {changing or 'nothing'} changes the score of\n{script}{ran.stdout}{ran.stderr}"
+    return text, [policy], changing, changing if is_exact else set(FIELDS)
 
 
 rng = random.Random(int(sys.argv[2]) if len(sys.argv) > 2 else 1)
-trials = [make_trial(rng) for _ in range(COUNT)]
-with ThreadPoolExecutor(4) as pool:
-    problems = list(filter(None, pool.map(problem, range(COUNT), trials)))
-
-influenced = sum(bool(changing) for _, _, changing, _ in trials)
-print(*problems, f"{len(problems)} wrong of {COUNT} scripts, of which {influenced} have an influence", sep="\n")
-assert not problems and COUNT / 4 < influenced < COUNT * 3 / 4
+check_fields([make_trial(rng) for _ in range(COUNT)])

@@ -11,16 +11,15 @@ Usage: script_exceptions.py [COUNT [FIRST_SEED]], with the built checker in $PRO
 """
 
 import json
-import os
 import random
 import re
-import subprocess
 import sys
 import tempfile
 from concurrent.futures import ProcessPoolExecutor, ThreadPoolExecutor
 from pathlib import Path
 
 from against_python import KINDS
+from checker import run_checker
 from two_fields import DECISIONS, READS, Trial
 
 READERS = {"surname": "access.py", "postcode": "mark.py"}
@@ -39,8 +38,7 @@ def check(script, field_in_module, policy):
         Path(folder, "policy.json").write_text(json.dumps(policy | {"decisions": DECISIONS}))
         Path(folder, "access.py").write_text(f'def read(p):\n    return len(p["{field_in_module}"])\n')
         Path(folder, "mark.py").write_text("import access\n" + script.replace(READS["surname"], "access.read("))
-        command = [os.environ["PROGRAM"], "--policy", "policy.json", "access.py", "mark.py"]
-        ran = subprocess.run(command, cwd=folder, capture_output=True, text=True, timeout=60)
+        ran = run_checker("access.py", "mark.py", cwd=folder)
     found = re.findall(PAIR, ran.stdout, re.MULTILINE)
     return ran.returncode, {
         (field, name): [chain(verdict, reason, rows)] + [chain("approved", *second)] * bool(second[1])

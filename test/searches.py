@@ -13,15 +13,14 @@ Usage: searches.py [COUNT [FIRST_SEED]], with the built checker in $PROGRAM.
 
 import contextlib
 import json
-import os
 import random
 import re
-import subprocess
 import sys
 import tempfile
-from concurrent.futures import ThreadPoolExecutor
 from pathlib import Path
 from types import ModuleType, SimpleNamespace
+
+from checker import check_lists
 
 START = """\
 import collections, copy, csv, dataclasses, functools, json, pickle, typing
@@ -236,10 +235,8 @@ class Trial:
         columns = [[11, 12, 13, 14], [11, 11, 11, 11], [14, 11, 14, 11], [12, 13, 11, 13]]
         return {self.admitted(surnames) for surnames in columns} - {None}
 
-    def check(self):
-        Path(f"{self.seed}.py").write_text(self.script)
-        command = [os.environ["PROGRAM"], "--policy", "policy.json", f"{self.seed}.py"]
-        return subprocess.run(command, capture_output=True, text=True, timeout=60)
+    def is_right(self, result):
+        return result.returncode == int(not self.is_blind)
 
 
 class InputTrial(Trial):
@@ -262,24 +259,14 @@ def save_rows(name, surnames):
 
 def main(count=2000, first_seed=0):
     trials = [(Trial if seed % 8 else InputTrial)(seed) for seed in range(first_seed, first_seed + count)]
-    with tempfile.TemporaryDirectory(dir=".") as folder, contextlib.chdir(folder), ThreadPoolExecutor(4) as pool:
+    policy = {"forbidden": ["surname"], "decisions": ["admitted"]}
+    with tempfile.TemporaryDirectory(dir=".") as folder, contextlib.chdir(folder):
         save_rows("listed", [11, 11])
         sizes = {trial: len(trial.outcomes()) for trial in trials}
         real = [trial for trial in trials if sizes[trial] > 1]
-        trials = real + [trial for trial in trials if trial.is_blind and sizes[trial] == 1]
-        Path("policy.json").write_text(json.dumps({"forbidden": ["surname"], "decisions": ["admitted"]}))
-        results = list(pool.map(Trial.check, trials))
-
-    wrong = [(trial, result) for trial, result in zip(trials, results) if result.returncode != int(not trial.is_blind)]
-    for trial, result in wrong:
-        print(f"Seed {trial.seed}:\n{trial.script.removeprefix(START)}\n{result.stdout}{result.stderr}")
-
-    missed = sum(1 for trial, _ in wrong if not trial.is_blind)
-    print(f"{missed} wrong of {len(real)} lists with an influence,",
-          f"and {len(wrong) - missed} of {len(trials) - len(real)} without")
-    assert not any(trial.is_blind for trial in real), "a list that should be blind isn't"
-    assert len(real) > count // 10, "too few lists had an influence for this to show much"
-    return 1 if wrong else 0
+        assert len(real) > count // 10, "too few lists had an influence for this to show much"
+        blind = [trial for trial in trials if trial.is_blind and sizes[trial] == 1]
+        return check_lists(real, blind, policy, Trial.is_right, START)
 
 
 sys.exit(main(*map(int, sys.argv[1:])))

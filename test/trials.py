@@ -8,14 +8,14 @@ import contextlib
 import csv
 import io
 import json
-import os
 import sqlite3
-import subprocess
 import sys
 import tempfile
 from concurrent.futures import ThreadPoolExecutor
 from pathlib import Path
 from types import ModuleType
+
+from checker import check_script
 
 START = """\
 import argparse, bisect, collections, contextlib, copy, csv, dataclasses, enum, functools, hashlib, heapq, io
@@ -50,12 +50,6 @@ def score(script, result):
     return repr(vars(module).get(result, "not made"))
 
 
-def check(position, script):
-    Path(f"{position}.py").write_text(START + script)
-    command = [os.environ["PROGRAM"], "--policy", "policy.json", f"{position}.py"]
-    return subprocess.run(command, capture_output=True, text=True, timeout=60)
-
-
 def compare(real, blind, result="score"):
     """Each real script's score has to differ in Python and be reported. Each blind one's mustn't, and be clear.
 
@@ -72,7 +66,8 @@ def compare(real, blind, result="score"):
             assert (len(seen) > 1) == expected[script], f"Python gives {seen} for\n{script}"
 
         Path("policy.json").write_text(json.dumps({"forbidden": ["surname"], "decisions": ["score"]}))
-        results = dict(zip(expected, pool.map(check, range(len(expected)), expected)))
+        scripts = [START + script for script in expected]
+        results = dict(zip(expected, pool.map(check_script, range(len(scripts)), scripts)))
 
     wrong = [script for script in expected if results[script].returncode != expected[script]]
     for script in wrong:

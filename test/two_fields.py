@@ -13,16 +13,15 @@ Usage: two_fields.py [COUNT [FIRST_SEED]], with the built checker in $PROGRAM.
 
 import itertools
 import json
-import os
 import random
 import re
-import subprocess
 import sys
 import tempfile
 from concurrent.futures import ProcessPoolExecutor, ThreadPoolExecutor
 from pathlib import Path
 
 from against_python import KINDS, START, SURNAME, Writer, has_stray_chain, really_influenced
+from checker import run_checker
 
 READS = {"surname": SURNAME, "postcode": SURNAME.replace("surname", "postcode")}
 OTHER_READ = SURNAME.replace("surname", "town")  # not the id, which would tell applicants from bands
@@ -46,8 +45,7 @@ class Trial:
         with tempfile.TemporaryDirectory(dir=".") as folder:
             Path(folder, "policy.json").write_text(json.dumps(policy))
             Path(folder, "s.py").write_text(script)
-            command = [os.environ["PROGRAM"], "--policy", "policy.json", "s.py"]
-            result = subprocess.run(command, cwd=folder, capture_output=True, text=True, timeout=60)
+            result = run_checker("s.py", cwd=folder)
         found = re.findall(r"^(\w+): (\w+) -> (\w+)\n((?:  .*\n)*)", result.stdout, re.MULTILINE)
         return result, [((field, name), verdict, rows.count("\n")) for verdict, field, name, rows in found]
 
