@@ -25,7 +25,7 @@ fn Tracer.read_named(
   value.absorb(@read_input_field(holder, name))
   is_about_table = is_attribute
     and frames.of_attribute(name) is not :column
-    and not @tables_in(values.any_of([holder, @items_given(holder)])).is_empty()
+    and not @loaded_tables_in(values.any_of([holder, @items_given(holder)])).is_empty()
   if not is_about_table {
     value.influences.add_all(@read_listed_name(site, holder, name))
   }
@@ -127,8 +127,8 @@ fn Tracer.read_position(
   value.absorb(@as_held(site, @load(tuples, :position(position)), tuples, :position(position)))
 
   // A loop over numbered items still has a different item on each turn.
-  is_numbered = holder.shapes.all(shape => shape is :object(id) and @object(id).is_numbered)
-  if is_numbered and position == 1 { value.item_of = holder.item_of }
+  is_enumerated = holder.shapes.all(shape => shape is :object(id) and @object(id).is_enumerated)
+  if is_enumerated and position == 1 { value.item_of = holder.item_of }
 
   value
 }
@@ -204,7 +204,7 @@ fn Tracer.write_attribute(edit self, site: Site, holder: Value, name: Str, value
 
   @keep_under(site, holder, values.of(:text(name)), value)
   if name == "columns" {
-    if @is_from_frame(holder) { @name_columns(site, holder, holder, value) }
+    if @may_come_from_frame(holder) { @name_columns(site, holder, holder, value) }
     @rename_table(holder, value)
   }
 
@@ -294,7 +294,7 @@ fn Tracer.write_slice(edit self, site: Site, holder: Value, bounds: Influences?,
   }
 
   // A frame keeps its rows, and the bounds decide which of them change.
-  if holder.shapes.has(:by_label) or @is_from_frame(holder) {
+  if holder.shapes.has(:by_label) or @may_come_from_frame(holder) {
     added.items.influences.add_all(added.members)
   }
 

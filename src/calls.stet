@@ -173,11 +173,11 @@ fn Tracer.call_builtin_method(
   }
 
   call = LibraryCall { site, name, receiver, arguments, is_method: true }
-  is_own = (frames.has_own_method(name) and not @only_frames(receiver).shapes.is_empty())
+  is_own = (frames.has_own_method(name) and not @only_loaded_frames(receiver).shapes.is_empty())
     or (name == "insert" and @inserted_column(call) is not none)
     or (name == "join"
-      and @is_from_frame(receiver)
-      and @is_from_frame(call.argument(0))
+      and @may_come_from_frame(receiver)
+      and @may_come_from_frame(call.argument(0))
       and not receiver.has_scalar())
   @call_model(if is_own { :unknown } else { models.of_method(name) }, call)
 }

@@ -274,7 +274,7 @@ fn Tracer.look_up_record(
 
   is_own_key =
     key.item_of is some(order) and @turns[order].members.has_any(@load(table, :members).influences)
-  if key.influences.is_empty() or is_own_key or @is_from_frame(table) { return Set() }
+  if key.influences.is_empty() or is_own_key or @may_come_from_frame(table) { return Set() }
 
   among: Among = if records.objects().any(id => @is_option(id) or @is_option_in(table, id)) {
     :apart

@@ -26,7 +26,7 @@ type Linking {
   field: Int,
   decision: Int,
   name: Text,
-  tables: Set<Int> = Set(),
+  own_inputs: Set<Int> = Set(),  // the inputs that the decision itself is, and their parts
   reached: Value = Value {},
 }
 
@@ -106,7 +106,7 @@ fn Tracer.link_pair(edit self, field: Int, decision: Int) -> Bool {
   decided = copy @decided[decision]
   name = copy @policy.decisions[decision]
   var linking = Linking { field, decision, name }
-  linking.tables = @tables(linking)
+  linking.own_inputs = @own_inputs_of(linking)
   for (_, site), setting in decided.settings {
     ending = Ending { step: Step { site, action: :decides(name) }, time: setting.time }
     @link_held(edit linking, [(ending, setting.value)])
@@ -145,7 +145,7 @@ fn Tracer.link_pair(edit self, field: Int, decision: Int) -> Bool {
 
   // What's left was never set by the scripts, such as a list in the input.
   @link_held(edit linking, [(linking.change_at(first_site, 0), decided.value)])
-  parts = values.of_objects(linking.tables.keys())
+  parts = values.of_objects(linking.own_inputs.keys())
   @link_held(edit linking, [(linking.change_at(first_site, 0), parts)])
   @link_choices(edit linking)
   @link_handovers(edit linking)
@@ -189,12 +189,12 @@ fn Tracer.is_carried_by(self, linking: Linking, id: Int, name: Str) -> Bool {
 }
 
 // Whether an input is the decision itself or a named part of that, and not a record in a list.
-fn Tracer.is_table_of(self, linking: Linking, id: Int) -> Bool {
-  @inputs.get(id)?.depth == 0 and linking.tables.has(id)
+fn Tracer.is_own_input(self, linking: Linking, id: Int) -> Bool {
+  @inputs.get(id)?.depth == 0 and linking.own_inputs.has(id)
 }
 
 // The inputs that a decision is, and their parts, short of what's inside the items of a list.
-fn Tracer.tables(self, linking: Linking) -> Set<Int> {
+fn Tracer.own_inputs_of(self, linking: Linking) -> Set<Int> {
   own = @only(@decided[linking.decision].value, kind => kind is :input).objects()
   graph.reachable(own, id => {
     input = @inputs[id]
@@ -213,7 +213,7 @@ fn Tracer.tables(self, linking: Linking) -> Set<Int> {
 fn Tracer.is_left_out(self, linking: Linking, id: Int, slot: Slot) -> Bool {
   match slot {
     :named(name) => @is_carried_by(linking, id, name)
-      or (@object(id).kind is :input and not @is_table_of(linking, id))
+      or (@object(id).kind is :input and not @is_own_input(linking, id))
     // A dict that the script builds as the decision isn't an applicant, so the field isn't its own.
     :key(name)
       if @object(id).inputs.is_empty()

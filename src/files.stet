@@ -151,7 +151,7 @@ fn may_allow(mode: Value, letters: Str) -> Bool {
 
 fn Tracer.open_path(edit self, site: Site, path: Value, mode: Value) -> Value {
   // What a library has made of a file's name isn't its contents, if it's used as a path.
-  @note_table_name(path)
+  @note_read_by_name(path)
   names = file_names.of(path)
   is_read = may_allow(mode, "r+")
   var file = @read_file(site, if is_read { names } else { Set() }).influenced_by(path.influences)
@@ -245,7 +245,7 @@ fn Tracer.make_reader(edit self, call: LibraryCall) -> Value {
   if call.name != "csv.DictReader" { return reader }
 
   reader = @parse_lines(call, reader, :records)
-  for id in @only(reader, kind => kind is :input).objects() { @inputs[id].is_table = true }
+  for id in @only(reader, kind => kind is :input).objects() { @inputs[id].is_dict_reader = true }
 
   // Columns that are named afresh may each be any of those that a script made.
   if @parameter(call, 1, ["fieldnames"]) is not none {

@@ -1,13 +1,6 @@
 // The data frames and columns that the scripts make from others.
 part of tracer
 
-// Whether it may be a data frame, or a column or the like that's been got from one.
-fn Tracer.is_from_frame(self, value: Value) -> Bool {
-  @has_frames
-    and @inputs_in(values.any_of([value, @items_given(value)]))
-      .any(id => @inputs[@inputs[id].root].is_from_frame)
-}
-
 // Whether it's sure to be a condition on a frame's rows.
 fn Tracer.is_mask(self, value: Value) -> Bool {
   objects = value.objects()
@@ -37,7 +30,7 @@ fn Tracer.copy_frame(edit self, site: Site, frame: Value) -> Value {
 
 // What's worked out from a column is a column too, which can be changed in place.
 fn Tracer.as_series(edit self, site: Site, operands: Value, is_mask: Bool) -> Value {
-  if not @is_from_frame(operands) { return Value {} }
+  if not @may_come_from_frame(operands) { return Value {} }
 
   (series, source) = (@make(site, :opaque), @library_result(site))
   @note_from_frame(source, is_mask)
@@ -60,7 +53,7 @@ fn Tracer.pass_on_frame(edit self, call: LibraryCall, result: Value) {
   package = call.name.cut('.').0
   source = if package == "numpy" { call.arguments.any_value() } else { call.receiver }
   is_assigned = call.name == "assign" and call.arguments.at(0) is none
-  if not (frames.makes_frames(package) or is_assigned or @is_from_frame(source)) { return }
+  if not (frames.makes_frames(package) or is_assigned or @may_come_from_frame(source)) { return }
 
   @note_from_frame(result, frames.gives_mask(models.verb_of(call.name)))
   if is_assigned {
@@ -79,7 +72,7 @@ fn Tracer.pass_on_frame(edit self, call: LibraryCall, result: Value) {
 // A method such as `merge` has used all of a frame, so a later use of its result adds nothing. But
 // an exception may only approve this script's use, and the result still has the columns.
 fn Tracer.keep_columns_readable(edit self, call: LibraryCall, result: Value) {
-  if not @is_from_frame(result) or frames.sums_up(call.name) { return }
+  if not @may_come_from_frame(result) or frames.sums_up(call.name) { return }
 
   script = @scripts[call.site.script].name()
   if not @policy.exceptions.any(exception => exception.names(script)) { return }
@@ -99,7 +92,7 @@ fn Tracer.keep_columns_readable(edit self, call: LibraryCall, result: Value) {
 
 // A write to whole rows, or to a column that isn't known, may be to any decision among those.
 fn Tracer.expose_decisions(edit self, holder: Value) {
-  if not @is_from_frame(holder) { return }
+  if not @may_come_from_frame(holder) { return }
 
   var names = @slots_of(holder).filter_map(slot => {
     if slot is :named(name) | :presence(name) { some(copy name) } else { none }
@@ -120,13 +113,13 @@ fn Tracer.exposes(self, id: Int, decision: Str) -> Bool {
   slots.has(:named(decision))
     and (slots.has(:key(decision))
       or slots.has(:presence(decision))
-      or not @is_from_frame(values.of(:object(id))))
+      or not @may_come_from_frame(values.of(:object(id))))
 }
 
 // The methods of a frame that keep its columns apart. It's none for any other call.
 fn Tracer.call_on_frame(edit self, call: LibraryCall) -> Value? {
   if call.is_method and call.name == "insert" { return @insert_column(call) }
-  if not call.is_method or not @is_from_frame(call.receiver) { return none }
+  if not call.is_method or not @may_come_from_frame(call.receiver) { return none }
 
   spread = call.arguments.spread_keywords else Value {}
   match call.name {

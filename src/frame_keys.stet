@@ -7,15 +7,10 @@ type Selection { frame: Value, rows: Value?, columns: Value }
 // The names that a key gives for columns. Unless those are all known, it may pick others too.
 type ColumnNames { names: List<Text> = [], are_all_known: Bool = false, has_number: Bool = false }
 
-// A slice of a table is traced as a list of its items.
-fn Tracer.only_tables(self, value: Value) -> Value {
-  @only(value, kind => kind is :input | :opaque | :list)
-}
-
 // `table.loc` and the like give access to the table itself by key.
 fn Tracer.read_indexer(self, holder: Value, name: Str) -> Value {
   shape = frames.indexer(name) else return Value {}
-  var table = @only_tables(holder)
+  var table = @only_possible_tables(holder)
   if not table.shapes.is_empty() { table.shapes.add(shape) }
   table
 }
@@ -46,7 +41,7 @@ fn Tracer.evaluate_key(edit self, site: Site, holder: Value, source: Expression)
   if key.objects().is_empty() and @functions_in(key).shapes.is_empty() { return key }
 
   may_be_frame =
-    holder.is_scalar() or @is_from_frame(holder) or @inputs_in(holder).any(id => @is_filled(id))
+    holder.is_scalar() or @may_come_from_frame(holder) or @inputs_in(holder).any(id => @is_filled(id))
   if not may_be_frame { return key }
 
   frame = @without_indexer(holder)
@@ -71,11 +66,11 @@ fn Tracer.selection(self, holder: Value, key: Value) -> Selection? {
   if holder.shapes.has(:by_position) { return none }
 
   is_by_label = holder.shapes.has(:by_label)
-  if @is_list(key) and not is_by_label and not @only_tables(holder).shapes.is_empty() {
+  if @is_list(key) and not is_by_label and not @only_possible_tables(holder).shapes.is_empty() {
     return Selection { frame: holder, rows: none, columns: key }
   }
 
-  if not @is_pair(key) or not (is_by_label or not @tables_in(holder).is_empty()) { return none }
+  if not @is_pair(key) or not (is_by_label or not @loaded_tables_in(holder).is_empty()) { return none }
 
   Selection {
     frame: @without_indexer(holder),
@@ -109,9 +104,9 @@ fn Tracer.read_rows(edit self, site: Site, holder: Value, key: Value) -> Value? 
   if not @has_frames or not @is_mask(key) { return none }
 
   frame = @without_indexer(holder)
-  is_frame = @is_from_frame(frame)
+  is_frame = @may_come_from_frame(frame)
     and frame.objects().all(id => @object(id).kind is :input | :opaque)
-    and (@tables_in(frame).all(each => each.is_frame) or not @headings_in(frame).is_empty())
+    and (@loaded_tables_in(frame).all(each => each.is_frame) or not @headings_in(frame).is_empty())
   if not is_frame { return none }
 
   rows = @copy_frame(site, frame)
@@ -129,13 +124,13 @@ fn Tracer.read_selection(edit self, site: Site, holder: Value, key: Value) -> Va
   }
 
   are_names = picked.are_all_known
-    or (not picked.has_number and (holder.shapes.has(:by_label) or @is_frame(frame)))
+    or (not picked.has_number and (holder.shapes.has(:by_label) or @has_named_columns(frame)))
   if not are_names or not (@is_list(columns) or @is_pair(columns)) { return none }
 
   table = @pick_columns(site, frame, picked)
 
   for id in table.objects() {
-    @inputs[id].is_numbered = rows is none and @is_numbered(frame)
+    @inputs[id].has_default_labels = rows is none and @has_default_labels(frame)
   }
 
   // One label gives a row, and going through that gives its cells.
@@ -150,7 +145,7 @@ fn Tracer.read_selection(edit self, site: Site, holder: Value, key: Value) -> Va
 fn Tracer.evaluate_written(edit self, holder: Expression) -> Value {
   :attribute(source, "values") = holder.form else return @evaluate(holder)
   column = @evaluate(source)
-  if @is_from_frame(column) { column } else { @evaluate(holder) }
+  if @may_come_from_frame(column) { column } else { @evaluate(holder) }
 }
 
 // `holder[key] = value`, which sets each column that the key names.
@@ -184,7 +179,7 @@ fn Tracer.write_subscript(
 fn Tracer.is_label(self, holder: Value, key: Value) -> Bool {
   if not holder.shapes.has(:by_label) or not key.is_known_text() { return false }
 
-  tables = @inputs_in(@only_frames(holder))
+  tables = @inputs_in(@only_loaded_frames(holder))
   not tables.is_empty() and tables.all(id => @inputs[id].depth == 0)
 }
 

@@ -27,7 +27,7 @@ fn Tracer.column_steps(self, frame: Value, name: Str) -> Influences {
 // `table.insert(0, "score", marks)`. It's none unless it's given a column's name and its value.
 fn Tracer.inserted_column(edit self, call: LibraryCall) -> (Value, Value)? {
   (name, value) = (try @parameter(call, 1, ["column"]), try @parameter(call, 2, ["value"]))
-  is_frame = @is_from_frame(call.receiver)
+  is_frame = @may_come_from_frame(call.receiver)
     or name.shapes.any(shape => shape is :text(text) and @decision_named(text) is not none)
   if is_frame { (name, value) } else { none }
 }
@@ -91,7 +91,7 @@ fn Tracer.decide_columns(edit self, call: LibraryCall, result: Value, node: Int)
 // `table.mask(rows, 0)` and the like change each decision that's among its columns.
 fn Tracer.change_columns(edit self, call: LibraryCall, change: frames.Change) {
   (site, frame) = (call.site, call.receiver)
-  if not @is_from_frame(frame) and not frames.overwrites_rows(call.name) { return }
+  if not @may_come_from_frame(frame) and not frames.overwrites_rows(call.name) { return }
 
   for name in @policy.decisions.filter(each => @has_frame_column(frame, each)) {
     given = @applied(site, call.arguments.any_value(), frame)
@@ -153,7 +153,7 @@ fn Tracer.name_columns(edit self, site: Site, result: Value, source: Value, name
 
     written = List.filled_by(@width_written(names), each => @item_at(site, names, each))
     at = written.find_where(each => each.shapes.has(:text(name))) else 0
-    if @is_from_frame(source) {
+    if @may_come_from_frame(source) {
       @add_column(site, result, name, @whole(site, @column_at(site, source, at)))
       continue
     }
@@ -213,7 +213,7 @@ fn Tracer.key_columns(edit self, site: Site, frame: Value, keys: Value) -> Influ
 }
 
 fn Tracer.note_index(edit self, site: Site, result: Value, frame: Value, keys: Value) {
-  if @is_from_frame(result) {
+  if @may_come_from_frame(result) {
     @mark(result, :presence("index"), @key_columns(site, frame, keys))
   }
 }
@@ -236,7 +236,7 @@ fn Tracer.side(self, frame: Value, is_first: Bool) -> Side {
 fn Tracer.merge_frames(edit self, call: LibraryCall, result: Value) {
   left = if call.is_method { copy call.receiver } else { @parameter(call, 0, ["left"]) else return }
   right = @parameter(call, if call.is_method { 0 } else { 1 }, ["right", "other"]) else return
-  if not @is_from_frame(left) and not @is_from_frame(right) { return }
+  if not @may_come_from_frame(left) and not @may_come_from_frame(right) { return }
 
   is_reversed = call.arguments.keywords.get("how")?.shapes.has(:text("right")) == true
   is_left_theirs = @side(left, not is_reversed) > @side(right, is_reversed)

@@ -41,8 +41,8 @@ fn Tracer.decide_keywords(edit self, call: LibraryCall) {
 // What has picked the rows that a call makes its columns from, or has put them in order. In
 // `column.agg(score="max")`, that includes the column itself.
 fn Tracer.rows_picked(self, call: LibraryCall) -> Influences {
-  var sources = values.any_of(call.arguments.positional.filter(given => @is_frame(given)))
-  if call.name is "assign" | "agg" | "aggregate" or @is_from_frame(call.receiver) {
+  var sources = values.any_of(call.arguments.positional.filter(given => @has_named_columns(given)))
+  if call.name is "assign" | "agg" | "aggregate" or @may_come_from_frame(call.receiver) {
     sources.absorb(call.receiver)
   }
 
@@ -107,5 +107,5 @@ fn Tracer.use_by_library(edit self, site: Site, value: Value, frame: Value) -> I
     }
   })
 
-  if may_be_function and @is_from_frame(frame) { @whole(site, frame) } else { Set() }
+  if may_be_function and @may_come_from_frame(frame) { @whole(site, frame) } else { Set() }
 }

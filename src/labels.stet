@@ -98,7 +98,7 @@ fn Tracer.picks_own_rows(self, holder: Expression, key: Expression, frame: Value
     some(:several) => true
     some(:label(sources)) => table is some(place) and sources.has(place)
     some(:count(sources)) =>
-      table is some(place) and sources.has(place) and @is_numbered(@without_indexer(frame))
+      table is some(place) and sources.has(place) and @has_default_labels(@without_indexer(frame))
     // A column of its own is a condition.
     none => match rows.form {
       :attribute(each, name) if frames.of_attribute(name) is :column =>
@@ -115,10 +115,10 @@ fn Tracer.is_filtered(self, frame: Value) -> Bool {
 }
 
 // Whether its labels are sure to be its rows' positions.
-fn Tracer.is_numbered(self, frame: Value) -> Bool {
+fn Tracer.has_default_labels(self, frame: Value) -> Bool {
   inputs = @inputs_in(frame)
   not inputs.is_empty()
-    and inputs.all(id => @inputs[id].is_numbered)
+    and inputs.all(id => @inputs[id].has_default_labels)
     and not @is_filtered(frame)
     and not @slots_of(frame).has(:named("index"))
 }

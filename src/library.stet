@@ -418,7 +418,7 @@ fn Tracer.call_unknown(edit self, call: LibraryCall, may_change_arguments: Bool)
   is_saving = use is :writes and not call.is_method and not @files_given(call, :unsure).is_empty()
   changes_subject = models.changes_subject(call.name)
   if changes_subject or (call.arguments.is_result_unused and not is_saving) {
-    is_shown = frames.only_shows(call.name) and @is_from_frame(call.receiver)
+    is_shown = frames.only_shows(call.name) and @may_come_from_frame(call.receiver)
     var changed = if is_shown { Value {} } else { copy call.receiver }
     if may_change_arguments { changed.absorb(@changeable(site, call.arguments)) }
     @may_change(call, changed, node)
@@ -458,7 +458,7 @@ fn Tracer.call_unknown(edit self, call: LibraryCall, may_change_arguments: Bool)
 
   // What's made from a frame has columns of its own.
   var own_items = @only(items, kind => kind is not :input)
-  own_items.shapes.remove_all(@written_columns(@only_frames(data)).shapes)
+  own_items.shapes.remove_all(@written_columns(@only_loaded_frames(data)).shapes)
   @store(result, :other, own_items)
   if hands_on_listed { @hand_on(result, listing.items) }
   result.absorb(own_items)
@@ -484,7 +484,7 @@ fn Tracer.changeable(edit self, site: Site, arguments: Arguments) -> Value {
   changed.absorb(@only(arguments.at(0) else Value {}, kind => kind is :input))
 
   // A frame may be a copy, and a change to it leaves the columns that it was made from alone.
-  frame = @only_frames(arguments.at(0) else Value {})
+  frame = @only_loaded_frames(arguments.at(0) else Value {})
   items = @listing(site, changed.with_shapes(changed.shapes.difference(frame.shapes))).items
   changed.absorb(frame)
   for id in items.objects() {

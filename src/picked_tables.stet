@@ -4,20 +4,6 @@
 // only has those.
 part of tracer
 
-// Whether a list that it's given as a key picks columns, even if that isn't seen to hold names.
-fn Tracer.is_frame(self, value: Value) -> Bool {
-  @inputs_in(values.any_of([value, @items_given(value)])).any(id => {
-    input = @inputs[id]
-    if not @inputs[input.root].is_from_frame {
-      return not input.tables.is_empty() and input.names_used.has("columns")
-    }
-
-    input.tables.any(each => each.is_frame)
-      or input.levels.has(:named)
-      or not input.queries.is_empty()
-  })
-}
-
 // The table that's left. Picking reads no column, unless there's only one.
 fn Tracer.pick_columns(edit self, site: Site, frame: Value, picked: ColumnNames) -> Value {
   source = values.any_of([frame, @items_given(frame)])
@@ -27,7 +13,7 @@ fn Tracer.pick_columns(edit self, site: Site, frame: Value, picked: ColumnNames)
   is_kept = not views.is_empty() and inputs.all(id => @inputs[id].origin is :library)
   table = @root_input(:picked(@frame.scope, site), if is_kept { :library } else { :picked })
   @note_from_frame(table)
-  @note_table_name(frame)
+  @note_read_by_name(frame)
 
   is_listed = picked.are_all_known
     or (inputs.any(id => @is_listed(id)) and not inputs.any(id => @may_add_columns(id)))
@@ -89,10 +75,10 @@ fn Tracer.copy_written(edit self, table: Value, frame: Value, picked: ColumnName
 
 // A key that can't be worked out may be a list of names, and a label's row has all the columns.
 fn Tracer.may_pick_columns(edit self, site: Site, holder: Value, key: Value) -> Value {
-  if not @has_frames or holder.shapes.has(:by_position) or not @is_frame(holder) { return Value {} }
+  if not @has_frames or holder.shapes.has(:by_position) or not @has_named_columns(holder) { return Value {} }
 
   // What's been worked out from known columns has counted them all already.
-  tables = @tables_in(holder)
+  tables = @loaded_tables_in(holder)
   is_worked_out = not tables.is_empty() and tables.all(each => each.columns is not none)
   if is_worked_out and @table_views(holder).is_empty() { return Value {} }
 
@@ -134,7 +120,7 @@ fn Tracer.may_add_columns(self, id: Int) -> Bool {
 
 // An operator works on all of a frame's cells.
 fn Tracer.use_frames(edit self, site: Site, operands: Value) -> Influences {
-  frames_used = @only_frames(operands)
+  frames_used = @only_loaded_frames(operands)
   if frames_used.shapes.is_empty() { Set() } else { @whole(site, frames_used) }
 }
 
@@ -148,7 +134,7 @@ fn Tracer.frames_behind(self, holder: Value, name: Str) -> Value {
     return Value {}
   }
 
-  holder.with_shapes(@only_frames(holder).shapes.filter(shape => {
+  holder.with_shapes(@only_loaded_frames(holder).shapes.filter(shape => {
     frame = values.of(shape)
     views = @table_views(frame)
     is_no_column = not views.is_empty()
@@ -165,13 +151,4 @@ fn Tracer.frames_behind(self, holder: Value, name: Str) -> Value {
 
 fn Tracer.written_columns(self, frame: Value) -> Value {
   values.any_of(@slots_of(frame).filter(slot => slot is :named(_)).map(slot => @load(frame, slot)))
-}
-
-// Narrows a value to the data frames that have been loaded, or made from one that has.
-fn Tracer.only_frames(self, value: Value) -> Value {
-  if not @has_frames { return value.without_shapes() }
-
-  value.with_shapes(value.shapes.filter(shape => {
-    @tables_in(values.of(shape)).any(each => each.is_frame) and @is_from_frame(values.of(shape))
-  }))
 }

@@ -123,7 +123,7 @@ fn Tracer.is_never_empty(self, id: Int) -> Bool {
   is_row = @inputs.get(id) is some(input)
     and input.key is none
     and input.depth == 1
-    and @inputs[input.root].is_table
+    and @inputs[input.root].is_dict_reader
   object = @object(id)
   (is_row or object.starts_with_key) and not object.may_lose_key and not object.slots.has(:members)
 }

@@ -114,7 +114,7 @@ fn Tracer.enumerate(edit self, call: LibraryCall) -> Value {
   position = @step(site, :numbers, listing.order.union(listing.members).union(start.influences))
   items = listing.items.influenced_by(@enumerate_in_line(call, start))
   pair = @make_tuple(site, [@counted(call, start, Set.of([position])), items])
-  for id in pair.objects() { @object(id).is_numbered = true }
+  for id in pair.objects() { @object(id).is_enumerated = true }
 
   @make_iterator(site, Listing { ..listing, items: pair })
 }

@@ -4,23 +4,6 @@
 // position are judged at the end, by what was done with the item.
 part of tracer
 
-type Table {
-  is_frame: Bool,               // whether its keys name columns, or are conditions on its rows
-  columns: List<Text>? = none,  // all that it may hold, if that's known
-}
-
-fn Table.may_hold(self, field: Str) -> Bool {
-  @columns?.any(column => column.equals_no_case_ascii(field)) else true
-}
-
-fn Tracer.tables_in(self, value: Value) -> Set<Table> {
-  var tables = Set<Table>()
-  if not @has_tables { return tables }
-
-  for id in @inputs_in(value) { tables.add_all(@inputs[id].tables) }
-  tables
-}
-
 fn Tracer.add_tables(edit self, id: Int, tables: Set<Table>) {
   for each in tables {
     if not @inputs[id].tables.add(each) { continue }
@@ -53,7 +36,7 @@ fn Tracer.load_table(edit self, call: LibraryCall, files: Names, result: Value) 
   @load_listed_table(call, files, result, is_frame)
   for id in result.objects() {
     if not @is_listed(id) { @add_tables(id, Set.of([Table { is_frame }])) }
-    @inputs[id].is_numbered = is_frame
+    @inputs[id].has_default_labels = is_frame
       and not call.arguments.keywords.has("index_col")
       and call.arguments.spread_keywords is none
   }
@@ -63,7 +46,7 @@ fn Tracer.load_table(edit self, call: LibraryCall, files: Names, result: Value) 
     return @note_use(call.site, @inputs_in(result), :loaded)
   }
 
-  tables = @tables_in(result)
+  tables = @loaded_tables_in(result)
   var picked =
     call.arguments.keywords.get(if is_frame { "index_col" } else { "usecols" }) else return Set()
   picked.absorb(@items_given(picked))
@@ -77,7 +60,7 @@ fn Tracer.load_table(edit self, call: LibraryCall, files: Names, result: Value) 
 // Picking them that way has read them.
 fn Tracer.note_whole_frame(edit self, call: LibraryCall, use: FileUse, result: Value) {
   is_loader = (use is :reads and frames.makes_frames(call.name.cut('.').0))
-    or (call.name == "parse" and @is_from_frame(call.receiver))
+    or (call.name == "parse" and @may_come_from_frame(call.receiver))
   are_named = ["usecols", "columns"].any(option => {
     call.arguments.keywords.get(option) is some(names) and @column_names(names).are_all_known
   })
@@ -143,22 +126,23 @@ fn Tracer.call_on_table(
   if not @has_tables { return Set() }
 
   given = call.arguments.any_value()
-  var tables = @tables_in(call.receiver)
+  var tables = @loaded_tables_in(call.receiver)
   if frames.makes_tables(package) or grids.hands_on(name) {
-    tables.add_all(@tables_in(values.any_of([given, @items_given(given)])))
+    tables.add_all(@loaded_tables_in(values.any_of([given, @items_given(given)])))
   }
 
   if frames.gives_rows(name) or package == "numpy" { tables = as_arrays(tables) }
   for id in result.objects() { @add_tables(id, tables) }
-  if not tables.is_empty() and @is_from_frame(result) { @keep_columns_known(call, result) }
+  if not tables.is_empty() and @may_come_from_frame(result) { @keep_columns_known(call, result) }
 
   is_picking =
     frames.picks_column(name) and not given.is_known_text() and not given.shapes.is_empty()
   if is_picking { @read_table_cells(call.site, tables, :fixed) } else { Set() }
 }
 
-// A slice of a table is traced as a list of its items.
-fn Tracer.note_table_name(edit self, holder: Value) {
+// Notes that a table, or a row of one, is read by a column's name. To have picked such a row by
+// position is then no read of a column.
+fn Tracer.note_read_by_name(edit self, holder: Value) {
   if not @has_tables { return }
 
   for id in @inputs_in(values.any_of([holder, @items_given(holder)])) {
@@ -171,11 +155,11 @@ fn Tracer.read_table_attribute(edit self, site: Site, holder: Value, name: Str) 
   if not @has_tables { return causes }
 
   attribute = frames.of_attribute(name)
-  if attribute is :column { @note_table_name(holder) }
+  if attribute is :column { @note_read_by_name(holder) }
   if attribute is :column | :other { return causes }
 
   // The columns that the scripts have added are among its cells.
-  if attribute is :cells and @tables_in(holder).any(each => each.is_frame) {
+  if attribute is :cells and @loaded_tables_in(holder).any(each => each.is_frame) {
     causes.add_all(@stored_values(site, holder).influences)
   }
 
@@ -205,7 +189,7 @@ fn Tracer.read_table_attribute(edit self, site: Site, holder: Value, name: Str) 
 
 // `table[:, 1]`, `table[[0, 1]]` and the like
 fn Tracer.read_table_key(edit self, site: Site, holder: Value, key: Value) -> Influences {
-  if key.shapes.any(shape => shape is :text(_)) { @note_table_name(holder) }
+  if key.shapes.any(shape => shape is :text(_)) { @note_read_by_name(holder) }
   if not @has_tables { return Set() }
 
   // As in `table[-1]`
@@ -213,11 +197,11 @@ fn Tracer.read_table_key(edit self, site: Site, holder: Value, key: Value) -> In
   if is_constant or key.shapes.any(shape => shape is :number(_)) {
     // Going through a data frame gives the names of its columns, too.
     items = @items_given(holder)
-    headings = @headings_in(items).union(@tables_in(items).filter(each => each.is_frame))
+    headings = @headings_in(items).union(@loaded_tables_in(items).filter(each => each.is_frame))
     if not headings.is_empty() { return @read_table_cells(site, headings, :fixed) }
   }
 
-  tables = @tables_in(holder)
+  tables = @loaded_tables_in(holder)
   if tables.is_empty() { return Set() }
   if is_constant { return @note_use(site, @inputs_in(holder), :position(-1)) }
 
@@ -238,7 +222,7 @@ fn Tracer.walk_table_row(edit self, site: Site, holder: Value) -> Influences {
   if not @has_tables { return Set() }
 
   rows = @inputs_in(holder).filter(id => @inputs[id].depth > 0 and not @inputs[id].is_read_by_name)
-  arrays = @tables_in(values.of_objects(rows.keys())).filter(each => not each.is_frame)
+  arrays = @loaded_tables_in(values.of_objects(rows.keys())).filter(each => not each.is_frame)
   walk = @read_table_cells(site, arrays, :walking)
   for step in walk { @cells.table_rows.get_or_insert(step, Set()).add_all(rows) }
   walk
@@ -256,7 +240,7 @@ fn Tracer.walks_records(self, step: Int) -> Bool {
 // The tables whose `columns` it may be, or be one of.
 fn Tracer.headings_in(self, value: Value) -> Set<Table> {
   headings = @inputs_in(value).filter(id => @inputs[id].key == "columns")
-  @tables_in(values.of_objects(headings.keys()))
+  @loaded_tables_in(values.of_objects(headings.keys()))
 }
 
 // `table.columns[1:]`

@@ -49,6 +49,7 @@ part sequences
 part sheets
 part statements
 part summaries
+part table_kinds
 part tables
 part walks
 part workbooks
