@@ -25,7 +25,7 @@ fn Tracer.read_named(
   value.absorb(@read_input_field(holder, name))
   is_about_table = is_attribute
     and frames.of_attribute(name) is not :column
-    and not @loaded_tables_in(values.any_of([holder, @items_given(holder)])).is_empty()
+    and not @loaded_tables_in(@with_items(holder)).is_empty()
   if not is_about_table {
     value.influences.add_all(@read_listed_name(site, holder, name))
   }
@@ -56,6 +56,17 @@ fn Tracer.stored_values(edit self, site: Site, holder: Value, position: Int? = n
 
   value
 }
+
+// What's in a list or a tuple that a call is given.
+fn Tracer.items_given(self, value: Value) -> Value {
+  lists = @only(value, kind => kind is :list | :tuple)
+  slots = @slots_of(lists).filter(slot => slot is :other | :position(_))
+  values.any_of(slots.map(slot => @load(lists, slot)))
+}
+
+// The value itself, and what's in it if it's a list or a tuple. A call may be given its tables in a
+// list, and a slice of a table is traced as a list of its items, so a table may be either.
+fn Tracer.with_items(self, value: Value) -> Value { values.any_of([value, @items_given(value)]) }
 
 fn Tracer.read_values(
   edit self,

@@ -171,7 +171,7 @@ fn Tracer.pace(self, call: LibraryCall, verb: Str) -> Pace {
 // Applies a call's model, after any draw that the call makes.
 fn Tracer.draw_and_apply(edit self, model: Model, call: LibraryCall) -> Value {
   site = call.site
-  verb = models.verb_of(call.name)
+  verb = call.verb()
   if models.makes_generator(verb) { return @make_generator(call) }
 
   var generators = call.receiver.generators()

@@ -50,17 +50,17 @@ fn Tracer.call_on_series(edit self, model: Model, call: LibraryCall) -> Value {
 
 // An unknown call may make a frame, which then has the columns that were added to those it's given.
 fn Tracer.pass_on_frame(edit self, call: LibraryCall, result: Value) {
-  package = call.name.cut('.').0
+  package = call.package()
   source = if package == "numpy" { call.arguments.any_value() } else { call.receiver }
   is_assigned = call.name == "assign" and call.arguments.at(0) is none
   if not (frames.makes_frames(package) or is_assigned or @may_come_from_frame(source)) { return }
 
-  @note_from_frame(result, frames.gives_mask(models.verb_of(call.name)))
+  @note_from_frame(result, frames.gives_mask(call.verb()))
   if is_assigned {
     for name, _ in call.arguments.keywords { @mark(result, :presence(name), Set()) }
   }
 
-  given = values.any_of([call.operands(), @items_given(call.operands())])
+  given = @with_items(call.operands())
   dropped = @column_names(if call.name == "drop" { call.arguments.any_value() } else { Value {} })
   for slot in @slots_to_copy(given) {
     if slot is :named(name) | :presence(name) and not dropped.names.has(name) {
@@ -77,7 +77,7 @@ fn Tracer.keep_columns_readable(edit self, call: LibraryCall, result: Value) {
   script = @scripts[call.site.script].name()
   if not @policy.exceptions.any(exception => exception.names(script)) { return }
 
-  given = values.any_of([call.operands(), @items_given(call.operands())])
+  given = @with_items(call.operands())
   has_any = @inputs_in(given).any(id => {
     (@has_every_column(id) or @objects.key_at(id) is :picked(_, _)) and not @is_listed(id)
   })

@@ -40,8 +40,9 @@ fn Tracer.evaluate_key(edit self, site: Site, holder: Value, source: Expression)
   key = @evaluate(source)
   if key.objects().is_empty() and @functions_in(key).shapes.is_empty() { return key }
 
-  may_be_frame =
-    holder.is_scalar() or @may_come_from_frame(holder) or @inputs_in(holder).any(id => @is_filled(id))
+  may_be_frame = holder.is_scalar()
+    or @may_come_from_frame(holder)
+    or @inputs_in(holder).any(id => @is_filled(id))
   if not may_be_frame { return key }
 
   frame = @without_indexer(holder)
@@ -70,7 +71,9 @@ fn Tracer.selection(self, holder: Value, key: Value) -> Selection? {
     return Selection { frame: holder, rows: none, columns: key }
   }
 
-  if not @is_pair(key) or not (is_by_label or not @loaded_tables_in(holder).is_empty()) { return none }
+  if not @is_pair(key) or not (is_by_label or not @loaded_tables_in(holder).is_empty()) {
+    return none
+  }
 
   Selection {
     frame: @without_indexer(holder),

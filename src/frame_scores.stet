@@ -66,11 +66,11 @@ fn Tracer.evaluate_columns(edit self, call: LibraryCall) -> Value? {
 
 // An unknown call may make a decision's column. `node` is its step.
 fn Tracer.decide_columns(edit self, call: LibraryCall, result: Value, node: Int) {
-  if not call.is_method and not frames.makes_frames(call.name.cut('.').0) { return }
+  if not call.is_method and not frames.makes_frames(call.package()) { return }
 
   // The call itself has used all of its frame.
   aside = LibraryCall { ..call, site: beside(call.site) }
-  match models.verb_of(call.name) {
+  match call.verb() {
     "merge" | "merge_asof" | "merge_ordered" | "join" | "join_asof" => @merge_frames(aside, result)
     "set_index" => @note_index(aside.site, result, call.receiver, call.arguments.any_value())
     "eval" => for text in @texts_in(aside.site, call.arguments.any_value()) {

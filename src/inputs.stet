@@ -43,10 +43,10 @@ type Input {
   is_from_frame: Bool = false,    // of a root: whether it may be a data frame, or made from one
   // of a root: whether it's a data frame with all its source's columns
   is_whole_frame: Bool = false,
-  is_mask: Bool = false,      // whether it's a condition on a frame's rows
+  is_mask: Bool = false,             // whether it's a condition on a frame's rows
   has_default_labels: Bool = false,  // whether it's a frame whose rows are labeled from 0
   is_looped_over: Bool = false,
-  is_dict_reader: Bool = false,      // whether it's a file that's read by `csv.DictReader`
+  is_dict_reader: Bool = false,   // whether it's a file that's read by `csv.DictReader`
   is_text: Bool = false,          // whether it's all of a file's text, which hasn't been parsed
   is_reread: Bool = false,        // whether it's a later look at a file that's already open
   is_parser: Bool = false,        // whether it's an `ArgumentParser`, whose `error` exits
@@ -164,7 +164,10 @@ fn Object.is_changed_list(self) -> Bool {
 fn Tracer.write_input_field(edit self, holder: Value, name: Str, value: Value) {
   inputs = @only(holder, kind => kind is :input).objects()
   for id in inputs { @inputs[id].names_used.add(name) }
-  for id in @inputs_in(@only_loaded_frames(holder)) { @inputs[@inputs[id].root].added_columns.add(name) }
+  for id in @inputs_in(@only_loaded_frames(holder)) {
+    @inputs[@inputs[id].root].added_columns.add(name)
+  }
+
   @written_inputs.extend(inputs)
   if not inputs.is_empty() { @store(@shared_fields(holder), :named(name), value) }
 }

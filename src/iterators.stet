@@ -77,7 +77,7 @@ fn Tracer.read_by_library(edit self, model: Model, call: LibraryCall) {
   if @put_off_draws(operands).is_empty() and @late_effects_of(operands).is_empty() { return }
 
   listing = @listing(call.site, operands)
-  stops_at_item = model is :next | :tee | :unknown or models.verb_of(call.name) is "any" | "all"
+  stops_at_item = model is :next | :tee | :unknown or call.verb() is "any" | "all"
   has_two = call.arguments.at(2) is not none
   @read_until(operands, match model {
     :zip | :map if model is :zip or has_two => {

@@ -15,6 +15,10 @@ type LibraryCall {
 // A site for the steps and objects that mustn't be taken for a call's own.
 fn beside(site: Site) -> Site { Site { ..site, serial: -1 - site.serial } }
 
+fn LibraryCall.package(self) -> Str { models.package_of(@name) }
+
+fn LibraryCall.verb(self) -> Str { models.verb_of(@name) }
+
 fn LibraryCall.argument(self, position: Int) -> Value { @arguments.at(position) else Value {} }
 
 // What the call works on: a method's receiver, or a function's first argument.
@@ -68,7 +72,7 @@ fn Tracer.library(edit self, name: Str) -> Value {
 }
 
 fn Tracer.call_library(edit self, site: Site, name: Str, arguments: Arguments) -> Value {
-  receiver = @library(name.cut('.').0)
+  receiver = @library(models.package_of(name))
   call = LibraryCall { site, name, receiver, arguments, is_method: false }
 
   // `zip_longest` pairs a sheet's short rows with its heading, as `zip` does its full ones. The
@@ -103,7 +107,7 @@ fn Tracer.call_model(edit self, model: Model, call: LibraryCall) -> Value {
 
   if fillers is some(dict) { @may_miss(call.site, dict, Value {}) }
   if call.name == "csv.DictWriter" { @note_heading(call, result) }
-  if models.verb_of(call.name) is "writerow" | "writerows" { @may_refuse_rows(call) }
+  if call.verb() is "writerow" | "writerows" { @may_refuse_rows(call) }
   if call.may_raise(model) {
     lengths = if model is :zip { @members(result) } else { Influences() }
     @may_fail(call.site, result.influences.union(call.operands().influences).union(lengths))
@@ -173,7 +177,7 @@ fn Tracer.apply(edit self, model: Model, call: LibraryCall) -> Value {
     :unfollowable => @refuse(site, call.name)
     :len => {
       raw_text = @note_use(site, @inputs_in(call.subject()), :counted)
-      size = if models.verb_of(call.name) == "bool" {
+      size = if call.verb() == "bool" {
         @truth(call.subject())
       } else {
         @count(site, call.subject())
@@ -526,7 +530,7 @@ fn Tracer.call_back(edit self, call: LibraryCall, data: Value, listing: Listing)
 fn Tracer.side_by_side(edit self, call: LibraryCall, items: Value) -> Arguments? {
   if not call.argument(0).shapes.any(shape => @is_callback(shape)) { return none }
 
-  match models.verb_of(call.name) {
+  match call.verb() {
     "map" if call.arguments.positional.size > 2 => @line_up(call, 1).0
     "starmap" if items.objects() is [id] and @object(id).kind is :tuple => {
       var arguments = Arguments {}

@@ -180,7 +180,7 @@ fn Input.reads_listed_column(self, use: Use, field: Str) -> Bool {
 
 // Whether an unknown call only hands on a listed file's rows, as `itertools.islice` does.
 fn Tracer.hands_on_listed(self, call: LibraryCall, items: Value) -> Bool {
-  name = models.verb_of(call.name)
+  name = call.verb()
   has_test = name is "takewhile" | "dropwhile" | "filterfalse"
   grids.hands_on_items(name)
     and (not has_test or call.argument(0).shapes.all(shape => @is_callback(shape)))
@@ -203,6 +203,6 @@ fn Tracer.hand_on(edit self, result: Value, items: Value) {
 // A library may pick any column of the rows that it's given, even where it only converts them.
 fn Tracer.use_given_views(edit self, call: LibraryCall) -> Influences {
   given = if @is_on_workbook(call) { call.arguments.any_value() } else { call.operands() }
-  views = @views(values.any_of([given, @items_given(given)]))
+  views = @views(@with_items(given))
   @read_all_columns(call.site, :uses_record, views)
 }

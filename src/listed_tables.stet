@@ -67,7 +67,7 @@ fn Tracer.kept_table(self, call: LibraryCall) -> Set<View> {
   views = @table_views(call.receiver)
   if call.name == "parse" and not @may_name_columns(call) { return views }
 
-  given = values.any_of([call.arguments.any_value(), @items_given(call.arguments.any_value())])
+  given = @with_items(call.arguments.any_value())
   is_kept = call.is_method
     and frames.keeps_rows(call.name)
     and @inputs_in(call.receiver).all(id => @inputs[id].origin is :library)
@@ -92,7 +92,7 @@ fn Tracer.read_listed_table(edit self, site: Site, holder: Value, key: Value) ->
 
 // `table.columns = names`, which may only tidy the heading.
 fn Tracer.rename_table(edit self, table: Value, names: Value) {
-  all = values.any_of([names, @items_given(names)])
+  all = @with_items(names)
   is_tidied = all.influences.has_any(@cells.headed) and not @has_own_text(names)
   for id in @inputs_in(table) {
     for view in @inputs[id].views.filter(view => view.part is :table) {

@@ -43,7 +43,7 @@ fn Tracer.library_copies(edit self, call: LibraryCall, use: FileUse, names: Name
   if not call.operands().files(_ => true).is_empty() { return }
 
   // Another program may well put a file's lines in another order.
-  is_program = call.name.cut('.').0 is "os" | "subprocess"
+  is_program = call.package() is "os" | "subprocess"
 
   // A whole command may look like a file's name.
   files = names.filter(name => @is_listed_name(name) or name?.has(' ') != true)

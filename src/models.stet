@@ -156,7 +156,7 @@ pub const file_keywords =
 
 // `name` includes the module, as in "math.floor".
 pub fn of_function(name: Str) -> Model {
-  (package, _) = name.cut('.')
+  package = package_of(name)
   if package is "math" | "decimal" | "fractions" { return :calculation }
   if name.starts_with("sys.stderr.") { return :formatting }
   if name == "os.write" { return :write }
@@ -333,6 +333,9 @@ pub fn makes_container(name: Str) -> Bool {
 // A function's name without its module.
 pub fn verb_of(name: Str) -> Str { name.cut_last('.').1 else name }
 
+// The first part of a name such as "pandas.io.read_csv". A method's name has only one.
+pub fn package_of(name: Str) -> Str { name.cut('.').0 }
+
 // The library whose generator this module or function draws from.
 pub fn shared_generator(name: Str) -> Text? {
   for library in ["random", "numpy.random", "secrets", "os.urandom", "uuid.uuid4"] {
@@ -386,7 +389,7 @@ pub type FileUse =
 // `is_on_text` is whether it's a method of a text or a `Path`.
 pub fn file_use(name: Str, is_on_text: Bool) -> FileUse {
   action = verb_of(name).lower_ascii()
-  (package, _) = name.cut('.')
+  package = package_of(name)
   match action {
     "exists" | "isfile" | "is_file" => :finds
     "listdir" | "scandir" | "walk" | "glob" | "iglob" | "rglob" | "iterdir" => :lists

@@ -58,7 +58,7 @@ type Object {
   is_filtered: Bool = false,       // whether it's a copy of only some of a data frame's rows
   is_arithmetic: Bool = false,     // whether an operator has made it with a written-out number
   is_deep_copied: Bool = false,    // whether it stands for its deep copies too
-  is_enumerated: Bool = false,       // whether it's a pair from `enumerate`
+  is_enumerated: Bool = false,     // whether it's a pair from `enumerate`
   items: List<Value> = [],         // if it's a list that's written out with no `*`, or as one text
   made_in: Int? = none,            // the innermost loop that it's made in
   counts: Index? = none,           // if it's a `range` that goes up by one from a known number

@@ -6,7 +6,7 @@ part of tracer
 
 // The table that's left. Picking reads no column, unless there's only one.
 fn Tracer.pick_columns(edit self, site: Site, frame: Value, picked: ColumnNames) -> Value {
-  source = values.any_of([frame, @items_given(frame)])
+  source = @with_items(frame)
   (inputs, views) = (@inputs_in(source), @table_views(source))
 
   // It only keeps its rows through a method if the whole table would.
@@ -75,7 +75,9 @@ fn Tracer.copy_written(edit self, table: Value, frame: Value, picked: ColumnName
 
 // A key that can't be worked out may be a list of names, and a label's row has all the columns.
 fn Tracer.may_pick_columns(edit self, site: Site, holder: Value, key: Value) -> Value {
-  if not @has_frames or holder.shapes.has(:by_position) or not @has_named_columns(holder) { return Value {} }
+  if not @has_frames or holder.shapes.has(:by_position) or not @has_named_columns(holder) {
+    return Value {}
+  }
 
   // What's been worked out from known columns has counted them all already.
   tables = @loaded_tables_in(holder)
@@ -101,7 +103,7 @@ fn Tracer.is_column_name(self, id: Int) -> Bool {
 
 // What a library makes from tables whose columns are known has no others, unless it's given more.
 fn Tracer.keep_columns_known(edit self, call: LibraryCall, result: Value) {
-  operands = values.any_of([call.operands(), @items_given(call.operands())])
+  operands = @with_items(call.operands())
   is_known = not @inputs_in(operands).any(id => @may_add_columns(id))
   for id in result.objects() { @note_listed(id, is_known) }
 }
@@ -110,7 +112,7 @@ fn Tracer.keep_columns_known(edit self, call: LibraryCall, result: Value) {
 fn Tracer.may_add_columns(self, id: Int) -> Bool {
   input = @inputs[id]
   if input.name is some(name) {
-    return models.of_function(name) is :unknown and not frames.makes_tables(name.cut('.').0)
+    return models.of_function(name) is :unknown and not frames.makes_tables(models.package_of(name))
   }
 
   is_column =

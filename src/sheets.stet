@@ -93,7 +93,7 @@ fn Tracer.use_rows(edit self, site: Site, value: Value, pick: Pick) -> Influence
 fn Tracer.hands_on_rows(self, call: LibraryCall) -> Bool {
   if not @has_sheets { return false }
 
-  name = models.verb_of(call.name).lower_ascii()
+  name = call.verb().lower_ascii()
   grids.hands_on(name) or @levels(call.receiver).has(:heading) or @pairs_rows(call, name)
 }
 
@@ -206,7 +206,7 @@ fn Tracer.sheet_readings(edit self, model: Model, call: LibraryCall, name: Str) 
 
   if grids.of_own_call(name) is some(reading) { return [reading] }
 
-  package = call.name.cut('.').0
+  package = call.package()
   texts = call.arguments.any_value().shapes.filter_map(shape => {
     if shape is :text(text) | :piece(text) | :address(text) { some(copy text) } else { none }
   })
@@ -280,7 +280,7 @@ fn Tracer.call_on_sheet(edit self, model: Model, call: LibraryCall) -> Influence
   name = if call.name == "a function" and kept is some(id) {
     (@inputs[id].key else "").lower_ascii()
   } else {
-    models.verb_of(call.name).lower_ascii()
+    call.verb().lower_ascii()
   }
 
   var causes = Influences()

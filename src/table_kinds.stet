@@ -1,8 +1,8 @@
 // What counts as a table or a data frame.
 //
-// A *table* is what a library has loaded from a file, or made from another table. It's either a data
-// frame, whose keys name its columns, or an array. A script doesn't declare which it has, so each
-// test below goes by different evidence:
+// A *table* is what a library has loaded from a file, or made from another table. It's either a
+// data frame, whose keys name its columns, or an array. A script doesn't declare which it has, so
+// each test below goes by different evidence:
 // - `only_possible_tables` only goes by the kind of object, and is the loosest.
 // - `may_come_from_frame` also passes a column, or a frame that a script writes out.
 // - `loaded_tables_in` only finds what's been loaded, but that includes arrays.
@@ -27,9 +27,7 @@ fn Tracer.only_possible_tables(self, value: Value) -> Value {
 
 // Whether it may be a data frame, or a column or the like that's been got from one.
 fn Tracer.may_come_from_frame(self, value: Value) -> Bool {
-  @has_frames
-    and @inputs_in(values.any_of([value, @items_given(value)]))
-      .any(id => @inputs[@inputs[id].root].is_from_frame)
+  @has_frames and @inputs_in(@with_items(value)).any(id => @inputs[@inputs[id].root].is_from_frame)
 }
 
 // The loaded tables that it may be, or be an item of.
@@ -46,14 +44,15 @@ fn Tracer.only_loaded_frames(self, value: Value) -> Value {
   if not @has_frames { return value.without_shapes() }
 
   value.with_shapes(value.shapes.filter(shape => {
-    @loaded_tables_in(values.of(shape)).any(each => each.is_frame) and @may_come_from_frame(values.of(shape))
+    @loaded_tables_in(values.of(shape)).any(each => each.is_frame)
+      and @may_come_from_frame(values.of(shape))
   }))
 }
 
-// Whether it's a table whose columns have names. A list that it's given as a key then picks columns,
-// even if that isn't seen to hold names.
+// Whether it's a table whose columns have names. A list that it's given as a key then picks
+// columns, even if that isn't seen to hold names.
 fn Tracer.has_named_columns(self, value: Value) -> Bool {
-  @inputs_in(values.any_of([value, @items_given(value)])).any(id => {
+  @inputs_in(@with_items(value)).any(id => {
     input = @inputs[id]
     if not @inputs[input.root].is_from_frame {
       return not input.tables.is_empty() and input.names_used.has("columns")

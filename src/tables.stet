@@ -31,7 +31,7 @@ fn Tracer.read_table_cells(edit self, site: Site, tables: Set<Table>, pick: Pick
 // Notes that a call's result is a table from one of these files. Returns the cells that it picks by
 // position.
 fn Tracer.load_table(edit self, call: LibraryCall, files: Names, result: Value) -> Influences {
-  package = call.name.cut('.').0
+  package = call.package()
   is_frame = frames.makes_frames(package)
   @load_listed_table(call, files, result, is_frame)
   for id in result.objects() {
@@ -47,9 +47,8 @@ fn Tracer.load_table(edit self, call: LibraryCall, files: Names, result: Value) 
   }
 
   tables = @loaded_tables_in(result)
-  var picked =
-    call.arguments.keywords.get(if is_frame { "index_col" } else { "usecols" }) else return Set()
-  picked.absorb(@items_given(picked))
+  option = if is_frame { "index_col" } else { "usecols" }
+  picked = @with_items(call.arguments.keywords.get(option) else return Set())
   is_seen =
     not is_frame or @scripts.any(script => script.module.names_used.any(frames.may_use_index))
   is_by_position = picked.shapes.any(shape => shape is :number(_) | :scalar)
@@ -59,7 +58,7 @@ fn Tracer.load_table(edit self, call: LibraryCall, files: Names, result: Value) 
 // A loader that isn't modeled gives a frame with any columns, unless a query or a list picks them.
 // Picking them that way has read them.
 fn Tracer.note_whole_frame(edit self, call: LibraryCall, use: FileUse, result: Value) {
-  is_loader = (use is :reads and frames.makes_frames(call.name.cut('.').0))
+  is_loader = (use is :reads and frames.makes_frames(call.package()))
     or (call.name == "parse" and @may_come_from_frame(call.receiver))
   are_named = ["usecols", "columns"].any(option => {
     call.arguments.keywords.get(option) is some(names) and @column_names(names).are_all_known
@@ -91,13 +90,6 @@ fn Tracer.read_any_column(edit self, site: Site, holder: Value, key: Value) -> I
   if may_have_any { @read_fields(site, :reads_unknown_key, _ => true) } else { Set() }
 }
 
-// What's in a list or a tuple that a call is given.
-fn Tracer.items_given(self, value: Value) -> Value {
-  lists = @only(value, kind => kind is :list | :tuple)
-  slots = @slots_of(lists).filter(slot => slot is :other | :position(_))
-  values.any_of(slots.map(slot => @load(lists, slot)))
-}
-
 // An unknown call may load a table from these files, or make one from another.
 fn Tracer.call_on_table(
   edit self,
@@ -106,7 +98,7 @@ fn Tracer.call_on_table(
   files: Names,
   result: Value,
 ) -> Influences {
-  (package, name) = (call.name.cut('.').0, models.verb_of(call.name).lower_ascii())
+  (package, name) = (call.package(), call.verb().lower_ascii())
   is_listed = use is :unsure | :opens | :reads and files.any(file => @is_listed_name(file))
   is_other_kind = grids.opens_book(package, name)
     or (grids.of_own_call(name) is not none and not (is_listed and package == "pandas"))
@@ -128,7 +120,7 @@ fn Tracer.call_on_table(
   given = call.arguments.any_value()
   var tables = @loaded_tables_in(call.receiver)
   if frames.makes_tables(package) or grids.hands_on(name) {
-    tables.add_all(@loaded_tables_in(values.any_of([given, @items_given(given)])))
+    tables.add_all(@loaded_tables_in(@with_items(given)))
   }
 
   if frames.gives_rows(name) or package == "numpy" { tables = as_arrays(tables) }
@@ -145,9 +137,7 @@ fn Tracer.call_on_table(
 fn Tracer.note_read_by_name(edit self, holder: Value) {
   if not @has_tables { return }
 
-  for id in @inputs_in(values.any_of([holder, @items_given(holder)])) {
-    @inputs[id].is_read_by_name = true
-  }
+  for id in @inputs_in(@with_items(holder)) { @inputs[id].is_read_by_name = true }
 }
 
 fn Tracer.read_table_attribute(edit self, site: Site, holder: Value, name: Str) -> Influences {
@@ -245,7 +235,7 @@ fn Tracer.headings_in(self, value: Value) -> Set<Table> {
 
 // `table.columns[1:]`
 fn Tracer.cut_heading(edit self, site: Site, holder: Value) -> Influences {
-  @read_table_cells(site, @headings_in(values.any_of([holder, @items_given(holder)])), :fixed)
+  @read_table_cells(site, @headings_in(@with_items(holder)), :fixed)
 }
 
 // Whether this use of a table may pick a column that holds the field.

@@ -158,7 +158,7 @@ fn Tracer.read_workbook_attribute(edit self, site: Site, holder: Value, name: St
 
 // The listed workbooks that an unknown call opens, if it's given these files.
 fn Tracer.opened_books(self, call: LibraryCall, files: Names) -> Set<View> {
-  (package, name) = (call.name.cut('.').0, models.verb_of(call.name).lower_ascii())
+  (package, name) = (call.package(), call.verb().lower_ascii())
   library: Library = match name {
     "load_workbook" => :openpyxl
     "open_workbook" if package == "xlrd" => :xlrd
