@@ -206,7 +206,7 @@ fn Tracer.write_named(edit self, site: Site, holder: Value, name: Str, value: Va
   @alter(site, holder, :named(name), written)
   @write_input_field(holder, name, written)
   if name == "id" and not @only(holder, kind => kind is :dict | :instance).shapes.is_empty() {
-    @has_ids = true
+    @searches.has_ids = true
   }
 }
 
@@ -292,7 +292,7 @@ fn Tracer.read_slice(edit self, site: Site, holder: Value, cut: Cut) -> Value {
   var listing = @listing(site, holder)
   if cut.causes is some(causes) {
     listing.members.add(@step(site, :cuts, causes.union(listing.order)))
-    if @has_tables { listing.members.add_all(@cut_heading(site, holder)) }
+    if @tables.are_loaded { listing.members.add_all(@cut_heading(site, holder)) }
   }
 
   @copy_items(site, holder, listing, cut.bounds)

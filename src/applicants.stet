@@ -188,7 +188,7 @@ fn Tracer.records_among(self, linking: Linking, handling: Handling, given: Set<I
   sure = given.filter(id => @has_name(id, field))
   listed = Set.of(given.keys().flat_map(id => @items_of(id)))
   from_field = graph.reachable(
-    [@graph.field_node(linking.field)] + @cells.walks.keys() + @walks.keys(),
+    [@graph.field_node(linking.field)] + @cells.walks.keys() + @listed.walks.keys(),
     node => @graph.links[node],
   )
 

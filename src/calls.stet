@@ -6,7 +6,7 @@ fn Tracer.call(edit self, site: Site, callee: Value, arguments: Arguments) -> Va
   var result = callee.without_shapes()
   for shape in callee.shapes {
     // A method that's been stored under its own name would otherwise be looked up forever.
-    if not @open_calls.add((site, shape)) { continue }
+    if not @calls.open.add((site, shape)) { continue }
 
     result.absorb(match shape {
       :object(id) if @object(id).kind is :function => {
@@ -38,7 +38,7 @@ fn Tracer.call(edit self, site: Site, callee: Value, arguments: Arguments) -> Va
       else => @call_outside(site, callee, shape, arguments)
     })
 
-    @open_calls.swap_remove((site, shape))
+    @calls.open.swap_remove((site, shape))
   }
 
   result
@@ -46,7 +46,7 @@ fn Tracer.call(edit self, site: Site, callee: Value, arguments: Arguments) -> Va
 
 fn Tracer.make_partial(edit self, call: LibraryCall) -> Value {
   partial = @make(call.site, :partial)
-  for id in partial.objects() { @partials[id] = copy call.arguments }
+  for id in partial.objects() { @calls.partials[id] = copy call.arguments }
 
   // Like any write, this has a loop take another turn if the arguments have grown.
   @store(partial, :other, call.operands())
@@ -54,7 +54,7 @@ fn Tracer.make_partial(edit self, call: LibraryCall) -> Value {
 }
 
 fn Tracer.call_partial(edit self, site: Site, callee: Value, id: Int, later: Arguments) -> Value {
-  earlier = copy @partials[id]
+  earlier = copy @calls.partials[id]
   var arguments = Arguments {
     ..earlier,
     positional: earlier.after(1),

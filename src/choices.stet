@@ -6,6 +6,14 @@
 // is kept, since it may just be printed.
 part of tracer
 
+type Picks {
+  choices: Map<(Int, Site, Way, Int), Choice> = Map(),  // by scope and site, way and decision
+  list_reads: Map<(Int, Site, Lists), ListRead> = Map(),  // by scope and site
+  handovers: Map<(Int, Site), Handover> = Map(),  // the same
+  placed: Map<Place, Placing> = Map(),  // the latest in each
+  holdings: Set<(Int, Int, Slot)> = Set(),  // whose a scored part is, and its object and slot
+}
+
 // How the records of a choice are found.
 type Among =
   | apart         // in no one collection, or made for the present turn of a loop
@@ -38,8 +46,8 @@ type Placing { scope: Int, site: Site, value: Value }
 
 // Returns the choice's id, which is its position in the map.
 fn Tracer.note_choice(edit self, site: Site, way: Way, found: Choice) -> Int {
-  id = @choices.position_or_insert((@frame.scope, site, way, found.decision), found)
-  edit choice = @choices.value_at(id)
+  id = @picks.choices.position_or_insert((@frame.scope, site, way, found.decision), found)
+  edit choice = @picks.choices.value_at(id)
   if found.among is :apart or choice.among is :held_by(_) { choice.among = found.among }
   choice.records.add_all(found.records)
   choice.reads.add_all(found.reads)
@@ -192,15 +200,15 @@ fn Tracer.is_scored(self, value: Value) -> Bool {
 
 fn Tracer.held_for(edit self, take value: Value, owner: Int, id: Int, slot: Slot) -> Value {
   if @is_scored(value) and value.holding is none {
-    @holdings.add((owner, id, slot))
-    value.holding = @holdings.position((owner, id, slot))
+    @picks.holdings.add((owner, id, slot))
+    value.holding = @picks.holdings.position((owner, id, slot))
   }
 
   value
 }
 
 fn Tracer.holder_of(self, value: Value) -> Among? {
-  Among.held_by(@holdings.key_at(try value.holding).0)
+  Among.held_by(@picks.holdings.key_at(try value.holding).0)
 }
 
 // Whether the present step is in a loop over them.
@@ -293,7 +301,7 @@ fn Tracer.keep_choices(edit self, site: Site, choices: Set<Int>) {
   if @is_showing { return }
 
   for id in choices {
-    edit choice = @choices.value_at(id)
+    edit choice = @picks.choices.value_at(id)
     choice.kept_at = choice.kept_at else site
   }
 }
@@ -316,7 +324,7 @@ fn Tracer.replace_placing(
   written = Value { influences: @control(), shapes: value.shapes, reads: value.reads }
   place = Place { decision, id, slot, order: @open_loops.last() }
   placing = Placing { scope: @frame.scope, site, value: written }
-  last = replace(edit @placed.get_or_insert(place, copy placing), placing)
+  last = replace(edit @picks.placed.get_or_insert(place, copy placing), placing)
   if (last.scope, last.site) == (@frame.scope, site) { none } else { last.value }
 }
 
@@ -420,13 +428,14 @@ fn Tracer.has_score(self, linking: Linking, id: Int) -> Bool {
 }
 
 fn Tracer.link_choices(edit self, edit linking: Linking) {
-  Effort.note(:scan, @choices.size)
+  Effort.note(:scan, @picks.choices.size)
   field = copy @policy.forbidden[linking.field]
-  has_lists = @choices.any((_, choice) => choice.among is :lists and choice.kept_at is not none)
+  has_lists =
+    @picks.choices.any((_, choice) => choice.among is :lists and choice.kept_at is not none)
   inputs = if has_lists { @scored_inputs(linking.decision) } else { Set<Int>() }
   var are_own = Map<(Int, Among), Bool>()
-  for id in 0..@choices.size {
-    choice = @choices.value_at(id)
+  for id in 0..@picks.choices.size {
+    choice = @picks.choices.value_at(id)
     site = choice.kept_at else continue
     @check_effort(site)
     Effort.note(:scan, choice.records.size)

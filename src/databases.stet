@@ -3,6 +3,11 @@
 // A table is known by its name alone. A write adds to what a column may hold.
 part of tracer
 
+type Databases {
+  schemas: Schemas = Map(),
+  stored_columns: Map<Column, Influences> = Map(),  // the steps that set each
+}
+
 // The column is none for what decides which rows the table has, or is put in a column that isn't
 // known.
 type Column { table: Text, name: Text? }
@@ -32,7 +37,7 @@ fn Tracer.run_sql(edit self, call: LibraryCall) -> Influences {
     for text in @statements_in(site, source) {
       (parameters, repeats) = @parameters_after(call, at)
       Effort.note(:token, text.size)
-      for statement in sql_settings.parse(text, edit @schemas) {
+      for statement in sql_settings.parse(text, edit @databases.schemas) {
         @run_statement(statement, parameters, source.influences.union(repeats))
       }
 
@@ -96,8 +101,8 @@ fn Tracer.sql_sources(
   }
 
   words = Set.of(tokens.map(token => copy token.word))
-  Effort.note(:scan, @stored_columns.size)
-  for column, held in @stored_columns {
+  Effort.note(:scan, @databases.stored_columns.size)
+  for column, held in @databases.stored_columns {
     if statement.words.has(column.table) and words.has(column.name else column.table) {
       causes.add_all(held)
     }
@@ -140,7 +145,9 @@ fn Tracer.run_statement(
 
     table = statement.table else continue
     if name == "*" {
-      for column, held in @stored_columns.filter((column, _) => statement.words.has(column.table)) {
+      for column, held in @databases.stored_columns.filter(
+        (column, _) => statement.words.has(column.table)
+      ) {
         @set_column(site, Column { ..column, table }, held)
       }
     } else if setting.effect is :sets | :copies {
@@ -162,20 +169,20 @@ fn Tracer.carried_name(edit self, parameters: Parameters, sources: [Token]) -> T
 
 fn Tracer.set_column(edit self, site: Site, column: Column, causes: Influences) {
   step = @step(site, if column.name is some(name) { :assigns(name) } else { :stores }, causes)
-  if @stored_columns.get_or_insert(column, Set()).add(step) { @changes += 1 }
+  if @databases.stored_columns.get_or_insert(column, Set()).add(step) { @changes += 1 }
 }
 
 // What's been put in those columns of these queries' tables that pass the test.
 fn Tracer.columns_read(self, queries: Set<Text>, is_read: fn(Str, Text?) -> Bool) -> Influences {
   var causes = Influences()
-  if @stored_columns.is_empty() { return causes }
+  if @databases.stored_columns.is_empty() { return causes }
 
   for query in queries {
     tokens = sql_tokens.of(query)
     words = Set.of(tokens.map(token => copy token.word))
     Effort.note(:token, tokens.size)
-    Effort.note(:scan, @stored_columns.size)
-    for column, held in @stored_columns {
+    Effort.note(:scan, @databases.stored_columns.size)
+    for column, held in @databases.stored_columns {
       may_be_read = words.has(column.name else column.table) or words.has("*")
       if not may_be_read or not words.has(column.table) { continue }
 

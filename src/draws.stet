@@ -4,6 +4,12 @@
 // A generator is an object, whose `other` slot holds the steps that have moved it on.
 part of tracer
 
+type Generators {
+  draws: List<Draw> = [],                // each time that one has been traced
+  put_off: Map<Int, Set<Draw>> = Map(),  // by its id, the draws that an iterator or an import makes
+  times_made: Map<Int, Int> = Map(),     // how often the making of each generator has been traced
+}
+
 // How far a draw moves its generator. If all of a loop's draws have the same pace, then its order
 // decides who gets which number, but not where the generator is left.
 type Pace =
@@ -55,7 +61,7 @@ fn Tracer.make_generator(edit self, call: LibraryCall) -> Value {
     generators.extend(@make(site, :generator).objects())
   }
 
-  for id in generators { @times_made.increment(id) }
+  for id in generators { @generators.times_made.increment(id) }
   made.shapes.extend(generators.map(id => Shape.generator(id)))
   made.after(@step(site, :calls(call.name), @whole(site, call.operands())))
 }
@@ -92,7 +98,7 @@ fn Tracer.draw(
 }
 
 fn Tracer.run_draw(edit self, draw: Draw, pace: Pace) {
-  @draws.push(draw)
+  @generators.draws.push(draw)
   @move_on(draw, pace)
   @graph.link_all(@state_of(draw), draw.drawn)
 }
@@ -107,7 +113,7 @@ fn Tracer.states(self, generator: Int) -> List<Int> {
 // stands for several, or if a `yield` may let other code draw meanwhile.
 fn Tracer.seed(edit self, site: Site, generator: Int, causes: Influences) {
   may_yield = @scopes.get(@frame.scope)?.function?.function.is_generator == true
-  if may_yield or (@times_made.get(generator) else 0) > 1 { return }
+  if may_yield or (@generators.times_made.get(generator) else 0) > 1 { return }
 
   seeded = @make(site, :generator)
   @mark(seeded, :other, Set.of([@effect(site, :moves_generator, causes)]))
@@ -136,14 +142,14 @@ fn Tracer.draw_late(edit self, iterators: Value, causes: Influences) {
 
 fn Tracer.put_off_draws(self, iterators: Value) -> Set<Draw> {
   var draws = Set<Draw>()
-  for id in iterators.objects() { draws.add_all(@put_off.get(id) else continue) }
+  for id in iterators.objects() { draws.add_all(@generators.put_off.get(id) else continue) }
 
   draws
 }
 
 // The generators that have been drawn from since there were this many draws.
 fn Tracer.generators_since(self, count: Int) -> Set<Int> {
-  Set.of(@draws[count..].map(draw => draw.generator))
+  Set.of(@generators.draws[count..].map(draw => draw.generator))
 }
 
 fn Tracer.pace(self, call: LibraryCall, verb: Str) -> Pace {

@@ -84,7 +84,7 @@ fn Tracer.compared_objects(self, value: Value) -> Set<Int> {
 // may have more if they're input.
 fn Tracer.matching(self, methods: List<Text>, choices: [Value], holders: Value) -> Matching {
   // This saves going through all the keys of a large table at each lookup.
-  if not @has_ids { return Matching { methods } }
+  if not @searches.has_ids { return Matching { methods } }
 
   reached = @compared_objects(values.any_of(choices))
   with_id = reached.filter(id => @has_id(id))
@@ -164,17 +164,18 @@ fn Tracer.shared_keys(edit self, site: Site, dicts: Value) -> Influences {
 
 // A cache skips the call if it's seen the same arguments before.
 fn Tracer.as_cache_key(edit self, site: Site, function: Int, arguments: Value) -> Influences {
-  edit seen = @cached_arguments.get_or_insert(function, Value {})
+  edit seen = @calls.cached_arguments.get_or_insert(function, Value {})
   if seen.absorb(values.of_objects(arguments.objects())) { @changes += 1 }
 
-  matching = @matching(equality + hashing, [@cached_arguments[function]], Value {})
+  matching = @matching(equality + hashing, [@calls.cached_arguments[function]], Value {})
   @matched(site, arguments, :compared, matching)
 }
 
 // Whether it may be a set, or a dict's view. Sets are otherwise traced as lists.
 fn Tracer.is_set(self, value: Value) -> Bool {
   value.objects().any(id => {
-    @object(id).slots.has(:hashes) or @producers.get(id) is some(:library(:keys | :items, _))
+    @object(id).slots.has(:hashes)
+      or @iterators.producers.get(id) is some(:library(:keys | :items, _))
   })
 }
 

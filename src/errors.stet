@@ -76,7 +76,7 @@ fn Tracer.note_heading(edit self, call: LibraryCall, writer: Value) {
   if @parameter(call, 3, ["extrasaction"])?.shapes.keys() is some([:text("ignore")]) { return }
 
   names = @parameter(call, 1, ["fieldnames"]) else return
-  for id in writer.objects() { @headings.get_or_insert(id, Value {}).absorb(names) }
+  for id in writer.objects() { @files.headings.get_or_insert(id, Value {}).absorb(names) }
 }
 
 // So its `writerow` and `writerows` fail if the scripts have given a record such a key.
@@ -85,7 +85,7 @@ fn Tracer.may_refuse_rows(edit self, call: LibraryCall) {
 
   site = beside(call.site)
   writer = if call.is_method { copy call.receiver } else { @library(call.name.cut_last('.').0) }
-  heading = values.any_of(writer.objects().filter_map(id => copy @headings.get(id)))
+  heading = values.any_of(writer.objects().filter_map(id => copy @files.headings.get(id)))
   if heading.shapes.is_empty() { return }
 
   given = call.arguments.any_value()

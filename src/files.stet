@@ -4,15 +4,27 @@
 // A value has a `:file` shape for as long as it's an open file, and loses that once it's loaded.
 part of tracer
 
+type Files {
+  // by name, the objects that hold what's been written
+  contents: Map<(Text?, Trial?), Int> = Map(),
+  headings: Map<Int, Value> = Map(),  // by the id of an open file, those of its `DictWriter`s
+  copied_from: Map<Text?, Names> = Map(),  // by a file's name, those that have been copied to it
+  made: Names = Set(),  // those that the scripts have opened to write afresh
+  trial: Trial? = none,  // the one that the present step is in
+  redirected: Value = Value {},  // the file of the `redirect_stdout` that the present step is in
+  write_count: Int = 0,  // how many have been traced
+  read_count: Int = 0,
+}
+
 // The objects that take what's written under these names.
 fn Tracer.files_named(edit self, names: Names) -> Value {
   for name in names {
-    @file_writes += 1
-    id = @objects.position_or_insert(:file_contents(name, @trial), Object { kind: :opaque })
-    @files[(name, @trial)] = id
+    @files.write_count += 1
+    id = @objects.position_or_insert(:file_contents(name, @files.trial), Object { kind: :opaque })
+    @files.contents[(name, @files.trial)] = id
   }
 
-  values.of_objects(names.map(name => @files[(name, @trial)]))
+  values.of_objects(names.map(name => @files.contents[(name, @files.trial)]))
 }
 
 // A command is traced for each of its decorators, and again when it's called, but it only runs
@@ -20,17 +32,19 @@ fn Tracer.files_named(edit self, names: Names) -> Value {
 type Trial { command: Site, site: Site }
 
 fn Tracer.is_hidden(self, written_in: Trial?) -> Bool {
-  written_in is some(trial) and written_in != @trial and @running_scope(trial.command) is not none
+  written_in is some(trial)
+    and written_in != @files.trial
+    and @running_scope(trial.command) is not none
 }
 
 // All that a read of a file with one of these names may find.
 fn Tracer.written_to(edit self, names: Names) -> Value {
   // A loop reads its file as it begins, even through an iterator.
-  if @fetch is not none { return Value {} }
+  if @iterators.fetch is not none { return Value {} }
 
-  @file_reads += names.size
-  Effort.note(:scan, @files.size)
-  found = @files.filter(((written, trial), _) => {
+  @files.read_count += names.size
+  Effort.note(:scan, @files.contents.size)
+  found = @files.contents.filter(((written, trial), _) => {
     names.any(name => file_names.may_be_same(written, name)) and not @is_hidden(trial)
   })
 
@@ -162,7 +176,7 @@ fn Tracer.open_path(edit self, site: Site, path: Value, mode: Value) -> Value {
 
   if may_allow(mode, "wxa+") {
     file.shapes.extend(names.map(name => Shape.file(name, :writes)))
-    if not may_allow(mode, "ra") { @made_files.add_all(names) }
+    if not may_allow(mode, "ra") { @files.made.add_all(names) }
     @replace_files(site, @files_at(path).influenced_by(mode.influences))
   }
 

@@ -9,7 +9,7 @@ fn Tracer.is_mask(self, value: Value) -> Bool {
 }
 
 fn Tracer.note_from_frame(edit self, result: Value, is_mask: Bool = false) {
-  @has_frames = true
+  @tables.has_frames = true
   for id in result.objects() {
     if not replace(edit @inputs[id].is_from_frame, true) { @changes += 1 }
     @inputs[id].is_mask = is_mask
@@ -42,7 +42,7 @@ fn Tracer.as_series(edit self, site: Site, operands: Value, is_mask: Bool) -> Va
 // The column that `round(table["grade"])` and the like give.
 fn Tracer.call_on_series(edit self, model: Model, call: LibraryCall) -> Value {
   is_by_cell = frames.works_by_cell(call.name) or (model is :formatting and call.is_method)
-  if not @has_frames or model is :unknown or not is_by_cell { return Value {} }
+  if not @tables.has_frames or model is :unknown or not is_by_cell { return Value {} }
 
   operands = values.any_of([call.operands(), @load(call.subject(), :other)])
   @as_series(call.site, operands, frames.gives_mask(call.name))

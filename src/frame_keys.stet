@@ -104,7 +104,7 @@ fn Tracer.picked_by(edit self, site: Site, frame: Value, key: Value) -> Influenc
 // `table[condition]` is a copy whose rows that has picked, and so is a part of its heading. It's
 // none for any other key.
 fn Tracer.read_rows(edit self, site: Site, holder: Value, key: Value) -> Value? {
-  if not @has_frames or not @is_mask(key) { return none }
+  if not @tables.has_frames or not @is_mask(key) { return none }
 
   frame = @without_indexer(holder)
   is_frame = @may_come_from_frame(frame)

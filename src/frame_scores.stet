@@ -251,7 +251,8 @@ fn Tracer.merge_frames(edit self, call: LibraryCall, result: Value) {
 
   if @inputs_in(other).any(id => @has_every_column(id) and not @is_listed(id)) {
     for id in result.objects() {
-      @merges.get_or_insert(id, Merge { site: call.site, causes: Set() }).causes.add_all(causes)
+      @tables.merges.get_or_insert(id, Merge { site: call.site, causes: Set() }).causes
+        .add_all(causes)
     }
   }
 }
@@ -306,7 +307,7 @@ fn Tracer.link_merges(edit self, edit linking: Linking, decided: Decided) {
   if not decided.settings.is_empty() { return }
 
   for id in @inputs_in(values.of_objects(decided.holders.keys())) {
-    merge = copy (@merges.get(id) else continue)
+    merge = copy (@tables.merges.get(id) else continue)
     @link_held(edit linking, [
       (linking.change_at(merge.site, 0), Value { influences: merge.causes }),
     ])

@@ -2,6 +2,16 @@
 // one place and a grade in another doesn't mix the two.
 part of tracer
 
+type Calls {
+  definitions: Map<Site, Frozen<Definition>> = Map(),
+  scope_counts: Map<Site, Int> = Map(),  // by where the function is defined
+  summaries: Map<Int, Summary> = Map(),  // by the id of a shared scope
+  is_shared: Bool = false,  // whether the present step is inside a call with such a scope
+  open: Set<(Site, Shape)> = Set(),  // the calls that the present step is in, with their callees
+  partials: Map<Int, Arguments> = Map(),  // the function, and then the arguments that it has so far
+  cached_arguments: Map<Int, Value> = Map(),  // by the id of the function
+}
+
 type Definition { site: Site, function: Function }
 
 // A function's object. Its named slots hold its parameters' defaults.
@@ -15,7 +25,8 @@ type FunctionCall {
 }
 
 fn Tracer.define(edit self, site: Site, function: Function) -> Value {
-  definition = @definitions.get_or_insert_by(site, () => Frozen.of(Definition { site, function }))
+  definition =
+    @calls.definitions.get_or_insert_by(site, () => Frozen.of(Definition { site, function }))
   value = @make(site, :function)
   for id in value.objects() { @closures[id] = Closure { definition, parent: @frame.scope } }
   @scopes[@frame.scope].is_captured = true
@@ -39,9 +50,9 @@ fn Tracer.running_scope(self, definition: Site) -> Int? {
 fn Tracer.scope_for(edit self, call: FunctionCall) -> (Int, Bool) {
   defined_at = call.definition.site
   key = ObjectKey.call(@frame.scope, call.site, defined_at)
-  if not @objects.has(key) { @scope_counts.increment(defined_at) }
+  if not @objects.has(key) { @calls.scope_counts.increment(defined_at) }
 
-  is_shared = not @objects.has(key) and @scope_counts[defined_at] > max_scopes_per_function
+  is_shared = not @objects.has(key) and @calls.scope_counts[defined_at] > max_scopes_per_function
   scope = Scope { script: defined_at.script, function: copy call.definition }
   (@add_scope(if is_shared { :shared_call(defined_at) } else { key }, scope), is_shared)
 }
@@ -128,8 +139,8 @@ fn Tracer.run_body(edit self, scope: Int, call: FunctionCall, variables: Variabl
   @scopes[scope].loop_depth = @open_loops.size
 
   loop {
-    (changes, draw_count) = (@changes, @draws.size)
-    conditions = Set.of([@summaries.get(scope)?.entry else call.node])
+    (changes, draw_count) = (@changes, @generators.draws.size)
+    conditions = Set.of([@calls.summaries.get(scope)?.entry else call.node])
     outcome = @enter(Frame { scope, variables, conditions }, function.body)
     var result = copy yielded
     if not function.is_generator and outcome.exits.get(:returned) is some(exit) {
@@ -137,9 +148,9 @@ fn Tracer.run_body(edit self, scope: Int, call: FunctionCall, variables: Variabl
       if outcome.variables is not none { result.may_be_none = true }
     }
 
-    if edit @summaries.get(scope) is some(summary) {
+    if edit @calls.summaries.get(scope) is some(summary) {
       @graph.link(call.node, summary.entry)
-      if summary.learn(result, outcome.exits, @draws[draw_count..]) { @changes += 1 }
+      if summary.learn(result, outcome.exits, @generators.draws[draw_count..]) { @changes += 1 }
       if @changes != changes { continue }
     }
 

@@ -4,6 +4,12 @@
 // fields count all the same.
 part of tracer
 
+type Searches {
+  has_ids: Bool = false,  // whether a record that the scripts make has been given an `id`
+  deep_copies: Influences = Set(),  // the steps that make them
+  of_copies: Map<Int, CopySearch> = Map(),  // by the step that makes each
+}
+
 // A search for records that may have been deep-copied. Their `differences` only count if its
 // `operands` come from a copy, which isn't known until the end.
 type CopySearch { operands: Influences = Set(), differences: Influences = Set() }
@@ -71,7 +77,7 @@ fn Tracer.differences(edit self, site: Site, records: Value, has_stranger: Bool)
   inputs = @only(compared, kind => kind is :input)
   copied = @inputs_in(@only(compared, kind => kind is not :input))
   has_copy = has_stranger or inputs.objects().any(id => copied.has(id))
-  if not has_copy and @deep_copies.is_empty() { return Set() }
+  if not has_copy and @searches.deep_copies.is_empty() { return Set() }
 
   var written = Value {}
   for slot in @slots_of(inputs) {
@@ -83,7 +89,7 @@ fn Tracer.differences(edit self, site: Site, records: Value, has_stranger: Bool)
 
   node = @step(site, :meets_copy, Set())
   operands = @gather(site, records, :identity, Matching { methods: equality })
-  edit search = @copy_searches.get_or_insert(node, CopySearch {})
+  edit search = @searches.of_copies.get_or_insert(node, CopySearch {})
   search.operands.add_all(operands)
   search.differences.add_all(differences)
   Set.of([node])
@@ -91,11 +97,11 @@ fn Tracer.differences(edit self, site: Site, records: Value, has_stranger: Bool)
 
 fn Tracer.link_copy_searches(edit self) {
   // A key that's written out is only a text, whatever it's added to.
-  copied = graph.reachable(@deep_copies.keys(), node => {
+  copied = graph.reachable(@searches.deep_copies.keys(), node => {
     @graph.links[node].filter(next => @graph.step_at(next)?.action is not some(:adds_key(some(_))))
   })
 
-  for node, search in @copy_searches {
+  for node, search in @searches.of_copies {
     if search.operands.has_any(copied) { @graph.link_all(search.differences, node) }
   }
 }

@@ -207,7 +207,7 @@ fn Tracer.read_input_values(
     for level in copy @inputs[id].levels { @add_level(item, level.item()) }
     for view in @item_views(id) { @give_view(site, item, view) }
     if @inputs[id].views.any(view => view.part is :lines) { @note_line(site, item) }
-    if @has_tables { @add_tables(item, copy @inputs[id].tables) }
+    if @tables.are_loaded { @add_tables(item, copy @inputs[id].tables) }
     value.shapes.add(:object(item))
 
     // A library may hand back what it was given at any depth, as in groups or pages.

@@ -4,6 +4,15 @@
 // it's traced again wherever the iterator is read from a variable, when more may have changed.
 part of tracer
 
+type Iterators {
+  producers: Map<Int, Producer> = Map(),  // by the id of the iterator
+  // by the same id, the steps by which it changes things
+  late_effects: Map<Int, Influences> = Map(),
+  lazy_code: Set<Int> = Set(),  // the iterators that may run the scripts' code for each item
+  fetch: Fetch? = none,         // the one that the present step is in
+  is_retracing: Bool = false,   // whether an iterator's work is being traced again
+}
+
 // The call that made an iterator.
 type Producer = generator(Site, function: Int, Arguments) | library(Model, LibraryCall)
 
@@ -15,7 +24,9 @@ fn Tracer.run_yield(edit self, site: Site, source: Expression) {
 // How much had been traced when a call began.
 type Progress { draws: Int, events: Int }
 
-fn Tracer.progress(self) -> Progress { Progress { draws: @draws.size, events: @events.size } }
+fn Tracer.progress(self) -> Progress {
+  Progress { draws: @generators.draws.size, events: @events.size }
+}
 
 // Remembers how the value was made, if it's an iterator.
 fn Tracer.deferred(edit self, take value: Value, producer: Producer, began: Progress) -> Value {
@@ -25,17 +36,17 @@ fn Tracer.deferred(edit self, take value: Value, producer: Producer, began: Prog
 }
 
 fn Tracer.defer(edit self, id: Int, producer: Producer, began: Progress) {
-  @producers[id] = producer
+  @iterators.producers[id] = producer
   calls_back = match producer {
     :generator(_, _, _) | :library(:map | :filter | :groupby, _) => true
-    :library(_, call) => call.operands().objects().any(each => @lazy_code.has(each))
+    :library(_, call) => call.operands().objects().any(each => @iterators.lazy_code.has(each))
   }
 
-  if calls_back { @lazy_code.add(id) }
+  if calls_back { @iterators.lazy_code.add(id) }
 
-  var draws = Set.of(@draws[began.draws..])
+  var draws = Set.of(@generators.draws[began.draws..])
   if producer is :library(_, call) { draws.add_all(@put_off_draws(call.operands())) }
-  if not draws.is_empty() { @put_off.get_or_insert(id, Set()).add_all(draws) }
+  if not draws.is_empty() { @generators.put_off.get_or_insert(id, Set()).add_all(draws) }
 
   // Using up the iterators that it reads is left out, or where it stops would affect what it gives.
   var effects = Influences()
@@ -44,12 +55,16 @@ fn Tracer.defer(edit self, id: Int, producer: Producer, began: Progress) {
   }
 
   if producer is :library(_, call) { effects.add_all(@late_effects_of(call.operands())) }
-  if not effects.is_empty() { @late_effects.get_or_insert(id, Set()).add_all(effects) }
+  if not effects.is_empty() {
+    @iterators.late_effects.get_or_insert(id, Set()).add_all(effects)
+  }
 }
 
 fn Tracer.late_effects_of(self, iterators: Value) -> Influences {
   var effects = Influences()
-  for id in iterators.objects() { effects.add_all(@late_effects.get(id) else continue) }
+  for id in iterators.objects() {
+    effects.add_all(@iterators.late_effects.get(id) else continue)
+  }
 
   effects
 }
@@ -71,7 +86,7 @@ fn Tracer.cut_short(edit self, iterators: Value) {
 
 // `zip` stops with the shortest of its arguments, and `any`, `next` and the like at some item.
 fn Tracer.read_by_library(edit self, model: Model, call: LibraryCall) {
-  if @put_off.is_empty() and @late_effects.is_empty() { return }
+  if @generators.put_off.is_empty() and @iterators.late_effects.is_empty() { return }
 
   operands = call.operands()
   if @put_off_draws(operands).is_empty() and @late_effects_of(operands).is_empty() { return }
@@ -95,9 +110,9 @@ fn Tracer.read_by_library(edit self, model: Model, call: LibraryCall) {
 fn Tracer.refreshed(edit self, site: Site?, take value: Value, is_inner: Bool = false) -> Value {
   for id in value.objects() {
     // It's left out of the map meanwhile, in case it was made from itself.
-    producer = @producers.swap_remove(id) else continue
+    producer = @iterators.producers.swap_remove(id) else continue
     began = @progress()
-    was_retracing = replace(edit @is_retracing, true)
+    was_retracing = replace(edit @iterators.is_retracing, true)
     value.absorb(match producer {
       :generator(made_at, function, arguments) =>
         @call_function(site else made_at, function, Set(), arguments)
@@ -114,7 +129,7 @@ fn Tracer.refreshed(edit self, site: Site?, take value: Value, is_inner: Bool = 
       }
     })
 
-    @is_retracing = was_retracing
+    @iterators.is_retracing = was_retracing
     @defer(id, producer, began)
   }
 

@@ -59,7 +59,7 @@ fn Tracer.are_for_same_applicants(self, one: Int, other: Int) -> Bool {
 
 fn Tracer.has_two_scores_for_one(self, name: Str, choice: Choice) -> Bool {
   [held, added] = choice.reads.keys().map(at => {
-    @list_reads.value_at(at).items.keys().flat_map(id => @scored_records(id, name))
+    @picks.list_reads.value_at(at).items.keys().flat_map(id => @scored_records(id, name))
   }) else panic("a join has two reads")
 
   Effort.note(:scan, held.size * added.size)

@@ -35,7 +35,7 @@ fn Tracer.row_key(self, expression: Expression) -> RowKey? {
   match expression.form {
     :variable(name) => {
       [step] = (try @frame.variables.get(name)).influences.keys() else return none
-      @row_keys.get((try @graph.step_at(step)).site)
+      @tables.row_keys.get((try @graph.step_at(step)).site)
     }
     :computed([_, _]) | :attribute(_, "index") => :several
     :subscript(holder, _) if holder.form is :attribute(table, "index") =>
@@ -55,7 +55,9 @@ fn Tracer.row_key(self, expression: Expression) -> RowKey? {
 }
 
 fn Tracer.note_row_key(edit self, target: Expression, source: Expression) {
-  if target.form is :variable(_) and @row_key(source) is some(key) { @row_keys[target.site] = key }
+  if target.form is :variable(_) and @row_key(source) is some(key) {
+    @tables.row_keys[target.site] = key
+  }
 }
 
 // What `len(table)` or `table.shape[0]` counts the rows of.
@@ -87,7 +89,7 @@ fn Tracer.note_label_loop(edit self, target: Expression, collection: Expression)
   if sources.is_empty() { return }
 
   is_count = collection.form is :call(callee, _) and callee.form is :variable(_)
-  @row_keys[first.site] = if is_count { :count(sources) } else { :label(sources) }
+  @tables.row_keys[first.site] = if is_count { :count(sources) } else { :label(sources) }
 }
 
 // Whether `table.loc[rows, "room"]` is written so that it only picks rows that the table has.

@@ -66,7 +66,7 @@ fn Tracer.library(edit self, name: Str) -> Value {
     @inputs[id].starts_empty = name is "typing.NamedTuple" | "typing.Generic" | "abc.ABC"
   }
 
-  if name == "sys.stdout" { value.absorb(@redirected) }
+  if name == "sys.stdout" { value.absorb(@files.redirected) }
 
   value
 }
@@ -391,7 +391,7 @@ fn Tracer.call_unknown(edit self, call: LibraryCall, may_change_arguments: Bool)
   var causes = @whole(site, operands).union(@whole(site, call.receiver))
   causes.add_all(@mentioned_fields(site, call.arguments))
   causes.add_all(@run_sql(call))
-  draw_count = @draws.size
+  draw_count = @generators.draws.size
   hands_on_listed = @hands_on_listed(call, items)
   passed = if hands_on_listed { Value {} } else { data.without_influences() }
   causes.add_all(@call_back(call, passed, Listing { ..listing, items }))
@@ -512,16 +512,16 @@ fn Tracer.call_back(edit self, call: LibraryCall, data: Value, listing: Listing)
   passed.absorb(listing.items)
   arguments = @side_by_side(call, listing.items) else Arguments { spread: passed }
 
-  outer = copy @trial
+  outer = copy @files.trial
   command = @command_given(call)
-  if command is some(defined_at) { @trial = Trial { command: defined_at, site } }
+  if command is some(defined_at) { @files.trial = Trial { command: defined_at, site } }
   result = if command is not none or models.runs_once(call.name) {
     @call(site, callbacks, arguments)
   } else {
     @call_on_each(site, callbacks, arguments, listing)
   }
 
-  @trial = outer
+  @files.trial = outer
   @keep_choices(site, @choose_item(site, result))
   @whole(site, result)
 }

@@ -16,15 +16,15 @@ fn Tracer.save_table(edit self, call: LibraryCall) -> Value {
 }
 
 fn Tracer.run_redirected(edit self, file: Expression, body: [Statement]) {
-  outer = replace(edit @redirected, @evaluate(file))
+  outer = replace(edit @files.redirected, @evaluate(file))
   @run(body)
-  @redirected = outer
+  @files.redirected = outer
 }
 
 // Where printing goes, apart from the console.
 fn Tracer.standard_output(edit self) -> Value {
   var file = @load(@library("sys"), :named("stdout"))
-  file.absorb(@redirected)
+  file.absorb(@files.redirected)
   file
 }
 
@@ -67,7 +67,7 @@ fn Tracer.files_given(edit self, call: LibraryCall, use: FileUse) -> Names {
   given.absorb(@load(@only(given, kind => kind is :list), :other))
   for shape in given.shapes {
     names.extend(file_names.mentioned(shape, name => {
-      @files.any((written, _) => written.0 == name) or @is_listed_name(name)
+      @files.contents.any((written, _) => written.0 == name) or @is_listed_name(name)
     }))
   }
 

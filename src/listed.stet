@@ -5,9 +5,17 @@
 // is. They take the place of the guesses that are made about other inputs.
 part of tracer
 
+type ListedFiles {
+  viewed: Map<Part, Set<Int>> = Map(),  // the inputs that may be each part of a listed file
+  walks: Map<Int, Walk> = Map(),        // by their steps
+  // by a step, the walks in line that have been seen to influence it
+  walks_behind: Map<Int, Set<Int>> = Map(),
+  rearranged: Set<Int?> = Set(),  // the listed files whose columns the scripts may have moved
+}
+
 fn Tracer.views(self, value: Value) -> Set<View> {
   var views = Set<View>()
-  if @viewed.is_empty() { return views }
+  if @listed.viewed.is_empty() { return views }
 
   for id in @inputs_in(value) {
     for view in @inputs[id].views {
@@ -21,13 +29,13 @@ fn Tracer.views(self, value: Value) -> Set<View> {
 
 fn Tracer.add_view(edit self, id: Int, view: View) {
   if @inputs[id].views.add(view) { @changes += 1 }
-  @viewed.get_or_insert(view.part, Set()).add(id)
+  @listed.viewed.get_or_insert(view.part, Set()).add(id)
 }
 
 // Narrows a value to its objects that may be such a part.
 fn Tracer.only_parts(self, value: Value, is_wanted: fn(Part) -> Bool) -> Value {
   var found = value.with_shapes(Set())
-  for part, inputs in @viewed {
+  for part, inputs in @listed.viewed {
     if not is_wanted(part) { continue }
     for id in value.objects() {
       own = @object(id).inputs

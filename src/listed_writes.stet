@@ -6,8 +6,8 @@ fn Tracer.with_sources(self, take names: Names) -> Names {
   var size = 0
   while size < names.size {
     size = names.size
-    Effort.note(:scan, @copied_from.size)
-    for target, sources in @copied_from {
+    Effort.note(:scan, @files.copied_from.size)
+    for target, sources in @files.copied_from {
       if names.any(name => file_names.may_be_same(name, target)) { names.add_all(sources) }
     }
   }
@@ -20,9 +20,9 @@ fn Tracer.note_copy(edit self, sources: Names, targets: Names) {
 
   // A file that the scripts have made, such as a temporary one, has only what they wrote.
   for source in sources {
-    if source is not none and @made_files.has(source) and not @is_listed_name(source) { continue }
+    if source is not none and @files.made.has(source) and not @is_listed_name(source) { continue }
     for target in targets {
-      if @copied_from.get_or_insert(target, Set()).add(source) { @changes += 1 }
+      if @files.copied_from.get_or_insert(target, Set()).add(source) { @changes += 1 }
     }
   }
 }

@@ -35,12 +35,12 @@ fn Tracer.make_dict(edit self, site: Site, source: Value, arguments: Arguments) 
 
 fn Tracer.make_defaultdict(edit self, call: LibraryCall) -> Value {
   dict = @make_dict(call.site, call.argument(1), call.arguments)
-  draw_count = @draws.size
+  draw_count = @generators.draws.size
   @store(dict, :other, @call(call.site, call.argument(0), Arguments {}))
   @keep_factory(dict, call.argument(0))
   for id in dict.objects() {
     @object(id).adds_missing_keys = true
-    if @draws.size > draw_count { @factories[id] = call.argument(0) }
+    if @generators.draws.size > draw_count { @factories[id] = call.argument(0) }
   }
 
   dict
@@ -175,7 +175,7 @@ fn Tracer.note_deep_copy(edit self, site: Site, original: Value) -> Influences {
   }
 
   node = @step(site, :calls("copy.deepcopy"), Set())
-  @deep_copies.add(node)
+  @searches.deep_copies.add(node)
   Set.of([node])
 }
 

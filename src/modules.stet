@@ -36,21 +36,24 @@ type Runs {
 fn Tracer.needs_run(self, position: Int, is_import: Bool) -> Bool {
   runs = @runs[position]
   seen = if is_import and runs.is_imported { runs.began } else { runs.ended }
-  runs.scopes.is_empty() or (runs.turn != @turn and runs.reads_files and seen != @file_writes)
+  runs.scopes.is_empty() or (runs.turn != @turn and runs.reads_files and seen != @files.write_count)
 }
 
 fn Tracer.run_script(edit self, position: Int) {
   scope = @add_scope(:script(position, @turn), Scope { script: position, is_captured: true })
   @runs[position].scopes.push(scope)
   @runs[position].turn = @turn
-  @runs[position].began = @file_writes
+  @runs[position].began = @files.write_count
 
   script = copy @scripts[position]
-  (draw_count, file_reads) = (@draws.size, @file_reads)
+  (draw_count, file_reads) = (@generators.draws.size, @files.read_count)
   outcome = @enter(Frame { scope, conditions: @control() }, script.module.body)
-  if @draws.size > draw_count { @put_off[scope] = Set.of(@draws[draw_count..]) }
-  @runs[position].ended = @file_writes
-  if @file_reads > file_reads { @runs[position].reads_files = true }
+  if @generators.draws.size > draw_count {
+    @generators.put_off[scope] = Set.of(@generators.draws[draw_count..])
+  }
+
+  @runs[position].ended = @files.write_count
+  if @files.read_count > file_reads { @runs[position].reads_files = true }
 
   @resume(Outcome { variables: @frame.variables, exits: take outcome.exits })
   _ = @publish(scope)
@@ -81,7 +84,7 @@ fn Tracer.scripts_to_launch(self) -> List<Int> {
   for position in 0..@scripts.size {
     is_uncalled = @mains(position).any(id => {
       defined_at = @closures[id].definition.site
-      defined_at.script == position and not @scope_counts.has(defined_at)
+      defined_at.script == position and not @calls.scope_counts.has(defined_at)
     })
 
     if is_uncalled and not @scripts[position].module.names_used.has("main") {
@@ -98,7 +101,7 @@ fn Tracer.import_script(edit self, position: Int) -> Value {
     @run_script(position)
   } else {
     @runs[position].turn = @turn
-    if @runs[position].reads_files { @file_reads += 1 }
+    if @runs[position].reads_files { @files.read_count += 1 }
     for draw in @put_off_draws(values.of_objects(@runs[position].scopes)) { @move_on(draw, :fixed) }
   }
 
@@ -165,12 +168,13 @@ fn Tracer.import_all(edit self, site: Site, name: Text?) {
 // Those that no script names go first, since they may call the rest with something more exact.
 // The `mains` have been run already, but may see what any of these does.
 fn Tracer.run_uncalled(edit self, mains: [Int]) {
-  if @closures.all((_, closure) => @scope_counts.has(closure.definition.site)) { return }
+  if @closures.all((_, closure) => @calls.scope_counts.has(closure.definition.site)) { return }
 
   var entries = copy mains
   loop {
     Effort.note(:scan, @closures.size * @scripts.size)
-    uncalled = @closures.filter((_, closure) => not @scope_counts.has(closure.definition.site))
+    uncalled =
+      @closures.filter((_, closure) => not @calls.scope_counts.has(closure.definition.site))
     unnamed = uncalled.filter((_, closure) => {
       not @scripts.any(script => script.module.names_used.has(closure.definition.function.name))
     })

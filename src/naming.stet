@@ -162,7 +162,7 @@ fn Tracer.read_listed_name(edit self, site: Site, holder: Value, name: Str) -> I
 
   // A slice of a table is traced as a list of its items.
   var records = @only_parts(holder, part => part is :record | :table)
-  if @has_tables {
+  if @tables.are_loaded {
     records.absorb(@only_parts(@items_given(holder), part => part is :table))
   }
 

@@ -108,7 +108,7 @@ fn Tracer.object(self, id: Int) -> edit Object { @objects.value_at(id) }
 fn Tracer.make_in(edit self, scope: Int, site: Site, kind: Kind) -> Value {
   id = @objects.position_or_insert(:made(scope, site, kind), Object {
     kind,
-    is_retraced: @is_retracing,
+    is_retraced: @iterators.is_retracing,
   })
 
   @note_made(id)

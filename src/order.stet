@@ -71,16 +71,19 @@ fn Tracer.take_turns(
 // Returns whether anything was learned from that.
 fn Tracer.fetch_again(edit self, edit collection: Value, order: Int) -> Bool {
   // Inside a fetch this has been done already, and each stage of a pipeline would double the work.
-  if @fetch is not none or not collection.objects().any(id => @lazy_code.has(id)) { return false }
+  if @iterators.fetch is not none
+      or not collection.objects().any(id => @iterators.lazy_code.has(id)) {
+    return false
+  }
 
   may_be_seen = @scopes[@frame.scope].is_captured
     or @turns[order].written.any(written => @object(written.0).kind is not :iterator)
   if not may_be_seen { return false }
 
   changes = @changes
-  @fetch = Fetch { order, depth: @open_loops.size }
+  @iterators.fetch = Fetch { order, depth: @open_loops.size }
   has_grown = collection.absorb(@refreshed(none, copy collection))
-  @fetch = none
+  @iterators.fetch = none
   has_grown or @changes != changes
 }
 
@@ -93,10 +96,11 @@ fn Tracer.call_on_each(
   arguments: Arguments,
   listing: Listing,
 ) -> Value {
-  before = (@draws.size, @file_writes)
+  before = (@generators.draws.size, @files.write_count)
   event_count = @events.size
-  var result = @call(site, function, arguments.for_item_of(@fetch?.order))
-  if (@draws.size, @file_writes) == before and @side_effects(event_count).is_empty() {
+  var result = @call(site, function, arguments.for_item_of(@iterators.fetch?.order))
+  if (@generators.draws.size, @files.write_count) == before
+      and @side_effects(event_count).is_empty() {
     return result
   }
 
@@ -134,7 +138,7 @@ fn Tracer.orders_read(self, holder: Value, id: Int, slot: Slot) -> List<Int> {
     @open_loops.filter(order => holder.item_of != order and @turns[order].written.has((id, slot)))
 
   // What an iterator has got to in a loop of its own is the item that it's about to give.
-  if @fetch is some(fetch) and @turns[fetch.order].written.has((id, slot)) {
+  if @iterators.fetch is some(fetch) and @turns[fetch.order].written.has((id, slot)) {
     is_next_item =
       holder.item_of is some(own) and (own == fetch.order or @open_loops[fetch.depth..].has(own))
     if not is_next_item { orders.push(fetch.order) }

@@ -9,22 +9,24 @@ const max_offset = 3
 
 fn Tracer.behind(self, causes: Influences) -> Set<Int> {
   var walks = Set<Int>()
-  if @walks_behind.is_empty() { return walks }
+  if @listed.walks_behind.is_empty() { return walks }
 
-  for cause in causes { walks.add_all(@walks_behind.get(cause) else continue) }
+  for cause in causes { walks.add_all(@listed.walks_behind.get(cause) else continue) }
   Effort.note(:copied, causes.size + walks.size)
   walks
 }
 
 fn Tracer.pass_on_walks(edit self, causes: Influences, step: Int) {
   for walk in @behind(causes) {
-    if not @walks[walk].ends.has(step) { @walks_behind.get_or_insert(step, Set()).add(walk) }
+    if not @listed.walks[walk].ends.has(step) {
+      @listed.walks_behind.get_or_insert(step, Set()).add(walk)
+    }
   }
 }
 
 fn Tracer.end_walk(edit self, walk: Int, step: Int) {
-  @walks[walk].ends.add(step)
-  if edit @walks_behind.get(step) is some(walks) { walks.swap_remove(walk) }
+  @listed.walks[walk].ends.add(step)
+  if edit @listed.walks_behind.get(step) is some(walks) { walks.swap_remove(walk) }
 }
 
 // The line of the iterator that a call makes, which is the same however often that's traced.
@@ -36,12 +38,12 @@ fn Tracer.line_of(edit self, call: LibraryCall) -> Index {
 // Returns the step of the walk that's made here.
 fn Tracer.walk_in_line(edit self, site: Site, views: Set<View>, rows: Value, line: Index) -> Int {
   walk = @walk_columns(site, views)
-  if replace(edit @walks[walk].line, line) is some(earlier) and earlier != line {
+  if replace(edit @listed.walks[walk].line, line) is some(earlier) and earlier != line {
     @expose_walk(walk)
   }
 
-  @walks[walk].rows.absorb(rows.without_influences())
-  @walks_behind.get_or_insert(walk, Set()).add(walk)
+  @listed.walks[walk].rows.absorb(rows.without_influences())
+  @listed.walks_behind.get_or_insert(walk, Set()).add(walk)
   walk
 }
 
@@ -83,8 +85,8 @@ fn Tracer.zip_in_line(edit self, call: LibraryCall, edit items: Arguments) {
   }
 
   walk = @walk_in_line(call.site, views, row, @line_of(call))
-  @walks[walk].beside.absorb(names.without_influences())
-  @walks[walk].has_heading = first.item_of is none
+  @listed.walks[walk].beside.absorb(names.without_influences())
+  @listed.walks[walk].has_heading = first.item_of is none
   if names.shapes.is_empty() or @heading_views(row).is_empty() { @expose_walk(walk) }
   for edit item in items.positional { item.influences.add(walk) }
 }
@@ -121,15 +123,15 @@ fn Tracer.items_in_line(edit self, call: LibraryCall) -> Influences {
 // another's name.
 fn Tracer.paired_views(self, keyed: Int, walks: Set<Int>) -> Set<View>? {
   var views = Set<View>()
-  for walk in walks { views.add_all(@walks[walk].views) }
+  for walk in walks { views.add_all(@listed.walks[walk].views) }
   if views.all(view => view.part is :record) { return views }
   if views.any(view => view.part is :record or view.shift is :moved) { return none }
 
   rows = views.filter(view => not view.is_heading).map(view => View { ..view, part: :record })
-  names = if @walks[keyed].beside.shapes.is_empty() {
-    @walks[keyed].rows
+  names = if @listed.walks[keyed].beside.shapes.is_empty() {
+    @listed.walks[keyed].rows
   } else {
-    @walks[keyed].beside
+    @listed.walks[keyed].beside
   }
 
   records = @renamed(Set.of(rows), names, are_texts_traced: true)
@@ -142,8 +144,8 @@ fn Tracer.pair_columns(edit self, site: Site, holder: Value, key: Value, event_c
   if @only(holder, kind => kind is :dict | :instance).shapes != holder.shapes { return }
 
   steps = Set.of(@side_effects(event_count).map(((step, _)) => step))
-  line = @walks[keyed].line
-  walks = @behind(steps).union(Set.of([keyed])).filter(walk => @walks[walk].line == line)
+  line = @listed.walks[keyed].line
+  walks = @behind(steps).union(Set.of([keyed])).filter(walk => @listed.walks[walk].line == line)
   views = @paired_views(keyed, walks) else {
     for walk in walks { @expose_walk(walk) }
     return
@@ -163,17 +165,22 @@ fn Tracer.pair_columns(edit self, site: Site, holder: Value, key: Value, event_c
   }
 
   // Only a pair that comes straight from `zip` is sure to have the heading's own name.
-  may_be_renamed = not (@walks[keyed].has_heading and key.influences.has(keyed))
-    or @are_worked_out(key, @walks[keyed].beside)
+  may_be_renamed = not (@listed.walks[keyed].has_heading and key.influences.has(keyed))
+    or @are_worked_out(key, @listed.walks[keyed].beside)
   records = Set.of(views.map(view => View { ..view, may_be_renamed }))
-  @add_columns(site, holder, values.any_of(walks.map(walk => copy @walks[walk].rows)), records)
+  @add_columns(
+    site,
+    holder,
+    values.any_of(walks.map(walk => copy @listed.walks[walk].rows)),
+    records,
+  )
   @mark(holder, :whole_row, @read_all_columns(site, :holds_cells, records))
 }
 
 // A paired record may have only some of the keys, by what its cells hold.
 fn Tracer.count_paired(edit self, site: Site, holder: Value) -> Influences {
   var views = Set<View>()
-  if @walks.is_empty() { return Set() }
+  if @listed.walks.is_empty() { return Set() }
 
   for id in @inputs_in(holder).filter(id => @inputs[id].is_marker) {
     views.add_all(@inputs[id].views.filter(view => view.part is :record))
@@ -186,7 +193,7 @@ fn Tracer.count_paired(edit self, site: Site, holder: Value) -> Influences {
 fn Tracer.carried_columns(edit self, site: Site, collection: Value) -> Influences {
   var views = Set<View>()
   for walk in @behind(@items_given(@load(collection, :other)).influences) {
-    views.add_all(@walks[walk].views)
+    views.add_all(@listed.walks[walk].views)
   }
 
   @read_all_columns(site, :reads_cells, views)
@@ -250,8 +257,8 @@ fn Tracer.find_column(edit self, call: LibraryCall) -> Value? {
 fn Tracer.is_place_of(self, key: Value, value: Value) -> Bool {
   [:index(index)] = value.shapes.keys() else return false
   @behind(key.influences).any(walk => {
-    views = @heading_views(@walks[walk].rows)
-    @walks[walk].line == index
+    views = @heading_views(@listed.walks[walk].rows)
+    @listed.walks[walk].line == index
       and not views.is_empty()
       and views.all(view => @is_whole(view) and view.naming is :heading)
   })

@@ -75,7 +75,7 @@ fn Tracer.copy_written(edit self, table: Value, frame: Value, picked: ColumnName
 
 // A key that can't be worked out may be a list of names, and a label's row has all the columns.
 fn Tracer.may_pick_columns(edit self, site: Site, holder: Value, key: Value) -> Value {
-  if not @has_frames or holder.shapes.has(:by_position) or not @has_named_columns(holder) {
+  if not @tables.has_frames or holder.shapes.has(:by_position) or not @has_named_columns(holder) {
     return Value {}
   }
 
@@ -129,7 +129,7 @@ fn Tracer.use_frames(edit self, site: Site, operands: Value) -> Influences {
 // Narrows a value to the frames whose attribute of this name may lead to all their cells, as
 // `style` does. So may any that isn't known, if it's none of the columns that have been picked.
 fn Tracer.frames_behind(self, holder: Value, name: Str) -> Value {
-  if not @has_frames
+  if not @tables.has_frames
       or frames.of_attribute(name) is not :column
       or frames.only_shows(name)
       or models.of_method(name) is not :unknown {

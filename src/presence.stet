@@ -133,7 +133,7 @@ fn Tracer.viewed_dicts(self, views: Value) -> Value? {
   var dicts = views.without_shapes()
   for shape in views.shapes {
     :object(id) = shape else return none
-    :library(:keys, call) = try @producers.get(id) else return none
+    :library(:keys, call) = try @iterators.producers.get(id) else return none
     dicts.absorb(call.receiver)
   }
 

@@ -15,7 +15,8 @@ fn Tracer.choose_score(
   decision: Int,
   is_attribute: Bool,
 ) -> Set<Int> {
-  var choices = @choices_of(site, holder).filter(id => @choices.value_at(id).decision == decision)
+  var choices =
+    @choices_of(site, holder).filter(id => @picks.choices.value_at(id).decision == decision)
   name = copy @policy.decisions[decision]
   var records = Set.of(holder.objects().filter(id => not @score_in(id, name).is_empty()))
   if records.is_empty() and is_attribute { records = Set.of(holder.objects()) }
@@ -36,13 +37,13 @@ fn Tracer.hand_over(edit self, site: Site, owner: Value, value: Value) {
   // If it's one of the scored records itself, then this only sets another of its fields.
   owners = owner.objects()
   choices = @choices_of(site, value).filter(id => {
-    not owners.any(each => @choices.value_at(id).records.has(each))
+    not owners.any(each => @picks.choices.value_at(id).records.has(each))
   })
 
   if choices.is_empty() { return }
 
   control = @control()
-  edit handover = @handovers.get_or_insert((@frame.scope, site), Handover {})
+  edit handover = @picks.handovers.get_or_insert((@frame.scope, site), Handover {})
   handover.choices.add_all(choices)
   handover.owner.add_all(owner.influences)
   handover.control.add_all(control)
@@ -73,15 +74,15 @@ fn Tracer.reached_from(self, field: Int, avoided: Influences = Set()) -> Influen
 // If the field picks a score, and not who it's for, then that may be someone else's. Deciding
 // whether the line is run isn't such a pick.
 fn Tracer.link_handovers(edit self, edit linking: Linking) {
-  if @handovers.is_empty() { return }
+  if @picks.handovers.is_empty() { return }
 
   reached = @reached_from(linking.field)
-  for (_, site), handover in copy @handovers {
+  for (_, site), handover in copy @picks.handovers {
     @check_effort(site)
     Effort.note(:scan, handover.choices.size)
     var causes = Influences()
     for id in handover.choices {
-      choice = @choices.value_at(id)
+      choice = @picks.choices.value_at(id)
       if choice.decision == linking.decision
           and choice.causes.has_any(reached)
           and choice.records.any(each => @has_score(linking, each)) {
@@ -109,13 +110,13 @@ fn Tracer.read_score_property(
   holder: Value,
 ) -> Value {
   (control, event_count) = (@control(), @events.size)
-  before = (@draws.size, @file_writes)
+  before = (@generators.draws.size, @files.write_count)
   outer = (replace(edit @frame.conditions, Set()), replace(edit @frame.exits, Map()))
   var value = @call(site, getter.without_influences(), Arguments.of([holder.without_influences()]))
   errors = replace(edit @frame.exits, outer.1)
   @frame.conditions = outer.0
 
-  has_effects = (@draws.size, @file_writes) != before
+  has_effects = (@generators.draws.size, @files.write_count) != before
     or @side_effects(event_count).any(((_, id)) => not @is_output(id))
   if has_effects { return @call(site, getter, Arguments.of([copy holder])) }
 

@@ -81,7 +81,7 @@ fn Tracer.copy_items(
 // Whether all that's been traced since then only changed these objects, so that no cell has been
 // passed on to the turn for another.
 fn Tracer.only_changes(self, began: Progress, changed: Value) -> Bool {
-  @draws.size == began.draws
+  @generators.draws.size == began.draws
     and @side_effects(began.events).all(((_, id)) => changed.shapes.has(:object(id)))
 }
 
@@ -101,11 +101,11 @@ fn Tracer.keep_places(edit self, site: Site, source: Value, began: Progress) {
       and @object(range).counts is some(line)
       and @object(range).writes.is_empty() {
     // As in `[row[i] for i in range(3)]`
-    walks =
-      @behind(Set.of(additions.map(((step, _)) => step))).filter(walk => @walks[walk].line == line)
-    rows = values.any_of(walks.map(walk => copy @walks[walk].rows))
+    walks = @behind(Set.of(additions.map(((step, _)) => step)))
+      .filter(walk => @listed.walks[walk].line == line)
+    rows = values.any_of(walks.map(walk => copy @listed.walks[walk].rows))
     for walk in walks {
-      views.extend(@walks[walk].views.map(view => View {
+      views.extend(@listed.walks[walk].views.map(view => View {
         ..view,
         shift: view.shift.or_more(:uneven),
       }))

@@ -78,7 +78,10 @@ fn Tracer.variable_in(self, scope: Int, name: Str) -> Value? {
 
   var value = @load(values.of(:object(scope)), :named(name))
   if held is some(own) { value.absorb(own.value) }
-  if @is_shared and @scopes[scope].left.get(name) is some(earlier) { value.absorb(earlier.value) }
+  if @calls.is_shared and @scopes[scope].left.get(name) is some(earlier) {
+    value.absorb(earlier.value)
+  }
+
   value
 }
 

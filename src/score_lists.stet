@@ -15,9 +15,9 @@ type ListRead {
 
 // Returns the read's id, which is its position in the map.
 fn Tracer.note_read(edit self, site: Site, lists: Lists, items: [Int], is_sure: Bool) -> Int {
-  id = @list_reads.position_or_insert((@frame.scope, site, lists), ListRead {})
-  @list_reads.value_at(id).items.extend(items)
-  if not is_sure { @list_reads.value_at(id).is_sure = false }
+  id = @picks.list_reads.position_or_insert((@frame.scope, site, lists), ListRead {})
+  @picks.list_reads.value_at(id).items.extend(items)
+  if not is_sure { @picks.list_reads.value_at(id).is_sure = false }
   id
 }
 
@@ -50,7 +50,7 @@ fn Tracer.as_items(
 ) -> Value {
   (objects, holders) = (items.objects(), holder.objects())
   if objects.is_empty() or holders.all(id => @has_options(id)) { return items }
-  if @is_retracing { return Value { ..items, reads: Set() } }
+  if @iterators.is_retracing { return Value { ..items, reads: Set() } }
 
   is_sure = lists is :together and holders is [id] and not @inputs.has(id)
   Value { ..items, reads: Set.of([@note_read(site, lists, objects, is_sure)]) }
@@ -219,7 +219,7 @@ fn Tracer.stands_for_saved(self, id: Int) -> Bool {
 fn Tracer.do_lists_differ(self, name: Str, inputs: Set<Int>, choice: Choice) -> Bool {
   var lists = List<List<Int>>(), unsure_count = 0
   for at in choice.reads {
-    listed = @list_reads.value_at(at)
+    listed = @picks.list_reads.value_at(at)
     Effort.note(:scan, listed.items.size + lists.size)
     items = listed.items.intersection(choice.records).keys()
     records = items.flat_map(id => @candidates(name, inputs, id))

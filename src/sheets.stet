@@ -351,7 +351,7 @@ fn Tracer.as_column(self, call: LibraryCall, take position: Value) -> Value {
 // What's stored by `{name: position for position, name in enumerate(heading)}`
 fn Tracer.as_numbered(self, key: Value, take value: Value) -> Value {
   if @is_place_of(key, value) { return value.with_shapes(Set.of([Shape.column])) }
-  if not @has_sheets and not @has_tables { return value }
+  if not @has_sheets and not @tables.are_loaded { return value }
 
   is_number =
     value.shapes.keys() is [:scalar | :index(_)] and not value.influences.has_any(@cells.walked)

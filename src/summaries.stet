@@ -49,16 +49,16 @@ fn Tracer.join_scope(edit self, scope: Int, call: FunctionCall, orders: [Int]) {
   entry = @graph.step_node(scope, step)
   @graph.link(call.node, entry)
   for order in orders { @graph.link(order, entry) }
-  if not @summaries.has(scope) {
-    @summaries[scope] = Summary { entry }
+  if not @calls.summaries.has(scope) {
+    @calls.summaries[scope] = Summary { entry }
     @changes += 1
   }
 }
 
 fn Tracer.summary_result(edit self, site: Site, scope: Int) -> Value {
-  for draw in copy @summaries[scope].draws { @run_draw(draw, :uneven) }
-  @rethrow(site, copy @summaries[scope].errors)
-  @summaries[scope].result
+  for draw in copy @calls.summaries[scope].draws { @run_draw(draw, :uneven) }
+  @rethrow(site, copy @calls.summaries[scope].errors)
+  @calls.summaries[scope].result
 }
 
 // The call that this one is inside will be traced again, until nothing more is learned.
@@ -72,7 +72,7 @@ fn Tracer.circumstances(self) -> Circumstances {
   Circumstances {
     changes: @changes,
     recovers_from,
-    prints_to: @redirected,
+    prints_to: @files.redirected,
     deciding: Set.of(@deciding),
   }
 }
@@ -81,12 +81,12 @@ fn Tracer.circumstances(self) -> Circumstances {
 fn Tracer.call_shared(edit self, scope: Int, call: FunctionCall) -> Value {
   @join_scope(scope, call, copy @open_loops)
   @remember_variables()
-  if @summaries[scope].traced_in != @circumstances() {
-    was_shared = replace(edit @is_shared, true)
+  if @calls.summaries[scope].traced_in != @circumstances() {
+    was_shared = replace(edit @calls.is_shared, true)
     was_printing = replace(edit @is_printing, false)
     _ = @run_body(scope, call, Map())
-    (@is_shared, @is_printing) = (was_shared, was_printing)
-    @summaries[scope].traced_in = @circumstances()
+    (@calls.is_shared, @is_printing) = (was_shared, was_printing)
+    @calls.summaries[scope].traced_in = @circumstances()
   }
 
   @summary_result(call.site, scope)

@@ -27,13 +27,14 @@ fn Tracer.only_possible_tables(self, value: Value) -> Value {
 
 // Whether it may be a data frame, or a column or the like that's been got from one.
 fn Tracer.may_come_from_frame(self, value: Value) -> Bool {
-  @has_frames and @inputs_in(@with_items(value)).any(id => @inputs[@inputs[id].root].is_from_frame)
+  @tables.has_frames
+    and @inputs_in(@with_items(value)).any(id => @inputs[@inputs[id].root].is_from_frame)
 }
 
 // The loaded tables that it may be, or be an item of.
 fn Tracer.loaded_tables_in(self, value: Value) -> Set<Table> {
   var tables = Set<Table>()
-  if not @has_tables { return tables }
+  if not @tables.are_loaded { return tables }
 
   for id in @inputs_in(value) { tables.add_all(@inputs[id].tables) }
   tables
@@ -41,7 +42,7 @@ fn Tracer.loaded_tables_in(self, value: Value) -> Set<Table> {
 
 // Narrows a value to the data frames that have been loaded, or made from one that has.
 fn Tracer.only_loaded_frames(self, value: Value) -> Value {
-  if not @has_frames { return value.without_shapes() }
+  if not @tables.has_frames { return value.without_shapes() }
 
   value.with_shapes(value.shapes.filter(shape => {
     @loaded_tables_in(values.of(shape)).any(each => each.is_frame)

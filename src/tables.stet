@@ -4,10 +4,17 @@
 // position are judged at the end, by what was done with the item.
 part of tracer
 
+type Tables {
+  are_loaded: Bool = false,  // whether any input is part of a table that a library has loaded
+  has_frames: Bool = false,  // whether any comes from a data frame
+  row_keys: Map<Site, RowKey> = Map(),  // by where a variable is set to one
+  merges: Map<Int, Merge> = Map(),  // by the frame that each gives
+}
+
 fn Tracer.add_tables(edit self, id: Int, tables: Set<Table>) {
   for each in tables {
     if not @inputs[id].tables.add(each) { continue }
-    @has_tables = true
+    @tables.are_loaded = true
     @changes += 1
   }
 }
@@ -78,7 +85,9 @@ fn Tracer.has_every_column(self, id: Int) -> Bool {
 fn Tracer.read_any_column(edit self, site: Site, holder: Value, key: Value) -> Influences {
   picks_rows =
     holder.shapes.has(:by_position) or (holder.shapes.has(:by_label) and not @is_pair(key))
-  if not (@has_frames or @has_tables) or picks_rows or key.is_literal() { return Set() }
+  if not (@tables.has_frames or @tables.are_loaded) or picks_rows or key.is_literal() {
+    return Set()
+  }
 
   // A heading also shows a frame, such as a workbook's sheet or one from another library.
   may_have_any = @inputs_in(holder).any(id => {
@@ -115,7 +124,7 @@ fn Tracer.call_on_table(
     for id in result.objects() { @add_table_view(id, view, is_frame: true) }
   }
 
-  if not @has_tables { return Set() }
+  if not @tables.are_loaded { return Set() }
 
   given = call.arguments.any_value()
   var tables = @loaded_tables_in(call.receiver)
@@ -135,14 +144,14 @@ fn Tracer.call_on_table(
 // Notes that a table, or a row of one, is read by a column's name. To have picked such a row by
 // position is then no read of a column.
 fn Tracer.note_read_by_name(edit self, holder: Value) {
-  if not @has_tables { return }
+  if not @tables.are_loaded { return }
 
   for id in @inputs_in(@with_items(holder)) { @inputs[id].is_read_by_name = true }
 }
 
 fn Tracer.read_table_attribute(edit self, site: Site, holder: Value, name: Str) -> Influences {
   var causes = Influences()
-  if not @has_tables { return causes }
+  if not @tables.are_loaded { return causes }
 
   attribute = frames.of_attribute(name)
   if attribute is :column { @note_read_by_name(holder) }
@@ -180,7 +189,7 @@ fn Tracer.read_table_attribute(edit self, site: Site, holder: Value, name: Str) 
 // `table[:, 1]`, `table[[0, 1]]` and the like
 fn Tracer.read_table_key(edit self, site: Site, holder: Value, key: Value) -> Influences {
   if key.shapes.any(shape => shape is :text(_)) { @note_read_by_name(holder) }
-  if not @has_tables { return Set() }
+  if not @tables.are_loaded { return Set() }
 
   // As in `table[-1]`
   is_constant = key.influences.is_empty() and key.shapes.has(:scalar)
@@ -209,7 +218,7 @@ fn Tracer.read_table_key(edit self, site: Site, holder: Value, key: Value) -> In
 
 // Going through an array's row, which may be on the way to pairing it with a heading.
 fn Tracer.walk_table_row(edit self, site: Site, holder: Value) -> Influences {
-  if not @has_tables { return Set() }
+  if not @tables.are_loaded { return Set() }
 
   rows = @inputs_in(holder).filter(id => @inputs[id].depth > 0 and not @inputs[id].is_read_by_name)
   arrays = @loaded_tables_in(values.of_objects(rows.keys())).filter(each => not each.is_frame)

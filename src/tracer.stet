@@ -102,81 +102,62 @@ type Frame {
 }
 
 type Tracer {
+  // The check as a whole
   policy: Policy,
-  graph: Graph,
   scripts: List<Frozen<Script>>,
   runs: List<Runs>,  // by the script's position
-  turn: Int = 0,     // the position of the script that's being run as a program
+  graph: Graph,
+  decided: Map<Int, Decided> = Map(),  // by the decision's position in the policy
+  refusal: Unfollowable? = none,
+  kept: Int = 0,  // how many records of its work have been counted as effort
+
+  // Where the present step is
+  turn: Int = 0,  // the position of the script that's being run as a program
   frame: Frame = Frame { scope: outside },
   callers: List<Frame> = [],
-  decided: Map<Int, Decided> = Map(),  // by the decision's position in the policy
-  deciding: List<Int> = [],  // the decisions whose functions the present step is in
-  choices: Map<(Int, Site, Way, Int), Choice> = Map(),  // by scope and site, way and decision
-  list_reads: Map<(Int, Site, Lists), ListRead> = Map(),  // by scope and site
-  handovers: Map<(Int, Site), Handover> = Map(),  // the same
-  placed: Map<Place, Placing> = Map(),  // the latest in each
-  holdings: Set<(Int, Int, Slot)> = Set(),  // whose a scored part is, and its object and slot
-  loop_starts: Map<(Int, Site), LoopStart> = Map(),
+  deciding: List<Int> = [],    // the decisions whose functions it's in
+  open_loops: List<Int> = [],  // the `for` loops that it's in, in any frame
+  attempts: List<Attempt> = [],
+  is_printing: Bool = false,  // whether the arguments of a `print` are being evaluated
+  is_showing: Bool = false,   // the same, outside any function that they call
+
+  // The objects, and what's happened to them
   objects: Map<ObjectKey, Object> = Map(),
-  changes: Int = 0,  // goes up whenever an object may hold more than it did
-  time: Int = 0,  // goes up whenever a change in place is traced
+  changes: Int = 0,          // goes up whenever an object may hold more than it did
+  time: Int = 0,             // goes up whenever a change in place is traced
   events: List<Event> = [],  // each time that an object has been traced being made or changed
-  inputs: Map<Int, Input> = Map(),  // by the id of the input's object
+
+  // What else is known of some kinds of object, by their ids
+  scopes: Map<Int, Scope> = Map(),
+  closures: Map<Int, Closure> = Map(),
+  layouts: Map<Int, Layout> = Map(),   // of classes
+  factories: Map<Int, Value> = Map(),  // of a `defaultdict` or a field, if they may vary
+  inputs: Map<Int, Input> = Map(),
+
+  // What's been done with the inputs
   input_uses: Set<(Int, Use, Int)> = Set(),  // an input, how it's used, and the step that does so
   // by an input and a step that counts its items, what decides that if it's a record
   input_counts: Map<(Int, Int), Influences> = Map(),
-  written_inputs: Set<Int> = Set(),     // those that have been given a field by name
-  has_sheets: Bool = false,             // whether any input is part of a spreadsheet
-  has_tables: Bool = false,             // or of a table that a library has loaded
-  has_frames: Bool = false,             // or comes from a data frame
-  row_keys: Map<Site, RowKey> = Map(),  // by where a variable is set to one
-  merges: Map<Int, Merge> = Map(),      // by the frame that each gives
-  cells: Cells = Cells {},
-  viewed: Map<Part, Set<Int>> = Map(),  // the inputs that may be each part of a listed file
-  walks: Map<Int, Walk> = Map(),        // by their steps
-  // by a step, the walks in line that have been seen to influence it
-  walks_behind: Map<Int, Set<Int>> = Map(),
-  rearranged: Set<Int?> = Set(),  // the listed files whose columns the scripts may have moved
-  deep_copies: Influences = Set(),  // the steps that make them
-  copy_searches: Map<Int, CopySearch> = Map(),  // by the step that makes each
-  open_loops: List<Int> = [],  // the `for` loops that the present step is in, in any frame
+  written_inputs: Set<Int> = Set(),  // those that have been given a field by name
+
+  // Loops
+  loop_starts: Map<(Int, Site), LoopStart> = Map(),
   turns: Map<Int, Turns> = Map(),
-  scopes: Map<Int, Scope> = Map(),       // by the id of the scope's object
-  summaries: Map<Int, Summary> = Map(),  // by the same id
-  closures: Map<Int, Closure> = Map(),
-  definitions: Map<Site, Frozen<Definition>> = Map(),
-  scope_counts: Map<Site, Int> = Map(),  // by where the function is defined
-  is_shared: Bool = false,  // whether the present step is inside a call with a shared scope
-  kept: Int = 0,  // how many records of its work have been counted as effort
-  refusal: Unfollowable? = none,
-  producers: Map<Int, Producer> = Map(),  // by the id of the iterator
-  lazy_code: Set<Int> = Set(),  // the iterators that may run the scripts' code for each item
-  fetch: Fetch? = none,  // the one that the present step is in
-  is_retracing: Bool = false,  // whether an iterator's work is being traced again
-  attempts: List<Attempt> = [],
-  is_printing: Bool = false,  // whether the arguments of a `print` are being evaluated
-  is_showing: Bool = false,  // the same, outside any function that they call
-  layouts: Map<Int, Layout> = Map(),  // by the id of the class
-  has_ids: Bool = false,  // whether a record that the scripts make has been given an `id`
-  cached_arguments: Map<Int, Value> = Map(),  // by the id of the function
-  files: Map<(Text?, Trial?), Int> = Map(),  // by name, the objects that hold what's been written
-  headings: Map<Int, Value> = Map(),  // by the id of an open file, those of its `DictWriter`s
-  schemas: Schemas = Map(),
-  stored_columns: Map<Column, Influences> = Map(),  // of the databases, the steps that set each
-  copied_from: Map<Text?, Names> = Map(),  // by a file's name, those that have been copied to it
-  made_files: Names = Set(),  // those that the scripts have opened to write afresh
-  trial: Trial? = none,  // the one that the present step is in
-  redirected: Value = Value {},  // the file of the `redirect_stdout` that the present step is in
-  file_writes: Int = 0,  // how many have been traced
-  file_reads: Int = 0,  // the same
-  draws: List<Draw> = [],  // each time that one has been traced
-  put_off: Map<Int, Set<Draw>> = Map(),  // by its id, the draws that an iterator or an import makes
-  // by its id, the steps by which an iterator changes things
-  late_effects: Map<Int, Influences> = Map(),
-  factories: Map<Int, Value> = Map(),  // of a `defaultdict` or a field, if they may vary
-  times_made: Map<Int, Int> = Map(),   // how often the making of each generator has been traced
-  open_calls: Set<(Site, Shape)> = Set(),
-  partials: Map<Int, Arguments> = Map(),  // the function, and then the arguments that it has so far
+
+  // Spreadsheets
+  has_sheets: Bool = false,  // whether any input is part of one
+  cells: Cells = Cells {},
+
+  // The other subjects each have a record, which is declared beside the code for them.
+  calls: Calls = Calls {},
+  databases: Databases = Databases {},
+  files: Files = Files {},
+  generators: Generators = Generators {},
+  iterators: Iterators = Iterators {},
+  listed: ListedFiles = ListedFiles {},
+  picks: Picks = Picks {},
+  searches: Searches = Searches {},
+  tables: Tables = Tables {},
 }
 
 // `launched` are the positions of the scripts whose `main` is called for them.
@@ -209,7 +190,7 @@ fn trace_all(policy: Policy, scripts: [Script]) -> Trace {
   if not launched.is_empty() { tracer = run_scripts(policy, scripts, launched) }
 
   // A function that nothing calls may be called after any of the scripts.
-  for draw in Set.of(tracer.draws) { tracer.move_on(draw, :fixed) }
+  for draw in Set.of(tracer.generators.draws) { tracer.move_on(draw, :fixed) }
   tracer.run_uncalled(launched.flat_map(position => tracer.mains(position)))
   if tracer.refusal is some(refusal) { fail refusal }
 

@@ -17,13 +17,13 @@ type Walk {
 fn Tracer.walk_columns(edit self, site: Site, views: Set<View>) -> Int {
   step = @step(site, :walks_columns, Set())
   @cells.reads.add(step)
-  @walks.get_or_insert(step, Walk {}).views.add_all(views)
+  @listed.walks.get_or_insert(step, Walk {}).views.add_all(views)
   step
 }
 
 fn Tracer.link_columns(edit self, walk: Int, step: Int) {
   for position, field in @policy.forbidden {
-    if @walks[walk].views.any(view => view.has(field)) {
+    if @listed.walks[walk].views.any(view => view.has(field)) {
       @graph.link(@graph.field_node(position), step)
     }
   }
@@ -39,8 +39,8 @@ fn Tracer.link_column_walks(edit self) {
   size = @graph.links.size
   var scope = outside - @policy.forbidden.size * (size + 1)
 
-  for walk in @walks.keys() {
-    ends = copy @walks[walk].ends
+  for walk in @listed.walks.keys() {
+    ends = copy @listed.walks[walk].ends
     if ends.is_empty() {
       @expose_walk(walk)
       continue

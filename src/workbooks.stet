@@ -7,11 +7,11 @@ fn Tracer.sheet_views(self, value: Value) -> Set<View> {
 }
 
 fn Tracer.as_left(self, view: View) -> View {
-  if @rearranged.has(view.file) { View { ..view, shift: :moved } } else { view }
+  if @listed.rearranged.has(view.file) { View { ..view, shift: :moved } } else { view }
 }
 
 fn Tracer.rearrange(edit self, file: Int?) {
-  if @rearranged.add(file) { @changes += 1 }
+  if @listed.rearranged.add(file) { @changes += 1 }
 }
 
 // Holds all that's been written to a workbook's cells, since a sheet may be got in several ways.
