@@ -249,11 +249,10 @@ fn Tracer.evaluate_call(
     else => (@evaluate(callee), Model.unknown)
   }
 
-  before = (@is_printing, @is_showing)
-  if model.is_output() { (@is_printing, @is_showing) = (true, true) }
+  printing = if model.is_output() { in_print } else { @printing }
+  given = @with_printing(printing, tracer => tracer.evaluate_arguments(list))
   has_one_callee = subject.objects().size == 1
-  arguments = Arguments { ..@evaluate_arguments(list), is_result_unused, has_one_callee }
-  (@is_printing, @is_showing) = before
+  arguments = Arguments { ..given, is_result_unused, has_one_callee }
 
   if callee.form is :attribute(_, name) {
     @call_method(site, subject, name, arguments)

@@ -298,7 +298,7 @@ fn Tracer.look_up_record(
 }
 
 fn Tracer.keep_choices(edit self, site: Site, choices: Set<Int>) {
-  if @is_showing { return }
+  if @printing.directly { return }
 
   for id in choices {
     edit choice = @picks.choices.value_at(id)

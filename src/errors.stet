@@ -35,8 +35,9 @@ fn Tracer.may_fail(edit self, site: Site, causes: Influences) {
 fn Tracer.may_miss(edit self, site: Site, holder: Value, key: Value) {
   is_caught =
     @attempts.any(attempt => lookup_errors.any(name => catches(attempt.recovers_from, name)))
-  is_printed_field =
-    @is_printing and key.influences.is_empty() and key.shapes.all(shape => shape is :text(_))
+  is_printed_field = @printing.at_any_depth
+    and key.influences.is_empty()
+    and key.shapes.all(shape => shape is :text(_))
   if not is_caught or is_printed_field { return }
 
   var causes = @presence(site, holder, key).union(@as_key(site, holder, key))
@@ -66,7 +67,8 @@ fn Tracer.may_be_unset(edit self, site: Site, value: Value) {
 
 // A call fails if the keys of the dict after its `**` aren't the ones that it takes.
 fn Tracer.may_mismatch(edit self, site: Site, dict: Value) {
-  if not @is_printing and @attempts.any(attempt => catches(attempt.recovers_from, "TypeError")) {
+  if not @printing.at_any_depth
+      and @attempts.any(attempt => catches(attempt.recovers_from, "TypeError")) {
     @may_fail(site, @count(site, dict))
   }
 }
@@ -160,9 +162,8 @@ fn Tracer.attempt(
   code: fn(edit Tracer) fails TooComplex,
 ) -> (Outcome, Variables) {
   @attempts.push(Attempt { scope: @frame.scope, variables: @frame.variables, recovers_from })
-  was_printing = replace(edit @is_printing, false)
-  outcome = @explore(Set(), code)
-  @is_printing = was_printing
+  outcome =
+    @with_printing(@printing.in_try_or_shared_scope(), tracer => tracer.explore(Set(), code))
   (outcome, (@attempts.pop() else panic("it was pushed above")).variables)
 }
 

@@ -103,7 +103,7 @@ fn Tracer.change_columns(edit self, call: LibraryCall, change: frames.Change) {
 
     var causes = @whole(site, used).union(@use_by_library(site, given, frame))
     if change is :across_rows { causes.add_all(@unnamed_members(frame)) }
-    if change is not :tidies and not @is_showing { causes.add_all(@control()) }
+    if change is not :tidies and not @printing.directly { causes.add_all(@control()) }
     @make_column(site, name, causes)
   }
 }
@@ -115,7 +115,7 @@ fn Tracer.decisions_in(self, text: Value) -> List<Name> {
 
 fn Tracer.add_column(edit self, site: Site, result: Value, name: Str, causes: Influences) {
   @mark(result, :presence(name), Set())
-  @make_column(site, name, causes.union(if @is_showing { Set() } else { @control() }))
+  @make_column(site, name, causes.union(if @printing.directly { Set() } else { @control() }))
 }
 
 // `table.rename(columns={"total": "score"})`, or `total.to_frame("score")` and the like.

@@ -83,17 +83,17 @@ fn Tracer.call_function(
   (scope, is_shared) = if running is some(own) { (own, true) } else { @scope_for(call) }
   if @scopes[scope].parents.add(@closures[id].parent) and is_shared { @changes += 1 }
 
-  was_showing = @is_showing
-  if not function.is_comprehension() { @is_showing = false }
-  result = if running is not none {
-    @recurse(scope, call)
-  } else if is_shared {
-    @call_shared(scope, call)
-  } else {
-    @call_alone(scope, call)
-  }
+  printing = if function.is_comprehension() { @printing } else { @printing.in_function() }
+  result = @with_printing(printing, tracer => {
+    if running is not none {
+      tracer.recurse(scope, call)
+    } else if is_shared {
+      tracer.call_shared(scope, call)
+    } else {
+      tracer.call_alone(scope, call)
+    }
+  })
 
-  @is_showing = was_showing
   if decision is some(own) {
     _ = @deciding.pop()
 

@@ -147,7 +147,7 @@ fn Tracer.is_dict(self, value: Value) -> Bool {
 // A dict that's being merged with something else. If it only has decisions, then whatever picked it
 // sets those, and doesn't pick the record that it's added to.
 fn Tracer.as_addition(edit self, site: Site, dict: Value) -> Value {
-  if @is_printing or dict.influences.is_empty() { return dict }
+  if @printing.at_any_depth or dict.influences.is_empty() { return dict }
   if not @is_dict(dict) or not @inputs_in(dict).is_empty() { return dict }
 
   var names = Set<Text>()

@@ -32,7 +32,9 @@ fn Tracer.choose_score(
 // The value is given to the applicant whose record or id is `owner`. A record that's a copy, or is
 // from one of two lists, may be that applicant's own whichever is picked.
 fn Tracer.hand_over(edit self, site: Site, owner: Value, value: Value) {
-  if @is_showing or value.reads.size > 1 or value.objects().any(id => @is_fresh(id)) { return }
+  if @printing.directly or value.reads.size > 1 or value.objects().any(id => @is_fresh(id)) {
+    return
+  }
 
   // If it's one of the scored records itself, then this only sets another of its fields.
   owners = owner.objects()

@@ -83,9 +83,9 @@ fn Tracer.call_shared(edit self, scope: Int, call: FunctionCall) -> Value {
   @remember_variables()
   if @calls.summaries[scope].traced_in != @circumstances() {
     was_shared = replace(edit @calls.is_shared, true)
-    was_printing = replace(edit @is_printing, false)
-    _ = @run_body(scope, call, Map())
-    (@calls.is_shared, @is_printing) = (was_shared, was_printing)
+    printing = @printing.in_try_or_shared_scope()
+    _ = @with_printing(printing, tracer => tracer.run_body(scope, call, Map()))
+    @calls.is_shared = was_shared
     @calls.summaries[scope].traced_in = @circumstances()
   }
 

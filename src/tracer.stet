@@ -39,6 +39,7 @@ part order
 part pairing
 part picked_tables
 part presence
+part printing
 part queries
 part read_scores
 part row_copies
@@ -118,8 +119,7 @@ type Tracer {
   deciding: List<Int> = [],    // the decisions whose functions it's in
   open_loops: List<Int> = [],  // the `for` loops that it's in, in any frame
   attempts: List<Attempt> = [],
-  is_printing: Bool = false,  // whether the arguments of a `print` are being evaluated
-  is_showing: Bool = false,   // the same, outside any function that they call
+  printing: Printing = Printing {},
 
   // The objects, and what's happened to them
   objects: Map<ObjectKey, Object> = Map(),
