@@ -178,7 +178,7 @@ fn Tracer.read_key(edit self, site: Site, holder: Value, key: Value) -> Value {
   value.influences.add_all(@read_listed_table(site, holder, key))
   value.influences.add_all(@read_any_column(site, holder, key))
   if key.may_be_none {
-    value.influences.add_all(@read_listed_name(site, holder, "<None>"))
+    value.influences.add_all(@read_listed_name(site, holder, none_key))
   }
 
   for shape in key.shapes {

@@ -88,7 +88,7 @@ fn Tracer.call_outside(
     is_draw = key is some(verb) and models.is_draw(verb) and callee.generators().is_empty()
     call = LibraryCall {
       site,
-      name: if is_draw { "random" } else { "a function" },
+      name: if is_draw { "random" } else { unnamed_function },
       receiver,
       arguments,
       is_method: false,

@@ -26,6 +26,8 @@ type Linking {
   field: Int,
   decision: Int,
   name: Text,
+  // of its endings. If fields shared one, a chain could leave by another field's ending
+  scope: Int,
   own_inputs: Set<Int> = Set(),  // the inputs that the decision itself is, and their parts
   reached: Value = Value {},
 }
@@ -105,7 +107,7 @@ fn Tracer.link_decision(edit self, decision: Int) -> Bool {
 fn Tracer.link_pair(edit self, field: Int, decision: Int) -> Bool {
   decided = copy @decided[decision]
   name = copy @policy.decisions[decision]
-  var linking = Linking { field, decision, name }
+  var linking = Linking { field, decision, name, scope: @new_scope() }
   linking.own_inputs = @own_inputs_of(linking)
   for (_, site), setting in decided.settings {
     ending = Ending { step: Step { site, action: :decides(name) }, time: setting.time }
@@ -257,8 +259,7 @@ fn Tracer.end_chain(edit self, linking: Linking, cause: Int, ending: Step) {
   var last = cause
   if not (@graph.step_at(cause)?.action is some(:assigns(name) | :receives(name))
       and name == linking.name) {
-    // Each field's endings have a scope of their own, or its chains could leave by another's.
-    last = @graph.step_node(outside - linking.field, ending)
+    last = @graph.step_node(linking.scope, ending)
     @graph.link(cause, last)
   }
 

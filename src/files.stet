@@ -86,7 +86,7 @@ fn Tracer.read_path(edit self, site: Site, path: Value) -> Value {
 fn Tracer.as_text(edit self, site: Site, take contents: Value) -> Value {
   for id in contents.objects() {
     if @inputs.get(id)?.origin is not some(:file) { continue }
-    text = @input_part(id, "<text>", 0)
+    text = @input_part(id, text_key, 0)
     @inputs[text].is_text = true
     for view in copy @inputs[id].views { @add_view(text, View { ..view, part: :text }) }
     if not @inputs[text].views.is_empty() {

@@ -194,7 +194,7 @@ fn Tracer.read_input_values(
     if position is none
         and not key.shapes.is_empty()
         and @inputs[id].views.any(view => view.part is :parsed) {
-      any_part = @input_part(id, "<any>", 1)
+      any_part = @input_part(id, any_key, 1)
       @note_parsed_part(id, any_part, none)
       value.shapes.add(:object(any_part))
       continue

@@ -96,7 +96,7 @@ fn Tracer.made_by_factory(edit self, site: Site, id: Int) -> Value {
   factories.absorb(@only(given, kind => kind is :class))
   if factories.shapes.is_empty() { return Value {} }
 
-  (cursor, row) = (@input_part(id, "<cursor>", 0), @input_part(id, "<row>", 1))
+  (cursor, row) = (@input_part(id, cursor_key, 0), @input_part(id, row_key, 1))
   @add_queries(row, copy @inputs[id].queries)
   @inputs[row].fetched = :row
   made = @call(site, factories, Arguments.of([values.of(:object(cursor)), values.of(:object(row))]))

@@ -5,7 +5,7 @@ part of tracer
 // An input that stands for the columns that something made here has got from this source.
 fn Tracer.add_columns(edit self, site: Site, made: Value, source: Value, views: Set<View>) {
   from = @inputs_in(source).keys().first_where(id => not @inputs[id].views.is_empty()) else return
-  marker = @input_part(from, "<{site} in {@frame.scope}>", 1)
+  marker = @input_part(from, marker_key(@frame.scope, site), 1)
   @inputs[marker].is_marker = true
   for view in views { @add_view(marker, view) }
   for id in made.objects() {

@@ -277,7 +277,7 @@ fn Tracer.call_on_sheet(edit self, model: Model, call: LibraryCall) -> Influence
 
   // A method may have been kept for later.
   kept = call.receiver.objects().first_where(id => @inputs.get(id)?.key is not none)
-  name = if call.name == "a function" and kept is some(id) {
+  name = if call.name == unnamed_function and kept is some(id) {
     (@inputs[id].key else "").lower_ascii()
   } else {
     call.verb().lower_ascii()
@@ -393,16 +393,16 @@ fn Tracer.link_walks(edit self) {
   }
 
   walks = @cells.walks.filter(step => not @walks_records(step))
-  field_count = @policy.forbidden.size
-  for field in 0..field_count {
-    var from = walks.map(step => (@graph.field_node(field), step)), seen = Influences()
+  for field in 0..@policy.forbidden.size {
+    var from = walks.map(step => (@graph.field_node(field), step)), twins = Map<Int, Int>()
     while from.pop() is some((cause, node)) {
       if @cells.pairings.get(node)?.has(field) == true { continue }
       if @graph.step_at(node) is some(step) and not @cells.choices.has(node) {
-        twin = @graph.step_node(outside - field - field_count * node, step)
+        is_new = not twins.has(node)
+        twin = twins.get_or_insert_by(node, () => @add_twin(step))
         @graph.link(cause, twin)
         @check_effort(step.site)
-        if seen.add(node) { from.extend(@graph.links[node].map(next => (twin, next))) }
+        if is_new { from.extend(@graph.links[node].map(next => (twin, next))) }
       } else {
         @graph.link(cause, node)
       }

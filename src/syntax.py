@@ -1,4 +1,8 @@
-"""Translates Python's ast into the smaller language of syntax.stet. Nothing here runs a script."""
+"""Translates Python's ast into the smaller language of syntax.stet. Nothing here runs a script.
+
+Where it spells one construct out as others, it makes up variables and functions with names such as "<subject>". No
+script can write such a name, so they never clash with its own.
+"""
 
 import ast
 import itertools

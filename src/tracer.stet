@@ -30,6 +30,7 @@ part library_files
 part listed
 part listed_tables
 part listed_writes
+part made_up
 part mappings
 part modules
 part naming
@@ -87,9 +88,6 @@ pub data Unfollowable { site: Site, what: Text }
 // The tracing was given up at this site.
 pub data TooComplex { site: Site }
 
-// The scope of whoever runs the scripts.
-const outside = -1
-
 type Variables = Map<Text, Frozen<Value>>
 
 // One run of a function, or of a script's top level.
@@ -109,6 +107,7 @@ type Tracer {
   runs: List<Runs>,  // by the script's position
   graph: Graph,
   decided: Map<Int, Decided> = Map(),  // by the decision's position in the policy
+  last_new_scope: Int = outside,
   refusal: Unfollowable? = none,
   kept: Int = 0,  // how many records of its work have been counted as effort
 

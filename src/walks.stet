@@ -35,10 +35,6 @@ fn Tracer.expose_walk(edit self, walk: Int) { @link_columns(walk, walk) }
 // Links the columns to a copy of all that each walk influences, which leaves out its ends. An error
 // leads back to the steps themselves, since it may skip another cell's turn.
 fn Tracer.link_column_walks(edit self) {
-  // The scopes from here down are free.
-  size = @graph.links.size
-  var scope = outside - @policy.forbidden.size * (size + 1)
-
   for walk in @listed.walks.keys() {
     ends = copy @listed.walks[walk].ends
     if ends.is_empty() {
@@ -47,7 +43,7 @@ fn Tracer.link_column_walks(edit self) {
     }
 
     var twins = Map<Int, Int>()
-    twins[walk] = @graph.step_node(scope, @graph.step_at(walk) else panic("a walk is a step"))
+    twins[walk] = @add_twin(@graph.step_at(walk) else panic("a walk is a step"))
     @link_columns(walk, twins[walk])
     var at = 0
     while at < twins.size {
@@ -55,7 +51,8 @@ fn Tracer.link_column_walks(edit self) {
       for next in copy @graph.links[node] {
         if ends.has(next) { continue }
         if @graph.step_at(next) is some(step) and step.action is not :may_fail | :passes_on(_) {
-          @graph.link(twin, twins.get_or_insert(next, @graph.step_node(scope - next, step)))
+          next_twin = twins.get_or_insert_by(next, () => @add_twin(step))
+          @graph.link(twin, next_twin)
           @check_effort(step.site)
         } else {
           @graph.link(twin, next)
@@ -64,7 +61,5 @@ fn Tracer.link_column_walks(edit self) {
 
       at += 1
     }
-
-    scope -= size
   }
 }

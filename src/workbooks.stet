@@ -329,7 +329,7 @@ fn Tracer.read_numbered_column(
   column: Value?,
   first: Int,
 ) -> Influences {
-  row = @input_part(id, "<row>", 1)
+  row = @input_part(id, row_key, 1)
   @add_view(row, View { ..sheet, part: :row })
   @add_view(result, View { ..sheet, part: :cell })
 
