@@ -373,133 +373,6 @@ fn Tracer.library_result(edit self, site: Site) -> Value {
   result
 }
 
-// Nothing is known about the call, so its result depends on all that it's given, and may be any of
-// it. If the result is thrown away, the call must be there to change something.
-fn Tracer.call_unknown(edit self, call: LibraryCall, may_change_arguments: Bool) -> Value {
-  site = call.site
-  operands = call.operands()
-  data = @only(operands, kind => kind.is_data())
-  event_count = @events.size
-  listing = @listing(site, data)
-  var items = @only(listing.items, kind => kind.is_data()).without_influences()
-
-  // A row factory is traced again wherever the result's rows are read.
-  for event in @events[event_count..] {
-    if event is :made(id) { items.shapes.swap_remove(:object(id)) }
-  }
-
-  var causes = @whole(site, operands).union(@whole(site, call.receiver))
-  causes.add_all(@mentioned_fields(site, call.arguments))
-  causes.add_all(@run_sql(call))
-  draw_count = @generators.draws.size
-  hands_on_listed = @hands_on_listed(call, items)
-  passed = if hands_on_listed { Value {} } else { data.without_influences() }
-  causes.add_all(@call_back(call, passed, Listing { ..listing, items }))
-
-  use = models.file_use(
-    call.name,
-    is_on_text: call.is_method and call.receiver.objects().is_empty(),
-  )
-  files = if use is :unsure | :opens | :reads | :writes { @files_given(call, use) } else { Names() }
-  is_paired = not @paired_table(call).is_empty()
-  is_known = hands_on_listed
-    or is_paired
-    or not @opened_books(call, files).is_empty()
-    or not @kept_table(call).is_empty()
-  if is_known or @is_on_workbook(call) or @hands_on_rows(call) {
-    causes = @without_row_uses(site, causes)
-  }
-
-  if not is_known { causes.add_all(@use_given_views(call)) }
-  causes.add_all(@library_reads(call, use, files))
-  causes.add_all(@may_draw(site, @generators_in(call.arguments.any_value()), causes))
-  node = @step(site, :calls(call.name), causes)
-  @library_writes(call, use, files, node)
-  @decide_keywords(call)
-  if call.name == "itertools.chain" { @join_all(site, call.arguments.positional) }
-
-  // A function that saves a file has done its work by that.
-  is_saving = use is :writes and not call.is_method and not @files_given(call, :unsure).is_empty()
-  changes_subject = models.changes_subject(call.name)
-  if changes_subject or (call.arguments.is_result_unused and not is_saving) {
-    is_shown = frames.only_shows(call.name) and @may_come_from_frame(call.receiver)
-    var changed = if is_shown { Value {} } else { copy call.receiver }
-    if may_change_arguments { changed.absorb(@changeable(site, call.arguments)) }
-    @may_change(call, changed, node)
-  }
-
-  // What's pushed or put can be got back, and is still the same object.
-  if changes_subject {
-    item = call.argument(if call.is_method { 0 } else { 1 })
-    @keep_in(site, call.subject(), :other, item)
-    @store(call.subject(), :other, item.without_influences())
-  }
-
-  var result = @library_result(site)
-  starts_empty = models.makes_container(call.name)
-    and operands.objects().all(id => models.makes_container(@inputs.get(id)?.name else ""))
-  is_bounded = call.name == "collections.deque" and @parameter(call, 1, ["maxlen"]) is not none
-  for id in result.objects() {
-    @inputs[id].starts_empty = starts_empty
-    @object(id).is_bounded = is_bounded
-    @inputs[id].may_be_argument = operands.shapes.any(shape => @is_callback(shape))
-    for given in operands.objects() { @object(given).passed_to.add(id) }
-  }
-
-  @relate(result, operands)
-  @pass_on_queries(call, result)
-  @pass_on_frame(call, result)
-  @note_whole_frame(call, use, result)
-  var picked = @call_on_table(call, use, files, result)
-  @keep_columns_readable(call, result)
-  @decide_columns(call, result, node)
-  for id in result.objects() { picked.add_all(@call_on_workbook(call, files, id)) }
-  if call.arguments.keywords.get("default_factory") is some(factory) {
-    @keep_factory(result, factory)
-  }
-
-  if is_paired { return result.after(node) }
-
-  // What's made from a frame has columns of its own.
-  var own_items = @only(items, kind => kind is not :input)
-  own_items.shapes.remove_all(@written_columns(@only_loaded_frames(data)).shapes)
-  @store(result, :other, own_items)
-  if hands_on_listed { @hand_on(result, listing.items) }
-  result.absorb(own_items)
-  result.absorb(@only(operands, kind => kind is not :input | :opaque))
-  if use is :unsure | :opens and not @is_on_workbook(call) {
-    result.shapes.extend(files.map(name => Shape.file(name, :either)))
-  }
-
-  result.shapes.extend(@generators_since(draw_count).map(id => Shape.generator(id)))
-  values.any_of([result.after(node).influenced_by(picked), @one_row_made(site)])
-}
-
-// The collections and records among the arguments, and their items. A field's value is taken to be
-// a number or a text, unless it's the first argument.
-fn Tracer.changeable(edit self, site: Site, arguments: Arguments) -> Value {
-  var changed =
-    @only(arguments.any_value(), kind => kind.is_data() and kind is not :tuple | :opaque)
-  changed.shapes.retain(
-    shape => not (shape is :object(id)
-      and @inputs.get(id) is some(input)
-      and input.is_field_value())
-  )
-  changed.absorb(@only(arguments.at(0) else Value {}, kind => kind is :input))
-
-  // A frame may be a copy, and a change to it leaves the columns that it was made from alone.
-  frame = @only_loaded_frames(arguments.at(0) else Value {})
-  items = @listing(site, changed.with_shapes(changed.shapes.difference(frame.shapes))).items
-  changed.absorb(frame)
-  for id in items.objects() {
-    if not (@inputs.get(id) is some(input) and input.is_field_value()) {
-      changed.shapes.add(:object(id))
-    }
-  }
-
-  changed.without_influences()
-}
-
 // A library may call a function that it's given, on the other arguments or their items.
 fn Tracer.call_back(edit self, call: LibraryCall, data: Value, listing: Listing) -> Influences {
   site = call.site

@@ -330,6 +330,14 @@ pub fn makes_container(name: Str) -> Bool {
     | "dataclasses.field"
 }
 
+// The position and the keyword of the argument that makes a collection drop its oldest items.
+pub fn size_limit(name: Str) -> (Int, Str)? {
+  if name == "collections.deque" { (1, "maxlen") } else { none }
+}
+
+// Whether a call with no model gives the items of all its arguments, one after another.
+pub fn joins_arguments(name: Str) -> Bool { name == "itertools.chain" }
+
 // A function's name without its module.
 pub fn verb_of(name: Str) -> Str { name.cut_last('.').1 else name }
 

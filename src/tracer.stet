@@ -53,6 +53,7 @@ part statements
 part summaries
 part table_kinds
 part tables
+part unknown_calls
 part walks
 part workbooks
 
