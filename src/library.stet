@@ -151,6 +151,7 @@ fn Tracer.may_change(edit self, call: LibraryCall, changed: Value, node: Int) {
   if frames.overwrites_rows(call.name) { @expose_decisions(changed) }
 }
 
+// Says which code traces each model. One that takes more than an expression has its own function.
 fn Tracer.apply(edit self, model: Model, call: LibraryCall) -> Value {
   site = call.site
   match model {
@@ -165,26 +166,10 @@ fn Tracer.apply(edit self, model: Model, call: LibraryCall) -> Value {
     :calculation => values.scalar(@whole(site, call.operands())).chosen_by(call.operands().choices)
     :formatting => values.scalar(@whole(site, call.operands()))
     :unchanged => call.subject().influenced_by(call.arguments.any_value().influences)
-    :settings => {
-      parser = @library_result(site)
-      for id in parser.objects() { @inputs[id].is_parser = true }
-      parser
-    }
-    :query => {
-      @keep_choices(site, call.argument(1).choices)
-      @call_unknown(call, may_change_arguments: false)
-    }
+    :settings => @make_parser(call)
+    :query => @run_query(call)
     :unfollowable => @refuse(site, call.name)
-    :len => {
-      raw_text = @note_use(site, @inputs_in(call.subject()), :counted)
-      size = if call.verb() == "bool" {
-        @truth(call.subject())
-      } else {
-        @count(site, call.subject())
-      }
-
-      values.scalar(size.union(raw_text))
-    }
+    :len => @length(call)
     :isinstance if call.name == "type" => @type_of(call.operands())
     :isinstance => values.scalar(call.operands().influences)
     :sum => @total(call)
@@ -192,11 +177,7 @@ fn Tracer.apply(edit self, model: Model, call: LibraryCall) -> Value {
     :next => @next(call)
     :range => @list_of_scalars(call)
     :list => @copy_items(site, call.subject(), @subject_listing(call))
-    :set => {
-      set = @make(site, :list)
-      @fill(set, @as_set(site, set, @subject_listing(call)))
-      set
-    }
+    :set => @make_set(call)
     :sorted => @make_list(site, @sorted(call, call.subject()))
     :nlargest => @best_few(call)
     :iter if call.arguments.positional.size == 2 => @call_unknown(call, may_change_arguments: false)
@@ -214,20 +195,13 @@ fn Tracer.apply(edit self, model: Model, call: LibraryCall) -> Value {
     :sample => @make_list(site, @sample(call))
     :shuffle => @shuffle(call)
     :sort => @sort(call)
-    :reverse => {
-      @reorder(site, :sorts, call.receiver, Set())
-      Value {}
-    }
+    :reverse => @reverse(call)
     :append => @add_items(call, Listing { items: call.argument(0) })
     :insert =>
       @add_items(call, Listing { items: call.argument(1), order: @whole(site, call.argument(0)) })
     :extend => @add_items(call, @listing(site, call.argument(0)))
     :add => @add_items(call, @as_set(site, call.receiver, Listing { items: call.argument(0) }))
-    :remove => {
-      found = @find(call)
-      @remove_items(site, call.receiver, found)
-      Value { influences: found }
-    }
+    :remove => @remove(call)
     :index => @find_column(call)
       else @as_column(call, values.scalar(@find(call).union(@order_of(call.receiver))))
     :count => values.scalar(@find(call))
@@ -235,35 +209,15 @@ fn Tracer.apply(edit self, model: Model, call: LibraryCall) -> Value {
     :defaultdict => @make_defaultdict(call)
     :update => @update_method(call)
     :get => @get(call)
-    :setdefault => {
-      @keep_under(site, call.receiver, call.argument(0), call.argument(1))
-      @write_key(site, call.receiver, call.argument(0), call.argument(1))
-      @read_key(site, call.receiver, call.argument(0))
-    }
+    :setdefault => @setdefault(call)
     :pop => @pop(call)
     :popitem => @entry_of(call).influenced_by(@pop(call).influences)
     :keys => @view(call, @keys_of(call.receiver))
     :values => @view(call, @read_values(site, call.receiver, key: values.of(:scalar)))
     :items => @view(call, @entry_of(call))
-    :duplicate => {
-      copying = if call.name == "copy.deepcopy" {
-        @note_deep_copy(site, call.subject())
-      } else {
-        Influences()
-      }
-
-      @duplicate(site, call.subject()).influenced_by(copying)
-    }
-    :getattr => {
-      var value = @getattr(site, call.argument(0), call.argument(1))
-      value.absorb(call.argument(2))
-      value
-    }
-    :setattr => {
-      @keep_under(site, call.argument(0), call.argument(1), call.argument(2))
-      @write_key(site, call.argument(0), call.argument(1), call.argument(2))
-      Value {}
-    }
+    :duplicate => @call_copy(call)
+    :getattr => @call_getattr(call)
+    :setattr => @call_setattr(call)
     :hasattr => values.scalar(@search(site, call.argument(1), call.argument(0), :attribute))
     :vars => call.arguments.at(0) else @refuse(site, "vars")
     :itemgetter => @make_getter(call)
@@ -285,42 +239,17 @@ fn Tracer.apply(edit self, model: Model, call: LibraryCall) -> Value {
     :format => @text_result(call, file_names.filled(call.receiver, label => call.filler(label)))
     :strip => stripped(call)
     :open => @open_file(call)
-    :read_csv => {
-      index = Arguments.of([@keyword(site, call.arguments, "index_col") else Value {}])
-      path = @file_subject(call)
-      (files, frame) = (file_names.of(path), @read_path(site, path))
-      @note_from_frame(frame)
-      for id in frame.objects() { @inputs[id].is_whole_frame = true }
-      causes = @mentioned_fields(site, index).union(@load_table(call, files, frame))
-      if not causes.is_empty() { @mark(frame, :presence("index"), causes) }
-      used = call.arguments.keywords.get("usecols") else Value {}
-      (@pick_by_names(site, frame, used) else frame).influenced_by(causes)
-    }
-    :read_text => {
-      file = @read_path(site, call.receiver)
-      @as_text(site, @with_lines(site, file, file_names.of(call.receiver)))
-    }
+    :read_csv => @read_csv(call)
+    :read_text => @read_text(call)
     :splitlines => @make_list(site, @listing(site, @without_text(call.receiver)))
     :write_text => @write_text(call, @open_path(site, call.receiver, values.of(:text("w"))))
-    // A change to a shelf is a change to its file.
-    :shelve => {
-      var shelf = @read_path(site, @file_subject(call))
-      shelf.absorb(@files_at(@file_subject(call)))
-      shelf
-    }
-    :string_io => {
-      buffer = @call_unknown(call, may_change_arguments: false)
-      for id in @library_result(site).objects() { @inputs[id].is_in_memory = true }
-      buffer
-    }
+    :shelve => @open_shelf(call)
+    :string_io => @make_buffer(call)
     :loads if call.name == "json.loads" => @parse_lines(call, @parse_file(call), :parsed)
     :loads => @parse_file(call)
     :reader => @make_reader(call)
     :load => @load_file(call)
-    :seek => {
-      @remove_items(site, call.receiver, @whole(site, call.arguments.any_value()))
-      @write_text(call, call.receiver)
-    }
+    :seek => @seek(call)
     :print => @write_text(call, @keyword(site, call.arguments, "file") else @standard_output())
     :write => @write_method(call)
     :writerow => @write_rows(call, Listing { items: call.argument(0) })
@@ -334,6 +263,12 @@ fn Tracer.apply(edit self, model: Model, call: LibraryCall) -> Value {
 fn Tracer.exit(edit self, site: Site) -> Value {
   @may_exit(:raised("SystemExit"), @effect(site, :exits, Set()))
   Value {}
+}
+
+fn Tracer.make_parser(edit self, call: LibraryCall) -> Value {
+  parser = @library_result(call.site)
+  for id in parser.objects() { @inputs[id].is_parser = true }
+  parser
 }
 
 fn Tracer.is_parser(self, value: Value) -> Bool {

@@ -210,3 +210,28 @@ fn Tracer.add_argument(edit self, call: LibraryCall) -> Value {
 
   Value {}
 }
+
+// `Path.read_text`
+fn Tracer.read_text(edit self, call: LibraryCall) -> Value {
+  file = @read_path(call.site, call.receiver)
+  @as_text(call.site, @with_lines(call.site, file, file_names.of(call.receiver)))
+}
+
+// A change to a shelf is a change to its file.
+fn Tracer.open_shelf(edit self, call: LibraryCall) -> Value {
+  var shelf = @read_path(call.site, @file_subject(call))
+  shelf.absorb(@files_at(@file_subject(call)))
+  shelf
+}
+
+// `io.StringIO` and the like
+fn Tracer.make_buffer(edit self, call: LibraryCall) -> Value {
+  buffer = @call_unknown(call, may_change_arguments: false)
+  for id in @library_result(call.site).objects() { @inputs[id].is_in_memory = true }
+  buffer
+}
+
+fn Tracer.seek(edit self, call: LibraryCall) -> Value {
+  @remove_items(call.site, call.receiver, @whole(call.site, call.arguments.any_value()))
+  @write_text(call, call.receiver)
+}

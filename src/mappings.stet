@@ -91,6 +91,12 @@ fn Tracer.get(edit self, call: LibraryCall) -> Value {
   value
 }
 
+fn Tracer.setdefault(edit self, call: LibraryCall) -> Value {
+  @keep_under(call.site, call.receiver, call.argument(0), call.argument(1))
+  @write_key(call.site, call.receiver, call.argument(0), call.argument(1))
+  @read_key(call.site, call.receiver, call.argument(0))
+}
+
 fn Tracer.pop(edit self, call: LibraryCall) -> Value {
   site = call.site
   key = call.arguments.at(0) else values.of(:scalar)
@@ -137,6 +143,17 @@ fn Tracer.entry_of(edit self, call: LibraryCall) -> Value {
   (site, dict) = (call.site, call.receiver)
   keys = @keys_of(dict).influenced_by(@items_in_line(call))
   @make_tuple(site, [keys, @read_values(site, dict, key: values.of(:scalar))])
+}
+
+// `copy`, `copy.copy` and `copy.deepcopy`
+fn Tracer.call_copy(edit self, call: LibraryCall) -> Value {
+  copying = if call.name == "copy.deepcopy" {
+    @note_deep_copy(call.site, call.subject())
+  } else {
+    Influences()
+  }
+
+  @duplicate(call.site, call.subject()).influenced_by(copying)
 }
 
 // A deep copy is traced as a shallow one, which can only add influence.
@@ -190,6 +207,18 @@ fn Tracer.getattr(edit self, site: Site, holder: Value, key: Value) -> Value {
   }
 
   value
+}
+
+fn Tracer.call_getattr(edit self, call: LibraryCall) -> Value {
+  var value = @getattr(call.site, call.argument(0), call.argument(1))
+  value.absorb(call.argument(2))
+  value
+}
+
+fn Tracer.call_setattr(edit self, call: LibraryCall) -> Value {
+  @keep_under(call.site, call.argument(0), call.argument(1), call.argument(2))
+  @write_key(call.site, call.argument(0), call.argument(1), call.argument(2))
+  Value {}
 }
 
 // `itemgetter` and `attrgetter` give a function, which holds its keys. With several keys it gives a

@@ -124,3 +124,9 @@ fn Input.reads_column(self, use: Use, field: Str) -> Bool {
   position = if use is :position(at) { some(at) } else { none }
   is_read and @queries.any(query => sql.fetches(query, field, position))
 }
+
+// A picked score is kept if it's among a query's parameters.
+fn Tracer.run_query(edit self, call: LibraryCall) -> Value {
+  @keep_choices(call.site, call.argument(1).choices)
+  @call_unknown(call, may_change_arguments: false)
+}

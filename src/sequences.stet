@@ -11,6 +11,12 @@ fn Tracer.make_iterator(edit self, site: Site, listing: Listing) -> Value {
   iterator
 }
 
+fn Tracer.make_set(edit self, call: LibraryCall) -> Value {
+  set = @make(call.site, :list)
+  @fill(set, @as_set(call.site, set, @subject_listing(call)))
+  set
+}
+
 // What decides how two items compare, given the call's `key` and `reverse`.
 fn Tracer.comparison(edit self, call: LibraryCall, listing: Listing) -> Influences {
   site = call.site
@@ -85,6 +91,18 @@ fn Tracer.total(edit self, call: LibraryCall) -> Value {
   listing = @subject_listing(call)
   values.scalar(@whole(site, listing.items).union(listing.members).union(@whole(site, start)))
     .chosen_by(listing.items.choices)
+}
+
+// `len` and `bool`
+fn Tracer.length(edit self, call: LibraryCall) -> Value {
+  raw_text = @note_use(call.site, @inputs_in(call.subject()), :counted)
+  size = if call.verb() == "bool" {
+    @truth(call.subject())
+  } else {
+    @count(call.site, call.subject())
+  }
+
+  values.scalar(size.union(raw_text))
 }
 
 // `range` and `split`, whose length and items depend on all that they're given.
@@ -204,6 +222,11 @@ fn Tracer.sort(edit self, call: LibraryCall) -> Value {
   Value {}
 }
 
+fn Tracer.reverse(edit self, call: LibraryCall) -> Value {
+  @reorder(call.site, :sorts, call.receiver, Set())
+  Value {}
+}
+
 fn Tracer.add_items(edit self, call: LibraryCall, added: Listing) -> Value {
   @extend(call.site, call.receiver, added)
   if call.name is "insert" | "appendleft" | "extendleft" { @shift_cells(call.receiver, :moved) }
@@ -215,6 +238,12 @@ fn Tracer.remove_items(edit self, site: Site, holder: Value, causes: Influences)
   @alter(site, holder, :members, removal)
   @shift_cells(holder, :moved)
   @alter(site, @only(holder, kind => kind is not :list | :iterator), :other, removal)
+}
+
+fn Tracer.remove(edit self, call: LibraryCall) -> Value {
+  found = @find(call)
+  @remove_items(call.site, call.receiver, found)
+  Value { influences: found }
 }
 
 // `index`, `count` and `remove` look for their argument among the items.

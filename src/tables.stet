@@ -62,6 +62,20 @@ fn Tracer.load_table(edit self, call: LibraryCall, files: Names, result: Value) 
   if is_seen and is_by_position { @read_table_cells(call.site, tables, :fixed) } else { Set() }
 }
 
+// `pandas.read_csv` and the like, which read no column but those that they're told to pick or index
+// by.
+fn Tracer.read_csv(edit self, call: LibraryCall) -> Value {
+  index = Arguments.of([@keyword(call.site, call.arguments, "index_col") else Value {}])
+  path = @file_subject(call)
+  (files, frame) = (file_names.of(path), @read_path(call.site, path))
+  @note_from_frame(frame)
+  for id in frame.objects() { @inputs[id].is_whole_frame = true }
+  causes = @mentioned_fields(call.site, index).union(@load_table(call, files, frame))
+  if not causes.is_empty() { @mark(frame, :presence("index"), causes) }
+  used = call.arguments.keywords.get("usecols") else Value {}
+  (@pick_by_names(call.site, frame, used) else frame).influenced_by(causes)
+}
+
 // A loader that isn't modeled gives a frame with any columns, unless a query or a list picks them.
 // Picking them that way has read them.
 fn Tracer.note_whole_frame(edit self, call: LibraryCall, use: FileUse, result: Value) {
