@@ -18,6 +18,9 @@ type Decided {
   handling: Handling = Handling {},
 }
 
+// Where it's first set, or else first named.
+fn Decided.first_site(self) -> Site { @settings.keys().first()?.1 else @site }
+
 // The last step of a chain, unless what it leads to is changed after this time.
 type Ending { step: Step, time: Int }
 
@@ -30,6 +33,10 @@ type Linking {
   scope: Int,
   own_inputs: Set<Int> = Set(),  // the inputs that the decision itself is, and their parts
   reached: Value = Value {},
+}
+
+fn Linking.setting_at(self, site: Site, time: Int) -> Ending {
+  Ending { step: Step { site, action: :decides(@name) }, time }
 }
 
 fn Linking.change_at(self, site: Site, time: Int) -> Ending {
@@ -104,16 +111,35 @@ fn Tracer.link_decision(edit self, decision: Int) -> Bool {
   is_made
 }
 
+// An influence gets the ending of whichever stage reaches it first. So the lines that set the
+// decision come first, and those that only may change it come later.
 fn Tracer.link_pair(edit self, field: Int, decision: Int) -> Bool {
   decided = copy @decided[decision]
   name = copy @policy.decisions[decision]
   var linking = Linking { field, decision, name, scope: @new_scope() }
   linking.own_inputs = @own_inputs_of(linking)
-  for (_, site), setting in decided.settings {
-    ending = Ending { step: Step { site, action: :decides(name) }, time: setting.time }
-    @link_held(edit linking, [(ending, setting.value)])
-  }
 
+  @link_settings(edit linking, decided)
+  @link_work(edit linking, decided)
+  @link_unknown_keys(edit linking, decided)
+  @link_last_turns(edit linking, decided)
+  @link_unset(edit linking, decided)
+  @link_choices(edit linking)
+  @link_handovers(edit linking)
+  @link_cached_reads(edit linking, decided)
+  @link_merges(edit linking, decided)
+  @link_handling(edit linking, decided.handling)
+  not (decided.settings.is_empty() and linking.reached.influences.is_empty())
+}
+
+fn Tracer.link_settings(edit self, edit linking: Linking, decided: Decided) {
+  for (_, site), setting in decided.settings {
+    @link_held(edit linking, [(linking.setting_at(site, setting.time), setting.value)])
+  }
+}
+
+// The changes that the decision's function makes, if it returns nothing.
+fn Tracer.link_work(edit self, edit linking: Linking, decided: Decided) {
   for (id, slot, site) in decided.work {
     if slot is :named(key) | :key(key) | :presence(key) and @is_carried_by(linking, id, key) {
       continue
@@ -122,39 +148,39 @@ fn Tracer.link_pair(edit self, field: Int, decision: Int) -> Bool {
     write = copy @object(id).writes[slot][site]
     @link_held(edit linking, [(linking.change_at(site, write.time), write.value)])
   }
+}
 
-  // A write under a key that isn't known may be to this decision.
-  first_site = decided.settings.keys().first()?.1 else decided.site
+// A write under a key that isn't known may be to this decision.
+fn Tracer.link_unknown_keys(edit self, edit linking: Linking, decided: Decided) {
+  first_site = decided.first_site()
   Effort.note(:scan, @objects.size)
   for id in 0..@objects.size {
     var held = copy (@object(id).slots.get(:other) else continue)
-    if not @exposes(id, name) {
+    if not @exposes(id, linking.name) {
       if not decided.holders.has(id) { continue }
       held.influences.retain_all(decided.value.influences)
       held.shapes.retain_all(decided.value.shapes)
     }
 
-    site = @object(id).writes.get(:named(name))?.key_at(0) else first_site
+    site = @object(id).writes.get(:named(linking.name))?.key_at(0) else first_site
     @link_held(edit linking, @endings(linking, linking.change_at(site, 0), id, :other, held))
   }
+}
 
-  // A loop's order decides which turn's value is left in a variable.
+// A loop's order decides which turn's value is left in a variable.
+fn Tracer.link_last_turns(edit self, edit linking: Linking, decided: Decided) {
   for (_, site), setting in decided.settings {
-    orders = Set.of(setting.loops).intersection(decided.value.influences)
-    ending = Ending { step: Step { site, action: :decides(name) }, time: setting.time }
-    @link_held(edit linking, [(ending, Value { influences: orders })])
+    orders = Value { influences: Set.of(setting.loops).intersection(decided.value.influences) }
+    @link_held(edit linking, [(linking.setting_at(site, setting.time), orders)])
   }
+}
 
-  // What's left was never set by the scripts, such as a list in the input.
-  @link_held(edit linking, [(linking.change_at(first_site, 0), decided.value)])
+// What the decision holds that the scripts never set, such as a list in the input.
+fn Tracer.link_unset(edit self, edit linking: Linking, decided: Decided) {
+  site = decided.first_site()
+  @link_held(edit linking, [(linking.change_at(site, 0), decided.value)])
   parts = values.of_objects(linking.own_inputs.keys())
-  @link_held(edit linking, [(linking.change_at(first_site, 0), parts)])
-  @link_choices(edit linking)
-  @link_handovers(edit linking)
-  @link_cached_reads(edit linking, decided)
-  @link_merges(edit linking, decided)
-  @link_handling(edit linking, decided.handling)
-  not (decided.settings.is_empty() and linking.reached.influences.is_empty())
+  @link_held(edit linking, [(linking.change_at(site, 0), parts)])
 }
 
 // Splits what a slot holds by the ending that each part gets.
