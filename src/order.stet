@@ -125,6 +125,18 @@ fn Tracer.note_made(edit self, id: Int) {
   for order in @open_loops { @turns[order].made.add(id) }
 }
 
+// Whether it's been made for the present turn of a loop.
+fn Tracer.is_fresh(self, id: Int) -> Bool {
+  @object(id).made_in is some(order) and @open_loops.has(order)
+}
+
+// Whether it stands for the items of an input, or for all that a finished loop has made.
+fn Tracer.is_one_of_many(self, id: Int) -> Bool {
+  if @inputs.get(id) is some(input) { return input.depth > 0 }
+
+  @object(id).made_in is not none and not @is_fresh(id)
+}
+
 fn Tracer.note_written(edit self, id: Int, slot: Slot) {
   for order in @open_loops {
     edit turns = @turns[order]

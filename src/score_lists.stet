@@ -181,21 +181,6 @@ fn Tracer.scored_inputs(self, decision: Int) -> Set<Int> {
   }))
 }
 
-// Whether these objects may have other scores than those. One line may score several records, but
-// a copy only has its original's score.
-fn Tracer.do_scores_differ(self, name: Str, inputs: Set<Int>, these: [Int], those: [Int]) -> Bool {
-  if @scores_of(these, name) != @scores_of(those, name) { return true }
-
-  (own, others) = (@scored_originals(name, inputs, these), @scored_originals(name, inputs, those))
-  not own.is_empty() and not others.is_empty() and own != others
-}
-
-fn Tracer.scored_originals(self, name: Str, inputs: Set<Int>, ids: [Int]) -> Set<Int> {
-  records = ids.flat_map(id => @scored_records(id, name))
-  written = records.filter(id => @object(id).writes.has(:named(name)))
-  Set.of(if records.is_empty() { ids.filter(id => inputs.has(id)) } else { written })
-}
-
 // The scored records that an object is or holds, or else the applicants that have no score. A lone
 // record from a caller may be any list's own, so it shows no difference.
 fn Tracer.candidates(self, name: Str, inputs: Set<Int>, id: Int) -> List<Int> {

@@ -43,10 +43,12 @@ part presence
 part printing
 part queries
 part read_scores
+part record_choices
 part row_copies
 part rows
 part scopes
 part score_lists
+part scores
 part sequences
 part sheets
 part statements
