@@ -2,26 +2,62 @@
 //
 // Picking one of the applicants changes nobody's score, but picking among the scores that one of
 // them could have does. Which it is can only be told from all that the scripts do with the records,
-// so choices are noted as they're met, and sorted out at the end. One only counts if what it picks
-// is kept, since it may just be printed.
+// so choices are noted as they're met, and sorted out at the end. `Occasion` lists the ways that a
+// script makes one, and `Between` says when each counts. Even then it has to be kept, since what it
+// picks may just be printed.
+//
+// read_scores.stet has two more cases: a score that's given to another applicant, and a cached one.
 part of tracer
 
 type Picks {
-  choices: Map<(Int, Site, Way, Int), Choice> = Map(),  // by scope and site, way and decision
+  // by scope, site, occasion and decision
+  choices: Map<(Int, Site, Occasion, Int), Choice> = Map(),
   list_reads: Map<(Int, Site, Lists), ListRead> = Map(),  // by scope and site
   handovers: Map<(Int, Site), Handover> = Map(),  // the same
   placed: Map<Place, Placing> = Map(),  // the latest in each
   holdings: Set<(Int, Int, Slot)> = Set(),  // whose a scored part is, and its object and slot
 }
 
-type Way = between | lookup | gift | item | list | line | join | read
+// How a script comes to make a choice. One expression may make a choice on several occasions.
+type Occasion =
+  // Between records
+  | either_record  // `raised if early else plain`, or two lines that each put one in the same place
+  | lookup  // `BANDS[surname]`
+  | given_to_applicant  // `a["band"] = band` or `bands[a["id"]] = band`, if the line is run
+  | score_read  // `band["score"]`, where there may be no other band to pick
+  // Between lists
+  | either_item  // `r if early else p`, where those are items of two lists
+  | either_list  // `(raised if early else plain)[n]`
+  | either_line  // two lines that put items of different lists in the same place
+  // Either that or a join
+  | joining  // `early + late`, `extend`, `update` and the like
+
+// What a choice is between, which decides whether it counts. Reads are of lists, and go by their
+// ids.
+type Between =
+  // It counts if one of them is scored, and isn't just an applicant's own (record_choices.stet).
+  | records(Among)
+  // It counts if two of those lists may score an applicant differently (score_lists.stet).
+  | lists(reads: Set<Int>)
+  // The same, but they also have to be seen to hold the same applicants (joined_lists.stet).
+  | join(Join)
+
+// Takes in what's been found on another visit to the same choice.
+fn Between.widen(edit self, found: Between) {
+  match found {
+    // Records that are ever apart stay so, and whose slot they're in may yet change.
+    :records(among) => if among is :apart or self is :records(:held_by(_)) { self = copy found }
+    :lists(reads) => if edit self is :lists(known) { known.add_all(reads) }
+    // It's of the same two reads each time.
+    :join(_) => {}
+  }
+}
 
 type Choice {
   decision: Int,
-  among: Among,
-  records: Set<Int> = Set(),
-  reads: Set<Int> = Set(),
-  causes: Influences = Set(),
+  between: Between,
+  records: Set<Int> = Set(),       // all that it may pick
+  causes: Influences = Set(),      // what picks one
   conditions: Influences = Set(),  // on a loop's item, which pick it as well
   kept_at: Site? = none,
 }
@@ -34,12 +70,11 @@ type Place { decision: Int?, id: Int, slot: Slot, order: Int? }
 type Placing { scope: Int, site: Site, value: Value }
 
 // Returns the choice's id, which is its position in the map.
-fn Tracer.note_choice(edit self, site: Site, way: Way, found: Choice) -> Int {
-  id = @picks.choices.position_or_insert((@frame.scope, site, way, found.decision), found)
+fn Tracer.note_choice(edit self, site: Site, occasion: Occasion, found: Choice) -> Int {
+  id = @picks.choices.position_or_insert((@frame.scope, site, occasion, found.decision), found)
   edit choice = @picks.choices.value_at(id)
-  if found.among is :apart or choice.among is :held_by(_) { choice.among = found.among }
+  choice.between.widen(found.between)
   choice.records.add_all(found.records)
-  choice.reads.add_all(found.reads)
   choice.causes.add_all(found.causes)
   choice.conditions.add_all(found.conditions)
   id
@@ -102,8 +137,8 @@ fn Tracer.keep_in(edit self, site: Site, holder: Value, slot: Slot, value: Value
 
       are_alike = @scores_of(last.objects(), name) == @scores_of(value.objects(), name)
       among: Among = if are_alike { @among(records) } else { :apart }
-      found = Choice { decision, among, records, causes: both.influences }
-      @keep_choices(site, Set.of([@note_choice(site, :between, found)]))
+      found = Choice { decision, between: :records(among), records, causes: both.influences }
+      @keep_choices(site, Set.of([@note_choice(site, :either_record, found)]))
     }
   }
 }
@@ -127,16 +162,17 @@ fn Tracer.keep_under(edit self, site: Site, holder: Value, key: Value, value: Va
   if is_in_record or @is_id(key) {
     among: Among = if is_in_record { :apart } else { :gathered }
     causes = @control().union(value.influences)
-    @keep_choices(site, @choose_record(site, :gift, among, value, causes))
+    @keep_choices(site, @choose_record(site, :given_to_applicant, among, value, causes))
     @hand_over(site, values.any_of([holder, key]), value)
   }
 }
 
+// Links what makes each choice to the decision, if the choice is kept and counts.
 fn Tracer.link_choices(edit self, edit linking: Linking) {
   Effort.note(:scan, @picks.choices.size)
   field = copy @policy.forbidden[linking.field]
   has_lists =
-    @picks.choices.any((_, choice) => choice.among is :lists and choice.kept_at is not none)
+    @picks.choices.any((_, choice) => choice.between is :lists(_) and choice.kept_at is not none)
   inputs = if has_lists { @scored_inputs(linking.decision) } else { Set<Int>() }
   var are_own = Map<(Int, Among), Bool>()
   for id in 0..@picks.choices.size {
@@ -146,19 +182,16 @@ fn Tracer.link_choices(edit self, edit linking: Linking) {
     Effort.note(:scan, choice.records.size)
     if choice.decision != linking.decision { continue }
 
-    is_of_scores = if choice.among is :lists {
-      @do_lists_differ(linking.name, inputs, choice)
-    } else if choice.among is :joined {
-      @has_two_scores_for_one(linking.name, choice)
-    } else {
-      choice.records.any(each => {
-        @has_score(linking, each) and not are_own.get_or_insert_by((each, choice.among), () => {
-          @is_own_record(each, choice.among, field)
-        })
+    counts = match choice.between {
+      :records(among) => choice.records.any(each => {
+        @has_score(linking, each)
+          and not are_own.get_or_insert_by((each, among), () => @is_own_record(each, among, field))
       })
+      :lists(reads) => @do_lists_differ(linking.name, inputs, reads, choice.records)
+      :join(join) => @has_two_scores_for_one(linking.name, join)
     }
 
-    if is_of_scores {
+    if counts {
       picks = Value { influences: choice.conditions.union(choice.causes) }
       @link_held(edit linking, [(linking.change_at(site, 0), picks)])
     }

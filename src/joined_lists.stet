@@ -5,6 +5,9 @@
 // are filed by id, or the scripts are seen to make both for each applicant.
 part of tracer
 
+// The reads of what the collection held, and of what's added to it.
+type Join { held: Int, added: Int }
+
 // These items are about to join those that the collection has.
 fn Tracer.join_items(edit self, site: Site, collection: Value, added: Value) {
   if not @is_scored(added) or added.objects().all(id => @is_fresh(id)) { return }
@@ -13,14 +16,16 @@ fn Tracer.join_items(edit self, site: Site, collection: Value, added: Value) {
   others = held.objects().filter(id => not added.shapes.has(:object(id)))
   if others.is_empty() { return }
 
-  var both = values.any_of([held, added]).influenced_by(@control())
-  both.reads = Set.of([
-    @note_read(site, :held, others, is_sure: true),
-    @note_read(site, :added, added.objects(), is_sure: true),
-  ])
+  both = values.any_of([held, added]).influenced_by(@control())
+  join = Join {
+    held: @note_read(site, :held, others, is_sure: true),
+    added: @note_read(site, :added, added.objects(), is_sure: true),
+  }
 
-  among: Among = if @is_id(@load(collection, :keys)) { :lists } else { :joined }
-  @keep_choices(site, @choose_between_lists(site, :join, both, among))
+  // Records that are filed by id overwrite the same applicant's, so that's a pick between lists.
+  is_by_id = @is_id(@load(collection, :keys))
+  between: Between = if is_by_id { :lists(Set.of([join.held, join.added])) } else { :join(join) }
+  @keep_choices(site, @choose_for_each_decision(site, :joining, between, both))
 }
 
 // The same, for all that the source holds.
@@ -57,11 +62,12 @@ fn Tracer.are_for_same_applicants(self, one: Int, other: Int) -> Bool {
     and @selection_of(first) == @selection_of(second)
 }
 
-fn Tracer.has_two_scores_for_one(self, name: Str, choice: Choice) -> Bool {
-  [held, added] = choice.reads.keys().map(at => {
-    @picks.list_reads.value_at(at).items.keys().flat_map(id => @scored_records(id, name))
-  }) else panic("a join has two reads")
+fn Tracer.scored_records_read(self, list_read: Int, name: Str) -> List<Int> {
+  @picks.list_reads.value_at(list_read).items.keys().flat_map(id => @scored_records(id, name))
+}
 
+fn Tracer.has_two_scores_for_one(self, name: Str, join: Join) -> Bool {
+  (held, added) = (@scored_records_read(join.held, name), @scored_records_read(join.added, name))
   Effort.note(:scan, held.size * added.size)
   held.any(one => added.any(other => {
     @are_for_same_applicants(one, other) and @do_scores_differ(name, Set(), [one], [other])

@@ -22,8 +22,8 @@ fn Tracer.choose_score(
   if records.is_empty() and is_attribute { records = Set.of(holder.objects()) }
   if not records.is_empty() and @rivals(holder, name).is_empty() {
     among = @holder_of(holder) else Among.gathered
-    found = Choice { decision, among, records, causes: holder.influences }
-    choices.add(@note_choice(site, :read, found))
+    found = Choice { decision, between: :records(among), records, causes: holder.influences }
+    choices.add(@note_choice(site, :score_read, found))
   }
 
   choices

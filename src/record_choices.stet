@@ -12,8 +12,6 @@ type Among =
   | held_by(Int)  // in one slot of this record
   | by_key        // under the keys of a table
   | by_own_field  // the same, if the key is from where the table's own came from
-  | lists         // in the lists that the choice's reads are of
-  | joined        // the same, if those may hold different applicants
 
 // The scored records that a value may be or hold, if their scores may differ.
 fn Tracer.rivals(self, value: Value, name: Str) -> Set<Int> {
@@ -128,9 +126,9 @@ fn Tracer.choices_of(edit self, site: Site, value: Value) -> Set<Int> {
     if records.is_empty() { continue }
 
     conditions = if @are_gone_through(records) { @control() } else { Influences() }
-    choices.add(@note_choice(site, :between, Choice {
+    choices.add(@note_choice(site, :either_record, Choice {
       decision,
-      among: @holder_of(value) else @among(records),
+      between: :records(@holder_of(value) else @among(records)),
       records,
       causes: copy value.influences,
       conditions,
@@ -144,7 +142,7 @@ fn Tracer.choices_of(edit self, site: Site, value: Value) -> Set<Int> {
 fn Tracer.choose_record(
   edit self,
   site: Site,
-  way: Way,
+  occasion: Occasion,
   among: Among,
   value: Value,
   causes: Influences,
@@ -156,7 +154,8 @@ fn Tracer.choose_record(
     }))
 
     if records.is_empty() { continue }
-    choices.add(@note_choice(site, way, Choice { decision, among, records, causes: copy causes }))
+    found = Choice { decision, between: :records(among), records, causes: copy causes }
+    choices.add(@note_choice(site, occasion, found))
   }
 
   choices
@@ -230,7 +229,7 @@ fn Tracer.is_written_with(self, id: Int, name: Str) -> Bool {
 // Whether to pick this record is only to pick one of the applicants.
 fn Tracer.is_own_record(self, id: Int, among: Among, field: Str) -> Bool {
   match among {
-    :apart | :lists | :joined => false
+    :apart => false
     :written_out => @is_written_with(id, field)
     :gathered => @is_applicant(id, field)
     :held_by(holder) => @is_applicant(holder, field)

@@ -5,8 +5,13 @@
 // Whether the lists' scores differ is only known at the end.
 part of tracer
 
-// Which of the lists that a step is given.
-type Lists = together | argument(Int) | alone(id: Int) | held | added
+// Which of the lists that an expression reads.
+type Lists =
+  | together        // all that its holder may be
+  | argument(Int)   // those at this position in a call such as `zip`
+  | alone(id: Int)  // just this one, where a script picks which list to read
+  | held            // the collection that's added to, in a join
+  | added           // what's added to it
 
 type ListRead {
   items: Set<Int> = Set(),
@@ -56,7 +61,10 @@ fn Tracer.as_items(
   Value { ..items, reads: Set.of([@note_read(site, lists, objects, is_sure)]) }
 }
 
-// Items that may be from any of a call's arguments, as in `zip(*lists)`.
+// Items that may be from any of a call's arguments, as in `zip(*lists)`. The `*` stands for any
+// number of lists, and it takes two reads for a pick among their items to be a choice. So this
+// makes up two, each of which may have any of the items. `do_lists_differ` then compares the items
+// themselves.
 fn Tracer.as_spread_items(edit self, site: Site, take items: Value) -> Value {
   for position in 0..2 {
     items.reads.add(@note_read(beside(site), :argument(position), items.objects(), is_sure: false))
@@ -84,11 +92,12 @@ fn Tracer.choose_list(edit self, site: Site, holder: Value) -> Set<Int> {
     items.reads.add(@note_read(site, :alone(id), @items_of(id), is_sure: true))
   }
 
+  // This object stands for several lists, so it needs a second read, as a `*` does.
   if lists.size == 1 {
     items.reads.add(@note_read(site, :together, items.objects(), is_sure: true))
   }
 
-  @choose_between_lists(site, :list, items)
+  @choose_between_lists(site, :either_list, items)
 }
 
 // The choice among all that a value may be, which a condition makes too if a loop goes over them.
@@ -97,7 +106,7 @@ fn Tracer.choose_item(edit self, site: Site, value: Value) -> Set<Int> {
 
   are_gone_through = @open_loops.any(order => @turns[order].reads.has_all(value.reads))
   causes = if are_gone_through { @control() } else { Influences() }
-  @choose_between_lists(site, :item, value.influenced_by(causes))
+  @choose_between_lists(site, :either_item, value.influenced_by(causes))
 }
 
 // The choice between the lines that put items of different lists in these objects' slot.
@@ -110,7 +119,7 @@ fn Tracer.choose_line(edit self, site: Site, ids: [Int], slot: Slot, item: Value
     if last.reads == item.reads { continue }
 
     both = values.any_of([last, item.without_influences()]).influenced_by(@control())
-    choices.add_all(@choose_between_lists(site, :line, both))
+    choices.add_all(@choose_between_lists(site, :either_line, both))
   }
 
   choices
@@ -119,19 +128,28 @@ fn Tracer.choose_line(edit self, site: Site, ids: [Int], slot: Slot, item: Value
 fn Tracer.choose_between_lists(
   edit self,
   site: Site,
-  way: Way,
+  occasion: Occasion,
   items: Value,
-  among: Among = :lists,
+) -> Set<Int> {
+  @choose_for_each_decision(site, occasion, :lists(copy items.reads), items)
+}
+
+// A list may only be scored later, so a choice among its items is noted for every decision.
+fn Tracer.choose_for_each_decision(
+  edit self,
+  site: Site,
+  occasion: Occasion,
+  take between: Between,
+  items: Value,
 ) -> Set<Int> {
   records = Set.of(items.objects())
   var choices = Set<Int>()
   if records.is_empty() { return choices }
 
-  var found = Choice { decision: 0, among, records, reads: items.reads, causes: items.influences }
-
+  var found = Choice { decision: 0, between, records, causes: items.influences }
   for decision in 0..@policy.decisions.size {
     found.decision = decision
-    choices.add(@note_choice(site, way, found))
+    choices.add(@note_choice(site, occasion, found))
   }
 
   choices
@@ -200,13 +218,20 @@ fn Tracer.stands_for_saved(self, id: Int) -> Bool {
     or (@inputs[root].origin is :file and not @object(root).held_objects().is_empty())
 }
 
-// Whether two of a choice's lists may give an applicant different scores.
-fn Tracer.do_lists_differ(self, name: Str, inputs: Set<Int>, choice: Choice) -> Bool {
+// Whether two of the lists that were read may give an applicant different scores, among the records
+// that may be picked.
+fn Tracer.do_lists_differ(
+  self,
+  name: Str,
+  inputs: Set<Int>,
+  reads: Set<Int>,
+  pickable: Set<Int>,
+) -> Bool {
   var lists = List<List<Int>>(), unsure_count = 0
-  for at in choice.reads {
+  for at in reads {
     listed = @picks.list_reads.value_at(at)
     Effort.note(:scan, listed.items.size + lists.size)
-    items = listed.items.intersection(choice.records).keys()
+    items = listed.items.intersection(pickable).keys()
     records = items.flat_map(id => @candidates(name, inputs, id))
     if records.is_empty() { continue }
     if lists.any(other => @do_scores_differ(name, inputs, records, other)) { return true }
