@@ -14,7 +14,7 @@ type Picks {
   choices: Map<(Int, Site, Occasion, Int), Choice> = Map(),
   list_reads: Map<(Int, Site, Lists), ListRead> = Map(),  // by scope and site
   handovers: Map<(Int, Site), Handover> = Map(),  // the same
-  placed: Map<Place, Placing> = Map(),  // the latest in each
+  placed: Map<(Place, Filling), Placing> = Map(),  // the latest in each
   holdings: Set<(Int, Int, Slot)> = Set(),  // whose a scored part is, and its object and slot
 }
 
@@ -62,13 +62,6 @@ type Choice {
   kept_at: Site? = none,
 }
 
-// Where writes may stand in for one another: an object's slot, in the turns of one loop. It has no
-// decision if they're items of lists, which may be scored later.
-type Place { decision: Int?, id: Int, slot: Slot, order: Int? }
-
-// The scored records that a line puts in a place, with what decides whether it's run.
-type Placing { scope: Int, site: Site, value: Value }
-
 // Returns the choice's id, which is its position in the map.
 fn Tracer.note_choice(edit self, site: Site, occasion: Occasion, found: Choice) -> Int {
   id = @picks.choices.position_or_insert((@frame.scope, site, occasion, found.decision), found)
@@ -94,23 +87,6 @@ fn Tracer.keep(edit self, site: Site, value: Value) {
   @keep_choices(site, @choices_of(site, value))
 }
 
-// Notes that this line puts the value in a slot. Returns what was last put there, with what decided
-// whether that was done, if it was by another line.
-fn Tracer.replace_placing(
-  edit self,
-  site: Site,
-  decision: Int?,
-  id: Int,
-  slot: Slot,
-  value: Value,
-) -> Value? {
-  written = Value { influences: @control(), shapes: value.shapes, reads: value.reads }
-  place = Place { decision, id, slot, order: @open_loops.last() }
-  placing = Placing { scope: @frame.scope, site, value: written }
-  last = replace(edit @picks.placed.get_or_insert(place, copy placing), placing)
-  if (last.scope, last.site) == (@frame.scope, site) { none } else { last.value }
-}
-
 // Keeps a value in a collection or a record that already exists. If another line has put other
 // scores in that slot, then whatever decides which of them is run is a choice too.
 fn Tracer.keep_in(edit self, site: Site, holder: Value, slot: Slot, value: Value) {
@@ -125,22 +101,6 @@ fn Tracer.keep_in(edit self, site: Site, holder: Value, slot: Slot, value: Value
   }
 
   @keep_choices(site, @choose_line(site, ids, slot, value))
-  for decision in @decided.keys() {
-    name = copy @policy.decisions[decision]
-    if value.objects().all(id => @scored_records(id, name).is_empty()) { continue }
-
-    for id in ids {
-      last = @replace_placing(site, decision, id, slot, value) else continue
-      both = values.any_of([last, value.without_influences()]).influenced_by(@control())
-      records = @rivals(both, name)
-      if records.is_empty() { continue }
-
-      are_alike = @scores_of(last.objects(), name) == @scores_of(value.objects(), name)
-      among: Among = if are_alike { @among(records) } else { :apart }
-      found = Choice { decision, between: :records(among), records, causes: both.influences }
-      @keep_choices(site, Set.of([@note_choice(site, :either_record, found)]))
-    }
-  }
 }
 
 fn Tracer.is_id(self, key: Value) -> Bool {

@@ -109,22 +109,6 @@ fn Tracer.choose_item(edit self, site: Site, value: Value) -> Set<Int> {
   @choose_between_lists(site, :either_item, value.influenced_by(causes))
 }
 
-// The choice between the lines that put items of different lists in these objects' slot.
-fn Tracer.choose_line(edit self, site: Site, ids: [Int], slot: Slot, item: Value) -> Set<Int> {
-  var choices = Set<Int>()
-  if item.reads.is_empty() { return choices }
-
-  for id in ids {
-    last = @replace_placing(site, none, id, slot, item) else continue
-    if last.reads == item.reads { continue }
-
-    both = values.any_of([last, item.without_influences()]).influenced_by(@control())
-    choices.add_all(@choose_between_lists(site, :either_line, both))
-  }
-
-  choices
-}
-
 fn Tracer.choose_between_lists(
   edit self,
   site: Site,

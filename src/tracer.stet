@@ -27,6 +27,7 @@ part keywords
 part labels
 part library
 part library_files
+part line_choices
 part listed
 part listed_tables
 part listed_writes
