@@ -24,12 +24,12 @@ type Occasion =
   | either_record  // `raised if early else plain`, or two lines that each put one in the same place
   | lookup  // `BANDS[surname]`
   | given_to_applicant  // `a["band"] = band` or `bands[a["id"]] = band`, if the line is run
-  | score_read  // `band["score"]`, where there may be no other band to pick
+  | score_read  // `band["score"]`, where something may decide whether there's a band at all
   // Between lists
   | either_item  // `r if early else p`, where those are items of two lists
   | either_list  // `(raised if early else plain)[n]`
   | either_line  // two lines that put items of different lists in the same place
-  // Either that or a join
+  // Between lists if the records are filed by id, and otherwise a join
   | joining  // `early + late`, `extend`, `update` and the like
 
 // What a choice is between, which decides whether it counts. Reads are of lists, and go by their
