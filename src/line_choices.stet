@@ -57,8 +57,9 @@ fn Tracer.replace_placing(
   value: Value,
 ) -> Value? {
   written = Value { influences: @control(), shapes: value.shapes, reads: value.reads }
-  placing = Placing { scope: @frame.scope, site, value: written }
-  last = replace(edit @picks.placed.get_or_insert((place, filling), copy placing), placing)
+  empty = Placing { scope: @frame.scope, site, value: Value {} }
+  placing = Placing { ..empty, value: written }
+  last = replace(edit @picks.placed.get_or_insert((place, filling), empty), placing)
   if (last.scope, last.site) == (@frame.scope, site) { none } else { last.value }
 }
 

@@ -67,7 +67,12 @@ type Object {
   filled_at: Site? = none,         // where such a row's own cells are added
 }
 
-fn Object.held_objects(self) -> List<Int> { @slots.values().flat_map(value => value.objects()) }
+fn Object.held_objects(self) -> List<Int> {
+  var held = List<Int>()
+  for _, value in @slots { held.append(value.objects()) }
+
+  held
+}
 
 type ObjectKey =
   | made(scope: Int, site: Site, kind: Kind)

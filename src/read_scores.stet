@@ -56,13 +56,28 @@ fn Tracer.hand_over_row(edit self, site: Site, row: Value) {
   for id in row.objects() {
     if not @is_fresh(id) { continue }
 
-    object = @object(id)
-    cells = if object.items.is_empty() { object.slots.values() } else { copy object.items }
-    owner = values.any_of(cells.filter(cell => @is_id(cell)))
+    owner = @ids_in_row(id)
     if owner.shapes.is_empty() { continue }
 
+    object = @object(id)
+    cells = if object.items.is_empty() { object.slots.values() } else { copy object.items }
     for cell in cells { @hand_over(site, owner, cell) }
   }
+}
+
+// Most rows have no id, so this looks through the cells without copying them.
+fn Tracer.ids_in_row(self, row: Int) -> Value {
+  object = @object(row)
+  if not object.items.is_empty() {
+    return values.any_of(object.items.filter(cell => @is_id(cell)))
+  }
+
+  var ids = Value {}
+  for _, cell in object.slots {
+    if @is_id(cell) { ids.absorb(cell) }
+  }
+
+  ids
 }
 
 // The steps that the field leads to, without going through any of these.

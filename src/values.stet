@@ -69,13 +69,18 @@ pub fn Value.absorb(edit self, other: Value) -> ignorable Bool {
   }
 
   size = @influences.size + @shapes.size
-  @influences.add_all(other.influences)
-  @shapes.add_all(other.shapes)
+  add_or_copy(edit @influences, other.influences)
+  add_or_copy(edit @shapes, other.shapes)
   @choices.add_all(other.choices)
   @reads.add_all(other.reads)
   Effort.note(:copied, @influences.size + @shapes.size - size)
   if other.may_be_none { @may_be_none = true }
   true
+}
+
+// Most values are gathered into an empty one, and a copy is quicker than adding each member.
+fn add_or_copy<T: Key + Copy + Owned>(edit set: Set<T>, other: Set<T>) {
+  if set.is_empty() { set = copy other } else { set.add_all(other) }
 }
 
 // Removes and returns what it has in common with `other`.
@@ -147,7 +152,13 @@ pub fn Value.narrowed_to(self, id: Int) -> Value { @with_shapes(Set.of([Shape.ob
 
 pub fn Value.objects(self) -> List<Int> {
   Effort.note(:object, 1 + @shapes.size)
-  @shapes.filter_map(shape => if shape is :object(id) { some(id) } else { none })
+  var ids = List<Int>()
+  ids.reserve(@shapes.size)
+  for shape in @shapes {
+    if shape is :object(id) { ids.push(id) }
+  }
+
+  ids
 }
 
 // The names of the files that it's open on, with an access that passes the test.
