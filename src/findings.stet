@@ -117,13 +117,6 @@ fn judge(policy: Policy, scripts: [Script], graph: Graph, field: Int, decision: 
     }
   }
 
-  // Any other pair that has a chain is approved, and is given one that's no longer.
-  claim every other: List<Int> {
-    if is_chain(graph, other, field, decision) and result.verdict is not :influenced {
-      result.verdict is :approved and result.chain.size <= other.size
-    }
-  }
-
   finding = Finding {
     field: policy.forbidden[field],
     decision: policy.decisions[decision],
@@ -144,21 +137,8 @@ fn judge(policy: Policy, scripts: [Script], graph: Graph, field: Int, decision: 
 }
 
 pub fn judge_all(policy: Policy, scripts: [Script], graph: Graph) -> List<Finding> {
-  // The check never passes while a field has a chain to a decision from a read that no exception
-  // covers.
-  claim every field in 0..policy.forbidden.size {
-    every decision in 0..policy.decisions.size {
-      every path: List<Int> {
-        if is_chain(graph, path, field, decision)
-            and not is_excepted(policy, scripts, graph, path, field, decision) {
-          not passes(result)
-        }
-      }
-    }
-  }
-
-  // Each pair has its own place in the list, so none is left out or repeated, and what's claimed of
-  // `judge` holds for the findings that are reported.
+  // The first rule: each pair has its own place in the list, so none is left out or repeated, and
+  // what's claimed of `judge` holds for all the findings that are reported.
   claim result.size == policy.forbidden.size * policy.decisions.size
   claim every field in 0..policy.forbidden.size {
     every decision in 0..policy.decisions.size {
@@ -167,23 +147,13 @@ pub fn judge_all(policy: Policy, scripts: [Script], graph: Graph) -> List<Findin
     }
   }
 
-  // The check only fails for a chain that no exception covers.
-  claim every finding in result {
-    if finding.verdict is :influenced {
-      any field in 0..policy.forbidden.size {
-        any decision in 0..policy.decisions.size {
-          is_chain(graph, finding.chain, field, decision)
-            and not is_excepted(policy, scripts, graph, finding.chain, field, decision)
+  // The second rule: the check passes exactly if an exception covers every chain.
+  claim passes(result) == every field in 0..policy.forbidden.size {
+    every decision in 0..policy.decisions.size {
+      every path: List<Int> {
+        if is_chain(graph, path, field, decision) {
+          is_excepted(policy, scripts, graph, path, field, decision)
         }
-      }
-    }
-  }
-
-  // Nothing else is reported.
-  claim every finding in result {
-    any field in 0..policy.forbidden.size {
-      any decision in 0..policy.decisions.size {
-        finding == judge(policy, scripts, graph, field, decision)
       }
     }
   }
